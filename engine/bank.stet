@@ -136,6 +136,30 @@ simd fn scan_block(
 
 // Reads one symbol as a letter. Each partial match moves on or repeats its letter, and each word
 // may start. A word's last bit spills into the next word's first, which is harmless, as that's set.
-inline fn advance(live: u64, first_bits: u64, letter_bits: u64) -> u64 {
+pub inline fn advance(live: u64, first_bits: u64, letter_bits: u64) -> u64 {
   ((live <<% 1) | live | first_bits) & letter_bits
 }
+
+// One word of a bank, with its letters moved down to bit 0.
+pub type Pattern { rows: [Block], lane: Size, first: Bit, last: Bit, separator_count: Size }
+
+pub fn Bank.pattern(self, word: Size) -> Pattern {
+  slot = @slots[word]
+  Pattern {
+    rows: @rows(slot.lane / block_lanes),
+    lane: slot.lane % block_lanes,
+    first: slot.first,
+    last: slot.last,
+    separator_count: @separator_count,
+  }
+}
+
+// The position of the word's last letter.
+pub fn Pattern.last_letter(self) -> Bit { @last - @first }
+
+// The word's letters that a symbol can stand for.
+pub inline fn Pattern.letters(self, symbol: Symbol) -> u64 {
+  (@rows[symbol][@lane] <<% (63 - @last)) >> (63 - @last + @first)
+}
+
+pub fn Pattern.is_separator(self, symbol: Symbol) -> Bool { symbol < @separator_count }
