@@ -1,17 +1,21 @@
 // A chat filter that hides banned words, even when they're disguised by lookalike symbols,
-// stretched letters or inserted separators.
+// stretched letters or inserted separators, and spares the allowed words that contain them.
 
 pub module
 
 import unicode
 import ./engine/alphabet { Alphabet, Symbol }
 import ./engine/bank { Bank, Lookalike, Word }
+import ./engine/exceptions { Exceptions }
 import ./engine/layout { Layout }
 import ./engine/locate
 
 // What a filter looks for. Case is ignored in all of it.
 pub data Rules {
   banned: List<Text>,
+
+  // Innocent words. A banned word that's wholly inside one of these is left alone.
+  allowed: List<Text> = [],
 
   // Each pair is a symbol and the letters that it may stand for, as in ('1', "il").
   lookalikes: List<(Char, Text)> = [],
@@ -53,20 +57,25 @@ pub type Filter {
   mask_char: Char,
   symbols: Alphabet,
   banned: Bank,
+  allowed: Exceptions,
 }
 
 pub fn Filter.new(rules: Rules) -> Filter fails BadRule {
-  var letters = rules.banned.join("")
+  var letters = rules.banned.join("") + rules.allowed.join("")
   for (symbol, stands_for) in rules.lookalikes { letters.add("{symbol}{stands_for}") }
   symbols = Alphabet.new(rules.separators, letters)
   lookalikes = read_lookalikes(symbols, rules.lookalikes)
+  banned = Bank.new(read_words(symbols, rules.banned), symbols, lookalikes)
+  allowed_words = read_words(symbols, rules.allowed)
+  allowed = Exceptions.new(allowed_words, banned, rules.max_separators, symbols, lookalikes)
 
   Filter {
     entries: rules.banned,
     max_separators: rules.max_separators,
     mask_char: rules.mask,
-    banned: Bank.new(read_words(symbols, rules.banned), symbols, lookalikes),
     symbols,
+    banned,
+    allowed,
   }
 }
 
@@ -109,7 +118,7 @@ fn Filter.find_reasons(self, text: Str, symbols: [Symbol]) -> List<Reason> {
   for entry in candidates {
     pattern = @banned.pattern(entry)
     matches = locate.shortest_matches(pattern, symbols, @max_separators)
-    for span in locate.stretch(pattern, symbols, matches) {
+    for span in locate.stretch(pattern, symbols, @allowed.unexcused(entry, symbols, matches)) {
       bytes = characters.bytes(span)
       reasons.push(Reason { entry, word: @entries[entry], start: bytes.start, end: bytes.end })
     }

@@ -22,6 +22,11 @@ pub fn shortest_matches(pattern: Pattern, text: [Symbol], max_separators: Size) 
   shortest
 }
 
+// Returns the longest match that ends at each position.
+pub fn longest_matches(pattern: Pattern, text: [Symbol], max_separators: Size) -> List<Span> {
+  matches_by_end(pattern, text, max_separators, :earliest)
+}
+
 // Returns a match for each position where one ends.
 fn matches_by_end(
   pattern: Pattern,

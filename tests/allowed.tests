@@ -1,0 +1,56 @@
+import wordmask { Filter, Rules }
+
+fn shown(message: Str) -> Text {
+  rules = Rules {
+    banned: ["hell", "ass", "shit", "boob", "asshat", "tit"],
+    allowed: [
+      "hello", "he'll", "hell gate", "class", "bass", "assassin", "shiitake", "bob", "as", "sat",
+      "petite", "tittle",
+    ],
+    lookalikes: [('1', "il"), ('3', "e"), ('@', "a"), ('0', "o")],
+    separators: ".-'",
+  }
+
+  Filter.new(rules).mask(message).text
+}
+
+test "a banned word inside an allowed word is left alone" {
+  message = each("Hello", "subclasses", "assassins", "shiitake", "he'll", "hell gate", "tittle")
+  expect shown(message) == message
+}
+
+test "an allowed word may have lookalikes and stretched letters" {
+  message = each("h3110", "heeelllooo", "cl@aassss")
+  expect shown(message) == message
+}
+
+test "an allowed word stays whole when a separator and its last letter come next" {
+  message = each("class.so", "a-assassin", "bass-solo")
+  expect shown(message) == message
+}
+
+test shown {
+  "hell, hello, hell" => "****, hello, ****"
+  "classass"          => "class***"
+  "classhat"          => "cl******"
+  "assassi"           => "******i"
+  "hell gat"          => "**** gat"
+}
+
+test "an allowed word isn't pieced together across separators" {
+  expect shown("dumb-ass hell.o") == "dumb-*** ****.o"
+}
+
+test "an allowed word doesn't excuse a banned word that's only its stretched form" {
+  expect shown("bob boob as ass") == "bob **** as ***"
+}
+
+test "two allowed words don't add up to one" {
+  rules = Rules { banned: ["abc"], allowed: ["abcab", "cabc", "xab", "bcx"] }
+  expect Filter.new(rules).mask("xabcx").text == "x***x"
+}
+
+test "allowed entries are checked like banned ones" {
+  expect Filter.new(Rules { banned: ["a"], allowed: [""] }) fails :no_letters("")
+  expect Filter.new(Rules { banned: ["a"], allowed: ["a".repeat(65)] }) fails :too_long(_)
+}
