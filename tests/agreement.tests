@@ -1,0 +1,64 @@
+import random
+import unicode
+import wordmask { Filter, Rules }
+import ./plain
+import ./worlds
+
+test "the filter agrees with the plain version" (seed: u64) {
+  var rng = random.new(seed)
+  rules = worlds.rules(edit rng, 3)
+  filter = Filter.new(rules)
+  for parts in 1..=6 {
+    message = worlds.message(edit rng, rules, parts)
+    expect filter.mask(message) == plain.mask(rules, message)
+  }
+}
+
+test "they agree on lists that fill several blocks" {
+  var rng = random.new(each(1, 2, 3))
+  rules = worlds.rules(edit rng, 250, min_size: 8)
+  message = worlds.message(edit rng, rules, 12)
+  masked = Filter.new(rules).mask(message)
+  expect not masked.reasons.is_empty() and masked == plain.mask(rules, message)
+}
+
+test "they agree on every short message over four characters" {
+  rules = Rules {
+    banned: ["ab", "aba", "bb"],
+    allowed: ["abba", "bab"],
+    lookalikes: [('!', "b")],
+    separators: ".!",
+    max_separators: 1,
+  }
+
+  filter = Filter.new(rules)
+  for code in 0..1 << 12 {
+    message = Text.from_chars(List.filled_by(6, i => ['a', 'b', '.', '!'][(code >> (2 * i)) & 3]))
+    expect filter.mask(message) == plain.mask(rules, message)
+  }
+}
+
+// The rest are about harm, and don't depend on the plain version being right.
+
+test "an allowed word, typed as it's listed, is never masked" (seed: u64) {
+  var rng = random.new(seed)
+  rules = worlds.rules(edit rng, 5)
+  filter = Filter.new(rules)
+  for word in rules.allowed { expect filter.mask(word).text == word }
+}
+
+test "with nothing allowed, no banned word is left to read" (seed: u64) {
+  var rng = random.new(seed)
+  rules = Rules { ..worlds.rules(edit rng, 3), allowed: [] }
+  shown = Filter.new(rules).mask(worlds.message(edit rng, rules, 8)).text
+  for word in rules.banned {
+    expect not unicode.fold_simple(shown).contains(unicode.fold_simple(word))
+  }
+}
+
+test "any text keeps its characters, apart from the masked ones" (before: Text, after: Text) {
+  filter = Filter.new(Rules { banned: ["\u{e000}\u{e001}"] })
+  masked = filter.mask("{before}\n\u{e000}.\u{e001}\n{after}")
+  expect masked.text == "{filter.mask(before).text}\n***\n{filter.mask(after).text}"
+  if filter.mask(before).reasons.is_empty() { expect masked.text.starts_with(before) }
+}

@@ -1,0 +1,115 @@
+// A slow, plain version of the filter, written from the spec and NOTES.md. It shares only the
+// public record types with the real one.
+
+import unicode
+import wordmask { Masked, Reason, Rules }
+
+// A character that takes part in matching, and the bytes of the whole character that it's in.
+data Unit { char: Char, start: Size, end: Size }
+
+// The units `first..=last`.
+data Match { first: Int, last: Int }
+
+fn units_of(text: Str) -> List<Unit> {
+  var units = List<Unit>(), start = 0
+  for whole in unicode.graphemes(text) {
+    for char in whole.chars {
+      if unicode.is_default_ignorable(char) or unicode.script(char) == :inherited { continue }
+      units.push(Unit { char: unicode.fold_char(char), start, end: start + whole.size })
+    }
+
+    start += whole.size
+  }
+
+  units
+}
+
+fn has_char(text: Str, char: Char) -> Bool { units_of(text).any(unit => unit.char == char) }
+
+fn stands_for(rules: Rules, unit: Unit, letter: Unit) -> Bool {
+  unit.char == letter.char or rules.lookalikes.any(((symbol, letters)) => {
+    unicode.fold_char(symbol) == unit.char and has_char(letters, letter.char)
+  })
+}
+
+// Every way in which part of the text reads as the word.
+fn all_matches(rules: Rules, word: [Unit], text: [Unit], max_separators: Int) -> List<Match> {
+  var matches = List<Match>()
+  for first, unit in text {
+    if not stands_for(rules, unit, word[0]) { continue }
+
+    // Each reading is a position in the text, and the letter that's read there.
+    var readings: List<(Int, Int)> = [(first, 0)], done = 0
+    while readings.get(done) is some((at, letter)) {
+      done += 1
+      if letter == word.size - 1 { matches.push(Match { first, last: at }) }
+      for next in at + 1..min(at + 2 + max_separators, text.size) {
+        for next_letter in letter..min(letter + 2, word.size) {
+          if stands_for(rules, text[next], word[next_letter]) {
+            readings.push_unique((next, next_letter))
+          }
+        }
+
+        if not has_char(rules.separators, text[next].char) { break }
+      }
+    }
+  }
+
+  matches
+}
+
+fn is_inside(inner: Match, outer: Match) -> Bool {
+  outer.first <= inner.first and inner.last <= outer.last
+}
+
+fn hidden_matches(rules: Rules, word: [Unit], text: [Unit]) -> List<Match> {
+  matches = all_matches(rules, word, text, rules.max_separators)
+  if matches.is_empty() { return [] }
+
+  covers = rules.allowed
+    .map(entry => units_of(entry))
+    .filter(allowed => not all_matches(rules, word, allowed, rules.max_separators).is_empty())
+    .flat_map(allowed => all_matches(rules, allowed, text, 0))
+
+  var hidden = List<Match>()
+  for found in matches {
+    if matches.any(other => other != found and is_inside(other, found)) { continue }
+    if covers.any(cover => is_inside(found, cover)) { continue }
+
+    var first = found.first, last = found.last
+    while first > 0 and stands_for(rules, text[first - 1], word[0]) { first -= 1 }
+    while last + 1 < text.size and stands_for(rules, text[last + 1], word[word.size - 1]) {
+      last += 1
+    }
+
+    if hidden.last() is some(previous) and previous.last >= first {
+      hidden[hidden.size - 1].last = last
+    } else {
+      hidden.push(Match { first, last })
+    }
+  }
+
+  hidden
+}
+
+pub fn mask(rules: Rules, message: Str) -> Masked {
+  text = units_of(message)
+  var masked = Masked {}
+  for entry, word in rules.banned {
+    for found in hidden_matches(rules, units_of(word), text) {
+      (start, end) = (text[found.first].start, text[found.last].end)
+      masked.reasons.push(Reason { entry, word, start, end })
+    }
+  }
+
+  masked.reasons.sort_by(reason => (reason.start, reason.end, reason.entry))
+
+  var at = 0
+  for whole in unicode.graphemes(message) {
+    is_hidden = masked.reasons.any(reason => reason.start <= at < reason.end)
+    if is_hidden { masked.text.push_char(rules.mask) } else { masked.text.add(whole) }
+    at += whole.size
+  }
+
+  masked
+}

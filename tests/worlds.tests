@@ -1,0 +1,84 @@
+// Random rules and messages. They use few characters, so that words overlap, repeat, hide in each
+// other and share lookalikes far more often than in real chat.
+
+import random { Rng }
+import wordmask { Rules }
+
+const letters: List<Text> = ["a", "a", "b", "b", "c", "C", "я", "🖕", "🇦", "ा", " ", "."]
+
+const noise: List<Text> = [
+  ".",
+  ".",
+  "!",
+  "!",
+  "1",
+  "Я",
+  " ",
+  "z",
+  "\u{301}",
+  "\u{200b}",
+  "\u{200d}",
+  "🏽",
+  "🇧",
+  "\r",
+  "\n",
+]
+
+fn pick(edit rng: Rng, choices: [Text]) -> Text { choices[rng.below(choices.size)] }
+
+fn word(edit rng: Rng, size: Int) -> Text {
+  var text = ""
+  for _ in 0..size { text.add(pick(edit rng, letters)) }
+  text
+}
+
+// Rules with this many banned words, each of at least `min_size` letters.
+pub fn rules(edit rng: Rng, count: Int, min_size: Int = 1) -> Rules {
+  var made = Rules { banned: [], separators: pick(edit rng, [".!", ".!", ".! ", ""]) }
+  made.max_separators = rng.below(4)
+  for _ in 0..count {
+    size = min_size + rng.below(4)
+    banned = word(edit rng, size)
+    made.banned.push(banned)
+    for _ in 0..rng.below(3) {
+      (before, after) = (rng.below(3), rng.below(3))
+      made.allowed.push(word(edit rng, before) + banned + word(edit rng, after))
+    }
+  }
+
+  for symbol in ['1', '!', '.', 'b'] {
+    size = rng.below(3)
+    made.lookalikes.push((symbol, word(edit rng, size)))
+  }
+
+  made
+}
+
+// A message of this many parts, each of which is noise or an entry, perhaps disguised or damaged.
+pub fn message(edit rng: Rng, rules: Rules, parts: Int) -> Text {
+  var text = ""
+  for _ in 0..parts {
+    entries = if rng.below(2) == 0 and not rules.allowed.is_empty() {
+      rules.allowed[..]
+    } else {
+      rules.banned[..]
+    }
+
+    if rng.below(4) == 0 { text.add(pick(edit rng, noise)) }
+    entry = pick(edit rng, entries)
+    for char in entry.chars {
+      match rng.below(12) {
+        0 => text.add(pick(edit rng, noise))
+        1 => text.add("{char}{char}")
+        2 => text.add("{char}{pick(edit rng, noise)}")
+        3 => {
+          text.push_char(char)
+          for _ in 0..rng.below(6) { text.add(pick(edit rng, [".", "!"])) }
+        }
+        else => text.push_char(char)
+      }
+    }
+  }
+
+  text
+}
