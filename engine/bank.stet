@@ -5,6 +5,8 @@
 // an AND advance all of a lane's partial matches, and a block of lanes fills a few vector
 // registers.
 
+part backward
+
 import ./alphabet { Alphabet, Symbol }
 
 // A word has to fit in one lane.

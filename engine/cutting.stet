@@ -1,0 +1,42 @@
+// Finds where a text can be cut so that its two sides can be masked separately.
+
+import unicode
+import ./alphabet { Symbol }
+import ./bank { BackwardScan, Bank }
+import ./exceptions { Exceptions, allowed_separators }
+import ./layout { Layout }
+
+// How much comes before a cut.
+pub data Cut { bytes: Size, symbols: Size }
+
+// Returns the last place between two characters that no banned or allowed match crosses, whatever
+// comes after the text. `symbols` and `characters` describe `text`.
+pub fn last_safe_cut(
+  text: Str,
+  symbols: [Symbol],
+  characters: Layout,
+  banned: Bank,
+  allowed: Exceptions,
+  max_separators: Size,
+) -> Cut {
+  if text.is_empty() { return Cut { bytes: 0, symbols: 0 } }
+
+  // The last character may yet gain an accent.
+  var cut = Cut { bytes: unicode.grapheme_start(text, text.size - 1), symbols: symbols.size }
+  var banned_scan = BackwardScan.new(banned, max_separators)
+  var allowed_scan = BackwardScan.new(allowed.words, allowed_separators)
+  for at in reverse 0..symbols.size {
+    banned_crosses = banned_scan.step(symbols[at..])
+    allowed_crosses = allowed_scan.step(symbols[at..])
+    start = characters.character(at).start
+    if banned_crosses or allowed_crosses or start >= cut.bytes {
+      cut = Cut { bytes: min(cut.bytes, start), symbols: at }
+      banned_scan.move_cut()
+      allowed_scan.move_cut()
+    } else if banned_scan.is_clear() and allowed_scan.is_clear() {
+      break
+    }
+  }
+
+  cut
+}

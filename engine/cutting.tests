@@ -1,0 +1,33 @@
+import ./bank { Word }
+import ./samples { sample }
+
+// What comes after the last safe cut, with at most two separators in a row.
+fn unsettled(text: Str) -> Text {
+  (banned, symbols) = sample(["hell", "low", "ell", "bit"])
+  innocent: List<Word> = [symbols.read("shells")]
+  allowed = Exceptions.new(innocent, banned, 2, symbols, [])
+  cut = last_safe_cut(text, symbols.read(text), Layout.of(text), banned, allowed, 2)
+  expect cut.symbols == symbols.read(text[..cut.bytes]).size
+  "{text[cut.bytes..]}"
+}
+
+test unsettled {
+  ""                => ""
+  "go on"           => "n"
+  "go to hell "     => " "
+  "go to he"        => "he"
+  "go to hhh..ee.." => "hhh..ee.."
+  "go to he..."     => "."
+  "a b..!.."        => "b..!.."
+  "a b..!..."       => "."
+  "go she"          => "she"
+  "go s.he"         => "he"
+  "go h\u{200b}"    => "h\u{200b}"
+  "go x\u{301}"     => "x\u{301}"
+}
+
+test "a finished match is kept with an unfinished one that overlaps it" {
+  expect unsettled("a hello") == "hello"
+}
+
+test "a partial match that has died isn't kept" { expect unsettled("a helo") == "lo" }
