@@ -6,9 +6,14 @@ pub module
 import unicode
 import ./engine/alphabet { Alphabet, Symbol }
 import ./engine/bank { Bank, Lookalike, Word }
+import ./engine/cutting
 import ./engine/exceptions { Exceptions }
 import ./engine/layout { Layout }
 import ./engine/locate
+
+// A long text is masked about this many bytes at a time, so that a word that's found in it is only
+// located in a small part.
+const piece_size = 1024
 
 // What a filter looks for. Case is ignored in all of it.
 pub data Rules {
@@ -103,12 +108,100 @@ fn read_lookalikes(symbols: Alphabet, pairs: [(Char, Text)]) -> List<Lookalike> 
 
 // Masks a whole message.
 pub fn Filter.mask(self, message: Str) -> Masked {
-  var masked = Masked { reasons: @find_reasons(message, @symbols.read(message)) }
-  add_masked(edit masked.text, message, masked.reasons, @mask_char)
+  var masked = Masked {}
+  settled = if message.size > piece_size { @mask_settled(message, 0, edit masked) } else { 0 }
+  @mask_last_piece(message[settled..], settled, edit masked)
   masked
 }
 
-// Returns the matches to hide, in order. `symbols` is what `text` reads as.
+// Why a stream refused its input.
+pub type StreamError = not_utf8 | too_much_undecided(max_held: Size)
+
+StreamError is Shown {
+  fn text(self) -> Text {
+    match self {
+      :not_utf8 => "the message isn't valid UTF-8"
+      :too_much_undecided(max_held) => {
+        "more than max_held ({max_held} bytes) of the message might still be part of a match"
+      }
+    }
+  }
+}
+
+// The state of one message that arrives in chunks: the end of it that can't be shown yet, because
+// it may turn out to be part of a banned or an allowed word.
+pub type Stream { pub readonly max_held: Size, held: List<u8> = [], released: Size = 0 }
+  claim @held.size <= @max_held
+
+pub fn Stream.new(max_held: Size = 1024) -> Stream {
+  claim result.max_held == max_held
+
+  Stream { max_held }
+}
+
+// Takes the message's next bytes, which may end in the middle of a character. Returns the text that
+// no later bytes could change. If it fails, drop the message.
+pub fn Stream.push(edit self, filter: Filter, chunk: [u8]) -> Masked fails StreamError {
+  claim @max_held == old @max_held
+  claim if fails { identical(self, old self) }
+
+  // What's held is just the end of the message, and the offset of its first byte is known.
+  claim if succeeds {
+    @released >= old @released and @held == (old @held + chunk)[@released - old @released..]
+  }
+
+  bytes = concat([@held, chunk])
+  text = bytes.trim_partial_char().utf8() else fail :not_utf8
+  var masked = Masked {}
+  settled = filter.mask_settled(text, @released, edit masked)
+  rest = bytes[settled..]
+  if rest.size > @max_held { fail :too_much_undecided(@max_held) }
+
+  @held = copy rest
+  @released += settled
+  masked
+}
+
+// Ends the message, and returns the rest of it.
+pub fn Stream.finish(take self, filter: Filter) -> Masked fails StreamError {
+  text = @held.utf8() else fail :not_utf8
+  var masked = Masked {}
+  filter.mask_last_piece(text, @released, edit masked)
+  masked
+}
+
+// Masks as much of the text as no later text could change, and returns how many bytes that is.
+// `offset` is where the text starts in its message.
+fn Filter.mask_settled(self, text: Str, offset: Size, edit out: Masked) -> Size {
+  var done = 0, size = piece_size
+  loop {
+    piece = text[done..].first_bytes(size)
+    symbols = @symbols.read(piece)
+    characters = Layout.of(piece)
+    cut = cutting.last_safe_cut(piece, symbols, characters, @banned, @allowed, @max_separators)
+    @mask_piece(piece[..cut.bytes], symbols[..cut.symbols], offset + done, edit out)
+    if done + piece.size == text.size { return done + cut.bytes }
+
+    // At least half of each piece is new, so even an endless match takes linear time.
+    done += cut.bytes
+    size = max(piece_size, 2 * (piece.size - cut.bytes))
+  }
+}
+
+fn Filter.mask_last_piece(self, text: Str, offset: Size, edit out: Masked) {
+  @mask_piece(text, @symbols.read(text), offset, edit out)
+}
+
+// Masks a part of a message that no match reaches out of. `symbols` is what `text` reads as.
+fn Filter.mask_piece(self, text: Str, symbols: [Symbol], offset: Size, edit out: Masked) {
+  reasons = @find_reasons(text, symbols)
+  add_masked(edit out.text, text, reasons, @mask_char)
+  for reason in take reasons {
+    out.reasons.push(Reason { ..reason, start: offset + reason.start, end: offset + reason.end })
+  }
+}
+
+// Returns the matches to hide, in order.
 fn Filter.find_reasons(self, text: Str, symbols: [Symbol]) -> List<Reason> {
   var reasons = List<Reason>()
   candidates = @banned.candidates(symbols, 0, @banned.size())

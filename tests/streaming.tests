@@ -1,0 +1,104 @@
+import random
+import wordmask { Filter, Masked, Reason, Rules, Stream }
+import ./plain
+import ./worlds
+
+fn chat_filter() -> Filter {
+  Filter.new(Rules { banned: ["hell", "дурак"], allowed: ["hello"] })
+}
+
+fn add(edit total: Masked, part: Masked) {
+  total.text.add(part.text)
+  total.reasons.extend(part.reasons)
+}
+
+fn streamed(filter: Filter, message: [u8], chunk_size: Int, max_held: Size = 1024) -> Masked {
+  var stream = Stream.new(max_held), total = Masked {}
+  for chunk in message.chunks(chunk_size) { add(edit total, stream.push(filter, chunk)) }
+  add(edit total, stream.finish(filter))
+  total
+}
+
+test "text comes out as soon as it's decided, with its reasons" {
+  filter = chat_filter()
+  var stream = Stream.new()
+  expect stream.push(filter, "oh he") == Masked { text: "oh " }
+  expect stream.push(filter, "ll") == Masked {}
+  expect stream.push(filter, "o, go to h.e") == Masked { text: "hello, go to " }
+  expect stream.push(filter, "lll!?")
+    == Masked { text: "******!", reasons: [Reason { entry: 0, word: "hell", start: 16, end: 22 }] }
+  expect stream.finish(filter) == Masked { text: "?" }
+}
+
+test "a chunk may end inside a character" {
+  expect streamed(chat_filter(), "ты дурак\u{301}!", each(1..6)).text == "ты *****!"
+}
+
+test "chunks never change the result" (seed: u64) {
+  var rng = random.new(seed)
+  rules = worlds.rules(edit rng, 3)
+  filter = Filter.new(rules)
+  message = worlds.message(edit rng, rules, 8)
+  expected = plain.mask(rules, message)
+  for size in [1, 2, 3, 7, 1000] { expect streamed(filter, message, size) == expected }
+}
+
+test "chunks never change the result for lists that fill several blocks" {
+  var rng = random.new(each(1, 2, 3))
+  rules = worlds.rules(edit rng, 250, min_size: 8)
+  filter = Filter.new(rules)
+  message = worlds.message(edit rng, rules, 20)
+  expect streamed(filter, message, 1) == plain.mask(rules, message)
+}
+
+test "a message of several pieces is masked as if it were one" {
+  var rng = random.new(each(0..8))
+  rules = worlds.rules(edit rng, 3, min_size: 3)
+  filter = Filter.new(rules)
+  message = worlds.message(edit rng, rules, 400)
+  expected = plain.mask(rules, message)
+  expect message.size > 2500 and filter.mask(message) == expected
+  expect streamed(filter, message, 1500) == expected
+}
+
+test "a word is found wherever a piece ends in it" {
+  before = "é".repeat(500) + " ".repeat(each(0..30))
+  expect chat_filter().mask("{before}hello h..e..l..ll.").text == "{before}hello ***********."
+}
+
+test "a whole message may be stretched without limit" {
+  message = "h{"eE".repeat(5000)}ll"
+  expect chat_filter().mask(message).text == "*".repeat(message.size)
+  expect chat_filter().mask("{message}o").text == "{message}o"
+}
+
+test "a long message needs little room, unless it stays undecided" {
+  filter = chat_filter()
+  message = each("hello hell ", "z", "h....", ".").repeat(500)
+  expect streamed(filter, message, 7, max_held: 8) == filter.mask(message)
+}
+
+test "a stream that would hold too much fails, and shows none of it" {
+  filter = chat_filter()
+  var stream = Stream.new(max_held: 8)
+  expect stream.push(filter, "a heeeeeee").text == "a "
+  expect stream.push(filter, "e") fails :too_much_undecided(8)
+  expect stream.push(filter, "ll ").text == "**********"
+}
+
+test "bytes that aren't UTF-8 are refused" {
+  filter = chat_filter()
+  var stream = Stream.new()
+  expect stream.push(filter, ['h', 0xff, 'e']) fails :not_utf8
+  expect stream.push(filter, ['h', 0xd1]) succeeds
+  expect stream.push(filter, "e") fails :not_utf8
+  expect stream.finish(filter) fails :not_utf8
+}
+
+test "messages that share a filter don't mix" {
+  filter = chat_filter()
+  var ann = Stream.new(), bo = Stream.new()
+  expect ann.push(filter, "he").text == "" and bo.push(filter, "ll").text == "l"
+  expect ann.push(filter, "ll").text == "" and bo.push(filter, "o").text == "l"
+  expect ann.finish(filter).text == "****" and bo.finish(filter).text == "o"
+}
