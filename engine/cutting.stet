@@ -26,14 +26,13 @@ pub fn last_safe_cut(
   var banned_scan = BackwardScan.new(banned, max_separators)
   var allowed_scan = BackwardScan.new(allowed.words, allowed_separators)
   for at in reverse 0..symbols.size {
-    banned_crosses = banned_scan.step(symbols[at..])
-    allowed_crosses = allowed_scan.step(symbols[at..])
+    is_at_cut = cut.symbols == at + 1
+    in_banned = banned_scan.step(symbols[at..], is_at_cut)
+    in_allowed = allowed_scan.step(symbols[at..], is_at_cut)
     start = characters.character(at).start
-    if banned_crosses or allowed_crosses or start >= cut.bytes {
+    if in_banned == :starts_here or in_allowed == :starts_here or start >= cut.bytes {
       cut = Cut { bytes: min(cut.bytes, start), symbols: at }
-      banned_scan.move_cut()
-      allowed_scan.move_cut()
-    } else if banned_scan.is_clear() and allowed_scan.is_clear() {
+    } else if in_banned == :no_more and in_allowed == :no_more {
       break
     }
   }

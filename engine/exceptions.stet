@@ -1,5 +1,5 @@
-// The allowed words, grouped by the banned word that each one contains. They're only looked for
-// after that banned word is found, so a long allowed list costs nothing on clean text.
+// The allowed words, grouped by the banned word that each one contains, so that a match is only
+// checked against the words that could excuse it.
 
 import ./alphabet { Alphabet, Symbol }
 import ./bank { Bank, Lookalike, Word }
