@@ -1,6 +1,6 @@
 import random
 import unicode
-import wordmask { Filter, Rules }
+import wordmask { Filter, Reason, Rules }
 import ./plain
 import ./worlds
 
@@ -61,4 +61,38 @@ test "any text keeps its characters, apart from the masked ones" (before: Text, 
   masked = filter.mask("{before}\n\u{e000}.\u{e001}\n{after}")
   expect masked.text == "{filter.mask(before).text}\n***\n{filter.mask(after).text}"
   if filter.mask(before).reasons.is_empty() { expect masked.text.starts_with(before) }
+}
+
+type Small = Int where 0 <= it <= 3
+
+// How one letter is typed: how many separators come first, and which of its forms follows.
+data Stroke { separators: Small, form: Small }
+
+test "any mix of disguises is hidden from end to end" (strokes: [List<Stroke>; 4]) {
+  filter = Filter.new(Rules {
+    banned: ["shit"],
+    allowed: ["shiitake"],
+    lookalikes: [('$', "s"), ('#', "h"), ('*', "ia"), ('7', "lt")],
+  })
+
+  forms = [
+    ["s", "S", "$", "ſ"],
+    ["h", "H", "#", "h\u{301}"],
+    ["i", "I", "*", "i"],
+    ["t", "T", "7", "t"],
+  ]
+  var typed = "s"
+  for letter, repeats in strokes {
+    for stroke in repeats {
+      // Repeats of the first and last letters are only masked where they touch the word.
+      if letter is 1 | 2 { typed.add(".-_"[..stroke.separators]) }
+      typed.add(forms[letter][stroke.form])
+    }
+
+    typed.add(forms[letter][0])
+  }
+
+  masked = filter.mask("oh {typed} no")
+  expect masked.text == "oh {"*".repeat(unicode.grapheme_count(typed))} no"
+  expect masked.reasons == [Reason { entry: 0, word: "shit", start: 3, end: 3 + typed.size }]
 }

@@ -1,4 +1,4 @@
-import wordmask { Filter, Reason, Rules }
+import wordmask { BadRule, Filter, Reason, Rules, StreamError }
 
 fn rules() -> Rules {
   Rules {
@@ -59,4 +59,23 @@ test "rules that couldn't work are refused" {
   expect Filter.new(Rules { banned: [], lookalikes: [('\u{ad}', "a")] }) fails :invisible_lookalike(
     '\u{ad}'
   )
+}
+
+test "a refusal says what to mend" {
+  expect "{BadRule.no_letters("")}" == `the entry "" has no letters`
+  expect "{BadRule.too_long("x")}" == `the entry "x" has more than 64 letters`
+  expect "{BadRule.invisible_lookalike('\u{ad}')}".starts_with("U+00ad can't be a lookalike")
+  expect "{StreamError.not_utf8}" == "the message isn't valid UTF-8"
+  expect "{StreamError.too_much_undecided(8)}".starts_with("more than max_held (8 bytes)")
+}
+
+// Each of these would run out of time if a match were traced back, or extended, from every symbol.
+test "long runs of matches take linear time" {
+  n = 100_000
+  filter = Filter.new(Rules { banned: ["hell", "aa", "🇦🇧", "🖕"], lookalikes: [('.', "l")] })
+  expect filter.mask("he" + "l".repeat(n)).text == "*".repeat(n + 2)
+  expect filter.mask("he" + ".".repeat(n)).text == "*".repeat(n + 2)
+  expect filter.mask("a".repeat(n)).text == "*".repeat(n)
+  expect filter.mask("🇦🇧".repeat(n)).text == "*".repeat(n)
+  expect filter.mask("🖕\u{200d}".repeat(n)).text == "*"
 }
