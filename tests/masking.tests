@@ -28,6 +28,7 @@ test shown {
 test "a mask covers whole characters" {
   expect shown("é he\u{301}ll\u{301}\u{302} é") == "é **** é"
   expect shown("a🖕🏽b") == "a*b"
+  expect Filter.new(Rules { banned: ["a\r"] }).mask("a\r\nb").text == "**b"
   expect shown("\u{200b}he\u{200b}ll\u{200b}\r\n") == "\u{200b}*****\u{200b}\r\n"
 }
 
