@@ -23,3 +23,21 @@
 5. How a message is cut into chunks never changes what's shown, and no part of a banned word is
    shown early.
 6. However long a message is, the filter keeps only a small, fixed amount of it.
+
+## Other rules
+- A doubled letter in an entry has to be typed at least twice, so `as` doesn't match `ass`.
+- Repeats of a word's first and last letters are masked only where they touch it: `shit-talk`
+  becomes `****-talk`. Whether a match is inside an allowed word is judged without those repeats.
+- An allowed word counts wherever it appears, so `class` also covers `subclasses`, and `bass` covers
+  `dumbass` unless that's banned as well.
+- A word that's on both lists is allowed, unless it's typed with separators.
+- A character is what a person sees as one, such as an emoji with its skin tone. Each gets one mask
+  character, and so does each separator or free-standing invisible character inside a match.
+- Overlapping matches of one entry make one reason. Those of different entries each have their own.
+- Lookalikes don't chain: if `1` stands for `l`, and `l` for `i`, `1` isn't an `i` unless it's listed.
+- Text isn't normalized. A precomposed `é` or a full-width `ｅ` is an `e` only if the lookalikes say
+  so. Vowel marks that belong to one script, as in Hindi or Thai, count as letters.
+- An invisible character or a combining accent is refused as a lookalike, since it's never read.
+- A stream always holds back the last character, since an accent may follow.
+- `max_held` applies at the end of each chunk, so a long stretch that's settled within one chunk
+  passes. Chunks can decide whether a stream fails, but never what it shows.
