@@ -78,6 +78,36 @@ fn time_chat(banned_count: Int) {
   time("with accents", accented, text => filter.mask(text).reasons.size)
   time("16-byte chunks", messages, text => stream_reasons(filter, text, 16))
   time("as one message", [messages.join("")], text => filter.mask(text).reasons.size)
+  tiny = messages.map(message => "{message[..2]}")
+  time("two letters", tiny, text => filter.mask(text).reasons.size)
+  time("1-byte chunks", messages[..10_000], text => stream_reasons(filter, text, 1))
+}
+
+// Rules and messages that are unlike English chat.
+fn time_unusual() {
+  var rng = random.new(1)
+  lists = rules(edit rng, 500)
+  messages = chat(edit rng, lists.banned)[..20_000].list()
+  time_both("spaces as separators", Rules { ..lists, separators: ". " }, messages)
+
+  wild = Rules { ..lists, lookalikes: [('*', "abcdefghijklmnopqrstuvwxyz")] }
+  time_both("a wildcard for each e", wild, messages.map(message => message.replace("e", "*")))
+
+  chinese = Rules { banned: lists.banned.map(to_chinese), allowed: lists.allowed.map(to_chinese) }
+  time_both("Chinese", chinese, messages.map(to_chinese))
+}
+
+// Gives each pair of bytes in a row a character of its own, which makes several hundred.
+fn to_chinese(text: Text) -> Text {
+  codes = List.filled_by(text.size, i => 0x4e00 + 128 * Int(text.get(i - 1) else ' ') + text[i])
+  Text.from_chars(codes.filter_map(code => Char.of(u32(code))))
+}
+
+fn time_both(name: Str, lists: Rules, messages: [Text]) {
+  Console.print(name)
+  filter = Filter.new(lists)
+  time("whole messages", messages, text => filter.mask(text).reasons.size)
+  time("16-byte chunks", messages, text => stream_reasons(filter, text, 16))
 }
 
 fn time_attacks() {
@@ -108,5 +138,6 @@ fn time_attacks() {
 
 fn main() {
   for banned_count in [100, 500, 5000] { time_chat(banned_count) }
+  time_unusual()
   time_attacks()
 }
