@@ -14,6 +14,16 @@ test "the filter agrees with the plain version" (seed: u64) {
   }
 }
 
+test "they agree on alphabets and words of many sizes" (seed: u64) {
+  var rng = random.new(seed)
+  rules = worlds.varied_rules(edit rng)
+  filter = Filter.new(rules)
+  for parts in 1..=3 {
+    message = worlds.message(edit rng, rules, parts)
+    expect filter.mask(message) == plain.mask(rules, message)
+  }
+}
+
 test "they agree on lists that fill several blocks" {
   var rng = random.new(each(1, 2, 3))
   rules = worlds.rules(edit rng, 250, min_size: 8)

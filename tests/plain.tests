@@ -62,13 +62,17 @@ fn is_inside(inner: Match, outer: Match) -> Bool {
   outer.first <= inner.first and inner.last <= outer.last
 }
 
+fn contains(rules: Rules, allowed: [Unit], banned: [Unit]) -> Bool {
+  not all_matches(rules, banned, allowed, rules.max_separators).is_empty()
+}
+
 fn hidden_matches(rules: Rules, word: [Unit], text: [Unit]) -> List<Match> {
   matches = all_matches(rules, word, text, rules.max_separators)
   if matches.is_empty() { return [] }
 
   covers = rules.allowed
     .map(entry => units_of(entry))
-    .filter(allowed => not all_matches(rules, word, allowed, rules.max_separators).is_empty())
+    .filter(allowed => contains(rules, allowed, word))
     .flat_map(allowed => all_matches(rules, allowed, text, 0))
 
   var hidden = List<Match>()
@@ -112,4 +116,47 @@ pub fn mask(rules: Rules, message: Str) -> Masked {
   }
 
   masked
+}
+
+// The bytes of each match of a word, and of each that later text could complete or lengthen. Those
+// are given an end that's past the text.
+fn claimed_bytes(
+  rules: Rules,
+  word: [Unit],
+  text: [Unit],
+  max_separators: Int,
+) -> List<(Int, Int)> {
+  var ranges = List<(Int, Int)>()
+  for size in 1..=word.size {
+    for found in all_matches(rules, word[..size], text, max_separators) {
+      after = text[found.last + 1..]
+      if after.size <= max_separators and after.all(unit => has_char(rules.separators, unit.char)) {
+        ranges.push((text[found.first].start, Int.max_value()))
+      } else if size == word.size {
+        ranges.push((text[found.first].start, text[found.last].end))
+      }
+    }
+  }
+
+  ranges
+}
+
+// How many bytes a stream has released, once it has been given this much of a message.
+pub fn released(rules: Rules, beginning: Str) -> Int {
+  text = units_of(beginning)
+  banned = rules.banned.map(entry => units_of(entry))
+  var ranges = banned.flat_map(word => claimed_bytes(rules, word, text, rules.max_separators))
+  for allowed in rules.allowed.map(entry => units_of(entry)) {
+    if banned.any(word => contains(rules, allowed, word)) {
+      ranges.append(claimed_bytes(rules, allowed, text, 0))
+    }
+  }
+
+  var cut = 0, at = 0
+  for whole in unicode.graphemes(beginning) {
+    if not ranges.any(((start, end)) => start < at < end) { cut = at }
+    at += whole.size
+  }
+
+  cut
 }

@@ -43,6 +43,39 @@ test "chunks never change the result" (seed: u64) {
   for size in [1, 2, 3, 7, 1000] { expect streamed(filter, message, size) == expected }
 }
 
+// Checks that a stream releases exactly the text that the plain version says is decided.
+fn expect_released(rules: Rules, filter: Filter, beginning: Str) {
+  decided = beginning[..plain.released(rules, beginning)]
+  var stream = Stream.new(max_held: beginning.size)
+  expect stream.push(filter, beginning) == filter.mask(decided)
+}
+
+test "a stream holds back just what the plain version does" (seed: u64) {
+  var rng = random.new(seed)
+  rules = worlds.varied_rules(edit rng)
+  filter = Filter.new(rules)
+  message = worlds.message(edit rng, rules, 3)
+  for _ in 0..4 {
+    expect_released(rules, filter, message.first_bytes(rng.below(message.size + 1)))
+  }
+}
+
+test "it does so for every short message over four characters" {
+  rules = Rules {
+    banned: ["ab", "bba"],
+    allowed: ["aab!", "bbab"],
+    lookalikes: [('!', "b")],
+    separators: ".!",
+    max_separators: each(0, 1, 3),
+  }
+
+  filter = Filter.new(rules)
+  for code in 0..1 << 10 {
+    message = Text.from_chars(List.filled_by(5, i => ['a', 'b', '.', '!'][(code >> (2 * i)) & 3]))
+    expect_released(rules, filter, message)
+  }
+}
+
 test "chunks never change the result for lists that fill several blocks" {
   var rng = random.new(each(1, 2, 3))
   rules = worlds.rules(edit rng, 250, min_size: 8)

@@ -26,31 +26,46 @@ const noise: List<Text> = [
 
 fn pick(edit rng: Rng, choices: [Text]) -> Text { choices[rng.below(choices.size)] }
 
-fn word(edit rng: Rng, size: Int) -> Text {
+fn word(edit rng: Rng, alphabet: [Text], size: Int) -> Text {
   var text = ""
-  for _ in 0..size { text.add(pick(edit rng, letters)) }
+  for _ in 0..size { text.add(pick(edit rng, alphabet)) }
   text
 }
 
 // Rules with this many banned words, each of at least `min_size` letters.
-pub fn rules(edit rng: Rng, count: Int, min_size: Int = 1) -> Rules {
+pub fn rules(edit rng: Rng, count: Int, min_size: Int = 1, alphabet: [Text] = letters) -> Rules {
   var made = Rules { banned: [], separators: pick(edit rng, [".!", ".!", ".! ", ""]) }
   made.max_separators = rng.below(4)
   for _ in 0..count {
     size = min_size + rng.below(4)
-    banned = word(edit rng, size)
+    banned = word(edit rng, alphabet, size)
     made.banned.push(banned)
     for _ in 0..rng.below(3) {
       (before, after) = (rng.below(3), rng.below(3))
-      made.allowed.push(word(edit rng, before) + banned + word(edit rng, after))
+      made.allowed.push(word(edit rng, alphabet, before) + banned + word(edit rng, alphabet, after))
     }
   }
 
   for symbol in ['1', '!', '.', 'b'] {
     size = rng.below(3)
-    made.lookalikes.push((symbol, word(edit rng, size)))
+    made.lookalikes.push((symbol, word(edit rng, alphabet, size)))
   }
 
+  made
+}
+
+// Rules over an alphabet of any kind, from two ASCII letters to some that a filter has to share its
+// tables among. An allowed word may hold its banned one in disguise.
+pub fn varied_rules(edit rng: Rng) -> Rules {
+  alphabets = [
+    "ab", "abc1.!", "abcdefgh", "aabcя🖕🇦🇧 \r", "abcdefghijklmnopqrstuvwxyzабвгдежзиклмн",
+  ]
+  alphabet = alphabets[rng.below(alphabets.size)].char_list().map(char => "{char}")
+  (count, min_size) = (1 + rng.below(min(alphabet.size, 16)), 1 + rng.below(5))
+  var made = rules(edit rng, count, min_size, alphabet)
+  made.allowed.push(message(edit rng, made, 1).first_chars(20) + "a")
+  made.lookalikes.push(('я', word(edit rng, alphabet, 1)))
+  made.allowed.push(alphabet.join(""))
   made
 }
 
@@ -75,6 +90,11 @@ pub fn message(edit rng: Rng, rules: Rules, parts: Int) -> Text {
           text.push_char(char)
           for _ in 0..rng.below(6) { text.add(pick(edit rng, [".", "!"])) }
         }
+        4 => {
+          (symbol, stands_for) = rules.lookalikes[rng.below(rules.lookalikes.size)]
+          text.push_char(if stands_for.contains("{char}") { symbol } else { char })
+        }
+        5 if rng.below(4) == 0 => text.add("{char}".repeat(3 + rng.below(10)))
         else => text.push_char(char)
       }
     }
