@@ -5,7 +5,7 @@ pub module
 
 import unicode
 import ./engine/alphabet { Alphabet, Symbol }
-import ./engine/bank { Bank, Lookalike, Word }
+import ./engine/bank { Bank, Word }
 import ./engine/cutting
 import ./engine/exceptions { Exceptions }
 import ./engine/layout { Layout }
@@ -66,13 +66,15 @@ pub type Filter {
 }
 
 pub fn Filter.new(rules: Rules) -> Filter fails BadRule {
-  var letters = rules.banned.join("") + rules.allowed.join("")
-  for (symbol, stands_for) in rules.lookalikes { letters.add("{symbol}{stands_for}") }
-  symbols = Alphabet.new(rules.separators, letters)
-  lookalikes = read_lookalikes(symbols, rules.lookalikes)
-  banned = Bank.new(read_words(symbols, rules.banned), symbols, lookalikes)
-  allowed_words = read_words(symbols, rules.allowed)
-  allowed = Exceptions.new(allowed_words, banned, rules.max_separators, symbols, lookalikes)
+  for (symbol, _) in rules.lookalikes {
+    if alphabet.is_skipped(symbol) { fail :invisible_lookalike(symbol) }
+  }
+
+  spelled = rules.banned.join("") + rules.allowed.join("")
+  symbols = Alphabet.new(rules.separators, spelled, rules.lookalikes)
+  banned = Bank.new(read_words(symbols, rules.banned), symbols)
+  _ = read_words(symbols, rules.allowed)
+  allowed = Exceptions.new(rules.allowed, banned, rules.max_separators, symbols)
 
   Filter {
     entries: rules.banned,
@@ -87,23 +89,13 @@ pub fn Filter.new(rules: Rules) -> Filter fails BadRule {
 fn read_words(symbols: Alphabet, entries: [Text]) -> List<Word> fails BadRule {
   var words = List<Word>()
   for entry in entries {
-    word = symbols.read(entry)
+    word = symbols.spell(entry)
     if word.is_empty() { fail :no_letters(entry) }
     if word.size > bank.max_letters { fail :too_long(entry) }
     words.push(word)
   }
 
   words
-}
-
-fn read_lookalikes(symbols: Alphabet, pairs: [(Char, Text)]) -> List<Lookalike> fails BadRule {
-  var lookalikes = List<Lookalike>()
-  for (char, stands_for) in pairs {
-    symbol = symbols.symbol(char) else fail :invisible_lookalike(char)
-    for letter in symbols.read(stands_for) { lookalikes.push(Lookalike { symbol, letter }) }
-  }
-
-  lookalikes
 }
 
 // Masks a whole message.

@@ -1,5 +1,5 @@
-// Turns text into symbols: small numbers that index the matcher's tables. Each character that the
-// rules mention has a symbol, which its other cases share, and one more stands for all the rest.
+// Turns text into symbols: small numbers that index the matcher's tables. Characters that the rules
+// treat alike share a symbol, as `a`, `A` and `@` may, which keeps those tables small.
 
 import unicode
 
@@ -7,59 +7,135 @@ import unicode
 // and Arabic.
 const direct_limit = 0x800
 
-// What that array has for a character that's skipped. Unicode has too few characters to reach it.
+// The symbol of every character that's neither a separator nor stands for a letter.
+pub const other: Symbol = 0
+
+// What's found for a character that's skipped. Unicode has too few characters to reach it.
 const skipped: Symbol = 0xffff_ffff
 
 pub type Symbol = u32
 
-// The separators have the lowest symbols, so one comparison tells them from the others.
+// One of the characters that entries are spelled with, whatever its case.
+pub type Letter = u32
+
+// After `other` come the separators, then the symbols that stand for several letters, and then the
+// plain ones, which stand for just one. So a comparison tells them apart.
 pub type Alphabet {
-  pub readonly separator_count: Size,
+  pub readonly size: Size,
+  pub readonly last_separator: Symbol,
+  first_plain: Symbol,
+
+  // For each letter, the symbols that stand for it.
+  pub readonly stand_ins: List<List<Symbol>>,
+  letters: Map<Char, Letter>,
   by_folded_char: Map<Char, Symbol>,
   direct: List<Symbol>,
 }
 
-pub fn Alphabet.new(separators: Str, letters: Str) -> Alphabet {
+// All that the rules say about a character.
+data Role { is_separator: Bool = false, letters: List<Letter> = [] }
+
+fn Role.is_plain(self) -> Bool { not @is_separator and @letters.size == 1 }
+
+// `spelled` has the text of all the entries.
+pub fn Alphabet.new(separators: Str, spelled: Str, lookalikes: [(Char, Text)]) -> Alphabet {
+  letters = number_letters(spelled)
+  roles = find_roles(separators, letters, lookalikes)
+  var ordered = roles.values()
+  ordered.sort_by(role => (not role.is_separator, role.is_plain()))
+
+  var symbols = Map.of_pairs([(Role {}, other)])
+  var stand_ins = List.filled(letters.size, List<Symbol>())
+  for role in ordered {
+    if symbols.has(role) { continue }
+    symbol = u32(symbols.size)
+    symbols[role] = symbol
+    for letter in role.letters { stand_ins[letter].push(symbol) }
+  }
+
   var by_folded_char = Map<Char, Symbol>()
-  add_symbols(edit by_folded_char, separators)
-  separator_count = by_folded_char.size
-  add_symbols(edit by_folded_char, letters)
+  for char, role in roles {
+    by_folded_char[char] = symbols.get(role) else panic("every role was given a symbol")
+  }
 
   direct = List.filled_by(direct_limit, code => {
-    char = Char.of(u32(code)) else panic("the surrogates are above the direct limit")
-    look_up(by_folded_char, char) else skipped
+    look_up(by_folded_char, Char.of(u32(code)) else panic("the surrogates are above the limit"))
   })
 
-  Alphabet { separator_count, by_folded_char, direct }
-}
-
-fn add_symbols(edit by_folded_char: Map<Char, Symbol>, text: Str) {
-  for char in text.chars {
-    if is_skipped(char) { continue }
-    folded = unicode.fold_char(char)
-    if not by_folded_char.has(folded) { by_folded_char[folded] = u32(by_folded_char.size) }
+  Alphabet {
+    size: symbols.size,
+    last_separator: u32(symbols.count((role, _) => role.is_separator)),
+    first_plain: u32(symbols.count((role, _) => not role.is_plain())),
+    stand_ins,
+    letters,
+    by_folded_char,
+    direct,
   }
 }
 
-fn look_up(by_folded_char: Map<Char, Symbol>, char: Char) -> Symbol? {
-  if is_skipped(char) { return none }
-  by_folded_char.get(unicode.fold_char(char)) else u32(by_folded_char.size)
+// Numbers the letters, from the commonest to the rarest.
+fn number_letters(spelled: Str) -> Map<Char, Letter> {
+  var counts = Map<Char, Int>()
+  for char in folded_chars(spelled) { counts.increment(char) }
+  var letters = Map<Char, Letter>()
+  for entry in counts.entry_list().sorted_by(entry => -entry.value) {
+    letters[entry.key] = u32(letters.size)
+  }
+
+  letters
+}
+
+fn find_roles(
+  separators: Str,
+  letters: Map<Char, Letter>,
+  lookalikes: [(Char, Text)],
+) -> Map<Char, Role> {
+  var roles = Map<Char, Role>()
+  for char, letter in letters { roles[char] = Role { letters: [letter] } }
+  for char in folded_chars(separators) { roles.get_or_insert(char, Role {}).is_separator = true }
+  for (char, stands_for) in lookalikes {
+    edit role = roles.get_or_insert(unicode.fold_char(char), Role {})
+    role.letters.append(folded_chars(stands_for).filter_map(letter => letters.get(letter)))
+    role.letters.sort()
+    role.letters.dedup()
+  }
+
+  roles
+}
+
+fn folded_chars(text: Str) -> List<Char> {
+  var chars = List<Char>()
+  for char in text.chars {
+    if not is_skipped(char) { chars.push(unicode.fold_char(char)) }
+  }
+
+  chars
+}
+
+fn look_up(by_folded_char: Map<Char, Symbol>, char: Char) -> Symbol {
+  if is_skipped(char) { skipped } else { by_folded_char.get(unicode.fold_char(char)) else other }
 }
 
 // Whether matching looks straight past a character, because it's invisible or only decorates the
 // one before it. The marks of one script, such as Hindi's vowels, spell words, so they aren't.
 pub fn is_skipped(char: Char) -> Bool {
-  unicode.is_default_ignorable(char) or unicode.script(char) == :inherited
+  Int(char) >= 0x80 and (unicode.is_default_ignorable(char) or unicode.script(char) == :inherited)
 }
 
-// The number of symbols, including the one for characters that the rules don't mention.
-pub fn Alphabet.size(self) -> Size { @by_folded_char.size + 1 }
+pub inline fn Alphabet.is_separator(self, symbol: Symbol) -> Bool {
+  (symbol != other) & (symbol <= @last_separator)
+}
 
-// Returns none for a character that's skipped.
-pub inline fn Alphabet.symbol(self, char: Char) -> Symbol? {
-  if Int(char) >= direct_limit { return look_up(@by_folded_char, char) }
-  symbol = @direct[Int(char)]
-  if symbol == skipped { none } else { symbol }
+// Whether a symbol can only be read as one letter.
+pub inline fn Alphabet.is_plain(self, symbol: Symbol) -> Bool { symbol >= @first_plain }
+
+// The letters of one of the entries that the alphabet was made from.
+pub fn Alphabet.spell(self, entry: Str) -> List<Letter> {
+  folded_chars(entry).map(char => @letters.get(char) else panic("the entry was in `spelled`"))
+}
+
+inline fn Alphabet.symbol(self, char: Char) -> Symbol {
+  if Int(char) < direct_limit { @direct[Int(char)] } else { look_up(@by_folded_char, char) }
 }
 
 // Returns a symbol for each character that isn't skipped.
@@ -72,7 +148,8 @@ pub fn Alphabet.read(self, text: Str) -> List<Symbol> {
   var symbols = List<Symbol>()
   symbols.reserve(text.size)
   for char in text.chars {
-    if @symbol(char) is some(symbol) { symbols.push(symbol) }
+    symbol = @symbol(char)
+    if symbol != skipped { symbols.push(symbol) }
   }
 
   symbols

@@ -1,23 +1,33 @@
-test "separators come first, and characters that aren't mentioned come last" {
-  alphabet = Alphabet.new(".-.", "ab-a")
-  expect alphabet.separator_count == 2 and alphabet.size() == 5
-  expect alphabet.read(".-abz?") == [0, 1, 2, 3, 4, 4]
+test "separators come before the symbols for several letters, and plain ones come last" {
+  alphabet = Alphabet.new(".-.", "ab-b", [('1', "ab")])
+  expect alphabet.read("?-.1ba") == [other, 1, 2, 3, 4, 5] and alphabet.size == 6
+  expect alphabet.read("?-.1ba").map(symbol => alphabet.is_separator(symbol))
+    == [false, true, true, false, false, false]
+  expect alphabet.read("?-.1ba").map(symbol => alphabet.is_plain(symbol))
+    == [false, false, false, false, true, true]
+}
+
+test "characters that the rules treat alike share a symbol" {
+  alphabet =
+    Alphabet.new(".-", "ab", [('@', "az"), ('1', "ab"), ('!', "b"), ('!', "a"), ('2', "z")])
+  expect alphabet.read(".-1!a@2") == [1, 1, 2, 2, 3, 3, other]
+  expect alphabet.spell("Ab").map(letter => alphabet.stand_ins[letter]) == [[2, 3], [2, 4]]
 }
 
 test "every case of a letter has the same symbol" {
-  alphabet = Alphabet.new("", "KяＡ")
-  expect alphabet.read("kK\u{212a}Яяａ") == [0, 0, 0, 1, 1, 2]
+  alphabet = Alphabet.new("", "KяＡ", [])
+  expect alphabet.read("kK\u{212a}Яяａ") == [1, 1, 1, 2, 2, 3]
 }
 
 test "invisible characters and accents are skipped, but a script's own vowel marks aren't" {
-  alphabet = Alphabet.new("", "a")
-  expect alphabet.read("a\u{ad}\u{200b}\u{301}\u{fe0f}a") == [0, 0]
-  expect alphabet.read("का") == [1, 1]
+  alphabet = Alphabet.new("", "a", [])
+  expect alphabet.read("a\u{ad}\u{200b}\u{301}\u{fe0f}a") == [1, 1]
+  expect alphabet.read("का") == [other, other]
 }
 
 test "the arrays agree with a plain lookup" (separators: Text, letters: Text, text: Text) {
-  alphabet = Alphabet.new(separators, letters)
+  alphabet = Alphabet.new(separators, letters, [])
   message = text + letters + separators
-  expect alphabet.read(message)
-    == message.char_list().filter_map(char => look_up(alphabet.by_folded_char, char))
+  looked_up = message.char_list().map(char => look_up(alphabet.by_folded_char, char))
+  expect alphabet.read(message) == looked_up.filter(symbol => symbol != skipped)
 }

@@ -29,7 +29,7 @@ pub fn BackwardScan.new(bank: Bank, max_separators: Size) -> BackwardScan {
 pub fn BackwardScan.step(edit self, rest: [Symbol], is_at_cut: Bool) -> Crossing {
   symbol = rest[0]
   crossing = step_back(@bank, symbol, is_at_cut, edit @blocks)
-  @separator_run = if symbol < @bank.separator_count { @separator_run + 1 } else { 0 }
+  @separator_run = if 0 < symbol <= @bank.last_separator { @separator_run + 1 } else { 0 }
   if @separator_run > @max_separators { @keep_only(rest[..=@max_separators]) }
   crossing
 }
@@ -58,7 +58,7 @@ simd fn step_back(
   is_at_cut: Bool,
   edit blocks: [BackwardBlock],
 ) -> Crossing {
-  kept = if symbol < bank.separator_count { u64.max_value() } else { 0 }
+  kept = if 0 < symbol <= bank.last_separator { u64.max_value() } else { 0 }
   joining = if is_at_cut { u64.max_value() } else { 0 }
   var started: Block = [0; block_lanes], alive: Block = [0; block_lanes]
   for index, edit block in blocks {

@@ -7,7 +7,7 @@
 
 part backward
 
-import ./alphabet { Alphabet, Symbol }
+import ./alphabet { Alphabet, Letter, Symbol }
 
 // A word has to fit in one lane.
 pub const max_letters = 64
@@ -15,8 +15,7 @@ pub const max_letters = 64
 // This many lanes, with their first bits and what they've seen, fill 12 of AVX2's 16 registers.
 const block_lanes = 16
 
-pub type Word = List<Symbol> where 1 <= it.size <= max_letters
-pub data Lookalike { symbol: Symbol, letter: Symbol }
+pub type Word = List<Letter> where 1 <= it.size <= max_letters
 
 type Block = [u64; block_lanes]
 type Bit = Int where 0 <= it < max_letters
@@ -26,7 +25,7 @@ type Slot { lane: Size, first: Bit, last: Bit }
 
 pub type Bank {
   symbol_count: Size,
-  separator_count: Size,
+  last_separator: Symbol,
   slots: List<Slot>,
   first_word_in_lane: List<Size>,
   first_bits: List<Block>,
@@ -36,14 +35,14 @@ pub type Bank {
   letter_bits: List<Block>,
 }
 
-pub fn Bank.new(words: [Word], alphabet: Alphabet, lookalikes: [Lookalike]) -> Bank {
+pub fn Bank.new(words: [Word], alphabet: Alphabet) -> Bank {
   slots = pack(words)
   lane_count = if slots.last() is some(slot) { slot.lane + 1 } else { 0 }
   block_count = lane_count.ceil_div(block_lanes)
   empty: Block = [0; block_lanes]
   var bank = Bank {
-    symbol_count: alphabet.size(),
-    separator_count: alphabet.separator_count,
+    symbol_count: alphabet.size,
+    last_separator: alphabet.last_separator,
     slots,
     first_word_in_lane: List.filled_by(
       lane_count,
@@ -51,13 +50,10 @@ pub fn Bank.new(words: [Word], alphabet: Alphabet, lookalikes: [Lookalike]) -> B
     ),
     first_bits: List.filled(block_count, empty),
     last_bits: List.filled(block_count, empty),
-    letter_bits: List.filled(block_count * alphabet.size(), empty),
+    letter_bits: List.filled(block_count * alphabet.size, empty),
   }
 
-  // For each letter, the symbols that stand for it, starting with itself.
-  var stand_ins = List.filled_by(alphabet.size(), letter => List.filled(1, u32(letter)))
-  for lookalike in lookalikes { stand_ins[lookalike.letter].push(lookalike.symbol) }
-  for index, word in words { bank.set_bits(word, slots[index], stand_ins) }
+  for index, word in words { bank.set_bits(word, slots[index], alphabet.stand_ins) }
   bank
 }
 
@@ -73,7 +69,7 @@ fn pack(words: [Word]) -> List<Slot> {
   slots
 }
 
-fn Bank.set_bits(edit self, word: [Symbol], slot: Slot, stand_ins: [List<Symbol>]) {
+fn Bank.set_bits(edit self, word: [Letter], slot: Slot, stand_ins: [List<Symbol>]) {
   (block, lane) = (slot.lane / block_lanes, slot.lane % block_lanes)
   @first_bits[block][lane] |= u64(1) << slot.first
   @last_bits[block][lane] |= u64(1) << slot.last
@@ -98,7 +94,7 @@ pub fn Bank.candidates(self, text: [Symbol], from: Size, to: Size) -> List<Size>
   if from >= to { return words }
 
   for block in @slots[from].lane / block_lanes..=@slots[to - 1].lane / block_lanes {
-    seen = scan_block(text, @rows(block), @first_bits[block], @separator_count)
+    seen = scan_block(text, @rows(block), @first_bits[block], @last_separator)
     for lane, last_bits in @last_bits[block] {
       var ended = seen[lane] & last_bits
       while ended != 0 {
@@ -119,12 +115,12 @@ simd fn scan_block(
   text: [Symbol],
   rows: [Block],
   first_bits: Block,
-  separator_count: Size,
+  last_separator: Symbol,
 ) -> Block {
   var live: Block = [0; block_lanes], seen: Block = [0; block_lanes]
   for symbol in text {
     row = rows[symbol]
-    if symbol < separator_count {
+    if 0 < symbol <= last_separator {
       for k in 0..block_lanes { live[k] |= advance(live[k], first_bits[k], row[k]) }
     } else {
       for k in 0..block_lanes { live[k] = advance(live[k], first_bits[k], row[k]) }
@@ -143,7 +139,7 @@ pub inline fn advance(live: u64, first_bits: u64, letter_bits: u64) -> u64 {
 }
 
 // One word of a bank, with its letters moved down to bit 0.
-pub type Pattern { rows: [Block], lane: Size, first: Bit, last: Bit, separator_count: Size }
+pub type Pattern { rows: [Block], lane: Size, first: Bit, last: Bit, last_separator: Symbol }
 
 pub fn Bank.pattern(self, word: Size) -> Pattern {
   slot = @slots[word]
@@ -152,7 +148,7 @@ pub fn Bank.pattern(self, word: Size) -> Pattern {
     lane: slot.lane % block_lanes,
     first: slot.first,
     last: slot.last,
-    separator_count: @separator_count,
+    last_separator: @last_separator,
   }
 }
 
@@ -164,4 +160,4 @@ pub inline fn Pattern.letters(self, symbol: Symbol) -> u64 {
   (@rows[symbol][@lane] <<% (63 - @last)) >> (63 - @last + @first)
 }
 
-pub fn Pattern.is_separator(self, symbol: Symbol) -> Bool { symbol < @separator_count }
+pub fn Pattern.is_separator(self, symbol: Symbol) -> Bool { 0 < symbol <= @last_separator }

@@ -1,11 +1,9 @@
-import ./bank { Word }
 import ./samples { sample }
 
 // What comes after the last safe cut, with at most two separators in a row.
 fn unsettled(text: Str) -> Text {
   (banned, symbols) = sample(["hell", "low", "ell", "bit"])
-  innocent: List<Word> = [symbols.read("shells")]
-  allowed = Exceptions.new(innocent, banned, 2, symbols, [])
+  allowed = Exceptions.new(["shells"], banned, 2, symbols)
   cut = last_safe_cut(text, symbols.read(text), Layout.of(text), banned, allowed, 2)
   expect cut.symbols == symbols.read(text[..cut.bytes]).size
   "{text[cut.bytes..]}"

@@ -2,7 +2,7 @@
 // checked against the words that could excuse it.
 
 import ./alphabet { Alphabet, Symbol }
-import ./bank { Bank, Lookalike, Word }
+import ./bank { Bank, Word }
 import ./locate { Span }
 
 // Separators never come between an allowed word's letters, or "bass" would excuse "dumb-ass".
@@ -14,17 +14,17 @@ pub type Exceptions { pub readonly words: Bank, group_starts: List<Size> }
 // An allowed word only excuses the banned words that are found in its own spelling. Otherwise
 // "bob", when stretched, would excuse "boob".
 pub fn Exceptions.new(
-  allowed: [Word],
+  allowed: [Text],
   banned: Bank,
   max_separators: Size,
   symbols: Alphabet,
-  lookalikes: [Lookalike],
 ) -> Exceptions {
   var groups = List.filled(banned.size(), List<Word>())
-  for word in allowed {
+  for spelling in allowed {
+    word = symbols.read(spelling)
     for entry in banned.candidates(word, 0, banned.size()) {
       matches = locate.shortest_matches(banned.pattern(entry), word, max_separators)
-      if not matches.is_empty() { groups[entry].push(word) }
+      if not matches.is_empty() { groups[entry].push(symbols.spell(spelling)) }
     }
   }
 
@@ -34,7 +34,7 @@ pub fn Exceptions.new(
     group_starts.push(words.size)
   }
 
-  Exceptions { words: Bank.new(words, symbols, lookalikes), group_starts }
+  Exceptions { words: Bank.new(words, symbols), group_starts }
 }
 
 // Returns those of a banned word's ordered matches that aren't wholly inside one allowed word.
