@@ -6,10 +6,12 @@ pub module
 import unicode
 import ./engine/alphabet { Alphabet, Symbol }
 import ./engine/bank { Bank, Word }
+import ./engine/classes { Classes }
 import ./engine/cutting
 import ./engine/exceptions { Exceptions }
 import ./engine/layout { Layout }
 import ./engine/locate
+import ./engine/sieve { Sieve }
 
 // A long text is masked about this many bytes at a time, so that a word that's found in it is only
 // located in a small part.
@@ -61,6 +63,8 @@ pub type Filter {
   max_separators: Size,
   mask_char: Char,
   symbols: Alphabet,
+  classes: Classes,
+  sieve: Sieve,
   banned: Bank,
   allowed: Exceptions,
 }
@@ -72,7 +76,12 @@ pub fn Filter.new(rules: Rules) -> Filter fails BadRule {
 
   spelled = rules.banned.join("") + rules.allowed.join("")
   symbols = Alphabet.new(rules.separators, spelled, rules.lookalikes)
-  banned = Bank.new(read_words(symbols, rules.banned), symbols)
+  words = read_words(symbols, rules.banned)
+  classes = Classes.new(symbols)
+  var sieve = Sieve.new(symbols, classes)
+  gap = if rules.max_separators > 0 { classes.separators } else { 0 }
+  for word in words { sieve.add(classes.spell(word), gap) }
+  banned = Bank.new(words, symbols)
   _ = read_words(symbols, rules.allowed)
   allowed = Exceptions.new(rules.allowed, banned, rules.max_separators, symbols)
 
@@ -81,6 +90,8 @@ pub fn Filter.new(rules: Rules) -> Filter fails BadRule {
     max_separators: rules.max_separators,
     mask_char: rules.mask,
     symbols,
+    classes,
+    sieve,
     banned,
     allowed,
   }
@@ -181,7 +192,13 @@ fn Filter.mask_settled(self, text: Str, offset: Size, edit out: Masked) -> Size 
 }
 
 fn Filter.mask_last_piece(self, text: Str, offset: Size, edit out: Masked) {
-  @mask_piece(text, @symbols.read(text), offset, edit out)
+  var is_suspect = false
+  @sieve.each_start(text, @symbols, @classes, _ => { is_suspect = true })
+  if is_suspect {
+    @mask_piece(text, @symbols.read(text), offset, edit out)
+  } else {
+    out.text.add(text)
+  }
 }
 
 // Masks a part of a message that no match reaches out of. `symbols` is what `text` reads as.

@@ -29,7 +29,7 @@ pub type Alphabet {
   pub readonly stand_ins: List<List<Symbol>>,
   letters: Map<Char, Letter>,
   by_folded_char: Map<Char, Symbol>,
-  direct: List<Symbol>,
+  direct: Box<[Symbol; direct_limit]>,
 }
 
 // All that the rules say about a character.
@@ -58,9 +58,11 @@ pub fn Alphabet.new(separators: Str, spelled: Str, lookalikes: [(Char, Text)]) -
     by_folded_char[char] = symbols.get(role) else panic("every role was given a symbol")
   }
 
-  direct = List.filled_by(direct_limit, code => {
-    look_up(by_folded_char, Char.of(u32(code)) else panic("the surrogates are above the limit"))
-  })
+  var direct = Box.of([other; direct_limit])
+  for code in 0..direct_limit {
+    char = Char.of(u32(code)) else panic("the surrogates are above the direct limit")
+    direct[code] = look_up(by_folded_char, char)
+  }
 
   Alphabet {
     size: symbols.size,
@@ -136,6 +138,26 @@ pub fn Alphabet.spell(self, entry: Str) -> List<Letter> {
 
 inline fn Alphabet.symbol(self, char: Char) -> Symbol {
   if Int(char) < direct_limit { @direct[Int(char)] } else { look_up(@by_folded_char, char) }
+}
+
+pub inline fn Alphabet.of_ascii(self, byte: u8) -> Symbol { @direct[byte] }
+
+// Returns the symbol of the last character before `at` that isn't skipped, and where it starts. If
+// there's none, the symbol is `other`, which ends every match. `text` has to be UTF-8.
+pub inline fn Alphabet.previous(self, text: [u8], at: Size) -> (Symbol, Size) {
+  if at == 0 { return (other, 0) }
+  if text[at - 1] < 0x80 { (@direct[text[at - 1]], at - 1) } else { @decode_previous(text, at) }
+}
+
+fn Alphabet.decode_previous(self, text: [u8], end: Size) -> (Symbol, Size) {
+  for at in reverse 0..end {
+    if text[at] & 0xc0 == 0x80 { continue }
+    (char, _) = text.decode_char(at) else panic("the text is UTF-8")
+    symbol = @symbol(char)
+    if symbol != skipped { return (symbol, at) }
+  }
+
+  (other, 0)
 }
 
 // Returns a symbol for each character that isn't skipped.

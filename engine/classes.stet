@@ -1,0 +1,66 @@
+// Sorts the symbols into 32 classes, so that a set of them is one number, and three in a row index
+// a small table. Symbols that share a class can't be told apart there, so those tables say what may
+// be true, and the exact automata decide.
+
+import ./alphabet { Alphabet, Letter, Symbol }
+
+pub const class_count = 32
+
+pub type Class = u8 where it < class_count
+
+// A bit for each class.
+pub type ClassSet = u32
+
+pub const every_class: ClassSet = 0xffff_ffff
+
+pub type Classes {
+  pub readonly of_symbol: List<Class>,
+  pub readonly separators: ClassSet,
+
+  // For each letter, the classes of the symbols that stand for it.
+  of_letter: List<ClassSet>,
+}
+
+pub fn Classes.new(alphabet: Alphabet) -> Classes {
+  symbols = List.filled_by(alphabet.size, symbol => u32(symbol))
+
+  // The rarest letters come last, and share the last classes. The first ones are kept out of that,
+  // since a separator or a symbol for several letters fits in too many places.
+  shareable = class_count - min(symbols.count(symbol => not alphabet.is_plain(symbol)), 16)
+  var of_symbol = List<Class>()
+  for symbol in 0..alphabet.size {
+    overflow = symbol - class_count
+    of_symbol.push(u8(if overflow < 0 { symbol } else { class_count - 1 - overflow % shareable }))
+  }
+
+  Classes {
+    separators: set_of(of_symbol, symbols.filter(symbol => alphabet.is_separator(symbol))),
+    of_letter: alphabet.stand_ins.map(stand_ins => set_of(of_symbol, stand_ins)),
+    of_symbol,
+  }
+}
+
+fn set_of(of_symbol: [Class], symbols: [Symbol]) -> ClassSet {
+  var set: ClassSet = 0
+  for symbol in symbols { set |= u32(1) << Int(of_symbol[symbol]) }
+  set
+}
+
+// For each letter of a word, the classes that can stand for it.
+pub fn Classes.spell(self, word: [Letter]) -> List<ClassSet> {
+  word.map(letter => @of_letter[letter])
+}
+
+// The positions of a number's set bits, from the lowest.
+pub type Members { rest: u64 }
+
+pub inline fn members(set: u64) -> Members { Members { rest: set } }
+
+pub Members is Iterator {
+  fn next(edit self) -> Int? {
+    if @rest == 0 { return none }
+    member = @rest.trailing_zeros()
+    @rest &= @rest - 1
+    member
+  }
+}

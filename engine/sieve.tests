@@ -1,0 +1,31 @@
+import ./samples { letters, sample_alphabet }
+
+fn starts(words: [Text], text: Str) -> List<Size> {
+  alphabet = sample_alphabet()
+  classes = Classes.new(alphabet)
+  var sieve = Sieve.new(alphabet, classes), found = List<Size>()
+  for word in words {
+    sieve.add(classes.spell(alphabet.spell(word)), classes.separators)
+  }
+
+  sieve.each_start(text, alphabet, classes, start => found.push(start))
+  found.sorted()
+}
+
+test "a word of any length is reported where it starts" {
+  (word, indent) = (letters[..each(1..9)], each(0..18))
+  expect starts([word], " ".repeat(indent) + word + each("", " to you too")) == [indent]
+}
+
+test "a word is reported through lookalikes, repeats, separators and invisible characters" {
+  text = each("h111", "hiiiiiillll", "h.i.l..l", "h!l!l", "h\u{200b}i\u{301}ll")
+  expect starts(["hill"], "é " + text) == [3]
+}
+
+test "only the last repeat of a first letter starts a shortest match" {
+  expect starts(["hill"], "hhhhhill") == [4]
+}
+
+test "near misses aren't reported" {
+  expect starts(["ass", "hill", "abcdefg"], "as hil hi ll hixll h.ll abcdexg ab. \u{200b}") == []
+}
