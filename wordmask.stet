@@ -3,15 +3,14 @@
 
 pub module
 
-import unicode
-import ./engine/alphabet { Alphabet, Symbol }
-import ./engine/bank { Bank, Word }
-import ./engine/classes { Classes }
+import ./engine/alphabet { Alphabet }
+import ./engine/bank { Bank }
+import ./engine/characters { Characters }
 import ./engine/cutting
 import ./engine/exceptions { Exceptions }
+import ./engine/lanes { Word, max_letters }
 import ./engine/layout { Layout }
-import ./engine/locate
-import ./engine/sieve { Sieve }
+import ./engine/locate { Locator, Match }
 
 // A long text is masked about this many bytes at a time, so that a word that's found in it is only
 // located in a small part.
@@ -42,7 +41,7 @@ BadRule is Shown {
   fn text(self) -> Text {
     match self {
       :no_letters(entry) => "the entry \"{entry}\" has no letters"
-      :too_long(entry) => "the entry \"{entry}\" has more than {bank.max_letters} letters"
+      :too_long(entry) => "the entry \"{entry}\" has more than {max_letters} letters"
       :invisible_lookalike(symbol) => {
         "U+{Int(symbol).hex(4)} can't be a lookalike, since it's invisible or only an accent"
       }
@@ -62,11 +61,10 @@ pub type Filter {
   entries: List<Text>,
   max_separators: Size,
   mask_char: Char,
-  symbols: Alphabet,
-  classes: Classes,
-  sieve: Sieve,
-  banned: Bank,
+  banned: Locator,
   allowed: Exceptions,
+  banned_bank: Bank,
+  allowed_bank: Bank,
 }
 
 pub fn Filter.new(rules: Rules) -> Filter fails BadRule {
@@ -76,24 +74,18 @@ pub fn Filter.new(rules: Rules) -> Filter fails BadRule {
 
   spelled = rules.banned.join("") + rules.allowed.join("")
   symbols = Alphabet.new(rules.separators, spelled, rules.lookalikes)
-  words = read_words(symbols, rules.banned)
-  classes = Classes.new(symbols)
-  var sieve = Sieve.new(symbols, classes)
-  gap = if rules.max_separators > 0 { classes.separators } else { 0 }
-  for word in words { sieve.add(classes.spell(word), gap) }
-  banned = Bank.new(words, symbols)
-  _ = read_words(symbols, rules.allowed)
-  allowed = Exceptions.new(rules.allowed, banned, rules.max_separators, symbols)
+  banned_words = read_words(symbols, rules.banned)
+  banned = Locator.new(banned_words, rules.max_separators, symbols)
+  excuses = exceptions.find_excuses(rules.allowed, read_words(symbols, rules.allowed), banned)
 
   Filter {
     entries: rules.banned,
     max_separators: rules.max_separators,
     mask_char: rules.mask,
-    symbols,
-    classes,
-    sieve,
+    allowed: Exceptions.new(excuses, banned_words.size, symbols),
     banned,
-    allowed,
+    banned_bank: Bank.new(banned_words, symbols),
+    allowed_bank: Bank.new(excuses.map(excuse => excuse.word), symbols),
   }
 }
 
@@ -102,7 +94,7 @@ fn read_words(symbols: Alphabet, entries: [Text]) -> List<Word> fails BadRule {
   for entry in entries {
     word = symbols.spell(entry)
     if word.is_empty() { fail :no_letters(entry) }
-    if word.size > bank.max_letters { fail :too_long(entry) }
+    if word.size > max_letters { fail :too_long(entry) }
     words.push(word)
   }
 
@@ -113,7 +105,7 @@ fn read_words(symbols: Alphabet, entries: [Text]) -> List<Word> fails BadRule {
 pub fn Filter.mask(self, message: Str) -> Masked {
   var masked = Masked {}
   settled = if message.size > piece_size { @mask_settled(message, 0, edit masked) } else { 0 }
-  @mask_last_piece(message[settled..], settled, edit masked)
+  @mask_piece(message[settled..], settled, edit masked)
   masked
 }
 
@@ -169,7 +161,7 @@ pub fn Stream.push(edit self, filter: Filter, chunk: [u8]) -> Masked fails Strea
 pub fn Stream.finish(take self, filter: Filter) -> Masked fails StreamError {
   text = @held.utf8() else fail :not_utf8
   var masked = Masked {}
-  filter.mask_last_piece(text, @released, edit masked)
+  filter.mask_piece(text, @released, edit masked)
   masked
 }
 
@@ -179,10 +171,12 @@ fn Filter.mask_settled(self, text: Str, offset: Size, edit out: Masked) -> Size 
   var done = 0, size = piece_size
   loop {
     piece = text[done..].first_bytes(size)
-    symbols = @symbols.read(piece)
-    characters = Layout.of(piece)
-    cut = cutting.last_safe_cut(piece, symbols, characters, @banned, @allowed, @max_separators)
-    @mask_piece(piece[..cut.bytes], symbols[..cut.symbols], offset + done, edit out)
+    symbols = @banned.alphabet.read(piece)
+    layout = Layout.of(piece)
+    cut = cutting.last_safe_cut(
+      piece, symbols, layout, @banned_bank, @allowed_bank, @max_separators,
+    )
+    @mask_piece(piece[..cut.bytes], offset + done, edit out)
     if done + piece.size == text.size { return done + cut.bytes }
 
     // At least half of each piece is new, so even an endless match takes linear time.
@@ -191,54 +185,46 @@ fn Filter.mask_settled(self, text: Str, offset: Size, edit out: Masked) -> Size 
   }
 }
 
-fn Filter.mask_last_piece(self, text: Str, offset: Size, edit out: Masked) {
-  var is_suspect = false
-  @sieve.each_start(text, @symbols, @classes, _ => { is_suspect = true })
-  if is_suspect {
-    @mask_piece(text, @symbols.read(text), offset, edit out)
-  } else {
+// Masks a part of a message that no match reaches out of.
+fn Filter.mask_piece(self, text: Str, offset: Size, edit out: Masked) {
+  var matches = @banned.shortest_matches(text)
+  if not matches.is_empty() {
+    @allowed.remove_excused(text, @banned.alphabet, edit matches)
+  }
+
+  if matches.is_empty() {
     out.text.add(text)
+    return
+  }
+
+  @banned.stretch(text, edit matches)
+  var whole = Characters.new(text)
+  for edit found in matches {
+    (found.start, found.end) = (whole.round_down(found.start), whole.round_up(found.end))
+  }
+
+  entries = @banned.words.entries
+  if matches.size > 1 {
+    matches.sort_by(found => (found.start, found.end, entries[found.word]))
+  }
+
+  add_masked(edit out.text, text, matches, @mask_char)
+  for found in matches {
+    (entry, start, end) = (entries[found.word], offset + found.start, offset + found.end)
+    out.reasons.push(Reason { entry, word: @entries[entry], start, end })
   }
 }
 
-// Masks a part of a message that no match reaches out of. `symbols` is what `text` reads as.
-fn Filter.mask_piece(self, text: Str, symbols: [Symbol], offset: Size, edit out: Masked) {
-  reasons = @find_reasons(text, symbols)
-  add_masked(edit out.text, text, reasons, @mask_char)
-  for reason in take reasons {
-    out.reasons.push(Reason { ..reason, start: offset + reason.start, end: offset + reason.end })
-  }
-}
-
-// Returns the matches to hide, in order.
-fn Filter.find_reasons(self, text: Str, symbols: [Symbol]) -> List<Reason> {
-  var reasons = List<Reason>()
-  candidates = @banned.candidates(symbols, 0, @banned.size())
-  if candidates.is_empty() { return reasons }
-
-  characters = Layout.of(text)
-  for entry in candidates {
-    pattern = @banned.pattern(entry)
-    matches = locate.shortest_matches(pattern, symbols, @max_separators)
-    for span in locate.stretch(pattern, symbols, @allowed.unexcused(entry, symbols, matches)) {
-      bytes = characters.bytes(span)
-      reasons.push(Reason { entry, word: @entries[entry], start: bytes.start, end: bytes.end })
-    }
-  }
-
-  reasons.sort_by(reason => (reason.start, reason.end, reason.entry))
-  reasons
-}
-
-// Adds the text to `out`, with a mask in place of each character that some reason covers.
-fn add_masked(edit out: Text, text: Str, reasons: [Reason], mask: Char) {
+// Adds the text to `out`, with a mask in place of each character that some match covers.
+fn add_masked(edit out: Text, text: Str, matches: [Match], mask: Char) {
   var done = 0
-  for reason in reasons {
-    if reason.end <= done { continue }
-    start = max(reason.start, done)
+  out.reserve(text.size)
+  for found in matches {
+    if found.end <= done { continue }
+    start = max(found.start, done)
     out.add(text[done..start])
-    for _ in 0..unicode.grapheme_count(text[start..reason.end]) { out.push_char(mask) }
-    done = reason.end
+    for _ in 0..characters.count(text[start..found.end]) { out.push_char(mask) }
+    done = found.end
   }
 
   out.add(text[done..])

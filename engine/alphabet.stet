@@ -142,8 +142,26 @@ inline fn Alphabet.symbol(self, char: Char) -> Symbol {
 
 pub inline fn Alphabet.of_ascii(self, byte: u8) -> Symbol { @direct[byte] }
 
-// Returns the symbol of the last character before `at` that isn't skipped, and where it starts. If
+// Returns the symbol of the first character from `at` on that isn't skipped, and where it ends. If
 // there's none, the symbol is `other`, which ends every match. `text` has to be UTF-8.
+pub inline fn Alphabet.next(self, text: [u8], at: Size) -> (Symbol, Size) {
+  if at >= text.size { return (other, at) }
+  if text[at] < 0x80 { (@direct[text[at]], at + 1) } else { @decode_next(text, at) }
+}
+
+fn Alphabet.decode_next(self, text: [u8], start: Size) -> (Symbol, Size) {
+  var at = start
+  while at < text.size {
+    (char, size) = text.decode_char(at) else panic("the text is UTF-8")
+    at += size
+    symbol = @symbol(char)
+    if symbol != skipped { return (symbol, at) }
+  }
+
+  (other, at)
+}
+
+// Does the same for the last character before `at`, and returns where it starts.
 pub inline fn Alphabet.previous(self, text: [u8], at: Size) -> (Symbol, Size) {
   if at == 0 { return (other, 0) }
   if text[at - 1] < 0x80 { (@direct[text[at - 1]], at - 1) } else { @decode_previous(text, at) }

@@ -15,7 +15,7 @@ pub const every_class: ClassSet = 0xffff_ffff
 
 pub type Classes {
   pub readonly of_symbol: List<Class>,
-  pub readonly separators: ClassSet,
+  separators: ClassSet,
 
   // For each letter, the classes of the symbols that stand for it.
   of_letter: List<ClassSet>,
@@ -44,6 +44,11 @@ fn set_of(of_symbol: [Class], symbols: [Symbol]) -> ClassSet {
   var set: ClassSet = 0
   for symbol in symbols { set |= u32(1) << Int(of_symbol[symbol]) }
   set
+}
+
+// The classes that may come between a word's letters.
+pub fn Classes.gap(self, max_separators: Size) -> ClassSet {
+  if max_separators > 0 { @separators } else { 0 }
 }
 
 // For each letter of a word, the classes that can stand for it.

@@ -3,7 +3,7 @@
 import unicode
 import ./alphabet { Symbol }
 import ./bank { BackwardScan, Bank }
-import ./exceptions { Exceptions, allowed_separators }
+import ./exceptions { allowed_separators }
 import ./layout { Layout }
 
 // How much comes before a cut.
@@ -16,7 +16,7 @@ pub fn last_safe_cut(
   symbols: [Symbol],
   characters: Layout,
   banned: Bank,
-  allowed: Exceptions,
+  allowed: Bank,
   max_separators: Size,
 ) -> Cut {
   if text.is_empty() { return Cut { bytes: 0, symbols: 0 } }
@@ -24,7 +24,7 @@ pub fn last_safe_cut(
   // The last character may yet gain an accent.
   var cut = Cut { bytes: unicode.grapheme_start(text, text.size - 1), symbols: symbols.size }
   var banned_scan = BackwardScan.new(banned, max_separators)
-  var allowed_scan = BackwardScan.new(allowed.words, allowed_separators)
+  var allowed_scan = BackwardScan.new(allowed, allowed_separators)
   for at in reverse 0..symbols.size {
     is_at_cut = cut.symbols == at + 1
     in_banned = banned_scan.step(symbols[at..], is_at_cut)

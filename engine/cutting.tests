@@ -1,9 +1,10 @@
-import ./samples { sample }
+import ./samples { sample_alphabet, sample_words }
 
 // What comes after the last safe cut, with at most two separators in a row.
 fn unsettled(text: Str) -> Text {
-  (banned, symbols) = sample(["hell", "low", "ell", "bit"])
-  allowed = Exceptions.new(["shells"], banned, 2, symbols)
+  symbols = sample_alphabet()
+  banned = Bank.new(sample_words(["hell", "low", "ell", "bit"]), symbols)
+  allowed = Bank.new(sample_words(["shells"]), symbols)
   cut = last_safe_cut(text, symbols.read(text), Layout.of(text), banned, allowed, 2)
   expect cut.symbols == symbols.read(text[..cut.bytes]).size
   "{text[cut.bytes..]}"

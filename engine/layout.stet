@@ -3,7 +3,9 @@
 
 import unicode
 import ./alphabet { is_skipped }
-import ./locate { Span }
+
+// The positions `start..end`.
+pub data Span { start: Size, end: Size }
 
 // In most ASCII text each byte is a symbol and a character, and nothing has to be stored.
 pub type Layout = one_byte_each | characters(List<Span>)
@@ -31,9 +33,4 @@ pub fn Layout.character(self, symbol_at: Size) -> Span {
     :one_byte_each => Span { start: symbol_at, end: symbol_at + 1 }
     :characters(characters) => characters[symbol_at]
   }
-}
-
-// The bytes of the whole characters that one or more symbols are part of.
-pub fn Layout.bytes(self, symbols: Span) -> Span {
-  Span { start: @character(symbols.start).start, end: @character(symbols.end - 1).end }
 }

@@ -1,113 +1,134 @@
-// Finds exactly where one word is. The bank's scan only says that it may be somewhere, so this runs
-// the word's own bits again, counting separators and noting where each partial match began.
+// Finds exactly where the banned words are, by running their lanes from the places that the sieve
+// reports. Positions are bytes of the text, and a match runs from its first letter to its last.
 
-import ./alphabet { Symbol }
-import ./bank { Pattern, max_letters }
+import hint
+import ./alphabet { Alphabet }
+import ./classes { Classes, members }
+import ./lanes { Lane, Word }
+import ./lexicon { Lexicon, Opening, opening_size }
+import ./sieve { Sieve }
 
-// The positions `start..end`.
-pub data Span { start: Size, end: Size }
+// The bytes `start..end` read as this word of the lexicon.
+pub data Match { word: Size, start: Size, end: Size }
 
-// Which start to report when several matches end at the same place.
-type Start = earliest | latest
+pub type Locator {
+  pub readonly alphabet: Alphabet,
+  pub readonly classes: Classes,
+  pub readonly words: Lexicon,
+  sieve: Sieve,
+}
 
-// Returns, in order, the matches that have no other match inside them. `ass.s` is a match too, but
-// judging it as one would mask the end of `class.so`.
-pub fn shortest_matches(pattern: Pattern, text: [Symbol], max_separators: Size) -> List<Span> {
-  var shortest = List<Span>()
-  for span in matches_by_end(pattern, text, max_separators, :latest) {
-    if shortest.last() is some(previous) and previous.start >= span.start { continue }
-    shortest.push(span)
+pub fn Locator.new(words: [Word], max_separators: Size, take alphabet: Alphabet) -> Locator {
+  classes = Classes.new(alphabet)
+  var sieve = Sieve.new(alphabet, classes)
+  for word in words { sieve.add(classes.spell(word), classes.gap(max_separators)) }
+  Locator { words: Lexicon.new(words, max_separators, alphabet, classes), sieve, alphabet, classes }
+}
+
+// Returns the matches that have no other match of their word inside them, ordered by word and then
+// by start. `ass.s` is a match too, but judging it as one would mask the end of `class.so`.
+pub inline fn Locator.shortest_matches(self, text: [u8]) -> List<Match> {
+  var matches = List<Match>()
+  @sieve.each_start(text, @alphabet, @classes, start => @add_matches(text, start, edit matches))
+  if matches.size > 1 { matches.sort_by(found => (found.word, found.start)) }
+  matches
+}
+
+fn Locator.add_matches(self, text: [u8], start: Size, edit matches: List<Match>) {
+  hint.no_inline()
+  var opening: Opening = [0; opening_size], at = start
+  for place in 0..opening_size {
+    (symbol, end) = @alphabet.next(text, at)
+    opening[place] = @classes.of_symbol[symbol]
+    at = end
   }
 
-  shortest
+  @words.each_lane(opening, number => @run_lane(number, text, start, edit matches))
 }
 
-// Returns the longest match that ends at each position.
-pub fn longest_matches(pattern: Pattern, text: [Symbol], max_separators: Size) -> List<Span> {
-  matches_by_end(pattern, text, max_separators, :earliest)
-}
+// `own` has the partial matches from `start`, and `later` has those that began after it. One that's
+// in both can't become a shortest match, and is dropped. So no two starts follow the same partial
+// match, and the time stays linear however many there are in a run.
+inline fn Locator.run_lane(self, number: Size, text: [u8], start: Size, edit matches: List<Match>) {
+  lane = @words.lanes.lane(number)
+  (first, after_first) = @alphabet.next(text, start)
+  var own = lane.advance(0, first), later = u64(0), at = after_first
+  var unseen = lane.last_bits, separator_run = 0
+  while own != 0 {
+    if own & lane.last_bits != 0 {
+      for bit in members(own & unseen) {
+        matches.push(Match { word: @words.lanes.word_at(number, bit), start, end: at })
+      }
 
-// Returns a match for each position where one ends.
-fn matches_by_end(
-  pattern: Pattern,
-  text: [Symbol],
-  max_separators: Size,
-  keep: Start,
-) -> List<Span> {
-  last = pattern.last_letter()
-  var spans = List<Span>(), starts = [0; max_letters], live = u64(0), separator_run = 0
-  for at, symbol in text {
-    letters = pattern.letters(symbol)
-    if (live | (letters & 1)) == 0 { continue }
-
-    advanced = bank.advance(live, 1, letters)
-    update_starts(edit starts, live, advanced, at, keep)
-    if (advanced >> last) & 1 == 1 { spans.push(Span { start: starts[last], end: at + 1 }) }
-
-    if not pattern.is_separator(symbol) {
-      (live, separator_run) = (advanced, 0)
-      continue
+      unseen &= ~own
+      own &= ~lane.last_bits
+      if own == 0 { return }
     }
 
-    // A separator may be a lookalike too, so both readings go on. In a run that's too long to skip,
-    // a partial match only survives if one of the latest symbols was its letter.
-    separator_run = if live == 0 { 1 } else { separator_run + 1 }
-    live |= advanced
-    if separator_run > max_separators {
-      var recent = u64(0)
-      for earlier in text[at - max_separators..=at] { recent |= pattern.letters(earlier) }
-      live &= recent
+    (symbol, end) = @alphabet.next(text, at)
+    at = end
+    if @alphabet.is_separator(symbol) {
+      // A separator may be a lookalike too, so both readings go on.
+      (own, later) = (own | lane.follow(own, symbol), later | lane.advance(later, symbol))
+      separator_run += 1
+      if separator_run > @words.max_separators {
+        recent = @recent_letters(lane, text, at)
+        (own, later) = (own & recent, later & recent)
+      }
+    } else {
+      (own, later) = (lane.follow(own, symbol), lane.advance(later, symbol))
+      separator_run = 0
     }
-  }
 
-  spans
-}
-
-// Gives each letter that has just matched the start of the partial match that it continues. It goes
-// from the last letter down, so that each reads its neighbor's start before that changes.
-inline fn update_starts(
-  edit starts: [Int; max_letters],
-  live: u64,
-  advanced: u64,
-  at: Int,
-  keep: Start,
-) {
-  var left = advanced
-  while left != 0 {
-    letter = left.bit_width() - 1
-    left ^= u64(1) << letter
-    is_repeat = (live >> letter) & 1 == 1
-    if letter > 0 and (live >> (letter - 1)) & 1 == 0 { continue }
-
-    arriving = if letter == 0 { at } else { starts[letter - 1] }
-    starts[letter] = match keep {
-      _ if not is_repeat => arriving
-      :earliest => min(starts[letter], arriving)
-      :latest => max(starts[letter], arriving)
-    }
+    own &= ~later
   }
 }
 
-// Extends ordered matches over the repeats of their first and last letters, and joins those that
-// then overlap. Each symbol is passed about once, however many matches share a long run.
-pub fn stretch(pattern: Pattern, text: [Symbol], matches: [Span]) -> List<Span> {
-  last = pattern.last_letter()
-  var stretched = List<Span>()
-  for span in matches {
-    previous_end = stretched.last()?.end else 0
-    var start = span.start, end = max(span.end, previous_end)
-    while start > 0 and start >= previous_end and pattern.letters(text[start - 1]) & 1 == 1 {
-      start -= 1
+// The letters that the last few symbols before `end` stand for. In a run of separators that's too
+// long to skip, a partial match only survives if one of the latest was its letter.
+fn Locator.recent_letters(self, lane: Lane, text: [u8], end: Size) -> u64 {
+  var letters = u64(0), at = end
+  for _ in 0..=@words.max_separators {
+    (symbol, start) = @alphabet.previous(text, at)
+    letters |= lane.letters[symbol]
+    at = start
+  }
+
+  letters
+}
+
+// Extends the matches over the repeats of their first and last letters, and joins those of one word
+// that then overlap. They have to be ordered by word, and then by start. Each symbol is passed
+// about once for each word, however many matches share a long run.
+pub fn Locator.stretch(self, text: [u8], edit matches: List<Match>) {
+  var kept = 0
+  for index in 0..matches.size {
+    found = matches[index]
+    slot = @words.lanes.slots[found.word]
+    letters = @words.lanes.lane(slot.lane).letters
+    is_same_word = kept > 0 and matches[kept - 1].word == found.word
+    previous_end = if is_same_word { matches[kept - 1].end } else { 0 }
+
+    var start = found.start, end = max(found.end, previous_end)
+    while start >= previous_end {
+      (symbol, before) = @alphabet.previous(text, start)
+      if (letters[symbol] >> Int(slot.first)) & 1 == 0 { break }
+      start = before
     }
 
-    while end < text.size and (pattern.letters(text[end]) >> last) & 1 == 1 { end += 1 }
+    loop {
+      (symbol, after) = @alphabet.next(text, end)
+      if (letters[symbol] >> Int(slot.last)) & 1 == 0 { break }
+      end = after
+    }
 
     if start < previous_end {
-      stretched[stretched.size - 1].end = end
+      matches[kept - 1].end = end
     } else {
-      stretched.push(Span { start, end })
+      matches[kept] = Match { word: found.word, start, end }
+      kept += 1
     }
   }
 
-  stretched
+  matches.truncate(kept)
 }

@@ -1,12 +1,21 @@
-import ./samples { sample }
+import ./samples { letters, sample_alphabet, sample_words }
 
-// The parts of an ASCII text that match a word, with at most two separators in a row.
+// The parts of a text that match a word, with at most two separators in a row.
 fn matched(word: Str, text: Str) -> List<Text> {
-  (words, symbols) = sample(["first", word, "third"])
-  (pattern, message) = (words.pattern(1), symbols.read(text))
-  spans = stretch(pattern, message, shortest_matches(pattern, message, 2))
-  spans.map(span => "{text[span.start..span.end]}")
+  locator = locator_of(["first", word, "third"])
+  var matches = locator.shortest_matches(text)
+  locator.stretch(text, edit matches)
+  matches.map(span => "{text[span.start..span.end]}")
 }
+
+// The entries that are in a text.
+fn found(locator: Locator, text: Str) -> List<u32> {
+  var entries = locator.shortest_matches(text).map(span => locator.words.entries[span.word])
+  entries.dedup()
+  entries.sorted()
+}
+
+fn locator_of(words: [Text]) -> Locator { Locator.new(sample_words(words), 2, sample_alphabet()) }
 
 test "a match runs from the first letter to the last, with their repeats" {
   expect matched("hill", "a .hh.ii..llll. b") == ["hh.ii..llll"]
@@ -36,4 +45,29 @@ test "matches that overlap are joined, and those that only touch aren't" {
 test "a word may fill its lane" {
   long = "ab".repeat(32)
   expect matched(long, "c{long}bc") == ["{long}b"]
+  expect found(locator_of(["c", long, "d"]), long) == [1]
+  expect found(locator_of(["c", long, "d"]), long[1..] + "d") == [2]
+}
+
+test "a word is found through lookalikes, repeats and separators" {
+  text = each("a hill.", "h111", "hhiiillll", "h.i.l..l", "h!l!l")
+  expect found(locator_of(["hell", "hill", "ill"]), text) == [1, 2]
+}
+
+test "a word with a letter missing, or another among them, isn't found" {
+  expect found(locator_of(["hill"]), each("", "hil", "hi ll", "hixll", "h.ll")) == []
+}
+
+test "neighbors in a lane don't run together" {
+  expect found(locator_of(["ab", "cd"]), "abd") == [0]
+}
+
+test "an empty list finds nothing" { expect found(locator_of([]), "hill") == [] }
+
+test "each word of a list with several shelves is found under its own number" {
+  words =
+    List.filled_by(700, n => "w{letters[n / 27..n / 27 + 1]}x{letters[n % 27..n % 27 + 1]}2345")
+  locator = locator_of(words)
+  expect locator.words.lanes.size() > 64
+  for index, word in words { expect found(locator, word) == [u32(index)] }
 }

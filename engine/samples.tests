@@ -1,14 +1,14 @@
 import ./alphabet { Alphabet }
-import ./bank { Bank, Word }
+import ./lanes { Word }
 
 pub const letters = "abcdefghijklmnopqrstuvwxyz0123456789"
 
 // "." and "!" are separators, "!" is also an i, and "1" is an i or an l.
 pub fn sample_alphabet() -> Alphabet { Alphabet.new(".!", letters, [('!', "i"), ('1', "il")]) }
 
-pub fn sample(words: [Text]) -> (Bank, Alphabet) {
+pub fn sample_words(spellings: [Text]) -> List<Word> {
   alphabet = sample_alphabet()
-  var spelled = List<Word>()
-  for word in words { spelled.push(alphabet.spell(word)) }
-  (Bank.new(spelled, alphabet), alphabet)
+  var words = List<Word>()
+  for spelling in spellings { words.push(alphabet.spell(spelling)) }
+  words
 }

@@ -5,7 +5,7 @@ fn starts(words: [Text], text: Str) -> List<Size> {
   classes = Classes.new(alphabet)
   var sieve = Sieve.new(alphabet, classes), found = List<Size>()
   for word in words {
-    sieve.add(classes.spell(alphabet.spell(word)), classes.separators)
+    sieve.add(classes.spell(alphabet.spell(word)), classes.gap(2))
   }
 
   sieve.each_start(text, alphabet, classes, start => found.push(start))

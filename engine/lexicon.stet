@@ -1,0 +1,99 @@
+// A list of words, sorted so that those that begin alike share a lane, with an index of which lanes
+// can match from a given place. Usually that's one lane or none, and no others have to be run.
+
+import ./alphabet { Alphabet }
+import ./classes { Class, ClassSet, Classes, class_count, every_class, members }
+import ./lanes { Lanes, Word }
+
+pub const opening_size = 4
+
+// The classes of the first few symbols from some place in a text. A run of one plain symbol may be
+// given just once.
+pub type Opening = [Class; opening_size]
+
+// In an opening, this stands for what comes after the end of the text, which could be anything.
+// It's the class of `other` too, after which no more symbols matter.
+pub const unknown: Class = 0
+
+// For each place in an opening and each class, which of 64 lanes have a word that allows it there.
+type Shelf = [[u64; class_count]; opening_size]
+
+// The shelves `start..end`.
+data Shelves { start: u32 = 0, end: u32 = 0 }
+
+pub type Lexicon {
+  pub readonly lanes: Lanes,
+  pub readonly max_separators: Size,
+
+  // For each word of the lanes, its place in the list that was given.
+  pub readonly entries: List<u32>,
+  shelves: List<Shelf>,
+  by_first_class: [Shelves; class_count],
+}
+
+pub fn Lexicon.new(
+  words: [Word],
+  max_separators: Size,
+  alphabet: Alphabet,
+  classes: Classes,
+) -> Lexicon {
+  order = words.sorted_indexes((a, b) => a < b)
+  sorted = order.map(entry => words[entry])
+  packed = Lanes.new(sorted, alphabet)
+  empty: Shelf = [[0; class_count]; opening_size]
+  var lexicon = Lexicon {
+    max_separators,
+    entries: order.map(entry => u32(entry)),
+    shelves: List.filled(packed.size().ceil_div(64), empty),
+    by_first_class: [Shelves {}; class_count],
+    lanes: packed,
+  }
+
+  gap = classes.gap(max_separators)
+  for index, word in sorted {
+    lexicon.shelve(lexicon.lanes.slots[index].lane, allowed_in_opening(word, classes, gap))
+  }
+
+  lexicon
+}
+
+// The classes that can be at each place in the opening of a word's match.
+fn allowed_in_opening(word: Word, classes: Classes, gap: ClassSet) -> [ClassSet; opening_size] {
+  spelled = classes.spell(word)
+  var allowed = [every_class; opening_size], reached = 0, so_far = spelled[0]
+  allowed[0] = so_far
+  for place in 1..opening_size {
+    // One place may have been a run, and so several letters if they're the same.
+    while reached + 1 < word.size and word[reached + 1] == word[reached] { reached += 1 }
+    reached += 1
+    if reached == word.size { break }
+    so_far |= spelled[reached]
+    allowed[place] = so_far | gap | (u32(1) << Int(unknown))
+  }
+
+  allowed
+}
+
+fn Lexicon.shelve(edit self, lane: Size, allowed: [ClassSet; opening_size]) {
+  shelf = lane / 64
+  for place, set in allowed {
+    for class in members(set) { @shelves[shelf][place][class] |= u64(1) << (lane % 64) }
+  }
+
+  for class in members(allowed[0]) {
+    edit range = @by_first_class[class]
+    if range.end == 0 { range.start = u32(shelf) }
+    range.end = u32(shelf + 1)
+  }
+}
+
+// Visits each lane that may have a match with this opening.
+pub inline fn Lexicon.each_lane(self, opening: Opening, visit: fn(Size)) {
+  range = @by_first_class[opening[0]]
+  for index in Int(range.start)..Int(range.end) {
+    shelf = @shelves[index]
+    var found = u64.max_value()
+    for place in 0..opening_size { found &= shelf[place][opening[place]] }
+    for lane in members(found) { visit(64 * index + lane) }
+  }
+}

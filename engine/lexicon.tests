@@ -1,0 +1,30 @@
+import ./samples { letters, sample_alphabet, sample_words }
+
+// The lanes that are visited for a text's first symbols, in a list that has a lane for each word.
+fn visited(beginnings: [Text], text: Str) -> List<Text> {
+  alphabet = sample_alphabet()
+  classes = Classes.new(alphabet)
+  words = sample_words(beginnings.map(beginning => beginning.pad_end(40, 'e')))
+  lexicon = Lexicon.new(words, 2, alphabet, classes)
+  var opening: Opening = [unknown; opening_size], found = List<Text>()
+  for place, byte in text.bytes { opening[place] = classes.of_symbol[alphabet.of_ascii(byte)] }
+  lexicon.each_lane(opening, lane => found.push(beginnings[lexicon.entries[lane]]))
+  found.sorted()
+}
+
+fn among_few(text: Str) -> List<Text> { visited(["hill", "hall", "lift", "oops", "idle"], text) }
+
+test among_few {
+  "hill" => ["hill"]
+  "h"    => ["hall", "hill"]
+  "h.a"  => ["hall"]
+  "haaa" => ["hall"]
+  "1"    => ["idle", "lift"]
+  "ops"  => ["oops"]
+  "hole" => []
+}
+
+test "each lane of a list with several shelves is found" {
+  words = List.filled_by(200, n => "{Char(letters[n / 20])}{Char(letters[n % 20])}")
+  for word in words { expect visited(words, word).has(word) }
+}
