@@ -4,12 +4,10 @@
 pub module
 
 import ./engine/alphabet { Alphabet }
-import ./engine/bank { Bank }
 import ./engine/characters { Characters }
-import ./engine/cutting
+import ./engine/cutting { Cutter }
 import ./engine/exceptions { Exceptions }
 import ./engine/lanes { Word, max_letters }
-import ./engine/layout { Layout }
 import ./engine/locate { Locator, Match }
 
 // A long text is masked about this many bytes at a time, so that a word that's found in it is only
@@ -59,12 +57,10 @@ pub data Masked { text: Text = "", reasons: List<Reason> = [] }
 // Rules that are ready to use. A filter never changes, so one serves any number of messages.
 pub type Filter {
   entries: List<Text>,
-  max_separators: Size,
   mask_char: Char,
   banned: Locator,
   allowed: Exceptions,
-  banned_bank: Bank,
-  allowed_bank: Bank,
+  cutter: Cutter,
 }
 
 pub fn Filter.new(rules: Rules) -> Filter fails BadRule {
@@ -80,12 +76,10 @@ pub fn Filter.new(rules: Rules) -> Filter fails BadRule {
 
   Filter {
     entries: rules.banned,
-    max_separators: rules.max_separators,
     mask_char: rules.mask,
     allowed: Exceptions.new(excuses, banned_words.size, symbols),
+    cutter: Cutter.new(banned_words, excuses.map(excuse => excuse.word), banned),
     banned,
-    banned_bank: Bank.new(banned_words, symbols),
-    allowed_bank: Bank.new(excuses.map(excuse => excuse.word), symbols),
   }
 }
 
@@ -171,17 +165,13 @@ fn Filter.mask_settled(self, text: Str, offset: Size, edit out: Masked) -> Size 
   var done = 0, size = piece_size
   loop {
     piece = text[done..].first_bytes(size)
-    symbols = @banned.alphabet.read(piece)
-    layout = Layout.of(piece)
-    cut = cutting.last_safe_cut(
-      piece, symbols, layout, @banned_bank, @allowed_bank, @max_separators,
-    )
-    @mask_piece(piece[..cut.bytes], offset + done, edit out)
-    if done + piece.size == text.size { return done + cut.bytes }
+    cut = @cutter.last_safe_cut(piece, @banned)
+    @mask_piece(piece[..cut], offset + done, edit out)
+    if done + piece.size == text.size { return done + cut }
 
     // At least half of each piece is new, so even an endless match takes linear time.
-    done += cut.bytes
-    size = max(piece_size, 2 * (piece.size - cut.bytes))
+    done += cut
+    size = max(piece_size, 2 * (piece.size - cut))
   }
 }
 

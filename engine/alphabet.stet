@@ -22,7 +22,7 @@ pub type Letter = u32
 // plain ones, which stand for just one. So a comparison tells them apart.
 pub type Alphabet {
   pub readonly size: Size,
-  pub readonly last_separator: Symbol,
+  last_separator: Symbol,
   first_plain: Symbol,
 
   // For each letter, the symbols that stand for it.
@@ -176,21 +176,4 @@ fn Alphabet.decode_previous(self, text: [u8], end: Size) -> (Symbol, Size) {
   }
 
   (other, 0)
-}
-
-// Returns a symbol for each character that isn't skipped.
-pub fn Alphabet.read(self, text: Str) -> List<Symbol> {
-  if text.is_ascii() {
-    ascii = @direct[..256]
-    return text.bytes.map(byte => ascii[byte])
-  }
-
-  var symbols = List<Symbol>()
-  symbols.reserve(text.size)
-  for char in text.chars {
-    symbol = @symbol(char)
-    if symbol != skipped { symbols.push(symbol) }
-  }
-
-  symbols
 }

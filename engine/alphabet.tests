@@ -1,3 +1,20 @@
+// Returns a symbol for each character that isn't skipped, and checks that both directions agree.
+fn Alphabet.read(self, text: Str) -> List<Symbol> {
+  count = text.char_list().count(char => not is_skipped(char))
+  var forward = List<Symbol>(), backward = List<Symbol>(), start = 0, end = text.size
+  for _ in 0..count {
+    (first, after) = @next(text, start)
+    (last, before) = @previous(text, end)
+    forward.push(first)
+    backward.push(last)
+    (start, end) = (after, before)
+  }
+
+  expect @next(text, start) == (other, text.size) and @previous(text, end) == (other, 0)
+  expect forward == backward.reversed()
+  forward
+}
+
 test "separators come before the symbols for several letters, and plain ones come last" {
   alphabet = Alphabet.new(".-.", "ab-b", [('1', "ab")])
   expect alphabet.read("?-.1ba") == [other, 1, 2, 3, 4, 5] and alphabet.size == 6

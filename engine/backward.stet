@@ -1,88 +1,86 @@
-// Runs a bank from the end of a text toward its start, to learn which matches cross a cut.
+// Runs one lane from the end of a text toward its start, to learn which matches cross a cut.
 
-part of bank
+import ./alphabet { Alphabet, Symbol }
+import ./lanes { Lane }
 
-// A bit is set if the text that has been passed reads as a word from that letter on. The word may
-// be unfinished, since more text may come. `crossing` has those of `all` that reach past the cut.
-type BackwardBlock { all: Block, crossing: Block }
-
+// A bit of `all` is set if the text that has been passed reads as a word from that letter on. The
+// word may be unfinished, since more text may come. `crossing` has those that reach past the cut.
 pub type BackwardScan {
-  bank: read Bank,
+  lane: Lane,
   max_separators: Size,
   separator_run: Size = 0,
-  blocks: List<BackwardBlock>,
-}
 
-// What a step learns of the matches that cross the cut: that one starts at its symbol, that one may
-// start earlier, or that there are no more.
-pub type Crossing = starts_here | maybe_earlier | no_more
-
-pub fn BackwardScan.new(bank: Bank, max_separators: Size) -> BackwardScan {
   // The text that's still to come could be any letter of any word.
-  any_letter: Block = [u64.max_value(); block_lanes]
-  start = BackwardBlock { all: any_letter, crossing: any_letter }
-  BackwardScan { bank, max_separators, blocks: List.filled(bank.first_bits.size, start) }
+  all: u64 = u64.max_value(),
+  crossing: u64 = u64.max_value(),
+  started: u64 = 0,
 }
 
-// Passes the first symbol of `rest`, whose others have been passed already. `is_at_cut` says that
-// the cut has been moved to just after this symbol.
-pub fn BackwardScan.step(edit self, rest: [Symbol], is_at_cut: Bool) -> Crossing {
-  symbol = rest[0]
-  crossing = step_back(@bank, symbol, is_at_cut, edit @blocks)
-  @separator_run = if 0 < symbol <= @bank.last_separator { @separator_run + 1 } else { 0 }
-  if @separator_run > @max_separators { @keep_only(rest[..=@max_separators]) }
-  crossing
-}
-
-// In a run of separators that's too long to skip, a partial match only survives if one of the
-// latest symbols was its letter.
-fn BackwardScan.keep_only(edit self, latest: [Symbol]) {
-  for index, edit block in @blocks {
-    rows = @bank.rows(index)
-    var letters: Block = [0; block_lanes]
-    for symbol in latest {
-      for k in 0..block_lanes { letters[k] |= rows[symbol][k] }
-    }
-
-    for k in 0..block_lanes {
-      block.all[k] &= letters[k]
-      block.crossing[k] &= letters[k]
-    }
+// A scan that has passed the text from `start` on.
+pub inline fn BackwardScan.new(
+  lane: Lane,
+  max_separators: Size,
+  text: [u8],
+  start: Size,
+  cut: Size,
+  alphabet: Alphabet,
+) -> BackwardScan {
+  var scan = BackwardScan { lane, max_separators }, at = text.size
+  while at > start {
+    is_at_cut = at >= cut
+    (symbol, before) = alphabet.previous(text, at)
+    at = before
+    scan.step(symbol, text[at..], is_at_cut, alphabet)
   }
+
+  scan
 }
 
-// Steps both sets in one pass, since the time goes into reading the tables.
-simd fn step_back(
-  bank: Bank,
+// Passes `symbol`, which is the first of `rest`. The others have been passed already. `is_at_cut`
+// says that they're all after the cut.
+pub inline fn BackwardScan.step(
+  edit self,
   symbol: Symbol,
+  rest: [u8],
   is_at_cut: Bool,
-  edit blocks: [BackwardBlock],
-) -> Crossing {
-  kept = if 0 < symbol <= bank.last_separator { u64.max_value() } else { 0 }
-  joining = if is_at_cut { u64.max_value() } else { 0 }
-  var started: Block = [0; block_lanes], alive: Block = [0; block_lanes]
-  for index, edit block in blocks {
-    row = bank.letter_bits[index * bank.symbol_count + symbol]
-    (first_bits, last_bits) = (bank.first_bits[index], bank.last_bits[index])
-    for k in 0..block_lanes {
-      all = block.all[k]
-      crossing = block.crossing[k] | (all & joining)
-      moved = retreat(crossing, first_bits[k]) & row[k]
-      block.all[k] = ((retreat(all, first_bits[k]) | last_bits[k]) & row[k]) | (all & kept)
-      block.crossing[k] = moved | (crossing & kept)
-      started[k] |= moved & first_bits[k]
-      alive[k] |= moved | (crossing & kept)
-    }
+  alphabet: Alphabet,
+) {
+  letters = @lane.letters[symbol]
+  if is_at_cut { @crossing |= @all }
+  all = (@retreat(@all) | @lane.last_bits) & letters
+  crossing = @retreat(@crossing) & letters
+  @started = crossing & @lane.first_bits
+  if not alphabet.is_separator(symbol) {
+    (@all, @crossing, @separator_run) = (all, crossing, 0)
+    return
   }
 
-  if has_bits(started) { :starts_here } else if has_bits(alive) { :maybe_earlier } else { :no_more }
+  // A separator may be a lookalike too, so both readings go on. In a run that's too long to skip, a
+  // partial match only survives if one of the latest symbols was its letter.
+  @separator_run += 1
+  kept = if @separator_run > @max_separators {
+    first_letters(@lane, rest, @max_separators + 1, alphabet)
+  } else {
+    u64.max_value()
+  }
+
+  (@all, @crossing) = ((@all | all) & kept, (@crossing | crossing) & kept)
 }
+
+// Whether a match that crosses the cut starts at the last symbol that was passed.
+pub inline fn BackwardScan.has_started(self) -> Bool { @started != 0 }
 
 // The letters that can come just before these: the same ones, or the previous ones of their words.
-inline fn retreat(live: u64, first_bits: u64) -> u64 { ((live & ~first_bits) >> 1) | live }
+inline fn BackwardScan.retreat(self, live: u64) -> u64 { ((live & ~@lane.first_bits) >> 1) | live }
 
-inline fn has_bits(block: Block) -> Bool {
-  var bits = u64(0)
-  for k in 0..block_lanes { bits |= block[k] }
-  bits != 0
+// The letters that a text's first few symbols stand for.
+fn first_letters(lane: Lane, text: [u8], count: Size, alphabet: Alphabet) -> u64 {
+  var letters = u64(0), at = 0
+  for _ in 0..count {
+    (symbol, end) = alphabet.next(text, at)
+    letters |= lane.letters[symbol]
+    at = end
+  }
+
+  letters
 }

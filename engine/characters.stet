@@ -16,6 +16,13 @@ pub inline fn Characters.round_down(edit self, at: Size) -> Size {
   if is_clear_boundary(@text, at) { at } else { @around(at).0 }
 }
 
+// Where the last character starts, in a text that isn't empty.
+pub inline fn Characters.last_start(edit self) -> Size {
+  var at = @text.size - 1
+  while @text[at] & 0xc0 == 0x80 { at -= 1 }
+  @round_down(at)
+}
+
 // Where the character ends that has the code point before `at`.
 pub inline fn Characters.round_up(edit self, at: Size) -> Size {
   if is_clear_boundary(@text, at) { at } else { @around(at - 1).1 }

@@ -8,6 +8,7 @@ fn expect_agreement(text: Str) {
       expect characters.round_up(start + offset + char.utf8_size()) == start + character.size
     }
 
+    if start + character.size == text.size { expect characters.last_start() == start }
     start += character.size
   }
 

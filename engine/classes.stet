@@ -13,9 +13,14 @@ pub type ClassSet = u32
 
 pub const every_class: ClassSet = 0xffff_ffff
 
+pub inline fn has(set: ClassSet, class: Int) -> Bool { (set >> class) & 1 == 1 }
+
 pub type Classes {
   pub readonly of_symbol: List<Class>,
   separators: ClassSet,
+
+  // The classes that have only one symbol.
+  pub readonly exact: ClassSet,
 
   // For each letter, the classes of the symbols that stand for it.
   of_letter: List<ClassSet>,
@@ -35,6 +40,7 @@ pub fn Classes.new(alphabet: Alphabet) -> Classes {
 
   Classes {
     separators: set_of(of_symbol, symbols.filter(symbol => alphabet.is_separator(symbol))),
+    exact: ~set_of(of_symbol, symbols[min(symbols.size, class_count)..]),
     of_letter: alphabet.stand_ins.map(stand_ins => set_of(of_symbol, stand_ins)),
     of_symbol,
   }
@@ -47,7 +53,7 @@ fn set_of(of_symbol: [Class], symbols: [Symbol]) -> ClassSet {
 }
 
 // The classes that may come between a word's letters.
-pub fn Classes.gap(self, max_separators: Size) -> ClassSet {
+pub fn Classes.gap(self, max_separators: Int) -> ClassSet {
   if max_separators > 0 { @separators } else { 0 }
 }
 

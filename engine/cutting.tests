@@ -2,12 +2,10 @@ import ./samples { sample_alphabet, sample_words }
 
 // What comes after the last safe cut, with at most two separators in a row.
 fn unsettled(text: Str) -> Text {
-  symbols = sample_alphabet()
-  banned = Bank.new(sample_words(["hell", "low", "ell", "bit"]), symbols)
-  allowed = Bank.new(sample_words(["shells"]), symbols)
-  cut = last_safe_cut(text, symbols.read(text), Layout.of(text), banned, allowed, 2)
-  expect cut.symbols == symbols.read(text[..cut.bytes]).size
-  "{text[cut.bytes..]}"
+  banned = sample_words(["hell", "low", "ell", "bit"])
+  locator = Locator.new(banned, 2, sample_alphabet())
+  cutter = Cutter.new(banned, sample_words(["shells"]), locator)
+  text[cutter.last_safe_cut(text, locator)..]
 }
 
 test unsettled {
