@@ -56,7 +56,9 @@ pub data Masked { text: Text = "", reasons: List<Reason> = [] }
 
 // Rules that are ready to use. A filter never changes, so one serves any number of messages.
 pub type Filter {
-  entries: List<Text>,
+  // The banned entries in the order of the locator's words, and the place of each in its list.
+  spellings: List<Text>,
+  entries: List<u32>,
   mask_char: Char,
   banned: Locator,
   allowed: Exceptions,
@@ -70,14 +72,17 @@ pub fn Filter.new(rules: Rules) -> Filter fails BadRule {
 
   spelled = rules.banned.join("") + rules.allowed.join("")
   symbols = Alphabet.new(rules.separators, spelled, rules.lookalikes)
-  banned_words = read_words(symbols, rules.banned)
+  listed = read_words(symbols, rules.banned)
+  order = listed.sorted_indexes((a, b) => a < b)
+  banned_words = order.map(entry => listed[entry])
   banned = Locator.new(banned_words, rules.max_separators, symbols)
   excuses = exceptions.find_excuses(rules.allowed, read_words(symbols, rules.allowed), banned)
 
   Filter {
-    entries: rules.banned,
+    spellings: order.map(entry => rules.banned[entry]),
+    entries: order.map(entry => u32(entry)),
     mask_char: rules.mask,
-    allowed: Exceptions.new(excuses, banned_words.size, symbols),
+    allowed: Exceptions.new(excuses, banned_words.size, banned),
     cutter: Cutter.new(banned_words, excuses.map(excuse => excuse.word), banned),
     banned,
   }
@@ -165,7 +170,7 @@ fn Filter.mask_settled(self, text: Str, offset: Size, edit out: Masked) -> Size 
   var done = 0, size = piece_size
   loop {
     piece = text[done..].first_bytes(size)
-    cut = @cutter.last_safe_cut(piece, @banned)
+    cut = @cutter.last_safe_cut(piece, @banned, @allowed.words)
     @mask_piece(piece[..cut], offset + done, edit out)
     if done + piece.size == text.size { return done + cut }
 
@@ -193,15 +198,14 @@ fn Filter.mask_piece(self, text: Str, offset: Size, edit out: Masked) {
     (found.start, found.end) = (whole.round_down(found.start), whole.round_up(found.end))
   }
 
-  entries = @banned.words.entries
   if matches.size > 1 {
-    matches.sort_by(found => (found.start, found.end, entries[found.word]))
+    matches.sort_by(found => (found.start, found.end, @entries[found.word]))
   }
 
   add_masked(edit out.text, text, matches, @mask_char)
   for found in matches {
-    (entry, start, end) = (entries[found.word], offset + found.start, offset + found.end)
-    out.reasons.push(Reason { entry, word: @entries[entry], start, end })
+    (entry, start, end) = (@entries[found.word], offset + found.start, offset + found.end)
+    out.reasons.push(Reason { entry, word: @spellings[found.word], start, end })
   }
 }
 

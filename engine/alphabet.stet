@@ -131,6 +131,16 @@ pub inline fn Alphabet.is_separator(self, symbol: Symbol) -> Bool {
 // Whether a symbol can only be read as one letter.
 pub inline fn Alphabet.is_plain(self, symbol: Symbol) -> Bool { symbol >= @first_plain }
 
+// How many letters a word needs to match some symbols in a row. Two plain symbols that differ can't
+// be the same letter, and the others aren't counted.
+pub data LetterCount { at_least: Size = 0, last_plain: Symbol = other }
+
+pub inline fn LetterCount.add(edit self, symbol: Symbol, alphabet: Alphabet) {
+  if not alphabet.is_plain(symbol) { return }
+  @at_least += Int(symbol != @last_plain)
+  @last_plain = symbol
+}
+
 // The letters of one of the entries that the alphabet was made from.
 pub fn Alphabet.spell(self, entry: Str) -> List<Letter> {
   folded_chars(entry).map(char => @letters.get(char) else panic("the entry was in `spelled`"))
@@ -165,6 +175,16 @@ fn Alphabet.decode_next(self, text: [u8], start: Size) -> (Symbol, Size) {
 pub inline fn Alphabet.previous(self, text: [u8], at: Size) -> (Symbol, Size) {
   if at == 0 { return (other, 0) }
   if text[at - 1] < 0x80 { (@direct[text[at - 1]], at - 1) } else { @decode_previous(text, at) }
+}
+
+// Goes back from `end` until `other` is next. No match can reach over that.
+pub inline fn Alphabet.start_of_word(self, text: [u8], end: Size) -> Size {
+  var at = end
+  loop {
+    (symbol, before) = @previous(text, at)
+    if symbol == other { return at }
+    at = before
+  }
 }
 
 fn Alphabet.decode_previous(self, text: [u8], end: Size) -> (Symbol, Size) {

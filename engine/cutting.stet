@@ -4,42 +4,29 @@
 // settle most places. Where they can't, the lanes that could match there are woken, and those run
 // backward for the rest of the walk.
 
-import ./alphabet { Alphabet, Symbol, other }
+import ./alphabet { Alphabet, LetterCount, Symbol, other }
 import ./backward { BackwardScan }
 import ./beginnings { Beginnings }
 import ./characters { Characters }
 import ./classes { Class, has }
-import ./exceptions { allowed_separators }
-import ./lanes { Word }
+import ./lanes { LaneSet, Word }
 import ./lexicon { Lexicon, Opening, opening_size, unknown }
 import ./locate { Locator }
 
-pub type Cutter { allowed: Lexicon, beginnings: Beginnings, longest_word: Size }
+pub type Cutter { beginnings: Beginnings }
 
 // `locator` is the one for the banned words.
 pub fn Cutter.new(banned: [Word], allowed: [Word], locator: Locator) -> Cutter {
-  classes = locator.classes
-  var beginnings = Beginnings.new(), longest_word = 0
-  for (words, max_separators) in [
-    (banned, locator.words.max_separators),
-    (allowed, allowed_separators),
-  ] {
-    for word in words {
-      beginnings.add(classes.spell(word), max_separators, classes)
-      longest_word = max(longest_word, word.size)
-    }
-  }
-
-  Cutter {
-    allowed: Lexicon.new(allowed, allowed_separators, locator.alphabet, classes),
-    beginnings,
-    longest_word,
-  }
+  (classes, max_separators) = (locator.classes, locator.words.max_separators)
+  var beginnings = Beginnings.new()
+  for word in banned { beginnings.add(classes.spell(word), max_separators, classes) }
+  for word in allowed { beginnings.add(classes.spell(word), 0, classes) }
+  Cutter { beginnings }
 }
 
 // Returns the last place between two characters that no banned or allowed match crosses, whatever
 // comes after the text.
-pub fn Cutter.last_safe_cut(self, text: Str, banned: Locator) -> Size {
+pub fn Cutter.last_safe_cut(self, text: Str, banned: Locator, allowed: Lexicon) -> Size {
   if text.is_empty() { return 0 }
 
   // The last character may yet gain an accent.
@@ -54,17 +41,17 @@ pub fn Cutter.last_safe_cut(self, text: Str, banned: Locator) -> Size {
     // If a match starts at a symbol, so does one with another of that symbol in front.
     is_start = is_start and symbol == passed.symbol
     passed.add(symbol, banned)
-    if passed.plain_letters > @longest_word { return cut }
+    if passed.letters.at_least > max(banned.words.longest, allowed.longest) { return cut }
 
     (may_start, surely_starts) = passed.verdict(@beginnings)
     is_start =
       woken.step(symbol, text.bytes[at..], is_at_cut, banned.alphabet) or is_start or surely_starts
     if at < cut and may_start and not is_start {
-      is_start = woken.wake(passed.opening, text, at, cut, @allowed, banned)
+      is_start = woken.wake(passed.opening, text, at, cut, allowed, banned)
     }
 
     if is_start and at < cut { cut = characters.round_down(at) }
-    if at >= cut { passed.plain_letters = 0 }
+    if at >= cut { passed.letters = LetterCount {} }
   }
 }
 
@@ -75,9 +62,8 @@ data Passed {
   trigram: [Class; 3] = [0; 3],
   opening: Opening = [unknown; opening_size],
 
-  // Between here and the cut, a match would need at least this many different letters in a row.
-  plain_letters: Size = 0,
-  last_plain: Symbol = other,
+  // This only counts those that are before the cut.
+  letters: LetterCount = LetterCount {},
 }
 
 inline fn Passed.add(edit self, symbol: Symbol, banned: Locator) {
@@ -90,10 +76,7 @@ inline fn Passed.add(edit self, symbol: Symbol, banned: Locator) {
   @trigram = [class, @trigram[0], @trigram[1]]
   @count += 1
   @symbol = symbol
-  if is_plain {
-    @plain_letters += Int(symbol != @last_plain)
-    @last_plain = symbol
-  }
+  @letters.add(symbol, banned.alphabet)
 }
 
 // Whether a match of more than one symbol may start here, and whether one surely does that's still
@@ -109,8 +92,8 @@ inline fn Passed.verdict(self, beginnings: Beginnings) -> (Bool, Bool) {
   (has(next.maybe, class), @count <= 3 and has(next.surely, class))
 }
 
-// The lanes that are running. `bits` has one for each banned lane, and then for each allowed one.
-data Woken { scans: List<BackwardScan> = [], bits: List<u64> = [] }
+// The lanes that are running. In `lanes`, the allowed words' are numbered after the banned words'.
+data Woken { scans: List<BackwardScan> = [], lanes: LaneSet = LaneSet {} }
 
 // Steps each lane, and returns whether a match that crosses the cut starts at this symbol.
 inline fn Woken.step(
@@ -142,23 +125,18 @@ fn Woken.wake(
 ) -> Bool {
   from allowed, banned, text
 
-  var is_start = false, first_bit = 0
-  lane_count = banned.words.lanes.size() + allowed.lanes.size()
+  var is_start = false, first_lane = 0
   for is_banned in [true, false] {
     words = if is_banned { banned.words } else { allowed }
     words.each_lane(opening, number => {
-      if is_start { return }
-      (index, bit) = ((first_bit + number) / 64, u64(1) << ((first_bit + number) % 64))
-      @bits.grow_to(lane_count.ceil_div(64), 0)
-      if @bits[index] & bit != 0 { return }
-      @bits[index] |= bit
+      if is_start or not @lanes.add(first_lane + number) { return }
       lane = words.lanes.lane(number)
       scan = BackwardScan.new(lane, words.max_separators, text, start, cut, banned.alphabet)
       is_start = scan.has_started()
       @scans.push(scan)
     })
 
-    first_bit += words.lanes.size()
+    first_lane += words.lanes.size()
   }
 
   is_start

@@ -4,8 +4,15 @@ import ./samples { sample_alphabet, sample_words }
 fn unsettled(text: Str) -> Text {
   banned = sample_words(["hell", "low", "ell", "bit"])
   locator = Locator.new(banned, 2, sample_alphabet())
-  cutter = Cutter.new(banned, sample_words(["shells"]), locator)
-  text[cutter.last_safe_cut(text, locator)..]
+  allowed = sample_words(["shells"])
+  cutter = Cutter.new(banned, allowed, locator)
+  text[
+    cutter.last_safe_cut(
+      text,
+      locator,
+      Lexicon.new(allowed, 0, locator.alphabet, locator.classes),
+    )..
+  ]
 }
 
 test unsettled {

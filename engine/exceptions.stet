@@ -1,25 +1,38 @@
-// The allowed words, grouped by the banned word that each one contains, so that a match is only
-// checked against the words that could excuse it. They usually fit in one lane.
+// The allowed words, and which banned words each one excuses.
 
-import ./alphabet { Alphabet }
-import ./lanes { Lane, Lanes, Word }
+import ./alphabet { Alphabet, other }
+import ./classes { members }
+import ./lanes { Lane, Word }
+import ./lexicon { Lexicon }
 import ./locate { Locator, Match }
 
-// Separators never come between an allowed word's letters, or "bass" would excuse "dumb-ass".
-pub const allowed_separators = 0
+// A bit for each letter. Past the 32nd, letters share them.
+type LetterSet = u32
 
-// Banned word n is in the words `group_starts[n]..group_starts[n + 1]`.
-pub type Exceptions { words: Lanes, group_starts: List<u32> }
+// An allowed word. `last_bit` is that of its last letter, counting through all the lanes.
+data Excuser { letters: LetterSet, last_bit: u32 }
+
+pub type Exceptions {
+  pub readonly words: Lexicon,
+
+  // The words that excuse banned word n are `excusers[starts[n]..starts[n + 1]]`, in order.
+  excusers: List<Excuser>,
+  starts: List<u32>,
+
+  // For each symbol, the letters that it stands for.
+  letters_of: List<LetterSet>,
+}
 
 // An allowed word, and the banned words that it excuses.
 pub data Excuse { word: Word, banned: List<Size> }
 
 // An allowed word only excuses the banned words that are found in its own spelling. Otherwise
-// "bob", when stretched, would excuse "boob". One that has none of them is left out.
+// "bob", when stretched, would excuse "boob". One that has none is left out, and the rest are
+// sorted.
 pub fn find_excuses(spellings: [Text], words: [Word], banned: Locator) -> List<Excuse> {
   var excuses = List<Excuse>()
-  for index, spelling in spellings {
-    var inside = banned.shortest_matches(spelling).map(found => found.word)
+  for index in words.sorted_indexes((a, b) => a < b) {
+    var inside = banned.shortest_matches(spellings[index]).map(found => found.word)
     inside.dedup()
     if not inside.is_empty() { excuses.push(Excuse { word: words[index], banned: inside }) }
   }
@@ -27,30 +40,43 @@ pub fn find_excuses(spellings: [Text], words: [Word], banned: Locator) -> List<E
   excuses
 }
 
-pub fn Exceptions.new(excuses: [Excuse], banned_count: Size, alphabet: Alphabet) -> Exceptions {
-  var groups = List.filled(banned_count, List<Word>())
-  for excuse in excuses {
-    for banned in excuse.banned { groups[banned].push(excuse.word) }
+pub fn Exceptions.new(excuses: [Excuse], banned_count: Size, banned: Locator) -> Exceptions {
+  // Separators never come between an allowed word's letters, or "bass" would excuse "dumb-ass".
+  words = Lexicon.new(excuses.map(excuse => excuse.word), 0, banned.alphabet, banned.classes)
+  var groups = List.filled(banned_count, List<Excuser>())
+  for lane in 0..words.lanes.size() {
+    for bit in members(words.lanes.lane(lane).last_bits) {
+      excuse = excuses[words.lanes.word_at(lane, bit)]
+      var excuser = Excuser { letters: 0, last_bit: u32(64 * lane + bit) }
+      for letter in excuse.word { excuser.letters |= letter_bit(letter) }
+      for word in excuse.banned { groups[word].push(excuser) }
+    }
   }
 
-  var words = List<Word>(), group_starts: List<u32> = [0]
-  for group in take groups {
-    words.append(group)
-    group_starts.push(u32(words.size))
+  var starts = List.filled(banned_count + 1, u32(0))
+  for word, group in groups { starts[word + 1] = starts[word] + u32(group.size) }
+
+  var letters_of = List.filled(banned.alphabet.size, u32(0))
+  for letter, symbols in banned.alphabet.stand_ins {
+    for symbol in symbols { letters_of[symbol] |= letter_bit(letter) }
   }
 
-  Exceptions { words: Lanes.new(words, alphabet), group_starts }
+  var excusers = groups.flatten()
+  excusers.shrink_to_fit()
+  Exceptions { words, excusers, starts, letters_of }
 }
+
+fn letter_bit(letter: Int) -> LetterSet { u32(1) << (letter % 32) }
 
 // Removes each match that's wholly inside one allowed word. The matches have to be ordered by word,
 // and then by start.
 pub fn Exceptions.remove_excused(self, text: [u8], alphabet: Alphabet, edit matches: List<Match>) {
+  nearby = @letters_near(text, matches, alphabet)
   var kept = 0, from = 0
   while from < matches.size {
-    word = matches[from].word
     var to = from + 1
-    while to < matches.size and matches[to].word == word { to += 1 }
-    for index in from..from + @keep_unexcused(word, text, alphabet, edit matches[from..to]) {
+    while to < matches.size and matches[to].word == matches[from].word { to += 1 }
+    for index in from..from + @keep_unexcused(text, nearby, alphabet, edit matches[from..to]) {
       matches[kept] = matches[index]
       kept += 1
     }
@@ -61,25 +87,50 @@ pub fn Exceptions.remove_excused(self, text: [u8], alphabet: Alphabet, edit matc
   matches.truncate(kept)
 }
 
-// Moves the matches of one word that aren't excused to the front, and returns how many they are.
+// The letters that an allowed word could be made of, if it's to cover any of the matches.
+inline fn Exceptions.letters_near(
+  self,
+  text: [u8],
+  matches: [Match],
+  alphabet: Alphabet,
+) -> LetterSet {
+  var first = text.size, last = 0, letters: LetterSet = 0
+  for found in matches {
+    (first, last) = (min(first, found.start), max(last, found.start))
+  }
+
+  var at = alphabet.start_of_word(text, first)
+  loop {
+    (symbol, after) = alphabet.next(text, at)
+    if symbol == other and at >= last { return letters }
+    letters |= @letters_of[symbol]
+    at = after
+  }
+}
+
+// Moves those of one word's matches that aren't excused to the front, and returns how many they
+// are.
 inline fn Exceptions.keep_unexcused(
   self,
-  word: Size,
   text: [u8],
+  nearby: LetterSet,
   alphabet: Alphabet,
   edit matches: [Match],
 ) -> Size {
-  (from, to) = (Int(@group_starts[word]), Int(@group_starts[word + 1]))
-  if from == to { return matches.size }
+  word = matches[0].word
+  var left = matches.size, excusers = @excusers[@starts[word]..@starts[word + 1]]
+  while left > 0 and excusers.find_where(excuser => excuser.letters & ~nearby == 0) is some(index) {
+    // The others that are in its lane are run with it.
+    number = excusers[index].last_bit / 64
+    lane = @words.lanes.lane(number)
+    var word_bits = u64(0)
+    excusers = excusers[index..]
+    while excusers.first() is some(excuser) and excuser.last_bit / 64 == number {
+      word_bits |= lane.word_bits(excuser.last_bit % 64)
+      excusers = excusers[1..]
+    }
 
-  (first, last) = (@words.slots[from], @words.slots[to - 1])
-  var left = matches.size
-  for number in Int(first.lane)..=Int(last.lane) {
-    // The group may share its first and last lanes with others.
-    var group_bits = u64.max_value()
-    if number == first.lane { group_bits <<%= Int(first.first) }
-    if number == last.lane { group_bits &= u64.max_value() >> (63 - Int(last.last)) }
-    left = keep_uncovered(@words.lane(number), group_bits, text, alphabet, edit matches[..left])
+    left = keep_uncovered(lane, word_bits, text, alphabet, edit matches[..left])
   }
 
   left
@@ -89,22 +140,24 @@ inline fn Exceptions.keep_unexcused(
 // matches there are.
 inline fn keep_uncovered(
   lane: Lane,
-  group_bits: u64,
+  word_bits: u64,
   text: [u8],
   alphabet: Alphabet,
   edit matches: [Match],
 ) -> Size {
-  // `live` has the partial matches at `at`. `reach` is the furthest end of the allowed words that
-  // start there or earlier.
+  last_end = matches[matches.size - 1].end
+
+  // `live` has the partial matches at `at`. `reach` is the furthest end of the words that start
+  // before there.
   var kept = 0, at = 0, live = u64(0), reach = 0
   for index in 0..matches.size {
     found = matches[index]
 
-    // No allowed word comes from before a symbol that none of them has.
+    // None of the words comes from before a symbol that none of them has.
     var from = found.start
     while from > at {
       (symbol, before) = alphabet.previous(text, from)
-      if lane.letters[symbol] & group_bits == 0 { (at, live) = (from, 0) } else { from = before }
+      if lane.letters[symbol] & word_bits == 0 { (at, live) = (from, 0) } else { from = before }
     }
 
     // `known` has those that were followed to their ends for an earlier match.
@@ -114,9 +167,10 @@ inline fn keep_uncovered(
       (at, live, known) = (after, lane.advance(live, symbol), lane.follow(known, symbol))
     }
 
-    var fresh = live & group_bits & ~known, ahead = at
+    var fresh = live & word_bits & ~known, ahead = at
     while fresh != 0 {
       if fresh & lane.last_bits != 0 { reach = max(reach, ahead) }
+      if reach >= last_end { return kept }
       (symbol, after) = alphabet.next(text, ahead)
       (ahead, known) = (after, lane.follow(known, symbol))
       fresh = lane.follow(fresh, symbol) & ~known

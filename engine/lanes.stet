@@ -10,17 +10,11 @@ pub const max_letters = 64
 
 pub type Word = List<Letter> where 1 <= it.size <= max_letters
 
-type Bit = u8 where it < max_letters
-
-// Where a word's letters are.
-pub data Slot { lane: u32, first: Bit, last: Bit }
-
 // The first and the last letters of a lane's words, and the number of the first of those.
 data Ends { first_bits: u64 = 0, last_bits: u64 = 0, first_word: Size }
 
 pub type Lanes {
   symbol_count: Size,
-  pub readonly slots: List<Slot>,
   ends: List<Ends>,
 
   // For each lane, and then each symbol, the letters that the symbol can stand for.
@@ -29,31 +23,32 @@ pub type Lanes {
 
 // Gives each word the next free bits, in order, and starts a new lane when it doesn't fit.
 pub fn Lanes.new(words: [Word], alphabet: Alphabet) -> Lanes {
-  var slots = List<Slot>(), ends = List<Ends>(), used = max_letters
+  var lanes = Lanes { symbol_count: alphabet.size, ends: [], letter_bits: [] }, used = max_letters
   for index, word in words {
     if used + word.size > max_letters {
-      ends.push(Ends { first_word: index })
+      lanes.ends.push(Ends { first_word: index })
+      lanes.letter_bits.grow_by(alphabet.size, 0)
       used = 0
     }
 
-    slots.push(Slot { lane: u32(ends.size - 1), first: u8(used), last: u8(used + word.size - 1) })
+    lanes.put_in_last(word, used, alphabet)
     used += word.size
   }
 
-  var letter_bits = List.filled(ends.size * alphabet.size, u64(0))
-  for index, slot in slots {
-    ends[slot.lane].first_bits |= u64(1) << Int(slot.first)
-    ends[slot.lane].last_bits |= u64(1) << Int(slot.last)
-    for offset, letter in words[index] {
-      for symbol in alphabet.stand_ins[letter] {
-        letter_bits[Int(slot.lane) * alphabet.size + symbol] |= u64(1) << (slot.first + offset)
-      }
+  lanes.ends.shrink_to_fit()
+  lanes.letter_bits.shrink_to_fit()
+  lanes
+}
+
+fn Lanes.put_in_last(edit self, word: Word, first_bit: Int, alphabet: Alphabet) {
+  last = @ends.size - 1
+  @ends[last].first_bits |= u64(1) << first_bit
+  @ends[last].last_bits |= u64(1) << (first_bit + word.size - 1)
+  for offset, letter in word {
+    for symbol in alphabet.stand_ins[letter] {
+      @letter_bits[last * @symbol_count + symbol] |= u64(1) << (first_bit + offset)
     }
   }
-
-  slots.shrink_to_fit()
-  ends.shrink_to_fit()
-  Lanes { symbol_count: alphabet.size, slots, ends, letter_bits }
 }
 
 pub fn Lanes.size(self) -> Size { @ends.size }
@@ -76,6 +71,16 @@ pub inline fn Lanes.word_at(self, lane: Size, bit: Int) -> Size {
   @ends[lane].first_word + (@ends[lane].last_bits & ((u64(1) << bit) - 1)).count_ones()
 }
 
+// The first letter of the word whose last letter is this bit.
+pub inline fn Lane.first_letter(self, last_bit: Int) -> Int {
+  (@first_bits & (u64.max_value() >> (63 - last_bit))).bit_width() - 1
+}
+
+// All the letters of that word.
+pub inline fn Lane.word_bits(self, last_bit: Int) -> u64 {
+  (u64.max_value() <<% @first_letter(last_bit)) & (u64.max_value() >> (63 - last_bit))
+}
+
 // Reads one symbol as a letter. Each partial match moves on, or repeats its letter.
 pub inline fn Lane.follow(self, live: u64, symbol: Symbol) -> u64 {
   (((live <<% 1) & ~@first_bits) | live) & @letters[symbol]
@@ -85,4 +90,17 @@ pub inline fn Lane.follow(self, live: u64, symbol: Symbol) -> u64 {
 // which is harmless, as that's set.
 pub inline fn Lane.advance(self, live: u64, symbol: Symbol) -> u64 {
   ((live <<% 1) | live | @first_bits) & @letters[symbol]
+}
+
+// A set of lane numbers. It only allocates for a list with more than 65,536 letters.
+pub data LaneSet { low: [u64; 16] = [0; 16], high: List<u64> = [] }
+
+// Returns whether the lane is new.
+pub inline fn LaneSet.add(edit self, lane: Size) -> Bool {
+  (index, bit) = (lane / 64, u64(1) << (lane % 64))
+  if index >= @low.size { @high.grow_to(index + 1, 0) }
+  edit bits = if index < @low.size { @low[index] } else { @high[index] }
+  is_new = bits & bit == 0
+  bits |= bit
+  is_new
 }

@@ -15,6 +15,17 @@ pub type Opening = [Class; opening_size]
 // It's the class of `other` too, after which no more symbols matter.
 pub const unknown: Class = 0
 
+pub inline fn opening_at(text: [u8], start: Size, alphabet: Alphabet, classes: Classes) -> Opening {
+  var opening: Opening = [unknown; opening_size], at = start
+  for place in 0..opening_size {
+    (symbol, end) = alphabet.next(text, at)
+    opening[place] = classes.of_symbol[symbol]
+    at = end
+  }
+
+  opening
+}
+
 // For each place in an opening and each class, which of 64 lanes have a word that allows it there.
 type Shelf = [[u64; class_count]; opening_size]
 
@@ -24,34 +35,33 @@ data Shelves { start: u32 = 0, end: u32 = 0 }
 pub type Lexicon {
   pub readonly lanes: Lanes,
   pub readonly max_separators: Size,
-
-  // For each word of the lanes, its place in the list that was given.
-  pub readonly entries: List<u32>,
+  pub readonly longest: Size,
   shelves: List<Shelf>,
   by_first_class: [Shelves; class_count],
 }
 
+// The index works for words in any order, but only narrows things down if they're sorted.
 pub fn Lexicon.new(
   words: [Word],
   max_separators: Size,
   alphabet: Alphabet,
   classes: Classes,
 ) -> Lexicon {
-  order = words.sorted_indexes((a, b) => a < b)
-  sorted = order.map(entry => words[entry])
-  packed = Lanes.new(sorted, alphabet)
+  packed = Lanes.new(words, alphabet)
   empty: Shelf = [[0; class_count]; opening_size]
   var lexicon = Lexicon {
     max_separators,
-    entries: order.map(entry => u32(entry)),
+    longest: words.map(word => word.size).max() else 0,
     shelves: List.filled(packed.size().ceil_div(64), empty),
     by_first_class: [Shelves {}; class_count],
     lanes: packed,
   }
 
-  gap = classes.gap(max_separators)
-  for index, word in sorted {
-    lexicon.shelve(lexicon.lanes.slots[index].lane, allowed_in_opening(word, classes, gap))
+  for lane in 0..lexicon.lanes.size() {
+    for bit in members(lexicon.lanes.lane(lane).last_bits) {
+      word = words[lexicon.lanes.word_at(lane, bit)]
+      lexicon.shelve(lane, allowed_in_opening(word, classes, classes.gap(max_separators)))
+    }
   }
 
   lexicon

@@ -6,9 +6,8 @@ fn visited(beginnings: [Text], text: Str) -> List<Text> {
   classes = Classes.new(alphabet)
   words = sample_words(beginnings.map(beginning => beginning.pad_end(40, 'e')))
   lexicon = Lexicon.new(words, 2, alphabet, classes)
-  var opening: Opening = [unknown; opening_size], found = List<Text>()
-  for place, byte in text.bytes { opening[place] = classes.of_symbol[alphabet.of_ascii(byte)] }
-  lexicon.each_lane(opening, lane => found.push(beginnings[lexicon.entries[lane]]))
+  var found = List<Text>()
+  lexicon.each_lane(opening_at(text, 0, alphabet, classes), lane => found.push(beginnings[lane]))
   found.sorted()
 }
 

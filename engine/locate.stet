@@ -5,11 +5,11 @@ import hint
 import ./alphabet { Alphabet }
 import ./classes { Classes, members }
 import ./lanes { Lane, Word }
-import ./lexicon { Lexicon, Opening, opening_size }
+import ./lexicon { Lexicon }
 import ./sieve { Sieve }
 
-// The bytes `start..end` read as this word of the lexicon.
-pub data Match { word: Size, start: Size, end: Size }
+// The bytes `start..end` read as this word of the lexicon, whose last letter is a bit of a lane.
+pub data Match { word: Size, lane: u32, last_bit: u8, start: Size, end: Size }
 
 pub type Locator {
   pub readonly alphabet: Alphabet,
@@ -36,13 +36,7 @@ pub inline fn Locator.shortest_matches(self, text: [u8]) -> List<Match> {
 
 fn Locator.add_matches(self, text: [u8], start: Size, edit matches: List<Match>) {
   hint.no_inline()
-  var opening: Opening = [0; opening_size], at = start
-  for place in 0..opening_size {
-    (symbol, end) = @alphabet.next(text, at)
-    opening[place] = @classes.of_symbol[symbol]
-    at = end
-  }
-
+  opening = lexicon.opening_at(text, start, @alphabet, @classes)
   @words.each_lane(opening, number => @run_lane(number, text, start, edit matches))
 }
 
@@ -57,7 +51,8 @@ inline fn Locator.run_lane(self, number: Size, text: [u8], start: Size, edit mat
   while own != 0 {
     if own & lane.last_bits != 0 {
       for bit in members(own & unseen) {
-        matches.push(Match { word: @words.lanes.word_at(number, bit), start, end: at })
+        word = @words.lanes.word_at(number, bit)
+        matches.push(Match { word, lane: u32(number), last_bit: u8(bit), start, end: at })
       }
 
       unseen &= ~own
@@ -101,31 +96,33 @@ fn Locator.recent_letters(self, lane: Lane, text: [u8], end: Size) -> u64 {
 // that then overlap. They have to be ordered by word, and then by start. Each symbol is passed
 // about once for each word, however many matches share a long run.
 pub fn Locator.stretch(self, text: [u8], edit matches: List<Match>) {
+  require matches.all(found => found.start < found.end <= text.size)
+
   var kept = 0
   for index in 0..matches.size {
     found = matches[index]
-    slot = @words.lanes.slots[found.word]
-    letters = @words.lanes.lane(slot.lane).letters
+    lane = @words.lanes.lane(found.lane)
+    (first, last) = (lane.first_letter(found.last_bit), Int(found.last_bit))
     is_same_word = kept > 0 and matches[kept - 1].word == found.word
     previous_end = if is_same_word { matches[kept - 1].end } else { 0 }
 
     var start = found.start, end = max(found.end, previous_end)
     while start >= previous_end {
       (symbol, before) = @alphabet.previous(text, start)
-      if (letters[symbol] >> Int(slot.first)) & 1 == 0 { break }
+      if (lane.letters[symbol] >> first) & 1 == 0 { break }
       start = before
     }
 
     loop {
       (symbol, after) = @alphabet.next(text, end)
-      if (letters[symbol] >> Int(slot.last)) & 1 == 0 { break }
+      if (lane.letters[symbol] >> last) & 1 == 0 { break }
       end = after
     }
 
     if start < previous_end {
       matches[kept - 1].end = end
     } else {
-      matches[kept] = Match { word: found.word, start, end }
+      matches[kept] = Match { ..found, start, end }
       kept += 1
     }
   }

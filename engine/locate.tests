@@ -9,10 +9,10 @@ fn matched(word: Str, text: Str) -> List<Text> {
 }
 
 // The entries that are in a text.
-fn found(locator: Locator, text: Str) -> List<u32> {
-  var entries = locator.shortest_matches(text).map(span => locator.words.entries[span.word])
+fn found(locator: Locator, text: Str) -> List<Size> {
+  var entries = locator.shortest_matches(text).map(span => span.word)
   entries.dedup()
-  entries.sorted()
+  entries
 }
 
 fn locator_of(words: [Text]) -> Locator { Locator.new(sample_words(words), 2, sample_alphabet()) }
@@ -69,5 +69,5 @@ test "each word of a list with several shelves is found under its own number" {
     List.filled_by(700, n => "w{letters[n / 27..n / 27 + 1]}x{letters[n % 27..n % 27 + 1]}2345")
   locator = locator_of(words)
   expect locator.words.lanes.size() > 64
-  for index, word in words { expect found(locator, word) == [u32(index)] }
+  for index, word in words { expect found(locator, word) == [index] }
 }
