@@ -9,6 +9,7 @@ import ./engine/cutting { Cutter }
 import ./engine/exceptions { Exceptions }
 import ./engine/lanes { Word, max_letters }
 import ./engine/locate { Locator, Match }
+import ./engine/verbatim { Verbatim }
 
 // A long text is masked about this many bytes at a time, so that a word that's found in it is only
 // located in a small part.
@@ -62,6 +63,7 @@ pub type Filter {
   mask_char: Char,
   banned: Locator,
   allowed: Exceptions,
+  verbatim: Verbatim,
   cutter: Cutter,
 }
 
@@ -83,6 +85,7 @@ pub fn Filter.new(rules: Rules) -> Filter fails BadRule {
     entries: order.map(entry => u32(entry)),
     mask_char: rules.mask,
     allowed: Exceptions.new(excuses, banned_words.size, banned),
+    verbatim: Verbatim.new(rules.allowed, symbols),
     cutter: Cutter.new(banned_words, excuses.map(excuse => excuse.word), banned),
     banned,
   }
@@ -182,7 +185,7 @@ fn Filter.mask_settled(self, text: Str, offset: Size, edit out: Masked) -> Size 
 
 // Masks a part of a message that no match reaches out of.
 fn Filter.mask_piece(self, text: Str, offset: Size, edit out: Masked) {
-  var matches = @banned.shortest_matches(text)
+  var matches = @banned.shortest_matches(text, @verbatim)
   if not matches.is_empty() {
     @allowed.remove_excused(text, @banned.alphabet, edit matches)
   }

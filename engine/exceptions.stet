@@ -5,6 +5,7 @@ import ./classes { members }
 import ./lanes { Lane, Word }
 import ./lexicon { Lexicon }
 import ./locate { Locator, Match }
+import ./verbatim { Verbatim }
 
 // A bit for each letter. Past the 32nd, letters share them.
 type LetterSet = u32
@@ -30,9 +31,10 @@ pub data Excuse { word: Word, banned: List<Size> }
 // "bob", when stretched, would excuse "boob". One that has none is left out, and the rest are
 // sorted.
 pub fn find_excuses(spellings: [Text], words: [Word], banned: Locator) -> List<Excuse> {
+  no_words = Verbatim.new([], banned.alphabet)
   var excuses = List<Excuse>()
   for index in words.sorted_indexes((a, b) => a < b) {
-    var inside = banned.shortest_matches(spellings[index]).map(found => found.word)
+    var inside = banned.shortest_matches(spellings[index], no_words).map(found => found.word)
     inside.dedup()
     if not inside.is_empty() { excuses.push(Excuse { word: words[index], banned: inside }) }
   }

@@ -7,6 +7,7 @@ import ./classes { Classes, members }
 import ./lanes { Lane, Word }
 import ./lexicon { Lexicon }
 import ./sieve { Sieve }
+import ./verbatim { Verbatim }
 
 // The bytes `start..end` read as this word of the lexicon, whose last letter is a bit of a lane.
 pub data Match { word: Size, lane: u32, last_bit: u8, start: Size, end: Size }
@@ -27,17 +28,27 @@ pub fn Locator.new(words: [Word], max_separators: Size, take alphabet: Alphabet)
 
 // Returns the matches that have no other match of their word inside them, ordered by word and then
 // by start. `ass.s` is a match too, but judging it as one would mask the end of `class.so`.
-pub inline fn Locator.shortest_matches(self, text: [u8]) -> List<Match> {
-  var matches = List<Match>()
-  @sieve.each_start(text, @alphabet, @classes, start => @add_matches(text, start, edit matches))
-  if matches.size > 1 { matches.sort_by(found => (found.word, found.start)) }
-  matches
+// Those in a word that `skipped` has are left out.
+pub inline fn Locator.shortest_matches(self, text: [u8], skipped: Verbatim) -> List<Match> {
+  var search = Search { word_start: text.size }
+  @sieve.each_start(text, @alphabet, @classes, start => @look_at(text, start, skipped, edit search))
+  if search.matches.size > 1 { search.matches.sort_by(found => (found.word, found.start)) }
+  take search.matches
 }
 
-fn Locator.add_matches(self, text: [u8], start: Size, edit matches: List<Match>) {
+// What has been found, and the last word of the text that was looked at.
+data Search { matches: List<Match> = [], word_start: Size, is_word_skipped: Bool = false }
+
+fn Locator.look_at(self, text: [u8], start: Size, skipped: Verbatim, edit search: Search) {
   hint.no_inline()
+  if start < search.word_start {
+    search.word_start = @alphabet.start_of_word(text, start)
+    search.is_word_skipped = skipped.has(text, search.word_start, @alphabet)
+  }
+
+  if search.is_word_skipped { return }
   opening = lexicon.opening_at(text, start, @alphabet, @classes)
-  @words.each_lane(opening, number => @run_lane(number, text, start, edit matches))
+  @words.each_lane(opening, number => @run_lane(number, text, start, edit search.matches))
 }
 
 // `own` has the partial matches from `start`, and `later` has those that began after it. One that's

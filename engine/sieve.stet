@@ -106,7 +106,8 @@ inline fn Sieve.step(self, edit scan: Scan, class: Trigram) {
 // Four bits for each of the last eight steps, the latest lowest. One is set if a match may start.
 inline fn Scan.verdicts(self) -> u32 { u32.wrap(~@state >> first_verdict) }
 
-// Visits each place where a shortest match may start, in no particular order. It never misses one.
+// Visits each place where a shortest match may start, from the last to the first. It never misses
+// one.
 pub inline fn Sieve.each_start(
   self,
   text: [u8],
@@ -124,7 +125,7 @@ pub inline fn Sieve.each_start(
       at -= size
       var found = scan.verdicts() >> (32 - 4 * size)
       while found != 0 {
-        position = found.trailing_zeros() / 4
+        position = (found.bit_width() - 1) / 4
         visit(at + position)
         found &= ~(u32(15) <<% (4 * position))
       }

@@ -9,7 +9,7 @@ fn starts(words: [Text], text: Str) -> List<Size> {
   }
 
   sieve.each_start(text, alphabet, classes, start => found.push(start))
-  found.sorted()
+  found.reversed()
 }
 
 test "a word of any length is reported where it starts" {
@@ -24,6 +24,10 @@ test "a word is reported through lookalikes, repeats, separators and invisible c
 
 test "only the last repeat of a first letter starts a shortest match" {
   expect starts(["hill"], "hhhhhill") == [4]
+}
+
+test "starts are reported from the last to the first" {
+  expect starts(["ab"], "ab ab ab é ab ab ab ab") == [0, 3, 6, 12, 15, 18, 21]
 }
 
 test "near misses aren't reported" {
