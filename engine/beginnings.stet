@@ -8,7 +8,7 @@ import ./classes { Class, ClassSet, Classes, class_count, every_class, has, memb
 pub data Next { maybe: ClassSet = 0, surely: ClassSet = 0 }
 
 pub type Beginnings {
-  pub readonly first: Next,
+  first: Next,
   second: [Next; class_count],
   third: Box<[[Next; class_count]; class_count]>,
 }
@@ -22,10 +22,19 @@ pub fn Beginnings.new() -> Beginnings {
   }
 }
 
-pub inline fn Beginnings.after_one(self, first: Class) -> Next { @second[first] }
-
-pub inline fn Beginnings.after_two(self, first: Class, second: Class) -> Next {
-  @third[first][second]
+// Looks up the first `count` of three classes. Returns the last of those, and what's allowed there.
+pub inline fn Beginnings.look_up(
+  self,
+  count: Size,
+  first: Class,
+  second: Class,
+  third: Class,
+) -> (Next, Class) {
+  match count {
+    1 => (@first, first)
+    2 => (@second[first], second)
+    else => (@third[first][second], third)
+  }
 }
 
 pub fn Beginnings.add(edit self, word: [ClassSet], max_separators: Size, classes: Classes) {

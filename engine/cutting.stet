@@ -4,16 +4,23 @@
 // settle most places. Where they can't, the lanes that could match there are woken, and those run
 // backward for the rest of the walk.
 
+import hint
 import ./alphabet { Alphabet, LetterCount, Symbol, other }
 import ./backward { BackwardScan }
 import ./beginnings { Beginnings }
+import ./blocks { last_block }
 import ./characters { Characters }
-import ./classes { Class, has }
+import ./classes { Class, has, members }
 import ./lanes { LaneSet, Word }
-import ./lexicon { Lexicon, Opening, opening_size, unknown }
+import ./lexicon { Lexicon, Opening }
 import ./locate { Locator }
 
-pub type Cutter { beginnings: Beginnings }
+pub type Cutter {
+  beginnings: Beginnings,
+
+  // The class of each ASCII character.
+  of_byte: [Class; 256],
+}
 
 // `locator` is the one for the banned words.
 pub fn Cutter.new(banned: [Word], allowed: [Word], locator: Locator) -> Cutter {
@@ -21,13 +28,58 @@ pub fn Cutter.new(banned: [Word], allowed: [Word], locator: Locator) -> Cutter {
   var beginnings = Beginnings.new()
   for word in banned { beginnings.add(classes.spell(word), max_separators, classes) }
   for word in allowed { beginnings.add(classes.spell(word), 0, classes) }
-  Cutter { beginnings }
+  var of_byte: [Class; 256] = [0; 256]
+  for byte in 0..128 {
+    of_byte[byte] = classes.of_symbol[locator.alphabet.of_ascii(u8(byte))]
+  }
+
+  Cutter { beginnings, of_byte }
 }
 
 // Returns the last place between two characters that no banned or allowed match crosses, whatever
 // comes after the text.
-pub fn Cutter.last_safe_cut(self, text: Str, banned: Locator, allowed: Lexicon) -> Size {
+pub inline fn Cutter.last_safe_cut(self, text: Str, banned: Locator, allowed: Lexicon) -> Size {
   if text.is_empty() { return 0 }
+  @cut_by_tables(text, banned.words, allowed) else @cut_by_walking(text, banned, allowed)
+}
+
+// Returns the cut if the last eight bytes are ASCII, and the tables are enough to settle it. It
+// looks at all eight, since that's quicker than a branch that depends on the last word's length.
+fn Cutter.cut_by_tables(self, text: [u8], banned: Lexicon, allowed: Lexicon) -> Size? {
+  require text.size > 0
+
+  tail = last_block(text)
+  if not blocks.is_ascii(tail) { return none }
+
+  // In these, bit n is about the matches that start n bytes before the last.
+  var opening = Opening {}, maybe = u32(0), surely = u32(0)
+  var second: Class = 0, third: Class = 0
+  for back in 0..8 {
+    first = @of_byte[u8.wrap(tail >> (56 - 8 * back))]
+    (next, class) = @beginnings.look_up(back + 1, first, second, third)
+    maybe |= u32(has(next.maybe, class)) << back
+    if back < 3 { surely |= u32(has(next.surely, class)) << back }
+    (opening, second, third) = (opening.after(first), first, second)
+  }
+
+  word_size = min(blocks.size_after_zero(opening.classes), text.size)
+  if word_size == 8 { return none }
+
+  in_word = (u32(1) << word_size) - 1
+  held = ((surely & in_word) | 1).bit_width()
+  for back in members((maybe & in_word) >> held <<% held) {
+    from_there = Opening { classes: opening.classes >> (56 - 8 * back) }
+    if banned.may_match(from_there) or allowed.may_match(from_there) { return none }
+  }
+
+  // CR LF is one character.
+  cut = text.size - held
+  if text[cut] == '\n' { none } else { cut }
+}
+
+fn Cutter.cut_by_walking(self, text: Str, banned: Locator, allowed: Lexicon) -> Size {
+  hint.no_inline()
+  longest = max(banned.words.longest, allowed.longest)
 
   // The last character may yet gain an accent.
   var characters = Characters.new(text), cut = characters.last_start()
@@ -41,12 +93,20 @@ pub fn Cutter.last_safe_cut(self, text: Str, banned: Locator, allowed: Lexicon) 
     // If a match starts at a symbol, so does one with another of that symbol in front.
     is_start = is_start and symbol == passed.symbol
     passed.add(symbol, banned)
-    if passed.letters.at_least > max(banned.words.longest, allowed.longest) { return cut }
+    if passed.letters.at_least > longest { return cut }
 
-    (may_start, surely_starts) = passed.verdict(@beginnings)
-    is_start =
-      woken.step(symbol, text.bytes[at..], is_at_cut, banned.alphabet) or is_start or surely_starts
-    if at < cut and may_start and not is_start {
+    if not woken.scans.is_empty() {
+      is_start |= woken.step(symbol, text.bytes[at..], is_at_cut, banned.alphabet)
+    }
+
+    (next, class) = @beginnings.look_up(
+      passed.count,
+      passed.latest.class(0),
+      passed.latest.class(1),
+      passed.latest.class(2),
+    )
+    is_start |= passed.count <= 3 and has(next.surely, class)
+    if at < cut and has(next.maybe, class) and not is_start {
       is_start = woken.wake(passed.opening, text, at, cut, allowed, banned)
     }
 
@@ -59,8 +119,10 @@ pub fn Cutter.last_safe_cut(self, text: Str, banned: Locator, allowed: Lexicon) 
 data Passed {
   count: Size = 0,
   symbol: Symbol = other,
-  trigram: [Class; 3] = [0; 3],
-  opening: Opening = [unknown; opening_size],
+  latest: Opening = Opening {},
+
+  // The same, with each run of a plain symbol given once, so that a long run wakes few lanes.
+  opening: Opening = Opening {},
 
   // This only counts those that are before the cut.
   letters: LetterCount = LetterCount {},
@@ -68,41 +130,18 @@ data Passed {
 
 inline fn Passed.add(edit self, symbol: Symbol, banned: Locator) {
   class = banned.classes.of_symbol[symbol]
-  is_plain = banned.alphabet.is_plain(symbol)
-  if not (is_plain and symbol == @symbol) {
-    @opening = [class, @opening[0], @opening[1], @opening[2]]
-  }
-
-  @trigram = [class, @trigram[0], @trigram[1]]
+  if symbol != @symbol or not banned.alphabet.is_plain(symbol) { @opening = @opening.after(class) }
+  @latest = @latest.after(class)
   @count += 1
   @symbol = symbol
   @letters.add(symbol, banned.alphabet)
-}
-
-// Whether a match of more than one symbol may start here, and whether one surely does that's still
-// partial at the end of the text.
-inline fn Passed.verdict(self, beginnings: Beginnings) -> (Bool, Bool) {
-  [first, second, third] = @trigram
-  (next, class) = match @count {
-    1 => (beginnings.first, first)
-    2 => (beginnings.after_one(first), second)
-    else => (beginnings.after_two(first, second), third)
-  }
-
-  (has(next.maybe, class), @count <= 3 and has(next.surely, class))
 }
 
 // The lanes that are running. In `lanes`, the allowed words' are numbered after the banned words'.
 data Woken { scans: List<BackwardScan> = [], lanes: LaneSet = LaneSet {} }
 
 // Steps each lane, and returns whether a match that crosses the cut starts at this symbol.
-inline fn Woken.step(
-  edit self,
-  symbol: Symbol,
-  rest: [u8],
-  is_at_cut: Bool,
-  alphabet: Alphabet,
-) -> Bool {
+fn Woken.step(edit self, symbol: Symbol, rest: [u8], is_at_cut: Bool, alphabet: Alphabet) -> Bool {
   var is_start = false
   for edit scan in @scans {
     scan.step(symbol, rest, is_at_cut, alphabet)
@@ -125,6 +164,7 @@ fn Woken.wake(
 ) -> Bool {
   from allowed, banned, text
 
+  hint.no_inline()
   var is_start = false, first_lane = 0
   for is_banned in [true, false] {
     words = if is_banned { banned.words } else { allowed }

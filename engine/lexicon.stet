@@ -5,26 +5,34 @@ import ./alphabet { Alphabet }
 import ./classes { Class, ClassSet, Classes, class_count, every_class, members }
 import ./lanes { Lanes, Word }
 
-pub const opening_size = 4
+const opening_size = 8
 
-// The classes of the first few symbols from some place in a text. A run of one plain symbol may be
-// given just once.
-pub type Opening = [Class; opening_size]
+// The classes of the first few symbols from some place in a text, a byte each from the lowest. A
+// run of one plain symbol may be given just once.
+pub data Opening { classes: u64 = 0 }
 
-// In an opening, this stands for what comes after the end of the text, which could be anything.
-// It's the class of `other` too, after which no more symbols matter.
-pub const unknown: Class = 0
+// In an opening, this stands for a symbol that hasn't been read, and so could be anything. It's the
+// class of `other` too, after which no more symbols matter.
+const unknown: Class = 0
 
-pub inline fn opening_at(text: [u8], start: Size, alphabet: Alphabet, classes: Classes) -> Opening {
-  var opening: Opening = [unknown; opening_size], at = start
-  for place in 0..opening_size {
+// Four symbols are nearly always enough to choose among the banned words.
+pub inline fn Opening.at(text: [u8], start: Size, alphabet: Alphabet, classes: Classes) -> Opening {
+  var opening = Opening {}, at = start
+  for place in 0..4 {
     (symbol, end) = alphabet.next(text, at)
-    opening[place] = classes.of_symbol[symbol]
+    opening.classes |= u64(classes.of_symbol[symbol]) << (8 * place)
     at = end
   }
 
   opening
 }
+
+// The opening from one symbol earlier.
+pub inline fn Opening.after(self, class: Class) -> Opening {
+  Opening { classes: (@classes <<% 8) | u64(class) }
+}
+
+pub inline fn Opening.class(self, place: Int) -> Class { u8((@classes >> (8 * place)) & 31) }
 
 // For each place in an opening and each class, which of 64 lanes have a word that allows it there.
 type Shelf = [[u64; class_count]; opening_size]
@@ -99,11 +107,19 @@ fn Lexicon.shelve(edit self, lane: Size, allowed: [ClassSet; opening_size]) {
 
 // Visits each lane that may have a match with this opening.
 pub inline fn Lexicon.each_lane(self, opening: Opening, visit: fn(Size)) {
-  range = @by_first_class[opening[0]]
+  range = @by_first_class[opening.class(0)]
   for index in Int(range.start)..Int(range.end) {
     shelf = @shelves[index]
     var found = u64.max_value()
-    for place in 0..opening_size { found &= shelf[place][opening[place]] }
+    for place in 0..4 { found &= shelf[place][opening.class(place)] }
+    if found == 0 { continue }
+    for place in 4..opening_size { found &= shelf[place][opening.class(place)] }
     for lane in members(found) { visit(64 * index + lane) }
   }
+}
+
+pub inline fn Lexicon.may_match(self, opening: Opening) -> Bool {
+  var is_found = false
+  @each_lane(opening, _ => { is_found = true })
+  is_found
 }

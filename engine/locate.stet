@@ -5,7 +5,7 @@ import hint
 import ./alphabet { Alphabet }
 import ./classes { Classes, members }
 import ./lanes { Lane, Word }
-import ./lexicon { Lexicon }
+import ./lexicon { Lexicon, Opening }
 import ./sieve { Sieve }
 import ./verbatim { Verbatim }
 
@@ -47,7 +47,7 @@ fn Locator.look_at(self, text: [u8], start: Size, skipped: Verbatim, edit search
   }
 
   if search.is_word_skipped { return }
-  opening = lexicon.opening_at(text, start, @alphabet, @classes)
+  opening = Opening.at(text, start, @alphabet, @classes)
   @words.each_lane(opening, number => @run_lane(number, text, start, edit search.matches))
 }
 

@@ -1,0 +1,9 @@
+test "the last block has the last bytes" (text: List<u8>, last: u8) {
+  bytes = text + [last]
+  expect last_block(bytes).le_bytes()[..] == concat([[u8(0); 8], bytes]).last_items(8)
+}
+
+test "the bytes after the last zero are counted" (bytes: [u8; 8]) {
+  ascii = bytes.map(byte => byte % 4 * 42)
+  expect size_after_zero(ascii.load_le64(0)) == 7 - (ascii.find_last(0) else -1)
+}
