@@ -3,6 +3,7 @@
 
 pub module
 
+import hint
 import ./engine/alphabet { Alphabet }
 import ./engine/characters { Characters }
 import ./engine/cutting { Cutter }
@@ -105,9 +106,16 @@ fn read_words(symbols: Alphabet, entries: [Text]) -> List<Word> fails BadRule {
 
 // Masks a whole message.
 pub fn Filter.mask(self, message: Str) -> Masked {
+  if message.size > piece_size { return @mask_long(message) }
+  matches = @find(message)
+  if matches.is_empty() { Masked { text: message } } else { @hide(message, matches, 0) }
+}
+
+fn Filter.mask_long(self, message: Str) -> Masked {
   var masked = Masked {}
-  settled = if message.size > piece_size { @mask_settled(message, 0, edit masked) } else { 0 }
-  @mask_piece(message[settled..], settled, edit masked)
+  masked.text.reserve(message.size)
+  settled = @mask_settled(message, 0, edit masked)
+  @add_hidden(message[settled..], @find(message[settled..]), settled, edit masked)
   masked
 }
 
@@ -147,24 +155,41 @@ pub fn Stream.push(edit self, filter: Filter, chunk: [u8]) -> Masked fails Strea
     @released >= old @released and @held == (old @held + chunk)[@released - old @released..]
   }
 
+  // Most chunks are short, end with a whole character and have nothing to hide. Then the text
+  // that's joined here is the only copy that's made, and is returned as it is.
+  if @held.size + chunk.size > piece_size { return @push_in_pieces(filter, chunk) }
+  var text = concat([@held, chunk]).into_text() else return @push_in_pieces(filter, chunk)
+  settled = filter.last_safe_cut(text)
+  offset = @released
+  @hold(text.bytes, settled)
+  text.truncate(settled)
+  filter.mask_owned(text, offset)
+}
+
+fn Stream.push_in_pieces(edit self, filter: Filter, chunk: [u8]) -> Masked fails StreamError {
   bytes = concat([@held, chunk])
   text = bytes.trim_partial_char().utf8() else fail :not_utf8
   var masked = Masked {}
-  settled = filter.mask_settled(text, @released, edit masked)
+  @hold(bytes, filter.mask_settled(text, @released, edit masked))
+  masked
+}
+
+// Releases the first `settled` bytes, and holds the rest.
+inline fn Stream.hold(edit self, bytes: [u8], settled: Size) fails StreamError {
   rest = bytes[settled..]
   if rest.size > @max_held { fail :too_much_undecided(@max_held) }
-
   @held = copy rest
   @released += settled
-  masked
 }
 
 // Ends the message, and returns the rest of it.
 pub fn Stream.finish(take self, filter: Filter) -> Masked fails StreamError {
-  text = @held.utf8() else fail :not_utf8
-  var masked = Masked {}
-  filter.mask_piece(text, @released, edit masked)
-  masked
+  text = (take @held).into_text() else fail :not_utf8
+  filter.mask_owned(text, @released)
+}
+
+inline fn Filter.last_safe_cut(self, text: Str) -> Size {
+  @cutter.last_safe_cut(text, @banned, @allowed.words)
 }
 
 // Masks as much of the text as no later text could change, and returns how many bytes that is.
@@ -173,8 +198,8 @@ fn Filter.mask_settled(self, text: Str, offset: Size, edit out: Masked) -> Size 
   var done = 0, size = piece_size
   loop {
     piece = text[done..].first_bytes(size)
-    cut = @cutter.last_safe_cut(piece, @banned, @allowed.words)
-    @mask_piece(piece[..cut], offset + done, edit out)
+    cut = @last_safe_cut(piece)
+    @add_hidden(piece[..cut], @find(piece[..cut]), offset + done, edit out)
     if done + piece.size == text.size { return done + cut }
 
     // At least half of each piece is new, so even an endless match takes linear time.
@@ -184,17 +209,31 @@ fn Filter.mask_settled(self, text: Str, offset: Size, edit out: Masked) -> Size 
 }
 
 // Masks a part of a message that no match reaches out of.
-fn Filter.mask_piece(self, text: Str, offset: Size, edit out: Masked) {
+inline fn Filter.mask_owned(self, take text: Text, offset: Size) -> Masked {
+  matches = @find(text)
+  if matches.is_empty() { Masked { text } } else { @hide(text, matches, offset) }
+}
+
+// Returns the shortest matches that no allowed word excuses.
+fn Filter.find(self, text: Str) -> List<Match> {
+  hint.no_inline()
   var matches = @banned.shortest_matches(text, @verbatim)
   if not matches.is_empty() {
     @allowed.remove_excused(text, @banned.alphabet, edit matches)
   }
 
-  if matches.is_empty() {
-    out.text.add(text)
-    return
-  }
+  matches
+}
 
+fn Filter.hide(self, text: Str, take matches: List<Match>, offset: Size) -> Masked {
+  hint.no_inline()
+  var masked = Masked {}
+  @add_hidden(text, matches, offset, edit masked)
+  masked
+}
+
+// Adds the text to `out` with the matches that were found in it masked, and gives their reasons.
+fn Filter.add_hidden(self, text: Str, take matches: List<Match>, offset: Size, edit out: Masked) {
   @banned.stretch(text, edit matches)
   var whole = Characters.new(text)
   for edit found in matches {
