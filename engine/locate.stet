@@ -6,7 +6,7 @@ import ./alphabet { Alphabet }
 import ./classes { Classes, members }
 import ./lanes { Lane, Word }
 import ./lexicon { Lexicon, Opening }
-import ./sieve { Sieve }
+import ./sieve { Scan, Sieve, Starts }
 import ./verbatim { Verbatim }
 
 // The bytes `start..end` read as this word of the lexicon, whose last letter is a bit of a lane.
@@ -30,25 +30,40 @@ pub fn Locator.new(words: [Word], max_separators: Size, take alphabet: Alphabet)
 // by start. `ass.s` is a match too, but judging it as one would mask the end of `class.so`.
 // Those in a word that `skipped` has are left out.
 pub inline fn Locator.shortest_matches(self, text: [u8], skipped: Verbatim) -> List<Match> {
-  var search = Search { word_start: text.size }
-  @sieve.each_start(text, @alphabet, @classes, start => @look_at(text, start, skipped, edit search))
-  if search.matches.size > 1 { search.matches.sort_by(found => (found.word, found.start)) }
-  take search.matches
+  var scan = Scan.new(text.size)
+  starts = @sieve.find_starts(text, edit scan, @alphabet, @classes)
+  if starts.is_empty() { [] } else { @search_from(text, starts, scan, skipped) }
 }
 
-// What has been found, and the last word of the text that was looked at.
-data Search { matches: List<Match> = [], word_start: Size, is_word_skipped: Bool = false }
-
-fn Locator.look_at(self, text: [u8], start: Size, skipped: Verbatim, edit search: Search) {
+// Looks at the first starts that a scan has found, and then finishes it.
+fn Locator.search_from(
+  self,
+  text: [u8],
+  first_starts: Starts,
+  first_scan: Scan,
+  skipped: Verbatim,
+) -> List<Match> {
   hint.no_inline()
-  if start < search.word_start {
-    search.word_start = @alphabet.start_of_word(text, start)
-    search.is_word_skipped = skipped.has(text, search.word_start, @alphabet)
+  var matches = List<Match>(), starts = first_starts, scan = first_scan
+  var word_start = text.size, is_skipped = false
+  while not starts.is_empty() {
+    while starts.next() is some(start) {
+      if start < word_start {
+        word_start = @alphabet.start_of_word(text, start)
+        is_skipped = skipped.has(text, word_start, @alphabet)
+      }
+
+      if is_skipped { continue }
+      opening = Opening.at(text, start, @alphabet, @classes)
+      @words.each_lane(opening, number => @run_lane(number, text, start, edit matches))
+    }
+
+    if is_skipped { scan.skip_to(word_start) }
+    starts = @sieve.find_starts(text, edit scan, @alphabet, @classes)
   }
 
-  if search.is_word_skipped { return }
-  opening = Opening.at(text, start, @alphabet, @classes)
-  @words.each_lane(opening, number => @run_lane(number, text, start, edit search.matches))
+  if matches.size > 1 { matches.sort_by(found => (found.word, found.start)) }
+  matches
 }
 
 // `own` has the partial matches from `start`, and `later` has those that began after it. One that's

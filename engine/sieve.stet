@@ -9,13 +9,15 @@
 // It runs from the end of the text, so that a match is reported where it starts. Its bits are
 // stored inverted, since then a shift brings in the bits that start new matches.
 
-import ./alphabet { Alphabet, other }
+import hint
+import ./alphabet { Alphabet }
+import ./blocks
 import ./classes { Class, ClassSet, Classes, class_count, every_class, members }
 
 const trigram_count = class_count * class_count * class_count
 
 // The first symbol's class is in the top five bits.
-type Trigram = u16 where it < trigram_count
+type Trigram = u32 where it < trigram_count
 
 // A match is followed for this many symbols.
 const longest_followed = 6
@@ -44,7 +46,7 @@ pub fn Sieve.new(alphabet: Alphabet, classes: Classes) -> Sieve {
   Sieve { misfits: Box.of([nothing_fits; trigram_count]), of_byte }
 }
 
-inline fn as_first(class: Class) -> Trigram { u16(class) << 10 }
+inline fn as_first(class: Class) -> Trigram { u32(class) << 10 }
 
 // Adds the matches of a word that have no other inside them. `gap` has the classes that may come
 // between its letters.
@@ -96,7 +98,89 @@ fn Sieve.allow(edit self, firsts: ClassSet, seconds: ClassSet, thirds: ClassSet,
   }
 }
 
-type Scan { trigram: Trigram = 0, state: u64 = 0 }
+// The automaton's state, after it has passed the text from `at` on.
+pub type Scan { at: Size, trigram: Trigram = 0, state: u64 = 0 }
+
+// A scan that takes the text to stop at `end`.
+pub inline fn Scan.new(end: Size) -> Scan { Scan { at: end } }
+
+// Passes the text from `at` on without reading it. No match may reach over there.
+pub inline fn Scan.skip_to(edit self, at: Size) {
+  if at < @at { self = Scan.new(at) }
+}
+
+// Some places where a shortest match may start. `bits` has four for each byte from `first` on.
+pub type Starts { first: Size, bits: u32 }
+
+pub inline fn Starts.is_empty(self) -> Bool { @bits == 0 }
+
+// Takes them from the last to the first.
+pub Starts is Iterator {
+  fn next(edit self) -> Size? {
+    if @bits == 0 { return none }
+    byte = (@bits.bit_width() - 1) >> 2
+    @bits &= (u32(1) << (4 * byte)) - 1
+    @first + byte
+  }
+}
+
+// Goes back until it finds some starts, and returns them. It never misses one, and only returns no
+// starts when it has passed the whole text.
+pub inline fn Sieve.find_starts(
+  self,
+  text: [u8],
+  edit scan: Scan,
+  alphabet: Alphabet,
+  classes: Classes,
+) -> Starts {
+  loop {
+    var bits = @pass_ascii(text, edit scan)
+    if bits == 0 and scan.at > 0 { bits = @pass_characters(text, edit scan, alphabet, classes) }
+    if bits != 0 or scan.at == 0 { return Starts { first: scan.at, bits } }
+  }
+}
+
+// Passes eight bytes at a time, until it finds some starts or a block that isn't ASCII.
+inline fn Sieve.pass_ascii(self, text: [u8], edit scan: Scan) -> u32 {
+  require scan.at <= text.size
+
+  while scan.at >= 8 {
+    block = text[scan.at - 8..scan.at]
+    if not blocks.is_ascii(block.load_le64(0)) { return 0 }
+    for k in reverse 0..8 { @step(edit scan, @of_byte[block[k]]) }
+    scan.at -= 8
+    if scan.verdicts() != 0 { return scan.verdicts() }
+  }
+
+  // The first few bytes are padded in front, and the verdicts on the padding are dropped.
+  if scan.at == 0 { return 0 }
+  padding = 8 - scan.at
+  block = text.load_le64_padded() <<% (8 * padding)
+  if not blocks.is_ascii(block) { return 0 }
+  for k in reverse 0..8 { @step(edit scan, @of_byte[u8.wrap(block >> (8 * k))]) }
+  scan.at = 0
+  scan.verdicts() >> (4 * padding)
+}
+
+// Passes at least eight bytes a character at a time, or stops at a start.
+fn Sieve.pass_characters(
+  self,
+  text: [u8],
+  edit scan: Scan,
+  alphabet: Alphabet,
+  classes: Classes,
+) -> u32 {
+  hint.no_inline()
+  stop = max(scan.at - 8, 0)
+  while scan.at > stop {
+    (symbol, start) = alphabet.previous(text, scan.at)
+    @step(edit scan, as_first(classes.of_symbol[symbol]))
+    scan.at = start
+    if scan.verdicts() & 15 != 0 { return 1 }
+  }
+
+  0
+}
 
 inline fn Sieve.step(self, edit scan: Scan, class: Trigram) {
   scan.trigram = (scan.trigram >> 5) | class
@@ -105,38 +189,3 @@ inline fn Sieve.step(self, edit scan: Scan, class: Trigram) {
 
 // Four bits for each of the last eight steps, the latest lowest. One is set if a match may start.
 inline fn Scan.verdicts(self) -> u32 { u32.wrap(~@state >> first_verdict) }
-
-// Visits each place where a shortest match may start, from the last to the first. It never misses
-// one.
-pub inline fn Sieve.each_start(
-  self,
-  text: [u8],
-  alphabet: Alphabet,
-  classes: Classes,
-  visit: fn(Size),
-) {
-  var scan = Scan {}, at: Size = text.size
-  while at > 0 {
-    // ASCII is read eight bytes at a time. The first few are padded in front.
-    size = min(at, 8)
-    block = if at >= 8 { text.load_le64(at - 8) } else { text.load_le64_padded() <<% (64 - 8 * at) }
-    if block & 0x8080_8080_8080_8080 == 0 {
-      for k in reverse 0..8 { @step(edit scan, @of_byte[u8.wrap(block >> (8 * k))]) }
-      at -= size
-      var found = scan.verdicts() >> (32 - 4 * size)
-      while found != 0 {
-        position = (found.bit_width() - 1) / 4
-        visit(at + position)
-        found &= ~(u32(15) <<% (4 * position))
-      }
-    } else {
-      stop = at - size
-      while at > stop {
-        (symbol, start) = alphabet.previous(text, at)
-        @step(edit scan, as_first(classes.of_symbol[symbol]))
-        at = start
-        if scan.verdicts() & 15 != 0 and symbol != other { visit(at) }
-      }
-    }
-  }
-}

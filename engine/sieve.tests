@@ -8,8 +8,12 @@ fn starts(words: [Text], text: Str) -> List<Size> {
     sieve.add(classes.spell(alphabet.spell(word)), classes.gap(2))
   }
 
-  sieve.each_start(text, alphabet, classes, start => found.push(start))
-  found.reversed()
+  var scan = Scan.new(text.size)
+  loop {
+    more = sieve.find_starts(text, edit scan, alphabet, classes)
+    if more.is_empty() { return found.reversed() }
+    for start in more { found.push(start) }
+  }
 }
 
 test "a word of any length is reported where it starts" {
