@@ -16,3 +16,8 @@ pub inline fn is_ascii(block: u64) -> Bool { block & high_bits == 0 }
 pub inline fn size_after_zero(block: u64) -> Int {
   (~(block +% ~high_bits) & high_bits).leading_zeros() / 8
 }
+
+// Whether the text has eight of one ASCII character from `start` on.
+pub inline fn is_run(text: [u8], start: Int) -> Bool {
+  text.le64(start) is some(block) and block == block.rotate_left(8) and is_ascii(block)
+}

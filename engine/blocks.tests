@@ -7,3 +7,8 @@ test "the bytes after the last zero are counted" (bytes: [u8; 8]) {
   ascii = bytes.map(byte => byte % 4 * 42)
   expect size_after_zero(ascii.load_le64(0)) == 7 - (ascii.find_last(0) else -1)
 }
+
+test "a run is eight of one ASCII character" {
+  expect [-1, 0, 1, 2, 3].filter(start => is_run("abbbbbbbbb", start)) == [1, 2]
+  expect not is_run([0xbb; 8], 0)
+}

@@ -1,8 +1,8 @@
 // Finds where a text can be cut so that its two sides can be masked separately.
 //
 // It walks back from the end, and moves the cut to the start of each match that crosses it. Tables
-// settle most places. Where they can't, the lanes that could match there are woken, and those run
-// backward for the rest of the walk.
+// settle most places, and elsewhere the lanes that could match are probed. One that a probe can't
+// settle is woken, and runs backward for the rest of the walk.
 
 import hint
 import ./alphabet { Alphabet, LetterCount, Symbol, other }
@@ -11,9 +11,10 @@ import ./beginnings { Beginnings }
 import ./blocks { last_block }
 import ./characters { Characters }
 import ./classes { Class, has, members }
-import ./lanes { LaneSet, Word }
+import ./lanes { Word }
 import ./lexicon { Lexicon, Opening }
 import ./locate { Locator }
+import ./probe { probe }
 
 pub type Cutter {
   beginnings: Beginnings,
@@ -40,12 +41,12 @@ pub fn Cutter.new(banned: [Word], allowed: [Word], locator: Locator) -> Cutter {
 // comes after the text.
 pub inline fn Cutter.last_safe_cut(self, text: Str, banned: Locator, allowed: Lexicon) -> Size {
   if text.is_empty() { return 0 }
-  @cut_by_tables(text, banned.words, allowed) else @cut_by_walking(text, banned, allowed)
+  @cut_in_last_block(text, banned, allowed) else @cut_by_walking(text, banned, allowed)
 }
 
-// Returns the cut if the last eight bytes are ASCII, and the tables are enough to settle it. It
+// Returns the cut if the last eight bytes are ASCII, and no match could reach further back. It
 // looks at all eight, since that's quicker than a branch that depends on the last word's length.
-fn Cutter.cut_by_tables(self, text: [u8], banned: Lexicon, allowed: Lexicon) -> Size? {
+fn Cutter.cut_in_last_block(self, text: [u8], banned: Locator, allowed: Lexicon) -> Size? {
   require text.size > 0
 
   tail = last_block(text)
@@ -67,14 +68,51 @@ fn Cutter.cut_by_tables(self, text: [u8], banned: Lexicon, allowed: Lexicon) -> 
 
   in_word = (u32(1) << word_size) - 1
   held = ((surely & in_word) | 1).bit_width()
-  for back in members((maybe & in_word) >> held <<% held) {
-    from_there = Opening { classes: opening.classes >> (56 - 8 * back) }
-    if banned.may_match(from_there) or allowed.may_match(from_there) { return none }
+  doubtful = (maybe & in_word) >> held <<% held
+  var cut = text.size - held
+  if doubtful != 0 {
+    cut = probe_in_last_block(text, cut, doubtful, opening, banned, allowed)
   }
 
   // CR LF is one character.
-  cut = text.size - held
   if text[cut] == '\n' { none } else { cut }
+}
+
+// Moves the cut to the start of each match that crosses it. Bit n of `doubtful` says that one may
+// start n bytes before the last, and `opening` is that of the whole block.
+fn probe_in_last_block(
+  text: [u8],
+  first_cut: Size,
+  doubtful: u32,
+  opening: Opening,
+  banned: Locator,
+  allowed: Lexicon,
+) -> Size {
+  hint.no_inline()
+  var cut = first_cut
+  for back in members(doubtful) {
+    start = text.size - 1 - back
+    for is_banned in [true, false] {
+      words = if is_banned { banned.words } else { allowed }
+      words.each_lane(Opening { classes: opening.classes >> (56 - 8 * back) }, number => {
+        if start == cut { return }
+        match probe(
+          words.lanes.lane(number),
+          words.max_separators,
+          text,
+          start,
+          cut,
+          banned.alphabet,
+        ) {
+          :crosses => cut = start
+          :stops_short => {}
+          :undecided => panic("a probe settles a few ASCII letters")
+        }
+      })
+    }
+  }
+
+  cut
 }
 
 fn Cutter.cut_by_walking(self, text: Str, banned: Locator, allowed: Lexicon) -> Size {
@@ -107,11 +145,20 @@ fn Cutter.cut_by_walking(self, text: Str, banned: Locator, allowed: Lexicon) -> 
     )
     is_start |= passed.count <= 3 and has(next.surely, class)
     if at < cut and has(next.maybe, class) and not is_start {
-      is_start = woken.wake(passed.opening, text, at, cut, allowed, banned)
+      is_start = woken.try_others(passed.opening, text, at, cut, allowed, banned)
     }
 
     if is_start and at < cut { cut = characters.round_down(at) }
-    if at >= cut { passed.letters = LetterCount {} }
+    if at < cut { continue }
+    passed.letters = LetterCount {}
+
+    // Each repeat of a key that's held down starts a match too, so most of them needn't be read.
+    if is_start
+        and passed.count > 3
+        and banned.alphabet.is_plain(symbol)
+        and woken.scans.is_empty() {
+      while blocks.is_run(text, at - 7) { at -= 4 }
+    }
   }
 }
 
@@ -138,7 +185,7 @@ inline fn Passed.add(edit self, symbol: Symbol, banned: Locator) {
 }
 
 // The lanes that are running. In `lanes`, the allowed words' are numbered after the banned words'.
-data Woken { scans: List<BackwardScan> = [], lanes: LaneSet = LaneSet {} }
+data Woken { scans: List<BackwardScan> = [], lanes: Set<Size> = Set() }
 
 // Steps each lane, and returns whether a match that crosses the cut starts at this symbol.
 fn Woken.step(edit self, symbol: Symbol, rest: [u8], is_at_cut: Bool, alphabet: Alphabet) -> Bool {
@@ -151,9 +198,9 @@ fn Woken.step(edit self, symbol: Symbol, rest: [u8], is_at_cut: Bool, alphabet: 
   is_start
 }
 
-// Wakes the lanes that could match from `start`, until it finds that one has a match from there
-// that crosses the cut. Returns whether it did.
-fn Woken.wake(
+// Returns whether a lane that isn't running has a match from `start` that crosses the cut. It wakes
+// those that a probe can't settle.
+fn Woken.try_others(
   edit self,
   opening: Opening,
   text: [u8],
@@ -169,11 +216,18 @@ fn Woken.wake(
   for is_banned in [true, false] {
     words = if is_banned { banned.words } else { allowed }
     words.each_lane(opening, number => {
-      if is_start or not @lanes.add(first_lane + number) { return }
+      if is_start or @lanes.has(first_lane + number) { return }
       lane = words.lanes.lane(number)
-      scan = BackwardScan.new(lane, words.max_separators, text, start, cut, banned.alphabet)
-      is_start = scan.has_started()
-      @scans.push(scan)
+      match probe(lane, words.max_separators, text, start, cut, banned.alphabet) {
+        :crosses => is_start = true
+        :stops_short => {}
+        :undecided => {
+          scan = BackwardScan.new(lane, words.max_separators, text, start, cut, banned.alphabet)
+          is_start = scan.has_started()
+          @scans.push(scan)
+          @lanes.add(first_lane + number)
+        }
+      }
     })
 
     first_lane += words.lanes.size()

@@ -92,15 +92,15 @@ pub inline fn Lane.advance(self, live: u64, symbol: Symbol) -> u64 {
   ((live <<% 1) | live | @first_bits) & @letters[symbol]
 }
 
-// A set of lane numbers. It only allocates for a list with more than 65,536 letters.
-pub data LaneSet { low: [u64; 16] = [0; 16], high: List<u64> = [] }
+// The letters that the last `count` symbols before `end` stand for. In a run of separators that's
+// too long to skip, a partial match only survives if one of the latest was its letter.
+pub fn Lane.letters_before(self, text: [u8], end: Size, count: Size, alphabet: Alphabet) -> u64 {
+  var letters = u64(0), at = end
+  for _ in 0..count {
+    (symbol, start) = alphabet.previous(text, at)
+    letters |= @letters[symbol]
+    at = start
+  }
 
-// Returns whether the lane is new.
-pub inline fn LaneSet.add(edit self, lane: Size) -> Bool {
-  (index, bit) = (lane / 64, u64(1) << (lane % 64))
-  if index >= @low.size { @high.grow_to(index + 1, 0) }
-  edit bits = if index < @low.size { @low[index] } else { @high[index] }
-  is_new = bits & bit == 0
-  bits |= bit
-  is_new
+  letters
 }

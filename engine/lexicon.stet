@@ -117,9 +117,3 @@ pub inline fn Lexicon.each_lane(self, opening: Opening, visit: fn(Size)) {
     for lane in members(found) { visit(64 * index + lane) }
   }
 }
-
-pub inline fn Lexicon.may_match(self, opening: Opening) -> Bool {
-  var is_found = false
-  @each_lane(opening, _ => { is_found = true })
-  is_found
-}

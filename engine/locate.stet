@@ -93,7 +93,7 @@ inline fn Locator.run_lane(self, number: Size, text: [u8], start: Size, edit mat
       (own, later) = (own | lane.follow(own, symbol), later | lane.advance(later, symbol))
       separator_run += 1
       if separator_run > @words.max_separators {
-        recent = @recent_letters(lane, text, at)
+        recent = lane.letters_before(text, at, @words.max_separators + 1, @alphabet)
         (own, later) = (own & recent, later & recent)
       }
     } else {
@@ -103,19 +103,6 @@ inline fn Locator.run_lane(self, number: Size, text: [u8], start: Size, edit mat
 
     own &= ~later
   }
-}
-
-// The letters that the last few symbols before `end` stand for. In a run of separators that's too
-// long to skip, a partial match only survives if one of the latest was its letter.
-fn Locator.recent_letters(self, lane: Lane, text: [u8], end: Size) -> u64 {
-  var letters = u64(0), at = end
-  for _ in 0..=@words.max_separators {
-    (symbol, start) = @alphabet.previous(text, at)
-    letters |= lane.letters[symbol]
-    at = start
-  }
-
-  letters
 }
 
 // Extends the matches over the repeats of their first and last letters, and joins those of one word

@@ -135,3 +135,31 @@ test "messages that share a filter don't mix" {
   expect ann.push(filter, "ll").text == "" and bo.push(filter, "o").text == "l"
   expect ann.finish(filter).text == "****" and bo.finish(filter).text == "o"
 }
+
+test "a stream holds back the same when keys are held down" (seed: u64) {
+  var rng = random.new(seed)
+  rules = worlds.varied_rules(edit rng)
+  filter = Filter.new(rules)
+  message = worlds.with_held_keys(edit rng, worlds.message(edit rng, rules, 1).first_chars(8))
+  expect_released(rules, filter, message)
+  expect_released(rules, filter, message.first_bytes(rng.below(message.size + 1)))
+}
+
+fn released(filter: Filter, beginning: Str) -> Text {
+  var stream = Stream.new()
+  stream.push(filter, beginning).text
+}
+
+test "a partial match is held back however long it has gone on" {
+  rules = Rules {
+    banned: ["hell", "yililililk"],
+    allowed: ["shell"],
+    lookalikes: [('1', "il"), ('ё', "e")],
+  }
+
+  filter = Filter.new(rules)
+  stretched = each("e.", "eё", "eeeeeeee", "e\u{301}").repeat(each(3, 30, 70))
+  expect released(filter, "a sh{stretched}") == if stretched.has('.') { "a s" } else { "a " }
+  expect released(filter, "a sh{stretched}ly") == "a sh{stretched}l"
+  expect released(filter, "a y{"1".repeat(each(8, 40))}k") == "a "
+}

@@ -102,3 +102,18 @@ pub fn message(edit rng: Rng, rules: Rules, parts: Int) -> Text {
 
   text
 }
+
+// Repeats one or two of a text's characters many times, perhaps with something between the repeats.
+pub fn with_held_keys(edit rng: Rng, text: Str) -> Text {
+  chars = text.char_list()
+  held = [rng.below(chars.size), rng.below(2 * chars.size)]
+  var typed = ""
+  for index, char in chars {
+    typed.push_char(char)
+    if not held.has(index) { continue }
+    again = pick(edit rng, ["", "", "", ".", "1", "\u{200b}"]) + "{char}"
+    typed.add(again.repeat(8 + rng.below(24)))
+  }
+
+  typed
+}
