@@ -58,9 +58,10 @@ pub data Masked { text: Text = "", reasons: List<Reason> = [] }
 
 // Rules that are ready to use. A filter never changes, so one serves any number of messages.
 pub type Filter {
-  // The banned entries in the order of the locator's words, and the place of each in its list.
-  spellings: List<Text>,
+  // The locator's word n is `banned[entries[n]]`, which is `spellings[bounds[n]..bounds[n + 1]]`.
   entries: List<u32>,
+  spellings: Text,
+  bounds: List<Size>,
   mask_char: Char,
   banned: Locator,
   allowed: Exceptions,
@@ -81,9 +82,16 @@ pub fn Filter.new(rules: Rules) -> Filter fails BadRule {
   banned = Locator.new(banned_words, rules.max_separators, symbols)
   excuses = exceptions.find_excuses(rules.allowed, read_words(symbols, rules.allowed), banned)
 
+  var spellings = "", bounds = List.filled(order.size + 1, Size(0))
+  for word, entry in order {
+    spellings.add(rules.banned[entry])
+    bounds[word + 1] = spellings.size
+  }
+
   Filter {
-    spellings: order.map(entry => rules.banned[entry]),
     entries: order.map(entry => u32(entry)),
+    spellings,
+    bounds,
     mask_char: rules.mask,
     allowed: Exceptions.new(excuses, banned_words.size, banned),
     verbatim: Verbatim.new(rules.allowed, symbols),
@@ -246,8 +254,9 @@ fn Filter.add_hidden(self, text: Str, take matches: List<Match>, offset: Size, e
 
   add_masked(edit out.text, text, matches, @mask_char)
   for found in matches {
-    (entry, start, end) = (@entries[found.word], offset + found.start, offset + found.end)
-    out.reasons.push(Reason { entry, word: @spellings[found.word], start, end })
+    word = @spellings[@bounds[found.word]..@bounds[found.word + 1]]
+    (start, end) = (offset + found.start, offset + found.end)
+    out.reasons.push(Reason { entry: @entries[found.word], word, start, end })
   }
 }
 

@@ -125,7 +125,8 @@ pub fn is_skipped(char: Char) -> Bool {
 }
 
 pub inline fn Alphabet.is_separator(self, symbol: Symbol) -> Bool {
-  (symbol != other) & (symbol <= @last_separator)
+  // `other` wraps around to the largest number.
+  symbol -% 1 < @last_separator
 }
 
 // Whether a symbol can only be read as one letter.

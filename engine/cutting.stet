@@ -44,13 +44,12 @@ pub inline fn Cutter.last_safe_cut(self, text: Str, banned: Locator, allowed: Le
   @cut_in_last_block(text, banned, allowed) else @cut_by_walking(text, banned, allowed)
 }
 
-// Returns the cut if the last eight bytes are ASCII, and no match could reach further back. It
+// Returns the cut if the last word is ASCII, and starts in the last eight bytes. It
 // looks at all eight, since that's quicker than a branch that depends on the last word's length.
 fn Cutter.cut_in_last_block(self, text: [u8], banned: Locator, allowed: Lexicon) -> Size? {
   require text.size > 0
 
   tail = last_block(text)
-  if not blocks.is_ascii(tail) { return none }
 
   // In these, bit n is about the matches that start n bytes before the last.
   var opening = Opening {}, maybe = u32(0), surely = u32(0)
@@ -65,6 +64,10 @@ fn Cutter.cut_in_last_block(self, text: [u8], banned: Locator, allowed: Lexicon)
 
   word_size = min(blocks.size_after_zero(opening.classes), text.size)
   if word_size == 8 { return none }
+
+  // Other characters look like `other` here, so the word and the character before it have to be
+  // ASCII. If there's no word, that's the last two.
+  if not blocks.is_ascii(tail >> (56 - 8 * max(word_size, 1))) { return none }
 
   in_word = (u32(1) << word_size) - 1
   held = ((surely & in_word) | 1).bit_width()

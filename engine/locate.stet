@@ -17,19 +17,27 @@ pub type Locator {
   pub readonly classes: Classes,
   pub readonly words: Lexicon,
   sieve: Sieve,
+  shortest_word: Size,
 }
 
 pub fn Locator.new(words: [Word], max_separators: Size, take alphabet: Alphabet) -> Locator {
   classes = Classes.new(alphabet)
   var sieve = Sieve.new(alphabet, classes)
   for word in words { sieve.add(classes.spell(word), classes.gap(max_separators)) }
-  Locator { words: Lexicon.new(words, max_separators, alphabet, classes), sieve, alphabet, classes }
+  Locator {
+    shortest_word: words.map(word => word.size).min() else 0,
+    words: Lexicon.new(words, max_separators, alphabet, classes),
+    sieve,
+    alphabet,
+    classes,
+  }
 }
 
 // Returns the matches that have no other match of their word inside them, ordered by word and then
 // by start. `ass.s` is a match too, but judging it as one would mask the end of `class.so`.
 // Those in a word that `skipped` has are left out.
 pub inline fn Locator.shortest_matches(self, text: [u8], skipped: Verbatim) -> List<Match> {
+  if text.size < @shortest_word { return [] }
   var scan = Scan.new(text.size)
   starts = @sieve.find_starts(text, edit scan, @alphabet, @classes)
   if starts.is_empty() { [] } else { @search_from(text, starts, scan, skipped) }

@@ -5,11 +5,15 @@
 
 import ./alphabet { Alphabet, other }
 
-// Marks a free slot. The spellings start after it.
+// A slot has a byte of a word's hash, and above that where the word starts in `spellings`. So
+// only the word that's wanted is usually compared.
+const tag_bits = 8
+
+// No word starts at 0.
 const free: u32 = 0
 
 pub type Verbatim {
-  // Where each word starts in `spellings`. A word is in the first free slot from its hash on.
+  // A word is in the first free slot from the one that its hash chooses.
   slots: List<u32>,
 
   // Each word's symbols, and then `other`.
@@ -17,14 +21,14 @@ pub type Verbatim {
 }
 
 pub fn Verbatim.new(words: [Text], alphabet: Alphabet) -> Verbatim {
-  var verbatim = Verbatim { slots: List.filled(words.size * 3 / 2 + 1, free), spellings: [0] }
+  var verbatim = Verbatim { slots: List.filled(words.size * 2 + 1, free), spellings: [0] }
   for word in words { verbatim.add(word, alphabet) }
   verbatim.spellings.shrink_to_fit()
   verbatim
 }
 
-// A word with a symbol that doesn't fit in a byte is left out, and gets checked like any other
-// text.
+// A word whose symbols or place are too large for the table is left out. That changes no answer,
+// since it's then checked like any other text.
 fn Verbatim.add(edit self, word: Str, alphabet: Alphabet) {
   var spelling = List<u8>(), at = 0
   loop {
@@ -36,7 +40,8 @@ fn Verbatim.add(edit self, word: Str, alphabet: Alphabet) {
 
   slot = @find(word, 0, alphabet)
   if @slots[slot] != free { return }
-  @slots[slot] = u32(@spellings.size)
+  place = u32.of(@spellings.size << tag_bits) else return
+  @slots[slot] = place | u32(tag_of(hash(word, 0, alphabet)))
   @spellings.append(spelling)
 }
 
@@ -47,13 +52,22 @@ pub inline fn Verbatim.has(self, text: [u8], start: Size, alphabet: Alphabet) ->
 
 // Returns that word's slot, or else the free one where it would go.
 inline fn Verbatim.find(self, text: [u8], start: Size, alphabet: Alphabet) -> Size {
-  var slot = Int(hash(text, start, alphabet).mul_high(u64(@slots.size)))
-  while @slots[slot] != free and not is_spelled(@spellings[@slots[slot]..], text, start, alphabet) {
+  hashed = hash(text, start, alphabet)
+  var slot = Int(hashed.mul_high(u64(@slots.size)))
+  loop {
+    filling = @slots[slot]
+    if filling == free { return slot }
+    if u8.wrap(filling) == tag_of(hashed)
+        and is_spelled(@spellings[filling >> tag_bits..], text, start, alphabet) {
+      return slot
+    }
+
     slot = if slot + 1 < @slots.size { slot + 1 } else { 0 }
   }
-
-  slot
 }
+
+// The highest bits choose the slot, and the lowest are poorly mixed.
+inline fn tag_of(hashed: u64) -> u8 { u8.wrap(hashed >> 32) }
 
 inline fn hash(text: [u8], start: Size, alphabet: Alphabet) -> u64 {
   var mixed = u64(0), at = start
