@@ -115,7 +115,14 @@ fn folded_chars(text: Str) -> List<Char> {
 }
 
 fn look_up(by_folded_char: Map<Char, Symbol>, char: Char) -> Symbol {
+  if is_read_as_it_is(char) { return by_folded_char.get(char) else other }
   if is_skipped(char) { skipped } else { by_folded_char.get(unicode.fold_char(char)) else other }
+}
+
+// Chinese characters, Korean syllables and most emoji have no case and are never skipped, so they
+// needn't be looked up in Unicode's tables.
+inline fn is_read_as_it_is(char: Char) -> Bool {
+  char is '\u{3400}'..='\u{9fff}' | '\u{ac00}'..='\u{d7a3}' | '\u{1f000}'..='\u{1faff}'
 }
 
 // Whether matching looks straight past a character, because it's invisible or only decorates the

@@ -48,3 +48,12 @@ test "the arrays agree with a plain lookup" (separators: Text, letters: Text, te
   looked_up = message.char_list().map(char => look_up(alphabet.by_folded_char, char))
   expect alphabet.read(message) == looked_up.filter(symbol => symbol != skipped)
 }
+
+test "a character that's read as it is has no case, and isn't skipped" {
+  for code in 0..0x20000 {
+    char = Char.of(u32(code)) else continue
+    if is_read_as_it_is(char) {
+      expect unicode.fold_char(char) == char and not is_skipped(char)
+    }
+  }
+}
