@@ -134,7 +134,8 @@ pub fn Locator.stretch(self, text: [u8], edit matches: List<Match>) {
       start = before
     }
 
-    loop {
+    // The previous match's end has been extended already.
+    while end > previous_end {
       (symbol, after) = @alphabet.next(text, end)
       if (lane.letters[symbol] >> last) & 1 == 0 { break }
       end = after

@@ -80,3 +80,12 @@ test "long runs of matches take linear time" {
   expect filter.mask("🇦🇧".repeat(n)).text == "*".repeat(n)
   expect filter.mask("🖕\u{200d}".repeat(n)).text == "*"
 }
+
+test "a long run of invisible characters is passed only a few times" {
+  n = 30_000
+  invisible = "\u{200b}".repeat(n)
+  filter = Filter.new(Rules { banned: ["aa"], allowed: ["aab"], lookalikes: [('1', "ac")] })
+  typed = each("a", "1", "a1").repeat(n)
+  expect filter.mask(typed + invisible + "z").text == "*".repeat(typed.size) + invisible + "z"
+  expect filter.mask(invisible + typed + "b").text == invisible + typed + "b"
+}
