@@ -66,10 +66,15 @@ pub fn Lexicon.new(
   }
 
   for lane in 0..lexicon.lanes.size() {
+    var allowed: [ClassSet; opening_size] = [0; opening_size]
     for bit in members(lexicon.lanes.lane(lane).last_bits) {
       word = words[lexicon.lanes.word_at(lane, bit)]
-      lexicon.shelve(lane, allowed_in_opening(word, classes, classes.gap(max_separators)))
+      for place, set in allowed_in_opening(word, classes, classes.gap(max_separators)) {
+        allowed[place] |= set
+      }
     }
+
+    lexicon.shelve(lane, allowed)
   }
 
   lexicon
