@@ -12,8 +12,7 @@ import ./engine/lanes { Word, max_letters }
 import ./engine/locate { Locator, Match }
 import ./engine/verbatim { Verbatim }
 
-// A long text is masked about this many bytes at a time, so that a word that's found in it is only
-// located in a small part.
+// A long text is masked about this many bytes at a time, so that the lists of matches stay short.
 const piece_size = 1024
 
 // What a filter looks for. Case is ignored in all of it.

@@ -49,8 +49,8 @@ fn made_up_word(edit rng: Rng, size: Int) -> Text {
   word[..size]
 }
 
-// 1,000 banned words, and three allowed words around each.
-pub fn rules(edit rng: Rng) -> Rules {
+// Banned words of 3 to 12 letters, and three allowed words around each.
+pub fn rules(edit rng: Rng, banned_count: Int) -> Rules {
   var made = Rules { banned: [] }
   for pair in lookalikes.words() {
     symbol = pair.char_list()[0]
@@ -58,7 +58,7 @@ pub fn rules(edit rng: Rng) -> Rules {
   }
 
   // A word that's found in plain English would put banned words in far too many messages.
-  while made.banned.size < 1000 {
+  while made.banned.size < banned_count {
     size = 3 + made.banned.size % 10
     word = made_up_word(edit rng, size)
     is_english = Filter.new(Rules { banned: [word] }).mask(english).text != english

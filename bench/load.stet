@@ -48,7 +48,7 @@ fn ns_each(time: Duration) -> Int { time.micros() * 1000 / message_count }
 fn main() {
   rounds = Env.args().first()?.to_int() else 10
   var rng = random.new(1)
-  rules = chat.rules(edit rng)
+  rules = chat.rules(edit rng, 1000)
   messages = chat.messages(edit rng, rules, message_count)
   chunk_sizes = List.filled_by(1 << 16, _ => u8(1 + rng.below(64)))
 

@@ -44,8 +44,8 @@ pub inline fn Cutter.last_safe_cut(self, text: Str, banned: Locator, allowed: Le
   @cut_in_last_block(text, banned, allowed) else @cut_by_walking(text, banned, allowed)
 }
 
-// Returns the cut if the last word is ASCII, and starts in the last eight bytes. It
-// looks at all eight, since that's quicker than a branch that depends on the last word's length.
+// Returns the cut if the last word is ASCII, and starts in the last eight bytes. It looks at all
+// eight, since that's quicker than a branch that depends on the word's length.
 fn Cutter.cut_in_last_block(self, text: [u8], banned: Locator, allowed: Lexicon) -> Size? {
   require text.size > 0
 
@@ -99,14 +99,8 @@ fn probe_in_last_block(
       words = if is_banned { banned.words } else { allowed }
       words.each_lane(Opening { classes: opening.classes >> (56 - 8 * back) }, number => {
         if start == cut { return }
-        match probe(
-          words.lanes.lane(number),
-          words.max_separators,
-          text,
-          start,
-          cut,
-          banned.alphabet,
-        ) {
+        lane = words.lanes.lane(number)
+        match probe(lane, words.max_separators, text, start, cut, banned.alphabet) {
           :crosses => cut = start
           :stops_short => {}
           :undecided => panic("a probe settles a few ASCII letters")

@@ -1,6 +1,7 @@
 import random
 import unicode
 import wordmask { Filter, Reason, Rules }
+import /bench/chat
 import ./plain
 import ./worlds
 
@@ -24,12 +25,21 @@ test "they agree on alphabets and words of many sizes" (seed: u64) {
   }
 }
 
-test "they agree on lists that fill several blocks" {
+test "they agree on lists that fill many lanes" {
   var rng = random.new(each(1, 2, 3))
   rules = worlds.rules(edit rng, 250, min_size: 8)
   message = worlds.message(edit rng, rules, 12)
   masked = Filter.new(rules).mask(message)
   expect not masked.reasons.is_empty() and masked == plain.mask(rules, message)
+}
+
+test "they agree on the benchmark's chat" {
+  var rng = random.new(1)
+  rules = chat.rules(edit rng, 20)
+  filter = Filter.new(rules)
+  messages = chat.messages(edit rng, rules, 120)
+  for message in messages { expect filter.mask(message) == plain.mask(rules, message) }
+  expect messages.any(message => filter.mask(message).text != message)
 }
 
 test "they agree on every short message over four characters" {

@@ -60,6 +60,15 @@ test "a stream holds back just what the plain version does" (seed: u64) {
   }
 }
 
+test "it does so for lists that fill several shelves of the index" {
+  var rng = random.new(each(1, 2))
+  rules = worlds.rules(edit rng, 140, min_size: 32)
+  filter = Filter.new(rules)
+  word = rules.allowed.max() else panic("there are allowed words")
+  expect_released(rules, filter, "z" + word.first_chars(each(5, 12)))
+  expect filter.mask(word).text == word and filter.mask("{word}.").text == "{word}."
+}
+
 test "it does so for every short message over four characters" {
   rules = Rules {
     banned: ["ab", "bba"],
@@ -76,7 +85,7 @@ test "it does so for every short message over four characters" {
   }
 }
 
-test "chunks never change the result for lists that fill several blocks" {
+test "chunks never change the result for lists that fill many lanes" {
   var rng = random.new(each(1, 2, 3))
   rules = worlds.rules(edit rng, 250, min_size: 8)
   filter = Filter.new(rules)
