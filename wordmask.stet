@@ -3,7 +3,6 @@
 
 pub module
 
-import hint
 import ./engine/alphabet { Alphabet }
 import ./engine/characters { Characters }
 import ./engine/cutting { Cutter }
@@ -223,7 +222,6 @@ inline fn Filter.mask_owned(self, take text: Text, offset: Size) -> Masked {
 
 // Returns the shortest matches that no allowed word excuses.
 fn Filter.find(self, text: Str) -> List<Match> {
-  hint.no_inline()
   var matches = @banned.shortest_matches(text, @verbatim)
   if not matches.is_empty() {
     @allowed.remove_excused(text, @banned.alphabet, edit matches)
@@ -233,7 +231,6 @@ fn Filter.find(self, text: Str) -> List<Match> {
 }
 
 fn Filter.hide(self, text: Str, take matches: List<Match>, offset: Size) -> Masked {
-  hint.no_inline()
   var masked = Masked {}
   @add_hidden(text, matches, offset, edit masked)
   masked

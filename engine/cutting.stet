@@ -4,7 +4,6 @@
 // settle most places, and elsewhere the lanes that could match are probed. One that a probe can't
 // settle is woken, and runs backward for the rest of the walk.
 
-import hint
 import ./alphabet { Alphabet, LetterCount, Symbol, other }
 import ./backward { BackwardScan }
 import ./beginnings { Beginnings }
@@ -91,7 +90,6 @@ fn probe_in_last_block(
   banned: Locator,
   allowed: Lexicon,
 ) -> Size {
-  hint.no_inline()
   var cut = first_cut
   for back in members(doubtful) {
     start = text.size - 1 - back
@@ -113,7 +111,6 @@ fn probe_in_last_block(
 }
 
 fn Cutter.cut_by_walking(self, text: Str, banned: Locator, allowed: Lexicon) -> Size {
-  hint.no_inline()
   longest = max(banned.words.longest, allowed.longest)
 
   // The last character may yet gain an accent.
@@ -208,7 +205,6 @@ fn Woken.try_others(
 ) -> Bool {
   from allowed, banned, text
 
-  hint.no_inline()
   var is_start = false, first_lane = 0
   for is_banned in [true, false] {
     words = if is_banned { banned.words } else { allowed }

@@ -1,7 +1,6 @@
 // Finds exactly where the banned words are, by running their lanes from the places that the sieve
 // reports. Positions are bytes of the text, and a match runs from its first letter to its last.
 
-import hint
 import ./alphabet { Alphabet }
 import ./classes { Classes, members }
 import ./lanes { Lane, Word }
@@ -51,7 +50,6 @@ fn Locator.search_from(
   first_scan: Scan,
   skipped: Verbatim,
 ) -> List<Match> {
-  hint.no_inline()
   var matches = List<Match>(), starts = first_starts, scan = first_scan
   var word_start = text.size, is_skipped = false
   while not starts.is_empty() {

@@ -9,7 +9,6 @@
 // It runs from the end of the text, so that a match is reported where it starts. Its bits are
 // stored inverted, since then a shift brings in the bits that start new matches.
 
-import hint
 import ./alphabet { Alphabet }
 import ./blocks
 import ./classes { Class, ClassSet, Classes, class_count, every_class, members }
@@ -170,7 +169,6 @@ fn Sieve.pass_characters(
   alphabet: Alphabet,
   classes: Classes,
 ) -> u32 {
-  hint.no_inline()
   stop = max(scan.at - 8, 0)
   while scan.at > stop {
     (symbol, start) = alphabet.previous(text, scan.at)
