@@ -61,27 +61,42 @@ write `Stream.new(max_held: n)`. If a possible match drags on for longer than th
 Bytes that aren't UTF-8 fail with `:not_utf8`.
 
 ## How it works
-Every banned letter is one bit of a shift-and automaton, and a few vector instructions advance 1,024
-of them (engine/bank.stet). A word that the scan reports is located exactly (locate.stet), and
-checked against the allowed words that contain it (exceptions.stet). To see how much of a stream can
-be released, the automata run backward from its end (cutting.stet).
+Matching is shift-and, in two passes. The files are in engine/.
 
-These times are from bench/main.stet, for a message of about 46 bytes on one Xeon core with AVX-512.
-They grow in step with the lists and the message.
+1. **All of the text** goes through one 16-bit automaton that the banned words share. It reads three
+   symbols at a step, and reports where a word may start (sieve.stet). Most messages end here.
+2. **Each of those places** is matched exactly. Every letter of a word is one bit of a 64-bit lane
+   (lanes.stet), and an index names the few lanes that could match there (lexicon.stet, locate.stet).
+
+A match is then checked against the allowed words that contain it (exceptions.stet). An allowed word
+that's typed just as it's listed is passed over at once (verbatim.stet). To see how much of a stream
+can be released, tables and lanes find the matches that cross its end (cutting.stet).
+
+## Speed
+bench/load.stet is a busy game's chat, with 1,000 banned words, 3,000 allowed ones, 60 lookalikes and
+messages of about 40 bytes. On one Xeon core, a message takes 0.2 µs whole, and 0.6 µs as a stream in
+chunks of 1 to 64 bytes. The filter takes 6 ms to make, and about 0.4 MB. The smallest takes 90 KB.
+
+These times are from bench/main.stet, for a message of about 46 bytes.
 
 | Banned words | Allowed words | Whole | In 16-byte chunks |
 |-:|-:|-:|-:|
-| 100 | 400 | 0.4 µs | 1.4 µs |
-| 500 | 2,000 | 0.8 µs | 4.5 µs |
-| 5,000 | 20,000 | 4.3 µs | 39 µs |
+| 100 | 400 | 0.11 µs | 0.34 µs |
+| 500 | 2,000 | 0.13 µs | 0.38 µs |
+| 5,000 | 20,000 | 0.43 µs | 0.86 µs |
+
+A message takes about eight times as long if the space is a separator, since then a match can run on
+into the next word, and about ten times as long if it and the lists are in Chinese.
 
 ## What's proved, and what's tested
 **Proved:** between calls, a stream never holds more than `max_held` bytes, and what it holds is the
 end of what it was given. A `push` that fails leaves the stream as it was.
 
 **Only tested:** everything about matching. That's which words are hidden and spared, where masks
-start and end, their reasons, when a stream has to fail, and that chunks don't change the result.
-The tests compare the filter with a slow, plain version (tests/plain.tests) on generated rules and
-messages. They also check directly that disguised words are hidden and allowed words aren't.
+start and end, their reasons, how much each `push` releases, when a stream has to fail, and that
+chunks don't change the result. The tests compare the filter with a slow, plain version
+(tests/plain.tests) on generated rules and messages, and on the benchmark's chat. They also check
+directly that disguised words are hidden and allowed words aren't.
 
-**Checked at run time:** the indexes and arithmetic that the compiler couldn't prove safe.
+**Checked at run time:** the indexes and arithmetic that the compiler couldn't prove safe, and a few
+assumptions that panic if they're wrong. Most loops over a text aren't proved to end.
