@@ -73,9 +73,10 @@ that's typed just as it's listed is passed over at once (verbatim.stet). To see 
 can be released, tables and lanes find the matches that cross its end (cutting.stet).
 
 ## Speed
-bench/load.stet is a busy game's chat, with 1,000 banned words, 3,000 allowed ones, 60 lookalikes and
-messages of about 40 bytes. On one Xeon core, a message takes 0.2 µs whole, and 0.6 µs as a stream in
-chunks of 1 to 64 bytes. The filter takes 6 ms to make, and about 0.4 MB. The smallest takes 90 KB.
+bench/load.stet is a busy game's chat, with 1,000 banned words, 3,000 allowed ones, 60 lookalikes
+and messages of about 40 bytes. On one Xeon core, a message takes 0.2 µs whole, and 0.6 µs as a
+stream in chunks of 1 to 64 bytes. The filter takes 6 ms to make, and about 0.4 MB. Some 80 KB of
+that is tables of a fixed size, which even the smallest filter has.
 
 These times are from bench/main.stet, for a message of about 46 bytes.
 
