@@ -2,6 +2,7 @@
 // treat alike share a symbol, as `a`, `A` and `@` may, which keeps those tables small.
 
 import unicode
+import ./utf8
 
 // Characters below this code are looked up in an array. That covers Latin, Greek, Cyrillic, Hebrew
 // and Arabic.
@@ -31,6 +32,14 @@ pub type Alphabet {
   by_folded_char: Map<Char, Symbol>,
   direct: Box<[Symbol; direct_limit]>,
 }
+  claim 1 <= @size <= skipped
+  claim every _, symbol in @by_folded_char { symbol < @size }
+  claim every code in 0..direct_limit {
+    @direct[code] < @size or (code >= 0x80 and @direct[code] == skipped)
+  }
+  claim every symbols in @stand_ins {
+    every symbol in symbols { other < symbol < @size }
+  }
 
 // All that the rules say about a character.
 data Role { is_separator: Bool = false, letters: List<Letter> = [] }
@@ -47,6 +56,11 @@ pub fn Alphabet.new(separators: Str, spelled: Str, lookalikes: [(Char, Text)]) -
   var symbols = Map.of_pairs([(Role {}, other)])
   var stand_ins = List.filled(letters.size, List<Symbol>())
   for role in ordered {
+    invariant symbols.size >= 1 and every _, symbol in symbols { symbol < symbols.size }
+    invariant every list in stand_ins {
+      every symbol in list { other < symbol < symbols.size }
+    }
+
     if symbols.has(role) { continue }
     symbol = u32(symbols.size)
     symbols[role] = symbol
@@ -115,6 +129,10 @@ fn folded_chars(text: Str) -> List<Char> {
 }
 
 fn look_up(by_folded_char: Map<Char, Symbol>, char: Char) -> Symbol {
+  claim result == other
+    or (result == skipped and Int(char) >= 0x80)
+    or any _, symbol in by_folded_char { symbol == result }
+
   if is_read_as_it_is(char) { return by_folded_char.get(char) else other }
   if is_skipped(char) { skipped } else { by_folded_char.get(unicode.fold_char(char)) else other }
 }
@@ -155,22 +173,36 @@ pub fn Alphabet.spell(self, entry: Str) -> List<Letter> {
 }
 
 inline fn Alphabet.symbol(self, char: Char) -> Symbol {
+  claim result < @size or result == skipped
+
   if Int(char) < direct_limit { @direct[Int(char)] } else { look_up(@by_folded_char, char) }
 }
 
 pub inline fn Alphabet.of_ascii(self, byte: u8) -> Symbol { @direct[byte] }
 
 // Returns the symbol of the first character from `at` on that isn't skipped, and where it ends. If
-// there's none, the symbol is `other`, which ends every match. `text` has to be UTF-8.
-pub inline fn Alphabet.next(self, text: [u8], at: Size) -> (Symbol, Size) {
+// there's none, the symbol is `other`, which ends every match.
+pub inline fn Alphabet.next(self, text: Str, at: Size) -> (Symbol, Size) {
+  proved require text.is_boundary(at)
+  claim result.0 < @size and text.is_boundary(result.1)
+  claim if at < text.size { result.1 > at } else { result == (other, at) }
+  claim never panics
+  claim terminates
+
   if at >= text.size { return (other, at) }
   if text[at] < 0x80 { (@direct[text[at]], at + 1) } else { @decode_next(text, at) }
 }
 
-fn Alphabet.decode_next(self, text: [u8], start: Size) -> (Symbol, Size) {
+fn Alphabet.decode_next(self, text: Str, start: Size) -> (Symbol, Size) {
+  proved require start < text.size and text.is_boundary(start)
+  claim result.0 < @size and text.is_boundary(result.1) and result.1 > start
+
   var at = start
   while at < text.size {
-    (char, size) = text.decode_char(at) else panic("the text is UTF-8")
+    invariant at >= start and text.is_boundary(at)
+
+    proof utf8.code_point_at(text, at)
+    (char, size) = text.bytes.decode_char(at) else never
     at += size
     symbol = @symbol(char)
     if symbol != skipped { return (symbol, at) }
@@ -180,25 +212,42 @@ fn Alphabet.decode_next(self, text: [u8], start: Size) -> (Symbol, Size) {
 }
 
 // Does the same for the last character before `at`, and returns where it starts.
-pub inline fn Alphabet.previous(self, text: [u8], at: Size) -> (Symbol, Size) {
+pub inline fn Alphabet.previous(self, text: Str, at: Size) -> (Symbol, Size) {
+  proved require text.is_boundary(at)
+  claim result.0 < @size and text.is_boundary(result.1)
+  claim if at > 0 { result.1 < at } else { result == (other, at) }
+  claim never panics
+  claim terminates
+
   if at == 0 { return (other, 0) }
   if text[at - 1] < 0x80 { (@direct[text[at - 1]], at - 1) } else { @decode_previous(text, at) }
 }
 
 // Goes back from `end` until `other` is next. No match can reach over that.
-pub inline fn Alphabet.start_of_word(self, text: [u8], end: Size) -> Size {
+pub inline fn Alphabet.start_of_word(self, text: Str, end: Size) -> Size {
+  proved require text.is_boundary(end)
+  claim result <= end and text.is_boundary(result)
+  claim never panics
+  claim terminates
+
   var at = end
   loop {
+    invariant at <= end and text.is_boundary(at)
+
     (symbol, before) = @previous(text, at)
     if symbol == other { return at }
     at = before
   }
 }
 
-fn Alphabet.decode_previous(self, text: [u8], end: Size) -> (Symbol, Size) {
+fn Alphabet.decode_previous(self, text: Str, end: Size) -> (Symbol, Size) {
+  proved require 0 < end <= text.size
+  claim result.0 < @size and text.is_boundary(result.1) and result.1 < end
+
   for at in reverse 0..end {
     if text[at] & 0xc0 == 0x80 { continue }
-    (char, _) = text.decode_char(at) else panic("the text is UTF-8")
+    proof utf8.code_point_at(text, at)
+    (char, _) = text.bytes.decode_char(at) else never
     symbol = @symbol(char)
     if symbol != skipped { return (symbol, at) }
   }

@@ -20,7 +20,7 @@ pub type BackwardScan {
 pub inline fn BackwardScan.new(
   lane: Lane,
   max_separators: Size,
-  text: [u8],
+  text: Str,
   start: Size,
   cut: Size,
   alphabet: Alphabet,
@@ -41,7 +41,7 @@ pub inline fn BackwardScan.new(
 pub inline fn BackwardScan.step(
   edit self,
   symbol: Symbol,
-  rest: [u8],
+  rest: Str,
   is_at_cut: Bool,
   alphabet: Alphabet,
 ) {
@@ -74,7 +74,7 @@ pub inline fn BackwardScan.has_started(self) -> Bool { @started != 0 }
 inline fn BackwardScan.retreat(self, live: u64) -> u64 { ((live & ~@lane.first_bits) >> 1) | live }
 
 // The letters that a text's first few symbols stand for.
-fn first_letters(lane: Lane, text: [u8], count: Size, alphabet: Alphabet) -> u64 {
+fn first_letters(lane: Lane, text: Str, count: Size, alphabet: Alphabet) -> u64 {
   var letters = u64(0), at = 0
   for _ in 0..count {
     (symbol, end) = alphabet.next(text, at)

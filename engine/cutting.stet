@@ -45,7 +45,7 @@ pub inline fn Cutter.last_safe_cut(self, text: Str, banned: Locator, allowed: Le
 
 // Returns the cut if the last word is ASCII, and starts in the last eight bytes. It looks at all
 // eight, since that's quicker than a branch that depends on the word's length.
-fn Cutter.cut_in_last_block(self, text: [u8], banned: Locator, allowed: Lexicon) -> Size? {
+fn Cutter.cut_in_last_block(self, text: Str, banned: Locator, allowed: Lexicon) -> Size? {
   require text.size > 0
 
   tail = last_block(text)
@@ -83,7 +83,7 @@ fn Cutter.cut_in_last_block(self, text: [u8], banned: Locator, allowed: Lexicon)
 // Moves the cut to the start of each match that crosses it. Bit n of `doubtful` says that one may
 // start n bytes before the last, and `opening` is that of the whole block.
 fn probe_in_last_block(
-  text: [u8],
+  text: Str,
   first_cut: Size,
   doubtful: u32,
   opening: Opening,
@@ -128,7 +128,7 @@ fn Cutter.cut_by_walking(self, text: Str, banned: Locator, allowed: Lexicon) -> 
     if passed.letters.at_least > longest { return cut }
 
     if not woken.scans.is_empty() {
-      is_start |= woken.step(symbol, text.bytes[at..], is_at_cut, banned.alphabet)
+      is_start |= woken.step(symbol, text[at..], is_at_cut, banned.alphabet)
     }
 
     (next, class) = @beginnings.look_up(
@@ -182,7 +182,7 @@ inline fn Passed.add(edit self, symbol: Symbol, banned: Locator) {
 data Woken { scans: List<BackwardScan> = [], lanes: Set<Size> = Set() }
 
 // Steps each lane, and returns whether a match that crosses the cut starts at this symbol.
-fn Woken.step(edit self, symbol: Symbol, rest: [u8], is_at_cut: Bool, alphabet: Alphabet) -> Bool {
+fn Woken.step(edit self, symbol: Symbol, rest: Str, is_at_cut: Bool, alphabet: Alphabet) -> Bool {
   var is_start = false
   for edit scan in @scans {
     scan.step(symbol, rest, is_at_cut, alphabet)
@@ -197,7 +197,7 @@ fn Woken.step(edit self, symbol: Symbol, rest: [u8], is_at_cut: Bool, alphabet: 
 fn Woken.try_others(
   edit self,
   opening: Opening,
-  text: [u8],
+  text: Str,
   start: Size,
   cut: Size,
   allowed: Lexicon,

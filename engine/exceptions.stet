@@ -72,7 +72,7 @@ fn letter_bit(letter: Int) -> LetterSet { u32(1) << (letter % 32) }
 
 // Removes each match that's wholly inside one allowed word. The matches have to be ordered by word,
 // and then by start.
-pub fn Exceptions.remove_excused(self, text: [u8], alphabet: Alphabet, edit matches: List<Match>) {
+pub fn Exceptions.remove_excused(self, text: Str, alphabet: Alphabet, edit matches: List<Match>) {
   nearby = @letters_near(text, matches, alphabet)
   var kept = 0, from = 0
   while from < matches.size {
@@ -92,7 +92,7 @@ pub fn Exceptions.remove_excused(self, text: [u8], alphabet: Alphabet, edit matc
 // The letters that an allowed word could be made of, if it's to cover any of the matches.
 inline fn Exceptions.letters_near(
   self,
-  text: [u8],
+  text: Str,
   matches: [Match],
   alphabet: Alphabet,
 ) -> LetterSet {
@@ -114,7 +114,7 @@ inline fn Exceptions.letters_near(
 // are.
 inline fn Exceptions.keep_unexcused(
   self,
-  text: [u8],
+  text: Str,
   nearby: LetterSet,
   alphabet: Alphabet,
   edit matches: [Match],
@@ -143,7 +143,7 @@ inline fn Exceptions.keep_unexcused(
 inline fn keep_uncovered(
   lane: Lane,
   word_bits: u64,
-  text: [u8],
+  text: Str,
   alphabet: Alphabet,
   edit matches: [Match],
 ) -> Size {

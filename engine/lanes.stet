@@ -94,7 +94,7 @@ pub inline fn Lane.advance(self, live: u64, symbol: Symbol) -> u64 {
 
 // The letters that the last `count` symbols before `end` stand for. In a run of separators that's
 // too long to skip, a partial match only survives if one of the latest was its letter.
-pub fn Lane.letters_before(self, text: [u8], end: Size, count: Size, alphabet: Alphabet) -> u64 {
+pub fn Lane.letters_before(self, text: Str, end: Size, count: Size, alphabet: Alphabet) -> u64 {
   var letters = u64(0), at = end
   for _ in 0..count {
     (symbol, start) = alphabet.previous(text, at)

@@ -16,7 +16,7 @@ pub data Opening { classes: u64 = 0 }
 const unknown: Class = 0
 
 // Four symbols are nearly always enough to choose among the banned words.
-pub inline fn Opening.at(text: [u8], start: Size, alphabet: Alphabet, classes: Classes) -> Opening {
+pub inline fn Opening.at(text: Str, start: Size, alphabet: Alphabet, classes: Classes) -> Opening {
   var opening = Opening {}, at = start
   for place in 0..4 {
     (symbol, end) = alphabet.next(text, at)

@@ -35,7 +35,7 @@ pub fn Locator.new(words: [Word], max_separators: Size, take alphabet: Alphabet)
 // Returns the matches that have no other match of their word inside them, ordered by word and then
 // by start. `ass.s` is a match too, but judging it as one would mask the end of `class.so`.
 // Those in a word that `skipped` has are left out.
-pub inline fn Locator.shortest_matches(self, text: [u8], skipped: Verbatim) -> List<Match> {
+pub inline fn Locator.shortest_matches(self, text: Str, skipped: Verbatim) -> List<Match> {
   if text.size < @shortest_word { return [] }
   var scan = Scan.new(text.size)
   starts = @sieve.find_starts(text, edit scan, @alphabet, @classes)
@@ -45,7 +45,7 @@ pub inline fn Locator.shortest_matches(self, text: [u8], skipped: Verbatim) -> L
 // Looks at the first starts that a scan has found, and then finishes it.
 fn Locator.search_from(
   self,
-  text: [u8],
+  text: Str,
   first_starts: Starts,
   first_scan: Scan,
   skipped: Verbatim,
@@ -75,7 +75,7 @@ fn Locator.search_from(
 // `own` has the partial matches from `start`, and `later` has those that began after it. One that's
 // in both can't become a shortest match, and is dropped. So no two starts follow the same partial
 // match, and the time stays linear however many there are in a run.
-inline fn Locator.run_lane(self, number: Size, text: [u8], start: Size, edit matches: List<Match>) {
+inline fn Locator.run_lane(self, number: Size, text: Str, start: Size, edit matches: List<Match>) {
   lane = @words.lanes.lane(number)
   (first, after_first) = @alphabet.next(text, start)
   var own = lane.advance(0, first), later = u64(0), at = after_first
@@ -114,7 +114,7 @@ inline fn Locator.run_lane(self, number: Size, text: [u8], start: Size, edit mat
 // Extends the matches over the repeats of their first and last letters, and joins those of one word
 // that then overlap. They have to be ordered by word, and then by start. Each symbol is passed
 // about once for each word, however many matches share a long run.
-pub fn Locator.stretch(self, text: [u8], edit matches: List<Match>) {
+pub fn Locator.stretch(self, text: Str, edit matches: List<Match>) {
   require matches.all(found => found.start < found.end <= text.size)
 
   var kept = 0

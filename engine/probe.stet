@@ -15,7 +15,7 @@ pub type Finding = crosses | stops_short | undecided
 pub inline fn probe(
   lane: Lane,
   max_separators: Size,
-  text: [u8],
+  text: Str,
   start: Size,
   cut: Size,
   alphabet: Alphabet,

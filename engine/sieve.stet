@@ -127,7 +127,7 @@ pub Starts is Iterator {
 // starts when it has passed the whole text.
 pub inline fn Sieve.find_starts(
   self,
-  text: [u8],
+  text: Str,
   edit scan: Scan,
   alphabet: Alphabet,
   classes: Classes,
@@ -140,11 +140,11 @@ pub inline fn Sieve.find_starts(
 }
 
 // Passes eight bytes at a time, until it finds some starts or a block that isn't ASCII.
-inline fn Sieve.pass_ascii(self, text: [u8], edit scan: Scan) -> u32 {
+inline fn Sieve.pass_ascii(self, text: Str, edit scan: Scan) -> u32 {
   require scan.at <= text.size
 
   while scan.at >= 8 {
-    block = text[scan.at - 8..scan.at]
+    block = text.bytes[scan.at - 8..scan.at]
     if not blocks.is_ascii(block.load_le64(0)) { return 0 }
     for k in reverse 0..8 { @step(edit scan, @of_byte[block[k]]) }
     scan.at -= 8
@@ -164,7 +164,7 @@ inline fn Sieve.pass_ascii(self, text: [u8], edit scan: Scan) -> u32 {
 // Passes at least eight bytes a character at a time, or stops at a start.
 fn Sieve.pass_characters(
   self,
-  text: [u8],
+  text: Str,
   edit scan: Scan,
   alphabet: Alphabet,
   classes: Classes,

@@ -46,12 +46,12 @@ fn Verbatim.add(edit self, word: Str, alphabet: Alphabet) {
 }
 
 // Whether the text from `start` to the next `other` is one of the words.
-pub inline fn Verbatim.has(self, text: [u8], start: Size, alphabet: Alphabet) -> Bool {
+pub inline fn Verbatim.has(self, text: Str, start: Size, alphabet: Alphabet) -> Bool {
   @slots[@find(text, start, alphabet)] != free
 }
 
 // Returns that word's slot, or else the free one where it would go.
-inline fn Verbatim.find(self, text: [u8], start: Size, alphabet: Alphabet) -> Size {
+inline fn Verbatim.find(self, text: Str, start: Size, alphabet: Alphabet) -> Size {
   hashed = hash(text, start, alphabet)
   var slot = Int(hashed.mul_high(u64(@slots.size)))
   loop {
@@ -69,7 +69,7 @@ inline fn Verbatim.find(self, text: [u8], start: Size, alphabet: Alphabet) -> Si
 // The highest bits choose the slot, and the lowest are poorly mixed.
 inline fn tag_of(hashed: u64) -> u8 { u8.wrap(hashed >> 32) }
 
-inline fn hash(text: [u8], start: Size, alphabet: Alphabet) -> u64 {
+inline fn hash(text: Str, start: Size, alphabet: Alphabet) -> u64 {
   var mixed = u64(0), at = start
   loop {
     (symbol, after) = alphabet.next(text, at)
@@ -78,7 +78,7 @@ inline fn hash(text: [u8], start: Size, alphabet: Alphabet) -> u64 {
   }
 }
 
-inline fn is_spelled(spelling: [u8], text: [u8], start: Size, alphabet: Alphabet) -> Bool {
+inline fn is_spelled(spelling: [u8], text: Str, start: Size, alphabet: Alphabet) -> Bool {
   var at = start
   for expected in spelling {
     (symbol, after) = alphabet.next(text, at)

@@ -1,0 +1,11 @@
+// What the proofs need to know about UTF-8.
+
+// A whole code point starts at each boundary, and the next boundary is at its end.
+pub proof fn code_point_at(text: Str, at: Int) {
+  require text.is_boundary(at), at < text.size
+  claim utf8_whole(text, at) and text.is_boundary(at + utf8_width(text[at]))
+  claim every inside in at + 1..at + utf8_width(text[at]) { not text.is_boundary(inside) }
+
+  utf8_chars_cut(text, at)
+  utf8_rest(text[at..])
+}
