@@ -6,7 +6,7 @@ import ./lanes { Lane }
 // A bit of `all` is set if the text that has been passed reads as a word from that letter on. The
 // word may be unfinished, since more text may come. `crossing` has those that reach past the cut.
 pub type BackwardScan {
-  lane: Lane,
+  lane: read Lane,
   max_separators: Size,
   separator_run: Size = 0,
 

@@ -26,7 +26,11 @@ pub type Classes {
   of_letter: List<ClassSet>,
 }
 
+pub spec fn Classes.are_of(self, alphabet: Alphabet) -> Bool { @of_symbol.size == alphabet.size }
+
 pub fn Classes.new(alphabet: Alphabet) -> Classes {
+  claim result.are_of(alphabet)
+
   symbols = List.filled_by(alphabet.size, symbol => u32(symbol))
 
   // The rarest letters come last, and share the last classes. The first ones are kept out of that,
@@ -59,16 +63,30 @@ pub fn Classes.gap(self, max_separators: Int) -> ClassSet {
 
 // For each letter of a word, the classes that can stand for it.
 pub fn Classes.spell(self, word: [Letter]) -> List<ClassSet> {
+  claim result.size == word.size
+
   word.map(letter => @of_letter[letter])
 }
 
 // The positions of a number's set bits, from the lowest.
-pub type Members { rest: u64 }
+pub type Members { pub readonly rest: u64 }
 
 pub inline fn members(set: u64) -> Members { Members { rest: set } }
 
+pub spec fn Members.are_in(self, set: u64) -> Bool {
+  every bit in 0..64 {
+    if has_bit(@rest, bit) { has_bit(set, bit) }
+  }
+}
+
 pub Members is Iterator {
   fn next(edit self) -> Int? {
+    claim (result is none) == (old @rest == 0) and (result is none or @rest < old @rest)
+    claim if result is some(member) { has_bit(old @rest, member) }
+    claim every bit in 0..64 {
+      has_bit(@rest, bit) == (has_bit(old @rest, bit) and result != bit)
+    }
+
     if @rest == 0 { return none }
     member = @rest.trailing_zeros()
     @rest &= @rest - 1

@@ -97,7 +97,7 @@ fn probe_in_last_block(
       words = if is_banned { banned.words } else { allowed }
       words.each_lane(Opening { classes: opening.classes >> (56 - 8 * back) }, number => {
         if start == cut { return }
-        lane = words.lanes.lane(number)
+        lane = words.lanes[number]
         match probe(lane, words.max_separators, text, start, cut, banned.alphabet) {
           :crosses => cut = start
           :stops_short => {}
@@ -210,7 +210,7 @@ fn Woken.try_others(
     words = if is_banned { banned.words } else { allowed }
     words.each_lane(opening, number => {
       if is_start or @lanes.has(first_lane + number) { return }
-      lane = words.lanes.lane(number)
+      lane = words.lanes[number]
       match probe(lane, words.max_separators, text, start, cut, banned.alphabet) {
         :crosses => is_start = true
         :stops_short => {}
@@ -223,7 +223,7 @@ fn Woken.try_others(
       }
     })
 
-    first_lane += words.lanes.size()
+    first_lane += words.lanes.size
   }
 
   is_start

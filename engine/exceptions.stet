@@ -46,9 +46,11 @@ pub fn Exceptions.new(excuses: [Excuse], banned_count: Size, banned: Locator) ->
   // Separators never come between an allowed word's letters, or "bass" would excuse "dumb-ass".
   words = Lexicon.new(excuses.map(excuse => excuse.word), 0, banned.alphabet, banned.classes)
   var groups = List.filled(banned_count, List<Excuser>())
-  for lane in 0..words.lanes.size() {
-    for bit in members(words.lanes.lane(lane).last_bits) {
-      excuse = excuses[words.lanes.word_at(lane, bit)]
+  for lane in 0..words.lanes.size {
+    for bit in members(words.lanes[lane].last_bits) {
+      invariant _rest.are_in(words.lanes[lane].last_bits)
+
+      excuse = excuses[words.lanes[lane].word_at(bit)]
       var excuser = Excuser { letters: 0, last_bit: u32(64 * lane + bit) }
       for letter in excuse.word { excuser.letters |= letter_bit(letter) }
       for word in excuse.banned { groups[word].push(excuser) }
@@ -124,7 +126,7 @@ inline fn Exceptions.keep_unexcused(
   while left > 0 and excusers.find_where(excuser => excuser.letters & ~nearby == 0) is some(index) {
     // The others that are in its lane are run with it.
     number = excusers[index].last_bit / 64
-    lane = @words.lanes.lane(number)
+    lane = @words.lanes[number]
     var word_bits = u64(0)
     excusers = excusers[index..]
     while excusers.first() is some(excuser) and excuser.last_bit / 64 == number {

@@ -3,7 +3,7 @@
 
 import ./alphabet { Alphabet }
 import ./classes { Class, ClassSet, Classes, class_count, every_class, members }
-import ./lanes { Lanes, Word }
+import ./lanes { Lane, Word, pack }
 
 const opening_size = 8
 
@@ -17,8 +17,14 @@ const unknown: Class = 0
 
 // Four symbols are nearly always enough to choose among the banned words.
 pub inline fn Opening.at(text: Str, start: Size, alphabet: Alphabet, classes: Classes) -> Opening {
+  proved require classes.are_of(alphabet) and text.is_boundary(start)
+  claim never panics
+  claim terminates
+
   var opening = Opening {}, at = start
   for place in 0..4 {
+    invariant text.is_boundary(at)
+
     (symbol, end) = alphabet.next(text, at)
     opening.classes |= u64(classes.of_symbol[symbol]) << (8 * place)
     at = end
@@ -41,11 +47,29 @@ type Shelf = [[u64; class_count]; opening_size]
 data Shelves { start: u32 = 0, end: u32 = 0 }
 
 pub type Lexicon {
-  pub readonly lanes: Lanes,
+  pub readonly lanes: List<Lane>,
+  pub readonly word_count: Size,
   pub readonly max_separators: Size,
   pub readonly longest: Size,
   shelves: List<Shelf>,
   by_first_class: [Shelves; class_count],
+}
+  claim every lane in @lanes { lane.is_within(@word_count) }
+  claim every range in @by_first_class { range.end <= @shelves.size }
+  claim @lanes.size <= 64 * @shelves.size and has_only_lanes_below(@shelves, @lanes.size)
+
+spec fn has_only_lanes_below(shelves: [Shelf], count: Int) -> Bool {
+  every index in 0..shelves.size {
+    every class in 0..class_count {
+      every bit in 0..64 {
+        if has_bit(shelves[index][0][class], bit) { 64 * index + bit < count }
+      }
+    }
+  }
+}
+
+pub spec fn Lexicon.is_for(self, alphabet: Alphabet) -> Bool {
+  every lane in @lanes { lane.is_for(alphabet) }
 }
 
 // The index works for words in any order, but only narrows things down if they're sorted.
@@ -55,20 +79,25 @@ pub fn Lexicon.new(
   alphabet: Alphabet,
   classes: Classes,
 ) -> Lexicon {
-  packed = Lanes.new(words, alphabet)
+  claim result.is_for(alphabet) and result.word_count == words.size
+
+  packed = pack(words, alphabet)
   empty: Shelf = [[0; class_count]; opening_size]
   var lexicon = Lexicon {
     max_separators,
     longest: words.map(word => word.size).max() else 0,
-    shelves: List.filled(packed.size().ceil_div(64), empty),
+    shelves: List.filled(packed.size.ceil_div(64), empty),
     by_first_class: [Shelves {}; class_count],
     lanes: packed,
+    word_count: words.size,
   }
 
-  for lane in 0..lexicon.lanes.size() {
+  for lane in 0..lexicon.lanes.size {
     var allowed: [ClassSet; opening_size] = [0; opening_size]
-    for bit in members(lexicon.lanes.lane(lane).last_bits) {
-      word = words[lexicon.lanes.word_at(lane, bit)]
+    for bit in members(lexicon.lanes[lane].last_bits) {
+      invariant _rest.are_in(lexicon.lanes[lane].last_bits)
+
+      word = words[lexicon.lanes[lane].word_at(bit)]
       for place, set in allowed_in_opening(word, classes, classes.gap(max_separators)) {
         allowed[place] |= set
       }
@@ -98,12 +127,23 @@ fn allowed_in_opening(word: Word, classes: Classes, gap: ClassSet) -> [ClassSet;
 }
 
 fn Lexicon.shelve(edit self, lane: Size, allowed: [ClassSet; opening_size]) {
+  proved require lane < @lanes.size
+  claim identical(@lanes, old @lanes) and @word_count == old @word_count
+
   shelf = lane / 64
   for place, set in allowed {
-    for class in members(set) { @shelves[shelf][place][class] |= u64(1) << (lane % 64) }
+    invariant @shelves.size == old @shelves.size and has_only_lanes_below(@shelves, @lanes.size)
+
+    for class in members(set) {
+      invariant @shelves.size == old @shelves.size and has_only_lanes_below(@shelves, @lanes.size)
+
+      @shelves[shelf][place][class] |= u64(1) << (lane % 64)
+    }
   }
 
   for class in members(allowed[0]) {
+    invariant every range in @by_first_class { range.end <= @shelves.size }
+
     edit range = @by_first_class[class]
     if range.end == 0 { range.start = u32(shelf) }
     range.end = u32(shelf + 1)
@@ -115,10 +155,15 @@ pub inline fn Lexicon.each_lane(self, opening: Opening, visit: fn(Size)) {
   range = @by_first_class[opening.class(0)]
   for index in Int(range.start)..Int(range.end) {
     shelf = @shelves[index]
-    var found = u64.max_value()
-    for place in 0..4 { found &= shelf[place][opening.class(place)] }
+    var found = shelf[0][opening.class(0)]
+    for place in 1..4 { found &= shelf[place][opening.class(place)] }
     if found == 0 { continue }
     for place in 4..opening_size { found &= shelf[place][opening.class(place)] }
-    for lane in members(found) { visit(64 * index + lane) }
+    for lane in members(found) {
+      invariant _rest.are_in(found)
+
+      prove 64 * index + lane < @lanes.size
+      visit(64 * index + lane)
+    }
   }
 }

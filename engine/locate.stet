@@ -76,14 +76,14 @@ fn Locator.search_from(
 // in both can't become a shortest match, and is dropped. So no two starts follow the same partial
 // match, and the time stays linear however many there are in a run.
 inline fn Locator.run_lane(self, number: Size, text: Str, start: Size, edit matches: List<Match>) {
-  lane = @words.lanes.lane(number)
+  lane = @words.lanes[number]
   (first, after_first) = @alphabet.next(text, start)
   var own = lane.advance(0, first), later = u64(0), at = after_first
   var unseen = lane.last_bits, separator_run = 0
   while own != 0 {
     if own & lane.last_bits != 0 {
       for bit in members(own & unseen) {
-        word = @words.lanes.word_at(number, bit)
+        word = lane.word_at(bit)
         matches.push(Match { word, lane: u32(number), last_bit: u8(bit), start, end: at })
       }
 
@@ -120,7 +120,7 @@ pub fn Locator.stretch(self, text: Str, edit matches: List<Match>) {
   var kept = 0
   for index in 0..matches.size {
     found = matches[index]
-    lane = @words.lanes.lane(found.lane)
+    lane = @words.lanes[found.lane]
     (first, last) = (lane.first_letter(found.last_bit), Int(found.last_bit))
     is_same_word = kept > 0 and matches[kept - 1].word == found.word
     previous_end = if is_same_word { matches[kept - 1].end } else { 0 }

@@ -69,6 +69,6 @@ test "each word of a list with several shelves is found under its own number" {
   words =
     List.filled_by(700, n => "w{letters[n / 27..n / 27 + 1]}x{letters[n % 27..n % 27 + 1]}2345")
   locator = locator_of(words)
-  expect locator.words.lanes.size() > 64
+  expect locator.words.lanes.size > 64
   for index, word in words { expect found(locator, word) == [index] }
 }
