@@ -5,12 +5,19 @@ const high_bits: u64 = 0x8080_8080_8080_8080
 // A text's last eight bytes. If it has fewer, zeros come before them.
 pub inline fn last_block(text: [u8]) -> u64 {
   require text.size > 0
+  claim every back in 0..8 {
+    u8.wrap(result >> (56 - 8 * back)) == (text.get(text.size - 1 - back) else 0)
+  }
 
   if text.size >= 8 { return text.load_le64(text.size - 8) }
   text.load_le64_padded() <<% (64 - 8 * text.size)
 }
 
-pub inline fn is_ascii(block: u64) -> Bool { block & high_bits == 0 }
+pub inline fn is_ascii(block: u64) -> Bool {
+  claim result == every k in 0..8 { u8.wrap(block >> (8 * k)) < 0x80 }
+
+  block & high_bits == 0
+}
 
 // How many of an ASCII block's bytes come after its last zero.
 pub inline fn size_after_zero(block: u64) -> Int {
@@ -19,5 +26,15 @@ pub inline fn size_after_zero(block: u64) -> Int {
 
 // Whether the text has eight of one ASCII character from `start` on.
 pub inline fn is_run(text: [u8], start: Int) -> Bool {
-  text.le64(start) is some(block) and block == block.rotate_left(8) and is_ascii(block)
+  claim if result {
+    0 <= start <= text.size - 8 and every at in start..start + 8 { text[at] == text[start] < 0x80 }
+  }
+
+  block = text.le64(start) else return false
+  prove every k in 0..8 { u8.wrap(block >> (8 * k)) == text[start + k] }
+  prove if block == block.rotate_left(8) {
+    every k in 0..8 { u8.wrap(block >> (8 * k)) == u8.wrap(block) }
+  } by bits
+
+  block == block.rotate_left(8) and is_ascii(block)
 }

@@ -25,7 +25,7 @@ pub type Lane {
 }
   // `other` ends every match.
   claim @letters.size > 0 and @letters[other] == 0
-  claim @first_bits & 1 == 1
+  claim @first_bits & 1 == 1 and @first_word <= Size.max_items()
 
 pub spec fn Lane.is_for(self, alphabet: Alphabet) -> Bool { @letters.size == alphabet.size }
 

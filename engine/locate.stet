@@ -3,13 +3,18 @@
 
 import ./alphabet { Alphabet }
 import ./classes { Classes, members }
-import ./lanes { Lane, Word }
+import ./lanes { Bit, Lane, Word }
 import ./lexicon { Lexicon, Opening }
 import ./sieve { Scan, Sieve, Starts }
 import ./verbatim { Verbatim }
 
 // The bytes `start..end` read as this word of the lexicon, whose last letter is a bit of a lane.
-pub data Match { word: Size, lane: u32, last_bit: u8, start: Size, end: Size }
+pub data Match { word: Size, lane: Size, last_bit: Bit, start: Size, end: Size }
+
+// Whether a match is some whole code points of this text.
+pub spec fn Match.is_in(self, text: Str) -> Bool {
+  @start < @end and text.is_boundary(@start) and text.is_boundary(@end)
+}
 
 pub type Locator {
   pub readonly alphabet: Alphabet,
@@ -18,8 +23,18 @@ pub type Locator {
   sieve: Sieve,
   shortest_word: Size,
 }
+  claim @classes.are_of(@alphabet) and @words.is_for(@alphabet)
+
+// Whether each match is in the text, and is of a word and a lane that this locator has.
+pub spec fn Locator.are_valid(self, matches: [Match], text: Str) -> Bool {
+  every found in matches {
+    found.is_in(text) and found.word < @words.word_count and found.lane < @words.lanes.size
+  }
+}
 
 pub fn Locator.new(words: [Word], max_separators: Size, take alphabet: Alphabet) -> Locator {
+  claim result.words.word_count == words.size
+
   classes = Classes.new(alphabet)
   var sieve = Sieve.new(alphabet, classes)
   for word in words { sieve.add(classes.spell(word), classes.gap(max_separators)) }
@@ -36,6 +51,10 @@ pub fn Locator.new(words: [Word], max_separators: Size, take alphabet: Alphabet)
 // by start. `ass.s` is a match too, but judging it as one would mask the end of `class.so`.
 // Those in a word that `skipped` has are left out.
 pub inline fn Locator.shortest_matches(self, text: Str, skipped: Verbatim) -> List<Match> {
+  claim @are_valid(result, text)
+  claim never panics
+  claim terminates
+
   if text.size < @shortest_word { return [] }
   var scan = Scan.new(text.size)
   starts = @sieve.find_starts(text, edit scan, @alphabet, @classes)
@@ -50,10 +69,22 @@ fn Locator.search_from(
   first_scan: Scan,
   skipped: Verbatim,
 ) -> List<Match> {
+  proved require first_starts.are_in(text) and text.is_boundary(first_scan.at)
+  claim @are_valid(result, text)
+  claim never panics
+  claim terminates
+
   var matches = List<Match>(), starts = first_starts, scan = first_scan
   var word_start = text.size, is_skipped = false
   while not starts.is_empty() {
+    invariant @are_valid(matches, text) and starts.are_in(text)
+    invariant text.is_boundary(scan.at) and text.is_boundary(word_start)
+    decreases scan.at + Int(not starts.is_empty())
+
     while starts.next() is some(start) {
+      invariant @are_valid(matches, text) and starts.are_in(text) and text.is_boundary(word_start)
+      decreases starts.bits
+
       if start < word_start {
         word_start = @alphabet.start_of_word(text, start)
         is_skipped = skipped.has(text, word_start, @alphabet)
@@ -61,7 +92,11 @@ fn Locator.search_from(
 
       if is_skipped { continue }
       opening = Opening.at(text, start, @alphabet, @classes)
-      @words.each_lane(opening, number => @run_lane(number, text, start, edit matches))
+      @words.each_lane(opening, number => {
+        invariant @are_valid(matches, text)
+
+        @run_lane(number, text, start, edit matches)
+      })
     }
 
     if is_skipped { scan.skip_to(word_start) }
@@ -76,15 +111,28 @@ fn Locator.search_from(
 // in both can't become a shortest match, and is dropped. So no two starts follow the same partial
 // match, and the time stays linear however many there are in a run.
 inline fn Locator.run_lane(self, number: Size, text: Str, start: Size, edit matches: List<Match>) {
+  proved require number < @words.lanes.size and text.is_boundary(start) and start < text.size
+  claim if @are_valid(old matches, text) { @are_valid(matches, text) }
+  claim never panics
+  claim terminates
+
   lane = @words.lanes[number]
   (first, after_first) = @alphabet.next(text, start)
   var own = lane.advance(0, first), later = u64(0), at = after_first
   var unseen = lane.last_bits, separator_run = 0
   while own != 0 {
+    invariant start < at and text.is_boundary(at) and 0 <= separator_run <= at
+    invariant unseen & ~lane.last_bits == 0
+    invariant if @are_valid(old matches, text) { @are_valid(matches, text) }
+    decreases text.size - at + Int(own != 0)
+
     if own & lane.last_bits != 0 {
       for bit in members(own & unseen) {
+        invariant _rest.are_in(lane.last_bits)
+        invariant if @are_valid(old matches, text) { @are_valid(matches, text) }
+
         word = lane.word_at(bit)
-        matches.push(Match { word, lane: u32(number), last_bit: u8(bit), start, end: at })
+        matches.push(Match { word, lane: number, last_bit: bit, start, end: at })
       }
 
       unseen &= ~own
@@ -115,18 +163,27 @@ inline fn Locator.run_lane(self, number: Size, text: Str, start: Size, edit matc
 // that then overlap. They have to be ordered by word, and then by start. Each symbol is passed
 // about once for each word, however many matches share a long run.
 pub fn Locator.stretch(self, text: Str, edit matches: List<Match>) {
-  require matches.all(found => found.start < found.end <= text.size)
+  proved require @are_valid(matches, text)
+  claim @are_valid(matches, text) and matches.is_empty() == (old matches).is_empty()
+  claim never panics
+  claim terminates
 
   var kept = 0
   for index in 0..matches.size {
+    invariant @are_valid(matches, text) and matches.size == old matches.size
+    invariant min(index, 1) <= kept <= index
+
     found = matches[index]
     lane = @words.lanes[found.lane]
-    (first, last) = (lane.first_letter(found.last_bit), Int(found.last_bit))
+    (first, last) = (lane.first_letter(found.last_bit), found.last_bit)
     is_same_word = kept > 0 and matches[kept - 1].word == found.word
     previous_end = if is_same_word { matches[kept - 1].end } else { 0 }
 
     var start = found.start, end = max(found.end, previous_end)
     while start >= previous_end {
+      invariant start <= found.start and text.is_boundary(start)
+      decreases start
+
       (symbol, before) = @alphabet.previous(text, start)
       if (lane.letters[symbol] >> first) & 1 == 0 { break }
       start = before
@@ -134,6 +191,9 @@ pub fn Locator.stretch(self, text: Str, edit matches: List<Match>) {
 
     // The previous match's end has been extended already.
     while end > previous_end {
+      invariant end >= max(found.end, previous_end) and text.is_boundary(end)
+      decreases text.size - end
+
       (symbol, after) = @alphabet.next(text, end)
       if (lane.letters[symbol] >> last) & 1 == 0 { break }
       end = after

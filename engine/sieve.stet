@@ -98,24 +98,47 @@ fn Sieve.allow(edit self, firsts: ClassSet, seconds: ClassSet, thirds: ClassSet,
 }
 
 // The automaton's state, after it has passed the text from `at` on.
-pub type Scan { at: Size, trigram: Trigram = 0, state: u64 = 0 }
+pub type Scan { pub readonly at: Size, trigram: Trigram = 0, state: u64 = 0 }
 
 // A scan that takes the text to stop at `end`.
 pub inline fn Scan.new(end: Size) -> Scan { Scan { at: end } }
 
 // Passes the text from `at` on without reading it. No match may reach over there.
 pub inline fn Scan.skip_to(edit self, at: Size) {
+  claim @at == min(at, old @at)
+
   if at < @at { self = Scan.new(at) }
 }
 
 // Some places where a shortest match may start. `bits` has four for each byte from `first` on.
-pub type Starts { first: Size, bits: u32 }
+pub type Starts { first: Size, pub readonly bits: u32 }
+  claim @first <= Size.max_items()
+
+pub spec fn Starts.has(self, at: Int) -> Bool { has_start(@bits, at - @first) }
+
+spec fn has_start(bits: u32, byte: Int) -> Bool { 0 <= byte < 8 and (bits >> (4 * byte)) & 15 != 0 }
+
+// Whether each of them is where a code point starts.
+pub spec fn Starts.are_in(self, text: Str) -> Bool {
+  every byte in 0..8 {
+    if has_start(@bits, byte) {
+      @first + byte < text.size and text.is_boundary(@first + byte)
+    }
+  }
+}
 
 pub inline fn Starts.is_empty(self) -> Bool { @bits == 0 }
 
 // Takes them from the last to the first.
 pub Starts is Iterator {
   fn next(edit self) -> Size? {
+    claim (result is none) == (old @bits == 0) and (result is none or @bits < old @bits)
+    claim @first == old @first
+    claim if result is some(start) { (old self).has(start) }
+    claim every byte in 0..8 {
+      has_start(@bits, byte) == (has_start(old @bits, byte) and result != @first + byte)
+    }
+
     if @bits == 0 { return none }
     byte = (@bits.bit_width() - 1) >> 2
     @bits &= (u32(1) << (4 * byte)) - 1
@@ -132,7 +155,16 @@ pub inline fn Sieve.find_starts(
   alphabet: Alphabet,
   classes: Classes,
 ) -> Starts {
+  proved require classes.are_of(alphabet) and text.is_boundary(scan.at)
+  claim result.are_in(text) and text.is_boundary(scan.at)
+  claim if result.is_empty() { scan.at == 0 } else { scan.at < old scan.at }
+  claim never panics
+  claim terminates
+
   loop {
+    invariant scan.at <= old scan.at and text.is_boundary(scan.at)
+    decreases scan.at
+
     var bits = @pass_ascii(text, edit scan)
     if bits == 0 and scan.at > 0 { bits = @pass_characters(text, edit scan, alphabet, classes) }
     if bits != 0 or scan.at == 0 { return Starts { first: scan.at, bits } }
@@ -142,8 +174,17 @@ pub inline fn Sieve.find_starts(
 // Passes eight bytes at a time, until it finds some starts or a block that isn't ASCII.
 inline fn Sieve.pass_ascii(self, text: Str, edit scan: Scan) -> u32 {
   require scan.at <= text.size
+  proved require text.is_boundary(scan.at)
+  claim scan.at <= old scan.at and text.is_boundary(scan.at)
+  claim every byte in 0..8 {
+    if has_start(result, byte) { scan.at + byte < old scan.at and text[scan.at + byte] < 0x80 }
+  }
+
+  claim result == 0 or scan.at < old scan.at
 
   while scan.at >= 8 {
+    invariant scan.at <= old scan.at and text.is_boundary(scan.at)
+
     block = text.bytes[scan.at - 8..scan.at]
     if not blocks.is_ascii(block.load_le64(0)) { return 0 }
     for k in reverse 0..8 { @step(edit scan, @of_byte[block[k]]) }
@@ -169,8 +210,15 @@ fn Sieve.pass_characters(
   alphabet: Alphabet,
   classes: Classes,
 ) -> u32 {
+  proved require classes.are_of(alphabet) and scan.at > 0 and text.is_boundary(scan.at)
+  claim result <= 1 and scan.at < old scan.at and text.is_boundary(scan.at)
+  claim never panics
+  claim terminates
+
   stop = max(scan.at - 8, 0)
   while scan.at > stop {
+    invariant scan.at <= old scan.at and text.is_boundary(scan.at)
+
     (symbol, start) = alphabet.previous(text, scan.at)
     @step(edit scan, as_first(classes.of_symbol[symbol]))
     scan.at = start

@@ -19,10 +19,21 @@ pub type Verbatim {
   // Each word's symbols, and then `other`.
   spellings: List<u8>,
 }
+  claim every filling in @slots { filling >> tag_bits <= @spellings.size }
+
+  // So every search ends.
+  claim free_count(@slots) > 0
+
+spec fn free_count(slots: [u32]) -> Int { slots.count(filling => filling == free) }
 
 pub fn Verbatim.new(words: [Text], alphabet: Alphabet) -> Verbatim {
   var verbatim = Verbatim { slots: List.filled(words.size * 2 + 1, free), spellings: [0] }
-  for word in words { verbatim.add(word, alphabet) }
+  for index, word in words {
+    invariant free_count(verbatim.slots) > words.size - index
+
+    verbatim.add(word, alphabet)
+  }
+
   verbatim.spellings.shrink_to_fit()
   verbatim
 }
@@ -30,8 +41,13 @@ pub fn Verbatim.new(words: [Text], alphabet: Alphabet) -> Verbatim {
 // A word whose symbols or place are too large for the table is left out. That changes no answer,
 // since it's then checked like any other text.
 fn Verbatim.add(edit self, word: Str, alphabet: Alphabet) {
+  proved require free_count(@slots) > 1
+  claim free_count(@slots) >= free_count(old @slots) - 1
+
   var spelling = List<u8>(), at = 0
   loop {
+    invariant word.is_boundary(at)
+
     (symbol, after) = alphabet.next(word, at)
     spelling.push(u8.of(symbol) else return)
     if symbol == other { break }
@@ -47,14 +63,27 @@ fn Verbatim.add(edit self, word: Str, alphabet: Alphabet) {
 
 // Whether the text from `start` to the next `other` is one of the words.
 pub inline fn Verbatim.has(self, text: Str, start: Size, alphabet: Alphabet) -> Bool {
+  proved require text.is_boundary(start)
+  claim never panics
+  claim terminates
+
   @slots[@find(text, start, alphabet)] != free
 }
 
 // Returns that word's slot, or else the free one where it would go.
 inline fn Verbatim.find(self, text: Str, start: Size, alphabet: Alphabet) -> Size {
+  proved require text.is_boundary(start)
+  claim result < @slots.size
+  claim never panics
+  claim terminates
+
   hashed = hash(text, start, alphabet)
   var slot = Int(hashed.mul_high(u64(@slots.size)))
+  spec some_free = @slots.find_where(filling => filling == free) else 0
   loop {
+    invariant 0 <= slot < @slots.size
+    decreases if slot <= some_free { some_free - slot } else { some_free + @slots.size - slot }
+
     filling = @slots[slot]
     if filling == free { return slot }
     if u8.wrap(filling) == tag_of(hashed)
@@ -70,8 +99,15 @@ inline fn Verbatim.find(self, text: Str, start: Size, alphabet: Alphabet) -> Siz
 inline fn tag_of(hashed: u64) -> u8 { u8.wrap(hashed >> 32) }
 
 inline fn hash(text: Str, start: Size, alphabet: Alphabet) -> u64 {
+  proved require text.is_boundary(start)
+  claim never panics
+  claim terminates
+
   var mixed = u64(0), at = start
   loop {
+    invariant text.is_boundary(at)
+    decreases text.size - at
+
     (symbol, after) = alphabet.next(text, at)
     if symbol == other { return mixed *% 0x9e37_79b9_7f4a_7c15 }
     (mixed, at) = (mixed.rotate_left(5) ^ u64(symbol), after)
@@ -79,8 +115,12 @@ inline fn hash(text: Str, start: Size, alphabet: Alphabet) -> u64 {
 }
 
 inline fn is_spelled(spelling: [u8], text: Str, start: Size, alphabet: Alphabet) -> Bool {
+  proved require text.is_boundary(start)
+
   var at = start
   for expected in spelling {
+    invariant text.is_boundary(at)
+
     (symbol, after) = alphabet.next(text, at)
     if symbol != expected { return false }
     if symbol == other { break }
