@@ -91,7 +91,7 @@ pub fn Filter.new(rules: Rules) -> Filter fails BadRule {
     spellings,
     bounds,
     mask_char: rules.mask,
-    allowed: Exceptions.new(excuses, banned_words.size, banned),
+    allowed: Exceptions.new(excuses, banned),
     verbatim: Verbatim.new(rules.allowed, symbols),
     cutter: Cutter.new(banned_words, excuses.map(excuse => excuse.word), banned),
     banned,
@@ -223,9 +223,7 @@ inline fn Filter.mask_owned(self, take text: Text, offset: Size) -> Masked {
 // Returns the shortest matches that no allowed word excuses.
 fn Filter.find(self, text: Str) -> List<Match> {
   var matches = @banned.shortest_matches(text, @verbatim)
-  if not matches.is_empty() {
-    @allowed.remove_excused(text, @banned.alphabet, edit matches)
-  }
+  if not matches.is_empty() { @allowed.remove_excused(text, @banned, edit matches) }
 
   matches
 }

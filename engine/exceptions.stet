@@ -23,6 +23,14 @@ pub type Exceptions {
   // For each symbol, the letters that it stands for.
   letters_of: List<LetterSet>,
 }
+  claim every excuser in @excusers { excuser.last_bit / 64 < @words.lanes.size }
+  claim every n in 1..@starts.size { @starts[n - 1] <= @starts[n] <= @excusers.size }
+
+pub spec fn Exceptions.are_for(self, banned: Locator) -> Bool {
+  @starts.size == banned.words.word_count + 1
+    and @letters_of.size == banned.alphabet.size
+    and @words.is_for(banned.alphabet)
+}
 
 // An allowed word, and the banned words that it excuses.
 pub data Excuse { word: Word, banned: List<Size> }
@@ -42,45 +50,77 @@ pub fn find_excuses(spellings: [Text], words: [Word], banned: Locator) -> List<E
   excuses
 }
 
-pub fn Exceptions.new(excuses: [Excuse], banned_count: Size, banned: Locator) -> Exceptions {
+pub fn Exceptions.new(excuses: [Excuse], banned: Locator) -> Exceptions {
+  claim result.are_for(banned)
+
   // Separators never come between an allowed word's letters, or "bass" would excuse "dumb-ass".
   words = Lexicon.new(excuses.map(excuse => excuse.word), 0, banned.alphabet, banned.classes)
-  var groups = List.filled(banned_count, List<Excuser>())
+  var groups = List.filled(banned.words.word_count, List<Excuser>())
   for lane in 0..words.lanes.size {
+    invariant groups.size == banned.words.word_count and are_in_lanes(groups, words.lanes.size)
+
     for bit in members(words.lanes[lane].last_bits) {
       invariant _rest.are_in(words.lanes[lane].last_bits)
+      invariant groups.size == banned.words.word_count and are_in_lanes(groups, words.lanes.size)
 
       excuse = excuses[words.lanes[lane].word_at(bit)]
       var excuser = Excuser { letters: 0, last_bit: u32(64 * lane + bit) }
       for letter in excuse.word { excuser.letters |= letter_bit(letter) }
-      for word in excuse.banned { groups[word].push(excuser) }
+      for word in excuse.banned {
+        invariant groups.size == banned.words.word_count and are_in_lanes(groups, words.lanes.size)
+
+        groups[word].push(excuser)
+      }
     }
   }
 
-  var starts = List.filled(banned_count + 1, u32(0))
-  for word, group in groups { starts[word + 1] = starts[word] + u32(group.size) }
+  var excusers = List<Excuser>(), starts = List.filled(groups.size + 1, u32(0))
+  for word, group in groups {
+    invariant starts.size == groups.size + 1 and starts[word] == excusers.size
+    invariant every n in 1..word + 1 { starts[n - 1] <= starts[n] <= excusers.size }
+    invariant every excuser in excusers { excuser.last_bit / 64 < words.lanes.size }
+
+    excusers.extend(group)
+    starts[word + 1] = u32(excusers.size)
+  }
 
   var letters_of = List.filled(banned.alphabet.size, u32(0))
   for letter, symbols in banned.alphabet.stand_ins {
     for symbol in symbols { letters_of[symbol] |= letter_bit(letter) }
   }
 
-  var excusers = groups.flatten()
   excusers.shrink_to_fit()
   Exceptions { words, excusers, starts, letters_of }
 }
 
-fn letter_bit(letter: Int) -> LetterSet { u32(1) << (letter % 32) }
+spec fn are_in_lanes(groups: [List<Excuser>], lane_count: Int) -> Bool {
+  every group in groups {
+    every excuser in group { excuser.last_bit / 64 < lane_count }
+  }
+}
+
+fn letter_bit(letter: Size) -> LetterSet { u32(1) << (letter % 32) }
 
 // Removes each match that's wholly inside one allowed word. The matches have to be ordered by word,
 // and then by start.
-pub fn Exceptions.remove_excused(self, text: Str, alphabet: Alphabet, edit matches: List<Match>) {
-  nearby = @letters_near(text, matches, alphabet)
+pub fn Exceptions.remove_excused(self, text: Str, banned: Locator, edit matches: List<Match>) {
+  proved require @are_for(banned) and banned.are_valid(matches, text)
+  claim banned.are_valid(matches, text)
+  claim never panics
+  claim terminates
+
+  nearby = @letters_near(text, matches, banned.alphabet)
   var kept = 0, from = 0
   while from < matches.size {
+    invariant 0 <= kept <= from <= matches.size and matches.size == old matches.size
+    invariant banned.are_valid(matches, text)
+
     var to = from + 1
     while to < matches.size and matches[to].word == matches[from].word { to += 1 }
-    for index in from..from + @keep_unexcused(text, nearby, alphabet, edit matches[from..to]) {
+    for index in from..from + @keep_unexcused(text, nearby, banned, edit matches[from..to]) {
+      invariant 0 <= kept <= index and matches.size == old matches.size
+      invariant banned.are_valid(matches, text)
+
       matches[kept] = matches[index]
       kept += 1
     }
@@ -98,13 +138,22 @@ inline fn Exceptions.letters_near(
   matches: [Match],
   alphabet: Alphabet,
 ) -> LetterSet {
+  proved require @letters_of.size == alphabet.size and every found in matches { found.is_in(text) }
+  claim never panics
+  claim terminates
+
   var first = text.size, last = 0, letters: LetterSet = 0
   for found in matches {
+    invariant text.is_boundary(first) and last <= text.size
+
     (first, last) = (min(first, found.start), max(last, found.start))
   }
 
   var at = alphabet.start_of_word(text, first)
   loop {
+    invariant text.is_boundary(at)
+    decreases text.size - at
+
     (symbol, after) = alphabet.next(text, at)
     if symbol == other and at >= last { return letters }
     letters |= @letters_of[symbol]
@@ -118,23 +167,37 @@ inline fn Exceptions.keep_unexcused(
   self,
   text: Str,
   nearby: LetterSet,
-  alphabet: Alphabet,
+  banned: Locator,
   edit matches: [Match],
 ) -> Size {
+  proved require @are_for(banned) and banned.are_valid(matches, text) and matches.size > 0
+  claim result <= matches.size and banned.are_valid(matches, text)
+  claim never panics
+  claim terminates
+
   word = matches[0].word
   var left = matches.size, excusers = @excusers[@starts[word]..@starts[word + 1]]
   while left > 0 and excusers.find_where(excuser => excuser.letters & ~nearby == 0) is some(index) {
+    invariant left <= matches.size and banned.are_valid(matches, text)
+    invariant every excuser in excusers { excuser.last_bit / 64 < @words.lanes.size }
+    decreases excusers.size
+
     // The others that are in its lane are run with it.
     number = excusers[index].last_bit / 64
     lane = @words.lanes[number]
     var word_bits = u64(0)
     excusers = excusers[index..]
+    spec count = excusers.size
     while excusers.first() is some(excuser) and excuser.last_bit / 64 == number {
+      invariant every other_one in excusers { other_one.last_bit / 64 < @words.lanes.size }
+      invariant excusers.size < count
+        or (excusers.size == count and excusers[0].last_bit / 64 == number)
+
       word_bits |= lane.word_bits(excuser.last_bit % 64)
       excusers = excusers[1..]
     }
 
-    left = keep_uncovered(lane, word_bits, text, alphabet, edit matches[..left])
+    left = keep_uncovered(lane, word_bits, text, banned, edit matches[..left])
   }
 
   left
@@ -146,20 +209,33 @@ inline fn keep_uncovered(
   lane: Lane,
   word_bits: u64,
   text: Str,
-  alphabet: Alphabet,
+  banned: Locator,
   edit matches: [Match],
 ) -> Size {
+  proved require lane.is_for(banned.alphabet)
+    and banned.are_valid(matches, text)
+    and matches.size > 0
+  claim result <= matches.size and banned.are_valid(matches, text)
+  claim never panics
+  claim terminates
+
+  alphabet = banned.alphabet
   last_end = matches[matches.size - 1].end
 
   // `live` has the partial matches at `at`. `reach` is the furthest end of the words that start
   // before there.
   var kept = 0, at = 0, live = u64(0), reach = 0
   for index in 0..matches.size {
+    invariant 0 <= kept <= index and text.is_boundary(at) and banned.are_valid(matches, text)
+
     found = matches[index]
 
     // None of the words comes from before a symbol that none of them has.
     var from = found.start
     while from > at {
+      invariant text.is_boundary(from) and text.is_boundary(at)
+      decreases max(from - at, 0)
+
       (symbol, before) = alphabet.previous(text, from)
       if lane.letters[symbol] & word_bits == 0 { (at, live) = (from, 0) } else { from = before }
     }
@@ -167,12 +243,18 @@ inline fn keep_uncovered(
     // `known` has those that were followed to their ends for an earlier match.
     var known = live
     while at <= found.start {
+      invariant text.is_boundary(at)
+      decreases text.size - at
+
       (symbol, after) = alphabet.next(text, at)
       (at, live, known) = (after, lane.advance(live, symbol), lane.follow(known, symbol))
     }
 
     var fresh = live & word_bits & ~known, ahead = at
     while fresh != 0 {
+      invariant text.is_boundary(ahead)
+      decreases text.size - ahead + Int(fresh != 0)
+
       if fresh & lane.last_bits != 0 { reach = max(reach, ahead) }
       if reach >= last_end { return kept }
       (symbol, after) = alphabet.next(text, ahead)
