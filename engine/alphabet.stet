@@ -162,6 +162,8 @@ pub inline fn Alphabet.is_plain(self, symbol: Symbol) -> Bool { symbol >= @first
 pub data LetterCount { at_least: Size = 0, last_plain: Symbol = other }
 
 pub inline fn LetterCount.add(edit self, symbol: Symbol, alphabet: Alphabet) {
+  claim @at_least <= old @at_least + 1
+
   if not alphabet.is_plain(symbol) { return }
   @at_least += Int(symbol != @last_plain)
   @last_plain = symbol

@@ -6,9 +6,9 @@ import ./lanes { Lane }
 // A bit of `all` is set if the text that has been passed reads as a word from that letter on. The
 // word may be unfinished, since more text may come. `crossing` has those that reach past the cut.
 pub type BackwardScan {
-  lane: read Lane,
+  pub readonly lane: read Lane,
   max_separators: Size,
-  separator_run: Size = 0,
+  pub readonly separator_run: Size = 0,
 
   // The text that's still to come could be any letter of any word.
   all: u64 = u64.max_value(),
@@ -25,8 +25,17 @@ pub inline fn BackwardScan.new(
   cut: Size,
   alphabet: Alphabet,
 ) -> BackwardScan {
+  proved require lane.is_for(alphabet)
+  claim result.lane.is_for(alphabet) and result.separator_run <= text.size
+  claim never panics
+  claim terminates
+
   var scan = BackwardScan { lane, max_separators }, at = text.size
   while at > start {
+    invariant text.is_boundary(at) and scan.lane.is_for(alphabet)
+    invariant scan.separator_run <= text.size - at
+    decreases at
+
     is_at_cut = at >= cut
     (symbol, before) = alphabet.previous(text, at)
     at = before
@@ -45,6 +54,12 @@ pub inline fn BackwardScan.step(
   is_at_cut: Bool,
   alphabet: Alphabet,
 ) {
+  proved require @lane.is_for(alphabet) and symbol < alphabet.size
+  proved require @separator_run <= 2 * Size.max_items()
+  claim @lane.is_for(alphabet) and @separator_run <= old @separator_run + 1
+  claim never panics
+  claim terminates
+
   letters = @lane.letters[symbol]
   if is_at_cut { @crossing |= @all }
   all = (@retreat(@all) | @lane.last_bits) & letters
@@ -75,8 +90,14 @@ inline fn BackwardScan.retreat(self, live: u64) -> u64 { ((live & ~@lane.first_b
 
 // The letters that a text's first few symbols stand for.
 fn first_letters(lane: Lane, text: Str, count: Size, alphabet: Alphabet) -> u64 {
+  proved require lane.is_for(alphabet)
+  claim never panics
+  claim terminates
+
   var letters = u64(0), at = 0
   for _ in 0..count {
+    invariant text.is_boundary(at)
+
     (symbol, end) = alphabet.next(text, at)
     letters |= lane.letters[symbol]
     at = end

@@ -21,6 +21,8 @@ pub inline fn is_ascii(block: u64) -> Bool {
 
 // How many of an ASCII block's bytes come after its last zero.
 pub inline fn size_after_zero(block: u64) -> Int {
+  claim 0 <= result <= 8
+
   (~(block +% ~high_bits) & high_bits).leading_zeros() / 8
 }
 

@@ -39,6 +39,11 @@ pub fn Cutter.new(banned: [Word], allowed: [Word], locator: Locator) -> Cutter {
 // Returns the last place between two characters that no banned or allowed match crosses, whatever
 // comes after the text.
 pub inline fn Cutter.last_safe_cut(self, text: Str, banned: Locator, allowed: Lexicon) -> Size {
+  proved require allowed.is_for(banned.alphabet)
+  claim text.is_boundary(result)
+  claim never panics
+  claim terminates
+
   if text.is_empty() { return 0 }
   @cut_in_last_block(text, banned, allowed) else @cut_by_walking(text, banned, allowed)
 }
@@ -47,6 +52,10 @@ pub inline fn Cutter.last_safe_cut(self, text: Str, banned: Locator, allowed: Le
 // eight, since that's quicker than a branch that depends on the word's length.
 fn Cutter.cut_in_last_block(self, text: Str, banned: Locator, allowed: Lexicon) -> Size? {
   require text.size > 0
+  proved require allowed.is_for(banned.alphabet)
+  claim if result is some(cut) { text.is_boundary(cut) }
+  claim never panics
+  claim terminates
 
   tail = last_block(text)
 
@@ -68,12 +77,18 @@ fn Cutter.cut_in_last_block(self, text: Str, banned: Locator, allowed: Lexicon) 
   // ASCII. If there's no word, that's the last two.
   if not blocks.is_ascii(tail >> (56 - 8 * max(word_size, 1))) { return none }
 
+  prove every back in 0..max(word_size, 1) { text[text.size - 1 - back] < 0x80 }
   in_word = (u32(1) << word_size) - 1
   held = ((surely & in_word) | 1).bit_width()
   doubtful = (maybe & in_word) >> held <<% held
+  prove 1 <= held <= max(word_size, 1)
+  prove every back in 0..64 {
+    if has_bit(doubtful, back) { back < word_size }
+  }
+
   var cut = text.size - held
   if doubtful != 0 {
-    cut = probe_in_last_block(text, cut, doubtful, opening, banned, allowed)
+    cut = try probe_in_last_block(text, cut, doubtful, opening, banned, allowed)
   }
 
   // CR LF is one character.
@@ -81,7 +96,8 @@ fn Cutter.cut_in_last_block(self, text: Str, banned: Locator, allowed: Lexicon) 
 }
 
 // Moves the cut to the start of each match that crosses it. Bit n of `doubtful` says that one may
-// start n bytes before the last, and `opening` is that of the whole block.
+// start n bytes before the last, and `opening` is that of the whole block. Returns none if a
+// probe gives up, though a few ASCII letters shouldn't make it.
 fn probe_in_last_block(
   text: Str,
   first_cut: Size,
@@ -89,34 +105,60 @@ fn probe_in_last_block(
   opening: Opening,
   banned: Locator,
   allowed: Lexicon,
-) -> Size {
-  var cut = first_cut
+) -> Size? {
+  proved require allowed.is_for(banned.alphabet)
+  proved require first_cut < text.size and text.is_boundary(first_cut)
+  proved require every back in 0..64 {
+    if has_bit(doubtful, back) { back < 8 and text.is_boundary(text.size - 1 - back) }
+  }
+
+  claim if result is some(cut) { cut < text.size and text.is_boundary(cut) }
+  claim never panics
+  claim terminates
+
+  var cut = first_cut, is_settled = true
   for back in members(doubtful) {
+    invariant _rest.are_in(doubtful) and cut < text.size and text.is_boundary(cut)
+
     start = text.size - 1 - back
     for is_banned in [true, false] {
+      invariant cut < text.size and text.is_boundary(cut)
+
       words = if is_banned { banned.words } else { allowed }
       words.each_lane(Opening { classes: opening.classes >> (56 - 8 * back) }, number => {
+        invariant cut < text.size and text.is_boundary(cut)
+
         if start == cut { return }
         lane = words.lanes[number]
         match probe(lane, words.max_separators, text, start, cut, banned.alphabet) {
           :crosses => cut = start
           :stops_short => {}
-          :undecided => panic("a probe settles a few ASCII letters")
+          :undecided => is_settled = false
         }
       })
     }
   }
 
-  cut
+  if is_settled { cut } else { none }
 }
 
 fn Cutter.cut_by_walking(self, text: Str, banned: Locator, allowed: Lexicon) -> Size {
+  proved require allowed.is_for(banned.alphabet) and not text.is_empty()
+  claim text.is_boundary(result)
+  claim never panics
+  claim terminates
+
   longest = max(banned.words.longest, allowed.longest)
 
   // The last character may yet gain an accent.
   var characters = Characters.new(text), cut = characters.last_start()
   var passed = Passed {}, woken = Woken {}, at = text.size, is_start = false
   loop {
+    invariant text.is_boundary(at) and text.is_boundary(cut) and characters.text == text
+    invariant passed.count <= text.size - at and passed.letters.at_least <= passed.count
+    invariant woken.are_running(banned.alphabet, 2 * text.size - at)
+    decreases at
+
     is_at_cut = at >= cut
     (symbol, start) = banned.alphabet.previous(text, at)
     at = start
@@ -151,7 +193,11 @@ fn Cutter.cut_by_walking(self, text: Str, banned: Locator, allowed: Lexicon) -> 
         and passed.count > 3
         and banned.alphabet.is_plain(symbol)
         and woken.scans.is_empty() {
-      while blocks.is_run(text, at - 7) { at -= 4 }
+      while blocks.is_run(text, at - 7) {
+        invariant text.is_boundary(at) and at <= start
+
+        at -= 4
+      }
     }
   }
 }
@@ -181,8 +227,24 @@ inline fn Passed.add(edit self, symbol: Symbol, banned: Locator) {
 // The lanes that are running. In `lanes`, the allowed words' are numbered after the banned words'.
 data Woken { scans: List<BackwardScan> = [], lanes: Set<Size> = Set() }
 
+// Whether each lane is for this alphabet, and has passed at most this many separators.
+spec fn Woken.are_running(self, alphabet: Alphabet, max_passed: Int) -> Bool {
+  every scan in @scans {
+    scan.lane.is_for(alphabet) and scan.separator_run <= max_passed
+  }
+}
+
 // Steps each lane, and returns whether a match that crosses the cut starts at this symbol.
 fn Woken.step(edit self, symbol: Symbol, rest: Str, is_at_cut: Bool, alphabet: Alphabet) -> Bool {
+  proved require symbol < alphabet.size and @are_running(alphabet, 2 * Size.max_items())
+  claim @scans.size == old @scans.size
+  claim every i, scan in @scans {
+    scan.lane.is_for(alphabet) and scan.separator_run <= (old @scans)[i].separator_run + 1
+  }
+
+  claim never panics
+  claim terminates
+
   var is_start = false
   for edit scan in @scans {
     scan.step(symbol, rest, is_at_cut, alphabet)
@@ -204,11 +266,21 @@ fn Woken.try_others(
   banned: Locator,
 ) -> Bool {
   from allowed, banned, text
+  proved require allowed.is_for(banned.alphabet) and text.is_boundary(start)
+  proved require @are_running(banned.alphabet, 2 * text.size - start)
+  claim @are_running(banned.alphabet, 2 * text.size - start)
+  claim never panics
+  claim terminates
 
-  var is_start = false, first_lane = 0
+  var is_start = false
   for is_banned in [true, false] {
+    invariant @are_running(banned.alphabet, 2 * text.size - start)
+
     words = if is_banned { banned.words } else { allowed }
+    first_lane = if is_banned { 0 } else { banned.words.lanes.size }
     words.each_lane(opening, number => {
+      invariant @are_running(banned.alphabet, 2 * text.size - start)
+
       if is_start or @lanes.has(first_lane + number) { return }
       lane = words.lanes[number]
       match probe(lane, words.max_separators, text, start, cut, banned.alphabet) {
@@ -222,8 +294,6 @@ fn Woken.try_others(
         }
       }
     })
-
-    first_lane += words.lanes.size
   }
 
   is_start

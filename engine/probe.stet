@@ -20,9 +20,15 @@ pub inline fn probe(
   cut: Size,
   alphabet: Alphabet,
 ) -> Finding {
+  proved require lane.is_for(alphabet) and text.is_boundary(start)
+  claim never panics
+  claim terminates
+
   (first, after_first) = alphabet.next(text, start)
   var live = lane.advance(0, first), at = after_first, separator_run = 0
-  for _ in 0..max_steps {
+  for steps in 0..max_steps {
+    invariant text.is_boundary(at) and 0 <= separator_run <= steps
+
     if live == 0 { return :stops_short }
     if at == text.size { return :crosses }
 
