@@ -14,6 +14,9 @@ import ./engine/verbatim { Verbatim }
 // A long text is masked about this many bytes at a time, so that the lists of matches stay short.
 const piece_size = 1024
 
+// The most bytes whose offsets fit in a Size.
+const max_message_size = 1 << 56
+
 // What a filter looks for. Case is ignored in all of it.
 pub data Rules {
   banned: List<Text>,
@@ -66,6 +69,13 @@ pub type Filter {
   verbatim: Verbatim,
   cutter: Cutter,
 }
+  claim @allowed.are_for(@banned)
+  claim @entries.size == @banned.words.word_count and @bounds.size == @entries.size + 1
+  claim every n in 0..@entries.size { is_range(@spellings, @bounds[n], @bounds[n + 1]) }
+
+spec fn is_range(text: Str, start: Int, end: Int) -> Bool {
+  start <= end and text.is_boundary(start) and text.is_boundary(end)
+}
 
 pub fn Filter.new(rules: Rules) -> Filter fails BadRule {
   for (symbol, _) in rules.lookalikes {
@@ -82,6 +92,9 @@ pub fn Filter.new(rules: Rules) -> Filter fails BadRule {
 
   var spellings = "", bounds = List.filled(order.size + 1, Size(0))
   for word, entry in order {
+    invariant bounds.size == order.size + 1 and bounds[word] == spellings.size
+    invariant every n in 0..word { is_range(spellings, bounds[n], bounds[n + 1]) }
+
     spellings.add(rules.banned[entry])
     bounds[word + 1] = spellings.size
   }
@@ -112,16 +125,18 @@ fn read_words(symbols: Alphabet, entries: [Text]) -> List<Word> fails BadRule {
 
 // Masks a whole message.
 pub fn Filter.mask(self, message: Str) -> Masked {
+  claim never panics
+  claim terminates
+
   if message.size > piece_size { return @mask_long(message) }
-  matches = @find(message)
-  if matches.is_empty() { Masked { text: message } } else { @hide(message, matches, 0) }
+  @mask_part(message, 0)
 }
 
 fn Filter.mask_long(self, message: Str) -> Masked {
   var masked = Masked {}
   masked.text.reserve(message.size)
   settled = @mask_settled(message, 0, edit masked)
-  @add_hidden(message[settled..], @find(message[settled..]), settled, edit masked)
+  masked.add(@mask_part(message[settled..], settled))
   masked
 }
 
@@ -143,6 +158,7 @@ StreamError is Shown {
 // it may turn out to be part of a banned or an allowed word.
 pub type Stream { pub readonly max_held: Size, held: List<u8> = [], released: Size = 0 }
   claim @held.size <= @max_held
+  claim @released + @held.size <= max_message_size
 
 pub fn Stream.new(max_held: Size = 1024) -> Stream {
   claim result.max_held == max_held
@@ -161,6 +177,11 @@ pub fn Stream.push(edit self, filter: Filter, chunk: [u8]) -> Masked fails Strea
     @released >= old @released and @held == (old @held + chunk)[@released - old @released..]
   }
 
+  claim never panics except [message_is_too_long]
+  claim terminates
+
+  if @released + @held.size + chunk.size > max_message_size { message_is_too_long() }
+
   // Most chunks are short, end with a whole character and have nothing to hide. Then the text
   // that's joined here is the only copy that's made, and is returned as it is.
   if @held.size + chunk.size > piece_size { return @push_in_pieces(filter, chunk) }
@@ -172,7 +193,11 @@ pub fn Stream.push(edit self, filter: Filter, chunk: [u8]) -> Masked fails Strea
   filter.mask_owned(text, offset)
 }
 
+fn message_is_too_long() -> never { panic("a stream was given more than 2^56 bytes") }
+
 fn Stream.push_in_pieces(edit self, filter: Filter, chunk: [u8]) -> Masked fails StreamError {
+  proved require @released + @held.size + chunk.size <= max_message_size
+
   bytes = concat([@held, chunk])
   text = bytes.trim_partial_char().utf8() else fail :not_utf8
   var masked = Masked {}
@@ -182,6 +207,8 @@ fn Stream.push_in_pieces(edit self, filter: Filter, chunk: [u8]) -> Masked fails
 
 // Releases the first `settled` bytes, and holds the rest.
 inline fn Stream.hold(edit self, bytes: [u8], settled: Size) fails StreamError {
+  proved require @released + bytes.size <= max_message_size
+
   rest = bytes[settled..]
   if rest.size > @max_held { fail :too_much_undecided(@max_held) }
   @held = copy rest
@@ -190,6 +217,9 @@ inline fn Stream.hold(edit self, bytes: [u8], settled: Size) fails StreamError {
 
 // Ends the message, and returns the rest of it.
 pub fn Stream.finish(take self, filter: Filter) -> Masked fails StreamError {
+  claim never panics
+  claim terminates
+
   text = (take @held).into_text() else fail :not_utf8
   filter.mask_owned(text, @released)
 }
@@ -201,11 +231,19 @@ inline fn Filter.last_safe_cut(self, text: Str) -> Size {
 // Masks as much of the text as no later text could change, and returns how many bytes that is.
 // `offset` is where the text starts in its message.
 fn Filter.mask_settled(self, text: Str, offset: Size, edit out: Masked) -> Size {
+  proved require offset + text.size <= max_message_size
+  claim text.is_boundary(result)
+  claim never panics
+  claim terminates
+
   var done = 0, size = piece_size
   loop {
+    invariant text.is_boundary(done) and size >= piece_size
+    decreases (text.size - done, max(text.size - size, 0))
+
     piece = text[done..].first_bytes(size)
     cut = @last_safe_cut(piece)
-    @add_hidden(piece[..cut], @find(piece[..cut]), offset + done, edit out)
+    out.add(@mask_part(piece[..cut], offset + done))
     if done + piece.size == text.size { return done + cut }
 
     // At least half of each piece is new, so even an endless match takes linear time.
@@ -214,57 +252,85 @@ fn Filter.mask_settled(self, text: Str, offset: Size, edit out: Masked) -> Size 
   }
 }
 
+fn Masked.add(edit self, take part: Masked) {
+  @text.add(part.text)
+  @reasons.append(take part.reasons)
+}
+
 // Masks a part of a message that no match reaches out of.
+inline fn Filter.mask_part(self, text: Str, offset: Size) -> Masked {
+  proved require offset + text.size <= max_message_size
+
+  matches = @find(text)
+  if matches.is_empty() { Masked { text } } else { @hide(text, matches, offset) }
+}
+
+// Does the same, and returns the text itself if there's nothing to hide.
 inline fn Filter.mask_owned(self, take text: Text, offset: Size) -> Masked {
+  proved require offset + text.size <= max_message_size
+
   matches = @find(text)
   if matches.is_empty() { Masked { text } } else { @hide(text, matches, offset) }
 }
 
 // Returns the shortest matches that no allowed word excuses.
 fn Filter.find(self, text: Str) -> List<Match> {
+  claim @banned.are_valid(result, text)
+  claim never panics
+  claim terminates
+
   var matches = @banned.shortest_matches(text, @verbatim)
   if not matches.is_empty() { @allowed.remove_excused(text, @banned, edit matches) }
 
   matches
 }
 
+// Masks the matches that were found in the text, and gives their reasons.
 fn Filter.hide(self, text: Str, take matches: List<Match>, offset: Size) -> Masked {
-  var masked = Masked {}
-  @add_hidden(text, matches, offset, edit masked)
-  masked
-}
+  proved require @banned.are_valid(matches, text) and offset + text.size <= max_message_size
+  claim never panics
+  claim terminates
 
-// Adds the text to `out` with the matches that were found in it masked, and gives their reasons.
-fn Filter.add_hidden(self, text: Str, take matches: List<Match>, offset: Size, edit out: Masked) {
   @banned.stretch(text, edit matches)
-  var whole = Characters.new(text)
-  for edit found in matches {
-    (found.start, found.end) = (whole.round_down(found.start), whole.round_up(found.end))
-  }
-
-  if matches.size > 1 {
-    matches.sort_by(found => (found.start, found.end, @entries[found.word]))
-  }
-
-  add_masked(edit out.text, text, matches, @mask_char)
+  var whole = Characters.new(text), reasons = List<Reason>()
   for found in matches {
+    invariant whole.text == text and every reason in reasons { reason.is_in(text, offset) }
+
     word = @spellings[@bounds[found.word]..@bounds[found.word + 1]]
-    (start, end) = (offset + found.start, offset + found.end)
-    out.reasons.push(Reason { entry: @entries[found.word], word, start, end })
+    (start, end) = (offset + whole.round_down(found.start), offset + whole.round_up(found.end))
+    reasons.push(Reason { entry: @entries[found.word], word, start, end })
   }
+
+  if reasons.size > 1 {
+    reasons.sort_by(reason => (reason.start, reason.end, reason.entry))
+  }
+
+  Masked { text: with_masks(text, offset, reasons, @mask_char), reasons }
 }
 
-// Adds the text to `out`, with a mask in place of each character that some match covers.
-fn add_masked(edit out: Text, text: Str, matches: [Match], mask: Char) {
-  var done = 0
-  out.reserve(text.size)
-  for found in matches {
-    if found.end <= done { continue }
-    start = max(found.start, done)
-    out.add(text[done..start])
-    for _ in 0..characters.count(text[start..found.end]) { out.push_char(mask) }
-    done = found.end
+// Whether a reason is for some whole code points of a text that starts at `offset`.
+pub spec fn Reason.is_in(self, text: [u8], offset: Int) -> Bool {
+  @start < @end and text.is_boundary(@start - offset) and text.is_boundary(@end - offset)
+}
+
+// The text, with a mask in place of each character that some reason covers.
+fn with_masks(text: Str, offset: Size, reasons: [Reason], mask: Char) -> Text {
+  proved require every reason in reasons { reason.is_in(text, offset) }
+  claim never panics
+  claim terminates
+
+  var shown = "", done = 0
+  shown.reserve(text.size)
+  for reason in reasons {
+    invariant text.is_boundary(done)
+
+    (start, end) = (max(reason.start - offset, done), reason.end - offset)
+    if end <= done { continue }
+    shown.add(text[done..start])
+    for _ in 0..characters.count(text[start..end]) { shown.push_char(mask) }
+    done = end
   }
 
-  out.add(text[done..])
+  shown.add(text[done..])
+  shown
 }

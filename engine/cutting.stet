@@ -125,17 +125,19 @@ fn probe_in_last_block(
       invariant cut < text.size and text.is_boundary(cut)
 
       words = if is_banned { banned.words } else { allowed }
-      words.each_lane(Opening { classes: opening.classes >> (56 - 8 * back) }, number => {
+      var candidates = words.candidates(Opening { classes: opening.classes >> (56 - 8 * back) })
+      while start != cut and candidates.next() is some(number) {
         invariant cut < text.size and text.is_boundary(cut)
+        invariant candidates.lane_count() == words.lanes.size
+        decreases candidates.work_left()
 
-        if start == cut { return }
         lane = words.lanes[number]
         match probe(lane, words.max_separators, text, start, cut, banned.alphabet) {
           :crosses => cut = start
           :stops_short => {}
           :undecided => is_settled = false
         }
-      })
+      }
     }
   }
 
@@ -278,10 +280,13 @@ fn Woken.try_others(
 
     words = if is_banned { banned.words } else { allowed }
     first_lane = if is_banned { 0 } else { banned.words.lanes.size }
-    words.each_lane(opening, number => {
+    var candidates = words.candidates(opening)
+    while not is_start and candidates.next() is some(number) {
       invariant @are_running(banned.alphabet, 2 * text.size - start)
+      invariant candidates.lane_count() == words.lanes.size
+      decreases candidates.work_left()
 
-      if is_start or @lanes.has(first_lane + number) { return }
+      if @lanes.has(first_lane + number) { continue }
       lane = words.lanes[number]
       match probe(lane, words.max_separators, text, start, cut, banned.alphabet) {
         :crosses => is_start = true
@@ -293,7 +298,7 @@ fn Woken.try_others(
           @lanes.add(first_lane + number)
         }
       }
-    })
+    }
   }
 
   is_start

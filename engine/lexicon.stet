@@ -150,20 +150,66 @@ fn Lexicon.shelve(edit self, lane: Size, allowed: [ClassSet; opening_size]) {
   }
 }
 
-// Visits each lane that may have a match with this opening.
-pub inline fn Lexicon.each_lane(self, opening: Opening, visit: fn(Size)) {
-  range = @by_first_class[opening.class(0)]
-  for index in Int(range.start)..Int(range.end) {
-    shelf = @shelves[index]
-    var found = shelf[0][opening.class(0)]
-    for place in 1..4 { found &= shelf[place][opening.class(place)] }
-    if found == 0 { continue }
-    for place in 4..opening_size { found &= shelf[place][opening.class(place)] }
-    for lane in members(found) {
-      invariant _rest.are_in(found)
+// The lanes that may have a match with this opening.
+pub inline fn Lexicon.candidates(self, opening: Opening) -> Candidates {
+  claim result.lane_count() == @lanes.size
 
-      prove 64 * index + lane < @lanes.size
-      visit(64 * index + lane)
-    }
+  range = @by_first_class[opening.class(0)]
+  Candidates { lexicon: self, opening, next_shelf: range.start, end_shelf: range.end }
+}
+
+// Which of one shelf's lanes those are.
+inline fn Lexicon.on_shelf(self, index: Size, opening: Opening) -> u64 {
+  proved require index < @shelves.size
+  claim every bit in 0..64 {
+    if has_bit(result, bit) { 64 * index + bit < @lanes.size }
   }
+
+  shelf = @shelves[index]
+  var found = shelf[0][opening.class(0)]
+  for place in 1..4 { found &= shelf[place][opening.class(place)] }
+  if found == 0 { return 0 }
+  for place in 4..opening_size { found &= shelf[place][opening.class(place)] }
+  found
+}
+
+// `found` has what's left of the shelf before `next_shelf`.
+pub type Candidates {
+  lexicon: read Lexicon,
+  opening: Opening,
+  next_shelf: Size,
+  end_shelf: Size,
+  found: u64 = 0,
+}
+  claim @end_shelf <= @lexicon.shelves.size
+  claim every bit in 0..64 {
+    if has_bit(@found, bit) { 0 <= 64 * (@next_shelf - 1) + bit < @lexicon.lanes.size }
+  }
+
+pub spec fn Candidates.lane_count(self) -> Int { @lexicon.lanes.size }
+
+// This gets smaller with each lane that's taken.
+pub spec fn Candidates.work_left(self) -> Int { (max(@end_shelf - @next_shelf, 0) << 64) + @found }
+
+pub inline fn Candidates.next(edit self) -> Size? {
+  claim @lane_count() == (old self).lane_count()
+  claim if result is some(number) {
+    number < @lane_count() and @work_left() < (old self).work_left()
+  }
+
+  claim never panics
+  claim terminates
+
+  while @found == 0 {
+    invariant @work_left() <= (old self).work_left()
+
+    if @next_shelf >= @end_shelf { return none }
+    @found = @lexicon.on_shelf(@next_shelf, @opening)
+    @next_shelf += 1
+  }
+
+  bit = @found.trailing_zeros()
+  prove has_bit(@found, bit)
+  @found &= @found - 1
+  64 * (@next_shelf - 1) + bit
 }

@@ -7,7 +7,8 @@ fn visited(beginnings: [Text], text: Str) -> List<Text> {
   words = sample_words(beginnings.map(beginning => beginning.pad_end(40, 'e')))
   lexicon = Lexicon.new(words, 2, alphabet, classes)
   var found = List<Text>()
-  lexicon.each_lane(Opening.at(text, 0, alphabet, classes), lane => found.push(beginnings[lane]))
+  var candidates = lexicon.candidates(Opening.at(text, 0, alphabet, classes))
+  while candidates.next() is some(lane) { found.push(beginnings[lane]) }
   found.sorted()
 }
 

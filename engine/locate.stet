@@ -91,12 +91,13 @@ fn Locator.search_from(
       }
 
       if is_skipped { continue }
-      opening = Opening.at(text, start, @alphabet, @classes)
-      @words.each_lane(opening, number => {
-        invariant @are_valid(matches, text)
+      var candidates = @words.candidates(Opening.at(text, start, @alphabet, @classes))
+      while candidates.next() is some(number) {
+        invariant @are_valid(matches, text) and candidates.lane_count() == @words.lanes.size
+        decreases candidates.work_left()
 
         @run_lane(number, text, start, edit matches)
-      })
+      }
     }
 
     if is_skipped { scan.skip_to(word_start) }
