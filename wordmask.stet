@@ -9,6 +9,7 @@ import ./engine/cutting { Cutter }
 import ./engine/exceptions { Exceptions }
 import ./engine/lanes { Word, max_letters }
 import ./engine/locate { Locator, Match }
+import ./engine/masking
 import ./engine/verbatim { Verbatim }
 
 // A long text is masked about this many bytes at a time, so that the lists of matches stay short.
@@ -50,12 +51,8 @@ BadRule is Shown {
   }
 }
 
-// Why part of a message was hidden: its bytes `start..end` matched `banned[entry]`, which is
-// `word`. The offsets count from the start of the original message.
-pub data Reason { entry: Size, word: Text, start: Size, end: Size }
-
-// Text that's fit to show, with the reasons for its masks in order of start, end and entry.
-pub data Masked { text: Text = "", reasons: List<Reason> = [] }
+pub type Reason = masking.Reason
+pub type Masked = masking.Masked
 
 // Rules that are ready to use. A filter never changes, so one serves any number of messages.
 pub type Filter {
@@ -136,7 +133,7 @@ fn Filter.mask_long(self, message: Str) -> Masked {
   var masked = Masked {}
   masked.text.reserve(message.size)
   settled = @mask_settled(message, 0, edit masked)
-  masked.add(@mask_part(message[settled..], settled))
+  masking.append(edit masked, @mask_part(message[settled..], settled))
   masked
 }
 
@@ -243,18 +240,13 @@ fn Filter.mask_settled(self, text: Str, offset: Size, edit out: Masked) -> Size 
 
     piece = text[done..].first_bytes(size)
     cut = @last_safe_cut(piece)
-    out.add(@mask_part(piece[..cut], offset + done))
+    masking.append(edit out, @mask_part(piece[..cut], offset + done))
     if done + piece.size == text.size { return done + cut }
 
     // At least half of each piece is new, so even an endless match takes linear time.
     done += cut
     size = max(piece_size, 2 * (piece.size - cut))
   }
-}
-
-fn Masked.add(edit self, take part: Masked) {
-  @text.add(part.text)
-  @reasons.append(take part.reasons)
 }
 
 // Masks a part of a message that no match reaches out of.
@@ -294,7 +286,7 @@ fn Filter.hide(self, text: Str, take matches: List<Match>, offset: Size) -> Mask
   @banned.stretch(text, edit matches)
   var whole = Characters.new(text), reasons = List<Reason>()
   for found in matches {
-    invariant whole.text == text and every reason in reasons { reason.is_in(text, offset) }
+    invariant whole.text == text and masking.are_in(reasons, text, offset)
 
     word = @spellings[@bounds[found.word]..@bounds[found.word + 1]]
     (start, end) = (offset + whole.round_down(found.start), offset + whole.round_up(found.end))
@@ -305,32 +297,5 @@ fn Filter.hide(self, text: Str, take matches: List<Match>, offset: Size) -> Mask
     reasons.sort_by(reason => (reason.start, reason.end, reason.entry))
   }
 
-  Masked { text: with_masks(text, offset, reasons, @mask_char), reasons }
-}
-
-// Whether a reason is for some whole code points of a text that starts at `offset`.
-pub spec fn Reason.is_in(self, text: [u8], offset: Int) -> Bool {
-  @start < @end and text.is_boundary(@start - offset) and text.is_boundary(@end - offset)
-}
-
-// The text, with a mask in place of each character that some reason covers.
-fn with_masks(text: Str, offset: Size, reasons: [Reason], mask: Char) -> Text {
-  proved require every reason in reasons { reason.is_in(text, offset) }
-  claim never panics
-  claim terminates
-
-  var shown = "", done = 0
-  shown.reserve(text.size)
-  for reason in reasons {
-    invariant text.is_boundary(done)
-
-    (start, end) = (max(reason.start - offset, done), reason.end - offset)
-    if end <= done { continue }
-    shown.add(text[done..start])
-    for _ in 0..characters.count(text[start..end]) { shown.push_char(mask) }
-    done = end
-  }
-
-  shown.add(text[done..])
-  shown
+  Masked { text: masking.with_masks(text, offset, reasons, @mask_char), reasons }
 }
