@@ -54,8 +54,24 @@ BadRule is Shown {
 pub type Reason = masking.Reason
 pub type Masked = masking.Masked
 
+// Whether `masked` accounts for a text that starts at this offset of its message. The text is
+// changed just where the reasons say, and each reason's word is the banned entry that it numbers.
+pub spec fn Rules.explain(self, masked: Masked, text: [u8], offset: Int) -> Bool {
+  masking.are_in(masked.reasons, text, offset)
+    and masking.is_masked(masked.text, text, offset, masked.reasons, "{@mask}")
+    and @are_named_by(masked.reasons)
+}
+
+pub spec fn Rules.are_named_by(self, reasons: [Reason]) -> Bool {
+  every reason in reasons {
+    reason.entry < @banned.size and reason.word == @banned[reason.entry]
+  }
+}
+
 // Rules that are ready to use. A filter never changes, so one serves any number of messages.
 pub type Filter {
+  pub readonly rules: ProofOnly<Rules>,
+
   // The locator's word n is `banned[entries[n]]`, which is `spellings[bounds[n]..bounds[n + 1]]`.
   entries: List<u32>,
   spellings: Text,
@@ -66,15 +82,20 @@ pub type Filter {
   verbatim: Verbatim,
   cutter: Cutter,
 }
-  claim @allowed.are_for(@banned)
+  claim @allowed.are_for(@banned) and @mask_char == @rules.mask
   claim @entries.size == @banned.words.word_count and @bounds.size == @entries.size + 1
-  claim every n in 0..@entries.size { is_range(@spellings, @bounds[n], @bounds[n + 1]) }
+  claim every n in 0..@entries.size {
+    @entries[n] < @rules.banned.size
+      and has_at(@spellings, @bounds[n], @bounds[n + 1], @rules.banned[@entries[n]])
+  }
 
-spec fn is_range(text: Str, start: Int, end: Int) -> Bool {
-  start <= end and text.is_boundary(start) and text.is_boundary(end)
+spec fn has_at(text: Str, start: Int, end: Int, part: Str) -> Bool {
+  start <= end and text.is_boundary(start) and text.is_boundary(end) and text[start..end] == part
 }
 
 pub fn Filter.new(rules: Rules) -> Filter fails BadRule {
+  claim if succeeds { result.rules == rules }
+
   for (symbol, _) in rules.lookalikes {
     if alphabet.is_skipped(symbol) { fail :invisible_lookalike(symbol) }
   }
@@ -90,13 +111,16 @@ pub fn Filter.new(rules: Rules) -> Filter fails BadRule {
   var spellings = "", bounds = List.filled(order.size + 1, Size(0))
   for word, entry in order {
     invariant bounds.size == order.size + 1 and bounds[word] == spellings.size
-    invariant every n in 0..word { is_range(spellings, bounds[n], bounds[n + 1]) }
+    invariant every n in 0..word {
+      has_at(spellings, bounds[n], bounds[n + 1], rules.banned[order[n]])
+    }
 
     spellings.add(rules.banned[entry])
     bounds[word + 1] = spellings.size
   }
 
   Filter {
+    rules: proof_only(rules),
     entries: order.map(entry => u32(entry)),
     spellings,
     bounds,
@@ -109,6 +133,8 @@ pub fn Filter.new(rules: Rules) -> Filter fails BadRule {
 }
 
 fn read_words(symbols: Alphabet, entries: [Text]) -> List<Word> fails BadRule {
+  claim if succeeds { result.size == entries.size }
+
   var words = List<Word>()
   for entry in entries {
     word = symbols.spell(entry)
@@ -122,6 +148,7 @@ fn read_words(symbols: Alphabet, entries: [Text]) -> List<Word> fails BadRule {
 
 // Masks a whole message.
 pub fn Filter.mask(self, message: Str) -> Masked {
+  claim @rules.explain(result, message, 0)
   claim never panics
   claim terminates
 
@@ -130,10 +157,14 @@ pub fn Filter.mask(self, message: Str) -> Masked {
 }
 
 fn Filter.mask_long(self, message: Str) -> Masked {
+  claim @rules.explain(result, message, 0)
+
   var masked = Masked {}
   masked.text.reserve(message.size)
   settled = @mask_settled(message, 0, edit masked)
-  masking.append(edit masked, @mask_part(message[settled..], settled))
+  rest = @mask_part(message[settled..], settled)
+  proof masking.joins_parts(masked, rest, message, settled, 0, "{@rules.mask}")
+  masking.append(edit masked, rest)
   masked
 }
 
@@ -229,18 +260,24 @@ inline fn Filter.last_safe_cut(self, text: Str) -> Size {
 // `offset` is where the text starts in its message.
 fn Filter.mask_settled(self, text: Str, offset: Size, edit out: Masked) -> Size {
   proved require offset + text.size <= max_message_size
-  claim text.is_boundary(result)
+  proved require out == Masked {}
+  claim text.is_boundary(result) and @rules.explain(out, text[..result], offset)
   claim never panics
   claim terminates
 
   var done = 0, size = piece_size
+  proof masking.is_unchanged_without_reasons(out.text, text[..0], offset, "{@rules.mask}")
   loop {
-    invariant text.is_boundary(done) and size >= piece_size
+    invariant text.is_boundary(done) and @rules.explain(out, text[..done], offset)
+    invariant size >= piece_size
     decreases (text.size - done, max(text.size - size, 0))
 
     piece = text[done..].first_bytes(size)
     cut = @last_safe_cut(piece)
-    masking.append(edit out, @mask_part(piece[..cut], offset + done))
+    part = @mask_part(piece[..cut], offset + done)
+    prove text[..done + cut][done..] == piece[..cut] and text[..done + cut][..done] == text[..done]
+    proof masking.joins_parts(out, part, text[..done + cut], done, offset, "{@rules.mask}")
+    masking.append(edit out, part)
     if done + piece.size == text.size { return done + cut }
 
     // At least half of each piece is new, so even an endless match takes linear time.
@@ -252,7 +289,9 @@ fn Filter.mask_settled(self, text: Str, offset: Size, edit out: Masked) -> Size 
 // Masks a part of a message that no match reaches out of.
 inline fn Filter.mask_part(self, text: Str, offset: Size) -> Masked {
   proved require offset + text.size <= max_message_size
+  claim @rules.explain(result, text, offset)
 
+  proof masking.is_unchanged_without_reasons(text, text, offset, "{@rules.mask}")
   matches = @find(text)
   if matches.is_empty() { Masked { text } } else { @hide(text, matches, offset) }
 }
@@ -260,7 +299,9 @@ inline fn Filter.mask_part(self, text: Str, offset: Size) -> Masked {
 // Does the same, and returns the text itself if there's nothing to hide.
 inline fn Filter.mask_owned(self, take text: Text, offset: Size) -> Masked {
   proved require offset + text.size <= max_message_size
+  claim @rules.explain(result, old text, offset)
 
+  proof masking.is_unchanged_without_reasons(text, text, offset, "{@rules.mask}")
   matches = @find(text)
   if matches.is_empty() { Masked { text } } else { @hide(text, matches, offset) }
 }
@@ -280,6 +321,7 @@ fn Filter.find(self, text: Str) -> List<Match> {
 // Masks the matches that were found in the text, and gives their reasons.
 fn Filter.hide(self, text: Str, take matches: List<Match>, offset: Size) -> Masked {
   proved require @banned.are_valid(matches, text) and offset + text.size <= max_message_size
+  claim @rules.explain(result, text, offset)
   claim never panics
   claim terminates
 
@@ -287,6 +329,7 @@ fn Filter.hide(self, text: Str, take matches: List<Match>, offset: Size) -> Mask
   var whole = Characters.new(text), reasons = List<Reason>()
   for found in matches {
     invariant whole.text == text and masking.are_in(reasons, text, offset)
+    invariant @rules.are_named_by(reasons)
 
     word = @spellings[@bounds[found.word]..@bounds[found.word + 1]]
     (start, end) = (offset + whole.round_down(found.start), offset + whole.round_up(found.end))
