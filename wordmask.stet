@@ -188,8 +188,12 @@ pub type Stream { pub readonly max_held: Size, held: List<u8> = [], released: Si
   claim @held.size <= @max_held
   claim @released + @held.size <= max_message_size
 
+// The bytes that it has been given and hasn't released, and how many came before those.
+pub spec fn Stream.pending(self) -> [u8] { @held }
+pub spec fn Stream.offset(self) -> Int { @released }
+
 pub fn Stream.new(max_held: Size = 1024) -> Stream {
-  claim result.max_held == max_held
+  claim result.max_held == max_held and result.pending().is_empty() and result.offset() == 0
 
   Stream { max_held }
 }
@@ -197,13 +201,24 @@ pub fn Stream.new(max_held: Size = 1024) -> Stream {
 // Takes the message's next bytes, which may end in the middle of a character. Returns the text that
 // no later bytes could change. If it fails, drop the message.
 pub fn Stream.push(edit self, filter: Filter, chunk: [u8]) -> Masked fails StreamError {
+  spec given = (old self).pending() + chunk
+  spec offset_before = (old self).offset()
+
   claim @max_held == old @max_held
   claim if fails { identical(self, old self) }
 
-  // What's held is just the end of the message, and the offset of its first byte is known.
+  // What's returned is the first bytes, masked as its reasons say, and what's held is the rest.
   claim if succeeds {
-    @released >= old @released and @held == (old @held + chunk)[@released - old @released..]
+    count = @offset() - offset_before
+    0 <= count <= given.size
+      and is_utf8(given[..count])
+      and filter.rules.explain(result, given[..count], offset_before)
+      and @pending() == given[count..]
   }
+
+  // It only fails for the reason that it gives.
+  claim if fails :not_utf8 { not is_utf8(given.trim_partial_char()) }
+  claim if fails :too_much_undecided(_) { given.size > @max_held }
 
   claim never panics except [message_is_too_long]
   claim terminates
@@ -224,7 +239,21 @@ pub fn Stream.push(edit self, filter: Filter, chunk: [u8]) -> Masked fails Strea
 fn message_is_too_long() -> never { panic("a stream was given more than 2^56 bytes") }
 
 fn Stream.push_in_pieces(edit self, filter: Filter, chunk: [u8]) -> Masked fails StreamError {
+  spec given = old @held + chunk
+
   proved require @released + @held.size + chunk.size <= max_message_size
+  claim @max_held == old @max_held
+  claim if fails { identical(self, old self) }
+  claim if succeeds {
+    count = @released - old @released
+    0 <= count <= given.size
+      and is_utf8(given[..count])
+      and filter.rules.explain(result, given[..count], old @released)
+      and @held == given[count..]
+  }
+
+  claim if fails :not_utf8 { not is_utf8(given.trim_partial_char()) }
+  claim if fails :too_much_undecided(_) { given.size > @max_held }
 
   bytes = concat([@held, chunk])
   text = bytes.trim_partial_char().utf8() else fail :not_utf8
@@ -245,6 +274,14 @@ inline fn Stream.hold(edit self, bytes: [u8], settled: Size) fails StreamError {
 
 // Ends the message, and returns the rest of it.
 pub fn Stream.finish(take self, filter: Filter) -> Masked fails StreamError {
+  spec rest = (old self).pending()
+
+  claim if is_utf8(rest) {
+    succeeds and filter.rules.explain(result, rest, (old self).offset())
+  } else {
+    fails :not_utf8
+  }
+
   claim never panics
   claim terminates
 

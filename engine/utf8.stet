@@ -9,3 +9,17 @@ pub proof fn code_point_at(text: Str, at: Int) {
   utf8_chars_cut(text, at)
   utf8_rest(text[at..])
 }
+
+// Valid text that starts at a boundary ends at one.
+pub proof fn ends_at_boundary(text: Str, start: Int, end: Int) {
+  require text.is_boundary(start) and start <= end <= text.size
+  require is_utf8(text.bytes[start..end])
+  decreases end - start
+  claim text.is_boundary(end)
+
+  if start < end {
+    code_point_at(text, start)
+    utf8_rest(text.bytes[start..end])
+    ends_at_boundary(text, start + utf8_width(text[start]), end)
+  }
+}

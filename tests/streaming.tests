@@ -172,3 +172,15 @@ test "a partial match is held back however long it has gone on" {
   expect released(filter, "a sh{stretched}ly") == "a sh{stretched}l"
   expect released(filter, "a y{"1".repeat(each(8, 40))}k") == "a "
 }
+
+// proved.stet takes this for granted.
+test "std trims a valid text to a valid one, wherever it's cut" (text: Text) {
+  message = text.last_bytes(12) + "aя€🖕"
+  for end in 0..=message.size {
+    for start in 0..=end {
+      if message.is_boundary(start) {
+        expect message.bytes[start..end].trim_partial_char().utf8() is not none
+      }
+    }
+  }
+}

@@ -1,0 +1,56 @@
+// Claims about several calls of the package.
+
+import ./engine/masking
+import ./engine/utf8
+import ./wordmask { Filter, Masked, Stream, StreamError }
+
+// What std's `trim_partial_char` is documented to do for any text, but doesn't claim.
+pub spec fn is_trimmed_rightly(text: Str) -> Bool {
+  every end in 0..text.size + 1 {
+    every start in 0..end + 1 {
+      if text.is_boundary(start) { is_utf8(text.bytes[start..end].trim_partial_char()) }
+    }
+  }
+}
+
+// Gives a stream a message in chunks of these sizes, and joins all that it returns.
+pub fn streamed(filter: Filter, message: Str, sizes: [Size], max_held: Size) -> Masked
+    fails StreamError {
+  proved require sizes.sum() == message.size
+
+  // However it's cut, no byte is lost, repeated or changed without a reason.
+  claim if succeeds { filter.rules.explain(result, message, 0) }
+
+  // A valid message is never called invalid, and one that fits in `max_held` is never refused.
+  claim if is_trimmed_rightly(message) {
+    not fails :not_utf8 and (message.size > max_held or succeeds)
+  }
+
+  spec mask = "{filter.rules.mask}".bytes
+  var stream = Stream.new(max_held), total = Masked {}, at = 0
+  proof masking.is_unchanged_without_reasons(total.text, message[..0], 0, mask)
+  for index, size in sizes {
+    invariant at == sizes[..index].sum() and stream.max_held == max_held
+    invariant message.is_boundary(stream.offset()) and stream.offset() <= at <= message.size
+    invariant stream.pending() == message.bytes[stream.offset()..at]
+    invariant filter.rules.explain(total, message[..stream.offset()], 0)
+
+    spec start = stream.offset()
+    prove stream.pending() + message.bytes[at..at + size] == message.bytes[start..at + size]
+    part = stream.push(filter, message.bytes[at..at + size])
+    spec end = stream.offset()
+    prove message.bytes[start..at + size][..end - start] == message.bytes[start..end]
+    proof utf8.ends_at_boundary(message, start, end)
+    prove message[..end][start..] == message[start..end]
+      and message[..end][..start] == message[..start]
+    proof masking.joins_parts(total, part, message[..end], start, 0, mask)
+    masking.append(edit total, part)
+    at += size
+  }
+
+  spec last_start = stream.offset()
+  rest = stream.finish(filter)
+  proof masking.joins_parts(total, rest, message, last_start, 0, mask)
+  masking.append(edit total, rest)
+  total
+}
