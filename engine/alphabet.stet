@@ -4,6 +4,8 @@
 import unicode
 import ./utf8
 
+part proofs/alphabet
+
 // Characters below this code are looked up in an array. That covers Latin, Greek, Cyrillic, Hebrew
 // and Arabic.
 const direct_limit = 0x800
@@ -174,8 +176,48 @@ pub fn Alphabet.spell(self, entry: Str) -> List<Letter> {
   folded_chars(entry).map(char => @letters.get(char) else panic("the entry was in `spelled`"))
 }
 
+// The symbol of the code point that starts at a byte, or `skipped` if none does.
+spec fn Alphabet.symbol_at(self, text: Str, at: Int) -> Symbol {
+  opaque
+
+  claim result < @size or result == skipped
+
+  if not 0 <= at < text.size or not text.is_boundary(at) { return skipped }
+  if text[at] < 0x80 { return @direct[text[at]] }
+  if text.bytes.decode_char(at) is some((char, _)) { @symbol(char) } else { skipped }
+}
+
+pub spec fn Alphabet.has_symbol_at(self, text: Str, at: Int) -> Bool {
+  @symbol_at(text, at) != skipped
+}
+
+// The symbols that start before a byte.
+pub spec fn Alphabet.symbols_before(self, text: Str, end: Int) -> [Symbol] {
+  opaque
+
+  decreases max(end, 0)
+  claim every symbol in result { symbol < @size }
+
+  if end <= 0 { return [] }
+  before = @symbols_before(text, end - 1)
+  if @has_symbol_at(text, end - 1) { before + [@symbol_at(text, end - 1)] } else { before }
+}
+
+// A text's symbols, and the index among those of the first one from a byte on.
+pub spec fn Alphabet.symbols(self, text: Str) -> [Symbol] { @symbols_before(text, text.size) }
+pub spec fn Alphabet.index(self, text: Str, at: Int) -> Int { @symbols_before(text, at).size }
+
+// There's `other` on both sides of a text.
+pub spec fn nth(symbols: [Symbol], index: Int) -> Symbol { symbols.get(index) else other }
+
+pub spec fn Alphabet.stands_for(self, symbol: Symbol, letter: Letter) -> Bool {
+  letter < @stand_ins.size and @stand_ins[letter].has(symbol)
+}
+
 inline fn Alphabet.symbol(self, char: Char) -> Symbol {
   claim result < @size or result == skipped
+  claim never panics
+  claim terminates
 
   if Int(char) < direct_limit { @direct[Int(char)] } else { look_up(@by_folded_char, char) }
 }
@@ -188,9 +230,12 @@ pub inline fn Alphabet.next(self, text: Str, at: Size) -> (Symbol, Size) {
   proved require text.is_boundary(at)
   claim result.0 < @size and text.is_boundary(result.1)
   claim if at < text.size { result.1 > at } else { result == (other, at) }
+  claim result.0 == nth(@symbols(text), @index(text, at))
+  claim @index(text, result.1) == min(@index(text, at) + 1, @symbols(text).size)
   claim never panics
   claim terminates
 
+  proof @reads_at(text, at)
   if at >= text.size { return (other, at) }
   if text[at] < 0x80 { (@direct[text[at]], at + 1) } else { @decode_next(text, at) }
 }
@@ -198,11 +243,14 @@ pub inline fn Alphabet.next(self, text: Str, at: Size) -> (Symbol, Size) {
 fn Alphabet.decode_next(self, text: Str, start: Size) -> (Symbol, Size) {
   proved require start < text.size and text.is_boundary(start)
   claim result.0 < @size and text.is_boundary(result.1) and result.1 > start
+  claim result.0 == nth(@symbols(text), @index(text, start))
+  claim @index(text, result.1) == min(@index(text, start) + 1, @symbols(text).size)
 
   var at = start
   while at < text.size {
-    invariant at >= start and text.is_boundary(at)
+    invariant at >= start and text.is_boundary(at) and @index(text, at) == @index(text, start)
 
+    proof @reads_at(text, at)
     proof utf8.code_point_at(text, at)
     (char, size) = text.bytes.decode_char(at) else never
     at += size
@@ -218,9 +266,13 @@ pub inline fn Alphabet.previous(self, text: Str, at: Size) -> (Symbol, Size) {
   proved require text.is_boundary(at)
   claim result.0 < @size and text.is_boundary(result.1)
   claim if at > 0 { result.1 < at } else { result == (other, at) }
+  claim result.0 == nth(@symbols(text), @index(text, at) - 1)
+  claim @index(text, result.1) == max(@index(text, at) - 1, 0)
+  claim if @index(text, at) > 0 { @has_symbol_at(text, result.1) } else { result.1 == 0 }
   claim never panics
   claim terminates
 
+  proof @reads_at(text, at - 1)
   if at == 0 { return (other, 0) }
   if text[at - 1] < 0x80 { (@direct[text[at - 1]], at - 1) } else { @decode_previous(text, at) }
 }
@@ -229,12 +281,20 @@ pub inline fn Alphabet.previous(self, text: Str, at: Size) -> (Symbol, Size) {
 pub inline fn Alphabet.start_of_word(self, text: Str, end: Size) -> Size {
   proved require text.is_boundary(end)
   claim result <= end and text.is_boundary(result)
+  claim nth(@symbols(text), @index(text, result) - 1) == other
+  claim every index in @index(text, result)..@index(text, end) {
+    nth(@symbols(text), index) != other
+  }
+
   claim never panics
   claim terminates
 
   var at = end
   loop {
     invariant at <= end and text.is_boundary(at)
+    invariant every index in @index(text, at)..@index(text, end) {
+      nth(@symbols(text), index) != other
+    }
 
     (symbol, before) = @previous(text, at)
     if symbol == other { return at }
@@ -245,8 +305,15 @@ pub inline fn Alphabet.start_of_word(self, text: Str, end: Size) -> Size {
 fn Alphabet.decode_previous(self, text: Str, end: Size) -> (Symbol, Size) {
   proved require 0 < end <= text.size
   claim result.0 < @size and text.is_boundary(result.1) and result.1 < end
+  claim result.0 == nth(@symbols(text), @index(text, end) - 1)
+  claim @index(text, result.1) == max(@index(text, end) - 1, 0)
+  claim if @index(text, end) > 0 { @has_symbol_at(text, result.1) } else { result.1 == 0 }
 
+  proof @reads_at(text, 0)
   for at in reverse 0..end {
+    invariant @index(text, at) == @index(text, end)
+
+    proof @reads_at(text, at)
     if text[at] & 0xc0 == 0x80 { continue }
     proof utf8.code_point_at(text, at)
     (char, _) = text.bytes.decode_char(at) else never

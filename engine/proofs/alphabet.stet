@@ -1,0 +1,84 @@
+part of alphabet
+
+proof fn Alphabet.symbols_grow(self, text: Str, start: Int, end: Int) {
+  require 0 <= start <= end
+  decreases end - start
+  claim @index(text, start) <= @index(text, end)
+  claim every index in 0..@index(text, start) {
+    @symbols_before(text, start)[index] == @symbols_before(text, end)[index]
+  }
+
+  if start < end {
+    @symbols_grow(text, start, end - 1)
+    unfold @symbols_before(text, end)
+  }
+}
+
+proof fn Alphabet.passes_byte(self, text: Str, at: Int) {
+  require at >= 0
+  claim @index(text, at + 1) == @index(text, at) + Int(@has_symbol_at(text, at))
+  claim if @has_symbol_at(text, at) {
+    at < text.size
+      and text.is_boundary(at)
+      and nth(@symbols(text), @index(text, at)) == @symbol_at(text, at)
+  }
+
+  unfold @symbols_before(text, at + 1)
+  unfold @symbol_at(text, at)
+  if at < text.size { @symbols_grow(text, at + 1, text.size) }
+}
+
+// What reading at a byte finds, and how far that moves among the symbols.
+proof fn Alphabet.reads_at(self, text: Str, at: Int) {
+  require at <= text.size
+  claim @index(text, 0) == 0
+  claim if at >= 0 {
+    @index(text, at + 1) == @index(text, at) + Int(@has_symbol_at(text, at))
+      and @index(text, min(at + 1, text.size)) <= @symbols(text).size
+  }
+
+  claim if @has_symbol_at(text, at) {
+    text.is_boundary(at) and nth(@symbols(text), @index(text, at)) == @symbol_at(text, at)
+  }
+
+  claim if 0 <= at < text.size and text.is_boundary(at) {
+    @index(text, at + utf8_width(text[at])) == @index(text, at + 1)
+      and text.bytes.decode_char(at) is some((char, _))
+      and @symbol_at(text, at) == @symbol(char)
+      and (text[at] >= 0x80 or @symbol_at(text, at) == @direct[text[at]])
+  }
+
+  unfold @symbols_before(text, 0)
+  unfold @symbol_at(text, at)
+  if at >= 0 {
+    @passes_byte(text, at)
+    @symbols_grow(text, min(at + 1, text.size), text.size)
+    if at < text.size and text.is_boundary(at) {
+      utf8.code_point_at(text, at)
+      @passes_byte(text, at + 1)
+      @passes_byte(text, at + 2)
+      @passes_byte(text, at + 3)
+    }
+  }
+}
+
+// Bytes and symbols are in the same order.
+pub proof fn Alphabet.keeps_order(self, text: Str, start: Int, end: Int) {
+  require 0 <= start <= end <= text.size
+  claim @index(text, start) <= @index(text, end) <= @symbols(text).size and @index(text, 0) == 0
+  claim if @has_symbol_at(text, start) and start < end { @index(text, start) < @index(text, end) }
+
+  @reads_at(text, start)
+  @symbols_grow(text, start, end)
+  @symbols_grow(text, end, text.size)
+  if start < end { @symbols_grow(text, start + 1, end) }
+}
+
+// An ASCII byte is one symbol.
+pub proof fn Alphabet.reads_ascii(self, text: Str, at: Int) {
+  require 0 <= at < text.size and text[at] < 0x80
+  claim @has_symbol_at(text, at) and @index(text, at + 1) == @index(text, at) + 1
+  claim nth(@symbols(text), @index(text, at)) == @of_ascii(text[at])
+
+  @reads_at(text, at)
+}
