@@ -5,6 +5,8 @@
 
 import ./alphabet { Alphabet, Letter, Symbol, other }
 
+part proofs/packing
+
 // A word has to fit in one lane.
 pub const max_letters = 64
 
@@ -34,42 +36,128 @@ pub spec fn Lane.is_within(self, count: Int) -> Bool {
   @first_word + @last_bits.count_ones() <= count
 }
 
+// Whether the bits up to `last_bit` are this word's automaton.
+pub spec fn Lane.has_word(self, word: [Letter], last_bit: Int, alphabet: Alphabet) -> Bool {
+  first_bit = last_bit + 1 - word.size
+  0 <= first_bit <= last_bit < max_letters and every bit in first_bit..last_bit + 1 {
+    has_bit(@first_bits, bit) == (bit == first_bit)
+      and has_bit(@last_bits, bit) == (bit == last_bit)
+      and every symbol in 0..@letters.size {
+        has_bit(@letters[symbol], bit) == is_stand_in(symbol, word[bit - first_bit], alphabet)
+      }
+  }
+}
+
+spec fn is_stand_in(symbol: Int, letter: Letter, alphabet: Alphabet) -> Bool {
+  u32.of(symbol) is some(known) and alphabet.stands_for(known, letter)
+}
+
+// The number of the word whose last letter is this bit.
+pub spec fn Lane.word_number(self, last_bit: Int) -> Int {
+  opaque
+
+  if not 0 <= last_bit < max_letters { return -1 }
+  @first_word + (@last_bits & ((u64(1) << last_bit) - 1)).count_ones()
+}
+
+// Whether each of its last letters ends the word that it numbers.
+pub spec fn Lane.is_made_of(self, words: [Word], alphabet: Alphabet) -> Bool {
+  every bit in 0..max_letters {
+    if has_bit(@last_bits, bit) {
+      0 <= @word_number(bit) < words.size and @has_word(words[@word_number(bit)], bit, alphabet)
+    }
+  }
+}
+
+pub spec fn Lane.has_number(self, word: Int) -> Bool {
+  any bit in 0..max_letters { has_bit(@last_bits, bit) and @word_number(bit) == word }
+}
+
 // Gives each word the next free bits, in order, and starts a new lane when it doesn't fit.
 pub fn pack(words: [Word], alphabet: Alphabet) -> List<Lane> {
-  claim every lane in result { lane.is_for(alphabet) and lane.is_within(words.size) }
+  claim every lane in result {
+    lane.is_for(alphabet) and lane.is_within(words.size) and lane.is_made_of(words, alphabet)
+  }
 
-  var lanes = List<Lane>(), used = max_letters
-  for index, word in words {
-    invariant every lane in lanes { lane.is_for(alphabet) and lane.is_within(index) }
+  claim every word in 0..words.size {
+    any lane in result { lane.has_number(word) }
+  }
 
-    if used + word.size > max_letters {
-      letters = List.filled(alphabet.size, u64(0))
-      lanes.push(Lane { letters, first_bits: 1, last_bits: 0, first_word: index })
-      used = 0
+  var lanes = List<Lane>(), packed = 0
+  while packed < words.size {
+    invariant every lane in lanes {
+      lane.is_for(alphabet) and lane.is_within(words.size) and lane.is_made_of(words, alphabet)
     }
 
-    lanes[lanes.size - 1].put(word, used, alphabet)
-    used += word.size
+    invariant every word in 0..packed {
+      any lane in lanes { lane.has_number(word) }
+    }
+
+    (lane, end) = fill_lane(words, packed, alphabet)
+    lanes.push(lane)
+    packed = end
   }
 
   lanes.shrink_to_fit()
   lanes
 }
 
+// Returns a lane of the words from `start` on, and the number of the first that didn't fit.
+fn fill_lane(words: [Word], start: Size, alphabet: Alphabet) -> (Lane, Size) {
+  proved require start < words.size
+  claim result.0.is_for(alphabet) and result.0.is_within(words.size)
+  claim result.0.is_made_of(words, alphabet)
+  claim every word in start..result.1 { result.0.has_number(word) }
+
+  letters = List.filled(alphabet.size, u64(0))
+  var lane = Lane { letters, first_bits: 1, last_bits: 0, first_word: start }, used = 0, end = start
+  while end < words.size and used + words[end].size <= max_letters {
+    invariant 0 <= used <= max_letters and start <= end <= words.size and lane.is_free_from(used)
+    invariant lane.is_for(alphabet) and lane.first_word + lane.last_bits.count_ones() == end
+    invariant lane.is_made_of(words, alphabet)
+    invariant every word in start..end { lane.has_number(word) }
+
+    spec before = lane
+    lane.put(words[end], used, alphabet)
+    proof adds_word(before, lane, words, end, used, alphabet)
+    used += words[end].size
+    end += 1
+  }
+
+  (lane, end)
+}
+
 fn Lane.put(edit self, word: Word, first_bit: Bit, alphabet: Alphabet) {
-  claim @letters.size == old @letters.size and @first_word == old @first_word
-  claim @last_bits.count_ones() <= (old @last_bits).count_ones() + 1
+  proved require @is_for(alphabet) and first_bit + word.size <= max_letters
+  claim is_with_word(old self, self, word, first_bit, alphabet)
 
   @first_bits |= u64(1) << first_bit
   @last_bits |= u64(1) << (first_bit + word.size - 1)
   for offset, letter in word {
-    for symbol in alphabet.stand_ins[letter] { @letters[symbol] |= u64(1) << (first_bit + offset) }
+    invariant has_letters(old @letters, @letters, word[..offset], first_bit, alphabet)
+    invariant @letters[other] == 0
+
+    spec before = @letters
+    stand_ins = alphabet.stand_ins[letter]
+    for index, symbol in stand_ins {
+      invariant @letters.size == before.size and @letters[other] == 0
+      invariant every each in 0..before.size {
+        is_added = any done in 0..index { stand_ins[done] == each }
+        every bit in 0..max_letters {
+          has_bit(@letters[each], bit)
+            == (has_bit(before[each], bit) or (is_added and bit == first_bit + offset))
+        }
+      }
+
+      @letters[symbol] |= u64(1) << (first_bit + offset)
+    }
   }
 }
 
-// The number of the word whose last letter is this bit.
+// Works out `word_number`.
 pub inline fn Lane.word_at(self, last_bit: Bit) -> Size {
   proved require has_bit(@last_bits, last_bit)
+  claim result == @word_number(last_bit) by { unfold @word_number(last_bit) }
   claim every count: Int {
     if @is_within(count) { result < count }
   }
@@ -77,7 +165,7 @@ pub inline fn Lane.word_at(self, last_bit: Bit) -> Size {
   @first_word + (@last_bits & ((u64(1) << last_bit) - 1)).count_ones()
 }
 
-// The first letter of that word.
+// The first letter of the word whose last letter is this bit.
 pub inline fn Lane.first_letter(self, last_bit: Bit) -> Bit {
   claim never panics
 

@@ -1,0 +1,65 @@
+// What it means for some symbols to match a word. This is only for claims, and is never run.
+
+import ./alphabet { Alphabet, Letter, Symbol, nth }
+
+part proofs/matching
+
+// One word, and the symbols that it's looked for in. Places are indexes of `symbols`, and letters
+// are indexes of `word`.
+pub spec data Search {
+  word: List<Letter>,
+  max_separators: Int,
+  symbols: List<Symbol>,
+  alphabet: Alphabet,
+}
+
+// Whether the symbol at a place stands for one of the word's letters.
+pub spec fn Search.has_letter(self, at: Int, letter: Int) -> Bool {
+  0 <= at < @symbols.size
+    and 0 <= letter < @word.size
+    and @alphabet.stands_for(@symbols[at], @word[letter])
+}
+
+// Whether the symbol at a place takes a match from one letter to another. It may be the next
+// letter, the same one again, or one of a few separators after it.
+pub spec fn Search.is_step(self, at: Int, from: Int, to: Int) -> Bool {
+  if @has_letter(at, to) { return to == from + 1 or to == from }
+  to == from
+    and @alphabet.is_separator(nth(@symbols, at))
+    and any earlier in at - @max_separators..at { @has_letter(earlier, to) }
+}
+
+// Whether the symbols `first..=last` read as the word, up to and including one letter.
+pub spec fn Search.reaches(self, first: Int, last: Int, letter: Int) -> Bool {
+  opaque
+
+  decreases max(last - first, 0)
+  claim if result {
+    0 <= first <= last < @symbols.size and 0 <= letter < @word.size
+  }
+
+  if last <= first {
+    return last == first and letter == 0 and @has_letter(first, 0)
+  }
+
+  (@reaches(first, last - 1, letter) and @is_step(last, letter, letter))
+    or (@reaches(first, last - 1, letter - 1) and @is_step(last, letter - 1, letter))
+}
+
+// Whether they're the whole word, from its first letter to its last.
+pub spec fn Search.is_match(self, first: Int, last: Int) -> Bool {
+  @reaches(first, last, @word.size - 1) and @has_letter(last, @word.size - 1)
+}
+
+// Whether they're a match that has no other inside it.
+pub spec fn Search.is_shortest(self, first: Int, last: Int) -> Bool {
+  opaque
+
+  claim if result { @is_match(first, last) }
+
+  @is_match(first, last) and every start in first..last + 1 {
+    every end in start..last + 1 {
+      if @is_match(start, end) { start == first and end == last }
+    }
+  }
+}

@@ -1,0 +1,107 @@
+part of matching
+
+// The letter at a place, on one of the ways from `first` that reach `letter` at `last`.
+pub spec fn Search.letter_on_way(self, first: Int, last: Int, letter: Int, at: Int) -> Int {
+  opaque
+
+  decreases max(last - at, 0)
+
+  if at >= last { return letter }
+  stays = @reaches(first, last - 1, letter) and @is_step(last, letter, letter)
+  @letter_on_way(first, last - 1, if stays { letter } else { letter - 1 }, at)
+}
+
+// Each place on the way is reached, and is a step from the one before. Any other start that
+// reaches it goes on to the end too.
+pub proof fn Search.follows_way(self, first: Int, last: Int, letter: Int, at: Int) {
+  spec here = @letter_on_way(first, last, letter, at)
+
+  require @reaches(first, last, letter) and first <= at <= last
+  decreases last - at
+
+  claim @reaches(first, at, here) and (at < last or here == letter)
+  claim if at == first {
+    here == 0 and @has_letter(at, 0)
+  } else {
+    @is_step(at, @letter_on_way(first, last, letter, at - 1), here)
+  }
+
+  claim every start in 0..at + 1 {
+    if @reaches(start, at, here) { @reaches(start, last, letter) }
+  }
+
+  unfold @reaches(first, last, letter)
+  unfold @letter_on_way(first, last, letter, at)
+  unfold @letter_on_way(first, last, letter, at - 1)
+  stays = @reaches(first, last - 1, letter) and @is_step(last, letter, letter)
+  before = if stays { letter } else { letter - 1 }
+  if at == last {
+    unfold @letter_on_way(first, last - 1, before, at - 1)
+  } else {
+    @follows_way(first, last - 1, before, at)
+    prove every start in 0..at + 1 {
+      if @reaches(start, last - 1, before) { @reaches(start, last, letter) }
+    } by {
+      unfold @reaches(start, last, letter)
+    }
+  }
+}
+
+// A letter that has been reached was read somewhere.
+pub proof fn Search.was_read(self, first: Int, last: Int, letter: Int) {
+  require @reaches(first, last, letter)
+  decreases last - first
+  claim any at in first..last + 1 { @reaches(first, at, letter) and @has_letter(at, letter) }
+
+  unfold @reaches(first, last, letter)
+  if not @has_letter(last, letter) { @was_read(first, last - 1, letter) }
+}
+
+pub spec fn Search.letter_at(self, first: Int, last: Int, at: Int) -> Int {
+  @letter_on_way(first, last, @word.size - 1, at)
+}
+
+// A shortest match reads its first letter only at its start, and its last only at its end. No
+// later start catches up with it.
+pub proof fn Search.follows_shortest(self, first: Int, last: Int, at: Int) {
+  spec here = @letter_at(first, last, at)
+
+  require @is_shortest(first, last) and first <= at <= last
+
+  claim @reaches(first, at, here) and (here == @word.size - 1) == (at == last)
+  claim at == last or not @reaches(first, at, @word.size - 1)
+  claim if at == first {
+    here == 0 and @has_letter(at, 0)
+  } else {
+    @is_step(at, @letter_at(first, last, at - 1), here) and (here > 0 or not @has_letter(at, 0))
+  }
+
+  claim every start in first + 1..at + 1 { not @reaches(start, at, here) }
+
+  unfold @is_shortest(first, last)
+  @follows_way(first, last, @word.size - 1, at)
+  if @reaches(first, at, @word.size - 1) { @was_read(first, at, @word.size - 1) }
+  unfold @reaches(at, at, 0)
+}
+
+// So hiding the shortest matches hides some of every match.
+pub proof fn Search.has_shortest_inside(self, first: Int, last: Int) {
+  require @is_match(first, last)
+  decreases last - first
+  claim any start in first..last + 1 {
+    any end in start..last + 1 { @is_shortest(start, end) }
+  }
+
+  unfold @is_shortest(first, last)
+  prove every start in first..last + 1 {
+    every end in start..last + 1 {
+      if @is_match(start, end) and end - start < last - first {
+        any inner in first..last + 1 {
+          any to in inner..last + 1 { @is_shortest(inner, to) }
+        }
+      }
+    }
+  } by {
+    @has_shortest_inside(start, end)
+  }
+}
