@@ -41,6 +41,8 @@ pub fn Beginnings.add(edit self, word: [ClassSet], max_separators: Size, classes
   (gap, exact) = (classes.gap(max_separators), classes.exact)
   @first.add(word[0], exact)
   for first in members(word[0]) {
+    invariant _rest.are_in(word[0])
+
     @second[first].add(letters_after(word, 0) | gap, if has(exact, first) { exact } else { 0 })
   }
 
@@ -67,7 +69,11 @@ fn Beginnings.add_third(
   exact: ClassSet,
 ) {
   for first in members(firsts) {
+    invariant _rest.are_in(firsts)
+
     for second in members(seconds) {
+      invariant _rest.are_in(seconds)
+
       @third[first][second].add(
         thirds,
         if has(exact, first) and has(exact, second) { exact } else { 0 },

@@ -2,7 +2,8 @@
 // a small table. Symbols that share a class can't be told apart there, so those tables say what may
 // be true, and the exact automata decide.
 
-import ./alphabet { Alphabet, Letter, Symbol }
+import ./alphabet { Alphabet, Letter, Symbol, nth, other }
+import ./matching { Search }
 
 pub const class_count = 32
 
@@ -13,7 +14,12 @@ pub type ClassSet = u32
 
 pub const every_class: ClassSet = 0xffff_ffff
 
-pub inline fn has(set: ClassSet, class: Int) -> Bool { (set >> class) & 1 == 1 }
+pub inline fn has(set: ClassSet, class: Int) -> Bool {
+  proved require 0 <= class < class_count
+  claim result == has_bit(set, class)
+
+  (set >> class) & 1 == 1
+}
 
 pub type Classes {
   pub readonly of_symbol: List<Class>,
@@ -28,8 +34,51 @@ pub type Classes {
 
 pub spec fn Classes.are_of(self, alphabet: Alphabet) -> Bool { @of_symbol.size == alphabet.size }
 
+pub spec fn Classes.class_at(self, symbols: [Symbol], at: Int) -> Class {
+  @of_symbol.get(nth(symbols, at)) else 0
+}
+
+pub spec fn Classes.spelling(self, word: [Letter]) -> [ClassSet] {
+  word.map(letter => @of_letter.get(letter) else 0)
+}
+
+// Whether no set leaves out the class of a symbol that belongs in it.
+pub spec fn Classes.cover(self, alphabet: Alphabet) -> Bool {
+  opaque
+
+  claim if result { @of_symbol.get(other) == 0 }
+
+  @of_symbol.size == alphabet.size
+    and @of_symbol[other] == 0
+    and @of_letter.size == alphabet.stand_ins.size
+    and (every letter, symbols in alphabet.stand_ins {
+      every symbol in symbols { has_bit(@of_letter[letter], @of_symbol[symbol]) }
+    })
+    and every symbol in 0..alphabet.size {
+      if alphabet.is_separator(u32(symbol)) { has_bit(@separators, @of_symbol[symbol]) }
+    }
+}
+
+// So each step of a match reads one of its letter's classes, or else one of the gap's.
+pub proof fn Classes.cover_step(self, search: Search, at: Int, from: Int, to: Int) {
+  spec class = @class_at(search.symbols, at)
+
+  require @cover(search.alphabet) and search.is_step(at, from, to)
+  require 0 <= search.max_separators <= 1 << 56
+  require every symbol in search.symbols { symbol < search.alphabet.size }
+
+  claim if search.has_letter(at, to) {
+    has_bit(@spelling(search.word)[to], class)
+  } else {
+    from == to and has_bit(@gap(search.max_separators), class)
+  }
+
+  unfold @cover(search.alphabet)
+}
+
 pub fn Classes.new(alphabet: Alphabet) -> Classes {
   claim result.are_of(alphabet)
+  claim result.cover(alphabet) by { unfold result.cover(alphabet) }
 
   symbols = List.filled_by(alphabet.size, symbol => u32(symbol))
 
@@ -38,6 +87,8 @@ pub fn Classes.new(alphabet: Alphabet) -> Classes {
   shareable = class_count - min(symbols.count(symbol => not alphabet.is_plain(symbol)), 16)
   var of_symbol = List<Class>()
   for symbol in 0..alphabet.size {
+    invariant of_symbol.size == symbol and (symbol == 0 or of_symbol[0] == 0)
+
     overflow = symbol - class_count
     of_symbol.push(u8(if overflow < 0 { symbol } else { class_count - 1 - overflow % shareable }))
   }
@@ -51,8 +102,19 @@ pub fn Classes.new(alphabet: Alphabet) -> Classes {
 }
 
 fn set_of(of_symbol: [Class], symbols: [Symbol]) -> ClassSet {
+  claim every symbol in symbols {
+    symbol < of_symbol.size and has_bit(result, of_symbol[symbol])
+  }
+
   var set: ClassSet = 0
-  for symbol in symbols { set |= u32(1) << Int(of_symbol[symbol]) }
+  for index, symbol in symbols {
+    invariant every done in symbols[..index] {
+      done < of_symbol.size and has_bit(set, of_symbol[done])
+    }
+
+    set |= u32(1) << Int(of_symbol[symbol])
+  }
+
   set
 }
 
@@ -63,7 +125,7 @@ pub fn Classes.gap(self, max_separators: Int) -> ClassSet {
 
 // For each letter of a word, the classes that can stand for it.
 pub fn Classes.spell(self, word: [Letter]) -> List<ClassSet> {
-  claim result.size == word.size
+  claim result == @spelling(word)
 
   word.map(letter => @of_letter[letter])
 }

@@ -35,7 +35,7 @@ pub spec fn Search.reaches(self, first: Int, last: Int, letter: Int) -> Bool {
 
   decreases max(last - first, 0)
   claim if result {
-    0 <= first <= last < @symbols.size and 0 <= letter < @word.size
+    0 <= first <= last < @symbols.size and 0 <= letter < @word.size and letter <= last - first
   }
 
   if last <= first {
