@@ -9,9 +9,12 @@
 // It runs from the end of the text, so that a match is reported where it starts. Its bits are
 // stored inverted, since then a shift brings in the bits that start new matches.
 
-import ./alphabet { Alphabet }
+import ./alphabet { Alphabet, Symbol }
 import ./blocks
 import ./classes { Class, ClassSet, Classes, class_count, every_class, members }
+import ./matching { Search }
+
+part proofs/sieve
 
 const trigram_count = class_count * class_count * class_count
 
@@ -34,11 +37,16 @@ pub type Sieve {
   // The class of each ASCII character, as the first of a trigram.
   of_byte: [Trigram; 256],
 }
+  claim every misfit in @misfits[..] { misfit & ~nothing_fits == 0 }
 
 // A sieve for no words.
 pub fn Sieve.new(alphabet: Alphabet, classes: Classes) -> Sieve {
+  claim result.is_for(alphabet, classes)
+
   var of_byte: [Trigram; 256] = [0; 256]
   for byte in 0..128 {
+    invariant has_ascii_classes(of_byte, byte, alphabet, classes)
+
     of_byte[byte] = as_first(classes.of_symbol[alphabet.of_ascii(u8(byte))])
   }
 
@@ -50,24 +58,54 @@ inline fn as_first(class: Class) -> Trigram { u32(class) << 10 }
 // Adds the matches of a word that have no other inside them. `gap` has the classes that may come
 // between its letters.
 pub fn Sieve.add(edit self, word: [ClassSet], gap: ClassSet) {
-  last = word.size - 1
+  proved require 1 <= word.size <= 64
+  claim @is_looser_than(old self) and @has_word(word, gap)
+
   for offset in 0..longest_followed - 2 {
-    // These are the letters that a match has got to at the trigram's three symbols.
-    for a in 0..=min(offset, last) {
-      firsts = if a == offset { word[a] } else { between(word, gap, a, a) }
-      for b in a..=min(a + 1, last) {
-        for c in b..=min(b + 1, last) {
-          fits = lengths_that_fit(offset, last - b, last - c) << (first_verdict - 4 * offset)
-          if fits == 0 { continue }
-          @allow(firsts, between(word, gap, a, b), between(word, gap, b, c), fits)
-        }
-      }
+    invariant @is_looser_than(old self)
+    invariant every done in 0..offset {
+      every a in 0..min(done + 1, word.size) { @has_trigrams(word, gap, done, a) }
+    }
+
+    spec before = self
+    for a in 0..min(offset + 1, word.size) {
+      invariant @is_looser_than(before)
+      invariant every done in 0..a { @has_trigrams(word, gap, offset, done) }
+
+      @add_trigrams(word, gap, offset, a)
+    }
+  }
+}
+
+// Adds the trigrams that are this far into a match. `a`, `b` and `c` are the letters that it has
+// got to at their three symbols.
+fn Sieve.add_trigrams(edit self, word: [ClassSet], gap: ClassSet, offset: Int, a: Int) {
+  proved require 0 <= a <= offset < longest_followed - 2 and a < word.size <= 64
+  claim @is_looser_than(old self) and @has_trigrams(word, gap, offset, a)
+
+  firsts = if a == offset { word[a] } else { between(word, gap, a, a) }
+  for b in a..min(a + 2, word.size) {
+    invariant @is_looser_than(old self)
+    invariant every done in a..b {
+      every c in done..min(done + 2, word.size) { @has_steps(word, gap, offset, a, done, c) }
+    }
+
+    spec before = self
+    for c in b..min(b + 2, word.size) {
+      invariant @is_looser_than(before)
+      invariant every done in b..c { @has_steps(word, gap, offset, a, b, done) }
+
+      fits = bits_that_fit(offset, word.size - 1 - b, word.size - 1 - c)
+      if fits == 0 { continue }
+      @allow(firsts, between(word, gap, a, b), between(word, gap, b, c), fits)
     }
   }
 }
 
 // The classes that take a match from one letter to the next, or that leave it where it is.
 fn between(word: [ClassSet], gap: ClassSet, from: Int, to: Int) -> ClassSet {
+  require 0 <= from <= to < word.size
+
   if to > from { return word[to] }
   if from == word.size - 1 { return every_class }
 
@@ -75,25 +113,81 @@ fn between(word: [ClassSet], gap: ClassSet, from: Int, to: Int) -> ClassSet {
   if from == 0 { gap } else { word[from] | gap }
 }
 
-// Returns a bit for each length that a match can have, given how many letters it still needs after
-// the second and the third symbol of one of its trigrams.
-fn lengths_that_fit(offset: Int, after_second: Int, after_third: Int) -> u16 {
-  var lengths: u16 = 0
-  for length in offset + 3..=longest_followed {
+// Returns a trigram's bit for each length that its match can have, given how many letters that
+// still needs after the trigram's second and third symbols.
+fn bits_that_fit(offset: Int, after_second: Int, after_third: Int) -> u16 {
+  require 0 <= offset < longest_followed - 2
+  claim every length in offset + 3..longest_followed + 1 {
+    if can_have_length(length, offset, after_second, after_third) {
+      has_bit(result, bit_for(length, offset))
+    }
+  }
+
+  var bits: u16 = 0
+  for length in offset + 3..longest_followed + 1 {
+    invariant every done in offset + 3..length {
+      if can_have_length(done, offset, after_second, after_third) {
+        has_bit(bits, bit_for(done, offset))
+      }
+    }
+
     room = length - offset - 3
     ends_early = length > 3 and (after_second == 0 or (after_third == 0 and room > 0))
     ends_late = length < longest_followed and after_third > room
-    if not ends_early and not ends_late { lengths |= u16(1) << (length - 3) }
+    if not ends_early and not ends_late {
+      bits |= u16(1) << (first_verdict - 4 * offset + length - 3)
+    }
   }
 
-  lengths
+  bits
 }
 
 fn Sieve.allow(edit self, firsts: ClassSet, seconds: ClassSet, thirds: ClassSet, fits: u16) {
+  claim @is_looser_than(old self)
+  claim every bit in 0..16 {
+    if has_bit(fits, bit) { @allows(firsts, seconds, thirds, bit) }
+  }
+
   for first in members(firsts) {
-    for second in members(seconds) {
-      for third in members(thirds) { @misfits[(first << 10) | (second << 5) | third] &= ~fits }
+    invariant _rest.are_in(firsts) and @is_looser_than(old self)
+    invariant every done in 0..class_count {
+      if has_bit(firsts, done) and not has_bit(_rest.rest, done) {
+        every second in 0..class_count {
+          if has_bit(seconds, second) { @allows_after(done, second, thirds, fits) }
+        }
+      }
     }
+
+    spec before = self
+    for second in members(seconds) {
+      invariant _rest.are_in(seconds) and @is_looser_than(before)
+      invariant every done in 0..class_count {
+        if has_bit(seconds, done) and not has_bit(_rest.rest, done) {
+          @allows_after(first, done, thirds, fits)
+        }
+      }
+
+      @allow_after(first, second, thirds, fits)
+    }
+  }
+}
+
+inline fn Sieve.allow_after(edit self, first: Int, second: Int, thirds: ClassSet, fits: u16) {
+  proved require 0 <= first < class_count and 0 <= second < class_count
+  claim @is_looser_than(old self) and @allows_after(first, second, thirds, fits)
+
+  for third in members(thirds) {
+    invariant _rest.are_in(thirds) and @is_looser_than(old self)
+    invariant every misfit in @misfits[..] { misfit & ~nothing_fits == 0 }
+    invariant every done in 0..class_count {
+      if has_bit(thirds, done) and not has_bit(_rest.rest, done) {
+        every bit in 0..16 {
+          if has_bit(fits, bit) { @fits(first, second, done, bit) }
+        }
+      }
+    }
+
+    @misfits[1024 * first + 32 * second + third] &= ~fits
   }
 }
 

@@ -5,6 +5,7 @@ pub spec fn Search.letter_on_way(self, first: Int, last: Int, letter: Int, at: I
   opaque
 
   decreases max(last - at, 0)
+  claim letter - max(last - at, 0) <= result <= letter
 
   if at >= last { return letter }
   stays = @reaches(first, last - 1, letter) and @is_step(last, letter, letter)
