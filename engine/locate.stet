@@ -5,7 +5,7 @@ import ./alphabet { Alphabet }
 import ./classes { Classes, members }
 import ./lanes { Bit, Lane, Word }
 import ./lexicon { Lexicon, Opening }
-import ./sieve { Scan, Sieve, Starts }
+import ./sieve { Scan, Sieve, Sifting, Starts }
 import ./verbatim { Verbatim }
 
 // The bytes `start..end` read as this word of the lexicon, whose last letter is a bit of a lane.
@@ -24,6 +24,11 @@ pub type Locator {
   shortest_word: Size,
 }
   claim @classes.are_of(@alphabet) and @words.is_for(@alphabet)
+  claim @sieve.is_for(@alphabet, @classes)
+
+spec fn Locator.sifting(self, text: Str, end: Int) -> Sifting {
+  @sieve.sifting(text, end, @alphabet, @classes)
+}
 
 // Whether each match is in the text, and is of a word and a lane that this locator has.
 pub spec fn Locator.are_valid(self, matches: [Match], text: Str) -> Bool {
@@ -37,7 +42,12 @@ pub fn Locator.new(words: [Word], max_separators: Size, take alphabet: Alphabet)
 
   classes = Classes.new(alphabet)
   var sieve = Sieve.new(alphabet, classes)
-  for word in words { sieve.add(classes.spell(word), classes.gap(max_separators)) }
+  for word in words {
+    invariant sieve.is_for(alphabet, classes)
+
+    sieve.add(classes.spell(word), classes.gap(max_separators))
+  }
+
   Locator {
     shortest_word: words.map(word => word.size).min() else 0,
     words: Lexicon.new(words, max_separators, alphabet, classes),
@@ -57,6 +67,7 @@ pub inline fn Locator.shortest_matches(self, text: Str, skipped: Verbatim) -> Li
 
   if text.size < @shortest_word { return [] }
   var scan = Scan.new(text.size)
+  proof @sifting(text, text.size).starts_scan(text, text.size, @alphabet)
   starts = @sieve.find_starts(text, edit scan, @alphabet, @classes)
   if starts.is_empty() { [] } else { @search_from(text, starts, scan, skipped) }
 }
@@ -70,6 +81,7 @@ fn Locator.search_from(
   skipped: Verbatim,
 ) -> List<Match> {
   proved require first_starts.are_in(text) and text.is_boundary(first_scan.at)
+  proved require first_scan.follows(@sifting(text, first_scan.end), text, @alphabet)
   claim @are_valid(result, text)
   claim never panics
   claim terminates
@@ -79,6 +91,7 @@ fn Locator.search_from(
   while not starts.is_empty() {
     invariant @are_valid(matches, text) and starts.are_in(text)
     invariant text.is_boundary(scan.at) and text.is_boundary(word_start)
+    invariant scan.follows(@sifting(text, scan.end), text, @alphabet)
     decreases scan.at + Int(not starts.is_empty())
 
     while starts.next() is some(start) {
@@ -100,6 +113,7 @@ fn Locator.search_from(
       }
     }
 
+    proof @sifting(text, word_start).starts_scan(text, word_start, @alphabet)
     if is_skipped { scan.skip_to(word_start) }
     starts = @sieve.find_starts(text, edit scan, @alphabet, @classes)
   }

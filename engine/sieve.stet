@@ -192,14 +192,19 @@ inline fn Sieve.allow_after(edit self, first: Int, second: Int, thirds: ClassSet
 }
 
 // The automaton's state, after it has passed the text from `at` on.
-pub type Scan { pub readonly at: Size, trigram: Trigram = 0, state: u64 = 0 }
+pub type Scan {
+  pub readonly at: Size,
+  pub readonly end: ProofOnly<Size>,
+  trigram: Trigram = 0,
+  state: u64 = 0,
+}
 
 // A scan that takes the text to stop at `end`.
-pub inline fn Scan.new(end: Size) -> Scan { Scan { at: end } }
+pub inline fn Scan.new(end: Size) -> Scan { Scan { at: end, end: proof_only(end) } }
 
 // Passes the text from `at` on without reading it. No match may reach over there.
 pub inline fn Scan.skip_to(edit self, at: Size) {
-  claim @at == min(at, old @at)
+  claim identical(self, if at < old @at { Scan.new(at) } else { old self })
 
   if at < @at { self = Scan.new(at) }
 }
@@ -240,8 +245,8 @@ pub Starts is Iterator {
   }
 }
 
-// Goes back until it finds some starts, and returns them. It never misses one, and only returns no
-// starts when it has passed the whole text.
+// Goes back until it finds some starts, and returns them. It only returns none when it has passed
+// the whole text.
 pub inline fn Sieve.find_starts(
   self,
   text: Str,
@@ -249,7 +254,17 @@ pub inline fn Sieve.find_starts(
   alphabet: Alphabet,
   classes: Classes,
 ) -> Starts {
+  spec plain = @sifting(text, old scan.end, alphabet, classes)
+
   proved require classes.are_of(alphabet) and text.is_boundary(scan.at)
+  proved require @is_for(alphabet, classes) and scan.follows(plain, text, alphabet)
+  claim scan.end == old scan.end and scan.follows(plain, text, alphabet)
+
+  // It returns each start that a plain run reports, in the text that it passes.
+  claim every at in scan.at..old scan.at {
+    if plain.reports_at(text, at, alphabet) { result.has(at) }
+  }
+
   claim result.are_in(text) and text.is_boundary(scan.at)
   claim if result.is_empty() { scan.at == 0 } else { scan.at < old scan.at }
   claim never panics
@@ -257,18 +272,34 @@ pub inline fn Sieve.find_starts(
 
   loop {
     invariant scan.at <= old scan.at and text.is_boundary(scan.at)
+    invariant scan.end == old scan.end and scan.follows(plain, text, alphabet)
+    invariant every at in scan.at..old scan.at { not plain.reports_at(text, at, alphabet) }
     decreases scan.at
 
-    var bits = @pass_ascii(text, edit scan)
+    var bits = @pass_ascii(text, edit scan, alphabet, classes)
     if bits == 0 and scan.at > 0 { bits = @pass_characters(text, edit scan, alphabet, classes) }
     if bits != 0 or scan.at == 0 { return Starts { first: scan.at, bits } }
   }
 }
 
 // Passes eight bytes at a time, until it finds some starts or a block that isn't ASCII.
-inline fn Sieve.pass_ascii(self, text: Str, edit scan: Scan) -> u32 {
+inline fn Sieve.pass_ascii(
+  self,
+  text: Str,
+  edit scan: Scan,
+  alphabet: Alphabet,
+  classes: Classes,
+) -> u32 {
+  spec plain = @sifting(text, old scan.end, alphabet, classes)
+
   require scan.at <= text.size
   proved require text.is_boundary(scan.at)
+  proved require @is_for(alphabet, classes) and scan.follows(plain, text, alphabet)
+  claim scan.end == old scan.end and scan.follows(plain, text, alphabet)
+  claim every at in scan.at..old scan.at {
+    if plain.reports_at(text, at, alphabet) { has_start(result, at - scan.at) }
+  }
+
   claim scan.at <= old scan.at and text.is_boundary(scan.at)
   claim every byte in 0..8 {
     if has_start(result, byte) { scan.at + byte < old scan.at and text[scan.at + byte] < 0x80 }
@@ -278,10 +309,20 @@ inline fn Sieve.pass_ascii(self, text: Str, edit scan: Scan) -> u32 {
 
   while scan.at >= 8 {
     invariant scan.at <= old scan.at and text.is_boundary(scan.at)
+    invariant scan.end == old scan.end and scan.follows(plain, text, alphabet)
+    invariant every at in scan.at..old scan.at { not plain.reports_at(text, at, alphabet) }
 
     block = text.bytes[scan.at - 8..scan.at]
     if not blocks.is_ascii(block.load_le64(0)) { return 0 }
-    for k in reverse 0..8 { @step(edit scan, @of_byte[block[k]]) }
+    spec start = scan.at - 8
+    prove every at in start..start + 8 { text[at] < 0x80 }
+    for k in reverse 0..8 {
+      invariant scan.has_passed(plain, text, start + k, start + 8, alphabet)
+
+      proof plain.steps_ascii(text, start + k, alphabet)
+      @step(edit scan, @of_byte[block[k]])
+    }
+
     scan.at -= 8
     if scan.verdicts() != 0 { return scan.verdicts() }
   }
@@ -291,7 +332,17 @@ inline fn Sieve.pass_ascii(self, text: Str, edit scan: Scan) -> u32 {
   padding = 8 - scan.at
   block = text.load_le64_padded() <<% (8 * padding)
   if not blocks.is_ascii(block) { return 0 }
-  for k in reverse 0..8 { @step(edit scan, @of_byte[u8.wrap(block >> (8 * k))]) }
+  prove every k in padding..8 { u8.wrap(block >> (8 * k)) == text[k - padding] < 0x80 }
+  for k in reverse 0..8 {
+    invariant k < padding or scan.has_passed(plain, text, k - padding, scan.at, alphabet)
+    invariant every at in max(k - padding, 0)..scan.at {
+      if plain.reports_at(text, at, alphabet) { has_start(scan.verdicts(), at + padding - k) }
+    }
+
+    proof if k >= padding { plain.steps_ascii(text, k - padding, alphabet) }
+    @step(edit scan, @of_byte[u8.wrap(block >> (8 * k))])
+  }
+
   scan.at = 0
   scan.verdicts() >> (4 * padding)
 }
@@ -304,7 +355,15 @@ fn Sieve.pass_characters(
   alphabet: Alphabet,
   classes: Classes,
 ) -> u32 {
+  spec plain = @sifting(text, old scan.end, alphabet, classes)
+
   proved require classes.are_of(alphabet) and scan.at > 0 and text.is_boundary(scan.at)
+  proved require scan.follows(plain, text, alphabet)
+  claim scan.end == old scan.end and scan.follows(plain, text, alphabet)
+  claim every at in scan.at..old scan.at {
+    if plain.reports_at(text, at, alphabet) { at == scan.at and result == 1 }
+  }
+
   claim result <= 1 and scan.at < old scan.at and text.is_boundary(scan.at)
   claim never panics
   claim terminates
@@ -312,8 +371,17 @@ fn Sieve.pass_characters(
   stop = max(scan.at - 8, 0)
   while scan.at > stop {
     invariant scan.at <= old scan.at and text.is_boundary(scan.at)
+    invariant scan.end == old scan.end and scan.follows(plain, text, alphabet)
+    invariant every at in scan.at..old scan.at { not plain.reports_at(text, at, alphabet) }
 
     (symbol, start) = alphabet.previous(text, scan.at)
+    proof plain.steps(alphabet.index(text, scan.at) - 1)
+    prove every at in start + 1..scan.at { not alphabet.has_symbol_at(text, at) } by {
+      alphabet.keeps_order(text, start, at)
+      alphabet.keeps_order(text, at, scan.at)
+    }
+
+    proof alphabet.keeps_order(text, start, scan.at)
     @step(edit scan, as_first(classes.of_symbol[symbol]))
     scan.at = start
     if scan.verdicts() & 15 != 0 { return 1 }
@@ -323,6 +391,13 @@ fn Sieve.pass_characters(
 }
 
 inline fn Sieve.step(self, edit scan: Scan, class: Trigram) {
+  claim scan.at == old scan.at and scan.end == old scan.end
+  claim scan.trigram == (old scan.trigram >> 5) | class
+  claim scan.state == (old scan.state <<% 4) | u64(@misfits[scan.trigram])
+  claim every byte in 0..7 {
+    has_start(scan.verdicts(), byte + 1) == has_start((old scan).verdicts(), byte)
+  }
+
   scan.trigram = (scan.trigram >> 5) | class
   scan.state = (scan.state <<% 4) | u64(@misfits[scan.trigram])
 }

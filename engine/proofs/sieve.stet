@@ -199,3 +199,71 @@ pub proof fn Sifting.never_misses(self, search: Search, first: Int, last: Int) {
   @shifts_bit(first, bit_for(length, 0))
   prove not has_bit(@state(first), bit_for(length, 0))
 }
+
+pub spec fn Sieve.sifting(
+  self,
+  text: Str,
+  end: Int,
+  alphabet: Alphabet,
+  classes: Classes,
+) -> Sifting {
+  Sifting { sieve: self, classes, symbols: alphabet.symbols(text), end: alphabet.index(text, end) }
+}
+
+pub spec fn Sifting.reports_at(self, text: Str, at: Int, alphabet: Alphabet) -> Bool {
+  alphabet.has_symbol_at(text, at) and @reports(alphabet.index(text, at))
+}
+
+spec fn Scan.is_at(self, plain: Sifting, index: Int) -> Bool {
+  index <= plain.end and @state == plain.state(index) and @trigram == plain.trigram(index)
+}
+
+// Whether a scan that isn't over is in the plain run's state.
+pub spec fn Scan.follows(self, plain: Sifting, text: Str, alphabet: Alphabet) -> Bool {
+  @at == 0 or @is_at(plain, alphabet.index(text, @at))
+}
+
+pub proof fn Sifting.starts_scan(self, text: Str, end: Size, alphabet: Alphabet) {
+  require @end == alphabet.index(text, end)
+  claim Scan.new(end).follows(self, text, alphabet)
+
+  unfold @state(@end)
+}
+
+// Whether it's in the state for `start`, and has the verdicts on the bytes from there to `end`.
+spec fn Scan.has_passed(
+  self,
+  plain: Sifting,
+  text: Str,
+  start: Int,
+  end: Int,
+  alphabet: Alphabet,
+) -> Bool {
+  @is_at(plain, alphabet.index(text, start)) and every at in start..end {
+    if plain.reports_at(text, at, alphabet) { has_start(@verdicts(), at - start) }
+  }
+}
+
+proof fn Sifting.steps(self, at: Int) {
+  require at < @end
+  claim @trigram(at) == (u32(@trigram(at + 1)) >> 5) | u32(1024 * @class(at))
+  claim @state(at) == (@state(at + 1) <<% 4) | u64(@sieve.misfits[@trigram(at)])
+  claim @reports(at) == has_start(u32.wrap(~@state(at) >> first_verdict), 0)
+
+  unfold @state(at)
+}
+
+proof fn Sifting.steps_ascii(self, text: Str, at: Int, alphabet: Alphabet) {
+  require 0 <= at < text.size and text[at] < 0x80 and alphabet.index(text, at + 1) <= @end
+  require @symbols == alphabet.symbols(text) and @sieve.is_for(alphabet, @classes)
+
+  spec index = alphabet.index(text, at)
+
+  claim alphabet.index(text, at + 1) == index + 1
+  claim @trigram(index) == (u32(@trigram(index + 1)) >> 5) | @sieve.of_byte[text[at]]
+  claim @state(index) == (@state(index + 1) <<% 4) | u64(@sieve.misfits[@trigram(index)])
+  claim @reports(index) == has_start(u32.wrap(~@state(index) >> first_verdict), 0)
+
+  alphabet.reads_ascii(text, at)
+  @steps(index)
+}
