@@ -3,7 +3,7 @@
 // Each letter of each word has a bit, which is set while the text so far ends in that word's
 // letters up to there. A few word operations advance all of a lane's partial matches.
 
-import ./alphabet { Alphabet, Letter, Symbol, other }
+import ./alphabet { Alphabet, Letter, Symbol, nth, other }
 
 part proofs/packing
 
@@ -188,16 +188,31 @@ pub inline fn Lane.advance(self, live: u64, symbol: Symbol) -> u64 {
   ((live <<% 1) | live | @first_bits) & @letters[symbol]
 }
 
+// Whether one of the symbols `start..end` stands for a letter.
+pub spec fn Lane.has_letter_in(self, symbols: [Symbol], start: Int, end: Int, bit: Int) -> Bool {
+  any at in start..end { has_bit(@letters.get(nth(symbols, at)) else 0, bit) }
+}
+
 // The letters that the last `count` symbols before `end` stand for. In a run of separators that's
 // too long to skip, a partial match only survives if one of the latest was its letter.
 pub fn Lane.letters_before(self, text: Str, end: Size, count: Size, alphabet: Alphabet) -> u64 {
+  spec symbols = alphabet.symbols(text)
+  spec index = alphabet.index(text, end)
+
   proved require @is_for(alphabet) and text.is_boundary(end)
+  claim every bit in 0..max_letters {
+    has_bit(result, bit) == @has_letter_in(symbols, index - count, index, bit)
+  }
+
   claim never panics
   claim terminates
 
   var letters = u64(0), at = end
-  for _ in 0..count {
-    invariant text.is_boundary(at)
+  for done in 0..count {
+    invariant text.is_boundary(at) and alphabet.index(text, at) == max(index - done, 0)
+    invariant every bit in 0..max_letters {
+      has_bit(letters, bit) == @has_letter_in(symbols, index - done, index, bit)
+    }
 
     (symbol, start) = alphabet.previous(text, at)
     letters |= @letters[symbol]

@@ -93,12 +93,12 @@ pub spec fn Lexicon.is_complete(self, alphabet: Alphabet, classes: Classes) -> B
     and every number in 0..@lanes.size { @has_openings(number, classes) }
 }
 
-// Looking for one of the words in a text.
-pub spec fn Lexicon.search(self, word: Int, text: Str, alphabet: Alphabet) -> Search {
+// Looking for one of the words in a text's symbols.
+pub spec fn Lexicon.search(self, word: Int, symbols: [Symbol], alphabet: Alphabet) -> Search {
   Search {
     word: if 0 <= word < @words.size { @words[word][..] } else { [] },
     max_separators: @max_separators,
-    symbols: alphabet.symbols(text),
+    symbols,
     alphabet,
   }
 }

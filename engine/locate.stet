@@ -5,6 +5,8 @@ import ./alphabet { Alphabet }
 import ./classes { Classes, members }
 import ./lanes { Bit, Lane, Word }
 import ./lexicon { Lexicon, Opening }
+import ./matching { Search }
+import ./running { Run }
 import ./sieve { Scan, Sieve, Sifting, Starts }
 import ./verbatim { Verbatim }
 
@@ -25,6 +27,54 @@ pub type Locator {
 }
   claim @classes.are_of(@alphabet) and @words.is_for(@alphabet)
   claim @sieve.is_for(@alphabet, @classes)
+  claim @classes.cover(@alphabet) and @words.is_complete(@alphabet, @classes)
+
+pub spec fn Locator.search(self, word: Int, text: Str) -> Search {
+  @words.search(word, @alphabet.symbols(text), @alphabet)
+}
+
+// Whether each of them has a match of its word in it.
+pub spec fn Locator.are_real(self, matches: [Match], text: Str) -> Bool {
+  every found in matches {
+    @search(found.word, text)
+      .has_match_in(@alphabet.index(text, found.start), @alphabet.index(text, found.end))
+  }
+}
+
+// Whether one of them is this word, at the symbols `first..=last`.
+pub spec fn Locator.has_found(
+  self,
+  matches: [Match],
+  text: Str,
+  word: Int,
+  first: Int,
+  last: Int,
+) -> Bool {
+  any found in matches {
+    found.word == word
+      and @alphabet.index(text, found.start) == first
+      and @alphabet.index(text, found.end) == last + 1
+  }
+}
+
+// Whether they have each of a lane's shortest matches that starts at `first` and ends before `end`.
+spec fn Locator.has_run(
+  self,
+  matches: [Match],
+  text: Str,
+  lane: Lane,
+  first: Int,
+  end: Int,
+) -> Bool {
+  every bit in 0..64 {
+    every last in first..end {
+      if has_bit(lane.last_bits, bit)
+          and @search(lane.word_number(bit), text).is_shortest(first, last) {
+        @has_found(matches, text, lane.word_number(bit), first, last)
+      }
+    }
+  }
+}
 
 spec fn Locator.sifting(self, text: Str, end: Int) -> Sifting {
   @sieve.sifting(text, end, @alphabet, @classes)
@@ -89,13 +139,14 @@ fn Locator.search_from(
   var matches = List<Match>(), starts = first_starts, scan = first_scan
   var word_start = text.size, is_skipped = false
   while not starts.is_empty() {
-    invariant @are_valid(matches, text) and starts.are_in(text)
+    invariant @are_valid(matches, text) and @are_real(matches, text) and starts.are_in(text)
     invariant text.is_boundary(scan.at) and text.is_boundary(word_start)
     invariant scan.follows(@sifting(text, scan.end), text, @alphabet)
     decreases scan.at + Int(not starts.is_empty())
 
     while starts.next() is some(start) {
-      invariant @are_valid(matches, text) and starts.are_in(text) and text.is_boundary(word_start)
+      invariant @are_valid(matches, text) and @are_real(matches, text)
+      invariant starts.are_in(text) and text.is_boundary(word_start)
       decreases starts.bits
 
       if start < word_start {
@@ -106,7 +157,9 @@ fn Locator.search_from(
       if is_skipped { continue }
       var candidates = @words.candidates(Opening.at(text, start, @alphabet, @classes))
       while candidates.next() is some(number) {
-        invariant @are_valid(matches, text) and candidates.lane_count() == @words.lanes.size
+        invariant @are_valid(matches, text)
+          and @are_real(matches, text)
+          and candidates.lane_count() == @words.lanes.size
         decreases candidates.work_left()
 
         @run_lane(number, text, start, edit matches)
@@ -126,37 +179,54 @@ fn Locator.search_from(
 // in both can't become a shortest match, and is dropped. So no two starts follow the same partial
 // match, and the time stays linear however many there are in a run.
 inline fn Locator.run_lane(self, number: Size, text: Str, start: Size, edit matches: List<Match>) {
+  spec first = @alphabet.index(text, start)
+
   proved require number < @words.lanes.size and text.is_boundary(start) and start < text.size
-  claim if @are_valid(old matches, text) { @are_valid(matches, text) }
+  proved require @are_valid(matches, text) and @are_real(matches, text)
+  claim @are_valid(matches, text)
+    and @are_real(matches, text)
+    and (old matches).is_prefix_of(matches)
+  claim @has_run(matches, text, @words.lanes[number], first, @alphabet.symbols(text).size)
   claim never panics
   claim terminates
 
   lane = @words.lanes[number]
-  (first, after_first) = @alphabet.next(text, start)
-  var own = lane.advance(0, first), later = u64(0), at = after_first
+  (first_symbol, after_first) = @alphabet.next(text, start)
+  var own = lane.advance(0, first_symbol), later = u64(0), at = after_first
   var unseen = lane.last_bits, separator_run = 0
+
+  spec run = Run { lane, lexicon: @words, symbols: @alphabet.symbols(text), alphabet: @alphabet }
+  spec var place = first
+  proof @words.has_lanes(@alphabet, @classes)
+  proof run.starts(own, first)
   while own != 0 {
     invariant start < at and text.is_boundary(at) and 0 <= separator_run <= at
+    invariant first <= place and (own == 0 or @alphabet.index(text, at) == place + 1)
     invariant unseen & ~lane.last_bits == 0
-    invariant if @are_valid(old matches, text) { @are_valid(matches, text) }
+      and run.is_recent(own | later, place - separator_run, place + 1)
+    invariant run.are_real(own, first, first, place)
+      and run.are_real(later, first + 1, place, place)
+    invariant run.has_shortest(own, unseen, first, place)
+      and @has_run(matches, text, lane, first, place)
+    invariant @are_valid(matches, text)
+      and @are_real(matches, text)
+      and (old matches).is_prefix_of(matches)
     decreases text.size - at + Int(own != 0)
 
+    spec (own_before, unseen_before, later_before) = (own, unseen, later)
+    proof run.sorts_shortest(own, unseen, first, place)
     if own & lane.last_bits != 0 {
-      for bit in members(own & unseen) {
-        invariant _rest.are_in(lane.last_bits)
-        invariant if @are_valid(old matches, text) { @are_valid(matches, text) }
-
-        word = lane.word_at(bit)
-        matches.push(Match { word, lane: number, last_bit: bit, start, end: at })
-      }
-
+      @add_matches(number, own & unseen, text, start, at, edit matches)
       unseen &= ~own
       own &= ~lane.last_bits
       if own == 0 { return }
     }
 
+    prove own == own_before & ~lane.last_bits and unseen == unseen_before & ~own_before
+    prove @has_run(matches, text, lane, first, place + 1)
     (symbol, end) = @alphabet.next(text, at)
     at = end
+    spec place += 1
     if @alphabet.is_separator(symbol) {
       // A separator may be a lookalike too, so both readings go on.
       (own, later) = (own | lane.follow(own, symbol), later | lane.advance(later, symbol))
@@ -170,7 +240,70 @@ inline fn Locator.run_lane(self, number: Size, text: Str, start: Size, edit matc
       separator_run = 0
     }
 
+    proof {
+      prove run.is_step(later_before, later, place, true)
+      prove run.is_step(own_before & ~lane.last_bits, own, place, false)
+      run.fewer_are_real(later_before, later_before, first + 1, place - 1, place, place - 1)
+      run.stay_real(later_before, later, first + 1, place, place, true)
+      run.keeps_shortest(own_before, unseen_before, own, later, first, place)
+    }
+
     own &= ~later
+  }
+
+  proof run.sorts_shortest(own, unseen, first, place)
+}
+
+// Adds a match for each of a lane's words whose last letter is in `ended`.
+inline fn Locator.add_matches(
+  self,
+  number: Size,
+  ended: u64,
+  text: Str,
+  start: Size,
+  end: Size,
+  edit matches: List<Match>,
+) {
+  spec first = @alphabet.index(text, start)
+  spec last = @alphabet.index(text, end) - 1
+
+  proved require number < @words.lanes.size
+    and start < end
+    and text.is_boundary(start)
+    and text.is_boundary(end)
+  proved require @are_valid(matches, text) and @are_real(matches, text)
+  proved require every bit in 0..64 {
+    if has_bit(ended, bit) {
+      has_bit(@words.lanes[number].last_bits, bit)
+        and @search(@words.lanes[number].word_number(bit), text).has_match_in(first, last + 1)
+    }
+  }
+
+  claim @are_valid(matches, text)
+    and @are_real(matches, text)
+    and (old matches).is_prefix_of(matches)
+  claim every bit in 0..64 {
+    if has_bit(ended, bit) {
+      @has_found(matches, text, @words.lanes[number].word_number(bit), first, last)
+    }
+  }
+
+  claim never panics
+  claim terminates
+
+  lane = @words.lanes[number]
+  for bit in members(ended) {
+    invariant _rest.are_in(ended)
+    invariant @are_valid(matches, text)
+      and @are_real(matches, text)
+      and (old matches).is_prefix_of(matches)
+    invariant every done in 0..64 {
+      if has_bit(ended, done) and not has_bit(_rest.rest, done) {
+        @has_found(matches, text, lane.word_number(done), first, last)
+      }
+    }
+
+    matches.push(Match { word: lane.word_at(bit), lane: number, last_bit: bit, start, end })
   }
 }
 

@@ -51,7 +51,14 @@ pub spec fn Search.is_match(self, first: Int, last: Int) -> Bool {
   @reaches(first, last, @word.size - 1) and @has_letter(last, @word.size - 1)
 }
 
-// Whether they're a match that has no other inside it.
+// Whether there's a match among the symbols `start..end`.
+pub spec fn Search.has_match_in(self, start: Int, end: Int) -> Bool {
+  any first in start..end {
+    any last in first..end { @is_match(first, last) }
+  }
+}
+
+// Whether the symbols `first..=last` are a match that has no other inside it.
 pub spec fn Search.is_shortest(self, first: Int, last: Int) -> Bool {
   opaque
 

@@ -131,7 +131,7 @@ pub proof fn Lexicon.never_misses(
   require 0 <= number < @lanes.size and has_bit(@lanes[number].last_bits, bit)
   require opening.is_at(alphabet.symbols(text), first, classes)
 
-  spec search = @search(@lanes[number].word_number(bit), text, alphabet)
+  spec search = @search(@lanes[number].word_number(bit), alphabet.symbols(text), alphabet)
 
   require search.reaches(first, last, letter)
   require letter == search.word.size - 1 or last == search.symbols.size - 1
@@ -150,4 +150,15 @@ pub proof fn Lexicon.never_misses(
   } by {
     opens_with(search, classes, first, last, letter, place)
   }
+}
+
+pub proof fn Lexicon.has_lanes(self, alphabet: Alphabet, classes: Classes) {
+  require @is_complete(alphabet, classes)
+  claim every word in 0..@words.size {
+    any lane in @lanes { lane.has_number(word) }
+  }
+
+  claim every lane in @lanes { lane.is_made_of(@words, alphabet) }
+
+  unfold @is_complete(alphabet, classes)
 }

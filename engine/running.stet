@@ -1,0 +1,284 @@
+// What the bits of a running lane say about the matches of its words. This is only for proofs.
+
+import ./alphabet { Alphabet, Symbol, nth }
+import ./lanes { Lane, max_letters }
+import ./lexicon { Lexicon }
+import ./matching { Search }
+
+// One of a lexicon's lanes, on one text's symbols. Here a word goes by the bit of its last letter.
+pub spec data Run { lane: Lane, lexicon: Lexicon, symbols: List<Symbol>, alphabet: Alphabet }
+
+pub spec fn Run.is_valid(self) -> Bool {
+  @lane.is_for(@alphabet)
+    and @lane.is_made_of(@lexicon.words, @alphabet)
+    and every symbol in @symbols { symbol < @alphabet.size }
+}
+
+pub spec fn Run.has_word(self, word: Int) -> Bool { has_bit(@lane.last_bits, word) }
+
+pub spec fn Run.search(self, word: Int) -> Search {
+  @lexicon.search(@lane.word_number(word), @symbols, @alphabet)
+}
+
+pub spec fn Run.bit(self, word: Int, letter: Int) -> Int {
+  word + 1 - @search(word).word.size + letter
+}
+
+pub spec fn Run.symbol(self, at: Int) -> Symbol { nth(@symbols, at) }
+
+// Whether one of the symbols `start..end` stood for each letter that's live.
+pub spec fn Run.is_recent(self, live: u64, start: Int, end: Int) -> Bool {
+  every bit in 0..max_letters {
+    if has_bit(live, bit) { @lane.has_letter_in(@symbols, start, end, bit) }
+  }
+}
+
+// Whether `after` is what the symbol at a place leaves of `before`. New matches start if `is_open`.
+pub spec fn Run.is_step(self, before: u64, after: u64, at: Int, is_open: Bool) -> Bool {
+  symbol = @symbol(at)
+  if symbol >= @lane.letters.size { return false }
+  moved = if is_open { @lane.advance(before, symbol) } else { @lane.follow(before, symbol) }
+  every bit in 0..max_letters {
+    is_kept = @alphabet.is_separator(symbol)
+      and has_bit(before, bit)
+      and @lane.has_letter_in(@symbols, at - @lexicon.max_separators, at + 1, bit)
+    has_bit(after, bit) == (has_bit(moved, bit) or is_kept)
+  }
+}
+
+// A lane's step is the step of each of its words.
+proof fn Run.steps_letter(
+  self,
+  before: u64,
+  after: u64,
+  at: Int,
+  is_open: Bool,
+  word: Int,
+  letter: Int,
+) {
+  spec search = @search(word)
+  spec bit = @bit(word, letter)
+
+  require @is_valid() and @is_step(before, after, at, is_open)
+  require @has_word(word) and 0 <= letter < search.word.size
+
+  claim has_bit(after, bit)
+    == ((has_bit(before, bit) and search.is_step(at, letter, letter))
+      or (letter > 0 and has_bit(before, bit - 1) and search.is_step(at, letter - 1, letter))
+      or (letter == 0 and is_open and search.has_letter(at, 0)))
+
+  prove @lane.has_word(search.word, word, @alphabet) and 0 <= bit < max_letters
+  prove every place in at - @lexicon.max_separators..at + 1 {
+    has_bit(@lane.letters[@symbol(place)], bit) == search.has_letter(place, letter)
+  }
+
+  prove has_bit(@lane.first_bits, bit) == (letter == 0)
+  letters = @lane.letters[@symbol(at)]
+  prove has_bit(letters, bit) == search.has_letter(at, letter)
+  moves_bit(before, @lane.first_bits, letters, bit)
+}
+
+proof fn moves_bit(live: u64, first_bits: u64, letters: u64, bit: Int) {
+  require 0 <= bit < max_letters
+  claim has_bit((((live <<% 1) & ~first_bits) | live) & letters, bit)
+    == (has_bit(letters, bit)
+      and (has_bit(live, bit) or (has_bit(live, bit - 1) and not has_bit(first_bits, bit))))
+  claim has_bit(((live <<% 1) | live | first_bits) & letters, bit)
+    == (has_bit(letters, bit)
+      and (has_bit(live, bit) or has_bit(live, bit - 1) or has_bit(first_bits, bit)))
+}
+
+// Whether each live letter is reached at `at`, by a match that starts in `low..=high`.
+pub spec fn Run.are_real(self, live: u64, low: Int, high: Int, at: Int) -> Bool {
+  opaque
+
+  claim live != 0 or result
+
+  every word in 0..max_letters {
+    every letter in 0..@search(word).word.size {
+      if @has_word(word) and has_bit(live, @bit(word, letter)) {
+        any first in low..high + 1 { @search(word).reaches(first, at, letter) }
+      }
+    }
+  }
+}
+
+pub proof fn Run.stay_real(
+  self,
+  before: u64,
+  after: u64,
+  low: Int,
+  high: Int,
+  at: Int,
+  is_open: Bool,
+) {
+  require @is_valid() and @is_step(before, after, at, is_open)
+  require @are_real(before, low, high, at - 1) and (not is_open or low <= at <= high)
+  claim @are_real(after, low, high, at)
+
+  unfold @are_real(before, low, high, at - 1)
+  unfold @are_real(after, low, high, at)
+  prove every word in 0..max_letters {
+    every letter in 0..@search(word).word.size {
+      if @has_word(word) and has_bit(after, @bit(word, letter)) {
+        any first in low..high + 1 { @search(word).reaches(first, at, letter) }
+      }
+    }
+  } by {
+    search = @search(word)
+    @steps_letter(before, after, at, is_open, word, letter)
+    prove every first in low..high + 1 {
+      if (search.reaches(first, at - 1, letter) and search.is_step(at, letter, letter))
+          or (search.reaches(first, at - 1, letter - 1)
+            and search.is_step(at, letter - 1, letter)) {
+        search.reaches(first, at, letter)
+      }
+    } by {
+      unfold search.reaches(first, at, letter)
+    }
+
+    unfold search.reaches(at, at, 0)
+  }
+}
+
+// Fewer bits are real too, and so are the same ones for a wider range of starts.
+pub proof fn Run.fewer_are_real(
+  self,
+  live: u64,
+  fewer: u64,
+  low: Int,
+  high: Int,
+  higher: Int,
+  at: Int,
+) {
+  require @are_real(live, low, high, at) and fewer & ~live == 0 and high <= higher
+  claim @are_real(fewer, low, higher, at)
+
+  unfold @are_real(live, low, high, at)
+  unfold @are_real(fewer, low, higher, at)
+  prove every bit in 0..max_letters {
+    if has_bit(fewer, bit) { has_bit(live, bit) }
+  }
+}
+
+// A word whose last letter is live has a match.
+pub proof fn Run.ends_word(self, live: u64, low: Int, high: Int, at: Int, word: Int) {
+  require @is_valid() and @are_real(live, low, high, at) and @has_word(word) and has_bit(live, word)
+  claim any first in low..high + 1 {
+    @search(word).reaches(first, at, @search(word).word.size - 1)
+  }
+
+  unfold @are_real(live, low, high, at)
+  prove @bit(word, @search(word).word.size - 1) == word
+}
+
+// Whether each shortest match from `first` that hasn't ended before `at` is live, and is `unseen`.
+pub spec fn Run.has_shortest(self, live: u64, unseen: u64, first: Int, at: Int) -> Bool {
+  opaque
+
+  every word in 0..max_letters {
+    every last in at..@symbols.size {
+      if @has_word(word) and @search(word).is_shortest(first, last) {
+        has_bit(unseen, word)
+          and has_bit(live, @bit(word, @search(word).letter_at(first, last, at)))
+      }
+    }
+  }
+}
+
+pub proof fn Run.starts(self, own: u64, first: Int) {
+  require @is_valid() and own == @lane.advance(0, @symbol(first))
+  claim @are_real(own, first, first, first) and @has_shortest(own, @lane.last_bits, first, first)
+  claim @is_recent(own, first, first + 1)
+
+  @stay_real(0, own, first, first, first, true)
+  unfold @has_shortest(own, @lane.last_bits, first, first)
+  prove every word in 0..max_letters {
+    every last in first..@symbols.size {
+      if @has_word(word) and @search(word).is_shortest(first, last) {
+        has_bit(own, @bit(word, @search(word).letter_at(first, last, first)))
+      }
+    }
+  } by {
+    @search(word).follows_shortest(first, last, first)
+    @steps_letter(0, own, first, true, word, 0)
+  }
+}
+
+// A shortest match that ends here has its last letter live. One that goes on has another.
+proof fn Run.sorts_one(self, own: u64, unseen: u64, first: Int, at: Int, word: Int, last: Int) {
+  spec bit = @bit(word, @search(word).letter_at(first, last, at))
+
+  require @is_valid() and @has_shortest(own, unseen, first, at) and @are_real(own, first, first, at)
+  require @has_word(word) and @search(word).is_shortest(first, last) and first <= at <= last
+
+  claim has_bit(unseen, word) and has_bit(own, word) == (at == last)
+  claim at == last or has_bit(own & ~@lane.last_bits, bit)
+
+  unfold @has_shortest(own, unseen, first, at)
+  @search(word).follows_shortest(first, last, at)
+  prove @lane.has_word(@search(word).word, word, @alphabet)
+  if has_bit(own, word) { @ends_word(own, first, first, at, word) }
+}
+
+// The same, for all of them. And each word whose last letter is live has a match.
+pub proof fn Run.sorts_shortest(self, own: u64, unseen: u64, first: Int, at: Int) {
+  require @is_valid() and @has_shortest(own, unseen, first, at) and @are_real(own, first, first, at)
+  require first <= at
+  claim every word in 0..max_letters {
+    every last in at..@symbols.size {
+      if @has_word(word) and @search(word).is_shortest(first, last) {
+        if at == last { has_bit(own & unseen, word) } else { own & ~@lane.last_bits != 0 }
+      }
+    }
+  } by {
+    @sorts_one(own, unseen, first, at, word, last)
+  }
+
+  claim every word in 0..max_letters {
+    if @has_word(word) and has_bit(own, word) { @search(word).has_match_in(first, at + 1) }
+  } by {
+    @ends_word(own, first, first, at, word)
+    @search(word).was_read(first, at, @search(word).word.size - 1)
+  }
+}
+
+// Dropping the matches that have ended, and those that a later start has caught up with, loses no
+// shortest match.
+pub proof fn Run.keeps_shortest(
+  self,
+  own: u64,
+  unseen: u64,
+  moved: u64,
+  later: u64,
+  first: Int,
+  at: Int,
+) {
+  require @is_valid() and @has_shortest(own, unseen, first, at - 1) and first < at
+  require @are_real(own, first, first, at - 1) and @are_real(later, first + 1, at, at)
+  require @is_step(own & ~@lane.last_bits, moved, at, false)
+  claim @has_shortest(moved & ~later, unseen & ~own, first, at)
+  claim @are_real(moved & ~later, first, first, at)
+
+  @fewer_are_real(own, own & ~@lane.last_bits, first, first, first, at - 1)
+  @stay_real(own & ~@lane.last_bits, moved, first, first, at, false)
+  @fewer_are_real(moved, moved & ~later, first, first, first, at)
+  unfold @has_shortest(moved & ~later, unseen & ~own, first, at)
+  prove every word in 0..max_letters {
+    every last in at..@symbols.size {
+      if @has_word(word) and @search(word).is_shortest(first, last) {
+        has_bit(unseen & ~own, word)
+          and has_bit(moved & ~later, @bit(word, @search(word).letter_at(first, last, at)))
+      }
+    }
+  } by {
+    letter = @search(word).letter_at(first, last, at)
+    @sorts_one(own, unseen, first, at - 1, word, last)
+    @search(word).follows_shortest(first, last, at - 1)
+    @search(word).follows_shortest(first, last, at)
+    @steps_letter(own & ~@lane.last_bits, moved, at, false, word, letter)
+    prove has_bit(moved, @bit(word, letter))
+    unfold @are_real(later, first + 1, at, at)
+    prove not has_bit(later, @bit(word, letter))
+  }
+}
