@@ -106,7 +106,8 @@ pub fn Filter.new(rules: Rules) -> Filter fails BadRule {
   order = listed.sorted_indexes((a, b) => a < b)
   banned_words = order.map(entry => listed[entry])
   banned = Locator.new(banned_words, rules.max_separators, symbols)
-  excuses = exceptions.find_excuses(rules.allowed, read_words(symbols, rules.allowed), banned)
+  allowed_words = read_words(symbols, rules.allowed)
+  excuses = exceptions.find_excuses(rules.allowed, allowed_words, banned)
 
   var spellings = "", bounds = List.filled(order.size + 1, Size(0))
   for word, entry in order {
@@ -126,7 +127,7 @@ pub fn Filter.new(rules: Rules) -> Filter fails BadRule {
     bounds,
     mask_char: rules.mask,
     allowed: Exceptions.new(excuses, banned),
-    verbatim: Verbatim.new(rules.allowed, symbols),
+    verbatim: Verbatim.new(rules.allowed, allowed_words, symbols),
     cutter: Cutter.new(banned_words, excuses.map(excuse => excuse.word), banned),
     banned,
   }

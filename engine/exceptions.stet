@@ -39,7 +39,7 @@ pub data Excuse { word: Word, banned: List<Size> }
 // "bob", when stretched, would excuse "boob". One that has none is left out, and the rest are
 // sorted.
 pub fn find_excuses(spellings: [Text], words: [Word], banned: Locator) -> List<Excuse> {
-  no_words = Verbatim.new([], banned.alphabet)
+  no_words = Verbatim.new([], [], banned.alphabet)
   var excuses = List<Excuse>()
   for index in words.sorted_indexes((a, b) => a < b) {
     var inside = banned.shortest_matches(spellings[index], no_words).map(found => found.word)

@@ -3,7 +3,7 @@ import ./samples { letters, sample_alphabet, sample_words }
 // The parts of a text that match a word, with at most two separators in a row.
 fn matched(word: Str, text: Str) -> List<Text> {
   locator = locator_of(["first", word, "third"])
-  var matches = locator.shortest_matches(text, Verbatim.new([], locator.alphabet))
+  var matches = locator.shortest_matches(text, Verbatim.new([], [], locator.alphabet))
   locator.stretch(text, edit matches)
   matches.map(span => "{text[span.start..span.end]}")
 }
@@ -11,7 +11,7 @@ fn matched(word: Str, text: Str) -> List<Text> {
 // The entries that are in a text.
 fn found(locator: Locator, text: Str) -> List<Size> {
   var entries =
-    locator.shortest_matches(text, Verbatim.new([], locator.alphabet)).map(span => span.word)
+    locator.shortest_matches(text, Verbatim.new([], [], locator.alphabet)).map(span => span.word)
   entries.dedup()
   entries
 }

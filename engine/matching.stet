@@ -1,6 +1,7 @@
 // What it means for some symbols to match a word. This is only for claims, and is never run.
 
-import ./alphabet { Alphabet, Letter, Symbol, nth }
+import ./alphabet { Alphabet, Letter, Symbol, nth, other }
+import ./lanes { Word }
 
 part proofs/matching
 
@@ -55,6 +56,26 @@ pub spec fn Search.is_match(self, first: Int, last: Int) -> Bool {
 pub spec fn Search.has_match_in(self, start: Int, end: Int) -> Bool {
   any first in start..end {
     any last in first..end { @is_match(first, last) }
+  }
+}
+
+// Whether a match has all of the symbols `first..=last` in it.
+pub spec fn Search.has_match_around(self, first: Int, last: Int) -> Bool {
+  any start in 0..first + 1 {
+    any end in last..@symbols.size { @is_match(start, end) }
+  }
+}
+
+// Whether those are wholly inside one of these words, which may not have separators put in.
+pub spec fn is_inside(
+  words: [Word],
+  symbols: [Symbol],
+  first: Int,
+  last: Int,
+  alphabet: Alphabet,
+) -> Bool {
+  any word in words {
+    Search { word, max_separators: 0, symbols, alphabet }.has_match_around(first, last)
   }
 }
 

@@ -3,7 +3,11 @@
 // If one is typed just as it's listed, with no letter or separator touching it, then it excuses all
 // the matches in it. Most matches in real chat are of that kind, and never have to be located.
 
-import ./alphabet { Alphabet, other }
+import ./alphabet { Alphabet, Letter, Symbol, nth, other }
+import ./lanes { Word }
+import ./matching { Search, is_inside }
+
+part proofs/verbatim
 
 // A slot has a byte of a word's hash, and above that where the word starts in `spellings`. So
 // only the word that's wanted is usually compared.
@@ -13,6 +17,8 @@ const tag_bits = 8
 const free: u32 = 0
 
 pub type Verbatim {
+  pub readonly words: ProofOnly<List<Word>>,
+
   // A word is in the first free slot from the one that its hash chooses.
   slots: List<u32>,
 
@@ -26,12 +32,17 @@ pub type Verbatim {
 
 spec fn free_count(slots: [u32]) -> Int { slots.count(filling => filling == free) }
 
-pub fn Verbatim.new(words: [Text], alphabet: Alphabet) -> Verbatim {
-  var verbatim = Verbatim { slots: List.filled(words.size * 2 + 1, free), spellings: [0] }
+// `words` has the letters of each entry.
+pub fn Verbatim.new(entries: [Text], words: [Word], alphabet: Alphabet) -> Verbatim {
+  claim result.words == words and result.is_for(alphabet)
+
+  slots = List.filled(words.size * 2 + 1, free)
+  var verbatim = Verbatim { words: proof_only(words), slots, spellings: [0] }
   for index, word in words {
+    invariant verbatim.words == words and verbatim.is_for(alphabet)
     invariant free_count(verbatim.slots) > words.size - index
 
-    verbatim.add(word, alphabet)
+    verbatim.add(entries[index], word, alphabet)
   }
 
   verbatim.spellings.shrink_to_fit()
@@ -40,40 +51,77 @@ pub fn Verbatim.new(words: [Text], alphabet: Alphabet) -> Verbatim {
 
 // A word whose symbols or place are too large for the table is left out. That changes no answer,
 // since it's then checked like any other text.
-fn Verbatim.add(edit self, word: Str, alphabet: Alphabet) {
-  proved require free_count(@slots) > 1
+fn Verbatim.add(edit self, entry: Str, word: Word, alphabet: Alphabet) {
+  proved require free_count(@slots) > 1 and @words.has(word) and @is_for(alphabet)
   claim free_count(@slots) >= free_count(old @slots) - 1
+  claim @words == old @words and @is_for(alphabet)
+
+  spelling = spelling_of(entry, word, alphabet) else return
+  slot = @find(entry, 0, alphabet)
+  if @slots[slot] != free { return }
+  place = u32.of(@spellings.size << tag_bits) else return
+  filling = place | u32(tag_of(hash(entry, 0, alphabet)))
+  prove filling >> tag_bits == @spellings.size
+  @slots[slot] = filling
+  @spellings.append(spelling)
+  prove is_spelling_at(@spellings, filling >> tag_bits, word, alphabet)
+}
+
+// An entry's symbols, and then `other`. Each always stands for its letter, but that isn't proved,
+// and a wrong one would let banned words through. So it's tested here.
+fn spelling_of(entry: Str, word: Word, alphabet: Alphabet) -> List<u8>? {
+  claim if result is some(spelling) { is_spelling_at(spelling, 0, word, alphabet) }
 
   var spelling = List<u8>(), at = 0
-  loop {
-    invariant word.is_boundary(at)
+  for index, letter in word {
+    invariant entry.is_boundary(at) and spelling.size == index
+    invariant every done in 0..index { alphabet.stands_for(spelling[done], word[done]) }
 
-    (symbol, after) = alphabet.next(word, at)
-    spelling.push(u8.of(symbol) else return)
-    if symbol == other { break }
+    (symbol, after) = alphabet.next(entry, at)
+    if not alphabet.stand_ins[letter].has(symbol) { return none }
+    spelling.push(try u8.of(symbol))
     at = after
   }
 
-  slot = @find(word, 0, alphabet)
-  if @slots[slot] != free { return }
-  place = u32.of(@spellings.size << tag_bits) else return
-  @slots[slot] = place | u32(tag_of(hash(word, 0, alphabet)))
-  @spellings.append(spelling)
+  spelling.push(u8(other))
+  spelling
 }
 
 // Whether the text from `start` to the next `other` is one of the words.
 pub inline fn Verbatim.has(self, text: Str, start: Size, alphabet: Alphabet) -> Bool {
   proved require text.is_boundary(start)
+  claim if result and @is_for(alphabet) {
+    any word in @words {
+      is_typed_at(alphabet.symbols(text), alphabet.index(text, start), word, alphabet)
+    }
+  }
+
   claim never panics
   claim terminates
 
-  @slots[@find(text, start, alphabet)] != free
+  spec (symbols, first) = (alphabet.symbols(text), alphabet.index(text, start))
+  filling = @slots[@find(text, start, alphabet)]
+  prove every word in @words {
+    if filling != free and is_spelling_at(@spellings, filling >> tag_bits, word, alphabet) {
+      is_typed_at(symbols, first, word, alphabet)
+    }
+  } by {
+    reads_spelling(@spellings, filling >> tag_bits, symbols, first, word, alphabet)
+  }
+
+  filling != free
 }
 
 // Returns that word's slot, or else the free one where it would go.
 inline fn Verbatim.find(self, text: Str, start: Size, alphabet: Alphabet) -> Size {
   proved require text.is_boundary(start)
   claim result < @slots.size
+  claim @slots[result] == free
+    or agrees(
+      @spellings[@slots[result] >> tag_bits..],
+      alphabet.symbols(text),
+      alphabet.index(text, start),
+    )
   claim never panics
   claim terminates
 
@@ -115,11 +163,16 @@ inline fn hash(text: Str, start: Size, alphabet: Alphabet) -> u64 {
 }
 
 inline fn is_spelled(spelling: [u8], text: Str, start: Size, alphabet: Alphabet) -> Bool {
+  spec symbols = alphabet.symbols(text)
+  spec first = alphabet.index(text, start)
+
   proved require text.is_boundary(start)
+  claim if result { agrees(spelling, symbols, first) }
 
   var at = start
-  for expected in spelling {
-    invariant text.is_boundary(at)
+  for index, expected in spelling {
+    invariant text.is_boundary(at) and alphabet.index(text, at) == first + index
+    invariant every done in 0..index { nth(symbols, first + done) == spelling[done] }
 
     (symbol, after) = alphabet.next(text, at)
     if symbol != expected { return false }

@@ -1,8 +1,9 @@
-import ./samples { sample_alphabet }
+import ./samples { sample_alphabet, sample_words }
 
 fn is_listed(text: Str) -> Bool {
   alphabet = sample_alphabet()
-  Verbatim.new(["hello", "shell", "shells", "Hello"], alphabet).has(text, 0, alphabet)
+  entries: List<Text> = ["hello", "shell", "shells", "Hello"]
+  Verbatim.new(entries, sample_words(entries), alphabet).has(text, 0, alphabet)
 }
 
 test is_listed {
@@ -20,7 +21,9 @@ test "a word is found even in a large alphabet, or else is left out" {
   chars = List.filled_by(400, n => Char.of(u32(0x4e00 + n)) else panic("it's a character"))
   words = chars.map(char => "{char}")
   alphabet = Alphabet.new("", words.join(""), [])
-  verbatim = Verbatim.new(words, alphabet)
+  var spelled = List<Word>()
+  for word in words { spelled.push(alphabet.spell(word)) }
+  verbatim = Verbatim.new(words, spelled, alphabet)
   for word in words {
     expect verbatim.has(word, 0, alphabet) == (alphabet.next(word, 0).0 < 256)
     expect not verbatim.has(word + word, 0, alphabet)

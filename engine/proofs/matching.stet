@@ -106,3 +106,21 @@ pub proof fn Search.has_shortest_inside(self, first: Int, last: Int) {
     @has_shortest_inside(start, end)
   }
 }
+
+// No match reaches over `other`.
+pub proof fn Search.has_no_other(self, first: Int, last: Int, letter: Int) {
+  require @reaches(first, last, letter)
+  claim every at in first..last + 1 { nth(@symbols, at) != other } by {
+    @follows_way(first, last, letter, at)
+  }
+}
+
+// A symbol for each letter in turn is a match.
+pub proof fn Search.reaches_in_turn(self, first: Int, letter: Int) {
+  require letter >= 0 and every each in 0..letter + 1 { @has_letter(first + each, each) }
+  decreases letter
+  claim @reaches(first, first + letter, letter)
+
+  unfold @reaches(first, first + letter, letter)
+  if letter > 0 { @reaches_in_turn(first, letter - 1) }
+}
