@@ -82,7 +82,9 @@ pub type Filter {
   verbatim: Verbatim,
   cutter: Cutter,
 }
-  claim @allowed.are_for(@banned) and @mask_char == @rules.mask
+  claim @allowed.are_for(@banned)
+    and @verbatim.is_for(@banned.alphabet)
+    and @mask_char == @rules.mask
   claim @entries.size == @banned.words.word_count and @bounds.size == @entries.size + 1
   claim every n in 0..@entries.size {
     @entries[n] < @rules.banned.size

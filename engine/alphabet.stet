@@ -196,7 +196,7 @@ pub spec fn Alphabet.symbols_before(self, text: Str, end: Int) -> [Symbol] {
   opaque
 
   decreases max(end, 0)
-  claim every symbol in result { symbol < @size }
+  claim result.size <= max(end, 0) and every symbol in result { symbol < @size }
 
   if end <= 0 { return [] }
   before = @symbols_before(text, end - 1)

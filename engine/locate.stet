@@ -1,14 +1,16 @@
 // Finds exactly where the banned words are, by running their lanes from the places that the sieve
 // reports. Positions are bytes of the text, and a match runs from its first letter to its last.
 
-import ./alphabet { Alphabet }
+import ./alphabet { Alphabet, nth, other }
 import ./classes { Classes, members }
 import ./lanes { Bit, Lane, Word }
 import ./lexicon { Lexicon, Opening }
-import ./matching { Search }
+import ./matching { Search, is_inside }
 import ./running { Run }
 import ./sieve { Scan, Sieve, Sifting, Starts }
 import ./verbatim { Verbatim }
+
+part proofs/locate
 
 // The bytes `start..end` read as this word of the lexicon, whose last letter is a bit of a lane.
 pub data Match { word: Size, lane: Size, last_bit: Bit, start: Size, end: Size }
@@ -27,6 +29,8 @@ pub type Locator {
 }
   claim @classes.are_of(@alphabet) and @words.is_for(@alphabet)
   claim @sieve.is_for(@alphabet, @classes)
+    and has_words(@sieve, @words.words, @words.max_separators, @classes)
+  claim every word in @words.words { @shortest_word <= word.size }
   claim @classes.cover(@alphabet) and @words.is_complete(@alphabet, @classes)
 
 pub spec fn Locator.search(self, word: Int, text: Str) -> Search {
@@ -57,29 +61,6 @@ pub spec fn Locator.has_found(
   }
 }
 
-// Whether they have each of a lane's shortest matches that starts at `first` and ends before `end`.
-spec fn Locator.has_run(
-  self,
-  matches: [Match],
-  text: Str,
-  lane: Lane,
-  first: Int,
-  end: Int,
-) -> Bool {
-  every bit in 0..64 {
-    every last in first..end {
-      if has_bit(lane.last_bits, bit)
-          and @search(lane.word_number(bit), text).is_shortest(first, last) {
-        @has_found(matches, text, lane.word_number(bit), first, last)
-      }
-    }
-  }
-}
-
-spec fn Locator.sifting(self, text: Str, end: Int) -> Sifting {
-  @sieve.sifting(text, end, @alphabet, @classes)
-}
-
 // Whether each match is in the text, and is of a word and a lane that this locator has.
 pub spec fn Locator.are_valid(self, matches: [Match], text: Str) -> Bool {
   every found in matches {
@@ -87,17 +68,52 @@ pub spec fn Locator.are_valid(self, matches: [Match], text: Str) -> Bool {
   }
 }
 
+// Whether they have each shortest match of each word, unless it's inside one of the allowed words.
+pub spec fn Locator.has_all(self, matches: [Match], text: Str, allowed: [Word]) -> Bool {
+  every first in 0..@alphabet.symbols(text).size { @has_all_at(matches, text, first, allowed) }
+}
+
+pub spec fn Locator.has_all_at(
+  self,
+  matches: [Match],
+  text: Str,
+  first: Int,
+  allowed: [Word],
+) -> Bool {
+  every word in 0..@words.word_count {
+    every last in first..@alphabet.symbols(text).size {
+      if @search(word, text).is_shortest(first, last) {
+        @has_found(matches, text, word, first, last)
+          or is_inside(allowed, @alphabet.symbols(text), first, last, @alphabet)
+      }
+    }
+  }
+}
+
+pub spec fn are_ordered(matches: [Match]) -> Bool {
+  every j in 0..matches.size {
+    every i in 0..j {
+      (matches[i].word, matches[i].start) <= (matches[j].word, matches[j].start)
+    }
+  }
+}
+
 pub fn Locator.new(words: [Word], max_separators: Size, take alphabet: Alphabet) -> Locator {
-  claim result.words.word_count == words.size
+  claim result.words.words == words and result.words.max_separators == max_separators
+  claim identical(result.alphabet, old alphabet)
 
   classes = Classes.new(alphabet)
   var sieve = Sieve.new(alphabet, classes)
-  for word in words {
+  for index, word in words {
     invariant sieve.is_for(alphabet, classes)
+    invariant every done in words[..index] {
+      sieve.has_word(classes.spelling(done), classes.gap(max_separators))
+    }
 
     sieve.add(classes.spell(word), classes.gap(max_separators))
   }
 
+  proof unfold has_words(sieve, words, max_separators, classes)
   Locator {
     shortest_word: words.map(word => word.size).min() else 0,
     words: Lexicon.new(words, max_separators, alphabet, classes),
@@ -111,7 +127,9 @@ pub fn Locator.new(words: [Word], max_separators: Size, take alphabet: Alphabet)
 // by start. `ass.s` is a match too, but judging it as one would mask the end of `class.so`.
 // Those in a word that `skipped` has are left out.
 pub inline fn Locator.shortest_matches(self, text: Str, skipped: Verbatim) -> List<Match> {
-  claim @are_valid(result, text)
+  proved require skipped.is_for(@alphabet)
+  claim @are_valid(result, text) and @are_real(result, text) and are_ordered(result)
+  claim @has_all(result, text, skipped.words)
   claim never panics
   claim terminates
 
@@ -119,7 +137,13 @@ pub inline fn Locator.shortest_matches(self, text: Str, skipped: Verbatim) -> Li
   var scan = Scan.new(text.size)
   proof @sifting(text, text.size).starts_scan(text, text.size, @alphabet)
   starts = @sieve.find_starts(text, edit scan, @alphabet, @classes)
-  if starts.is_empty() { [] } else { @search_from(text, starts, scan, skipped) }
+  proof @needs_only_starts([], text, skipped.words, starts, scan, text.size)
+  if starts.is_empty() {
+    proof @is_done([], text, skipped.words, starts)
+    return []
+  }
+
+  @search_from(text, starts, scan, skipped)
 }
 
 // Looks at the first starts that a scan has found, and then finishes it.
@@ -130,49 +154,96 @@ fn Locator.search_from(
   first_scan: Scan,
   skipped: Verbatim,
 ) -> List<Match> {
-  proved require first_starts.are_in(text) and text.is_boundary(first_scan.at)
-  proved require first_scan.follows(@sifting(text, first_scan.end), text, @alphabet)
-  claim @are_valid(result, text)
+  spec allowed = skipped.words
+
+  proved require first_starts.are_in(text) and first_starts.first == first_scan.at
+  proved require not first_starts.is_empty()
+    and skipped.is_for(@alphabet)
+    and @is_scanning(text, first_scan)
+  proved require @has_all_but([], text, allowed, first_scan.at, first_starts)
+  claim @are_valid(result, text) and @are_real(result, text) and are_ordered(result)
+  claim @has_all(result, text, allowed)
   claim never panics
   claim terminates
 
   var matches = List<Match>(), starts = first_starts, scan = first_scan
   var word_start = text.size, is_skipped = false
   while not starts.is_empty() {
-    invariant @are_valid(matches, text) and @are_real(matches, text) and starts.are_in(text)
-    invariant text.is_boundary(scan.at) and text.is_boundary(word_start)
-    invariant scan.follows(@sifting(text, scan.end), text, @alphabet)
+    invariant @are_valid(matches, text) and @are_real(matches, text)
+    invariant starts.are_in(text)
+      and starts.first == scan.at
+      and (not starts.is_empty() or scan.at == 0)
+    invariant @is_scanning(text, scan) and @has_all_but(matches, text, allowed, scan.at, starts)
+    invariant text.is_boundary(word_start)
+    invariant if is_skipped { @can_skip_to(word_start, matches, text, allowed) }
     decreases scan.at + Int(not starts.is_empty())
 
     while starts.next() is some(start) {
       invariant @are_valid(matches, text) and @are_real(matches, text)
-      invariant starts.are_in(text) and text.is_boundary(word_start)
+      invariant starts.are_in(text) and starts.first == scan.at and text.is_boundary(word_start)
+      invariant @has_all_but(matches, text, allowed, scan.at, starts)
+      invariant if is_skipped { @can_skip_to(word_start, matches, text, allowed) }
       decreases starts.bits
 
       if start < word_start {
         word_start = @alphabet.start_of_word(text, start)
         is_skipped = skipped.has(text, word_start, @alphabet)
+        proof if is_skipped { @skips_rightly(word_start, start, matches, text, allowed) }
       }
 
       if is_skipped { continue }
-      var candidates = @words.candidates(Opening.at(text, start, @alphabet, @classes))
-      while candidates.next() is some(number) {
-        invariant @are_valid(matches, text)
-          and @are_real(matches, text)
-          and candidates.lane_count() == @words.lanes.size
-        decreases candidates.work_left()
-
-        @run_lane(number, text, start, edit matches)
-      }
+      spec before = matches
+      @match_at(text, start, edit matches)
+      proof @keeps_all(before, matches, text, allowed)
     }
 
     proof @sifting(text, word_start).starts_scan(text, word_start, @alphabet)
     if is_skipped { scan.skip_to(word_start) }
+    spec passed = scan.at
     starts = @sieve.find_starts(text, edit scan, @alphabet, @classes)
+    proof @needs_only_starts(matches, text, allowed, starts, scan, passed)
   }
 
+  proof @is_done(matches, text, allowed, starts)
+  spec unsorted = matches
   if matches.size > 1 { matches.sort_by(found => (found.word, found.start)) }
+  proof @keeps_all(unsorted, matches, text, allowed)
   matches
+}
+
+// Adds the shortest matches from one start.
+inline fn Locator.match_at(self, text: Str, start: Size, edit matches: List<Match>) {
+  spec first = @alphabet.index(text, start)
+  spec end = @alphabet.symbols(text).size
+
+  proved require text.is_boundary(start) and start < text.size
+  proved require @are_valid(matches, text) and @are_real(matches, text)
+  claim @are_valid(matches, text)
+    and @are_real(matches, text)
+    and (old matches).is_prefix_of(matches)
+  claim @has_all_at(matches, text, first, [])
+  claim never panics
+  claim terminates
+
+  opening = Opening.at(text, start, @alphabet, @classes)
+  var candidates = @words.candidates(opening)
+  while candidates.next() is some(number) {
+    invariant @are_valid(matches, text)
+      and @are_real(matches, text)
+      and (old matches).is_prefix_of(matches)
+    invariant candidates.lane_count() == @words.lanes.size
+    invariant every each, lane in @words.lanes {
+      if @words.is_candidate(each, opening) and not candidates.has(each) {
+        @has_run(matches, text, lane, first, end)
+      }
+    }
+
+    decreases candidates.work_left()
+
+    @run_lane(number, text, start, edit matches)
+  }
+
+  proof @needs_only_candidates(matches, text, first, opening)
 }
 
 // `own` has the partial matches from `start`, and `later` has those that began after it. One that's

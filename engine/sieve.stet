@@ -210,7 +210,7 @@ pub inline fn Scan.skip_to(edit self, at: Size) {
 }
 
 // Some places where a shortest match may start. `bits` has four for each byte from `first` on.
-pub type Starts { first: Size, pub readonly bits: u32 }
+pub type Starts { pub readonly first: Size, pub readonly bits: u32 }
   claim @first <= Size.max_items()
 
 pub spec fn Starts.has(self, at: Int) -> Bool { has_start(@bits, at - @first) }
@@ -233,7 +233,12 @@ pub Starts is Iterator {
   fn next(edit self) -> Size? {
     claim (result is none) == (old @bits == 0) and (result is none or @bits < old @bits)
     claim @first == old @first
-    claim if result is some(start) { (old self).has(start) }
+    claim if result is some(start) {
+      (old self).has(start) and every byte in 0..8 {
+        if has_start(@bits, byte) { @first + byte < start }
+      }
+    }
+
     claim every byte in 0..8 {
       has_start(@bits, byte) == (has_start(old @bits, byte) and result != @first + byte)
     }
@@ -265,7 +270,7 @@ pub inline fn Sieve.find_starts(
     if plain.reports_at(text, at, alphabet) { result.has(at) }
   }
 
-  claim result.are_in(text) and text.is_boundary(scan.at)
+  claim result.are_in(text) and text.is_boundary(scan.at) and result.first == scan.at
   claim if result.is_empty() { scan.at == 0 } else { scan.at < old scan.at }
   claim never panics
   claim terminates

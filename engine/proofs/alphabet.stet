@@ -82,3 +82,15 @@ pub proof fn Alphabet.reads_ascii(self, text: Str, at: Int) {
 
   @reads_at(text, at)
 }
+
+// Each symbol starts at some byte.
+pub proof fn Alphabet.has_byte_for(self, text: Str, index: Int, end: Int) {
+  require 0 <= index < @index(text, end) and end <= text.size
+  decreases max(end, 0)
+  claim any at in 0..end { @has_symbol_at(text, at) and @index(text, at) == index }
+
+  if end > 0 {
+    @passes_byte(text, end - 1)
+    if index < @index(text, end - 1) { @has_byte_for(text, index, end - 1) }
+  }
+}
