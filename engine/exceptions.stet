@@ -4,8 +4,12 @@ import ./alphabet { Alphabet, other }
 import ./classes { members }
 import ./lanes { Lane, Word }
 import ./lexicon { Lexicon }
-import ./locate { Locator, Match }
+import ./locate { Locator, Match, are_ordered }
+import ./matching { is_inside }
+import ./running { Run }
 import ./verbatim { Verbatim }
+
+part proofs/exceptions
 
 // A bit for each letter. Past the 32nd, letters share them.
 type LetterSet = u32
@@ -30,6 +34,31 @@ pub spec fn Exceptions.are_for(self, banned: Locator) -> Bool {
   @starts.size == banned.words.word_count + 1
     and @letters_of.size == banned.alphabet.size
     and @words.is_for(banned.alphabet)
+    and @words.is_complete(banned.alphabet, banned.classes)
+    and @words.max_separators == 0
+}
+
+// Whether a match is wholly inside one of the words.
+pub spec fn Exceptions.cover(self, found: Match, text: Str, alphabet: Alphabet) -> Bool {
+  @span(found.start, found.end, text, alphabet)
+}
+
+pub spec fn Exceptions.span(self, start: Int, end: Int, text: Str, alphabet: Alphabet) -> Bool {
+  (first, last) = (alphabet.index(text, start), alphabet.index(text, end) - 1)
+  is_inside(@words.words, alphabet.symbols(text), first, last, alphabet)
+}
+
+// Whether `kept` is some of `all`, in order, and the words cover the rest.
+pub spec fn Exceptions.leave(
+  self,
+  kept: [Match],
+  all: [Match],
+  text: Str,
+  alphabet: Alphabet,
+) -> Bool {
+  are_ordered(kept)
+    and (every found in kept { all.has(found) })
+    and every found in all { kept.has(found) or @cover(found, text, alphabet) }
 }
 
 // An allowed word, and the banned words that it excuses.
@@ -39,9 +68,13 @@ pub data Excuse { word: Word, banned: List<Size> }
 // "bob", when stretched, would excuse "boob". One that has none is left out, and the rest are
 // sorted.
 pub fn find_excuses(spellings: [Text], words: [Word], banned: Locator) -> List<Excuse> {
+  claim every excuse in result { words.has(excuse.word) }
+
   no_words = Verbatim.new([], [], banned.alphabet)
   var excuses = List<Excuse>()
   for index in words.sorted_indexes((a, b) => a < b) {
+    invariant every excuse in excuses { words.has(excuse.word) }
+
     var inside = banned.shortest_matches(spellings[index], no_words).map(found => found.word)
     inside.dedup()
     if not inside.is_empty() { excuses.push(Excuse { word: words[index], banned: inside }) }
@@ -51,7 +84,7 @@ pub fn find_excuses(spellings: [Text], words: [Word], banned: Locator) -> List<E
 }
 
 pub fn Exceptions.new(excuses: [Excuse], banned: Locator) -> Exceptions {
-  claim result.are_for(banned)
+  claim result.are_for(banned) and result.words.words == excuses.map(excuse => excuse.word)
 
   // Separators never come between an allowed word's letters, or "bass" would excuse "dumb-ass".
   words = Lexicon.new(excuses.map(excuse => excuse.word), 0, banned.alphabet, banned.classes)
@@ -104,8 +137,8 @@ fn letter_bit(letter: Size) -> LetterSet { u32(1) << (letter % 32) }
 // Removes each match that's wholly inside one allowed word. The matches have to be ordered by word,
 // and then by start.
 pub fn Exceptions.remove_excused(self, text: Str, banned: Locator, edit matches: List<Match>) {
-  proved require @are_for(banned) and banned.are_valid(matches, text)
-  claim banned.are_valid(matches, text)
+  proved require @are_for(banned) and banned.are_valid(matches, text) and are_ordered(matches)
+  claim @leave(matches, old matches, text, banned.alphabet)
   claim never panics
   claim terminates
 
@@ -113,17 +146,30 @@ pub fn Exceptions.remove_excused(self, text: Str, banned: Locator, edit matches:
   var kept = 0, from = 0
   while from < matches.size {
     invariant 0 <= kept <= from <= matches.size and matches.size == old matches.size
-    invariant banned.are_valid(matches, text)
+    invariant matches[from..] == (old matches)[from..]
+    invariant @leave(matches[..kept], (old matches)[..from], text, banned.alphabet)
 
     var to = from + 1
-    while to < matches.size and matches[to].word == matches[from].word { to += 1 }
-    for index in from..from + @keep_unexcused(text, nearby, banned, edit matches[from..to]) {
-      invariant 0 <= kept <= index and matches.size == old matches.size
-      invariant banned.are_valid(matches, text)
+    while to < matches.size and matches[to].word == matches[from].word {
+      invariant every index in from..to { matches[index].word == matches[from].word }
 
-      matches[kept] = matches[index]
-      kept += 1
+      to += 1
     }
+
+    spec earlier = matches[..kept]
+    prove matches[from..to] == (old matches)[from..to]
+    count = @keep_unexcused(text, nearby, banned, edit matches[from..to])
+    spec group = matches[from..from + count]
+    for index in 0..count {
+      invariant matches.size == old matches.size and matches[to..] == (old matches)[to..]
+      invariant matches[..kept + index] == earlier + group[..index]
+      invariant every later in index..count { matches[from + later] == group[later] }
+
+      matches[kept + index] = matches[from + index]
+    }
+
+    proof @leave_both(earlier, group, old matches, from, to, text, banned.alphabet)
+    kept += count
 
     from = to
   }
@@ -171,14 +217,15 @@ inline fn Exceptions.keep_unexcused(
   edit matches: [Match],
 ) -> Size {
   proved require @are_for(banned) and banned.are_valid(matches, text) and matches.size > 0
-  claim result <= matches.size and banned.are_valid(matches, text)
+  proved require are_ordered(matches) and every found in matches { found.word == matches[0].word }
+  claim result <= matches.size and @leave(matches[..result], old matches, text, banned.alphabet)
   claim never panics
   claim terminates
 
   word = matches[0].word
   var left = matches.size, excusers = @excusers[@starts[word]..@starts[word + 1]]
   while left > 0 and excusers.find_where(excuser => excuser.letters & ~nearby == 0) is some(index) {
-    invariant left <= matches.size and banned.are_valid(matches, text)
+    invariant left <= matches.size and @leave(matches[..left], old matches, text, banned.alphabet)
     invariant every excuser in excusers { excuser.last_bit / 64 < @words.lanes.size }
     decreases excusers.size
 
@@ -197,7 +244,7 @@ inline fn Exceptions.keep_unexcused(
       excusers = excusers[1..]
     }
 
-    left = keep_uncovered(lane, word_bits, text, banned, edit matches[..left])
+    left = @keep_uncovered(number, word_bits, text, banned, edit matches[..left])
   }
 
   left
@@ -205,38 +252,76 @@ inline fn Exceptions.keep_unexcused(
 
 // Does the same for some of the words in one lane. It passes over the text about once, however many
 // matches there are.
-inline fn keep_uncovered(
-  lane: Lane,
+inline fn Exceptions.keep_uncovered(
+  self,
+  number: Size,
   word_bits: u64,
   text: Str,
   banned: Locator,
   edit matches: [Match],
 ) -> Size {
-  proved require lane.is_for(banned.alphabet)
-    and banned.are_valid(matches, text)
-    and matches.size > 0
-  claim result <= matches.size and banned.are_valid(matches, text)
+  proved require @are_for(banned) and number < @words.lanes.size
+  proved require banned.are_valid(matches, text) and are_ordered(matches)
+  proved require every found in matches { found.word == matches[0].word }
+  claim result <= matches.size and @leave(matches[..result], old matches, text, banned.alphabet)
   claim never panics
   claim terminates
 
-  alphabet = banned.alphabet
-  last_end = matches[matches.size - 1].end
+  (lane, alphabet) = (@words.lanes[number], banned.alphabet)
+  var last_end = 0
+  for index, found in matches {
+    invariant every done in 0..index { matches[done].end <= last_end }
+
+    last_end = max(last_end, found.end)
+  }
+
+  spec all = matches[..]
+  spec symbols = alphabet.symbols(text)
+  spec run = Run { lane, lexicon: @words, symbols, alphabet }
+  proof @words.has_lanes(alphabet, banned.classes)
+  proof alphabet.keeps_order(text, 0, 0)
 
   // `live` has the partial matches at `at`. `reach` is the furthest end of the words that start
   // before there.
   var kept = 0, at = 0, live = u64(0), reach = 0
+  spec var latest = 0
   for index in 0..matches.size {
-    invariant 0 <= kept <= index and text.is_boundary(at) and banned.are_valid(matches, text)
+    invariant 0 <= kept <= index and text.is_boundary(at) and text.is_boundary(reach)
+    invariant matches.size == all.size and matches[index..] == all[index..]
+    invariant @leave(matches[..kept], all[..index], text, alphabet)
+    invariant 0 <= latest <= text.size
+      and every later in index..all.size { latest <= all[later].start }
+    invariant alphabet.index(text, at) <= alphabet.index(text, latest) + 1
+    invariant run.are_real(live, 0, alphabet.index(text, latest), alphabet.index(text, at) - 1)
+    invariant reach == 0 or @span(latest, reach, text, alphabet)
 
     found = matches[index]
+    spec first = alphabet.index(text, found.start)
+    proof {
+      alphabet.keeps_order(text, latest, found.start)
+      run.fewer_are_real(
+        live,
+        live,
+        0,
+        alphabet.index(text, latest),
+        first,
+        alphabet.index(text, at) - 1,
+      )
+      @span_less(latest, reach, found.start, reach, text, alphabet)
+    }
+
+    spec latest = found.start
 
     // None of the words comes from before a symbol that none of them has.
     var from = found.start
     while from > at {
-      invariant text.is_boundary(from) and text.is_boundary(at)
+      invariant text.is_boundary(from) and text.is_boundary(at) and from <= found.start
+      invariant alphabet.index(text, at) <= first + 1
+        and run.are_real(live, 0, first, alphabet.index(text, at) - 1)
       decreases max(from - at, 0)
 
       (symbol, before) = alphabet.previous(text, from)
+      proof alphabet.keeps_order(text, from, found.start)
       if lane.letters[symbol] & word_bits == 0 { (at, live) = (from, 0) } else { from = before }
     }
 
@@ -244,26 +329,64 @@ inline fn keep_uncovered(
     var known = live
     while at <= found.start {
       invariant text.is_boundary(at)
+      invariant alphabet.index(text, at) <= first + 1
+        and run.are_real(live, 0, first, alphabet.index(text, at) - 1)
       decreases text.size - at
 
       (symbol, after) = alphabet.next(text, at)
+      proof alphabet.keeps_order(text, at, found.start)
+      proof run.steps_plainly(live, first, alphabet.index(text, at), true)
       (at, live, known) = (after, lane.advance(live, symbol), lane.follow(known, symbol))
     }
 
     var fresh = live & word_bits & ~known, ahead = at
+    proof run.fewer_are_real(live, fresh, 0, first, first, alphabet.index(text, at) - 1)
     while fresh != 0 {
       invariant text.is_boundary(ahead)
+        and run.are_real(fresh, 0, first, alphabet.index(text, ahead) - 1)
+      invariant text.is_boundary(reach)
+        and (reach == 0 or @span(found.start, reach, text, alphabet))
       decreases text.size - ahead + Int(fresh != 0)
 
-      if fresh & lane.last_bits != 0 { reach = max(reach, ahead) }
-      if reach >= last_end { return kept }
+      if fresh & lane.last_bits != 0 {
+        proof run.ends_plainly(fresh, first, alphabet.index(text, ahead) - 1)
+        reach = max(reach, ahead)
+      }
+
+      if reach >= last_end {
+        prove every later in index..all.size { @cover(all[later], text, alphabet) } by {
+          @span_less(found.start, reach, all[later].start, all[later].end, text, alphabet)
+        }
+
+        return kept
+      }
+
       (symbol, after) = alphabet.next(text, ahead)
+      spec place = alphabet.index(text, ahead)
+      spec followed = lane.follow(fresh, symbol)
+      proof run.steps_plainly(fresh, first, place, false)
       (ahead, known) = (after, lane.follow(known, symbol))
       fresh = lane.follow(fresh, symbol) & ~known
+      proof run.fewer_are_real(followed, fresh, 0, first, first, place)
     }
 
+    proof if found.end <= reach {
+      @span_less(found.start, reach, found.start, found.end, text, alphabet)
+    }
+
+    spec earlier = matches[..kept]
     matches[kept] = found
     kept += Int(found.end > reach)
+    proof @leave_both(
+      earlier,
+      if found.end > reach { [found] } else { [] },
+      all,
+      index,
+      index + 1,
+      text,
+      alphabet,
+    )
+    prove matches[..kept] == earlier + if found.end > reach { [found] } else { [] }
   }
 
   kept

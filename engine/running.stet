@@ -3,7 +3,7 @@
 import ./alphabet { Alphabet, Symbol, nth }
 import ./lanes { Lane, max_letters }
 import ./lexicon { Lexicon }
-import ./matching { Search }
+import ./matching { Search, is_inside }
 
 // One of a lexicon's lanes, on one text's symbols. Here a word goes by the bit of its last letter.
 pub spec data Run { lane: Lane, lexicon: Lexicon, symbols: List<Symbol>, alphabet: Alphabet }
@@ -281,4 +281,39 @@ pub proof fn Run.keeps_shortest(
     unfold @are_real(later, first + 1, at, at)
     prove not has_bit(later, @bit(word, letter))
   }
+}
+
+// Where no separators are allowed, a step is just `advance` or `follow`.
+pub proof fn Run.steps_plainly(self, live: u64, high: Int, at: Int, is_open: Bool) {
+  require @is_valid() and @lexicon.max_separators == 0
+  require @are_real(live, 0, high, at - 1) and (not is_open or 0 <= at <= high)
+
+  spec after = if is_open {
+    @lane.advance(live, @symbol(at))
+  } else {
+    @lane.follow(live, @symbol(at))
+  }
+
+  claim @are_real(after, 0, high, at)
+
+  @stay_real(live, after, 0, high, at, is_open)
+}
+
+// Then a live last letter ends a match.
+pub proof fn Run.ends_plainly(self, live: u64, high: Int, at: Int) {
+  require @is_valid() and @lexicon.max_separators == 0
+  require @are_real(live, 0, high, at) and live & @lane.last_bits != 0
+  claim is_inside(@lexicon.words, @symbols, high, at, @alphabet)
+
+  word = (live & @lane.last_bits).trailing_zeros()
+  prove has_bit(live & @lane.last_bits, word)
+  @ends_word(live, 0, high, at, word)
+  search = @search(word)
+  prove every first in 0..high + 1 {
+    if search.reaches(first, at, search.word.size - 1) { search.is_match(first, at) }
+  } by {
+    unfold search.reaches(first, at, search.word.size - 1)
+  }
+
+  prove search.has_match_around(high, at)
 }
