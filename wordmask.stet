@@ -3,14 +3,21 @@
 
 pub module
 
-import ./engine/alphabet { Alphabet }
+import ./engine/alphabet
 import ./engine/characters { Characters }
 import ./engine/cutting { Cutter }
 import ./engine/exceptions { Exceptions }
 import ./engine/lanes { Word, max_letters }
-import ./engine/locate { Locator, Match }
+import ./engine/locate { Locator, Match, are_ordered }
+import ./engine/matching { is_inside }
 import ./engine/masking
 import ./engine/verbatim { Verbatim }
+
+part proofs/wordmask
+
+pub type Alphabet = alphabet.Alphabet
+
+pub type Search = matching.Search
 
 // A long text is masked about this many bytes at a time, so that the lists of matches stay short.
 const piece_size = 1024
@@ -72,6 +79,9 @@ pub spec fn Rules.are_named_by(self, reasons: [Reason]) -> Bool {
 pub type Filter {
   pub readonly rules: ProofOnly<Rules>,
 
+  // The letters of each banned entry.
+  listed: ProofOnly<List<Word>>,
+
   // The locator's word n is `banned[entries[n]]`, which is `spellings[bounds[n]..bounds[n + 1]]`.
   entries: List<u32>,
   spellings: Text,
@@ -90,6 +100,77 @@ pub type Filter {
     @entries[n] < @rules.banned.size
       and has_at(@spellings, @bounds[n], @bounds[n + 1], @rules.banned[@entries[n]])
   }
+  claim @banned.words.max_separators == @rules.max_separators
+  claim are_spelled(@listed, @rules.banned, @banned.alphabet)
+  claim are_spelled(@verbatim.words, @rules.allowed, @banned.alphabet)
+  claim are_numbered(@banned.words.words, @entries, @listed)
+  claim every word in @allowed.words.words { @verbatim.words.has(word) }
+
+// Looking for one banned entry in a text. engine/matching.stet says what a match is.
+pub spec fn Filter.search(self, entry: Int, text: Str) -> Search {
+  Search {
+    word: if 0 <= entry < @listed.size { @listed[entry][..] } else { [] },
+    max_separators: @rules.max_separators,
+    symbols: @banned.alphabet.symbols(text),
+    alphabet: @banned.alphabet,
+  }
+}
+
+// The symbols `start..end` that a reason covers, in a text that starts at this offset.
+pub spec fn Filter.span(self, reason: Reason, text: Str, offset: Int) -> (Int, Int) {
+  (
+    @banned.alphabet.index(text, reason.start - offset),
+    @banned.alphabet.index(text, reason.end - offset),
+  )
+}
+
+// Whether a reason that names this entry covers the symbols `first..=last`.
+pub spec fn Filter.is_hidden(
+  self,
+  reasons: [Reason],
+  text: Str,
+  offset: Int,
+  entry: Int,
+  first: Int,
+  last: Int,
+) -> Bool {
+  any reason in reasons {
+    (start, end) = @span(reason, text, offset)
+    reason.entry == entry and start <= first and last < end
+  }
+}
+
+// Whether they're wholly inside an allowed word.
+pub spec fn Filter.is_spared(self, text: Str, first: Int, last: Int) -> Bool {
+  is_inside(@verbatim.words, @banned.alphabet.symbols(text), first, last, @banned.alphabet)
+}
+
+// Whether each shortest match of each banned entry is covered by a reason that names the entry,
+// unless it's wholly inside an allowed word.
+pub spec fn Filter.hides_all(self, reasons: [Reason], text: Str, offset: Int) -> Bool {
+  opaque
+
+  symbols = @banned.alphabet.symbols(text)
+  every entry in 0..@rules.banned.size {
+    every first in 0..symbols.size {
+      every last in first..symbols.size {
+        if @search(entry, text).is_shortest(first, last) {
+          @is_hidden(reasons, text, offset, entry, first, last) or @is_spared(text, first, last)
+        }
+      }
+    }
+  }
+}
+
+// Whether each reason covers a match of the entry that it names.
+pub spec fn Filter.has_causes(self, reasons: [Reason], text: Str, offset: Int) -> Bool {
+  opaque
+
+  every reason in reasons {
+    (start, end) = @span(reason, text, offset)
+    @search(reason.entry, text).has_match_in(start, end)
+  }
+}
 
 spec fn has_at(text: Str, start: Int, end: Int, part: Str) -> Bool {
   start <= end and text.is_boundary(start) and text.is_boundary(end) and text[start..end] == part
@@ -124,6 +205,7 @@ pub fn Filter.new(rules: Rules) -> Filter fails BadRule {
 
   Filter {
     rules: proof_only(rules),
+    listed: proof_only(listed),
     entries: order.map(entry => u32(entry)),
     spellings,
     bounds,
@@ -136,10 +218,12 @@ pub fn Filter.new(rules: Rules) -> Filter fails BadRule {
 }
 
 fn read_words(symbols: Alphabet, entries: [Text]) -> List<Word> fails BadRule {
-  claim if succeeds { result.size == entries.size }
+  claim if succeeds { are_spelled(result, entries, symbols) }
 
   var words = List<Word>()
-  for entry in entries {
+  for index, entry in entries {
+    invariant are_spelled(words, entries[..index], symbols)
+
     word = symbols.spell(entry)
     if word.is_empty() { fail :no_letters(entry) }
     if word.size > max_letters { fail :too_long(entry) }
@@ -152,6 +236,10 @@ fn read_words(symbols: Alphabet, entries: [Text]) -> List<Word> fails BadRule {
 // Masks a whole message.
 pub fn Filter.mask(self, message: Str) -> Masked {
   claim @rules.explain(result, message, 0)
+  claim if message.size <= piece_size {
+    @hides_all(result.reasons, message, 0) and @has_causes(result.reasons, message, 0)
+  }
+
   claim never panics
   claim terminates
 
@@ -330,9 +418,11 @@ fn Filter.mask_settled(self, text: Str, offset: Size, edit out: Masked) -> Size 
 inline fn Filter.mask_part(self, text: Str, offset: Size) -> Masked {
   proved require offset + text.size <= max_message_size
   claim @rules.explain(result, text, offset)
+  claim @hides_all(result.reasons, text, offset) and @has_causes(result.reasons, text, offset)
 
   proof masking.is_unchanged_without_reasons(text, text, offset, "{@rules.mask}")
   matches = @find(text)
+  proof if matches.is_empty() { @explains_matches([], [], text, offset) }
   if matches.is_empty() { Masked { text } } else { @hide(text, matches, offset) }
 }
 
@@ -340,20 +430,28 @@ inline fn Filter.mask_part(self, text: Str, offset: Size) -> Masked {
 inline fn Filter.mask_owned(self, take text: Text, offset: Size) -> Masked {
   proved require offset + text.size <= max_message_size
   claim @rules.explain(result, old text, offset)
+  claim @hides_all(result.reasons, old text, offset)
+    and @has_causes(result.reasons, old text, offset)
 
   proof masking.is_unchanged_without_reasons(text, text, offset, "{@rules.mask}")
   matches = @find(text)
+  proof if matches.is_empty() { @explains_matches([], [], text, offset) }
   if matches.is_empty() { Masked { text } } else { @hide(text, matches, offset) }
 }
 
 // Returns the shortest matches that no allowed word excuses.
 fn Filter.find(self, text: Str) -> List<Match> {
-  claim @banned.are_valid(result, text)
+  claim @banned.are_valid(result, text) and @banned.are_real(result, text) and are_ordered(result)
+  claim @banned.has_all(result, text, @verbatim.words)
   claim never panics
   claim terminates
 
   var matches = @banned.shortest_matches(text, @verbatim)
-  if not matches.is_empty() { @allowed.remove_excused(text, @banned, edit matches) }
+  if not matches.is_empty() {
+    spec all = matches
+    @allowed.remove_excused(text, @banned, edit matches)
+    proof @excuses_rightly(matches, all, text)
+  }
 
   matches
 }
@@ -361,13 +459,18 @@ fn Filter.find(self, text: Str) -> List<Match> {
 // Masks the matches that were found in the text, and gives their reasons.
 fn Filter.hide(self, text: Str, take matches: List<Match>, offset: Size) -> Masked {
   proved require @banned.are_valid(matches, text) and offset + text.size <= max_message_size
+  proved require are_ordered(matches) and @banned.are_real(matches, text)
+  proved require @banned.has_all(matches, text, @verbatim.words)
   claim @rules.explain(result, text, offset)
+  claim @hides_all(result.reasons, text, offset) and @has_causes(result.reasons, text, offset)
   claim never panics
   claim terminates
 
   @banned.stretch(text, edit matches)
   var whole = Characters.new(text), reasons = List<Reason>()
-  for found in matches {
+  for index, found in matches {
+    invariant reasons.size == index
+      and every done in 0..index { @is_reason_for(reasons[done], matches[done], offset) }
     invariant whole.text == text and masking.are_in(reasons, text, offset)
     invariant @rules.are_named_by(reasons)
 
@@ -379,6 +482,16 @@ fn Filter.hide(self, text: Str, take matches: List<Match>, offset: Size) -> Mask
   if reasons.size > 1 {
     reasons.sort_by(reason => (reason.start, reason.end, reason.entry))
   }
+
+  prove every found in matches {
+    any reason in reasons { @is_reason_for(reason, found, offset) }
+  }
+
+  prove every reason in reasons {
+    any found in matches { @is_reason_for(reason, found, offset) }
+  }
+
+  proof @explains_matches(reasons, old matches, text, offset)
 
   Masked { text: masking.with_masks(text, offset, reasons, @mask_char), reasons }
 }

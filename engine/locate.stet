@@ -98,6 +98,20 @@ pub spec fn are_ordered(matches: [Match]) -> Bool {
   }
 }
 
+pub spec fn Match.is_within(self, outer: Match) -> Bool {
+  @word == outer.word and outer.start <= @start and @end <= outer.end
+}
+
+// Whether each of the first is within one of the second, and each of those has one within it.
+pub spec fn are_extended(before: [Match], after: [Match]) -> Bool {
+  (every inner in before {
+    any outer in after { inner.is_within(outer) }
+  })
+    and every outer in after {
+      any inner in before { inner.is_within(outer) }
+    }
+}
+
 pub fn Locator.new(words: [Word], max_separators: Size, take alphabet: Alphabet) -> Locator {
   claim result.words.words == words and result.words.max_separators == max_separators
   claim identical(result.alphabet, old alphabet)
@@ -382,15 +396,20 @@ inline fn Locator.add_matches(
 // that then overlap. They have to be ordered by word, and then by start. Each symbol is passed
 // about once for each word, however many matches share a long run.
 pub fn Locator.stretch(self, text: Str, edit matches: List<Match>) {
-  proved require @are_valid(matches, text)
-  claim @are_valid(matches, text) and matches.is_empty() == (old matches).is_empty()
+  proved require @are_valid(matches, text) and are_ordered(matches)
+  claim @are_valid(matches, text) and are_extended(old matches, matches)
   claim never panics
   claim terminates
 
   var kept = 0
   for index in 0..matches.size {
     invariant @are_valid(matches, text) and matches.size == old matches.size
-    invariant min(index, 1) <= kept <= index
+    invariant 0 <= kept <= index and matches[index..] == (old matches)[index..]
+    invariant are_extended((old matches)[..index], matches[..kept])
+    invariant kept == 0 or every later in index..matches.size {
+      matches[later].word != matches[kept - 1].word
+        or matches[kept - 1].start <= matches[later].start
+    }
 
     found = matches[index]
     lane = @words.lanes[found.lane]
@@ -418,12 +437,16 @@ pub fn Locator.stretch(self, text: Str, edit matches: List<Match>) {
       end = after
     }
 
+    spec before = matches[..kept]
     if start < previous_end {
       matches[kept - 1].end = end
     } else {
       matches[kept] = Match { ..found, start, end }
       kept += 1
     }
+
+    proof extends_one((old matches)[..index], found, before, matches[..kept])
+    prove (old matches)[..index + 1] == (old matches)[..index] + [found]
   }
 
   matches.truncate(kept)

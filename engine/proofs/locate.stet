@@ -223,3 +223,11 @@ proof fn Locator.is_done(self, matches: [Match], text: Str, allowed: [Word], sta
     @alphabet.has_byte_for(text, first, text.size)
   }
 }
+
+// A match is either added, or joined to the last one.
+proof fn extends_one(done: [Match], found: Match, before: [Match], after: [Match]) {
+  require are_extended(done, before) and before.size <= after.size <= before.size + 1
+  require after.last() is some(last) and found.is_within(last)
+  require every index in 0..before.size { before[index].is_within(after[index]) }
+  claim are_extended(done + [found], after)
+}
