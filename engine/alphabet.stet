@@ -188,6 +188,10 @@ spec fn Alphabet.symbol_at(self, text: Str, at: Int) -> Symbol {
 }
 
 pub spec fn Alphabet.has_symbol_at(self, text: Str, at: Int) -> Bool {
+  claim if result { 0 <= at < text.size and text.is_boundary(at) } by {
+    unfold @symbol_at(text, at)
+  }
+
   @symbol_at(text, at) != skipped
 }
 

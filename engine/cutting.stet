@@ -22,6 +22,10 @@ pub type Cutter {
   of_byte: [Class; 256],
 }
 
+spec fn is_ready(allowed: Lexicon, banned: Locator) -> Bool {
+  allowed.is_for(banned.alphabet) and allowed.is_complete(banned.alphabet, banned.classes)
+}
+
 // `locator` is the one for the banned words.
 pub fn Cutter.new(banned: [Word], allowed: [Word], locator: Locator) -> Cutter {
   (classes, max_separators) = (locator.classes, locator.words.max_separators)
@@ -39,7 +43,7 @@ pub fn Cutter.new(banned: [Word], allowed: [Word], locator: Locator) -> Cutter {
 // Returns the last place between two characters that no banned or allowed match crosses, whatever
 // comes after the text.
 pub inline fn Cutter.last_safe_cut(self, text: Str, banned: Locator, allowed: Lexicon) -> Size {
-  proved require allowed.is_for(banned.alphabet)
+  proved require is_ready(allowed, banned)
   claim text.is_boundary(result)
   claim never panics
   claim terminates
@@ -52,7 +56,7 @@ pub inline fn Cutter.last_safe_cut(self, text: Str, banned: Locator, allowed: Le
 // eight, since that's quicker than a branch that depends on the word's length.
 fn Cutter.cut_in_last_block(self, text: Str, banned: Locator, allowed: Lexicon) -> Size? {
   require text.size > 0
-  proved require allowed.is_for(banned.alphabet)
+  proved require is_ready(allowed, banned)
   claim if result is some(cut) { text.is_boundary(cut) }
   claim never panics
   claim terminates
@@ -106,7 +110,7 @@ fn probe_in_last_block(
   banned: Locator,
   allowed: Lexicon,
 ) -> Size? {
-  proved require allowed.is_for(banned.alphabet)
+  proved require is_ready(allowed, banned)
   proved require first_cut < text.size and text.is_boundary(first_cut)
   proved require every back in 0..64 {
     if has_bit(doubtful, back) { back < 8 and text.is_boundary(text.size - 1 - back) }
@@ -131,8 +135,7 @@ fn probe_in_last_block(
         invariant candidates.lane_count() == words.lanes.size
         decreases candidates.work_left()
 
-        lane = words.lanes[number]
-        match probe(lane, words.max_separators, text, start, cut, banned.alphabet) {
+        match probe(words, number, text, start, cut, banned.alphabet) {
           :crosses => cut = start
           :stops_short => {}
           :undecided => is_settled = false
@@ -145,7 +148,7 @@ fn probe_in_last_block(
 }
 
 fn Cutter.cut_by_walking(self, text: Str, banned: Locator, allowed: Lexicon) -> Size {
-  proved require allowed.is_for(banned.alphabet) and not text.is_empty()
+  proved require is_ready(allowed, banned) and not text.is_empty()
   claim text.is_boundary(result)
   claim never panics
   claim terminates
@@ -268,7 +271,7 @@ fn Woken.try_others(
   banned: Locator,
 ) -> Bool {
   from allowed, banned, text
-  proved require allowed.is_for(banned.alphabet) and text.is_boundary(start)
+  proved require is_ready(allowed, banned) and text.is_boundary(start)
   proved require @are_running(banned.alphabet, 2 * text.size - start)
   claim @are_running(banned.alphabet, 2 * text.size - start)
   claim never panics
@@ -288,7 +291,7 @@ fn Woken.try_others(
 
       if @lanes.has(first_lane + number) { continue }
       lane = words.lanes[number]
-      match probe(lane, words.max_separators, text, start, cut, banned.alphabet) {
+      match probe(words, number, text, start, cut, banned.alphabet) {
         :crosses => is_start = true
         :stops_short => {}
         :undecided => {

@@ -6,7 +6,7 @@ import ./lanes { Lane, Word }
 import ./lexicon { Lexicon }
 import ./locate { Locator, Match, are_ordered }
 import ./matching { is_inside }
-import ./running { Run }
+import ./running { run_of }
 import ./verbatim { Verbatim }
 
 part proofs/exceptions
@@ -276,8 +276,7 @@ inline fn Exceptions.keep_uncovered(
   }
 
   spec all = matches[..]
-  spec symbols = alphabet.symbols(text)
-  spec run = Run { lane, lexicon: @words, symbols, alphabet }
+  spec run = run_of(@words, number, text, alphabet)
   proof @words.has_lanes(alphabet, banned.classes)
   proof alphabet.keeps_order(text, 0, 0)
 

@@ -6,7 +6,7 @@ import ./classes { Classes, members }
 import ./lanes { Bit, Lane, Word }
 import ./lexicon { Lexicon, Opening }
 import ./matching { Search, is_inside }
-import ./running { Run }
+import ./running { run_of }
 import ./sieve { Scan, Sieve, Sifting, Starts }
 import ./verbatim { Verbatim }
 
@@ -280,7 +280,7 @@ inline fn Locator.run_lane(self, number: Size, text: Str, start: Size, edit matc
   var own = lane.advance(0, first_symbol), later = u64(0), at = after_first
   var unseen = lane.last_bits, separator_run = 0
 
-  spec run = Run { lane, lexicon: @words, symbols: @alphabet.symbols(text), alphabet: @alphabet }
+  spec run = run_of(@words, number, text, @alphabet)
   spec var place = first
   proof @words.has_lanes(@alphabet, @classes)
   proof run.starts(own, first)

@@ -91,3 +91,9 @@ pub spec fn Search.is_shortest(self, first: Int, last: Int) -> Bool {
     }
   }
 }
+
+// Whether a match from `first` reaches the symbol `cut`, or is still going on where the text ends.
+pub spec fn Search.crosses(self, first: Int, cut: Int) -> Bool {
+  (any last in cut..@symbols.size { @is_match(first, last) })
+    or any letter in 0..@word.size { @reaches(first, @symbols.size - 1, letter) }
+}

@@ -8,6 +8,12 @@ import ./matching { Search, is_inside }
 // One of a lexicon's lanes, on one text's symbols. Here a word goes by the bit of its last letter.
 pub spec data Run { lane: Lane, lexicon: Lexicon, symbols: List<Symbol>, alphabet: Alphabet }
 
+pub spec fn run_of(lexicon: Lexicon, number: Int, text: Str, alphabet: Alphabet) -> Run {
+  require 0 <= number < lexicon.lanes.size
+
+  Run { lane: lexicon.lanes[number], lexicon, symbols: alphabet.symbols(text), alphabet }
+}
+
 pub spec fn Run.is_valid(self) -> Bool {
   @lane.is_for(@alphabet)
     and @lane.is_made_of(@lexicon.words, @alphabet)
@@ -287,6 +293,7 @@ pub proof fn Run.keeps_shortest(
 pub proof fn Run.steps_plainly(self, live: u64, high: Int, at: Int, is_open: Bool) {
   require @is_valid() and @lexicon.max_separators == 0
   require @are_real(live, 0, high, at - 1) and (not is_open or 0 <= at <= high)
+  require @symbol(at) < @lane.letters.size
 
   spec after = if is_open {
     @lane.advance(live, @symbol(at))
@@ -316,4 +323,94 @@ pub proof fn Run.ends_plainly(self, live: u64, high: Int, at: Int) {
   }
 
   prove search.has_match_around(high, at)
+}
+
+pub spec fn Run.is_crossed(self, first: Int, cut: Int) -> Bool {
+  any word in 0..max_letters { @has_word(word) and @search(word).crosses(first, cut) }
+}
+
+// Whether each letter that a match from `first` reaches at `at` is live.
+pub spec fn Run.has_all(self, live: u64, first: Int, at: Int) -> Bool {
+  opaque
+
+  every word in 0..max_letters {
+    every letter in 0..@search(word).word.size {
+      if @has_word(word) and @search(word).reaches(first, at, letter) {
+        has_bit(live, @bit(word, letter))
+      }
+    }
+  }
+}
+
+pub proof fn Run.keeps_all(self, before: u64, after: u64, first: Int, at: Int) {
+  require @is_valid() and first <= at and @is_step(before, after, at, at == first)
+  require at == first or @has_all(before, first, at - 1)
+  claim @has_all(after, first, at)
+
+  unfold @has_all(before, first, at - 1)
+  unfold @has_all(after, first, at)
+  prove every word in 0..max_letters {
+    every letter in 0..@search(word).word.size {
+      if @has_word(word) and @search(word).reaches(first, at, letter) {
+        has_bit(after, @bit(word, letter))
+      }
+    }
+  } by {
+    @steps_letter(before, after, at, at == first, word, letter)
+    unfold @search(word).reaches(first, at, letter)
+  }
+}
+
+// No match goes on once nothing is live.
+pub proof fn Run.has_died(self, first: Int, at: Int, cut: Int) {
+  require @has_all(0, first, at) and first <= at <= cut and at < @symbols.size
+  claim not @is_crossed(first, cut)
+
+  unfold @has_all(0, first, at)
+  prove every word in 0..max_letters {
+    not (@has_word(word) and @search(word).crosses(first, cut))
+  } by {
+    @search(word).passes(first, cut, at)
+  }
+}
+
+// No match ends at a symbol that's read as no live word's last letter.
+pub proof fn Run.ends_none(self, live: u64, first: Int, at: Int) {
+  require @is_valid() and first < at and @has_all(live, first, at - 1)
+  require @symbol(at) < @lane.letters.size
+    and @lane.follow(live, @symbol(at)) & @lane.last_bits == 0
+  claim if @is_crossed(first, at) { @is_crossed(first, at + 1) }
+
+  unfold @has_all(live, first, at - 1)
+  prove every word in 0..max_letters {
+    not (@has_word(word) and @search(word).is_match(first, at))
+  } by {
+    search = @search(word)
+    unfold search.reaches(first, at, search.word.size - 1)
+    prove @lane.has_word(search.word, word, @alphabet)
+    prove has_bit(live, word) or (has_bit(live, word - 1) and not has_bit(@lane.first_bits, word))
+    prove has_bit(@lane.letters[@symbol(at)], word)
+    moves_bit(live, @lane.first_bits, @lane.letters[@symbol(at)], word)
+  }
+}
+
+// Repeats of a symbol that changes nothing can be passed over, if one more follows them.
+pub proof fn Run.passes_repeats(self, live: u64, first: Int, at: Int, later: Int, cut: Int) {
+  require @is_valid() and @has_all(live, first, at) and first <= at <= later < @symbols.size - 1
+  require every each in at..later + 2 { @symbol(each) == @symbol(at) }
+  require not @alphabet.is_separator(@symbol(at))
+  require @symbol(at) < @lane.letters.size and @lane.follow(live, @symbol(at)) == live
+  decreases later - at
+  claim @has_all(live, first, later)
+  claim if @is_crossed(first, max(cut, at + 1)) { @is_crossed(first, max(cut, later + 1)) }
+
+  if at < later {
+    @passes_repeats(live, first, at, later - 1, cut)
+    @keeps_all(live, live, first, later)
+    prove every word in 0..max_letters {
+      if @search(word).is_match(first, later) { @search(word).is_match(first, later + 1) }
+    } by {
+      @search(word).repeats_last(first, later, later + 1)
+    }
+  }
 }

@@ -94,3 +94,21 @@ pub proof fn Alphabet.has_byte_for(self, text: Str, index: Int, end: Int) {
     if index < @index(text, end - 1) { @has_byte_for(text, index, end - 1) }
   }
 }
+
+pub proof fn Alphabet.reads_all_ascii(self, text: Str, start: Int, end: Int) {
+  require 0 <= start <= end <= text.size and every at in start..end { text[at] < 0x80 }
+  decreases end - start
+  claim every at in start..end + 1 { @index(text, at) == @index(text, start) + at - start }
+  claim every at in start..end { @has_symbol_at(text, at) }
+  claim every index in @index(text, start)..@index(text, start) + end - start {
+    nth(@symbols(text), index) == @of_ascii(text[start + index - @index(text, start)])
+  }
+
+  claim @index(text, end) <= @symbols(text).size
+
+  @keeps_order(text, start, end)
+  if start < end {
+    @reads_all_ascii(text, start, end - 1)
+    @reads_ascii(text, end - 1)
+  }
+}

@@ -124,3 +124,32 @@ pub proof fn Search.reaches_in_turn(self, first: Int, letter: Int) {
   unfold @reaches(first, first + letter, letter)
   if letter > 0 { @reaches_in_turn(first, letter - 1) }
 }
+
+// A match goes on over repeats of its last symbol.
+pub proof fn Search.repeats_last(self, first: Int, last: Int, later: Int) {
+  require @is_match(first, last) and last <= later < @symbols.size
+  require every at in last..later + 1 { @symbols[at] == @symbols[last] }
+  decreases later - last
+  claim @is_match(first, later)
+
+  if last < later {
+    @repeats_last(first, last, later - 1)
+    unfold @reaches(first, later, @word.size - 1)
+  }
+}
+
+// A match that crosses a cut has got somewhere at each symbol before it.
+pub proof fn Search.passes(self, first: Int, cut: Int, at: Int) {
+  require @crosses(first, cut) and first <= at <= cut and at < @symbols.size
+  claim any letter in 0..@word.size { @reaches(first, at, letter) }
+
+  prove every last in at..@symbols.size {
+    every letter in 0..@word.size {
+      if @reaches(first, last, letter) {
+        @reaches(first, at, @letter_on_way(first, last, letter, at))
+      }
+    }
+  } by {
+    @follows_way(first, last, letter, at)
+  }
+}
