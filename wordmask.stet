@@ -101,6 +101,7 @@ pub type Filter {
       and has_at(@spellings, @bounds[n], @bounds[n + 1], @rules.banned[@entries[n]])
   }
   claim @banned.words.max_separators == @rules.max_separators
+    and @cutter.is_for(@banned, @allowed.words)
   claim are_spelled(@listed, @rules.banned, @banned.alphabet)
   claim are_spelled(@verbatim.words, @rules.allowed, @banned.alphabet)
   claim are_numbered(@banned.words.words, @entries, @listed)
@@ -345,6 +346,8 @@ fn Stream.push_in_pieces(edit self, filter: Filter, chunk: [u8]) -> Masked fails
 
   claim if fails :not_utf8 { not is_utf8(given.trim_partial_char()) }
   claim if fails :too_much_undecided(_) { given.size > @max_held }
+  claim never panics
+  claim terminates
 
   bytes = concat([@held, chunk])
   text = bytes.trim_partial_char().utf8() else fail :not_utf8
@@ -355,7 +358,7 @@ fn Stream.push_in_pieces(edit self, filter: Filter, chunk: [u8]) -> Masked fails
 
 // Releases the first `settled` bytes, and holds the rest.
 inline fn Stream.hold(edit self, bytes: [u8], settled: Size) fails StreamError {
-  proved require @released + bytes.size <= max_message_size
+  proved require settled <= bytes.size and @released + bytes.size <= max_message_size
 
   rest = bytes[settled..]
   if rest.size > @max_held { fail :too_much_undecided(@max_held) }

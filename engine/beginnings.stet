@@ -2,6 +2,9 @@
 // any word, which at the end of most chunks is enough to know how much has to be held back.
 
 import ./classes { Class, ClassSet, Classes, class_count, every_class, has, members }
+import ./matching { Search }
+
+part proofs/beginnings
 
 // The classes that may come next in a match, and those that surely continue one. They differ in the
 // classes that several symbols share, and after a word that may be over already.
@@ -30,6 +33,8 @@ pub inline fn Beginnings.look_up(
   second: Class,
   third: Class,
 ) -> (Next, Class) {
+  claim has_bit(result.0.maybe, result.1) == @may_begin(count, first, second, third)
+
   match count {
     1 => (@first, first)
     2 => (@second[first], second)
@@ -38,18 +43,18 @@ pub inline fn Beginnings.look_up(
 }
 
 pub fn Beginnings.add(edit self, word: [ClassSet], max_separators: Size, classes: Classes) {
+  proved require 1 <= word.size <= 64
+  claim @is_looser_than(old self) and @has_word(word, max_separators, classes)
+
   (gap, exact) = (classes.gap(max_separators), classes.exact)
   @first.add(word[0], exact)
-  for first in members(word[0]) {
-    invariant _rest.are_in(word[0])
-
-    @second[first].add(letters_after(word, 0) | gap, if has(exact, first) { exact } else { 0 })
-  }
+  @add_second(word[0], letters_after(word, 0) | gap, exact)
 
   // The second symbol is a separator, the first letter again, or the second letter.
   @add_third(word[0], gap, letters_after(word, 0) | classes.gap(max_separators - 1), exact)
-  for letter in 0..min(word.size, 2) {
-    @add_third(word[0], word[letter], letters_after(word, letter) | gap, exact)
+  @add_third(word[0], word[0], letters_after(word, 0) | gap, exact)
+  if word.size > 1 {
+    @add_third(word[0], word[1], letters_after(word, 1) | gap, exact)
   }
 
   // Anything may follow a match of two symbols, but then it's no longer partial.
@@ -58,7 +63,22 @@ pub fn Beginnings.add(edit self, word: [ClassSet], max_separators: Size, classes
 
 // The classes that repeat a letter, or stand for the next one.
 fn letters_after(word: [ClassSet], letter: Size) -> ClassSet {
+  require letter < word.size
+
   word[letter] | (word.get(letter + 1) else 0)
+}
+
+fn Beginnings.add_second(edit self, firsts: ClassSet, seconds: ClassSet, exact: ClassSet) {
+  claim @is_looser_than(old self) and @has_seconds(firsts, seconds)
+
+  for first in members(firsts) {
+    invariant _rest.are_in(firsts) and @is_looser_than(old self)
+    invariant every done in 0..class_count {
+      if has_bit(firsts, done) and not has_bit(_rest.rest, done) { @second[done].has_all(seconds) }
+    }
+
+    @second[first].add(seconds, if has(exact, first) { exact } else { 0 })
+  }
 }
 
 fn Beginnings.add_third(
@@ -68,11 +88,26 @@ fn Beginnings.add_third(
   thirds: ClassSet,
   exact: ClassSet,
 ) {
-  for first in members(firsts) {
-    invariant _rest.are_in(firsts)
+  claim @is_looser_than(old self) and @has_thirds(firsts, seconds, thirds)
 
+  for first in members(firsts) {
+    invariant _rest.are_in(firsts) and @is_looser_than(old self)
+    invariant every done in 0..class_count {
+      every second in 0..class_count {
+        if has_bit(firsts, done) and not has_bit(_rest.rest, done) and has_bit(seconds, second) {
+          @third[done][second].has_all(thirds)
+        }
+      }
+    }
+
+    spec before = self
     for second in members(seconds) {
-      invariant _rest.are_in(seconds)
+      invariant _rest.are_in(seconds) and @is_looser_than(before)
+      invariant every done in 0..class_count {
+        if has_bit(seconds, done) and not has_bit(_rest.rest, done) {
+          @third[first][done].has_all(thirds)
+        }
+      }
 
       @third[first][second].add(
         thirds,
@@ -83,6 +118,8 @@ fn Beginnings.add_third(
 }
 
 fn Next.add(edit self, added: ClassSet, exact: ClassSet) {
+  claim @has_all(old @maybe) and @has_all(added)
+
   @maybe |= added
   @surely |= added & exact
 }

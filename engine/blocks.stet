@@ -19,9 +19,31 @@ pub inline fn is_ascii(block: u64) -> Bool {
   block & high_bits == 0
 }
 
+// Whether a text's last few bytes are ASCII, or as many of those as it has.
+pub inline fn ends_in_ascii(text: [u8], count: Int) -> Bool {
+  require text.size > 0 and 1 <= count <= 8
+  claim if result {
+    every back in 0..min(count, text.size) { text[text.size - 1 - back] < 0x80 }
+  }
+
+  block = last_block(text)
+  last = block >> (64 - 8 * count)
+  prove every back in 0..count {
+    u8.wrap(block >> (56 - 8 * back)) == u8.wrap(last >> (8 * (count - 1 - back)))
+  } by {
+    cases count, back
+  }
+
+  is_ascii(last)
+}
+
 // How many of an ASCII block's bytes come after its last zero.
 pub inline fn size_after_zero(block: u64) -> Int {
   claim 0 <= result <= 8
+  claim if block & high_bits == 0 {
+    (every back in 0..8 { back >= result or u8.wrap(block >> (56 - 8 * back)) != 0 })
+      and (result == 8 or u8.wrap(block >> (56 - 8 * result)) == 0)
+  }
 
   (~(block +% ~high_bits) & high_bits).leading_zeros() / 8
 }

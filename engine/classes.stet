@@ -46,10 +46,12 @@ pub spec fn Classes.spelling(self, word: [Letter]) -> [ClassSet] {
 pub spec fn Classes.cover(self, alphabet: Alphabet) -> Bool {
   opaque
 
-  claim if result { @of_symbol.get(other) == 0 }
+  claim if result {
+    every symbol, class in @of_symbol { (class == 0) == (symbol == other) }
+  }
 
   @of_symbol.size == alphabet.size
-    and @of_symbol[other] == 0
+    and (every symbol, class in @of_symbol { (class == 0) == (symbol == other) })
     and @of_letter.size == alphabet.stand_ins.size
     and (every letter, symbols in alphabet.stand_ins {
       every symbol in symbols { has_bit(@of_letter[letter], @of_symbol[symbol]) }
@@ -83,11 +85,13 @@ pub fn Classes.new(alphabet: Alphabet) -> Classes {
   symbols = List.filled_by(alphabet.size, symbol => u32(symbol))
 
   // The rarest letters come last, and share the last classes. The first ones are kept out of that,
-  // since a separator or a symbol for several letters fits in too many places.
-  shareable = class_count - min(symbols.count(symbol => not alphabet.is_plain(symbol)), 16)
+  // since a separator or a symbol for several letters fits in too many places. `other` is always
+  // alone.
+  shareable = class_count - symbols.count(symbol => not alphabet.is_plain(symbol)).clamp(1, 16)
   var of_symbol = List<Class>()
   for symbol in 0..alphabet.size {
-    invariant of_symbol.size == symbol and (symbol == 0 or of_symbol[0] == 0)
+    invariant of_symbol.size == symbol
+      and every done in 0..symbol { (of_symbol[done] == 0) == (done == other) }
 
     overflow = symbol - class_count
     of_symbol.push(u8(if overflow < 0 { symbol } else { class_count - 1 - overflow % shareable }))
@@ -144,7 +148,10 @@ pub spec fn Members.are_in(self, set: u64) -> Bool {
 pub Members is Iterator {
   fn next(edit self) -> Int? {
     claim (result is none) == (old @rest == 0) and (result is none or @rest < old @rest)
-    claim if result is some(member) { has_bit(old @rest, member) }
+    claim if result is some(member) {
+      has_bit(old @rest, member) and every bit in 0..member { not has_bit(old @rest, bit) }
+    }
+
     claim every bit in 0..64 {
       has_bit(@rest, bit) == (has_bit(old @rest, bit) and result != bit)
     }

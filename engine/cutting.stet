@@ -4,7 +4,7 @@
 // settle most places, and elsewhere the lanes that could match are probed. One that a probe can't
 // settle is woken, and runs backward for the rest of the walk.
 
-import ./alphabet { Alphabet, LetterCount, Symbol, other }
+import ./alphabet { Alphabet, LetterCount, Symbol, nth, other }
 import ./backward { BackwardScan }
 import ./beginnings { Beginnings }
 import ./blocks { last_block }
@@ -13,7 +13,10 @@ import ./classes { Class, has, members }
 import ./lanes { Word }
 import ./lexicon { Lexicon, Opening }
 import ./locate { Locator }
-import ./probe { probe }
+import ./probe { Finding, probe }
+import ./running { run_of }
+
+part proofs/cutting
 
 pub type Cutter {
   beginnings: Beginnings,
@@ -22,28 +25,48 @@ pub type Cutter {
   of_byte: [Class; 256],
 }
 
-spec fn is_ready(allowed: Lexicon, banned: Locator) -> Bool {
-  allowed.is_for(banned.alphabet) and allowed.is_complete(banned.alphabet, banned.classes)
+// Whether no match from before a byte reaches over it, or is still going on where the text ends.
+pub spec fn is_safe_cut(words: Lexicon, text: Str, cut: Int, alphabet: Alphabet) -> Bool {
+  index = alphabet.index(text, cut)
+  every first in 0..index {
+    not words.is_crossed(alphabet.symbols(text), first, index, alphabet)
+  }
 }
 
 // `locator` is the one for the banned words.
 pub fn Cutter.new(banned: [Word], allowed: [Word], locator: Locator) -> Cutter {
+  claim result.has_classes(locator)
+    and result.has_words(banned, locator.words.max_separators, locator)
+  claim result.has_words(allowed, 0, locator)
+
   (classes, max_separators) = (locator.classes, locator.words.max_separators)
-  var beginnings = Beginnings.new()
-  for word in banned { beginnings.add(classes.spell(word), max_separators, classes) }
-  for word in allowed { beginnings.add(classes.spell(word), 0, classes) }
-  var of_byte: [Class; 256] = [0; 256]
+  var cutter = Cutter { beginnings: Beginnings.new(), of_byte: [0; 256] }
   for byte in 0..128 {
-    of_byte[byte] = classes.of_symbol[locator.alphabet.of_ascii(u8(byte))]
+    invariant every done in 0..byte { cutter.has_class(u8(done), locator) }
+
+    cutter.of_byte[byte] = classes.of_symbol[locator.alphabet.of_ascii(u8(byte))]
   }
 
-  Cutter { beginnings, of_byte }
+  for index, word in banned {
+    invariant cutter.has_words(banned[..index], max_separators, locator)
+
+    cutter.beginnings.add(classes.spell(word), max_separators, classes)
+  }
+
+  for index, word in allowed {
+    invariant cutter.has_words(banned, max_separators, locator)
+      and cutter.has_words(allowed[..index], 0, locator)
+
+    cutter.beginnings.add(classes.spell(word), 0, classes)
+  }
+
+  cutter
 }
 
 // Returns the last place between two characters that no banned or allowed match crosses, whatever
 // comes after the text.
 pub inline fn Cutter.last_safe_cut(self, text: Str, banned: Locator, allowed: Lexicon) -> Size {
-  proved require is_ready(allowed, banned)
+  proved require @is_for(banned, allowed)
   claim text.is_boundary(result)
   claim never panics
   claim terminates
@@ -56,38 +79,30 @@ pub inline fn Cutter.last_safe_cut(self, text: Str, banned: Locator, allowed: Le
 // eight, since that's quicker than a branch that depends on the word's length.
 fn Cutter.cut_in_last_block(self, text: Str, banned: Locator, allowed: Lexicon) -> Size? {
   require text.size > 0
-  proved require is_ready(allowed, banned)
-  claim if result is some(cut) { text.is_boundary(cut) }
+  proved require @is_for(banned, allowed)
+  claim if result is some(cut) {
+    text.is_boundary(cut) and is_clear_from(0, cut, text, banned, allowed)
+  }
+
   claim never panics
   claim terminates
 
-  tail = last_block(text)
-
-  // In these, bit n is about the matches that start n bytes before the last.
-  var opening = Opening {}, maybe = u32(0), surely = u32(0)
-  var second: Class = 0, third: Class = 0
-  for back in 0..8 {
-    first = @of_byte[u8.wrap(tail >> (56 - 8 * back))]
-    (next, class) = @beginnings.look_up(back + 1, first, second, third)
-    maybe |= u32(has(next.maybe, class)) << back
-    if back < 3 { surely |= u32(has(next.surely, class)) << back }
-    (opening, second, third) = (opening.after(first), first, second)
-  }
-
+  (opening, maybe, surely) = @look_up_last_block(text)
+  proof @splits_block(opening, text)
   word_size = min(blocks.size_after_zero(opening.classes), text.size)
   if word_size == 8 { return none }
 
   // Other characters look like `other` here, so the word and the character before it have to be
   // ASCII. If there's no word, that's the last two.
-  if not blocks.is_ascii(tail >> (56 - 8 * max(word_size, 1))) { return none }
+  if not blocks.ends_in_ascii(text, max(word_size, 1) + 1) { return none }
 
-  prove every back in 0..max(word_size, 1) { text[text.size - 1 - back] < 0x80 }
+  proof @reads_last_word(text, word_size, opening, banned, allowed)
   in_word = (u32(1) << word_size) - 1
   held = ((surely & in_word) | 1).bit_width()
   doubtful = (maybe & in_word) >> held <<% held
   prove 1 <= held <= max(word_size, 1)
   prove every back in 0..64 {
-    if has_bit(doubtful, back) { back < word_size }
+    has_bit(doubtful, back) == (held <= back < word_size and has_bit(maybe, back))
   }
 
   var cut = text.size - held
@@ -95,8 +110,40 @@ fn Cutter.cut_in_last_block(self, text: Str, banned: Locator, allowed: Lexicon) 
     cut = try probe_in_last_block(text, cut, doubtful, opening, banned, allowed)
   }
 
+  proof clears_last_word(text, word_size, cut, banned, allowed)
+
   // CR LF is one character.
   if text[cut] == '\n' { none } else { cut }
+}
+
+// Returns the opening of the last eight bytes, and where a match may start and surely does. In
+// those, bit n is about the matches that start n bytes before the last.
+inline fn Cutter.look_up_last_block(self, text: Str) -> (Opening, u32, u32) {
+  require text.size > 0
+  claim every place in 0..8 { result.0.byte(place) == @class_back(text, 7 - place) }
+
+  claim every back in 0..8 { has_bit(result.1, back) == @may_begin_back(text, back) }
+  claim never panics
+
+  tail = last_block(text)
+  var opening = Opening {}, maybe = u32(0), surely = u32(0)
+  var second: Class = 0, third: Class = 0
+  for back in 0..8 {
+    invariant every place in 0..8 { opening.byte(place) == @class_back(text, back - 1 - place) }
+
+    invariant second == @class_back(text, back - 1) and third == @class_back(text, back - 2)
+    invariant every done in 0..back { has_bit(maybe, done) == @may_begin_back(text, done) }
+    invariant maybe >> back == 0
+
+    first = @of_byte[u8.wrap(tail >> (56 - 8 * back))]
+    prove first == @class_back(text, back)
+    (next, class) = @beginnings.look_up(back + 1, first, second, third)
+    maybe |= u32(has(next.maybe, class)) << back
+    if back < 3 { surely |= u32(has(next.surely, class)) << back }
+    (opening, second, third) = (opening.after(first), first, second)
+  }
+
+  (opening, maybe, surely)
 }
 
 // Moves the cut to the start of each match that crosses it. Bit n of `doubtful` says that one may
@@ -110,45 +157,97 @@ fn probe_in_last_block(
   banned: Locator,
   allowed: Lexicon,
 ) -> Size? {
-  proved require is_ready(allowed, banned)
-  proved require first_cut < text.size and text.is_boundary(first_cut)
+  proved require is_ready(allowed, banned) and first_cut < text.size and text.is_boundary(first_cut)
   proved require every back in 0..64 {
-    if has_bit(doubtful, back) { back < 8 and text.is_boundary(text.size - 1 - back) }
-  }
-
-  claim if result is some(cut) { cut < text.size and text.is_boundary(cut) }
-  claim never panics
-  claim terminates
-
-  var cut = first_cut, is_settled = true
-  for back in members(doubtful) {
-    invariant _rest.are_in(doubtful) and cut < text.size and text.is_boundary(cut)
-
-    start = text.size - 1 - back
-    for is_banned in [true, false] {
-      invariant cut < text.size and text.is_boundary(cut)
-
-      words = if is_banned { banned.words } else { allowed }
-      var candidates = words.candidates(Opening { classes: opening.classes >> (56 - 8 * back) })
-      while start != cut and candidates.next() is some(number) {
-        invariant cut < text.size and text.is_boundary(cut)
-        invariant candidates.lane_count() == words.lanes.size
-        decreases candidates.work_left()
-
-        match probe(words, number, text, start, cut, banned.alphabet) {
-          :crosses => cut = start
-          :stops_short => {}
-          :undecided => is_settled = false
-        }
-      }
+    if has_bit(doubtful, back) {
+      back < 8
+        and text.size - 1 - back < first_cut
+        and opens_at(text.size - 1 - back, opening.last(back + 1), text, banned)
     }
   }
 
-  if is_settled { cut } else { none }
+  claim if result is some(cut) {
+    (cut == first_cut or (cut < first_cut and has_bit(doubtful, text.size - 1 - cut)))
+      and every back in 0..8 {
+        start = text.size - 1 - back
+        if has_bit(doubtful, back) and start < cut { is_clear(start, cut, text, banned, allowed) }
+      }
+  }
+
+  claim never panics
+  claim terminates
+
+  var cut = first_cut
+  for back in members(doubtful) {
+    invariant _rest.are_in(doubtful)
+    invariant cut == first_cut or (cut < first_cut and has_bit(doubtful, text.size - 1 - cut))
+    invariant every each in 0..8 {
+      at = text.size - 1 - each
+      if has_bit(_rest.rest, each) {
+        at < cut
+          and every later in each..8 { has_bit(_rest.rest, later) == has_bit(doubtful, later) }
+      } else if has_bit(doubtful, each) and at < cut {
+        is_clear(at, cut, text, banned, allowed)
+      }
+    }
+
+    (start, rest) = (text.size - 1 - back, opening.last(back + 1))
+    var finding = probe_all(banned.words, rest, text, start, cut, banned)
+    if finding is :stops_short { finding = probe_all(allowed, rest, text, start, cut, banned) }
+    match finding {
+      :crosses => cut = start
+      :stops_short => {}
+      :undecided => return none
+    }
+  }
+
+  cut
+}
+
+// Probes the lanes that could match from one place, until one doesn't stop short.
+inline fn probe_all(
+  words: Lexicon,
+  opening: Opening,
+  text: Str,
+  start: Size,
+  cut: Size,
+  banned: Locator,
+) -> Finding {
+  spec first = banned.alphabet.index(text, start)
+  spec cut_index = banned.alphabet.index(text, cut)
+
+  proved require is_ready(words, banned)
+    and opens_at(start, opening, text, banned)
+    and start < cut <= text.size
+  claim if result is :stops_short {
+    not words.is_crossed(banned.alphabet.symbols(text), first, cut_index, banned.alphabet)
+  }
+
+  claim never panics
+  claim terminates
+
+  proof words.has_lanes(banned.alphabet, banned.classes)
+  var candidates = words.candidates(opening)
+  while candidates.next() is some(number) {
+    invariant candidates.lane_count() == words.lanes.size
+    invariant every each in 0..words.lanes.size {
+      if words.is_candidate(each, opening) and not candidates.has(each) {
+        not run_of(words, each, text, banned.alphabet).is_crossed(first, cut_index)
+      }
+    }
+
+    decreases candidates.work_left()
+
+    finding = probe(words, number, text, start, cut, banned.alphabet)
+    if finding is not :stops_short { return finding }
+  }
+
+  proof needs_only_candidates(words, opening, text, first, cut_index, banned)
+  :stops_short
 }
 
 fn Cutter.cut_by_walking(self, text: Str, banned: Locator, allowed: Lexicon) -> Size {
-  proved require is_ready(allowed, banned) and not text.is_empty()
+  proved require @is_for(banned, allowed) and not text.is_empty()
   claim text.is_boundary(result)
   claim never panics
   claim terminates
@@ -271,7 +370,9 @@ fn Woken.try_others(
   banned: Locator,
 ) -> Bool {
   from allowed, banned, text
-  proved require is_ready(allowed, banned) and text.is_boundary(start)
+  proved require is_ready(allowed, banned)
+    and banned.alphabet.has_symbol_at(text, start)
+    and start < cut <= text.size
   proved require @are_running(banned.alphabet, 2 * text.size - start)
   claim @are_running(banned.alphabet, 2 * text.size - start)
   claim never panics
@@ -283,6 +384,7 @@ fn Woken.try_others(
 
     words = if is_banned { banned.words } else { allowed }
     first_lane = if is_banned { 0 } else { banned.words.lanes.size }
+    proof words.has_lanes(banned.alphabet, banned.classes)
     var candidates = words.candidates(opening)
     while not is_start and candidates.next() is some(number) {
       invariant @are_running(banned.alphabet, 2 * text.size - start)

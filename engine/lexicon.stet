@@ -53,7 +53,23 @@ pub inline fn Opening.at(text: Str, start: Size, alphabet: Alphabet, classes: Cl
 
 // The opening from one symbol earlier.
 pub inline fn Opening.after(self, class: Class) -> Opening {
+  claim result.byte(0) == class and result.class(0) == class
+  claim every place in 1..opening_size {
+    result.byte(place) == @byte(place - 1) and result.class(place) == @class(place - 1)
+  }
+
   Opening { classes: (@classes <<% 8) | u64(class) }
+}
+
+// The opening from the last few of its places.
+pub inline fn Opening.last(self, count: Int) -> Opening {
+  require 1 <= count <= opening_size
+
+  Opening { classes: @classes >> (8 * (opening_size - count)) }
+}
+
+pub spec fn Opening.byte(self, place: Int) -> u8 {
+  if 0 <= place < opening_size { u8.wrap(@classes >> (8 * place)) } else { 0 }
 }
 
 pub inline fn Opening.class(self, place: Int) -> Class { u8((@classes >> (8 * place)) & 31) }
@@ -101,6 +117,17 @@ pub spec fn Lexicon.search(self, word: Int, symbols: [Symbol], alphabet: Alphabe
     symbols,
     alphabet,
   }
+}
+
+// Whether a match of any of the words crosses a cut from one place.
+pub spec fn Lexicon.is_crossed(
+  self,
+  symbols: [Symbol],
+  first: Int,
+  cut: Int,
+  alphabet: Alphabet,
+) -> Bool {
+  any word in 0..@words.size { @search(word, symbols, alphabet).crosses(first, cut) }
 }
 
 // The index works for words in any order, but only narrows things down if they're sorted.

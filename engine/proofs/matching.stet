@@ -153,3 +153,15 @@ pub proof fn Search.passes(self, first: Int, cut: Int, at: Int) {
     @follows_way(first, last, letter, at)
   }
 }
+
+pub proof fn Search.crosses_no_other(self, first: Int, cut: Int, at: Int) {
+  require @crosses(first, cut) and first <= at <= cut and at < @symbols.size
+  claim nth(@symbols, at) != other
+
+  @passes(first, cut, at)
+  prove every letter in 0..@word.size {
+    if @reaches(first, at, letter) { nth(@symbols, at) != other }
+  } by {
+    @has_no_other(first, at, letter)
+  }
+}
