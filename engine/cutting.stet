@@ -260,7 +260,6 @@ fn Cutter.cut_by_walking(self, text: Str, banned: Locator, allowed: Lexicon) -> 
   loop {
     invariant text.is_boundary(at) and text.is_boundary(cut) and characters.text == text
     invariant passed.count <= text.size - at and passed.letters.at_least <= passed.count
-    invariant woken.are_running(banned.alphabet, 2 * text.size - at)
     decreases at
 
     is_at_cut = at >= cut
@@ -274,7 +273,14 @@ fn Cutter.cut_by_walking(self, text: Str, banned: Locator, allowed: Lexicon) -> 
     if passed.letters.at_least > longest { return cut }
 
     if not woken.scans.is_empty() {
-      is_start |= woken.step(symbol, text[at..], is_at_cut, banned.alphabet)
+      is_start |= woken.step(
+        symbol,
+        text,
+        at,
+        is_at_cut,
+        proof_only(banned.alphabet.index(text, cut)),
+        banned.alphabet,
+      )
     }
 
     (next, class) = @beginnings.look_up(
@@ -285,7 +291,8 @@ fn Cutter.cut_by_walking(self, text: Str, banned: Locator, allowed: Lexicon) -> 
     )
     is_start |= passed.count <= 3 and has(next.surely, class)
     if at < cut and has(next.maybe, class) and not is_start {
-      is_start = woken.try_others(passed.opening, text, at, cut, allowed, banned)
+      is_start = woken.try_others(banned.words, 0, passed.opening, text, at, cut, banned)
+        or woken.try_others(allowed, banned.words.lanes.size, passed.opening, text, at, cut, banned)
     }
 
     if is_start and at < cut { cut = characters.round_down(at) }
@@ -331,80 +338,107 @@ inline fn Passed.add(edit self, symbol: Symbol, banned: Locator) {
 // The lanes that are running. In `lanes`, the allowed words' are numbered after the banned words'.
 data Woken { scans: List<BackwardScan> = [], lanes: Set<Size> = Set() }
 
-// Whether each lane is for this alphabet, and has passed at most this many separators.
-spec fn Woken.are_running(self, alphabet: Alphabet, max_passed: Int) -> Bool {
-  every scan in @scans {
-    scan.lane.is_for(alphabet) and scan.separator_run <= max_passed
-  }
-}
-
 // Steps each lane, and returns whether a match that crosses the cut starts at this symbol.
-fn Woken.step(edit self, symbol: Symbol, rest: Str, is_at_cut: Bool, alphabet: Alphabet) -> Bool {
-  proved require symbol < alphabet.size and @are_running(alphabet, 2 * Size.max_items())
-  claim @scans.size == old @scans.size
-  claim every i, scan in @scans {
-    scan.lane.is_for(alphabet) and scan.separator_run <= (old @scans)[i].separator_run + 1
-  }
+fn Woken.step(
+  edit self,
+  symbol: Symbol,
+  text: Str,
+  at: Size,
+  is_at_cut: Bool,
+  cut_index: ProofOnly<Int>,
+  alphabet: Alphabet,
+) -> Bool {
+  spec index = alphabet.index(text, at)
 
+  proved require @have_passed(index + 1, cut_index, text, alphabet)
+  proved require alphabet.has_symbol_at(text, at) and symbol == nth(alphabet.symbols(text), index)
+  proved require is_at_cut or index + 1 != cut_index
+  claim @have_passed(index, cut_index, text, alphabet)
+  claim identical(@lanes, old @lanes) and @scans.size == old @scans.size
+  claim every n in 0..@scans.size { identical(@scans[n].run, (old @scans)[n].run) }
+  claim result or index >= cut_index or @are_clear(index, cut_index)
   claim never panics
   claim terminates
 
   var is_start = false
-  for edit scan in @scans {
-    scan.step(symbol, rest, is_at_cut, alphabet)
-    is_start |= scan.has_started()
+  for n in 0..@scans.size {
+    invariant @scans.size == old @scans.size
+    invariant every each, scan in @scans {
+      identical(scan.run, (old @scans)[each].run)
+        and scan.is_on(text, alphabet)
+        and scan.has_passed(if each < n { index } else { index + 1 }, cut_index)
+    }
+
+    invariant is_start
+      or index >= cut_index
+      or every done in 0..n { not @scans[done].run.is_crossed(index, cut_index) }
+
+    @scans[n].step(symbol, text, at, is_at_cut, cut_index, alphabet)
+    is_start |= @scans[n].has_started()
   }
 
   is_start
 }
 
-// Returns whether a lane that isn't running has a match from `start` that crosses the cut. It wakes
-// those that a probe can't settle.
-fn Woken.try_others(
+// Returns whether one of a lexicon's lanes that isn't running has a match from `start` that crosses
+// the cut. It wakes those that a probe can't settle. `first_lane` is its first lane's number.
+inline fn Woken.try_others(
   edit self,
+  words: Lexicon,
+  first_lane: Size,
   opening: Opening,
   text: Str,
   start: Size,
   cut: Size,
-  allowed: Lexicon,
   banned: Locator,
 ) -> Bool {
-  from allowed, banned, text
-  proved require is_ready(allowed, banned)
-    and banned.alphabet.has_symbol_at(text, start)
-    and start < cut <= text.size
-  proved require @are_running(banned.alphabet, 2 * text.size - start)
-  claim @are_running(banned.alphabet, 2 * text.size - start)
+  spec first = banned.alphabet.index(text, start)
+  spec cut_index = banned.alphabet.index(text, cut)
+
+  from words
+  proved require is_ready(words, banned) and first_lane <= Size.max_items()
+  proved require opens_at(start, opening, text, banned) and start < cut <= text.size
+  proved require @have_passed(first, cut_index, text, banned.alphabet)
+    and @are_clear(first, cut_index)
+  proved require @are_of(words, first_lane, text, banned.alphabet)
+  claim @have_passed(first, cut_index, text, banned.alphabet)
+    and @are_of(words, first_lane, text, banned.alphabet)
+  claim @are_more_than(old self, first_lane, words.lanes.size)
+  claim result
+    or (@are_clear(first, cut_index)
+      and not words.is_crossed(banned.alphabet.symbols(text), first, cut_index, banned.alphabet))
   claim never panics
   claim terminates
 
-  var is_start = false
-  for is_banned in [true, false] {
-    invariant @are_running(banned.alphabet, 2 * text.size - start)
+  proof words.has_lanes(banned.alphabet, banned.classes)
+  var candidates = words.candidates(opening)
+  while candidates.next() is some(number) {
+    invariant candidates.lane_count() == words.lanes.size
+    invariant @have_passed(first, cut_index, text, banned.alphabet) and @are_clear(first, cut_index)
+    invariant @are_of(words, first_lane, text, banned.alphabet)
+      and @are_more_than(old self, first_lane, words.lanes.size)
+    invariant every each in 0..words.lanes.size {
+      if words.is_candidate(each, opening) and not candidates.has(each) {
+        not run_of(words, each, text, banned.alphabet).is_crossed(first, cut_index)
+      }
+    }
 
-    words = if is_banned { banned.words } else { allowed }
-    first_lane = if is_banned { 0 } else { banned.words.lanes.size }
-    proof words.has_lanes(banned.alphabet, banned.classes)
-    var candidates = words.candidates(opening)
-    while not is_start and candidates.next() is some(number) {
-      invariant @are_running(banned.alphabet, 2 * text.size - start)
-      invariant candidates.lane_count() == words.lanes.size
-      decreases candidates.work_left()
+    decreases candidates.work_left()
 
-      if @lanes.has(first_lane + number) { continue }
-      lane = words.lanes[number]
-      match probe(words, number, text, start, cut, banned.alphabet) {
-        :crosses => is_start = true
-        :stops_short => {}
-        :undecided => {
-          scan = BackwardScan.new(lane, words.max_separators, text, start, cut, banned.alphabet)
-          is_start = scan.has_started()
-          @scans.push(scan)
-          @lanes.add(first_lane + number)
-        }
+    if @lanes.has(first_lane + number) { continue }
+    match probe(words, number, text, start, cut, banned.alphabet) {
+      :crosses => return true
+      :stops_short => {}
+      :undecided => {
+        scan = BackwardScan.new(words, number, text, start, cut, banned.alphabet)
+        is_start = scan.has_started()
+        @scans.push(scan)
+        @lanes.add(first_lane + number)
+        if is_start { return true }
       }
     }
   }
 
-  is_start
+  proof needs_only_candidates(words, opening, text, first, cut_index, banned)
+  false
 }

@@ -179,18 +179,53 @@ pub inline fn Lane.word_bits(self, last_bit: Bit) -> u64 {
 
 // Reads one symbol as a letter. Each partial match moves on, or repeats its letter.
 pub inline fn Lane.follow(self, live: u64, symbol: Symbol) -> u64 {
+  require symbol < @letters.size
+  claim never panics
+
   (((live <<% 1) & ~@first_bits) | live) & @letters[symbol]
 }
 
 // Does the same, and each word may start too. A word's last bit spills into the next word's first,
 // which is harmless, as that's set.
 pub inline fn Lane.advance(self, live: u64, symbol: Symbol) -> u64 {
+  require symbol < @letters.size
+  claim never panics
+
   ((live <<% 1) | live | @first_bits) & @letters[symbol]
 }
 
 // Whether one of the symbols `start..end` stands for a letter.
 pub spec fn Lane.has_letter_in(self, symbols: [Symbol], start: Int, end: Int, bit: Int) -> Bool {
   any at in start..end { has_bit(@letters.get(nth(symbols, at)) else 0, bit) }
+}
+
+// The letters that the first `count` symbols from `start` on stand for.
+pub fn Lane.letters_after(self, text: Str, start: Size, count: Size, alphabet: Alphabet) -> u64 {
+  spec symbols = alphabet.symbols(text)
+  spec index = alphabet.index(text, start)
+
+  proved require @is_for(alphabet) and text.is_boundary(start)
+  claim every bit in 0..max_letters {
+    has_bit(result, bit) == @has_letter_in(symbols, index, index + count, bit)
+  }
+
+  claim never panics
+  claim terminates
+
+  proof alphabet.keeps_order(text, start, start)
+  var letters = u64(0), at = start
+  for done in 0..count {
+    invariant text.is_boundary(at) and alphabet.index(text, at) == min(index + done, symbols.size)
+    invariant every bit in 0..max_letters {
+      has_bit(letters, bit) == @has_letter_in(symbols, index, index + done, bit)
+    }
+
+    (symbol, end) = alphabet.next(text, at)
+    letters |= @letters[symbol]
+    at = end
+  }
+
+  letters
 }
 
 // The letters that the last `count` symbols before `end` stand for. In a run of separators that's

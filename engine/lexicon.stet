@@ -72,7 +72,12 @@ pub spec fn Opening.byte(self, place: Int) -> u8 {
   if 0 <= place < opening_size { u8.wrap(@classes >> (8 * place)) } else { 0 }
 }
 
-pub inline fn Opening.class(self, place: Int) -> Class { u8((@classes >> (8 * place)) & 31) }
+pub inline fn Opening.class(self, place: Int) -> Class {
+  require 0 <= place < opening_size
+  claim never panics
+
+  u8((@classes >> (8 * place)) & 31)
+}
 
 // For each place in an opening and each class, which of 64 lanes have a word that allows it there.
 type Shelf = [[u64; class_count]; opening_size]

@@ -279,3 +279,29 @@ proof fn clears_last_word(text: Str, word_size: Int, cut: Int, banned: Locator, 
     prove is_clear(text.size - 1 - (size - 1 - first), cut, text, banned, allowed)
   }
 }
+
+spec fn Woken.have_passed(self, at: Int, cut: Int, text: Str, alphabet: Alphabet) -> Bool {
+  every scan in @scans { scan.is_on(text, alphabet) and scan.has_passed(at, cut) }
+}
+
+spec fn Woken.are_clear(self, first: Int, cut: Int) -> Bool {
+  every scan in @scans { not scan.run.is_crossed(first, cut) }
+}
+
+// Whether each of a lexicon's lanes that's said to be running has a scan.
+spec fn Woken.are_of(self, words: Lexicon, first_lane: Int, text: Str, alphabet: Alphabet) -> Bool {
+  every number in 0..words.lanes.size {
+    if Size.of(first_lane + number) is some(key) and @lanes.has(key) {
+      any scan in @scans { identical(scan.run, run_of(words, number, text, alphabet)) }
+    }
+  }
+}
+
+// Whether the same lanes are running as before, and perhaps some of `count` from `first_lane` on.
+spec fn Woken.are_more_than(self, before: Woken, first_lane: Int, count: Int) -> Bool {
+  before.scans.size <= @scans.size
+    and (every n, scan in before.scans { identical(scan.run, @scans[n].run) })
+    and every key in @lanes {
+      before.lanes.has(key) or first_lane <= key < first_lane + count
+    }
+}
