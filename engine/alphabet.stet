@@ -42,6 +42,22 @@ pub type Alphabet {
   claim every symbols in @stand_ins {
     every symbol in symbols { other < symbol < @size }
   }
+  claim @last_separator < @first_plain and are_paired(@stand_ins, @first_plain)
+
+// Whether a plain symbol stands for only one letter, and a letter has only one plain symbol.
+spec fn are_paired(stand_ins: [List<Symbol>], first_plain: Symbol) -> Bool {
+  opaque
+
+  every a, firsts in stand_ins {
+    every b, seconds in stand_ins {
+      every first in firsts {
+        every second in seconds {
+          first < first_plain or second < first_plain or (a == b) == (first == second)
+        }
+      }
+    }
+  }
+}
 
 // All that the rules say about a character.
 data Role { is_separator: Bool = false, letters: List<Letter> = [] }
@@ -80,14 +96,40 @@ pub fn Alphabet.new(separators: Str, spelled: Str, lookalikes: [(Char, Text)]) -
     direct[code] = look_up(by_folded_char, char)
   }
 
+  last_separator = u32(symbols.count((role, _) => role.is_separator))
+  first_plain = u32(symbols.count((role, _) => not role.is_plain()))
+  if last_separator >= first_plain or not check_pairs(stand_ins, first_plain, symbols.size) {
+    panic("the plain symbols come last, and each has its own letter")
+  }
+
   Alphabet {
     size: symbols.size,
-    last_separator: u32(symbols.count((role, _) => role.is_separator)),
-    first_plain: u32(symbols.count((role, _) => not role.is_plain())),
+    last_separator,
+    first_plain,
     stand_ins,
     letters,
     by_folded_char,
     direct,
+  }
+}
+
+// Tests that the plain symbols and their letters are paired. That follows from how the symbols are
+// numbered, but isn't proved.
+fn check_pairs(stand_ins: [List<Symbol>], first_plain: Symbol, symbol_count: Size) -> Bool {
+  claim if result { are_paired(stand_ins, first_plain) } by {
+    unfold are_paired(stand_ins, first_plain)
+  }
+
+  var letter_of = List.filled(symbol_count, 0)
+  for letter, symbols in stand_ins {
+    for symbol in symbols { letter_of[symbol] = letter }
+  }
+
+  every letter, symbols in stand_ins {
+    symbols.all(
+      symbol => symbol < first_plain
+        or (letter_of.get(symbol) == letter and symbols.last() == symbol)
+    )
   }
 }
 
@@ -164,7 +206,8 @@ pub inline fn Alphabet.is_plain(self, symbol: Symbol) -> Bool { symbol >= @first
 pub data LetterCount { at_least: Size = 0, last_plain: Symbol = other }
 
 pub inline fn LetterCount.add(edit self, symbol: Symbol, alphabet: Alphabet) {
-  claim @at_least <= old @at_least + 1
+  claim @at_least == old @at_least + Int(alphabet.is_plain(symbol) and symbol != old @last_plain)
+  claim @last_plain == if alphabet.is_plain(symbol) { symbol } else { old @last_plain }
 
   if not alphabet.is_plain(symbol) { return }
   @at_least += Int(symbol != @last_plain)

@@ -13,6 +13,7 @@ import ./classes { Class, has, members }
 import ./lanes { Word }
 import ./lexicon { Lexicon, Opening }
 import ./locate { Locator }
+import ./matching { Search }
 import ./probe { Finding, probe }
 import ./running { run_of }
 
@@ -67,10 +68,12 @@ pub fn Cutter.new(banned: [Word], allowed: [Word], locator: Locator) -> Cutter {
 // comes after the text.
 pub inline fn Cutter.last_safe_cut(self, text: Str, banned: Locator, allowed: Lexicon) -> Size {
   proved require @is_for(banned, allowed)
-  claim text.is_boundary(result)
+  claim text.is_boundary(result) and is_safe_cut(banned.words, text, result, banned.alphabet)
+  claim is_safe_cut(allowed, text, result, banned.alphabet)
   claim never panics
   claim terminates
 
+  proof banned.alphabet.keeps_order(text, 0, 0)
   if text.is_empty() { return 0 }
   @cut_in_last_block(text, banned, allowed) else @cut_by_walking(text, banned, allowed)
 }
@@ -247,40 +250,58 @@ inline fn probe_all(
 }
 
 fn Cutter.cut_by_walking(self, text: Str, banned: Locator, allowed: Lexicon) -> Size {
+  spec symbols = banned.alphabet.symbols(text)
+
   proved require @is_for(banned, allowed) and not text.is_empty()
-  claim text.is_boundary(result)
+  claim text.is_boundary(result) and is_clear_from(0, result, text, banned, allowed)
   claim never panics
   claim terminates
 
+  alphabet = banned.alphabet
   longest = max(banned.words.longest, allowed.longest)
 
   // The last character may yet gain an accent.
   var characters = Characters.new(text), cut = characters.last_start()
   var passed = Passed {}, woken = Woken {}, at = text.size, is_start = false
+  spec var counted_end = symbols.size
+  proof alphabet.keeps_order(text, cut, cut)
   loop {
-    invariant text.is_boundary(at) and text.is_boundary(cut) and characters.text == text
-    invariant passed.count <= text.size - at and passed.letters.at_least <= passed.count
+    spec index = alphabet.index(text, at)
+
+    invariant text.is_boundary(cut) and characters.text == text
+    invariant at == text.size or alphabet.has_symbol_at(text, at)
+    invariant is_clear_from(index, cut, text, banned, allowed)
+      and passed.is_at(symbols, index, banned)
+    invariant woken.are_running(index, cut, text, banned, allowed)
+    invariant counted_end == index or index < counted_end <= alphabet.index(text, cut)
+    invariant (Int(passed.letters.at_least), passed.letters.last_plain)
+      == count_letters(symbols, index, counted_end, alphabet)
     decreases at
 
+    spec first = alphabet.index(text, at) - 1
+    spec cut_index = alphabet.index(text, cut)
+    proof alphabet.compares(text, at, cut)
     is_at_cut = at >= cut
-    (symbol, start) = banned.alphabet.previous(text, at)
+    (symbol, start) = alphabet.previous(text, at)
     at = start
-    if symbol == other and at <= cut { return cut }
+    proof alphabet.compares(text, at, cut)
+    if symbol == other and at <= cut {
+      proof stops_at_other(text, first, cut_index, banned, allowed)
+      return cut
+    }
 
     // If a match starts at a symbol, so does one with another of that symbol in front.
     is_start = is_start and symbol == passed.symbol
-    passed.add(symbol, banned)
-    if passed.letters.at_least > longest { return cut }
+    passed.add(symbol, proof_only(symbols), proof_only(first), banned)
+    proof unfold count_letters(symbols, first, counted_end, alphabet)
+    if passed.letters.at_least > longest {
+      proof is_too_short(banned.words, symbols, first, counted_end, cut_index, alphabet)
+      proof is_too_short(allowed, symbols, first, counted_end, cut_index, alphabet)
+      return cut
+    }
 
     if not woken.scans.is_empty() {
-      is_start |= woken.step(
-        symbol,
-        text,
-        at,
-        is_at_cut,
-        proof_only(banned.alphabet.index(text, cut)),
-        banned.alphabet,
-      )
+      is_start |= woken.step(symbol, text, at, is_at_cut, proof_only(cut_index), alphabet)
     }
 
     (next, class) = @beginnings.look_up(
@@ -290,26 +311,29 @@ fn Cutter.cut_by_walking(self, text: Str, banned: Locator, allowed: Lexicon) -> 
       passed.latest.class(2),
     )
     is_start |= passed.count <= 3 and has(next.surely, class)
-    if at < cut and has(next.maybe, class) and not is_start {
-      is_start = woken.try_others(banned.words, 0, passed.opening, text, at, cut, banned)
-        or woken.try_others(allowed, banned.words.lanes.size, passed.opening, text, at, cut, banned)
+    proof if at < cut and not has_bit(next.maybe, class) {
+      @rules_out(text, first, cut_index, banned, allowed)
     }
 
+    if at < cut and has(next.maybe, class) and not is_start {
+      is_start = woken.try_both(passed.opening, text, at, cut, banned, allowed)
+    }
+
+    prove woken.are_running(first, cut, text, banned, allowed)
+    prove is_start or is_clear_from(first, cut, text, banned, allowed)
     if is_start and at < cut { cut = characters.round_down(at) }
+    proof alphabet.compares(text, at, cut)
     if at < cut { continue }
     passed.letters = LetterCount {}
 
     // Each repeat of a key that's held down starts a match too, so most of them needn't be read.
-    if is_start
-        and passed.count > 3
-        and banned.alphabet.is_plain(symbol)
-        and woken.scans.is_empty() {
-      while blocks.is_run(text, at - 7) {
-        invariant text.is_boundary(at) and at <= start
-
-        at -= 4
-      }
+    if is_start and passed.count > 3 and alphabet.is_plain(symbol) and woken.scans.is_empty() {
+      at = passed.pass_held_key(text, at, banned)
+      cut = min(cut, at)
+      proof alphabet.compares(text, at, cut)
     }
+
+    spec counted_end = alphabet.index(text, at)
   }
 }
 
@@ -326,13 +350,67 @@ data Passed {
   letters: LetterCount = LetterCount {},
 }
 
-inline fn Passed.add(edit self, symbol: Symbol, banned: Locator) {
+inline fn Passed.add(
+  edit self,
+  symbol: Symbol,
+  symbols: ProofOnly<List<Symbol>>,
+  index: ProofOnly<Int>,
+  banned: Locator,
+) {
+  proved require @is_at(symbols, index + 1, banned)
+    and 0 <= index < symbols.size <= Size.max_items()
+  proved require symbol == symbols[index]
+    and symbol < banned.alphabet.size
+    and @letters.at_least <= Size.max_items()
+  claim @is_at(symbols, index, banned)
+  claim @letters.at_least
+    == old @letters.at_least
+      + Int(banned.alphabet.is_plain(symbol) and symbol != old @letters.last_plain)
+  claim @letters.last_plain
+    == if banned.alphabet.is_plain(symbol) { symbol } else { old @letters.last_plain }
+  claim never panics
+
+  proof @opening.stays_packed(symbols, index, banned.alphabet, banned.classes)
   class = banned.classes.of_symbol[symbol]
   if symbol != @symbol or not banned.alphabet.is_plain(symbol) { @opening = @opening.after(class) }
   @latest = @latest.after(class)
   @count += 1
   @symbol = symbol
   @letters.add(symbol, banned.alphabet)
+}
+
+// Goes back over most of the repeats of the last symbol, which is plain and starts at `end`.
+inline fn Passed.pass_held_key(edit self, text: Str, end: Size, banned: Locator) -> Size {
+  spec symbols = banned.alphabet.symbols(text)
+
+  proved require banned.alphabet.has_symbol_at(text, end)
+    and @is_at(symbols, banned.alphabet.index(text, end), banned)
+  proved require @count >= 3 and banned.alphabet.is_plain(@symbol)
+  claim result <= end and banned.alphabet.has_symbol_at(text, result)
+  claim @is_at(symbols, banned.alphabet.index(text, result), banned) and @letters == old @letters
+  claim never panics
+  claim terminates
+
+  var at = end
+  while blocks.is_run(text, at - 7) {
+    invariant at <= end and banned.alphabet.has_symbol_at(text, at)
+    invariant @is_at(symbols, banned.alphabet.index(text, at), banned)
+
+    proof {
+      index = banned.alphabet.index(text, at)
+      banned.alphabet.reads_all_ascii(text, at - 4, at + 1)
+      prove every each in index - 4..index + 1 { nth(symbols, each) == @symbol }
+      @opening.stays_packed(symbols, index - 1, banned.alphabet, banned.classes)
+      @opening.stays_packed(symbols, index - 2, banned.alphabet, banned.classes)
+      @opening.stays_packed(symbols, index - 3, banned.alphabet, banned.classes)
+      @opening.stays_packed(symbols, index - 4, banned.alphabet, banned.classes)
+    }
+
+    at -= 4
+    @latest = @latest.after(@latest.class(0)).after(@latest.class(0))
+  }
+
+  at
 }
 
 // The lanes that are running. In `lanes`, the allowed words' are numbered after the banned words'.
@@ -380,8 +458,35 @@ fn Woken.step(
   is_start
 }
 
-// Returns whether one of a lexicon's lanes that isn't running has a match from `start` that crosses
-// the cut. It wakes those that a probe can't settle. `first_lane` is its first lane's number.
+// Returns whether a lane that isn't running has a match from `start` that crosses the cut. It wakes
+// those that a probe can't settle.
+fn Woken.try_both(
+  edit self,
+  opening: Opening,
+  text: Str,
+  start: Size,
+  cut: Size,
+  banned: Locator,
+  allowed: Lexicon,
+) -> Bool {
+  spec first = banned.alphabet.index(text, start)
+
+  from allowed, banned
+  proved require is_ready(allowed, banned)
+    and opens_at(start, opening, text, banned)
+    and start < cut <= text.size
+  proved require @are_running(first, cut, text, banned, allowed)
+    and @are_clear(first, banned.alphabet.index(text, cut))
+  claim @are_running(first, cut, text, banned, allowed)
+    and (result or is_clear(start, cut, text, banned, allowed))
+  claim never panics
+  claim terminates
+
+  @try_others(banned.words, 0, opening, text, start, cut, banned)
+    or @try_others(allowed, banned.words.lanes.size, opening, text, start, cut, banned)
+}
+
+// Does that for one lexicon, whose lanes are numbered from `first_lane` on.
 inline fn Woken.try_others(
   edit self,
   words: Lexicon,

@@ -1,7 +1,7 @@
 // A list of words, sorted so that those that begin alike share a lane, with an index of which lanes
 // can match from a given place. Usually that's one lane or none, and no others have to be run.
 
-import ./alphabet { Alphabet, Symbol }
+import ./alphabet { Alphabet, Letter, Symbol, nth }
 import ./classes { Class, ClassSet, Classes, class_count, every_class, members }
 import ./lanes { Lane, Word, pack }
 import ./matching { Search }
@@ -23,6 +23,19 @@ pub spec fn Opening.is_at(self, symbols: [Symbol], first: Int, classes: Classes)
   every place in 0..opening_size {
     @class(place) == classes.class_at(symbols, first + place)
       or (place > 0 and @class(place) == unknown)
+  }
+}
+
+// The same, with each run of a plain symbol given once.
+pub spec fn Opening.is_packed_at(
+  self,
+  symbols: [Symbol],
+  first: Int,
+  alphabet: Alphabet,
+  classes: Classes,
+) -> Bool {
+  every place in 0..opening_size {
+    @class(place) == packed_class(symbols, first, place, alphabet, classes)
   }
 }
 
@@ -98,6 +111,7 @@ pub type Lexicon {
   claim every range in @by_first_class { range.end <= @shelves.size }
   claim @lanes.size <= 64 * @shelves.size and has_only_lanes_below(@shelves, @lanes.size)
   claim are_listed(@shelves, @by_first_class)
+  claim every word in @words { word.size <= @longest }
 
 pub spec fn Lexicon.is_for(self, alphabet: Alphabet) -> Bool {
   every lane in @lanes { lane.is_for(alphabet) }
@@ -180,8 +194,7 @@ fn allowed_in_lane(
 ) -> [ClassSet; opening_size] {
   claim every bit in 0..64 {
     if has_bit(lane.last_bits, bit) {
-      words.get(lane.word_number(bit)) is some(word)
-        and allows_word(result, classes.spelling(word), gap)
+      words.get(lane.word_number(bit)) is some(word) and allows_word(result, word, classes, gap)
     }
   }
 
@@ -190,8 +203,7 @@ fn allowed_in_lane(
     invariant _rest.are_in(lane.last_bits)
     invariant every done in 0..64 {
       if has_bit(lane.last_bits, done) and not has_bit(_rest.rest, done) {
-        words.get(lane.word_number(done)) is some(word)
-          and allows_word(allowed, classes.spelling(word), gap)
+        words.get(lane.word_number(done)) is some(word) and allows_word(allowed, word, classes, gap)
       }
     }
 
@@ -215,23 +227,32 @@ fn united(a: [ClassSet; opening_size], b: [ClassSet; opening_size]) -> [ClassSet
 
 // The same, for one word.
 fn allowed_in_opening(word: Word, classes: Classes, gap: ClassSet) -> [ClassSet; opening_size] {
-  claim allows_word(result, classes.spelling(word), gap)
+  claim allows_word(result, word, classes, gap)
 
   spelled = classes.spell(word)
   var allowed = [every_class; opening_size], reached = 0, so_far = spelled[0]
   allowed[0] = so_far
   for place in 1..opening_size {
-    invariant place - 1 <= reached < word.size and has_letters_up_to(so_far, spelled, reached)
+    invariant 0 <= reached < word.size and has_letters_up_to(so_far, spelled, reached)
+    invariant every later in place - 1..opening_size {
+      furthest(word, 0, later) == furthest(word, reached, later + 1 - place)
+    }
+
     invariant every later in place..opening_size { allowed[later] == every_class }
-    invariant allows_word(allowed, spelled, gap)
+    invariant allows_word(allowed, word, classes, gap)
 
     // One place may have been a run, and so several letters if they're the same.
     while reached + 1 < word.size and word[reached + 1] == word[reached] {
-      invariant place - 1 <= reached < word.size and has_letters_up_to(so_far, spelled, reached)
+      invariant 0 <= reached < word.size and has_letters_up_to(so_far, spelled, reached)
+      invariant every later in place..opening_size {
+        furthest(word, 0, later) == furthest(word, reached, later + 1 - place)
+      }
 
+      proof goes_further(word, reached)
       reached += 1
     }
 
+    proof goes_further(word, reached)
     reached += 1
     if reached == word.size { break }
     so_far |= spelled[reached]

@@ -112,3 +112,23 @@ pub proof fn Alphabet.reads_all_ascii(self, text: Str, start: Int, end: Int) {
     @reads_ascii(text, end - 1)
   }
 }
+
+pub proof fn Alphabet.pairs_plain(self, first: Symbol, a: Letter, second: Symbol, b: Letter) {
+  require @is_plain(first) and @is_plain(second)
+  claim first != other and not @is_separator(first)
+  claim if @stands_for(first, a) and @stands_for(second, b) { (a == b) == (first == second) }
+
+  unfold are_paired(@stand_ins, @first_plain)
+}
+
+pub proof fn Alphabet.compares(self, text: Str, a: Int, b: Int) {
+  require 0 <= a <= text.size and 0 <= b <= text.size
+  claim @index(text, a) <= @symbols(text).size and @index(text, b) <= @symbols(text).size
+  claim if a < b {
+    @index(text, a) + Int(@has_symbol_at(text, a)) <= @index(text, b)
+  } else {
+    @index(text, a) >= @index(text, b)
+  }
+
+  @keeps_order(text, min(a, b), max(a, b))
+}

@@ -32,7 +32,7 @@ spec fn is_crossed(first: Int, cut: Int, text: Str, banned: Locator, allowed: Le
     or allowed.is_crossed(symbols, first, cut, banned.alphabet)
 }
 
-// Whether none does from one byte, and whether none does from there or any later one.
+// Whether none does from one byte.
 spec fn is_clear(start: Int, cut: Int, text: Str, banned: Locator, allowed: Lexicon) -> Bool {
   not is_crossed(
     banned.alphabet.index(text, start),
@@ -43,20 +43,25 @@ spec fn is_clear(start: Int, cut: Int, text: Str, banned: Locator, allowed: Lexi
   )
 }
 
+// Whether none does from the symbol `start` or any later one.
 spec fn is_clear_from(start: Int, cut: Int, text: Str, banned: Locator, allowed: Lexicon) -> Bool {
   index = banned.alphabet.index(text, cut)
-  every first in (if start == 0 { 0 } else { banned.alphabet.index(text, start) })..index {
-    not is_crossed(first, index, text, banned, allowed)
-  }
+  every first in start..index { not is_crossed(first, index, text, banned, allowed) }
 }
 
 spec fn opens_at(start: Int, opening: Opening, text: Str, banned: Locator) -> Bool {
   banned.alphabet.has_symbol_at(text, start)
-    and opening.is_at(
+    and is_opening(
+      opening,
       banned.alphabet.symbols(text),
       banned.alphabet.index(text, start),
-      banned.classes,
+      banned,
     )
+}
+
+spec fn is_opening(opening: Opening, symbols: [Symbol], first: Int, banned: Locator) -> Bool {
+  opening.is_at(symbols, first, banned.classes)
+    or opening.is_packed_at(symbols, first, banned.alphabet, banned.classes)
 }
 
 // No match is in a lane that the index leaves out.
@@ -70,7 +75,7 @@ proof fn needs_only_candidates(
 ) {
   spec symbols = banned.alphabet.symbols(text)
 
-  require is_ready(words, banned) and opening.is_at(symbols, first, banned.classes)
+  require is_ready(words, banned) and is_opening(opening, symbols, first, banned)
   require every number in 0..words.lanes.size {
     if words.is_candidate(number, opening) {
       not run_of(words, number, text, banned.alphabet).is_crossed(first, cut)
@@ -304,4 +309,106 @@ spec fn Woken.are_more_than(self, before: Woken, first_lane: Int, count: Int) ->
     and every key in @lanes {
       before.lanes.has(key) or first_lane <= key < first_lane + count
     }
+}
+
+// Whether it's what's remembered of the symbols from `at` on.
+spec fn Passed.is_at(self, symbols: [Symbol], at: Int, banned: Locator) -> Bool {
+  0 <= at
+    and @count <= symbols.size - at
+    and min(@count, 3) == min(symbols.size - at, 3)
+    and @symbol == nth(symbols, at)
+    and (every place in 0..3 {
+      @latest.class(place) == banned.classes.class_at(symbols, at + place)
+    })
+    and @opening.is_packed_at(symbols, at, banned.alphabet, banned.classes)
+}
+
+// What a LetterCount has, once it has been given the symbols `start..end` from last to first.
+spec fn count_letters(
+  symbols: [Symbol],
+  start: Int,
+  end: Int,
+  alphabet: Alphabet,
+) -> (Int, Symbol) {
+  opaque
+
+  decreases max(end - start, 0)
+  claim 0 <= result.0 <= max(end - start, 0) and (start < end or result.1 == other)
+
+  if start >= end { return (0, other) }
+  (at_least, last_plain) = count_letters(symbols, start + 1, end, alphabet)
+  symbol = nth(symbols, start)
+  if alphabet.is_plain(symbol) {
+    (at_least + Int(symbol != last_plain), symbol)
+  } else {
+    (at_least, last_plain)
+  }
+}
+
+// A match that goes over those symbols reads at least that many letters.
+proof fn needs_letters(search: Search, first: Int, last: Int, letter: Int, start: Int, end: Int) {
+  spec count = count_letters(search.symbols, start, end, search.alphabet)
+
+  require search.reaches(first, last, letter) and first <= start <= end <= last + 1
+  decreases end - start
+
+  claim count.0 == 0
+    or (search.alphabet.is_plain(count.1)
+      and any read in max(search.letter_on_way(first, last, letter, start), 0)
+          ..letter + 2 - count.0 {
+            search.alphabet.stands_for(count.1, search.word[read])
+          })
+
+  unfold count_letters(search.symbols, start, end, search.alphabet)
+  if start == end { return }
+  needs_letters(search, first, last, letter, start + 1, end)
+  search.follows_way(first, last, letter, start)
+  if start < last { search.follows_way(first, last, letter, start + 1) }
+  if search.alphabet.is_plain(search.symbols[start]) {
+    search.reads_plain(first, last, letter, start)
+    here = search.word[search.letter_on_way(first, last, letter, start)]
+    later = count_letters(search.symbols, start + 1, end, search.alphabet).1
+    if search.alphabet.is_plain(later) {
+      search.alphabet.pairs_plain(search.symbols[start], here, later, here)
+    }
+  }
+}
+
+proof fn is_too_short(
+  words: Lexicon,
+  symbols: [Symbol],
+  start: Int,
+  end: Int,
+  cut: Int,
+  alphabet: Alphabet,
+) {
+  require count_letters(symbols, start, end, alphabet).0 > words.longest
+  require end <= symbols.size and (end <= cut or end == start + 1)
+  claim every first in 0..start + 1 { not words.is_crossed(symbols, first, cut, alphabet) }
+
+  prove every word in 0..words.words.size {
+    every first in 0..start + 1 {
+      every last in min(cut, symbols.size - 1)..symbols.size {
+        every letter in 0..64 {
+          not words.search(word, symbols, alphabet).reaches(first, last, letter)
+        }
+      }
+    }
+  } by {
+    prove 1 <= words.words[word].size <= words.longest
+    needs_letters(words.search(word, symbols, alphabet), first, last, letter, start, end)
+  }
+}
+
+spec fn Woken.are_running(
+  self,
+  at: Int,
+  cut: Int,
+  text: Str,
+  banned: Locator,
+  allowed: Lexicon,
+) -> Bool {
+  @have_passed(at, banned.alphabet.index(text, cut), text, banned.alphabet)
+    and @are_of(banned.words, 0, text, banned.alphabet)
+    and @are_of(allowed, banned.words.lanes.size, text, banned.alphabet)
 }

@@ -45,17 +45,106 @@ spec fn is_on_shelf(shelves: [Shelf], lane: Int, allowed: [ClassSet; opening_siz
   }
 }
 
-// Whether a class can be at this place in the opening of a word's match.
-spec fn may_open(spelled: [ClassSet], gap: ClassSet, place: Int, class: Int) -> Bool {
-  (any letter in 0..min(place + 1, spelled.size) { has_bit(spelled[letter], class) })
-    or (place > 0 and (class == unknown or place >= spelled.size or has_bit(gap, class)))
+// The furthest letter that a match can have got to, some places after it was at this one. One place
+// may be a run, and so several letters if they're the same.
+spec fn furthest(word: [Letter], letter: Int, places: Int) -> Int {
+  opaque
+
+  decreases max(word.size - letter, 0)
+  claim result >= letter and (places > 0 or result == letter)
+  claim letter < 0 or result >= min(letter + places, word.size)
+
+  if places <= 0 or not 0 <= letter < word.size { return letter }
+  furthest(word, letter + 1, if word.get(letter + 1) == word[letter] { places } else { places - 1 })
 }
 
-spec fn allows_word(allowed: [ClassSet; opening_size], spelled: [ClassSet], gap: ClassSet) -> Bool {
+proof fn goes_further(word: [Letter], letter: Int) {
+  require 0 <= letter < word.size
+  claim every places in 1..opening_size + 1 {
+    left = if word.get(letter + 1) == word[letter] { places } else { places - 1 }
+    furthest(word, letter, places) == furthest(word, letter + 1, left)
+  } by {
+    unfold furthest(word, letter, places)
+  }
+}
+
+// Whether a class can be at this place in the opening of a word's match.
+spec fn may_open(word: [Letter], classes: Classes, gap: ClassSet, place: Int, class: Int) -> Bool {
+  may_read(classes.spelling(word), gap, furthest(word, 0, place), class)
+    or (place > 0 and class == unknown)
+}
+
+// Whether it can be where a match has got no further than this letter, and may be over.
+spec fn may_read(spelled: [ClassSet], gap: ClassSet, limit: Int, class: Int) -> Bool {
+  (any letter in 0..min(limit + 1, spelled.size) { has_bit(spelled[letter], class) })
+    or limit >= spelled.size
+    or (limit > 0 and has_bit(gap, class))
+}
+
+spec fn allows_word(
+  allowed: [ClassSet; opening_size],
+  word: [Letter],
+  classes: Classes,
+  gap: ClassSet,
+) -> Bool {
   every place in 0..opening_size {
     every class in 0..class_count {
-      if may_open(spelled, gap, place, class) { has_bit(allowed[place], class) }
+      if may_open(word, classes, gap, place, class) { has_bit(allowed[place], class) }
     }
+  }
+}
+
+// The class at a place of an opening that gives each run of a plain symbol once.
+spec fn packed_class(
+  symbols: [Symbol],
+  at: Int,
+  place: Int,
+  alphabet: Alphabet,
+  classes: Classes,
+) -> Class {
+  opaque
+
+  decreases max(symbols.size - at, 0)
+  claim at < symbols.size or result == unknown
+
+  if at >= symbols.size { return unknown }
+  if place <= 0 { return classes.class_at(symbols, at) }
+  packed_class(
+    symbols,
+    at + 1,
+    if is_repeated(symbols, at, alphabet) { place } else { place - 1 },
+    alphabet,
+    classes,
+  )
+}
+
+pub spec fn is_repeated(symbols: [Symbol], at: Int, alphabet: Alphabet) -> Bool {
+  alphabet.is_plain(nth(symbols, at)) and nth(symbols, at + 1) == nth(symbols, at)
+}
+
+// How such an opening goes back by one symbol.
+pub proof fn Opening.stays_packed(
+  self,
+  symbols: [Symbol],
+  at: Int,
+  alphabet: Alphabet,
+  classes: Classes,
+) {
+  require @is_packed_at(symbols, at + 1, alphabet, classes) and 0 <= at < symbols.size
+
+  spec before = if is_repeated(symbols, at, alphabet) {
+    self
+  } else {
+    @after(classes.class_at(symbols, at))
+  }
+
+  claim before.is_packed_at(symbols, at, alphabet, classes)
+
+  unfold packed_class(symbols, at + 1, 0, alphabet, classes)
+  prove every place in 0..opening_size {
+    before.class(place) == packed_class(symbols, at, place, alphabet, classes)
+  } by {
+    unfold packed_class(symbols, at, place, alphabet, classes)
   }
 }
 
@@ -72,7 +161,7 @@ spec fn Lexicon.has_openings(self, number: Int, classes: Classes) -> Bool {
     if has_bit(lane.last_bits, bit) {
       @words.get(lane.word_number(bit)) is some(word) and every place in 0..opening_size {
         every class in 0..class_count {
-          if may_open(classes.spelling(word), classes.gap(@max_separators), place, class) {
+          if may_open(word, classes, classes.gap(@max_separators), place, class) {
             has_lane(@shelves, number, place, class)
           }
         }
@@ -99,7 +188,8 @@ proof fn opens_with(
   require search.reaches(first, last, letter) and place >= 0
   require letter == search.word.size - 1 or last == search.symbols.size - 1
   claim may_open(
-    classes.spelling(search.word),
+    search.word,
+    classes,
     classes.gap(search.max_separators),
     place,
     classes.class_at(search.symbols, first + place),
@@ -111,6 +201,67 @@ proof fn opens_with(
     here = search.letter_on_way(first, last, letter, at)
     before = if place == 0 { 0 } else { search.letter_on_way(first, last, letter, at - 1) }
     classes.cover_step(search, at, before, here)
+  }
+}
+
+proof fn opens_packed(
+  search: Search,
+  classes: Classes,
+  first: Int,
+  last: Int,
+  letter: Int,
+  at: Int,
+  limit: Int,
+  place: Int,
+) {
+  spec here = search.letter_on_way(first, last, letter, at)
+  spec class = packed_class(search.symbols, at, place, search.alphabet, classes)
+
+  require classes.cover(search.alphabet) and 0 <= search.max_separators <= 1 << 56
+  require every symbol in search.symbols { symbol < search.alphabet.size }
+  require search.reaches(first, last, letter) and first <= at <= last and place >= 0
+  require letter == search.word.size - 1 or last == search.symbols.size - 1
+  require here <= limit and (at == first or place > 0 or limit > 0)
+  decreases (last - at, max(search.word.size - limit, 0))
+
+  claim (place > 0 and class == unknown)
+    or may_read(
+      classes.spelling(search.word),
+      classes.gap(search.max_separators),
+      furthest(search.word, limit, place),
+      class,
+    )
+
+  search.follows_way(first, last, letter, at)
+  unfold packed_class(search.symbols, at, place, search.alphabet, classes)
+  unfold furthest(search.word, limit, place)
+  if place == 0 {
+    classes.cover_step(
+      search,
+      at,
+      if at == first { 0 } else { search.letter_on_way(first, last, letter, at - 1) },
+      here,
+    )
+    return
+  }
+
+  if at == last or limit >= search.word.size { return }
+  search.follows_way(first, last, letter, at + 1)
+  if search.word.get(limit + 1) == search.word[limit] {
+    opens_packed(search, classes, first, last, letter, at, limit + 1, place)
+  } else if is_repeated(search.symbols, at, search.alphabet) {
+    search.reads_plain(first, last, letter, at)
+    search.reads_plain(first, last, letter, at + 1)
+    next = search.letter_on_way(first, last, letter, at + 1)
+    search.alphabet.pairs_plain(
+      search.symbols[at],
+      search.word[here],
+      search.symbols[at],
+      search.word[next],
+    )
+    opens_packed(search, classes, first, last, letter, at + 1, limit, place)
+  } else {
+    opens_packed(search, classes, first, last, letter, at + 1, limit + 1, place - 1)
   }
 }
 
@@ -130,6 +281,7 @@ pub proof fn Lexicon.never_misses(
   require @is_complete(alphabet, classes) and classes.cover(alphabet)
   require 0 <= number < @lanes.size and has_bit(@lanes[number].last_bits, bit)
   require opening.is_at(alphabet.symbols(text), first, classes)
+    or opening.is_packed_at(alphabet.symbols(text), first, alphabet, classes)
 
   spec search = @search(@lanes[number].word_number(bit), alphabet.symbols(text), alphabet)
 
@@ -141,14 +293,11 @@ pub proof fn Lexicon.never_misses(
   unfold @is_complete(alphabet, classes)
   prove @has_openings(number, classes)
   prove every place in 0..opening_size {
-    may_open(
-      classes.spelling(search.word),
-      classes.gap(@max_separators),
-      place,
-      opening.class(place),
-    )
+    may_open(search.word, classes, classes.gap(@max_separators), place, opening.class(place))
   } by {
     opens_with(search, classes, first, last, letter, place)
+    search.follows_way(first, last, letter, first)
+    opens_packed(search, classes, first, last, letter, first, 0, place)
   }
 }
 

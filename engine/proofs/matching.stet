@@ -165,3 +165,12 @@ pub proof fn Search.crosses_no_other(self, first: Int, cut: Int, at: Int) {
     @has_no_other(first, at, letter)
   }
 }
+
+// A plain symbol on the way is always read as a letter.
+pub proof fn Search.reads_plain(self, first: Int, last: Int, letter: Int, at: Int) {
+  require @reaches(first, last, letter) and first <= at <= last and @alphabet.is_plain(@symbols[at])
+  claim @has_letter(at, @letter_on_way(first, last, letter, at))
+
+  @follows_way(first, last, letter, at)
+  @alphabet.pairs_plain(@symbols[at], 0, @symbols[at], 0)
+}
