@@ -21,6 +21,9 @@ pub fn streamed(filter: Filter, message: Str, sizes: [Size], max_held: Size) -> 
   // However it's cut, no byte is lost, repeated or changed without a reason.
   claim if succeeds { filter.rules.explain(result, message, 0) }
 
+  // And each banned word in it is hidden, unless it's inside an allowed word.
+  claim if succeeds { filter.are_right(result.reasons, message, 0, message.size) }
+
   // A valid message is never called invalid, and one that fits in `max_held` is never refused.
   claim if is_trimmed_rightly(message) {
     not fails :not_utf8 and (message.size > max_held or succeeds)
@@ -29,7 +32,9 @@ pub fn streamed(filter: Filter, message: Str, sizes: [Size], max_held: Size) -> 
   spec mask = "{filter.rules.mask}".bytes
   var stream = Stream.new(max_held), total = Masked {}, at = 0
   proof masking.is_unchanged_without_reasons(total.text, message[..0], 0, mask)
+  proof filter.settles_none(message, 0)
   for index, size in sizes {
+    invariant filter.are_settled(total.reasons, message, 0, stream.offset())
     invariant at == sizes[..index].sum() and stream.max_held == max_held
     invariant message.is_boundary(stream.offset()) and stream.offset() <= at <= message.size
     invariant stream.pending() == message.bytes[stream.offset()..at]
@@ -44,6 +49,9 @@ pub fn streamed(filter: Filter, message: Str, sizes: [Size], max_held: Size) -> 
     prove message[..end][start..] == message[start..end]
       and message[..end][..start] == message[..start]
     proof masking.joins_parts(total, part, message[..end], start, 0, mask)
+    prove filter.are_settled(part.reasons, message[start..message.size], start, end - start)
+    proof filter.moves_cut(message, start, message.size, end)
+    proof filter.appends(total.reasons, part.reasons, message, 0, start, end, message.size)
     masking.append(edit total, part)
     at += size
   }
@@ -51,6 +59,15 @@ pub fn streamed(filter: Filter, message: Str, sizes: [Size], max_held: Size) -> 
   spec last_start = stream.offset()
   rest = stream.finish(filter)
   proof masking.joins_parts(total, rest, message, last_start, 0, mask)
+  proof filter.appends(
+    total.reasons,
+    rest.reasons,
+    message,
+    0,
+    last_start,
+    message.size,
+    message.size,
+  )
   masking.append(edit total, rest)
   total
 }

@@ -11,6 +11,7 @@ import ./engine/lanes { Word, max_letters }
 import ./engine/locate { Locator, Match, are_ordered }
 import ./engine/matching { is_inside }
 import ./engine/masking
+import ./engine/utf8
 import ./engine/verbatim { Verbatim }
 
 part proofs/wordmask
@@ -146,30 +147,42 @@ pub spec fn Filter.is_spared(self, text: Str, first: Int, last: Int) -> Bool {
   is_inside(@verbatim.words, @banned.alphabet.symbols(text), first, last, @banned.alphabet)
 }
 
-// Whether each shortest match of each banned entry is covered by a reason that names the entry,
-// unless it's wholly inside an allowed word.
-pub spec fn Filter.hides_all(self, reasons: [Reason], text: Str, offset: Int) -> Bool {
+// Whether each shortest match that starts before the byte `end` is hidden or spared, and each
+// reason covers a match of the entry that it names.
+pub spec fn Filter.are_right(self, reasons: [Reason], text: Str, offset: Int, end: Int) -> Bool {
   opaque
 
-  symbols = @banned.alphabet.symbols(text)
-  every entry in 0..@rules.banned.size {
-    every first in 0..symbols.size {
-      every last in first..symbols.size {
+  (every entry in 0..@rules.banned.size {
+    every first in 0..@banned.alphabet.index(text, end) {
+      every last in first..@banned.alphabet.symbols(text).size {
         if @search(entry, text).is_shortest(first, last) {
           @is_hidden(reasons, text, offset, entry, first, last) or @is_spared(text, first, last)
         }
       }
     }
-  }
+  }) and every reason in reasons { @has_cause(reason, text, offset) }
 }
 
-// Whether each reason covers a match of the entry that it names.
-pub spec fn Filter.has_causes(self, reasons: [Reason], text: Str, offset: Int) -> Bool {
+pub spec fn Filter.has_cause(self, reason: Reason, text: Str, offset: Int) -> Bool {
+  (start, end) = @span(reason, text, offset)
+  @search(reason.entry, text).has_match_in(start, end)
+}
+
+// Whether they're right up to a cut, and no banned match crosses that or yet could.
+pub spec fn Filter.are_settled(self, reasons: [Reason], text: Str, offset: Int, cut: Int) -> Bool {
+  text.is_boundary(cut) and @are_right(reasons, text, offset, cut) and @is_safe_cut(text, cut)
+}
+
+pub spec fn Filter.is_safe_cut(self, text: Str, cut: Int) -> Bool {
   opaque
 
-  every reason in reasons {
-    (start, end) = @span(reason, text, offset)
-    @search(reason.entry, text).has_match_in(start, end)
+  cutting.is_safe_cut(@banned.words, text, cut, @banned.alphabet)
+}
+
+// Whether that's so of every text that begins with these bytes.
+pub spec fn Filter.are_final(self, reasons: [Reason], given: [u8], offset: Int, cut: Int) -> Bool {
+  every text: Text {
+    if given.is_prefix_of(text.bytes) { @are_settled(reasons, text, offset, cut) }
   }
 }
 
@@ -237,9 +250,7 @@ fn read_words(symbols: Alphabet, entries: [Text]) -> List<Word> fails BadRule {
 // Masks a whole message.
 pub fn Filter.mask(self, message: Str) -> Masked {
   claim @rules.explain(result, message, 0)
-  claim if message.size <= piece_size {
-    @hides_all(result.reasons, message, 0) and @has_causes(result.reasons, message, 0)
-  }
+  claim @are_right(result.reasons, message, 0, message.size)
 
   claim never panics
   claim terminates
@@ -249,13 +260,14 @@ pub fn Filter.mask(self, message: Str) -> Masked {
 }
 
 fn Filter.mask_long(self, message: Str) -> Masked {
-  claim @rules.explain(result, message, 0)
+  claim @rules.explain(result, message, 0) and @are_right(result.reasons, message, 0, message.size)
 
   var masked = Masked {}
   masked.text.reserve(message.size)
   settled = @mask_settled(message, 0, edit masked)
   rest = @mask_part(message[settled..], settled)
   proof masking.joins_parts(masked, rest, message, settled, 0, "{@rules.mask}")
+  proof @appends(masked.reasons, rest.reasons, message, 0, settled, message.size, message.size)
   masking.append(edit masked, rest)
   masked
 }
@@ -305,6 +317,7 @@ pub fn Stream.push(edit self, filter: Filter, chunk: [u8]) -> Masked fails Strea
     0 <= count <= given.size
       and is_utf8(given[..count])
       and filter.rules.explain(result, given[..count], offset_before)
+      and filter.are_final(result.reasons, given, offset_before, count)
       and @pending() == given[count..]
   }
 
@@ -324,8 +337,13 @@ pub fn Stream.push(edit self, filter: Filter, chunk: [u8]) -> Masked fails Strea
   settled = filter.last_safe_cut(text)
   offset = @released
   @hold(text.bytes, settled)
+  spec whole = text
   text.truncate(settled)
-  filter.mask_owned(text, offset)
+  masked = filter.mask_owned(text, offset)
+  proof filter.settles_none(whole, offset)
+  proof filter.appends([], masked.reasons, whole, offset, 0, settled, settled)
+  proof filter.stays_settled(masked.reasons, whole, given, offset, settled)
+  masked
 }
 
 fn message_is_too_long() -> never { panic("a stream was given more than 2^56 bytes") }
@@ -341,6 +359,7 @@ fn Stream.push_in_pieces(edit self, filter: Filter, chunk: [u8]) -> Masked fails
     0 <= count <= given.size
       and is_utf8(given[..count])
       and filter.rules.explain(result, given[..count], old @released)
+      and filter.are_final(result.reasons, given, old @released, count)
       and @held == given[count..]
   }
 
@@ -352,7 +371,9 @@ fn Stream.push_in_pieces(edit self, filter: Filter, chunk: [u8]) -> Masked fails
   bytes = concat([@held, chunk])
   text = bytes.trim_partial_char().utf8() else fail :not_utf8
   var masked = Masked {}
-  @hold(bytes, filter.mask_settled(text, @released, edit masked))
+  settled = filter.mask_settled(text, @released, edit masked)
+  proof filter.stays_settled(masked.reasons, text, given, @released, settled)
+  @hold(bytes, settled)
   masked
 }
 
@@ -371,7 +392,9 @@ pub fn Stream.finish(take self, filter: Filter) -> Masked fails StreamError {
   spec rest = (old self).pending()
 
   claim if is_utf8(rest) {
-    succeeds and filter.rules.explain(result, rest, (old self).offset())
+    succeeds
+      and filter.rules.explain(result, rest, (old self).offset())
+      and filter.are_right(result.reasons, rest, (old self).offset(), rest.size)
   } else {
     fails :not_utf8
   }
@@ -384,6 +407,9 @@ pub fn Stream.finish(take self, filter: Filter) -> Masked fails StreamError {
 }
 
 inline fn Filter.last_safe_cut(self, text: Str) -> Size {
+  claim text.is_boundary(result)
+  claim @is_safe_cut(text, result) by { unfold @is_safe_cut(text, result) }
+
   @cutter.last_safe_cut(text, @banned, @allowed.words)
 }
 
@@ -393,12 +419,15 @@ fn Filter.mask_settled(self, text: Str, offset: Size, edit out: Masked) -> Size 
   proved require offset + text.size <= max_message_size
   proved require out == Masked {}
   claim text.is_boundary(result) and @rules.explain(out, text[..result], offset)
+  claim @are_settled(out.reasons, text, offset, result)
   claim never panics
   claim terminates
 
   var done = 0, size = piece_size
   proof masking.is_unchanged_without_reasons(out.text, text[..0], offset, "{@rules.mask}")
+  proof @settles_none(text, offset)
   loop {
+    invariant @are_settled(out.reasons, text, offset, done)
     invariant text.is_boundary(done) and @rules.explain(out, text[..done], offset)
     invariant size >= piece_size
     decreases (text.size - done, max(text.size - size, 0))
@@ -408,6 +437,9 @@ fn Filter.mask_settled(self, text: Str, offset: Size, edit out: Masked) -> Size 
     part = @mask_part(piece[..cut], offset + done)
     prove text[..done + cut][done..] == piece[..cut] and text[..done + cut][..done] == text[..done]
     proof masking.joins_parts(out, part, text[..done + cut], done, offset, "{@rules.mask}")
+    prove piece == text[done..done + piece.size] and piece[..cut] == text[done..done + cut]
+    proof @moves_cut(text, done, done + piece.size, done + cut)
+    proof @appends(out.reasons, part.reasons, text, offset, done, done + cut, done + cut)
     masking.append(edit out, part)
     if done + piece.size == text.size { return done + cut }
 
@@ -421,7 +453,7 @@ fn Filter.mask_settled(self, text: Str, offset: Size, edit out: Masked) -> Size 
 inline fn Filter.mask_part(self, text: Str, offset: Size) -> Masked {
   proved require offset + text.size <= max_message_size
   claim @rules.explain(result, text, offset)
-  claim @hides_all(result.reasons, text, offset) and @has_causes(result.reasons, text, offset)
+  claim @are_right(result.reasons, text, offset, text.size)
 
   proof masking.is_unchanged_without_reasons(text, text, offset, "{@rules.mask}")
   matches = @find(text)
@@ -433,8 +465,7 @@ inline fn Filter.mask_part(self, text: Str, offset: Size) -> Masked {
 inline fn Filter.mask_owned(self, take text: Text, offset: Size) -> Masked {
   proved require offset + text.size <= max_message_size
   claim @rules.explain(result, old text, offset)
-  claim @hides_all(result.reasons, old text, offset)
-    and @has_causes(result.reasons, old text, offset)
+  claim @are_right(result.reasons, old text, offset, old text.size)
 
   proof masking.is_unchanged_without_reasons(text, text, offset, "{@rules.mask}")
   matches = @find(text)
@@ -465,7 +496,7 @@ fn Filter.hide(self, text: Str, take matches: List<Match>, offset: Size) -> Mask
   proved require are_ordered(matches) and @banned.are_real(matches, text)
   proved require @banned.has_all(matches, text, @verbatim.words)
   claim @rules.explain(result, text, offset)
-  claim @hides_all(result.reasons, text, offset) and @has_causes(result.reasons, text, offset)
+  claim @are_right(result.reasons, text, offset, text.size)
   claim never panics
   claim terminates
 

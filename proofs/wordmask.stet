@@ -45,7 +45,7 @@ proof fn Filter.explains_matches(
     any found in matches { @is_reason_for(reason, found, offset) }
   }
 
-  claim @hides_all(reasons, text, offset) and @has_causes(reasons, text, offset)
+  claim @are_right(reasons, text, offset, text.size)
 
   symbols = @banned.alphabet
   prove every found in matches {
@@ -79,6 +79,180 @@ proof fn Filter.explains_matches(
     prove @banned.has_found(matches, text, n, first, last) or @is_spared(text, first, last)
   }
 
-  unfold @hides_all(reasons, text, offset)
-  unfold @has_causes(reasons, text, offset)
+  unfold @are_right(reasons, text, offset, text.size)
+}
+
+pub proof fn Filter.settles_none(self, text: Str, offset: Int) {
+  claim @are_settled([], text, offset, 0)
+
+  @banned.alphabet.keeps_order(text, 0, 0)
+  unfold @are_right([], text, offset, 0)
+  unfold @is_safe_cut(text, 0)
+}
+
+// A cut that's safe in a part of a text is safe in all of it, if that part starts at a safe cut.
+pub proof fn Filter.moves_cut(self, text: Str, start: Int, end: Int, cut: Int) {
+  require text.is_boundary(start) and text.is_boundary(end) and start <= cut <= end
+  require @is_safe_cut(text, start) and @is_safe_cut(text[start..end], cut - start)
+  claim @is_safe_cut(text, cut)
+
+  (reader, words) = (@banned.alphabet, @banned.words)
+  (low, high, index) = (reader.index(text, start), reader.index(text, end), reader.index(text, cut))
+  reader.reads_part(text, start, end)
+  reader.keeps_order(text, start, cut)
+  reader.keeps_order(text, cut, end)
+  unfold @is_safe_cut(text, start)
+  unfold @is_safe_cut(text[start..end], cut - start)
+  unfold @is_safe_cut(text, cut)
+  prove reader.index(text[start..end], cut - start) == index - low
+  prove every word in 0..words.words.size {
+    every first in 0..index { not @banned.search(word, text).crosses(first, index) }
+  } by {
+    if first < low {
+      prove not words.is_crossed(reader.symbols(text), first, low, reader)
+    } else {
+      @banned.search(word, text).crosses_in_part(low, high, first, index)
+      prove identical(
+        @banned.search(word, text).part(low, high),
+        @banned.search(word, text[start..end]),
+      )
+      prove not words.is_crossed(reader.symbols(text[start..end]), first - low, index - low, reader)
+    }
+  }
+}
+
+// What's spared in a part of a text is spared in all of it.
+proof fn Filter.spares_in_whole(self, text: Str, start: Int, end: Int, first: Int, last: Int) {
+  spec low = @banned.alphabet.index(text, start)
+
+  require text.is_boundary(start) and text.is_boundary(end) and start <= end
+  require @is_spared(text[start..end], first - low, last - low)
+
+  claim @is_spared(text, first, last)
+
+  reader = @banned.alphabet
+  reader.reads_part(text, start, end)
+  prove every word in @verbatim.words {
+    whole = Search { word, max_separators: 0, symbols: reader.symbols(text), alphabet: reader }
+    if whole.part(low, reader.index(text, end)).has_match_around(first - low, last - low) {
+      whole.has_match_around(first, last)
+    }
+  } by {
+    Search {
+      word,
+      max_separators: 0,
+      symbols: reader.symbols(text),
+      alphabet: reader,
+    }.matches_in_part(low, reader.index(text, end))
+  }
+}
+
+// No match that starts before a safe cut ends after it.
+proof fn Filter.ends_before_cut(self, text: Str, cut: Int, entry: Int, first: Int, last: Int) {
+  require @is_safe_cut(text, cut) and 0 <= entry < @rules.banned.size
+  require @search(entry, text).is_match(first, last) and first < @banned.alphabet.index(text, cut)
+  claim last < @banned.alphabet.index(text, cut)
+
+  unfold @is_safe_cut(text, cut)
+  prove every n in 0..@entries.size {
+    identical(@search(@entries[n], text), @banned.search(n, text))
+  }
+
+  prove not @banned.words.is_crossed(
+    @banned.alphabet.symbols(text),
+    first,
+    @banned.alphabet.index(text, cut),
+    @banned.alphabet,
+  )
+}
+
+// Reasons that are right for the part `start..end`, up to a cut, can follow those for the text
+// before that part.
+pub proof fn Filter.appends(
+  self,
+  earlier: [Reason],
+  added: [Reason],
+  text: Str,
+  offset: Int,
+  start: Int,
+  cut: Int,
+  end: Int,
+) {
+  require text.is_boundary(start) and text.is_boundary(end) and start <= cut <= end
+  require cut == text.size or @is_safe_cut(text, cut)
+  require @are_right(earlier, text, offset, start)
+  require @are_right(added, text[start..end], offset + start, cut - start)
+  require every reason in added {
+    start <= reason.start - offset <= end and start <= reason.end - offset <= end
+  }
+
+  claim @are_right(earlier + added, text, offset, cut)
+
+  (reader, part) = (@banned.alphabet, text[start..end])
+  (low, high) = (reader.index(text, start), reader.index(text, end))
+  reader.reads_part(text, start, end)
+  reader.keeps_order(text, cut, end)
+  unfold @are_right(earlier, text, offset, start)
+  unfold @are_right(added, part, offset + start, cut - start)
+  prove reader.index(part, cut - start) == reader.index(text, cut) - low
+  prove every reason in added {
+    (from, to) = @span(reason, part, offset + start)
+    @span(reason, text, offset) == (from + low, to + low)
+  } by {
+    prove reader.index(part, reason.start - offset - start)
+      == reader.index(text, reason.start - offset) - low
+    prove reader.index(part, reason.end - offset - start)
+      == reader.index(text, reason.end - offset) - low
+  }
+
+  prove every reason in added { @has_cause(reason, text, offset) } by {
+    prove identical(@search(reason.entry, text).part(low, high), @search(reason.entry, part))
+    @search(reason.entry, text).matches_in_part(low, high)
+  }
+
+  prove every entry in 0..@rules.banned.size {
+    every first in low..reader.index(text, cut) {
+      every last in first..reader.symbols(text).size {
+        if @search(entry, text).is_shortest(first, last) {
+          @is_hidden(added, text, offset, entry, first, last) or @is_spared(text, first, last)
+        }
+      }
+    }
+  } by {
+    if cut < text.size { @ends_before_cut(text, cut, entry, first, last) }
+    prove identical(@search(entry, text).part(low, high), @search(entry, part))
+    @search(entry, text).matches_in_part(low, high)
+    prove @search(entry, part).is_shortest(first - low, last - low)
+    if @is_spared(part, first - low, last - low) {
+      @spares_in_whole(text, start, end, first, last)
+    } else {
+      prove @is_hidden(added, part, offset + start, entry, first - low, last - low)
+    }
+  }
+
+  unfold @are_right(earlier + added, text, offset, cut)
+}
+
+// What's settled in a text stays so, whatever follows it.
+proof fn Filter.stays_settled(
+  self,
+  reasons: [Reason],
+  text: Str,
+  given: [u8],
+  offset: Int,
+  cut: Int,
+) {
+  require @are_settled(reasons, text, offset, cut) and text.bytes.is_prefix_of(given)
+  require masking.are_in(reasons, text[..cut], offset)
+  claim @are_final(reasons, given, offset, cut)
+
+  prove every longer: Text {
+    if given.is_prefix_of(longer.bytes) { @are_settled(reasons, longer, offset, cut) }
+  } by {
+    prove longer.bytes[0..text.size] == text.bytes
+    utf8.ends_at_boundary(longer, 0, text.size)
+    @settles_none(longer, offset)
+    @moves_cut(longer, 0, text.size, cut)
+    @appends([], reasons, longer, offset, 0, cut, text.size)
+  }
 }

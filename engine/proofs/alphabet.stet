@@ -132,3 +132,40 @@ pub proof fn Alphabet.compares(self, text: Str, a: Int, b: Int) {
 
   @keeps_order(text, min(a, b), max(a, b))
 }
+
+proof fn Alphabet.reads_part_up_to(self, text: Str, start: Int, end: Int, size: Int) {
+  require text.is_boundary(start) and text.is_boundary(end) and 0 <= size <= end - start
+  decreases size
+  claim @symbols_before(text, start + size)
+    == @symbols_before(text, start) + @symbols_before(text[start..end], size)
+
+  unfold @symbols_before(text[start..end], size)
+  if size > 0 {
+    at = start + size - 1
+    @reads_part_up_to(text, start, end, size - 1)
+    unfold @symbols_before(text, start + size)
+    unfold @symbol_at(text, at)
+    unfold @symbol_at(text[start..end], size - 1)
+    if text.is_boundary(at) {
+      utf8.code_point_at(text, at)
+      prove text[start..end].bytes.decode_char(size - 1) == text.bytes.decode_char(at)
+    }
+  }
+}
+
+// A part of a text has the same symbols by itself as it has in the whole.
+pub proof fn Alphabet.reads_part(self, text: Str, start: Int, end: Int) {
+  require text.is_boundary(start) and text.is_boundary(end) and start <= end
+  claim every at in start..end + 1 {
+    @index(text[start..end], at - start) == @index(text, at) - @index(text, start)
+  } by {
+    @reads_part_up_to(text, start, end, at - start)
+  }
+
+  claim @index(text, start) <= @index(text, end) <= @symbols(text).size
+  claim @symbols(text[start..end]) == @symbols(text)[@index(text, start)..@index(text, end)]
+
+  @keeps_order(text, start, end)
+  @reads_part_up_to(text, start, end, end - start)
+  @symbols_grow(text, end, text.size)
+}

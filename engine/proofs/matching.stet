@@ -174,3 +174,88 @@ pub proof fn Search.reads_plain(self, first: Int, last: Int, letter: Int, at: In
   @follows_way(first, last, letter, at)
   @alphabet.pairs_plain(@symbols[at], 0, @symbols[at], 0)
 }
+
+pub spec fn Search.part(self, start: Int, end: Int) -> Search {
+  require 0 <= start <= end <= @symbols.size
+
+  Search { ..self, symbols: @symbols[start..end] }
+}
+
+proof fn Search.reaches_in_part(self, start: Int, end: Int, first: Int, last: Int, letter: Int) {
+  require 0 <= start <= first and last < end and start <= end <= @symbols.size
+  decreases max(last - first, 0)
+  claim @part(start, end).reaches(first - start, last - start, letter)
+    == @reaches(first, last, letter)
+
+  part = @part(start, end)
+  unfold @reaches(first, last, letter)
+  unfold part.reaches(first - start, last - start, letter)
+  prove every at in start..end {
+    part.has_letter(at - start, letter) == @has_letter(at, letter)
+  }
+
+  prove every at in 0..end - start {
+    part.has_letter(at, letter) == @has_letter(at + start, letter)
+  }
+
+  if first < last {
+    @reaches_in_part(start, end, first, last - 1, letter)
+    @reaches_in_part(start, end, first, last - 1, letter - 1)
+    if @reaches(first, last - 1, letter) { @was_read(first, last - 1, letter) }
+  }
+}
+
+// What's around a match makes no difference to it.
+pub proof fn Search.matches_in_part(self, start: Int, end: Int) {
+  require 0 <= start <= end <= @symbols.size
+
+  spec part = @part(start, end)
+
+  claim every first in start..end {
+    every last in first..end {
+      every letter in 0..@word.size {
+        part.reaches(first - start, last - start, letter) == @reaches(first, last, letter)
+      }
+    }
+  } by {
+    @reaches_in_part(start, end, first, last, letter)
+  }
+
+  claim every first in 0..end - start {
+    every last in first..end - start {
+      part.is_match(first, last) == @is_match(first + start, last + start)
+    }
+  } by {
+    @reaches_in_part(start, end, first + start, last + start, @word.size - 1)
+  }
+
+  claim every first in start..end {
+    every last in first..end {
+      if @is_shortest(first, last) { part.is_shortest(first - start, last - start) }
+    }
+  } by {
+    unfold @is_shortest(first, last)
+    unfold part.is_shortest(first - start, last - start)
+  }
+}
+
+// A match that crosses a cut does so in any part that has its start and the cut.
+pub proof fn Search.crosses_in_part(self, start: Int, end: Int, first: Int, cut: Int) {
+  require 0 <= start <= first < cut <= end <= @symbols.size and @crosses(first, cut)
+  claim @part(start, end).crosses(first - start, cut - start)
+
+  @matches_in_part(start, end)
+  prove every last in end - 1..@symbols.size {
+    every letter in 0..@word.size {
+      if @reaches(first, last, letter) {
+        @reaches(first, end - 1, @letter_on_way(first, last, letter, end - 1))
+      }
+    }
+  } by {
+    @follows_way(first, last, letter, end - 1)
+  }
+
+  prove every last in cut..end {
+    if @is_match(first, last) { @part(start, end).is_match(first - start, last - start) }
+  }
+}
