@@ -475,7 +475,9 @@ inline fn Filter.mask_owned(self, take text: Text, offset: Size) -> Masked {
 
 // Returns the shortest matches that no allowed word excuses.
 fn Filter.find(self, text: Str) -> List<Match> {
-  claim @banned.are_valid(result, text) and @banned.are_real(result, text) and are_ordered(result)
+  claim @banned.are_valid(result, text)
+    and @banned.are_shortest(result, text)
+    and are_ordered(result)
   claim @banned.has_all(result, text, @verbatim.words)
   claim never panics
   claim terminates
@@ -493,7 +495,7 @@ fn Filter.find(self, text: Str) -> List<Match> {
 // Masks the matches that were found in the text, and gives their reasons.
 fn Filter.hide(self, text: Str, take matches: List<Match>, offset: Size) -> Masked {
   proved require @banned.are_valid(matches, text) and offset + text.size <= max_message_size
-  proved require are_ordered(matches) and @banned.are_real(matches, text)
+  proved require are_ordered(matches) and @banned.are_shortest(matches, text)
   proved require @banned.has_all(matches, text, @verbatim.words)
   claim @rules.explain(result, text, offset)
   claim @are_right(result.reasons, text, offset, text.size)

@@ -254,6 +254,15 @@ pub spec fn Alphabet.symbols_before(self, text: Str, end: Int) -> [Symbol] {
 pub spec fn Alphabet.symbols(self, text: Str) -> [Symbol] { @symbols_before(text, text.size) }
 pub spec fn Alphabet.index(self, text: Str, at: Int) -> Int { @symbols_before(text, at).size }
 
+// Whether a symbol ends just before a byte, with nothing that's skipped in between.
+pub spec fn Alphabet.ends_symbol(self, text: Str, end: Int) -> Bool {
+  opaque
+
+  every at in 0..end {
+    not text.is_boundary(at) or @index(text, at) < @index(text, end)
+  }
+}
+
 // There's `other` on both sides of a text.
 pub spec fn nth(symbols: [Symbol], index: Int) -> Symbol { symbols.get(index) else other }
 
@@ -279,6 +288,7 @@ pub inline fn Alphabet.next(self, text: Str, at: Size) -> (Symbol, Size) {
   claim if at < text.size { result.1 > at } else { result == (other, at) }
   claim result.0 == nth(@symbols(text), @index(text, at))
   claim @index(text, result.1) == min(@index(text, at) + 1, @symbols(text).size)
+  claim result.0 == other or @ends_symbol(text, result.1)
   claim never panics
   claim terminates
 
@@ -292,6 +302,7 @@ fn Alphabet.decode_next(self, text: Str, start: Size) -> (Symbol, Size) {
   claim result.0 < @size and text.is_boundary(result.1) and result.1 > start
   claim result.0 == nth(@symbols(text), @index(text, start))
   claim @index(text, result.1) == min(@index(text, start) + 1, @symbols(text).size)
+  claim result.0 == other or @ends_symbol(text, result.1)
 
   var at = start
   while at < text.size {

@@ -1,7 +1,7 @@
 // Finds exactly where the banned words are, by running their lanes from the places that the sieve
 // reports. Positions are bytes of the text, and a match runs from its first letter to its last.
 
-import ./alphabet { Alphabet, nth, other }
+import ./alphabet { Alphabet, Symbol, nth, other }
 import ./classes { Classes, members }
 import ./lanes { Bit, Lane, Word }
 import ./lexicon { Lexicon, Opening }
@@ -37,11 +37,13 @@ pub spec fn Locator.search(self, word: Int, text: Str) -> Search {
   @words.search(word, @alphabet.symbols(text), @alphabet)
 }
 
-// Whether each of them has a match of its word in it.
-pub spec fn Locator.are_real(self, matches: [Match], text: Str) -> Bool {
+// Whether each of them is a shortest match of its word, from its first symbol to its last.
+pub spec fn Locator.are_shortest(self, matches: [Match], text: Str) -> Bool {
   every found in matches {
-    @search(found.word, text)
-      .has_match_in(@alphabet.index(text, found.start), @alphabet.index(text, found.end))
+    @alphabet.has_symbol_at(text, found.start)
+      and @alphabet.ends_symbol(text, found.end)
+      and @search(found.word, text)
+        .is_shortest(@alphabet.index(text, found.start), @alphabet.index(text, found.end) - 1)
   }
 }
 
@@ -142,7 +144,7 @@ pub fn Locator.new(words: [Word], max_separators: Size, take alphabet: Alphabet)
 // Those in a word that `skipped` has are left out.
 pub inline fn Locator.shortest_matches(self, text: Str, skipped: Verbatim) -> List<Match> {
   proved require skipped.is_for(@alphabet)
-  claim @are_valid(result, text) and @are_real(result, text) and are_ordered(result)
+  claim @are_valid(result, text) and @are_shortest(result, text) and are_ordered(result)
   claim @has_all(result, text, skipped.words)
   claim never panics
   claim terminates
@@ -170,12 +172,12 @@ fn Locator.search_from(
 ) -> List<Match> {
   spec allowed = skipped.words
 
-  proved require first_starts.are_in(text) and first_starts.first == first_scan.at
+  proved require first_starts.are_in(text, @alphabet) and first_starts.first == first_scan.at
   proved require not first_starts.is_empty()
     and skipped.is_for(@alphabet)
     and @is_scanning(text, first_scan)
   proved require @has_all_but([], text, allowed, first_scan.at, first_starts)
-  claim @are_valid(result, text) and @are_real(result, text) and are_ordered(result)
+  claim @are_valid(result, text) and @are_shortest(result, text) and are_ordered(result)
   claim @has_all(result, text, allowed)
   claim never panics
   claim terminates
@@ -183,8 +185,8 @@ fn Locator.search_from(
   var matches = List<Match>(), starts = first_starts, scan = first_scan
   var word_start = text.size, is_skipped = false
   while not starts.is_empty() {
-    invariant @are_valid(matches, text) and @are_real(matches, text)
-    invariant starts.are_in(text)
+    invariant @are_valid(matches, text) and @are_shortest(matches, text)
+    invariant starts.are_in(text, @alphabet)
       and starts.first == scan.at
       and (not starts.is_empty() or scan.at == 0)
     invariant @is_scanning(text, scan) and @has_all_but(matches, text, allowed, scan.at, starts)
@@ -193,8 +195,10 @@ fn Locator.search_from(
     decreases scan.at + Int(not starts.is_empty())
 
     while starts.next() is some(start) {
-      invariant @are_valid(matches, text) and @are_real(matches, text)
-      invariant starts.are_in(text) and starts.first == scan.at and text.is_boundary(word_start)
+      invariant @are_valid(matches, text) and @are_shortest(matches, text)
+      invariant starts.are_in(text, @alphabet)
+        and starts.first == scan.at
+        and text.is_boundary(word_start)
       invariant @has_all_but(matches, text, allowed, scan.at, starts)
       invariant if is_skipped { @can_skip_to(word_start, matches, text, allowed) }
       decreases starts.bits
@@ -230,10 +234,10 @@ inline fn Locator.match_at(self, text: Str, start: Size, edit matches: List<Matc
   spec first = @alphabet.index(text, start)
   spec end = @alphabet.symbols(text).size
 
-  proved require text.is_boundary(start) and start < text.size
-  proved require @are_valid(matches, text) and @are_real(matches, text)
+  proved require @alphabet.has_symbol_at(text, start)
+  proved require @are_valid(matches, text) and @are_shortest(matches, text)
   claim @are_valid(matches, text)
-    and @are_real(matches, text)
+    and @are_shortest(matches, text)
     and (old matches).is_prefix_of(matches)
   claim @has_all_at(matches, text, first, [])
   claim never panics
@@ -243,7 +247,7 @@ inline fn Locator.match_at(self, text: Str, start: Size, edit matches: List<Matc
   var candidates = @words.candidates(opening)
   while candidates.next() is some(number) {
     invariant @are_valid(matches, text)
-      and @are_real(matches, text)
+      and @are_shortest(matches, text)
       and (old matches).is_prefix_of(matches)
     invariant candidates.lane_count() == @words.lanes.size
     invariant every each, lane in @words.lanes {
@@ -266,10 +270,10 @@ inline fn Locator.match_at(self, text: Str, start: Size, edit matches: List<Matc
 inline fn Locator.run_lane(self, number: Size, text: Str, start: Size, edit matches: List<Match>) {
   spec first = @alphabet.index(text, start)
 
-  proved require number < @words.lanes.size and text.is_boundary(start) and start < text.size
-  proved require @are_valid(matches, text) and @are_real(matches, text)
+  proved require number < @words.lanes.size and @alphabet.has_symbol_at(text, start)
+  proved require @are_valid(matches, text) and @are_shortest(matches, text)
   claim @are_valid(matches, text)
-    and @are_real(matches, text)
+    and @are_shortest(matches, text)
     and (old matches).is_prefix_of(matches)
   claim @has_run(matches, text, @words.lanes[number], first, @alphabet.symbols(text).size)
   claim never panics
@@ -278,15 +282,18 @@ inline fn Locator.run_lane(self, number: Size, text: Str, start: Size, edit matc
   lane = @words.lanes[number]
   (first_symbol, after_first) = @alphabet.next(text, start)
   var own = lane.advance(0, first_symbol), later = u64(0), at = after_first
-  var unseen = lane.last_bits, separator_run = 0
+  var unseen = lane.last_bits, separator_run: Size = 0
 
   spec run = run_of(@words, number, text, @alphabet)
   spec var place = first
   proof @words.has_lanes(@alphabet, @classes)
   proof run.starts(own, first)
+  proof run.starts_ahead(own, first)
   while own != 0 {
     invariant start < at and text.is_boundary(at) and 0 <= separator_run <= at
-    invariant first <= place and (own == 0 or @alphabet.index(text, at) == place + 1)
+    invariant first <= place
+      and (own == 0 or (@alphabet.index(text, at) == place + 1 and @alphabet.ends_symbol(text, at)))
+    invariant run.is_ahead(own, later, first, place) and run.has_seen(unseen, first, place)
     invariant unseen & ~lane.last_bits == 0
       and run.is_recent(own | later, place - separator_run, place + 1)
     invariant run.are_real(own, first, first, place)
@@ -294,12 +301,13 @@ inline fn Locator.run_lane(self, number: Size, text: Str, start: Size, edit matc
     invariant run.has_shortest(own, unseen, first, place)
       and @has_run(matches, text, lane, first, place)
     invariant @are_valid(matches, text)
-      and @are_real(matches, text)
+      and @are_shortest(matches, text)
       and (old matches).is_prefix_of(matches)
     decreases text.size - at + Int(own != 0)
 
     spec (own_before, unseen_before, later_before) = (own, unseen, later)
     proof run.sorts_shortest(own, unseen, first, place)
+    proof run.ends_shortest(own, later, unseen, first, place)
     if own & lane.last_bits != 0 {
       @add_matches(number, own & unseen, text, start, at, edit matches)
       unseen &= ~own
@@ -308,35 +316,65 @@ inline fn Locator.run_lane(self, number: Size, text: Str, start: Size, edit matc
     }
 
     prove own == own_before & ~lane.last_bits and unseen == unseen_before & ~own_before
-    prove @has_run(matches, text, lane, first, place + 1)
+    prove @has_run(matches, text, lane, first, place + 1) and run.has_seen(unseen, first, place + 1)
     (symbol, end) = @alphabet.next(text, at)
     at = end
     spec place += 1
-    if @alphabet.is_separator(symbol) {
-      // A separator may be a lookalike too, so both readings go on.
-      (own, later) = (own | lane.follow(own, symbol), later | lane.advance(later, symbol))
-      separator_run += 1
-      if separator_run > @words.max_separators {
-        recent = lane.letters_before(text, at, @words.max_separators + 1, @alphabet)
-        (own, later) = (own & recent, later & recent)
-      }
-    } else {
-      (own, later) = (lane.follow(own, symbol), lane.advance(later, symbol))
-      separator_run = 0
-    }
-
+    (own, later) =
+      @step(number, own, later, symbol, edit separator_run, text, at, proof_only(place))
     proof {
-      prove run.is_step(later_before, later, place, true)
-      prove run.is_step(own_before & ~lane.last_bits, own, place, false)
       run.fewer_are_real(later_before, later_before, first + 1, place - 1, place, place - 1)
       run.stay_real(later_before, later, first + 1, place, place, true)
       run.keeps_shortest(own_before, unseen_before, own, later, first, place)
+      run.stays_ahead(own_before, later_before, own, later, first, place)
     }
 
     own &= ~later
   }
 
   proof run.sorts_shortest(own, unseen, first, place)
+}
+
+// Moves both sets on by a symbol, which ends at `end`. New matches only start in `later`.
+inline fn Locator.step(
+  self,
+  number: Size,
+  own: u64,
+  later: u64,
+  symbol: Symbol,
+  edit separator_run: Size,
+  text: Str,
+  end: Size,
+  place: ProofOnly<Int>,
+) -> (u64, u64) {
+  spec run = run_of(@words, number, text, @alphabet)
+
+  proved require number < @words.lanes.size and text.is_boundary(end) and separator_run <= text.size
+  proved require symbol == run.symbol(place)
+    and (symbol == other or @alphabet.index(text, end) == place + 1)
+  proved require run.is_recent(own | later, place - 1 - separator_run, place)
+  claim run.is_step(own, result.0, place, false) and run.is_step(later, result.1, place, true)
+  claim run.is_recent(result.0 | result.1, place - separator_run, place + 1)
+  claim separator_run <= old separator_run + 1
+    and (symbol != other or (result.0 == 0 and separator_run == 0))
+  claim never panics
+  claim terminates
+
+  lane = @words.lanes[number]
+  if not @alphabet.is_separator(symbol) {
+    separator_run = 0
+    return (lane.follow(own, symbol), lane.advance(later, symbol))
+  }
+
+  // A separator may be a lookalike too, so both readings go on.
+  separator_run += 1
+  recent = if separator_run > @words.max_separators {
+    lane.letters_before(text, end, @words.max_separators + 1, @alphabet)
+  } else {
+    u64.max_value()
+  }
+
+  ((own | lane.follow(own, symbol)) & recent, (later | lane.advance(later, symbol)) & recent)
 }
 
 // Adds a match for each of a lane's words whose last letter is in `ended`.
@@ -352,20 +390,18 @@ inline fn Locator.add_matches(
   spec first = @alphabet.index(text, start)
   spec last = @alphabet.index(text, end) - 1
 
-  proved require number < @words.lanes.size
-    and start < end
-    and text.is_boundary(start)
-    and text.is_boundary(end)
-  proved require @are_valid(matches, text) and @are_real(matches, text)
+  proved require number < @words.lanes.size and start < end and text.is_boundary(end)
+  proved require @alphabet.has_symbol_at(text, start) and @alphabet.ends_symbol(text, end)
+  proved require @are_valid(matches, text) and @are_shortest(matches, text)
   proved require every bit in 0..64 {
     if has_bit(ended, bit) {
       has_bit(@words.lanes[number].last_bits, bit)
-        and @search(@words.lanes[number].word_number(bit), text).has_match_in(first, last + 1)
+        and @search(@words.lanes[number].word_number(bit), text).is_shortest(first, last)
     }
   }
 
   claim @are_valid(matches, text)
-    and @are_real(matches, text)
+    and @are_shortest(matches, text)
     and (old matches).is_prefix_of(matches)
   claim every bit in 0..64 {
     if has_bit(ended, bit) {
@@ -380,7 +416,7 @@ inline fn Locator.add_matches(
   for bit in members(ended) {
     invariant _rest.are_in(ended)
     invariant @are_valid(matches, text)
-      and @are_real(matches, text)
+      and @are_shortest(matches, text)
       and (old matches).is_prefix_of(matches)
     invariant every done in 0..64 {
       if has_bit(ended, done) and not has_bit(_rest.rest, done) {

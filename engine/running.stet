@@ -227,7 +227,7 @@ proof fn Run.sorts_one(self, own: u64, unseen: u64, first: Int, at: Int, word: I
   if has_bit(own, word) { @ends_word(own, first, first, at, word) }
 }
 
-// The same, for all of them. And each word whose last letter is live has a match.
+// The same, for all of them.
 pub proof fn Run.sorts_shortest(self, own: u64, unseen: u64, first: Int, at: Int) {
   require @is_valid() and @has_shortest(own, unseen, first, at) and @are_real(own, first, first, at)
   require first <= at
@@ -239,13 +239,6 @@ pub proof fn Run.sorts_shortest(self, own: u64, unseen: u64, first: Int, at: Int
     }
   } by {
     @sorts_one(own, unseen, first, at, word, last)
-  }
-
-  claim every word in 0..max_letters {
-    if @has_word(word) and has_bit(own, word) { @search(word).has_match_in(first, at + 1) }
-  } by {
-    @ends_word(own, first, first, at, word)
-    @search(word).was_read(first, at, @search(word).word.size - 1)
   }
 }
 
@@ -411,6 +404,128 @@ pub proof fn Run.passes_repeats(self, live: u64, first: Int, at: Int, later: Int
       if @search(word).is_match(first, later) { @search(word).is_match(first, later + 1) }
     } by {
       @search(word).repeats_last(first, later, later + 1)
+    }
+  }
+}
+
+// Whether `later` has all that's reached at `at` from after `first`, and those matches are all
+// behind each one in `own`, and none of its word has ended.
+pub spec fn Run.is_ahead(self, own: u64, later: u64, first: Int, at: Int) -> Bool {
+  opaque
+
+  every word in 0..max_letters {
+    every letter in 0..@search(word).word.size {
+      not @has_word(word)
+        or ((has_bit(later, @bit(word, letter)) or not @is_reached_after(word, letter, first, at))
+          and (not has_bit(own, @bit(word, letter)) or @leads(word, letter, first, at)))
+    }
+  }
+}
+
+spec fn Run.is_reached_after(self, word: Int, letter: Int, first: Int, at: Int) -> Bool {
+  any start in first + 1..at + 1 { @search(word).reaches(start, at, letter) }
+}
+
+spec fn Run.leads(self, word: Int, letter: Int, first: Int, at: Int) -> Bool {
+  not @search(word).has_match_in(first + 1, at + 1)
+    and every further in letter..@search(word).word.size {
+      not @is_reached_after(word, further, first, at)
+    }
+}
+
+proof fn Run.steps_later(self, word: Int, letter: Int, first: Int, at: Int) {
+  spec search = @search(word)
+
+  require @is_reached_after(word, letter, first, at)
+
+  claim (letter == 0 and search.has_letter(at, 0))
+    or (@is_reached_after(word, letter, first, at - 1) and search.is_step(at, letter, letter))
+    or (@is_reached_after(word, letter - 1, first, at - 1)
+      and search.is_step(at, letter - 1, letter))
+
+  if range_list(first + 1, at + 1).first_where(start => search.reaches(start, at, letter))
+      is some(start) {
+    unfold search.reaches(start, at, letter)
+  }
+}
+
+// Whether each shortest match from `first` that ends before `at` has been seen.
+pub spec fn Run.has_seen(self, unseen: u64, first: Int, at: Int) -> Bool {
+  every word in 0..max_letters {
+    every last in first..at {
+      not (@has_word(word) and has_bit(unseen, word) and @search(word).is_shortest(first, last))
+    }
+  }
+}
+
+pub proof fn Run.starts_ahead(self, own: u64, first: Int) {
+  claim @is_ahead(own, 0, first, first)
+
+  unfold @is_ahead(own, 0, first, first)
+}
+
+pub proof fn Run.stays_ahead(
+  self,
+  own: u64,
+  later: u64,
+  moved: u64,
+  moved_later: u64,
+  first: Int,
+  at: Int,
+) {
+  require @is_valid() and first < at and @is_ahead(own, later, first, at - 1)
+  require @is_step(own & ~@lane.last_bits, moved, at, false)
+    and @is_step(later, moved_later, at, true)
+  claim @is_ahead(moved & ~moved_later, moved_later, first, at)
+
+  unfold @is_ahead(own, later, first, at - 1)
+  prove every word in 0..max_letters {
+    every letter in 0..@search(word).word.size {
+      if @has_word(word) and @is_reached_after(word, letter, first, at) {
+        has_bit(moved_later, @bit(word, letter))
+      }
+    }
+  } by {
+    @steps_later(word, letter, first, at)
+    @steps_letter(later, moved_later, at, true, word, letter)
+  }
+
+  prove every word in 0..max_letters {
+    every letter in 0..@search(word).word.size {
+      if @has_word(word) and has_bit(moved & ~moved_later, @bit(word, letter)) {
+        @leads(word, letter, first, at)
+      }
+    }
+  } by {
+    @steps_letter(own & ~@lane.last_bits, moved, at, false, word, letter)
+    prove has_bit(own, @bit(word, letter)) or (letter > 0 and has_bit(own, @bit(word, letter - 1)))
+    prove @leads(word, letter, first, at - 1)
+    prove every further in letter..@search(word).word.size {
+      not @is_reached_after(word, further, first, at)
+    } by {
+      @steps_later(word, further, first, at)
+    }
+  }
+
+  unfold @is_ahead(moved & ~moved_later, moved_later, first, at)
+}
+
+// So the first time that a word's last letter is in `own`, it ends a shortest match.
+pub proof fn Run.ends_shortest(self, own: u64, later: u64, unseen: u64, first: Int, at: Int) {
+  require @is_valid() and @is_ahead(own, later, first, at) and @has_seen(unseen, first, at)
+  require @are_real(own, first, first, at)
+  claim every word in 0..max_letters {
+    if @has_word(word) and has_bit(own & unseen, word) { @search(word).is_shortest(first, at) }
+  } by {
+    search = @search(word)
+    @ends_word(own, first, first, at, word)
+    search.was_read(first, at, search.word.size - 1)
+    unfold @is_ahead(own, later, first, at)
+    prove @bit(word, search.word.size - 1) == word and @leads(word, search.word.size - 1, first, at)
+    prove every last in first..at + 1 {
+      if search.is_match(first, last) { search.is_shortest(first, at) }
+    } by {
+      search.has_shortest_inside(first, last)
     }
   }
 }

@@ -9,7 +9,7 @@
 // It runs from the end of the text, so that a match is reported where it starts. Its bits are
 // stored inverted, since then a shift brings in the bits that start new matches.
 
-import ./alphabet { Alphabet, Symbol }
+import ./alphabet { Alphabet, Symbol, nth, other }
 import ./blocks
 import ./classes { Class, ClassSet, Classes, class_count, every_class, members }
 import ./matching { Search }
@@ -217,12 +217,10 @@ pub spec fn Starts.has(self, at: Int) -> Bool { has_start(@bits, at - @first) }
 
 spec fn has_start(bits: u32, byte: Int) -> Bool { 0 <= byte < 8 and (bits >> (4 * byte)) & 15 != 0 }
 
-// Whether each of them is where a code point starts.
-pub spec fn Starts.are_in(self, text: Str) -> Bool {
+// Whether each of them is where a symbol starts.
+pub spec fn Starts.are_in(self, text: Str, alphabet: Alphabet) -> Bool {
   every byte in 0..8 {
-    if has_start(@bits, byte) {
-      @first + byte < text.size and text.is_boundary(@first + byte)
-    }
+    if has_start(@bits, byte) { alphabet.has_symbol_at(text, @first + byte) }
   }
 }
 
@@ -270,7 +268,7 @@ pub inline fn Sieve.find_starts(
     if plain.reports_at(text, at, alphabet) { result.has(at) }
   }
 
-  claim result.are_in(text) and text.is_boundary(scan.at) and result.first == scan.at
+  claim result.are_in(text, alphabet) and text.is_boundary(scan.at) and result.first == scan.at
   claim if result.is_empty() { scan.at == 0 } else { scan.at < old scan.at }
   claim never panics
   claim terminates
@@ -282,6 +280,12 @@ pub inline fn Sieve.find_starts(
     decreases scan.at
 
     var bits = @pass_ascii(text, edit scan, alphabet, classes)
+    prove every byte in 0..8 {
+      if has_start(bits, byte) { alphabet.has_symbol_at(text, scan.at + byte) }
+    } by {
+      alphabet.reads_ascii(text, scan.at + byte)
+    }
+
     if bits == 0 and scan.at > 0 { bits = @pass_characters(text, edit scan, alphabet, classes) }
     if bits != 0 or scan.at == 0 { return Starts { first: scan.at, bits } }
   }
@@ -369,7 +373,8 @@ fn Sieve.pass_characters(
     if plain.reports_at(text, at, alphabet) { at == scan.at and result == 1 }
   }
 
-  claim result <= 1 and scan.at < old scan.at and text.is_boundary(scan.at)
+  claim result == 0 or (result == 1 and alphabet.has_symbol_at(text, scan.at))
+  claim scan.at < old scan.at and text.is_boundary(scan.at)
   claim never panics
   claim terminates
 
@@ -389,7 +394,7 @@ fn Sieve.pass_characters(
     proof alphabet.keeps_order(text, start, scan.at)
     @step(edit scan, as_first(classes.of_symbol[symbol]))
     scan.at = start
-    if scan.verdicts() & 15 != 0 { return 1 }
+    if scan.verdicts() & 15 != 0 and symbol != other { return 1 }
   }
 
   0

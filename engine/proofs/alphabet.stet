@@ -28,6 +28,20 @@ proof fn Alphabet.passes_byte(self, text: Str, at: Int) {
   if at < text.size { @symbols_grow(text, at + 1, text.size) }
 }
 
+proof fn Alphabet.ends_after(self, text: Str, start: Int, end: Int) {
+  require @has_symbol_at(text, start) and end == start + utf8_width(text[start])
+  claim @ends_symbol(text, end)
+
+  utf8.code_point_at(text, start)
+  @passes_byte(text, start)
+  @symbols_grow(text, start + 1, end)
+  prove every at in 0..start + 1 { @index(text, at) <= @index(text, start) } by {
+    @symbols_grow(text, at, start)
+  }
+
+  unfold @ends_symbol(text, end)
+}
+
 // What reading at a byte finds, and how far that moves among the symbols.
 proof fn Alphabet.reads_at(self, text: Str, at: Int) {
   require at <= text.size
@@ -39,6 +53,10 @@ proof fn Alphabet.reads_at(self, text: Str, at: Int) {
 
   claim if @has_symbol_at(text, at) {
     text.is_boundary(at) and nth(@symbols(text), @index(text, at)) == @symbol_at(text, at)
+  }
+
+  claim if @has_symbol_at(text, at) { @ends_symbol(text, at + utf8_width(text[at])) } by {
+    @ends_after(text, at, at + utf8_width(text[at]))
   }
 
   claim if 0 <= at < text.size and text.is_boundary(at) {

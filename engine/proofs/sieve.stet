@@ -211,7 +211,8 @@ pub spec fn Sieve.sifting(
 }
 
 pub spec fn Sifting.reports_at(self, text: Str, at: Int, alphabet: Alphabet) -> Bool {
-  alphabet.has_symbol_at(text, at) and @reports(alphabet.index(text, at))
+  index = alphabet.index(text, at)
+  alphabet.has_symbol_at(text, at) and nth(@symbols, index) != other and @reports(index)
 }
 
 spec fn Scan.is_at(self, plain: Sifting, index: Int) -> Bool {
