@@ -2,11 +2,12 @@
 
 import ./alphabet { Alphabet, other }
 import ./classes { members }
+import ./covering { reaches_past }
 import ./lanes { Lane, Word }
 import ./lexicon { Lexicon }
 import ./locate { Locator, Match, are_ordered }
 import ./matching { is_inside }
-import ./running { run_of }
+import ./running { Run, run_of }
 import ./verbatim { Verbatim }
 
 part proofs/exceptions
@@ -137,7 +138,8 @@ fn letter_bit(letter: Size) -> LetterSet { u32(1) << (letter % 32) }
 // Removes each match that's wholly inside one allowed word. The matches have to be ordered by word,
 // and then by start.
 pub fn Exceptions.remove_excused(self, text: Str, banned: Locator, edit matches: List<Match>) {
-  proved require @are_for(banned) and banned.are_valid(matches, text) and are_ordered(matches)
+  proved require @are_for(banned) and banned.are_valid(matches, text)
+  proved require banned.are_shortest(matches, text) and are_ordered(matches)
   claim @leave(matches, old matches, text, banned.alphabet)
   claim never panics
   claim terminates
@@ -217,6 +219,7 @@ inline fn Exceptions.keep_unexcused(
   edit matches: [Match],
 ) -> Size {
   proved require @are_for(banned) and banned.are_valid(matches, text) and matches.size > 0
+  proved require banned.are_shortest(matches, text)
   proved require are_ordered(matches) and every found in matches { found.word == matches[0].word }
   claim result <= matches.size and @leave(matches[..result], old matches, text, banned.alphabet)
   claim never panics
@@ -260,15 +263,17 @@ inline fn Exceptions.keep_uncovered(
   banned: Locator,
   edit matches: [Match],
 ) -> Size {
+  spec run = run_of(@words, number, text, banned.alphabet)
+
   proved require @are_for(banned) and number < @words.lanes.size
-  proved require banned.are_valid(matches, text) and are_ordered(matches)
-  proved require every found in matches { found.word == matches[0].word }
+  proved require banned.are_valid(matches, text) and banned.are_shortest(matches, text)
+  proved require are_ordered(matches) and every found in matches { found.word == matches[0].word }
   claim result <= matches.size and @leave(matches[..result], old matches, text, banned.alphabet)
+  claim every found in matches[..result] { is_uncovered(found, run, word_bits, text) }
   claim never panics
   claim terminates
 
-  (lane, alphabet) = (@words.lanes[number], banned.alphabet)
-  var last_end = 0
+  var last_end: Size = 0
   for index, found in matches {
     invariant every done in 0..index { matches[done].end <= last_end }
 
@@ -276,117 +281,226 @@ inline fn Exceptions.keep_uncovered(
   }
 
   spec all = matches[..]
-  spec run = run_of(@words, number, text, alphabet)
-  proof @words.has_lanes(alphabet, banned.classes)
-  proof alphabet.keeps_order(text, 0, 0)
-
-  // `live` has the partial matches at `at`. `reach` is the furthest end of the words that start
-  // before there.
-  var kept = 0, at = 0, live = u64(0), reach = 0
   spec var latest = 0
+  var kept = 0, sweep = Sweep {}
+  proof @words.has_lanes(banned.alphabet, banned.classes)
+  proof sweep.begins(run, word_bits, text)
   for index in 0..matches.size {
-    invariant 0 <= kept <= index and text.is_boundary(at) and text.is_boundary(reach)
-    invariant matches.size == all.size and matches[index..] == all[index..]
-    invariant @leave(matches[..kept], all[..index], text, alphabet)
+    invariant 0 <= kept <= index and matches.size == all.size and matches[index..] == all[index..]
+    invariant @leave(matches[..kept], all[..index], text, banned.alphabet)
+    invariant every found in matches[..kept] { is_uncovered(found, run, word_bits, text) }
     invariant 0 <= latest <= text.size
       and every later in index..all.size { latest <= all[later].start }
-    invariant alphabet.index(text, at) <= alphabet.index(text, latest) + 1
-    invariant run.are_real(live, 0, alphabet.index(text, latest), alphabet.index(text, at) - 1)
-    invariant reach == 0 or @span(latest, reach, text, alphabet)
+    invariant sweep.is_at(latest, run, word_bits, text) and sweep.has_reach(run, word_bits, text)
+    invariant sweep.reach == 0 or @span(latest, sweep.reach, text, banned.alphabet)
 
     found = matches[index]
-    spec first = alphabet.index(text, found.start)
-    proof {
-      alphabet.keeps_order(text, latest, found.start)
-      run.fewer_are_real(
-        live,
-        live,
-        0,
-        alphabet.index(text, latest),
-        first,
-        alphabet.index(text, at) - 1,
-      )
-      @span_less(latest, reach, found.start, reach, text, alphabet)
-    }
-
+    proof sweep.moves_on(latest, found.start, run, word_bits, text)
+    proof @span_less(latest, sweep.reach, found.start, sweep.reach, text, banned.alphabet)
     spec latest = found.start
-
-    // None of the words comes from before a symbol that none of them has.
-    var from = found.start
-    while from > at {
-      invariant text.is_boundary(from) and text.is_boundary(at) and from <= found.start
-      invariant alphabet.index(text, at) <= first + 1
-        and run.are_real(live, 0, first, alphabet.index(text, at) - 1)
-      decreases max(from - at, 0)
-
-      (symbol, before) = alphabet.previous(text, from)
-      proof alphabet.keeps_order(text, from, found.start)
-      if lane.letters[symbol] & word_bits == 0 { (at, live) = (from, 0) } else { from = before }
-    }
-
-    // `known` has those that were followed to their ends for an earlier match.
-    var known = live
-    while at <= found.start {
-      invariant text.is_boundary(at)
-      invariant alphabet.index(text, at) <= first + 1
-        and run.are_real(live, 0, first, alphabet.index(text, at) - 1)
-      decreases text.size - at
-
-      (symbol, after) = alphabet.next(text, at)
-      proof alphabet.keeps_order(text, at, found.start)
-      proof run.steps_plainly(live, first, alphabet.index(text, at), true)
-      (at, live, known) = (after, lane.advance(live, symbol), lane.follow(known, symbol))
-    }
-
-    var fresh = live & word_bits & ~known, ahead = at
-    proof run.fewer_are_real(live, fresh, 0, first, first, alphabet.index(text, at) - 1)
-    while fresh != 0 {
-      invariant text.is_boundary(ahead)
-        and run.are_real(fresh, 0, first, alphabet.index(text, ahead) - 1)
-      invariant text.is_boundary(reach)
-        and (reach == 0 or @span(found.start, reach, text, alphabet))
-      decreases text.size - ahead + Int(fresh != 0)
-
-      if fresh & lane.last_bits != 0 {
-        proof run.ends_plainly(fresh, first, alphabet.index(text, ahead) - 1)
-        reach = max(reach, ahead)
+    known = @pass(number, word_bits, text, found.start, banned.alphabet, edit sweep)
+    @follow_fresh(
+      number,
+      word_bits,
+      known,
+      text,
+      found.start,
+      last_end,
+      banned.alphabet,
+      edit sweep,
+    )
+    if sweep.reach >= last_end {
+      prove every later in index..all.size { @cover(all[later], text, banned.alphabet) } by {
+        @span_less(
+          found.start,
+          sweep.reach,
+          all[later].start,
+          all[later].end,
+          text,
+          banned.alphabet,
+        )
       }
 
-      if reach >= last_end {
-        prove every later in index..all.size { @cover(all[later], text, alphabet) } by {
-          @span_less(found.start, reach, all[later].start, all[later].end, text, alphabet)
-        }
-
-        return kept
-      }
-
-      (symbol, after) = alphabet.next(text, ahead)
-      spec place = alphabet.index(text, ahead)
-      spec followed = lane.follow(fresh, symbol)
-      proof run.steps_plainly(fresh, first, place, false)
-      (ahead, known) = (after, lane.follow(known, symbol))
-      fresh = lane.follow(fresh, symbol) & ~known
-      proof run.fewer_are_real(followed, fresh, 0, first, first, place)
-    }
-
-    proof if found.end <= reach {
-      @span_less(found.start, reach, found.start, found.end, text, alphabet)
+      return kept
     }
 
     spec earlier = matches[..kept]
+    spec added = if found.end > sweep.reach { [found] } else { [] }
     matches[kept] = found
-    kept += Int(found.end > reach)
-    proof @leave_both(
-      earlier,
-      if found.end > reach { [found] } else { [] },
-      all,
-      index,
-      index + 1,
-      text,
-      alphabet,
-    )
-    prove matches[..kept] == earlier + if found.end > reach { [found] } else { [] }
+    kept += Int(found.end > sweep.reach)
+    proof {
+      if found.end > sweep.reach {
+        sweep.stops_short_of(found, run, word_bits, text)
+      } else {
+        @span_less(found.start, sweep.reach, found.start, found.end, text, banned.alphabet)
+      }
+
+      @leave_both(earlier, added, all, index, index + 1, text, banned.alphabet)
+      prove matches[..kept] == earlier + added
+    }
   }
 
   kept
+}
+
+// `live` has the partial matches at `at`. `reach` is the furthest end of the words that start
+// before there.
+data Sweep { at: Size = 0, live: u64 = 0, reach: Size = 0 }
+
+// Moves a sweep past the symbol at `start`. Returns those of its partial matches that were followed
+// to their ends for an earlier start.
+inline fn Exceptions.pass(
+  self,
+  number: Size,
+  word_bits: u64,
+  text: Str,
+  start: Size,
+  alphabet: Alphabet,
+  edit sweep: Sweep,
+) -> u64 {
+  spec run = run_of(@words, number, text, alphabet)
+  spec first = alphabet.index(text, start)
+  spec limit = alphabet.index(text, old sweep.reach)
+
+  proved require number < @words.lanes.size
+    and covering.is_plain(run)
+    and alphabet.has_symbol_at(text, start)
+  proved require sweep.is_at(start, run, word_bits, text) and sweep.has_reach(run, word_bits, text)
+  claim sweep.is_at(start, run, word_bits, text) and alphabet.index(text, sweep.at) == first + 1
+  claim sweep.reach == old sweep.reach and not reaches_past(run, word_bits, result, first, limit)
+  claim never panics
+  claim terminates
+
+  lane = @words.lanes[number]
+
+  // None of the words comes from before a symbol that none of them has.
+  var from = start
+  while from > sweep.at {
+    invariant text.is_boundary(from) and from <= start and sweep.reach == old sweep.reach
+    invariant sweep.is_at(start, run, word_bits, text) and sweep.has_reach(run, word_bits, text)
+    decreases max(from - sweep.at, 0)
+
+    (symbol, before) = alphabet.previous(text, from)
+    if lane.letters[symbol] & word_bits == 0 {
+      proof alphabet.keeps_order(text, from, start)
+      proof covering.reaches_none(run, word_bits, alphabet.index(text, from) - 1)
+      (sweep.at, sweep.live) = (from, 0)
+    } else {
+      from = before
+    }
+  }
+
+  var known = sweep.live
+  while sweep.at <= start {
+    invariant sweep.is_at(start, run, word_bits, text) and sweep.reach == old sweep.reach
+    invariant not reaches_past(run, word_bits, known, alphabet.index(text, sweep.at) - 1, limit)
+    decreases text.size - sweep.at
+
+    (symbol, after) = alphabet.next(text, sweep.at)
+    proof {
+      place = alphabet.index(text, sweep.at)
+      alphabet.compares(text, sweep.at, start)
+      alphabet.compares(text, start, text.size)
+      run.steps_plainly(sweep.live, first, place, true)
+      covering.advances(run, word_bits, sweep.live, place)
+      covering.follows(run, word_bits, known, place, limit)
+    }
+
+    (sweep.at, sweep.live) = (after, lane.advance(sweep.live, symbol))
+    known = lane.follow(known, symbol)
+  }
+
+  proof alphabet.compares(text, start, sweep.at)
+  known
+}
+
+// Follows the other partial matches to their ends, or until one reaches `enough`.
+inline fn Exceptions.follow_fresh(
+  self,
+  number: Size,
+  word_bits: u64,
+  first_known: u64,
+  text: Str,
+  start: Size,
+  enough: Size,
+  alphabet: Alphabet,
+  edit sweep: Sweep,
+) {
+  spec run = run_of(@words, number, text, alphabet)
+  spec first = alphabet.index(text, start)
+
+  proved require number < @words.lanes.size and covering.is_plain(run)
+  proved require sweep.is_at(start, run, word_bits, text)
+    and alphabet.index(text, sweep.at) == first + 1
+  proved require not reaches_past(
+    run,
+    word_bits,
+    first_known,
+    first,
+    alphabet.index(text, sweep.reach),
+  )
+  proved require sweep.reach == 0 or @span(start, sweep.reach, text, alphabet)
+  claim sweep.at == old sweep.at and sweep.live == old sweep.live and text.is_boundary(sweep.reach)
+  claim sweep.reach == 0 or @span(start, sweep.reach, text, alphabet)
+  claim sweep.reach >= enough or sweep.has_reach(run, word_bits, text)
+  claim never panics
+  claim terminates
+
+  lane = @words.lanes[number]
+  var known = first_known, fresh = sweep.live & word_bits & ~known, ahead = sweep.at
+  spec var place = first
+  proof run.fewer_are_real(sweep.live, fresh, 0, first, first, first)
+  proof starts_fresh(run, word_bits, sweep.live, known, first, alphabet.index(text, sweep.reach))
+  while fresh != 0 {
+    invariant text.is_boundary(ahead) and (fresh == 0 or alphabet.index(text, ahead) == place + 1)
+    invariant text.is_boundary(sweep.reach)
+      and (sweep.reach == 0 or @span(start, sweep.reach, text, alphabet))
+    invariant run.are_real(fresh, 0, first, place)
+    invariant not reaches_past(run, word_bits, known, place, alphabet.index(text, sweep.reach))
+    invariant loses_none(
+      run,
+      word_bits,
+      sweep.live,
+      first,
+      fresh,
+      place,
+      alphabet.index(text, sweep.reach),
+    )
+    decreases text.size - ahead + Int(fresh != 0)
+
+    spec limit_before = alphabet.index(text, sweep.reach)
+    if fresh & lane.last_bits != 0 {
+      proof run.ends_plainly(fresh, first, place)
+      proof alphabet.compares(text, sweep.reach, ahead)
+      proof alphabet.compares(text, ahead, sweep.reach)
+      sweep.reach = max(sweep.reach, ahead)
+    }
+
+    if sweep.reach >= enough { return }
+    (symbol, after) = alphabet.next(text, ahead)
+    spec place += 1
+    proof {
+      limit = alphabet.index(text, sweep.reach)
+      covering.raises_limit(run, word_bits, known, place - 1, limit_before, limit)
+      covering.follows(run, word_bits, known, place, limit)
+      stays_fresh(
+        run,
+        word_bits,
+        sweep.live,
+        first,
+        fresh,
+        lane.follow(known, symbol),
+        place,
+        limit,
+      )
+      run.steps_plainly(fresh, first, place, false)
+      followed = lane.follow(fresh, symbol)
+      run.fewer_are_real(followed, followed & ~lane.follow(known, symbol), 0, first, first, place)
+    }
+
+    (ahead, known) = (after, lane.follow(known, symbol))
+    fresh = lane.follow(fresh, symbol) & ~known
+  }
+
+  proof alphabet.compares(text, sweep.reach, sweep.reach)
 }

@@ -53,7 +53,7 @@ pub spec fn Run.is_step(self, before: u64, after: u64, at: Int, is_open: Bool) -
 }
 
 // A lane's step is the step of each of its words.
-proof fn Run.steps_letter(
+pub proof fn Run.steps_letter(
   self,
   before: u64,
   after: u64,
