@@ -1,6 +1,6 @@
 // The allowed words, and which banned words each one excuses.
 
-import ./alphabet { Alphabet, other }
+import ./alphabet { Alphabet, Letter, Symbol, nth, other }
 import ./classes { members }
 import ./covering { reaches_past }
 import ./lanes { Lane, Word }
@@ -20,6 +20,7 @@ data Excuser { letters: LetterSet, last_bit: u32 }
 
 pub type Exceptions {
   pub readonly words: Lexicon,
+  pub readonly excuses: ProofOnly<List<Excuse>>,
 
   // The words that excuse banned word n are `excusers[starts[n]..starts[n + 1]]`, in order.
   excusers: List<Excuser>,
@@ -28,7 +29,9 @@ pub type Exceptions {
   // For each symbol, the letters that it stands for.
   letters_of: List<LetterSet>,
 }
-  claim every excuser in @excusers { excuser.last_bit / 64 < @words.lanes.size }
+  claim every excuser in @excusers { excuser.is_in(@words) }
+  claim @words.words == @excuses.map(excuse => excuse.word)
+  claim lists_excusers(@excusers, @starts, @excuses, @words)
   claim every n in 1..@starts.size { @starts[n - 1] <= @starts[n] <= @excusers.size }
 
 pub spec fn Exceptions.are_for(self, banned: Locator) -> Bool {
@@ -37,6 +40,7 @@ pub spec fn Exceptions.are_for(self, banned: Locator) -> Bool {
     and @words.is_for(banned.alphabet)
     and @words.is_complete(banned.alphabet, banned.classes)
     and @words.max_separators == 0
+    and has_all_letters(@letters_of, banned.alphabet, banned.alphabet.stand_ins.size)
 }
 
 // Whether a match is wholly inside one of the words.
@@ -47,6 +51,15 @@ pub spec fn Exceptions.cover(self, found: Match, text: Str, alphabet: Alphabet) 
 pub spec fn Exceptions.span(self, start: Int, end: Int, text: Str, alphabet: Alphabet) -> Bool {
   (first, last) = (alphabet.index(text, start), alphabet.index(text, end) - 1)
   is_inside(@words.words, alphabet.symbols(text), first, last, alphabet)
+}
+
+// Whether it's wholly inside one that excuses its word.
+pub spec fn Exceptions.excuse(self, found: Match, text: Str, alphabet: Alphabet) -> Bool {
+  (first, last) = (alphabet.index(text, found.start), alphabet.index(text, found.end) - 1)
+  any word, excuse in @excuses {
+    excuse.banned.has(found.word)
+      and @words.search(word, alphabet.symbols(text), alphabet).has_match_around(first, last)
+  }
 }
 
 // Whether `kept` is some of `all`, in order, and the words cover the rest.
@@ -70,13 +83,18 @@ pub data Excuse { word: Word, banned: List<Size> }
 // sorted.
 pub fn find_excuses(spellings: [Text], words: [Word], banned: Locator) -> List<Excuse> {
   claim every excuse in result { words.has(excuse.word) }
+  claim every index in 0..words.size { has_excuse(result, spellings, words, index, banned) }
 
   no_words = Verbatim.new([], [], banned.alphabet)
   var excuses = List<Excuse>()
-  for index in words.sorted_indexes((a, b) => a < b) {
+  order = words.sorted_indexes((a, b) => a < b)
+  for place, index in order {
+    invariant every done in order[..place] { has_excuse(excuses, spellings, words, done, banned) }
     invariant every excuse in excuses { words.has(excuse.word) }
 
-    var inside = banned.shortest_matches(spellings[index], no_words).map(found => found.word)
+    matches = banned.shortest_matches(spellings[index], no_words)
+    proof finds_words(matches, spellings[index], banned)
+    var inside = matches.map(found => found.word)
     inside.dedup()
     if not inside.is_empty() { excuses.push(Excuse { word: words[index], banned: inside }) }
   }
@@ -85,55 +103,142 @@ pub fn find_excuses(spellings: [Text], words: [Word], banned: Locator) -> List<E
 }
 
 pub fn Exceptions.new(excuses: [Excuse], banned: Locator) -> Exceptions {
-  claim result.are_for(banned) and result.words.words == excuses.map(excuse => excuse.word)
+  claim result.are_for(banned) and result.excuses == excuses
 
   // Separators never come between an allowed word's letters, or "bass" would excuse "dumb-ass".
   words = Lexicon.new(excuses.map(excuse => excuse.word), 0, banned.alphabet, banned.classes)
-  var groups = List.filled(banned.words.word_count, List<Excuser>())
-  for lane in 0..words.lanes.size {
-    invariant groups.size == banned.words.word_count and are_in_lanes(groups, words.lanes.size)
-
-    for bit in members(words.lanes[lane].last_bits) {
-      invariant _rest.are_in(words.lanes[lane].last_bits)
-      invariant groups.size == banned.words.word_count and are_in_lanes(groups, words.lanes.size)
-
-      excuse = excuses[words.lanes[lane].word_at(bit)]
-      var excuser = Excuser { letters: 0, last_bit: u32(64 * lane + bit) }
-      for letter in excuse.word { excuser.letters |= letter_bit(letter) }
-      for word in excuse.banned {
-        invariant groups.size == banned.words.word_count and are_in_lanes(groups, words.lanes.size)
-
-        groups[word].push(excuser)
-      }
-    }
-  }
+  proof words.has_lanes(banned.alphabet, banned.classes)
+  groups = group_by_banned(excuses, excusers_of(excuses, words), banned.words.word_count)
 
   var excusers = List<Excuser>(), starts = List.filled(groups.size + 1, u32(0))
   for word, group in groups {
     invariant starts.size == groups.size + 1 and starts[word] == excusers.size
-    invariant every n in 1..word + 1 { starts[n - 1] <= starts[n] <= excusers.size }
-    invariant every excuser in excusers { excuser.last_bit / 64 < words.lanes.size }
+    invariant every n in 0..word {
+      starts[n] <= starts[n + 1] <= excusers.size
+        and excusers[starts[n]..starts[n + 1]] == groups[n]
+    }
+
+    invariant every excuser in excusers { excuser.is_in(words) }
 
     excusers.extend(group)
     starts[word + 1] = u32(excusers.size)
   }
 
-  var letters_of = List.filled(banned.alphabet.size, u32(0))
-  for letter, symbols in banned.alphabet.stand_ins {
-    for symbol in symbols { letters_of[symbol] |= letter_bit(letter) }
-  }
-
   excusers.shrink_to_fit()
-  Exceptions { words, excusers, starts, letters_of }
-}
-
-spec fn are_in_lanes(groups: [List<Excuser>], lane_count: Int) -> Bool {
-  every group in groups {
-    every excuser in group { excuser.last_bit / 64 < lane_count }
+  proof unfold lists_excusers(excusers, starts, excuses, words)
+  Exceptions {
+    words,
+    excuses: proof_only(excuses),
+    excusers,
+    starts,
+    letters_of: letters_of(banned.alphabet),
   }
 }
 
-fn letter_bit(letter: Size) -> LetterSet { u32(1) << (letter % 32) }
+// The excuser of each of the lexicon's words, which are those of the excuses.
+fn excusers_of(excuses: [Excuse], words: Lexicon) -> List<Excuser> {
+  proved require words.words == excuses.map(excuse => excuse.word)
+  proved require every word in 0..excuses.size {
+    any lane in words.lanes { lane.has_number(word) }
+  }
+
+  claim result.size == excuses.size
+    and every word in 0..excuses.size { result[word].is_for(word, words) }
+
+  var excusers = List.filled(excuses.size, Excuser { letters: 0, last_bit: 0 })
+  for number, lane in words.lanes {
+    invariant excusers.size == excuses.size and every word in 0..excuses.size {
+      every done in 0..number {
+        if words.lanes[done].has_number(word) { excusers[word].is_for(word, words) }
+      }
+    }
+
+    spec before = excusers
+    for bit in members(lane.last_bits) {
+      invariant _rest.are_in(lane.last_bits) and excusers.size == excuses.size
+      invariant every word in 0..excuses.size {
+        is_done = any done in 0..64 {
+          has_bit(lane.last_bits, done)
+            and not has_bit(_rest.rest, done)
+            and lane.word_number(done) == word
+        }
+
+        if is_done or before[word].is_for(word, words) { excusers[word].is_for(word, words) }
+      }
+
+      word = lane.word_at(bit)
+      excusers[word] = Excuser {
+        letters: letters_in(excuses[word].word),
+        last_bit: u32(64 * number + bit),
+      }
+    }
+  }
+
+  excusers
+}
+
+// For each banned word, the excusers of the words that excuse it.
+fn group_by_banned(
+  excuses: [Excuse],
+  excusers: [Excuser],
+  banned_count: Size,
+) -> List<List<Excuser>> {
+  proved require excusers.size == excuses.size
+  claim result.size == banned_count and are_grouped(result, excuses, excusers, excuses.size)
+
+  var groups = List.filled(banned_count, List<Excuser>())
+  for index, excuse in excuses {
+    invariant groups.size == banned_count and are_grouped(groups, excuses, excusers, index)
+
+    for place, word in excuse.banned {
+      invariant groups.size == banned_count and are_grouped(groups, excuses, excusers, index)
+      invariant every done in excuse.banned[..place] {
+        done < banned_count and groups[done].has(excusers[index])
+      }
+
+      groups[word].push(excusers[index])
+    }
+  }
+
+  groups
+}
+
+fn letters_in(word: Word) -> LetterSet {
+  claim has_only_letters(result, word)
+
+  var letters: LetterSet = 0
+  for letter in word {
+    invariant has_only_letters(letters, word)
+
+    letters |= letter_bit(letter)
+  }
+
+  letters
+}
+
+fn letters_of(alphabet: Alphabet) -> List<LetterSet> {
+  claim result.size == alphabet.size and has_all_letters(result, alphabet, alphabet.stand_ins.size)
+
+  var sets = List.filled(alphabet.size, u32(0))
+  for letter, symbols in alphabet.stand_ins {
+    invariant sets.size == alphabet.size and has_all_letters(sets, alphabet, letter)
+
+    for index, symbol in symbols {
+      invariant sets.size == alphabet.size and has_all_letters(sets, alphabet, letter)
+      invariant every done in symbols[..index] { has_bit(sets[done], letter % 32) }
+
+      sets[symbol] |= letter_bit(letter)
+    }
+  }
+
+  sets
+}
+
+fn letter_bit(letter: Size) -> LetterSet {
+  claim every bit in 0..32 { has_bit(result, bit) == (bit == letter % 32) }
+
+  u32(1) << (letter % 32)
+}
 
 // Removes each match that's wholly inside one allowed word. The matches have to be ordered by word,
 // and then by start.
@@ -141,6 +246,7 @@ pub fn Exceptions.remove_excused(self, text: Str, banned: Locator, edit matches:
   proved require @are_for(banned) and banned.are_valid(matches, text)
   proved require banned.are_shortest(matches, text) and are_ordered(matches)
   claim @leave(matches, old matches, text, banned.alphabet)
+  claim every found in matches { not @excuse(found, text, banned.alphabet) }
   claim never panics
   claim terminates
 
@@ -148,6 +254,7 @@ pub fn Exceptions.remove_excused(self, text: Str, banned: Locator, edit matches:
   var kept = 0, from = 0
   while from < matches.size {
     invariant 0 <= kept <= from <= matches.size and matches.size == old matches.size
+    invariant every found in matches[..kept] { not @excuse(found, text, banned.alphabet) }
     invariant matches[from..] == (old matches)[from..]
     invariant @leave(matches[..kept], (old matches)[..from], text, banned.alphabet)
 
@@ -186,24 +293,51 @@ inline fn Exceptions.letters_near(
   matches: [Match],
   alphabet: Alphabet,
 ) -> LetterSet {
+  spec symbols = alphabet.symbols(text)
+
   proved require @letters_of.size == alphabet.size and every found in matches { found.is_in(text) }
+  claim every found in matches {
+    @are_near(result, symbols, alphabet.index(text, found.start))
+  }
+
   claim never panics
   claim terminates
 
   var first = text.size, last = 0, letters: LetterSet = 0
-  for found in matches {
-    invariant text.is_boundary(first) and last <= text.size
+  for index, found in matches {
+    invariant text.is_boundary(first) and 0 <= last <= text.size
+    invariant every done in 0..index { first <= matches[done].start <= last }
 
     (first, last) = (min(first, found.start), max(last, found.start))
   }
 
   var at = alphabet.start_of_word(text, first)
+  spec word_start = at
   loop {
     invariant text.is_boundary(at)
+    invariant @are_among(
+      letters,
+      symbols,
+      alphabet.index(text, word_start),
+      alphabet.index(text, at),
+    )
     decreases text.size - at
 
     (symbol, after) = alphabet.next(text, at)
-    if symbol == other and at >= last { return letters }
+    if symbol == other and at >= last {
+      prove every found in matches {
+        alphabet.index(text, word_start)
+          <= alphabet.index(text, found.start)
+          <= alphabet.index(text, at)
+      } by {
+        alphabet.keeps_order(text, word_start, found.start)
+        alphabet.keeps_order(text, found.start, at)
+      }
+
+      proof alphabet.keeps_order(text, at, at)
+      return letters
+    }
+
     letters |= @letters_of[symbol]
     at = after
   }
@@ -218,38 +352,63 @@ inline fn Exceptions.keep_unexcused(
   banned: Locator,
   edit matches: [Match],
 ) -> Size {
-  proved require @are_for(banned) and banned.are_valid(matches, text) and matches.size > 0
-  proved require banned.are_shortest(matches, text)
+  spec alphabet = banned.alphabet
+
+  proved require @are_for(banned) and matches.size > 0
+  proved require banned.are_valid(matches, text) and banned.are_shortest(matches, text)
   proved require are_ordered(matches) and every found in matches { found.word == matches[0].word }
-  claim result <= matches.size and @leave(matches[..result], old matches, text, banned.alphabet)
+  proved require every found in matches {
+    @are_near(nearby, alphabet.symbols(text), alphabet.index(text, found.start))
+  }
+
+  claim result <= matches.size and @leave(matches[..result], old matches, text, alphabet)
+  claim every found in matches[..result] { not @excuse(found, text, alphabet) }
   claim never panics
   claim terminates
 
   word = matches[0].word
-  var left = matches.size, excusers = @excusers[@starts[word]..@starts[word + 1]]
-  while left > 0 and excusers.find_where(excuser => excuser.letters & ~nearby == 0) is some(index) {
-    invariant left <= matches.size and @leave(matches[..left], old matches, text, banned.alphabet)
-    invariant every excuser in excusers { excuser.last_bit / 64 < @words.lanes.size }
-    decreases excusers.size
+  excusers = @excusers[@starts[word]..@starts[word + 1]]
+  var left = matches.size, next = 0
+  while left > 0 and next < excusers.size {
+    invariant 0 <= next <= excusers.size and left <= matches.size
+    invariant @leave(matches[..left], old matches, text, alphabet)
+    invariant every found in matches[..left] {
+      every done in 0..next { not @is_around(excusers[done], found, text, alphabet) }
+    }
+
+    decreases excusers.size - next
+
+    if excusers[next].letters & ~nearby != 0 {
+      prove every found in matches[..left] {
+        not @is_around(excusers[next], found, text, alphabet)
+      } by {
+        @needs_letters(excusers[next], nearby, found, text, banned)
+      }
+
+      next += 1
+      continue
+    }
 
     // The others that are in its lane are run with it.
-    number = excusers[index].last_bit / 64
-    lane = @words.lanes[number]
+    number = excusers[next].last_bit / 64
+    spec run = run_of(@words, number, text, alphabet)
+    spec from = next
     var word_bits = u64(0)
-    excusers = excusers[index..]
-    spec count = excusers.size
-    while excusers.first() is some(excuser) and excuser.last_bit / 64 == number {
-      invariant every other_one in excusers { other_one.last_bit / 64 < @words.lanes.size }
-      invariant excusers.size < count
-        or (excusers.size == count and excusers[0].last_bit / 64 == number)
+    while next < excusers.size and excusers[next].last_bit / 64 == number {
+      invariant from <= next <= excusers.size and every done in from..next {
+        excusers[done].last_bit / 64 == number
+          and covering.is_selected(run, word_bits, excusers[done].last_bit % 64)
+      }
 
-      word_bits |= lane.word_bits(excuser.last_bit % 64)
-      excusers = excusers[1..]
+      proof @selects(excusers[next], text, banned)
+      word_bits |= @words.lanes[number].word_bits(excusers[next].last_bit % 64)
+      next += 1
     }
 
     left = @keep_uncovered(number, word_bits, text, banned, edit matches[..left])
   }
 
+  proof unfold lists_excusers(@excusers, @starts, @excuses, @words)
   left
 }
 

@@ -167,6 +167,7 @@ pub inline fn Lane.word_at(self, last_bit: Bit) -> Size {
 
 // The first letter of the word whose last letter is this bit.
 pub inline fn Lane.first_letter(self, last_bit: Bit) -> Bit {
+  claim result <= last_bit and has_bit(@first_bits, result)
   claim never panics
 
   (@first_bits & (u64.max_value() >> (63 - last_bit))).bit_width() - 1
@@ -174,6 +175,9 @@ pub inline fn Lane.first_letter(self, last_bit: Bit) -> Bit {
 
 // All of its letters.
 pub inline fn Lane.word_bits(self, last_bit: Bit) -> u64 {
+  claim every bit in @first_letter(last_bit)..last_bit + 1 { has_bit(result, bit) }
+  claim never panics
+
   (u64.max_value() <<% @first_letter(last_bit)) & (u64.max_value() >> (63 - last_bit))
 }
 

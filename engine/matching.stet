@@ -52,6 +52,8 @@ pub spec fn Search.is_match(self, first: Int, last: Int) -> Bool {
   @reaches(first, last, @word.size - 1) and @has_letter(last, @word.size - 1)
 }
 
+pub spec fn Search.has_match(self) -> Bool { @has_match_in(0, @symbols.size) }
+
 // Whether there's a match among the symbols `start..end`.
 pub spec fn Search.has_match_in(self, start: Int, end: Int) -> Bool {
   any first in start..end {

@@ -160,3 +160,198 @@ proof fn stays_fresh(
     covering.drops_known(run, selected, followed, known, followed & ~known, at, limit)
   }
 }
+
+// Whether one allowed word is said to excuse each banned word that has a match in its spelling.
+pub spec fn has_excuse(
+  excuses: [Excuse],
+  spellings: [Text],
+  words: [Word],
+  index: Int,
+  banned: Locator,
+) -> Bool {
+  0 <= index < min(spellings.size, words.size) and every word in 0..banned.words.word_count {
+    if banned.search(word, spellings[index]).has_match() {
+      any excuse in excuses {
+        excuse.word == words[index] and excuse.banned.has(Size(word))
+      }
+    }
+  }
+}
+
+proof fn finds_words(matches: [Match], text: Str, banned: Locator) {
+  require banned.has_all(matches, text, [])
+  claim every word in 0..banned.words.word_count {
+    if banned.search(word, text).has_match() {
+      any found in matches { found.word == word }
+    }
+  } by {
+    search = banned.search(word, text)
+    prove every first in 0..search.symbols.size {
+      every last in first..search.symbols.size {
+        if search.is_shortest(first, last) {
+          any found in matches { found.word == word }
+        }
+      }
+    } by {
+      prove banned.has_all_at(matches, text, first, [])
+    }
+
+    prove every first in 0..search.symbols.size {
+      every last in first..search.symbols.size {
+        if search.is_match(first, last) {
+          any found in matches { found.word == word }
+        }
+      }
+    } by {
+      search.has_shortest_inside(first, last)
+    }
+  }
+}
+
+spec fn has_only_letters(set: LetterSet, word: [Letter]) -> Bool {
+  every bit in 0..32 {
+    if has_bit(set, bit) {
+      any letter in word { letter % 32 == bit }
+    }
+  }
+}
+
+spec fn has_all_letters(sets: [LetterSet], alphabet: Alphabet, count: Int) -> Bool {
+  every letter in 0..min(count, alphabet.stand_ins.size) {
+    every symbol in alphabet.stand_ins[letter] { has_bit(sets.get(symbol) else 0, letter % 32) }
+  }
+}
+
+// The number of its word.
+spec fn Excuser.word(self, words: Lexicon) -> Int {
+  words.lanes.get(@last_bit / 64)?.word_number(@last_bit % 64) else -1
+}
+
+spec fn Excuser.is_in(self, words: Lexicon) -> Bool {
+  @last_bit / 64 < words.lanes.size
+    and has_bit(words.lanes[@last_bit / 64].last_bits, @last_bit % 64)
+    and 0 <= @word(words) < words.words.size
+    and has_only_letters(@letters, words.words[@word(words)])
+}
+
+spec fn Excuser.is_for(self, word: Int, words: Lexicon) -> Bool {
+  @is_in(words) and @word(words) == word
+}
+
+// Whether the groups have only these excusers, and have those of the first `count` excuses.
+spec fn are_grouped(
+  groups: [List<Excuser>],
+  excuses: [Excuse],
+  excusers: [Excuser],
+  count: Int,
+) -> Bool {
+  (every group in groups {
+    every excuser in group { excusers.has(excuser) }
+  })
+    and count <= min(excuses.size, excusers.size)
+    and every index in 0..count {
+      every word in excuses[index].banned {
+        word < groups.size and groups[word].has(excusers[index])
+      }
+    }
+}
+
+// Whether each banned word has the excuser of each word that excuses it.
+spec fn lists_excusers(
+  excusers: [Excuser],
+  starts: [u32],
+  excuses: [Excuse],
+  words: Lexicon,
+) -> Bool {
+  opaque
+
+  every index, excuse in excuses {
+    every word in excuse.banned {
+      word + 1 < starts.size
+        and starts[word] <= starts[word + 1] <= excusers.size
+        and any excuser in excusers[starts[word]..starts[word + 1]] { excuser.word(words) == index }
+    }
+  }
+}
+
+spec fn Exceptions.is_around(
+  self,
+  excuser: Excuser,
+  found: Match,
+  text: Str,
+  alphabet: Alphabet,
+) -> Bool {
+  (first, last) = (alphabet.index(text, found.start), alphabet.index(text, found.end) - 1)
+  @words.search(excuser.word(@words), alphabet.symbols(text), alphabet)
+    .has_match_around(first, last)
+}
+
+// Whether a set has the letters of the symbols `start..end`.
+spec fn Exceptions.are_among(
+  self,
+  letters: LetterSet,
+  symbols: [Symbol],
+  start: Int,
+  end: Int,
+) -> Bool {
+  every at in start..end {
+    every bit in 0..32 {
+      if has_bit(@letters_of.get(nth(symbols, at)) else 0, bit) { has_bit(letters, bit) }
+    }
+  }
+}
+
+// Whether it has those of all the symbols around one, as far as an `other` on each side.
+spec fn Exceptions.are_near(self, letters: LetterSet, symbols: [Symbol], at: Int) -> Bool {
+  any start in 0..at + 1 {
+    any end in at..symbols.size + 1 {
+      nth(symbols, start - 1) == other
+        and nth(symbols, end) == other
+        and @are_among(letters, symbols, start, end)
+    }
+  }
+}
+
+// A word that has a letter which isn't nearby can't be around a match.
+proof fn Exceptions.needs_letters(
+  self,
+  excuser: Excuser,
+  nearby: LetterSet,
+  found: Match,
+  text: Str,
+  banned: Locator,
+) {
+  spec symbols = banned.alphabet.symbols(text)
+  spec first = banned.alphabet.index(text, found.start)
+
+  require @are_for(banned) and excuser.is_in(@words) and excuser.letters & ~nearby != 0
+  require @are_near(nearby, symbols, first) and first < banned.alphabet.index(text, found.end)
+
+  claim not @is_around(excuser, found, text, banned.alphabet)
+
+  search = @words.search(excuser.word(@words), symbols, banned.alphabet)
+  bit = (excuser.letters & ~nearby).trailing_zeros()
+  prove has_bit(excuser.letters, bit) and not has_bit(nearby, bit) and bit < 32
+  if search.word.find_where(letter => letter % 32 == bit) is some(missing) {
+    prove every start in 0..first + 1 {
+      every end in first..symbols.size { not search.is_match(start, end) }
+    } by {
+      search.has_no_other(start, end, search.word.size - 1)
+      search.has_read(start, end, search.word.size - 1, missing)
+      prove @are_among(nearby, symbols, start, end + 1)
+    }
+  }
+}
+
+proof fn Exceptions.selects(self, excuser: Excuser, text: Str, banned: Locator) {
+  require @are_for(banned) and excuser.is_in(@words)
+
+  spec run = run_of(@words, excuser.last_bit / 64, text, banned.alphabet)
+  spec word = Int(excuser.last_bit % 64)
+
+  claim covering.is_selected(run, run.lane.word_bits(word), word)
+
+  @words.has_lanes(banned.alphabet, banned.classes)
+  prove run.lane.has_word(run.search(word).word, word, banned.alphabet)
+  prove run.lane.first_letter(word) <= run.bit(word, 0)
+}

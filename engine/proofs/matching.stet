@@ -259,3 +259,19 @@ pub proof fn Search.crosses_in_part(self, start: Int, end: Int, first: Int, cut:
     if @is_match(first, last) { @part(start, end).is_match(first - start, last - start) }
   }
 }
+
+// Each letter up to the one that's reached was read.
+pub proof fn Search.has_read(self, first: Int, last: Int, letter: Int, earlier: Int) {
+  require @reaches(first, last, letter) and 0 <= earlier <= letter
+  decreases last - first
+  claim any at in first..last + 1 { @has_letter(at, earlier) }
+
+  unfold @reaches(first, last, letter)
+  if earlier == letter {
+    @was_read(first, last, letter)
+  } else if @reaches(first, last - 1, letter) {
+    @has_read(first, last - 1, letter, earlier)
+  } else {
+    @has_read(first, last - 1, letter - 1, earlier)
+  }
+}
