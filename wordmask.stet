@@ -107,6 +107,9 @@ pub type Filter {
   claim are_spelled(@verbatim.words, @rules.allowed, @banned.alphabet)
   claim are_numbered(@banned.words.words, @entries, @listed)
   claim every word in @allowed.words.words { @verbatim.words.has(word) }
+  claim every index in 0..@rules.allowed.size {
+    exceptions.has_excuse(@allowed.excuses, @rules.allowed, @verbatim.words, index, @banned)
+  }
 
 // Looking for one banned entry in a text. engine/matching.stet says what a match is.
 pub spec fn Filter.search(self, entry: Int, text: Str) -> Search {
@@ -163,12 +166,31 @@ pub spec fn Filter.are_right(self, reasons: [Reason], text: Str, offset: Int, en
   }) and every reason in reasons { @has_cause(reason, text, offset) }
 }
 
+// Whether a reason covers a shortest match of the entry that it names, which isn't excused.
 pub spec fn Filter.has_cause(self, reason: Reason, text: Str, offset: Int) -> Bool {
   (start, end) = @span(reason, text, offset)
-  @search(reason.entry, text).has_match_in(start, end)
+  any first in start..end {
+    any last in first..end {
+      @search(reason.entry, text).is_shortest(first, last)
+        and not @is_excused(reason.entry, text, first, last)
+    }
+  }
 }
 
-// Whether they're right up to a cut, and no banned match crosses that or yet could.
+// Whether some symbols are wholly inside an allowed word that has this entry in its own spelling.
+pub spec fn Filter.is_excused(self, entry: Int, text: Str, first: Int, last: Int) -> Bool {
+  any index, word in @verbatim.words {
+    @search(entry, @rules.allowed[index]).has_match()
+      and Search {
+        word,
+        max_separators: 0,
+        symbols: @banned.alphabet.symbols(text),
+        alphabet: @banned.alphabet,
+      }.has_match_around(first, last)
+  }
+}
+
+// Whether they're right up to a cut, and no match crosses that or yet could.
 pub spec fn Filter.are_settled(self, reasons: [Reason], text: Str, offset: Int, cut: Int) -> Bool {
   text.is_boundary(cut) and @are_right(reasons, text, offset, cut) and @is_safe_cut(text, cut)
 }
@@ -177,6 +199,7 @@ pub spec fn Filter.is_safe_cut(self, text: Str, cut: Int) -> Bool {
   opaque
 
   cutting.is_safe_cut(@banned.words, text, cut, @banned.alphabet)
+    and cutting.is_safe_cut(@allowed.words, text, cut, @banned.alphabet)
 }
 
 // Whether that's so of every text that begins with these bytes.
@@ -479,6 +502,7 @@ fn Filter.find(self, text: Str) -> List<Match> {
     and @banned.are_shortest(result, text)
     and are_ordered(result)
   claim @banned.has_all(result, text, @verbatim.words)
+  claim every found in result { not @allowed.excuse(found, text, @banned.alphabet) }
   claim never panics
   claim terminates
 
@@ -497,6 +521,7 @@ fn Filter.hide(self, text: Str, take matches: List<Match>, offset: Size) -> Mask
   proved require @banned.are_valid(matches, text) and offset + text.size <= max_message_size
   proved require are_ordered(matches) and @banned.are_shortest(matches, text)
   proved require @banned.has_all(matches, text, @verbatim.words)
+  proved require every found in matches { not @allowed.excuse(found, text, @banned.alphabet) }
   claim @rules.explain(result, text, offset)
   claim @are_right(result.reasons, text, offset, text.size)
   claim never panics

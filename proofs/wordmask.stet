@@ -45,6 +45,7 @@ proof fn Filter.explains_matches(
     any found in matches { @is_reason_for(reason, found, offset) }
   }
 
+  require every found in matches { not @allowed.excuse(found, text, @banned.alphabet) }
   claim @are_right(reasons, text, offset, text.size)
 
   symbols = @banned.alphabet
@@ -79,6 +80,19 @@ proof fn Filter.explains_matches(
     prove @banned.has_found(matches, text, n, first, last) or @is_spared(text, first, last)
   }
 
+  prove every found in matches {
+    (first, last) = (symbols.index(text, found.start), symbols.index(text, found.end) - 1)
+    not @is_excused(@entries[found.word], text, first, last)
+  } by {
+    @lists_excuse(
+      found.word,
+      text,
+      symbols.index(text, found.start),
+      symbols.index(text, found.end) - 1,
+    )
+  }
+
+  prove every reason in reasons { @has_cause(reason, text, offset) }
   unfold @are_right(reasons, text, offset, text.size)
 }
 
@@ -96,27 +110,90 @@ pub proof fn Filter.moves_cut(self, text: Str, start: Int, end: Int, cut: Int) {
   require @is_safe_cut(text, start) and @is_safe_cut(text[start..end], cut - start)
   claim @is_safe_cut(text, cut)
 
-  (reader, words) = (@banned.alphabet, @banned.words)
-  (low, high, index) = (reader.index(text, start), reader.index(text, end), reader.index(text, cut))
-  reader.reads_part(text, start, end)
-  reader.keeps_order(text, start, cut)
-  reader.keeps_order(text, cut, end)
   unfold @is_safe_cut(text, start)
   unfold @is_safe_cut(text[start..end], cut - start)
   unfold @is_safe_cut(text, cut)
-  prove reader.index(text[start..end], cut - start) == index - low
-  prove every word in 0..words.words.size {
-    every first in 0..index { not @banned.search(word, text).crosses(first, index) }
+  cutting.moves_cut(@banned.words, text, start, end, cut, @banned.alphabet)
+  cutting.moves_cut(@allowed.words, text, start, end, cut, @banned.alphabet)
+}
+
+// The lexicon of allowed words has each that excuses an entry.
+proof fn Filter.lists_excuse(self, n: Int, text: Str, first: Int, last: Int) {
+  require 0 <= n < @entries.size and @is_excused(@entries[n], text, first, last)
+  claim any word, excuse in @allowed.excuses {
+    excuse.banned.has(Size(n))
+      and @allowed.words.search(word, @banned.alphabet.symbols(text), @banned.alphabet)
+        .has_match_around(first, last)
+  }
+
+  prove every index in 0..@rules.allowed.size {
+    identical(@search(@entries[n], @rules.allowed[index]), @banned.search(n, @rules.allowed[index]))
+      and exceptions.has_excuse(@allowed.excuses, @rules.allowed, @verbatim.words, index, @banned)
+  }
+}
+
+proof fn Filter.lists_word(self, entry: Int, index: Int) {
+  require 0 <= entry < @rules.banned.size and 0 <= index < @rules.allowed.size
+  require @search(entry, @rules.allowed[index]).has_match()
+  claim @allowed.words.words.has(@verbatim.words[index])
+
+  prove exceptions.has_excuse(@allowed.excuses, @rules.allowed, @verbatim.words, index, @banned)
+
+  if @entries.find_where(each => each == entry) is some(n) {
+    prove identical(@search(entry, @rules.allowed[index]), @banned.search(n, @rules.allowed[index]))
+    prove any excuse in @allowed.excuses { excuse.word == @verbatim.words[index] }
+  }
+}
+
+// What's excused between two safe cuts is excused in any part that has both.
+proof fn Filter.excuses_in_part(
+  self,
+  entry: Int,
+  text: Str,
+  start: Int,
+  cut: Int,
+  end: Int,
+  first: Int,
+  last: Int,
+) {
+  spec low = @banned.alphabet.index(text, start)
+
+  require text.is_boundary(start) and text.is_boundary(end) and start <= cut <= end
+  require @is_safe_cut(text, start) and (cut == text.size or @is_safe_cut(text, cut))
+  require low <= first <= last < @banned.alphabet.index(text, cut)
+  require 0 <= entry < @rules.banned.size and @is_excused(entry, text, first, last)
+
+  claim @is_excused(entry, text[start..end], first - low, last - low)
+
+  reader = @banned.alphabet
+  (symbols, index, high) = (reader.symbols(text), reader.index(text, cut), reader.index(text, end))
+  reader.reads_part(text, start, end)
+  reader.keeps_order(text, cut, end)
+  unfold @is_safe_cut(text, start)
+  unfold @is_safe_cut(text, cut)
+  prove every each, word in @verbatim.words {
+    whole = Search { word, max_separators: 0, symbols, alphabet: reader }
+    if @search(entry, @rules.allowed[each]).has_match() and whole.has_match_around(first, last) {
+      whole.part(low, high).has_match_around(first - low, last - low)
+    }
   } by {
-    if first < low {
-      prove not words.is_crossed(reader.symbols(text), first, low, reader)
-    } else {
-      @banned.search(word, text).crosses_in_part(low, high, first, index)
-      prove identical(
-        @banned.search(word, text).part(low, high),
-        @banned.search(word, text[start..end]),
-      )
-      prove not words.is_crossed(reader.symbols(text[start..end]), first - low, index - low, reader)
+    search = Search { word, max_separators: 0, symbols, alphabet: reader }
+    @lists_word(entry, each)
+
+    prove any number in 0..@allowed.words.words.size {
+      identical(@allowed.words.search(number, symbols, reader), search)
+    }
+
+    search.matches_in_part(low, high)
+    prove every from in 0..first + 1 {
+      every to in last..symbols.size {
+        if search.is_match(from, to) {
+          low <= from and to < index and search.part(low, high).is_match(from - low, to - low)
+        }
+      }
+    } by {
+      prove from >= low or not @allowed.words.is_crossed(symbols, from, low, reader)
+      prove cut == text.size or not @allowed.words.is_crossed(symbols, from, index, reader)
     }
   }
 }
@@ -179,12 +256,10 @@ pub proof fn Filter.appends(
   end: Int,
 ) {
   require text.is_boundary(start) and text.is_boundary(end) and start <= cut <= end
-  require cut == text.size or @is_safe_cut(text, cut)
+  require @is_safe_cut(text, start) and (cut == text.size or @is_safe_cut(text, cut))
   require @are_right(earlier, text, offset, start)
   require @are_right(added, text[start..end], offset + start, cut - start)
-  require every reason in added {
-    start <= reason.start - offset <= end and start <= reason.end - offset <= end
-  }
+  require every reason in added { start <= reason.start - offset <= reason.end - offset <= cut }
 
   claim @are_right(earlier + added, text, offset, cut)
 
@@ -208,6 +283,22 @@ pub proof fn Filter.appends(
   prove every reason in added { @has_cause(reason, text, offset) } by {
     prove identical(@search(reason.entry, text).part(low, high), @search(reason.entry, part))
     @search(reason.entry, text).matches_in_part(low, high)
+    reader.keeps_order(text, start, reason.start - offset)
+    reader.keeps_order(text, reason.end - offset, cut)
+    (from, to) = @span(reason, part, offset + start)
+    prove every first in from..to {
+      every last in first..to {
+        if @search(reason.entry, part).is_shortest(first, last)
+            and not @is_excused(reason.entry, part, first, last) {
+          @search(reason.entry, text).is_shortest(first + low, last + low)
+            and not @is_excused(reason.entry, text, first + low, last + low)
+        }
+      }
+    } by {
+      if @is_excused(reason.entry, text, first + low, last + low) {
+        @excuses_in_part(reason.entry, text, start, cut, end, first + low, last + low)
+      }
+    }
   }
 
   prove every entry in 0..@rules.banned.size {

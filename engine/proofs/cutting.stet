@@ -412,3 +412,42 @@ spec fn Woken.are_running(
     and @are_of(banned.words, 0, text, banned.alphabet)
     and @are_of(allowed, banned.words.lanes.size, text, banned.alphabet)
 }
+
+// A cut that's safe in a part of a text is safe in all of it, if that part starts at a safe cut.
+pub proof fn moves_cut(
+  words: Lexicon,
+  text: Str,
+  start: Int,
+  end: Int,
+  cut: Int,
+  alphabet: Alphabet,
+) {
+  require text.is_boundary(start) and text.is_boundary(end) and start <= cut <= end
+  require is_safe_cut(words, text, start, alphabet)
+    and is_safe_cut(words, text[start..end], cut - start, alphabet)
+  claim is_safe_cut(words, text, cut, alphabet)
+
+  (whole, part) = (alphabet.symbols(text), alphabet.symbols(text[start..end]))
+  (low, high, index) =
+    (alphabet.index(text, start), alphabet.index(text, end), alphabet.index(text, cut))
+  alphabet.reads_part(text, start, end)
+  alphabet.keeps_order(text, start, cut)
+  alphabet.keeps_order(text, cut, end)
+  prove alphabet.index(text[start..end], cut - start) == index - low
+  prove every word in 0..words.words.size {
+    every first in 0..index {
+      not words.search(word, whole, alphabet).crosses(first, index)
+    }
+  } by {
+    if first < low {
+      prove not words.is_crossed(whole, first, low, alphabet)
+    } else {
+      words.search(word, whole, alphabet).crosses_in_part(low, high, first, index)
+      prove identical(
+        words.search(word, whole, alphabet).part(low, high),
+        words.search(word, part, alphabet),
+      )
+      prove not words.is_crossed(part, first - low, index - low, alphabet)
+    }
+  }
+}

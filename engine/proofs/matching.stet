@@ -231,7 +231,7 @@ pub proof fn Search.matches_in_part(self, start: Int, end: Int) {
 
   claim every first in start..end {
     every last in first..end {
-      if @is_shortest(first, last) { part.is_shortest(first - start, last - start) }
+      @is_shortest(first, last) == part.is_shortest(first - start, last - start)
     }
   } by {
     unfold @is_shortest(first, last)
