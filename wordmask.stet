@@ -3,22 +3,18 @@
 
 pub module
 
-import ./engine/alphabet
+import ./engine/alphabet { Alphabet }
 import ./engine/characters { Characters }
 import ./engine/cutting { Cutter }
 import ./engine/exceptions { Exceptions }
 import ./engine/lanes { Word, max_letters }
 import ./engine/locate { Locator, Match, are_ordered }
-import ./engine/matching { is_inside }
 import ./engine/masking
+import ./engine/matching { Search, is_inside }
 import ./engine/utf8
 import ./engine/verbatim { Verbatim }
 
-part proofs/wordmask
-
-pub type Alphabet = alphabet.Alphabet
-
-pub type Search = matching.Search
+part promises, proofs/wordmask
 
 // A long text is masked about this many bytes at a time, so that the lists of matches stay short.
 const piece_size = 1024
@@ -59,22 +55,11 @@ BadRule is Shown {
   }
 }
 
+// Why part of a message was hidden.
 pub type Reason = masking.Reason
+
+// Text that's fit to show, with the reasons for its masks.
 pub type Masked = masking.Masked
-
-// Whether `masked` accounts for a text that starts at this offset of its message. The text is
-// changed just where the reasons say, and each reason's word is the banned entry that it numbers.
-pub spec fn Rules.explain(self, masked: Masked, text: [u8], offset: Int) -> Bool {
-  masking.are_in(masked.reasons, text, offset)
-    and masking.is_masked(masked.text, text, offset, masked.reasons, "{@mask}")
-    and @are_named_by(masked.reasons)
-}
-
-pub spec fn Rules.are_named_by(self, reasons: [Reason]) -> Bool {
-  every reason in reasons {
-    reason.entry < @banned.size and reason.word == @banned[reason.entry]
-  }
-}
 
 // Rules that are ready to use. A filter never changes, so one serves any number of messages.
 pub type Filter {
@@ -110,108 +95,6 @@ pub type Filter {
   claim every index in 0..@rules.allowed.size {
     exceptions.has_excuse(@allowed.excuses, @rules.allowed, @verbatim.words, index, @banned)
   }
-
-// Looking for one banned entry in a text. engine/matching.stet says what a match is.
-pub spec fn Filter.search(self, entry: Int, text: Str) -> Search {
-  Search {
-    word: if 0 <= entry < @listed.size { @listed[entry][..] } else { [] },
-    max_separators: @rules.max_separators,
-    symbols: @banned.alphabet.symbols(text),
-    alphabet: @banned.alphabet,
-  }
-}
-
-// The symbols `start..end` that a reason covers, in a text that starts at this offset.
-pub spec fn Filter.span(self, reason: Reason, text: Str, offset: Int) -> (Int, Int) {
-  (
-    @banned.alphabet.index(text, reason.start - offset),
-    @banned.alphabet.index(text, reason.end - offset),
-  )
-}
-
-// Whether a reason that names this entry covers the symbols `first..=last`.
-pub spec fn Filter.is_hidden(
-  self,
-  reasons: [Reason],
-  text: Str,
-  offset: Int,
-  entry: Int,
-  first: Int,
-  last: Int,
-) -> Bool {
-  any reason in reasons {
-    (start, end) = @span(reason, text, offset)
-    reason.entry == entry and start <= first and last < end
-  }
-}
-
-// Whether they're wholly inside an allowed word.
-pub spec fn Filter.is_spared(self, text: Str, first: Int, last: Int) -> Bool {
-  is_inside(@verbatim.words, @banned.alphabet.symbols(text), first, last, @banned.alphabet)
-}
-
-// Whether each shortest match that starts before the byte `end` is hidden or spared, and each
-// reason covers a match of the entry that it names.
-pub spec fn Filter.are_right(self, reasons: [Reason], text: Str, offset: Int, end: Int) -> Bool {
-  opaque
-
-  (every entry in 0..@rules.banned.size {
-    every first in 0..@banned.alphabet.index(text, end) {
-      every last in first..@banned.alphabet.symbols(text).size {
-        if @search(entry, text).is_shortest(first, last) {
-          @is_hidden(reasons, text, offset, entry, first, last) or @is_spared(text, first, last)
-        }
-      }
-    }
-  }) and every reason in reasons { @has_cause(reason, text, offset) }
-}
-
-// Whether a reason covers a shortest match of the entry that it names, which isn't excused.
-pub spec fn Filter.has_cause(self, reason: Reason, text: Str, offset: Int) -> Bool {
-  (start, end) = @span(reason, text, offset)
-  any first in start..end {
-    any last in first..end {
-      @search(reason.entry, text).is_shortest(first, last)
-        and not @is_excused(reason.entry, text, first, last)
-    }
-  }
-}
-
-// Whether some symbols are wholly inside an allowed word that has this entry in its own spelling.
-pub spec fn Filter.is_excused(self, entry: Int, text: Str, first: Int, last: Int) -> Bool {
-  any index, word in @verbatim.words {
-    @search(entry, @rules.allowed[index]).has_match()
-      and Search {
-        word,
-        max_separators: 0,
-        symbols: @banned.alphabet.symbols(text),
-        alphabet: @banned.alphabet,
-      }.has_match_around(first, last)
-  }
-}
-
-// Whether they're right up to a cut, and no match crosses that or yet could.
-pub spec fn Filter.are_settled(self, reasons: [Reason], text: Str, offset: Int, cut: Int) -> Bool {
-  text.is_boundary(cut) and @are_right(reasons, text, offset, cut) and @is_safe_cut(text, cut)
-}
-
-pub spec fn Filter.is_safe_cut(self, text: Str, cut: Int) -> Bool {
-  opaque
-
-  cutting.is_safe_cut(@banned.words, text, cut, @banned.alphabet)
-    and cutting.is_safe_cut(@allowed.words, text, cut, @banned.alphabet)
-}
-
-// Whether that's so of every text that begins with these bytes.
-pub spec fn Filter.are_final(self, reasons: [Reason], given: [u8], offset: Int, cut: Int) -> Bool {
-  every text: Text {
-    if given.is_prefix_of(text.bytes) { @are_settled(reasons, text, offset, cut) }
-  }
-}
-
-spec fn has_at(text: Str, start: Int, end: Int, part: Str) -> Bool {
-  start <= end and text.is_boundary(start) and text.is_boundary(end) and text[start..end] == part
-}
 
 pub fn Filter.new(rules: Rules) -> Filter fails BadRule {
   claim if succeeds { result.rules == rules }
@@ -270,11 +153,10 @@ fn read_words(symbols: Alphabet, entries: [Text]) -> List<Word> fails BadRule {
   words
 }
 
-// Masks a whole message.
+// Masks a whole message. promises.stet has the terms of its claims.
 pub fn Filter.mask(self, message: Str) -> Masked {
   claim @rules.explain(result, message, 0)
   claim @are_right(result.reasons, message, 0, message.size)
-
   claim never panics
   claim terminates
 
@@ -334,7 +216,7 @@ pub fn Stream.push(edit self, filter: Filter, chunk: [u8]) -> Masked fails Strea
   claim @max_held == old @max_held
   claim if fails { identical(self, old self) }
 
-  // What's returned is the first bytes, masked as its reasons say, and what's held is the rest.
+  // What's returned is the first bytes, masked rightly whatever follows. What's held is the rest.
   claim if succeeds {
     count = @offset() - offset_before
     0 <= count <= given.size
@@ -344,7 +226,7 @@ pub fn Stream.push(edit self, filter: Filter, chunk: [u8]) -> Masked fails Strea
       and @pending() == given[count..]
   }
 
-  // It only fails for the reason that it gives.
+  // It doesn't fail if the bytes are valid so far, and all fit in `max_held`.
   claim if fails :not_utf8 { not is_utf8(given.trim_partial_char()) }
   claim if fails :too_much_undecided(_) { given.size > @max_held }
 

@@ -1,5 +1,9 @@
 part of wordmask
 
+spec fn has_at(text: Str, start: Int, end: Int, part: Str) -> Bool {
+  start <= end and text.is_boundary(start) and text.is_boundary(end) and text[start..end] == part
+}
+
 spec fn are_spelled(words: [Word], entries: [Text], symbols: Alphabet) -> Bool {
   words.size == entries.size
     and every index, word in words { word == symbols.spell(entries[index]) }
@@ -96,7 +100,7 @@ proof fn Filter.explains_matches(
   unfold @are_right(reasons, text, offset, text.size)
 }
 
-pub proof fn Filter.settles_none(self, text: Str, offset: Int) {
+internal proof fn Filter.settles_none(self, text: Str, offset: Int) {
   claim @are_settled([], text, offset, 0)
 
   @banned.alphabet.keeps_order(text, 0, 0)
@@ -105,7 +109,7 @@ pub proof fn Filter.settles_none(self, text: Str, offset: Int) {
 }
 
 // A cut that's safe in a part of a text is safe in all of it, if that part starts at a safe cut.
-pub proof fn Filter.moves_cut(self, text: Str, start: Int, end: Int, cut: Int) {
+internal proof fn Filter.moves_cut(self, text: Str, start: Int, end: Int, cut: Int) {
   require text.is_boundary(start) and text.is_boundary(end) and start <= cut <= end
   require @is_safe_cut(text, start) and @is_safe_cut(text[start..end], cut - start)
   claim @is_safe_cut(text, cut)
@@ -245,7 +249,7 @@ proof fn Filter.ends_before_cut(self, text: Str, cut: Int, entry: Int, first: In
 
 // Reasons that are right for the part `start..end`, up to a cut, can follow those for the text
 // before that part.
-pub proof fn Filter.appends(
+internal proof fn Filter.appends(
   self,
   earlier: [Reason],
   added: [Reason],

@@ -1,0 +1,118 @@
+// The terms in which `mask`, `push` and `finish` make their claims. None of this is ever run.
+//
+// `offset` is where a text starts in its message. `first` and `last` are indexes of the text's
+// symbols, and engine/matching.stet says when those match a word.
+
+part of wordmask
+
+// Whether the text is changed just where the reasons say, and each reason's word is the banned
+// entry that it numbers.
+pub spec fn Rules.explain(self, masked: Masked, text: [u8], offset: Int) -> Bool {
+  masking.are_in(masked.reasons, text, offset)
+    and masking.is_masked(masked.text, text, offset, masked.reasons, "{@mask}")
+    and @are_named_by(masked.reasons)
+}
+
+spec fn Rules.are_named_by(self, reasons: [Reason]) -> Bool {
+  every reason in reasons {
+    reason.entry < @banned.size and reason.word == @banned[reason.entry]
+  }
+}
+
+// Whether each shortest match that starts before the byte `end` is hidden or spared, and each
+// reason has a cause.
+pub spec fn Filter.are_right(self, reasons: [Reason], text: Str, offset: Int, end: Int) -> Bool {
+  opaque
+
+  (every entry in 0..@rules.banned.size {
+    every first in 0..@banned.alphabet.index(text, end) {
+      every last in first..@banned.alphabet.symbols(text).size {
+        if @search(entry, text).is_shortest(first, last) {
+          @is_hidden(reasons, text, offset, entry, first, last) or @is_spared(text, first, last)
+        }
+      }
+    }
+  }) and every reason in reasons { @has_cause(reason, text, offset) }
+}
+
+// Whether a reason that names this entry covers the symbols `first..=last`.
+spec fn Filter.is_hidden(
+  self,
+  reasons: [Reason],
+  text: Str,
+  offset: Int,
+  entry: Int,
+  first: Int,
+  last: Int,
+) -> Bool {
+  any reason in reasons {
+    (start, end) = @span(reason, text, offset)
+    reason.entry == entry and start <= first and last < end
+  }
+}
+
+// Whether they're wholly inside an allowed word.
+spec fn Filter.is_spared(self, text: Str, first: Int, last: Int) -> Bool {
+  is_inside(@verbatim.words, @banned.alphabet.symbols(text), first, last, @banned.alphabet)
+}
+
+// Whether they're wholly inside one that has this entry in its own spelling.
+spec fn Filter.is_excused(self, entry: Int, text: Str, first: Int, last: Int) -> Bool {
+  any index, word in @verbatim.words {
+    @search(entry, @rules.allowed[index]).has_match()
+      and Search {
+        word,
+        max_separators: 0,
+        symbols: @banned.alphabet.symbols(text),
+        alphabet: @banned.alphabet,
+      }.has_match_around(first, last)
+  }
+}
+
+// Whether a reason covers a shortest match of the entry that it names, which isn't excused.
+spec fn Filter.has_cause(self, reason: Reason, text: Str, offset: Int) -> Bool {
+  (start, end) = @span(reason, text, offset)
+  any first in start..end {
+    any last in first..end {
+      @search(reason.entry, text).is_shortest(first, last)
+        and not @is_excused(reason.entry, text, first, last)
+    }
+  }
+}
+
+// Whether the reasons are settled up to a cut in every text that begins with these bytes.
+pub spec fn Filter.are_final(self, reasons: [Reason], given: [u8], offset: Int, cut: Int) -> Bool {
+  every text: Text {
+    if given.is_prefix_of(text.bytes) { @are_settled(reasons, text, offset, cut) }
+  }
+}
+
+pub spec fn Filter.are_settled(self, reasons: [Reason], text: Str, offset: Int, cut: Int) -> Bool {
+  text.is_boundary(cut) and @are_right(reasons, text, offset, cut) and @is_safe_cut(text, cut)
+}
+
+// Whether no match crosses a cut, or yet could, of a banned word or of one that excuses one.
+pub spec fn Filter.is_safe_cut(self, text: Str, cut: Int) -> Bool {
+  opaque
+
+  cutting.is_safe_cut(@banned.words, text, cut, @banned.alphabet)
+    and cutting.is_safe_cut(@allowed.words, text, cut, @banned.alphabet)
+}
+
+// Looking for one banned entry in a text.
+spec fn Filter.search(self, entry: Int, text: Str) -> Search {
+  Search {
+    word: if 0 <= entry < @listed.size { @listed[entry][..] } else { [] },
+    max_separators: @rules.max_separators,
+    symbols: @banned.alphabet.symbols(text),
+    alphabet: @banned.alphabet,
+  }
+}
+
+// The symbols `start..end` that a reason covers.
+spec fn Filter.span(self, reason: Reason, text: Str, offset: Int) -> (Int, Int) {
+  (
+    @banned.alphabet.index(text, reason.start - offset),
+    @banned.alphabet.index(text, reason.end - offset),
+  )
+}
