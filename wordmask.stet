@@ -144,7 +144,7 @@ fn read_words(symbols: Alphabet, entries: [Text]) -> List<Word> fails BadRule {
   for index, entry in entries {
     invariant are_spelled(words, entries[..index], symbols)
 
-    word = symbols.spell(entry)
+    word = symbols.spell(entry) else panic("the alphabet was made from every entry")
     if word.is_empty() { fail :no_letters(entry) }
     if word.size > max_letters { fail :too_long(entry) }
     words.push(word)

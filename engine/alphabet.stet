@@ -214,9 +214,11 @@ pub inline fn LetterCount.add(edit self, symbol: Symbol, alphabet: Alphabet) {
   @last_plain = symbol
 }
 
-// The letters of one of the entries that the alphabet was made from.
-pub fn Alphabet.spell(self, entry: Str) -> List<Letter> {
-  folded_chars(entry).map(char => @letters.get(char) else panic("the entry was in `spelled`"))
+// An entry's letters, or none if it has one that the alphabet wasn't made from.
+pub fn Alphabet.spell(self, entry: Str) -> List<Letter>? {
+  var word = List<Letter>()
+  for char in folded_chars(entry) { word.push(try @letters.get(char)) }
+  word
 }
 
 // The symbol of the code point that starts at a byte, or `skipped` if none does.

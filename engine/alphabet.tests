@@ -28,7 +28,8 @@ test "characters that the rules treat alike share a symbol" {
   alphabet =
     Alphabet.new(".-", "ab", [('@', "az"), ('1', "ab"), ('!', "b"), ('!', "a"), ('2', "z")])
   expect alphabet.read(".-1!a@2") == [1, 1, 2, 2, 3, 3, other]
-  expect alphabet.spell("Ab").map(letter => alphabet.stand_ins[letter]) == [[2, 3], [2, 4]]
+  expect alphabet.spell("Ab")?.map(letter => alphabet.stand_ins[letter]) == some([[2, 3], [2, 4]])
+  expect alphabet.spell("az") is none
 }
 
 test "every case of a letter has the same symbol" {

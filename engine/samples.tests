@@ -9,6 +9,9 @@ pub fn sample_alphabet() -> Alphabet { Alphabet.new(".!", letters, [('!', "i"), 
 pub fn sample_words(spellings: [Text]) -> List<Word> {
   alphabet = sample_alphabet()
   var words = List<Word>()
-  for spelling in spellings { words.push(alphabet.spell(spelling)) }
+  for spelling in spellings {
+    words.push(alphabet.spell(spelling) else panic("it's in the alphabet"))
+  }
+
   words
 }

@@ -1,12 +1,10 @@
-import ./samples { letters, sample_alphabet }
+import ./samples { letters, sample_alphabet, sample_words }
 
 fn starts(words: [Text], text: Str) -> List<Size> {
   alphabet = sample_alphabet()
   classes = Classes.new(alphabet)
   var sieve = Sieve.new(alphabet, classes), found = List<Size>()
-  for word in words {
-    sieve.add(classes.spell(alphabet.spell(word)), classes.gap(2))
-  }
+  for word in sample_words(words) { sieve.add(classes.spell(word), classes.gap(2)) }
 
   var scan = Scan.new(text.size)
   loop {

@@ -22,7 +22,10 @@ test "a word is found even in a large alphabet, or else is left out" {
   words = chars.map(char => "{char}")
   alphabet = Alphabet.new("", words.join(""), [])
   var spelled = List<Word>()
-  for word in words { spelled.push(alphabet.spell(word)) }
+  for word in words {
+    spelled.push(alphabet.spell(word) else panic("it's in the alphabet"))
+  }
+
   verbatim = Verbatim.new(words, spelled, alphabet)
   for word in words {
     expect verbatim.has(word, 0, alphabet) == (alphabet.next(word, 0).0 < 256)

@@ -6,7 +6,7 @@ spec fn has_at(text: Str, start: Int, end: Int, part: Str) -> Bool {
 
 spec fn are_spelled(words: [Word], entries: [Text], symbols: Alphabet) -> Bool {
   words.size == entries.size
-    and every index, word in words { word == symbols.spell(entries[index]) }
+    and every index, word in words { symbols.spell(entries[index]) == some(word) }
 }
 
 // Whether word n is `listed[entries[n]]`, and no entry is left out.
