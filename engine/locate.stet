@@ -432,6 +432,7 @@ inline fn Locator.add_matches(
 // that then overlap. They have to be ordered by word, and then by start. Each symbol is passed
 // about once for each word, however many matches share a long run.
 pub fn Locator.stretch(self, text: Str, edit matches: List<Match>) {
+  require matches.all(found => text.is_boundary(found.start) and text.is_boundary(found.end))
   proved require @are_valid(matches, text) and are_ordered(matches)
   claim @are_valid(matches, text) and are_extended(old matches, matches)
   claim never panics
