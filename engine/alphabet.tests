@@ -58,3 +58,44 @@ test "a character that's read as it is has no case, and isn't skipped" {
     }
   }
 }
+
+type Short = Text where it.size <= 24
+type Lookalikes = List<(Char, Short)> where it.size <= 6
+
+// The proofs about matching start from symbols, so this is all that ties those to the rules.
+test "a symbol stands for just what the rules say of its character" (
+  spelled: Short,
+  separators: Short,
+  lookalikes: Lookalikes,
+  others: Short,
+) {
+  // Generated texts seldom share characters, so each lookalike also stands for one of the letters.
+  letters = (spelled + "aЯ中").char_list().filter(char => not is_skipped(char))
+  var pairs = List<(Char, Text)>()
+  for index, (char, stands_for) in lookalikes {
+    if not is_skipped(char) {
+      pairs.push((char, "{stands_for}{letters[index % letters.size]}"))
+    }
+  }
+
+  alphabet = Alphabet.new(separators, Text.from_chars(letters), pairs)
+  typed = Text.from_chars(letters + pairs.map(pair => pair.0)) + separators + others
+  for char in (typed + unicode.upper(typed)).chars {
+    if is_skipped(char) { continue }
+    symbol = alphabet.next("{char}", 0).0
+    expect alphabet.is_separator(symbol) == has_any_case(separators, char)
+    for letter in letters {
+      is_lookalike =
+        pairs.any(pair => has_any_case("{pair.0}", char) and has_any_case(pair.1, letter))
+      some([number]) = alphabet.spell("{letter}") else panic("a letter is spelled as one")
+      expect alphabet.stand_ins[number].has(symbol)
+        == (has_any_case("{letter}", char) or is_lookalike)
+    }
+  }
+}
+
+fn has_any_case(text: Str, char: Char) -> Bool {
+  text.chars.any(
+    each => not is_skipped(each) and unicode.fold_char(each) == unicode.fold_char(char)
+  )
+}

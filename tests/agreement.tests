@@ -116,3 +116,26 @@ test "any mix of disguises is hidden from end to end" (strokes: [List<Stroke>; 4
   expect masked.text == "oh {"*".repeat(unicode.grapheme_count(typed))} no"
   expect masked.reasons == [Reason { entry: 0, word: "shit", start: 3, end: 3 + typed.size }]
 }
+
+test "reasons come in order of start, end and entry, and none is given twice" (seed: u64) {
+  var rng = random.new(seed)
+  rules = worlds.rules(edit rng, 6, min_size: 2, alphabet: ["a", "b", "c"])
+  reasons = Filter.new(rules).mask(worlds.message(edit rng, rules, 300)).reasons
+  keys = reasons.map(reason => (reason.start, reason.end, reason.entry))
+  expect every index in 1..keys.size { keys[index - 1] < keys[index] }
+}
+
+test "a mask never starts or ends inside a character" (seed: u64) {
+  var rng = random.new(seed)
+  rules = worlds.rules(edit rng, 4)
+  message = worlds.message(edit rng, rules, 40)
+  var boundaries = Set.of([0]), end = 0
+  for character in unicode.graphemes(message) {
+    end += character.size
+    boundaries.add(end)
+  }
+
+  for reason in Filter.new(rules).mask(message).reasons {
+    expect boundaries.has(reason.start) and boundaries.has(reason.end)
+  }
+}

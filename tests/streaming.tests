@@ -184,3 +184,30 @@ test "std trims a valid text to a valid one, wherever it's cut" (text: Text) {
     }
   }
 }
+
+test "chunks of mixed sizes never change the result" (seed: u64) {
+  var rng = random.new(seed)
+  rules = worlds.varied_rules(edit rng)
+  filter = Filter.new(rules)
+  message = worlds.with_held_keys(edit rng, worlds.message(edit rng, rules, 6))
+  var stream = Stream.new(max_held: message.size), total = Masked {}, rest = message.bytes
+  while not rest.is_empty() {
+    chunk = rest.first_items(rng.below(1 << rng.below(7)) + rng.below(2))
+    add(edit total, stream.push(filter, chunk))
+    rest = rest[chunk.size..]
+  }
+
+  add(edit total, stream.finish(filter))
+  expect total == filter.mask(message)
+}
+
+test "a stream fails just when the plain version would hold too much" (seed: u64) {
+  var rng = random.new(seed)
+  rules = worlds.varied_rules(edit rng)
+  filter = Filter.new(rules)
+  beginning = worlds.message(edit rng, rules, 2)
+  held = beginning.size - plain.released(rules, beginning)
+  var roomy = Stream.new(max_held: held), tight = Stream.new(max_held: held - 1)
+  expect roomy.push(filter, beginning) succeeds
+  expect tight.push(filter, beginning) fails :too_much_undecided(_)
+}
