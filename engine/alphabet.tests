@@ -51,7 +51,7 @@ test "the arrays agree with a plain lookup" (separators: Text, letters: Text, te
 }
 
 test "a character that's read as it is has no case, and isn't skipped" {
-  for code in 0..0x20000 {
+  for code in 0..0x11_0000 {
     char = Char.of(u32(code)) else continue
     if is_read_as_it_is(char) {
       expect unicode.fold_char(char) == char and not is_skipped(char)

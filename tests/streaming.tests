@@ -211,3 +211,17 @@ test "a stream fails just when the plain version would hold too much" (seed: u64
   expect roomy.push(filter, beginning) succeeds
   expect tight.push(filter, beginning) fails :too_much_undecided(_)
 }
+
+test "too many separators end a match, however long what follows them is" {
+  filter = Filter.new(Rules { banned: ["hell", "elk"] })
+  stretched = "e.".repeat(each(3, 40))
+  expect released(filter, "a h...{stretched}") == "a "
+  expect released(filter, "a h....{stretched}") == "a h...."
+}
+
+// This would run out of time if each piece were only a little longer than the last.
+test "a match of thousands of pieces takes linear time" {
+  message = "h{"eE".repeat(3_000_000)}ll"
+  expect chat_filter().mask(message).reasons
+    == [Reason { entry: 0, word: "hell", start: 0, end: message.size }]
+}
