@@ -31,23 +31,14 @@ pub fn streamed(filter: Filter, message: Str, sizes: [Size], max_held: Size) -> 
 
   spec mask = "{filter.rules.mask}".bytes
   var stream = Stream.new(max_held), total = Masked {}, at = 0
-  proof masking.is_unchanged_without_reasons(total.text, message[..0], 0, mask)
-  proof filter.settles_none(message, 0)
   for index, size in sizes {
-    invariant filter.are_settled(total.reasons, message, 0, stream.offset())
     invariant at == sizes[..index].sum() and stream.max_held == max_held
-    invariant message.is_boundary(stream.offset()) and stream.offset() <= at <= message.size
     invariant stream.pending() == message.bytes[stream.offset()..at]
     invariant filter.rules.explain(total, message[..stream.offset()], 0)
 
     spec start = stream.offset()
-    prove stream.pending() + message.bytes[at..at + size] == message.bytes[start..at + size]
     part = stream.push(filter, message.bytes[at..at + size])
     spec end = stream.offset()
-    prove message.bytes[start..at + size][..end - start] == message.bytes[start..end]
-    proof utf8.ends_at_boundary(message, start, end)
-    prove message[..end][start..] == message[start..end]
-      and message[..end][..start] == message[..start]
     proof masking.joins_parts(total, part, message[..end], start, 0, mask)
     prove filter.are_settled(part.reasons, message[start..message.size], start, end - start)
     proof filter.moves_cut(message, start, message.size, end)

@@ -141,9 +141,7 @@ fn read_words(symbols: Alphabet, entries: [Text]) -> List<Word> fails BadRule {
   claim if succeeds { are_spelled(result, entries, symbols) }
 
   var words = List<Word>()
-  for index, entry in entries {
-    invariant are_spelled(words, entries[..index], symbols)
-
+  for entry in entries {
     word = symbols.spell(entry) else panic("the alphabet was made from every entry")
     if word.is_empty() { fail :no_letters(entry) }
     if word.size > max_letters { fail :too_long(entry) }
@@ -245,7 +243,6 @@ pub fn Stream.push(edit self, filter: Filter, chunk: [u8]) -> Masked fails Strea
   spec whole = text
   text.truncate(settled)
   masked = filter.mask_owned(text, offset)
-  proof filter.settles_none(whole, offset)
   proof filter.appends([], masked.reasons, whole, offset, 0, settled, settled)
   proof filter.stays_settled(masked.reasons, whole, given, offset, settled)
   masked
@@ -313,7 +310,7 @@ pub fn Stream.finish(take self, filter: Filter) -> Masked fails StreamError {
 
 inline fn Filter.last_safe_cut(self, text: Str) -> Size {
   claim text.is_boundary(result)
-  claim @is_safe_cut(text, result) by { unfold @is_safe_cut(text, result) }
+  claim @is_safe_cut(text, result)
 
   @cutter.last_safe_cut(text, @banned, @allowed.words)
 }
@@ -329,12 +326,9 @@ fn Filter.mask_settled(self, text: Str, offset: Size, edit out: Masked) -> Size 
   claim terminates
 
   var done = 0, size = piece_size
-  proof masking.is_unchanged_without_reasons(out.text, text[..0], offset, "{@rules.mask}")
   proof @settles_none(text, offset)
   loop {
     invariant @are_settled(out.reasons, text, offset, done)
-    invariant text.is_boundary(done) and @rules.explain(out, text[..done], offset)
-    invariant size >= piece_size
     decreases (text.size - done, max(text.size - size, 0))
 
     piece = text[done..].first_bytes(size)
@@ -342,7 +336,6 @@ fn Filter.mask_settled(self, text: Str, offset: Size, edit out: Masked) -> Size 
     part = @mask_part(piece[..cut], offset + done)
     prove text[..done + cut][done..] == piece[..cut] and text[..done + cut][..done] == text[..done]
     proof masking.joins_parts(out, part, text[..done + cut], done, offset, "{@rules.mask}")
-    prove piece == text[done..done + piece.size] and piece[..cut] == text[done..done + cut]
     proof @moves_cut(text, done, done + piece.size, done + cut)
     proof @appends(out.reasons, part.reasons, text, offset, done, done + cut, done + cut)
     masking.append(edit out, part)

@@ -116,9 +116,7 @@ pub fn Alphabet.new(separators: Str, spelled: Str, lookalikes: [(Char, Text)]) -
 // Tests that the plain symbols and their letters are paired. That follows from how the symbols are
 // numbered, but isn't proved.
 fn check_pairs(stand_ins: [List<Symbol>], first_plain: Symbol, symbol_count: Size) -> Bool {
-  claim if result { are_paired(stand_ins, first_plain) } by {
-    unfold are_paired(stand_ins, first_plain)
-  }
+  claim if result { are_paired(stand_ins, first_plain) }
 
   var letter_of = List.filled(symbol_count, 0)
   for letter, symbols in stand_ins {
@@ -332,7 +330,6 @@ pub inline fn Alphabet.previous(self, text: Str, at: Size) -> (Symbol, Size) {
   claim never panics
   claim terminates
 
-  proof @reads_at(text, at - 1)
   if at == 0 { return (other, 0) }
   if text[at - 1] < 0x80 { (@direct[text[at - 1]], at - 1) } else { @decode_previous(text, at) }
 }
@@ -351,11 +348,6 @@ pub inline fn Alphabet.start_of_word(self, text: Str, end: Size) -> Size {
 
   var at = end
   loop {
-    invariant at <= end and text.is_boundary(at)
-    invariant every index in @index(text, at)..@index(text, end) {
-      nth(@symbols(text), index) != other
-    }
-
     (symbol, before) = @previous(text, at)
     if symbol == other { return at }
     at = before
@@ -369,13 +361,11 @@ fn Alphabet.decode_previous(self, text: Str, end: Size) -> (Symbol, Size) {
   claim @index(text, result.1) == max(@index(text, end) - 1, 0)
   claim if @index(text, end) > 0 { @has_symbol_at(text, result.1) } else { result.1 == 0 }
 
-  proof @reads_at(text, 0)
   for at in reverse 0..end {
     invariant @index(text, at) == @index(text, end)
 
     proof @reads_at(text, at)
     if text[at] & 0xc0 == 0x80 { continue }
-    proof utf8.code_point_at(text, at)
     (char, _) = text.bytes.decode_char(at) else never
     symbol = @symbol(char)
     if symbol != skipped { return (symbol, at) }

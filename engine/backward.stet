@@ -51,10 +51,7 @@ pub inline fn BackwardScan.new(
   }
 
   proof alphabet.keeps_order(text, start, cut)
-  proof alphabet.keeps_order(text, cut, cut)
   while at > start {
-    invariant identical(scan.run, run_of(words, number, text, alphabet))
-      and scan.is_on(text, alphabet)
     invariant start <= at and (at == text.size or alphabet.has_symbol_at(text, at))
     invariant scan.has_passed(alphabet.index(text, at), cut_index)
     invariant at > start or scan.has_started() or not scan.run.is_crossed(first, cut_index)
@@ -93,7 +90,6 @@ pub inline fn BackwardScan.step(
   claim never panics
   claim terminates
 
-  proof alphabet.keeps_order(text, at, text.size)
   proof @has_all_crossing(index + 1, cut_index)
   letters = @lane.letters[symbol]
   if is_at_cut { @crossing |= @all }
@@ -117,7 +113,6 @@ pub inline fn BackwardScan.step(
   }
 
   proof {
-    prove is_step_back(@run, all_before, @all, index, true)
     prove is_step_back(@run, crossing_before, @crossing, index, false)
     steps_back(@run, all_before, @all, index, 0)
     if index < cut_index {

@@ -72,7 +72,6 @@ fn Beginnings.add_second(edit self, firsts: ClassSet, seconds: ClassSet, exact: 
   claim @is_looser_than(old self) and @has_seconds(firsts, seconds)
 
   for first in members(firsts) {
-    invariant _rest.are_in(firsts) and @is_looser_than(old self)
     invariant every done in 0..class_count {
       if has_bit(firsts, done) and not has_bit(_rest.rest, done) { @second[done].has_all(seconds) }
     }
@@ -91,7 +90,6 @@ fn Beginnings.add_third(
   claim @is_looser_than(old self) and @has_thirds(firsts, seconds, thirds)
 
   for first in members(firsts) {
-    invariant _rest.are_in(firsts) and @is_looser_than(old self)
     invariant every done in 0..class_count {
       every second in 0..class_count {
         if has_bit(firsts, done) and not has_bit(_rest.rest, done) and has_bit(seconds, second) {

@@ -28,11 +28,6 @@ pub inline fn ends_in_ascii(text: [u8], count: Int) -> Bool {
 
   block = last_block(text)
   last = block >> (64 - 8 * count)
-  prove every back in 0..count {
-    u8.wrap(block >> (56 - 8 * back)) == u8.wrap(last >> (8 * (count - 1 - back)))
-  } by {
-    cases count, back
-  }
 
   is_ascii(last)
 }
@@ -55,7 +50,6 @@ pub inline fn is_run(text: [u8], start: Int) -> Bool {
   }
 
   block = text.le64(start) else return false
-  prove every k in 0..8 { u8.wrap(block >> (8 * k)) == text[start + k] }
   prove if block == block.rotate_left(8) {
     every k in 0..8 { u8.wrap(block >> (8 * k)) == u8.wrap(block) }
   } by bits

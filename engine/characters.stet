@@ -79,9 +79,6 @@ fn list_boundaries(text: Str) -> List<Size> {
 
   var boundaries: List<Size> = [0], end = 0
   while end < text.size {
-    invariant text.is_boundary(end)
-    invariant boundaries.first() == 0 and boundaries.last() == end
-
     end += unicode.first_graphemes(text[end..], 1).size
     boundaries.push(end)
   }

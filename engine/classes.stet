@@ -74,13 +74,11 @@ pub proof fn Classes.cover_step(self, search: Search, at: Int, from: Int, to: In
   } else {
     from == to and has_bit(@gap(search.max_separators), class)
   }
-
-  unfold @cover(search.alphabet)
 }
 
 pub fn Classes.new(alphabet: Alphabet) -> Classes {
   claim result.are_of(alphabet)
-  claim result.cover(alphabet) by { unfold result.cover(alphabet) }
+  claim result.cover(alphabet)
 
   symbols = List.filled_by(alphabet.size, symbol => u32(symbol))
 
@@ -111,13 +109,7 @@ fn set_of(of_symbol: [Class], symbols: [Symbol]) -> ClassSet {
   }
 
   var set: ClassSet = 0
-  for index, symbol in symbols {
-    invariant every done in symbols[..index] {
-      done < of_symbol.size and has_bit(set, of_symbol[done])
-    }
-
-    set |= u32(1) << Int(of_symbol[symbol])
-  }
+  for symbol in symbols { set |= u32(1) << Int(of_symbol[symbol]) }
 
   set
 }

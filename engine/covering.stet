@@ -63,8 +63,6 @@ pub proof fn advances(run: Run, selected: u64, live: u64, at: Int) {
 
   claim has_all_reached(run, selected, after, at)
 
-  unfold has_all_reached(run, selected, live, at - 1)
-  unfold has_all_reached(run, selected, after, at)
   prove every word in 0..max_letters {
     every letter in 0..run.search(word).word.size {
       every first in 0..at + 1 {
@@ -75,7 +73,6 @@ pub proof fn advances(run: Run, selected: u64, live: u64, at: Int) {
     }
   } by {
     run.steps_letter(live, after, at, true, word, letter)
-    unfold run.search(word).reaches(first, at, letter)
   }
 }
 
@@ -84,7 +81,6 @@ pub proof fn reaches_none(run: Run, selected: u64, at: Int) {
   require is_plain(run) and (run.lane.letters.get(run.symbol(at)) else 0) & selected == 0
   claim has_all_reached(run, selected, 0, at)
 
-  unfold has_all_reached(run, selected, 0, at)
   prove every word in 0..max_letters {
     every letter in 0..run.search(word).word.size {
       every first in 0..at + 1 {
@@ -103,8 +99,6 @@ proof fn ends_less_late(search: Search, at: Int, letter: Int, limit: Int, higher
   decreases max(search.symbols.size - at, 0)
   claim ends_late(search, at, letter, limit)
 
-  unfold ends_late(search, at, letter, limit)
-  unfold ends_late(search, at, letter, higher)
   if search.has_letter(at + 1, letter) and ends_late(search, at + 1, letter, higher) {
     ends_less_late(search, at + 1, letter, limit, higher)
   }
@@ -118,8 +112,6 @@ pub proof fn raises_limit(run: Run, selected: u64, live: u64, at: Int, limit: In
   require limit <= higher and not reaches_past(run, selected, live, at, limit)
   claim not reaches_past(run, selected, live, at, higher)
 
-  unfold reaches_past(run, selected, live, at, limit)
-  unfold reaches_past(run, selected, live, at, higher)
   prove every word in 0..max_letters {
     every letter in 0..run.search(word).word.size {
       if ends_late(run.search(word), at, letter, higher) {
@@ -142,8 +134,6 @@ pub proof fn follows(run: Run, selected: u64, live: u64, at: Int, limit: Int) {
   claim if stays_late { is_late }
   claim if is_late and (at <= limit or live & run.lane.last_bits == 0) { stays_late }
 
-  unfold reaches_past(run, selected, live, at - 1, limit)
-  unfold reaches_past(run, selected, after, at, limit)
   prove every word in 0..max_letters {
     every letter in 0..run.search(word).word.size {
       if is_selected(run, selected, word)
@@ -168,7 +158,6 @@ pub proof fn follows(run: Run, selected: u64, live: u64, at: Int, limit: Int) {
       }
     }
   } by {
-    unfold ends_late(run.search(word), at - 1, letter, limit)
     run.steps_letter(live, after, at, false, word, letter)
     if letter + 1 < run.search(word).word.size {
       run.steps_letter(live, after, at, false, word, letter + 1)
@@ -191,13 +180,6 @@ pub proof fn drops_known(
   claim if reaches_past(run, selected, live, at, limit) {
     reaches_past(run, selected, fresh, at, limit)
   }
-
-  unfold reaches_past(run, selected, live, at, limit)
-  unfold reaches_past(run, selected, known, at, limit)
-  unfold reaches_past(run, selected, fresh, at, limit)
-  prove every bit in 0..max_letters {
-    if has_bit(live, bit) and has_bit(selected, bit) { has_bit(known, bit) or has_bit(fresh, bit) }
-  }
 }
 
 proof fn ends_late_on_way(search: Search, first: Int, last: Int, at: Int, limit: Int) {
@@ -208,7 +190,6 @@ proof fn ends_late_on_way(search: Search, first: Int, last: Int, at: Int, limit:
   decreases last - at
   claim ends_late(search, at, search.letter_at(first, last, at), limit)
 
-  unfold ends_late(search, at, search.letter_at(first, last, at), limit)
   if at < last {
     ends_late_on_way(search, first, last, at + 1, limit)
     search.follows_way(first, last, search.word.size - 1, at + 1)
@@ -238,6 +219,5 @@ pub proof fn covers_none(run: Run, selected: u64, live: u64, first: Int, last: I
     search = run.search(word)
     search.follows_way(start, end, search.word.size - 1, first)
     ends_late_on_way(search, start, end, first, limit)
-    prove has_bit(live, run.bit(word, search.letter_at(start, end, first)))
   }
 }

@@ -43,8 +43,6 @@ pub fn Cutter.new(banned: [Word], allowed: [Word], locator: Locator) -> Cutter {
   (classes, max_separators) = (locator.classes, locator.words.max_separators)
   var cutter = Cutter { beginnings: Beginnings.new(), of_byte: [0; 256] }
   for byte in 0..128 {
-    invariant every done in 0..byte { cutter.has_class(u8(done), locator) }
-
     cutter.of_byte[byte] = classes.of_symbol[locator.alphabet.of_ascii(u8(byte))]
   }
 
@@ -73,7 +71,6 @@ pub inline fn Cutter.last_safe_cut(self, text: Str, banned: Locator, allowed: Le
   claim never panics
   claim terminates
 
-  proof banned.alphabet.keeps_order(text, 0, 0)
   if text.is_empty() { return 0 }
   @cut_in_last_block(text, banned, allowed) else @cut_by_walking(text, banned, allowed)
 }
@@ -183,7 +180,6 @@ fn probe_in_last_block(
   var cut = first_cut
   for back in members(doubtful) {
     invariant _rest.are_in(doubtful)
-    invariant cut == first_cut or (cut < first_cut and has_bit(doubtful, text.size - 1 - cut))
     invariant every each in 0..8 {
       at = text.size - 1 - each
       if has_bit(_rest.rest, each) {
@@ -229,10 +225,8 @@ inline fn probe_all(
   claim never panics
   claim terminates
 
-  proof words.has_lanes(banned.alphabet, banned.classes)
   var candidates = words.candidates(opening)
   while candidates.next() is some(number) {
-    invariant candidates.lane_count() == words.lanes.size
     invariant every each in 0..words.lanes.size {
       if words.is_candidate(each, opening) and not candidates.has(each) {
         not run_of(words, each, text, banned.alphabet).is_crossed(first, cut_index)
@@ -264,11 +258,9 @@ fn Cutter.cut_by_walking(self, text: Str, banned: Locator, allowed: Lexicon) -> 
   var characters = Characters.new(text), cut = characters.last_start()
   var passed = Passed {}, woken = Woken {}, at = text.size, is_start = false
   spec var counted_end = symbols.size
-  proof alphabet.keeps_order(text, cut, cut)
   loop {
     spec index = alphabet.index(text, at)
 
-    invariant text.is_boundary(cut) and characters.text == text
     invariant at == text.size or alphabet.has_symbol_at(text, at)
     invariant is_clear_from(index, cut, text, banned, allowed)
       and passed.is_at(symbols, index, banned)
@@ -293,7 +285,6 @@ fn Cutter.cut_by_walking(self, text: Str, banned: Locator, allowed: Lexicon) -> 
     // If a match starts at a symbol, so does one with another of that symbol in front.
     is_start = is_start and symbol == passed.symbol
     passed.add(symbol, proof_only(symbols), proof_only(first), banned)
-    proof unfold count_letters(symbols, first, counted_end, alphabet)
     if passed.letters.at_least > longest {
       proof is_too_short(banned.words, symbols, first, counted_end, cut_index, alphabet)
       proof is_too_short(allowed, symbols, first, counted_end, cut_index, alphabet)
@@ -320,7 +311,6 @@ fn Cutter.cut_by_walking(self, text: Str, banned: Locator, allowed: Lexicon) -> 
     }
 
     prove woken.are_running(first, cut, text, banned, allowed)
-    prove is_start or is_clear_from(first, cut, text, banned, allowed)
     if is_start and at < cut { cut = characters.round_down(at) }
     proof alphabet.compares(text, at, cut)
     if at < cut { continue }
@@ -393,7 +383,6 @@ inline fn Passed.pass_held_key(edit self, text: Str, end: Size, banned: Locator)
 
   var at = end
   while blocks.is_run(text, at - 7) {
-    invariant at <= end and banned.alphabet.has_symbol_at(text, at)
     invariant @is_at(symbols, banned.alphabet.index(text, at), banned)
 
     proof {
@@ -440,13 +429,6 @@ fn Woken.step(
 
   var is_start = false
   for n in 0..@scans.size {
-    invariant @scans.size == old @scans.size
-    invariant every each, scan in @scans {
-      identical(scan.run, (old @scans)[each].run)
-        and scan.is_on(text, alphabet)
-        and scan.has_passed(if each < n { index } else { index + 1 }, cut_index)
-    }
-
     invariant is_start
       or index >= cut_index
       or every done in 0..n { not @scans[done].run.is_crossed(index, cut_index) }
@@ -515,7 +497,6 @@ inline fn Woken.try_others(
   claim never panics
   claim terminates
 
-  proof words.has_lanes(banned.alphabet, banned.classes)
   var candidates = words.candidates(opening)
   while candidates.next() is some(number) {
     invariant candidates.lane_count() == words.lanes.size

@@ -90,7 +90,6 @@ pub fn find_excuses(spellings: [Text], words: [Word], banned: Locator) -> List<E
   order = words.sorted_indexes((a, b) => a < b)
   for place, index in order {
     invariant every done in order[..place] { has_excuse(excuses, spellings, words, done, banned) }
-    invariant every excuse in excuses { words.has(excuse.word) }
 
     matches = banned.shortest_matches(spellings[index], no_words)
     proof finds_words(matches, spellings[index], banned)
@@ -107,7 +106,6 @@ pub fn Exceptions.new(excuses: [Excuse], banned: Locator) -> Exceptions {
 
   // Separators never come between an allowed word's letters, or "bass" would excuse "dumb-ass".
   words = Lexicon.new(excuses.map(excuse => excuse.word), 0, banned.alphabet, banned.classes)
-  proof words.has_lanes(banned.alphabet, banned.classes)
   groups = group_by_banned(excuses, excusers_of(excuses, words), banned.words.word_count)
 
   var excusers = List<Excuser>(), starts = List.filled(groups.size + 1, u32(0))
@@ -125,7 +123,6 @@ pub fn Exceptions.new(excuses: [Excuse], banned: Locator) -> Exceptions {
   }
 
   excusers.shrink_to_fit()
-  proof unfold lists_excusers(excusers, starts, excuses, words)
   Exceptions {
     words,
     excuses: proof_only(excuses),
@@ -188,16 +185,7 @@ fn group_by_banned(
 
   var groups = List.filled(banned_count, List<Excuser>())
   for index, excuse in excuses {
-    invariant groups.size == banned_count and are_grouped(groups, excuses, excusers, index)
-
-    for place, word in excuse.banned {
-      invariant groups.size == banned_count and are_grouped(groups, excuses, excusers, index)
-      invariant every done in excuse.banned[..place] {
-        done < banned_count and groups[done].has(excusers[index])
-      }
-
-      groups[word].push(excusers[index])
-    }
+    for word in excuse.banned { groups[word].push(excusers[index]) }
   }
 
   groups
@@ -207,11 +195,7 @@ fn letters_in(word: Word) -> LetterSet {
   claim has_only_letters(result, word)
 
   var letters: LetterSet = 0
-  for letter in word {
-    invariant has_only_letters(letters, word)
-
-    letters |= letter_bit(letter)
-  }
+  for letter in word { letters |= letter_bit(letter) }
 
   letters
 }
@@ -221,10 +205,7 @@ fn letters_of(alphabet: Alphabet) -> List<LetterSet> {
 
   var sets = List.filled(alphabet.size, u32(0))
   for letter, symbols in alphabet.stand_ins {
-    invariant sets.size == alphabet.size and has_all_letters(sets, alphabet, letter)
-
     for index, symbol in symbols {
-      invariant sets.size == alphabet.size and has_all_letters(sets, alphabet, letter)
       invariant every done in symbols[..index] { has_bit(sets[done], letter % 32) }
 
       sets[symbol] |= letter_bit(letter)
@@ -254,25 +235,16 @@ pub fn Exceptions.remove_excused(self, text: Str, banned: Locator, edit matches:
   var kept = 0, from = 0
   while from < matches.size {
     invariant 0 <= kept <= from <= matches.size and matches.size == old matches.size
-    invariant every found in matches[..kept] { not @excuse(found, text, banned.alphabet) }
     invariant matches[from..] == (old matches)[from..]
-    invariant @leave(matches[..kept], (old matches)[..from], text, banned.alphabet)
 
     var to = from + 1
-    while to < matches.size and matches[to].word == matches[from].word {
-      invariant every index in from..to { matches[index].word == matches[from].word }
-
-      to += 1
-    }
+    while to < matches.size and matches[to].word == matches[from].word { to += 1 }
 
     spec earlier = matches[..kept]
-    prove matches[from..to] == (old matches)[from..to]
     count = @keep_unexcused(text, nearby, banned, edit matches[from..to])
     spec group = matches[from..from + count]
     for index in 0..count {
-      invariant matches.size == old matches.size and matches[to..] == (old matches)[to..]
       invariant matches[..kept + index] == earlier + group[..index]
-      invariant every later in index..count { matches[from + later] == group[later] }
 
       matches[kept + index] = matches[from + index]
     }
@@ -314,7 +286,6 @@ inline fn Exceptions.letters_near(
   var at = alphabet.start_of_word(text, first)
   spec word_start = at
   loop {
-    invariant text.is_boundary(at)
     invariant @are_among(
       letters,
       symbols,
@@ -442,15 +413,10 @@ inline fn Exceptions.keep_uncovered(
   spec all = matches[..]
   spec var latest = 0
   var kept = 0, sweep = Sweep {}
-  proof @words.has_lanes(banned.alphabet, banned.classes)
   proof sweep.begins(run, word_bits, text)
   for index in 0..matches.size {
     invariant 0 <= kept <= index and matches.size == all.size and matches[index..] == all[index..]
     invariant @leave(matches[..kept], all[..index], text, banned.alphabet)
-    invariant every found in matches[..kept] { is_uncovered(found, run, word_bits, text) }
-    invariant 0 <= latest <= text.size
-      and every later in index..all.size { latest <= all[later].start }
-    invariant sweep.is_at(latest, run, word_bits, text) and sweep.has_reach(run, word_bits, text)
     invariant sweep.reach == 0 or @span(latest, sweep.reach, text, banned.alphabet)
 
     found = matches[index]
@@ -495,7 +461,6 @@ inline fn Exceptions.keep_uncovered(
       }
 
       @leave_both(earlier, added, all, index, index + 1, text, banned.alphabet)
-      prove matches[..kept] == earlier + added
     }
   }
 
@@ -535,8 +500,6 @@ inline fn Exceptions.pass(
   // None of the words comes from before a symbol that none of them has.
   var from = start
   while from > sweep.at {
-    invariant text.is_boundary(from) and from <= start and sweep.reach == old sweep.reach
-    invariant sweep.is_at(start, run, word_bits, text) and sweep.has_reach(run, word_bits, text)
     decreases max(from - sweep.at, 0)
 
     (symbol, before) = alphabet.previous(text, from)
@@ -612,26 +575,13 @@ inline fn Exceptions.follow_fresh(
   proof starts_fresh(run, word_bits, sweep.live, known, first, alphabet.index(text, sweep.reach))
   while fresh != 0 {
     invariant text.is_boundary(ahead) and (fresh == 0 or alphabet.index(text, ahead) == place + 1)
-    invariant text.is_boundary(sweep.reach)
-      and (sweep.reach == 0 or @span(start, sweep.reach, text, alphabet))
     invariant run.are_real(fresh, 0, first, place)
-    invariant not reaches_past(run, word_bits, known, place, alphabet.index(text, sweep.reach))
-    invariant loses_none(
-      run,
-      word_bits,
-      sweep.live,
-      first,
-      fresh,
-      place,
-      alphabet.index(text, sweep.reach),
-    )
     decreases text.size - ahead + Int(fresh != 0)
 
     spec limit_before = alphabet.index(text, sweep.reach)
     if fresh & lane.last_bits != 0 {
       proof run.ends_plainly(fresh, first, place)
       proof alphabet.compares(text, sweep.reach, ahead)
-      proof alphabet.compares(text, ahead, sweep.reach)
       sweep.reach = max(sweep.reach, ahead)
     }
 
@@ -653,8 +603,6 @@ inline fn Exceptions.follow_fresh(
         limit,
       )
       run.steps_plainly(fresh, first, place, false)
-      followed = lane.follow(fresh, symbol)
-      run.fewer_are_real(followed, followed & ~lane.follow(known, symbol), 0, first, first, place)
     }
 
     (ahead, known) = (after, lane.follow(known, symbol))

@@ -85,14 +85,6 @@ pub fn pack(words: [Word], alphabet: Alphabet) -> List<Lane> {
 
   var lanes = List<Lane>(), packed = 0
   while packed < words.size {
-    invariant every lane in lanes {
-      lane.is_for(alphabet) and lane.is_within(words.size) and lane.is_made_of(words, alphabet)
-    }
-
-    invariant every word in 0..packed {
-      any lane in lanes { lane.has_number(word) }
-    }
-
     (lane, end) = fill_lane(words, packed, alphabet)
     lanes.push(lane)
     packed = end
@@ -112,11 +104,6 @@ fn fill_lane(words: [Word], start: Size, alphabet: Alphabet) -> (Lane, Size) {
   letters = List.filled(alphabet.size, u64(0))
   var lane = Lane { letters, first_bits: 1, last_bits: 0, first_word: start }, used = 0, end = start
   while end < words.size and used + words[end].size <= max_letters {
-    invariant 0 <= used <= max_letters and start <= end <= words.size and lane.is_free_from(used)
-    invariant lane.is_for(alphabet) and lane.first_word + lane.last_bits.count_ones() == end
-    invariant lane.is_made_of(words, alphabet)
-    invariant every word in start..end { lane.has_number(word) }
-
     spec before = lane
     lane.put(words[end], used, alphabet)
     proof adds_word(before, lane, words, end, used, alphabet)
@@ -134,13 +121,9 @@ fn Lane.put(edit self, word: Word, first_bit: Bit, alphabet: Alphabet) {
   @first_bits |= u64(1) << first_bit
   @last_bits |= u64(1) << (first_bit + word.size - 1)
   for offset, letter in word {
-    invariant has_letters(old @letters, @letters, word[..offset], first_bit, alphabet)
-    invariant @letters[other] == 0
-
     spec before = @letters
     stand_ins = alphabet.stand_ins[letter]
     for index, symbol in stand_ins {
-      invariant @letters.size == before.size and @letters[other] == 0
       invariant every each in 0..before.size {
         is_added = any done in 0..index { stand_ins[done] == each }
         every bit in 0..max_letters {
@@ -157,7 +140,7 @@ fn Lane.put(edit self, word: Word, first_bit: Bit, alphabet: Alphabet) {
 // Works out `word_number`.
 pub inline fn Lane.word_at(self, last_bit: Bit) -> Size {
   proved require has_bit(@last_bits, last_bit)
-  claim result == @word_number(last_bit) by { unfold @word_number(last_bit) }
+  claim result == @word_number(last_bit)
   claim every count: Int {
     if @is_within(count) { result < count }
   }

@@ -158,7 +158,7 @@ pub fn Lexicon.new(
 ) -> Lexicon {
   claim result.is_for(alphabet) and result.words == words
   claim result.max_separators == max_separators
-  claim result.is_complete(alphabet, classes) by { unfold result.is_complete(alphabet, classes) }
+  claim result.is_complete(alphabet, classes)
 
   packed = pack(words, alphabet)
   empty: Shelf = [[0; class_count]; opening_size]
@@ -172,10 +172,7 @@ pub fn Lexicon.new(
     word_count: words.size,
   }
 
-  spec all_lanes = lexicon.lanes
   for lane in 0..lexicon.lanes.size {
-    invariant identical(lexicon.lanes, all_lanes) and lexicon.words == words
-    invariant lexicon.max_separators == max_separators
     invariant every number in 0..lane { lexicon.has_openings(number, classes) }
 
     allowed = allowed_in_lane(lexicon.lanes[lane], words, classes, classes.gap(max_separators))
@@ -234,12 +231,6 @@ fn allowed_in_opening(word: Word, classes: Classes, gap: ClassSet) -> [ClassSet;
   allowed[0] = so_far
   for place in 1..opening_size {
     invariant 0 <= reached < word.size and has_letters_up_to(so_far, spelled, reached)
-    invariant every later in place - 1..opening_size {
-      furthest(word, 0, later) == furthest(word, reached, later + 1 - place)
-    }
-
-    invariant every later in place..opening_size { allowed[later] == every_class }
-    invariant allows_word(allowed, word, classes, gap)
 
     // One place may have been a run, and so several letters if they're the same.
     while reached + 1 < word.size and word[reached + 1] == word[reached] {
@@ -269,13 +260,6 @@ fn Lexicon.shelve(edit self, lane: Size, allowed: [ClassSet; opening_size]) {
   claim is_within(old @shelves, @shelves) and is_on_shelf(@shelves, lane, allowed)
 
   for place, set in allowed {
-    invariant is_within(old @shelves, @shelves)
-    invariant every done in 0..place {
-      every class in 0..class_count {
-        if has_bit(allowed[done], class) { has_lane(@shelves, lane, done, class) }
-      }
-    }
-
     spec before = @shelves
     for class in members(set) {
       invariant _rest.are_in(set) and is_within(before, @shelves)
@@ -376,15 +360,12 @@ pub inline fn Candidates.next(edit self) -> Size? {
       if (old self).has(lane) { @has(lane) }
     }
 
-    invariant @work_left() <= (old self).work_left()
-
     if @next_shelf >= @end_shelf { return none }
     @found = @lexicon.on_shelf(@next_shelf, @opening)
     @next_shelf += 1
   }
 
   bit = @found.trailing_zeros()
-  prove has_bit(@found, bit)
   @found &= @found - 1
   64 * (@next_shelf - 1) + bit
 }

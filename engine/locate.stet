@@ -121,7 +121,6 @@ pub fn Locator.new(words: [Word], max_separators: Size, take alphabet: Alphabet)
   classes = Classes.new(alphabet)
   var sieve = Sieve.new(alphabet, classes)
   for index, word in words {
-    invariant sieve.is_for(alphabet, classes)
     invariant every done in words[..index] {
       sieve.has_word(classes.spelling(done), classes.gap(max_separators))
     }
@@ -129,7 +128,6 @@ pub fn Locator.new(words: [Word], max_separators: Size, take alphabet: Alphabet)
     sieve.add(classes.spell(word), classes.gap(max_separators))
   }
 
-  proof unfold has_words(sieve, words, max_separators, classes)
   Locator {
     shortest_word: words.map(word => word.size).min() else 0,
     words: Lexicon.new(words, max_separators, alphabet, classes),
@@ -151,7 +149,6 @@ pub inline fn Locator.shortest_matches(self, text: Str, skipped: Verbatim) -> Li
 
   if text.size < @shortest_word { return [] }
   var scan = Scan.new(text.size)
-  proof @sifting(text, text.size).starts_scan(text, text.size, @alphabet)
   starts = @sieve.find_starts(text, edit scan, @alphabet, @classes)
   proof @needs_only_starts([], text, skipped.words, starts, scan, text.size)
   if starts.is_empty() {
@@ -190,12 +187,10 @@ fn Locator.search_from(
       and starts.first == scan.at
       and (not starts.is_empty() or scan.at == 0)
     invariant @is_scanning(text, scan) and @has_all_but(matches, text, allowed, scan.at, starts)
-    invariant text.is_boundary(word_start)
     invariant if is_skipped { @can_skip_to(word_start, matches, text, allowed) }
     decreases scan.at + Int(not starts.is_empty())
 
     while starts.next() is some(start) {
-      invariant @are_valid(matches, text) and @are_shortest(matches, text)
       invariant starts.are_in(text, @alphabet)
         and starts.first == scan.at
         and text.is_boundary(word_start)
@@ -246,10 +241,6 @@ inline fn Locator.match_at(self, text: Str, start: Size, edit matches: List<Matc
   opening = Opening.at(text, start, @alphabet, @classes)
   var candidates = @words.candidates(opening)
   while candidates.next() is some(number) {
-    invariant @are_valid(matches, text)
-      and @are_shortest(matches, text)
-      and (old matches).is_prefix_of(matches)
-    invariant candidates.lane_count() == @words.lanes.size
     invariant every each, lane in @words.lanes {
       if @words.is_candidate(each, opening) and not candidates.has(each) {
         @has_run(matches, text, lane, first, end)
@@ -415,9 +406,6 @@ inline fn Locator.add_matches(
   lane = @words.lanes[number]
   for bit in members(ended) {
     invariant _rest.are_in(ended)
-    invariant @are_valid(matches, text)
-      and @are_shortest(matches, text)
-      and (old matches).is_prefix_of(matches)
     invariant every done in 0..64 {
       if has_bit(ended, done) and not has_bit(_rest.rest, done) {
         @has_found(matches, text, lane.word_number(done), first, last)
@@ -443,10 +431,6 @@ pub fn Locator.stretch(self, text: Str, edit matches: List<Match>) {
     invariant @are_valid(matches, text) and matches.size == old matches.size
     invariant 0 <= kept <= index and matches[index..] == (old matches)[index..]
     invariant are_extended((old matches)[..index], matches[..kept])
-    invariant kept == 0 or every later in index..matches.size {
-      matches[later].word != matches[kept - 1].word
-        or matches[kept - 1].start <= matches[later].start
-    }
 
     found = matches[index]
     lane = @words.lanes[found.lane]
@@ -474,16 +458,12 @@ pub fn Locator.stretch(self, text: Str, edit matches: List<Match>) {
       end = after
     }
 
-    spec before = matches[..kept]
     if start < previous_end {
       matches[kept - 1].end = end
     } else {
       matches[kept] = Match { ..found, start, end }
       kept += 1
     }
-
-    proof extends_one((old matches)[..index], found, before, matches[..kept])
-    prove (old matches)[..index + 1] == (old matches)[..index] + [found]
   }
 
   matches.truncate(kept)

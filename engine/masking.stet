@@ -60,9 +60,7 @@ pub fn with_masks(text: Str, offset: Size, reasons: [Reason], mask: Char) -> Tex
 
   var shown = "", done = 0
   shown.reserve(text.size)
-  proof unfold is_masked(shown, text.bytes[..0], offset, reasons, "{mask}")
   for index, reason in reasons {
-    invariant text.is_boundary(done)
     invariant every i in 0..index { reasons[i].end <= offset + done }
     invariant is_masked(shown, text.bytes[..done], offset, reasons, "{mask}")
 
@@ -75,7 +73,6 @@ pub fn with_masks(text: Str, offset: Size, reasons: [Reason], mask: Char) -> Tex
     for drawn in 0..count {
       invariant is_masked(shown, text.bytes[..start + drawn], offset, reasons, "{mask}")
 
-      proof draws_a_mask(shown, text, start + drawn, offset, reasons, "{mask}")
       shown.push_char(mask)
     }
 

@@ -122,8 +122,6 @@ pub proof fn Run.stay_real(
   require @are_real(before, low, high, at - 1) and (not is_open or low <= at <= high)
   claim @are_real(after, low, high, at)
 
-  unfold @are_real(before, low, high, at - 1)
-  unfold @are_real(after, low, high, at)
   prove every word in 0..max_letters {
     every letter in 0..@search(word).word.size {
       if @has_word(word) and has_bit(after, @bit(word, letter)) {
@@ -139,8 +137,6 @@ pub proof fn Run.stay_real(
             and search.is_step(at, letter - 1, letter)) {
         search.reaches(first, at, letter)
       }
-    } by {
-      unfold search.reaches(first, at, letter)
     }
 
     unfold search.reaches(at, at, 0)
@@ -159,12 +155,6 @@ pub proof fn Run.fewer_are_real(
 ) {
   require @are_real(live, low, high, at) and fewer & ~live == 0 and high <= higher
   claim @are_real(fewer, low, higher, at)
-
-  unfold @are_real(live, low, high, at)
-  unfold @are_real(fewer, low, higher, at)
-  prove every bit in 0..max_letters {
-    if has_bit(fewer, bit) { has_bit(live, bit) }
-  }
 }
 
 // A word whose last letter is live has a match.
@@ -174,7 +164,6 @@ pub proof fn Run.ends_word(self, live: u64, low: Int, high: Int, at: Int, word: 
     @search(word).reaches(first, at, @search(word).word.size - 1)
   }
 
-  unfold @are_real(live, low, high, at)
   prove @bit(word, @search(word).word.size - 1) == word
 }
 
@@ -198,7 +187,6 @@ pub proof fn Run.starts(self, own: u64, first: Int) {
   claim @is_recent(own, first, first + 1)
 
   @stay_real(0, own, first, first, first, true)
-  unfold @has_shortest(own, @lane.last_bits, first, first)
   prove every word in 0..max_letters {
     every last in first..@symbols.size {
       if @has_word(word) and @search(word).is_shortest(first, last) {
@@ -261,8 +249,6 @@ pub proof fn Run.keeps_shortest(
 
   @fewer_are_real(own, own & ~@lane.last_bits, first, first, first, at - 1)
   @stay_real(own & ~@lane.last_bits, moved, first, first, at, false)
-  @fewer_are_real(moved, moved & ~later, first, first, first, at)
-  unfold @has_shortest(moved & ~later, unseen & ~own, first, at)
   prove every word in 0..max_letters {
     every last in at..@symbols.size {
       if @has_word(word) and @search(word).is_shortest(first, last) {
@@ -273,10 +259,8 @@ pub proof fn Run.keeps_shortest(
   } by {
     letter = @search(word).letter_at(first, last, at)
     @sorts_one(own, unseen, first, at - 1, word, last)
-    @search(word).follows_shortest(first, last, at - 1)
     @search(word).follows_shortest(first, last, at)
     @steps_letter(own & ~@lane.last_bits, moved, at, false, word, letter)
-    prove has_bit(moved, @bit(word, letter))
     unfold @are_real(later, first + 1, at, at)
     prove not has_bit(later, @bit(word, letter))
   }
@@ -306,16 +290,11 @@ pub proof fn Run.ends_plainly(self, live: u64, high: Int, at: Int) {
   claim is_inside(@lexicon.words, @symbols, high, at, @alphabet)
 
   word = (live & @lane.last_bits).trailing_zeros()
-  prove has_bit(live & @lane.last_bits, word)
   @ends_word(live, 0, high, at, word)
   search = @search(word)
   prove every first in 0..high + 1 {
     if search.reaches(first, at, search.word.size - 1) { search.is_match(first, at) }
-  } by {
-    unfold search.reaches(first, at, search.word.size - 1)
   }
-
-  prove search.has_match_around(high, at)
 }
 
 pub spec fn Run.is_crossed(self, first: Int, cut: Int) -> Bool {
@@ -340,8 +319,6 @@ pub proof fn Run.keeps_all(self, before: u64, after: u64, first: Int, at: Int) {
   require at == first or @has_all(before, first, at - 1)
   claim @has_all(after, first, at)
 
-  unfold @has_all(before, first, at - 1)
-  unfold @has_all(after, first, at)
   prove every word in 0..max_letters {
     every letter in 0..@search(word).word.size {
       if @has_word(word) and @search(word).reaches(first, at, letter) {
@@ -350,7 +327,6 @@ pub proof fn Run.keeps_all(self, before: u64, after: u64, first: Int, at: Int) {
     }
   } by {
     @steps_letter(before, after, at, at == first, word, letter)
-    unfold @search(word).reaches(first, at, letter)
   }
 }
 
@@ -359,7 +335,6 @@ pub proof fn Run.has_died(self, first: Int, at: Int, cut: Int) {
   require @has_all(0, first, at) and first <= at <= cut and at < @symbols.size
   claim not @is_crossed(first, cut)
 
-  unfold @has_all(0, first, at)
   prove every word in 0..max_letters {
     not (@has_word(word) and @search(word).crosses(first, cut))
   } by {
@@ -382,8 +357,6 @@ pub proof fn Run.ends_none(self, live: u64, first: Int, at: Int) {
     unfold search.reaches(first, at, search.word.size - 1)
     prove @lane.has_word(search.word, word, @alphabet)
     prove has_bit(live, word) or (has_bit(live, word - 1) and not has_bit(@lane.first_bits, word))
-    prove has_bit(@lane.letters[@symbol(at)], word)
-    moves_bit(live, @lane.first_bits, @lane.letters[@symbol(at)], word)
   }
 }
 
@@ -402,8 +375,6 @@ pub proof fn Run.passes_repeats(self, live: u64, first: Int, at: Int, later: Int
     @keeps_all(live, live, first, later)
     prove every word in 0..max_letters {
       if @search(word).is_match(first, later) { @search(word).is_match(first, later + 1) }
-    } by {
-      @search(word).repeats_last(first, later, later + 1)
     }
   }
 }
@@ -442,11 +413,6 @@ proof fn Run.steps_later(self, word: Int, letter: Int, first: Int, at: Int) {
     or (@is_reached_after(word, letter, first, at - 1) and search.is_step(at, letter, letter))
     or (@is_reached_after(word, letter - 1, first, at - 1)
       and search.is_step(at, letter - 1, letter))
-
-  if range_list(first + 1, at + 1).first_where(start => search.reaches(start, at, letter))
-      is some(start) {
-    unfold search.reaches(start, at, letter)
-  }
 }
 
 // Whether each shortest match from `first` that ends before `at` has been seen.
@@ -458,11 +424,7 @@ pub spec fn Run.has_seen(self, unseen: u64, first: Int, at: Int) -> Bool {
   }
 }
 
-pub proof fn Run.starts_ahead(self, own: u64, first: Int) {
-  claim @is_ahead(own, 0, first, first)
-
-  unfold @is_ahead(own, 0, first, first)
-}
+pub proof fn Run.starts_ahead(self, own: u64, first: Int) { claim @is_ahead(own, 0, first, first) }
 
 pub proof fn Run.stays_ahead(
   self,
@@ -497,8 +459,6 @@ pub proof fn Run.stays_ahead(
       }
     }
   } by {
-    @steps_letter(own & ~@lane.last_bits, moved, at, false, word, letter)
-    prove has_bit(own, @bit(word, letter)) or (letter > 0 and has_bit(own, @bit(word, letter - 1)))
     prove @leads(word, letter, first, at - 1)
     prove every further in letter..@search(word).word.size {
       not @is_reached_after(word, further, first, at)
@@ -506,8 +466,6 @@ pub proof fn Run.stays_ahead(
       @steps_later(word, further, first, at)
     }
   }
-
-  unfold @is_ahead(moved & ~moved_later, moved_later, first, at)
 }
 
 // So the first time that a word's last letter is in `own`, it ends a shortest match.
@@ -520,8 +478,6 @@ pub proof fn Run.ends_shortest(self, own: u64, later: u64, unseen: u64, first: I
     search = @search(word)
     @ends_word(own, first, first, at, word)
     search.was_read(first, at, search.word.size - 1)
-    unfold @is_ahead(own, later, first, at)
-    prove @bit(word, search.word.size - 1) == word and @leads(word, search.word.size - 1, first, at)
     prove every last in first..at + 1 {
       if search.is_match(first, last) { search.is_shortest(first, at) }
     } by {

@@ -45,8 +45,6 @@ pub fn Sieve.new(alphabet: Alphabet, classes: Classes) -> Sieve {
 
   var of_byte: [Trigram; 256] = [0; 256]
   for byte in 0..128 {
-    invariant has_ascii_classes(of_byte, byte, alphabet, classes)
-
     of_byte[byte] = as_first(classes.of_symbol[alphabet.of_ascii(u8(byte))])
   }
 
@@ -62,7 +60,6 @@ pub fn Sieve.add(edit self, word: [ClassSet], gap: ClassSet) {
   claim @is_looser_than(old self) and @has_word(word, gap)
 
   for offset in 0..longest_followed - 2 {
-    invariant @is_looser_than(old self)
     invariant every done in 0..offset {
       every a in 0..min(done + 1, word.size) { @has_trigrams(word, gap, done, a) }
     }
@@ -85,11 +82,6 @@ fn Sieve.add_trigrams(edit self, word: [ClassSet], gap: ClassSet, offset: Int, a
 
   firsts = if a == offset { word[a] } else { between(word, gap, a, a) }
   for b in a..min(a + 2, word.size) {
-    invariant @is_looser_than(old self)
-    invariant every done in a..b {
-      every c in done..min(done + 2, word.size) { @has_steps(word, gap, offset, a, done, c) }
-    }
-
     spec before = self
     for c in b..min(b + 2, word.size) {
       invariant @is_looser_than(before)
@@ -125,12 +117,6 @@ fn bits_that_fit(offset: Int, after_second: Int, after_third: Int) -> u16 {
 
   var bits: u16 = 0
   for length in offset + 3..longest_followed + 1 {
-    invariant every done in offset + 3..length {
-      if can_have_length(done, offset, after_second, after_third) {
-        has_bit(bits, bit_for(done, offset))
-      }
-    }
-
     room = length - offset - 3
     ends_early = length > 3 and (after_second == 0 or (after_third == 0 and room > 0))
     ends_late = length < longest_followed and after_third > room
@@ -177,7 +163,6 @@ inline fn Sieve.allow_after(edit self, first: Int, second: Int, thirds: ClassSet
   claim @is_looser_than(old self) and @allows_after(first, second, thirds, fits)
 
   for third in members(thirds) {
-    invariant _rest.are_in(thirds) and @is_looser_than(old self)
     invariant every misfit in @misfits[..] { misfit & ~nothing_fits == 0 }
     invariant every done in 0..class_count {
       if has_bit(thirds, done) and not has_bit(_rest.rest, done) {
@@ -275,16 +260,10 @@ pub inline fn Sieve.find_starts(
 
   loop {
     invariant scan.at <= old scan.at and text.is_boundary(scan.at)
-    invariant scan.end == old scan.end and scan.follows(plain, text, alphabet)
     invariant every at in scan.at..old scan.at { not plain.reports_at(text, at, alphabet) }
     decreases scan.at
 
     var bits = @pass_ascii(text, edit scan, alphabet, classes)
-    prove every byte in 0..8 {
-      if has_start(bits, byte) { alphabet.has_symbol_at(text, scan.at + byte) }
-    } by {
-      alphabet.reads_ascii(text, scan.at + byte)
-    }
 
     if bits == 0 and scan.at > 0 { bits = @pass_characters(text, edit scan, alphabet, classes) }
     if bits != 0 or scan.at == 0 { return Starts { first: scan.at, bits } }
@@ -324,7 +303,6 @@ inline fn Sieve.pass_ascii(
     block = text.bytes[scan.at - 8..scan.at]
     if not blocks.is_ascii(block.load_le64(0)) { return 0 }
     spec start = scan.at - 8
-    prove every at in start..start + 8 { text[at] < 0x80 }
     for k in reverse 0..8 {
       invariant scan.has_passed(plain, text, start + k, start + 8, alphabet)
 
@@ -380,7 +358,6 @@ fn Sieve.pass_characters(
 
   stop = max(scan.at - 8, 0)
   while scan.at > stop {
-    invariant scan.at <= old scan.at and text.is_boundary(scan.at)
     invariant scan.end == old scan.end and scan.follows(plain, text, alphabet)
     invariant every at in scan.at..old scan.at { not plain.reports_at(text, at, alphabet) }
 

@@ -17,9 +17,5 @@ pub proof fn ends_at_boundary(text: Str, start: Int, end: Int) {
   decreases end - start
   claim text.is_boundary(end)
 
-  if start < end {
-    code_point_at(text, start)
-    utf8_rest(text.bytes[start..end])
-    ends_at_boundary(text, start + utf8_width(text[start]), end)
-  }
+  if start < end { ends_at_boundary(text, start + utf8_width(text[start]), end) }
 }

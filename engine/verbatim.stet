@@ -38,12 +38,7 @@ pub fn Verbatim.new(entries: [Text], words: [Word], alphabet: Alphabet) -> Verba
 
   slots = List.filled(words.size * 2 + 1, free)
   var verbatim = Verbatim { words: proof_only(words), slots, spellings: [0] }
-  for index, word in words {
-    invariant verbatim.words == words and verbatim.is_for(alphabet)
-    invariant free_count(verbatim.slots) > words.size - index
-
-    verbatim.add(entries[index], word, alphabet)
-  }
+  for index, word in words { verbatim.add(entries[index], word, alphabet) }
 
   verbatim.spellings.shrink_to_fit()
   verbatim
@@ -61,10 +56,8 @@ fn Verbatim.add(edit self, entry: Str, word: Word, alphabet: Alphabet) {
   if @slots[slot] != free { return }
   place = u32.of(@spellings.size << tag_bits) else return
   filling = place | u32(tag_of(hash(entry, 0, alphabet)))
-  prove filling >> tag_bits == @spellings.size
   @slots[slot] = filling
   @spellings.append(spelling)
-  prove is_spelling_at(@spellings, filling >> tag_bits, word, alphabet)
 }
 
 // An entry's symbols, and then `other`. Each always stands for its letter, but that isn't proved,
@@ -73,10 +66,7 @@ fn spelling_of(entry: Str, word: Word, alphabet: Alphabet) -> List<u8>? {
   claim if result is some(spelling) { is_spelling_at(spelling, 0, word, alphabet) }
 
   var spelling = List<u8>(), at = 0
-  for index, letter in word {
-    invariant entry.is_boundary(at) and spelling.size == index
-    invariant every done in 0..index { alphabet.stands_for(spelling[done], word[done]) }
-
+  for letter in word {
     (symbol, after) = alphabet.next(entry, at)
     if not alphabet.stand_ins[letter].has(symbol) { return none }
     spelling.push(try u8.of(symbol))
@@ -99,15 +89,7 @@ pub inline fn Verbatim.has(self, text: Str, start: Size, alphabet: Alphabet) -> 
   claim never panics
   claim terminates
 
-  spec (symbols, first) = (alphabet.symbols(text), alphabet.index(text, start))
   filling = @slots[@find(text, start, alphabet)]
-  prove every word in @words {
-    if filling != free and is_spelling_at(@spellings, filling >> tag_bits, word, alphabet) {
-      is_typed_at(symbols, first, word, alphabet)
-    }
-  } by {
-    reads_spelling(@spellings, filling >> tag_bits, symbols, first, word, alphabet)
-  }
 
   filling != free
 }
@@ -129,7 +111,6 @@ inline fn Verbatim.find(self, text: Str, start: Size, alphabet: Alphabet) -> Siz
   var slot = Int(hashed.mul_high(u64(@slots.size)))
   spec some_free = @slots.find_where(filling => filling == free) else 0
   loop {
-    invariant 0 <= slot < @slots.size
     decreases if slot <= some_free { some_free - slot } else { some_free + @slots.size - slot }
 
     filling = @slots[slot]
@@ -153,7 +134,6 @@ inline fn hash(text: Str, start: Size, alphabet: Alphabet) -> u64 {
 
   var mixed = u64(0), at = start
   loop {
-    invariant text.is_boundary(at)
     decreases text.size - at
 
     (symbol, after) = alphabet.next(text, at)

@@ -8,10 +8,7 @@ proof fn Alphabet.symbols_grow(self, text: Str, start: Int, end: Int) {
     @symbols_before(text, start)[index] == @symbols_before(text, end)[index]
   }
 
-  if start < end {
-    @symbols_grow(text, start, end - 1)
-    unfold @symbols_before(text, end)
-  }
+  if start < end { @symbols_grow(text, start, end - 1) }
 }
 
 proof fn Alphabet.passes_byte(self, text: Str, at: Int) {
@@ -22,24 +19,15 @@ proof fn Alphabet.passes_byte(self, text: Str, at: Int) {
       and text.is_boundary(at)
       and nth(@symbols(text), @index(text, at)) == @symbol_at(text, at)
   }
-
-  unfold @symbols_before(text, at + 1)
-  unfold @symbol_at(text, at)
-  if at < text.size { @symbols_grow(text, at + 1, text.size) }
 }
 
 proof fn Alphabet.ends_after(self, text: Str, start: Int, end: Int) {
   require @has_symbol_at(text, start) and end == start + utf8_width(text[start])
   claim @ends_symbol(text, end)
 
-  utf8.code_point_at(text, start)
-  @passes_byte(text, start)
-  @symbols_grow(text, start + 1, end)
   prove every at in 0..start + 1 { @index(text, at) <= @index(text, start) } by {
     @symbols_grow(text, at, start)
   }
-
-  unfold @ends_symbol(text, end)
 }
 
 // What reading at a byte finds, and how far that moves among the symbols.
@@ -66,16 +54,11 @@ proof fn Alphabet.reads_at(self, text: Str, at: Int) {
       and (text[at] >= 0x80 or @symbol_at(text, at) == @direct[text[at]])
   }
 
-  unfold @symbols_before(text, 0)
-  unfold @symbol_at(text, at)
   if at >= 0 {
-    @passes_byte(text, at)
     @symbols_grow(text, min(at + 1, text.size), text.size)
     if at < text.size and text.is_boundary(at) {
       utf8.code_point_at(text, at)
       @passes_byte(text, at + 1)
-      @passes_byte(text, at + 2)
-      @passes_byte(text, at + 3)
     }
   }
 }
@@ -86,10 +69,7 @@ pub proof fn Alphabet.keeps_order(self, text: Str, start: Int, end: Int) {
   claim @index(text, start) <= @index(text, end) <= @symbols(text).size and @index(text, 0) == 0
   claim if @has_symbol_at(text, start) and start < end { @index(text, start) < @index(text, end) }
 
-  @reads_at(text, start)
-  @symbols_grow(text, start, end)
   @symbols_grow(text, end, text.size)
-  if start < end { @symbols_grow(text, start + 1, end) }
 }
 
 // An ASCII byte is one symbol.
@@ -97,8 +77,6 @@ pub proof fn Alphabet.reads_ascii(self, text: Str, at: Int) {
   require 0 <= at < text.size and text[at] < 0x80
   claim @has_symbol_at(text, at) and @index(text, at + 1) == @index(text, at) + 1
   claim nth(@symbols(text), @index(text, at)) == @of_ascii(text[at])
-
-  @reads_at(text, at)
 }
 
 // Each symbol starts at some byte.
@@ -108,7 +86,6 @@ pub proof fn Alphabet.has_byte_for(self, text: Str, index: Int, end: Int) {
   claim any at in 0..end { @has_symbol_at(text, at) and @index(text, at) == index }
 
   if end > 0 {
-    @passes_byte(text, end - 1)
     if index < @index(text, end - 1) { @has_byte_for(text, index, end - 1) }
   }
 }
@@ -125,18 +102,13 @@ pub proof fn Alphabet.reads_all_ascii(self, text: Str, start: Int, end: Int) {
   claim @index(text, end) <= @symbols(text).size
 
   @keeps_order(text, start, end)
-  if start < end {
-    @reads_all_ascii(text, start, end - 1)
-    @reads_ascii(text, end - 1)
-  }
+  if start < end { @reads_all_ascii(text, start, end - 1) }
 }
 
 pub proof fn Alphabet.pairs_plain(self, first: Symbol, a: Letter, second: Symbol, b: Letter) {
   require @is_plain(first) and @is_plain(second)
   claim first != other and not @is_separator(first)
   claim if @stands_for(first, a) and @stands_for(second, b) { (a == b) == (first == second) }
-
-  unfold are_paired(@stand_ins, @first_plain)
 }
 
 pub proof fn Alphabet.compares(self, text: Str, a: Int, b: Int) {
@@ -147,8 +119,6 @@ pub proof fn Alphabet.compares(self, text: Str, a: Int, b: Int) {
   } else {
     @index(text, a) >= @index(text, b)
   }
-
-  @keeps_order(text, min(a, b), max(a, b))
 }
 
 proof fn Alphabet.reads_part_up_to(self, text: Str, start: Int, end: Int, size: Int) {
@@ -157,15 +127,10 @@ proof fn Alphabet.reads_part_up_to(self, text: Str, start: Int, end: Int, size: 
   claim @symbols_before(text, start + size)
     == @symbols_before(text, start) + @symbols_before(text[start..end], size)
 
-  unfold @symbols_before(text[start..end], size)
   if size > 0 {
     at = start + size - 1
     @reads_part_up_to(text, start, end, size - 1)
-    unfold @symbols_before(text, start + size)
-    unfold @symbol_at(text, at)
-    unfold @symbol_at(text[start..end], size - 1)
     if text.is_boundary(at) {
-      utf8.code_point_at(text, at)
       prove text[start..end].bytes.decode_char(size - 1) == text.bytes.decode_char(at)
     }
   }
@@ -183,7 +148,6 @@ pub proof fn Alphabet.reads_part(self, text: Str, start: Int, end: Int) {
   claim @index(text, start) <= @index(text, end) <= @symbols(text).size
   claim @symbols(text[start..end]) == @symbols(text)[@index(text, start)..@index(text, end)]
 
-  @keeps_order(text, start, end)
   @reads_part_up_to(text, start, end, end - start)
   @symbols_grow(text, end, text.size)
 }

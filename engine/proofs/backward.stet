@@ -55,8 +55,6 @@ proof fn ignores_cut(search: Search, at: Int, from: Int, to: Int, cut: Int) {
   decreases max(search.symbols.size - at, 0)
   claim reads_next(search, at, from, to, 0)
 
-  unfold reads_next(search, at, from, to, cut)
-  unfold reads_next(search, at, from, to, 0)
   if at < search.symbols.size {
     if reads_next(search, at + 1, to, to, cut) { ignores_cut(search, at + 1, to, to, cut) }
     if reads_next(search, at + 1, to, to + 1, cut) { ignores_cut(search, at + 1, to, to + 1, cut) }
@@ -89,7 +87,6 @@ proof fn reads_soon(search: Search, start: Int, at: Int, from: Int, to: Int, cut
   decreases start + search.max_separators - at
   claim any later in at..start + search.max_separators + 1 { search.has_letter(later, to) }
 
-  unfold reads_next(search, at, from, to, cut)
   if not search.has_letter(at, to) { reads_soon(search, start, at + 1, from, to, cut) }
 }
 
@@ -125,7 +122,6 @@ proof fn steps_back(run: Run, before: u64, after: u64, at: Int, cut: Int) {
     }
   } by {
     (search, bit) = (run.search(word), run.bit(word, to))
-    unfold reads_next(search, at, from, to, cut)
     prove run.lane.has_word(search.word, word, run.alphabet) and 0 <= bit < max_letters
     prove every place in at..at + search.max_separators + 1 {
       has_bit(run.lane.letters[run.symbol(place)], bit) == search.has_letter(place, to)
@@ -154,9 +150,6 @@ proof fn goes_on(search: Search, first: Int, last: Int, letter: Int, at: Int, cu
   claim reads_next(search, at + 1, here, here, cut)
     or reads_next(search, at + 1, here, here + 1, cut)
 
-  search.follows_way(first, last, letter, at)
-  unfold reads_next(search, at + 1, here, here, cut)
-  unfold reads_next(search, at + 1, here, here + 1, cut)
   if at < last {
     search.follows_way(first, last, letter, at + 1)
     if at + 1 < last or last == search.symbols.size - 1 {
@@ -197,10 +190,5 @@ proof fn finds_start(run: Run, before: u64, at: Int, cut: Int) {
       search.follows_way(at, last, letter, at)
       goes_on(search, at, last, letter, at, cut)
     }
-
-    prove is_begun and run.lane.has_word(search.word, word, run.alphabet)
-    prove has_bit(before, bit)
-      or (has_bit(before, bit + 1) and not has_bit(run.lane.first_bits, bit + 1))
-    prove has_bit(run.lane.letters[run.symbol(at)], bit) and has_bit(run.lane.first_bits, bit)
   }
 }

@@ -84,7 +84,6 @@ proof fn needs_only_candidates(
 
   claim not words.is_crossed(symbols, first, cut, banned.alphabet)
 
-  words.has_lanes(banned.alphabet, banned.classes)
   prove every number in 0..words.lanes.size {
     every bit in 0..64 {
       lane = words.lanes[number]
@@ -93,7 +92,6 @@ proof fn needs_only_candidates(
     }
   } by {
     search = words.search(words.lanes[number].word_number(bit), symbols, banned.alphabet)
-    prove run_of(words, number, text, banned.alphabet).is_crossed(first, cut)
     prove every last in first..symbols.size {
       every letter in 0..search.word.size {
         not (search.reaches(first, last, letter)
@@ -193,11 +191,7 @@ proof fn Cutter.splits_block(self, opening: Opening, text: Str) {
     every place in 0..8 {
       opening.last(back + 1).class(place) == @class_back(text, back - place)
     }
-  } by {
-    cases back, place
   }
-
-  prove every place in 0..8 { u8.wrap(opening.classes >> (8 * place)) < 32 }
 }
 
 spec fn ends_with_word(text: Str, word_size: Int, alphabet: Alphabet) -> Bool {
@@ -246,16 +240,10 @@ proof fn Cutter.reads_last_word(
   }
 
   count = min(max(word_size, 1) + 1, text.size)
-  prove every at in text.size - count..text.size {
-    text[at] == text[text.size - 1 - (text.size - 1 - at)] < 0x80
-  }
 
   banned.alphabet.reads_all_ascii(text, text.size - count, text.size)
-  banned.alphabet.keeps_order(text, 0, 0)
   prove every back in -8..count {
     @class_back(text, back) == banned.classes.class_at(symbols, symbols.size - 1 - back)
-  } by {
-    if back >= 0 { prove @has_class(text[text.size - 1 - back], banned) }
   }
 
   prove every back in 0..word_size {
@@ -359,19 +347,10 @@ proof fn needs_letters(search: Search, first: Int, last: Int, letter: Int, start
             search.alphabet.stands_for(count.1, search.word[read])
           })
 
-  unfold count_letters(search.symbols, start, end, search.alphabet)
   if start == end { return }
   needs_letters(search, first, last, letter, start + 1, end)
   search.follows_way(first, last, letter, start)
   if start < last { search.follows_way(first, last, letter, start + 1) }
-  if search.alphabet.is_plain(search.symbols[start]) {
-    search.reads_plain(first, last, letter, start)
-    here = search.word[search.letter_on_way(first, last, letter, start)]
-    later = count_letters(search.symbols, start + 1, end, search.alphabet).1
-    if search.alphabet.is_plain(later) {
-      search.alphabet.pairs_plain(search.symbols[start], here, later, here)
-    }
-  }
 }
 
 proof fn is_too_short(
@@ -395,7 +374,6 @@ proof fn is_too_short(
       }
     }
   } by {
-    prove 1 <= words.words[word].size <= words.longest
     needs_letters(words.search(word, symbols, alphabet), first, last, letter, start, end)
   }
 }
@@ -431,23 +409,15 @@ pub proof fn moves_cut(
   (low, high, index) =
     (alphabet.index(text, start), alphabet.index(text, end), alphabet.index(text, cut))
   alphabet.reads_part(text, start, end)
-  alphabet.keeps_order(text, start, cut)
   alphabet.keeps_order(text, cut, end)
-  prove alphabet.index(text[start..end], cut - start) == index - low
   prove every word in 0..words.words.size {
     every first in 0..index {
       not words.search(word, whole, alphabet).crosses(first, index)
     }
   } by {
-    if first < low {
-      prove not words.is_crossed(whole, first, low, alphabet)
-    } else {
+    // One that starts before the part would cross the part's start too.
+    if first >= low {
       words.search(word, whole, alphabet).crosses_in_part(low, high, first, index)
-      prove identical(
-        words.search(word, whole, alphabet).part(low, high),
-        words.search(word, part, alphabet),
-      )
-      prove not words.is_crossed(part, first - low, index - low, alphabet)
     }
   }
 }

@@ -14,12 +14,6 @@ proof fn Exceptions.leave_both(
   require @leave(earlier, all[..from], text, alphabet)
     and @leave(group, all[from..to], text, alphabet)
   claim @leave(earlier + group, all[..to], text, alphabet)
-
-  prove every a in earlier {
-    every b in group { (a.word, a.start) <= (b.word, b.start) }
-  }
-
-  prove every found in all[..to] { all[..from].has(found) or all[from..to].has(found) }
 }
 
 proof fn Exceptions.span_less(
@@ -33,9 +27,6 @@ proof fn Exceptions.span_less(
 ) {
   require 0 <= start <= later <= text.size and 0 <= earlier <= end <= text.size
   claim if @span(start, end, text, alphabet) { @span(later, earlier, text, alphabet) }
-
-  alphabet.keeps_order(text, start, later)
-  alphabet.keeps_order(text, earlier, end)
 }
 
 // Whether none of a lane's selected words is around a match.
@@ -70,9 +61,6 @@ spec fn Sweep.has_reach(self, run: Run, selected: u64, text: Str) -> Bool {
 proof fn Sweep.begins(self, run: Run, selected: u64, text: Str) {
   require covering.is_plain(run) and self == Sweep {}
   claim @is_at(0, run, selected, text) and @has_reach(run, selected, text)
-
-  run.alphabet.keeps_order(text, 0, 0)
-  covering.reaches_none(run, selected, -1)
 }
 
 proof fn Sweep.moves_on(self, start: Int, later: Int, run: Run, selected: u64, text: Str) {
@@ -96,7 +84,6 @@ proof fn Sweep.stops_short_of(self, found: Match, run: Run, selected: u64, text:
 
   claim is_uncovered(found, run, selected, text)
 
-  unfold run.alphabet.ends_symbol(text, found.end)
   covering.covers_none(run, selected, @live, first, last, run.alphabet.index(text, @reach))
 }
 
@@ -157,7 +144,6 @@ proof fn stays_fresh(
   } by {
     covering.follows(run, selected, fresh, at, limit)
     covering.raises_limit(run, selected, known, at, lowest, limit)
-    covering.drops_known(run, selected, followed, known, followed & ~known, at, limit)
   }
 }
 
@@ -186,15 +172,6 @@ proof fn finds_words(matches: [Match], text: Str, banned: Locator) {
     }
   } by {
     search = banned.search(word, text)
-    prove every first in 0..search.symbols.size {
-      every last in first..search.symbols.size {
-        if search.is_shortest(first, last) {
-          any found in matches { found.word == word }
-        }
-      }
-    } by {
-      prove banned.has_all_at(matches, text, first, [])
-    }
 
     prove every first in 0..search.symbols.size {
       every last in first..search.symbols.size {
@@ -351,7 +328,5 @@ proof fn Exceptions.selects(self, excuser: Excuser, text: Str, banned: Locator) 
 
   claim covering.is_selected(run, run.lane.word_bits(word), word)
 
-  @words.has_lanes(banned.alphabet, banned.classes)
   prove run.lane.has_word(run.search(word).word, word, banned.alphabet)
-  prove run.lane.first_letter(word) <= run.bit(word, 0)
 }

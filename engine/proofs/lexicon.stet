@@ -63,8 +63,6 @@ proof fn goes_further(word: [Letter], letter: Int) {
   claim every places in 1..opening_size + 1 {
     left = if word.get(letter + 1) == word[letter] { places } else { places - 1 }
     furthest(word, letter, places) == furthest(word, letter + 1, left)
-  } by {
-    unfold furthest(word, letter, places)
   }
 }
 
@@ -139,13 +137,6 @@ pub proof fn Opening.stays_packed(
   }
 
   claim before.is_packed_at(symbols, at, alphabet, classes)
-
-  unfold packed_class(symbols, at + 1, 0, alphabet, classes)
-  prove every place in 0..opening_size {
-    before.class(place) == packed_class(symbols, at, place, alphabet, classes)
-  } by {
-    unfold packed_class(symbols, at, place, alphabet, classes)
-  }
 }
 
 spec fn has_letters_up_to(set: ClassSet, spelled: [ClassSet], last: Int) -> Bool {
@@ -196,12 +187,7 @@ proof fn opens_with(
   )
 
   at = first + place
-  if at <= last {
-    search.follows_way(first, last, letter, at)
-    here = search.letter_on_way(first, last, letter, at)
-    before = if place == 0 { 0 } else { search.letter_on_way(first, last, letter, at - 1) }
-    classes.cover_step(search, at, before, here)
-  }
+  if at <= last { search.follows_way(first, last, letter, at) }
 }
 
 proof fn opens_packed(
@@ -233,32 +219,14 @@ proof fn opens_packed(
     )
 
   search.follows_way(first, last, letter, at)
-  unfold packed_class(search.symbols, at, place, search.alphabet, classes)
-  unfold furthest(search.word, limit, place)
-  if place == 0 {
-    classes.cover_step(
-      search,
-      at,
-      if at == first { 0 } else { search.letter_on_way(first, last, letter, at - 1) },
-      here,
-    )
-    return
-  }
+  if place == 0 { return }
 
   if at == last or limit >= search.word.size { return }
   search.follows_way(first, last, letter, at + 1)
   if search.word.get(limit + 1) == search.word[limit] {
     opens_packed(search, classes, first, last, letter, at, limit + 1, place)
   } else if is_repeated(search.symbols, at, search.alphabet) {
-    search.reads_plain(first, last, letter, at)
     search.reads_plain(first, last, letter, at + 1)
-    next = search.letter_on_way(first, last, letter, at + 1)
-    search.alphabet.pairs_plain(
-      search.symbols[at],
-      search.word[here],
-      search.symbols[at],
-      search.word[next],
-    )
     opens_packed(search, classes, first, last, letter, at + 1, limit, place)
   } else {
     opens_packed(search, classes, first, last, letter, at + 1, limit + 1, place - 1)
@@ -291,7 +259,6 @@ pub proof fn Lexicon.never_misses(
   claim @is_candidate(number, opening)
 
   unfold @is_complete(alphabet, classes)
-  prove @has_openings(number, classes)
   prove every place in 0..opening_size {
     may_open(search.word, classes, classes.gap(@max_separators), place, opening.class(place))
   } by {
@@ -308,6 +275,4 @@ pub proof fn Lexicon.has_lanes(self, alphabet: Alphabet, classes: Classes) {
   }
 
   claim every lane in @lanes { lane.is_made_of(@words, alphabet) }
-
-  unfold @is_complete(alphabet, classes)
 }

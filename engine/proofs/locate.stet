@@ -77,9 +77,6 @@ proof fn Locator.keeps_all(self, before: [Match], after: [Match], text: Str, all
         or @has_all_at(after, text, @alphabet.index(text, at), []) {
       @is_searched(after, text, allowed, at)
     }
-  } by {
-    unfold @is_searched(before, text, allowed, at)
-    unfold @is_searched(after, text, allowed, at)
   }
 
   claim if @has_all(before, text, allowed) { @has_all(after, text, allowed) }
@@ -94,7 +91,6 @@ proof fn Locator.passes_rightly(self, text: Str, end: Int, at: Int, word: Int, l
   claim @sifting(text, end).reports_at(text, at, @alphabet)
 
   (search, first) = (@search(word, text), @alphabet.index(text, at))
-  unfold has_words(@sieve, @words.words, @words.max_separators, @classes)
   @alphabet.keeps_order(text, at, end)
   search.has_no_other(first, last, search.word.size - 1)
   @sifting(text, end).never_misses(search, first, last)
@@ -120,7 +116,6 @@ proof fn Locator.needs_only_starts(
   prove every at in scan.at..passed {
     starts.has(at) or @is_searched(matches, text, allowed, at)
   } by {
-    unfold @is_searched(matches, text, allowed, at)
     prove every word in 0..@words.word_count {
       every last in 0..@alphabet.symbols(text).size {
         not @search(word, text).is_shortest(@alphabet.index(text, at), last)
@@ -153,7 +148,6 @@ proof fn Locator.skips_rightly(
   if allowed.first_where(word => verbatim.is_typed_at(symbols, first, word, @alphabet))
       is some(typed) {
     prove every at in word_start..start + 1 { @is_searched(matches, text, allowed, at) } by {
-      unfold @is_searched(matches, text, allowed, at)
       @alphabet.keeps_order(text, word_start, at)
       @alphabet.keeps_order(text, at, start)
       index = @alphabet.index(text, at)
@@ -202,32 +196,15 @@ proof fn Locator.needs_only_candidates(
     letter = @search(@words.lanes[number].word_number(bit), text).word.size - 1
     @words.never_misses(number, bit, text, first, last, letter, opening, @alphabet, @classes)
   }
-
-  prove every lane in @words.lanes { @has_run(matches, text, lane, first, end) }
 }
 
 proof fn Locator.is_done(self, matches: [Match], text: Str, allowed: [Word], starts: Starts) {
   require starts.is_empty() and @has_all_but(matches, text, allowed, 0, starts)
   claim @has_all(matches, text, allowed)
 
-  prove every at in 0..text.size {
-    not @alphabet.has_symbol_at(text, at)
-      or @has_all_at(matches, text, @alphabet.index(text, at), allowed)
-  } by {
-    unfold @is_searched(matches, text, allowed, at)
-  }
-
   prove every first in 0..@alphabet.symbols(text).size {
     @has_all_at(matches, text, first, allowed)
   } by {
     @alphabet.has_byte_for(text, first, text.size)
   }
-}
-
-// A match is either added, or joined to the last one.
-proof fn extends_one(done: [Match], found: Match, before: [Match], after: [Match]) {
-  require are_extended(done, before) and before.size <= after.size <= before.size + 1
-  require after.last() is some(last) and found.is_within(last)
-  require every index in 0..before.size { before[index].is_within(after[index]) }
-  claim are_extended(done + [found], after)
 }

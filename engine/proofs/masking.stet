@@ -17,24 +17,7 @@ proof fn keeps_bytes(
 
   if start < end {
     keeps_bytes(shown, text, start, end - 1, offset, reasons, mask)
-    prove (shown + text[start..end])[..shown.size + end - start - 1] == shown + text[start..end - 1]
-    unfold is_masked(shown + text[start..end], text[..end], offset, reasons, mask)
   }
-}
-
-proof fn draws_a_mask(
-  shown: [u8],
-  text: [u8],
-  at: Int,
-  offset: Int,
-  reasons: [Reason],
-  mask: [u8],
-) {
-  require 0 <= at < text.size and is_covered(reasons, offset + at)
-  require is_masked(shown, text[..at], offset, reasons, mask)
-  claim is_masked(shown + mask, text[..at + 1], offset, reasons, mask)
-
-  unfold is_masked(shown + mask, text[..at + 1], offset, reasons, mask)
 }
 
 proof fn shares_a_mask(
@@ -54,7 +37,6 @@ proof fn shares_a_mask(
 
   if start < end {
     shares_a_mask(shown, text, start, end - 1, offset, reasons, mask)
-    unfold is_masked(shown, text[..end], offset, reasons, mask)
   }
 }
 
@@ -63,7 +45,6 @@ pub proof fn is_unchanged_without_reasons(shown: [u8], text: [u8], offset: Int, 
   decreases text.size
   claim is_masked(shown, text, offset, [], mask) == (shown == text)
 
-  unfold is_masked(shown, text, offset, [], mask)
   if text.size > 0 and shown.size > 0 {
     is_unchanged_without_reasons(shown[..shown.size - 1], text[..text.size - 1], offset, mask)
   }
@@ -86,8 +67,6 @@ proof fn ignores_other_reasons(
   decreases text.size
   claim is_masked(shown, text, offset, others, mask)
 
-  unfold is_masked(shown, text, offset, reasons, mask)
-  unfold is_masked(shown, text, offset, others, mask)
   if text.size > 0 {
     before = text[..text.size - 1]
     size = shown.size - if is_covered(reasons, offset + before.size) { mask.size } else { 1 }
@@ -115,18 +94,12 @@ proof fn joins_texts(
   decreases text.size
   claim is_masked(first_shown + shown, first + text, offset, reasons, mask)
 
-  unfold is_masked(shown, text, offset + first.size, reasons, mask)
   if text.size > 0 {
-    unfold is_masked(first_shown + shown, first + text, offset, reasons, mask)
     before = text[..text.size - 1]
-    prove (first + text)[..first.size + text.size - 1] == first + before
-    prove (first + text)[first.size + text.size - 1..] == text[text.size - 1..]
     size = shown.size
       - if is_covered(reasons, offset + first.size + before.size) { mask.size } else { 1 }
     if size >= 0 and is_masked(shown[..size], before, offset + first.size, reasons, mask) {
       joins_texts(first_shown, first, shown[..size], before, offset, reasons, mask)
-      prove (first_shown + shown)[..first_shown.size + size] == first_shown + shown[..size]
-      prove (first_shown + shown)[first_shown.size + size..] == shown[size..]
     }
 
     if is_masked(shown, before, offset + first.size, reasons, mask) {
@@ -159,12 +132,7 @@ pub proof fn joins_parts(
   )
 
   all = first.reasons + second.reasons
-  prove every at in offset..offset + text.size {
-    is_covered(all, at) == (is_covered(first.reasons, at) or is_covered(second.reasons, at))
-  }
 
-  ignores_other_reasons(first.text, text[..cut], offset, first.reasons, all, mask)
   ignores_other_reasons(second.text, text[cut..], offset + cut, second.reasons, all, mask)
   joins_texts(first.text, text[..cut], second.text, text[cut..], offset, all, mask)
-  prove text[..cut] + text[cut..] == text
 }

@@ -31,21 +31,9 @@ pub proof fn Search.follows_way(self, first: Int, last: Int, letter: Int, at: In
     if @reaches(start, at, here) { @reaches(start, last, letter) }
   }
 
-  unfold @reaches(first, last, letter)
-  unfold @letter_on_way(first, last, letter, at)
-  unfold @letter_on_way(first, last, letter, at - 1)
   stays = @reaches(first, last - 1, letter) and @is_step(last, letter, letter)
   before = if stays { letter } else { letter - 1 }
-  if at == last {
-    unfold @letter_on_way(first, last - 1, before, at - 1)
-  } else {
-    @follows_way(first, last - 1, before, at)
-    prove every start in 0..at + 1 {
-      if @reaches(start, last - 1, before) { @reaches(start, last, letter) }
-    } by {
-      unfold @reaches(start, last, letter)
-    }
-  }
+  if at < last { @follows_way(first, last - 1, before, at) }
 }
 
 // A letter that has been reached was read somewhere.
@@ -54,7 +42,6 @@ pub proof fn Search.was_read(self, first: Int, last: Int, letter: Int) {
   decreases last - first
   claim any at in first..last + 1 { @reaches(first, at, letter) and @has_letter(at, letter) }
 
-  unfold @reaches(first, last, letter)
   if not @has_letter(last, letter) { @was_read(first, last - 1, letter) }
 }
 
@@ -79,10 +66,7 @@ pub proof fn Search.follows_shortest(self, first: Int, last: Int, at: Int) {
 
   claim every start in first + 1..at + 1 { not @reaches(start, at, here) }
 
-  unfold @is_shortest(first, last)
   @follows_way(first, last, @word.size - 1, at)
-  if @reaches(first, at, @word.size - 1) { @was_read(first, at, @word.size - 1) }
-  unfold @reaches(at, at, 0)
 }
 
 // So hiding the shortest matches hides some of every match.
@@ -93,7 +77,6 @@ pub proof fn Search.has_shortest_inside(self, first: Int, last: Int) {
     any end in start..last + 1 { @is_shortest(start, end) }
   }
 
-  unfold @is_shortest(first, last)
   prove every start in first..last + 1 {
     every end in start..last + 1 {
       if @is_match(start, end) and end - start < last - first {
@@ -110,9 +93,7 @@ pub proof fn Search.has_shortest_inside(self, first: Int, last: Int) {
 // No match reaches over `other`.
 pub proof fn Search.has_no_other(self, first: Int, last: Int, letter: Int) {
   require @reaches(first, last, letter)
-  claim every at in first..last + 1 { nth(@symbols, at) != other } by {
-    @follows_way(first, last, letter, at)
-  }
+  claim every at in first..last + 1 { nth(@symbols, at) != other }
 }
 
 // A symbol for each letter in turn is a match.
@@ -121,7 +102,6 @@ pub proof fn Search.reaches_in_turn(self, first: Int, letter: Int) {
   decreases letter
   claim @reaches(first, first + letter, letter)
 
-  unfold @reaches(first, first + letter, letter)
   if letter > 0 { @reaches_in_turn(first, letter - 1) }
 }
 
@@ -132,10 +112,7 @@ pub proof fn Search.repeats_last(self, first: Int, last: Int, later: Int) {
   decreases later - last
   claim @is_match(first, later)
 
-  if last < later {
-    @repeats_last(first, last, later - 1)
-    unfold @reaches(first, later, @word.size - 1)
-  }
+  if last < later { @repeats_last(first, last, later - 1) }
 }
 
 // A match that crosses a cut has got somewhere at each symbol before it.
@@ -149,8 +126,6 @@ pub proof fn Search.passes(self, first: Int, cut: Int, at: Int) {
         @reaches(first, at, @letter_on_way(first, last, letter, at))
       }
     }
-  } by {
-    @follows_way(first, last, letter, at)
   }
 }
 
@@ -159,50 +134,18 @@ pub proof fn Search.crosses_no_other(self, first: Int, cut: Int, at: Int) {
   claim nth(@symbols, at) != other
 
   @passes(first, cut, at)
-  prove every letter in 0..@word.size {
-    if @reaches(first, at, letter) { nth(@symbols, at) != other }
-  } by {
-    @has_no_other(first, at, letter)
-  }
 }
 
 // A plain symbol on the way is always read as a letter.
 pub proof fn Search.reads_plain(self, first: Int, last: Int, letter: Int, at: Int) {
   require @reaches(first, last, letter) and first <= at <= last and @alphabet.is_plain(@symbols[at])
   claim @has_letter(at, @letter_on_way(first, last, letter, at))
-
-  @follows_way(first, last, letter, at)
-  @alphabet.pairs_plain(@symbols[at], 0, @symbols[at], 0)
 }
 
 pub spec fn Search.part(self, start: Int, end: Int) -> Search {
   require 0 <= start <= end <= @symbols.size
 
   Search { ..self, symbols: @symbols[start..end] }
-}
-
-proof fn Search.reaches_in_part(self, start: Int, end: Int, first: Int, last: Int, letter: Int) {
-  require 0 <= start <= first and last < end and start <= end <= @symbols.size
-  decreases max(last - first, 0)
-  claim @part(start, end).reaches(first - start, last - start, letter)
-    == @reaches(first, last, letter)
-
-  part = @part(start, end)
-  unfold @reaches(first, last, letter)
-  unfold part.reaches(first - start, last - start, letter)
-  prove every at in start..end {
-    part.has_letter(at - start, letter) == @has_letter(at, letter)
-  }
-
-  prove every at in 0..end - start {
-    part.has_letter(at, letter) == @has_letter(at + start, letter)
-  }
-
-  if first < last {
-    @reaches_in_part(start, end, first, last - 1, letter)
-    @reaches_in_part(start, end, first, last - 1, letter - 1)
-    if @reaches(first, last - 1, letter) { @was_read(first, last - 1, letter) }
-  }
 }
 
 // What's around a match makes no difference to it.
@@ -217,25 +160,18 @@ pub proof fn Search.matches_in_part(self, start: Int, end: Int) {
         part.reaches(first - start, last - start, letter) == @reaches(first, last, letter)
       }
     }
-  } by {
-    @reaches_in_part(start, end, first, last, letter)
   }
 
   claim every first in 0..end - start {
     every last in first..end - start {
       part.is_match(first, last) == @is_match(first + start, last + start)
     }
-  } by {
-    @reaches_in_part(start, end, first + start, last + start, @word.size - 1)
   }
 
   claim every first in start..end {
     every last in first..end {
       @is_shortest(first, last) == part.is_shortest(first - start, last - start)
     }
-  } by {
-    unfold @is_shortest(first, last)
-    unfold part.is_shortest(first - start, last - start)
   }
 }
 
@@ -251,12 +187,6 @@ pub proof fn Search.crosses_in_part(self, start: Int, end: Int, first: Int, cut:
         @reaches(first, end - 1, @letter_on_way(first, last, letter, end - 1))
       }
     }
-  } by {
-    @follows_way(first, last, letter, end - 1)
-  }
-
-  prove every last in cut..end {
-    if @is_match(first, last) { @part(start, end).is_match(first - start, last - start) }
   }
 }
 
@@ -266,10 +196,8 @@ pub proof fn Search.has_read(self, first: Int, last: Int, letter: Int, earlier: 
   decreases last - first
   claim any at in first..last + 1 { @has_letter(at, earlier) }
 
-  unfold @reaches(first, last, letter)
-  if earlier == letter {
-    @was_read(first, last, letter)
-  } else if @reaches(first, last - 1, letter) {
+  if earlier == letter { return }
+  if @reaches(first, last - 1, letter) {
     @has_read(first, last - 1, letter, earlier)
   } else {
     @has_read(first, last - 1, letter - 1, earlier)

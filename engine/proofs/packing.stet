@@ -48,7 +48,6 @@ proof fn counts_new_top_bit(bits: u64, used: Bit, top: Bit) {
     (bits | (u64(1) << top)) & ((u64(1) << bit) - 1) == bits & ((u64(1) << bit) - 1)
   }
 
-  prove every bit in 0..64 { bit < used or not has_bit(bits, bit) }
   prove bits >> used == 0 by bits
 }
 
@@ -77,12 +76,9 @@ proof fn adds_word(
       and has_bit(after.last_bits, bit) == (has_bit(before.last_bits, bit) or bit == top)
   }
 
-  prove after.word_number(top) == number by { unfold after.word_number(top) }
+  prove after.word_number(top) == number
   prove after.has_word(words[number], top, alphabet)
-  prove every bit in 0..used { after.word_number(bit) == before.word_number(bit) } by {
-    unfold after.word_number(bit)
-    unfold before.word_number(bit)
-  }
+  prove every bit in 0..used { after.word_number(bit) == before.word_number(bit) }
 
   prove every bit in 0..used {
     if has_bit(before.last_bits, bit) {

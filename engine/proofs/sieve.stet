@@ -151,11 +151,7 @@ proof fn Sifting.fits_trigram(self, search: Search, first: Int, last: Int, offse
 
   (word, gap) = (@classes.spelling(search.word), @classes.gap(search.max_separators))
   at = first + offset
-  if offset > length - 3 {
-    prove @sieve.misfits[@trigram(at)] & ~nothing_fits == 0
-    prove not has_bit(nothing_fits, bit_for(length, offset)) by { cases length, offset }
-    return
-  }
+  if offset > length - 3 { return }
 
   reads_class(search, @classes, first, last, at)
   if at + 1 <= last { reads_class(search, @classes, first, last, at + 1) }
@@ -163,7 +159,6 @@ proof fn Sifting.fits_trigram(self, search: Search, first: Int, last: Int, offse
   a = search.letter_at(first, last, at)
   b = search.letter_at(first, last, at + 1)
   c = search.letter_at(first, last, at + 2)
-  prove @sieve.has_trigrams(word, gap, offset, a)
   prove @sieve.has_steps(word, gap, offset, a, b, c)
   prove can_have_length(length, offset, word.size - 1 - b, word.size - 1 - c)
   prove has_bit(between(word, gap, a, b), @class(at + 1))
@@ -176,8 +171,6 @@ proof fn Sifting.shifts_bit(self, at: Int, bit: Int) {
   claim if has_bit(@state(at), bit) {
     has_bit(@sieve.misfits[@trigram(at)], bit) or has_bit(@state(at + 1), bit - 4)
   }
-
-  unfold @state(at)
 }
 
 // The start of every shortest match is reported.
@@ -197,7 +190,6 @@ pub proof fn Sifting.never_misses(self, search: Search, first: Int, last: Int) {
   @shifts_bit(first + 2, bit_for(length, 2))
   @shifts_bit(first + 1, bit_for(length, 1))
   @shifts_bit(first, bit_for(length, 0))
-  prove not has_bit(@state(first), bit_for(length, 0))
 }
 
 pub spec fn Sieve.sifting(
@@ -227,8 +219,6 @@ pub spec fn Scan.follows(self, plain: Sifting, text: Str, alphabet: Alphabet) ->
 pub proof fn Sifting.starts_scan(self, text: Str, end: Size, alphabet: Alphabet) {
   require @end == alphabet.index(text, end)
   claim Scan.new(end).follows(self, text, alphabet)
-
-  unfold @state(@end)
 }
 
 // Whether it's in the state for `start`, and has the verdicts on the bytes from there to `end`.
@@ -250,8 +240,6 @@ proof fn Sifting.steps(self, at: Int) {
   claim @trigram(at) == (u32(@trigram(at + 1)) >> 5) | u32(1024 * @class(at))
   claim @state(at) == (@state(at + 1) <<% 4) | u64(@sieve.misfits[@trigram(at)])
   claim @reports(at) == has_start(u32.wrap(~@state(at) >> first_verdict), 0)
-
-  unfold @state(at)
 }
 
 proof fn Sifting.steps_ascii(self, text: Str, at: Int, alphabet: Alphabet) {
@@ -266,5 +254,4 @@ proof fn Sifting.steps_ascii(self, text: Str, at: Int, alphabet: Alphabet) {
   claim @reports(index) == has_start(u32.wrap(~@state(index) >> first_verdict), 0)
 
   alphabet.reads_ascii(text, at)
-  @steps(index)
 }

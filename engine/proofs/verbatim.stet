@@ -30,22 +30,6 @@ pub spec fn is_typed_at(symbols: [Symbol], first: Int, word: [Letter], alphabet:
     and every index, letter in word { alphabet.stands_for(nth(symbols, first + index), letter) }
 }
 
-proof fn reads_spelling(
-  spellings: [u8],
-  place: Int,
-  symbols: [Symbol],
-  first: Int,
-  word: [Letter],
-  alphabet: Alphabet,
-) {
-  require is_spelling_at(spellings, place, word, alphabet)
-    and agrees(spellings[place..], symbols, first)
-  claim is_typed_at(symbols, first, word, alphabet)
-
-  prove every index in 0..word.size { spellings[place..][index] != other }
-  prove every index in 0..word.size + 1 { nth(symbols, first + index) == spellings[place..][index] }
-}
-
 // A match that starts in a word which the table has is wholly inside that word.
 pub proof fn spares_rightly(
   words: [Word],
@@ -62,8 +46,5 @@ pub proof fn spares_rightly(
 
   allowed = Search { word, max_separators: 0, symbols: search.symbols, alphabet: search.alphabet }
   search.has_no_other(first, last, search.word.size - 1)
-  prove every letter in 0..word.size { allowed.has_letter(start + letter, letter) }
   allowed.reaches_in_turn(start, word.size - 1)
-  prove last < start + word.size and allowed.is_match(start, start + word.size - 1)
-  prove allowed.has_match_around(first, last)
 }
