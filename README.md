@@ -70,7 +70,8 @@ Matching is shift-and, in two passes. The files are in engine/.
 
 A match is then checked against the allowed words that contain it (exceptions.stet). An allowed word
 that's typed just as it's listed is passed over at once (verbatim.stet). To see how much of a stream
-can be released, tables and lanes find the matches that cross its end (cutting.stet).
+can be released, tables and lanes find the matches that cross its end (cutting.stet). The text that's
+shown is drawn from the reasons (masking.stet).
 
 ## Speed
 bench/load.stet is a busy game's chat, with 1,000 banned words, 3,000 allowed ones, 60 lookalikes
@@ -90,14 +91,57 @@ A message takes about eight times as long if the space is a separator, since the
 into the next word, and about ten times as long if it and the lists are in Chinese.
 
 ## What's proved, and what's tested
-**Proved:** between calls, a stream never holds more than `max_held` bytes, and what it holds is the
-end of what it was given. A `push` that fails leaves the stream as it was.
+The claims are on `mask`, `push` and `finish`. promises.stet has their terms, engine/matching.stet
+says what a match is, and proved.stet joins a stream's calls over a whole message.
 
-**Only tested:** everything about matching. That's which words are hidden and spared, where masks
-start and end, their reasons, how much each `push` releases, when a stream has to fail, and that
-chunks don't change the result. The tests compare the filter with a slow, plain version
-(tests/plain.tests) on generated rules and messages, and on the benchmark's chat. They also check
-directly that disguised words are hidden and allowed words aren't.
+### Proved
+These hold for every filter and every message, whole or in chunks of any sizes.
+- **A banned word is hidden,** with any lookalikes, repeats and separators, unless it's wholly
+  inside an allowed word. That's said of each shortest match, which has no other match of its entry
+  inside it. Every longer match has a shortest one in it.
+- **Nothing is hidden without a cause.** Each reason covers a shortest match of the entry that it
+  numbers, and its word is that entry. That match isn't inside an allowed word that has the entry in
+  its own spelling.
+- **The text changes just where the reasons say.** Each stretch that they cover becomes one or more
+  masks, and every other byte arrives as it was, once and in order.
+- **Nothing is shown early.** What `push` releases meets all of that whatever bytes follow, and no
+  banned match can reach from it into later text.
+- **A stream stays small.** Between calls it holds at most `max_held` bytes, which are the end of
+  what it was given. A `push` that fails leaves it as it was.
+- **A stream doesn't fail for nothing.** `push` succeeds if what's held and the chunk fit in
+  `max_held` together, and are UTF-8 but for a last character that's cut off. `finish` fails just
+  when what's held isn't UTF-8.
+- **No message makes `mask`, `push` or `finish` panic or run forever.** The exception is a stream of
+  more than 2^56 bytes, which panics since its offsets wouldn't fit. Running out of memory isn't
+  covered.
 
-**Checked at run time:** the indexes and arithmetic that the compiler couldn't prove safe, and a few
-assumptions that panic if they're wrong. Most loops over a text aren't proved to end.
+So the sieve, the index, the verbatim table and the tables that settle a cut never let a banned word
+through.
+
+### Where the proofs stop
+All of this is only tested.
+- **Which characters are which letters.** The proofs start from the filter's symbols. Turning
+  characters into those isn't proved, which covers case, the lookalikes, the separators and what's
+  skipped as invisible.
+- **Just where a mask starts and ends.** It's proved to cover its match, in whole code points.
+  It isn't proved to take in the repeats of the first and last letters and no more, to be whole
+  characters as a person sees them, or to have one mask for each of those.
+- **That an allowed word spares only what's in its own spelling.** The proofs would let a stretched
+  `bob` spare `boob`.
+- **The order of the reasons,** and that overlapping matches of an entry make just one.
+- **That a stream's result equals `mask`'s.** Both are proved to keep the rules above, but those
+  leave the last three points open.
+- **How soon text is released,** and so just when a stream that's given more than `max_held` bytes
+  fails. That a valid message is never called invalid also counts on std's `trim_partial_char`.
+- **Which rules `Filter.new` refuses,** and that the time is linear in the message's length.
+
+The tests compare the filter with a slow, plain version (tests/plain.tests) on generated rules and
+messages, and on the benchmark's chat. They also check most of these points directly.
+
+### Checked at run time
+`Filter.new` isn't proved not to panic or to end. It keeps the guards on its indexes and 32-bit
+numbers, and four assumptions that panic if they're wrong. The proof about cuts relies on one of
+those, that each plain symbol has a letter of its own, which is checked whenever a filter is made.
+
+`stet add` counts more guards and loops than that, since it doesn't use the claims that rule them
+out.
