@@ -25,6 +25,17 @@ test shown {
   "just g.o   d13!"    => "just *********!"
 }
 
+test "a mask runs to the word's end, even if lookalikes could have ended it sooner" {
+  filter = Filter.new(Rules {
+    banned: ["kill", "lick", "whore"],
+    lookalikes: [('1', "il"), ('*', "aeiou")],
+    mask: '#',
+  })
+
+  typed = each("k111ill", "k.i.11iill", "li1ick", "w*h*o*r*r*e")
+  expect filter.mask("a {typed} b").text == "a {"#".repeat(typed.size)} b"
+}
+
 test "a mask covers whole characters" {
   expect shown("é he\u{301}ll\u{301}\u{302} é") == "é **** é"
   expect shown("a🖕🏽b") == "a*b"
