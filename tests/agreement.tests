@@ -117,6 +117,19 @@ test "any mix of disguises is hidden from end to end" (strokes: [List<Stroke>; 4
   expect masked.reasons == [Reason { entry: 0, word: "shit", start: 3, end: 3 + typed.size }]
 }
 
+test "any word is hidden from end to end, whichever letters share its lookalikes" (seed: u64) {
+  var rng = random.new(seed)
+  rules = Rules { ..worlds.rules(edit rng, 3, alphabet: ["a", "b", "c"]), allowed: [] }
+  filter = Filter.new(rules)
+  for entry, word in rules.banned {
+    typed = worlds.stretched(edit rng, rules, word)
+    masked = filter.mask("z{typed}z")
+    expect masked.text == "z{"*".repeat(typed.size)}z"
+    expect masked.reasons.filter(reason => reason.entry == entry)
+      == [Reason { entry, word, start: 1, end: 1 + typed.size }]
+  }
+}
+
 test "reasons come in order of start, end and entry, and none is given twice" (seed: u64) {
   var rng = random.new(seed)
   rules = worlds.rules(edit rng, 6, min_size: 2, alphabet: ["a", "b", "c"])

@@ -103,6 +103,18 @@ pub fn message(edit rng: Rng, rules: Rules, parts: Int) -> Text {
   text
 }
 
+// A word with each letter typed a few times, as itself or as any of its lookalikes.
+pub fn stretched(edit rng: Rng, rules: Rules, entry: Str) -> Text {
+  var typed = ""
+  for char in entry.chars {
+    lookalikes = rules.lookalikes.filter(((_, stands_for)) => stands_for.contains("{char}"))
+    forms = lookalikes.map(((symbol, _)) => "{symbol}") + ["{char}"]
+    for _ in 0..1 + rng.below(5) { typed.add(pick(edit rng, forms)) }
+  }
+
+  typed
+}
+
 // Repeats one or two of a text's characters many times, perhaps with something between the repeats.
 pub fn with_held_keys(edit rng: Rng, text: Str) -> Text {
   chars = text.char_list()
