@@ -26,8 +26,9 @@
 
 ## Other rules
 - A doubled letter in an entry has to be typed at least twice, so `as` doesn't match `ass`.
-- Repeats of a word's first and last letters are masked only where they touch it: `shit-talk`
-  becomes `****-talk`. Whether a match is inside an allowed word is judged without those repeats.
+- A mask grows from a word's shortest match as far as the text still reads as that word, but not
+  over a separator. So all of `k111ill` is hidden, and `shit-talk` becomes `****-talk`. Whether a
+  match is inside an allowed word is judged before it grows.
 - An allowed word counts wherever it appears, so `class` also covers `subclasses`, and `bass` covers
   `dumbass` unless that's banned as well.
 - A word that's on both lists is allowed, unless it's typed with separators.

@@ -69,9 +69,10 @@ Matching is shift-and, in two passes. The files are in engine/.
    (lanes.stet), and an index names the few lanes that could match there (lexicon.stet, locate.stet).
 
 A match is then checked against the allowed words that contain it (exceptions.stet). An allowed word
-that's typed just as it's listed is passed over at once (verbatim.stet). To see how much of a stream
-can be released, tables and lanes find the matches that cross its end (cutting.stet). The text that's
-shown is drawn from the reasons (masking.stet).
+that's typed just as it's listed is passed over at once (verbatim.stet). The matches that are left
+grow to their words' ends (stretching.stet). To see how much of a stream can be released, tables and
+lanes find the matches that cross its end (cutting.stet). The text that's shown is drawn from the
+reasons (masking.stet).
 
 ## Speed
 bench/load.stet is a busy game's chat, with 1,000 banned words, 3,000 allowed ones, 60 lookalikes

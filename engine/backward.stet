@@ -94,8 +94,8 @@ pub inline fn BackwardScan.step(
   letters = @lane.letters[symbol]
   if is_at_cut { @crossing |= @all }
   spec (all_before, crossing_before) = (@all, @crossing)
-  all = (@retreat(@all) | @lane.last_bits) & letters
-  crossing = @retreat(@crossing) & letters
+  all = (@lane.retreat(@all) | @lane.last_bits) & letters
+  crossing = @lane.retreat(@crossing) & letters
   @started = crossing & @lane.first_bits
   if alphabet.is_separator(symbol) {
     // A separator may be a lookalike too, so both readings go on. In a run that's too long to skip,
@@ -124,6 +124,3 @@ pub inline fn BackwardScan.step(
 
 // Whether a match that crosses the cut starts at the last symbol that was passed.
 pub inline fn BackwardScan.has_started(self) -> Bool { @started != 0 }
-
-// The letters that can come just before these: the same ones, or the previous ones of their words.
-inline fn BackwardScan.retreat(self, live: u64) -> u64 { ((live & ~@lane.first_bits) >> 1) | live }

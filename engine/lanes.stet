@@ -181,6 +181,9 @@ pub inline fn Lane.advance(self, live: u64, symbol: Symbol) -> u64 {
   ((live <<% 1) | live | @first_bits) & @letters[symbol]
 }
 
+// The letters that can come just before these: the same ones, or the previous ones of their words.
+pub inline fn Lane.retreat(self, live: u64) -> u64 { ((live & ~@first_bits) >> 1) | live }
+
 // Whether one of the symbols `start..end` stands for a letter.
 pub spec fn Lane.has_letter_in(self, symbols: [Symbol], start: Int, end: Int, bit: Int) -> Bool {
   any at in start..end { has_bit(@letters.get(nth(symbols, at)) else 0, bit) }

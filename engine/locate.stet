@@ -8,6 +8,7 @@ import ./lexicon { Lexicon, Opening }
 import ./matching { Search, is_inside }
 import ./running { run_of }
 import ./sieve { Scan, Sieve, Sifting, Starts }
+import ./stretching { Stretcher }
 import ./verbatim { Verbatim }
 
 part proofs/locate
@@ -416,9 +417,8 @@ inline fn Locator.add_matches(
   }
 }
 
-// Extends the matches over the repeats of their first and last letters, and joins those of one word
-// that then overlap. They have to be ordered by word, and then by start. Each symbol is passed
-// about once for each word, however many matches share a long run.
+// Extends the matches over the letters that touch them, as far as they're still their words, and
+// joins those of one word that then overlap. They have to be ordered by word, and then by start.
 pub fn Locator.stretch(self, text: Str, edit matches: List<Match>) {
   require matches.all(found => text.is_boundary(found.start) and text.is_boundary(found.end))
   proved require @are_valid(matches, text) and are_ordered(matches)
@@ -426,40 +426,18 @@ pub fn Locator.stretch(self, text: Str, edit matches: List<Match>) {
   claim never panics
   claim terminates
 
-  var kept = 0
+  starts = @stretched_starts(text, matches)
+  var kept = 0, stretcher = Stretcher.new(text, :forward)
   for index in 0..matches.size {
     invariant @are_valid(matches, text) and matches.size == old matches.size
     invariant 0 <= kept <= index and matches[index..] == (old matches)[index..]
     invariant are_extended((old matches)[..index], matches[..kept])
+    invariant stretcher.text == text and stretcher.way is :forward
 
     found = matches[index]
-    lane = @words.lanes[found.lane]
-    (first, last) = (lane.first_letter(found.last_bit), found.last_bit)
-    is_same_word = kept > 0 and matches[kept - 1].word == found.word
-    previous_end = if is_same_word { matches[kept - 1].end } else { 0 }
-
-    var start = found.start, end = max(found.end, previous_end)
-    while start >= previous_end {
-      invariant start <= found.start and text.is_boundary(start)
-      decreases start
-
-      (symbol, before) = @alphabet.previous(text, start)
-      if (lane.letters[symbol] >> first) & 1 == 0 { break }
-      start = before
-    }
-
-    // The previous match's end has been extended already.
-    while end > previous_end {
-      invariant end >= max(found.end, previous_end) and text.is_boundary(end)
-      decreases text.size - end
-
-      (symbol, after) = @alphabet.next(text, end)
-      if (lane.letters[symbol] >> last) & 1 == 0 { break }
-      end = after
-    }
-
-    if start < previous_end {
-      matches[kept - 1].end = end
+    (start, end) = (starts[index], stretcher.reach(found, self))
+    if kept > 0 and matches[kept - 1].word == found.word and start < matches[kept - 1].end {
+      matches[kept - 1].end = max(matches[kept - 1].end, end)
     } else {
       matches[kept] = Match { ..found, start, end }
       kept += 1
@@ -467,4 +445,29 @@ pub fn Locator.stretch(self, text: Str, edit matches: List<Match>) {
   }
 
   matches.truncate(kept)
+}
+
+// Where each match starts once it's stretched, or where a later one of its word does if that's
+// sooner.
+fn Locator.stretched_starts(self, text: Str, matches: [Match]) -> List<Size> {
+  proved require @are_valid(matches, text)
+  claim result.size == matches.size
+  claim every index, start in result { text.is_boundary(start) and start <= matches[index].start }
+  claim never panics
+  claim terminates
+
+  var starts = List.filled(matches.size, Size(0)), stretcher = Stretcher.new(text, :backward)
+  for index in reverse 0..matches.size {
+    invariant starts.size == matches.size and stretcher.text == text and stretcher.way is :backward
+    invariant every done, start in starts {
+      text.is_boundary(start) and start <= matches[done].start
+    }
+
+    starts[index] = stretcher.reach(matches[index], self)
+    if index + 1 < matches.size and matches[index + 1].word == matches[index].word {
+      starts[index] = min(starts[index], starts[index + 1])
+    }
+  }
+
+  starts
 }

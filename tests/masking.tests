@@ -92,6 +92,20 @@ test "long runs of matches take linear time" {
   expect filter.mask("🖕\u{200d}".repeat(n)).text == "*"
 }
 
+test "a reading that many matches share is followed only once" {
+  n = 30_000
+  filter = Filter.new(Rules { banned: ["kill"], lookalikes: [('1', "kil")] })
+  (run, masks) = ("1".repeat(n), "*".repeat(n))
+  expect filter.mask("{run}{"i".repeat(n)}").text == masks + "i".repeat(n)
+  expect filter.mask("{"i".repeat(n)}{run}").text == "i".repeat(n) + masks
+  expect filter.mask("k{"i".repeat(n)}{run}{"i".repeat(n)}ll").text == "*{masks.repeat(3)}**"
+}
+
+test "a mask doesn't run on over a separator, or over letters that don't finish the word" {
+  filter = Filter.new(Rules { banned: ["kill"], lookalikes: [('1', "il")] })
+  expect filter.mask("ki11-illegal k111ing k111il").text == "****-illegal ****ing ****il"
+}
+
 test "a long run of invisible characters is passed only a few times" {
   n = 30_000
   invisible = "\u{200b}".repeat(n)

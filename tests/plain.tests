@@ -32,8 +32,16 @@ fn stands_for(rules: Rules, unit: Unit, letter: Unit) -> Bool {
   })
 }
 
-// Every way in which part of the text reads as the word.
-fn all_matches(rules: Rules, word: [Unit], text: [Unit], max_separators: Int) -> List<Match> {
+const anywhere = Match { first: 0, last: Int.max_value() }
+
+// Every way in which part of the text reads as the word, with separators only among `separable`.
+fn all_matches(
+  rules: Rules,
+  word: [Unit],
+  text: [Unit],
+  max_separators: Int,
+  separable: Match = anywhere,
+) -> List<Match> {
   var matches = List<Match>()
   for first, unit in text {
     if not stands_for(rules, unit, word[0]) { continue }
@@ -50,6 +58,7 @@ fn all_matches(rules: Rules, word: [Unit], text: [Unit], max_separators: Int) ->
           }
         }
 
+        if not separable.first <= next <= separable.last { break }
         if not has_char(rules.separators, text[next].char) { break }
       }
     }
@@ -80,20 +89,35 @@ fn hidden_matches(rules: Rules, word: [Unit], text: [Unit]) -> List<Match> {
     if matches.any(other => other != found and is_inside(other, found)) { continue }
     if covers.any(cover => is_inside(found, cover)) { continue }
 
-    var first = found.first, last = found.last
-    while first > 0 and stands_for(rules, text[first - 1], word[0]) { first -= 1 }
-    while last + 1 < text.size and stands_for(rules, text[last + 1], word[word.size - 1]) {
-      last += 1
+    var whole = widened(rules, word, text, found, matches)
+    while hidden.last() is some(previous) and previous.last >= whole.first {
+      whole = spanning([previous, whole])
+      _ = hidden.pop()
     }
 
-    if hidden.last() is some(previous) and previous.last >= first {
-      hidden[hidden.size - 1].last = last
-    } else {
-      hidden.push(Match { first, last })
-    }
+    hidden.push(whole)
   }
 
   hidden
+}
+
+fn spanning(matches: [Match]) -> Match {
+  var span = matches[0]
+  for found in matches {
+    span = Match { first: min(span.first, found.first), last: max(span.last, found.last) }
+  }
+
+  span
+}
+
+// All that's in the matches around a shortest one which have no separators outside it.
+fn widened(rules: Rules, word: [Unit], text: [Unit], shortest: Match, matches: [Match]) -> Match {
+  // Only this much of the text is searched, to save time.
+  Match { first, last } = spanning(matches.filter(found => is_inside(shortest, found)))
+  inner = Match { first: shortest.first - first, last: shortest.last - first }
+  around = all_matches(rules, word, text[first..last + 1], rules.max_separators, inner)
+  outer = spanning(around.filter(found => is_inside(inner, found)))
+  Match { first: first + outer.first, last: first + outer.last }
 }
 
 pub fn mask(rules: Rules, message: Str) -> Masked {
