@@ -53,6 +53,12 @@ test "each match names its entry and its bytes, even where matches overlap" {
   ]
 }
 
+test "matches of one entry that share a character make one reason" {
+  (word, message) = each(("👨", "👨\u{200d}❤\u{fe0f}\u{200d}👨"), ("चक", "चक\u{94d}चक"))
+  expect Filter.new(Rules { banned: [word] }).mask(message).reasons
+    == [Reason { entry: 0, word, start: 0, end: message.size }]
+}
+
 test "the caller chooses the separators, how many, and the mask" {
   filter = Filter.new(Rules { ..rules(), separators: " !", max_separators: 1, mask: '█' })
   expect filter.mask("h e l l, h  ell, h.ell, s!h!!t").text == "███████, h  ell, h.ell, ██████"
