@@ -138,6 +138,16 @@ test "reasons come in order of start, end and entry, and none is given twice" (s
   expect every index in 1..keys.size { keys[index - 1] < keys[index] }
 }
 
+test "no byte is in two reasons for one entry, however its characters are joined" (seed: u64) {
+  var rng = random.new(seed)
+  joining: List<Text> = ["🇦", "🇧", "क", "क\u{94d}", "🖕", "🖕\u{200d}", "\r", "\n"]
+  rules = worlds.rules(edit rng, 4, alphabet: joining)
+  reasons = Filter.new(rules).mask(worlds.message(edit rng, rules, 40)).reasons
+  for _, own in reasons.group_by(reason => reason.entry) {
+    expect every index in 1..own.size { own[index - 1].end <= own[index].start }
+  }
+}
+
 test "a mask never starts or ends inside a character" (seed: u64) {
   var rng = random.new(seed)
   rules = worlds.rules(edit rng, 4)
