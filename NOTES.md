@@ -34,7 +34,8 @@
 - A word that's on both lists is allowed, unless it's typed with separators.
 - A character is what a person sees as one, such as an emoji with its skin tone. Each gets one mask
   character, and so does each separator or free-standing invisible character inside a match.
-- Overlapping matches of one entry make one reason. Those of different entries each have their own.
+- Matches of one entry that share a character make one reason. Those of different entries each have
+  their own.
 - Lookalikes don't chain: if `1` stands for `l`, and `l` for `i`, `1` isn't an `i` unless it's listed.
 - Text isn't normalized. A precomposed `é` or a full-width `ｅ` is an `e` only if the lookalikes say
   so. Vowel marks that belong to one script, as in Hindi or Thai, count as letters.

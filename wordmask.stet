@@ -4,7 +4,6 @@
 pub module
 
 import ./engine/alphabet { Alphabet }
-import ./engine/characters { Characters }
 import ./engine/cutting { Cutter }
 import ./engine/exceptions { Exceptions }
 import ./engine/lanes { Word, max_letters }
@@ -403,15 +402,15 @@ fn Filter.hide(self, text: Str, take matches: List<Match>, offset: Size) -> Mask
   claim terminates
 
   @banned.stretch(text, edit matches)
-  var whole = Characters.new(text), reasons = List<Reason>()
+  var reasons = List<Reason>()
   for index, found in matches {
     invariant reasons.size == index
       and every done in 0..index { @is_reason_for(reasons[done], matches[done], offset) }
-    invariant whole.text == text and masking.are_in(reasons, text, offset)
+    invariant masking.are_in(reasons, text, offset)
     invariant @rules.are_named_by(reasons)
 
     word = @spellings[@bounds[found.word]..@bounds[found.word + 1]]
-    (start, end) = (offset + whole.round_down(found.start), offset + whole.round_up(found.end))
+    (start, end) = (offset + found.start, offset + found.end)
     reasons.push(Reason { entry: @entries[found.word], word, start, end })
   }
 

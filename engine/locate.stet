@@ -2,6 +2,7 @@
 // reports. Positions are bytes of the text, and a match runs from its first letter to its last.
 
 import ./alphabet { Alphabet, Symbol, nth, other }
+import ./characters { Characters }
 import ./classes { Classes, members }
 import ./lanes { Bit, Lane, Word }
 import ./lexicon { Lexicon, Opening }
@@ -418,7 +419,8 @@ inline fn Locator.add_matches(
 }
 
 // Extends the matches over the letters that touch them, as far as they're still their words, and
-// joins those of one word that then overlap. They have to be ordered by word, and then by start.
+// then to whole characters. It joins those of one word that then overlap. They have to be ordered
+// by word, and then by start.
 pub fn Locator.stretch(self, text: Str, edit matches: List<Match>) {
   require matches.all(found => text.is_boundary(found.start) and text.is_boundary(found.end))
   proved require @are_valid(matches, text) and are_ordered(matches)
@@ -427,15 +429,15 @@ pub fn Locator.stretch(self, text: Str, edit matches: List<Match>) {
   claim terminates
 
   starts = @stretched_starts(text, matches)
-  var kept = 0, stretcher = Stretcher.new(text, :forward)
+  var kept = 0, stretcher = Stretcher.new(text, :forward), whole = Characters.new(text)
   for index in 0..matches.size {
     invariant @are_valid(matches, text) and matches.size == old matches.size
     invariant 0 <= kept <= index and matches[index..] == (old matches)[index..]
     invariant are_extended((old matches)[..index], matches[..kept])
-    invariant stretcher.text == text and stretcher.way is :forward
+    invariant stretcher.text == text and stretcher.way is :forward and whole.text == text
 
     found = matches[index]
-    (start, end) = (starts[index], stretcher.reach(found, self))
+    (start, end) = (whole.round_down(starts[index]), whole.round_up(stretcher.reach(found, self)))
     if kept > 0 and matches[kept - 1].word == found.word and start < matches[kept - 1].end {
       matches[kept - 1].end = max(matches[kept - 1].end, end)
     } else {

@@ -90,7 +90,7 @@ fn hidden_matches(rules: Rules, word: [Unit], text: [Unit]) -> List<Match> {
     if covers.any(cover => is_inside(found, cover)) { continue }
 
     var whole = widened(rules, word, text, found, matches)
-    while hidden.last() is some(previous) and previous.last >= whole.first {
+    while hidden.last() is some(previous) and text[previous.last].end > text[whole.first].start {
       whole = spanning([previous, whole])
       _ = hidden.pop()
     }
