@@ -43,6 +43,12 @@ test "a mask covers whole characters" {
   expect shown("\u{200b}he\u{200b}ll\u{200b}\r\n") == "\u{200b}*****\u{200b}\r\n"
 }
 
+test "a word is found under the marks that fancy-text sites put on its letters" {
+  mark = each('\u{489}', '\u{483}', '\u{591}', '\u{6e3}', '\u{e49}', '\u{f19}')
+  expect shown("oh h{mark}e{mark}l{mark}l{mark}!") == "oh ****!"
+  expect shown("ду{mark}рак") == "*****"
+}
+
 test "each match names its entry and its bytes, even where matches overlap" {
   masked = Filter.new(rules()).mask("é @sshat, дурак")
   expect masked.text == "é ******, *****"
