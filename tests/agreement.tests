@@ -83,6 +83,15 @@ test "any text keeps its characters, apart from the masked ones" (before: Text, 
   if filter.mask(before).reasons.is_empty() { expect masked.text.starts_with(before) }
 }
 
+test "no combining mark in Unicode hides a Latin, Greek or Cyrillic word" {
+  filter = Filter.new(Rules { banned: ["no 1", "όχι", "нет"] })
+  for code in 0..0x11_0000 {
+    mark = Char.of(u32(code)) else continue
+    if not unicode.category(mark).label.starts_with("M") { continue }
+    expect filter.mask("n{mark}o 1, ό{mark}χι, н{mark}ет").reasons.size == 3
+  }
+}
+
 type Small = Int where 0 <= it <= 3
 
 // How one letter is typed: how many separators come first, and which of its forms follows.
