@@ -38,7 +38,10 @@
   their own.
 - Lookalikes don't chain: if `1` stands for `l`, and `l` for `i`, `1` isn't an `i` unless it's listed.
 - Text isn't normalized. A precomposed `é` or a full-width `ｅ` is an `e` only if the lookalikes say
-  so. Vowel marks that belong to one script, as in Hindi or Thai, count as letters.
+  so.
+- Combining marks are ignored. But those that belong to one script, as Hindi's and Thai's vowels do,
+  count as letters once any entry is written in that script, and may be lookalikes or separators.
+  That doesn't go for Latin, Greek or Cyrillic, whose marks are all accents.
 - An invisible character or a combining accent is refused as a lookalike, since it's never read.
 - A stream always holds back the last character, since an accent may follow.
 - `max_held` applies at the end of each chunk, so a long stretch that's settled within one chunk

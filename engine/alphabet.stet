@@ -1,7 +1,7 @@
 // Turns text into symbols: small numbers that index the matcher's tables. Characters that the rules
 // treat alike share a symbol, as `a`, `A` and `@` may, which keeps those tables small.
 
-import unicode
+import unicode { Script }
 import ./utf8
 
 part proofs/alphabet
@@ -32,6 +32,9 @@ pub type Alphabet {
   pub readonly stand_ins: List<List<Symbol>>,
   letters: Map<Char, Letter>,
   by_folded_char: Map<Char, Symbol>,
+
+  // The scripts that the entries are written in.
+  scripts: Set<Script>,
   direct: Box<[Symbol; direct_limit]>,
 }
   claim 1 <= @size <= skipped
@@ -90,10 +93,11 @@ pub fn Alphabet.new(separators: Str, spelled: Str, lookalikes: [(Char, Text)]) -
     by_folded_char[char] = symbols.get(role) else panic("every role was given a symbol")
   }
 
+  scripts = Set.of(letters.keys().map(char => unicode.script(char)))
   var direct = Box.of([other; direct_limit])
   for code in 0..direct_limit {
     char = Char.of(u32(code)) else panic("the surrogates are above the direct limit")
-    direct[code] = look_up(by_folded_char, char)
+    direct[code] = look_up(by_folded_char, scripts, char)
   }
 
   last_separator = u32(symbols.count((role, _) => role.is_separator))
@@ -109,6 +113,7 @@ pub fn Alphabet.new(separators: Str, spelled: Str, lookalikes: [(Char, Text)]) -
     stand_ins,
     letters,
     by_folded_char,
+    scripts,
     direct,
   }
 }
@@ -170,13 +175,17 @@ fn folded_chars(text: Str) -> List<Char> {
   chars
 }
 
-fn look_up(by_folded_char: Map<Char, Symbol>, char: Char) -> Symbol {
+fn look_up(by_folded_char: Map<Char, Symbol>, scripts: Set<Script>, char: Char) -> Symbol {
   claim result == other
     or (result == skipped and Int(char) >= 0x80)
     or any _, symbol in by_folded_char { symbol == result }
 
   if is_read_as_it_is(char) { return by_folded_char.get(char) else other }
-  if is_skipped(char) { skipped } else { by_folded_char.get(unicode.fold_char(char)) else other }
+  if is_skipped(char) { return skipped }
+  if by_folded_char.get(unicode.fold_char(char)) is some(symbol) { return symbol }
+
+  // Marks such as Hindi's vowels spell words in their own script. In any other, they're a disguise.
+  if is_mark(char) and not scripts.has(unicode.script(char)) { skipped } else { other }
 }
 
 // Chinese characters, Korean syllables and most emoji have no case and are never skipped, so they
@@ -185,10 +194,19 @@ inline fn is_read_as_it_is(char: Char) -> Bool {
   char is '\u{3400}'..='\u{9fff}' | '\u{ac00}'..='\u{d7a3}' | '\u{1f000}'..='\u{1faff}'
 }
 
-// Whether matching looks straight past a character, because it's invisible or only decorates the
-// one before it. The marks of one script, such as Hindi's vowels, spell words, so they aren't.
+// Whether matching looks straight past a character under any rules, because it's invisible or only
+// decorates the one before it.
 pub fn is_skipped(char: Char) -> Bool {
-  Int(char) >= 0x80 and (unicode.is_default_ignorable(char) or unicode.script(char) == :inherited)
+  if Int(char) < 0x80 { return false }
+  unicode.is_default_ignorable(char) or match unicode.script(char) {
+    :inherited => true
+    :common | :cyrillic | :greek => is_mark(char)
+    else => false
+  }
+}
+
+fn is_mark(char: Char) -> Bool {
+  Int(char) >= 0x80 and unicode.category(char) is :nonspacing_mark | :spacing_mark | :enclosing_mark
 }
 
 pub inline fn Alphabet.is_separator(self, symbol: Symbol) -> Bool {
@@ -275,7 +293,11 @@ inline fn Alphabet.symbol(self, char: Char) -> Symbol {
   claim never panics
   claim terminates
 
-  if Int(char) < direct_limit { @direct[Int(char)] } else { look_up(@by_folded_char, char) }
+  if Int(char) < direct_limit {
+    @direct[Int(char)]
+  } else {
+    look_up(@by_folded_char, @scripts, char)
+  }
 }
 
 pub inline fn Alphabet.of_ascii(self, byte: u8) -> Symbol { @direct[byte] }

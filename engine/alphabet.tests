@@ -1,6 +1,6 @@
 // Returns a symbol for each character that isn't skipped, and checks that both directions agree.
 fn Alphabet.read(self, text: Str) -> List<Symbol> {
-  count = text.char_list().count(char => not is_skipped(char))
+  count = text.char_list().count(char => @symbol(char) != skipped)
   var forward = List<Symbol>(), backward = List<Symbol>(), start = 0, end = text.size
   for _ in 0..count {
     (first, after) = @next(text, start)
@@ -37,16 +37,18 @@ test "every case of a letter has the same symbol" {
   expect alphabet.read("kK\u{212a}Яяａ") == [1, 1, 1, 2, 2, 3]
 }
 
-test "invisible characters and accents are skipped, but a script's own vowel marks aren't" {
+test "invisible characters and accents are skipped, but the vowel marks of an entry's script aren't" {
   alphabet = Alphabet.new("", "a", [])
   expect alphabet.read("a\u{ad}\u{200b}\u{301}\u{fe0f}a") == [1, 1]
-  expect alphabet.read("का") == [other, other]
+  expect alphabet.read("का") == [other]
+  expect Alphabet.new("", "म", []).read("का") == [other, other]
 }
 
 test "the arrays agree with a plain lookup" (separators: Text, letters: Text, text: Text) {
   alphabet = Alphabet.new(separators, letters, [])
   message = text + letters + separators
-  looked_up = message.char_list().map(char => look_up(alphabet.by_folded_char, char))
+  looked_up =
+    message.char_list().map(char => look_up(alphabet.by_folded_char, alphabet.scripts, char))
   expect alphabet.read(message) == looked_up.filter(symbol => symbol != skipped)
 }
 
@@ -54,7 +56,7 @@ test "a character that's read as it is has no case, and isn't skipped" {
   for code in 0..0x11_0000 {
     char = Char.of(u32(code)) else continue
     if is_read_as_it_is(char) {
-      expect unicode.fold_char(char) == char and not is_skipped(char)
+      expect unicode.fold_char(char) == char and not is_skipped(char) and not is_mark(char)
     }
   }
 }

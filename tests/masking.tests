@@ -49,6 +49,15 @@ test "a word is found under the marks that fancy-text sites put on its letters" 
   expect shown("ду{mark}рак") == "*****"
 }
 
+test "a vowel mark still makes another word in its own script" {
+  expect Filter.new(Rules { banned: ["कम"] }).mask("कम काम").text == "** काम"
+}
+
+test "a mark that's listed as a lookalike is read as one" {
+  filter = Filter.new(Rules { banned: ["boob"], lookalikes: [('\u{e4d}', "o")] })
+  expect filter.mask("b\u{e4d}\u{e4d}b").text == "**"
+}
+
 test "each match names its entry and its bytes, even where matches overlap" {
   masked = Filter.new(rules()).mask("é @sshat, дурак")
   expect masked.text == "é ******, *****"

@@ -10,11 +10,25 @@ data Unit { char: Char, start: Size, end: Size }
 // The units `first..=last`.
 data Match { first: Int, last: Int }
 
-fn units_of(text: Str) -> List<Unit> {
+fn is_ignored(rules: Rules, char: Char) -> Bool {
+  script = unicode.script(char)
+  if unicode.is_default_ignorable(char) or script == :inherited { return true }
+  if not unicode.category(char).label.starts_with("M") { return false }
+  if script is :common | :cyrillic | :greek { return true }
+
+  is_listed = rules.separators.chars.any(each => each == char)
+    or rules.lookalikes.any(((symbol, _)) => symbol == char)
+  is_in_use = (rules.banned + rules.allowed).any(
+    entry => entry.chars.any(each => unicode.script(each) == script)
+  )
+  not is_listed and not is_in_use
+}
+
+fn units_of(rules: Rules, text: Str) -> List<Unit> {
   var units = List<Unit>(), start = 0
   for whole in unicode.graphemes(text) {
     for char in whole.chars {
-      if unicode.is_default_ignorable(char) or unicode.script(char) == :inherited { continue }
+      if is_ignored(rules, char) { continue }
       units.push(Unit { char: unicode.fold_char(char), start, end: start + whole.size })
     }
 
@@ -24,11 +38,13 @@ fn units_of(text: Str) -> List<Unit> {
   units
 }
 
-fn has_char(text: Str, char: Char) -> Bool { units_of(text).any(unit => unit.char == char) }
+fn has_char(rules: Rules, text: Str, char: Char) -> Bool {
+  units_of(rules, text).any(unit => unit.char == char)
+}
 
 fn stands_for(rules: Rules, unit: Unit, letter: Unit) -> Bool {
   unit.char == letter.char or rules.lookalikes.any(((symbol, letters)) => {
-    unicode.fold_char(symbol) == unit.char and has_char(letters, letter.char)
+    unicode.fold_char(symbol) == unit.char and has_char(rules, letters, letter.char)
   })
 }
 
@@ -59,7 +75,7 @@ fn all_matches(
         }
 
         if not separable.first <= next <= separable.last { break }
-        if not has_char(rules.separators, text[next].char) { break }
+        if not has_char(rules, rules.separators, text[next].char) { break }
       }
     }
   }
@@ -80,7 +96,7 @@ fn hidden_matches(rules: Rules, word: [Unit], text: [Unit]) -> List<Match> {
   if matches.is_empty() { return [] }
 
   covers = rules.allowed
-    .map(entry => units_of(entry))
+    .map(entry => units_of(rules, entry))
     .filter(allowed => contains(rules, allowed, word))
     .flat_map(allowed => all_matches(rules, allowed, text, 0))
 
@@ -121,10 +137,10 @@ fn widened(rules: Rules, word: [Unit], text: [Unit], shortest: Match, matches: [
 }
 
 pub fn mask(rules: Rules, message: Str) -> Masked {
-  text = units_of(message)
+  text = units_of(rules, message)
   var masked = Masked {}
   for entry, word in rules.banned {
-    for found in hidden_matches(rules, units_of(word), text) {
+    for found in hidden_matches(rules, units_of(rules, word), text) {
       (start, end) = (text[found.first].start, text[found.last].end)
       masked.reasons.push(Reason { entry, word, start, end })
     }
@@ -154,7 +170,8 @@ fn claimed_bytes(
   for size in 1..=word.size {
     for found in all_matches(rules, word[..size], text, max_separators) {
       after = text[found.last + 1..]
-      if after.size <= max_separators and after.all(unit => has_char(rules.separators, unit.char)) {
+      if after.size <= max_separators
+          and after.all(unit => has_char(rules, rules.separators, unit.char)) {
         ranges.push((text[found.first].start, Int.max_value()))
       } else if size == word.size {
         ranges.push((text[found.first].start, text[found.last].end))
@@ -167,10 +184,10 @@ fn claimed_bytes(
 
 // How many bytes a stream has released, once it has been given this much of a message.
 pub fn released(rules: Rules, beginning: Str) -> Int {
-  text = units_of(beginning)
-  banned = rules.banned.map(entry => units_of(entry))
+  text = units_of(rules, beginning)
+  banned = rules.banned.map(entry => units_of(rules, entry))
   var ranges = banned.flat_map(word => claimed_bytes(rules, word, text, rules.max_separators))
-  for allowed in rules.allowed.map(entry => units_of(entry)) {
+  for allowed in rules.allowed.map(entry => units_of(rules, entry)) {
     if banned.any(word => contains(rules, allowed, word)) {
       ranges.append(claimed_bytes(rules, allowed, text, 0))
     }

@@ -16,6 +16,8 @@ const noise: List<Text> = [
   " ",
   "z",
   "\u{301}",
+  "\u{489}",
+  "\u{941}",
   "\u{200b}",
   "\u{200d}",
   "🏽",
