@@ -54,3 +54,9 @@ test "allowed entries are checked like banned ones" {
   expect Filter.new(Rules { banned: ["a"], allowed: [""] }) fails :no_letters("")
   expect Filter.new(Rules { banned: ["a"], allowed: ["a".repeat(65)] }) fails :too_long(_)
 }
+
+// Since case is ignored, these make i and l stand for each other.
+test "rules are refused if a banned word would always pass for an allowed one" {
+  rules = Rules { banned: ["heil"], allowed: ["hell"], lookalikes: [('I', "l"), ('l', "i")] }
+  expect Filter.new(rules) fails _
+}
