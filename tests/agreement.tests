@@ -67,6 +67,15 @@ test "an allowed word, typed as it's listed, is never masked" (seed: u64) {
   for word in rules.allowed { expect filter.mask(word).text == word }
 }
 
+test "a banned word, typed as it's listed, is hidden by any rules that are accepted" (seed: u64) {
+  var rng = random.new(seed)
+  rules = worlds.confusable_rules(edit rng)
+  filter = Filter.new(rules) catch _ { return }
+  for word in rules.banned {
+    expect rules.allowed.has(word) or filter.mask(word).text == "*".repeat(word.size)
+  }
+}
+
 test "with nothing allowed, no banned word is left to read" (seed: u64) {
   var rng = random.new(seed)
   rules = Rules { ..worlds.rules(edit rng, 3), allowed: [] }

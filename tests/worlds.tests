@@ -71,6 +71,20 @@ pub fn varied_rules(edit rng: Rng) -> Rules {
   made
 }
 
+// Short entries whose letters often stand for each other.
+pub fn confusable_rules(edit rng: Rng) -> Rules {
+  alphabet: List<Text> = ["a", "b", "c"]
+  var made = Rules { banned: [] }
+  for _ in 0..3 {
+    (banned_size, allowed_size) = (1 + rng.below(3), 1 + rng.below(3))
+    made.banned.push(word(edit rng, alphabet, banned_size))
+    made.allowed.push(word(edit rng, alphabet, allowed_size))
+  }
+
+  for symbol in ['a', 'b', 'c'] { made.lookalikes.push((symbol, pick(edit rng, alphabet))) }
+  made
+}
+
 // A message of this many parts, each of which is noise or an entry, perhaps disguised or damaged.
 pub fn message(edit rng: Rng, rules: Rules, parts: Int) -> Text {
   var text = ""
