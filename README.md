@@ -44,7 +44,8 @@ demo/main.stet is a longer example. Build it with `stet build demo/main.stet -o 
 
 Case is ignored, and so are invisible characters and combining accents. Any letter may be repeated.
 `Filter.new` fails on an entry that has no letters, or more than the 64 that fit in a machine word.
-NOTES.md has the finer points.
+It also fails if the lookalikes make a banned entry read as a different, allowed one, as `heil` reads
+as `hell` when `i` and `l` stand for each other. NOTES.md has the finer points.
 
 Each reason has the entry's index in `banned`, its word, and the byte range that it matched in the
 original message.

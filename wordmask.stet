@@ -40,7 +40,11 @@ pub data Rules {
 }
 
 // Why some rules were refused. An entry that's ignored would let its word through unnoticed.
-pub type BadRule = no_letters(Text) | too_long(Text) | invisible_lookalike(Char)
+pub type BadRule =
+  | no_letters(Text)
+  | too_long(Text)
+  | invisible_lookalike(Char)
+  | reads_as_allowed(Text)
 
 BadRule is Shown {
   fn text(self) -> Text {
@@ -49,6 +53,9 @@ BadRule is Shown {
       :too_long(entry) => "the entry \"{entry}\" has more than {max_letters} letters"
       :invisible_lookalike(symbol) => {
         "U+{Int(symbol).hex(4)} can't be a lookalike, since it's invisible or only an accent"
+      }
+      :reads_as_allowed(entry) => {
+        "the entry \"{entry}\" wouldn't be hidden, since the lookalikes make it an allowed word"
       }
     }
   }
@@ -122,7 +129,7 @@ pub fn Filter.new(rules: Rules) -> Filter fails BadRule {
     bounds[word + 1] = spellings.size
   }
 
-  Filter {
+  filter = Filter {
     rules: proof_only(rules),
     listed: proof_only(listed),
     entries: order.map(entry => u32(entry)),
@@ -134,6 +141,14 @@ pub fn Filter.new(rules: Rules) -> Filter fails BadRule {
     cutter: Cutter.new(banned_words, excuses.map(excuse => excuse.word), banned),
     banned,
   }
+
+  // If i and l stand for each other, allowing "hell" would lift a ban on "heil".
+  for entry, word in rules.banned {
+    is_hidden = filter.mask(word).reasons.any(reason => reason.entry == entry)
+    if not is_hidden and not allowed_words.has(listed[entry]) { fail :reads_as_allowed(word) }
+  }
+
+  filter
 }
 
 fn read_words(symbols: Alphabet, entries: [Text]) -> List<Word> fails BadRule {

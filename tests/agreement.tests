@@ -1,6 +1,6 @@
 import random
 import unicode
-import wordmask { Filter, Reason, Rules }
+import wordmask { BadRule, Filter, Reason, Rules }
 import /bench/chat
 import ./plain
 import ./worlds
@@ -58,6 +58,21 @@ test "they agree on every short message over four characters" {
   }
 }
 
+test "they agree on which lists can't be told apart" (seed: u64) {
+  var rng = random.new(seed)
+  rules = worlds.confusable_rules(edit rng)
+  confused = rules.banned.first_where(word => {
+    not rules.allowed.has(word)
+      and rules.allowed.any(entry => plain.are_confused(rules, word, entry))
+  })
+
+  if confused is some(word) {
+    expect Filter.new(rules) fails BadRule.reads_as_allowed(word)
+  } else {
+    expect Filter.new(rules) succeeds
+  }
+}
+
 // The rest are about harm, and don't depend on the plain version being right.
 
 test "an allowed word, typed as it's listed, is never masked" (seed: u64) {
@@ -70,7 +85,7 @@ test "an allowed word, typed as it's listed, is never masked" (seed: u64) {
 test "a banned word, typed as it's listed, is hidden by any rules that are accepted" (seed: u64) {
   var rng = random.new(seed)
   rules = worlds.confusable_rules(edit rng)
-  filter = Filter.new(rules) catch _ { return }
+  filter = Filter.new(rules) catch :reads_as_allowed(_) { return }
   for word in rules.banned {
     expect rules.allowed.has(word) or filter.mask(word).text == "*".repeat(word.size)
   }

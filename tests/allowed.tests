@@ -58,5 +58,8 @@ test "allowed entries are checked like banned ones" {
 // Since case is ignored, these make i and l stand for each other.
 test "rules are refused if a banned word would always pass for an allowed one" {
   rules = Rules { banned: ["heil"], allowed: ["hell"], lookalikes: [('I', "l"), ('l', "i")] }
-  expect Filter.new(rules) fails _
+  expect Filter.new(rules) fails :reads_as_allowed("heil")
+  expect Filter.new(Rules { ..rules, allowed: ["hell", "HEIL"] }).mask("heil").text == "heil"
+  expect Filter.new(Rules { ..rules, lookalikes: [('l', "i")] }).mask("heil hell").text
+    == "**** hell"
 }

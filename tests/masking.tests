@@ -98,6 +98,7 @@ test "a refusal says what to mend" {
   expect "{BadRule.no_letters("")}" == `the entry "" has no letters`
   expect "{BadRule.too_long("x")}" == `the entry "x" has more than 64 letters`
   expect "{BadRule.invisible_lookalike('\u{ad}')}".starts_with("U+00ad can't be a lookalike")
+  expect "{BadRule.reads_as_allowed("x")}".starts_with(`the entry "x" wouldn't be hidden`)
   expect "{StreamError.not_utf8}" == "the message isn't valid UTF-8"
   expect "{StreamError.too_much_undecided(8)}".starts_with("more than max_held (8 bytes)")
 }

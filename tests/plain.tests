@@ -91,6 +91,15 @@ fn contains(rules: Rules, allowed: [Unit], banned: [Unit]) -> Bool {
   not all_matches(rules, banned, allowed, rules.max_separators).is_empty()
 }
 
+// Whether two different entries each read as the other.
+pub fn are_confused(rules: Rules, banned: Str, allowed: Str) -> Bool {
+  (word, other) = (units_of(rules, banned), units_of(rules, allowed))
+  word.size == other.size
+    and word.map(unit => unit.char) != other.map(unit => unit.char)
+    and contains(rules, other, word)
+    and contains(rules, word, other)
+}
+
 fn hidden_matches(rules: Rules, word: [Unit], text: [Unit]) -> List<Match> {
   matches = all_matches(rules, word, text, rules.max_separators)
   if matches.is_empty() { return [] }

@@ -3,6 +3,7 @@
 
 import random { Rng }
 import wordmask { Rules }
+import ./plain
 
 const letters: List<Text> = ["a", "a", "b", "b", "c", "C", "я", "🖕", "🇦", "ा", " ", "."]
 
@@ -53,7 +54,16 @@ pub fn rules(edit rng: Rng, count: Int, min_size: Int = 1, alphabet: [Text] = le
     made.lookalikes.push((symbol, word(edit rng, alphabet, size)))
   }
 
-  made
+  without_confusions(made)
+}
+
+// Drops the allowed words for which the rules could be refused.
+fn without_confusions(rules: Rules) -> Rules {
+  allowed = rules.allowed.filter(entry => {
+    not rules.banned.any(banned => plain.are_confused(rules, banned, entry))
+  })
+
+  Rules { ..rules, allowed }
 }
 
 // Rules over an alphabet of any kind, from two ASCII letters to some that a filter has to share its
@@ -68,7 +78,7 @@ pub fn varied_rules(edit rng: Rng) -> Rules {
   made.allowed.push(message(edit rng, made, 1).first_chars(20) + "a")
   made.lookalikes.push(('я', word(edit rng, alphabet, 1)))
   made.allowed.push(alphabet.join(""))
-  made
+  without_confusions(made)
 }
 
 // Short entries whose letters often stand for each other.
