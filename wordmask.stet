@@ -204,8 +204,9 @@ StreamError is Shown {
 }
 
 // The state of one message that arrives in chunks: the end of it that can't be shown yet, because
-// it may turn out to be part of a banned or an allowed word.
-pub type Stream { pub readonly max_held: Size, held: List<u8> = [], released: Size = 0 }
+// it may turn out to be part of a banned or an allowed word. It's unique so that `finish` uses it
+// up, and that end can't be shown again in the next message.
+pub unique type Stream { pub readonly max_held: Size, held: List<u8> = [], released: Size = 0 }
   claim @held.size <= @max_held
   claim @released + @held.size <= max_message_size
 
