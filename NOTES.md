@@ -11,7 +11,22 @@
    `this hit`. "A few" is taken as up to three in a row, which the caller can change too.
 4. **May an allowed word be disguised?** It may have lookalikes and stretched letters (`h3lllo`), but
    no inserted separators, or `bass` would excuse `dumb-ass`. It only spares the banned words that
-   are found in its own spelling, or a stretched `bob` would excuse `boob`.
+   are found in its own spelling, or a stretched `bob` would excuse `boob`. Players
+   can use this: if `*` stands for `o`, `*hell*` passes as `hello`. Rules are refused if a banned
+   entry itself would pass that way. The alternative is to spare only exact spellings.
+5. **Should a mask grow over a separator?** It doesn't, which keeps `shit-talk` and `ki11-illegal`
+   readable. But then `s.s.h.i.t.t` shows as `s.*******.t`, and `k.1.1.1.i.l.l` as `*******.i.l.l`.
+6. **Which other disguises should be seen through?** These pass unless the lists, the lookalikes or
+   the separators cover them:
+   - a control character, such as U+0001, inside a word, since Unicode doesn't call it ignorable
+   - a skin tone inside an entry, as in `👉🏽👌🏽` for `👉👌`
+   - capitals that depend on the language, as in `SHİT`, or `SCHEISSE` for `scheiße`
+   - an `o` and a combining accent, where the entry has a precomposed `ó`
+   - a Thai or Hindi mark on a Latin word, if the lists have entries in that script too
+7. **May a match start or end inside a character?** It may, so that `🖕` catches `🖕🏽`. But then a
+   ban on `🇷🇺` also hides `🇫🇷🇺🇸`, whose middle has the same two code points.
+8. **Should one message's work be limited?** It isn't, so the caller has to limit its length.
+   README.md, under Speed, has the two cases that cost the most.
 
 ## Rules that must always hold
 1. A banned word is hidden, whatever mix of lookalikes, stretched letters and a few separators

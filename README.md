@@ -42,10 +42,12 @@ demo/main.stet is a longer example. Build it with `stet build demo/main.stet -o 
 | `max_separators` | 3 | How many may come in a row |
 | `mask` | `*` | What's shown for each hidden character |
 
-Case is ignored, and so are invisible characters and combining accents. Any letter may be repeated.
+Case is ignored, and so are combining accents and the invisible characters that Unicode calls
+ignorable. Any letter may be repeated. NOTES.md has the finer points, and the disguises that pass.
+
 `Filter.new` fails on an entry that has no letters, or more than the 64 that fit in a machine word.
-It also fails if the lookalikes make a banned entry read as a different, allowed one, as `heil` reads
-as `hell` when `i` and `l` stand for each other. NOTES.md has the finer points.
+It also fails if the lookalikes make a banned entry read as a different, allowed one, as `heil`
+reads as `hell` when `i` and `l` stand for each other.
 
 Each reason has the entry's index in `banned`, its word, and the byte range that it matched in the
 original message.
@@ -53,7 +55,7 @@ original message.
 ## Streams
 `push` takes bytes, which may stop in the middle of a character, and returns the text and reasons
 that no later bytes could change. Together with what `finish` returns, they equal what `mask` gives
-for the whole message.
+for the whole message. `finish` uses the stream up, so each message needs a new one.
 
 A stream's state is an offset and the undecided end of the message, which is usually a few bytes,
 whatever the size of the lists. It never keeps more than `max_held` bytes, which is 1,024 unless you
@@ -92,18 +94,25 @@ These times are from bench/main.stet, for a message of about 46 bytes.
 A message takes about eight times as long if the space is a separator, since then a match can run on
 into the next word, and about ten times as long if it and the lists are in Chinese.
 
+Two kinds of hostile message cost far more, so limit how long a message may be.
+- **A run of a symbol that stands for every letter** matches every entry at every place. With 1,000
+  banned words, each byte of it takes about 0.1 ms and 80 KB, so 10 KB takes a second and 800 MB.
+- **An undecided stretch in tiny chunks** takes time that grows with the square of its length, since
+  each `push` reads what's held again. Sent a byte at a time, 1 KB takes 5 to 90 ms. With `max_held`
+  raised, 20 KB takes 2 s or more.
+
 ## What's proved, and what's tested
 The claims are on `mask`, `push` and `finish`. promises.stet has their terms, engine/matching.stet
 says what a match is, and proved.stet joins a stream's calls over a whole message.
 
 ### Proved
 These hold for every filter and every message, whole or in chunks of any sizes.
-- **A banned word is hidden,** with any lookalikes, repeats and separators, unless it's wholly
-  inside an allowed word. That's said of each shortest match, which has no other match of its entry
-  inside it. Every longer match has a shortest one in it.
-- **Nothing is hidden without a cause.** Each reason covers a shortest match of the entry that it
-  numbers, and its word is that entry. That match isn't inside an allowed word that has the entry in
-  its own spelling.
+- **Each shortest match of a banned word is hidden,** with any lookalikes, repeats and separators,
+  unless it's wholly inside an allowed word. A shortest match has no other match of its entry inside
+  it, like the `hell` in `hhelll` or the `k111` in `k111ill`.
+- **Every reason has a cause.** It covers a shortest match of the entry that it numbers, and its
+  word is that entry. That match isn't inside an allowed word that has the entry in its own
+  spelling.
 - **The text changes just where the reasons say.** Each stretch that they cover becomes one or more
   masks, and every other byte arrives as it was, once and in order.
 - **Nothing is shown early.** What `push` releases meets all of that whatever bytes follow, and no
@@ -125,17 +134,18 @@ All of this is only tested.
 - **Which characters are which letters.** The proofs start from the filter's symbols. Turning
   characters into those isn't proved, which covers case, the lookalikes, the separators and what's
   skipped as invisible.
-- **Just where a mask starts and ends.** It's proved to cover its match, in whole code points.
-  It isn't proved to take in the repeats of the first and last letters and no more, to be whole
-  characters as a person sees them, or to have one mask for each of those.
+- **Just where a mask starts and ends.** It's proved to cover a shortest match, in whole code points.
+  It isn't proved to take in the rest of a stretched word, to leave the innocent text around it
+  alone, to be whole characters as a person sees them, or to have one mask for each of those.
 - **That an allowed word spares only what's in its own spelling.** The proofs would let a stretched
   `bob` spare `boob`.
-- **The order of the reasons,** and that overlapping matches of an entry make just one.
+- **The order of the reasons,** and that an entry's matches make just one if they share a character.
 - **That a stream's result equals `mask`'s.** Both are proved to keep the rules above, but those
   leave the last three points open.
 - **How soon text is released,** and so just when a stream that's given more than `max_held` bytes
   fails. That a valid message is never called invalid also counts on std's `trim_partial_char`.
-- **Which rules `Filter.new` refuses,** and that the time is linear in the message's length.
+- **Which rules `Filter.new` refuses,** and that `mask` takes time that's linear in the message's
+  length.
 
 The tests compare the filter with a slow, plain version (tests/plain.tests) on generated rules and
 messages, and on the benchmark's chat. They also check most of these points directly.
@@ -143,7 +153,8 @@ messages, and on the benchmark's chat. They also check most of these points dire
 ### Checked at run time
 `Filter.new` isn't proved not to panic or to end. It keeps the guards on its indexes and 32-bit
 numbers, and four assumptions that panic if they're wrong. The proof about cuts relies on one of
-those, that each plain symbol has a letter of its own, which is checked whenever a filter is made.
+those, that each plain symbol has a letter of its own, which is checked whenever a filter is made. So
+is the rule that each banned entry, typed as it's listed, is hidden unless it's on both lists.
 
 `stet add` counts more guards and loops than that, since it doesn't use the claims that rule them
 out.
