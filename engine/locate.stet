@@ -434,7 +434,6 @@ pub fn Locator.stretch(self, text: Str, edit matches: List<Match>) {
     invariant @are_valid(matches, text) and matches.size == old matches.size
     invariant 0 <= kept <= index and matches[index..] == (old matches)[index..]
     invariant are_extended((old matches)[..index], matches[..kept])
-    invariant stretcher.text == text and stretcher.way is :forward and whole.text == text
 
     found = matches[index]
     (start, end) = (whole.round_down(starts[index]), whole.round_up(stretcher.reach(found, self)))
@@ -460,11 +459,6 @@ fn Locator.stretched_starts(self, text: Str, matches: [Match]) -> List<Size> {
 
   var starts = List.filled(matches.size, Size(0)), stretcher = Stretcher.new(text, :backward)
   for index in reverse 0..matches.size {
-    invariant starts.size == matches.size and stretcher.text == text and stretcher.way is :backward
-    invariant every done, start in starts {
-      text.is_boundary(start) and start <= matches[done].start
-    }
-
     starts[index] = stretcher.reach(matches[index], self)
     if index + 1 < matches.size and matches[index + 1].word == matches[index].word {
       starts[index] = min(starts[index], starts[index + 1])

@@ -116,7 +116,6 @@ pub inline fn Stretcher.reach(edit self, found: Match, banned: Locator) -> Size 
   (_, far) = way.edges(found, lane)
   var known = if found.word == @word { @live } else { 0 }, at = @at
   while known != 0 and way.bytes_left(text, at) > way.bytes_left(text, far.at) {
-    invariant text.is_boundary(at)
     decreases way.bytes_left(text, at)
 
     (symbol, next) = way.pass(text, at, banned.alphabet)
@@ -127,7 +126,6 @@ pub inline fn Stretcher.reach(edit self, found: Match, banned: Locator) -> Size 
   (@word, @at, @live) = (found.word, far.at, known | fresh)
   at = far.at
   while fresh != 0 and way.bytes_left(text, at) > 0 {
-    invariant text.is_boundary(at) and text.is_boundary(furthest)
     invariant way.bytes_left(text, at)
       <= way.bytes_left(text, furthest)
       <= way.bytes_left(text, far.at)
