@@ -134,9 +134,9 @@ All of this is only tested.
 - **Which characters are which letters.** The proofs start from the filter's symbols. Turning
   characters into those isn't proved, which covers case, the lookalikes, the separators and what's
   skipped as invisible.
-- **Just where a mask starts and ends.** It's proved to cover a shortest match, in whole code points.
-  It isn't proved to take in the rest of a stretched word, to leave the innocent text around it
-  alone, to be whole characters as a person sees them, or to have one mask for each of those.
+- **Just where a mask starts and ends.** It's proved to cover a shortest match, in whole code
+  points. It isn't proved to take in the rest of a stretched word, to leave the innocent text around
+  it alone, to be whole characters as a person sees them, or to have one mask for each of those.
 - **That an allowed word spares only what's in its own spelling.** The proofs would let a stretched
   `bob` spare `boob`.
 - **The order of the reasons,** and that an entry's matches make just one if they share a character.
@@ -153,8 +153,8 @@ messages, and on the benchmark's chat. They also check most of these points dire
 ### Checked at run time
 `Filter.new` isn't proved not to panic or to end. It keeps the guards on its indexes and 32-bit
 numbers, and four assumptions that panic if they're wrong. The proof about cuts relies on one of
-those, that each plain symbol has a letter of its own, which is checked whenever a filter is made. So
-is the rule that each banned entry, typed as it's listed, is hidden unless it's on both lists.
+those, that each plain symbol has a letter of its own, which is checked whenever a filter is made.
+So is the rule that each banned entry, typed as it's listed, is hidden unless it's on both lists.
 
 `stet add` counts more guards and loops than that, since it doesn't use the claims that rule them
 out.
