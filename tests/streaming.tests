@@ -1,22 +1,11 @@
 import random
 import wordmask { Filter, Masked, Reason, Rules, Stream }
+import ./chunks { add, streamed }
 import ./plain
 import ./worlds
 
 fn chat_filter() -> Filter {
   Filter.new(Rules { banned: ["hell", "дурак"], allowed: ["hello"] })
-}
-
-fn add(edit total: Masked, part: Masked) {
-  total.text.add(part.text)
-  total.reasons.extend(part.reasons)
-}
-
-fn streamed(filter: Filter, message: [u8], chunk_size: Int, max_held: Size = 1024) -> Masked {
-  var stream = Stream.new(max_held), total = Masked {}
-  for chunk in message.chunks(chunk_size) { add(edit total, stream.push(filter, chunk)) }
-  add(edit total, stream.finish(filter))
-  total
 }
 
 test "text comes out as soon as it's decided, with its reasons" {
