@@ -1,5 +1,8 @@
+import random
+import unicode
 import wordmask { Filter, Rules }
-import ./chunks { expect_masked, expect_unchanged }
+import ./chunks { expect_masked, expect_unchanged, streamed }
+import ./worlds
 
 test "a control character is masked inside a word, and stays outside it" {
   rules = Rules { banned: ["fuck"] }
@@ -24,4 +27,51 @@ test "a control character is no letter, and no lookalike" {
   expect Filter.new(Rules { banned: ["\u{1}"] }) fails :no_letters("\u{1}")
   rules = Rules { banned: ["a"], lookalikes: [('\u{1}', "a")] }
   expect Filter.new(rules) fails :invisible_lookalike('\u{1}')
+}
+
+// Unicode's control characters, apart from those that are white space.
+fn controls() -> List<Text> {
+  List
+    .filled_by(0x100, code => Char(u8(code)))
+    .filter(char => unicode.category(char) is :control)
+    .map(char => "{char}")
+    .filter(text => not unicode.trim(text).is_empty())
+}
+
+fn entries_found(rules: Rules, message: Str) -> Set<Size> {
+  filter = Filter.new(rules)
+  masked = filter.mask(message)
+  for size in [1, 5, 16] {
+    expect streamed(filter, message, size, message.size) == masked
+  }
+
+  Set.of(masked.reasons.map(reason => reason.entry))
+}
+
+fn expect_ignored(ignored: [Text], seed: u64) {
+  var rng = random.new(seed)
+  rules = worlds.rules(edit rng, 4, min_size: 2, alphabet: ["a", "b", "c", "d", ".", "🖕"])
+  in_entries = Rules {
+    ..rules,
+    banned: rules.banned.map(entry => worlds.sprinkled(edit rng, entry, ignored)),
+    allowed: rules.allowed.map(entry => worlds.sprinkled(edit rng, entry, ignored)),
+  }
+
+  message = worlds.message(edit rng, rules, 3)
+  expected = entries_found(rules, message)
+  expect entries_found(rules, worlds.sprinkled(edit rng, message, ignored)) == expected
+  expect entries_found(in_entries, message) == expected
+}
+
+test "control characters never change which words are found" (seed: u64) {
+  expect_ignored(controls(), seed)
+}
+
+test "each control character is seen through, wherever it falls in a block of eight bytes" {
+  (control, indent) = (each(controls()), " ".repeat(each(0..8)))
+  filter = Filter.new(Rules { banned: ["fuck"] })
+  for after in ["", " and so on"] {
+    expect filter.mask("{indent}fu{control}ck{after}").text == "{indent}*****{after}"
+    expect filter.mask("{after}fu{control}ck{indent}").text == "{after}*****{indent}"
+  }
 }

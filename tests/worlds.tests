@@ -155,3 +155,14 @@ pub fn with_held_keys(edit rng: Rng, text: Str) -> Text {
 
   typed
 }
+
+// Puts a few of the extras before, between and after a text's code points.
+pub fn sprinkled(edit rng: Rng, text: Str, extras: [Text]) -> Text {
+  var typed = pick(edit rng, extras)
+  for char in text.chars {
+    typed.push_char(char)
+    while rng.below(3) == 0 { typed.add(pick(edit rng, extras)) }
+  }
+
+  typed
+}
