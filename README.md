@@ -42,8 +42,9 @@ demo/main.stet is a longer example. Build it with `stet build demo/main.stet -o 
 | `max_separators` | 3 | How many may come in a row |
 | `mask` | `*` | What's shown for each hidden character |
 
-Case is ignored, and so are combining accents and the invisible characters that Unicode calls
-ignorable. Any letter may be repeated. NOTES.md has the finer points, and the disguises that pass.
+Case is ignored, and so are combining accents, the invisible characters that Unicode calls
+ignorable, and all control characters but the tab and the line breaks. Any letter may be repeated.
+NOTES.md has the finer points, and the disguises that pass.
 
 `Filter.new` fails on an entry that has no letters, or more than the 64 that fit in a machine word.
 It also fails if the lookalikes make a banned entry read as a different, allowed one, as `heil`

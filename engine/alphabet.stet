@@ -2,6 +2,7 @@
 // treat alike share a symbol, as `a`, `A` and `@` may, which keeps those tables small.
 
 import unicode { Script }
+import ./blocks { is_ordinary }
 import ./utf8
 
 part proofs/alphabet
@@ -40,7 +41,8 @@ pub type Alphabet {
   claim 1 <= @size <= skipped
   claim every _, symbol in @by_folded_char { symbol < @size }
   claim every code in 0..direct_limit {
-    @direct[code] < @size or (code >= 0x80 and @direct[code] == skipped)
+    @direct[code] < @size
+      or (@direct[code] == skipped and (code >= 0x80 or not is_ordinary(u8(code))))
   }
   claim every symbols in @stand_ins {
     every symbol in symbols { other < symbol < @size }
@@ -177,7 +179,7 @@ fn folded_chars(text: Str) -> List<Char> {
 
 fn look_up(by_folded_char: Map<Char, Symbol>, scripts: Set<Script>, char: Char) -> Symbol {
   claim result == other
-    or (result == skipped and Int(char) >= 0x80)
+    or (result == skipped and (Int(char) >= 0x80 or not is_ordinary(u8(Int(char)))))
     or any _, symbol in by_folded_char { symbol == result }
 
   if is_read_as_it_is(char) { return by_folded_char.get(char) else other }
@@ -197,7 +199,10 @@ inline fn is_read_as_it_is(char: Char) -> Bool {
 // Whether matching looks straight past a character under any rules, because it's invisible or only
 // decorates the one before it.
 pub fn is_skipped(char: Char) -> Bool {
-  if Int(char) < 0x80 { return false }
+  if Int(char) < 0x80 { return not is_ordinary(u8(Int(char))) }
+
+  // These are control characters too, and U+0085 is a line break.
+  if Int(char) < 0xa0 { return char != '\u{85}' }
   unicode.is_default_ignorable(char) or match unicode.script(char) {
     :inherited => true
     :common | :cyrillic | :greek => is_mark(char)
@@ -300,7 +305,10 @@ inline fn Alphabet.symbol(self, char: Char) -> Symbol {
   }
 }
 
-pub inline fn Alphabet.of_ascii(self, byte: u8) -> Symbol { @direct[byte] }
+// This is for the tables that read ordinary bytes. A byte that's skipped is `other` in those.
+pub inline fn Alphabet.of_ascii(self, byte: u8) -> Symbol {
+  if is_ordinary(byte) { @direct[byte] } else { other }
+}
 
 // Returns the symbol of the first character from `at` on that isn't skipped, and where it ends. If
 // there's none, the symbol is `other`, which ends every match.
@@ -316,7 +324,9 @@ pub inline fn Alphabet.next(self, text: Str, at: Size) -> (Symbol, Size) {
 
   proof @reads_at(text, at)
   if at >= text.size { return (other, at) }
-  if text[at] < 0x80 { (@direct[text[at]], at + 1) } else { @decode_next(text, at) }
+  byte = text[at]
+  if byte < 0x80 and @direct[byte] != skipped { return (@direct[byte], at + 1) }
+  @decode_next(text, at)
 }
 
 fn Alphabet.decode_next(self, text: Str, start: Size) -> (Symbol, Size) {
@@ -353,7 +363,9 @@ pub inline fn Alphabet.previous(self, text: Str, at: Size) -> (Symbol, Size) {
   claim terminates
 
   if at == 0 { return (other, 0) }
-  if text[at - 1] < 0x80 { (@direct[text[at - 1]], at - 1) } else { @decode_previous(text, at) }
+  byte = text[at - 1]
+  if byte < 0x80 and @direct[byte] != skipped { return (@direct[byte], at - 1) }
+  @decode_previous(text, at)
 }
 
 // Goes back from `end` until `other` is next. No match can reach over that.

@@ -75,8 +75,8 @@ pub inline fn Cutter.last_safe_cut(self, text: Str, banned: Locator, allowed: Le
   @cut_in_last_block(text, banned, allowed) else @cut_by_walking(text, banned, allowed)
 }
 
-// Returns the cut if the last word is ASCII, and starts in the last eight bytes. It looks at all
-// eight, since that's quicker than a branch that depends on the word's length.
+// Returns the cut if the last word is ordinary ASCII, and starts in the last eight bytes. It looks
+// at all eight, since that's quicker than a branch that depends on the word's length.
 fn Cutter.cut_in_last_block(self, text: Str, banned: Locator, allowed: Lexicon) -> Size? {
   require text.size > 0
   proved require @is_for(banned, allowed)
@@ -93,8 +93,8 @@ fn Cutter.cut_in_last_block(self, text: Str, banned: Locator, allowed: Lexicon) 
   if word_size == 8 { return none }
 
   // Other characters look like `other` here, so the word and the character before it have to be
-  // ASCII. If there's no word, that's the last two.
-  if not blocks.ends_in_ascii(text, max(word_size, 1) + 1) { return none }
+  // ordinary. If there's no word, that's the last two.
+  if not blocks.ends_in_ordinary(text, max(word_size, 1) + 1) { return none }
 
   proof @reads_last_word(text, word_size, opening, banned, allowed)
   in_word = (u32(1) << word_size) - 1

@@ -270,7 +270,7 @@ pub inline fn Sieve.find_starts(
   }
 }
 
-// Passes eight bytes at a time, until it finds some starts or a block that isn't ASCII.
+// Passes eight bytes at a time, until it finds some starts or a block that isn't ordinary ASCII.
 inline fn Sieve.pass_ascii(
   self,
   text: Str,
@@ -290,7 +290,9 @@ inline fn Sieve.pass_ascii(
 
   claim scan.at <= old scan.at and text.is_boundary(scan.at)
   claim every byte in 0..8 {
-    if has_start(result, byte) { scan.at + byte < old scan.at and text[scan.at + byte] < 0x80 }
+    if has_start(result, byte) {
+      scan.at + byte < old scan.at and blocks.is_ordinary(text[scan.at + byte])
+    }
   }
 
   claim result == 0 or scan.at < old scan.at
@@ -301,7 +303,7 @@ inline fn Sieve.pass_ascii(
     invariant every at in scan.at..old scan.at { not plain.reports_at(text, at, alphabet) }
 
     block = text.bytes[scan.at - 8..scan.at]
-    if not blocks.is_ascii(block.load_le64(0)) { return 0 }
+    if not blocks.are_ordinary(block.load_le64(0)) { return 0 }
     spec start = scan.at - 8
     for k in reverse 0..8 {
       invariant scan.has_passed(plain, text, start + k, start + 8, alphabet)
@@ -318,8 +320,11 @@ inline fn Sieve.pass_ascii(
   if scan.at == 0 { return 0 }
   padding = 8 - scan.at
   block = text.load_le64_padded() <<% (8 * padding)
-  if not blocks.is_ascii(block) { return 0 }
-  prove every k in padding..8 { u8.wrap(block >> (8 * k)) == text[k - padding] < 0x80 }
+  if not blocks.are_ordinary(block, scan.at) { return 0 }
+  prove every k in padding..8 {
+    u8.wrap(block >> (8 * k)) == text[k - padding] and blocks.is_ordinary(text[k - padding])
+  }
+
   for k in reverse 0..8 {
     invariant k < padding or scan.has_passed(plain, text, k - padding, scan.at, alphabet)
     invariant every at in max(k - padding, 0)..scan.at {

@@ -130,7 +130,7 @@ test "a mask doesn't run on over a separator, or over letters that don't finish 
 
 test "a long run of invisible characters is passed only a few times" {
   n = 30_000
-  invisible = "\u{200b}".repeat(n)
+  invisible = each("\u{200b}", "\u{1}").repeat(n)
   filter = Filter.new(Rules { banned: ["aa"], allowed: ["aab"], lookalikes: [('1', "ac")] })
   typed = each("a", "1", "a1").repeat(n)
   expect filter.mask(typed + invisible + "z").text == "*".repeat(typed.size) + invisible + "z"

@@ -16,6 +16,9 @@ const noise: List<Text> = [
   "Я",
   " ",
   "z",
+  "\u{0}",
+  "\u{7f}",
+  "\u{9f}",
   "\u{301}",
   "\u{489}",
   "\u{941}",
@@ -149,7 +152,7 @@ pub fn with_held_keys(edit rng: Rng, text: Str) -> Text {
   for index, char in chars {
     typed.push_char(char)
     if not held.has(index) { continue }
-    again = pick(edit rng, ["", "", "", ".", "1", "\u{200b}"]) + "{char}"
+    again = pick(edit rng, ["", "", "", ".", "1", "\u{200b}", "\u{1}"]) + "{char}"
     typed.add(again.repeat(8 + rng.below(24)))
   }
 

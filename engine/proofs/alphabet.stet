@@ -72,9 +72,9 @@ pub proof fn Alphabet.keeps_order(self, text: Str, start: Int, end: Int) {
   @symbols_grow(text, end, text.size)
 }
 
-// An ASCII byte is one symbol.
+// An ordinary byte is one symbol.
 pub proof fn Alphabet.reads_ascii(self, text: Str, at: Int) {
-  require 0 <= at < text.size and text[at] < 0x80
+  require 0 <= at < text.size and is_ordinary(text[at])
   claim @has_symbol_at(text, at) and @index(text, at + 1) == @index(text, at) + 1
   claim nth(@symbols(text), @index(text, at)) == @of_ascii(text[at])
 }
@@ -91,7 +91,7 @@ pub proof fn Alphabet.has_byte_for(self, text: Str, index: Int, end: Int) {
 }
 
 pub proof fn Alphabet.reads_all_ascii(self, text: Str, start: Int, end: Int) {
-  require 0 <= start <= end <= text.size and every at in start..end { text[at] < 0x80 }
+  require 0 <= start <= end <= text.size and every at in start..end { is_ordinary(text[at]) }
   decreases end - start
   claim every at in start..end + 1 { @index(text, at) == @index(text, start) + at - start }
   claim every at in start..end { @has_symbol_at(text, at) }

@@ -219,7 +219,7 @@ proof fn Cutter.reads_last_word(
   require @is_for(banned, allowed) and 0 <= word_size < 8 and max(word_size, 1) <= text.size
   require word_size == text.size or @class_back(text, word_size) == 0
   require every back in 0..min(max(word_size, 1) + 1, text.size) {
-    text[text.size - 1 - back] < 0x80
+    blocks.is_ordinary(text[text.size - 1 - back])
   }
 
   require every back in 0..8 {

@@ -243,7 +243,9 @@ proof fn Sifting.steps(self, at: Int) {
 }
 
 proof fn Sifting.steps_ascii(self, text: Str, at: Int, alphabet: Alphabet) {
-  require 0 <= at < text.size and text[at] < 0x80 and alphabet.index(text, at + 1) <= @end
+  require 0 <= at < text.size
+    and blocks.is_ordinary(text[at])
+    and alphabet.index(text, at + 1) <= @end
   require @symbols == alphabet.symbols(text) and @sieve.is_for(alphabet, @classes)
 
   spec index = alphabet.index(text, at)
