@@ -1,4 +1,5 @@
 import wordmask { Filter, Rules }
+import ./chunks { expect_masked, expect_unchanged }
 
 fn shown(message: Str) -> Text {
   rules = Rules {
@@ -62,4 +63,23 @@ test "rules are refused if a banned word would always pass for an allowed one" {
   expect Filter.new(Rules { ..rules, allowed: ["hell", "HEIL"] }).mask("heil").text == "heil"
   expect Filter.new(Rules { ..rules, lookalikes: [('l', "i")] }).mask("heil hell").text
     == "**** hell"
+}
+
+test "stars around a word don't excuse it" {
+  rules = Rules {
+    banned: ["hell"],
+    allowed: ["hello", "hell-bent"],
+    lookalikes: [('*', "aeiou"), ('3', "e"), ('0', "o")],
+  }
+
+  expect_masked(rules, "what the *hell*", "what the *####*", [(10, 14)])
+  expect_masked(rules, "h*ll", "####", [(0, 4)])
+  expect_masked(rules, "h*llo", "####o", [(0, 4)])
+  expect_unchanged(rules, each("*hello*", "h3lll0", "hell-bent"))
+}
+
+test "one separator doesn't stand for another in an allowed word, though other lookalikes do" {
+  rules = Rules { banned: ["hell"], allowed: ["hell-bent"], lookalikes: [('_', "-"), ('=', "-")] }
+  expect_masked(rules, "hell_bent", "####_bent", [(0, 4)])
+  expect_unchanged(rules, each("hell-bent", "hell--bent", "hell=bent"))
 }
