@@ -1,5 +1,7 @@
+import random
 import wordmask { Filter, Rules }
 import ./chunks { expect_masked, expect_unchanged }
+import ./worlds
 
 fn shown(message: Str) -> Text {
   rules = Rules {
@@ -82,4 +84,19 @@ test "one separator doesn't stand for another in an allowed word, though other l
   rules = Rules { banned: ["hell"], allowed: ["hell-bent"], lookalikes: [('_', "-"), ('=', "-")] }
   expect_masked(rules, "hell_bent", "####_bent", [(0, 4)])
   expect_unchanged(rules, each("hell-bent", "hell--bent", "hell=bent"))
+}
+
+test "letting separators stand for letters never shows a word that was hidden" (seed: u64) {
+  var rng = random.new(seed)
+  drawn = worlds.rules(edit rng, 4, min_size: 2, alphabet: ["a", "b", "c"])
+  rules = Rules { ..drawn, separators: ".!", lookalikes: [] }
+  without = Filter.new(rules)
+  wild = Filter.new(Rules { ..rules, lookalikes: [('!', "abc"), ('.', "a")] })
+  for entry, word in rules.banned {
+    for message in ["!!{word}!!", "{word}.", ".!{word}"] {
+      if without.mask(message).reasons.any(reason => reason.entry == entry) {
+        expect wild.mask(message).reasons.any(reason => reason.entry == entry)
+      }
+    }
+  }
 }
