@@ -11,9 +11,8 @@
    `this hit`. "A few" is taken as up to three in a row, which the caller can change too.
 4. **May an allowed word be disguised?** It may have lookalikes and stretched letters (`h3lllo`), but
    no inserted separators, or `bass` would excuse `dumb-ass`. It only spares the banned words that
-   are found in its own spelling, or a stretched `bob` would excuse `boob`. Players
-   can use this: if `*` stands for `o`, `*hell*` passes as `hello`. Rules are refused if a banned
-   entry itself would pass that way. The alternative is to spare only exact spellings.
+   are found in its own spelling, or a stretched `bob` would excuse `boob`. Rules are
+   refused if a banned entry itself would pass as an allowed one. The alternative is to spare only exact spellings.
 5. **Should a mask grow over a separator?** It doesn't, which keeps `shit-talk` and `ki11-illegal`
    readable. But then `s.s.h.i.t.t` shows as `s.*******.t`, and `k.1.1.1.i.l.l` as `*******.i.l.l`.
 6. **Which other disguises should be seen through?** These pass unless the lists, the lookalikes or
@@ -37,6 +36,7 @@
 5. How a message is cut into chunks never changes what's shown, and no part of a banned word is
    shown early.
 6. However long a message is, the filter keeps only a small, fixed amount of it.
+7. A separator never excuses a banned word by standing for something else.
 
 ## Other rules
 - A doubled letter in an entry has to be typed at least twice, so `as` doesn't match `ass`.
@@ -45,6 +45,8 @@
   match is inside an allowed word is judged before it grows.
 - An allowed word counts wherever it appears, so `class` also covers `subclasses`, and `bass` covers
   `dumbass` unless that's banned as well.
+- In an allowed word, a separator stands only for itself. In a banned one it stands for its
+  lookalike letters too.
 - A word that's on both lists is allowed, unless it's typed with separators.
 - A character is what a person sees as one, such as an emoji with its skin tone. Each gets one mask
   character, and so does each separator or free-standing invisible character inside a match.

@@ -46,6 +46,10 @@ Case is ignored, and so are combining accents, the invisible characters that Uni
 ignorable, and all control characters but the tab and the line breaks. Any letter may be repeated.
 NOTES.md has the finer points, and the disguises that pass.
 
+An allowed word may have lookalikes and stretched letters too, but a separator in it stands only for
+itself. So if `*` stands for the vowels, `*hell*` doesn't pass as `hello`. The price is that an
+innocent `h*llo` is masked, as `****o`.
+
 `Filter.new` fails on an entry that has no letters, or more than the 64 that fit in a machine word.
 It also fails if the lookalikes make a banned entry read as a different, allowed one, as `heil`
 reads as `hell` when `i` and `l` stand for each other.

@@ -62,6 +62,7 @@ spec fn Filter.is_excused(self, entry: Int, text: Str, first: Int, last: Int) ->
     @search(entry, @rules.allowed[index]).has_match()
       and Search {
         word,
+        kind: :allowed,
         max_separators: 0,
         symbols: @banned.alphabet.symbols(text),
         alphabet: @banned.alphabet,
@@ -103,6 +104,7 @@ pub spec fn Filter.is_safe_cut(self, text: Str, cut: Int) -> Bool {
 spec fn Filter.search(self, entry: Int, text: Str) -> Search {
   Search {
     word: if 0 <= entry < @listed.size { @listed[entry][..] } else { [] },
+    kind: :banned,
     max_separators: @rules.max_separators,
     symbols: @banned.alphabet.symbols(text),
     alphabet: @banned.alphabet,

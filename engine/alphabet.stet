@@ -22,6 +22,9 @@ pub type Symbol = u32
 // One of the characters that entries are spelled with, whatever its case.
 pub type Letter = u32
 
+// Which list a word is on. In an allowed word, a separator stands only for itself.
+pub type Kind = banned | allowed
+
 // After `other` come the separators, then the symbols that stand for several letters, and then the
 // plain ones, which stand for just one. So a comparison tells them apart.
 pub type Alphabet {
@@ -31,6 +34,9 @@ pub type Alphabet {
 
   // For each letter, the symbols that stand for it.
   pub readonly stand_ins: List<List<Symbol>>,
+
+  // For each symbol that's a separator, the letters that its own character spells.
+  own_letters: List<List<Letter>>,
   letters: Map<Char, Letter>,
   by_folded_char: Map<Char, Symbol>,
 
@@ -38,7 +44,7 @@ pub type Alphabet {
   scripts: Set<Script>,
   direct: Box<[Symbol; direct_limit]>,
 }
-  claim 1 <= @size <= skipped
+  claim 1 <= @size <= skipped and @own_letters.size == @size
   claim every _, symbol in @by_folded_char { symbol < @size }
   claim every code in 0..direct_limit {
     @direct[code] < @size
@@ -64,8 +70,9 @@ spec fn are_paired(stand_ins: [List<Symbol>], first_plain: Symbol) -> Bool {
   }
 }
 
-// All that the rules say about a character.
-data Role { is_separator: Bool = false, letters: List<Letter> = [] }
+// All that the rules say about a character. Only a separator has `own_letters`, so that any other
+// letter can share a symbol with its lookalikes.
+data Role { is_separator: Bool = false, letters: List<Letter> = [], own_letters: List<Letter> = [] }
 
 fn Role.is_plain(self) -> Bool { not @is_separator and @letters.size == 1 }
 
@@ -113,6 +120,7 @@ pub fn Alphabet.new(separators: Str, spelled: Str, lookalikes: [(Char, Text)]) -
     last_separator,
     first_plain,
     stand_ins,
+    own_letters: symbols.keys().map(role => role.own_letters),
     letters,
     by_folded_char,
     scripts,
@@ -157,7 +165,11 @@ fn find_roles(
 ) -> Map<Char, Role> {
   var roles = Map<Char, Role>()
   for char, letter in letters { roles[char] = Role { letters: [letter] } }
-  for char in folded_chars(separators) { roles.get_or_insert(char, Role {}).is_separator = true }
+  for char in folded_chars(separators) {
+    edit role = roles.get_or_insert(char, Role {})
+    (role.is_separator, role.own_letters) = (true, role.letters)
+  }
+
   for (char, stands_for) in lookalikes {
     edit role = roles.get_or_insert(unicode.fold_char(char), Role {})
     role.letters.append(folded_chars(stands_for).filter_map(letter => letters.get(letter)))
@@ -291,6 +303,20 @@ pub spec fn nth(symbols: [Symbol], index: Int) -> Symbol { symbols.get(index) el
 
 pub spec fn Alphabet.stands_for(self, symbol: Symbol, letter: Letter) -> Bool {
   letter < @stand_ins.size and @stand_ins[letter].has(symbol)
+}
+
+// Whether it stands for the letter in a word of this kind.
+pub spec fn Alphabet.reads_as(self, symbol: Symbol, letter: Letter, kind: Kind) -> Bool {
+  if not @stands_for(symbol, letter) { return false }
+  if kind is :allowed and @is_separator(symbol) { @own_letters[symbol].has(letter) } else { true }
+}
+
+// Whether one of a letter's stand-ins counts in a word of this kind.
+pub fn Alphabet.counts_in(self, kind: Kind, symbol: Symbol, letter: Letter) -> Bool {
+  proved require @stands_for(symbol, letter)
+  claim result == @reads_as(symbol, letter, kind)
+
+  kind is :banned or not @is_separator(symbol) or @own_letters[symbol].has(letter)
 }
 
 inline fn Alphabet.symbol(self, char: Char) -> Symbol {

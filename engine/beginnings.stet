@@ -1,13 +1,15 @@
 // Tables of how matches begin. They say whether one, two or three symbols are a partial match of
 // any word, which at the end of most chunks is enough to know how much has to be held back.
 
+import ./alphabet { Kind }
 import ./classes { Class, ClassSet, Classes, class_count, every_class, has, members }
 import ./matching { Search }
 
 part proofs/beginnings
 
 // The classes that may come next in a match, and those that surely continue one. They differ in the
-// classes that several symbols share, and after a word that may be over already.
+// classes that several symbols share, in the separators that an allowed word may not take for its
+// letters, and after a word that may be over already.
 pub data Next { maybe: ClassSet = 0, surely: ClassSet = 0 }
 
 pub type Beginnings {
@@ -42,11 +44,18 @@ pub inline fn Beginnings.look_up(
   }
 }
 
-pub fn Beginnings.add(edit self, word: [ClassSet], max_separators: Size, classes: Classes) {
+pub fn Beginnings.add(
+  edit self,
+  word: [ClassSet],
+  kind: Kind,
+  max_separators: Size,
+  classes: Classes,
+) {
   proved require 1 <= word.size <= 64
   claim @is_looser_than(old self) and @has_word(word, max_separators, classes)
 
-  (gap, exact) = (classes.gap(max_separators), classes.exact)
+  gap = classes.gap(max_separators)
+  exact = if kind is :allowed { classes.exact & ~classes.separators } else { classes.exact }
   @first.add(word[0], exact)
   @add_second(word[0], letters_after(word, 0) | gap, exact)
 

@@ -23,7 +23,7 @@ pub inline fn has(set: ClassSet, class: Int) -> Bool {
 
 pub type Classes {
   pub readonly of_symbol: List<Class>,
-  separators: ClassSet,
+  pub readonly separators: ClassSet,
 
   // The classes that have only one symbol.
   pub readonly exact: ClassSet,

@@ -49,14 +49,14 @@ pub fn Cutter.new(banned: [Word], allowed: [Word], locator: Locator) -> Cutter {
   for index, word in banned {
     invariant cutter.has_words(banned[..index], max_separators, locator)
 
-    cutter.beginnings.add(classes.spell(word), max_separators, classes)
+    cutter.beginnings.add(classes.spell(word), :banned, max_separators, classes)
   }
 
   for index, word in allowed {
     invariant cutter.has_words(banned, max_separators, locator)
       and cutter.has_words(allowed[..index], 0, locator)
 
-    cutter.beginnings.add(classes.spell(word), 0, classes)
+    cutter.beginnings.add(classes.spell(word), :allowed, 0, classes)
   }
 
   cutter

@@ -10,7 +10,7 @@ fn unsettled(text: Str) -> Text {
     cutter.last_safe_cut(
       text,
       locator,
-      Lexicon.new(allowed, 0, locator.alphabet, locator.classes),
+      Lexicon.new(allowed, :allowed, 0, locator.alphabet, locator.classes),
     )..
   ]
 }

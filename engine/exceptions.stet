@@ -39,6 +39,7 @@ pub spec fn Exceptions.are_for(self, banned: Locator) -> Bool {
     and @letters_of.size == banned.alphabet.size
     and @words.is_for(banned.alphabet)
     and @words.is_complete(banned.alphabet, banned.classes)
+    and @words.kind == :allowed
     and @words.max_separators == 0
     and has_all_letters(@letters_of, banned.alphabet, banned.alphabet.stand_ins.size)
 }
@@ -105,7 +106,8 @@ pub fn Exceptions.new(excuses: [Excuse], banned: Locator) -> Exceptions {
   claim result.are_for(banned) and result.excuses == excuses
 
   // Separators never come between an allowed word's letters, or "bass" would excuse "dumb-ass".
-  words = Lexicon.new(excuses.map(excuse => excuse.word), 0, banned.alphabet, banned.classes)
+  words =
+    Lexicon.new(excuses.map(excuse => excuse.word), :allowed, 0, banned.alphabet, banned.classes)
   groups = group_by_banned(excuses, excusers_of(excuses, words), banned.words.word_count)
 
   var excusers = List<Excuser>(), starts = List.filled(groups.size + 1, u32(0))

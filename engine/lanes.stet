@@ -3,7 +3,7 @@
 // Each letter of each word has a bit, which is set while the text so far ends in that word's
 // letters up to there. A few word operations advance all of a lane's partial matches.
 
-import ./alphabet { Alphabet, Letter, Symbol, nth, other }
+import ./alphabet { Alphabet, Kind, Letter, Symbol, nth, other }
 
 part proofs/packing
 
@@ -17,6 +17,8 @@ pub type Bit = Int where 0 <= it < max_letters
 
 // One lane's automaton.
 pub type Lane {
+  pub readonly kind: ProofOnly<Kind>,
+
   // For each symbol, the letters that it can stand for.
   pub readonly letters: List<u64>,
 
@@ -43,13 +45,14 @@ pub spec fn Lane.has_word(self, word: [Letter], last_bit: Int, alphabet: Alphabe
     has_bit(@first_bits, bit) == (bit == first_bit)
       and has_bit(@last_bits, bit) == (bit == last_bit)
       and every symbol in 0..@letters.size {
-        has_bit(@letters[symbol], bit) == is_stand_in(symbol, word[bit - first_bit], alphabet)
+        has_bit(@letters[symbol], bit)
+          == is_stand_in(symbol, word[bit - first_bit], @kind, alphabet)
       }
   }
 }
 
-spec fn is_stand_in(symbol: Int, letter: Letter, alphabet: Alphabet) -> Bool {
-  u32.of(symbol) is some(known) and alphabet.stands_for(known, letter)
+spec fn is_stand_in(symbol: Int, letter: Letter, kind: Kind, alphabet: Alphabet) -> Bool {
+  u32.of(symbol) is some(known) and alphabet.reads_as(known, letter, kind)
 }
 
 // The number of the word whose last letter is this bit.
@@ -74,18 +77,19 @@ pub spec fn Lane.has_number(self, word: Int) -> Bool {
 }
 
 // Gives each word the next free bits, in order, and starts a new lane when it doesn't fit.
-pub fn pack(words: [Word], alphabet: Alphabet) -> List<Lane> {
+pub fn pack(words: [Word], kind: Kind, alphabet: Alphabet) -> List<Lane> {
   claim every lane in result {
     lane.is_for(alphabet) and lane.is_within(words.size) and lane.is_made_of(words, alphabet)
   }
 
+  claim every lane in result { lane.kind == kind }
   claim every word in 0..words.size {
     any lane in result { lane.has_number(word) }
   }
 
   var lanes = List<Lane>(), packed = 0
   while packed < words.size {
-    (lane, end) = fill_lane(words, packed, alphabet)
+    (lane, end) = fill_lane(words, kind, packed, alphabet)
     lanes.push(lane)
     packed = end
   }
@@ -95,17 +99,25 @@ pub fn pack(words: [Word], alphabet: Alphabet) -> List<Lane> {
 }
 
 // Returns a lane of the words from `start` on, and the number of the first that didn't fit.
-fn fill_lane(words: [Word], start: Size, alphabet: Alphabet) -> (Lane, Size) {
+fn fill_lane(words: [Word], kind: Kind, start: Size, alphabet: Alphabet) -> (Lane, Size) {
   proved require start < words.size
   claim result.0.is_for(alphabet) and result.0.is_within(words.size)
-  claim result.0.is_made_of(words, alphabet)
+  claim result.0.is_made_of(words, alphabet) and result.0.kind == kind
   claim every word in start..result.1 { result.0.has_number(word) }
 
   letters = List.filled(alphabet.size, u64(0))
-  var lane = Lane { letters, first_bits: 1, last_bits: 0, first_word: start }, used = 0, end = start
+  var lane = Lane {
+    kind: proof_only(kind),
+    letters,
+    first_bits: 1,
+    last_bits: 0,
+    first_word: start,
+  }
+
+  var used = 0, end = start
   while end < words.size and used + words[end].size <= max_letters {
     spec before = lane
-    lane.put(words[end], used, alphabet)
+    lane.put(words[end], kind, used, alphabet)
     proof adds_word(before, lane, words, end, used, alphabet)
     used += words[end].size
     end += 1
@@ -114,8 +126,8 @@ fn fill_lane(words: [Word], start: Size, alphabet: Alphabet) -> (Lane, Size) {
   (lane, end)
 }
 
-fn Lane.put(edit self, word: Word, first_bit: Bit, alphabet: Alphabet) {
-  proved require @is_for(alphabet) and first_bit + word.size <= max_letters
+fn Lane.put(edit self, word: Word, kind: Kind, first_bit: Bit, alphabet: Alphabet) {
+  proved require @is_for(alphabet) and @kind == kind and first_bit + word.size <= max_letters
   claim is_with_word(old self, self, word, first_bit, alphabet)
 
   @first_bits |= u64(1) << first_bit
@@ -125,13 +137,15 @@ fn Lane.put(edit self, word: Word, first_bit: Bit, alphabet: Alphabet) {
     stand_ins = alphabet.stand_ins[letter]
     for index, symbol in stand_ins {
       invariant every each in 0..before.size {
-        is_added = any done in 0..index { stand_ins[done] == each }
+        is_added = is_stand_in(each, letter, kind, alphabet)
+          and any done in 0..index { stand_ins[done] == each }
         every bit in 0..max_letters {
           has_bit(@letters[each], bit)
             == (has_bit(before[each], bit) or (is_added and bit == first_bit + offset))
         }
       }
 
+      if not alphabet.counts_in(kind, symbol, letter) { continue }
       @letters[symbol] |= u64(1) << (first_bit + offset)
     }
   }

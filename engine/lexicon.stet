@@ -1,7 +1,7 @@
 // A list of words, sorted so that those that begin alike share a lane, with an index of which lanes
 // can match from a given place. Usually that's one lane or none, and no others have to be run.
 
-import ./alphabet { Alphabet, Letter, Symbol, nth }
+import ./alphabet { Alphabet, Kind, Letter, Symbol, nth }
 import ./classes { Class, ClassSet, Classes, class_count, every_class, members }
 import ./lanes { Lane, Word, pack }
 import ./matching { Search }
@@ -101,6 +101,7 @@ data Shelves { start: u32 = 0, end: u32 = 0 }
 pub type Lexicon {
   pub readonly lanes: List<Lane>,
   pub readonly words: ProofOnly<List<Word>>,
+  pub readonly kind: ProofOnly<Kind>,
   pub readonly word_count: Size,
   pub readonly max_separators: Size,
   pub readonly longest: Size,
@@ -108,6 +109,7 @@ pub type Lexicon {
   by_first_class: [Shelves; class_count],
 }
   claim @word_count == @words.size and every lane in @lanes { lane.is_within(@word_count) }
+  claim every lane in @lanes { lane.kind == @kind }
   claim every range in @by_first_class { range.end <= @shelves.size }
   claim @lanes.size <= 64 * @shelves.size and has_only_lanes_below(@shelves, @lanes.size)
   claim are_listed(@shelves, @by_first_class)
@@ -132,6 +134,7 @@ pub spec fn Lexicon.is_complete(self, alphabet: Alphabet, classes: Classes) -> B
 pub spec fn Lexicon.search(self, word: Int, symbols: [Symbol], alphabet: Alphabet) -> Search {
   Search {
     word: if 0 <= word < @words.size { @words[word][..] } else { [] },
+    kind: @kind,
     max_separators: @max_separators,
     symbols,
     alphabet,
@@ -152,15 +155,16 @@ pub spec fn Lexicon.is_crossed(
 // The index works for words in any order, but only narrows things down if they're sorted.
 pub fn Lexicon.new(
   words: [Word],
+  kind: Kind,
   max_separators: Size,
   alphabet: Alphabet,
   classes: Classes,
 ) -> Lexicon {
   claim result.is_for(alphabet) and result.words == words
-  claim result.max_separators == max_separators
+  claim result.kind == kind and result.max_separators == max_separators
   claim result.is_complete(alphabet, classes)
 
-  packed = pack(words, alphabet)
+  packed = pack(words, kind, alphabet)
   empty: Shelf = [[0; class_count]; opening_size]
   var lexicon = Lexicon {
     max_separators,
@@ -169,6 +173,7 @@ pub fn Lexicon.new(
     by_first_class: [Shelves {}; class_count],
     lanes: packed,
     words: proof_only(words),
+    kind: proof_only(kind),
     word_count: words.size,
   }
 

@@ -5,7 +5,7 @@ fn visited(beginnings: [Text], text: Str) -> List<Text> {
   alphabet = sample_alphabet()
   classes = Classes.new(alphabet)
   words = sample_words(beginnings.map(beginning => beginning.pad_end(40, 'e')))
-  lexicon = Lexicon.new(words, 2, alphabet, classes)
+  lexicon = Lexicon.new(words, :banned, 2, alphabet, classes)
   var found = List<Text>()
   var candidates = lexicon.candidates(Opening.at(text, 0, alphabet, classes))
   while candidates.next() is some(lane) { found.push(beginnings[lane]) }

@@ -29,7 +29,7 @@ pub type Locator {
   sieve: Sieve,
   shortest_word: Size,
 }
-  claim @classes.are_of(@alphabet) and @words.is_for(@alphabet)
+  claim @classes.are_of(@alphabet) and @words.is_for(@alphabet) and @words.kind == :banned
   claim @sieve.is_for(@alphabet, @classes)
     and has_words(@sieve, @words.words, @words.max_separators, @classes)
   claim every word in @words.words { @shortest_word <= word.size }
@@ -132,7 +132,7 @@ pub fn Locator.new(words: [Word], max_separators: Size, take alphabet: Alphabet)
 
   Locator {
     shortest_word: words.map(word => word.size).min() else 0,
-    words: Lexicon.new(words, max_separators, alphabet, classes),
+    words: Lexicon.new(words, :banned, max_separators, alphabet, classes),
     sieve,
     alphabet,
     classes,

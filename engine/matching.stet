@@ -1,6 +1,6 @@
 // What it means for some symbols to match a word. This is only for claims, and is never run.
 
-import ./alphabet { Alphabet, Letter, Symbol, nth, other }
+import ./alphabet { Alphabet, Kind, Letter, Symbol, nth, other }
 import ./lanes { Word }
 
 part proofs/matching
@@ -9,6 +9,7 @@ part proofs/matching
 // are indexes of `word`.
 pub spec data Search {
   word: List<Letter>,
+  kind: Kind,
   max_separators: Int,
   symbols: List<Symbol>,
   alphabet: Alphabet,
@@ -18,7 +19,7 @@ pub spec data Search {
 pub spec fn Search.has_letter(self, at: Int, letter: Int) -> Bool {
   0 <= at < @symbols.size
     and 0 <= letter < @word.size
-    and @alphabet.stands_for(@symbols[at], @word[letter])
+    and @alphabet.reads_as(@symbols[at], @word[letter], @kind)
 }
 
 // Whether the symbol at a place takes a match from one letter to another. It may be the next
@@ -68,7 +69,7 @@ pub spec fn Search.has_match_around(self, first: Int, last: Int) -> Bool {
   }
 }
 
-// Whether those are wholly inside one of these words, which may not have separators put in.
+// Whether those are wholly inside one of these allowed words, with no separators put in.
 pub spec fn is_inside(
   words: [Word],
   symbols: [Symbol],
@@ -77,7 +78,9 @@ pub spec fn is_inside(
   alphabet: Alphabet,
 ) -> Bool {
   any word in words {
-    Search { word, max_separators: 0, symbols, alphabet }.has_match_around(first, last)
+    Search { word, kind: :allowed, max_separators: 0, symbols, alphabet }.has_match_around(
+      first, last,
+    )
   }
 }
 

@@ -16,6 +16,7 @@ pub spec fn run_of(lexicon: Lexicon, number: Int, text: Str, alphabet: Alphabet)
 
 pub spec fn Run.is_valid(self) -> Bool {
   @lane.is_for(@alphabet)
+    and @lane.kind == @lexicon.kind
     and @lane.is_made_of(@lexicon.words, @alphabet)
     and every symbol in @symbols { symbol < @alphabet.size }
 }
@@ -285,7 +286,7 @@ pub proof fn Run.steps_plainly(self, live: u64, high: Int, at: Int, is_open: Boo
 
 // Then a live last letter ends a match.
 pub proof fn Run.ends_plainly(self, live: u64, high: Int, at: Int) {
-  require @is_valid() and @lexicon.max_separators == 0
+  require @is_valid() and @lexicon.kind == :allowed and @lexicon.max_separators == 0
   require @are_real(live, 0, high, at) and live & @lane.last_bits != 0
   claim is_inside(@lexicon.words, @symbols, high, at, @alphabet)
 

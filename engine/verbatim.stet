@@ -69,6 +69,7 @@ fn spelling_of(entry: Str, word: Word, alphabet: Alphabet) -> List<u8>? {
   for letter in word {
     (symbol, after) = alphabet.next(entry, at)
     if not alphabet.stand_ins[letter].has(symbol) { return none }
+    if not alphabet.counts_in(:allowed, symbol, letter) { return none }
     spelling.push(try u8.of(symbol))
     at = after
   }

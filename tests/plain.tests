@@ -43,6 +43,15 @@ fn has_char(rules: Rules, text: Str, char: Char) -> Bool {
   units_of(rules, text).any(unit => unit.char == char)
 }
 
+// The rules by which an allowed word is read.
+fn for_allowed(rules: Rules) -> Rules {
+  lookalikes = rules.lookalikes.filter(((symbol, _)) => {
+    not has_char(rules, rules.separators, unicode.fold_char(symbol))
+  })
+
+  Rules { ..rules, lookalikes }
+}
+
 fn stands_for(rules: Rules, unit: Unit, letter: Unit) -> Bool {
   unit.char == letter.char or rules.lookalikes.any(((symbol, letters)) => {
     unicode.fold_char(symbol) == unit.char and has_char(rules, letters, letter.char)
@@ -98,7 +107,7 @@ pub fn are_confused(rules: Rules, banned: Str, allowed: Str) -> Bool {
   word.size == other.size
     and word.map(unit => unit.char) != other.map(unit => unit.char)
     and contains(rules, other, word)
-    and contains(rules, word, other)
+    and not all_matches(for_allowed(rules), other, word, 0).is_empty()
 }
 
 fn hidden_matches(rules: Rules, word: [Unit], text: [Unit]) -> List<Match> {
@@ -108,7 +117,7 @@ fn hidden_matches(rules: Rules, word: [Unit], text: [Unit]) -> List<Match> {
   covers = rules.allowed
     .map(entry => units_of(rules, entry))
     .filter(allowed => contains(rules, allowed, word))
-    .flat_map(allowed => all_matches(rules, allowed, text, 0))
+    .flat_map(allowed => all_matches(for_allowed(rules), allowed, text, 0))
 
   var hidden = List<Match>()
   for found in matches {
@@ -199,7 +208,7 @@ pub fn released(rules: Rules, beginning: Str) -> Int {
   var ranges = banned.flat_map(word => claimed_bytes(rules, word, text, rules.max_separators))
   for allowed in rules.allowed.map(entry => units_of(rules, entry)) {
     if banned.any(word => contains(rules, allowed, word)) {
-      ranges.append(claimed_bytes(rules, allowed, text, 0))
+      ranges.append(claimed_bytes(for_allowed(rules), allowed, text, 0))
     }
   }
 

@@ -14,13 +14,14 @@ spec fn has_letters(
   before: [u64],
   after: [u64],
   word: [Letter],
+  kind: Kind,
   first_bit: Int,
   alphabet: Alphabet,
 ) -> Bool {
   after.size == before.size and every symbol in 0..before.size {
     every bit in 0..max_letters {
       is_added = first_bit <= bit < first_bit + word.size
-        and is_stand_in(symbol, word[bit - first_bit], alphabet)
+        and is_stand_in(symbol, word[bit - first_bit], kind, alphabet)
       has_bit(after[symbol], bit) == (has_bit(before[symbol], bit) or is_added)
     }
   }
@@ -34,10 +35,11 @@ spec fn is_with_word(
   alphabet: Alphabet,
 ) -> Bool {
   0 <= first_bit < first_bit + word.size <= max_letters
+    and after.kind == before.kind
     and after.first_word == before.first_word
     and after.first_bits == before.first_bits | (u64(1) << first_bit)
     and after.last_bits == before.last_bits | (u64(1) << (first_bit + word.size - 1))
-    and has_letters(before.letters, after.letters, word, first_bit, alphabet)
+    and has_letters(before.letters, after.letters, word, before.kind, first_bit, alphabet)
 }
 
 proof fn counts_new_top_bit(bits: u64, used: Bit, top: Bit) {

@@ -3,7 +3,9 @@ part of verbatim
 spec fn is_spelling_at(spellings: [u8], place: Int, word: [Letter], alphabet: Alphabet) -> Bool {
   0 <= place < spellings.size - word.size
     and spellings[place + word.size] == other
-    and every index, letter in word { alphabet.stands_for(spellings[place + index], letter) }
+    and every index, letter in word {
+      alphabet.reads_as(spellings[place + index], letter, :allowed)
+    }
 }
 
 // Whether each slot that's filled leads to the spelling of one of the words.
@@ -26,8 +28,9 @@ spec fn agrees(spelling: [u8], symbols: [Symbol], first: Int) -> Bool {
 
 // Whether the symbols from `first` on are one for each letter, and then `other`.
 pub spec fn is_typed_at(symbols: [Symbol], first: Int, word: [Letter], alphabet: Alphabet) -> Bool {
-  nth(symbols, first + word.size) == other
-    and every index, letter in word { alphabet.stands_for(nth(symbols, first + index), letter) }
+  nth(symbols, first + word.size) == other and every index, letter in word {
+    alphabet.reads_as(nth(symbols, first + index), letter, :allowed)
+  }
 }
 
 // A match that starts in a word which the table has is wholly inside that word.
@@ -44,7 +47,14 @@ pub proof fn spares_rightly(
   require search.is_match(first, last)
   claim is_inside(words, search.symbols, first, last, search.alphabet)
 
-  allowed = Search { word, max_separators: 0, symbols: search.symbols, alphabet: search.alphabet }
+  allowed = Search {
+    word,
+    kind: :allowed,
+    max_separators: 0,
+    symbols: search.symbols,
+    alphabet: search.alphabet,
+  }
+
   search.has_no_other(first, last, search.word.size - 1)
   allowed.reaches_in_turn(start, word.size - 1)
 }
