@@ -1,6 +1,6 @@
 import random
 import unicode
-import wordmask { Filter, Rules }
+import wordmask { BadRule, Filter, Rules }
 import ./chunks { expect_masked, expect_unchanged, streamed }
 import ./worlds
 
@@ -23,10 +23,23 @@ test "an allowed word may have a control character in it, but not a line break" 
   expect_masked(rules, "hell\no", "####\no", [(0, 4)])
 }
 
-test "a control character is no letter, and no lookalike" {
-  expect Filter.new(Rules { banned: ["\u{1}"] }) fails :no_letters("\u{1}")
-  rules = Rules { banned: ["a"], lookalikes: [('\u{1}', "a")] }
-  expect Filter.new(rules) fails :invisible_lookalike('\u{1}')
+test "a word is found under skin tones" {
+  rules = Rules { banned: ["👉👌", "fuck"] }
+  expect_masked(rules, "👉🏽👌🏿 👍🏽", "## 👍🏽", [(0, 16)])
+  expect_masked(rules, "fu🏽ck", "####", [(0, 8)])
+}
+
+test "an entry with a skin tone matches any tone or none" {
+  rules = Rules { banned: ["🖕🏿"] }
+  expect_masked(rules, "🖕 🖕🏻", "# #", [(0, 4), (5, 13)])
+  expect Filter.new(rules).mask("🖕 🖕🏻").reasons.all(reason => reason.word == "🖕🏿")
+}
+
+test "a control character or a skin tone is no letter, and no lookalike" {
+  char = each('\u{1}', '🏽')
+  expect Filter.new(Rules { banned: ["{char}"] }) fails BadRule.no_letters("{char}")
+  rules = Rules { banned: ["a"], lookalikes: [(char, "a")] }
+  expect Filter.new(rules) fails BadRule.invisible_lookalike(char)
 }
 
 // Unicode's control characters, apart from those that are white space.
