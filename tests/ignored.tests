@@ -80,6 +80,10 @@ test "control characters never change which words are found" (seed: u64) {
   expect_ignored(controls(), seed)
 }
 
+test "skin tones never change which words are found" (seed: u64) {
+  expect_ignored(["🏻", "🏼", "🏽", "🏾", "🏿"], seed)
+}
+
 test "each control character is seen through, wherever it falls in a block of eight bytes" {
   (control, indent) = (each(controls()), " ".repeat(each(0..8)))
   filter = Filter.new(Rules { banned: ["fuck"] })
