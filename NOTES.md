@@ -17,7 +17,6 @@
    readable. But then `s.s.h.i.t.t` shows as `s.*******.t`, and `k.1.1.1.i.l.l` as `*******.i.l.l`.
 6. **Which other disguises should be seen through?** These pass unless the lists, the lookalikes or
    the separators cover them:
-   - a skin tone inside an entry, as in `👉🏽👌🏽` for `👉👌`
    - capitals that depend on the language, as in `SHİT`, or `SCHEISSE` for `scheiße`
    - an `o` and a combining accent, where the entry has a precomposed `ó`
    - a Thai or Hindi mark on a Latin word, if the lists have entries in that script too
@@ -60,7 +59,9 @@
   That doesn't go for Latin, Greek or Cyrillic, whose marks are all accents.
 - U+0000 to U+001F and U+007F to U+009F count as invisible, in messages and in entries, apart from
   the tab and the line breaks (U+0009 to U+000D, and U+0085).
-- An invisible character or a combining accent is refused as a lookalike, since it's never read.
+- The five skin tones count as combining accents, so an entry with a tone matches any tone or none.
+- An invisible character or a combining accent is refused as a lookalike, since it's never read. An
+  entry of nothing else has no letters.
 - A stream always holds back the last character, since an accent may follow.
 - `max_held` applies at the end of each chunk, so a long stretch that's settled within one chunk
   passes. Chunks can decide whether a stream fails, but never what it shows.

@@ -42,9 +42,9 @@ demo/main.stet is a longer example. Build it with `stet build demo/main.stet -o 
 | `max_separators` | 3 | How many may come in a row |
 | `mask` | `*` | What's shown for each hidden character |
 
-Case is ignored, and so are combining accents, the invisible characters that Unicode calls
-ignorable, and all control characters but the tab and the line breaks. Any letter may be repeated.
-NOTES.md has the finer points, and the disguises that pass.
+Case is ignored, and so are combining accents, skin tones, the invisible characters that Unicode
+calls ignorable, and all control characters but the tab and the line breaks. Any letter may be
+repeated. NOTES.md has the finer points, and the disguises that pass.
 
 An allowed word may have lookalikes and stretched letters too, but a separator in it stands only for
 itself. So if `*` stands for the vowels, `*hell*` doesn't pass as `hello`. The price is that an

@@ -206,7 +206,10 @@ fn look_up(by_folded_char: Map<Char, Symbol>, scripts: Set<Script>, char: Char) 
 // needn't be looked up in Unicode's tables.
 inline fn is_read_as_it_is(char: Char) -> Bool {
   char is '\u{3400}'..='\u{9fff}' | '\u{ac00}'..='\u{d7a3}' | '\u{1f000}'..='\u{1faff}'
+    and not is_skin_tone(char)
 }
+
+inline fn is_skin_tone(char: Char) -> Bool { char is '\u{1f3fb}'..='\u{1f3ff}' }
 
 // Whether matching looks straight past a character under any rules, because it's invisible or only
 // decorates the one before it.
@@ -215,7 +218,7 @@ pub fn is_skipped(char: Char) -> Bool {
 
   // These are control characters too, and U+0085 is a line break.
   if Int(char) < 0xa0 { return char != '\u{85}' }
-  unicode.is_default_ignorable(char) or match unicode.script(char) {
+  is_skin_tone(char) or unicode.is_default_ignorable(char) or match unicode.script(char) {
     :inherited => true
     :common | :cyrillic | :greek => is_mark(char)
     else => false
