@@ -1,5 +1,6 @@
-import wordmask { Rules }
-import ./chunks { expect_masked, expect_unchanged }
+import random { Rng }
+import wordmask { Filter, Masked, Rules }
+import ./chunks { expect_masked, expect_unchanged, streamed }
 
 test "a flag isn't found in the halves of two others" {
   rules = Rules { banned: ["🇷🇺"] }
@@ -30,4 +31,37 @@ test "a flag is found when its letters are typed apart, or as lookalikes" {
 
 test "a flag letter that's alone in its entry is found in any flag" {
   expect_masked(Rules { banned: ["🇫", "🇸", "🇷🇺"] }, "🇫🇷🇺🇸", "##", [(0, 8), (8, 16)])
+}
+
+const letters: List<Char> = ['🇦', '🇧', '🇿']
+
+fn draw_flags(edit rng: Rng, count: Int) -> List<Text> {
+  List.filled_by(count, _ => "{letters[rng.below(3)]}{letters[rng.below(3)]}")
+}
+
+test "in any row of flags, just the banned ones are hidden, and under their own names" (seed: u64) {
+  var rng = random.new(seed)
+  (banned, sent) = (draw_flags(edit rng, 2), draw_flags(edit rng, 300))
+  filter = Filter.new(Rules { banned })
+  indent = " ".repeat(rng.below(8))
+  message = indent + sent.join("")
+  masked = filter.mask(message)
+  expect masked.text
+    == indent + sent.map(flag => if banned.has(flag) { "*" } else { flag }).join("")
+  for reason in masked.reasons {
+    expect message[reason.start..reason.end].replace(reason.word, "") == ""
+  }
+
+  expect streamed(filter, message, 1 + rng.below(20)) == masked
+}
+
+test "other flags are never hidden or held up, whatever their letters stand for" (seed: u64) {
+  var rng = random.new(seed)
+  banned = draw_flags(edit rng, 3)
+  lookalikes =
+    letters.map(letter => (letter, draw_flags(edit rng, 1)[0].first_chars(rng.below(3)) + "a"))
+  filter = Filter.new(Rules { banned, lookalikes })
+  message = draw_flags(edit rng, 40).filter(flag => not banned.has(flag)).join("")
+  expect filter.mask(message) == Masked { text: message }
+  expect streamed(filter, message, 1 + rng.below(20), max_held: 16) == Masked { text: message }
 }
