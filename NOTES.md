@@ -20,8 +20,7 @@
    - capitals that depend on the language, as in `SHİT`, or `SCHEISSE` for `scheiße`
    - an `o` and a combining accent, where the entry has a precomposed `ó`
    - a Thai or Hindi mark on a Latin word, if the lists have entries in that script too
-7. **May a match start or end inside a character?** It may, so that `🖕` catches `🖕🏽`. But then a
-   ban on `🇷🇺` also hides `🇫🇷🇺🇸`, whose middle has the same two code points.
+7. **May a match start or end inside a character?** It may, apart from the rule on flags below.
 8. **Should one message's work be limited?** It isn't, so the caller has to limit its length.
    README.md, under Speed, has the two cases that cost the most.
 
@@ -36,6 +35,7 @@
    shown early.
 6. However long a message is, the filter keeps only a small, fixed amount of it.
 7. A separator never excuses a banned word by standing for something else.
+8. Banning a flag never hides a message made only of other flags.
 
 ## Other rules
 - A doubled letter in an entry has to be typed at least twice, so `as` doesn't match `ass`.
@@ -49,6 +49,10 @@
 - A word that's on both lists is allowed, unless it's typed with separators.
 - A character is what a person sees as one, such as an emoji with its skin tone. Each gets one mask
   character, and so does each separator or free-standing invisible character inside a match.
+- A flag in an entry, banned or allowed, is never matched by half of a different flag, and its mask
+  never grows into one. A flag is two flag letters side by side, paired from the start of their row.
+- Flag letters that aren't paired still spell a flag, so `🇷.🇺` matches `🇷🇺`. One that's unpaired in
+  an entry matches half of any flag, and one that's a lookalike counts however it pairs up.
 - Matches of one entry that share a character make one reason. Those of different entries each have
   their own.
 - Lookalikes don't chain: if `1` stands for `l`, and `l` for `i`, `1` isn't an `i` unless it's listed.
@@ -62,6 +66,7 @@
 - The five skin tones count as combining accents, so an entry with a tone matches any tone or none.
 - An invisible character or a combining accent is refused as a lookalike, since it's never read. An
   entry of nothing else has no letters.
-- A stream always holds back the last character, since an accent may follow.
+- A stream always holds back the last character, since an accent may follow. If an entry has a flag,
+  an unpaired flag letter at the end isn't read until what follows it has come.
 - `max_held` applies at the end of each chunk, so a long stretch that's settled within one chunk
   passes. Chunks can decide whether a stream fails, but never what it shows.

@@ -6,6 +6,7 @@ pub module
 import ./engine/alphabet { Alphabet }
 import ./engine/cutting { Cutter }
 import ./engine/exceptions { Exceptions }
+import ./engine/flags
 import ./engine/lanes { Word, max_letters }
 import ./engine/locate { Locator, Match, are_ordered }
 import ./engine/masking
@@ -109,14 +110,16 @@ pub fn Filter.new(rules: Rules) -> Filter fails BadRule {
     if alphabet.is_skipped(symbol) { fail :invisible_lookalike(symbol) }
   }
 
-  spelled = rules.banned.join("") + rules.allowed.join("")
+  (tagged_banned, tagged_allowed) =
+    (rules.banned.map(flags.tagged), rules.allowed.map(flags.tagged))
+  spelled = tagged_banned.join("") + tagged_allowed.join("")
   symbols = Alphabet.new(rules.separators, spelled, rules.lookalikes)
   listed = read_words(symbols, rules.banned)
   order = listed.sorted_indexes((a, b) => a < b)
   banned_words = order.map(entry => listed[entry])
   banned = Locator.new(banned_words, rules.max_separators, symbols)
   allowed_words = read_words(symbols, rules.allowed)
-  excuses = exceptions.find_excuses(rules.allowed, allowed_words, banned)
+  excuses = exceptions.find_excuses(tagged_allowed, allowed_words, banned)
 
   var spellings = "", bounds = List.filled(order.size + 1, Size(0))
   for word, entry in order {
@@ -137,7 +140,7 @@ pub fn Filter.new(rules: Rules) -> Filter fails BadRule {
     bounds,
     mask_char: rules.mask,
     allowed: Exceptions.new(excuses, banned),
-    verbatim: Verbatim.new(rules.allowed, allowed_words, symbols),
+    verbatim: Verbatim.new(tagged_allowed, allowed_words, symbols),
     cutter: Cutter.new(banned_words, excuses.map(excuse => excuse.word), banned),
     banned,
   }
@@ -156,7 +159,7 @@ fn read_words(symbols: Alphabet, entries: [Text]) -> List<Word> fails BadRule {
 
   var words = List<Word>()
   for entry in entries {
-    word = symbols.spell(entry) else panic("the alphabet was made from every entry")
+    word = symbols.spell(flags.tagged(entry)) else panic("the alphabet was made from every entry")
     if word.is_empty() { fail :no_letters(entry) }
     if word.size > max_letters { fail :too_long(entry) }
     words.push(word)
@@ -323,11 +326,25 @@ pub fn Stream.finish(take self, filter: Filter) -> Masked fails StreamError {
   filter.mask_owned(text, @released)
 }
 
+inline fn Filter.needs_tags(self, text: Str) -> Bool {
+  @banned.alphabet.has_flags and flags.may_change(text)
+}
+
 inline fn Filter.last_safe_cut(self, text: Str) -> Size {
   claim text.is_boundary(result)
   claim @is_safe_cut(text, result)
 
+  if @needs_tags(text) { return @last_cut_among_flags(text) }
   @cutter.last_safe_cut(text, @banned, @allowed.words)
+}
+
+fn Filter.last_cut_among_flags(self, text: Str) -> Size {
+  // A flag letter at the end can't be read until it's known whether it has another half.
+  known = if flags.follows_odd_row(text, text.size) { text.size - 4 } else { text.size }
+  cut = @cutter.cut_by_walking(flags.tagged(text[..known]), text, @banned, @allowed.words)
+
+  // A flag is one character, so this never happens. But `unicode` doesn't claim that.
+  if flags.is_split(text, cut) { 0 } else { cut }
 }
 
 // Masks as much of the text as no later text could change, and returns how many bytes that is.
@@ -368,10 +385,11 @@ inline fn Filter.mask_part(self, text: Str, offset: Size) -> Masked {
   claim @rules.explain(result, text, offset)
   claim @are_right(result.reasons, text, offset, text.size)
 
+  if @needs_tags(text) { return @mask_among_flags(text, offset) }
   proof masking.is_unchanged_without_reasons(text, text, offset, "{@rules.mask}")
   matches = @find(text)
   proof if matches.is_empty() { @explains_matches([], [], text, offset) }
-  if matches.is_empty() { Masked { text } } else { @hide(text, matches, offset) }
+  if matches.is_empty() { Masked { text } } else { @hide(text, text, matches, offset) }
 }
 
 // Does the same, and returns the text itself if there's nothing to hide.
@@ -380,10 +398,18 @@ inline fn Filter.mask_owned(self, take text: Text, offset: Size) -> Masked {
   claim @rules.explain(result, old text, offset)
   claim @are_right(result.reasons, old text, offset, old text.size)
 
+  if @needs_tags(text) { return @mask_among_flags(text, offset) }
   proof masking.is_unchanged_without_reasons(text, text, offset, "{@rules.mask}")
   matches = @find(text)
   proof if matches.is_empty() { @explains_matches([], [], text, offset) }
-  if matches.is_empty() { Masked { text } } else { @hide(text, matches, offset) }
+  if matches.is_empty() { Masked { text } } else { @hide(text, text, matches, offset) }
+}
+
+fn Filter.mask_among_flags(self, text: Str, offset: Size) -> Masked {
+  proved require offset + text.size <= max_message_size
+
+  tagged = flags.tagged(text)
+  @hide(text, tagged, @find(tagged), offset)
 }
 
 // Returns the shortest matches that no allowed word excuses.
@@ -406,8 +432,8 @@ fn Filter.find(self, text: Str) -> List<Match> {
   matches
 }
 
-// Masks the matches that were found in the text, and gives their reasons.
-fn Filter.hide(self, text: Str, take matches: List<Match>, offset: Size) -> Masked {
+// Masks the matches that were found in the reading of a text, and gives their reasons.
+fn Filter.hide(self, text: Str, reading: Str, take matches: List<Match>, offset: Size) -> Masked {
   proved require @banned.are_valid(matches, text) and offset + text.size <= max_message_size
   proved require are_ordered(matches) and @banned.are_shortest(matches, text)
   proved require @banned.has_all(matches, text, @verbatim.words)
@@ -417,7 +443,7 @@ fn Filter.hide(self, text: Str, take matches: List<Match>, offset: Size) -> Mask
   claim never panics
   claim terminates
 
-  @banned.stretch(text, edit matches)
+  @banned.stretch(reading, text, edit matches)
   var reasons = List<Reason>()
   for index, found in matches {
     invariant reasons.size == index

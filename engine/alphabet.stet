@@ -3,6 +3,7 @@
 
 import unicode { Script }
 import ./blocks { is_ordinary }
+import ./flags { Half }
 import ./utf8
 
 part proofs/alphabet
@@ -40,6 +41,9 @@ pub type Alphabet {
   letters: Map<Char, Letter>,
   by_folded_char: Map<Char, Symbol>,
 
+  // Whether an entry has a flag. If so, a text has to be tagged before it's read.
+  pub readonly has_flags: Bool,
+
   // The scripts that the entries are written in.
   scripts: Set<Script>,
   direct: Box<[Symbol; direct_limit]>,
@@ -76,7 +80,7 @@ data Role { is_separator: Bool = false, letters: List<Letter> = [], own_letters:
 
 fn Role.is_plain(self) -> Bool { not @is_separator and @letters.size == 1 }
 
-// `spelled` has the text of all the entries.
+// `spelled` has the text of all the entries, with their flags tagged.
 pub fn Alphabet.new(separators: Str, spelled: Str, lookalikes: [(Char, Text)]) -> Alphabet {
   letters = number_letters(spelled)
   roles = find_roles(separators, letters, lookalikes)
@@ -117,6 +121,7 @@ pub fn Alphabet.new(separators: Str, spelled: Str, lookalikes: [(Char, Text)]) -
 
   Alphabet {
     size: symbols.size,
+    has_flags: letters.keys().any(flags.is_tag),
     last_separator,
     first_plain,
     stand_ins,
@@ -149,7 +154,7 @@ fn check_pairs(stand_ins: [List<Symbol>], first_plain: Symbol, symbol_count: Siz
 // Numbers the letters, from the commonest to the rarest.
 fn number_letters(spelled: Str) -> Map<Char, Letter> {
   var counts = Map<Char, Int>()
-  for char in folded_chars(spelled) { counts.increment(char) }
+  for char in entry_chars(spelled) { counts.increment(char) }
   var letters = Map<Char, Letter>()
   for entry in counts.entry_list().sorted_by(entry => -entry.value) {
     letters[entry.key] = u32(letters.size)
@@ -163,8 +168,16 @@ fn find_roles(
   letters: Map<Char, Letter>,
   lookalikes: [(Char, Text)],
 ) -> Map<Char, Role> {
+  halves = if letters.keys().any(flags.is_tag) { flags.halves() } else { Map<Char, Half>() }
+
+  // A flag letter spells its half of each flag that the entries have.
+  var spells = Map<Char, List<Letter>>()
+  for char, letter in letters {
+    spells.get_or_insert(halves.get(char)?.letter else char, []).push(letter)
+  }
+
   var roles = Map<Char, Role>()
-  for char, letter in letters { roles[char] = Role { letters: [letter] } }
+  for char, spelled in spells { roles[char] = Role { letters: spelled } }
   for char in folded_chars(separators) {
     edit role = roles.get_or_insert(char, Role {})
     (role.is_separator, role.own_letters) = (true, role.letters)
@@ -172,21 +185,36 @@ fn find_roles(
 
   for (char, stands_for) in lookalikes {
     edit role = roles.get_or_insert(unicode.fold_char(char), Role {})
-    role.letters.append(folded_chars(stands_for).filter_map(letter => letters.get(letter)))
+    for letter in folded_chars(stands_for) {
+      if spells.get(letter) is some(spelled) { role.letters.extend(spelled) }
+    }
+
     role.letters.sort()
     role.letters.dedup()
+  }
+
+  // Half of a flag does all that its letter does, except to stand for half of a different one.
+  flag_of_letter = letters.keys().map(char => halves.get(char)?.flag)
+  for tag, half in halves {
+    var role = roles.get(half.letter) else Role {}
+    role.letters.retain(
+      letter => flag_of_letter[letter] is none or flag_of_letter[letter] == half.flag
+    )
+    roles[tag] = role
   }
 
   roles
 }
 
 fn folded_chars(text: Str) -> List<Char> {
-  var chars = List<Char>()
-  for char in text.chars {
-    if not is_skipped(char) { chars.push(unicode.fold_char(char)) }
-  }
+  text.char_list().filter(char => not is_skipped(char)).map(unicode.fold_char)
+}
 
-  chars
+// The same for an entry, whose flags have been tagged.
+fn entry_chars(entry: Str) -> List<Char> {
+  entry.char_list()
+    .filter(char => flags.is_tag(char) or not is_skipped(char))
+    .map(unicode.fold_char)
 }
 
 fn look_up(by_folded_char: Map<Char, Symbol>, scripts: Set<Script>, char: Char) -> Symbol {
@@ -195,6 +223,7 @@ fn look_up(by_folded_char: Map<Char, Symbol>, scripts: Set<Script>, char: Char) 
     or any _, symbol in by_folded_char { symbol == result }
 
   if is_read_as_it_is(char) { return by_folded_char.get(char) else other }
+  if flags.is_tag(char) { return by_folded_char.get(char) else skipped }
   if is_skipped(char) { return skipped }
   if by_folded_char.get(unicode.fold_char(char)) is some(symbol) { return symbol }
 
@@ -253,7 +282,7 @@ pub inline fn LetterCount.add(edit self, symbol: Symbol, alphabet: Alphabet) {
 // An entry's letters, or none if it has one that the alphabet wasn't made from.
 pub fn Alphabet.spell(self, entry: Str) -> List<Letter>? {
   var word = List<Letter>()
-  for char in folded_chars(entry) { word.push(try @letters.get(char)) }
+  for char in entry_chars(entry) { word.push(try @letters.get(char)) }
   word
 }
 

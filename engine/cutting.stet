@@ -16,6 +16,7 @@ import ./locate { Locator }
 import ./matching { Search }
 import ./probe { Finding, probe }
 import ./running { run_of }
+import ./utf8
 
 part proofs/cutting
 
@@ -72,7 +73,7 @@ pub inline fn Cutter.last_safe_cut(self, text: Str, banned: Locator, allowed: Le
   claim terminates
 
   if text.is_empty() { return 0 }
-  @cut_in_last_block(text, banned, allowed) else @cut_by_walking(text, banned, allowed)
+  @cut_in_last_block(text, banned, allowed) else @cut_by_walking(text, text, banned, allowed)
 }
 
 // Returns the cut if the last word is ordinary ASCII, and starts in the last eight bytes. It looks
@@ -243,10 +244,18 @@ inline fn probe_all(
   :stops_short
 }
 
-fn Cutter.cut_by_walking(self, text: Str, banned: Locator, allowed: Lexicon) -> Size {
+// Does the same for any text. The characters are those of `typed`, of which `text` may be a tagged
+// copy that lacks the last flag letter.
+pub fn Cutter.cut_by_walking(
+  self,
+  text: Str,
+  typed: Str,
+  banned: Locator,
+  allowed: Lexicon,
+) -> Size {
   spec symbols = banned.alphabet.symbols(text)
 
-  proved require @is_for(banned, allowed) and not text.is_empty()
+  proved require @is_for(banned, allowed) and not typed.is_empty() and utf8.lines_up(text, typed)
   claim text.is_boundary(result) and is_clear_from(0, result, text, banned, allowed)
   claim never panics
   claim terminates
@@ -255,7 +264,7 @@ fn Cutter.cut_by_walking(self, text: Str, banned: Locator, allowed: Lexicon) -> 
   longest = max(banned.words.longest, allowed.longest)
 
   // The last character may yet gain an accent.
-  var characters = Characters.new(text), cut = characters.last_start()
+  var characters = Characters.new(typed), cut = min(characters.last_start(), text.size)
   var passed = Passed {}, woken = Woken {}, at = text.size, is_start = false
   spec var counted_end = symbols.size
   loop {

@@ -10,6 +10,7 @@ import ./matching { Search, is_inside }
 import ./running { run_of }
 import ./sieve { Scan, Sieve, Sifting, Starts }
 import ./stretching { Stretcher }
+import ./utf8
 import ./verbatim { Verbatim }
 
 part proofs/locate
@@ -419,17 +420,18 @@ inline fn Locator.add_matches(
 }
 
 // Extends the matches over the letters that touch them, as far as they're still their words, and
-// then to whole characters. It joins those of one word that then overlap. They have to be ordered
-// by word, and then by start.
-pub fn Locator.stretch(self, text: Str, edit matches: List<Match>) {
+// then to whole characters of the text as it was typed. It joins those of one word that then
+// overlap. They have to be ordered by word, and then by start.
+pub fn Locator.stretch(self, text: Str, typed: Str, edit matches: List<Match>) {
   require matches.all(found => text.is_boundary(found.start) and text.is_boundary(found.end))
   proved require @are_valid(matches, text) and are_ordered(matches)
+  proved require text.size == typed.size and utf8.lines_up(text, typed)
   claim @are_valid(matches, text) and are_extended(old matches, matches)
   claim never panics
   claim terminates
 
   starts = @stretched_starts(text, matches)
-  var kept = 0, stretcher = Stretcher.new(text, :forward), whole = Characters.new(text)
+  var kept = 0, stretcher = Stretcher.new(text, :forward), whole = Characters.new(typed)
   for index in 0..matches.size {
     invariant @are_valid(matches, text) and matches.size == old matches.size
     invariant 0 <= kept <= index and matches[index..] == (old matches)[index..]

@@ -4,7 +4,7 @@ import ./samples { letters, sample_alphabet, sample_words }
 fn matched(word: Str, text: Str) -> List<Text> {
   locator = locator_of(["first", word, "third"])
   var matches = locator.shortest_matches(text, Verbatim.new([], [], locator.alphabet))
-  locator.stretch(text, edit matches)
+  locator.stretch(text, text, edit matches)
   matches.map(span => "{text[span.start..span.end]}")
 }
 

@@ -25,6 +25,16 @@ test "they agree on alphabets and words of many sizes" (seed: u64) {
   }
 }
 
+test "they agree on flags, however their letters pair up" (seed: u64) {
+  var rng = random.new(seed)
+  rules = worlds.flag_rules(edit rng)
+  filter = Filter.new(rules)
+  for parts in 1..=4 {
+    message = worlds.message(edit rng, rules, parts)
+    expect filter.mask(message) == plain.mask(rules, message)
+  }
+}
+
 test "they agree on lists that fill many lanes" {
   var rng = random.new(each(1, 2, 3))
   rules = worlds.rules(edit rng, 250, min_size: 8)

@@ -33,6 +33,14 @@ test "a flag letter that's alone in its entry is found in any flag" {
   expect_masked(Rules { banned: ["🇫", "🇸", "🇷🇺"] }, "🇫🇷🇺🇸", "##", [(0, 8), (8, 16)])
 }
 
+test "no invisible character is taken for half of a flag" {
+  filter = Filter.new(Rules { banned: ["hell", "🇦", each("ass", "🇦🇧")] })
+  for code in 0xe0000..0xe1000 {
+    masked = filter.mask("he{Char(u32(code))}ll")
+    expect masked.reasons.map(reason => reason.entry) == [0]
+  }
+}
+
 const letters: List<Char> = ['🇦', '🇧', '🇿']
 
 fn draw_flags(edit rng: Rng, count: Int) -> List<Text> {
@@ -64,4 +72,10 @@ test "other flags are never hidden or held up, whatever their letters stand for"
   message = draw_flags(edit rng, 40).filter(flag => not banned.has(flag)).join("")
   expect filter.mask(message) == Masked { text: message }
   expect streamed(filter, message, 1 + rng.below(20), max_held: 16) == Masked { text: message }
+}
+
+// This would run out of time if each letter were paired by counting back through its row.
+test "one match over a long row of flags takes linear time" {
+  n = 100_000
+  expect Filter.new(Rules { banned: ["🇸🇸"] }).mask("🇸🇸".repeat(n)).text == "*".repeat(n)
 }

@@ -4,8 +4,9 @@
 import unicode
 import wordmask { Masked, Reason, Rules }
 
-// A character that takes part in matching, and the bytes of the whole character that it's in.
-data Unit { char: Char, start: Size, end: Size }
+// A character that takes part in matching, the bytes of the whole character that it's in, and the
+// flag that it's half of.
+data Unit { char: Char, start: Size, end: Size, flag: (Char, Char)? }
 
 // The units `first..=last`.
 data Match { first: Int, last: Int }
@@ -26,12 +27,19 @@ fn is_ignored(rules: Rules, char: Char) -> Bool {
   not is_listed and not is_in_use
 }
 
+fn is_flag_letter(char: Char) -> Bool { char is '🇦'..='🇿' }
+
+fn flag_in(whole: Str) -> (Char, Char)? {
+  if whole.char_list().filter(is_flag_letter) is [first, second] { (first, second) } else { none }
+}
+
 fn units_of(rules: Rules, text: Str) -> List<Unit> {
   var units = List<Unit>(), start = 0
   for whole in unicode.graphemes(text) {
     for char in whole.chars {
       if is_ignored(rules, char) { continue }
-      units.push(Unit { char: unicode.fold_char(char), start, end: start + whole.size })
+      flag = if is_flag_letter(char) { flag_in(whole) } else { none }
+      units.push(Unit { char: unicode.fold_char(char), start, end: start + whole.size, flag })
     }
 
     start += whole.size
@@ -54,6 +62,7 @@ fn for_allowed(rules: Rules) -> Rules {
 }
 
 fn stands_for(rules: Rules, unit: Unit, letter: Unit) -> Bool {
+  if unit.flag is some(sent) and letter.flag is some(listed) and sent != listed { return false }
   unit.char == letter.char or rules.lookalikes.any(((symbol, letters)) => {
     unicode.fold_char(symbol) == unit.char and has_char(rules, letters, letter.char)
   })
@@ -106,7 +115,7 @@ fn contains(rules: Rules, allowed: [Unit], banned: [Unit]) -> Bool {
 pub fn are_confused(rules: Rules, banned: Str, allowed: Str) -> Bool {
   (word, other) = (units_of(rules, banned), units_of(rules, allowed))
   word.size == other.size
-    and word.map(unit => unit.char) != other.map(unit => unit.char)
+    and word.map(unit => (unit.char, unit.flag)) != other.map(unit => (unit.char, unit.flag))
     and contains(rules, other, word)
     and not all_matches(for_allowed(rules), other, word, 0).is_empty()
 }
@@ -204,7 +213,20 @@ fn claimed_bytes(
 
 // How many bytes a stream has released, once it has been given this much of a message.
 pub fn released(rules: Rules, beginning: Str) -> Int {
-  text = units_of(rules, beginning)
+  var text = units_of(rules, beginning)
+
+  // Where flags matter, a flag letter isn't read while its other half may be next.
+  has_flags = (rules.banned + rules.allowed).any(
+    entry => units_of(rules, entry).any(unit => unit.flag is not none)
+  )
+  if has_flags
+      and text.last() is some(last)
+      and is_flag_letter(last.char)
+      and last.flag is none
+      and beginning.ends_with("{last.char}") {
+    _ = text.pop()
+  }
+
   banned = rules.banned.map(entry => units_of(rules, entry))
   var ranges = banned.flat_map(word => claimed_bytes(rules, word, text, rules.max_separators))
   for allowed in rules.allowed.map(entry => units_of(rules, entry)) {

@@ -49,6 +49,17 @@ test "a stream holds back just what the plain version does" (seed: u64) {
   }
 }
 
+test "it does so among flags, where chunks don't change the result either" (seed: u64) {
+  var rng = random.new(seed)
+  rules = worlds.flag_rules(edit rng)
+  filter = Filter.new(rules)
+  message = worlds.message(edit rng, rules, 3)
+  for _ in 0..4 {
+    expect_released(rules, filter, message.first_bytes(rng.below(message.size + 1)))
+    expect streamed(filter, message, 1 + rng.below(12)) == filter.mask(message)
+  }
+}
+
 test "it does so for lists that fill several shelves of the index" {
   var rng = random.new(each(1, 2))
   rules = worlds.rules(edit rng, 140, min_size: 32)

@@ -84,6 +84,15 @@ pub fn varied_rules(edit rng: Rng) -> Rules {
   without_confusions(made)
 }
 
+// Rules that mix flags with lone flag letters, which may be lookalikes and separators too.
+pub fn flag_rules(edit rng: Rng) -> Rules {
+  alphabet: List<Text> = ["🇦", "🇦", "🇧", "🇿", "🇦🇧", "a"]
+  var made = rules(edit rng, 3, alphabet: alphabet)
+  made.lookalikes.push(('🇧', word(edit rng, alphabet, 1)))
+  made.separators.add(pick(edit rng, ["", "", "🇧", "🇿"]))
+  without_confusions(made)
+}
+
 // Short entries whose letters often stand for each other.
 pub fn confusable_rules(edit rng: Rng) -> Rules {
   alphabet: List<Text> = ["a", "b", "c"]

@@ -1,0 +1,128 @@
+// Tells the halves of one flag from those of another.
+//
+// A flag is two flag letters. They pair up from the start of their row, which may be any distance
+// back, while the matcher reads a code point at a time, in both directions. So it's given a copy of
+// the text in which each half is replaced by a tag: a code point of the same size, which names both
+// the letter and its flag.
+
+import ./utf8
+
+part proofs/flags
+
+// A flag letter's bytes are F0 9F 87, and then one of these.
+const letter_a: u8 = 0xa6
+const letter_count = 26
+
+// A tag's are F3 A0, a byte from here on that names the other half, and the letter's last byte.
+// Those code points are unassigned and invisible.
+const first_partner: u8 = 0x88
+
+inline fn is_letter_at(text: [u8], at: Int) -> Bool {
+  0 <= at <= text.size - 4
+    and text[at] == 0xf0
+    and text[at + 1] == 0x9f
+    and text[at + 2] == 0x87
+    and letter_a <= text[at + 3] < letter_a + letter_count
+}
+
+// Whether a code point that was typed here could be taken for a tag.
+inline fn is_forged_at(text: [u8], at: Int) -> Bool {
+  0 <= at <= text.size - 4
+    and text[at] == 0xf3
+    and text[at + 1] == 0xa0
+    and text[at + 2] >= first_partner
+}
+
+// A tag's third byte. A flag that has one letter twice has just one tag, like any doubled letter.
+fn partner_byte(own: u8, partner: u8, is_second: Bool) -> u8 {
+  require letter_a <= partner < letter_a + letter_count
+
+  first_partner + (partner - letter_a) + if is_second and partner != own { letter_count } else { 0 }
+}
+
+// Whether a flag letter at this byte would be a second half.
+pub spec fn is_open(text: Str, at: Int) -> Bool {
+  opaque
+
+  decreases max(at, 0)
+  claim if result { 4 <= at <= text.size and is_letter_at(text, at - 4) }
+
+  4 <= at <= text.size and is_letter_at(text, at - 4) and not is_open(text, at - 4)
+}
+
+// Works out `is_open`.
+pub fn follows_odd_row(text: Str, at: Size) -> Bool {
+  claim result == is_open(text, at)
+  claim never panics
+  claim terminates
+
+  var start = at, is_odd = false
+  while is_letter_at(text, start - 4) {
+    invariant is_open(text, at) == (is_odd != is_open(text, start))
+
+    (start, is_odd) = (start - 4, not is_odd)
+  }
+
+  is_odd
+}
+
+// Whether a byte is between the halves of a flag.
+pub fn is_split(text: Str, at: Size) -> Bool {
+  is_letter_at(text, at) and follows_odd_row(text, at)
+}
+
+// Whether `tagged` could change a text.
+pub inline fn may_change(text: Str) -> Bool {
+  claim result or tagged(text) == text
+  claim never panics
+  claim terminates
+
+  if text.is_ascii() { return false }
+  for at in 0..text.size {
+    if is_letter_at(text, at) or is_forged_at(text, at) { return true }
+  }
+
+  false
+}
+
+// The text with a tag for each half of a flag. A forged tag becomes another invisible character.
+pub fn tagged(text: Str) -> Text {
+  claim never panics
+  claim terminates
+
+  var bytes = copy text.bytes, at = 0
+  while at < text.size {
+    if is_letter_at(text, at) and is_letter_at(text, at + 4) {
+      (first, second) = (text[at + 3], text[at + 7])
+      (bytes[at], bytes[at + 1], bytes[at + 2]) = (0xf3, 0xa0, partner_byte(first, second, false))
+      (bytes[at + 4], bytes[at + 5], bytes[at + 6]) =
+        (0xf3, 0xa0, partner_byte(second, first, true))
+      at += 8
+    } else {
+      if is_forged_at(text, at) { bytes[at + 2] = 0x80 }
+      at += 1
+    }
+  }
+
+  bytes.into_text() else panic("each code point was replaced by a whole one")
+}
+
+// One letter of one flag.
+pub data Half { letter: Char, flag: (Char, Char) }
+
+// What each tag names.
+pub fn halves() -> Map<Char, Half> {
+  letters = List.filled_by(letter_count, n => Char(u32(Int('🇦') + n)))
+  var by_tag = Map<Char, Half>()
+  for first in letters {
+    for second in letters {
+      tags = tagged("{first}{second}").char_list()
+      by_tag[tags[0]] = Half { letter: first, flag: (first, second) }
+      by_tag[tags[1]] = Half { letter: second, flag: (first, second) }
+    }
+  }
+
+  by_tag
+}
+
+pub inline fn is_tag(char: Char) -> Bool { char is '\u{e0200}'..='\u{e0fff}' }
