@@ -266,6 +266,16 @@ pub inline fn Alphabet.is_separator(self, symbol: Symbol) -> Bool {
 // Whether a symbol can only be read as one letter.
 pub inline fn Alphabet.is_plain(self, symbol: Symbol) -> Bool { symbol >= @first_plain }
 
+// The symbols that only flag letters and their tags have.
+pub fn Alphabet.flag_symbols(self) -> Set<Symbol> {
+  var symbols = Set.of(@by_folded_char.values())
+  for char, symbol in @by_folded_char {
+    if char is not '🇦'..='🇿' and not flags.is_tag(char) { _ = symbols.swap_remove(symbol) }
+  }
+
+  symbols
+}
+
 // How many letters a word needs to match some symbols in a row. Two plain symbols that differ can't
 // be the same letter, and the others aren't counted.
 pub data LetterCount { at_least: Size = 0, last_plain: Symbol = other }

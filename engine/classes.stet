@@ -84,20 +84,29 @@ pub fn Classes.new(alphabet: Alphabet) -> Classes {
 
   // The rarest letters come last, and share the last classes. The first ones are kept out of that,
   // since a separator or a symbol for several letters fits in too many places. `other` is always
-  // alone.
-  shareable = class_count - symbols.count(symbol => not alphabet.is_plain(symbol)).clamp(1, 16)
-  var of_symbol = List<Class>()
-  for symbol in 0..alphabet.size {
+  // alone. The symbols of flags may be hundreds, so they all share the very last class.
+  of_flags = alphabet.flag_symbols()
+  kept_apart = symbols.count(symbol => not alphabet.is_plain(symbol) and not of_flags.has(symbol))
+  shareable = class_count - kept_apart.clamp(1, 16)
+  var of_symbol: List<Class> = [0], rank = 1, used: ClassSet = 1, shared_classes: ClassSet = 0
+  for symbol in 1..alphabet.size {
     invariant of_symbol.size == symbol
       and every done in 0..symbol { (of_symbol[done] == 0) == (done == other) }
 
-    overflow = symbol - class_count
-    of_symbol.push(u8(if overflow < 0 { symbol } else { class_count - 1 - overflow % shareable }))
+    var class = class_count - 1
+    if not of_flags.has(u32(symbol)) {
+      class = if rank < class_count { rank } else { class - (rank - class_count) % shareable }
+      rank += 1
+    }
+
+    of_symbol.push(u8(class))
+    shared_classes |= used & (u32(1) << class)
+    used |= u32(1) << class
   }
 
   Classes {
     separators: set_of(of_symbol, symbols.filter(symbol => alphabet.is_separator(symbol))),
-    exact: ~set_of(of_symbol, symbols[min(symbols.size, class_count)..]),
+    exact: ~shared_classes,
     of_letter: alphabet.stand_ins.map(stand_ins => set_of(of_symbol, stand_ins)),
     of_symbol,
   }
