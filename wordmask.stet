@@ -255,6 +255,7 @@ pub fn Stream.push(edit self, filter: Filter, chunk: [u8]) -> Masked fails Strea
   // that's joined here is the only copy that's made, and is returned as it is.
   if @held.size + chunk.size > piece_size { return @push_in_pieces(filter, chunk) }
   var text = concat([@held, chunk]).into_text() else return @push_in_pieces(filter, chunk)
+  if filter.needs_tags(text) { return @push_in_pieces(filter, chunk) }
   settled = filter.last_safe_cut(text)
   offset = @released
   @hold(text.bytes, settled)
@@ -323,6 +324,7 @@ pub fn Stream.finish(take self, filter: Filter) -> Masked fails StreamError {
   claim terminates
 
   text = (take @held).into_text() else fail :not_utf8
+  if filter.needs_tags(text) { return filter.mask_among_flags(text, @released) }
   filter.mask_owned(text, @released)
 }
 
@@ -334,7 +336,6 @@ inline fn Filter.last_safe_cut(self, text: Str) -> Size {
   claim text.is_boundary(result)
   claim @is_safe_cut(text, result)
 
-  if @needs_tags(text) { return @last_cut_among_flags(text) }
   @cutter.last_safe_cut(text, @banned, @allowed.words)
 }
 
@@ -364,7 +365,7 @@ fn Filter.mask_settled(self, text: Str, offset: Size, edit out: Masked) -> Size 
     decreases (text.size - done, max(text.size - size, 0))
 
     piece = text[done..].first_bytes(size)
-    cut = @last_safe_cut(piece)
+    cut = if @needs_tags(piece) { @last_cut_among_flags(piece) } else { @last_safe_cut(piece) }
     part = @mask_part(piece[..cut], offset + done)
     prove text[..done + cut][done..] == piece[..cut] and text[..done + cut][..done] == text[..done]
     proof masking.joins_parts(out, part, text[..done + cut], done, offset, "{@rules.mask}")
@@ -392,13 +393,12 @@ inline fn Filter.mask_part(self, text: Str, offset: Size) -> Masked {
   if matches.is_empty() { Masked { text } } else { @hide(text, text, matches, offset) }
 }
 
-// Does the same, and returns the text itself if there's nothing to hide.
+// Does the same for a text that needs no tags, and returns it if there's nothing to hide.
 inline fn Filter.mask_owned(self, take text: Text, offset: Size) -> Masked {
   proved require offset + text.size <= max_message_size
   claim @rules.explain(result, old text, offset)
   claim @are_right(result.reasons, old text, offset, old text.size)
 
-  if @needs_tags(text) { return @mask_among_flags(text, offset) }
   proof masking.is_unchanged_without_reasons(text, text, offset, "{@rules.mask}")
   matches = @find(text)
   proof if matches.is_empty() { @explains_matches([], [], text, offset) }

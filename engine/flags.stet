@@ -77,7 +77,7 @@ pub inline fn may_change(text: Str) -> Bool {
   claim never panics
   claim terminates
 
-  if text.is_ascii() { return false }
+  if text.is_ascii() or not (text.bytes.has(0xf0) or text.bytes.has(0xf3)) { return false }
   for at in 0..text.size {
     if is_letter_at(text, at) or is_forged_at(text, at) { return true }
   }
