@@ -19,9 +19,26 @@ spec fn Rules.are_named_by(self, reasons: [Reason]) -> Bool {
   }
 }
 
+// What the matcher reads of a text. Each code point is where it was, so offsets are the same.
+spec fn Filter.reading(self, text: Str) -> Text {
+  claim result.size == text.size and utf8.lines_up(result, text)
+
+  if @banned.alphabet.has_flags { flags.tagged(text) } else { text }
+}
+
 // Whether each shortest match that starts before the byte `end` is hidden or spared, and each
 // reason has a cause.
 pub spec fn Filter.are_right(self, reasons: [Reason], text: Str, offset: Int, end: Int) -> Bool {
+  @are_right_as_read(reasons, @reading(text), offset, end)
+}
+
+spec fn Filter.are_right_as_read(
+  self,
+  reasons: [Reason],
+  text: Str,
+  offset: Int,
+  end: Int,
+) -> Bool {
   opaque
 
   (every entry in 0..@rules.banned.size {
@@ -59,7 +76,7 @@ spec fn Filter.is_spared(self, text: Str, first: Int, last: Int) -> Bool {
 // Whether they're wholly inside one that has this entry in its own spelling.
 spec fn Filter.is_excused(self, entry: Int, text: Str, first: Int, last: Int) -> Bool {
   any index, word in @verbatim.words {
-    @search(entry, @rules.allowed[index]).has_match()
+    @search(entry, @tagged_allowed[index]).has_match()
       and Search {
         word,
         kind: :allowed,
@@ -94,6 +111,26 @@ pub spec fn Filter.are_settled(self, reasons: [Reason], text: Str, offset: Int, 
 
 // Whether no match crosses a cut, or yet could, of a banned word or of one that excuses one.
 pub spec fn Filter.is_safe_cut(self, text: Str, cut: Int) -> Bool {
+  known = @known_size(text)
+  cut <= known and not @splits_flag(text, cut) and @is_safe_as_read(@reading(text)[..known], cut)
+}
+
+// How much of a text is read the same whatever follows: all but a flag letter that may yet pair up.
+spec fn Filter.known_size(self, text: Str) -> Int {
+  claim text.is_boundary(result)
+
+  if @banned.alphabet.has_flags and flags.is_open(text, text.size) {
+    text.size - 4
+  } else {
+    text.size
+  }
+}
+
+spec fn Filter.splits_flag(self, text: Str, at: Int) -> Bool {
+  @banned.alphabet.has_flags and flags.splits(text, at)
+}
+
+spec fn Filter.is_safe_as_read(self, text: Str, cut: Int) -> Bool {
   opaque
 
   cutting.is_safe_cut(@banned.words, text, cut, @banned.alphabet)

@@ -75,6 +75,9 @@ pub type Filter {
   // The letters of each banned entry.
   listed: ProofOnly<List<Word>>,
 
+  // The allowed entries, with their flags tagged.
+  tagged_allowed: ProofOnly<List<Text>>,
+
   // The locator's word n is `banned[entries[n]]`, which is `spellings[bounds[n]..bounds[n + 1]]`.
   entries: List<u32>,
   spellings: Text,
@@ -97,10 +100,12 @@ pub type Filter {
     and @cutter.is_for(@banned, @allowed.words)
   claim are_spelled(@listed, @rules.banned, @banned.alphabet)
   claim are_spelled(@verbatim.words, @rules.allowed, @banned.alphabet)
+  claim @tagged_allowed.size == @rules.allowed.size
+    and every index, entry in @rules.allowed { @tagged_allowed[index] == flags.tagged(entry) }
   claim are_numbered(@banned.words.words, @entries, @listed)
   claim every word in @allowed.words.words { @verbatim.words.has(word) }
   claim every index in 0..@rules.allowed.size {
-    exceptions.has_excuse(@allowed.excuses, @rules.allowed, @verbatim.words, index, @banned)
+    exceptions.has_excuse(@allowed.excuses, @tagged_allowed, @verbatim.words, index, @banned)
   }
 
 pub fn Filter.new(rules: Rules) -> Filter fails BadRule {
@@ -135,6 +140,7 @@ pub fn Filter.new(rules: Rules) -> Filter fails BadRule {
   filter = Filter {
     rules: proof_only(rules),
     listed: proof_only(listed),
+    tagged_allowed: proof_only(tagged_allowed),
     entries: order.map(entry => u32(entry)),
     spellings,
     bounds,
@@ -185,6 +191,7 @@ fn Filter.mask_long(self, message: Str) -> Masked {
   var masked = Masked {}
   masked.text.reserve(message.size)
   settled = @mask_settled(message, 0, edit masked)
+  prove @are_settled(masked.reasons, message, 0, settled)
   rest = @mask_part(message[settled..], settled)
   proof masking.joins_parts(masked, rest, message, settled, 0, "{@rules.mask}")
   proof @appends(masked.reasons, rest.reasons, message, 0, settled, message.size, message.size)
@@ -262,8 +269,8 @@ pub fn Stream.push(edit self, filter: Filter, chunk: [u8]) -> Masked fails Strea
   spec whole = text
   text.truncate(settled)
   masked = filter.mask_owned(text, offset)
-  proof filter.appends([], masked.reasons, whole, offset, 0, settled, settled)
-  proof filter.stays_settled(masked.reasons, whole, given, offset, settled)
+  proof filter.starts_settled(whole, offset)
+  proof filter.stays_settled([], masked.reasons, whole, offset, 0, settled, whole.size)
   masked
 }
 
@@ -293,7 +300,6 @@ fn Stream.push_in_pieces(edit self, filter: Filter, chunk: [u8]) -> Masked fails
   text = bytes.trim_partial_char().utf8() else fail :not_utf8
   var masked = Masked {}
   settled = filter.mask_settled(text, @released, edit masked)
-  proof filter.stays_settled(masked.reasons, text, given, @released, settled)
   @hold(bytes, settled)
   masked
 }
@@ -329,10 +335,13 @@ pub fn Stream.finish(take self, filter: Filter) -> Masked fails StreamError {
 }
 
 inline fn Filter.needs_tags(self, text: Str) -> Bool {
+  claim result != @is_read_as_typed(text)
+
   @banned.alphabet.has_flags and flags.may_change(text)
 }
 
 inline fn Filter.last_safe_cut(self, text: Str) -> Size {
+  proved require @is_read_as_typed(text)
   claim text.is_boundary(result)
   claim @is_safe_cut(text, result)
 
@@ -340,8 +349,14 @@ inline fn Filter.last_safe_cut(self, text: Str) -> Size {
 }
 
 fn Filter.last_cut_among_flags(self, text: Str) -> Size {
+  proved require @banned.alphabet.has_flags and not text.is_empty()
+  claim text.is_boundary(result) and @is_safe_cut(text, result)
+  claim never panics
+  claim terminates
+
   // A flag letter at the end can't be read until it's known whether it has another half.
   known = if flags.follows_odd_row(text, text.size) { text.size - 4 } else { text.size }
+  proof @reads_part(text, 0, known)
   cut = @cutter.cut_by_walking(flags.tagged(text[..known]), text, @banned, @allowed.words)
 
   // A flag is one character, so this never happens. But `unicode` doesn't claim that.
@@ -354,14 +369,14 @@ fn Filter.mask_settled(self, text: Str, offset: Size, edit out: Masked) -> Size 
   proved require offset + text.size <= max_message_size
   proved require out == Masked {}
   claim text.is_boundary(result) and @rules.explain(out, text[..result], offset)
-  claim @are_settled(out.reasons, text, offset, result)
+  claim @are_final(out.reasons, text, offset, result)
   claim never panics
   claim terminates
 
   var done = 0, size = piece_size
-  proof @settles_none(text, offset)
+  proof @starts_settled(text, offset)
   loop {
-    invariant @are_settled(out.reasons, text, offset, done)
+    invariant text.is_boundary(done) and @are_final(out.reasons, text, offset, done)
     decreases (text.size - done, max(text.size - size, 0))
 
     piece = text[done..].first_bytes(size)
@@ -369,8 +384,15 @@ fn Filter.mask_settled(self, text: Str, offset: Size, edit out: Masked) -> Size 
     part = @mask_part(piece[..cut], offset + done)
     prove text[..done + cut][done..] == piece[..cut] and text[..done + cut][..done] == text[..done]
     proof masking.joins_parts(out, part, text[..done + cut], done, offset, "{@rules.mask}")
-    proof @moves_cut(text, done, done + piece.size, done + cut)
-    proof @appends(out.reasons, part.reasons, text, offset, done, done + cut, done + cut)
+    proof @stays_settled(
+      out.reasons,
+      part.reasons,
+      text,
+      offset,
+      done,
+      done + cut,
+      done + piece.size,
+    )
     masking.append(edit out, part)
     if done + piece.size == text.size { return done + cut }
 
@@ -395,7 +417,7 @@ inline fn Filter.mask_part(self, text: Str, offset: Size) -> Masked {
 
 // Does the same for a text that needs no tags, and returns it if there's nothing to hide.
 inline fn Filter.mask_owned(self, take text: Text, offset: Size) -> Masked {
-  proved require offset + text.size <= max_message_size
+  proved require offset + text.size <= max_message_size and @is_read_as_typed(text)
   claim @rules.explain(result, old text, offset)
   claim @are_right(result.reasons, old text, offset, old text.size)
 
@@ -406,7 +428,9 @@ inline fn Filter.mask_owned(self, take text: Text, offset: Size) -> Masked {
 }
 
 fn Filter.mask_among_flags(self, text: Str, offset: Size) -> Masked {
-  proved require offset + text.size <= max_message_size
+  proved require offset + text.size <= max_message_size and @banned.alphabet.has_flags
+  claim @rules.explain(result, text, offset)
+  claim @are_right(result.reasons, text, offset, text.size)
 
   tagged = flags.tagged(text)
   @hide(text, tagged, @find(tagged), offset)
@@ -434,10 +458,11 @@ fn Filter.find(self, text: Str) -> List<Match> {
 
 // Masks the matches that were found in the reading of a text, and gives their reasons.
 fn Filter.hide(self, text: Str, reading: Str, take matches: List<Match>, offset: Size) -> Masked {
-  proved require @banned.are_valid(matches, text) and offset + text.size <= max_message_size
-  proved require are_ordered(matches) and @banned.are_shortest(matches, text)
-  proved require @banned.has_all(matches, text, @verbatim.words)
-  proved require every found in matches { not @allowed.excuse(found, text, @banned.alphabet) }
+  proved require reading == @reading(text)
+  proved require @banned.are_valid(matches, reading) and offset + text.size <= max_message_size
+  proved require are_ordered(matches) and @banned.are_shortest(matches, reading)
+  proved require @banned.has_all(matches, reading, @verbatim.words)
+  proved require every found in matches { not @allowed.excuse(found, reading, @banned.alphabet) }
   claim @rules.explain(result, text, offset)
   claim @are_right(result.reasons, text, offset, text.size)
   claim never panics
@@ -468,7 +493,7 @@ fn Filter.hide(self, text: Str, reading: Str, take matches: List<Match>, offset:
     any found in matches { @is_reason_for(reason, found, offset) }
   }
 
-  proof @explains_matches(reasons, old matches, text, offset)
+  proof @explains_matches(reasons, old matches, reading, offset)
 
   Masked { text: masking.with_masks(text, offset, reasons, @mask_char), reasons }
 }

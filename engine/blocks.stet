@@ -20,7 +20,7 @@ pub inline fn last_block(text: [u8]) -> u64 {
 // Whether a block's last few bytes are ordinary.
 pub inline fn are_ordinary(block: u64, count: Int = 8) -> Bool {
   require 1 <= count <= 8
-  claim result == every k in 8 - count..8 { is_ordinary(u8.wrap(block >> (8 * k))) }
+  claim result == every k in 0..8 { k < 8 - count or is_ordinary(u8.wrap(block >> (8 * k))) }
 
   // An ordinary byte has reached an odd number of these edges.
   ascii = block & ~high_bits

@@ -553,7 +553,7 @@ inline fn Exceptions.follow_fresh(
   spec run = run_of(@words, number, text, alphabet)
   spec first = alphabet.index(text, start)
 
-  proved require number < @words.lanes.size and covering.is_plain(run)
+  proved require number < @words.lanes.size and covering.is_plain(run) and @words.kind == :allowed
   proved require sweep.is_at(start, run, word_bits, text)
     and alphabet.index(text, sweep.at) == first + 1
   proved require not reaches_past(

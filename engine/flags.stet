@@ -67,13 +67,18 @@ pub fn follows_odd_row(text: Str, at: Size) -> Bool {
 }
 
 // Whether a byte is between the halves of a flag.
+pub spec fn splits(text: Str, at: Int) -> Bool { is_open(text, at) and is_letter_at(text, at) }
+
+// Works that out.
 pub fn is_split(text: Str, at: Size) -> Bool {
+  claim result == splits(text, at)
+
   is_letter_at(text, at) and follows_odd_row(text, at)
 }
 
 // Whether `tagged` could change a text.
 pub inline fn may_change(text: Str) -> Bool {
-  claim result or tagged(text) == text
+  claim result != has_nothing_to_tag(text)
   claim never panics
   claim terminates
 
@@ -87,11 +92,17 @@ pub inline fn may_change(text: Str) -> Bool {
 
 // The text with a tag for each half of a flag. A forged tag becomes another invisible character.
 pub fn tagged(text: Str) -> Text {
+  claim result.size == text.size
+    and every at in 0..text.size { result[at] == tagged_byte(text, at) }
+  claim utf8.lines_up(result, text)
   claim never panics
   claim terminates
 
   var bytes = copy text.bytes, at = 0
   while at < text.size {
+    invariant 0 <= at <= text.size and every near in at - 3..at + 4 { not splits(text, near) }
+    invariant is_tagged_up_to(bytes, text, at)
+
     if is_letter_at(text, at) and is_letter_at(text, at + 4) {
       (first, second) = (text[at + 3], text[at + 7])
       (bytes[at], bytes[at + 1], bytes[at + 2]) = (0xf3, 0xa0, partner_byte(first, second, false))
@@ -104,7 +115,9 @@ pub fn tagged(text: Str) -> Text {
     }
   }
 
-  bytes.into_text() else panic("each code point was replaced by a whole one")
+  proof stays_utf8(bytes, text, 0)
+  prove bytes[0..] == bytes and is_utf8(bytes)
+  bytes.into_text() else never
 }
 
 // One letter of one flag.

@@ -320,11 +320,9 @@ inline fn Sieve.pass_ascii(
   if scan.at == 0 { return 0 }
   padding = 8 - scan.at
   block = text.load_le64_padded() <<% (8 * padding)
+  prove every k in padding..8 { u8.wrap(block >> (8 * k)) == text[k - padding] }
   if not blocks.are_ordinary(block, scan.at) { return 0 }
-  prove every k in padding..8 {
-    u8.wrap(block >> (8 * k)) == text[k - padding] and blocks.is_ordinary(text[k - padding])
-  }
-
+  prove every k in padding..8 { blocks.is_ordinary(text[k - padding]) }
   for k in reverse 0..8 {
     invariant k < padding or scan.has_passed(plain, text, k - padding, scan.at, alphabet)
     invariant every at in max(k - padding, 0)..scan.at {

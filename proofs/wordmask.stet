@@ -6,7 +6,7 @@ spec fn has_at(text: Str, start: Int, end: Int, part: Str) -> Bool {
 
 spec fn are_spelled(words: [Word], entries: [Text], symbols: Alphabet) -> Bool {
   words.size == entries.size
-    and every index, word in words { symbols.spell(entries[index]) == some(word) }
+    and every index, word in words { symbols.spell(flags.tagged(entries[index])) == some(word) }
 }
 
 // Whether word n is `listed[entries[n]]`, and no entry is left out.
@@ -50,7 +50,7 @@ proof fn Filter.explains_matches(
   }
 
   require every found in matches { not @allowed.excuse(found, text, @banned.alphabet) }
-  claim @are_right(reasons, text, offset, text.size)
+  claim @are_right_as_read(reasons, text, offset, text.size)
 
   symbols = @banned.alphabet
   prove every found in matches {
@@ -95,15 +95,11 @@ proof fn Filter.explains_matches(
   }
 }
 
-internal proof fn Filter.settles_none(self, text: Str, offset: Int) {
-  claim @are_settled([], text, offset, 0)
-}
-
 // A cut that's safe in a part of a text is safe in all of it, if that part starts at a safe cut.
-internal proof fn Filter.moves_cut(self, text: Str, start: Int, end: Int, cut: Int) {
+proof fn Filter.moves_cut_as_read(self, text: Str, start: Int, end: Int, cut: Int) {
   require text.is_boundary(start) and text.is_boundary(end) and start <= cut <= end
-  require @is_safe_cut(text, start) and @is_safe_cut(text[start..end], cut - start)
-  claim @is_safe_cut(text, cut)
+  require @is_safe_as_read(text, start) and @is_safe_as_read(text[start..end], cut - start)
+  claim @is_safe_as_read(text, cut)
 
   cutting.moves_cut(@banned.words, text, start, end, cut, @banned.alphabet)
   cutting.moves_cut(@allowed.words, text, start, end, cut, @banned.alphabet)
@@ -118,18 +114,20 @@ proof fn Filter.lists_excuse(self, n: Int, text: Str, first: Int, last: Int) {
         .has_match_around(first, last)
   }
 
-  prove every index in 0..@rules.allowed.size {
-    identical(@search(@entries[n], @rules.allowed[index]), @banned.search(n, @rules.allowed[index]))
-      and exceptions.has_excuse(@allowed.excuses, @rules.allowed, @verbatim.words, index, @banned)
+  prove every index in 0..@tagged_allowed.size {
+    identical(
+      @search(@entries[n], @tagged_allowed[index]),
+      @banned.search(n, @tagged_allowed[index]),
+    ) and exceptions.has_excuse(@allowed.excuses, @tagged_allowed, @verbatim.words, index, @banned)
   }
 }
 
 proof fn Filter.lists_word(self, entry: Int, index: Int) {
-  require 0 <= entry < @rules.banned.size and 0 <= index < @rules.allowed.size
-  require @search(entry, @rules.allowed[index]).has_match()
+  require 0 <= entry < @rules.banned.size and 0 <= index < @tagged_allowed.size
+  require @search(entry, @tagged_allowed[index]).has_match()
   claim @allowed.words.words.has(@verbatim.words[index])
 
-  prove exceptions.has_excuse(@allowed.excuses, @rules.allowed, @verbatim.words, index, @banned)
+  prove exceptions.has_excuse(@allowed.excuses, @tagged_allowed, @verbatim.words, index, @banned)
 
   if @entries.find_where(each => each == entry) is some(n) {
     prove any excuse in @allowed.excuses { excuse.word == @verbatim.words[index] }
@@ -150,7 +148,7 @@ proof fn Filter.excuses_in_part(
   spec low = @banned.alphabet.index(text, start)
 
   require text.is_boundary(start) and text.is_boundary(end) and start <= cut <= end
-  require @is_safe_cut(text, start) and (cut == text.size or @is_safe_cut(text, cut))
+  require @is_safe_as_read(text, start) and (cut == text.size or @is_safe_as_read(text, cut))
   require low <= first <= last < @banned.alphabet.index(text, cut)
   require 0 <= entry < @rules.banned.size and @is_excused(entry, text, first, last)
 
@@ -160,10 +158,10 @@ proof fn Filter.excuses_in_part(
   (symbols, index, high) = (reader.symbols(text), reader.index(text, cut), reader.index(text, end))
   reader.reads_part(text, start, end)
   reader.keeps_order(text, cut, end)
-  unfold @is_safe_cut(text, start)
+  unfold @is_safe_as_read(text, start)
   prove every each, word in @verbatim.words {
     whole = Search { word, kind: :allowed, max_separators: 0, symbols, alphabet: reader }
-    if @search(entry, @rules.allowed[each]).has_match() and whole.has_match_around(first, last) {
+    if @search(entry, @tagged_allowed[each]).has_match() and whole.has_match_around(first, last) {
       whole.part(low, high).has_match_around(first - low, last - low)
     }
   } by {
@@ -223,11 +221,11 @@ proof fn Filter.spares_in_whole(self, text: Str, start: Int, end: Int, first: In
 
 // No match that starts before a safe cut ends after it.
 proof fn Filter.ends_before_cut(self, text: Str, cut: Int, entry: Int, first: Int, last: Int) {
-  require @is_safe_cut(text, cut) and 0 <= entry < @rules.banned.size
+  require @is_safe_as_read(text, cut) and 0 <= entry < @rules.banned.size
   require @search(entry, text).is_match(first, last) and first < @banned.alphabet.index(text, cut)
   claim last < @banned.alphabet.index(text, cut)
 
-  unfold @is_safe_cut(text, cut)
+  unfold @is_safe_as_read(text, cut)
   prove every n in 0..@entries.size {
     identical(@search(@entries[n], text), @banned.search(n, text))
   }
@@ -242,7 +240,7 @@ proof fn Filter.ends_before_cut(self, text: Str, cut: Int, entry: Int, first: In
 
 // Reasons that are right for the part `start..end`, up to a cut, can follow those for the text
 // before that part.
-internal proof fn Filter.appends(
+proof fn Filter.appends_as_read(
   self,
   earlier: [Reason],
   added: [Reason],
@@ -253,12 +251,12 @@ internal proof fn Filter.appends(
   end: Int,
 ) {
   require text.is_boundary(start) and text.is_boundary(end) and start <= cut <= end
-  require @is_safe_cut(text, start) and (cut == text.size or @is_safe_cut(text, cut))
-  require @are_right(earlier, text, offset, start)
-  require @are_right(added, text[start..end], offset + start, cut - start)
+  require @is_safe_as_read(text, start) and (cut == text.size or @is_safe_as_read(text, cut))
+  require @are_right_as_read(earlier, text, offset, start)
+  require @are_right_as_read(added, text[start..end], offset + start, cut - start)
   require every reason in added { start <= reason.start - offset <= reason.end - offset <= cut }
 
-  claim @are_right(earlier + added, text, offset, cut)
+  claim @are_right_as_read(earlier + added, text, offset, cut)
 
   (reader, part) = (@banned.alphabet, text[start..end])
   (low, high) = (reader.index(text, start), reader.index(text, end))
@@ -309,24 +307,107 @@ internal proof fn Filter.appends(
   }
 }
 
-// What's settled in a text stays so, whatever follows it.
+// The lemmas above are about a text as it's read, and these are about one as it's typed.
+
+spec fn Filter.is_read_as_typed(self, text: Str) -> Bool {
+  claim if result { @reading(text) == text and @known_size(text) == text.size }
+
+  not @banned.alphabet.has_flags or flags.has_nothing_to_tag(text)
+}
+
+proof fn Filter.reads_part(self, text: Str, start: Int, end: Int) {
+  require text.is_boundary(start) and text.is_boundary(end) and start <= end
+  require not @splits_flag(text, start) and not @splits_flag(text, end)
+  claim @reading(text[start..end]) == @reading(text)[start..end]
+
+  if @banned.alphabet.has_flags { flags.tags_part(text, start, end) }
+}
+
+internal proof fn Filter.settles_none(self, text: Str, offset: Int) {
+  claim @are_settled([], text, offset, 0)
+}
+
+internal proof fn Filter.moves_cut(self, text: Str, start: Int, end: Int, cut: Int) {
+  require text.is_boundary(start) and text.is_boundary(end) and start <= cut <= end
+  require @is_safe_cut(text, start) and @is_safe_cut(text[start..end], cut - start)
+  claim @is_safe_cut(text, cut)
+
+  part = text[start..end]
+  known = start + @known_size(part)
+  if @banned.alphabet.has_flags {
+    flags.opens_in_part(text, start, end, end)
+    flags.opens_in_part(text, start, end, cut)
+  }
+
+  prove known <= @known_size(text) and not @splits_flag(text, cut)
+  @reads_part(text, start, known)
+  @reads_part(part, 0, known - start)
+  prove part[0..known - start] == text[start..known]
+  whole = @reading(text)[..@known_size(text)]
+  prove whole[start..known] == @reading(part)[..known - start]
+  @moves_cut_as_read(whole, start, known, cut)
+}
+
+internal proof fn Filter.appends(
+  self,
+  earlier: [Reason],
+  added: [Reason],
+  text: Str,
+  offset: Int,
+  start: Int,
+  cut: Int,
+  end: Int,
+) {
+  require text.is_boundary(start) and text.is_boundary(end) and start <= cut <= end
+  require @is_safe_cut(text, start) and (cut == text.size or @is_safe_cut(text, cut))
+  require not @splits_flag(text, end) and @are_right(earlier, text, offset, start)
+  require @are_right(added, text[start..end], offset + start, cut - start)
+  require every reason in added { start <= reason.start - offset <= reason.end - offset <= cut }
+
+  claim @are_right(earlier + added, text, offset, cut)
+
+  reading = @reading(text)
+  @reads_part(text, start, end)
+  @moves_cut_as_read(reading, 0, @known_size(text), start)
+  if cut < text.size { @moves_cut_as_read(reading, 0, @known_size(text), cut) }
+  @appends_as_read(earlier, added, reading, offset, start, cut, end)
+}
+
+// If that cut is safe in the part `start..end`, they stay right whatever follows.
 proof fn Filter.stays_settled(
   self,
-  reasons: [Reason],
+  earlier: [Reason],
+  added: [Reason],
   text: Str,
-  given: [u8],
   offset: Int,
+  start: Int,
   cut: Int,
+  end: Int,
 ) {
-  require @are_settled(reasons, text, offset, cut) and text.bytes.is_prefix_of(given)
-  require masking.are_in(reasons, text[..cut], offset)
-  claim @are_final(reasons, given, offset, cut)
+  require text.is_boundary(start) and text.is_boundary(cut) and text.is_boundary(end)
+  require start <= cut <= end and @is_safe_cut(text[start..end], cut - start)
+  require @are_final(earlier, text, offset, start)
+  require @are_right(added, text[start..cut], offset + start, cut - start)
+  require masking.are_in(added, text[start..cut], offset + start)
+
+  claim @are_final(earlier + added, text, offset, cut)
 
   prove every longer: Text {
-    if given.is_prefix_of(longer.bytes) { @are_settled(reasons, longer, offset, cut) }
+    if text.bytes.is_prefix_of(longer.bytes) { @are_settled(earlier + added, longer, offset, cut) }
   } by {
     prove longer.bytes[0..text.size] == text.bytes
-    @moves_cut(longer, 0, text.size, cut)
-    @appends([], reasons, longer, offset, 0, cut, text.size)
+    utf8.ends_at_boundary(longer, 0, text.size)
+    prove longer[start..end] == text[start..end] and longer[start..cut] == text[start..cut]
+    prove @are_settled(earlier, longer, offset, start)
+    @moves_cut(longer, start, end, cut)
+    @appends(earlier, added, longer, offset, start, cut, cut)
+  }
+}
+
+proof fn Filter.starts_settled(self, text: Str, offset: Int) {
+  claim @are_final([], text, offset, 0)
+
+  prove every longer: Text { @are_settled([], longer, offset, 0) } by {
+    @settles_none(longer, offset)
   }
 }
