@@ -191,7 +191,6 @@ fn Filter.mask_long(self, message: Str) -> Masked {
   var masked = Masked {}
   masked.text.reserve(message.size)
   settled = @mask_settled(message, 0, edit masked)
-  prove @are_settled(masked.reasons, message, 0, settled)
   rest = @mask_part(message[settled..], settled)
   proof masking.joins_parts(masked, rest, message, settled, 0, "{@rules.mask}")
   proof @appends(masked.reasons, rest.reasons, message, 0, settled, message.size, message.size)

@@ -116,7 +116,6 @@ pub fn tagged(text: Str) -> Text {
   }
 
   proof stays_utf8(bytes, text, 0)
-  prove bytes[0..] == bytes and is_utf8(bytes)
   bytes.into_text() else never
 }
 

@@ -334,12 +334,8 @@ internal proof fn Filter.moves_cut(self, text: Str, start: Int, end: Int, cut: I
 
   part = text[start..end]
   known = start + @known_size(part)
-  if @banned.alphabet.has_flags {
-    flags.opens_in_part(text, start, end, end)
-    flags.opens_in_part(text, start, end, cut)
-  }
+  if @banned.alphabet.has_flags { flags.opens_in_part(text, start, end, end) }
 
-  prove known <= @known_size(text) and not @splits_flag(text, cut)
   @reads_part(text, start, known)
   @reads_part(part, 0, known - start)
   prove part[0..known - start] == text[start..known]
@@ -368,6 +364,8 @@ internal proof fn Filter.appends(
 
   reading = @reading(text)
   @reads_part(text, start, end)
+
+  // Both cuts stay safe when a last, unpaired flag letter is read too.
   @moves_cut_as_read(reading, 0, @known_size(text), start)
   if cut < text.size { @moves_cut_as_read(reading, 0, @known_size(text), cut) }
   @appends_as_read(earlier, added, reading, offset, start, cut, end)
@@ -395,10 +393,7 @@ proof fn Filter.stays_settled(
   prove every longer: Text {
     if text.bytes.is_prefix_of(longer.bytes) { @are_settled(earlier + added, longer, offset, cut) }
   } by {
-    prove longer.bytes[0..text.size] == text.bytes
     utf8.ends_at_boundary(longer, 0, text.size)
-    prove longer[start..end] == text[start..end] and longer[start..cut] == text[start..cut]
-    prove @are_settled(earlier, longer, offset, start)
     @moves_cut(longer, start, end, cut)
     @appends(earlier, added, longer, offset, start, cut, cut)
   }
@@ -406,8 +401,4 @@ proof fn Filter.stays_settled(
 
 proof fn Filter.starts_settled(self, text: Str, offset: Int) {
   claim @are_final([], text, offset, 0)
-
-  prove every longer: Text { @are_settled([], longer, offset, 0) } by {
-    @settles_none(longer, offset)
-  }
 }

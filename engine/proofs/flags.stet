@@ -36,7 +36,6 @@ proof fn stays_utf8(bytes: [u8], text: Str, start: Int) {
   stays_utf8(bytes, text, end)
   prove utf8_width(bytes[start]) == end - start
   prove utf8_whole(bytes[start..], 0)
-  prove bytes[start..][end - start..] == bytes[end..]
 }
 
 // A part that doesn't start inside a flag pairs its letters as the whole text does.
@@ -56,14 +55,9 @@ pub proof fn tags_part(text: Str, start: Int, end: Int) {
   claim tagged(text[start..end]) == tagged(text)[start..end]
 
   part = text[start..end]
-  prove every at in 0..part.size + 1 { splits(part, at) == splits(text, start + at) } by {
-    opens_in_part(text, start, end, start + at)
-  }
+  prove every at in 0..part.size + 1 { splits(part, at) == splits(text, start + at) }
 
   prove every at in -2..part.size { is_forged_at(part, at) == is_forged_at(text, start + at) } by {
     if is_forged_at(text, start + at) { utf8.code_point_at(text, start + at) }
   }
-
-  prove every at in -3..part.size + 4 { splits(part, at) == splits(text, start + at) }
-  prove every at in 0..part.size { tagged_byte(part, at) == tagged_byte(text, start + at) }
 }
