@@ -1,28 +1,12 @@
 # Notes
 
 ## Open questions about the spec
-1. **What gives way when a stretch never ends?** Any amount of stretching, an exact mask and a fixed
-   state can't all be had, since `fuUuU…` has to be kept until its last letter shows what it is.
-   A stream therefore holds at most `max_held` bytes (1,024 unless the caller says otherwise), and
-   fails if it would need more. It never guesses. A message that's masked in one call has no limit.
-2. **Does "one symbol may stand for several letters" mean a choice or a sequence?** It's taken as a
-   choice: `1` is an `i` or an `l`. One symbol never fills two places, as `æ` would for `ae`.
-3. **Is a space a separator?** Not unless the caller says so. It would catch `s h i t`, but also
-   `this hit`. "A few" is taken as up to three in a row, which the caller can change too.
-4. **May an allowed word be disguised?** It may have lookalikes and stretched letters (`h3lllo`), but
-   no inserted separators, or `bass` would excuse `dumb-ass`. It only spares the banned words that
-   are found in its own spelling, or a stretched `bob` would excuse `boob`. Rules are
-   refused if a banned entry itself would pass as an allowed one. The alternative is to spare only exact spellings.
-5. **Should a mask grow over a separator?** It doesn't, which keeps `shit-talk` and `ki11-illegal`
-   readable. But then `s.s.h.i.t.t` shows as `s.*******.t`, and `k.1.1.1.i.l.l` as `*******.i.l.l`.
-6. **Which other disguises should be seen through?** These pass unless the lists, the lookalikes or
-   the separators cover them:
-   - capitals that depend on the language, as in `SHİT`, or `SCHEISSE` for `scheiße`
-   - an `o` and a combining accent, where the entry has a precomposed `ó`
-   - a Thai or Hindi mark on a Latin word, if the lists have entries in that script too
-7. **May a match start or end inside a character?** It may, apart from the rule on flags below.
-8. **Should one message's work be limited?** It isn't, so the caller has to limit its length.
-   README.md, under Speed, has the two cases that cost the most.
+Two of the rules on flags meet another rule, in rare cases. The innocent flag wins in both.
+1. **May a lookalike turn one flag into another?** It's taken that it may not. If `🇫` stands for `🇷`,
+   a ban on `🇷🇺` hides `🇫.🇺`, but not the flag `🇫🇺`, or rule 8 would break.
+2. **Does an ignored character change how flag letters pair up?** It does, as it does in Unicode. So
+   `🇷`, U+0001, `🇺` is hidden by a ban on `🇷🇺`, but `🇷`, U+0001, `🇺🇸` isn't, since it ends in a
+   different flag. That's the one exception to rule 9.
 
 ## Rules that must always hold
 1. A banned word is hidden, whatever mix of lookalikes, stretched letters and a few separators
@@ -36,12 +20,25 @@
 6. However long a message is, the filter keeps only a small, fixed amount of it.
 7. A separator never excuses a banned word by standing for something else.
 8. Banning a flag never hides a message made only of other flags.
+9. Putting ignored control characters or skin tones between a banned word's letters never gets it
+   through.
 
 ## Other rules
+- A stream fails at its limit rather than guess. A message that's masked in one call has no limit,
+  and it's the caller who limits a message's length.
+- A symbol is a choice of letters: `1` is an `i` or an `l`. It never fills two places, as `æ` would
+  for `ae`.
+- A space is no separator unless the caller says so.
+- An allowed word takes no inserted separators, or `bass` would excuse `dumb-ass`. It only spares the
+  banned words that are found in its own spelling, or a stretched `bob` would excuse `boob`.
+- Rules under which a banned entry passes as a different, allowed one are refused.
+- Apart from the rule on flags, a match may start or end inside a character, so `👨` catches a joined
+  emoji that has it.
 - A doubled letter in an entry has to be typed at least twice, so `as` doesn't match `ass`.
 - A mask grows from a word's shortest match as far as the text still reads as that word, but not
-  over a separator. So all of `k111ill` is hidden, and `shit-talk` becomes `****-talk`. Whether a
-  match is inside an allowed word is judged before it grows.
+  over a separator. So all of `k111ill` is hidden, and `shit-talk` becomes `****-talk`, but
+  `s.s.h.i.t.t` shows as `s.*******.t`. Whether a match is inside an allowed word is judged before
+  it grows.
 - An allowed word counts wherever it appears, so `class` also covers `subclasses`, and `bass` covers
   `dumbass` unless that's banned as well.
 - In an allowed word, a separator stands only for itself. In a banned one it stands for its
@@ -58,6 +55,7 @@
 - Lookalikes don't chain: if `1` stands for `l`, and `l` for `i`, `1` isn't an `i` unless it's listed.
 - Text isn't normalized. A precomposed `é` or a full-width `ｅ` is an `e` only if the lookalikes say
   so.
+- Case doesn't depend on the language, so `İ` isn't an `i`, and `SCHEISSE` isn't `scheiße`.
 - Combining marks are ignored. But those that belong to one script, as Hindi's and Thai's vowels do,
   count as letters once any entry is written in that script, and may be lookalikes or separators.
   That doesn't go for Latin, Greek or Cyrillic, whose marks are all accents.

@@ -44,11 +44,14 @@ demo/main.stet is a longer example. Build it with `stet build demo/main.stet -o 
 
 Case is ignored, and so are combining accents, skin tones, the invisible characters that Unicode
 calls ignorable, and all control characters but the tab and the line breaks. Any letter may be
-repeated. NOTES.md has the finer points, and the disguises that pass.
+repeated. NOTES.md has the finer points.
 
 An allowed word may have lookalikes and stretched letters too, but a separator in it stands only for
 itself. So if `*` stands for the vowels, `*hell*` doesn't pass as `hello`. The price is that an
 innocent `h*llo` is masked, as `****o`.
+
+A flag in an entry is never matched by half of a different flag, so banning `🇷🇺` leaves `🇫🇷🇺🇸`
+alone. Flag letters that are lookalikes for other letters count however they pair up.
 
 `Filter.new` fails on an entry that has no letters, or more than the 64 that fit in a machine word.
 It also fails if the lookalikes make a banned entry read as a different, allowed one, as `heil`
@@ -56,6 +59,20 @@ reads as `hell` when `i` and `l` stand for each other.
 
 Each reason has the entry's index in `banned`, its word, and the byte range that it matched in the
 original message.
+
+### Disguises that need your help
+Text isn't normalized, and case doesn't depend on the language. Lookalikes fill those gaps.
+
+| Entry | Passes as | Unless the lookalikes have |
+|-|-|-|
+| `shit` | `SHİT` | `('İ', "i")` |
+| `cabrón` | `cabro`, a combining accent and `n` | `('o', "ó")`, which catches `cabron` too |
+
+**Once any entry is in a script such as Thai or Hindi, that script's marks count as letters, and can
+hide a Latin word.** With `कम` on either list, `hell` passes with U+0941 on its `e`. Listing the marks
+in `separators` helps only so far. It catches up to `max_separators` of them in a row, and one more
+still hides the word. It also masks some innocent text: an allowed word that has such a mark put in
+is no longer spared, and a ban on `कम` then hides `काम`.
 
 ## Streams
 `push` takes bytes, which may stop in the middle of a character, and returns the text and reasons
@@ -75,6 +92,9 @@ Matching is shift-and, in two passes. The files are in engine/.
    symbols at a step, and reports where a word may start (sieve.stet). Most messages end here.
 2. **Each of those places** is matched exactly. Every letter of a word is one bit of a 64-bit lane
    (lanes.stet), and an index names the few lanes that could match there (lexicon.stet, locate.stet).
+
+If the lists have a flag, a text with flag letters is matched through a copy in which each half of a
+flag names that flag (flags.stet).
 
 A match is then checked against the allowed words that contain it (exceptions.stet). An allowed word
 that's typed just as it's listed is passed over at once (verbatim.stet). The matches that are left
@@ -97,7 +117,8 @@ These times are from bench/main.stet, for a message of about 46 bytes.
 | 5,000 | 20,000 | 0.43 µs | 0.86 µs |
 
 A message takes about eight times as long if the space is a separator, since then a match can run on
-into the next word, and about ten times as long if it and the lists are in Chinese.
+into the next word, and about ten times as long if it and the lists are in Chinese. A flag in the
+lists adds up to a tenth.
 
 Two kinds of hostile message cost far more, so limit how long a message may be.
 - **A run of a symbol that stands for every letter** matches every entry at every place. With 1,000
@@ -113,8 +134,9 @@ says what a match is, and proved.stet joins a stream's calls over a whole messag
 ### Proved
 These hold for every filter and every message, whole or in chunks of any sizes.
 - **Each shortest match of a banned word is hidden,** with any lookalikes, repeats and separators,
-  unless it's wholly inside an allowed word. A shortest match has no other match of its entry inside
-  it, like the `hell` in `hhelll` or the `k111` in `k111ill`.
+  unless it's wholly inside an allowed word in which each separator stands only for itself. A
+  shortest match has no other match of its entry inside it, like the `hell` in `hhelll` or the
+  `k111` in `k111ill`.
 - **Every reason has a cause.** It covers a shortest match of the entry that it numbers, and its
   word is that entry. That match isn't inside an allowed word that has the entry in its own
   spelling.
@@ -137,8 +159,10 @@ through.
 ### Where the proofs stop
 All of this is only tested.
 - **Which characters are which letters.** The proofs start from the filter's symbols. Turning
-  characters into those isn't proved, which covers case, the lookalikes, the separators and what's
-  skipped as invisible.
+  characters into those isn't proved, which covers case, the lookalikes, the separators and which
+  letter each of them is itself, and what's ignored, such as control characters and skin tones.
+- **That half of one flag never matches another.** It's proved that chunks don't change how flag
+  letters pair up, but not which letters each half then stands for.
 - **Just where a mask starts and ends.** It's proved to cover a shortest match, in whole code
   points. It isn't proved to take in the rest of a stretched word, to leave the innocent text around
   it alone, to be whole characters as a person sees them, or to have one mask for each of those.
@@ -160,6 +184,9 @@ messages, and on the benchmark's chat. They also check most of these points dire
 numbers, and four assumptions that panic if they're wrong. The proof about cuts relies on one of
 those, that each plain symbol has a letter of its own, which is checked whenever a filter is made.
 So is the rule that each banned entry, typed as it's listed, is hidden unless it's on both lists.
+
+That a text is never cut inside a flag is checked at each cut, if the lists have a flag. If that
+check failed, the text would be held back.
 
 `stet add` counts more guards and loops than that, since it doesn't use the claims that rule them
 out.

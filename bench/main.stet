@@ -128,6 +128,9 @@ fn time_attacks() {
     ("", "🇦🇧", ""),
     ("", "🖕\u{200d}", ""),
     ("hell", "\u{301}", ""),
+    ("he", "\u{1}", "ll"),
+    ("he", "🏽", "ll"),
+    ("", "🇧🇦", ""),
   ]
 
   for (before, repeated, after) in attacks {

@@ -58,6 +58,23 @@ test "a mark that's listed as a lookalike is read as one" {
   expect filter.mask("b\u{e4d}\u{e4d}b").text == "**"
 }
 
+test "a script's marks hide a Latin word once it's in use, and as separators only if they're many" {
+  rules = Rules { banned: ["hell", "कम"], allowed: ["hello"] }
+  expect Filter.new(rules).mask("he\u{941}ll").reasons.is_empty()
+
+  filter = Filter.new(Rules { ..rules, separators: ".\u{941}\u{93e}" })
+  expect filter.mask("he{"\u{941}".repeat(3)}ll").text == "****"
+  expect filter.mask("he{"\u{941}".repeat(4)}ll").reasons.is_empty()
+  expect filter.mask("he\u{941}llo काम").text == "****o **"
+}
+
+test "lookalikes catch a Turkish capital, and an accent that's typed apart" {
+  (rules, message) = (Rules { banned: ["shit", "cabr\u{f3}n"] }, "SHİT cabro\u{301}n cabron")
+  expect Filter.new(rules).mask(message).text == message
+  expect Filter.new(Rules { ..rules, lookalikes: [('İ', "i"), ('o', "\u{f3}")] }).mask(message).text
+    == "**** ****** ******"
+}
+
 test "each match names its entry and its bytes, even where matches overlap" {
   masked = Filter.new(rules()).mask("é @sshat, дурак")
   expect masked.text == "é ******, *****"
