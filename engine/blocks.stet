@@ -41,7 +41,7 @@ pub inline fn ends_in_ordinary(text: [u8], count: Int) -> Bool {
     every back in 0..min(count, text.size) { is_ordinary(text[text.size - 1 - back]) }
   }
 
-  are_ordinary(last_block(text), count)
+  are_ordinary(last_block(text), min(count, text.size))
 }
 
 // How many of an ASCII block's bytes come after its last zero.

@@ -21,3 +21,7 @@ test "a block is ordinary just when each byte that counts is" {
     expect are_ordinary(bytes.load_le64(0), count) == bytes.last_items(count).all(is_ordinary)
   }
 }
+
+test "the zeros in front of a short text aren't taken for control characters" {
+  expect ends_in_ordinary("ab", each(1..=8)) and not ends_in_ordinary("\u{0}ab", 3)
+}
