@@ -51,7 +51,7 @@ itself. So if `*` stands for the vowels, `*hell*` doesn't pass as `hello`. The p
 innocent `h*llo` is masked, as `****o`.
 
 A flag in an entry is never matched by half of a different flag, so banning `🇷🇺` leaves `🇫🇷🇺🇸`
-alone. Flag letters that are lookalikes for other letters count however they pair up.
+alone. Apart from that, flag letters that are lookalikes count however they pair up.
 
 `Filter.new` fails on an entry that has no letters, or more than the 64 that fit in a machine word.
 It also fails if the lookalikes make a banned entry read as a different, allowed one, as `heil`
@@ -161,8 +161,8 @@ All of this is only tested.
 - **Which characters are which letters.** The proofs start from the filter's symbols. Turning
   characters into those isn't proved, which covers case, the lookalikes, the separators and which
   letter each of them is itself, and what's ignored, such as control characters and skin tones.
-- **That half of one flag never matches another.** It's proved that chunks don't change how flag
-  letters pair up, but not which letters each half then stands for.
+- **That half of one flag never matches another.** The rules above are proved with flag letters
+  paired as in the whole message, whatever the chunks. What each half then stands for isn't.
 - **Just where a mask starts and ends.** It's proved to cover a shortest match, in whole code
   points. It isn't proved to take in the rest of a stretched word, to leave the innocent text around
   it alone, to be whole characters as a person sees them, or to have one mask for each of those.
