@@ -423,9 +423,10 @@ inline fn Locator.add_matches(
 // then to whole characters of the text as it was typed. It joins those of one word that then
 // overlap. They have to be ordered by word, and then by start.
 pub fn Locator.stretch(self, text: Str, typed: Str, edit matches: List<Match>) {
+  require text.size == typed.size
   require matches.all(found => text.is_boundary(found.start) and text.is_boundary(found.end))
   proved require @are_valid(matches, text) and are_ordered(matches)
-  proved require text.size == typed.size and utf8.lines_up(text, typed)
+  proved require utf8.lines_up(text, typed)
   claim @are_valid(matches, text) and are_extended(old matches, matches)
   claim never panics
   claim terminates
