@@ -101,12 +101,25 @@ test "a banned word, typed as it's listed, is hidden by any rules that are accep
   }
 }
 
+// Whether a text has a word, unless its first flag begins in the middle of a different one.
+fn is_readable(word: Str, text: Str) -> Bool {
+  flag = word.first_chars(2)
+  is_flag = flag.char_list().count(char => char is '🇦'..='🇿') == 2
+  for (at, _) in unicode.char_indices(text) {
+    if not text[at..].starts_with(word) { continue }
+    before = text[unicode.grapheme_start(text, at)..at]
+    if not is_flag or before.is_empty() or before + word.first_chars(1) == flag { return true }
+  }
+
+  false
+}
+
 test "with nothing allowed, no banned word is left to read" (seed: u64) {
   var rng = random.new(seed)
   rules = Rules { ..worlds.rules(edit rng, 3), allowed: [] }
   shown = Filter.new(rules).mask(worlds.message(edit rng, rules, 8)).text
   for word in rules.banned {
-    expect not unicode.fold_simple(shown).contains(unicode.fold_simple(word))
+    expect not is_readable(unicode.fold_simple(word), unicode.fold_simple(shown))
   }
 }
 
