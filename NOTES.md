@@ -1,17 +1,16 @@
 # Notes
 
 ## Open questions about the spec
-Two of the rules on flags meet another rule, in rare cases. The innocent flag wins in both.
-1. **May a lookalike turn one flag into another?** It's taken that it may not. If `🇫` stands for `🇷`,
-   a ban on `🇷🇺` hides `🇫.🇺`, but not the flag `🇫🇺`, or rule 8 would break.
-2. **Does an ignored character change how flag letters pair up?** It does, as it does in Unicode. So
-   `🇷`, U+0001, `🇺` is hidden by a ban on `🇷🇺`, but `🇷`, U+0001, `🇺🇸` isn't, since it ends in a
-   different flag. That's the one exception to rule 9.
+1. **May an allowed entry that has a banned one only as a spaced match spare its unspaced matches?**
+   It's taken that it may not, or rule 11 would break. With `ass` banned and `as soon` allowed,
+   `ass soon` is masked while spaced words are off. It's also a stretched `as soon`, so turning them
+   on would show it. Such an entry spares only spaced matches.
 
 ## Rules that must always hold
 1. A banned word is hidden, whatever mix of lookalikes, stretched letters and a few separators
-   disguises it.
-2. A banned word that lies wholly inside an allowed word is left alone. One that sticks out isn't.
+   disguises it, wherever it keeps its ties.
+2. A banned word that lies wholly inside an allowed word is left alone, if that word keeps its own
+   ties. One that sticks out isn't.
 3. A mask covers whole characters, from the word's first letter to its last, and the rest of my
    message arrives as I wrote it.
 4. Every mask names the list entry that caused it.
@@ -21,16 +20,21 @@ Two of the rules on flags meet another rule, in rare cases. The innocent flag wi
 7. A separator never excuses a banned word by standing for something else.
 8. Banning a flag never hides a message made only of other flags.
 9. Putting ignored control characters or skin tones between a banned word's letters never gets it
-   through.
+   through, unless that makes one of its flag letters half of a different flag.
+10. A whole-word entry is hidden wherever it stands as a word and isn't allowed, and never inside a
+    longer word.
+11. Turning on spaced words never shows anything that was hidden.
+12. Where a message is cut into chunks never makes or removes a word's edge.
 
 ## Other rules
 - A stream fails at its limit rather than guess. A message that's masked in one call has no limit,
   and it's the caller who limits a message's length.
 - A symbol is a choice of letters: `1` is an `i` or an `l`. It never fills two places, as `æ` would
   for `ae`.
-- A space is no separator unless the caller says so.
+- Outside a spaced match, a space is no separator unless the caller says so.
 - An allowed word takes no inserted separators, or `bass` would excuse `dumb-ass`. It only spares the
-  banned words that are found in its own spelling, or a stretched `bob` would excuse `boob`.
+  banned words that are found in its own spelling, or a stretched `bob` would excuse `boob`. Edges
+  are disregarded in judging that, so `shell` spares a whole-word `hell` in `$hell`.
 - Rules under which a banned entry passes as a different, allowed one are refused.
 - Apart from the rule on flags, a match may start or end inside a character, so `👨` catches a joined
   emoji that has it.
@@ -50,8 +54,12 @@ Two of the rules on flags meet another rule, in rare cases. The innocent flag wi
   never grows into one. A flag is two flag letters side by side, paired from the start of their row.
 - Flag letters that aren't paired still spell a flag, so `🇷.🇺` matches `🇷🇺`. One that's unpaired in
   an entry matches half of any flag, and one that's a lookalike counts however it pairs up.
-- Matches of one entry that share a character make one reason. Those of different entries each have
-  their own.
+- A lookalike never turns one flag into another. If `🇫` stands for `🇷`, a ban on `🇷🇺` hides `🇫.🇺`,
+  but not the flag `🇫🇺`.
+- An ignored character changes how flag letters pair up, as it does in Unicode. So a ban on `🇷🇺`
+  hides `🇷`, U+0001, `🇺`, but not `🇷`, U+0001, `🇺🇸`, which ends in a different flag.
+- Matches of one entry that share a character make one reason, whether they're spaced or not. Those
+  of different entries each have their own.
 - Lookalikes don't chain: if `1` stands for `l`, and `l` for `i`, `1` isn't an `i` unless it's listed.
 - Text isn't normalized. A precomposed `é` or a full-width `ｅ` is an `e` only if the lookalikes say
   so.
@@ -68,3 +76,28 @@ Two of the rules on flags meet another rule, in rare cases. The innocent flag wi
   an unpaired flag letter at the end isn't read until what follows it has come.
 - `max_held` applies at the end of each chunk, so a long stretch that's settled within one chunk
   passes. Chunks can decide whether a stream fails, but never what it shows.
+
+### Ties
+- An entry's tie is the one at its index in `banned_ties` or `allowed_ties`. An entry past the end
+  of that list has none, and a tie past the last entry ties nothing.
+- A word character is a letter, a number or a mark (L, N or M) that isn't a separator. It's judged
+  as typed, so `0` is one and `!` isn't, whatever they stand for.
+- A match that's tied to the start doesn't come just after a word character, and one that's tied to
+  the end doesn't come just before one. Ignored characters are looked past, and a message's ends
+  are edges.
+- Only the matches that keep their entry's ties count, on either list. The shortest of those are
+  taken, and a mask grows only to another of them.
+- Neither ties nor spaced words change which rules are refused.
+- Ties don't change what a stream holds back: it waits on `Michel` even if `hell` is a whole word.
+
+### Spaced words
+- With the switch on, each banned entry has spaced matches on top of its others, whatever its ties.
+  In those a space (Zs, or a tab) is a separator, toward the same limit. A line break isn't.
+- An entry's own spaces aren't letters there, and an entry of spaces alone has no spaced match.
+- A spaced match is a whole word, and doesn't start just after a `'` or `’` that follows a word
+  character. Ignored characters are looked past there too.
+- The shortest spaced matches are taken, spared and grown by themselves. They never grow over a
+  space, even one that's a lookalike.
+- An allowed entry takes no inserted spaces. It spares the spaced matches of each banned entry
+  that's in its own spelling, spaced or not.
+- A stream also holds back whatever may still become a spaced match.
