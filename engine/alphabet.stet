@@ -373,6 +373,12 @@ inline fn Alphabet.symbol(self, char: Char) -> Symbol {
   }
 }
 
+// A character's symbol, or none if it's skipped.
+pub inline fn Alphabet.symbol_of(self, char: Char) -> Symbol? {
+  symbol = @symbol(char)
+  if symbol == skipped { none } else { symbol }
+}
+
 // This is for the tables that read ordinary bytes. A byte that's skipped is `other` in those.
 pub inline fn Alphabet.of_ascii(self, byte: u8) -> Symbol {
   if is_ordinary(byte) { @direct[byte] } else { other }

@@ -1,0 +1,109 @@
+// Says where words start and end, and so where a match that's tied to those edges may.
+
+import unicode
+import ./alphabet { Alphabet }
+import ./utf8
+
+// Which edges of a word an entry's matches have to be at.
+pub table Tie | needs_start: Bool | needs_end: Bool {
+  untied      | false             | false
+  start       | true              | false
+  end         | false             | true
+  whole_word  | true              | true
+}
+
+// An entry has no tie by default.
+pub fn tie_at(ties: [Tie], entry: Int) -> Tie { ties.get(entry) else :untied }
+
+// What a code point is to the words around it.
+type Part = ignored | word | apostrophe | gap
+
+inline fn part_of(char: Char, alphabet: Alphabet) -> Part {
+  symbol = alphabet.symbol_of(char) else return :ignored
+  if is_letter_number_or_mark(char) and not alphabet.is_separator(symbol) { return :word }
+  if char is '\'' | '’' { :apostrophe } else { :gap }
+}
+
+inline fn is_letter_number_or_mark(char: Char) -> Bool {
+  if Int(char) < 0x80 { return char is 'a'..='z' | 'A'..='Z' | '0'..='9' }
+  unicode.category(char).label.get(0) is some('L' | 'N' | 'M')
+}
+
+// What a place comes just after: a word character, an apostrophe that follows one, or neither.
+pub type Before = gap | word | word_and_apostrophe
+
+inline fn Before.then(self, part: Part) -> Before {
+  match part {
+    :ignored => self
+    :word => :word
+    :apostrophe => if self is :word { :word_and_apostrophe } else { :gap }
+    :gap => :gap
+  }
+}
+
+// All that a part of a message has to know about the rest. The defaults are a message's two ends.
+pub data Surroundings { before: Before = :gap, is_word_after: Bool = false }
+
+// What comes just before a byte of that part.
+pub fn Surroundings.before_byte(self, text: Str, at: Size, alphabet: Alphabet) -> Before {
+  proved require text.is_boundary(at)
+  claim never panics
+  claim terminates
+
+  (last, start) = last_part(text, at, alphabet)
+  if last is not :apostrophe { return @before.then(last) }
+  @before.then(last_part(text, start, alphabet).0).then(last)
+}
+
+// The last code point before `end` that isn't ignored, if there's one, and where it starts.
+inline fn last_part(text: Str, end: Size, alphabet: Alphabet) -> (Part, Size) {
+  proved require text.is_boundary(end)
+  claim text.is_boundary(result.1)
+
+  if end == 0 { return (:ignored, 0) }
+  (_, start) = alphabet.previous(text, end)
+  (part_of(char_at(text, start).0, alphabet), start)
+}
+
+// Whether a word character is next from a byte on.
+pub fn Surroundings.has_word_at(self, text: Str, start: Size, alphabet: Alphabet) -> Bool {
+  proved require text.is_boundary(start)
+  claim never panics
+  claim terminates
+
+  var at = start
+  while at < text.size {
+    (char, end) = char_at(text, at)
+    part = part_of(char, alphabet)
+    if part is not :ignored { return part is :word }
+    at = end
+  }
+
+  @is_word_after
+}
+
+// The code point that starts at a byte, and where it ends.
+inline fn char_at(text: Str, at: Size) -> (Char, Size) {
+  proved require text.is_boundary(at) and at < text.size
+  claim result.1 > at and text.is_boundary(result.1)
+  claim never panics
+
+  proof utf8.code_point_at(text, at)
+  (char, size) = text.bytes.decode_char(at) else never
+  (char, at + size)
+}
+
+// Where an entry's matches may start and end in one part of a message. By default that's anywhere.
+pub data Edges { tie: Tie = :untied, around: Surroundings = Surroundings {} }
+
+pub inline fn Edges.may_start(self, text: Str, at: Size, alphabet: Alphabet) -> Bool {
+  proved require text.is_boundary(at)
+
+  not @tie.needs_start or @around.before_byte(text, at, alphabet) is not :word
+}
+
+pub inline fn Edges.may_end(self, text: Str, at: Size, alphabet: Alphabet) -> Bool {
+  proved require text.is_boundary(at)
+
+  not @tie.needs_end or not @around.has_word_at(text, at, alphabet)
+}
