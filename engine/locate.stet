@@ -4,6 +4,7 @@
 import ./alphabet { Alphabet, Symbol, nth, other }
 import ./characters { Characters }
 import ./classes { Classes, members }
+import ./edges { Edges }
 import ./lanes { Bit, Lane, Word }
 import ./lexicon { Lexicon, Opening }
 import ./matching { Search, is_inside }
@@ -422,7 +423,13 @@ inline fn Locator.add_matches(
 // Extends the matches over the letters that touch them, as far as they're still their words, and
 // then to whole characters of the text as it was typed. It joins those of one word that then
 // overlap. They have to be ordered by word, and then by start.
-pub fn Locator.stretch(self, text: Str, typed: Str, edit matches: List<Match>) {
+pub fn Locator.stretch(
+  self,
+  text: Str,
+  typed: Str,
+  edit matches: List<Match>,
+  edges: Edges = Edges {},
+) {
   require text.size == typed.size
   require matches.all(found => text.is_boundary(found.start) and text.is_boundary(found.end))
   proved require @are_valid(matches, text) and are_ordered(matches)
@@ -431,7 +438,7 @@ pub fn Locator.stretch(self, text: Str, typed: Str, edit matches: List<Match>) {
   claim never panics
   claim terminates
 
-  starts = @stretched_starts(text, matches)
+  starts = @stretched_starts(text, matches, edges)
   var kept = 0, stretcher = Stretcher.new(text, :forward), whole = Characters.new(typed)
   for index in 0..matches.size {
     invariant @are_valid(matches, text) and matches.size == old matches.size
@@ -439,7 +446,8 @@ pub fn Locator.stretch(self, text: Str, typed: Str, edit matches: List<Match>) {
     invariant are_extended((old matches)[..index], matches[..kept])
 
     found = matches[index]
-    (start, end) = (whole.round_down(starts[index]), whole.round_up(stretcher.reach(found, self)))
+    start = whole.round_down(starts[index])
+    end = whole.round_up(stretcher.reach(found, self, edges))
     if kept > 0 and matches[kept - 1].word == found.word and start < matches[kept - 1].end {
       matches[kept - 1].end = max(matches[kept - 1].end, end)
     } else {
@@ -453,7 +461,7 @@ pub fn Locator.stretch(self, text: Str, typed: Str, edit matches: List<Match>) {
 
 // Where each match starts once it's stretched, or where a later one of its word does if that's
 // sooner.
-fn Locator.stretched_starts(self, text: Str, matches: [Match]) -> List<Size> {
+fn Locator.stretched_starts(self, text: Str, matches: [Match], edges: Edges) -> List<Size> {
   proved require @are_valid(matches, text)
   claim result.size == matches.size
   claim every index, start in result { text.is_boundary(start) and start <= matches[index].start }
@@ -462,7 +470,7 @@ fn Locator.stretched_starts(self, text: Str, matches: [Match]) -> List<Size> {
 
   var starts = List.filled(matches.size, Size(0)), stretcher = Stretcher.new(text, :backward)
   for index in reverse 0..matches.size {
-    starts[index] = stretcher.reach(matches[index], self)
+    starts[index] = stretcher.reach(matches[index], self, edges)
     if index + 1 < matches.size and matches[index + 1].word == matches[index].word {
       starts[index] = min(starts[index], starts[index + 1])
     }

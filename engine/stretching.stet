@@ -4,6 +4,7 @@
 // is "kill" already and may still go on to `k111ill`, so each reading of a match is followed.
 
 import ./alphabet { Alphabet, Symbol }
+import ./edges { Edges }
 import ./lanes { Lane }
 import ./locate { Locator, Match }
 
@@ -26,6 +27,17 @@ inline fn Way.follow(self, lane: Lane, live: u64, symbol: Symbol) -> u64 {
     lane.follow(live, symbol)
   } else {
     lane.retreat(live) & lane.letters[symbol]
+  }
+}
+
+// Whether a match may stop at a place, when it's going this way.
+inline fn Way.may_stop(self, edges: Edges, text: Str, at: Size, alphabet: Alphabet) -> Bool {
+  proved require text.is_boundary(at)
+
+  if self is :forward {
+    edges.may_end(text, at, alphabet)
+  } else {
+    edges.may_start(text, at, alphabet)
   }
 }
 
@@ -103,9 +115,10 @@ pub type Stretcher {
 
 pub inline fn Stretcher.new(text: Str, way: Way) -> Stretcher { Stretcher { text, way } }
 
-// Returns the furthest place at which a reading of the match is the whole word, without passing any
-// more separators. It may stop sooner if an earlier match has reached that far.
-pub inline fn Stretcher.reach(edit self, found: Match, banned: Locator) -> Size {
+// Returns the furthest place at which a reading of the match is the whole word and keeps to the
+// edges, without passing any more separators. It may stop sooner if an earlier match has reached
+// that far.
+pub inline fn Stretcher.reach(edit self, found: Match, banned: Locator, edges: Edges) -> Size {
   proved require found.is_in(@text) and found.lane < banned.words.lanes.size
   claim @text == old @text and @way == old @way and @text.is_boundary(result)
   claim if @way is :forward { result >= found.end } else { result <= found.start }
@@ -134,7 +147,7 @@ pub inline fn Stretcher.reach(edit self, found: Match, banned: Locator) -> Size 
     (symbol, next) = way.pass(text, at, banned.alphabet)
     (known, at) = (way.follow(lane, known, symbol), next)
     fresh = way.follow(lane, fresh, symbol) & ~known
-    if fresh & far.letter != 0 { furthest = at }
+    if fresh & far.letter != 0 and way.may_stop(edges, text, at, banned.alphabet) { furthest = at }
   }
 
   furthest

@@ -1,0 +1,84 @@
+// Runs a lane forward from one start, and counts only the matches that keep to some edges.
+
+import ./alphabet { Alphabet, Symbol }
+import ./classes { members }
+import ./edges { Edges }
+import ./lanes { Lane }
+import ./locate { Locator, Match }
+
+// `own` has the partial matches at `at` from one start, and `others` has those from other starts.
+// One that's in both is left to the others, so the time stays linear however many starts there are.
+pub type Trace { pub readonly at: Size, own: u64 = 0, others: u64 = 0, separator_run: Size = 0 }
+  claim @separator_run <= @at
+
+// Reads the next symbol, and returns it.
+inline fn Trace.step(
+  edit self,
+  lane: Lane,
+  max_separators: Size,
+  text: Str,
+  alphabet: Alphabet,
+) -> Symbol {
+  proved require lane.is_for(alphabet) and text.is_boundary(@at) and @at < text.size
+  claim result < alphabet.size and text.is_boundary(@at) and @at > old @at
+  claim never panics
+  claim terminates
+
+  (symbol, end) = alphabet.next(text, @at)
+  @at = end
+  @separator_run = if alphabet.is_separator(symbol) { @separator_run + 1 } else { 0 }
+
+  // These letters may wait for the separator to pass.
+  var waiting = if @separator_run == 0 { 0 } else { u64.max_value() }
+  if @separator_run > max_separators {
+    waiting = lane.letters_before(text, end, max_separators + 1, alphabet)
+  }
+
+  @others = lane.follow(@others, symbol) | (@others & waiting)
+  @own = (lane.follow(@own, symbol) | (@own & waiting)) & ~@others
+  symbol
+}
+
+// Adds the matches from `start` that keep to the edges, and have no other that does inside them.
+// It looks for those of one lane's words whose first letters are in `first_bits`.
+pub fn add_shortest(
+  banned: Locator,
+  number: Size,
+  first_bits: u64,
+  edges: Edges,
+  text: Str,
+  start: Size,
+  edit matches: List<Match>,
+) {
+  proved require number < banned.words.lanes.size and text.is_boundary(start) and start < text.size
+  proved require banned.are_valid(matches, text)
+  claim banned.are_valid(matches, text)
+  claim never panics
+  claim terminates
+
+  (lane, alphabet) = (banned.words.lanes[number], banned.alphabet)
+  (first, after_first) = alphabet.next(text, start)
+  var trace = Trace { at: after_first, own: lane.letters[first] & first_bits }
+  loop {
+    invariant start < trace.at and text.is_boundary(trace.at) and banned.are_valid(matches, text)
+    decreases text.size - trace.at
+
+    (ended, end) = (trace.own & lane.last_bits, trace.at)
+    if ended != 0 and edges.may_end(text, end, alphabet) {
+      for bit in members(ended) {
+        invariant _rest.are_in(lane.last_bits) and trace.at == end
+
+        matches.push(Match { word: lane.word_at(bit), lane: number, last_bit: bit, start, end })
+        trace.own &= ~lane.word_bits(bit)
+      }
+    }
+
+    if trace.own == 0 or end == text.size { return }
+    symbol = trace.step(lane, banned.words.max_separators, text, alphabet)
+    started = lane.letters[symbol] & first_bits
+    if started != 0 and edges.may_start(text, end, alphabet) {
+      trace.others |= started
+      trace.own &= ~started
+    }
+  }
+}
