@@ -82,3 +82,51 @@ pub fn add_shortest(
     }
   }
 }
+
+// Where the longest match from a start ends, and where the longest partial one does, or else 0.
+pub data Reach { end: Size = 0, partial_end: Size = 0 }
+
+pub fn Trace.new() -> Trace {
+  claim result.at == 0
+
+  Trace { at: 0 }
+}
+
+// How far those words reach from `start`. A trace has to be given one lane's starts in order, and
+// it leaves out what an earlier one has reached by the same way.
+pub fn Trace.reach(
+  edit self,
+  lane: Lane,
+  first_bits: u64,
+  max_separators: Size,
+  edges: Edges,
+  text: Str,
+  start: Size,
+  alphabet: Alphabet,
+) -> Reach {
+  proved require lane.is_for(alphabet) and text.is_boundary(@at) and text.is_boundary(start)
+  claim text.is_boundary(@at)
+  claim never panics
+  claim terminates
+
+  (first, after_first) = alphabet.next(text, start)
+  while @others != 0 and @at < after_first { _ = @step(lane, max_separators, text, alphabet) }
+  if @others == 0 { self = Trace { at: after_first } }
+
+  var ahead = Trace { ..self, own: lane.letters[first] & first_bits & ~@others }, reach = Reach {}
+  @others |= ahead.own
+  while ahead.own != 0 {
+    invariant text.is_boundary(ahead.at)
+    decreases text.size - ahead.at
+
+    reach.partial_end = ahead.at
+    if ahead.own & lane.last_bits != 0 and edges.may_end(text, ahead.at, alphabet) {
+      reach.end = ahead.at
+    }
+
+    if ahead.at == text.size { break }
+    _ = ahead.step(lane, max_separators, text, alphabet)
+  }
+
+  reach
+}

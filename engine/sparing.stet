@@ -1,0 +1,128 @@
+// Does the job of exceptions.stet where ties matter: an allowed word spares a match only where its
+// own match keeps its ties.
+
+import ./alphabet { Alphabet }
+import ./classes { members }
+import ./edges { Edges, Surroundings, Tie }
+import ./lanes { Bit, Lane, Word, pack }
+import ./locate { Match }
+import ./tracing { Trace }
+
+// An allowed entry, and the banned words that it spares.
+pub data Allowance { word: Word, tie: Tie, banned: List<Size> }
+
+// An allowed word, whose last letter is a bit of a lane.
+data Sparer { lane: Size, last_bit: Bit, tie: Tie }
+
+pub type Sparers { lanes: List<Lane>, by_banned_word: Map<Size, List<Sparer>> }
+  claim every _, sparers in @by_banned_word {
+    every sparer in sparers { sparer.lane < @lanes.size }
+  }
+
+pub spec fn Sparers.are_for(self, alphabet: Alphabet) -> Bool {
+  every lane in @lanes { lane.is_for(alphabet) }
+}
+
+pub fn Sparers.new(allowances: [Allowance], alphabet: Alphabet) -> Sparers {
+  claim result.are_for(alphabet)
+
+  packed = pack(allowances.map(allowance => allowance.word), :allowed, alphabet)
+  var by_banned_word = Map<Size, List<Sparer>>()
+  for number, lane in packed {
+    for last_bit in members(lane.last_bits) {
+      invariant _rest.are_in(lane.last_bits)
+
+      allowance = allowances[lane.word_at(last_bit)]
+      sparer = Sparer { lane: number, last_bit, tie: allowance.tie }
+      for word in allowance.banned { by_banned_word.get_or_insert(word, []).push(sparer) }
+    }
+  }
+
+  Sparers { lanes: packed, by_banned_word }
+}
+
+// The matches that aren't spared. They have to be ordered by word, and then by start.
+pub fn Sparers.unspared(
+  self,
+  matches: [Match],
+  text: Str,
+  around: Surroundings,
+  alphabet: Alphabet,
+) -> List<Match> {
+  proved require @are_for(alphabet) and every found in matches { found.is_in(text) }
+  proved require locate.are_ordered(matches)
+  claim locate.are_ordered(result) and every found in result { matches.has(found) }
+  claim never panics
+  claim terminates
+
+  var is_spared = List.filled(matches.size, false), from = 0
+  while from < matches.size {
+    invariant 0 <= from and is_spared.size == matches.size
+
+    var to = from + 1
+    while to < matches.size and matches[to].word == matches[from].word { to += 1 }
+    if @by_banned_word.get(matches[from].word) is some(sparers) {
+      for sparer in sparers {
+        @mark_spared(sparer, matches[from..to], text, around, alphabet, edit is_spared[from..to])
+      }
+    }
+
+    from = to
+  }
+
+  var kept = List<Match>()
+  for index, found in matches {
+    invariant locate.are_ordered(kept) and every each in kept { matches[..index].has(each) }
+
+    if not is_spared[index] { kept.push(found) }
+  }
+
+  kept
+}
+
+// Marks those of one word's matches that are inside an allowed word. It passes over the text about
+// once, however many there are.
+fn Sparers.mark_spared(
+  self,
+  sparer: Sparer,
+  matches: [Match],
+  text: Str,
+  around: Surroundings,
+  alphabet: Alphabet,
+  edit is_spared: [Bool],
+) {
+  proved require @are_for(alphabet) and sparer.lane < @lanes.size
+  proved require is_spared.size == matches.size and every found in matches { found.is_in(text) }
+  claim never panics
+  claim terminates
+
+  (lane, edges) = (@lanes[sparer.lane], Edges { tie: sparer.tie, around })
+  first_bit = u64(1) << lane.first_letter(sparer.last_bit)
+  var trace = Trace.new(), done: Size = 0, reach: Size = 0
+  for index, found in matches {
+    invariant text.is_boundary(trace.at)
+
+    // The word doesn't come from before a symbol that it lacks.
+    var at = found.start
+    while at > done {
+      (symbol, before) = alphabet.previous(text, at)
+      if lane.letters[symbol] & lane.word_bits(sparer.last_bit) == 0 { break }
+      at = before
+    }
+
+    while at <= found.start {
+      invariant text.is_boundary(at) and text.is_boundary(trace.at)
+      decreases text.size - at
+
+      (symbol, after) = alphabet.next(text, at)
+      if lane.letters[symbol] & first_bit != 0 and edges.may_start(text, at, alphabet) {
+        reach = max(reach, trace.reach(lane, first_bit, 0, edges, text, at, alphabet).end)
+      }
+
+      at = after
+    }
+
+    done = at
+    is_spared[index] |= found.end <= reach
+  }
+}
