@@ -5,12 +5,15 @@ pub module
 
 import ./engine/alphabet { Alphabet }
 import ./engine/cutting { Cutter }
+import ./engine/edges { Before, Surroundings, tie_at }
 import ./engine/exceptions { Exceptions }
 import ./engine/flags
 import ./engine/lanes { Word, max_letters }
 import ./engine/locate { Locator, Match, are_ordered }
 import ./engine/masking
 import ./engine/matching { Search, is_inside }
+import ./engine/sparing
+import ./engine/tied { Tied }
 import ./engine/utf8
 import ./engine/verbatim { Verbatim }
 
@@ -21,6 +24,10 @@ const piece_size = 1024
 
 // The most bytes whose offsets fit in a Size.
 const max_message_size = 1 << 56
+
+// Where in a word an entry has to be: `:untied`, at its `:start`, at its `:end`, or a
+// `:whole_word`.
+pub type Tie = edges.Tie
 
 // What a filter looks for. Case is ignored in all of it.
 pub data Rules {
@@ -38,6 +45,10 @@ pub data Rules {
 
   // What's shown in place of each hidden character.
   mask: Char = '*',
+
+  // The tie of each entry, in the order of its list. An entry past the end of these is untied.
+  banned_ties: List<Tie> = [],
+  allowed_ties: List<Tie> = [],
 }
 
 // Why some rules were refused. An entry that's ignored would let its word through unnoticed.
@@ -87,6 +98,10 @@ pub type Filter {
   allowed: Exceptions,
   verbatim: Verbatim,
   cutter: Cutter,
+
+  // All of the above disregard ties.
+  banned_ties: List<Tie>,
+  tied: Tied?,
 }
   claim @allowed.are_for(@banned)
     and @verbatim.is_for(@banned.alphabet)
@@ -126,6 +141,12 @@ pub fn Filter.new(rules: Rules) -> Filter fails BadRule {
   allowed_words = read_words(symbols, rules.allowed)
   excuses = exceptions.find_excuses(tagged_allowed, allowed_words, banned)
 
+  var tied: Tied? = none
+  if (rules.banned_ties + rules.allowed_ties).any(tie => tie != :untied) {
+    allowances = sparing.allowances(tagged_allowed, allowed_words, rules.allowed_ties, banned)
+    tied = Tied.of(order.map(entry => tie_at(rules.banned_ties, entry)), allowances, banned)
+  }
+
   var spellings = "", bounds = List.filled(order.size + 1, Size(0))
   for word, entry in order {
     invariant bounds.size == order.size + 1 and bounds[word] == spellings.size
@@ -149,6 +170,8 @@ pub fn Filter.new(rules: Rules) -> Filter fails BadRule {
     verbatim: Verbatim.new(tagged_allowed, allowed_words, symbols),
     cutter: Cutter.new(banned_words, excuses.map(excuse => excuse.word), banned),
     banned,
+    banned_ties: rules.banned_ties,
+    tied,
   }
 
   // If i and l stand for each other, allowing "hell" would lift a ban on "heil".
@@ -182,7 +205,7 @@ pub fn Filter.mask(self, message: Str) -> Masked {
   claim terminates
 
   if message.size > piece_size { return @mask_long(message) }
-  @mask_part(message, 0)
+  @mask_part(message, 0, Surroundings {})
 }
 
 fn Filter.mask_long(self, message: Str) -> Masked {
@@ -190,8 +213,8 @@ fn Filter.mask_long(self, message: Str) -> Masked {
 
   var masked = Masked {}
   masked.text.reserve(message.size)
-  settled = @mask_settled(message, 0, edit masked)
-  rest = @mask_part(message[settled..], settled)
+  (settled, before) = @mask_settled(message, 0, :gap, edit masked)
+  rest = @mask_part(message[settled..], settled, Surroundings { before })
   proof masking.joins_parts(masked, rest, message, settled, 0, "{@rules.mask}")
   proof @appends(masked.reasons, rest.reasons, message, 0, settled, message.size, message.size)
   masking.append(edit masked, rest)
@@ -215,7 +238,14 @@ StreamError is Shown {
 // The state of one message that arrives in chunks: the end of it that can't be shown yet, because
 // it may turn out to be part of a banned or an allowed word. It's unique so that `finish` uses it
 // up, and that end can't be shown again in the next message.
-pub unique type Stream { pub readonly max_held: Size, held: List<u8> = [], released: Size = 0 }
+pub unique type Stream {
+  pub readonly max_held: Size,
+  held: List<u8> = [],
+  released: Size = 0,
+
+  // How the released text ends, if the filter minds where words start.
+  before: Before = :gap,
+}
   claim @held.size <= @max_held
   claim @released + @held.size <= max_message_size
 
@@ -259,7 +289,10 @@ pub fn Stream.push(edit self, filter: Filter, chunk: [u8]) -> Masked fails Strea
 
   // Most chunks are short, end with a whole character and have nothing to hide. Then the text
   // that's joined here is the only copy that's made, and is returned as it is.
-  if @held.size + chunk.size > piece_size { return @push_in_pieces(filter, chunk) }
+  if @held.size + chunk.size > piece_size or filter.minds_edges() {
+    return @push_in_pieces(filter, chunk)
+  }
+
   var text = concat([@held, chunk]).into_text() else return @push_in_pieces(filter, chunk)
   if filter.needs_tags(text) { return @push_in_pieces(filter, chunk) }
   settled = filter.last_safe_cut(text)
@@ -298,8 +331,9 @@ fn Stream.push_in_pieces(edit self, filter: Filter, chunk: [u8]) -> Masked fails
   bytes = concat([@held, chunk])
   text = bytes.trim_partial_char().utf8() else fail :not_utf8
   var masked = Masked {}
-  settled = filter.mask_settled(text, @released, edit masked)
+  (settled, before) = filter.mask_settled(text, @released, @before, edit masked)
   @hold(bytes, settled)
+  @before = before
   masked
 }
 
@@ -329,9 +363,15 @@ pub fn Stream.finish(take self, filter: Filter) -> Masked fails StreamError {
   claim terminates
 
   text = (take @held).into_text() else fail :not_utf8
+  if filter.minds_edges() {
+    return filter.mask_by_edges(text, @released, Surroundings { before: @before })
+  }
+
   if filter.needs_tags(text) { return filter.mask_among_flags(text, @released) }
   filter.mask_owned(text, @released)
 }
+
+inline fn Filter.minds_edges(self) -> Bool { @tied is not none }
 
 inline fn Filter.needs_tags(self, text: Str) -> Bool {
   claim result != @is_read_as_typed(text)
@@ -362,17 +402,23 @@ fn Filter.last_cut_among_flags(self, text: Str) -> Size {
   if flags.is_split(text, cut) { 0 } else { cut }
 }
 
-// Masks as much of the text as no later text could change, and returns how many bytes that is.
-// `offset` is where the text starts in its message.
-fn Filter.mask_settled(self, text: Str, offset: Size, edit out: Masked) -> Size {
+// Masks as much of the text as no later text could change, and returns how many bytes that is
+// and how they end. `offset` is where the text starts in its message, just after `first_before`.
+fn Filter.mask_settled(
+  self,
+  text: Str,
+  offset: Size,
+  first_before: Before,
+  edit out: Masked,
+) -> (Size, Before) {
   proved require offset + text.size <= max_message_size
   proved require out == Masked {}
-  claim text.is_boundary(result) and @rules.explain(out, text[..result], offset)
-  claim @are_final(out.reasons, text, offset, result)
+  claim text.is_boundary(result.0) and @rules.explain(out, text[..result.0], offset)
+  claim @are_final(out.reasons, text, offset, result.0)
   claim never panics
   claim terminates
 
-  var done = 0, size = piece_size
+  var done = 0, size = piece_size, before = first_before
   proof @starts_settled(text, offset)
   loop {
     invariant text.is_boundary(done) and @are_final(out.reasons, text, offset, done)
@@ -380,7 +426,9 @@ fn Filter.mask_settled(self, text: Str, offset: Size, edit out: Masked) -> Size 
 
     piece = text[done..].first_bytes(size)
     cut = if @needs_tags(piece) { @last_cut_among_flags(piece) } else { @last_safe_cut(piece) }
-    part = @mask_part(piece[..cut], offset + done)
+    at_cut = @surroundings_of(cut, piece, before)
+    part = @mask_part(piece[..cut], offset + done, Surroundings { ..at_cut, before })
+    before = at_cut.before
     prove text[..done + cut][done..] == piece[..cut] and text[..done + cut][..done] == text[..done]
     proof masking.joins_parts(out, part, text[..done + cut], done, offset, "{@rules.mask}")
     proof @stays_settled(
@@ -393,7 +441,7 @@ fn Filter.mask_settled(self, text: Str, offset: Size, edit out: Masked) -> Size 
       done + piece.size,
     )
     masking.append(edit out, part)
-    if done + piece.size == text.size { return done + cut }
+    if done + piece.size == text.size { return (done + cut, before) }
 
     // At least half of each piece is new, so even an endless match takes linear time.
     done += cut
@@ -401,8 +449,59 @@ fn Filter.mask_settled(self, text: Str, offset: Size, edit out: Masked) -> Size 
   }
 }
 
+// What's on each side of a safe cut. If only ignored characters have followed it so far, then what
+// comes after it doesn't matter, since a match that ended there could still go on.
+inline fn Filter.surroundings_of(self, cut: Size, text: Str, before: Before) -> Surroundings {
+  proved require text.is_boundary(cut)
+
+  around = Surroundings { before }
+  if not @minds_edges() { return around }
+  if @needs_tags(text) {
+    return around.of_byte(flags.tagged(text), cut, @banned.alphabet)
+  }
+
+  around.of_byte(text, cut, @banned.alphabet)
+}
+
 // Masks a part of a message that no match reaches out of.
-inline fn Filter.mask_part(self, text: Str, offset: Size) -> Masked {
+inline fn Filter.mask_part(self, text: Str, offset: Size, around: Surroundings) -> Masked {
+  proved require offset + text.size <= max_message_size
+  claim @rules.explain(result, text, offset)
+  claim @are_right(result.reasons, text, offset, text.size)
+
+  if @minds_edges() { @mask_by_edges(text, offset, around) } else { @mask_untied(text, offset) }
+}
+
+// Does that for a filter that minds edges. Those never take a mask from an entry that has no tie.
+fn Filter.mask_by_edges(self, text: Str, offset: Size, around: Surroundings) -> Masked {
+  proved require offset + text.size <= max_message_size
+  claim @rules.explain(result, text, offset)
+  claim @are_right(result.reasons, text, offset, text.size)
+  claim never panics
+  claim terminates
+
+  untied = @mask_untied(text, offset)
+  matches = if @needs_tags(text) {
+    @find_by_edges(flags.tagged(text), text, around)
+  } else {
+    @find_by_edges(text, text, around)
+  }
+
+  if untied.reasons.is_empty() and matches.is_empty() { return untied }
+  var all = untied.reasons.filter(reason => tie_at(@banned_ties, reason.entry) == :untied)
+  for found in matches { all.push(@reason_for(found, offset)) }
+  reasons = masking.join_overlaps(all)
+  Masked { text: masking.with_masks(text, offset, reasons, @mask_char), reasons }
+}
+
+fn Filter.find_by_edges(self, reading: Str, text: Str, around: Surroundings) -> List<Match> {
+  proved require reading.size == text.size and utf8.lines_up(reading, text)
+
+  if @tied is some(tied) { tied.find(reading, text, around, @banned) } else { [] }
+}
+
+// Masks such a part as if no entry had a tie.
+inline fn Filter.mask_untied(self, text: Str, offset: Size) -> Masked {
   proved require offset + text.size <= max_message_size
   claim @rules.explain(result, text, offset)
   claim @are_right(result.reasons, text, offset, text.size)
@@ -475,9 +574,7 @@ fn Filter.hide(self, text: Str, reading: Str, take matches: List<Match>, offset:
     invariant masking.are_in(reasons, text, offset)
     invariant @rules.are_named_by(reasons)
 
-    word = @spellings[@bounds[found.word]..@bounds[found.word + 1]]
-    (start, end) = (offset + found.start, offset + found.end)
-    reasons.push(Reason { entry: @entries[found.word], word, start, end })
+    reasons.push(@reason_for(found, offset))
   }
 
   if reasons.size > 1 {
@@ -495,4 +592,12 @@ fn Filter.hide(self, text: Str, reading: Str, take matches: List<Match>, offset:
   proof @explains_matches(reasons, old matches, reading, offset)
 
   Masked { text: masking.with_masks(text, offset, reasons, @mask_char), reasons }
+}
+
+inline fn Filter.reason_for(self, found: Match, offset: Size) -> Reason {
+  proved require found.word < @entries.size
+  proved require found.start < found.end and offset + found.end <= max_message_size
+
+  word = @spellings[@bounds[found.word]..@bounds[found.word + 1]]
+  Reason { entry: @entries[found.word], word, start: offset + found.start, end: offset + found.end }
 }

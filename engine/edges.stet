@@ -44,8 +44,17 @@ inline fn Before.then(self, part: Part) -> Before {
 // All that a part of a message has to know about the rest. The defaults are a message's two ends.
 pub data Surroundings { before: Before = :gap, is_word_after: Bool = false }
 
-// What comes just before a byte of that part.
-pub fn Surroundings.before_byte(self, text: Str, at: Size, alphabet: Alphabet) -> Before {
+// What's on each side of a place in that part.
+pub fn Surroundings.of_byte(self, text: Str, at: Size, alphabet: Alphabet) -> Surroundings {
+  proved require text.is_boundary(at)
+
+  Surroundings {
+    before: @before_byte(text, at, alphabet),
+    is_word_after: @has_word_at(text, at, alphabet),
+  }
+}
+
+fn Surroundings.before_byte(self, text: Str, at: Size, alphabet: Alphabet) -> Before {
   proved require text.is_boundary(at)
   claim never panics
   claim terminates
@@ -66,7 +75,7 @@ inline fn last_part(text: Str, end: Size, alphabet: Alphabet) -> (Part, Size) {
 }
 
 // Whether a word character is next from a byte on.
-pub fn Surroundings.has_word_at(self, text: Str, start: Size, alphabet: Alphabet) -> Bool {
+fn Surroundings.has_word_at(self, text: Str, start: Size, alphabet: Alphabet) -> Bool {
   proved require text.is_boundary(start)
   claim never panics
   claim terminates

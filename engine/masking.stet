@@ -92,3 +92,23 @@ pub fn append(edit whole: Masked, take part: Masked) {
   whole.text.add(part.text)
   whole.reasons.append(take part.reasons)
 }
+
+// Makes one reason of those of an entry that overlap, and puts them all in order.
+pub fn join_overlaps(take reasons: List<Reason>) -> List<Reason> {
+  claim never panics
+  claim terminates
+
+  reasons.sort_by(reason => (reason.entry, reason.start))
+  var joined = List<Reason>()
+  for reason in reasons {
+    last = joined.size - 1
+    if last >= 0 and joined[last].entry == reason.entry and reason.start < joined[last].end {
+      joined[last].end = max(joined[last].end, reason.end)
+    } else {
+      joined.push(reason)
+    }
+  }
+
+  joined.sort_by(reason => (reason.start, reason.end, reason.entry))
+  joined
+}

@@ -3,13 +3,37 @@
 
 import ./alphabet { Alphabet }
 import ./classes { members }
-import ./edges { Edges, Surroundings, Tie }
+import ./edges { Edges, Surroundings, Tie, tie_at }
 import ./lanes { Bit, Lane, Word, pack }
-import ./locate { Match }
+import ./locate { Locator, Match }
 import ./tracing { Trace }
+import ./verbatim { Verbatim }
 
 // An allowed entry, and the banned words that it spares.
 pub data Allowance { word: Word, tie: Tie, banned: List<Size> }
+
+pub fn allowances(
+  spellings: [Text],
+  words: [Word],
+  ties: [Tie],
+  banned: Locator,
+) -> List<Allowance> {
+  List.filled_by(words.size, index => {
+    Allowance {
+      word: words[index],
+      tie: tie_at(ties, index),
+      banned: words_in(spellings[index], banned),
+    }
+  })
+}
+
+// The banned words that are found in an allowed entry's own spelling, whatever their edges.
+pub fn words_in(spelling: Str, banned: Locator) -> List<Size> {
+  matches = banned.shortest_matches(spelling, Verbatim.new([], [], banned.alphabet))
+  var words = matches.map(found => found.word)
+  words.dedup()
+  words
+}
 
 // An allowed word, whose last letter is a bit of a lane.
 data Sparer { lane: Size, last_bit: Bit, tie: Tie }
