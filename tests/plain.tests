@@ -2,11 +2,11 @@
 // public record types with the real one.
 
 import unicode
-import wordmask { Masked, Reason, Rules }
+import wordmask { Masked, Reason, Rules, Tie }
 
 // A character that takes part in matching, the bytes of the whole character that it's in, and the
 // flag that it's half of.
-data Unit { char: Char, start: Size, end: Size, flag: (Char, Char)? }
+data Unit { char: Char, typed: Char, start: Size, end: Size, flag: (Char, Char)? }
 
 // The units `first..=last`.
 data Match { first: Int, last: Int }
@@ -39,7 +39,13 @@ fn units_of(rules: Rules, text: Str) -> List<Unit> {
     for char in whole.chars {
       if is_ignored(rules, char) { continue }
       flag = if is_flag_letter(char) { flag_in(whole) } else { none }
-      units.push(Unit { char: unicode.fold_char(char), start, end: start + whole.size, flag })
+      units.push(Unit {
+        char: unicode.fold_char(char),
+        typed: char,
+        start,
+        end: start + whole.size,
+        flag,
+      })
     }
 
     start += whole.size
@@ -120,15 +126,23 @@ pub fn are_confused(rules: Rules, banned: Str, allowed: Str) -> Bool {
     and not all_matches(for_allowed(rules), other, word, 0).is_empty()
 }
 
-fn hidden_matches(rules: Rules, word: [Unit], text: [Unit]) -> List<Match> {
+fn is_word_at(rules: Rules, text: [Unit], at: Int) -> Bool {
+  unit = text.get(at) else return false
+  "LNM".contains(unicode.category(unit.typed).label[..1])
+    and not has_char(rules, rules.separators, unit.char)
+}
+
+fn keeps_tie(rules: Rules, tie: Tie, text: [Unit], found: Match) -> Bool {
+  if tie is :start | :whole_word and is_word_at(rules, text, found.first - 1) { return false }
+  not (tie is :end | :whole_word and is_word_at(rules, text, found.last + 1))
+}
+
+fn hidden_matches(rules: Rules, word: [Unit], tie: Tie, text: [Unit]) -> List<Match> {
   matches = all_matches(rules, word, text, rules.max_separators)
+    .filter(found => keeps_tie(rules, tie, text, found))
   if matches.is_empty() { return [] }
 
-  covers = rules.allowed
-    .map(entry => units_of(rules, entry))
-    .filter(allowed => contains(rules, allowed, word))
-    .flat_map(allowed => all_matches(for_allowed(rules), allowed, text, 0))
-
+  covers = allowed_matches(rules, text, allowed => contains(rules, allowed, word))
   var hidden = List<Match>()
   for found in matches {
     if matches.any(other => other != found and is_inside(other, found)) { continue }
@@ -146,6 +160,19 @@ fn hidden_matches(rules: Rules, word: [Unit], text: [Unit]) -> List<Match> {
   hidden
 }
 
+// The matches that keep their ties, of the allowed entries that are wanted.
+fn allowed_matches(rules: Rules, text: [Unit], is_wanted: fn([Unit]) -> Bool) -> List<Match> {
+  var covers = List<Match>()
+  for index, entry in rules.allowed {
+    (allowed, tie) = (units_of(rules, entry), rules.allowed_ties.get(index) else Tie.untied)
+    if not is_wanted(allowed) { continue }
+    matches = all_matches(for_allowed(rules), allowed, text, 0)
+    covers.append(matches.filter(found => keeps_tie(rules, tie, text, found)))
+  }
+
+  covers
+}
+
 fn spanning(matches: [Match]) -> Match {
   var span = matches[0]
   for found in matches {
@@ -155,21 +182,23 @@ fn spanning(matches: [Match]) -> Match {
   span
 }
 
-// All that's in the matches around a shortest one which have no separators outside it.
+// All that's in those of the matches around a shortest one which need no separators outside it.
 fn widened(rules: Rules, word: [Unit], text: [Unit], shortest: Match, matches: [Match]) -> Match {
   // Only this much of the text is searched, to save time.
   Match { first, last } = spanning(matches.filter(found => is_inside(shortest, found)))
   inner = Match { first: shortest.first - first, last: shortest.last - first }
   around = all_matches(rules, word, text[first..last + 1], rules.max_separators, inner)
-  outer = spanning(around.filter(found => is_inside(inner, found)))
-  Match { first: first + outer.first, last: first + outer.last }
+    .map(found => Match { first: first + found.first, last: first + found.last })
+  counted = Set.of(matches)
+  spanning(around.filter(found => is_inside(shortest, found) and counted.has(found)))
 }
 
 pub fn mask(rules: Rules, message: Str) -> Masked {
   text = units_of(rules, message)
   var masked = Masked {}
   for entry, word in rules.banned {
-    for found in hidden_matches(rules, units_of(rules, word), text) {
+    tie = rules.banned_ties.get(entry) else Tie.untied
+    for found in hidden_matches(rules, units_of(rules, word), tie, text) {
       (start, end) = (text[found.first].start, text[found.last].end)
       masked.reasons.push(Reason { entry, word, start, end })
     }

@@ -1,5 +1,8 @@
-import wordmask { Filter, Reason, Rules, Stream, Tie }
+import random
+import wordmask { BadRule, Filter, Reason, Rules, Stream, Tie }
 import ./chunks { expect_masked, expect_unchanged, streamed }
+import ./plain
+import ./worlds
 
 fn whole_words(banned: List<Text>) -> Rules {
   Rules { banned, banned_ties: List.filled(banned.size, Tie.whole_word) }
@@ -79,4 +82,70 @@ test "a push that fails leaves the edge as it was" {
   expect stream.push(filter, "she").text == "s"
   expect stream.push(filter, " heeee") fails :too_much_undecided(4)
   expect stream.push(filter, "ll ").text == "hell"
+}
+
+test "with ties, the filter agrees with the plain version, whole and in chunks" (seed: u64) {
+  var rng = random.new(seed)
+  untied = worlds.any_rules(edit rng)
+  rules = worlds.with_ties(edit rng, untied)
+  filter = Filter.new(rules)
+  for parts in 1..=4 {
+    message = worlds.message_in_words(edit rng, rules, parts)
+    expected = plain.mask(rules, message)
+    expect filter.mask(message) == expected
+    for size in [1, 2 + rng.below(12)] { expect streamed(filter, message, size) == expected }
+  }
+}
+
+// The rest don't depend on the plain version being right.
+
+test "any whole word is hidden between any edges, and never beside a letter" (seed: u64) {
+  var rng = random.new(seed)
+  made = worlds.rules(edit rng, 1, alphabet: ["a", "b", "c"])
+  rules = Rules { ..whole_words(made.banned), lookalikes: made.lookalikes }
+  filter = Filter.new(rules)
+  typed = worlds.stretched(edit rng, rules, rules.banned[0])
+  for edge in ["", " ", "_", "\n", "🖕", "\u{200b},"] {
+    expect filter.mask("{edge}{typed}{edge}").text == "{edge}{"*".repeat(typed.size)}{edge}"
+  }
+
+  in_letters = typed.replace(".", "").replace("!", "")
+  for longer in [
+    "z{in_letters}",
+    "{in_letters}9",
+    "я\u{200b}{in_letters}",
+    "{in_letters}\u{301}z",
+  ] {
+    expect filter.mask(longer).text == longer
+  }
+}
+
+fn refusal(rules: Rules) -> BadRule? {
+  _ = Filter.new(rules) catch bad_rule { return bad_rule }
+  none
+}
+
+test "ties don't change which rules are refused" (seed: u64) {
+  var rng = random.new(seed)
+  rules = worlds.confusable_rules(edit rng)
+  expect refusal(worlds.with_ties(edit rng, rules)) == refusal(rules)
+}
+
+// Each of these would run out of time if a run were read again from each edge in it.
+test "long runs of edges take linear time" {
+  n = 50_000
+  filter = Filter.new(Rules {
+    ..whole_words(["ass", "sob"]),
+    allowed: ["sass"],
+    allowed_ties: [:whole_word],
+    lookalikes: [('$', "s"), ('@', "as")],
+  })
+
+  for (repeated, last) in [("$", "obx"), ("s.", "obx"), ("@", ""), ("\u{200b}", "sass")] {
+    expect filter.mask(repeated.repeat(n) + last).reasons.is_empty()
+  }
+
+  expect filter.mask("$".repeat(n) + "ob").text == "*".repeat(n + 2)
+  expect filter.mask("a" + "$".repeat(n) + "x").text == "*".repeat(n) + "$x"
+  expect filter.mask("@.".repeat(n)).reasons.size == 1
 }

@@ -2,7 +2,7 @@
 // other and share lookalikes far more often than in real chat.
 
 import random { Rng }
-import wordmask { Rules }
+import wordmask { Rules, Tie }
 import ./plain
 
 const letters: List<Text> = ["a", "a", "b", "b", "c", "C", "я", "🖕", "🇦", "ा", " ", "."]
@@ -93,6 +93,29 @@ pub fn flag_rules(edit rng: Rng) -> Rules {
   without_confusions(made)
 }
 
+// Rules of any of those kinds, or over letters of which just some are word characters.
+pub fn any_rules(edit rng: Rng) -> Rules {
+  match rng.below(4) {
+    0 => rules(edit rng, 3)
+    1 => varied_rules(edit rng)
+    2 => flag_rules(edit rng)
+    else => {
+      alphabet: List<Text> = ["a", "a", "b", "$", "'", " "]
+      var made = rules(edit rng, 3, alphabet: alphabet)
+      for symbol in ['$', ' '] { made.lookalikes.push((symbol, word(edit rng, alphabet, 1))) }
+      made.separators.add(pick(edit rng, ["", "", "B", "'"]))
+      without_confusions(made)
+    }
+  }
+}
+
+// The same rules, with a tie of any kind for each entry.
+pub fn with_ties(edit rng: Rng, rules: Rules) -> Rules {
+  banned_ties = List.filled_by(rules.banned.size, _ => Tie.all[rng.below(4)])
+  allowed_ties = List.filled_by(rules.allowed.size, _ => Tie.all[rng.below(4)])
+  Rules { ..rules, banned_ties, allowed_ties }
+}
+
 // Short entries whose letters often stand for each other.
 pub fn confusable_rules(edit rng: Rng) -> Rules {
   alphabet: List<Text> = ["a", "b", "c"]
@@ -136,6 +159,19 @@ pub fn message(edit rng: Rng, rules: Rules, parts: Int) -> Text {
         else => text.push_char(char)
       }
     }
+  }
+
+  text
+}
+
+// Such a message, with all kinds of edges between its parts and inside some of them.
+pub fn message_in_words(edit rng: Rng, rules: Rules, parts: Int) -> Text {
+  edges: List<Text> = ["", " ", " ", " ", "\t", "\u{a0}", "\n", "$", "'", "z'", "z’\u{200b}", "z"]
+  var text = ""
+  for _ in 0..parts {
+    part = message(edit rng, rules, 1)
+    text.add(if rng.below(2) == 0 { sprinkled(edit rng, part, edges) } else { part })
+    text.add(pick(edit rng, edges))
   }
 
   text
