@@ -15,6 +15,10 @@ pub table Tie | needs_start: Bool | needs_end: Bool {
 // An entry has no tie by default.
 pub fn tie_at(ties: [Tie], entry: Int) -> Tie { ties.get(entry) else :untied }
 
+// The tab, and Unicode's category Zs.
+pub const spaces = "\t \u{a0}\u{1680}\u{2000}\u{2001}\u{2002}\u{2003}\u{2004}\u{2005}\u{2006}"
+  + "\u{2007}\u{2008}\u{2009}\u{200a}\u{202f}\u{205f}\u{3000}"
+
 // What a code point is to the words around it.
 type Part = ignored | word | apostrophe | gap
 
@@ -91,6 +95,23 @@ fn Surroundings.has_word_at(self, text: Str, start: Size, alphabet: Alphabet) ->
   @is_word_after
 }
 
+// The code points at which a spaced match may start, in order.
+pub fn Surroundings.spaced_starts(self, text: Str, alphabet: Alphabet) -> List<Size> {
+  claim every start in result { start < text.size and text.is_boundary(start) }
+  claim never panics
+  claim terminates
+
+  var starts = List<Size>(), before = @before, at = 0
+  while at < text.size {
+    (char, end) = char_at(text, at)
+    part = part_of(char, alphabet)
+    if before is :gap and part is not :ignored { starts.push(at) }
+    (before, at) = (before.then(part), end)
+  }
+
+  starts
+}
+
 // The code point that starts at a byte, and where it ends.
 inline fn char_at(text: Str, at: Size) -> (Char, Size) {
   proved require text.is_boundary(at) and at < text.size
@@ -103,16 +124,43 @@ inline fn char_at(text: Str, at: Size) -> (Char, Size) {
 }
 
 // Where an entry's matches may start and end in one part of a message. By default that's anywhere.
-pub data Edges { tie: Tie = :untied, around: Surroundings = Surroundings {} }
+pub data Edges {
+  tie: Tie = :untied,
+  is_spaced: Bool = false,
+  around: Surroundings = Surroundings {},
+}
+
+pub fn Edges.spaced(around: Surroundings) -> Edges {
+  Edges { tie: :whole_word, is_spaced: true, around }
+}
 
 pub inline fn Edges.may_start(self, text: Str, at: Size, alphabet: Alphabet) -> Bool {
   proved require text.is_boundary(at)
 
-  not @tie.needs_start or @around.before_byte(text, at, alphabet) is not :word
+  not @tie.needs_start or match @around.before_byte(text, at, alphabet) {
+    :gap => true
+    :word => false
+    :word_and_apostrophe => not @is_spaced
+  }
 }
 
 pub inline fn Edges.may_end(self, text: Str, at: Size, alphabet: Alphabet) -> Bool {
   proved require text.is_boundary(at)
 
   not @tie.needs_end or not @around.has_word_at(text, at, alphabet)
+}
+
+// Whether a mask can't grow from one place to another, since it's spaced and there's a space
+// between.
+pub inline fn Edges.stop_growth(self, text: Str, from: Size, to: Size) -> Bool {
+  proved require text.is_boundary(from) and text.is_boundary(to)
+
+  @is_spaced and has_space(text[min(from, to)..max(from, to)])
+}
+
+fn has_space(text: Str) -> Bool {
+  claim never panics
+  claim terminates
+
+  text.chars.any(char => spaces.chars.any(space => space == char))
 }

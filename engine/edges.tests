@@ -41,3 +41,10 @@ test "an apostrophe is remembered only just after a word" {
   )
   expect Surroundings { before }.before_byte(text, text.size, sample_alphabet()) == expected
 }
+
+test "the spaces are the tab and all of Zs" {
+  for code in 0..0x11_0000 {
+    char = Char.of(u32(code)) else continue
+    expect spaces.chars.has(char) == (char == '\t' or unicode.category(char).label == "Zs")
+  }
+}

@@ -3,7 +3,7 @@
 // That's usually over the repeats of its first and last letters. But if `1` is an i or an l, `k111`
 // is "kill" already and may still go on to `k111ill`, so each reading of a match is followed.
 
-import ./alphabet { Alphabet, Symbol }
+import ./alphabet { Alphabet, Symbol, other }
 import ./edges { Edges }
 import ./lanes { Lane }
 import ./locate { Locator, Match }
@@ -15,6 +15,14 @@ inline fn Way.pass(self, text: Str, at: Size, alphabet: Alphabet) -> (Symbol, Si
   proved require text.is_boundary(at)
 
   if self is :forward { alphabet.next(text, at) } else { alphabet.previous(text, at) }
+}
+
+// Does the same as a mask grows. A symbol that it can't grow over is `other`.
+inline fn Way.grow(self, edges: Edges, text: Str, at: Size, alphabet: Alphabet) -> (Symbol, Size) {
+  proved require text.is_boundary(at)
+
+  (symbol, next) = @pass(text, at, alphabet)
+  (if edges.stop_growth(text, at, next) { other } else { symbol }, next)
 }
 
 inline fn Way.bytes_left(self, text: Str, at: Size) -> Int {
@@ -131,7 +139,7 @@ pub inline fn Stretcher.reach(edit self, found: Match, banned: Locator, edges: E
   while known != 0 and way.bytes_left(text, at) > way.bytes_left(text, far.at) {
     decreases way.bytes_left(text, at)
 
-    (symbol, next) = way.pass(text, at, banned.alphabet)
+    (symbol, next) = way.grow(edges, text, at, banned.alphabet)
     (known, at) = (way.follow(lane, known, symbol), next)
   }
 
@@ -144,7 +152,7 @@ pub inline fn Stretcher.reach(edit self, found: Match, banned: Locator, edges: E
       <= way.bytes_left(text, far.at)
     decreases way.bytes_left(text, at)
 
-    (symbol, next) = way.pass(text, at, banned.alphabet)
+    (symbol, next) = way.grow(edges, text, at, banned.alphabet)
     (known, at) = (way.follow(lane, known, symbol), next)
     fresh = way.follow(lane, fresh, symbol) & ~known
     if fresh & far.letter != 0 and way.may_stop(edges, text, at, banned.alphabet) { furthest = at }

@@ -1,0 +1,106 @@
+// Finds spaced matches: whole words in which a space counts as a separator.
+//
+// They can only start where a word does, so the index is asked at each of those places.
+
+import ./alphabet { Alphabet }
+import ./classes { members }
+import ./edges { Edges, Surroundings, spaces }
+import ./lanes { Word }
+import ./lexicon { Opening }
+import ./locate { Locator, Match }
+import ./sparing { Allowance, Sparers }
+import ./tracing
+import ./utf8
+
+pub type Spaced {
+  // The banned words without their spaces, in an alphabet whose separators include those.
+  pub readonly banned: Locator,
+
+  // For each lane, the first letters of the words that have spaced matches.
+  first_bits: List<u64>,
+  sparers: Sparers,
+}
+  claim @first_bits.size == @banned.words.lanes.size
+
+// Allowed words are still read in the alphabet of the usual locator, and banned ones keep its
+// numbers.
+pub spec fn Spaced.is_for(self, usual: Locator) -> Bool {
+  @sparers.are_for(usual.alphabet) and @banned.words.word_count == usual.words.word_count
+}
+
+// `words` are the usual locator's, and `spellings` has the text of each allowance. The alphabet has
+// to have the usual one's letters.
+pub fn Spaced.new(
+  words: [Word],
+  take alphabet: Alphabet,
+  spellings: [Text],
+  take allowances: List<Allowance>,
+  usual: Locator,
+) -> Spaced {
+  proved require words.size == usual.words.word_count
+  claim result.is_for(usual)
+
+  // A word of spaces alone stays as it is, to keep its number, and is never started.
+  space_letters = spaces.char_list().flat_map(space => alphabet.spell("{space}") else [])
+  unspaced = words.map(word => Word.of(word.filter(letter => not space_letters.has(letter))))
+  numbered = List.filled_by(words.size, word => unspaced[word] else words[word])
+  banned = Locator.new(numbered, usual.words.max_separators, alphabet)
+  first_bits = banned.words.lanes.map(lane => {
+    var bits = lane.first_bits
+    for bit in members(lane.last_bits) {
+      invariant _rest.are_in(lane.last_bits)
+
+      if unspaced[lane.word_at(bit)] is none { bits &= ~lane.word_bits(bit) }
+    }
+
+    bits
+  })
+
+  for index, spelling in spellings {
+    for word in sparing.words_in(spelling, banned) { allowances[index].banned.push_unique(word) }
+  }
+
+  Spaced { banned, first_bits, sparers: Sparers.new(allowances, usual.alphabet) }
+}
+
+// Returns the spaced matches that are to be hidden, grown to whole characters of the text as it was
+// typed.
+pub fn Spaced.find(
+  self,
+  text: Str,
+  typed: Str,
+  around: Surroundings,
+  usual: Locator,
+) -> List<Match> {
+  proved require @is_for(usual) and text.size == typed.size and utf8.lines_up(text, typed)
+  claim @banned.are_valid(result, text)
+  claim never panics
+  claim terminates
+
+  edges = Edges.spaced(around)
+  var shortest = List<Match>()
+  for start in around.spaced_starts(text, @banned.alphabet) {
+    invariant @banned.are_valid(shortest, text)
+
+    var candidates = @candidates(text, start)
+    while candidates.next() is some(lane) {
+      invariant @banned.are_valid(shortest, text) and candidates.lane_count() == @first_bits.size
+      decreases candidates.work_left()
+
+      tracing.add_shortest(@banned, lane, @first_bits[lane], edges, text, start, edit shortest)
+    }
+  }
+
+  if shortest.is_empty() { return [] }
+  shortest.sort_by(found => (found.word, found.start))
+  var hidden = @sparers.unspared(shortest, text, around, usual.alphabet)
+  @banned.stretch(text, typed, edit hidden, edges)
+  hidden
+}
+
+inline fn Spaced.candidates(self, text: Str, start: Size) -> lexicon.Candidates {
+  from self
+  proved require text.is_boundary(start)
+
+  @banned.words.candidates(Opening.at(text, start, @banned.alphabet, @banned.classes))
+}
