@@ -12,6 +12,7 @@ import ./engine/lanes { Word, max_letters }
 import ./engine/locate { Locator, Match, are_ordered }
 import ./engine/masking
 import ./engine/matching { Search, is_inside }
+import ./engine/spans { Spans }
 import ./engine/sparing
 import ./engine/tied { Tied }
 import ./engine/utf8
@@ -396,7 +397,13 @@ fn Filter.last_cut_among_flags(self, text: Str) -> Size {
   // A flag letter at the end can't be read until it's known whether it has another half.
   known = if flags.follows_odd_row(text, text.size) { text.size - 4 } else { text.size }
   proof @reads_part(text, 0, known)
-  cut = @cutter.cut_by_walking(flags.tagged(text[..known]), text, @banned, @allowed.words)
+  cut = @cutter.cut_by_walking(
+    flags.tagged(text[..known]),
+    text,
+    Spans.new(),
+    @banned,
+    @allowed.words,
+  )
 
   // A flag is one character, so this never happens. But `unicode` doesn't claim that.
   if flags.is_split(text, cut) { 0 } else { cut }

@@ -16,6 +16,7 @@ import ./locate { Locator }
 import ./matching { Search }
 import ./probe { Finding, probe }
 import ./running { run_of }
+import ./spans { Spans }
 import ./utf8
 
 part proofs/cutting
@@ -73,7 +74,8 @@ pub inline fn Cutter.last_safe_cut(self, text: Str, banned: Locator, allowed: Le
   claim terminates
 
   if text.is_empty() { return 0 }
-  @cut_in_last_block(text, banned, allowed) else @cut_by_walking(text, text, banned, allowed)
+  @cut_in_last_block(text, banned, allowed)
+    else @cut_by_walking(text, text, Spans.new(), banned, allowed)
 }
 
 // Returns the cut if the last word is ordinary ASCII, and starts in the last eight bytes. It looks
@@ -245,17 +247,19 @@ inline fn probe_all(
 }
 
 // Does the same for any text. The characters are those of `typed`, of which `text` may be a tagged
-// copy that lacks the last flag letter.
+// copy that lacks the last flag letter. The cut is never inside one of the `unbroken` spans.
 pub fn Cutter.cut_by_walking(
   self,
   text: Str,
   typed: Str,
+  unbroken: Spans,
   banned: Locator,
   allowed: Lexicon,
 ) -> Size {
   spec symbols = banned.alphabet.symbols(text)
 
   proved require @is_for(banned, allowed) and not typed.is_empty() and utf8.lines_up(text, typed)
+  proved require unbroken.are_in(typed)
   claim text.is_boundary(result) and is_clear_from(0, result, text, banned, allowed)
   claim never panics
   claim terminates
@@ -264,7 +268,8 @@ pub fn Cutter.cut_by_walking(
   longest = max(banned.words.longest, allowed.longest)
 
   // The last character may yet gain an accent.
-  var characters = Characters.new(typed), cut = min(characters.last_start(), text.size)
+  var characters = Characters.new(typed)
+  var cut = unbroken.round_down(min(characters.last_start(), text.size))
   var passed = Passed {}, woken = Woken {}, at = text.size, is_start = false
   spec var counted_end = symbols.size
   loop {
@@ -320,7 +325,7 @@ pub fn Cutter.cut_by_walking(
     }
 
     prove woken.are_running(first, cut, text, banned, allowed)
-    if is_start and at < cut { cut = characters.round_down(at) }
+    if is_start and at < cut { cut = unbroken.round_down(characters.round_down(at)) }
     proof alphabet.compares(text, at, cut)
     if at < cut { continue }
     passed.letters = LetterCount {}

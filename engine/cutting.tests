@@ -35,3 +35,12 @@ test "a finished match is kept with an unfinished one that overlaps it" {
 }
 
 test "a partial match that has died isn't kept" { expect unsettled("a helo") == "lo" }
+
+test "a cut is moved out of a span, and then out of each match and span that it's in" {
+  (text, words) = ("a hell hell he", sample_words(["hell"]))
+  locator = Locator.new(words, 2, sample_alphabet())
+  allowed = Lexicon.new([], :allowed, 0, locator.alphabet, locator.classes)
+  var unbroken = Spans.new(), characters = Characters.new(text)
+  for start in [5, 10] { unbroken.add(start, start + 3, edit characters) }
+  expect Cutter.new(words, [], locator).cut_by_walking(text, text, unbroken, locator, allowed) == 2
+}

@@ -3,13 +3,15 @@
 // They can only start where a word does, so the index is asked at each of those places.
 
 import ./alphabet { Alphabet }
+import ./characters { Characters }
 import ./classes { members }
 import ./edges { Edges, Surroundings, spaces }
 import ./lanes { Word }
 import ./lexicon { Opening }
 import ./locate { Locator, Match }
+import ./spans { Spans }
 import ./sparing { Allowance, Sparers }
-import ./tracing
+import ./tracing { Trace }
 import ./utf8
 
 pub type Spaced {
@@ -96,6 +98,40 @@ pub fn Spaced.find(
   var hidden = @sparers.unspared(shortest, text, around, usual.alphabet)
   @banned.stretch(text, typed, edit hidden, edges)
   hidden
+}
+
+// The stretches that are spaced matches, or that later text could make into them. `text` may lack
+// the last flag letter of `typed`.
+pub fn Spaced.spans(self, text: Str, typed: Str, around: Surroundings) -> Spans {
+  proved require utf8.lines_up(text, typed)
+  claim result.are_in(typed)
+  claim never panics
+  claim terminates
+
+  (words, alphabet, edges) = (@banned.words, @banned.alphabet, Edges.spaced(around))
+  (_, last_end) = alphabet.next(text, alphabet.previous(text, text.size).1)
+  var found = Spans.new(), characters = Characters.new(typed)
+  var traces = List.filled(words.lanes.size, Trace.new())
+  for start in around.spaced_starts(text, alphabet) {
+    invariant characters.text == typed and found.are_in(typed) and traces.size == words.lanes.size
+    invariant every trace in traces { text.is_boundary(trace.at) }
+
+    var candidates = @candidates(text, start)
+    while candidates.next() is some(number) {
+      invariant characters.text == typed and found.are_in(typed) and traces.size == words.lanes.size
+      invariant every trace in traces { text.is_boundary(trace.at) }
+      invariant candidates.lane_count() == traces.size
+      decreases candidates.work_left()
+
+      (lane, first_bits) = (words.lanes[number], @first_bits[number])
+      reach =
+        traces[number].reach(lane, first_bits, words.max_separators, edges, text, start, alphabet)
+      end = if reach.partial_end >= last_end { typed.size } else { reach.end }
+      if end > start { found.add(start, end, edit characters) }
+    }
+  }
+
+  found
 }
 
 inline fn Spaced.candidates(self, text: Str, start: Size) -> lexicon.Candidates {

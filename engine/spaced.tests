@@ -26,3 +26,14 @@ test "an entry's own spaces aren't letters, and words keep their numbers" {
 test "it never grows over a space, even one that stands for its letter" {
   expect matched(["go", "on"], "g o  ,  o n") == [(0, "g o"), (1, "o n")]
 }
+
+test "a text isn't cut in a spaced match, or in what may become one" {
+  (text, cut, expected) = each(
+    ("a h i b", 4, 2),
+    ("a h \u{200b}", 4, 2),
+    ("a h i b", 5, 5),
+    ("a h in ", 4, 4),
+    ("aah i b", 4, 4),
+  )
+  expect locators(["hi"]).1.spans(text, text, Surroundings {}).round_down(cut) == expected
+}
