@@ -12,6 +12,7 @@ import ./engine/lanes { Word, max_letters }
 import ./engine/locate { Locator, Match, are_ordered }
 import ./engine/masking
 import ./engine/matching { Search, is_inside }
+import ./engine/spaced { Spaced }
 import ./engine/spans { Spans }
 import ./engine/sparing
 import ./engine/tied { Tied }
@@ -50,6 +51,9 @@ pub data Rules {
   // The tie of each entry, in the order of its list. An entry past the end of these is untied.
   banned_ties: List<Tie> = [],
   allowed_ties: List<Tie> = [],
+
+  // Whether each banned entry is also hidden as a whole word with spaces put in or left out.
+  spaced_words: Bool = false,
 }
 
 // Why some rules were refused. An entry that's ignored would let its word through unnoticed.
@@ -100,9 +104,10 @@ pub type Filter {
   verbatim: Verbatim,
   cutter: Cutter,
 
-  // All of the above disregard ties.
+  // All of the above disregard ties and spaced words.
   banned_ties: List<Tie>,
   tied: Tied?,
+  spaced: Spaced?,
 }
   claim @allowed.are_for(@banned)
     and @verbatim.is_for(@banned.alphabet)
@@ -142,10 +147,14 @@ pub fn Filter.new(rules: Rules) -> Filter fails BadRule {
   allowed_words = read_words(symbols, rules.allowed)
   excuses = exceptions.find_excuses(tagged_allowed, allowed_words, banned)
 
-  var tied: Tied? = none
-  if (rules.banned_ties + rules.allowed_ties).any(tie => tie != :untied) {
+  var tied: Tied? = none, spaced: Spaced? = none
+  if rules.spaced_words or (rules.banned_ties + rules.allowed_ties).any(tie => tie != :untied) {
     allowances = sparing.allowances(tagged_allowed, allowed_words, rules.allowed_ties, banned)
     tied = Tied.of(order.map(entry => tie_at(rules.banned_ties, entry)), allowances, banned)
+    if rules.spaced_words {
+      with_spaces = Alphabet.new(rules.separators + edges.spaces, spelled, rules.lookalikes)
+      spaced = Spaced.new(banned_words, with_spaces, tagged_allowed, allowances, banned)
+    }
   }
 
   var spellings = "", bounds = List.filled(order.size + 1, Size(0))
@@ -173,6 +182,7 @@ pub fn Filter.new(rules: Rules) -> Filter fails BadRule {
     banned,
     banned_ties: rules.banned_ties,
     tied,
+    spaced,
   }
 
   // If i and l stand for each other, allowing "hell" would lift a ban on "heil".
@@ -372,7 +382,7 @@ pub fn Stream.finish(take self, filter: Filter) -> Masked fails StreamError {
   filter.mask_owned(text, @released)
 }
 
-inline fn Filter.minds_edges(self) -> Bool { @tied is not none }
+inline fn Filter.minds_edges(self) -> Bool { @tied is not none or @spaced is not none }
 
 inline fn Filter.needs_tags(self, text: Str) -> Bool {
   claim result != @is_read_as_typed(text)
@@ -388,7 +398,7 @@ inline fn Filter.last_safe_cut(self, text: Str) -> Size {
   @cutter.last_safe_cut(text, @banned, @allowed.words)
 }
 
-fn Filter.last_cut_among_flags(self, text: Str) -> Size {
+fn Filter.last_cut_among_flags(self, text: Str, before: Before) -> Size {
   proved require @banned.alphabet.has_flags and not text.is_empty()
   claim text.is_boundary(result) and @is_safe_cut(text, result)
   claim never panics
@@ -397,16 +407,34 @@ fn Filter.last_cut_among_flags(self, text: Str) -> Size {
   // A flag letter at the end can't be read until it's known whether it has another half.
   known = if flags.follows_odd_row(text, text.size) { text.size - 4 } else { text.size }
   proof @reads_part(text, 0, known)
-  cut = @cutter.cut_by_walking(
-    flags.tagged(text[..known]),
-    text,
-    Spans.new(),
-    @banned,
-    @allowed.words,
-  )
+  cut = @cut_by_walking(flags.tagged(text[..known]), text, before)
 
   // A flag is one character, so this never happens. But `unicode` doesn't claim that.
   if flags.is_split(text, cut) { 0 } else { cut }
+}
+
+// The last safe cut in any text, which no spaced match crosses either.
+inline fn Filter.last_cut(self, text: Str, before: Before) -> Size {
+  claim text.is_boundary(result) and @is_safe_cut(text, result)
+
+  if @needs_tags(text) { return @last_cut_among_flags(text, before) }
+  if @spaced is none or text.is_empty() { return @last_safe_cut(text) }
+  @cut_by_walking(text, text, before)
+}
+
+fn Filter.cut_by_walking(self, reading: Str, text: Str, before: Before) -> Size {
+  proved require not text.is_empty() and utf8.lines_up(reading, text)
+  claim reading.is_boundary(result) and @is_safe_as_read(reading, result)
+  claim never panics
+  claim terminates
+
+  unbroken = if @spaced is some(spaced) {
+    spaced.spans(reading, text, Surroundings { before })
+  } else {
+    Spans.new()
+  }
+
+  @cutter.cut_by_walking(reading, text, unbroken, @banned, @allowed.words)
 }
 
 // Masks as much of the text as no later text could change, and returns how many bytes that is
@@ -432,7 +460,7 @@ fn Filter.mask_settled(
     decreases (text.size - done, max(text.size - size, 0))
 
     piece = text[done..].first_bytes(size)
-    cut = if @needs_tags(piece) { @last_cut_among_flags(piece) } else { @last_safe_cut(piece) }
+    cut = @last_cut(piece, before)
     at_cut = @surroundings_of(cut, piece, before)
     part = @mask_part(piece[..cut], offset + done, Surroundings { ..at_cut, before })
     before = at_cut.before
@@ -504,7 +532,10 @@ fn Filter.mask_by_edges(self, text: Str, offset: Size, around: Surroundings) -> 
 fn Filter.find_by_edges(self, reading: Str, text: Str, around: Surroundings) -> List<Match> {
   proved require reading.size == text.size and utf8.lines_up(reading, text)
 
-  if @tied is some(tied) { tied.find(reading, text, around, @banned) } else { [] }
+  var matches = List<Match>()
+  if @tied is some(tied) { matches = tied.find(reading, text, around, @banned) }
+  if @spaced is some(spaced) { matches.append(spaced.find(reading, text, around, @banned)) }
+  matches
 }
 
 // Masks such a part as if no entry had a tie.

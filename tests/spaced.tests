@@ -1,0 +1,82 @@
+import wordmask { Filter, Rules }
+import ./chunks { expect_masked, expect_unchanged, streamed }
+
+fn spaced(banned: List<Text>) -> Rules { Rules { banned, spaced_words: true } }
+
+test "a space counts as a separator in a whole word" {
+  rules = spaced(["fuck"])
+  expect_masked(rules, "oh f u c k off", "oh ####### off", [(3, 10)])
+  expect_masked(rules, "f. u. c. k.", "##########.", [(0, 10)])
+  expect_masked(rules, "fu\u{a0}ck", "#####", [(0, 6)])
+  expect_masked(rules, "fuck fucker", "#### ####er", [(0, 4), (5, 9)])
+  expect_unchanged(rules, each("fu cking", "fu\nck", "fu    ck"))
+  expect_unchanged(Rules { banned: ["fuck"] }, "f u c k")
+}
+
+test "a spaced match doesn't start inside a word, or just after its apostrophe" {
+  rules = spaced(["shit", "tit"])
+  expect_unchanged(rules, each("this hit", "get it", "he's hit", "isn’t it"))
+  expect_masked(rules, "'s h i t'", "'#######'", [(1, 8)])
+  expect_masked(rules, "s sh it t", "s ##### t", [(2, 7)])
+}
+
+test "a phrase may be run together or dotted" {
+  rules = spaced(["kill yourself"])
+  expect_masked(rules, "killyourself", "############", [(0, 12)])
+  expect_masked(rules, "kill.yourself", "#############", [(0, 13)])
+  for message in ["killyourself", "kill.yourself"] {
+    expect Filter.new(rules).mask(message).reasons[0].word == "kill yourself"
+  }
+
+  expect_unchanged(rules, "upskill.yourself")
+  expect_masked(rules, "upskill yourself", "ups#############", [(3, 16)])
+  expect_unchanged(Rules { ..rules, banned_ties: [:start] }, "upskill yourself")
+}
+
+test "an allowed entry spares a spaced match in its spelling, but takes no inserted spaces" {
+  rules = Rules {
+    ..spaced(["penis", "hell"]),
+    banned_ties: [:whole_word, :whole_word],
+    allowed: ["pen is", "hello"],
+  }
+
+  expect_unchanged(rules, "my pen is red")
+  expect_masked(rules, "pe nis", "######", [(0, 6)])
+  expect_masked(rules, "h e l l o", "####### o", [(0, 7)])
+}
+
+test "one that has a word only as a spaced match doesn't spare its other matches" {
+  rules = Rules { banned: ["ass"], allowed: ["as soon"], spaced_words: each(false, true) }
+  expect_masked(
+    Rules { ..rules, banned_ties: [each(:untied, :whole_word)] },
+    "ass soon",
+    "### soon",
+    [(0, 3)],
+  )
+}
+
+test "an innocent price can read as a spaced word" {
+  rules = Rules { ..spaced(["ass"]), lookalikes: [('$', "s"), ('5', "s")] }
+  expect_masked(rules, "a $5 skin", "#### skin", [(0, 4)])
+}
+
+test "an entry of spaces alone has only its usual matches" {
+  expect_masked(spaced(["  "]), ",  , . ,", ",##,###,", [(1, 3), (4, 7)])
+  expect_unchanged(spaced(["  "]), ", \t ,")
+}
+
+test "a spaced match and another that share a character make one reason" {
+  expect_masked(spaced(["tit"]), "pet.i.t i t", "pe#########", [(2, 11)])
+}
+
+test "a long message of spaced words needs little room" {
+  filter = Filter.new(spaced(["tit", "fuck", "k z"]))
+  message = each("it ", "f u c k ", "f u c ", " ", "isn't it ").repeat(500)
+  expect streamed(filter, message, 7, max_held: 12) == filter.mask(message)
+}
+
+test "a spaced word is found wherever a piece of a long message ends in it" {
+  before = "z".repeat(1000 + each(0..30))
+  expect Filter.new(spaced(["shit"])).mask("{before}'s hit, s h i t z").text
+    == "{before}'s hit, ******* z"
+}
