@@ -145,7 +145,7 @@ pub fn Filter.new(rules: Rules) -> Filter fails BadRule {
   banned_words = order.map(entry => listed[entry])
   banned = Locator.new(banned_words, rules.max_separators, symbols)
   allowed_words = read_words(symbols, rules.allowed)
-  excuses = exceptions.find_excuses(tagged_allowed, allowed_words, banned)
+  var excuses = exceptions.find_excuses(tagged_allowed, allowed_words, banned)
 
   var tied: Tied? = none, spaced: Spaced? = none
   if rules.spaced_words or (rules.banned_ties + rules.allowed_ties).any(tie => tie != :untied) {
@@ -153,7 +153,9 @@ pub fn Filter.new(rules: Rules) -> Filter fails BadRule {
     tied = Tied.of(order.map(entry => tie_at(rules.banned_ties, entry)), allowances, banned)
     if rules.spaced_words {
       with_spaces = Alphabet.new(rules.separators + edges.spaces, spelled, rules.lookalikes)
-      spaced = Spaced.new(banned_words, with_spaces, tagged_allowed, allowances, banned)
+      finder = Spaced.new(banned_words, with_spaces, tagged_allowed, allowances, banned)
+      excuses.append(finder.empty_excuses(tagged_allowed, allowed_words, banned))
+      spaced = finder
     }
   }
 

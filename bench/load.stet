@@ -1,8 +1,9 @@
 // Times the filter on a million messages of a busy game's chat, each masked whole and as a stream.
-// The argument says how many rounds to run. The checksum covers all that each call returns.
+// The first argument says how many rounds to run. After it, `tied` makes each banned entry a whole
+// word, and `spaced` turns on spaced words. The checksum covers all that each call returns.
 
 import random
-import wordmask { Filter, Masked, Stream }
+import wordmask { Filter, Masked, Stream, Tie }
 import ./chat
 
 const message_count = 1_000_000
@@ -48,7 +49,9 @@ fn ns_each(time: Duration) -> Int { time.micros() * 1000 / message_count }
 fn main() {
   rounds = Env.args().first()?.to_int() else 10
   var rng = random.new(1)
-  rules = chat.rules(edit rng, 1000)
+  var rules = chat.rules(edit rng, 1000)
+  if Env.args().any(arg => arg == "tied") { rules.banned_ties = List.filled(1000, Tie.whole_word) }
+  rules.spaced_words = Env.args().any(arg => arg == "spaced")
   messages = chat.messages(edit rng, rules, message_count)
   chunk_sizes = List.filled_by(1 << 16, _ => u8(1 + rng.below(64)))
 

@@ -1,7 +1,7 @@
 // Times the filter on made-up chat with lists of several sizes, and on messages made to be slow.
 
 import random { Rng }
-import wordmask { Filter, Rules, Stream }
+import wordmask { Filter, Rules, Stream, Tie }
 
 // Letters in roughly English proportions.
 const english = "eeeeeetttttaaaaooooiiiinnnnsssshhhrrrddllccuummwfgypbvk"
@@ -110,14 +110,19 @@ fn time_both(name: Str, lists: Rules, messages: [Text]) {
   time("16-byte chunks", messages, text => stream_reasons(filter, text, 16))
 }
 
-fn time_attacks() {
+fn time_attacks(tie: Tie, spaced_words: Bool) {
   filter = Filter.new(Rules {
     banned: ["hell", "aa", "🇦🇧", "🖕"],
     allowed: ["hello"],
     lookalikes: [('.', "l")],
+    banned_ties: List.filled(4, tie),
+    allowed_ties: [tie],
+    spaced_words,
   })
 
-  Console.print("messages with a million repeats")
+  Console.print(
+    "messages with a million repeats, {tie.name}{if spaced_words { ", spaced" } else { "" }}"
+  )
   attacks: List<(Text, Text, Text)> = [
     ("h", "eE", "ll"),
     ("he", "l", ""),
@@ -131,6 +136,10 @@ fn time_attacks() {
     ("he", "\u{1}", "ll"),
     ("he", "🏽", "ll"),
     ("", "🇧🇦", ""),
+    ("", "h.", "ell"),
+    ("h", " e", "ll"),
+    ("", "a ", ""),
+    ("", "hello ", ""),
   ]
 
   for (before, repeated, after) in attacks {
@@ -142,5 +151,6 @@ fn time_attacks() {
 fn main() {
   for banned_count in [100, 500, 5000] { time_chat(banned_count) }
   time_unusual()
-  time_attacks()
+  time_attacks(:untied, false)
+  time_attacks(:whole_word, true)
 }

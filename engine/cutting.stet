@@ -258,8 +258,8 @@ pub fn Cutter.cut_by_walking(
 ) -> Size {
   spec symbols = banned.alphabet.symbols(text)
 
-  proved require @is_for(banned, allowed) and not typed.is_empty() and utf8.lines_up(text, typed)
-  proved require unbroken.are_in(typed)
+  require not typed.is_empty() and text.size <= typed.size
+  proved require @is_for(banned, allowed) and utf8.lines_up(text, typed) and unbroken.are_in(typed)
   claim text.is_boundary(result) and is_clear_from(0, result, text, banned, allowed)
   claim never panics
   claim terminates

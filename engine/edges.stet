@@ -59,7 +59,7 @@ pub fn Surroundings.of_byte(self, text: Str, at: Size, alphabet: Alphabet) -> Su
 }
 
 fn Surroundings.before_byte(self, text: Str, at: Size, alphabet: Alphabet) -> Before {
-  proved require text.is_boundary(at)
+  require text.is_boundary(at)
   claim never panics
   claim terminates
 
@@ -80,7 +80,7 @@ inline fn last_part(text: Str, end: Size, alphabet: Alphabet) -> (Part, Size) {
 
 // Whether a word character is next from a byte on.
 fn Surroundings.has_word_at(self, text: Str, start: Size, alphabet: Alphabet) -> Bool {
-  proved require text.is_boundary(start)
+  require text.is_boundary(start)
   claim never panics
   claim terminates
 
@@ -135,7 +135,7 @@ pub fn Edges.spaced(around: Surroundings) -> Edges {
 }
 
 pub inline fn Edges.may_start(self, text: Str, at: Size, alphabet: Alphabet) -> Bool {
-  proved require text.is_boundary(at)
+  require text.is_boundary(at)
 
   not @tie.needs_start or match @around.before_byte(text, at, alphabet) {
     :gap => true
@@ -145,7 +145,7 @@ pub inline fn Edges.may_start(self, text: Str, at: Size, alphabet: Alphabet) -> 
 }
 
 pub inline fn Edges.may_end(self, text: Str, at: Size, alphabet: Alphabet) -> Bool {
-  proved require text.is_boundary(at)
+  require text.is_boundary(at)
 
   not @tie.needs_end or not @around.has_word_at(text, at, alphabet)
 }

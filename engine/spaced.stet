@@ -6,6 +6,7 @@ import ./alphabet { Alphabet }
 import ./characters { Characters }
 import ./classes { members }
 import ./edges { Edges, Surroundings, spaces }
+import ./exceptions { Excuse }
 import ./lanes { Word }
 import ./lexicon { Opening }
 import ./locate { Locator, Match }
@@ -65,6 +66,28 @@ pub fn Spaced.new(
   Spaced { banned, first_bits, sparers: Sparers.new(allowances, usual.alphabet) }
 }
 
+// The allowed words that spare only spaced matches. They excuse nothing that the usual locator
+// finds, but a text mustn't be cut inside one.
+pub fn Spaced.empty_excuses(
+  self,
+  spellings: [Text],
+  words: [Word],
+  usual: Locator,
+) -> List<Excuse> {
+  claim every excuse in result { words.has(excuse.word) }
+
+  var excuses = List<Excuse>()
+  for index, word in words {
+    spelling = spellings[index]
+    if sparing.words_in(spelling, usual).is_empty()
+        and not sparing.words_in(spelling, @banned).is_empty() {
+      excuses.push(Excuse { word, banned: [] })
+    }
+  }
+
+  excuses
+}
+
 // Returns the spaced matches that are to be hidden, grown to whole characters of the text as it was
 // typed.
 pub fn Spaced.find(
@@ -74,7 +97,8 @@ pub fn Spaced.find(
   around: Surroundings,
   usual: Locator,
 ) -> List<Match> {
-  proved require @is_for(usual) and text.size == typed.size and utf8.lines_up(text, typed)
+  require text.size == typed.size
+  proved require @is_for(usual) and utf8.lines_up(text, typed)
   claim @banned.are_valid(result, text)
   claim never panics
   claim terminates
@@ -103,6 +127,7 @@ pub fn Spaced.find(
 // The stretches that are spaced matches, or that later text could make into them. `text` may lack
 // the last flag letter of `typed`.
 pub fn Spaced.spans(self, text: Str, typed: Str, around: Surroundings) -> Spans {
+  require text.size <= typed.size
   proved require utf8.lines_up(text, typed)
   claim result.are_in(typed)
   claim never panics

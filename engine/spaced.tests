@@ -33,6 +33,7 @@ test "a text isn't cut in a spaced match, or in what may become one" {
     ("a h \u{200b}", 4, 2),
     ("a h i b", 5, 5),
     ("a h in ", 4, 4),
+    ("a h i\t  ", 6, 6),
     ("aah i b", 4, 4),
   )
   expect locators(["hi"]).1.spans(text, text, Surroundings {}).round_down(cut) == expected

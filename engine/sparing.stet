@@ -73,6 +73,7 @@ pub fn Sparers.unspared(
   around: Surroundings,
   alphabet: Alphabet,
 ) -> List<Match> {
+  require matches.all(found => text.is_boundary(found.start) and text.is_boundary(found.end))
   proved require @are_for(alphabet) and every found in matches { found.is_in(text) }
   proved require locate.are_ordered(matches)
   claim locate.are_ordered(result) and every found in result { matches.has(found) }

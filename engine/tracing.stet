@@ -50,8 +50,8 @@ pub fn add_shortest(
   start: Size,
   edit matches: List<Match>,
 ) {
-  proved require number < banned.words.lanes.size and text.is_boundary(start) and start < text.size
-  proved require banned.are_valid(matches, text)
+  require text.is_boundary(start) and start < text.size
+  proved require number < banned.words.lanes.size and banned.are_valid(matches, text)
   claim banned.are_valid(matches, text)
   claim never panics
   claim terminates
@@ -115,17 +115,16 @@ pub fn Trace.reach(
 
   var ahead = Trace { ..self, own: lane.letters[first] & first_bits & ~@others }, reach = Reach {}
   @others |= ahead.own
+  var symbol = first
   while ahead.own != 0 {
-    invariant text.is_boundary(ahead.at)
+    invariant text.is_boundary(ahead.at) and symbol < alphabet.size
     decreases text.size - ahead.at
 
     reach.partial_end = ahead.at
-    if ahead.own & lane.last_bits != 0 and edges.may_end(text, ahead.at, alphabet) {
-      reach.end = ahead.at
-    }
-
+    ended = ahead.own & lane.last_bits & lane.letters[symbol]
+    if ended != 0 and edges.may_end(text, ahead.at, alphabet) { reach.end = ahead.at }
     if ahead.at == text.size { break }
-    _ = ahead.step(lane, max_separators, text, alphabet)
+    symbol = ahead.step(lane, max_separators, text, alphabet)
   }
 
   reach

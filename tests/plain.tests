@@ -143,18 +143,70 @@ fn hidden_matches(rules: Rules, word: [Unit], tie: Tie, text: [Unit]) -> List<Ma
   if matches.is_empty() { return [] }
 
   covers = allowed_matches(rules, text, allowed => contains(rules, allowed, word))
+  shortest_unspared(matches, covers).map(found => widened(rules, word, text, found, matches))
+}
+
+fn shortest_unspared(matches: [Match], covers: [Match]) -> List<Match> {
+  matches
+    .filter(found => not matches.any(other => other != found and is_inside(other, found)))
+    .filter(found => not covers.any(cover => is_inside(found, cover)))
+}
+
+fn is_space(unit: Unit) -> Bool {
+  unit.char == '\t' or unicode.category(unit.char).label == "Zs"
+}
+
+// The rules by which a text's spaced matches are read.
+fn for_spaced(rules: Rules, text: [Unit]) -> Rules {
+  spaces = Set.of(text.filter(is_space).map(unit => unit.char))
+  Rules { ..rules, separators: rules.separators + Text.from_chars(spaces.keys()) }
+}
+
+// A word's spaced matches, whatever their edges.
+fn spaced_matches(rules: Rules, word: [Unit], text: [Unit]) -> List<Match> {
+  letters = word.filter(unit => not is_space(unit))
+  if not rules.spaced_words or letters.is_empty() { return [] }
+  all_matches(for_spaced(rules, text), letters, text, rules.max_separators)
+}
+
+fn contains_either_way(rules: Rules, allowed: [Unit], banned: [Unit]) -> Bool {
+  contains(rules, allowed, banned) or not spaced_matches(rules, banned, allowed).is_empty()
+}
+
+fn may_start_spaced(rules: Rules, text: [Unit], first: Int) -> Bool {
+  is_after_apostrophe = first > 0 and text[first - 1].char is '\'' | '’'
+  not is_word_at(rules, text, if is_after_apostrophe { first - 2 } else { first - 1 })
+}
+
+fn hidden_spaced_matches(rules: Rules, word: [Unit], text: [Unit]) -> List<Match> {
+  matches = spaced_matches(rules, word, text).filter(found => {
+    may_start_spaced(rules, text, found.first) and keeps_tie(rules, :whole_word, text, found)
+  })
+
+  if matches.is_empty() { return [] }
+
+  covers = allowed_matches(rules, text, allowed => contains_either_way(rules, allowed, word))
+  shortest_unspared(matches, covers).map(found => {
+    with_no_more_spaces =
+      matches.filter(other => count_spaces(text, other) == count_spaces(text, found))
+    letters = word.filter(unit => not is_space(unit))
+    widened(for_spaced(rules, text), letters, text, found, with_no_more_spaces)
+  })
+}
+
+fn count_spaces(text: [Unit], found: Match) -> Int {
+  text[found.first..found.last + 1].count(is_space)
+}
+
+// Joins the matches that share a character.
+fn joined(matches: [Match], text: [Unit]) -> List<Match> {
   var hidden = List<Match>()
-  for found in matches {
-    if matches.any(other => other != found and is_inside(other, found)) { continue }
-    if covers.any(cover => is_inside(found, cover)) { continue }
-
-    var whole = widened(rules, word, text, found, matches)
-    while hidden.last() is some(previous) and text[previous.last].end > text[whole.first].start {
-      whole = spanning([previous, whole])
-      _ = hidden.pop()
+  for found in matches.sorted_by(each => each.first) {
+    if hidden.last() is some(previous) and text[previous.last].end > text[found.first].start {
+      hidden[hidden.size - 1] = spanning([previous, found])
+    } else {
+      hidden.push(found)
     }
-
-    hidden.push(whole)
   }
 
   hidden
@@ -198,7 +250,9 @@ pub fn mask(rules: Rules, message: Str) -> Masked {
   var masked = Masked {}
   for entry, word in rules.banned {
     tie = rules.banned_ties.get(entry) else Tie.untied
-    for found in hidden_matches(rules, units_of(rules, word), tie, text) {
+    letters = units_of(rules, word)
+    hidden = hidden_matches(rules, letters, tie, text) + hidden_spaced_matches(rules, letters, text)
+    for found in joined(hidden, text) {
       (start, end) = (text[found.first].start, text[found.last].end)
       masked.reasons.push(Reason { entry, word, start, end })
     }
@@ -223,15 +277,17 @@ fn claimed_bytes(
   word: [Unit],
   text: [Unit],
   max_separators: Int,
+  is_spaced: Bool = false,
 ) -> List<(Int, Int)> {
   var ranges = List<(Int, Int)>()
   for size in 1..=word.size {
     for found in all_matches(rules, word[..size], text, max_separators) {
+      if is_spaced and not may_start_spaced(rules, text, found.first) { continue }
       after = text[found.last + 1..]
       if after.size <= max_separators
           and after.all(unit => has_char(rules, rules.separators, unit.char)) {
         ranges.push((text[found.first].start, Int.max_value()))
-      } else if size == word.size {
+      } else if size == word.size and (not is_spaced or keeps_tie(rules, :end, text, found)) {
         ranges.push((text[found.first].start, text[found.last].end))
       }
     }
@@ -258,8 +314,16 @@ pub fn released(rules: Rules, beginning: Str) -> Int {
 
   banned = rules.banned.map(entry => units_of(rules, entry))
   var ranges = banned.flat_map(word => claimed_bytes(rules, word, text, rules.max_separators))
+  if rules.spaced_words {
+    for letters in banned.map(word => word.filter(unit => not is_space(unit))) {
+      ranges.append(
+        claimed_bytes(for_spaced(rules, text), letters, text, rules.max_separators, is_spaced: true)
+      )
+    }
+  }
+
   for allowed in rules.allowed.map(entry => units_of(rules, entry)) {
-    if banned.any(word => contains(rules, allowed, word)) {
+    if banned.any(word => contains_either_way(rules, allowed, word)) {
       ranges.append(claimed_bytes(for_allowed(rules), allowed, text, 0))
     }
   }

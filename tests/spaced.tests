@@ -1,5 +1,8 @@
+import random
 import wordmask { Filter, Rules }
 import ./chunks { expect_masked, expect_unchanged, streamed }
+import ./plain
+import ./worlds
 
 fn spaced(banned: List<Text>) -> Rules { Rules { banned, spaced_words: true } }
 
@@ -45,6 +48,10 @@ test "an allowed entry spares a spaced match in its spelling, but takes no inser
   expect_masked(rules, "h e l l o", "####### o", [(0, 7)])
 }
 
+test "a stream waits for the rest of such an entry" {
+  expect_unchanged(Rules { ..spaced(["penis"]), allowed: ["my pen is red"] }, "my pen is red")
+}
+
 test "one that has a word only as a spaced match doesn't spare its other matches" {
   rules = Rules { banned: ["ass"], allowed: ["as soon"], spaced_words: each(false, true) }
   expect_masked(
@@ -79,4 +86,43 @@ test "a spaced word is found wherever a piece of a long message ends in it" {
   before = "z".repeat(1000 + each(0..30))
   expect Filter.new(spaced(["shit"])).mask("{before}'s hit, s h i t z").text
     == "{before}'s hit, ******* z"
+}
+
+test "with spaced words, the filter agrees with the plain version, whole and in chunks" (
+  seed: u64,
+) {
+  var rng = random.new(seed)
+  rules = worlds.spaced_rules(edit rng)
+  filter = Filter.new(rules)
+  for parts in 1..=4 {
+    message = worlds.message_in_words(edit rng, rules, parts)
+    expected = plain.mask(rules, message)
+    expect filter.mask(message) == expected
+    for size in [1, 2 + rng.below(12)] { expect streamed(filter, message, size) == expected }
+  }
+}
+
+// The rest don't depend on the plain version being right.
+
+test "turning on spaced words never shows anything that was hidden" (seed: u64) {
+  var rng = random.new(seed)
+  rules = worlds.spaced_rules(edit rng)
+  message = worlds.message_in_words(edit rng, rules, 20)
+  reasons = Filter.new(rules).mask(message).reasons
+  for hidden in Filter.new(Rules { ..rules, spaced_words: false }).mask(message).reasons {
+    expect reasons.any(reason => {
+      reason.entry == hidden.entry and reason.start <= hidden.start and hidden.end <= reason.end
+    })
+  }
+}
+
+// Each of these would run out of time if a run were read again from each word in it.
+test "long runs of spaced letters take linear time" {
+  n = 50_000
+  filter = Filter.new(Rules { ..spaced(["fuck", "aa", "bb"]), allowed: ["b b"] })
+  expect filter.mask("f ".repeat(n) + "uck").text == "f ".repeat(n - 1) + "*****"
+  expect filter.mask("f " + "u ".repeat(n) + "ck").text == "*".repeat(2 * n + 4)
+  expect filter.mask("fuc" + " k".repeat(n)).text == "*****" + " k".repeat(n - 1)
+  expect filter.mask("a ".repeat(n)).reasons.size == 1
+  expect filter.mask("b ".repeat(n)).reasons.is_empty()
 }

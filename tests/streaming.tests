@@ -60,6 +60,20 @@ test "it does so among flags, where chunks don't change the result either" (seed
   }
 }
 
+test "it does so with ties and spaced words" (seed: u64) {
+  var rng = random.new(seed)
+  rules = worlds.spaced_rules(edit rng)
+  filter = Filter.new(rules)
+  message = worlds.message_in_words(edit rng, rules, 3)
+  for _ in 0..4 {
+    beginning = message.first_chars(1 + rng.below(message.char_count()))
+    held = beginning.size - plain.released(rules, beginning)
+    var roomy = Stream.new(max_held: held), tight = Stream.new(max_held: held - 1)
+    expect roomy.push(filter, beginning) succeeds
+    expect tight.push(filter, beginning) fails :too_much_undecided(_)
+  }
+}
+
 test "it does so for lists that fill several shelves of the index" {
   var rng = random.new(each(1, 2))
   rules = worlds.rules(edit rng, 140, min_size: 32)

@@ -125,10 +125,11 @@ fn refusal(rules: Rules) -> BadRule? {
   none
 }
 
-test "ties don't change which rules are refused" (seed: u64) {
+test "neither ties nor spaced words change which rules are refused" (seed: u64) {
   var rng = random.new(seed)
   rules = worlds.confusable_rules(edit rng)
   expect refusal(worlds.with_ties(edit rng, rules)) == refusal(rules)
+  expect refusal(Rules { ..rules, spaced_words: true }) == refusal(rules)
 }
 
 // Each of these would run out of time if a run were read again from each edge in it.

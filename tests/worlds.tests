@@ -116,6 +116,18 @@ pub fn with_ties(edit rng: Rng, rules: Rules) -> Rules {
   Rules { ..rules, banned_ties, allowed_ties }
 }
 
+// Rules with spaced words, and perhaps ties. Some allowed entries have spaces put in or left out.
+pub fn spaced_rules(edit rng: Rng) -> Rules {
+  var made = Rules { ..any_rules(edit rng), spaced_words: true }
+  for edit entry in made.allowed {
+    if rng.below(2) == 0 or entry.is_blank() or entry.char_count() > 12 { continue }
+    entry = sprinkled(edit rng, entry.replace(" ", ""), ["", " "]) + pick(edit rng, ["a", " "])
+  }
+
+  if rng.below(2) == 0 { return without_confusions(made) }
+  with_ties(edit rng, without_confusions(made))
+}
+
 // Short entries whose letters often stand for each other.
 pub fn confusable_rules(edit rng: Rng) -> Rules {
   alphabet: List<Text> = ["a", "b", "c"]
