@@ -147,16 +147,14 @@ pub fn Filter.new(rules: Rules) -> Filter fails BadRule {
   allowed_words = read_words(symbols, rules.allowed)
   var excuses = exceptions.find_excuses(tagged_allowed, allowed_words, banned)
 
-  var tied: Tied? = none, spaced: Spaced? = none
-  if rules.spaced_words or (rules.banned_ties + rules.allowed_ties).any(tie => tie != :untied) {
+  tied = read_ties(rules, order, tagged_allowed, allowed_words, banned)
+  var spaced: Spaced? = none
+  if rules.spaced_words {
+    with_spaces = Alphabet.new(rules.separators + edges.spaces, spelled, rules.lookalikes)
     allowances = sparing.allowances(tagged_allowed, allowed_words, rules.allowed_ties, banned)
-    tied = Tied.of(order.map(entry => tie_at(rules.banned_ties, entry)), allowances, banned)
-    if rules.spaced_words {
-      with_spaces = Alphabet.new(rules.separators + edges.spaces, spelled, rules.lookalikes)
-      finder = Spaced.new(banned_words, with_spaces, tagged_allowed, allowances, banned)
-      excuses.append(finder.empty_excuses(tagged_allowed, allowed_words, banned))
-      spaced = finder
-    }
+    finder = Spaced.new(banned_words, with_spaces, tagged_allowed, allowances, banned)
+    excuses.append(finder.empty_excuses(tagged_allowed, allowed_words, banned))
+    spaced = finder
   }
 
   var spellings = "", bounds = List.filled(order.size + 1, Size(0))
@@ -194,6 +192,25 @@ pub fn Filter.new(rules: Rules) -> Filter fails BadRule {
   }
 
   filter
+}
+
+// Returns none if no entry has a tie. The locator's word n is the banned entry `order[n]`.
+fn read_ties(rules: Rules, order: [Int], allowed: [Text], words: [Word], banned: Locator) -> Tied? {
+  proved require order.size == banned.words.word_count and allowed.size == words.size
+
+  if (rules.banned_ties + rules.allowed_ties).all(tie => tie == :untied) { return none }
+
+  // With no spelling, a tied entry excuses nothing.
+  untied: List<Text> = List.filled_by(allowed.size, index => {
+    if tie_at(rules.allowed_ties, index) == :untied { allowed[index] } else { "" }
+  })
+
+  Tied.new(
+    order.map(entry => tie_at(rules.banned_ties, entry)),
+    sparing.allowances(allowed, words, rules.allowed_ties, banned),
+    exceptions.find_excuses(untied, words, banned),
+    banned,
+  )
 }
 
 fn read_words(symbols: Alphabet, entries: [Text]) -> List<Word> fails BadRule {

@@ -5,6 +5,7 @@
 // has, and only those are traced.
 
 import ./edges { Edges, Surroundings, Tie }
+import ./exceptions { Exceptions, Excuse }
 import ./locate { Locator, Match }
 import ./sparing { Allowance, Sparers }
 import ./tracing
@@ -12,43 +13,52 @@ import ./utf8
 import ./verbatim { Verbatim }
 
 pub type Tied {
-  // Each of those words, with its own tie.
-  pub readonly ties: Map<Size, Tie>,
+  // Each banned word's own tie.
+  pub readonly ties: List<Tie>,
+
+  // The words that have none, but are in an allowed word that does.
+  spared_by_tied: Set<Size>,
+  pub readonly untied_allowed: Exceptions,
   sparers: Sparers,
   no_words: Verbatim,
 }
 
 pub spec fn Tied.is_for(self, banned: Locator) -> Bool {
-  @sparers.are_for(banned.alphabet) and @no_words.is_for(banned.alphabet)
+  @ties.size == banned.words.word_count
+    and @untied_allowed.are_for(banned)
+    and @sparers.are_for(banned.alphabet)
+    and @no_words.is_for(banned.alphabet)
 }
 
-// `own_ties` has the tie of each of the locator's words. Returns none if no tie bears on any.
-pub fn Tied.of(own_ties: [Tie], allowances: [Allowance], banned: Locator) -> Tied? {
-  claim if result is some(tied) {
-    tied.is_for(banned) and every word, _ in tied.ties {
-      word < own_ties.size and (own_ties[word] != :untied or has_tied_sparer(word, allowances))
-    }
-  }
+// `untied_excuses` are those of the allowed words that have no tie.
+pub fn Tied.new(
+  ties: [Tie],
+  allowances: [Allowance],
+  untied_excuses: [Excuse],
+  banned: Locator,
+) -> Tied {
+  proved require ties.size == banned.words.word_count
+  claim result.is_for(banned) and result.ties == ties
+  claim result.untied_allowed.excuses == untied_excuses
 
-  spared_by_tied = Set.of(
-    allowances.filter(allowance => allowance.tie != :untied).flat_map(allowance => allowance.banned)
-  )
-
-  var ties = Map<Size, Tie>()
-  for word, tie in own_ties {
-    if tie != :untied or spared_by_tied.has(word) { ties[word] = tie }
-  }
-
-  if ties.is_empty() { return none }
+  in_tied = allowances.filter(each => each.tie != :untied).flat_map(each => each.banned)
   Tied {
     ties,
+    spared_by_tied: Set.of(in_tied.filter(word => ties[word] == :untied)),
+    untied_allowed: Exceptions.new(untied_excuses, banned),
     sparers: Sparers.new(allowances, banned.alphabet),
     no_words: Verbatim.new([], [], banned.alphabet),
   }
 }
 
-pub spec fn has_tied_sparer(word: Size, allowances: [Allowance]) -> Bool {
-  any allowance in allowances { allowance.tie != :untied and allowance.banned.has(word) }
+// Whether a match has a shortest one inside it, which no untied allowed word excuses.
+pub spec fn Tied.has_cause(self, found: Match, text: Str, banned: Locator) -> Bool {
+  any inner: Match {
+    inner.is_within(found)
+      and inner.is_in(text)
+      and banned.are_shortest([inner], text)
+      and not @untied_allowed.excuse(inner, text, banned.alphabet)
+  }
 }
 
 // Returns what's to be hidden of those words, grown to whole characters of the text as it was
@@ -61,25 +71,57 @@ pub fn Tied.find(
   banned: Locator,
 ) -> List<Match> {
   proved require @is_for(banned) and text.size == typed.size and utf8.lines_up(text, typed)
-  claim banned.are_valid(result, text) and every found in result { @ties.has(found.word) }
+  claim banned.are_valid(result, text)
+  claim every found in result {
+    @ties[found.word] != :untied or @has_cause(found, text, banned)
+  }
+
   claim never panics
   claim terminates
 
-  untied = banned.shortest_matches(text, @no_words)
-  var hidden = List<Match>()
-  for index, sample in untied {
-    invariant banned.are_valid(hidden, text) and every found in hidden { @ties.has(found.word) }
+  all = banned.shortest_matches(text, @no_words)
+  if all.is_empty() { return [] }
+  var hidden = @find_untied(all, text, typed, around, banned)
+  for index, sample in all {
+    invariant banned.are_valid(hidden, text)
+    invariant every found in hidden {
+      @ties[found.word] != :untied or @has_cause(found, text, banned)
+    }
 
-    if index > 0 and untied[index - 1].word == sample.word { continue }
-    tie = @ties.get(sample.word) else continue
-    edges = Edges { tie, around }
-    var matches =
-      @sparers.unspared(shortest_like(sample, edges, text, banned), text, around, banned.alphabet)
+    edges = Edges { tie: @ties[sample.word], around }
+    if edges.tie == :untied or (index > 0 and all[index - 1].word == sample.word) { continue }
+    shortest = shortest_like(sample, edges, text, banned)
+    var matches = @sparers.unspared(shortest, text, around, banned.alphabet)
     banned.stretch(text, typed, edit matches, edges)
     hidden.append(matches)
   }
 
   hidden
+}
+
+// Does that for the words with no tie of their own, whose shortest matches are among `all`.
+fn Tied.find_untied(
+  self,
+  all: [Match],
+  text: Str,
+  typed: Str,
+  around: Surroundings,
+  banned: Locator,
+) -> List<Match> {
+  proved require @is_for(banned) and text.size == typed.size and utf8.lines_up(text, typed)
+  proved require banned.are_valid(all, text)
+    and banned.are_shortest(all, text)
+    and locate.are_ordered(all)
+  claim banned.are_valid(result, text) and every found in result { @has_cause(found, text, banned) }
+  claim never panics
+  claim terminates
+
+  var unexcused = all.filter(found => @spared_by_tied.has(found.word))
+  if unexcused.is_empty() { return [] }
+  @untied_allowed.remove_excused(text, banned, edit unexcused)
+  var matches = @sparers.unspared(unexcused, text, around, banned.alphabet)
+  banned.stretch(text, typed, edit matches)
+  matches
 }
 
 // The shortest matches of a sample's word that keep to the edges, in order.
