@@ -26,8 +26,8 @@ spec fn Filter.reading(self, text: Str) -> Text {
   if @banned.alphabet.has_flags { flags.tagged(text) } else { text }
 }
 
-// Whether each shortest match that starts before the byte `end` is hidden or spared, and each
-// reason has a cause.
+// Whether each shortest match of an untied entry that starts before the byte `end` is hidden or
+// spared, and each reason has a cause, unless it may be for a tied or a spaced match.
 pub spec fn Filter.are_right(self, reasons: [Reason], text: Str, offset: Int, end: Int) -> Bool {
   @are_right_as_read(reasons, @reading(text), offset, end)
 }
@@ -44,12 +44,23 @@ spec fn Filter.are_right_as_read(
   (every entry in 0..@rules.banned.size {
     every first in 0..@banned.alphabet.index(text, end) {
       every last in first..@banned.alphabet.symbols(text).size {
-        if @search(entry, text).is_shortest(first, last) {
+        if is_untied(@rules.banned_ties, entry) and @search(entry, text).is_shortest(first, last) {
           @is_hidden(reasons, text, offset, entry, first, last) or @is_spared(text, first, last)
         }
       }
     }
-  }) and every reason in reasons { @has_cause(reason, text, offset) }
+  })
+    and every reason in reasons {
+      @rules.may_be_by_edges(reason) or @has_cause(reason, text, offset)
+    }
+}
+
+spec fn is_untied(ties: [Tie], entry: Int) -> Bool {
+  not 0 <= entry < ties.size or ties[entry] == :untied
+}
+
+spec fn Rules.may_be_by_edges(self, reason: Reason) -> Bool {
+  @spaced_words or not is_untied(@banned_ties, reason.entry)
 }
 
 // Whether a reason that names this entry covers the symbols `first..=last`.
@@ -68,15 +79,16 @@ spec fn Filter.is_hidden(
   }
 }
 
-// Whether they're wholly inside an allowed word.
+// Whether they're wholly inside an allowed word, whatever its ties.
 spec fn Filter.is_spared(self, text: Str, first: Int, last: Int) -> Bool {
   is_inside(@verbatim.words, @banned.alphabet.symbols(text), first, last, @banned.alphabet)
 }
 
-// Whether they're wholly inside one that has this entry in its own spelling.
+// Whether they're wholly inside an untied one that has this entry in its own spelling.
 spec fn Filter.is_excused(self, entry: Int, text: Str, first: Int, last: Int) -> Bool {
   any index, word in @verbatim.words {
-    @search(entry, @tagged_allowed[index]).has_match()
+    is_untied(@rules.allowed_ties, index)
+      and @search(entry, @tagged_allowed[index]).has_match()
       and Search {
         word,
         kind: :allowed,

@@ -93,14 +93,37 @@ pub fn append(edit whole: Masked, take part: Masked) {
   whole.reasons.append(take part.reasons)
 }
 
+pub spec fn Reason.is_within(self, outer: Reason) -> Bool {
+  @entry == outer.entry and outer.start <= @start and @end <= outer.end
+}
+
+// Whether each of the first is within one of the second, which is one of them with another's end.
+pub spec fn are_joined(apart: [Reason], joined: [Reason]) -> Bool {
+  (every inner in apart {
+    any outer in joined { inner.is_within(outer) }
+  })
+    and every outer in joined {
+      (any inner in apart {
+        inner.is_within(outer) and inner.start == outer.start and inner.word == outer.word
+      }) and any inner in apart { inner.end == outer.end }
+    }
+}
+
 // Makes one reason of those of an entry that overlap, and puts them all in order.
 pub fn join_overlaps(take reasons: List<Reason>) -> List<Reason> {
+  claim are_joined(old reasons, result)
+  claim every j in 0..result.size {
+    every i in 0..j { result[i].start <= result[j].start }
+  }
+
   claim never panics
   claim terminates
 
   reasons.sort_by(reason => (reason.entry, reason.start))
   var joined = List<Reason>()
-  for reason in reasons {
+  for index, reason in reasons {
+    invariant are_joined(reasons[..index], joined)
+
     last = joined.size - 1
     if last >= 0 and joined[last].entry == reason.entry and reason.start < joined[last].end {
       joined[last].end = max(joined[last].end, reason.end)

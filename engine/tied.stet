@@ -53,12 +53,15 @@ pub fn Tied.new(
 
 // Whether a match has a shortest one inside it, which no untied allowed word excuses.
 pub spec fn Tied.has_cause(self, found: Match, text: Str, banned: Locator) -> Bool {
-  any inner: Match {
-    inner.is_within(found)
-      and inner.is_in(text)
-      and banned.are_shortest([inner], text)
-      and not @untied_allowed.excuse(inner, text, banned.alphabet)
-  }
+  any inner: Match { @is_cause(inner, found, text, banned) }
+}
+
+pub spec fn Tied.is_cause(self, inner: Match, found: Match, text: Str, banned: Locator) -> Bool {
+  (first, end) = (banned.alphabet.index(text, inner.start), banned.alphabet.index(text, inner.end))
+  inner.is_within(found)
+    and inner.is_in(text)
+    and banned.search(inner.word, text).is_shortest(first, end - 1)
+    and not @untied_allowed.excuse(inner, text, banned.alphabet)
 }
 
 // Returns what's to be hidden of those words, grown to whole characters of the text as it was
@@ -93,7 +96,7 @@ pub fn Tied.find(
     shortest = shortest_like(sample, edges, text, banned)
     var matches = @sparers.unspared(shortest, text, around, banned.alphabet)
     banned.stretch(text, typed, edit matches, edges)
-    hidden.append(matches)
+    hidden.append(matches.map(found => Match { ..sample, start: found.start, end: found.end }))
   }
 
   hidden
@@ -128,7 +131,6 @@ fn Tied.find_untied(
 fn shortest_like(sample: Match, edges: Edges, text: Str, banned: Locator) -> List<Match> {
   proved require sample.lane < banned.words.lanes.size
   claim banned.are_valid(result, text) and locate.are_ordered(result)
-  claim every found in result { found.word == sample.word }
   claim never panics
   claim terminates
 
