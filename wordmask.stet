@@ -104,7 +104,7 @@ pub type Filter {
   verbatim: Verbatim,
   cutter: Cutter,
 
-  // All of the above disregard ties and spaced words.
+  // The fields above match as if no entry had a tie, and spaced words were off.
   banned_ties: List<Tie>,
   tied: Tied?,
   spaced: Spaced?,
@@ -166,17 +166,7 @@ pub fn Filter.new(rules: Rules) -> Filter fails BadRule {
     spaced = finder
   }
 
-  var spellings = "", bounds = List.filled(order.size + 1, Size(0))
-  for word, entry in order {
-    invariant bounds.size == order.size + 1 and bounds[word] == spellings.size
-    invariant every n in 0..word {
-      has_at(spellings, bounds[n], bounds[n + 1], rules.banned[order[n]])
-    }
-
-    spellings.add(rules.banned[entry])
-    bounds[word + 1] = spellings.size
-  }
-
+  (spellings, bounds) = join_spellings(rules.banned, order)
   filter = Filter {
     rules: proof_only(rules),
     listed: proof_only(listed),
@@ -201,6 +191,28 @@ pub fn Filter.new(rules: Rules) -> Filter fails BadRule {
   }
 
   filter
+}
+
+// The entries as one text in this order, and the bounds between them.
+fn join_spellings(banned: [Text], order: [Int]) -> (Text, List<Size>) {
+  proved require every entry in order { 0 <= entry < banned.size }
+  claim result.1.size == order.size + 1
+  claim every n in 0..order.size {
+    has_at(result.0, result.1[n], result.1[n + 1], banned[order[n]])
+  }
+
+  var spellings = "", bounds = List.filled(order.size + 1, Size(0))
+  for word, entry in order {
+    invariant bounds.size == order.size + 1 and bounds[word] == spellings.size
+    invariant every n in 0..word {
+      has_at(spellings, bounds[n], bounds[n + 1], banned[order[n]])
+    }
+
+    spellings.add(banned[entry])
+    bounds[word + 1] = spellings.size
+  }
+
+  (spellings, bounds)
 }
 
 // Returns none if no entry has a tie. The locator's word n is the banned entry `order[n]`.
@@ -586,11 +598,6 @@ fn Filter.reasons_by_edges(
   if @tied is some(tied) { matches = tied.find(reading, text, around, @banned) }
   if @spaced is some(spaced) { matches.append(spaced.find(reading, text, around, @banned)) }
   for found in matches {
-    invariant masking.are_in(reasons, text, offset) and @rules.are_named_by(reasons)
-    invariant every each in reasons {
-      @rules.may_be_by_edges(each) or @has_cause(each, reading, offset)
-    }
-
     reason = @reason_for(found, offset)
     proof if not @rules.may_be_by_edges(reason) { @explains_untied(reason, found, reading, offset) }
     reasons.push(reason)

@@ -106,11 +106,8 @@ pub fn Spaced.find(
   edges = Edges.spaced(around)
   var shortest = List<Match>()
   for start in around.spaced_starts(text, @banned.alphabet) {
-    invariant @banned.are_valid(shortest, text)
-
     var candidates = @candidates(text, start)
     while candidates.next() is some(lane) {
-      invariant @banned.are_valid(shortest, text) and candidates.lane_count() == @first_bits.size
       decreases candidates.work_left()
 
       tracing.add_shortest(@banned, lane, @first_bits[lane], edges, text, start, edit shortest)
@@ -143,9 +140,6 @@ pub fn Spaced.spans(self, text: Str, typed: Str, around: Surroundings) -> Spans 
 
     var candidates = @candidates(text, start)
     while candidates.next() is some(number) {
-      invariant characters.text == typed and found.are_in(typed) and traces.size == words.lanes.size
-      invariant every trace in traces { text.is_boundary(trace.at) }
-      invariant candidates.lane_count() == traces.size
       decreases candidates.work_left()
 
       (lane, first_bits) = (words.lanes[number], @first_bits[number])

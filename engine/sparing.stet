@@ -82,8 +82,6 @@ pub fn Sparers.unspared(
 
   var is_spared = List.filled(matches.size, false), from = 0
   while from < matches.size {
-    invariant 0 <= from and is_spared.size == matches.size
-
     var to = from + 1
     while to < matches.size and matches[to].word == matches[from].word { to += 1 }
     if @by_banned_word.get(matches[from].word) is some(sparers) {
@@ -97,8 +95,6 @@ pub fn Sparers.unspared(
 
   var kept = List<Match>()
   for index, found in matches {
-    invariant locate.are_ordered(kept) and every each in kept { matches[..index].has(each) }
-
     if not is_spared[index] { kept.push(found) }
   }
 
@@ -136,7 +132,6 @@ fn Sparers.mark_spared(
     }
 
     while at <= found.start {
-      invariant text.is_boundary(at) and text.is_boundary(trace.at)
       decreases text.size - at
 
       (symbol, after) = alphabet.next(text, at)

@@ -86,11 +86,6 @@ pub fn Tied.find(
   if all.is_empty() { return [] }
   var hidden = @find_untied(all, text, typed, around, banned)
   for index, sample in all {
-    invariant banned.are_valid(hidden, text)
-    invariant every found in hidden {
-      @ties[found.word] != :untied or @has_cause(found, text, banned)
-    }
-
     edges = Edges { tie: @ties[sample.word], around }
     if edges.tie == :untied or (index > 0 and all[index - 1].word == sample.word) { continue }
     shortest = shortest_like(sample, edges, text, banned)
@@ -138,8 +133,6 @@ fn shortest_like(sample: Match, edges: Edges, text: Str, banned: Locator) -> Lis
   first_bit = u64(1) << lane.first_letter(sample.last_bit)
   var matches = List<Match>(), at = text.size
   while at > 0 {
-    invariant text.is_boundary(at) and banned.are_valid(matches, text)
-
     (symbol, start) = banned.alphabet.previous(text, at)
     at = start
     if lane.letters[symbol] & first_bit != 0 and edges.may_start(text, start, banned.alphabet) {

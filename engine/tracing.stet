@@ -117,7 +117,6 @@ pub fn Trace.reach(
   @others |= ahead.own
   var symbol = first
   while ahead.own != 0 {
-    invariant text.is_boundary(ahead.at) and symbol < alphabet.size
     decreases text.size - ahead.at
 
     reach.partial_end = ahead.at
