@@ -1,5 +1,6 @@
 import random
 import wordmask { Filter, Rules }
+import /bench/chat
 import ./chunks { expect_masked, expect_unchanged, streamed }
 import ./plain
 import ./worlds
@@ -99,6 +100,33 @@ test "with spaced words, the filter agrees with the plain version, whole and in 
     expected = plain.mask(rules, message)
     expect filter.mask(message) == expected
     for size in [1, 2 + rng.below(12)] { expect streamed(filter, message, size) == expected }
+  }
+}
+
+test "they agree on lists that fill many lanes" {
+  var rng = random.new(each(1, 2, 3))
+  untied = Rules { ..worlds.rules(edit rng, 100, min_size: 5), spaced_words: true }
+  rules = worlds.with_ties(edit rng, untied)
+  message = worlds.message_in_words(edit rng, rules, 12)
+  (filter, expected) = (Filter.new(rules), plain.mask(rules, message))
+  expect not expected.reasons.is_empty() and filter.mask(message) == expected
+  expect streamed(filter, message, 1) == expected
+}
+
+test "they agree on a message of several pieces" {
+  var rng = random.new(each(0..4))
+  rules = worlds.spaced_rules(edit rng)
+  message = worlds.message_in_words(edit rng, rules, 400).first_bytes(2100)
+  expect message.size > 2048 and Filter.new(rules).mask(message) == plain.mask(rules, message)
+}
+
+test "they agree on the benchmark's chat" {
+  var rng = random.new(1)
+  untied = Rules { ..chat.rules(edit rng, 20), spaced_words: true }
+  rules = worlds.with_ties(edit rng, untied)
+  filter = Filter.new(rules)
+  for message in chat.messages(edit rng, rules, 60) {
+    expect filter.mask(message) == plain.mask(rules, message)
   }
 }
 

@@ -49,6 +49,11 @@ test "a tied allowed entry spares only where it keeps its ties" {
   expect_masked(rules, "passhole", "p###hole", [(1, 4)])
 }
 
+test "ties don't suit a language that's written without spaces" {
+  expect_masked(whole_words(["笨蛋"]), "笨蛋！", "##！", [(0, 6)])
+  expect_unchanged(whole_words(["笨蛋"]), "你是笨蛋吗")
+}
+
 test "an entry past the last tie has none, and a tie past the last entry ties nothing" {
   rules = Rules { banned: ["hell", "ass"], banned_ties: [:whole_word], allowed_ties: [:end] }
   expect_masked(rules, "shell class", "shell cl###", [(8, 11)])
