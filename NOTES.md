@@ -47,7 +47,8 @@
   `dumbass` unless that's banned as well.
 - In an allowed word, a separator stands only for itself. In a banned one it stands for its
   lookalike letters too.
-- A word that's on both lists is allowed, unless it's typed with separators.
+- A word that's on both lists is allowed wherever the allowed one keeps its ties, unless it's typed
+  with separators.
 - A character is what a person sees as one, such as an emoji with its skin tone. Each gets one mask
   character, and so does each separator or free-standing invisible character inside a match.
 - A flag in an entry, banned or allowed, is never matched by half of a different flag, and its mask

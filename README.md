@@ -35,12 +35,14 @@ demo/main.stet is a longer example. Build it with `stet build demo/main.stet -o 
 ## Rules
 | Field | Default | What it is |
 |-|-|-|
-| `banned` | | Words or phrases to hide, wherever they are in a message |
+| `banned` | | Words or phrases to hide, wherever they are in a message unless they're tied |
 | `allowed` | none | Words or phrases that spare a banned word that's wholly inside them |
 | `lookalikes` | none | Each symbol, with the letters that it may stand for |
 | `separators` | `.-_*~` | What may come between a banned word's letters. A separator may be a lookalike too |
 | `max_separators` | 3 | How many may come in a row |
 | `mask` | `*` | What's shown for each hidden character |
+| `banned_ties`, `allowed_ties` | none | Each entry's [tie](#ties) to a word's edges, in the order of its list |
+| `spaced_words` | `false` | Whether to hide [spaced words](#spaced-words), such as `h e l l` |
 
 Case is ignored, and so are combining accents, skin tones, the invisible characters that Unicode
 calls ignorable, and all control characters but the tab and the line breaks. Any letter may be
@@ -59,6 +61,51 @@ reads as `hell` when `i` and `l` stand for each other.
 
 Each reason has the entry's index in `banned`, its word, and the byte range that it matched in the
 original message.
+
+### Ties
+Any entry can be tied to a word's `:start`, to its `:end`, or to both as a `:whole_word`. Give the
+ties in the order of the entries, with `:untied` for one that has none. Entries past the last tie are
+untied too.
+
+```stet
+filter = Filter.new(Rules {
+  banned: ["hell", "cum", "ass"],
+  banned_ties: [:whole_word, :start, :untied],
+  allowed: ["bass"],
+  allowed_ties: [:start],
+})
+
+filter.mask("Michelle, go to hhelll").text  // Michelle, go to ******
+filter.mask("cumming cucumber").text        // ****ing cucumber
+filter.mask("bassist dumbass").text         // bassist dumb***
+```
+
+A word is made of Unicode's letters, numbers and marks, apart from any that are separators. They're
+judged as typed, so `hell!` has the whole word even if `!` stands for `i`, and `hell2` doesn't.
+Ignored characters are looked past.
+
+**Ties don't suit languages that are written without spaces,** such as Chinese, Japanese and Thai. A
+whole sentence is one word there, so leave those entries untied.
+
+### Spaced words
+With `spaced_words`, every banned entry is also hidden where it's a whole word with spaces put in or
+left out. Spaces and tabs then count toward `max_separators`, and a line break ends a match. Such a
+match doesn't start just after a word's apostrophe. Turning this on never shows anything that was
+hidden.
+
+```stet
+filter = Filter.new(Rules { banned: ["shit", "kill yourself"], spaced_words: true })
+
+filter.mask("oh s h i t").text          // oh *******
+filter.mask("killyourself").text        // ************
+filter.mask("this hit, he's hit").text  // this hit, he's hit
+```
+
+It has limits.
+- **Innocent words can spell a banned one.** `pen is` can be masked, and so can `a $5` if `$` and `5`
+  stand for `s`. You can allow such a phrase.
+- **An allowed word takes no inserted spaces,** so `h e l l o` can become `******* o`.
+- **Only whole words are found,** so `fu cking` passes a ban on `fuck`.
 
 ### Disguises that need your help
 Text isn't normalized, and case doesn't depend on the language. Lookalikes fill those gaps.
@@ -79,10 +126,11 @@ is no longer spared, and a ban on `कम` then hides `काम`.
 that no later bytes could change. Together with what `finish` returns, they equal what `mask` gives
 for the whole message. `finish` uses the stream up, so each message needs a new one.
 
-A stream's state is an offset and the undecided end of the message, which is usually a few bytes,
-whatever the size of the lists. It never keeps more than `max_held` bytes, which is 1,024 unless you
-write `Stream.new(max_held: n)`. If a possible match drags on for longer than that, `push` fails with
-`:too_much_undecided` rather than guess. Set it to your longest message, and that can't happen.
+A stream's state is an offset, whether that's at a word's edge, and the undecided end of the message,
+which is usually a few bytes, whatever the size of the lists. It never keeps more than `max_held`
+bytes, which is 1,024 unless you write `Stream.new(max_held: n)`. If a possible match drags on for
+longer than that, `push` fails with `:too_much_undecided` rather than guess, even if a tie would rule
+that match out. Set it to your longest message, and that can't happen.
 Bytes that aren't UTF-8 fail with `:not_utf8`.
 
 ## How it works
@@ -102,6 +150,11 @@ grow to their words' ends (stretching.stet). To see how much of a stream can be 
 lanes find the matches that cross its end (cutting.stet). The text that's shown is drawn from the
 reasons (masking.stet).
 
+All of that disregards ties. A tied word that it finds is traced again from each place where it may
+start (tied.stet, edges.stet, tracing.stet). Spaced words have lanes of their own, which are traced
+from each word's start (spaced.stet), and a stream is never cut inside one (spans.stet). Both kinds
+are checked against the allowed words that keep their ties (sparing.stet).
+
 ## Speed
 bench/load.stet is a busy game's chat, with 1,000 banned words, 3,000 allowed ones, 60 lookalikes
 and messages of about 40 bytes. On one Xeon core, a message takes 0.2 µs whole, and 0.6 µs as a
@@ -120,26 +173,39 @@ A message takes about eight times as long if the space is a separator, since the
 into the next word, and about ten times as long if it and the lists are in Chinese. A flag in the
 lists adds up to a tenth.
 
+Ties and spaced words cost only the filters that use them, and a whole message still takes time
+that's linear in its length. These times are from bench/load.stet on a faster core.
+
+| Rules | Arguments | Whole | As a stream | Making the filter |
+|-|-|-:|-:|-:|
+| Neither | `5` | 0.13 µs | 0.33 µs | 5 ms |
+| Each banned entry is a whole word | `5 tied` | 0.29 µs | 0.58 µs | 8 ms |
+| Spaced words | `5 spaced` | 0.74 µs | 2.0 µs | 12 ms |
+| Both | `5 tied spaced` | 0.90 µs | 2.2 µs | 12 ms |
+
 Two kinds of hostile message cost far more, so limit how long a message may be.
 - **A run of a symbol that stands for every letter** matches every entry at every place. With 1,000
   banned words, each byte of it takes about 0.1 ms and 80 KB, so 10 KB takes a second and 800 MB.
+  With ties and spaced words it takes three or four times as long.
 - **An undecided stretch in tiny chunks** takes time that grows with the square of its length, since
   each `push` reads what's held again. Sent a byte at a time, 1 KB takes 5 to 90 ms. With `max_held`
-  raised, 20 KB takes 2 s or more.
+  raised, 20 KB takes 2 s or more. With spaced words, 1 KB takes 50 to 200 ms, or 0.8 s if it's all
+  a symbol that stands for every letter.
 
 ## What's proved, and what's tested
 The claims are on `mask`, `push` and `finish`. promises.stet has their terms, engine/matching.stet
 says what a match is, and proved.stet joins a stream's calls over a whole message.
 
 ### Proved
-These hold for every filter and every message, whole or in chunks of any sizes.
-- **Each shortest match of a banned word is hidden,** with any lookalikes, repeats and separators,
-  unless it's wholly inside an allowed word in which each separator stands only for itself. A
-  shortest match has no other match of its entry inside it, like the `hell` in `hhelll` or the
-  `k111` in `k111ill`.
-- **Every reason has a cause.** It covers a shortest match of the entry that it numbers, and its
-  word is that entry. That match isn't inside an allowed word that has the entry in its own
-  spelling.
+These hold for every filter and every message, whole or in chunks of any sizes. A match here is
+never a spaced one.
+- **Each shortest match of an untied banned word is hidden,** with any lookalikes, repeats and
+  separators, unless it's wholly inside an allowed word, tied or not, in which each separator stands
+  only for itself. A shortest match has no other match of its entry inside it, like the `hell` in
+  `hhelll` or the `k111` in `k111ill`.
+- **Every reason has a cause.** Its word is the entry that it numbers. If that entry is untied and
+  spaced words are off, it covers a shortest match of it. That match isn't inside an untied allowed
+  word that has the entry in its own spelling.
 - **The text changes just where the reasons say.** Each stretch that they cover becomes one or more
   masks, and every other byte arrives as it was, once and in order.
 - **Nothing is shown early.** What `push` releases meets all of that whatever bytes follow, and no
@@ -153,11 +219,14 @@ These hold for every filter and every message, whole or in chunks of any sizes.
   more than 2^56 bytes, which panics since its offsets wouldn't fit. Running out of memory isn't
   covered.
 
-So the sieve, the index, the verbatim table and the tables that settle a cut never let a banned word
-through.
+So the sieve, the index, the verbatim table and the tables that settle a cut never let an untied
+banned word through.
 
 ### Where the proofs stop
 All of this is only tested.
+- **Ties and spaced words.** That covers where a word's edges are, in a stream too, which tied or
+  spaced matches are hidden, that no spaced one is shown early, where a tied allowed word spares, and
+  that the switch never shows anything.
 - **Which characters are which letters.** The proofs start from the filter's symbols. Turning
   characters into those isn't proved, which covers case, the lookalikes, the separators and which
   letter each of them is itself, and what's ignored, such as control characters and skin tones.
@@ -170,7 +239,7 @@ All of this is only tested.
   `bob` spare `boob`.
 - **The order of the reasons,** and that an entry's matches make just one if they share a character.
 - **That a stream's result equals `mask`'s.** Both are proved to keep the rules above, but those
-  leave the last three points open.
+  leave ties, spaced words and the last three points open.
 - **How soon text is released,** and so just when a stream that's given more than `max_held` bytes
   fails. That a valid message is never called invalid also counts on std's `trim_partial_char`.
 - **Which rules `Filter.new` refuses,** and that `mask` takes time that's linear in the message's
