@@ -1,14 +1,16 @@
 # Notes
 
 ## Open questions about the spec
-1. **May an allowed entry that has a banned one only as a spaced match spare its unspaced matches?**
-   It's taken that it may not, or rule 11 would break. With `ass` banned and `as soon` allowed,
-   `ass soon` is masked while spaced words are off. It's also a stretched `as soon`, so turning them
-   on would show it. Such an entry spares only spaced matches.
+1. **May a `+` or `$` come in the middle of a plain number?** It's taken that it may not: a sign
+   goes only before the first digit of all. So `$4-$5` is two plain numbers, and its `4-$5` can be
+   masked as `ass`.
+2. **Is an entry that's itself a number, such as `1488`, still hidden with plain numbers on?** It's
+   taken that it is, since no lookalike spells it. That holds even where lookalikes make a shorter
+   match inside it, or rules 1 and 7 would break: if `/` stands for `1`, `1/488` is still masked.
 
 ## Rules that must always hold
 1. A banned word is hidden, whatever mix of lookalikes, stretched letters and a few separators
-   disguises it, wherever it keeps its ties.
+   disguises it, wherever it keeps its ties, apart from what rules 2 and 13 leave alone.
 2. A banned word that lies wholly inside an allowed word is left alone, if that word keeps its own
    ties. One that sticks out isn't.
 3. A mask covers whole characters, from the word's first letter to its last, and the rest of my
@@ -21,10 +23,13 @@
 8. Banning a flag never hides a message made only of other flags.
 9. Putting ignored control characters or skin tones between a banned word's letters never gets it
    through, unless that makes one of its flag letters half of a different flag.
-10. A whole-word entry is hidden wherever it stands as a word and isn't allowed, and never inside a
-    longer word.
+10. A whole-word entry is hidden wherever it stands as a word and isn't left alone by rule 2 or 13,
+    and never inside a longer word.
 11. Turning on spaced words never shows anything that was hidden.
 12. Where a message is cut into chunks never makes or removes a word's edge.
+13. With plain numbers on, a match that lookalikes spell wholly inside one is left alone. So a
+    message that's just a plain number is never masked for the letters that it looks like.
+14. Turning on plain numbers never hides anything that was shown.
 
 ## Other rules
 - A stream fails at its limit rather than guess. A message that's masked in one call has no limit,
@@ -101,4 +106,20 @@
   space, even one that's a lookalike.
 - An allowed entry takes no inserted spaces. It spares the spaced matches of each banned entry
   that's in its own spelling, spaced or not.
+- An allowed entry that has a banned one only as a spaced match spares only its spaced matches. So
+  allowing `as soon` never shows `ass soon`.
 - A stream also holds back whatever may still become a spaced match.
+
+### Plain numbers
+- A plain number is one or more whole words of the digits 0 to 9, with just one `.`, `,`, `:`, `-`,
+  `/` or U+0020 between each and the next, and perhaps one `+` or `$` just before the first.
+- Words are judged as for ties, so a digit that's a separator is in no number. Ignored characters
+  are looked past everywhere in one. A sign counts whatever is before it.
+- Whether a match is inside one is judged on the shortest match, untied, tied or spaced, before it
+  grows. The mask of a match that sticks out may still grow over the number.
+- Lookalikes spell a match unless it lies within one of the same entry that needs none, and that
+  keeps the same ties. Repeats and separators aren't lookalikes.
+- The switch doesn't change which rules are refused.
+- A stream also holds back a shortest match that's in a plain number so far, while a letter could
+  still join its digits and undo that. It does so whatever the ties, the allowed words or the
+  entry's spelling. Digits that have no match aren't held.
