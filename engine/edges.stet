@@ -20,9 +20,9 @@ pub const spaces = "\t \u{a0}\u{1680}\u{2000}\u{2001}\u{2002}\u{2003}\u{2004}\u{
   + "\u{2007}\u{2008}\u{2009}\u{200a}\u{202f}\u{205f}\u{3000}"
 
 // What a code point is to the words around it.
-type Part = ignored | word | apostrophe | gap
+pub type Part = ignored | word | apostrophe | gap
 
-inline fn part_of(char: Char, alphabet: Alphabet) -> Part {
+pub inline fn part_of(char: Char, alphabet: Alphabet) -> Part {
   symbol = alphabet.symbol_of(char) else return :ignored
   if is_letter_number_or_mark(char) and not alphabet.is_separator(symbol) { return :word }
   if char is '\'' | '’' { :apostrophe } else { :gap }
@@ -34,19 +34,23 @@ inline fn is_letter_number_or_mark(char: Char) -> Bool {
 }
 
 // What a place comes just after: a word character, an apostrophe that follows one, or neither.
-pub type Before = gap | word | word_and_apostrophe
+// `digits` is a word of digits alone, which only numbers.stet tells from any other.
+pub type Before = gap | word | digits | word_and_apostrophe
+
+// What a place comes just before.
+pub type After = gap | word | digits
 
 inline fn Before.then(self, part: Part) -> Before {
   match part {
     :ignored => self
     :word => :word
-    :apostrophe => if self is :word { :word_and_apostrophe } else { :gap }
+    :apostrophe => if self is :word | :digits { :word_and_apostrophe } else { :gap }
     :gap => :gap
   }
 }
 
 // All that a part of a message has to know about the rest. The defaults are a message's two ends.
-pub data Surroundings { before: Before = :gap, is_word_after: Bool = false }
+pub data Surroundings { before: Before = :gap, after: After = :gap }
 
 // What's on each side of a place in that part.
 pub fn Surroundings.of_byte(self, text: Str, at: Size, alphabet: Alphabet) -> Surroundings {
@@ -54,7 +58,7 @@ pub fn Surroundings.of_byte(self, text: Str, at: Size, alphabet: Alphabet) -> Su
 
   Surroundings {
     before: @before_byte(text, at, alphabet),
-    is_word_after: @has_word_at(text, at, alphabet),
+    after: if @has_word_at(text, at, alphabet) { :word } else { :gap },
   }
 }
 
@@ -92,7 +96,7 @@ fn Surroundings.has_word_at(self, text: Str, start: Size, alphabet: Alphabet) ->
     at = end
   }
 
-  @is_word_after
+  @after is not :gap
 }
 
 // The code points at which a spaced match may start, in order.
@@ -113,7 +117,7 @@ pub fn Surroundings.spaced_starts(self, text: Str, alphabet: Alphabet) -> List<S
 }
 
 // The code point that starts at a byte, and where it ends.
-inline fn char_at(text: Str, at: Size) -> (Char, Size) {
+pub inline fn char_at(text: Str, at: Size) -> (Char, Size) {
   proved require text.is_boundary(at) and at < text.size
   claim result.1 > at and text.is_boundary(result.1)
   claim never panics
@@ -139,7 +143,7 @@ pub inline fn Edges.may_start(self, text: Str, at: Size, alphabet: Alphabet) -> 
 
   not @tie.needs_start or match @around.before_byte(text, at, alphabet) {
     :gap => true
-    :word => false
+    :word | :digits => false
     :word_and_apostrophe => not @is_spaced
   }
 }

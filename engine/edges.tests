@@ -27,7 +27,7 @@ test "ignored characters are looked past, into the rest of the message" {
   ignored = each("", "\u{200b}", "\u{301}\u{1}", "\u{93e}", "🏽")
   marked = "{ignored}|{ignored}"
   expect edges_at(marked) == (true, true) and edges_at("a{marked}a") == (false, false)
-  expect edges_at(marked, Surroundings { before: :word, is_word_after: true }) == (false, false)
+  expect edges_at(marked, Surroundings { before: :word, after: :word }) == (false, false)
 }
 
 test "an apostrophe is remembered only just after a word" {
