@@ -1,0 +1,103 @@
+// Spares the matches that lookalikes spell wholly inside a plain number.
+//
+// An entry such as `1488` is in a number with no lookalike's help. A letter may share its symbol
+// with its lookalikes, so such entries are read again, in an alphabet that has none.
+
+import ./alphabet { Alphabet, Letter }
+import ./edges { Edges }
+import ./lanes { Lane, Word, pack }
+import ./locate { Match }
+import ./numbers { NumberReader, is_number_char }
+import ./tracing { Trace }
+
+pub type NumberSparer {
+  literal: Alphabet,
+
+  // A lane in that alphabet for each banned word that has only a number's characters.
+  lanes: Map<Size, Lane>,
+  max_separators: Size,
+}
+  claim every _, lane in @lanes { lane.is_for(@literal) }
+
+// Takes what a locator and its alphabet were made from.
+pub fn NumberSparer.new(
+  words: [Word],
+  max_separators: Size,
+  separators: Str,
+  spelled: Str,
+  lookalikes: [(Char, Text)],
+) -> NumberSparer {
+  // The symbols stay listed, since a mark that isn't may be ignored.
+  literal = Alphabet.new(separators, spelled, lookalikes.map(((symbol, _)) => (symbol, "")))
+  var number_letters = Set<Letter>(), by_word = Map<Size, Lane>()
+  for byte in u8(0)..0x80 {
+    if is_number_char(byte) { number_letters.extend(literal.spell("{Char(byte)}") else []) }
+  }
+
+  for index, word in words {
+    if word.all(letter => number_letters.has(letter)) {
+      by_word[index] = pack([word], :banned, literal)[0]
+    }
+  }
+
+  NumberSparer { literal, lanes: by_word, max_separators }
+}
+
+// The matches that aren't spared. They're the shortest that keep to the edges, and have to be
+// ordered by word, and then by start.
+pub fn NumberSparer.unspared(
+  self,
+  matches: [Match],
+  text: Str,
+  edges: Edges,
+  alphabet: Alphabet,
+) -> List<Match> {
+  proved require locate.are_ordered(matches) and every found in matches { found.is_in(text) }
+  claim locate.are_ordered(result) and every found in result { matches.has(found) }
+  claim never panics
+  claim terminates
+
+  var kept = List<Match>(), reader = NumberReader {}, scan = LiteralScan {}
+  for index, found in matches {
+    if index > 0 and matches[index - 1].word != found.word { scan = LiteralScan {} }
+    if reader.is_in_number(text, found.start, found.end, edges.around, alphabet) {
+      lane = @lanes.get(found.word) else continue
+      scan.pass(found.start, lane, @max_separators, edges, text, @literal)
+      if scan.reach < found.end { continue }
+    }
+
+    kept.push(found)
+  }
+
+  kept
+}
+
+// How far one word reaches without lookalikes, from the starts before `at`.
+data LiteralScan { at: Size = 0, reach: Size = 0, trace: Trace = Trace.new() }
+
+// Takes in the starts up to and including `last`.
+fn LiteralScan.pass(
+  edit self,
+  last: Size,
+  lane: Lane,
+  max_separators: Size,
+  edges: Edges,
+  text: Str,
+  literal: Alphabet,
+) {
+  proved require lane.is_for(literal) and last < text.size
+  proved require text.is_boundary(@at) and text.is_boundary(@trace.at)
+  claim text.is_boundary(@at) and text.is_boundary(@trace.at)
+  claim never panics
+  claim terminates
+
+  while @at <= last {
+    (symbol, after) = literal.next(text, @at)
+    if lane.letters[symbol] & lane.first_bits != 0 and edges.may_start(text, @at, literal) {
+      reach = @trace.reach(lane, lane.first_bits, max_separators, edges, text, @at, literal)
+      @reach = max(@reach, reach.end)
+    }
+
+    @at = after
+  }
+}
