@@ -4,11 +4,12 @@
 // with its lookalikes, so such entries are read again, in an alphabet that has none.
 
 import ./alphabet { Alphabet, Letter }
-import ./edges { Edges }
+import ./edges { Edges, Surroundings }
 import ./lanes { Lane, Word, pack }
-import ./locate { Match }
-import ./numbers { NumberReader, is_number_char }
+import ./locate { Locator, Match }
+import ./numbers { Digits, NumberReader, is_number_char }
 import ./tracing { Trace }
+import ./verbatim { Verbatim }
 
 pub type NumberSparer {
   literal: Alphabet,
@@ -16,17 +17,22 @@ pub type NumberSparer {
   // A lane in that alphabet for each banned word that has only a number's characters.
   lanes: Map<Size, Lane>,
   max_separators: Size,
+  no_words: Verbatim,
 }
   claim every _, lane in @lanes { lane.is_for(@literal) }
 
-// Takes what a locator and its alphabet were made from.
+pub spec fn NumberSparer.is_for(self, banned: Locator) -> Bool { @no_words.is_for(banned.alphabet) }
+
+// The other arguments are what the locator and its alphabet were made from.
 pub fn NumberSparer.new(
+  banned: Locator,
   words: [Word],
-  max_separators: Size,
   separators: Str,
   spelled: Str,
   lookalikes: [(Char, Text)],
 ) -> NumberSparer {
+  claim result.is_for(banned)
+
   // The symbols stay listed, since a mark that isn't may be ignored.
   literal = Alphabet.new(separators, spelled, lookalikes.map(((symbol, _)) => (symbol, "")))
   var number_letters = Set<Letter>(), by_word = Map<Size, Lane>()
@@ -40,7 +46,12 @@ pub fn NumberSparer.new(
     }
   }
 
-  NumberSparer { literal, lanes: by_word, max_separators }
+  NumberSparer {
+    literal,
+    lanes: by_word,
+    max_separators: banned.words.max_separators,
+    no_words: Verbatim.new([], [], banned.alphabet),
+  }
 }
 
 // The matches that aren't spared. They're the shortest that keep to the edges, and have to be
@@ -70,6 +81,34 @@ pub fn NumberSparer.unspared(
   }
 
   kept
+}
+
+// Where the first match starts that's in a plain number, but wouldn't be if a letter came next.
+//
+// Untied matches stand in for the others. One that's tied to the start ends where one of these
+// does, and any other that ends in the last word is held anyway, since it could still go on.
+pub fn NumberSparer.first_undecided(
+  self,
+  text: Str,
+  around: Surroundings,
+  banned: Locator,
+) -> Size? {
+  proved require @is_for(banned)
+  claim if result is some(start) { text.is_boundary(start) }
+  claim never panics
+  claim terminates
+
+  last = Digits.at(text, text.size, around, banned.alphabet)
+  if not last.is_word { return none }
+  var first: Size? = none, reader = NumberReader {}
+  for found in banned.shortest_matches(text, @no_words) {
+    if found.end >= last.start
+        and reader.is_in_number(text, found.start, found.end, around, banned.alphabet) {
+      first = min(first else found.start, found.start)
+    }
+  }
+
+  first
 }
 
 // How far one word reaches without lookalikes, from the starts before `at`.

@@ -1,15 +1,21 @@
-import ./locate { Locator }
-import ./verbatim { Verbatim }
+fn sample(entry: Str) -> (NumberSparer, Locator) {
+  lookalikes: List<(Char, Text)> = [('4', "a"), ('5', "s"), ('9', "6"), ('/', "1"), ('$', "s")]
+  alphabet = Alphabet.new("./", entry, lookalikes)
+  word: Word = alphabet.spell(entry) else panic("the alphabet was made from it")
+  banned = Locator.new([word], 3, alphabet)
+  (NumberSparer.new(banned, [word], "./", entry, lookalikes), banned)
+}
 
 // An entry's shortest matches that aren't spared.
 fn unspared(entry: Str, text: Str) -> List<Text> {
-  lookalikes: List<(Char, Text)> = [('4', "a"), ('5', "s"), ('9', "6"), ('/', "1")]
-  alphabet = Alphabet.new("./", entry, lookalikes)
-  word: Word = alphabet.spell(entry) else panic("the alphabet was made from it")
-  matches = Locator.new([word], 3, alphabet).shortest_matches(text, Verbatim.new([], [], alphabet))
-  NumberSparer.new([word], 3, "./", entry, lookalikes)
-    .unspared(matches, text, Edges {}, alphabet)
+  (sparer, banned) = sample(entry)
+  sparer.unspared(banned.shortest_matches(text, sparer.no_words), text, Edges {}, banned.alphabet)
     .map(found => text[found.start..found.end])
+}
+
+fn first_undecided(entry: Str, text: Str) -> Size? {
+  (sparer, banned) = sample(entry)
+  sparer.first_undecided(text, Surroundings {}, banned)
 }
 
 test "just the matches that are inside a plain number are spared" {
@@ -28,3 +34,10 @@ test "a match that needs none isn't spared, even with repeats and separators" {
 test "nor is a shorter one that lookalikes make inside it" {
   expect unspared("1488", "1/488, 2/488") == ["/488"]
 }
+
+test "a match is undecided while the word of digits that it ends in may go on" {
+  expect first_undecided("ass", each("455 4552455", "455 4.5522", "455 4552\u{200b}")) == 4
+  expect first_undecided("ass", each("", "222", "4552.", "4552.2", "a4552", "4..552")) is none
+}
+
+test "so is one that ends in that word's sign" { expect first_undecided("s", "a $22") == 2 }

@@ -29,6 +29,18 @@ pub fn Spans.add(edit self, from: Size, end: Size, edit characters: Characters) 
   }
 }
 
+// Adds all of the text from a byte on, wherever that is among the others.
+pub fn Spans.add_rest(edit self, from: Size, text: Str) {
+  proved require @are_in(text) and text.is_boundary(from)
+  claim @are_in(text)
+  claim never panics
+  claim terminates
+
+  var characters = Characters.new(text)
+  @spans.retain(span => span.start <= from)
+  @add(from, text.size, edit characters)
+}
+
 // Moves a cut back to the start of the span that it's inside, if there's one.
 pub inline fn Spans.round_down(self, cut: Size) -> Size {
   claim result <= cut
