@@ -5,13 +5,15 @@ pub module
 
 import ./engine/alphabet { Alphabet }
 import ./engine/cutting { Cutter }
-import ./engine/edges { Before, Surroundings, tie_at }
+import ./engine/edges { Before, Edges, Surroundings, tie_at }
 import ./engine/exceptions { Exceptions }
 import ./engine/flags
 import ./engine/lanes { Word, max_letters }
 import ./engine/locate { Locator, Match, are_ordered }
 import ./engine/masking
 import ./engine/matching { Search, is_inside }
+import ./engine/number_sparing { NumberSparer, literal_alphabet }
+import ./engine/numbers
 import ./engine/spaced { Spaced }
 import ./engine/spans { Spans }
 import ./engine/sparing
@@ -54,6 +56,10 @@ pub data Rules {
 
   // Whether each banned entry is also hidden as a whole word with spaces put in or left out.
   spaced_words: Bool = false,
+
+  // Whether to leave alone what lookalikes spell wholly inside a plain number, such as 455 or
+  // $4.55.
+  plain_numbers: Bool = false,
 }
 
 // Why some rules were refused. An entry that's ignored would let its word through unnoticed.
@@ -104,10 +110,11 @@ pub type Filter {
   verbatim: Verbatim,
   cutter: Cutter,
 
-  // The fields above match as if no entry had a tie, and spaced words were off.
+  // The fields above match as if no entry had a tie, and both switches were off.
   banned_ties: List<Tie>,
   tied: Tied?,
   spaced: Spaced?,
+  numbers: NumberSparer?,
 }
   claim @allowed.are_for(@banned)
     and @verbatim.is_for(@banned.alphabet)
@@ -130,6 +137,7 @@ pub type Filter {
   }
   claim @banned_ties == @rules.banned_ties
   claim if @spaced is some(spaced) { @rules.spaced_words and spaced.is_for(@banned) }
+  claim if @numbers is some(sparer) { @rules.plain_numbers and sparer.is_for(@banned) }
   claim if @tied is some(tied) {
     tied.is_for(@banned)
       and tied.ties == @entries.map(entry => tie_at(@banned_ties, entry))
@@ -161,11 +169,14 @@ pub fn Filter.new(rules: Rules) -> Filter fails BadRule {
   if rules.spaced_words {
     with_spaces = Alphabet.new(rules.separators + edges.spaces, spelled, rules.lookalikes)
     allowances = sparing.allowances(tagged_allowed, allowed_words, rules.allowed_ties, banned)
-    finder = Spaced.new(banned_words, with_spaces, tagged_allowed, allowances, banned)
+    literal = literal_for_numbers(rules, rules.separators + edges.spaces, spelled)
+    finder = Spaced.new(banned_words, with_spaces, tagged_allowed, allowances, banned, literal)
     excuses.append(finder.empty_excuses(tagged_allowed, allowed_words, banned))
     spaced = finder
   }
 
+  number_sparer = literal_for_numbers(rules, rules.separators, spelled)
+    .map(literal => NumberSparer.new(banned, banned_words, literal))
   (spellings, bounds) = join_spellings(rules.banned, order)
   filter = Filter {
     rules: proof_only(rules),
@@ -182,6 +193,7 @@ pub fn Filter.new(rules: Rules) -> Filter fails BadRule {
     banned_ties: rules.banned_ties,
     tied,
     spaced,
+    numbers: number_sparer,
   }
 
   // If i and l stand for each other, allowing "hell" would lift a ban on "heil".
@@ -191,6 +203,11 @@ pub fn Filter.new(rules: Rules) -> Filter fails BadRule {
   }
 
   filter
+}
+
+// The alphabet that tells which matches lookalikes spell, if plain numbers are spared.
+fn literal_for_numbers(rules: Rules, separators: Str, spelled: Str) -> Alphabet? {
+  if rules.plain_numbers { literal_alphabet(separators, spelled, rules.lookalikes) } else { none }
 }
 
 // The entries as one text in this order, and the bounds between them.
@@ -421,15 +438,15 @@ pub fn Stream.finish(take self, filter: Filter) -> Masked fails StreamError {
   claim terminates
 
   text = (take @held).into_text() else fail :not_utf8
-  if filter.minds_edges() {
-    return filter.mask_by_edges(text, @released, Surroundings { before: @before })
-  }
-
-  if filter.needs_tags(text) { return filter.mask_among_flags(text, @released) }
+  around = Surroundings { before: @before }
+  if filter.minds_edges() { return filter.mask_by_edges(text, @released, around) }
+  if filter.needs_tags(text) { return filter.mask_among_flags(text, @released, around) }
   filter.mask_owned(text, @released)
 }
 
-inline fn Filter.minds_edges(self) -> Bool { @tied is not none or @spaced is not none }
+inline fn Filter.minds_edges(self) -> Bool {
+  @tied is not none or @spaced is not none or @numbers is not none
+}
 
 inline fn Filter.needs_tags(self, text: Str) -> Bool {
   claim result != @is_read_as_typed(text)
@@ -460,12 +477,13 @@ fn Filter.last_cut_among_flags(self, text: Str, before: Before) -> Size {
   if flags.is_split(text, cut) { 0 } else { cut }
 }
 
-// The last safe cut in any text, which no spaced match crosses either.
+// The last safe cut in any text, which no spaced match crosses either. It's before any match
+// that may or may not turn out to be in a plain number.
 inline fn Filter.last_cut(self, text: Str, before: Before) -> Size {
   claim text.is_boundary(result) and @is_safe_cut(text, result)
 
   if @needs_tags(text) { return @last_cut_among_flags(text, before) }
-  if @spaced is none or text.is_empty() { return @last_safe_cut(text) }
+  if (@spaced is none and @numbers is none) or text.is_empty() { return @last_safe_cut(text) }
   @cut_by_walking(text, text, before)
 }
 
@@ -475,10 +493,15 @@ fn Filter.cut_by_walking(self, reading: Str, text: Str, before: Before) -> Size 
   claim never panics
   claim terminates
 
-  unbroken = if @spaced is some(spaced) {
+  var unbroken = if @spaced is some(spaced) {
     spaced.spans(reading, text, Surroundings { before })
   } else {
     Spans.new()
+  }
+
+  if @numbers is some(sparer)
+      and sparer.first_undecided(reading, Surroundings { before }, @banned) is some(start) {
+    unbroken.add_rest(start, text)
   }
 
   @cutter.cut_by_walking(reading, text, unbroken, @banned, @allowed.words)
@@ -539,10 +562,22 @@ inline fn Filter.surroundings_of(self, cut: Size, text: Str, before: Before) -> 
   around = Surroundings { before }
   if not @minds_edges() { return around }
   if @needs_tags(text) {
-    return around.of_byte(flags.tagged(text), cut, @banned.alphabet)
+    return @surroundings_as_read(cut, flags.tagged(text), around)
   }
 
-  around.of_byte(text, cut, @banned.alphabet)
+  @surroundings_as_read(cut, text, around)
+}
+
+inline fn Filter.surroundings_as_read(
+  self,
+  cut: Size,
+  reading: Str,
+  around: Surroundings,
+) -> Surroundings {
+  proved require reading.is_boundary(cut)
+
+  if @numbers is none { return around.of_byte(reading, cut, @banned.alphabet) }
+  numbers.surroundings_of(reading, cut, around, @banned.alphabet)
 }
 
 // Masks a part of a message that no match reaches out of.
@@ -551,10 +586,15 @@ inline fn Filter.mask_part(self, text: Str, offset: Size, around: Surroundings) 
   claim @rules.explain(result, text, offset)
   claim @are_right(result.reasons, text, offset, text.size)
 
-  if @minds_edges() { @mask_by_edges(text, offset, around) } else { @mask_untied(text, offset) }
+  if @minds_edges() {
+    @mask_by_edges(text, offset, around)
+  } else {
+    @mask_untied(text, offset, around)
+  }
 }
 
-// Does that for a filter that minds edges. Those never take a mask from an entry that has no tie.
+// Does that for a filter that minds edges. Ties and spaced words never take a mask from an entry
+// that has no tie.
 fn Filter.mask_by_edges(self, text: Str, offset: Size, around: Surroundings) -> Masked {
   proved require offset + text.size <= max_message_size
   claim @rules.explain(result, text, offset)
@@ -562,7 +602,7 @@ fn Filter.mask_by_edges(self, text: Str, offset: Size, around: Surroundings) -> 
   claim never panics
   claim terminates
 
-  untied = @mask_untied(text, offset)
+  untied = @mask_untied(text, offset, around)
   added = if @needs_tags(text) {
     @reasons_by_edges(flags.tagged(text), text, offset, around)
   } else {
@@ -595,7 +635,10 @@ fn Filter.reasons_by_edges(
   claim terminates
 
   var matches = List<Match>(), reasons = List<Reason>()
-  if @tied is some(tied) { matches = tied.find(reading, text, around, @banned) }
+  if @tied is some(tied) {
+    matches = tied.find(reading, text, around, @banned, @numbers)
+  }
+
   if @spaced is some(spaced) { matches.append(spaced.find(reading, text, around, @banned)) }
   for found in matches {
     reason = @reason_for(found, offset)
@@ -607,14 +650,14 @@ fn Filter.reasons_by_edges(
 }
 
 // Masks such a part as if no entry had a tie.
-inline fn Filter.mask_untied(self, text: Str, offset: Size) -> Masked {
+inline fn Filter.mask_untied(self, text: Str, offset: Size, around: Surroundings) -> Masked {
   proved require offset + text.size <= max_message_size
   claim @rules.explain(result, text, offset)
   claim @are_right(result.reasons, text, offset, text.size)
 
-  if @needs_tags(text) { return @mask_among_flags(text, offset) }
+  if @needs_tags(text) { return @mask_among_flags(text, offset, around) }
   proof masking.is_unchanged_without_reasons(text, text, offset, "{@rules.mask}")
-  matches = @find(text)
+  matches = @find(text, around)
   proof if matches.is_empty() { @explains_matches([], [], text, offset) }
   if matches.is_empty() { Masked { text } } else { @hide(text, text, matches, offset) }
 }
@@ -626,22 +669,22 @@ inline fn Filter.mask_owned(self, take text: Text, offset: Size) -> Masked {
   claim @are_right(result.reasons, old text, offset, old text.size)
 
   proof masking.is_unchanged_without_reasons(text, text, offset, "{@rules.mask}")
-  matches = @find(text)
+  matches = @find(text, Surroundings {})
   proof if matches.is_empty() { @explains_matches([], [], text, offset) }
   if matches.is_empty() { Masked { text } } else { @hide(text, text, matches, offset) }
 }
 
-fn Filter.mask_among_flags(self, text: Str, offset: Size) -> Masked {
+fn Filter.mask_among_flags(self, text: Str, offset: Size, around: Surroundings) -> Masked {
   proved require offset + text.size <= max_message_size and @banned.alphabet.has_flags
   claim @rules.explain(result, text, offset)
   claim @are_right(result.reasons, text, offset, text.size)
 
   tagged = flags.tagged(text)
-  @hide(text, tagged, @find(tagged), offset)
+  @hide(text, tagged, @find(tagged, around), offset)
 }
 
-// Returns the shortest matches that no allowed word excuses.
-fn Filter.find(self, text: Str) -> List<Match> {
+// Returns the shortest matches that no allowed word or plain number excuses.
+fn Filter.find(self, text: Str, around: Surroundings) -> List<Match> {
   claim @banned.are_valid(result, text)
     and @banned.are_shortest(result, text)
     and are_ordered(result)
@@ -655,6 +698,9 @@ fn Filter.find(self, text: Str) -> List<Match> {
     spec all = matches
     @allowed.remove_excused(text, @banned, edit matches)
     proof @excuses_rightly(matches, all, text)
+    if @numbers is some(sparer) {
+      matches = sparer.unspared(matches, text, Edges { around }, @banned.alphabet)
+    }
   }
 
   matches

@@ -23,18 +23,16 @@ pub type NumberSparer {
 
 pub spec fn NumberSparer.is_for(self, banned: Locator) -> Bool { @no_words.is_for(banned.alphabet) }
 
-// The other arguments are what the locator and its alphabet were made from.
-pub fn NumberSparer.new(
-  banned: Locator,
-  words: [Word],
-  separators: Str,
-  spelled: Str,
-  lookalikes: [(Char, Text)],
-) -> NumberSparer {
+// Makes an alphabet in which each character stands only for itself.
+pub fn literal_alphabet(separators: Str, spelled: Str, lookalikes: [(Char, Text)]) -> Alphabet {
+  // The symbols stay listed, since a mark that isn't may be ignored.
+  Alphabet.new(separators, spelled, lookalikes.map(((symbol, _)) => (symbol, "")))
+}
+
+// `words` are the locator's, and `literal` is its alphabet without lookalikes.
+pub fn NumberSparer.new(banned: Locator, words: [Word], take literal: Alphabet) -> NumberSparer {
   claim result.is_for(banned)
 
-  // The symbols stay listed, since a mark that isn't may be ignored.
-  literal = Alphabet.new(separators, spelled, lookalikes.map(((symbol, _)) => (symbol, "")))
   var number_letters = Set<Letter>(), by_word = Map<Size, Lane>()
   for byte in u8(0)..0x80 {
     if is_number_char(byte) { number_letters.extend(literal.spell("{Char(byte)}") else []) }

@@ -3,7 +3,7 @@ fn sample(entry: Str) -> (NumberSparer, Locator) {
   alphabet = Alphabet.new("./", entry, lookalikes)
   word: Word = alphabet.spell(entry) else panic("the alphabet was made from it")
   banned = Locator.new([word], 3, alphabet)
-  (NumberSparer.new(banned, [word], "./", entry, lookalikes), banned)
+  (NumberSparer.new(banned, [word], literal_alphabet("./", entry, lookalikes)), banned)
 }
 
 // An entry's shortest matches that aren't spared.

@@ -10,6 +10,7 @@ import ./exceptions { Excuse }
 import ./lanes { Word }
 import ./lexicon { Opening }
 import ./locate { Locator, Match }
+import ./number_sparing { NumberSparer }
 import ./spans { Spans }
 import ./sparing { Allowance, Sparers }
 import ./tracing { Trace }
@@ -22,6 +23,7 @@ pub type Spaced {
   // For each lane, the first letters of the words that have spaced matches.
   first_bits: List<u64>,
   sparers: Sparers,
+  numbers: NumberSparer?,
 }
   claim @first_bits.size == @banned.words.lanes.size
 
@@ -32,13 +34,15 @@ pub spec fn Spaced.is_for(self, usual: Locator) -> Bool {
 }
 
 // `words` are the usual locator's, and `spellings` has the text of each allowance. The alphabet has
-// to have the usual one's letters.
+// to have the usual one's letters. If plain numbers are spared, `literal` is the same alphabet
+// without lookalikes.
 pub fn Spaced.new(
   words: [Word],
   take alphabet: Alphabet,
   spellings: [Text],
   take allowances: List<Allowance>,
   usual: Locator,
+  literal: Alphabet? = none,
 ) -> Spaced {
   proved require words.size == usual.words.word_count
   claim result.is_for(usual)
@@ -63,7 +67,8 @@ pub fn Spaced.new(
     for word in sparing.words_in(spelling, banned) { allowances[index].banned.push_unique(word) }
   }
 
-  Spaced { banned, first_bits, sparers: Sparers.new(allowances, usual.alphabet) }
+  numbers = literal.map(symbols => NumberSparer.new(banned, numbered, symbols))
+  Spaced { banned, first_bits, sparers: Sparers.new(allowances, usual.alphabet), numbers }
 }
 
 // The allowed words that spare only spaced matches. They excuse nothing that the usual locator
@@ -117,6 +122,10 @@ pub fn Spaced.find(
   if shortest.is_empty() { return [] }
   shortest.sort_by(found => (found.word, found.start))
   var hidden = @sparers.unspared(shortest, text, around, usual.alphabet)
+  if @numbers is some(sparer) {
+    hidden = sparer.unspared(hidden, text, edges, @banned.alphabet)
+  }
+
   @banned.stretch(text, typed, edit hidden, edges)
   hidden
 }

@@ -7,6 +7,7 @@
 import ./edges { Edges, Surroundings, Tie }
 import ./exceptions { Exceptions, Excuse }
 import ./locate { Locator, Match }
+import ./number_sparing { NumberSparer }
 import ./sparing { Allowance, Sparers }
 import ./tracing
 import ./utf8
@@ -72,6 +73,7 @@ pub fn Tied.find(
   typed: Str,
   around: Surroundings,
   banned: Locator,
+  numbers: NumberSparer?,
 ) -> List<Match> {
   proved require @is_for(banned) and text.size == typed.size and utf8.lines_up(text, typed)
   claim banned.are_valid(result, text)
@@ -84,12 +86,16 @@ pub fn Tied.find(
 
   all = banned.shortest_matches(text, @no_words)
   if all.is_empty() { return [] }
-  var hidden = @find_untied(all, text, typed, around, banned)
+  var hidden = @find_untied(all, text, typed, around, banned, numbers)
   for index, sample in all {
     edges = Edges { tie: @ties[sample.word], around }
     if edges.tie == :untied or (index > 0 and all[index - 1].word == sample.word) { continue }
     shortest = shortest_like(sample, edges, text, banned)
     var matches = @sparers.unspared(shortest, text, around, banned.alphabet)
+    if numbers is some(sparer) {
+      matches = sparer.unspared(matches, text, edges, banned.alphabet)
+    }
+
     banned.stretch(text, typed, edit matches, edges)
     hidden.append(matches.map(found => Match { ..sample, start: found.start, end: found.end }))
   }
@@ -105,6 +111,7 @@ fn Tied.find_untied(
   typed: Str,
   around: Surroundings,
   banned: Locator,
+  numbers: NumberSparer?,
 ) -> List<Match> {
   proved require @is_for(banned) and text.size == typed.size and utf8.lines_up(text, typed)
   proved require banned.are_valid(all, text)
@@ -118,6 +125,10 @@ fn Tied.find_untied(
   if unexcused.is_empty() { return [] }
   @untied_allowed.remove_excused(text, banned, edit unexcused)
   var matches = @sparers.unspared(unexcused, text, around, banned.alphabet)
+  if numbers is some(sparer) {
+    matches = sparer.unspared(matches, text, Edges { around }, banned.alphabet)
+  }
+
   banned.stretch(text, typed, edit matches)
   matches
 }

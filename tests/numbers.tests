@@ -1,0 +1,110 @@
+import wordmask { Filter, Masked, Rules, Stream, Tie }
+import ./chunks { expect_masked, expect_unchanged, streamed }
+
+fn game(tie: Tie = :untied) -> Rules {
+  Rules {
+    banned: ["ass", "boob", "tit"],
+    banned_ties: List.filled(3, tie),
+    lookalikes: [
+      ('0', "o"),
+      ('1', "il"),
+      ('4', "a"),
+      ('@', "a"),
+      ('5', "s"),
+      ('$', "s"),
+      ('7', "t"),
+      ('+', "t"),
+      ('8', "b"),
+    ],
+    plain_numbers: true,
+  }
+}
+
+test "a plain number passes, but only with the switch on" {
+  expect_unchanged(game(), each("455", "I have 455 gold", "room 8008!", "(717)", "join 945512"))
+  off = Rules { banned: game().banned, lookalikes: game().lookalikes }
+  expect_masked(off, "I have 455 gold", "I have ### gold", [(7, 10)])
+}
+
+test "numbers with just one joiner between them count as one" {
+  expect_unchanged(game(), each("it's $4.55", "won 7-1-7", "add me 1234-5580-0812"))
+  expect_masked(game(), "4..55", "#####", [(0, 5)])
+  expect_masked(game(), "4_55", "####", [(0, 4)])
+}
+
+test "a sign is part of a number only before its first digit" {
+  expect_unchanged(game(), "+17 armor")
+  expect_masked(game(), each("a55", "@55", "4$$", "45$"), "###", [(0, 3)])
+  expect_masked(game(), "$4-$5", "$####", [(1, 5)])
+}
+
+test "digits in a word with letters are no number" {
+  expect_masked(game(), "455hole", "###hole", [(0, 3)])
+  expect_masked(game(), "dumb455", "dumb###", [(4, 7)])
+  expect_masked(game(), "wait 45s", "wait ###", [(5, 8)])
+}
+
+test "a match in a number gives no reason" {
+  expect_masked(game(), "455 you a55", "455 you ###", [(8, 11)])
+}
+
+test "a match is judged before it grows" {
+  expect_unchanged(game(), "@455")
+  expect_masked(game(), "a455", "####", [(0, 4)])
+}
+
+test "tied and spaced matches are spared too" {
+  rules = Rules { ..game(:whole_word), spaced_words: true }
+  expect_unchanged(rules, each("lvl 717", "scores 7 1 7"))
+  expect_masked(rules, "a 55 inch", "#### inch", [(0, 4)])
+}
+
+test "so is one that a tied allowed word might have spared" {
+  rules = Rules { ..game(), allowed: ["bass"], allowed_ties: [:start] }
+  expect_masked(rules, "18455 x8455", "18455 x8###", [(8, 11)])
+}
+
+test "an entry that's a number is accepted, and still hidden" {
+  rules = Rules { ..game(each(Tie.all)), banned: ["1488", "ass"], spaced_words: true }
+  expect_masked(rules, "1488, 455", "####, 455", [(0, 4)])
+  expect_masked(rules, each("14.88", "14 88", "14488"), "#####", [(0, 5)])
+}
+
+test "a separator doesn't excuse such an entry by standing for a digit" {
+  rules = Rules { banned: ["1488"], lookalikes: [('/', "1")], separators: "/", plain_numbers: true }
+  expect_masked(rules, "1/488", "#####", [(0, 5)])
+}
+
+test "a letter undoes a number however far it is from the match" {
+  rules = game(each(:untied, :start))
+  expect_masked(rules, "455222222x", "###222222x", [(0, 3)])
+  expect_masked(game(), "x222224.55", "x22222####", [(6, 10)])
+  expect_unchanged(rules, each("455222222.x", "x22.455.22x"))
+}
+
+test "that holds wherever a piece of a long message ends" {
+  (filter, digits) = (Filter.new(game()), "2".repeat(each(1015..1030)))
+  expect filter.mask("{digits}455{digits}").reasons.is_empty()
+  expect filter.mask("x{digits}455{digits}").text == "x{digits}***{digits}"
+  expect filter.mask("{digits}455{digits}x").text == "{digits}***{digits}x"
+}
+
+test "a stream holds a match until its word of digits is over" {
+  filter = Filter.new(game())
+  var stream = Stream.new()
+  expect stream.push(filter, "id 9945599") == Masked { text: "id 99" }
+  expect stream.push(filter, "99") == Masked {}
+  (next, shown) = each((" ", "4559999"), ("x", "***9999"))
+  expect stream.push(filter, next).text == shown
+}
+
+test "it fails rather than guess, if that takes too long" {
+  var stream = Stream.new(max_held: 8)
+  expect stream.push(Filter.new(game()), "455222222") fails :too_much_undecided(8)
+}
+
+test "any other long number needs little room" {
+  (filter, digits) = (Filter.new(game()), "2".repeat(2000))
+  message = each("{digits}455", "x{digits}455{digits}", "455-{digits}", "4552 ".repeat(400))
+  expect streamed(filter, message, 7, max_held: 8) == filter.mask(message)
+}
