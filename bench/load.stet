@@ -1,6 +1,7 @@
 // Times the filter on a million messages of a busy game's chat, each masked whole and as a stream.
 // The first argument says how many rounds to run. After it, `tied` makes each banned entry a whole
-// word, and `spaced` turns on spaced words. The checksum covers all that each call returns.
+// word, and `spaced` and `numbers` turn on spaced words and plain numbers. The checksum covers all
+// that each call returns.
 
 import random
 import wordmask { Filter, Masked, Stream, Tie }
@@ -52,6 +53,7 @@ fn main() {
   var rules = chat.rules(edit rng, 1000)
   if Env.args().any(arg => arg == "tied") { rules.banned_ties = List.filled(1000, Tie.whole_word) }
   rules.spaced_words = Env.args().any(arg => arg == "spaced")
+  rules.plain_numbers = Env.args().any(arg => arg == "numbers")
   messages = chat.messages(edit rng, rules, message_count)
   chunk_sizes = List.filled_by(1 << 16, _ => u8(1 + rng.below(64)))
 

@@ -1,5 +1,8 @@
+import random
 import wordmask { Filter, Masked, Rules, Stream, Tie }
 import ./chunks { expect_masked, expect_unchanged, streamed }
+import ./plain
+import ./worlds
 
 fn game(tie: Tie = :untied) -> Rules {
   Rules {
@@ -107,4 +110,96 @@ test "any other long number needs little room" {
   (filter, digits) = (Filter.new(game()), "2".repeat(2000))
   message = each("{digits}455", "x{digits}455{digits}", "455-{digits}", "4552 ".repeat(400))
   expect streamed(filter, message, 7, max_held: 8) == filter.mask(message)
+}
+
+test "with plain numbers, the filter agrees with the plain version, whole and in chunks" (
+  seed: u64,
+) {
+  var rng = random.new(seed)
+  rules = worlds.number_rules(edit rng)
+  filter = Filter.new(rules)
+  for parts in 1..=4 {
+    message = worlds.message_with_numbers(edit rng, rules, parts)
+    expected = plain.mask(rules, message)
+    expect filter.mask(message) == expected
+    for size in [1, 2 + rng.below(12)] { expect streamed(filter, message, size) == expected }
+  }
+}
+
+test "they agree on how much a stream holds back" (seed: u64) {
+  var rng = random.new(seed)
+  rules = worlds.number_rules(edit rng)
+  filter = Filter.new(rules)
+  message = worlds.message_with_numbers(edit rng, rules, 3)
+  for _ in 0..4 {
+    beginning = message.first_chars(1 + rng.below(message.char_count()))
+    held = beginning.size - plain.released(rules, beginning)
+    var roomy = Stream.new(max_held: held), tight = Stream.new(max_held: held - 1)
+    expect roomy.push(filter, beginning) succeeds
+    expect tight.push(filter, beginning) fails :too_much_undecided(_)
+  }
+}
+
+// The rest don't depend on the plain version being right.
+
+test "a message that's just a plain number is never masked for the letters that it looks like" (
+  seed: u64,
+) {
+  var rng = random.new(seed)
+  made = worlds.rules(edit rng, 3, alphabet: ["a", "b"])
+  rules = Rules {
+    ..worlds.with_ties(edit rng, made),
+    allowed: [],
+    lookalikes: "0123456789.,:-/ +$".char_list().map(symbol => (symbol, "ab")),
+    spaced_words: rng.below(2) == 0,
+    plain_numbers: true,
+  }
+
+  filter = Filter.new(rules)
+  for _ in 0..10 {
+    number = worlds.number(edit rng, List.filled_by(10, digit => "{digit}"))
+    expect filter.mask(number) == Masked { text: number }
+    expect streamed(filter, number, 1) == Masked { text: number }
+  }
+}
+
+test "turning on plain numbers never hides anything that was shown" (seed: u64) {
+  var rng = random.new(seed)
+  rules = worlds.number_rules(edit rng)
+  message = worlds.message_with_numbers(edit rng, rules, 20)
+  hidden = Filter.new(Rules { ..rules, plain_numbers: false }).mask(message).reasons
+  for reason in Filter.new(rules).mask(message).reasons {
+    expect hidden.any(was => {
+      was.entry == reason.entry and was.start <= reason.start and reason.end <= was.end
+    })
+  }
+}
+
+test "it changes nothing where each run of digits ends in a letter" (seed: u64) {
+  var rng = random.new(seed)
+  rules = worlds.number_rules(edit rng)
+  var message = "", is_after_digit = false
+  for char in (worlds.message_with_numbers(edit rng, rules, 10) + " ").chars {
+    is_digit = char.is_digit() and not rules.separators.chars.has(char)
+    if is_after_digit and not is_digit { message.push('q') }
+    message.push_char(char)
+    is_after_digit = is_digit
+  }
+
+  expect Filter.new(rules).mask(message)
+    == Filter.new(Rules { ..rules, plain_numbers: false }).mask(message)
+}
+
+// Each of these would run out of time if a number were read again for each match in it.
+test "long numbers take linear time" {
+  n = 50_000
+  filter =
+    Filter.new(Rules { ..game(each(:untied, :start)), banned: ["ass", "69"], spaced_words: true })
+  for repeated in ["455", "4.5.5.", "4 5 5 ", "455\u{200b}"] {
+    expect filter.mask(repeated.repeat(n)).reasons.is_empty()
+  }
+
+  expect filter.mask("455".repeat(n) + "x").text.starts_with("***")
+  expect filter.mask("69.".repeat(n)).reasons.size == n
+  expect filter.mask("6.".repeat(n) + "9").reasons.size == 1
 }

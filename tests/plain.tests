@@ -137,13 +137,53 @@ fn keeps_tie(rules: Rules, tie: Tie, text: [Unit], found: Match) -> Bool {
   not (tie is :end | :whole_word and is_word_at(rules, text, found.last + 1))
 }
 
+fn is_digit_at(rules: Rules, text: [Unit], at: Int) -> Bool {
+  is_word_at(rules, text, at) and text[at].typed is '0'..='9'
+}
+
+// A text's plain numbers, if the switch is on.
+fn plain_numbers(rules: Rules, text: [Unit]) -> List<Match> {
+  if not rules.plain_numbers { return [] }
+  var numbers = List<Match>()
+  for first in 0..text.size {
+    if not is_digit_at(rules, text, first) or is_word_at(rules, text, first - 1) { continue }
+    var last = first
+    while is_digit_at(rules, text, last + 1) { last += 1 }
+    if is_word_at(rules, text, last + 1) { continue }
+
+    before = text.get(first - 1)?.typed
+    if numbers.last()?.last == first - 2 and before is some('.' | ',' | ':' | '-' | '/' | ' ') {
+      numbers[numbers.size - 1].last = last
+    } else {
+      numbers.push(Match { first: if before is some('+' | '$') { first - 1 } else { first }, last })
+    }
+  }
+
+  numbers
+}
+
+// Whether lookalikes spell one of a word's matches, wholly inside a plain number.
+fn is_mistaken_number(
+  rules: Rules,
+  word: [Unit],
+  text: [Unit],
+  found: Match,
+  matches: [Match],
+) -> Bool {
+  plain_numbers(rules, text).any(number => is_inside(found, number))
+    and not all_matches(Rules { ..rules, lookalikes: [] }, word, text, rules.max_separators)
+      .any(literal => is_inside(found, literal) and matches.has(literal))
+}
+
 fn hidden_matches(rules: Rules, word: [Unit], tie: Tie, text: [Unit]) -> List<Match> {
   matches = all_matches(rules, word, text, rules.max_separators)
     .filter(found => keeps_tie(rules, tie, text, found))
   if matches.is_empty() { return [] }
 
   covers = allowed_matches(rules, text, allowed => contains(rules, allowed, word))
-  shortest_unspared(matches, covers).map(found => widened(rules, word, text, found, matches))
+  shortest_unspared(matches, covers)
+    .filter(found => not is_mistaken_number(rules, word, text, found, matches))
+    .map(found => widened(rules, word, text, found, matches))
 }
 
 fn shortest_unspared(matches: [Match], covers: [Match]) -> List<Match> {
@@ -186,11 +226,13 @@ fn hidden_spaced_matches(rules: Rules, word: [Unit], text: [Unit]) -> List<Match
   if matches.is_empty() { return [] }
 
   covers = allowed_matches(rules, text, allowed => contains_either_way(rules, allowed, word))
-  shortest_unspared(matches, covers).map(found => {
+  (with_spaces, letters) = (for_spaced(rules, text), word.filter(unit => not is_space(unit)))
+  hidden = shortest_unspared(matches, covers)
+    .filter(found => not is_mistaken_number(with_spaces, letters, text, found, matches))
+  hidden.map(found => {
     with_no_more_spaces =
       matches.filter(other => count_spaces(text, other) == count_spaces(text, found))
-    letters = word.filter(unit => not is_space(unit))
-    widened(for_spaced(rules, text), letters, text, found, with_no_more_spaces)
+    widened(with_spaces, letters, text, found, with_no_more_spaces)
   })
 }
 
@@ -296,6 +338,15 @@ fn claimed_bytes(
   ranges
 }
 
+// The same for the shortest matches that are in a plain number, unless a letter comes next.
+fn bytes_in_open_number(rules: Rules, word: [Unit], text: [Unit]) -> List<(Int, Int)> {
+  (now, later) = (plain_numbers(rules, text), plain_numbers(rules, text + units_of(rules, "q")))
+  if now == later { return [] }
+  shortest_unspared(all_matches(rules, word, text, rules.max_separators), later)
+    .filter(found => now.any(number => is_inside(found, number)))
+    .map(found => (Int(text[found.first].start), Int.max_value()))
+}
+
 // How many bytes a stream has released, once it has been given this much of a message.
 pub fn released(rules: Rules, beginning: Str) -> Int {
   var text = units_of(rules, beginning)
@@ -314,6 +365,7 @@ pub fn released(rules: Rules, beginning: Str) -> Int {
 
   banned = rules.banned.map(entry => units_of(rules, entry))
   var ranges = banned.flat_map(word => claimed_bytes(rules, word, text, rules.max_separators))
+  ranges.append(banned.flat_map(word => bytes_in_open_number(rules, word, text)))
   if rules.spaced_words {
     for letters in banned.map(word => word.filter(unit => not is_space(unit))) {
       ranges.append(

@@ -137,6 +137,14 @@ test "neither ties nor spaced words change which rules are refused" (seed: u64) 
   expect refusal(Rules { ..rules, spaced_words: true }) == refusal(rules)
 }
 
+test "nor do plain numbers, even if the entries are numbers" (seed: u64) {
+  var rng = random.new(seed)
+  rules = worlds.confusable_rules(edit rng, ['1', '2', each('3', '.', 'a')])
+  expect refusal(Rules { ..rules, plain_numbers: true }) == refusal(rules)
+  tied = worlds.with_ties(edit rng, rules)
+  expect refusal(Rules { ..tied, plain_numbers: true, spaced_words: true }) == refusal(rules)
+}
+
 // Each of these would run out of time if a run were read again from each edge in it.
 test "long runs of edges take linear time" {
   n = 50_000

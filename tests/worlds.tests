@@ -128,9 +128,49 @@ pub fn spaced_rules(edit rng: Rng) -> Rules {
   with_ties(edit rng, without_confusions(made))
 }
 
+// Rules that spare plain numbers, and perhaps have ties, spaced words and a flag. Any of a number's
+// characters may be a letter, a lookalike or a separator.
+pub fn number_rules(edit rng: Rng) -> Rules {
+  spellings = pick(edit rng, ["ab", "ab", "aab14", "1145", "14.$ ", "aab🇦"])
+  alphabet = spellings.char_list().map(char => "{char}")
+  var made = Rules { ..rules(edit rng, 3, alphabet: alphabet), plain_numbers: true }
+  for symbol in ['4', '5', '4', '5', '$', '+', ' ', '\u{941}'] {
+    size = rng.below(2)
+    made.lookalikes.push((symbol, word(edit rng, alphabet, size)))
+  }
+
+  made.separators.add(pick(edit rng, ["", "-", "-", ",:/", "$", "5", "z"]))
+  made.spaced_words = rng.below(2) == 0
+  if rng.below(2) == 0 { return without_confusions(made) }
+  with_ties(edit rng, without_confusions(made))
+}
+
+// A plain number of a few words, each made of these digits.
+pub fn number(edit rng: Rng, digits: [Text] = ["1", "4", "4", "5", "5", "9"]) -> Text {
+  var text = pick(edit rng, ["", "", "+", "$"])
+  loop {
+    size = 1 + rng.below(5)
+    text.add(word(edit rng, digits, size))
+    if rng.below(2) == 0 { return text }
+    text.add(pick(edit rng, [".", ".", " ", " ", ",", ":", "-", "/"]))
+  }
+}
+
+// A message of numbers and entries, with all that may join them, part them or undo a number.
+pub fn message_with_numbers(edit rng: Rng, rules: Rules, parts: Int) -> Text {
+  var text = ""
+  for _ in 0..parts {
+    part = if rng.below(4) == 0 { message(edit rng, rules, 1) } else { number(edit rng) }
+    text.add(if rng.below(4) == 0 { sprinkled(edit rng, part, noise) } else { part })
+    text.add(pick(edit rng, ["", "", " ", " ", ".", "..", "$", "'", "z", "²", "\u{200b}"]))
+  }
+
+  text
+}
+
 // Short entries whose letters often stand for each other.
-pub fn confusable_rules(edit rng: Rng) -> Rules {
-  alphabet: List<Text> = ["a", "b", "c"]
+pub fn confusable_rules(edit rng: Rng, symbols: [Char] = ['a', 'b', 'c']) -> Rules {
+  alphabet = symbols.map(symbol => "{symbol}")
   var made = Rules { banned: [] }
   for _ in 0..3 {
     (banned_size, allowed_size) = (1 + rng.below(3), 1 + rng.below(3))
@@ -138,7 +178,7 @@ pub fn confusable_rules(edit rng: Rng) -> Rules {
     made.allowed.push(word(edit rng, alphabet, allowed_size))
   }
 
-  for symbol in ['a', 'b', 'c'] { made.lookalikes.push((symbol, pick(edit rng, alphabet))) }
+  for symbol in symbols { made.lookalikes.push((symbol, pick(edit rng, alphabet))) }
   made
 }
 
