@@ -26,8 +26,9 @@ spec fn Filter.reading(self, text: Str) -> Text {
   if @banned.alphabet.has_flags { flags.tagged(text) } else { text }
 }
 
-// Whether each shortest match of an untied entry that starts before the byte `end` is hidden or
-// spared, and each reason has a cause, unless it may be for a tied or a spaced match.
+// Whether each shortest match of an untied entry that starts before the byte `end` is hidden, is
+// spared or may pass as a number, and each reason has a cause, unless it may be for a tied or a
+// spaced match.
 pub spec fn Filter.are_right(self, reasons: [Reason], text: Str, offset: Int, end: Int) -> Bool {
   @are_right_as_read(reasons, @reading(text), offset, end)
 }
@@ -45,7 +46,9 @@ spec fn Filter.are_right_as_read(
     every first in 0..@banned.alphabet.index(text, end) {
       every last in first..@banned.alphabet.symbols(text).size {
         if is_untied(@rules.banned_ties, entry) and @search(entry, text).is_shortest(first, last) {
-          @is_hidden(reasons, text, offset, entry, first, last) or @is_spared(text, first, last)
+          @is_hidden(reasons, text, offset, entry, first, last)
+            or @is_spared(text, first, last)
+            or @may_pass_as_number(text, first, last)
         }
       }
     }
@@ -84,7 +87,12 @@ spec fn Filter.is_spared(self, text: Str, first: Int, last: Int) -> Bool {
   is_inside(@verbatim.words, @banned.alphabet.symbols(text), first, last, @banned.alphabet)
 }
 
-// Whether they're wholly inside an untied one that has this entry in its own spelling.
+// Whether plain numbers are on, and they're typed as part of one is.
+spec fn Filter.may_pass_as_number(self, text: Str, first: Int, last: Int) -> Bool {
+  @rules.plain_numbers and numbers.may_be_in_number(text, first, last, @banned.alphabet)
+}
+
+// Whether they're wholly inside an untied allowed word that has this entry in its own spelling.
 spec fn Filter.is_excused(self, entry: Int, text: Str, first: Int, last: Int) -> Bool {
   any index, word in @verbatim.words {
     is_untied(@rules.allowed_ties, index)

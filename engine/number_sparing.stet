@@ -63,6 +63,10 @@ pub fn NumberSparer.unspared(
 ) -> List<Match> {
   proved require locate.are_ordered(matches) and every found in matches { found.is_in(text) }
   claim locate.are_ordered(result) and every found in result { matches.has(found) }
+  claim every found in matches {
+    result.has(found) or numbers.is_number_shaped(text[found.start..found.end], alphabet)
+  }
+
   claim never panics
   claim terminates
 

@@ -5,19 +5,94 @@
 
 import ./alphabet { Alphabet }
 import ./edges { After, Before, Surroundings, char_at, part_of }
+import ./utf8
 
 inline fn is_sign(byte: u8) -> Bool { byte is '+' | '$' }
 inline fn is_joiner(byte: u8) -> Bool { byte is '.' | ',' | ':' | '-' | '/' | ' ' }
 
 pub fn is_number_char(byte: u8) -> Bool { byte.is_digit() or is_joiner(byte) or is_sign(byte) }
 
+// Whether the symbols `first..=last` are typed as part of a plain number is. The claims let off no
+// other match, but don't say what has to be around it.
+pub spec fn may_be_in_number(text: Str, first: Int, last: Int, alphabet: Alphabet) -> Bool {
+  opaque
+
+  any start in 0..text.size {
+    any end in start..text.size + 1 {
+      text.is_boundary(start)
+        and text.is_boundary(end)
+        and alphabet.index(text, start) == first
+        and alphabet.index(text, end) == last + 1
+        and is_number_shaped(text[start..end], alphabet)
+    }
+  }
+}
+
+// Whether all that's read of a text is digits and joiners, or a sign at its start, with a digit
+// between any two of the others.
+pub spec fn is_number_shaped(text: Str, alphabet: Alphabet) -> Bool {
+  opaque
+
+  every at in 0..text.size { is_in_shape(text, at, alphabet) }
+}
+
+spec fn is_in_shape(text: Str, at: Int, alphabet: Alphabet) -> Bool {
+  if not alphabet.has_symbol_at(text, at) or text[at] is '0'..='9' { return true }
+  if text[at] is '+' | '$' { return at == 0 }
+  text[at] is '.' | ',' | ':' | '-' | '/' | ' ' and is_first_or_after_digit(text, at, alphabet)
+}
+
+spec fn is_first_or_after_digit(text: Str, at: Int, alphabet: Alphabet) -> Bool {
+  every earlier in 0..at {
+    if alphabet.has_symbol_at(text, earlier) {
+      any digit in earlier..at { text.get(digit) is some('0'..='9') }
+    }
+  }
+}
+
+// What may be in a number in a part of a text may be in all of it.
+pub proof fn fits_in_whole(
+  text: Str,
+  start: Int,
+  end: Int,
+  first: Int,
+  last: Int,
+  alphabet: Alphabet,
+) {
+  spec low = alphabet.index(text, start)
+
+  require text.is_boundary(start) and text.is_boundary(end) and start <= end
+  require may_be_in_number(text[start..end], first - low, last - low, alphabet)
+
+  claim may_be_in_number(text, first, last, alphabet)
+
+  part = text[start..end]
+  alphabet.reads_part(text, start, end)
+  unfold may_be_in_number(part, first - low, last - low, alphabet)
+  prove every from in 0..part.size {
+    every to in from..part.size + 1 {
+      if part.is_boundary(from) and part.is_boundary(to) {
+        text.is_boundary(start + from)
+          and text.is_boundary(start + to)
+          and part[from..to] == text[start + from..start + to]
+      }
+    }
+  }
+}
+
 // Whether a text could be part of a plain number, given the right text on each side.
 fn fits_in_number(text: Str, alphabet: Alphabet) -> Bool {
+  claim if result { is_number_shaped(text, alphabet) }
   claim never panics
   claim terminates
 
   var at = 0, may_join = true
   while at < text.size {
+    invariant text.is_boundary(at) and every done in 0..at { is_in_shape(text, done, alphabet) }
+    invariant if may_join { is_first_or_after_digit(text, at, alphabet) }
+
+    proof alphabet.reads_at(text, at)
+    proof utf8.code_point_at(text, at)
     (char, end) = char_at(text, at)
     part = part_of(char, alphabet)
     if part is not :ignored {
@@ -126,6 +201,7 @@ pub fn NumberReader.is_in_number(
   alphabet: Alphabet,
 ) -> Bool {
   require start < end and text.is_boundary(start) and text.is_boundary(end)
+  claim if result { is_number_shaped(text[start..end], alphabet) }
   claim never panics
   claim terminates
 
