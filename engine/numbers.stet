@@ -5,7 +5,6 @@
 
 import ./alphabet { Alphabet }
 import ./edges { After, Before, Surroundings, char_at, part_of }
-import ./utf8
 
 inline fn is_sign(byte: u8) -> Bool { byte is '+' | '$' }
 inline fn is_joiner(byte: u8) -> Bool { byte is '.' | ',' | ':' | '-' | '/' | ' ' }
@@ -68,7 +67,6 @@ pub proof fn fits_in_whole(
 
   part = text[start..end]
   alphabet.reads_part(text, start, end)
-  unfold may_be_in_number(part, first - low, last - low, alphabet)
   prove every from in 0..part.size {
     every to in from..part.size + 1 {
       if part.is_boundary(from) and part.is_boundary(to) {
@@ -91,8 +89,6 @@ fn fits_in_number(text: Str, alphabet: Alphabet) -> Bool {
     invariant text.is_boundary(at) and every done in 0..at { is_in_shape(text, done, alphabet) }
     invariant if may_join { is_first_or_after_digit(text, at, alphabet) }
 
-    proof alphabet.reads_at(text, at)
-    proof utf8.code_point_at(text, at)
     (char, end) = char_at(text, at)
     part = part_of(char, alphabet)
     if part is not :ignored {

@@ -31,7 +31,7 @@ proof fn Alphabet.ends_after(self, text: Str, start: Int, end: Int) {
 }
 
 // What reading at a byte finds, and how far that moves among the symbols.
-pub proof fn Alphabet.reads_at(self, text: Str, at: Int) {
+proof fn Alphabet.reads_at(self, text: Str, at: Int) {
   require at <= text.size
   claim @index(text, 0) == 0
   claim if at >= 0 {
