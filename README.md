@@ -43,6 +43,7 @@ demo/main.stet is a longer example. Build it with `stet build demo/main.stet -o 
 | `mask` | `*` | What's shown for each hidden character |
 | `banned_ties`, `allowed_ties` | none | Each entry's [tie](#ties) to a word's edges, in the order of its list |
 | `spaced_words` | `false` | Whether to hide [spaced words](#spaced-words), such as `h e l l` |
+| `plain_numbers` | `false` | Whether to let [plain numbers](#plain-numbers) through, such as `455` |
 
 Case is ignored, and so are combining accents, skin tones, the invisible characters that Unicode
 calls ignorable, and all control characters but the tab and the line breaks. Any letter may be
@@ -107,6 +108,33 @@ It has limits.
 - **An allowed word takes no inserted spaces,** so `h e l l o` can become `******* o`.
 - **Only whole words are found,** so `fu cking` passes a ban on `fuck`.
 
+### Plain numbers
+With `plain_numbers`, a match that lookalikes spell wholly inside a plain number gives no mask and no
+reason, whether it's untied, tied or spaced. Turning this on never hides anything that was shown.
+
+```stet
+filter = Filter.new(Rules {
+  banned: ["ass"],
+  lookalikes: [('4', "a"), ('5', "s"), ('$', "s")],
+  plain_numbers: true,
+})
+
+filter.mask("I have 455 gold").text  // I have 455 gold
+filter.mask("it's $4.55").text       // it's $4.55
+filter.mask("a55, dumb455").text     // ***, dumb***
+```
+
+A plain number is a whole word of the digits 0 to 9, with words judged as they are for ties. Several
+count as one if just one `.`, `,`, `:`, `-`, `/` or space lies between each and the next, and one `+`
+or `$` may come before the first digit. An entry that's itself a number, such as `1488`, needs no
+lookalikes, so it's still hidden.
+
+It has limits.
+- **A player who means `455` rudely gets it through,** and `@455` too, since a match is judged
+  before it grows.
+- **A match that sticks out of a number still counts,** so `45s` can be masked, and so can
+  `a 55 inch` with spaced words.
+
 ### Disguises that need your help
 Text isn't normalized, and case doesn't depend on the language. Lookalikes fill those gaps.
 
@@ -130,7 +158,8 @@ A stream's state is an offset, whether that's at a word's edge, and the undecide
 which is usually a few bytes, whatever the size of the lists. It never keeps more than `max_held`
 bytes, which is 1,024 unless you write `Stream.new(max_held: n)`. If a possible match drags on for
 longer than that, `push` fails with `:too_much_undecided` rather than guess, even if a tie would rule
-that match out. Set it to your longest message, and that can't happen.
+that match out. With plain numbers, a match in one stays undecided until its word of digits ends.
+Set `max_held` to your longest message, and that failure can't happen.
 Bytes that aren't UTF-8 fail with `:not_utf8`.
 
 ## How it works
@@ -155,6 +184,9 @@ start (tied.stet, edges.stet, tracing.stet). Spaced words have lanes of their ow
 from each word's start (spaced.stet), and a stream is never cut inside one (spans.stet). Both kinds
 are checked against the allowed words that keep their ties (sparing.stet).
 
+With plain numbers, shortest matches of every kind are dropped before they grow, if they're inside
+one (numbers.stet) and need a lookalike (number_sparing.stet).
+
 ## Speed
 bench/load.stet is a busy game's chat, with 1,000 banned words, 3,000 allowed ones, 60 lookalikes
 and messages of about 40 bytes. On one Xeon core, a message takes 0.2 µs whole, and 0.6 µs as a
@@ -173,15 +205,16 @@ A message takes about eight times as long if the space is a separator, since the
 into the next word, and about ten times as long if it and the lists are in Chinese. A flag in the
 lists adds up to a tenth.
 
-Ties and spaced words cost only the filters that use them, and a whole message still takes time
-that's linear in its length. These times are from bench/load.stet on a faster core.
+Ties, spaced words and plain numbers cost only the filters that use them, and a whole message still
+takes time that's linear in its length. These times are from bench/load.stet on a faster core.
 
 | Rules | Arguments | Whole | As a stream | Making the filter |
 |-|-|-:|-:|-:|
-| Neither | `5` | 0.13 µs | 0.33 µs | 5 ms |
+| None of them | `5` | 0.13 µs | 0.33 µs | 5 ms |
 | Each banned entry is a whole word | `5 tied` | 0.29 µs | 0.58 µs | 8 ms |
 | Spaced words | `5 spaced` | 0.74 µs | 2.0 µs | 12 ms |
-| Both | `5 tied spaced` | 0.90 µs | 2.2 µs | 12 ms |
+| Whole words and spaced words | `5 tied spaced` | 0.90 µs | 2.2 µs | 12 ms |
+| Plain numbers | `5 numbers` | 0.17 µs | 0.54 µs | 6 ms |
 
 Two kinds of hostile message cost far more, so limit how long a message may be.
 - **A run of a symbol that stands for every letter** matches every entry at every place. With 1,000
@@ -202,7 +235,9 @@ never a spaced one.
 - **Each shortest match of an untied banned word is hidden,** with any lookalikes, repeats and
   separators, unless it's wholly inside an allowed word, tied or not, in which each separator stands
   only for itself. A shortest match has no other match of its entry inside it, like the `hell` in
-  `hhelll` or the `k111` in `k111ill`.
+  `hhelll` or the `k111` in `k111ill`. With plain numbers on, this leaves out the matches that are
+  typed as part of one is, with only digits, single joiners and a leading sign. So it covers `a55`,
+  `45$` and `4..55`, but not the `455` in `dumb455`.
 - **Every reason has a cause.** Its word is the entry that it numbers. If that entry is untied and
   spaced words are off, it covers a shortest match of it. That match isn't inside an untied allowed
   word that has the entry in its own spelling.
@@ -227,6 +262,9 @@ All of this is only tested.
 - **Ties and spaced words.** That covers where a word's edges are, in a stream too, which tied or
   spaced matches are hidden, that no spaced one is shown early, where a tied allowed word spares, and
   that the switch never shows anything.
+- **Plain numbers.** That covers which of the matches that are typed like one are spared, so that
+  `455` passes while `dumb455` and a banned `1488` don't, that a stream waits until it knows, and
+  that the switch never hides anything.
 - **Which characters are which letters.** The proofs start from the filter's symbols. Turning
   characters into those isn't proved, which covers case, the lookalikes, the separators and which
   letter each of them is itself, and what's ignored, such as control characters and skin tones.
@@ -239,7 +277,7 @@ All of this is only tested.
   `bob` spare `boob`.
 - **The order of the reasons,** and that an entry's matches make just one if they share a character.
 - **That a stream's result equals `mask`'s.** Both are proved to keep the rules above, but those
-  leave ties, spaced words and the last three points open.
+  leave ties, spaced words, plain numbers and the last three points open.
 - **How soon text is released,** and so just when a stream that's given more than `max_held` bytes
   fails. That a valid message is never called invalid also counts on std's `trim_partial_char`.
 - **Which rules `Filter.new` refuses,** and that `mask` takes time that's linear in the message's

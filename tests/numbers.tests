@@ -62,7 +62,18 @@ test "tied and spaced matches are spared too" {
   expect_masked(rules, "a 55 inch", "#### inch", [(0, 4)])
 }
 
-test "so is one that a tied allowed word might have spared" {
+test "the README's example holds" {
+  rules = Rules {
+    banned: ["ass"],
+    lookalikes: [('4', "a"), ('5', "s"), ('$', "s")],
+    plain_numbers: true,
+  }
+
+  expect_unchanged(rules, each("I have 455 gold", "it's $4.55"))
+  expect_masked(rules, "a55, dumb455", "###, dumb###", [(0, 3), (9, 12)])
+}
+
+test "a number spares a match that a tied allowed word might have spared" {
   rules = Rules { ..game(), allowed: ["bass"], allowed_ties: [:start] }
   expect_masked(rules, "18455 x8455", "18455 x8###", [(8, 11)])
 }
