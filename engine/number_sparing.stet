@@ -61,6 +61,7 @@ pub fn NumberSparer.unspared(
   edges: Edges,
   alphabet: Alphabet,
 ) -> List<Match> {
+  require matches.all(found => text.is_boundary(found.start) and text.is_boundary(found.end))
   proved require locate.are_ordered(matches) and every found in matches { found.is_in(text) }
   claim locate.are_ordered(result) and every found in result { matches.has(found) }
   claim every found in matches {
