@@ -231,48 +231,49 @@ says what a match is, and proved.stet joins a stream's calls over a whole messag
 
 ### Proved
 These hold for every filter and every message, whole or in chunks of any sizes. A match here is
-never a spaced one.
-- **Each shortest match of an untied banned word is hidden,** with any lookalikes, repeats and
-  separators, unless it's wholly inside an allowed word, tied or not, in which each separator stands
-  only for itself. A shortest match has no other match of its entry inside it, like the `hell` in
-  `hhelll` or the `k111` in `k111ill`. With plain numbers on, this leaves out the matches that are
-  typed as part of one is, with only digits, single joiners and a leading sign. So it covers `a55`,
-  `45$` and `4..55`, but not the `455` in `dumb455`.
-- **Every reason has a cause.** Its word is the entry that it numbers. If that entry is untied and
-  spaced words are off, it covers a shortest match of it. That match isn't inside an untied allowed
-  word that has the entry in its own spelling.
+never a spaced one. A shortest match has no other match of its entry inside it, like the `hell` in
+`hhelll` or the `k111` in `k111ill`.
+- **Each shortest match of an untied banned word is hidden,** with any lookalikes and repeats, and
+  up to `max_separators` separators in a row. The proof leaves out two kinds of match.
+  - One that's wholly inside an allowed word, tied or not. There a separator stands only for itself.
+  - With plain numbers on, one that could be part of a plain number, whatever is around it. So hiding
+    `a55`, `45$` and `4..55` is proved, but hiding the `455` in `dumb455` is only tested.
+- **Every reason names a banned entry,** and has that entry's word.
+- **With spaced words off, an untied entry is never blamed without a match.** Each of its reasons
+  covers a shortest match of it. That match isn't inside an untied allowed word that has the entry in
+  its own spelling.
 - **The text changes just where the reasons say.** Each stretch that they cover becomes one or more
   masks, and every other byte arrives as it was, once and in order.
 - **Nothing is shown early.** What `push` releases meets all of that whatever bytes follow, and no
   banned match can reach from it into later text.
 - **A stream stays small.** Between calls it holds at most `max_held` bytes, which are the end of
   what it was given. A `push` that fails leaves it as it was.
-- **A stream doesn't fail for nothing.** `push` succeeds if what's held and the chunk fit in
+- **A stream accepts valid text that fits.** `push` succeeds if what's held and the chunk fit in
   `max_held` together, and are UTF-8 but for a last character that's cut off. `finish` fails just
   when what's held isn't UTF-8.
 - **No message makes `mask`, `push` or `finish` panic or run forever.** The exception is a stream of
   more than 2^56 bytes, which panics since its offsets wouldn't fit. Running out of memory isn't
   covered.
 
-So the sieve, the index, the verbatim table and the tables that settle a cut never let an untied
-banned word through.
+The proofs cover the shortcuts that make matching fast, such as the first pass and the index.
 
 ### Where the proofs stop
 All of this is only tested.
-- **Ties and spaced words.** That covers where a word's edges are, in a stream too, which tied or
-  spaced matches are hidden, that no spaced one is shown early, where a tied allowed word spares, and
-  that the switch never shows anything.
-- **Plain numbers.** That covers which of the matches that are typed like one are spared, so that
-  `455` passes while `dumb455` and a banned `1488` don't, that a stream waits until it knows, and
-  that the switch never hides anything.
+- **Ties.** That covers where a word's edges are, in a stream too, that a tied banned word is hidden
+  where it keeps its ties and nowhere else, and where a tied allowed word spares.
+- **Spaced words.** That covers that spaced matches are hidden and never shown early, and that the
+  switch never shows anything that was hidden. With the switch on, leaving innocent text and allowed
+  words alone is only tested too, even for untied entries.
+- **Plain numbers.** That covers that `455` passes while `dumb455` and a banned `1488` don't, that a
+  stream waits until it knows, and that the switch never hides anything that was shown.
 - **Which characters are which letters.** The proofs start from the filter's symbols. Turning
   characters into those isn't proved, which covers case, the lookalikes, the separators and which
   letter each of them is itself, and what's ignored, such as control characters and skin tones.
 - **That half of one flag never matches another.** The rules above are proved with flag letters
   paired as in the whole message, whatever the chunks. What each half then stands for isn't.
-- **Just where a mask starts and ends.** It's proved to cover a shortest match, in whole code
-  points. It isn't proved to take in the rest of a stretched word, to leave the innocent text around
-  it alone, to be whole characters as a person sees them, or to have one mask for each of those.
+- **Just where a mask starts and ends.** It's proved to cover whole code points. It isn't proved to
+  take in the rest of a stretched word, to leave the innocent text around it alone, to be whole
+  characters as a person sees them, or to have one mask for each of those.
 - **That an allowed word spares only what's in its own spelling.** The proofs would let a stretched
   `bob` spare `boob`.
 - **The order of the reasons,** and that an entry's matches make just one if they share a character.
@@ -287,7 +288,7 @@ The tests compare the filter with a slow, plain version (tests/plain.tests) on g
 messages, and on the benchmark's chat. They also check most of these points directly.
 
 ### Checked at run time
-`Filter.new` isn't proved not to panic or to end. It keeps the guards on its indexes and 32-bit
+`Filter.new` isn't proved to end, or never to panic. It keeps the guards on its indexes and 32-bit
 numbers, and four assumptions that panic if they're wrong. The proof about cuts relies on one of
 those, that each plain symbol has a letter of its own, which is checked whenever a filter is made.
 So is the rule that each banned entry, typed as it's listed, is hidden unless it's on both lists.
