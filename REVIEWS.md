@@ -54,3 +54,54 @@ TICKET.md's.
    on, `7-1-` 300 times fails at the default `max_held`, though each of its matches is five bytes.
 8. **A symbol that stands for every letter is costly.** 10 KB of it took 3 s and 780 MB with 1,000
    banned words.
+
+## 2027-01-08, at a2d4d0e
+One new bug, on uncommon rules. The two above are still there. Rules that aren't given are the
+defaults, with `#` as the mask.
+
+### What was tried
+The package was added to a new program with `stet add`, and called from there.
+- 1.5 million short messages and 15,000 long ones, whole and streamed, against a new model that has
+  flags and takes its Unicode data from elsewhere. They mixed flags, joined emoji, Indic conjuncts,
+  Thai, Hangul jamo and CR LF with ties and both switches. The model was changed twice to agree: to
+  have bug 2 above, and to let a growing mask reread a shortest match's first or last letter as a
+  separator. Then nothing differed.
+- Every assigned code point but the private ones, inside a word, at its edges, beside a number and
+  as an entry. Every mark as a lookalike, and every pair of cases.
+- 1.2 million messages with and without a separator's lookalikes, which found the bug below.
+- 600,000 streams, with broken UTF-8 and `max_held` from 0 up. Also empty chunks, 5,000 tasks that
+  share a filter, and the README's examples.
+- 22,000 hostile messages of 120 KB, with long runs of marks, joiners and flags. The slowest took
+  0.2 s. With 300,000 allowed whole words, 100 KB of `assass…` took 4 s. Nothing panicked.
+
+### Bugs
+**1. A separator can excuse a banned word by standing for a letter.**
+- **Input:** ban `ass`, let `*` stand for `aeiou`, and allow the self-censored `*ss`. Send `a*ss` or
+  `dumba*sshole`.
+- **Right answer:** `####` at 0..4, and `dumb####hole` at 4..8, as it gives without the lookalike.
+  Every letter of `ass` is typed, and its `a` sticks out of the allowed word. NOTES.md's rule 7,
+  which is the owner's, says "A separator never excuses a banned word by standing for something
+  else." Judging just the shortest match could be read to let these pass, but rule 7 has no such
+  exception.
+- **What it did:** unchanged, with no reason, whole and streamed.
+- **With plain numbers it needs no allowed word.** Ban `ass`, and let `4` stand for `a` and `5` for
+  `s`. `4-5.s` gives `#####`, but passes once `-` stands for `s` too.
+
+### For the owner to decide
+No document rules these out, but they could hurt a player. Each was seen.
+1. **A list that's read carelessly loses its bans without warning.** The entries `hell` with a CR
+   after it, as from a Windows file, and `ass` with a space after it are accepted, and `go to hell`
+   and `you ass` pass. An entry `coño` with a combining tilde misses `coño`, and hides `cono`.
+2. **A word can be typed backward and shown forward.** U+202E and then `kcuf` passes a ban on
+   `fuck`. The override is passed on, so a screen that obeys it would show the word.
+3. **Arabic's way of stretching a word gets it through.** One tatweel (U+0640) between the letters
+   of `كلب` passes a ban on it. If the tatweel is a separator, four in a row still do.
+4. **Changing filters in the middle of a stream can show a word that both hide.** Both ban `ass`, and
+   the second allows `bass`, tied to the start. `dumb` pushed with the first and `ass` with the
+   second give `dumbass`. Nothing says that a stream must keep its filter when the lists are reloaded.
+5. **With spaced words, other apostrophes don't protect innocent text.** `it´s hit` gives
+   `it´#####` under a ban on `shit`, and so it goes with `‘` and the backtick. `U.S. hit` gives
+   `U.######`.
+6. **Plain numbers can take a lot of memory.** With 20,000 Chinese entries and 10,000 phone numbers
+   banned, the caller's peak was 130 MB. It was 520 MB with plain numbers on, and 1 GB with spaced
+   words too.
