@@ -40,6 +40,8 @@
 - An allowed word takes no inserted separators, or `bass` would excuse `dumb-ass`. It only spares the
   banned words that are found in its own spelling, or a stretched `bob` would excuse `boob`. Edges
   are disregarded in judging that, so `shell` spares a whole-word `hell` in `$hell`.
+- Rules are refused if an entry on either list starts or ends with a space (Zs), a tab or a line
+  break (U+000A to U+000D, U+0085, U+2028 or U+2029), looking past ignored characters.
 - Rules under which a banned entry passes as a different, allowed one are refused.
 - Apart from the rule on flags, a match may start or end inside a character, so `👨` catches a joined
   emoji that has it.
@@ -99,7 +101,7 @@
 ### Spaced words
 - With the switch on, each banned entry has spaced matches on top of its others, whatever its ties.
   In those a space (Zs, or a tab) is a separator, toward the same limit. A line break isn't.
-- An entry's own spaces aren't letters there, and an entry of spaces alone has no spaced match.
+- An entry's own spaces aren't letters there.
 - A spaced match is a whole word, and doesn't start just after a `'` or `’` that follows a word
   character. Ignored characters are looked past there too.
 - The shortest spaced matches are taken, spared and grown by themselves. They never grow over a

@@ -57,6 +57,7 @@ A flag in an entry is never matched by half of a different flag, so banning `ðŸ‡
 alone. Apart from that, flag letters that are lookalikes count however they pair up.
 
 `Filter.new` fails on an entry that has no letters, or more than the 64 that fit in a machine word.
+It fails on one that starts or ends with a space, a tab or a line break, such as a Windows file's CR.
 It also fails if the lookalikes make a banned entry read as a different, allowed one, as `heil`
 reads as `hell` when `i` and `l` stand for each other.
 
@@ -289,7 +290,7 @@ messages, and on the benchmark's chat. They also check most of these points dire
 
 ### Checked at run time
 `Filter.new` isn't proved to end, or never to panic. It keeps the guards on its indexes and 32-bit
-numbers, and four assumptions that panic if they're wrong. The proof about cuts relies on one of
+numbers, and five assumptions that panic if they're wrong. The proof about cuts relies on one of
 those, that each plain symbol has a letter of its own, which is checked whenever a filter is made.
 So is the rule that each banned entry, typed as it's listed, is hidden unless it's on both lists.
 

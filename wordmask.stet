@@ -66,6 +66,7 @@ pub data Rules {
 pub type BadRule =
   | no_letters(Text)
   | too_long(Text)
+  | padded(Text)
   | invisible_lookalike(Char)
   | reads_as_allowed(Text)
 
@@ -74,6 +75,9 @@ BadRule is Shown {
     match self {
       :no_letters(entry) => "the entry \"{entry}\" has no letters"
       :too_long(entry) => "the entry \"{entry}\" has more than {max_letters} letters"
+
+      // The entry comes last, since a terminal would print what follows a CR over it.
+      :padded(entry) => "an entry starts or ends with a space, a tab or a line break: \"{entry}\""
       :invisible_lookalike(symbol) => {
         "U+{Int(symbol).hex(4)} can't be a lookalike, since it's invisible or only an accent"
       }
@@ -266,6 +270,7 @@ fn read_words(symbols: Alphabet, entries: [Text]) -> List<Word> fails BadRule {
     word = symbols.spell(flags.tagged(entry)) else panic("the alphabet was made from every entry")
     if word.is_empty() { fail :no_letters(entry) }
     if word.size > max_letters { fail :too_long(entry) }
+    if edges.is_padded(entry) { fail :padded(entry) }
     words.push(word)
   }
 

@@ -1,7 +1,7 @@
 // Says where words start and end, and so where a match that's tied to those edges may.
 
 import unicode
-import ./alphabet { Alphabet }
+import ./alphabet { Alphabet, is_skipped }
 import ./utf8
 
 // Which edges of a word an entry's matches have to be at.
@@ -18,6 +18,15 @@ pub fn tie_at(ties: [Tie], entry: Int) -> Tie { ties.get(entry) else :untied }
 // The tab, and Unicode's category Zs.
 pub const spaces = "\t \u{a0}\u{1680}\u{2000}\u{2001}\u{2002}\u{2003}\u{2004}\u{2005}\u{2006}"
   + "\u{2007}\u{2008}\u{2009}\u{200a}\u{202f}\u{205f}\u{3000}"
+
+const line_breaks = "\n\u{b}\u{c}\r\u{85}\u{2028}\u{2029}"
+
+// Whether an entry starts or ends with a space or a line break, looking past ignored characters.
+pub fn is_padded(entry: Str) -> Bool {
+  letters = unicode.trim_where(entry, is_skipped)
+  unicode.trim_where(letters, char => spaces.chars.has(char) or line_breaks.chars.has(char))
+    != letters
+}
 
 // What a code point is to the words around it.
 pub type Part = ignored | word | apostrophe | gap

@@ -4,7 +4,6 @@
 
 import ./alphabet { Alphabet }
 import ./characters { Characters }
-import ./classes { members }
 import ./edges { Edges, Surroundings, spaces }
 import ./exceptions { Excuse }
 import ./lanes { Word }
@@ -19,13 +18,9 @@ import ./utf8
 pub type Spaced {
   // The banned words without their spaces, in an alphabet whose separators include those.
   pub readonly banned: Locator,
-
-  // For each lane, the first letters of the words that have spaced matches.
-  first_bits: List<u64>,
   sparers: Sparers,
   numbers: NumberSparer?,
 }
-  claim @first_bits.size == @banned.words.lanes.size
 
 // Allowed words are still read in the alphabet of the usual locator, and banned ones keep its
 // numbers.
@@ -47,28 +42,19 @@ pub fn Spaced.new(
   proved require words.size == usual.words.word_count
   claim result.is_for(usual)
 
-  // A word of spaces alone stays as it is, to keep its number, and is never started.
   space_letters = spaces.char_list().flat_map(space => alphabet.spell("{space}") else [])
-  unspaced = words.map(word => Word.of(word.filter(letter => not space_letters.has(letter))))
-  numbered = List.filled_by(words.size, word => unspaced[word] else words[word])
-  banned = Locator.new(numbered, usual.words.max_separators, alphabet)
-  first_bits = banned.words.lanes.map(lane => {
-    var bits = lane.first_bits
-    for bit in members(lane.last_bits) {
-      invariant _rest.are_in(lane.last_bits)
-
-      if unspaced[lane.word_at(bit)] is none { bits &= ~lane.word_bits(bit) }
-    }
-
-    bits
+  unspaced: List<Word> = words.map(word => {
+    Word.of(word.filter(letter => not space_letters.has(letter)))
+      else panic("an entry of spaces alone is refused")
   })
 
+  banned = Locator.new(unspaced, usual.words.max_separators, alphabet)
   for index, spelling in spellings {
     for word in sparing.words_in(spelling, banned) { allowances[index].banned.push_unique(word) }
   }
 
-  numbers = literal.map(symbols => NumberSparer.new(banned, numbered, symbols))
-  Spaced { banned, first_bits, sparers: Sparers.new(allowances, usual.alphabet), numbers }
+  numbers = literal.map(symbols => NumberSparer.new(banned, unspaced, symbols))
+  Spaced { banned, sparers: Sparers.new(allowances, usual.alphabet), numbers }
 }
 
 // The allowed words that spare only spaced matches. They excuse nothing that the usual locator
@@ -115,7 +101,8 @@ pub fn Spaced.find(
     while candidates.next() is some(lane) {
       decreases candidates.work_left()
 
-      tracing.add_shortest(@banned, lane, @first_bits[lane], edges, text, start, edit shortest)
+      first_bits = @banned.words.lanes[lane].first_bits
+      tracing.add_shortest(@banned, lane, first_bits, edges, text, start, edit shortest)
     }
   }
 
@@ -151,7 +138,7 @@ pub fn Spaced.spans(self, text: Str, typed: Str, around: Surroundings) -> Spans 
     while candidates.next() is some(number) {
       decreases candidates.work_left()
 
-      (lane, first_bits) = (words.lanes[number], @first_bits[number])
+      (lane, first_bits) = (words.lanes[number], words.lanes[number].first_bits)
       reach =
         traces[number].reach(lane, first_bits, words.max_separators, edges, text, start, alphabet)
       end = if reach.partial_end >= last_end { typed.size } else { reach.end }

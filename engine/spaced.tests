@@ -20,7 +20,7 @@ test "a spaced match is a whole word, whose spaces and separators share a limit"
 }
 
 test "an entry's own spaces aren't letters, and words keep their numbers" {
-  expect matched([" \t", "a b"], ", \t, ab") == [(1, "ab")]
+  expect matched(["c \td", "a b"], ", \t, ab") == [(1, "ab")]
 }
 
 test "it never grows over a space, even one that stands for its letter" {

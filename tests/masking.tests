@@ -39,7 +39,8 @@ test "a mask runs to the word's end, even if lookalikes could have ended it soon
 test "a mask covers whole characters" {
   expect shown("é he\u{301}ll\u{301}\u{302} é") == "é **** é"
   expect shown("a🖕🏽b") == "a*b"
-  expect Filter.new(Rules { banned: ["a\r"] }).mask("a\r\nb").text == "**b"
+  expect Filter.new(Rules { banned: ["ax"], lookalikes: [('\r', "x")] }).mask("a\r\nb").text
+    == "**b"
   expect shown("\u{200b}he\u{200b}ll\u{200b}\r\n") == "\u{200b}*****\u{200b}\r\n"
 }
 
@@ -114,6 +115,8 @@ test "rules that couldn't work are refused" {
 test "a refusal says what to mend" {
   expect "{BadRule.no_letters("")}" == `the entry "" has no letters`
   expect "{BadRule.too_long("x")}" == `the entry "x" has more than 64 letters`
+  expect "{BadRule.padded("x ")}"
+    == `an entry starts or ends with a space, a tab or a line break: "x "`
   expect "{BadRule.invisible_lookalike('\u{ad}')}".starts_with("U+00ad can't be a lookalike")
   expect "{BadRule.reads_as_allowed("x")}".starts_with(`the entry "x" wouldn't be hidden`)
   expect "{StreamError.not_utf8}" == "the message isn't valid UTF-8"

@@ -1,5 +1,5 @@
 import unicode
-import wordmask { Filter, Rules }
+import wordmask { BadRule, Filter, Rules }
 import ./chunks { expect_masked }
 
 fn on_each_list(entry: Text) -> List<Rules> {
@@ -8,7 +8,7 @@ fn on_each_list(entry: Text) -> List<Rules> {
 
 test "an entry with a stray space or line break at one end is refused" {
   entry = each("hell\r", "ass ", "\u{a0}ass", "ass\t\u{200b}", " ")
-  for rules in on_each_list(entry) { expect Filter.new(rules) fails _ }
+  for rules in on_each_list(entry) { expect Filter.new(rules) fails BadRule.padded(entry) }
 }
 
 test "one with a space inside it, or an invisible character at one end, is accepted" {
@@ -32,7 +32,7 @@ test "nothing unseen around an entry is accepted if that would lose its word" {
         if is_ignored {
           expect Filter.new(Rules { banned: [entry] }).mask("hell").text == "****"
         } else {
-          for rules in on_each_list(entry) { expect Filter.new(rules) fails _ }
+          for rules in on_each_list(entry) { expect Filter.new(rules) fails BadRule.padded(entry) }
         }
       }
     }

@@ -196,6 +196,14 @@ fn is_space(unit: Unit) -> Bool {
   unit.char == '\t' or unicode.category(unit.char).label == "Zs"
 }
 
+// Whether an entry is refused for what it starts or ends with.
+pub fn is_padded(entry: Text) -> Bool {
+  units = units_of(Rules { banned: [entry] }, entry)
+  (units.first_items(1) + units.last_items(1)).any(unit => {
+    is_space(unit) or unit.char is '\n'..='\r' | '\u{85}' | '\u{2028}' | '\u{2029}'
+  })
+}
+
 // The rules by which a text's spaced matches are read.
 fn for_spaced(rules: Rules, text: [Unit]) -> Rules {
   spaces = Set.of(text.filter(is_space).map(unit => unit.char))

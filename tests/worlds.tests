@@ -44,7 +44,7 @@ pub fn rules(edit rng: Rng, count: Int, min_size: Int = 1, alphabet: [Text] = le
   made.max_separators = rng.below(4)
   for _ in 0..count {
     size = min_size + rng.below(4)
-    banned = word(edit rng, alphabet, size)
+    banned = unpadded(word(edit rng, alphabet, size))
     made.banned.push(banned)
     for _ in 0..rng.below(3) {
       (before, after) = (rng.below(3), rng.below(3))
@@ -60,9 +60,14 @@ pub fn rules(edit rng: Rng, count: Int, min_size: Int = 1, alphabet: [Text] = le
   without_confusions(made)
 }
 
-// Drops the allowed words for which the rules could be refused.
+// Puts an entry between two letters, if it would be refused for a space at one end.
+fn unpadded(entry: Text) -> Text {
+  if plain.is_padded(entry) { "a{entry}b" } else { entry }
+}
+
+// Mends or drops the allowed words for which the rules could be refused.
 fn without_confusions(rules: Rules) -> Rules {
-  allowed = rules.allowed.filter(entry => {
+  allowed = rules.allowed.map(unpadded).filter(entry => {
     not rules.banned.any(banned => plain.are_confused(rules, banned, entry))
   })
 
