@@ -35,8 +35,8 @@ test "an entry with a skin tone matches any tone or none" {
   expect Filter.new(rules).mask("🖕 🖕🏻").reasons.all(reason => reason.word == "🖕🏿")
 }
 
-test "a control character or a skin tone is no letter, and no lookalike" {
-  char = each('\u{1}', '🏽')
+test "a control character, a skin tone or a tatweel is no letter, and no lookalike" {
+  char = each('\u{1}', '🏽', '\u{640}')
   expect Filter.new(Rules { banned: ["{char}"] }) fails BadRule.no_letters("{char}")
   rules = Rules { banned: ["a"], lookalikes: [(char, "a")] }
   expect Filter.new(rules) fails BadRule.invisible_lookalike(char)
@@ -91,4 +91,13 @@ test "each control character is seen through, wherever it falls in a block of ei
     expect filter.mask("{indent}fu{control}ck{after}").text == "{indent}*****{after}"
     expect filter.mask("{after}fu{control}ck{indent}").text == "{after}*****{indent}"
   }
+}
+
+test "an Arabic word is found however it's stretched" {
+  rules = Rules { banned: ["\u{643}\u{644}\u{628}"] }
+  expect_masked(rules, "\u{643}\u{640}\u{644}\u{628}", "####", [(0, 8)])
+  long = "\u{643}\u{640}\u{640}\u{640}\u{640}\u{644}\u{628}\u{640}"
+  expect_masked(rules, long, "#######\u{640}", [(0, 14)])
+  with_allowed = Rules { ..rules, allowed: ["\u{643}\u{644}\u{628}\u{634}\u{629}"] }
+  expect_unchanged(with_allowed, "\u{643}\u{644}\u{628}\u{640}\u{634}\u{629}")
 }
