@@ -84,6 +84,25 @@ test "skin tones never change which words are found" (seed: u64) {
   expect_ignored(["🏻", "🏼", "🏽", "🏾", "🏿"], seed)
 }
 
+test "tatweels never change which words are found" (seed: u64) { expect_ignored(["\u{640}"], seed) }
+
+test "stretching a banned Arabic word with tatweels never gets it through" (seed: u64) {
+  var rng = random.new(seed)
+  arabic = List.filled_by(26, n => "{Char(u32(0x621 + n))}")
+  drawn = worlds.rules(edit rng, 3, min_size: 2, alphabet: arabic)
+  rules = Rules {
+    ..worlds.with_ties(edit rng, drawn),
+    allowed: [],
+    spaced_words: rng.below(2) == 0,
+    plain_numbers: rng.below(2) == 0,
+  }
+
+  for entry, word in rules.banned {
+    typed = worlds.sprinkled(edit rng, word, ["\u{640}", "\u{640}\u{64e}", "\u{640}".repeat(9)])
+    expect entries_found(rules, typed).has(entry)
+  }
+}
+
 test "each control character is seen through, wherever it falls in a block of eight bytes" {
   (control, indent) = (each(controls()), " ".repeat(each(0..8)))
   filter = Filter.new(Rules { banned: ["fuck"] })
