@@ -30,6 +30,7 @@
 13. With plain numbers on, a match that lookalikes spell wholly inside one is left alone. So a
     message that's just a plain number is never masked for the letters that it looks like.
 14. Turning on plain numbers never hides anything that was shown.
+15. Stretching a banned Arabic word with tatweels never gets it through.
 
 ## Other rules
 - A stream fails at its limit rather than guess. A message that's masked in one call has no limit,
@@ -76,7 +77,7 @@
   count as letters once any entry is written in that script, and may be lookalikes or separators.
   That doesn't go for Latin, Greek or Cyrillic, whose marks are all accents.
 - U+0000 to U+001F and U+007F to U+009F count as invisible, in messages and in entries, apart from
-  the tab and the line breaks (U+0009 to U+000D, and U+0085).
+  the tab and the line breaks (U+0009 to U+000D, and U+0085). So does the tatweel, U+0640.
 - The five skin tones count as combining accents, so an entry with a tone matches any tone or none.
 - An invisible character or a combining accent is refused as a lookalike, since it's never read. An
   entry of nothing else has no letters.

@@ -45,9 +45,9 @@ demo/main.stet is a longer example. Build it with `stet build demo/main.stet -o 
 | `spaced_words` | `false` | Whether to hide [spaced words](#spaced-words), such as `h e l l` |
 | `plain_numbers` | `false` | Whether to let [plain numbers](#plain-numbers) through, such as `455` |
 
-Case is ignored, and so are combining accents, skin tones, the invisible characters that Unicode
-calls ignorable, and all control characters but the tab and the line breaks. Any letter may be
-repeated. NOTES.md has the finer points.
+Case is ignored, and so are combining accents, skin tones, Arabic's tatweel, the invisible characters
+that Unicode calls ignorable, and all control characters but the tab and the line breaks. Any letter
+may be repeated. NOTES.md has the finer points.
 
 An allowed word may have lookalikes and stretched letters too, but a separator in it stands only for
 itself. So if `*` stands for the vowels, `*hell*` doesn't pass as `hello`. The price is that an
@@ -269,7 +269,7 @@ All of this is only tested.
   stream waits until it knows, and that the switch never hides anything that was shown.
 - **Which characters are which letters.** The proofs start from the filter's symbols. Turning
   characters into those isn't proved, which covers case, the lookalikes, the separators and which
-  letter each of them is itself, and what's ignored, such as control characters and skin tones.
+  letter each of them is itself, and what's ignored, such as control characters and the tatweel.
 - **That half of one flag never matches another.** The rules above are proved with flag letters
   paired as in the whole message, whatever the chunks. What each half then stands for isn't.
 - **Just where a mask starts and ends.** It's proved to cover whole code points. It isn't proved to

@@ -240,14 +240,18 @@ inline fn is_read_as_it_is(char: Char) -> Bool {
 
 inline fn is_skin_tone(char: Char) -> Bool { char is '\u{1f3fb}'..='\u{1f3ff}' }
 
+// This draws out the stroke between two Arabic letters.
+const tatweel = '\u{640}'
+
 // Whether matching looks straight past a character under any rules, because it's invisible or only
-// decorates the one before it.
+// decorates or stretches the one before it.
 pub fn is_skipped(char: Char) -> Bool {
   if Int(char) < 0x80 { return not is_ordinary(u8(Int(char))) }
 
   // These are control characters too, and U+0085 is a line break.
   if Int(char) < 0xa0 { return char != '\u{85}' }
-  is_skin_tone(char) or unicode.is_default_ignorable(char) or match unicode.script(char) {
+  if char == tatweel or is_skin_tone(char) { return true }
+  unicode.is_default_ignorable(char) or match unicode.script(char) {
     :inherited => true
     :common | :cyrillic | :greek => is_mark(char)
     else => false

@@ -13,7 +13,7 @@ data Match { first: Int, last: Int }
 
 fn is_ignored(rules: Rules, char: Char) -> Bool {
   if unicode.category(char) is :control { return char is not '\t'..='\r' | '\u{85}' }
-  if "🏻🏼🏽🏾🏿".contains("{char}") { return true }
+  if "🏻🏼🏽🏾🏿\u{640}".contains("{char}") { return true }
   script = unicode.script(char)
   if unicode.is_default_ignorable(char) or script == :inherited { return true }
   if not unicode.category(char).label.starts_with("M") { return false }

@@ -21,6 +21,7 @@ const noise: List<Text> = [
   "\u{9f}",
   "\u{301}",
   "\u{489}",
+  "\u{640}",
   "\u{941}",
   "\u{200b}",
   "\u{200d}",
