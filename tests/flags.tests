@@ -41,6 +41,36 @@ test "no invisible character is taken for half of a flag" {
   }
 }
 
+const england = "🏴\u{e0067}\u{e0062}\u{e0065}\u{e006e}\u{e0067}\u{e007f}"
+const scotland = "🏴\u{e0067}\u{e0062}\u{e0073}\u{e0063}\u{e0074}\u{e007f}"
+const wales = "🏴\u{e0067}\u{e0062}\u{e0077}\u{e006c}\u{e0073}\u{e007f}"
+const texas = "🏴\u{e0075}\u{e0073}\u{e0074}\u{e0078}\u{e007f}"
+const pirate = "🏴\u{200d}☠\u{fe0f}"
+
+test "banning England's flag hides no other that's built on the black flag" {
+  rules = Rules { banned: [england, "fuck"] }
+  expect_unchanged(rules, each(scotland, wales, "🏴", pirate))
+  expect_masked(rules, "{scotland}{england}{wales}", "{scotland}#{wales}", [(28, 56)])
+  expect_masked(rules, "fu\u{e0067}ck", "####", [(0, 8)])
+}
+
+test "allowing Scotland's flag doesn't lift a ban on England's" {
+  rules = Rules { banned: [each(england, "🏴")], allowed: [scotland] }
+  expect_masked(rules, england, "#", [(0, 28)])
+  expect_unchanged(rules, scotland)
+}
+
+test "a plain black flag in an entry matches every emoji that's built on it" {
+  flag = each("🏴", wales, texas, pirate)
+  expect_masked(Rules { banned: ["🏴"], allowed: [scotland] }, flag, "#", [(0, flag.size)])
+}
+
+test "an entry with any other tags after a black flag is refused" {
+  entry: Text = each(texas, england[..24], "{england}\u{e007f}", "{wales}a🏴\u{e0020}a")
+  rules = each(Rules { banned: [entry] }, Rules { banned: ["a"], allowed: [entry] })
+  expect Filter.new(rules) fails _
+}
+
 const letters: List<Char> = ['🇦', '🇧', '🇿']
 
 fn draw_flags(edit rng: Rng, count: Int) -> List<Text> {
