@@ -74,7 +74,10 @@ test "an entry with any other tags after a black flag is refused" {
 const letters: List<Char> = ['🇦', '🇧', '🇿']
 
 fn draw_flags(edit rng: Rng, count: Int) -> List<Text> {
-  List.filled_by(count, _ => "{letters[rng.below(3)]}{letters[rng.below(3)]}")
+  List.filled_by(count, _ => {
+    if rng.below(3) == 0 { return [england, scotland, wales][rng.below(3)] }
+    "{letters[rng.below(3)]}{letters[rng.below(3)]}"
+  })
 }
 
 test "in any row of flags, just the banned ones are hidden, and under their own names" (seed: u64) {
@@ -96,12 +99,25 @@ test "in any row of flags, just the banned ones are hidden, and under their own 
 test "other flags are never hidden or held up, whatever their letters stand for" (seed: u64) {
   var rng = random.new(seed)
   banned = draw_flags(edit rng, 3)
-  lookalikes =
-    letters.map(letter => (letter, draw_flags(edit rng, 1)[0].first_chars(rng.below(3)) + "a"))
+  lookalikes = (letters + ['🏴']).map(letter => {
+    (letter, draw_flags(edit rng, 1)[0].first_chars([0, 1, 7][rng.below(3)]) + "a")
+  })
+
   filter = Filter.new(Rules { banned, lookalikes })
-  message = draw_flags(edit rng, 40).filter(flag => not banned.has(flag)).join("")
+  others = draw_flags(edit rng, 40).filter(flag => not banned.has(flag))
+  message = others.join("") + pirate + pirate + texas
   expect filter.mask(message) == Masked { text: message }
-  expect streamed(filter, message, 1 + rng.below(20), max_held: 16) == Masked { text: message }
+  expect streamed(filter, message, 1 + rng.below(20), max_held: 32) == Masked { text: message }
+  pairs = others.filter(flag => flag.size == 8).join("")
+  expect streamed(filter, pairs, 1 + rng.below(20), max_held: 16) == Masked { text: pairs }
+}
+
+test "allowing other flags never lifts the ban on one" (seed: u64) {
+  var rng = random.new(seed)
+  banned = draw_flags(edit rng, 2)
+  allowed = draw_flags(edit rng, 6).filter(flag => not banned.has(flag))
+  filter = Filter.new(Rules { banned, allowed })
+  for flag in banned { expect filter.mask(flag).text == "*" }
 }
 
 // This would run out of time if each letter were paired by counting back through its row.
