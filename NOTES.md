@@ -20,7 +20,8 @@
    shown early.
 6. However long a message is, the filter keeps only a small, fixed amount of it.
 7. A separator never excuses a banned word by standing for something else.
-8. Banning a flag never hides a message made only of other flags.
+8. Banning a country's flag, England's, Scotland's and Wales's included, never hides a message made
+   only of other flags.
 9. Putting ignored control characters or skin tones between a banned word's letters never gets it
    through, unless that makes one of its flag letters half of a different flag.
 10. A whole-word entry is hidden wherever it stands as a word and isn't left alone by rule 2 or 13,
@@ -60,7 +61,14 @@
 - A character is what a person sees as one, such as an emoji with its skin tone. Each gets one mask
   character, and so does each separator or free-standing invisible character inside a match.
 - A flag in an entry, banned or allowed, is never matched by half of a different flag, and its mask
-  never grows into one. A flag is two flag letters side by side, paired from the start of their row.
+  never grows into one. Most flags are two flag letters, paired from the start of their row.
+- The flags of England, Scotland and Wales are each one letter, typed as just its seven code points.
+  In an entry, one isn't matched by another flag or a plain `🏴`, and its mask never grows into one.
+  With anything put among those code points it's a plain `🏴`. Tags after them are ignored.
+- An entry is refused if `🏴` is directly followed in it by any other run of tag characters (U+E0020
+  to U+E007F).
+- What `🏴` does as an entry's letter, a lookalike or a separator, every emoji that's built on it
+  does too. But it never stands for a country's flag, and nor does a lookalike that stands for it.
 - Flag letters that aren't paired still spell a flag, so `🇷.🇺` matches `🇷🇺`. One that's unpaired in
   an entry matches half of any flag, and one that's a lookalike counts however it pairs up.
 - A lookalike never turns one flag into another. If `🇫` stands for `🇷`, a ban on `🇷🇺` hides `🇫.🇺`,
@@ -82,7 +90,7 @@
 - An invisible character or a combining accent is refused as a lookalike, since it's never read. An
   entry of nothing else has no letters.
 - A stream always holds back the last character, since an accent may follow. If an entry has a flag,
-  an unpaired flag letter at the end isn't read until what follows it has come.
+  one that's unfinished at the end isn't read until what follows it has come.
 - `max_held` applies at the end of each chunk, so a long stretch that's settled within one chunk
   passes. Chunks can decide whether a stream fails, but never what it shows.
 

@@ -56,10 +56,15 @@ innocent `h*llo` is masked, as `****o`.
 A flag in an entry is never matched by half of a different flag, so banning `🇷🇺` leaves `🇫🇷🇺🇸`
 alone. Apart from that, flag letters that are lookalikes count however they pair up.
 
+The flags of England, Scotland and Wales are each one letter, which no other flag matches. But **a
+plain `🏴` in an entry matches every emoji that's built on it,** such as those three and the pirate
+flag.
+
 `Filter.new` fails on an entry that has no letters, or more than the 64 that fit in a machine word.
-It fails on one that starts or ends with a space, a tab or a line break, such as a Windows file's CR.
-It also fails if the lookalikes make a banned entry read as a different, allowed one, as `heil`
-reads as `hell` when `i` and `l` stand for each other.
+It fails on one that starts or ends with a space, a tab or a line break, such as a Windows file's CR,
+and on one in which `🏴` is followed by any tag characters but those three flags'. It also fails if
+the lookalikes make a banned entry read as a different, allowed one, as `heil` reads as `hell` when
+`i` and `l` stand for each other.
 
 Each reason has the entry's index in `banned`, its word, and the byte range that it matched in the
 original message.
@@ -270,8 +275,8 @@ All of this is only tested.
 - **Which characters are which letters.** The proofs start from the filter's symbols. Turning
   characters into those isn't proved, which covers case, the lookalikes, the separators and which
   letter each of them is itself, and what's ignored, such as control characters and the tatweel.
-- **That half of one flag never matches another.** The rules above are proved with flag letters
-  paired as in the whole message, whatever the chunks. What each half then stands for isn't.
+- **That one flag, or half of one, never matches another.** The rules above are proved with flags
+  read as in the whole message, whatever the chunks. What each then stands for isn't.
 - **Just where a mask starts and ends.** It's proved to cover whole code points. It isn't proved to
   take in the rest of a stretched word, to leave the innocent text around it alone, to be whole
   characters as a person sees them, or to have one mask for each of those.

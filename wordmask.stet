@@ -12,6 +12,7 @@ import ./engine/lanes { Word, max_letters }
 import ./engine/locate { Locator, Match, are_ordered }
 import ./engine/masking
 import ./engine/matching { Search, is_inside }
+import ./engine/nations
 import ./engine/number_sparing { NumberSparer, literal_alphabet }
 import ./engine/numbers
 import ./engine/spaced { Spaced }
@@ -67,6 +68,7 @@ pub type BadRule =
   | no_letters(Text)
   | too_long(Text)
   | padded(Text)
+  | unknown_flag(Text)
   | invisible_lookalike(Char)
   | reads_as_allowed(Text)
 
@@ -78,6 +80,9 @@ BadRule is Shown {
 
       // The entry comes last, since a terminal would print what follows a CR over it.
       :padded(entry) => "an entry starts or ends with a space, a tab or a line break: \"{entry}\""
+      :unknown_flag(entry) => {
+        "the entry \"{entry}\" has a flag whose tags aren't England's, Scotland's or Wales's"
+      }
       :invisible_lookalike(symbol) => {
         "U+{Int(symbol).hex(4)} can't be a lookalike, since it's invisible or only an accent"
       }
@@ -271,6 +276,7 @@ fn read_words(symbols: Alphabet, entries: [Text]) -> List<Word> fails BadRule {
     if word.is_empty() { fail :no_letters(entry) }
     if word.size > max_letters { fail :too_long(entry) }
     if edges.is_padded(entry) { fail :padded(entry) }
+    if nations.has_unknown_flag(entry) { fail :unknown_flag(entry) }
     words.push(word)
   }
 
@@ -473,8 +479,7 @@ fn Filter.last_cut_among_flags(self, text: Str, before: Before) -> Size {
   claim never panics
   claim terminates
 
-  // A flag letter at the end can't be read until it's known whether it has another half.
-  known = if flags.follows_odd_row(text, text.size) { text.size - 4 } else { text.size }
+  known = flags.known_size(text)
   proof @reads_part(text, 0, known)
   cut = @cut_by_walking(flags.tagged(text[..known]), text, before)
 

@@ -4,6 +4,7 @@
 import unicode { Script }
 import ./blocks { is_ordinary }
 import ./flags { Half }
+import ./nations { black_flag }
 import ./utf8
 
 part proofs/alphabet
@@ -168,7 +169,8 @@ fn find_roles(
   letters: Map<Char, Letter>,
   lookalikes: [(Char, Text)],
 ) -> Map<Char, Role> {
-  halves = if letters.keys().any(flags.is_tag) { flags.halves() } else { Map<Char, Half>() }
+  is_of_flag = letters.keys().map(flags.is_tag)
+  halves = if is_of_flag.has(true) { flags.halves() } else { Map<Char, Half>() }
 
   // A flag letter spells its half of each flag that the entries have.
   var spells = Map<Char, List<Letter>>()
@@ -185,7 +187,8 @@ fn find_roles(
 
   for (char, stands_for) in lookalikes {
     edit role = roles.get_or_insert(unicode.fold_char(char), Role {})
-    for letter in folded_chars(stands_for) {
+    tags = flags.tagged(stands_for).char_list().filter(flags.is_tag)
+    for letter in folded_chars(stands_for) + tags {
       if spells.get(letter) is some(spelled) { role.letters.extend(spelled) }
     }
 
@@ -193,13 +196,25 @@ fn find_roles(
     role.letters.dedup()
   }
 
-  // Half of a flag does all that its letter does, except to stand for half of a different one.
+  if not is_of_flag.has(true) { return roles }
+
+  // Half of a flag does all that its letter does, except to stand for any of a different flag.
   flag_of_letter = letters.keys().map(char => halves.get(char)?.flag)
   for tag, half in halves {
     var role = roles.get(half.letter) else Role {}
-    role.letters.retain(
-      letter => flag_of_letter[letter] is none or flag_of_letter[letter] == half.flag
-    )
+    role.letters.retain(letter => not is_of_flag[letter] or flag_of_letter[letter] == half.flag)
+    roles[tag] = role
+  }
+
+  // Nor does the black flag stand for another. A nation's does all that it does, and spells itself.
+  roles.get_or_insert(black_flag, Role {}).letters.retain(letter => not is_of_flag[letter])
+  for tag in flags.nation_tags() {
+    var role = roles[black_flag]
+    if letters.get(tag) is some(letter) {
+      role.letters.push(letter)
+      if role.is_separator { role.own_letters.push(letter) }
+    }
+
     roles[tag] = role
   }
 

@@ -1,10 +1,12 @@
-// Tells the halves of one flag from those of another.
+// Tells one flag from another.
 //
-// A flag is two flag letters. They pair up from the start of their row, which may be any distance
-// back, while the matcher reads a code point at a time, in both directions. So it's given a copy of
-// the text in which each half is replaced by a tag: a code point of the same size, which names both
-// the letter and its flag.
+// Most flags are two flag letters. They pair up from the start of their row, which may be any
+// distance back, while the matcher reads a code point at a time, in both directions. So it's given
+// a copy of the text in which each half is replaced by a tag: a code point of the same size, which
+// names both the letter and its flag. The black flag that starts England's, Scotland's or Wales's
+// gets such a tag too, which isn't one of Unicode's tag characters.
 
+import ./nations { Nation, is_black_flag_at, nation_at }
 import ./utf8
 
 part proofs/flags
@@ -16,6 +18,9 @@ const letter_count = 26
 // A tag's are F3 A0, a byte from here on that names the other half, and the letter's last byte.
 // Those code points are unassigned and invisible.
 const first_partner: u8 = 0x88
+
+// A nation's tag is the same, but its third byte names the nation.
+const first_nation: u8 = first_partner + 2 * letter_count
 
 inline fn is_letter_at(text: [u8], at: Int) -> Bool {
   0 <= at <= text.size - 4
@@ -40,6 +45,8 @@ fn partner_byte(own: u8, partner: u8, is_second: Bool) -> u8 {
   first_partner + (partner - letter_a) + if is_second and partner != own { letter_count } else { 0 }
 }
 
+fn nation_byte(nation: Nation) -> u8 { first_nation + u8(Int(nation)) }
+
 // Whether a flag letter at this byte would be a second half.
 pub spec fn is_open(text: Str, at: Int) -> Bool {
   opaque
@@ -51,7 +58,7 @@ pub spec fn is_open(text: Str, at: Int) -> Bool {
 }
 
 // Works out `is_open`.
-pub fn follows_odd_row(text: Str, at: Size) -> Bool {
+fn follows_odd_row(text: Str, at: Size) -> Bool {
   claim result == is_open(text, at)
   claim never panics
   claim terminates
@@ -67,13 +74,25 @@ pub fn follows_odd_row(text: Str, at: Size) -> Bool {
 }
 
 // Whether a byte is between the halves of a flag.
-pub spec fn splits(text: Str, at: Int) -> Bool { is_open(text, at) and is_letter_at(text, at) }
+spec fn splits_pair(text: Str, at: Int) -> Bool { is_open(text, at) and is_letter_at(text, at) }
+
+// Whether it's inside a flag of either kind.
+pub spec fn splits(text: Str, at: Int) -> Bool {
+  splits_pair(text, at) or (at < text.size and nations.is_inside(text, at))
+}
 
 // Works that out.
 pub fn is_split(text: Str, at: Size) -> Bool {
   claim result == splits(text, at)
 
-  is_letter_at(text, at) and follows_odd_row(text, at)
+  (is_letter_at(text, at) and follows_odd_row(text, at))
+    or (at < text.size and nations.flag_around(text, at) is not none)
+}
+
+// How much of a text gets the same tags whatever follows: all but a flag that isn't finished.
+pub fn known_size(text: Str) -> Size {
+  if follows_odd_row(text, text.size) { return text.size - 4 }
+  nations.flag_around(text, text.size) else text.size
 }
 
 // Whether `tagged` could change a text.
@@ -84,13 +103,15 @@ pub inline fn may_change(text: Str) -> Bool {
 
   if text.is_ascii() or not (text.bytes.has(0xf0) or text.bytes.has(0xf3)) { return false }
   for at in 0..text.size {
-    if is_letter_at(text, at) or is_forged_at(text, at) { return true }
+    if is_letter_at(text, at) or is_forged_at(text, at) or is_black_flag_at(text, at) {
+      return true
+    }
   }
 
   false
 }
 
-// The text with a tag for each half of a flag. A forged tag becomes another invisible character.
+// The text with its flags tagged. A forged tag becomes another invisible character.
 pub fn tagged(text: Str) -> Text {
   claim result.size == text.size
     and every at in 0..text.size { result[at] == tagged_byte(text, at) }
@@ -100,7 +121,7 @@ pub fn tagged(text: Str) -> Text {
 
   var bytes = copy text.bytes, at = 0
   while at < text.size {
-    invariant 0 <= at <= text.size and every near in at - 3..at + 4 { not splits(text, near) }
+    invariant 0 <= at <= text.size and every near in at - 3..at + 4 { not splits_pair(text, near) }
     invariant is_tagged_up_to(bytes, text, at)
 
     if is_letter_at(text, at) and is_letter_at(text, at + 4) {
@@ -109,6 +130,9 @@ pub fn tagged(text: Str) -> Text {
       (bytes[at + 4], bytes[at + 5], bytes[at + 6]) =
         (0xf3, 0xa0, partner_byte(second, first, true))
       at += 8
+    } else if is_black_flag_at(text, at) and nation_at(text, at) is some(nation) {
+      (bytes[at], bytes[at + 1], bytes[at + 2]) = (0xf3, 0xa0, nation_byte(nation))
+      at += 4
     } else {
       if is_forged_at(text, at) { bytes[at + 2] = 0x80 }
       at += 1
@@ -122,7 +146,7 @@ pub fn tagged(text: Str) -> Text {
 // One letter of one flag.
 pub data Half { letter: Char, flag: (Char, Char) }
 
-// What each tag names.
+// What each half's tag names.
 pub fn halves() -> Map<Char, Half> {
   letters = List.filled_by(letter_count, n => Char(u32(Int('🇦') + n)))
   var by_tag = Map<Char, Half>()
@@ -136,5 +160,7 @@ pub fn halves() -> Map<Char, Half> {
 
   by_tag
 }
+
+pub fn nation_tags() -> List<Char> { Nation.all.map(nation => tagged(nation.flag).char_list()[0]) }
 
 pub inline fn is_tag(char: Char) -> Bool { char is '\u{e0200}'..='\u{e0fff}' }

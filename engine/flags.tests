@@ -4,6 +4,11 @@ test "each half of each flag has its own tag, but for a doubled letter's" {
   expect halves().size == 2 * 26 * 26 - 26 and halves().keys().all(is_tag)
 }
 
+test "so does each nation's flag" {
+  tags = Set.of(nation_tags())
+  expect tags.size == 3 and tags.all(tag => is_tag(tag) and not halves().has(tag))
+}
+
 test "just the flag letters that Unicode pairs up are tagged" (picks: List<u8>) {
   parts = ["🇦", "🇦", "🇿", "🇿", "\u{1f1e5}", "\u{1f200}", "a", "\u{200d}", "\u{600}", "🏽"]
   text = picks.map(pick => parts[pick % 10]).join("")

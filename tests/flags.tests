@@ -1,6 +1,7 @@
 import random { Rng }
-import wordmask { Filter, Masked, Rules }
+import wordmask { BadRule, Filter, Masked, Rules }
 import ./chunks { expect_masked, expect_unchanged, streamed }
+import ./plain { england, scotland, wales }
 
 test "a flag isn't found in the halves of two others" {
   rules = Rules { banned: ["🇷🇺"] }
@@ -41,9 +42,6 @@ test "no invisible character is taken for half of a flag" {
   }
 }
 
-const england = "🏴\u{e0067}\u{e0062}\u{e0065}\u{e006e}\u{e0067}\u{e007f}"
-const scotland = "🏴\u{e0067}\u{e0062}\u{e0073}\u{e0063}\u{e0074}\u{e007f}"
-const wales = "🏴\u{e0067}\u{e0062}\u{e0077}\u{e006c}\u{e0073}\u{e007f}"
 const texas = "🏴\u{e0075}\u{e0073}\u{e0074}\u{e0078}\u{e007f}"
 const pirate = "🏴\u{200d}☠\u{fe0f}"
 
@@ -68,7 +66,23 @@ test "a plain black flag in an entry matches every emoji that's built on it" {
 test "an entry with any other tags after a black flag is refused" {
   entry: Text = each(texas, england[..24], "{england}\u{e007f}", "{wales}a🏴\u{e0020}a")
   rules = each(Rules { banned: [entry] }, Rules { banned: ["a"], allowed: [entry] })
-  expect Filter.new(rules) fails _
+  expect Filter.new(rules) fails BadRule.unknown_flag(entry)
+}
+
+test "a nation's flag is just its seven code points, whatever follows them" {
+  rules = Rules { banned: [england] }
+  expect_masked(rules, "{england}\u{e0067}{england}", "##", [(0, 60)])
+  expect_unchanged(rules, each(england[..24], "🏴\u{fe0f}{england[4..]}"))
+}
+
+test "a lookalike may stand for one nation's flag" {
+  rules = Rules { banned: [england], lookalikes: [('e', england), ('s', scotland), ('b', "🏴")] }
+  expect_masked(rules, "s e b", "s # b", [(2, 3)])
+}
+
+test "a nation's flag still stands for what the black flag does" {
+  rules = Rules { banned: ["ass", each("hell", wales)], lookalikes: [('🏴', "a")] }
+  expect_masked(rules, "{england}ss", "###", [(0, 30)])
 }
 
 const letters: List<Char> = ['🇦', '🇧', '🇿']

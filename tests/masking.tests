@@ -117,6 +117,7 @@ test "a refusal says what to mend" {
   expect "{BadRule.too_long("x")}" == `the entry "x" has more than 64 letters`
   expect "{BadRule.padded("x ")}"
     == `an entry starts or ends with a space, a tab or a line break: "x "`
+  expect "{BadRule.unknown_flag("x")}".starts_with(`the entry "x" has a flag whose tags`)
   expect "{BadRule.invisible_lookalike('\u{ad}')}".starts_with("U+00ad can't be a lookalike")
   expect "{BadRule.reads_as_allowed("x")}".starts_with(`the entry "x" wouldn't be hidden`)
   expect "{StreamError.not_utf8}" == "the message isn't valid UTF-8"

@@ -5,8 +5,8 @@ import unicode
 import wordmask { Masked, Reason, Rules, Tie }
 
 // A character that takes part in matching, the bytes of the whole character that it's in, and the
-// flag that it's half of.
-data Unit { char: Char, typed: Char, start: Size, end: Size, flag: (Char, Char)? }
+// flag that it's half of. For a nation's flag, it's the black flag.
+data Unit { char: Char, typed: Char, start: Size, end: Size, flag: Text? }
 
 // The units `first..=last`.
 data Match { first: Int, last: Int }
@@ -29,16 +29,35 @@ fn is_ignored(rules: Rules, char: Char) -> Bool {
 
 fn is_flag_letter(char: Char) -> Bool { char is '🇦'..='🇿' }
 
-fn flag_in(whole: Str) -> (Char, Char)? {
-  if whole.char_list().filter(is_flag_letter) is [first, second] { (first, second) } else { none }
+pub const england = "🏴\u{e0067}\u{e0062}\u{e0065}\u{e006e}\u{e0067}\u{e007f}"
+pub const scotland = "🏴\u{e0067}\u{e0062}\u{e0073}\u{e0063}\u{e0074}\u{e007f}"
+pub const wales = "🏴\u{e0067}\u{e0062}\u{e0077}\u{e006c}\u{e0073}\u{e007f}"
+const nations: List<Text> = [england, scotland, wales]
+
+// Whether an entry is refused for the tags after a black flag.
+pub fn has_unknown_flag(entry: Str) -> Bool {
+  unicode.char_indices(entry).any(((at, char)) => {
+    if char != '🏴' { return false }
+    flag = nations.first_where(nation => entry[at..].starts_with(nation)) else "🏴"
+    entry[at + flag.size..].chars.first() is some('\u{e0020}'..='\u{e007f}')
+  })
+}
+
+// The flag of the code point at one byte of a character.
+fn flag_at(whole: Str, at: Int, char: Char) -> Text? {
+  if is_flag_letter(char) and whole.char_list().filter(is_flag_letter) is [first, second] {
+    return "{first}{second}"
+  }
+
+  nations.first_where(flag => whole[at..].starts_with(flag))
 }
 
 fn units_of(rules: Rules, text: Str) -> List<Unit> {
   var units = List<Unit>(), start = 0
   for whole in unicode.graphemes(text) {
-    for char in whole.chars {
+    for (at, char) in unicode.char_indices(whole) {
       if is_ignored(rules, char) { continue }
-      flag = if is_flag_letter(char) { flag_in(whole) } else { none }
+      flag = flag_at(whole, at, char)
       units.push(Unit {
         char: unicode.fold_char(char),
         typed: char,
@@ -69,8 +88,11 @@ fn for_allowed(rules: Rules) -> Rules {
 
 fn stands_for(rules: Rules, unit: Unit, letter: Unit) -> Bool {
   if unit.flag is some(sent) and letter.flag is some(listed) and sent != listed { return false }
+  if unit.char == '🏴' and unit.flag is none and letter.flag is not none { return false }
   unit.char == letter.char or rules.lookalikes.any(((symbol, letters)) => {
-    unicode.fold_char(symbol) == unit.char and has_char(rules, letters, letter.char)
+    if unicode.fold_char(symbol) != unit.char { return false }
+    if letter.char == '🏴' and letter.flag is some(nation) { return letters.contains(nation) }
+    has_char(rules, letters, letter.char)
   })
 }
 
@@ -355,19 +377,22 @@ fn bytes_in_open_number(rules: Rules, word: [Unit], text: [Unit]) -> List<(Int, 
     .map(found => (Int(text[found.first].start), Int.max_value()))
 }
 
+// Whether more bytes could make a text's last unit into a flag.
+fn is_unfinished_flag(last: Unit, text: Str) -> Bool {
+  if last.flag is not none { return false }
+  if is_flag_letter(last.char) { return text.ends_with("{last.char}") }
+  nations.any(flag => any count in 1..7 { text.ends_with(flag.first_chars(count)) })
+}
+
 // How many bytes a stream has released, once it has been given this much of a message.
 pub fn released(rules: Rules, beginning: Str) -> Int {
   var text = units_of(rules, beginning)
 
-  // Where flags matter, a flag letter isn't read while its other half may be next.
+  // Where flags matter, one isn't read while the rest of it may be next.
   has_flags = (rules.banned + rules.allowed).any(
     entry => units_of(rules, entry).any(unit => unit.flag is not none)
   )
-  if has_flags
-      and text.last() is some(last)
-      and is_flag_letter(last.char)
-      and last.flag is none
-      and beginning.ends_with("{last.char}") {
+  if has_flags and text.last() is some(last) and is_unfinished_flag(last, beginning) {
     _ = text.pop()
   }
 

@@ -27,6 +27,7 @@ const noise: List<Text> = [
   "\u{200d}",
   "🏽",
   "🇧",
+  "🏴",
   "\r",
   "\n",
 ]
@@ -69,7 +70,8 @@ fn unpadded(entry: Text) -> Text {
 // Mends or drops the allowed words for which the rules could be refused.
 fn without_confusions(rules: Rules) -> Rules {
   allowed = rules.allowed.map(unpadded).filter(entry => {
-    not rules.banned.any(banned => plain.are_confused(rules, banned, entry))
+    not plain.has_unknown_flag(entry)
+      and not rules.banned.any(banned => plain.are_confused(rules, banned, entry))
   })
 
   Rules { ..rules, allowed }
@@ -90,8 +92,19 @@ pub fn varied_rules(edit rng: Rng) -> Rules {
   without_confusions(made)
 }
 
-// Rules that mix flags with lone flag letters, which may be lookalikes and separators too.
+// Rules that mix the nations' flags with others, and with a black flag in any role.
+fn nation_rules(edit rng: Rng) -> Rules {
+  alphabet: List<Text> = [plain.england, plain.england, plain.wales, "🏴", "🇦🇧", "🇦", "a"]
+  var made = rules(edit rng, 3, alphabet: alphabet)
+  for symbol in ['🏴', '🇧'] { made.lookalikes.push((symbol, word(edit rng, alphabet, 1))) }
+  made.separators.add(pick(edit rng, ["", "", "🏴"]))
+  without_confusions(made)
+}
+
+// Those, or rules that mix flags with lone flag letters, which may be lookalikes and separators
+// too.
 pub fn flag_rules(edit rng: Rng) -> Rules {
+  if rng.below(2) == 0 { return nation_rules(edit rng) }
   alphabet: List<Text> = ["🇦", "🇦", "🇧", "🇿", "🇦🇧", "a"]
   var made = rules(edit rng, 3, alphabet: alphabet)
   made.lookalikes.push(('🇧', word(edit rng, alphabet, 1)))
@@ -202,6 +215,8 @@ pub fn message(edit rng: Rng, rules: Rules, parts: Int) -> Text {
     entry = pick(edit rng, entries)
     for char in entry.chars {
       match rng.below(12) {
+        // Otherwise few of the nations' flags would be left whole.
+        _ if char is '🏴' | '\u{e0020}'..='\u{e007e}' and rng.below(8) > 0 => text.push_char(char)
         0 => text.add(pick(edit rng, noise))
         1 => text.add("{char}{char}")
         2 => text.add("{char}{pick(edit rng, noise)}")
