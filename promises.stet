@@ -135,15 +135,11 @@ pub spec fn Filter.is_safe_cut(self, text: Str, cut: Int) -> Bool {
   cut <= known and not @splits_flag(text, cut) and @is_safe_as_read(@reading(text)[..known], cut)
 }
 
-// How much of a text is read the same whatever follows: all but a flag letter that may yet pair up.
+// How much of a text is read the same whatever follows: all but a flag that isn't finished.
 spec fn Filter.known_size(self, text: Str) -> Int {
   claim text.is_boundary(result)
 
-  if @banned.alphabet.has_flags and flags.is_open(text, text.size) {
-    text.size - 4
-  } else {
-    text.size
-  }
+  if @banned.alphabet.has_flags { flags.known_size(text) } else { text.size }
 }
 
 spec fn Filter.splits_flag(self, text: Str, at: Int) -> Bool {

@@ -247,7 +247,7 @@ inline fn probe_all(
 }
 
 // Does the same for any text. The characters are those of `typed`, of which `text` may be a tagged
-// copy that lacks the last flag letter. The cut is never inside one of the `unbroken` spans.
+// copy that lacks an unfinished flag. The cut is never inside one of the `unbroken` spans.
 pub fn Cutter.cut_by_walking(
   self,
   text: Str,

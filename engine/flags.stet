@@ -91,6 +91,12 @@ pub fn is_split(text: Str, at: Size) -> Bool {
 
 // How much of a text gets the same tags whatever follows: all but a flag that isn't finished.
 pub fn known_size(text: Str) -> Size {
+  claim text.is_boundary(result) and not splits(text, result)
+  claim every at in result + 1..text.size { splits(text, at) or not text.is_boundary(at) }
+  claim (result < text.size) == (is_open(text, text.size) or nations.is_inside(text, text.size))
+  claim never panics
+  claim terminates
+
   if follows_odd_row(text, text.size) { return text.size - 4 }
   nations.flag_around(text, text.size) else text.size
 }
@@ -122,6 +128,7 @@ pub fn tagged(text: Str) -> Text {
   var bytes = copy text.bytes, at = 0
   while at < text.size {
     invariant 0 <= at <= text.size and every near in at - 3..at + 4 { not splits_pair(text, near) }
+    invariant nation_at(text, at - 1) is none and nation_at(text, at - 2) is none
     invariant is_tagged_up_to(bytes, text, at)
 
     if is_letter_at(text, at) and is_letter_at(text, at + 4) {

@@ -4,6 +4,8 @@
 
 import unicode
 
+part proofs/nations
+
 pub const black_flag = '🏴'
 
 pub table Nation | flag: Str {
@@ -25,24 +27,42 @@ pub inline fn is_black_flag_at(text: [u8], at: Int) -> Bool {
 
 // Whether a nation's flag starts at a byte, or still may if the text goes on.
 fn Nation.may_be_at(self, text: Str, at: Int) -> Bool {
+  claim result == @agrees_at(text, at)
+  claim never panics
+  claim terminates
+
   is_black_flag_at(text, at) and @flag.bytes.starts_with(text.bytes[at..].first_items(flag_size))
 }
 
 // The nation whose flag starts at a byte.
 pub fn nation_at(text: Str, at: Int) -> Nation? {
+  claim every nation: Nation {
+    (result == nation) == (at + flag_size <= text.size and nation.agrees_at(text, at))
+  }
+
+  claim if result is not none { is_black_flag_at(text, at) }
+  claim never panics
+  claim terminates
+
   if at > text.size - flag_size { return none }
   Nation.all.first_where(nation => nation.may_be_at(text, at))
 }
 
 // Whether a byte is in the middle of such a flag, or of one that the text may yet finish.
 pub spec fn is_inside(text: Str, at: Int) -> Bool {
-  any start in max(at - flag_size + 1, 0)..min(at, text.size) {
-    any nation in Nation.all { nation.may_be_at(text, start) }
-  }
+  any start in at - flag_size + 1..at { may_start_at(text, start) }
 }
 
 // Where that flag starts.
 pub fn flag_around(text: Str, at: Size) -> Size? {
+  claim (result is not none) == is_inside(text, at)
+  claim if result is some(start) {
+    at - flag_size < start < at and may_start_at(text, start) and not is_inside(text, start)
+  }
+
+  claim never panics
+  claim terminates
+
   for start in max(at - flag_size + 1, 0)..at {
     if Nation.all.any(nation => nation.may_be_at(text, start)) { return start }
   }

@@ -118,7 +118,7 @@ pub fn Spaced.find(
 }
 
 // The stretches that are spaced matches, or that later text could make into them. `text` may lack
-// the last flag letter of `typed`.
+// an unfinished flag at the end of `typed`.
 pub fn Spaced.spans(self, text: Str, typed: Str, around: Surroundings) -> Spans {
   require text.size <= typed.size
   proved require utf8.lines_up(text, typed)

@@ -459,7 +459,10 @@ internal proof fn Filter.moves_cut(self, text: Str, start: Int, end: Int, cut: I
 
   part = text[start..end]
   known = start + @known_size(part)
-  if @banned.alphabet.has_flags { flags.opens_in_part(text, start, end, end) }
+  if @banned.alphabet.has_flags {
+    flags.knows_part(text, start, end)
+    flags.cuts_part(text, start, end, cut)
+  }
 
   @reads_part(text, start, known)
   @reads_part(part, 0, known - start)
@@ -490,7 +493,7 @@ internal proof fn Filter.appends(
   reading = @reading(text)
   @reads_part(text, start, end)
 
-  // Both cuts stay safe when a last, unpaired flag letter is read too.
+  // Both cuts stay safe when a last, unfinished flag is read too.
   @moves_cut_as_read(reading, 0, @known_size(text), start)
   if cut < text.size { @moves_cut_as_read(reading, 0, @known_size(text), cut) }
   @appends_as_read(earlier, added, reading, offset, start, cut, end)

@@ -1,10 +1,14 @@
 part of flags
 
 pub spec fn has_nothing_to_tag(text: Str) -> Bool {
-  every at in 0..text.size { not is_letter_at(text, at) and not is_forged_at(text, at) }
+  every at in 0..text.size {
+    not is_letter_at(text, at) and not is_forged_at(text, at) and not is_black_flag_at(text, at)
+  }
 }
 
-spec fn is_half_at(text: Str, at: Int) -> Bool { splits(text, at) or splits(text, at + 4) }
+spec fn is_half_at(text: Str, at: Int) -> Bool {
+  splits_pair(text, at) or splits_pair(text, at + 4)
+}
 
 // What `tagged` makes of one byte.
 spec fn tagged_byte(text: Str, at: Int) -> u8 {
@@ -12,8 +16,11 @@ spec fn tagged_byte(text: Str, at: Int) -> u8 {
 
   if is_half_at(text, at) { return 0xf3 }
   if is_half_at(text, at - 1) { return 0xa0 }
-  if splits(text, at + 2) { return partner_byte(text[at + 1], text[at + 5], false) }
-  if splits(text, at - 2) { return partner_byte(text[at + 1], text[at - 3], true) }
+  if splits_pair(text, at + 2) { return partner_byte(text[at + 1], text[at + 5], false) }
+  if splits_pair(text, at - 2) { return partner_byte(text[at + 1], text[at - 3], true) }
+  if nation_at(text, at) is not none { return 0xf3 }
+  if nation_at(text, at - 1) is not none { return 0xa0 }
+  if nation_at(text, at - 2) is some(nation) { return nation_byte(nation) }
   if is_forged_at(text, at - 2) { 0x80 } else { text[at] }
 }
 
@@ -39,9 +46,9 @@ proof fn stays_utf8(bytes: [u8], text: Str, start: Int) {
 }
 
 // A part that doesn't start inside a flag pairs its letters as the whole text does.
-pub proof fn opens_in_part(text: Str, start: Int, end: Int, at: Int) {
+proof fn opens_in_part(text: Str, start: Int, end: Int, at: Int) {
   require text.is_boundary(start) and text.is_boundary(end) and start <= at <= end
-  require not splits(text, start)
+  require not splits_pair(text, start)
   decreases at - start
   claim is_open(text[start..end], at - start) == (at > start and is_open(text, at))
 
@@ -55,9 +62,39 @@ pub proof fn tags_part(text: Str, start: Int, end: Int) {
   claim tagged(text[start..end]) == tagged(text)[start..end]
 
   part = text[start..end]
-  prove every at in 0..part.size + 1 { splits(part, at) == splits(text, start + at) }
+  prove every at in 0..part.size + 1 { splits_pair(part, at) == splits_pair(text, start + at) }
+
+  prove every at in -2..part.size {
+    start == end or nation_at(part, at) == nation_at(text, start + at)
+  } by {
+    nations.is_same_in_part(text, start, end, at)
+  }
 
   prove every at in -2..part.size { is_forged_at(part, at) == is_forged_at(text, start + at) } by {
     if is_forged_at(text, start + at) { utf8.code_point_at(text, start + at) }
   }
+}
+
+// What's known of such a part is known of the whole text.
+pub proof fn knows_part(text: Str, start: Int, end: Int) {
+  spec known = start + known_size(text[start..end])
+
+  require text.is_boundary(start) and text.is_boundary(end) and start <= end
+  require not splits(text, start) and start <= known_size(text)
+
+  claim known <= known_size(text) and not splits(text, known)
+
+  opens_in_part(text, start, end, known)
+  nations.is_inside_part(text, start, end, known)
+}
+
+// So a cut there that splits no flag of the part splits none of the text.
+pub proof fn cuts_part(text: Str, start: Int, end: Int, cut: Int) {
+  require text.is_boundary(start) and text.is_boundary(end) and start <= cut <= end
+  require not splits(text, start) and not splits(text[start..end], cut - start)
+  require cut - start <= known_size(text[start..end])
+  claim not splits(text, cut)
+
+  opens_in_part(text, start, end, cut)
+  nations.is_inside_part(text, start, end, cut)
 }
