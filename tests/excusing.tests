@@ -1,0 +1,40 @@
+// A separator never excuses a banned word by standing for something else.
+
+import wordmask { Rules }
+import ./chunks { expect_masked, expect_unchanged }
+
+fn starred() -> Rules {
+  Rules { banned: ["ass"], allowed: ["*ss"], lookalikes: [('*', "aeiou")] }
+}
+
+fn dashed() -> Rules {
+  Rules { banned: ["ass"], lookalikes: [('4', "a"), ('5', "s"), ('-', "s")], plain_numbers: true }
+}
+
+test "an allowed word doesn't spare a shorter match that a separator makes" {
+  expect_masked(starred(), "a*ss", "####", [(0, 4)])
+  expect_masked(starred(), "dumba*sshole", "dumb####hole", [(4, 8)])
+  expect_masked(starred(), "a.*ss", "a.###", [(2, 5)])
+  expect_unchanged(starred(), each("*ss", "kiss my *ss"))
+}
+
+test "nor does a plain number" {
+  expect_masked(Rules { ..dashed(), plain_numbers: each(false, true) }, "4-5.s", "###.s", [(0, 3)])
+  expect_unchanged(dashed(), each("won 4-5", "4-5.5"))
+}
+
+test "that goes for tied and spaced matches" {
+  expect_masked(Rules { ..starred(), banned_ties: [:whole_word] }, "a.*ss", "a.###", [(2, 5)])
+  expect_masked(Rules { ..starred(), allowed_ties: [:whole_word] }, "a.*ss", "a.###", [(2, 5)])
+  expect_masked(Rules { ..starred(), spaced_words: true }, "a *ss", "a ###", [(2, 5)])
+}
+
+test "a separator in an allowed entry doesn't excuse one either" {
+  rules = Rules { banned: ["ass"], allowed: ["a*s"], lookalikes: [('*', "s")] }
+  expect_masked(rules, "a*s a*ss", "a*s ####", [(4, 8)])
+}
+
+test "a stream waits to see whether the longer match is in the number too" {
+  expect_unchanged(dashed(), "4-5.52222")
+  expect_masked(dashed(), "4-5.52222x", "###.52222x", [(0, 3)])
+}
