@@ -1,7 +1,9 @@
 // A separator never excuses a banned word by standing for something else.
 
-import wordmask { Rules }
+import random
+import wordmask { Filter, Rules }
 import ./chunks { expect_masked, expect_unchanged }
+import ./worlds
 
 fn starred() -> Rules {
   Rules { banned: ["ass"], allowed: ["*ss"], lookalikes: [('*', "aeiou")] }
@@ -37,4 +39,20 @@ test "a separator in an allowed entry doesn't excuse one either" {
 test "a stream waits to see whether the longer match is in the number too" {
   expect_unchanged(dashed(), "4-5.52222")
   expect_masked(dashed(), "4-5.52222x", "###.52222x", [(0, 3)])
+}
+
+test "any word that's hidden is still masked once separators stand for letters" (seed: u64) {
+  var rng = random.new(seed)
+  rules = worlds.censored_rules(edit rng)
+  lookalikes = rules.lookalikes.filter(((symbol, _)) => not rules.separators.chars.has(symbol))
+  (filter, without) = (Filter.new(rules), Filter.new(Rules { ..rules, lookalikes }))
+  for _ in 0..40 {
+    message = worlds.censored_message(edit rng)
+    reasons = filter.mask(message).reasons
+    for was in without.mask(message).reasons {
+      expect reasons.any(
+        now => now.entry == was.entry and now.start < was.end and was.start < now.end
+      )
+    }
+  }
 }

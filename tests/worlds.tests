@@ -164,6 +164,34 @@ pub fn number_rules(edit rng: Rng) -> Rules {
   with_ties(edit rng, without_confusions(made))
 }
 
+// Rules in which separators stand for letters and are in the allowed entries, and perhaps with
+// ties, spaced words and plain numbers.
+pub fn censored_rules(edit rng: Rng) -> Rules {
+  var made = Rules { banned: [], separators: ".-", max_separators: 1 + rng.below(3) }
+  for symbol in ['.', '-', '4', '5'] {
+    made.lookalikes.push((symbol, pick(edit rng, ["a", "b", "ab", "-"])))
+  }
+
+  for size in [2, 3] {
+    banned = word(edit rng, ["a", "b"], size)
+    made.banned.push(banned)
+    at = rng.below(size)
+    censored = banned[..at] + pick(edit rng, [".", "-"]) + banned[at + 1..]
+    made.allowed.push(pick(edit rng, ["", "", "a"]) + censored + pick(edit rng, ["", "", "b"]))
+  }
+
+  (made.spaced_words, made.plain_numbers) = (rng.below(2) == 0, rng.below(2) == 0)
+  if rng.below(2) == 0 { return without_confusions(made) }
+  with_ties(edit rng, without_confusions(made))
+}
+
+// A message of the characters that those rules have, which may be mostly digits.
+pub fn censored_message(edit rng: Rng) -> Text {
+  chars = pick(edit rng, ["aabb.- ", "4455.- a", "ab45.- z2"]).char_list().map(char => "{char}")
+  size = 3 + rng.below(10)
+  word(edit rng, chars, size)
+}
+
 // A plain number of a few words, each made of these digits.
 pub fn number(edit rng: Rng, digits: [Text] = ["1", "4", "4", "5", "5", "9"]) -> Text {
   var text = pick(edit rng, ["", "", "+", "$"])
