@@ -56,6 +56,9 @@
   `dumbass` unless that's banned as well.
 - In an allowed word, a separator stands only for itself. In a banned one it stands for its
   lookalike letters too.
+- If a shortest match would be hidden with separators standing only for themselves, then no allowed
+  word or plain number spares that entry's matches within it, whatever rules 2 and 13 say. In judging
+  that, they stand only for themselves in an allowed entry's own spelling too.
 - A word that's on both lists is allowed wherever the allowed one keeps its ties, unless it's typed
   with separators.
 - A character is what a person sees as one, such as an emoji with its skin tone. Each gets one mask
@@ -114,7 +117,7 @@
 - A spaced match is a whole word, and doesn't start just after a `'` or `’` that follows a word
   character. Ignored characters are looked past there too.
 - The shortest spaced matches are taken, spared and grown by themselves. They never grow over a
-  space, even one that's a lookalike.
+  space, even one that's a lookalike. When separators stand only for themselves, so does a space.
 - An allowed entry takes no inserted spaces. It spares the spaced matches of each banned entry
   that's in its own spelling, spaced or not.
 - An allowed entry that has a banned one only as a spaced match spares only its spaced matches. So
@@ -133,4 +136,5 @@
 - The switch doesn't change which rules are refused.
 - A stream also holds back a shortest match that's in a plain number so far, while a letter could
   still join its digits and undo that. It does so whatever the ties, the allowed words or the
-  entry's spelling. Digits that have no match aren't held.
+  entry's spelling, and for one that's shortest with separators standing only for themselves. Digits
+  that have no match aren't held.

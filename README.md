@@ -53,6 +53,9 @@ An allowed word may have lookalikes and stretched letters too, but a separator i
 itself. So if `*` stands for the vowels, `*hell*` doesn't pass as `hello`. The price is that an
 innocent `h*llo` is masked, as `****o`.
 
+Nor is anything spared within a match that would be hidden if separators stood only for themselves.
+So you can allow the self-censored `*ss`, and `dumba*sshole` is still masked.
+
 A flag in an entry is never matched by half of a different flag, so banning `🇷🇺` leaves `🇫🇷🇺🇸`
 alone. Apart from that, flag letters that are lookalikes count however they pair up.
 
@@ -193,6 +196,9 @@ are checked against the allowed words that keep their ties (sparing.stet).
 With plain numbers, shortest matches of every kind are dropped before they grow, if they're inside
 one (numbers.stet) and need a lookalike (number_sparing.stet).
 
+If a match is spared in a text that has a separator that's a lookalike, the text is judged again with
+separators standing only for themselves, by a second set of lanes (strict.stet).
+
 ## Speed
 bench/load.stet is a busy game's chat, with 1,000 banned words, 3,000 allowed ones, 60 lookalikes
 and messages of about 40 bytes. On one Xeon core, a message takes 0.2 µs whole, and 0.6 µs as a
@@ -295,7 +301,7 @@ messages, and on the benchmark's chat. They also check most of these points dire
 
 ### Checked at run time
 `Filter.new` isn't proved to end, or never to panic. It keeps the guards on its indexes and 32-bit
-numbers, and five assumptions that panic if they're wrong. The proof about cuts relies on one of
+numbers, and six assumptions that panic if they're wrong. The proof about cuts relies on one of
 those, that each plain symbol has a letter of its own, which is checked whenever a filter is made.
 So is the rule that each banned entry, typed as it's listed, is hidden unless it's on both lists.
 

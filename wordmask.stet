@@ -6,7 +6,7 @@ pub module
 import ./engine/alphabet { Alphabet }
 import ./engine/cutting { Cutter }
 import ./engine/edges { Before, Edges, Surroundings, tie_at }
-import ./engine/exceptions { Exceptions }
+import ./engine/exceptions { Exceptions, Excuse }
 import ./engine/flags
 import ./engine/lanes { Word, max_letters }
 import ./engine/locate { Locator, Match, are_ordered }
@@ -18,6 +18,7 @@ import ./engine/numbers
 import ./engine/spaced { Spaced }
 import ./engine/spans { Spans }
 import ./engine/sparing
+import ./engine/strict { Strict }
 import ./engine/tied { Tied }
 import ./engine/utf8
 import ./engine/verbatim { Verbatim }
@@ -124,6 +125,9 @@ pub type Filter {
   tied: Tied?,
   spaced: Spaced?,
   numbers: NumberSparer?,
+
+  // This is none unless a separator is a lookalike.
+  strictly: Strict?,
 }
   claim @allowed.are_for(@banned)
     and @verbatim.is_for(@banned.alphabet)
@@ -174,12 +178,22 @@ pub fn Filter.new(rules: Rules) -> Filter fails BadRule {
   var excuses = exceptions.find_excuses(tagged_allowed, allowed_words, banned)
 
   tied = read_ties(rules, order, tagged_allowed, allowed_words, banned)
+  strictly = banned.strict_form(banned_words)
+    .map(locator => read_strictly(rules, tagged_allowed, allowed_words, locator))
   var spaced: Spaced? = none
   if rules.spaced_words {
     with_spaces = Alphabet.new(rules.separators + edges.spaces, spelled, rules.lookalikes)
     allowances = sparing.allowances(tagged_allowed, allowed_words, rules.allowed_ties, banned)
+    strict_allowances = if strictly is some(judge) {
+      sparing.allowances(tagged_allowed, allowed_words, rules.allowed_ties, judge.banned)
+    } else {
+      allowances
+    }
+
     literal = literal_for_numbers(rules, rules.separators + edges.spaces, spelled)
-    finder = Spaced.new(banned_words, with_spaces, tagged_allowed, allowances, banned, literal)
+    finder = Spaced.new(
+      banned_words, with_spaces, tagged_allowed, allowances, strict_allowances, banned, literal,
+    )
     excuses.append(finder.empty_excuses(tagged_allowed, allowed_words, banned))
     spaced = finder
   }
@@ -203,6 +217,7 @@ pub fn Filter.new(rules: Rules) -> Filter fails BadRule {
     tied,
     spaced,
     numbers: number_sparer,
+    strictly,
   }
 
   // If i and l stand for each other, allowing "hell" would lift a ban on "heil".
@@ -252,19 +267,42 @@ fn read_ties(rules: Rules, order: [Int], allowed: [Text], words: [Word], banned:
       )
   }
 
-  if (rules.banned_ties + rules.allowed_ties).all(tie => tie == :untied) { return none }
+  if not rules.has_ties() { return none }
+  Tied.new(
+    order.map(entry => tie_at(rules.banned_ties, entry)),
+    sparing.allowances(allowed, words, rules.allowed_ties, banned),
+    untied_excuses(rules, allowed, words, banned),
+    banned,
+  )
+}
+
+fn Rules.has_ties(self) -> Bool { (@banned_ties + @allowed_ties).any(tie => tie != :untied) }
+
+// The excuses of the allowed entries that have no tie.
+fn untied_excuses(rules: Rules, allowed: [Text], words: [Word], banned: Locator) -> List<Excuse> {
+  proved require allowed.size == words.size
+  claim has_untied_excuses(result, rules.allowed_ties, allowed, words, banned)
 
   // With no spelling, a tied entry excuses nothing.
   untied: List<Text> = List.filled_by(allowed.size, index => {
     if tie_at(rules.allowed_ties, index) == :untied { allowed[index] } else { "" }
   })
 
-  Tied.new(
-    order.map(entry => tie_at(rules.banned_ties, entry)),
-    sparing.allowances(allowed, words, rules.allowed_ties, banned),
-    exceptions.find_excuses(untied, words, banned),
-    banned,
-  )
+  exceptions.find_excuses(untied, words, banned)
+}
+
+// `banned` is the strict form of the locator.
+fn read_strictly(rules: Rules, allowed: [Text], words: [Word], banned: Locator) -> Strict {
+  proved require allowed.size == words.size
+
+  // Without ties, the excuses do all the sparing.
+  allowances = if rules.has_ties() {
+    sparing.allowances(allowed, words, rules.allowed_ties, banned)
+  } else {
+    []
+  }
+
+  Strict.new(banned, allowances, untied_excuses(rules, allowed, words, banned), banned.alphabet)
 }
 
 fn read_words(symbols: Alphabet, entries: [Text]) -> List<Word> fails BadRule {
@@ -509,9 +547,16 @@ fn Filter.cut_by_walking(self, reading: Str, text: Str, before: Before) -> Size 
     Spans.new()
   }
 
-  if @numbers is some(sparer)
-      and sparer.first_undecided(reading, Surroundings { before }, @banned) is some(start) {
-    unbroken.add_rest(start, text)
+  if @numbers is some(sparer) {
+    around = Surroundings { before }
+    if sparer.first_undecided(reading, around, @banned) is some(start) {
+      unbroken.add_rest(start, text)
+    }
+
+    if @strictly is some(judge)
+        and sparer.first_undecided(reading, around, judge.banned) is some(start) {
+      unbroken.add_rest(start, text)
+    }
   }
 
   @cutter.cut_by_walking(reading, text, unbroken, @banned, @allowed.words)
@@ -646,7 +691,7 @@ fn Filter.reasons_by_edges(
 
   var matches = List<Match>(), reasons = List<Reason>()
   if @tied is some(tied) {
-    matches = tied.find(reading, text, around, @banned, @numbers)
+    matches = tied.find(reading, text, around, @banned, @numbers, @strictly)
   }
 
   if @spaced is some(spaced) { matches.append(spaced.find(reading, text, around, @banned)) }
@@ -706,12 +751,19 @@ fn Filter.find(self, text: Str, around: Surroundings) -> List<Match> {
   var matches = @banned.shortest_matches(text, @verbatim)
   if not matches.is_empty() {
     spec all = matches
+    count = matches.size
     @allowed.remove_excused(text, @banned, edit matches)
     proof @excuses_rightly(matches, all, text)
     if @numbers is some(sparer) {
       spec unexcused = matches
       matches = sparer.unspared(matches, text, Edges { around }, @banned.alphabet)
       proof @spares_only_numbers(matches, unexcused, text)
+    }
+
+    // This is so rare that finding them again costs less than keeping a copy.
+    if matches.size < count and @strictly is some(judge) and judge.may_differ(text) {
+      again = @banned.shortest_matches(text, @verbatim)
+      judge.restore(again, text, Edges { around }, @banned.alphabet, @numbers, edit matches)
     }
   }
 

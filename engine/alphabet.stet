@@ -24,8 +24,9 @@ pub type Symbol = u32
 // One of the characters that entries are spelled with, whatever its case.
 pub type Letter = u32
 
-// Which list a word is on. In an allowed word, a separator stands only for itself.
-pub type Kind = banned | allowed
+// How a word is read. A separator stands only for itself in an allowed word, and in a banned one
+// that's read strictly.
+pub type Kind = banned | strict | allowed
 
 // After `other` come the separators, then the symbols that stand for several letters, and then the
 // plain ones, which stand for just one. So a comparison tells them apart.
@@ -285,6 +286,24 @@ pub inline fn Alphabet.is_separator(self, symbol: Symbol) -> Bool {
 // Whether a symbol can only be read as one letter.
 pub inline fn Alphabet.is_plain(self, symbol: Symbol) -> Bool { symbol >= @first_plain }
 
+// For each symbol, whether it's a separator that stands for something else, or stands for one.
+pub fn Alphabet.loose_symbols(self) -> List<Bool> {
+  claim result.size == @size
+
+  var is_loose = List.filled(@size, false)
+  for letter, symbols in @stand_ins {
+    for symbol in symbols {
+      if @counts_in(:strict, symbol, u32(letter)) { continue }
+      is_loose[symbol] = true
+      for stand_in in @own_letters[symbol].flat_map(own => @stand_ins[own]) {
+        is_loose[stand_in] = true
+      }
+    }
+  }
+
+  is_loose
+}
+
 // The symbols that only flag letters and their tags have.
 pub fn Alphabet.flag_symbols(self) -> Set<Symbol> {
   var symbols = Set.of(@by_folded_char.values())
@@ -369,7 +388,11 @@ pub spec fn Alphabet.stands_for(self, symbol: Symbol, letter: Letter) -> Bool {
 // Whether it stands for the letter in a word of this kind.
 pub spec fn Alphabet.reads_as(self, symbol: Symbol, letter: Letter, kind: Kind) -> Bool {
   if not @stands_for(symbol, letter) { return false }
-  if kind is :allowed and @is_separator(symbol) { @own_letters[symbol].has(letter) } else { true }
+  if kind is not :banned and @is_separator(symbol) {
+    @own_letters[symbol].has(letter)
+  } else {
+    true
+  }
 }
 
 // Whether one of a letter's stand-ins counts in a word of this kind.

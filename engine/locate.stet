@@ -1,7 +1,7 @@
 // Finds exactly where the banned words are, by running their lanes from the places that the sieve
 // reports. Positions are bytes of the text, and a match runs from its first letter to its last.
 
-import ./alphabet { Alphabet, Symbol, nth, other }
+import ./alphabet { Alphabet, Kind, Symbol, nth, other }
 import ./characters { Characters }
 import ./classes { Classes, members }
 import ./edges { Edges }
@@ -31,7 +31,7 @@ pub type Locator {
   sieve: Sieve,
   shortest_word: Size,
 }
-  claim @classes.are_of(@alphabet) and @words.is_for(@alphabet) and @words.kind == :banned
+  claim @classes.are_of(@alphabet) and @words.is_for(@alphabet)
   claim @sieve.is_for(@alphabet, @classes)
     and has_words(@sieve, @words.words, @words.max_separators, @classes)
   claim every word in @words.words { @shortest_word <= word.size }
@@ -118,9 +118,14 @@ pub spec fn are_extended(before: [Match], after: [Match]) -> Bool {
     }
 }
 
-pub fn Locator.new(words: [Word], max_separators: Size, take alphabet: Alphabet) -> Locator {
+pub fn Locator.new(
+  words: [Word],
+  max_separators: Size,
+  take alphabet: Alphabet,
+  kind: Kind = :banned,
+) -> Locator {
   claim result.words.words == words and result.words.max_separators == max_separators
-  claim identical(result.alphabet, old alphabet)
+  claim identical(result.alphabet, old alphabet) and result.words.kind == kind
 
   classes = Classes.new(alphabet)
   var sieve = Sieve.new(alphabet, classes)
@@ -134,11 +139,31 @@ pub fn Locator.new(words: [Word], max_separators: Size, take alphabet: Alphabet)
 
   Locator {
     shortest_word: words.map(word => word.size).min() else 0,
-    words: Lexicon.new(words, :banned, max_separators, alphabet, classes),
+    words: Lexicon.new(words, kind, max_separators, alphabet, classes),
     sieve,
     alphabet,
     classes,
   }
+}
+
+// Whether it's the same as another, but that each separator stands only for itself.
+pub spec fn Locator.is_strict_form_of(self, loose: Locator) -> Bool {
+  @words.kind == :strict
+    and identical(@alphabet, loose.alphabet)
+    and @words.words == loose.words.words
+    and @words.max_separators == loose.words.max_separators
+    and @words.lanes.size == loose.words.lanes.size
+}
+
+// Makes that form of a locator from its words, unless it would find the same matches.
+pub fn Locator.strict_form(self, words: [Word]) -> Locator? {
+  proved require words == @words.words
+  claim if result is some(strict) { strict.is_strict_form_of(self) }
+
+  if not @alphabet.loose_symbols().has(true) { return none }
+  strict = Locator.new(words, @words.max_separators, @alphabet, :strict)
+  if strict.words.lanes.size != @words.lanes.size { panic("the same words fill the same lanes") }
+  strict
 }
 
 // Returns the matches that have no other match of their word inside them, ordered by word and then

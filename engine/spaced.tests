@@ -5,7 +5,7 @@ fn locators(entries: [Text]) -> (Locator, Spaced) {
   usual = Locator.new(words, 2, alphabet)
   (
     usual,
-    Spaced.new(words, Alphabet.new(".{spaces}", entries.join(""), [(' ', "o")]), [], [], usual),
+    Spaced.new(words, Alphabet.new(".{spaces}", entries.join(""), [(' ', "o")]), [], [], [], usual),
   )
 }
 

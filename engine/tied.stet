@@ -9,6 +9,7 @@ import ./exceptions { Exceptions, Excuse }
 import ./locate { Locator, Match }
 import ./number_sparing { NumberSparer }
 import ./sparing { Allowance, Sparers }
+import ./strict { Strict }
 import ./tracing
 import ./utf8
 import ./verbatim { Verbatim }
@@ -74,6 +75,7 @@ pub fn Tied.find(
   around: Surroundings,
   banned: Locator,
   numbers: NumberSparer?,
+  strictly: Strict?,
 ) -> List<Match> {
   proved require @is_for(banned) and text.size == typed.size and utf8.lines_up(text, typed)
   claim banned.are_valid(result, text)
@@ -86,14 +88,18 @@ pub fn Tied.find(
 
   all = banned.shortest_matches(text, @no_words)
   if all.is_empty() { return [] }
-  var hidden = @find_untied(all, text, typed, around, banned, numbers)
+  var hidden = @find_untied(all, text, typed, around, banned, numbers, strictly)
   for index, sample in all {
     edges = Edges { tie: @ties[sample.word], around }
     if edges.tie == :untied or (index > 0 and all[index - 1].word == sample.word) { continue }
-    shortest = shortest_like(sample, edges, text, banned)
+    shortest = tracing.shortest_like(sample, edges, text, banned)
     var matches = @sparers.unspared(shortest, text, around, banned.alphabet)
     if numbers is some(sparer) {
       matches = sparer.unspared(matches, text, edges, banned.alphabet)
+    }
+
+    if strictly is some(judge) {
+      judge.restore(shortest, text, edges, banned.alphabet, numbers, edit matches)
     }
 
     banned.stretch(text, typed, edit matches, edges)
@@ -112,6 +118,7 @@ fn Tied.find_untied(
   around: Surroundings,
   banned: Locator,
   numbers: NumberSparer?,
+  strictly: Strict?,
 ) -> List<Match> {
   proved require @is_for(banned) and text.size == typed.size and utf8.lines_up(text, typed)
   proved require banned.are_valid(all, text)
@@ -121,36 +128,19 @@ fn Tied.find_untied(
   claim never panics
   claim terminates
 
-  var unexcused = all.filter(found => @spared_by_tied.has(found.word))
-  if unexcused.is_empty() { return [] }
+  shortest = all.filter(found => @spared_by_tied.has(found.word))
+  if shortest.is_empty() { return [] }
+  var unexcused = copy shortest
   @untied_allowed.remove_excused(text, banned, edit unexcused)
   var matches = @sparers.unspared(unexcused, text, around, banned.alphabet)
   if numbers is some(sparer) {
     matches = sparer.unspared(matches, text, Edges { around }, banned.alphabet)
   }
 
-  banned.stretch(text, typed, edit matches)
-  matches
-}
-
-// The shortest matches of a sample's word that keep to the edges, in order.
-fn shortest_like(sample: Match, edges: Edges, text: Str, banned: Locator) -> List<Match> {
-  proved require sample.lane < banned.words.lanes.size
-  claim banned.are_valid(result, text) and locate.are_ordered(result)
-  claim never panics
-  claim terminates
-
-  lane = banned.words.lanes[sample.lane]
-  first_bit = u64(1) << lane.first_letter(sample.last_bit)
-  var matches = List<Match>(), at = text.size
-  while at > 0 {
-    (symbol, start) = banned.alphabet.previous(text, at)
-    at = start
-    if lane.letters[symbol] & first_bit != 0 and edges.may_start(text, start, banned.alphabet) {
-      tracing.add_shortest(banned, sample.lane, first_bit, edges, text, start, edit matches)
-    }
+  if strictly is some(judge) {
+    judge.restore(shortest, text, Edges { around }, banned.alphabet, numbers, edit matches)
   }
 
-  matches.sort_by(found => (found.word, found.start))
+  banned.stretch(text, typed, edit matches)
   matches
 }

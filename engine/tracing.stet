@@ -83,6 +83,28 @@ pub fn add_shortest(
   }
 }
 
+// The shortest matches of a sample's word that keep to the edges, in order.
+pub fn shortest_like(sample: Match, edges: Edges, text: Str, banned: Locator) -> List<Match> {
+  proved require sample.lane < banned.words.lanes.size
+  claim banned.are_valid(result, text) and locate.are_ordered(result)
+  claim never panics
+  claim terminates
+
+  lane = banned.words.lanes[sample.lane]
+  first_bit = u64(1) << lane.first_letter(sample.last_bit)
+  var matches = List<Match>(), at = text.size
+  while at > 0 {
+    (symbol, start) = banned.alphabet.previous(text, at)
+    at = start
+    if lane.letters[symbol] & first_bit != 0 and edges.may_start(text, start, banned.alphabet) {
+      add_shortest(banned, sample.lane, first_bit, edges, text, start, edit matches)
+    }
+  }
+
+  matches.sort_by(found => (found.word, found.start))
+  matches
+}
+
 // Where the longest match from a start ends, and where the longest partial one does, or else 0.
 pub data Reach { end: Size = 0, partial_end: Size = 0 }
 

@@ -2,7 +2,8 @@
 
 import random
 import wordmask { Filter, Rules }
-import ./chunks { expect_masked, expect_unchanged }
+import ./chunks { expect_masked, expect_unchanged, streamed }
+import ./plain
 import ./worlds
 
 fn starred() -> Rules {
@@ -32,8 +33,9 @@ test "that goes for tied and spaced matches" {
 }
 
 test "a separator in an allowed entry doesn't excuse one either" {
-  rules = Rules { banned: ["ass"], allowed: ["a*s"], lookalikes: [('*', "s")] }
+  rules = Rules { banned: ["ass"], allowed: ["a*s"], lookalikes: [('*', "s"), ('x', "s*")] }
   expect_masked(rules, "a*s a*ss", "a*s ####", [(4, 8)])
+  expect_masked(rules, "axs", "###", [(0, 3)])
 }
 
 test "a stream waits to see whether the longer match is in the number too" {
@@ -55,4 +57,27 @@ test "any word that's hidden is still masked once separators stand for letters" 
       )
     }
   }
+}
+
+test "under such rules, the filter agrees with the plain version, whole and in chunks" (seed: u64) {
+  var rng = random.new(seed)
+  var rules = worlds.censored_rules(edit rng)
+  if rng.below(3) == 0 { rules.lookalikes.push((' ', "b")) }
+  filter = Filter.new(rules)
+  for _ in 0..20 {
+    message = worlds.censored_message(edit rng)
+    expected = plain.mask(rules, message)
+    expect filter.mask(message) == expected
+    for size in [1, 2 + rng.below(6)] { expect streamed(filter, message, size) == expected }
+  }
+}
+
+// Each of these would run out of time if a text were judged again for each match that's spared.
+test "long runs of spared matches take linear time" {
+  n = 50_000
+  rules = Rules { ..starred(), banned_ties: [each(:untied, :start)], spaced_words: true }
+  filter = Filter.new(Rules { ..rules, mask: '#' })
+  expect filter.mask("*ss.".repeat(n)).reasons.is_empty()
+  expect filter.mask("a.*ss*".repeat(n)).text == "a.###*".repeat(n)
+  expect Filter.new(dashed()).mask("4-5-".repeat(n) + "s").reasons.size == 1
 }

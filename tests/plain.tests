@@ -77,8 +77,8 @@ fn has_char(rules: Rules, text: Str, char: Char) -> Bool {
   units_of(rules, text).any(unit => unit.char == char)
 }
 
-// The rules by which an allowed word is read.
-fn for_allowed(rules: Rules) -> Rules {
+// The same rules, with separators standing only for themselves.
+fn strict(rules: Rules) -> Rules {
   lookalikes = rules.lookalikes.filter(((symbol, _)) => {
     not has_char(rules, rules.separators, unicode.fold_char(symbol))
   })
@@ -145,7 +145,7 @@ pub fn are_confused(rules: Rules, banned: Str, allowed: Str) -> Bool {
   word.size == other.size
     and word.map(unit => (unit.char, unit.flag)) != other.map(unit => (unit.char, unit.flag))
     and contains(rules, other, word)
-    and not all_matches(for_allowed(rules), other, word, 0).is_empty()
+    and not all_matches(strict(rules), other, word, 0).is_empty()
 }
 
 fn is_word_at(rules: Rules, text: [Unit], at: Int) -> Bool {
@@ -197,15 +197,32 @@ fn is_mistaken_number(
       .any(literal => is_inside(found, literal) and matches.has(literal))
 }
 
-fn hidden_matches(rules: Rules, word: [Unit], tie: Tie, text: [Unit]) -> List<Match> {
+// A word's matches of one kind, and the shortest of them that nothing would spare.
+data Judged { matches: List<Match> = [], unspared: List<Match> = [] }
+
+// Those, and the shortest that are within one that's unspared by the strict rules.
+fn to_hide(loosely: Judged, strictly: Judged) -> List<Match> {
+  shortest_unspared(loosely.matches, []).filter(found => {
+    loosely.unspared.has(found) or strictly.unspared.any(outer => is_inside(found, outer))
+  })
+}
+
+fn judge(rules: Rules, word: [Unit], tie: Tie, text: [Unit]) -> Judged {
   matches = all_matches(rules, word, text, rules.max_separators)
     .filter(found => keeps_tie(rules, tie, text, found))
-  if matches.is_empty() { return [] }
+  if matches.is_empty() { return Judged {} }
 
   covers = allowed_matches(rules, text, allowed => contains(rules, allowed, word))
-  shortest_unspared(matches, covers)
+  unspared = shortest_unspared(matches, covers)
     .filter(found => not is_mistaken_number(rules, word, text, found, matches))
-    .map(found => widened(rules, word, text, found, matches))
+  Judged { matches, unspared }
+}
+
+fn hidden_matches(rules: Rules, word: [Unit], tie: Tie, text: [Unit]) -> List<Match> {
+  loosely = judge(rules, word, tie, text)
+  if loosely.matches.is_empty() { return [] }
+  to_hide(loosely, judge(strict(rules), word, tie, text))
+    .map(found => widened(rules, word, text, found, loosely.matches))
 }
 
 fn shortest_unspared(matches: [Match], covers: [Match]) -> List<Match> {
@@ -232,15 +249,21 @@ fn for_spaced(rules: Rules, text: [Unit]) -> Rules {
   Rules { ..rules, separators: rules.separators + Text.from_chars(spaces.keys()) }
 }
 
-// A word's spaced matches, whatever their edges.
-fn spaced_matches(rules: Rules, word: [Unit], text: [Unit]) -> List<Match> {
-  letters = word.filter(unit => not is_space(unit))
-  if not rules.spaced_words or letters.is_empty() { return [] }
-  all_matches(for_spaced(rules, text), letters, text, rules.max_separators)
+// A word's spaced matches, whatever their edges. In a strict one, a space too is only itself.
+fn spaced_matches(rules: Rules, word: [Unit], text: [Unit], is_strict: Bool) -> List<Match> {
+  if not rules.spaced_words { return [] }
+  with_spaces = if is_strict { strict(for_spaced(rules, text)) } else { for_spaced(rules, text) }
+  all_matches(with_spaces, word.filter(unit => not is_space(unit)), text, rules.max_separators)
 }
 
-fn contains_either_way(rules: Rules, allowed: [Unit], banned: [Unit]) -> Bool {
-  contains(rules, allowed, banned) or not spaced_matches(rules, banned, allowed).is_empty()
+fn contains_either_way(
+  rules: Rules,
+  allowed: [Unit],
+  banned: [Unit],
+  is_strict: Bool = false,
+) -> Bool {
+  contains(if is_strict { strict(rules) } else { rules }, allowed, banned)
+    or not spaced_matches(rules, banned, allowed, is_strict).is_empty()
 }
 
 fn may_start_spaced(rules: Rules, text: [Unit], first: Int) -> Bool {
@@ -248,20 +271,28 @@ fn may_start_spaced(rules: Rules, text: [Unit], first: Int) -> Bool {
   not is_word_at(rules, text, if is_after_apostrophe { first - 2 } else { first - 1 })
 }
 
-fn hidden_spaced_matches(rules: Rules, word: [Unit], text: [Unit]) -> List<Match> {
-  matches = spaced_matches(rules, word, text).filter(found => {
+fn judge_spaced(rules: Rules, word: [Unit], text: [Unit], is_strict: Bool = false) -> Judged {
+  matches = spaced_matches(rules, word, text, is_strict).filter(found => {
     may_start_spaced(rules, text, found.first) and keeps_tie(rules, :whole_word, text, found)
   })
 
-  if matches.is_empty() { return [] }
+  if matches.is_empty() { return Judged {} }
 
-  covers = allowed_matches(rules, text, allowed => contains_either_way(rules, allowed, word))
+  covers =
+    allowed_matches(rules, text, allowed => contains_either_way(rules, allowed, word, is_strict))
   (with_spaces, letters) = (for_spaced(rules, text), word.filter(unit => not is_space(unit)))
-  hidden = shortest_unspared(matches, covers)
+  unspared = shortest_unspared(matches, covers)
     .filter(found => not is_mistaken_number(with_spaces, letters, text, found, matches))
-  hidden.map(found => {
+  Judged { matches, unspared }
+}
+
+fn hidden_spaced_matches(rules: Rules, word: [Unit], text: [Unit]) -> List<Match> {
+  loosely = judge_spaced(rules, word, text)
+  if loosely.matches.is_empty() { return [] }
+  (with_spaces, letters) = (for_spaced(rules, text), word.filter(unit => not is_space(unit)))
+  to_hide(loosely, judge_spaced(rules, word, text, is_strict: true)).map(found => {
     with_no_more_spaces =
-      matches.filter(other => count_spaces(text, other) == count_spaces(text, found))
+      loosely.matches.filter(other => count_spaces(text, other) == count_spaces(text, found))
     widened(with_spaces, letters, text, found, with_no_more_spaces)
   })
 }
@@ -290,7 +321,7 @@ fn allowed_matches(rules: Rules, text: [Unit], is_wanted: fn([Unit]) -> Bool) ->
   for index, entry in rules.allowed {
     (allowed, tie) = (units_of(rules, entry), rules.allowed_ties.get(index) else Tie.untied)
     if not is_wanted(allowed) { continue }
-    matches = all_matches(for_allowed(rules), allowed, text, 0)
+    matches = all_matches(strict(rules), allowed, text, 0)
     covers.append(matches.filter(found => keeps_tie(rules, tie, text, found)))
   }
 
@@ -398,7 +429,10 @@ pub fn released(rules: Rules, beginning: Str) -> Int {
 
   banned = rules.banned.map(entry => units_of(rules, entry))
   var ranges = banned.flat_map(word => claimed_bytes(rules, word, text, rules.max_separators))
-  ranges.append(banned.flat_map(word => bytes_in_open_number(rules, word, text)))
+  for either in [rules, strict(rules)] {
+    ranges.append(banned.flat_map(word => bytes_in_open_number(either, word, text)))
+  }
+
   if rules.spaced_words {
     for letters in banned.map(word => word.filter(unit => not is_space(unit))) {
       ranges.append(
@@ -409,7 +443,7 @@ pub fn released(rules: Rules, beginning: Str) -> Int {
 
   for allowed in rules.allowed.map(entry => units_of(rules, entry)) {
     if banned.any(word => contains_either_way(rules, allowed, word)) {
-      ranges.append(claimed_bytes(for_allowed(rules), allowed, text, 0))
+      ranges.append(claimed_bytes(strict(rules), allowed, text, 0))
     }
   }
 

@@ -1,0 +1,114 @@
+// Keeps a separator from excusing a banned word by standing for something else.
+//
+// If `*` stands for `a`, the shortest match in `a*ss` is `*ss`, which may be spared where `a*ss`
+// wouldn't be. So when a match is spared, the text is judged again strictly, with each separator
+// standing only for itself. Nothing is spared within a match that would then be hidden.
+
+import ./alphabet { Alphabet }
+import ./edges { Edges }
+import ./exceptions { Exceptions, Excuse }
+import ./locate { Locator, Match, are_ordered }
+import ./number_sparing { NumberSparer }
+import ./sparing { Allowance, Sparers }
+import ./tracing
+import ./verbatim { Verbatim }
+
+pub type Strict {
+  pub readonly banned: Locator,
+  pub readonly untied_allowed: Exceptions,
+  sparers: Sparers,
+  no_words: Verbatim,
+  is_loose: List<Bool>,
+}
+  claim @is_loose.size == @banned.alphabet.size
+  claim @untied_allowed.are_for(@banned) and @no_words.is_for(@banned.alphabet)
+
+// Whether it can judge the matches of a locator, and read allowed words in the usual alphabet.
+pub spec fn Strict.is_for(self, loose: Locator, usual: Alphabet) -> Bool {
+  @banned.is_strict_form_of(loose) and @sparers.are_for(usual)
+}
+
+// The allowances and excuses are those that the strict locator finds. Untied matches are checked
+// against both, and the others just against the allowances.
+pub fn Strict.new(
+  take banned: Locator,
+  allowances: [Allowance],
+  untied_excuses: [Excuse],
+  usual: Alphabet,
+) -> Strict {
+  claim identical(result.banned, old banned) and result.sparers.are_for(usual)
+  claim result.untied_allowed.excuses == untied_excuses
+
+  Strict {
+    untied_allowed: Exceptions.new(untied_excuses, banned),
+    sparers: Sparers.new(allowances, usual),
+    no_words: Verbatim.new([], [], banned.alphabet),
+    is_loose: banned.alphabet.loose_symbols(),
+    banned,
+  }
+}
+
+// A text is judged the same strictly, unless such a separator is in it or in an allowed entry that
+// it matches.
+pub fn Strict.may_differ(self, text: Str) -> Bool {
+  claim never panics
+  claim terminates
+
+  var at = 0
+  while at < text.size {
+    (symbol, after) = @banned.alphabet.next(text, at)
+    if @is_loose[symbol] { return true }
+    at = after
+  }
+
+  false
+}
+
+// Puts back the matches that mustn't be spared. `all` has the shortest that keep to the edges, and
+// `kept` has those of them that weren't spared. Both are ordered by word, and then by start.
+pub fn Strict.restore(
+  self,
+  all: [Match],
+  text: Str,
+  edges: Edges,
+  usual: Alphabet,
+  numbers: NumberSparer?,
+  edit kept: List<Match>,
+) {
+  if kept.size == all.size or not @may_differ(text) { return }
+  shortest = if edges.tie == :untied { @unexcused(text) } else { @traced(all, text, edges) }
+  var hidden = @sparers.unspared(shortest, text, edges.around, usual)
+  if numbers is some(sparer) {
+    hidden = sparer.unspared(hidden, text, edges, @banned.alphabet)
+  }
+
+  kept.append(all.filter(found => is_within_one(found, hidden)))
+  kept.sort_by(found => (found.word, found.start))
+  kept.dedup()
+}
+
+// The shortest strict matches that no untied allowed word excuses.
+fn Strict.unexcused(self, text: Str) -> List<Match> {
+  var matches = @banned.shortest_matches(text, @no_words)
+  if not matches.is_empty() { @untied_allowed.remove_excused(text, @banned, edit matches) }
+  matches
+}
+
+// The shortest strict matches of the samples' words that keep to the edges.
+fn Strict.traced(self, samples: [Match], text: Str, edges: Edges) -> List<Match> {
+  var matches = List<Match>()
+  for index, sample in samples {
+    if index > 0 and samples[index - 1].word == sample.word { continue }
+    matches.append(tracing.shortest_like(sample, edges, text, @banned))
+  }
+
+  matches.sort_by(found => (found.word, found.start))
+  matches
+}
+
+// Of one word's shortest matches, the last to start is also the last to end.
+fn is_within_one(found: Match, shortest: [Match]) -> Bool {
+  after = shortest.partition_point(each => (each.word, each.start) <= (found.word, found.start))
+  outer = shortest.get(after - 1) else return false
+  outer.word == found.word and found.end <= outer.end
+}
