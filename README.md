@@ -253,7 +253,8 @@ never a spaced one. A shortest match has no other match of its entry inside it, 
 - **Every reason names a banned entry,** and has that entry's word.
 - **With spaced words off, an untied entry is never blamed without a match.** Each of its reasons
   covers a shortest match of it. That match isn't inside an untied allowed word that has the entry in
-  its own spelling.
+  its own spelling. The exception is a match within one of which all that's true when separators
+  stand only for themselves.
 - **The text changes just where the reasons say.** Each stretch that they cover becomes one or more
   masks, and every other byte arrives as it was, once and in order.
 - **Nothing is shown early.** What `push` releases meets all of that whatever bytes follow, and no
@@ -278,6 +279,7 @@ All of this is only tested.
   words alone is only tested too, even for untied entries.
 - **Plain numbers.** That covers that `455` passes while `dumb455` and a banned `1488` don't, that a
   stream waits until it knows, and that the switch never hides anything that was shown.
+- **That a separator never excuses a word** by making a shorter match that's spared, as in `a*ss`.
 - **Which characters are which letters.** The proofs start from the filter's symbols. Turning
   characters into those isn't proved, which covers case, the lookalikes, the separators and which
   letter each of them is itself, and what's ignored, such as control characters and the tatweel.
@@ -290,7 +292,7 @@ All of this is only tested.
   `bob` spare `boob`.
 - **The order of the reasons,** and that an entry's matches make just one if they share a character.
 - **That a stream's result equals `mask`'s.** Both are proved to keep the rules above, but those
-  leave ties, spaced words, plain numbers and the last three points open.
+  leave ties, spaced words, some of what's spared and the last three points open.
 - **How soon text is released,** and so just when a stream that's given more than `max_held` bytes
   fails. That a valid message is never called invalid also counts on std's `trim_partial_char`.
 - **Which rules `Filter.new` refuses,** and that `mask` takes time that's linear in the message's

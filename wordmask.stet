@@ -3,7 +3,7 @@
 
 pub module
 
-import ./engine/alphabet { Alphabet }
+import ./engine/alphabet { Alphabet, Kind }
 import ./engine/cutting { Cutter }
 import ./engine/edges { Before, Edges, Surroundings, tie_at }
 import ./engine/exceptions { Exceptions, Excuse }
@@ -148,7 +148,7 @@ pub type Filter {
   claim every index in 0..@rules.allowed.size {
     exceptions.has_excuse(@allowed.excuses, @tagged_allowed, @verbatim.words, index, @banned)
   }
-  claim @banned_ties == @rules.banned_ties
+  claim @banned_ties == @rules.banned_ties and @banned.words.kind == :banned
   claim if @spaced is some(spaced) { @rules.spaced_words and spaced.is_for(@banned) }
   claim if @numbers is some(sparer) { @rules.plain_numbers and sparer.is_for(@banned) }
   claim if @tied is some(tied) {
@@ -156,6 +156,13 @@ pub type Filter {
       and tied.ties == @entries.map(entry => tie_at(@banned_ties, entry))
       and has_untied_excuses(
         tied.untied_allowed.excuses, @rules.allowed_ties, @tagged_allowed, @verbatim.words, @banned,
+      )
+  }
+  claim if @strictly is some(judge) {
+    judge.is_for(@banned, @banned.alphabet)
+      and has_untied_excuses(
+        judge.untied_allowed.excuses, @rules.allowed_ties, @tagged_allowed, @verbatim.words,
+        judge.banned,
       )
   }
 
@@ -187,7 +194,7 @@ pub fn Filter.new(rules: Rules) -> Filter fails BadRule {
     strict_allowances = if strictly is some(judge) {
       sparing.allowances(tagged_allowed, allowed_words, rules.allowed_ties, judge.banned)
     } else {
-      allowances
+      copy allowances
     }
 
     literal = literal_for_numbers(rules, rules.separators + edges.spaces, spelled)
@@ -294,6 +301,10 @@ fn untied_excuses(rules: Rules, allowed: [Text], words: [Word], banned: Locator)
 // `banned` is the strict form of the locator.
 fn read_strictly(rules: Rules, allowed: [Text], words: [Word], banned: Locator) -> Strict {
   proved require allowed.size == words.size
+  claim identical(result.banned, banned) and result.reads_allowed_in(banned.alphabet)
+  claim has_untied_excuses(
+    result.untied_allowed.excuses, rules.allowed_ties, allowed, words, banned,
+  )
 
   // Without ties, the excuses do all the sparing.
   allowances = if rules.has_ties() {
@@ -744,7 +755,7 @@ fn Filter.find(self, text: Str, around: Surroundings) -> List<Match> {
     and @banned.are_shortest(result, text)
     and are_ordered(result)
   claim @has_all(result, text)
-  claim every found in result { not @allowed.excuse(found, text, @banned.alphabet) }
+  claim every found in result { @is_blamed(found, text) }
   claim never panics
   claim terminates
 
@@ -776,7 +787,7 @@ fn Filter.hide(self, text: Str, reading: Str, take matches: List<Match>, offset:
   proved require @banned.are_valid(matches, reading) and offset + text.size <= max_message_size
   proved require are_ordered(matches) and @banned.are_shortest(matches, reading)
   proved require @has_all(matches, reading)
-  proved require every found in matches { not @allowed.excuse(found, reading, @banned.alphabet) }
+  proved require every found in matches { @is_blamed(found, reading) }
   claim @rules.explain(result, text, offset)
   claim @are_right(result.reasons, text, offset, text.size)
   claim never panics

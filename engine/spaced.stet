@@ -27,7 +27,9 @@ pub type Spaced {
 // Allowed words are still read in the alphabet of the usual locator, and banned ones keep its
 // numbers.
 pub spec fn Spaced.is_for(self, usual: Locator) -> Bool {
-  @sparers.are_for(usual.alphabet) and @banned.words.word_count == usual.words.word_count
+  @sparers.are_for(usual.alphabet)
+    and @banned.words.word_count == usual.words.word_count
+    and if @strictly is some(judge) { judge.is_for(@banned, usual.alphabet) } else { true }
 }
 
 // `words` are the usual locator's, and `spellings` has the text of each allowance. The alphabet has
@@ -67,11 +69,8 @@ pub fn Spaced.new(
 }
 
 // Lets each allowance also spare the words that a spaced locator finds in its spelling.
-fn with_spaced_words(
-  take allowances: List<Allowance>,
-  spellings: [Text],
-  banned: Locator,
-) -> List<Allowance> {
+fn with_spaced_words(usual: [Allowance], spellings: [Text], banned: Locator) -> List<Allowance> {
+  var allowances = copy usual
   for index, spelling in spellings {
     for word in sparing.words_in(spelling, banned) { allowances[index].banned.push_unique(word) }
   }

@@ -25,8 +25,10 @@ pub type Strict {
 
 // Whether it can judge the matches of a locator, and read allowed words in the usual alphabet.
 pub spec fn Strict.is_for(self, loose: Locator, usual: Alphabet) -> Bool {
-  @banned.is_strict_form_of(loose) and @sparers.are_for(usual)
+  @banned.is_strict_form_of(loose) and @reads_allowed_in(usual)
 }
+
+pub spec fn Strict.reads_allowed_in(self, usual: Alphabet) -> Bool { @sparers.are_for(usual) }
 
 // The allowances and excuses are those that the strict locator finds. Untied matches are checked
 // against both, and the others just against the allowances.
@@ -36,7 +38,7 @@ pub fn Strict.new(
   untied_excuses: [Excuse],
   usual: Alphabet,
 ) -> Strict {
-  claim identical(result.banned, old banned) and result.sparers.are_for(usual)
+  claim identical(result.banned, old banned) and result.reads_allowed_in(usual)
   claim result.untied_allowed.excuses == untied_excuses
 
   Strict {
@@ -64,6 +66,31 @@ pub fn Strict.may_differ(self, text: Str) -> Bool {
   false
 }
 
+// Whether these allowed words don't excuse a match, or are overruled.
+pub spec fn is_blamed(
+  found: Match,
+  text: Str,
+  allowed: Exceptions,
+  alphabet: Alphabet,
+  strictly: Strict?,
+) -> Bool {
+  not allowed.excuse(found, text, alphabet)
+    or (strictly is some(judge) and judge.exposes(found, text))
+}
+
+// Whether a match is within a shortest strict one, which no untied allowed word excuses.
+pub spec fn Strict.exposes(self, found: Match, text: Str) -> Bool {
+  any outer: Match { found.is_within(outer) and @is_unexcused(outer, text) }
+}
+
+pub spec fn Strict.is_unexcused(self, found: Match, text: Str) -> Bool {
+  reader = @banned.alphabet
+  found.is_in(text)
+    and @banned.search(found.word, text)
+      .is_shortest(reader.index(text, found.start), reader.index(text, found.end) - 1)
+    and not @untied_allowed.excuse(found, text, reader)
+}
+
 // Puts back the matches that mustn't be spared. `all` has the shortest that keep to the edges, and
 // `kept` has those of them that weren't spared. Both are ordered by word, and then by start.
 pub fn Strict.restore(
@@ -75,6 +102,15 @@ pub fn Strict.restore(
   numbers: NumberSparer?,
   edit kept: List<Match>,
 ) {
+  proved require @reads_allowed_in(usual) and @banned.are_valid(all, text) and are_ordered(kept)
+  claim are_ordered(kept) and every found in old kept { kept.has(found) }
+  claim every found in kept {
+    (old kept).has(found) or (all.has(found) and (edges.tie != :untied or @exposes(found, text)))
+  }
+
+  claim never panics
+  claim terminates
+
   if kept.size == all.size or not @may_differ(text) { return }
   shortest = if edges.tie == :untied { @unexcused(text) } else { @traced(all, text, edges) }
   var hidden = @sparers.unspared(shortest, text, edges.around, usual)
@@ -89,6 +125,11 @@ pub fn Strict.restore(
 
 // The shortest strict matches that no untied allowed word excuses.
 fn Strict.unexcused(self, text: Str) -> List<Match> {
+  claim @banned.are_valid(result, text) and are_ordered(result)
+  claim every found in result { @is_unexcused(found, text) }
+  claim never panics
+  claim terminates
+
   var matches = @banned.shortest_matches(text, @no_words)
   if not matches.is_empty() { @untied_allowed.remove_excused(text, @banned, edit matches) }
   matches
@@ -96,6 +137,11 @@ fn Strict.unexcused(self, text: Str) -> List<Match> {
 
 // The shortest strict matches of the samples' words that keep to the edges.
 fn Strict.traced(self, samples: [Match], text: Str, edges: Edges) -> List<Match> {
+  proved require @banned.are_valid(samples, text)
+  claim @banned.are_valid(result, text) and are_ordered(result)
+  claim never panics
+  claim terminates
+
   var matches = List<Match>()
   for index, sample in samples {
     if index > 0 and samples[index - 1].word == sample.word { continue }
@@ -108,7 +154,14 @@ fn Strict.traced(self, samples: [Match], text: Str, edges: Edges) -> List<Match>
 
 // Of one word's shortest matches, the last to start is also the last to end.
 fn is_within_one(found: Match, shortest: [Match]) -> Bool {
+  claim if result {
+    any outer in shortest { found.is_within(outer) }
+  }
+
+  claim never panics
+  claim terminates
+
   after = shortest.partition_point(each => (each.word, each.start) <= (found.word, found.start))
   outer = shortest.get(after - 1) else return false
-  outer.word == found.word and found.end <= outer.end
+  outer.word == found.word and outer.start <= found.start and found.end <= outer.end
 }

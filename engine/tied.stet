@@ -53,17 +53,30 @@ pub fn Tied.new(
   }
 }
 
-// Whether a match has a shortest one inside it, which no untied allowed word excuses.
-pub spec fn Tied.has_cause(self, found: Match, text: Str, banned: Locator) -> Bool {
-  any inner: Match { @is_cause(inner, found, text, banned) }
+// Whether a match has a shortest one inside it, which no untied allowed word gets to excuse.
+pub spec fn Tied.has_cause(
+  self,
+  found: Match,
+  text: Str,
+  banned: Locator,
+  strictly: Strict?,
+) -> Bool {
+  any inner: Match { @is_cause(inner, found, text, banned, strictly) }
 }
 
-pub spec fn Tied.is_cause(self, inner: Match, found: Match, text: Str, banned: Locator) -> Bool {
+pub spec fn Tied.is_cause(
+  self,
+  inner: Match,
+  found: Match,
+  text: Str,
+  banned: Locator,
+  strictly: Strict?,
+) -> Bool {
   (first, end) = (banned.alphabet.index(text, inner.start), banned.alphabet.index(text, inner.end))
   inner.is_within(found)
     and inner.is_in(text)
     and banned.search(inner.word, text).is_shortest(first, end - 1)
-    and not @untied_allowed.excuse(inner, text, banned.alphabet)
+    and strict.is_blamed(inner, text, @untied_allowed, banned.alphabet, strictly)
 }
 
 // Returns what's to be hidden of those words, grown to whole characters of the text as it was
@@ -78,9 +91,10 @@ pub fn Tied.find(
   strictly: Strict?,
 ) -> List<Match> {
   proved require @is_for(banned) and text.size == typed.size and utf8.lines_up(text, typed)
+  proved require if strictly is some(judge) { judge.is_for(banned, banned.alphabet) }
   claim banned.are_valid(result, text)
   claim every found in result {
-    @ties[found.word] != :untied or @has_cause(found, text, banned)
+    @ties[found.word] != :untied or @has_cause(found, text, banned, strictly)
   }
 
   claim never panics
@@ -121,10 +135,12 @@ fn Tied.find_untied(
   strictly: Strict?,
 ) -> List<Match> {
   proved require @is_for(banned) and text.size == typed.size and utf8.lines_up(text, typed)
+  proved require if strictly is some(judge) { judge.is_for(banned, banned.alphabet) }
   proved require banned.are_valid(all, text)
     and banned.are_shortest(all, text)
     and locate.are_ordered(all)
-  claim banned.are_valid(result, text) and every found in result { @has_cause(found, text, banned) }
+  claim banned.are_valid(result, text)
+    and every found in result { @has_cause(found, text, banned, strictly) }
   claim never panics
   claim terminates
 

@@ -20,7 +20,7 @@ spec fn are_numbered(words: [Word], entries: [u32], listed: [Word]) -> Bool {
 
 // Whether the excuses have those of each allowed entry that has no tie.
 spec fn has_untied_excuses(
-  excuses: [exceptions.Excuse],
+  excuses: [Excuse],
   ties: [Tie],
   spellings: [Text],
   words: [Word],
@@ -72,6 +72,10 @@ proof fn Filter.spares_only_numbers(self, kept: [Match], all: [Match], text: Str
   }
 }
 
+spec fn Filter.is_blamed(self, found: Match, text: Str) -> Bool {
+  strict.is_blamed(found, text, @allowed, @banned.alphabet, @strictly)
+}
+
 spec fn Filter.is_reason_for(self, reason: Reason, found: Match, offset: Int) -> Bool {
   @entries.get(found.word) is some(entry)
     and reason.entry == entry
@@ -97,7 +101,7 @@ proof fn Filter.explains_matches(
     any found in matches { @is_reason_for(reason, found, offset) }
   }
 
-  require every found in matches { not @allowed.excuse(found, text, @banned.alphabet) }
+  require every found in matches { @is_blamed(found, text) }
   claim @are_right_as_read(reasons, text, offset, text.size)
 
   symbols = @banned.alphabet
@@ -135,44 +139,100 @@ proof fn Filter.explains_matches(
 
   prove every found in matches {
     (first, last) = (symbols.index(text, found.start), symbols.index(text, found.end) - 1)
-    not @is_excused(@entries[found.word], text, first, last)
+    @is_cause(@entries[found.word], text, first, last)
   } by {
-    @lists_excuse(
-      found.word,
+    (first, last) = (symbols.index(text, found.start), symbols.index(text, found.end) - 1)
+    if @allowed.excuse(found, text, symbols) {
+      @explains_exposed(found, text)
+    } else if @is_excused(@entries[found.word], text, first, last, :banned) {
+      @lists_excuse(found.word, text, first, last)
+    }
+  }
+}
+
+// What the untied allowed words don't excuse isn't excused, by either form of the locator.
+proof fn Filter.explains_unexcused(
+  self,
+  found: Match,
+  text: Str,
+  untied: Exceptions,
+  banned: Locator,
+) {
+  spec (first, end) =
+    (@banned.alphabet.index(text, found.start), @banned.alphabet.index(text, found.end))
+
+  require identical(banned, @banned) or banned.is_strict_form_of(@banned)
+  require untied.are_for(banned) and found.word < @entries.size
+  require has_untied_excuses(
+    untied.excuses, @rules.allowed_ties, @tagged_allowed, @verbatim.words, banned,
+  )
+  require not untied.excuse(found, text, @banned.alphabet)
+
+  claim not @is_excused(@entries[found.word], text, first, end - 1, banned.words.kind)
+
+  unfold has_untied_excuses(
+    untied.excuses, @rules.allowed_ties, @tagged_allowed, @verbatim.words, banned,
+  )
+  prove every index in 0..@tagged_allowed.size {
+    identical(
+      @search_as(@entries[found.word], @tagged_allowed[index], banned.words.kind),
+      banned.search(found.word, @tagged_allowed[index]),
+    )
+  }
+}
+
+proof fn Filter.explains_exposed(self, found: Match, text: Str) {
+  spec reader = @banned.alphabet
+  spec (first, last) = (reader.index(text, found.start), reader.index(text, found.end) - 1)
+
+  require found.is_in(text) and found.word < @entries.size
+  require @strictly is some(some_judge) and some_judge.exposes(found, text)
+
+  claim @is_exposed(@entries[found.word], text, first, last)
+
+  judge = @strictly else return
+  entry = @entries[found.word]
+  prove identical(@search_as(entry, text, :strict), judge.banned.search(found.word, text))
+  prove every outer: Match {
+    if found.is_within(outer) and judge.is_unexcused(outer, text) {
+      @is_exposed(entry, text, first, last)
+    }
+  } by {
+    reader.keeps_order(text, outer.start, found.start)
+    reader.keeps_order(text, found.end, outer.end)
+    @explains_unexcused(outer, text, judge.untied_allowed, judge.banned)
+    prove @is_unexcused(
+      entry,
       text,
-      symbols.index(text, found.start),
-      symbols.index(text, found.end) - 1,
+      reader.index(text, outer.start),
+      reader.index(text, outer.end) - 1,
+      :strict,
     )
   }
 }
 
 // A reason for an untied entry has a cause, even if a tied one might have spared it.
 proof fn Filter.explains_untied(self, reason: Reason, found: Match, text: Str, offset: Int) {
-  require @tied is some(tied) and tied.has_cause(found, text, @banned)
+  require @tied is some(tied) and tied.has_cause(found, text, @banned, @strictly)
   require @is_reason_for(reason, found, offset) and masking.are_in([reason], text, offset)
   claim @has_cause(reason, text, offset)
 
   finder = @tied else return
   reader = @banned.alphabet
-  unfold has_untied_excuses(
-    finder.untied_allowed.excuses, @rules.allowed_ties, @tagged_allowed, @verbatim.words, @banned,
-  )
   prove identical(@search(reason.entry, text), @banned.search(found.word, text))
-  prove every index in 0..@tagged_allowed.size {
-    identical(
-      @search(reason.entry, @tagged_allowed[index]),
-      @banned.search(found.word, @tagged_allowed[index]),
-    )
-  }
-
   prove every inner: Match {
-    if finder.is_cause(inner, found, text, @banned) { @has_cause(reason, text, offset) }
+    if finder.is_cause(inner, found, text, @banned, @strictly) { @has_cause(reason, text, offset) }
   } by {
     (first, last) = (reader.index(text, inner.start), reader.index(text, inner.end) - 1)
     reader.keeps_order(text, reason.start - offset, inner.start)
     reader.keeps_order(text, inner.end, reason.end - offset)
-    prove @search(reason.entry, text).is_shortest(first, last)
-    prove not @is_excused(reason.entry, text, first, last)
+    if finder.untied_allowed.excuse(inner, text, reader) {
+      @explains_exposed(inner, text)
+    } else {
+      @explains_unexcused(inner, text, finder.untied_allowed, @banned)
+    }
+
+    prove @is_cause(reason.entry, text, first, last)
   }
 }
 
@@ -226,7 +286,7 @@ proof fn Filter.moves_cut_as_read(self, text: Str, start: Int, end: Int, cut: In
 
 // The lexicon of allowed words has each that excuses an entry.
 proof fn Filter.lists_excuse(self, n: Int, text: Str, first: Int, last: Int) {
-  require 0 <= n < @entries.size and @is_excused(@entries[n], text, first, last)
+  require 0 <= n < @entries.size and @is_excused(@entries[n], text, first, last, :banned)
   claim any word, excuse in @allowed.excuses {
     excuse.banned.has(Size(n))
       and @allowed.words.search(word, @banned.alphabet.symbols(text), @banned.alphabet)
@@ -241,11 +301,13 @@ proof fn Filter.lists_excuse(self, n: Int, text: Str, first: Int, last: Int) {
   }
 }
 
-proof fn Filter.lists_word(self, entry: Int, index: Int) {
+proof fn Filter.lists_word(self, entry: Int, index: Int, kind: Kind) {
   require 0 <= entry < @rules.banned.size and 0 <= index < @tagged_allowed.size
-  require @search(entry, @tagged_allowed[index]).has_match()
+  require @search_as(entry, @tagged_allowed[index], kind).has_match()
   claim @allowed.words.words.has(@verbatim.words[index])
 
+  @search_as(entry, @tagged_allowed[index], kind).loosens()
+  prove @search(entry, @tagged_allowed[index]).has_match()
   prove exceptions.has_excuse(@allowed.excuses, @tagged_allowed, @verbatim.words, index, @banned)
 
   if @entries.find_where(each => each == entry) is some(n) {
@@ -263,15 +325,16 @@ proof fn Filter.excuses_in_part(
   end: Int,
   first: Int,
   last: Int,
+  kind: Kind,
 ) {
   spec low = @banned.alphabet.index(text, start)
 
   require text.is_boundary(start) and text.is_boundary(end) and start <= cut <= end
   require @is_safe_as_read(text, start) and (cut == text.size or @is_safe_as_read(text, cut))
   require low <= first <= last < @banned.alphabet.index(text, cut)
-  require 0 <= entry < @rules.banned.size and @is_excused(entry, text, first, last)
+  require 0 <= entry < @rules.banned.size and @is_excused(entry, text, first, last, kind)
 
-  claim @is_excused(entry, text[start..end], first - low, last - low)
+  claim @is_excused(entry, text[start..end], first - low, last - low, kind)
 
   reader = @banned.alphabet
   (symbols, index, high) = (reader.symbols(text), reader.index(text, cut), reader.index(text, end))
@@ -280,12 +343,13 @@ proof fn Filter.excuses_in_part(
   unfold @is_safe_as_read(text, start)
   prove every each, word in @verbatim.words {
     whole = Search { word, kind: :allowed, max_separators: 0, symbols, alphabet: reader }
-    if @search(entry, @tagged_allowed[each]).has_match() and whole.has_match_around(first, last) {
+    if @search_as(entry, @tagged_allowed[each], kind).has_match()
+        and whole.has_match_around(first, last) {
       whole.part(low, high).has_match_around(first - low, last - low)
     }
   } by {
     search = Search { word, kind: :allowed, max_separators: 0, symbols, alphabet: reader }
-    @lists_word(entry, each)
+    @lists_word(entry, each, kind)
 
     prove any number in 0..@allowed.words.words.size {
       identical(@allowed.words.search(number, symbols, reader), search)
@@ -349,12 +413,66 @@ proof fn Filter.ends_before_cut(self, text: Str, cut: Int, entry: Int, first: In
     identical(@search(@entries[n], text), @banned.search(n, text))
   }
 
+  prove last < @banned.alphabet.index(text, cut)
+    or @search(entry, text).crosses(first, @banned.alphabet.index(text, cut))
+  prove any n in 0..@entries.size { @entries[n] == entry }
   prove not @banned.words.is_crossed(
     @banned.alphabet.symbols(text),
     first,
     @banned.alphabet.index(text, cut),
     @banned.alphabet,
   )
+}
+
+// A cause between two safe cuts, in a part that has both, is one in the whole text.
+proof fn Filter.causes_in_whole(
+  self,
+  entry: Int,
+  text: Str,
+  start: Int,
+  cut: Int,
+  end: Int,
+  first: Int,
+  last: Int,
+) {
+  spec low = @banned.alphabet.index(text, start)
+
+  require text.is_boundary(start) and text.is_boundary(end) and start <= cut <= end
+  require @is_safe_as_read(text, start) and (cut == text.size or @is_safe_as_read(text, cut))
+  require 0 <= first <= last and last + low < @banned.alphabet.index(text, cut)
+  require 0 <= entry < @rules.banned.size and @is_cause(entry, text[start..end], first, last)
+
+  claim @is_cause(entry, text, first + low, last + low)
+
+  (reader, part) = (@banned.alphabet, text[start..end])
+  high = reader.index(text, end)
+  reader.reads_part(text, start, end)
+  unfold @is_cause(entry, part, first, last)
+  prove @search(entry, text).is_shortest(first + low, last + low) by {
+    @search(entry, text).matches_in_part(low, high)
+  }
+
+  if not @is_excused(entry, text, first + low, last + low, :banned) { return }
+  @excuses_in_part(entry, text, start, cut, end, first + low, last + low, :banned)
+  prove every from in 0..first + 1 {
+    every to in last..reader.symbols(part).size {
+      if @is_unexcused(entry, part, from, to, :strict) {
+        @is_unexcused(entry, text, from + low, to + low, :strict)
+      }
+    }
+  } by {
+    prove @search_as(entry, text, :strict).is_shortest(from + low, to + low) by {
+      @search_as(entry, text, :strict).matches_in_part(low, high)
+    }
+
+    @search_as(entry, text, :strict).loosens()
+    if cut < text.size { @ends_before_cut(text, cut, entry, from + low, to + low) }
+    if @is_excused(entry, text, from + low, to + low, :strict) {
+      @excuses_in_part(entry, text, start, cut, end, from + low, to + low, :strict)
+    }
+  }
+
+  prove @is_exposed(entry, text, first + low, last + low)
 }
 
 // Reasons that are right for the part `start..end`, up to a cut, can follow those for the text
@@ -390,21 +508,16 @@ proof fn Filter.appends_as_read(
   prove every reason in added {
     if not @rules.may_be_by_edges(reason) { @has_cause(reason, text, offset) }
   } by {
-    @search(reason.entry, text).matches_in_part(low, high)
     reader.keeps_order(text, reason.end - offset, cut)
     (from, to) = @span(reason, part, offset + start)
     prove every first in from..to {
       every last in first..to {
-        if @search(reason.entry, part).is_shortest(first, last)
-            and not @is_excused(reason.entry, part, first, last) {
-          @search(reason.entry, text).is_shortest(first + low, last + low)
-            and not @is_excused(reason.entry, text, first + low, last + low)
+        if @is_cause(reason.entry, part, first, last) {
+          @is_cause(reason.entry, text, first + low, last + low)
         }
       }
     } by {
-      if @is_excused(reason.entry, text, first + low, last + low) {
-        @excuses_in_part(reason.entry, text, start, cut, end, first + low, last + low)
-      }
+      @causes_in_whole(reason.entry, text, start, cut, end, first, last)
     }
   }
 

@@ -203,3 +203,28 @@ pub proof fn Search.has_read(self, first: Int, last: Int, letter: Int, earlier: 
     @has_read(first, last - 1, letter - 1, earlier)
   }
 }
+
+// A match of any kind is still one when separators may stand for their letters.
+pub proof fn Search.loosens(self) {
+  spec loose = Search { ..self, kind: :banned }
+
+  claim every first in 0..@symbols.size {
+    every last in first..@symbols.size {
+      if @is_match(first, last) { loose.is_match(first, last) }
+    }
+  } by {
+    @reaches_loosely(first, last, @word.size - 1)
+  }
+}
+
+proof fn Search.reaches_loosely(self, first: Int, last: Int, letter: Int) {
+  decreases max(last - first, 0)
+  claim if @reaches(first, last, letter) {
+    Search { ..self, kind: :banned }.reaches(first, last, letter)
+  }
+
+  if first < last {
+    @reaches_loosely(first, last - 1, letter)
+    @reaches_loosely(first, last - 1, letter - 1)
+  }
+}
