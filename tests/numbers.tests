@@ -89,6 +89,18 @@ test "a separator doesn't excuse such an entry by standing for a digit" {
   expect_masked(rules, "1/488", "#####", [(0, 5)])
 }
 
+test "a word that needs no lookalike is hidden, even if its shortest match is a number" {
+  rules = Rules { banned: ["45s"], lookalikes: [('5', "s")], plain_numbers: true }
+  expect_masked(rules, "455.s", "###.s", [(0, 3)])
+  expect_unchanged(rules, each("455", "455 s"))
+}
+
+test "so is one whose letter comes first" {
+  rules = Rules { banned: ["a45"], lookalikes: [('4', "a")], plain_numbers: true }
+  expect_masked(rules, "a.445", "a.###", [(2, 5)])
+  expect_unchanged(rules, "445")
+}
+
 test "a letter undoes a number however far it is from the match" {
   rules = game(each(:untied, :start))
   expect_masked(rules, "455222222x", "###222222x", [(0, 3)])
