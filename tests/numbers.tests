@@ -198,6 +198,30 @@ test "turning on plain numbers never hides anything that was shown" (seed: u64) 
   }
 }
 
+test "a word that's typed with just repeats and separators is masked as with the switch off" (
+  seed: u64,
+) {
+  var rng = random.new(seed)
+  drawn = worlds.rules(edit rng, 1, min_size: 2, alphabet: ["4", "5", "a", "я"])
+  rules = Rules {
+    banned: drawn.banned,
+    banned_ties: worlds.with_ties(edit rng, drawn).banned_ties,
+    lookalikes: [('4', "a5"), ('5', "aя"), ('-', "я")],
+    spaced_words: rng.below(2) == 0,
+  }
+
+  (off, on) = (Filter.new(rules), Filter.new(Rules { ..rules, plain_numbers: true }))
+  for _ in 0..10 {
+    var typed = ""
+    for char in worlds.stretched(edit rng, Rules { banned: [] }, rules.banned[0]).chars {
+      if not typed.is_empty() { typed.add(["", "", ".", "-"][rng.below(4)]) }
+      typed.push_char(char)
+    }
+
+    expect on.mask(typed) == off.mask(typed) and on.mask(typed).text != typed
+  }
+}
+
 test "it changes nothing where each run of digits ends in a letter" (seed: u64) {
   var rng = random.new(seed)
   rules = worlds.number_rules(edit rng)
