@@ -132,7 +132,7 @@
 - Whether a match is inside one is judged on the shortest match, untied, tied or spaced, before it
   grows. The mask of a match that sticks out may still grow over the number.
 - Lookalikes spell a match unless it lies within one of the same entry that needs none, and that
-  keeps the same ties. Repeats and separators aren't lookalikes.
+  keeps the same ties. That goes for every entry. Repeats and separators aren't lookalikes.
 - The switch doesn't change which rules are refused.
 - A stream also holds back a shortest match that's in a plain number so far, while a letter could
   still join its digits and undo that. It does so whatever the ties, the allowed words or the

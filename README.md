@@ -136,7 +136,8 @@ filter.mask("a55, dumb455").text     // ***, dumb***
 A plain number is a whole word of the digits 0 to 9, with words judged as they are for ties. Several
 count as one if just one `.`, `,`, `:`, `-`, `/` or space lies between each and the next, and one `+`
 or `$` may come before the first digit. An entry that's itself a number, such as `1488`, needs no
-lookalikes, so it's still hidden.
+lookalikes, so it's still hidden. So is a match that lies within one that needs none, as `455` does in
+`455.s` under a ban on `45s`.
 
 It has limits.
 - **A player who means `455` rudely gets it through,** and `@455` too, since a match is judged
@@ -194,7 +195,7 @@ from each word's start (spaced.stet), and a stream is never cut inside one (span
 are checked against the allowed words that keep their ties (sparing.stet).
 
 With plain numbers, shortest matches of every kind are dropped before they grow, if they're inside
-one (numbers.stet) and need a lookalike (number_sparing.stet).
+one (numbers.stet) and need a lookalike (literal.stet, number_sparing.stet).
 
 If a match is spared in a text that has a separator that's a lookalike, the text is judged again with
 separators standing only for themselves, by a second set of lanes (strict.stet).

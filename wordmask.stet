@@ -9,11 +9,12 @@ import ./engine/edges { Before, Edges, Surroundings, tie_at }
 import ./engine/exceptions { Exceptions, Excuse }
 import ./engine/flags
 import ./engine/lanes { Word, max_letters }
+import ./engine/literal { literal_alphabet }
 import ./engine/locate { Locator, Match, are_ordered }
 import ./engine/masking
 import ./engine/matching { Search, is_inside }
 import ./engine/nations
-import ./engine/number_sparing { NumberSparer, literal_alphabet }
+import ./engine/number_sparing { NumberSparer }
 import ./engine/numbers
 import ./engine/spaced { Spaced }
 import ./engine/spans { Spans }

@@ -421,6 +421,21 @@ pub inline fn Alphabet.symbol_of(self, char: Char) -> Symbol? {
   if symbol == skipped { none } else { symbol }
 }
 
+// The symbol of the code point that starts at a byte, if one does and isn't skipped.
+pub inline fn Alphabet.symbol_starting_at(self, text: Str, at: Size) -> Symbol? {
+  proved require at < text.size
+  claim (result is not none) == @has_symbol_at(text, at)
+  claim @index(text, at + 1) == @index(text, at) + Int(result is not none)
+  claim if result is some(symbol) { symbol == nth(@symbols(text), @index(text, at)) }
+  claim never panics
+  claim terminates
+
+  proof @reads_at(text, at)
+  if not text.is_boundary(at) { return none }
+  (char, _) = text.bytes.decode_char(at) else never
+  @symbol_of(char)
+}
+
 // This is for the tables that read ordinary bytes. A byte that's skipped is `other` in those.
 pub inline fn Alphabet.of_ascii(self, byte: u8) -> Symbol {
   if is_ordinary(byte) { @direct[byte] } else { other }

@@ -1,52 +1,29 @@
 // Spares the matches that lookalikes spell wholly inside a plain number.
-//
-// An entry such as `1488` is in a number with no lookalike's help. A letter may share its symbol
-// with its lookalikes, so such entries are read again, in an alphabet that has none.
 
-import ./alphabet { Alphabet, Letter }
+import ./alphabet { Alphabet }
 import ./edges { Edges, Surroundings }
-import ./lanes { Lane, Word, pack }
+import ./lanes { Word }
+import ./literal { Transcript }
 import ./locate { Locator, Match }
-import ./numbers { Digits, NumberReader, is_number_char }
-import ./tracing { Trace }
+import ./numbers { Digits, NumberReader }
 import ./verbatim { Verbatim }
 
 pub type NumberSparer {
+  // The locator's alphabet without lookalikes, and its words.
   literal: Alphabet,
-
-  // A lane in that alphabet for each banned word that has only a number's characters.
-  lanes: Map<Size, Lane>,
+  words: List<Word>,
   max_separators: Size,
   no_words: Verbatim,
 }
-  claim every _, lane in @lanes { lane.is_for(@literal) }
 
 pub spec fn NumberSparer.is_for(self, banned: Locator) -> Bool { @no_words.is_for(banned.alphabet) }
 
-// Makes an alphabet in which each character stands only for itself.
-pub fn literal_alphabet(separators: Str, spelled: Str, lookalikes: [(Char, Text)]) -> Alphabet {
-  // The symbols stay listed, since a mark that isn't may be ignored.
-  Alphabet.new(separators, spelled, lookalikes.map(((symbol, _)) => (symbol, "")))
-}
-
-// `words` are the locator's, and `literal` is its alphabet without lookalikes.
 pub fn NumberSparer.new(banned: Locator, words: [Word], take literal: Alphabet) -> NumberSparer {
   claim result.is_for(banned)
 
-  var number_letters = Set<Letter>(), by_word = Map<Size, Lane>()
-  for byte in u8(0)..0x80 {
-    if is_number_char(byte) { number_letters.extend(literal.spell("{Char(byte)}") else []) }
-  }
-
-  for index, word in words {
-    if word.all(letter => number_letters.has(letter)) {
-      by_word[index] = pack([word], :banned, literal)[0]
-    }
-  }
-
   NumberSparer {
     literal,
-    lanes: by_word,
+    words,
     max_separators: banned.words.max_separators,
     no_words: Verbatim.new([], [], banned.alphabet),
   }
@@ -71,19 +48,37 @@ pub fn NumberSparer.unspared(
   claim never panics
   claim terminates
 
-  var kept = List<Match>(), reader = NumberReader {}, scan = LiteralScan {}
-  for index, found in matches {
-    if index > 0 and matches[index - 1].word != found.word { scan = LiteralScan {} }
-    if reader.is_in_number(text, found.start, found.end, edges.around, alphabet) {
-      lane = @lanes.get(found.word) else continue
-      scan.pass(found.start, lane, @max_separators, edges, text, @literal)
-      if scan.reach < found.end { continue }
-    }
-
-    kept.push(found)
+  var kept = List<Match>(), reader = NumberReader {}, scan: LiteralScan? = none
+  for found in matches {
+    is_spared = reader.is_in_number(text, found.start, found.end, edges.around, alphabet)
+      and @needs_lookalikes(found, text, edges, edit scan)
+    if not is_spared { kept.push(found) }
   }
 
   kept
+}
+
+// A text without lookalikes, and the earliest starts in it of the last word that was asked about.
+data LiteralScan { transcript: Transcript, word: Size? = none, starts: List<Size> = [] }
+
+// Whether a match lies within none of its word that keeps to the edges and needs no lookalike.
+fn NumberSparer.needs_lookalikes(
+  self,
+  found: Match,
+  text: Str,
+  edges: Edges,
+  edit last: LiteralScan?,
+) -> Bool {
+  var scan = last.take() else LiteralScan { transcript: Transcript.new(text, edges, @literal) }
+  if scan.word != found.word {
+    scan.starts = scan.transcript.earliest_starts(@words[found.word], @max_separators, @literal)
+    scan.word = found.word
+  }
+
+  (first, end) = (scan.transcript.indexes[found.start], scan.transcript.indexes[found.end])
+  is_within = scan.starts.get(end - 1) is some(start) and start <= first
+  last = scan
+  not is_within
 }
 
 // Where the first match starts that's in a plain number, but wouldn't be if a letter came next.
@@ -112,34 +107,4 @@ pub fn NumberSparer.first_undecided(
   }
 
   first
-}
-
-// How far one word reaches without lookalikes, from the starts before `at`.
-data LiteralScan { at: Size = 0, reach: Size = 0, trace: Trace = Trace.new() }
-
-// Takes in the starts up to and including `last`.
-fn LiteralScan.pass(
-  edit self,
-  last: Size,
-  lane: Lane,
-  max_separators: Size,
-  edges: Edges,
-  text: Str,
-  literal: Alphabet,
-) {
-  proved require lane.is_for(literal) and last < text.size
-  proved require text.is_boundary(@at) and text.is_boundary(@trace.at)
-  claim text.is_boundary(@at) and text.is_boundary(@trace.at)
-  claim never panics
-  claim terminates
-
-  while @at <= last {
-    (symbol, after) = literal.next(text, @at)
-    if lane.letters[symbol] & lane.first_bits != 0 and edges.may_start(text, @at, literal) {
-      reach = @trace.reach(lane, lane.first_bits, max_separators, edges, text, @at, literal)
-      @reach = max(@reach, reach.end)
-    }
-
-    @at = after
-  }
 }

@@ -1,3 +1,5 @@
+import ./literal { literal_alphabet }
+
 fn sample(entry: Str) -> (NumberSparer, Locator) {
   lookalikes: List<(Char, Text)> = [('4', "a"), ('5', "s"), ('9', "6"), ('/', "1"), ('$', "s")]
   alphabet = Alphabet.new("./", entry, lookalikes)
@@ -33,6 +35,7 @@ test "a match that needs none isn't spared, even with repeats and separators" {
 
 test "nor is a shorter one that lookalikes make inside it" {
   expect unspared("1488", "1/488, 2/488") == ["/488"]
+  expect unspared("45s", "455.s, 455 s, 455....s") == ["455"]
 }
 
 test "a match is undecided while the word of digits that it ends in may go on" {

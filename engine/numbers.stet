@@ -9,8 +9,6 @@ import ./edges { After, Before, Surroundings, char_at, part_of }
 inline fn is_sign(byte: u8) -> Bool { byte is '+' | '$' }
 inline fn is_joiner(byte: u8) -> Bool { byte is '.' | ',' | ':' | '-' | '/' | ' ' }
 
-pub fn is_number_char(byte: u8) -> Bool { byte.is_digit() or is_joiner(byte) or is_sign(byte) }
-
 // Whether the symbols `first..=last` are typed as part of a plain number is. The claims let off no
 // other match, but don't say what has to be around it.
 pub spec fn may_be_in_number(text: Str, first: Int, last: Int, alphabet: Alphabet) -> Bool {
