@@ -1,12 +1,12 @@
 # Notes
 
 ## Open questions about the spec
-1. **May a `+` or `$` come in the middle of a plain number?** It's taken that it may not: a sign
-   goes only before the first digit of all. So `$4-$5` is two plain numbers, and its `4-$5` can be
-   masked as `ass`.
-2. **Is an entry that's itself a number, such as `1488`, still hidden with plain numbers on?** It's
-   taken that it is, since no lookalike spells it. That holds even where lookalikes make a shorter
-   match inside it, or rules 1 and 7 would break: if `/` stands for `1`, `1/488` is still masked.
+1. **When separators stand only for themselves, does a hidden spaced match keep an entry's other
+   matches from being spared, or the reverse?** It's taken that it doesn't, since spaced matches are
+   spared by themselves.
+2. **Should rule 7 also cover a word that's only found through another separator's lookalike?** It's
+   taken that it doesn't, since the rule below has all separators stand for themselves at once. If
+   `*` and `-` both stand for `a`, and `-ss` is allowed, `*-ss` passes a ban on `ass`.
 
 ## Rules that must always hold
 1. A banned word is hidden, whatever mix of lookalikes, stretched letters and a few separators
@@ -127,12 +127,16 @@
 ### Plain numbers
 - A plain number is one or more whole words of the digits 0 to 9, with just one `.`, `,`, `:`, `-`,
   `/` or U+0020 between each and the next, and perhaps one `+` or `$` just before the first.
+- A sign goes only before a number's first digit. So `$4-$5` is two plain numbers, and its `4-$5`
+  can be masked as `ass`.
 - Words are judged as for ties, so a digit that's a separator is in no number. Ignored characters
   are looked past everywhere in one. A sign counts whatever is before it.
 - Whether a match is inside one is judged on the shortest match, untied, tied or spaced, before it
   grows. The mask of a match that sticks out may still grow over the number.
 - Lookalikes spell a match unless it lies within one of the same entry that needs none, and that
   keeps the same ties. That goes for every entry. Repeats and separators aren't lookalikes.
+- So an entry that's a number, such as `1488`, stays hidden. If `/` is a separator and stands for
+  `1` too, `1/488` is still masked.
 - The switch doesn't change which rules are refused.
 - A stream also holds back a shortest match that's in a plain number so far, while a letter could
   still join its digits and undo that. It does so whatever the ties, the allowed words or the
