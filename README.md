@@ -249,8 +249,9 @@ never a spaced one. A shortest match has no other match of its entry inside it, 
 - **Each shortest match of an untied banned word is hidden,** with any lookalikes and repeats, and
   up to `max_separators` separators in a row. The proof leaves out two kinds of match.
   - One that's wholly inside an allowed word, tied or not. There a separator stands only for itself.
-  - With plain numbers on, one that could be part of a plain number, whatever is around it. So hiding
-    `a55`, `45$` and `4..55` is proved, but hiding the `455` in `dumb455` is only tested.
+  - With plain numbers on, one that lookalikes spell wholly inside a plain number, as judged on the
+    whole message. So hiding `dumb455`, `455hole` and a banned `1488` is proved, and so is hiding any
+    match that lies within one that needs no lookalike.
 - **Every reason names a banned entry,** and has that entry's word.
 - **With spaced words off, an untied entry is never blamed without a match.** Each of its reasons
   covers a shortest match of it. That match isn't inside an untied allowed word that has the entry in
@@ -278,12 +279,13 @@ All of this is only tested.
 - **Spaced words.** That covers that spaced matches are hidden and never shown early, and that the
   switch never shows anything that was hidden. With the switch on, leaving innocent text and allowed
   words alone is only tested too, even for untied entries.
-- **Plain numbers.** That covers that `455` passes while `dumb455` and a banned `1488` don't, that a
-  stream waits until it knows, and that the switch never hides anything that was shown.
+- **That plain numbers pass.** That covers that `455` is shown, in a stream too, and that the switch
+  never hides anything that was shown.
 - **That a separator never excuses a word** by making a shorter match that's spared, as in `a*ss`.
-- **Which characters are which letters.** The proofs start from the filter's symbols. Turning
-  characters into those isn't proved, which covers case, the lookalikes, the separators and which
-  letter each of them is itself, and what's ignored, such as control characters and the tatweel.
+- **Which characters are which letters.** The proofs start from the filter's symbols, with and
+  without its lookalikes. Turning characters into those isn't proved, which covers case, the
+  lookalikes, the separators and which letter each of them is itself, and what's ignored, such as
+  control characters and the tatweel. Nor is which characters are a word's.
 - **That one flag, or half of one, never matches another.** The rules above are proved with flags
   read as in the whole message, whatever the chunks. What each then stands for isn't.
 - **Just where a mask starts and ends.** It's proved to cover whole code points. It isn't proved to

@@ -1,9 +1,13 @@
 // The terms in which `mask`, `push` and `finish` make their claims. None of this is ever run.
 //
-// `offset` is where a text starts in its message. `first` and `last` are indexes of the text's
-// symbols, and engine/matching.stet says when those match a word.
+// `offset` is where a text starts in its message, and `around` is what the message has on each side
+// of it. `first` and `last` are indexes of the text's symbols, and engine/matching.stet says when
+// those match a word.
 
 part of wordmask
+
+// What a part of a message comes just after. Callers only need this for proofs.
+pub type Before = edges.Before
 
 // Whether the text is changed just where the reasons say, and each reason's word is the banned
 // entry that it numbers.
@@ -30,7 +34,30 @@ spec fn Filter.reading(self, text: Str) -> Text {
 // spared or may pass as a number, and each reason has a cause, unless it may be for a tied or a
 // spaced match.
 pub spec fn Filter.are_right(self, reasons: [Reason], text: Str, offset: Int, end: Int) -> Bool {
-  @are_right_as_read(reasons, @reading(text), offset, end)
+  @are_right_after(reasons, text, offset, end, :gap)
+}
+
+// The same for the end of a message, and for any part of one.
+pub spec fn Filter.are_right_after(
+  self,
+  reasons: [Reason],
+  text: Str,
+  offset: Int,
+  end: Int,
+  before: Before,
+) -> Bool {
+  @are_right_in(reasons, text, offset, end, Surroundings { before })
+}
+
+spec fn Filter.are_right_in(
+  self,
+  reasons: [Reason],
+  text: Str,
+  offset: Int,
+  end: Int,
+  around: Surroundings,
+) -> Bool {
+  @are_right_as_read(reasons, @reading(text), offset, end, around)
 }
 
 spec fn Filter.are_right_as_read(
@@ -39,6 +66,7 @@ spec fn Filter.are_right_as_read(
   text: Str,
   offset: Int,
   end: Int,
+  around: Surroundings,
 ) -> Bool {
   opaque
 
@@ -48,7 +76,7 @@ spec fn Filter.are_right_as_read(
         if is_untied(@rules.banned_ties, entry) and @search(entry, text).is_shortest(first, last) {
           @is_hidden(reasons, text, offset, entry, first, last)
             or @is_spared(text, first, last)
-            or @may_pass_as_number(text, first, last)
+            or @may_pass_as_number(entry, text, first, last, around)
         }
       }
     }
@@ -87,9 +115,55 @@ spec fn Filter.is_spared(self, text: Str, first: Int, last: Int) -> Bool {
   is_inside(@verbatim.words, @banned.alphabet.symbols(text), first, last, @banned.alphabet)
 }
 
-// Whether plain numbers are on, and they're typed as part of one is.
-spec fn Filter.may_pass_as_number(self, text: Str, first: Int, last: Int) -> Bool {
-  @rules.plain_numbers and numbers.may_be_in_number(text, first, last, @banned.alphabet)
+// Whether plain numbers are on, and lookalikes spell them wholly inside one.
+spec fn Filter.may_pass_as_number(
+  self,
+  entry: Int,
+  text: Str,
+  first: Int,
+  last: Int,
+  around: Surroundings,
+) -> Bool {
+  @rules.plain_numbers
+    and @is_in_number(text, first, last, around)
+    and not @needs_no_lookalike(entry, text, first, last)
+}
+
+spec fn Filter.is_in_number(self, text: Str, first: Int, last: Int, around: Surroundings) -> Bool {
+  opaque
+
+  any start in 0..text.size {
+    any end in start..text.size + 1 {
+      @banned.alphabet.index(text, start) == first
+        and @banned.alphabet.index(text, end) == last + 1
+        and numbers.is_in_plain_number(text, start, end, around, @banned.alphabet)
+    }
+  }
+}
+
+// Whether they lie within a match of the entry that's still one without the lookalikes.
+spec fn Filter.needs_no_lookalike(self, entry: Int, text: Str, first: Int, last: Int) -> Bool {
+  opaque
+
+  any start in 0..text.size {
+    any end in start..text.size + 1 {
+      @banned.alphabet.index(text, start) <= first
+        and last < @banned.alphabet.index(text, end)
+        and @is_literal_match(entry, text, start, end)
+    }
+  }
+}
+
+// Whether the bytes `start..end` are just such a match.
+spec fn Filter.is_literal_match(self, entry: Int, text: Str, start: Int, end: Int) -> Bool {
+  (reader, search) = (@banned.alphabet, @search(entry, text))
+  reader.has_symbol_at(text, start)
+    and start <= end
+    and text.is_boundary(end)
+    and reader.ends_symbol(text, end)
+    and search.is_match(reader.index(text, start), reader.index(text, end) - 1)
+    and @numbers is some(sparer)
+    and sparer.is_literal(search.word, text[start..end])
 }
 
 // Whether they're wholly inside an untied allowed word that has this entry in its own spelling.
@@ -146,15 +220,42 @@ spec fn Filter.has_cause(self, reason: Reason, text: Str, offset: Int) -> Bool {
   }
 }
 
-// Whether the reasons are settled up to a cut in every text that begins with these bytes.
-pub spec fn Filter.are_final(self, reasons: [Reason], given: [u8], offset: Int, cut: Int) -> Bool {
+// Whether the reasons are settled up to a cut in every text that begins with these bytes. The bytes
+// come after `before`, and the cut comes after `at_cut`.
+pub spec fn Filter.are_final(
+  self,
+  reasons: [Reason],
+  given: [u8],
+  offset: Int,
+  cut: Int,
+  before: Before,
+  at_cut: Before,
+) -> Bool {
   every text: Text {
-    if given.is_prefix_of(text.bytes) { @are_settled(reasons, text, offset, cut) }
+    if given.is_prefix_of(text.bytes) { @are_settled(reasons, text, offset, cut, before, at_cut) }
   }
 }
 
-pub spec fn Filter.are_settled(self, reasons: [Reason], text: Str, offset: Int, cut: Int) -> Bool {
-  text.is_boundary(cut) and @are_right(reasons, text, offset, cut) and @is_safe_cut(text, cut)
+pub spec fn Filter.are_settled(
+  self,
+  reasons: [Reason],
+  text: Str,
+  offset: Int,
+  cut: Int,
+  before: Before,
+  at_cut: Before,
+) -> Bool {
+  text.is_boundary(cut)
+    and @are_right_after(reasons, text, offset, cut, before)
+    and @is_safe_cut(text, cut)
+    and @comes_after(text, cut, before, at_cut)
+}
+
+// Whether `at_cut` says what a cut comes after, as far as plain numbers need to know.
+pub spec fn Filter.comes_after(self, text: Str, cut: Int, before: Before, at_cut: Before) -> Bool {
+  not @rules.plain_numbers
+    or numbers.without_apostrophe(at_cut)
+      == numbers.word_before(@reading(text), cut, before, @banned.alphabet)
 }
 
 // Whether no match crosses a cut, or yet could, of a banned word or of one that excuses one.

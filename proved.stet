@@ -1,5 +1,6 @@
 // Claims about several calls of the package.
 
+import ./engine/edges { Surroundings }
 import ./engine/masking
 import ./engine/utf8
 import ./wordmask { Filter, Masked, Stream, StreamError }
@@ -21,7 +22,7 @@ pub fn streamed(filter: Filter, message: Str, sizes: [Size], max_held: Size) -> 
   // However it's cut, no byte is lost, repeated or changed without a reason.
   claim if succeeds { filter.rules.explain(result, message, 0) }
 
-  // And each banned word in it is hidden, unless it's inside an allowed word.
+  // And each banned word in it is hidden, unless it's inside an allowed word or a plain number.
   claim if succeeds { filter.are_right(result.reasons, message, 0, message.size) }
 
   // A valid message is never called invalid, and one that fits in `max_held` is never refused.
@@ -35,19 +36,38 @@ pub fn streamed(filter: Filter, message: Str, sizes: [Size], max_held: Size) -> 
     invariant at == sizes[..index].sum() and stream.max_held == max_held
     invariant stream.pending() == message.bytes[stream.offset()..at]
     invariant filter.rules.explain(total, message[..stream.offset()], 0)
+    invariant filter.are_settled(total.reasons, message, 0, stream.offset(), :gap, stream.edge())
 
-    spec start = stream.offset()
+    spec (start, before) = (stream.offset(), stream.edge())
     part = stream.push(filter, message.bytes[at..at + size])
     spec end = stream.offset()
     proof masking.joins_parts(total, part, message[..end], start, 0, mask)
-    prove filter.are_settled(part.reasons, message[start..message.size], start, end - start)
+    prove filter.are_settled(
+      part.reasons,
+      message[start..message.size],
+      start,
+      end - start,
+      before,
+      stream.edge(),
+    )
     proof filter.moves_cut(message, start, message.size, end)
-    proof filter.appends(total.reasons, part.reasons, message, 0, start, end, message.size)
+    proof filter.moves_edge(message, start, end, before, stream.edge())
+    proof filter.appends(
+      total.reasons,
+      part.reasons,
+      message,
+      0,
+      start,
+      end,
+      message.size,
+      :gap,
+      Surroundings { before },
+    )
     masking.append(edit total, part)
     at += size
   }
 
-  spec last_start = stream.offset()
+  spec (last_start, last_edge) = (stream.offset(), stream.edge())
   rest = stream.finish(filter)
   proof masking.joins_parts(total, rest, message, last_start, 0, mask)
   proof filter.appends(
@@ -58,6 +78,8 @@ pub fn streamed(filter: Filter, message: Str, sizes: [Size], max_held: Size) -> 
     last_start,
     message.size,
     message.size,
+    :gap,
+    Surroundings { before: last_edge },
   )
   masking.append(edit total, rest)
   total

@@ -5,7 +5,7 @@ pub module
 
 import ./engine/alphabet { Alphabet, Kind }
 import ./engine/cutting { Cutter }
-import ./engine/edges { Before, Edges, Surroundings, tie_at }
+import ./engine/edges { Edges, Surroundings, tie_at }
 import ./engine/exceptions { Exceptions, Excuse }
 import ./engine/flags
 import ./engine/lanes { Word, max_letters }
@@ -151,7 +151,8 @@ pub type Filter {
   }
   claim @banned_ties == @rules.banned_ties and @banned.words.kind == :banned
   claim if @spaced is some(spaced) { @rules.spaced_words and spaced.is_for(@banned) }
-  claim if @numbers is some(sparer) { @rules.plain_numbers and sparer.is_for(@banned) }
+  claim (@numbers is not none) == @rules.plain_numbers
+  claim if @numbers is some(sparer) { sparer.is_for(@banned) }
   claim if @tied is some(tied) {
     tied.is_for(@banned)
       and tied.ties == @entries.map(entry => tie_at(@banned_ties, entry))
@@ -352,7 +353,17 @@ fn Filter.mask_long(self, message: Str) -> Masked {
   (settled, before) = @mask_settled(message, 0, :gap, edit masked)
   rest = @mask_part(message[settled..], settled, Surroundings { before })
   proof masking.joins_parts(masked, rest, message, settled, 0, "{@rules.mask}")
-  proof @appends(masked.reasons, rest.reasons, message, 0, settled, message.size, message.size)
+  proof @appends(
+    masked.reasons,
+    rest.reasons,
+    message,
+    0,
+    settled,
+    message.size,
+    message.size,
+    :gap,
+    Surroundings { before },
+  )
   masking.append(edit masked, rest)
   masked
 }
@@ -389,8 +400,12 @@ pub unique type Stream {
 pub spec fn Stream.pending(self) -> [u8] { @held }
 pub spec fn Stream.offset(self) -> Int { @released }
 
+// How those that came before end.
+pub spec fn Stream.edge(self) -> Before { @before }
+
 pub fn Stream.new(max_held: Size = 1024) -> Stream {
   claim result.max_held == max_held and result.pending().is_empty() and result.offset() == 0
+  claim result.edge() == :gap
 
   Stream { max_held }
 }
@@ -410,7 +425,7 @@ pub fn Stream.push(edit self, filter: Filter, chunk: [u8]) -> Masked fails Strea
     0 <= count <= given.size
       and is_utf8(given[..count])
       and filter.rules.explain(result, given[..count], offset_before)
-      and filter.are_final(result.reasons, given, offset_before, count)
+      and filter.are_final(result.reasons, given, offset_before, count, (old self).edge(), @edge())
       and @pending() == given[count..]
   }
 
@@ -436,9 +451,20 @@ pub fn Stream.push(edit self, filter: Filter, chunk: [u8]) -> Masked fails Strea
   @hold(text.bytes, settled)
   spec whole = text
   text.truncate(settled)
-  masked = filter.mask_owned(text, offset)
-  proof filter.starts_settled(whole, offset)
-  proof filter.stays_settled([], masked.reasons, whole, offset, 0, settled, whole.size)
+  masked = filter.mask_owned(text, offset, Surroundings { before: @before })
+  proof filter.starts_settled(whole, offset, @before)
+  proof filter.stays_settled(
+    [],
+    masked.reasons,
+    whole,
+    offset,
+    0,
+    settled,
+    whole.size,
+    @before,
+    @before,
+    Surroundings { before: @before },
+  )
   masked
 }
 
@@ -455,7 +481,7 @@ fn Stream.push_in_pieces(edit self, filter: Filter, chunk: [u8]) -> Masked fails
     0 <= count <= given.size
       and is_utf8(given[..count])
       and filter.rules.explain(result, given[..count], old @released)
-      and filter.are_final(result.reasons, given, old @released, count)
+      and filter.are_final(result.reasons, given, old @released, count, old @before, @before)
       and @held == given[count..]
   }
 
@@ -490,7 +516,13 @@ pub fn Stream.finish(take self, filter: Filter) -> Masked fails StreamError {
   claim if is_utf8(rest) {
     succeeds
       and filter.rules.explain(result, rest, (old self).offset())
-      and filter.are_right(result.reasons, rest, (old self).offset(), rest.size)
+      and filter.are_right_after(
+        result.reasons,
+        rest,
+        (old self).offset(),
+        rest.size,
+        (old self).edge(),
+      )
   } else {
     fails :not_utf8
   }
@@ -502,7 +534,7 @@ pub fn Stream.finish(take self, filter: Filter) -> Masked fails StreamError {
   around = Surroundings { before: @before }
   if filter.minds_edges() { return filter.mask_by_edges(text, @released, around) }
   if filter.needs_tags(text) { return filter.mask_among_flags(text, @released, around) }
-  filter.mask_owned(text, @released)
+  filter.mask_owned(text, @released, around)
 }
 
 inline fn Filter.minds_edges(self) -> Bool {
@@ -586,21 +618,21 @@ fn Filter.mask_settled(
   proved require offset + text.size <= max_message_size
   proved require out == Masked {}
   claim text.is_boundary(result.0) and @rules.explain(out, text[..result.0], offset)
-  claim @are_final(out.reasons, text, offset, result.0)
+  claim @are_final(out.reasons, text, offset, result.0, first_before, result.1)
   claim never panics
   claim terminates
 
   var done = 0, size = piece_size, before = first_before
-  proof @starts_settled(text, offset)
+  proof @starts_settled(text, offset, first_before)
   loop {
-    invariant text.is_boundary(done) and @are_final(out.reasons, text, offset, done)
+    invariant text.is_boundary(done)
+      and @are_final(out.reasons, text, offset, done, first_before, before)
     decreases (text.size - done, max(text.size - size, 0))
 
     piece = text[done..].first_bytes(size)
     cut = @last_cut(piece, before)
     at_cut = @surroundings_of(cut, piece, before)
     part = @mask_part(piece[..cut], offset + done, Surroundings { ..at_cut, before })
-    before = at_cut.before
     prove text[..done + cut][done..] == piece[..cut] and text[..done + cut][..done] == text[..done]
     proof masking.joins_parts(out, part, text[..done + cut], done, offset, "{@rules.mask}")
     proof @stays_settled(
@@ -611,7 +643,11 @@ fn Filter.mask_settled(
       done,
       done + cut,
       done + piece.size,
+      first_before,
+      before,
+      at_cut,
     )
+    before = at_cut.before
     masking.append(edit out, part)
     if done + piece.size == text.size { return (done + cut, before) }
 
@@ -621,28 +657,29 @@ fn Filter.mask_settled(
   }
 }
 
-// What's on each side of a safe cut. If only ignored characters have followed it so far, then what
-// comes after it doesn't matter, since a match that ended there could still go on.
+// What's on each side of a safe cut. It supposes that a letter follows the text. That changes no
+// answer, since a match that depended on what follows would have been held back.
 inline fn Filter.surroundings_of(self, cut: Size, text: Str, before: Before) -> Surroundings {
-  proved require text.is_boundary(cut)
+  proved require text.is_boundary(cut) and cut <= @known_size(text)
+  claim @are_sides(result, @reading(text)[..@known_size(text)], cut, before)
 
-  around = Surroundings { before }
-  if not @minds_edges() { return around }
-  if @needs_tags(text) {
-    return @surroundings_as_read(cut, flags.tagged(text), around)
-  }
-
-  @surroundings_as_read(cut, text, around)
+  if not @minds_edges() { return Surroundings { before } }
+  if not @needs_tags(text) { return @surroundings_as_read(cut, text, before) }
+  known = flags.known_size(text)
+  proof @reads_part(text, 0, known)
+  @surroundings_as_read(cut, flags.tagged(text[..known]), before)
 }
 
 inline fn Filter.surroundings_as_read(
   self,
   cut: Size,
   reading: Str,
-  around: Surroundings,
+  before: Before,
 ) -> Surroundings {
   proved require reading.is_boundary(cut)
+  claim @are_sides(result, reading, cut, before)
 
+  around = Surroundings { before, after: :word }
   if @numbers is none { return around.of_byte(reading, cut, @banned.alphabet) }
   numbers.surroundings_of(reading, cut, around, @banned.alphabet)
 }
@@ -651,7 +688,7 @@ inline fn Filter.surroundings_as_read(
 inline fn Filter.mask_part(self, text: Str, offset: Size, around: Surroundings) -> Masked {
   proved require offset + text.size <= max_message_size
   claim @rules.explain(result, text, offset)
-  claim @are_right(result.reasons, text, offset, text.size)
+  claim @are_right_in(result.reasons, text, offset, text.size, around)
 
   if @minds_edges() {
     @mask_by_edges(text, offset, around)
@@ -665,7 +702,7 @@ inline fn Filter.mask_part(self, text: Str, offset: Size, around: Surroundings) 
 fn Filter.mask_by_edges(self, text: Str, offset: Size, around: Surroundings) -> Masked {
   proved require offset + text.size <= max_message_size
   claim @rules.explain(result, text, offset)
-  claim @are_right(result.reasons, text, offset, text.size)
+  claim @are_right_in(result.reasons, text, offset, text.size, around)
   claim never panics
   claim terminates
 
@@ -680,7 +717,7 @@ fn Filter.mask_by_edges(self, text: Str, offset: Size, around: Surroundings) -> 
   all = untied.reasons.filter(reason => tie_at(@banned_ties, reason.entry) == :untied) + added
   spec apart = all
   reasons = masking.join_overlaps(all)
-  proof @joins_rightly(untied.reasons, apart, reasons, @reading(text), offset)
+  proof @joins_rightly(untied.reasons, apart, reasons, @reading(text), offset, around)
   Masked { text: masking.with_masks(text, offset, reasons, @mask_char), reasons }
 }
 
@@ -720,34 +757,42 @@ fn Filter.reasons_by_edges(
 inline fn Filter.mask_untied(self, text: Str, offset: Size, around: Surroundings) -> Masked {
   proved require offset + text.size <= max_message_size
   claim @rules.explain(result, text, offset)
-  claim @are_right(result.reasons, text, offset, text.size)
+  claim @are_right_in(result.reasons, text, offset, text.size, around)
 
   if @needs_tags(text) { return @mask_among_flags(text, offset, around) }
   proof masking.is_unchanged_without_reasons(text, text, offset, "{@rules.mask}")
   matches = @find(text, around)
-  proof if matches.is_empty() { @explains_matches([], [], text, offset) }
-  if matches.is_empty() { Masked { text } } else { @hide(text, text, matches, offset) }
+  proof if matches.is_empty() { @explains_matches([], [], text, offset, around) }
+  if matches.is_empty() {
+    Masked { text }
+  } else {
+    @hide(text, text, matches, offset, proof_only(around))
+  }
 }
 
 // Does the same for a text that needs no tags, and returns it if there's nothing to hide.
-inline fn Filter.mask_owned(self, take text: Text, offset: Size) -> Masked {
+inline fn Filter.mask_owned(self, take text: Text, offset: Size, around: Surroundings) -> Masked {
   proved require offset + text.size <= max_message_size and @is_read_as_typed(text)
   claim @rules.explain(result, old text, offset)
-  claim @are_right(result.reasons, old text, offset, old text.size)
+  claim @are_right_in(result.reasons, old text, offset, old text.size, around)
 
   proof masking.is_unchanged_without_reasons(text, text, offset, "{@rules.mask}")
-  matches = @find(text, Surroundings {})
-  proof if matches.is_empty() { @explains_matches([], [], text, offset) }
-  if matches.is_empty() { Masked { text } } else { @hide(text, text, matches, offset) }
+  matches = @find(text, around)
+  proof if matches.is_empty() { @explains_matches([], [], text, offset, around) }
+  if matches.is_empty() {
+    Masked { text }
+  } else {
+    @hide(text, text, matches, offset, proof_only(around))
+  }
 }
 
 fn Filter.mask_among_flags(self, text: Str, offset: Size, around: Surroundings) -> Masked {
   proved require offset + text.size <= max_message_size and @banned.alphabet.has_flags
   claim @rules.explain(result, text, offset)
-  claim @are_right(result.reasons, text, offset, text.size)
+  claim @are_right_in(result.reasons, text, offset, text.size, around)
 
   tagged = flags.tagged(text)
-  @hide(text, tagged, @find(tagged, around), offset)
+  @hide(text, tagged, @find(tagged, around), offset, proof_only(around))
 }
 
 // Returns the shortest matches that no allowed word or plain number excuses.
@@ -755,7 +800,7 @@ fn Filter.find(self, text: Str, around: Surroundings) -> List<Match> {
   claim @banned.are_valid(result, text)
     and @banned.are_shortest(result, text)
     and are_ordered(result)
-  claim @has_all(result, text)
+  claim @has_all(result, text, around)
   claim every found in result { @is_blamed(found, text) }
   claim never panics
   claim terminates
@@ -769,7 +814,7 @@ fn Filter.find(self, text: Str, around: Surroundings) -> List<Match> {
     if @numbers is some(sparer) {
       spec unexcused = matches
       matches = sparer.unspared(matches, text, Edges { around }, @banned.alphabet)
-      proof @spares_only_numbers(matches, unexcused, text)
+      proof @spares_only_numbers(matches, unexcused, text, around)
     }
 
     // This is so rare that finding them again costs less than keeping a copy.
@@ -783,14 +828,21 @@ fn Filter.find(self, text: Str, around: Surroundings) -> List<Match> {
 }
 
 // Masks the matches that were found in the reading of a text, and gives their reasons.
-fn Filter.hide(self, text: Str, reading: Str, take matches: List<Match>, offset: Size) -> Masked {
+fn Filter.hide(
+  self,
+  text: Str,
+  reading: Str,
+  take matches: List<Match>,
+  offset: Size,
+  around: ProofOnly<Surroundings>,
+) -> Masked {
   proved require reading == @reading(text)
   proved require @banned.are_valid(matches, reading) and offset + text.size <= max_message_size
   proved require are_ordered(matches) and @banned.are_shortest(matches, reading)
-  proved require @has_all(matches, reading)
+  proved require @has_all(matches, reading, around)
   proved require every found in matches { @is_blamed(found, reading) }
   claim @rules.explain(result, text, offset)
-  claim @are_right(result.reasons, text, offset, text.size)
+  claim @are_right_in(result.reasons, text, offset, text.size, around)
   claim never panics
   claim terminates
 
@@ -817,7 +869,7 @@ fn Filter.hide(self, text: Str, reading: Str, take matches: List<Match>, offset:
     any found in matches { @is_reason_for(reason, found, offset) }
   }
 
-  proof @explains_matches(reasons, old matches, reading, offset)
+  proof @explains_matches(reasons, old matches, reading, offset, around)
 
   Masked { text: masking.with_masks(text, offset, reasons, @mask_char), reasons }
 }

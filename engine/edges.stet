@@ -37,6 +37,15 @@ pub inline fn part_of(char: Char, alphabet: Alphabet) -> Part {
   if char is '\'' | '’' { :apostrophe } else { :gap }
 }
 
+// The same for the code point that starts at a byte. Its other bytes are ignored.
+pub inline fn part_at(text: Str, at: Size, alphabet: Alphabet) -> Part {
+  require at < text.size
+  claim never panics
+  claim terminates
+
+  if text.is_boundary(at) { part_of(char_at(text, at).0, alphabet) } else { :ignored }
+}
+
 inline fn is_letter_number_or_mark(char: Char) -> Bool {
   if Int(char) < 0x80 { return char is 'a'..='z' | 'A'..='Z' | '0'..='9' }
   unicode.category(char).label.get(0) is some('L' | 'N' | 'M')
@@ -71,7 +80,7 @@ pub fn Surroundings.of_byte(self, text: Str, at: Size, alphabet: Alphabet) -> Su
   }
 }
 
-fn Surroundings.before_byte(self, text: Str, at: Size, alphabet: Alphabet) -> Before {
+pub fn Surroundings.before_byte(self, text: Str, at: Size, alphabet: Alphabet) -> Before {
   require text.is_boundary(at)
   claim never panics
   claim terminates

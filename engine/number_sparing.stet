@@ -1,6 +1,6 @@
 // Spares the matches that lookalikes spell wholly inside a plain number.
 
-import ./alphabet { Alphabet }
+import ./alphabet { Alphabet, Letter }
 import ./edges { Edges, Surroundings }
 import ./lanes { Word }
 import ./literal { Transcript }
@@ -11,14 +11,37 @@ import ./verbatim { Verbatim }
 pub type NumberSparer {
   // The locator's alphabet without lookalikes, and its words.
   literal: Alphabet,
-  words: List<Word>,
+  pub readonly words: List<Word>,
   max_separators: Size,
   no_words: Verbatim,
 }
 
-pub spec fn NumberSparer.is_for(self, banned: Locator) -> Bool { @no_words.is_for(banned.alphabet) }
+pub spec fn NumberSparer.is_for(self, banned: Locator) -> Bool {
+  @no_words.is_for(banned.alphabet)
+    and @words == banned.words.words
+    and @max_separators == banned.words.max_separators
+}
+
+// Whether a text reads as a word with just repeats and separators.
+pub spec fn NumberSparer.is_literal(self, word: [Letter], text: Str) -> Bool {
+  literal.is_whole_match(word, @max_separators, text, @literal)
+}
+
+// Whether a match lies within no such text of its word.
+pub spec fn NumberSparer.is_spelled_by_lookalikes(self, found: Match, text: Str) -> Bool {
+  opaque
+
+  found.word < @words.size and every start in 0..found.start + 1 {
+    every end in max(start, found.end)..text.size + 1 {
+      not (text.is_boundary(start)
+        and text.is_boundary(end)
+        and @is_literal(@words[found.word], text[start..end]))
+    }
+  }
+}
 
 pub fn NumberSparer.new(banned: Locator, words: [Word], take literal: Alphabet) -> NumberSparer {
+  proved require words == banned.words.words
   claim result.is_for(banned)
 
   NumberSparer {
@@ -39,10 +62,16 @@ pub fn NumberSparer.unspared(
   alphabet: Alphabet,
 ) -> List<Match> {
   require matches.all(found => text.is_boundary(found.start) and text.is_boundary(found.end))
-  proved require locate.are_ordered(matches) and every found in matches { found.is_in(text) }
+  proved require locate.are_ordered(matches)
+  proved require every found in matches { found.is_in(text) and found.word < @words.size }
   claim locate.are_ordered(result) and every found in result { matches.has(found) }
   claim every found in matches {
-    result.has(found) or numbers.is_number_shaped(text[found.start..found.end], alphabet)
+    result.has(found)
+      or numbers.is_in_plain_number(text, found.start, found.end, edges.around, alphabet)
+  }
+
+  claim every found in matches {
+    result.has(found) or edges.tie != :untied or @is_spelled_by_lookalikes(found, text)
   }
 
   claim never panics
@@ -50,6 +79,8 @@ pub fn NumberSparer.unspared(
 
   var kept = List<Match>(), reader = NumberReader {}, scan: LiteralScan? = none
   for found in matches {
+    invariant reader.is_reading(text, edges.around, alphabet) and @has_scanned(scan, text, edges)
+
     is_spared = reader.is_in_number(text, found.start, found.end, edges.around, alphabet)
       and @needs_lookalikes(found, text, edges, edit scan)
     if not is_spared { kept.push(found) }
@@ -61,6 +92,19 @@ pub fn NumberSparer.unspared(
 // A text without lookalikes, and the earliest starts in it of the last word that was asked about.
 data LiteralScan { transcript: Transcript, word: Size? = none, starts: List<Size> = [] }
 
+spec fn NumberSparer.has_scanned(self, last: LiteralScan?, text: Str, edges: Edges) -> Bool {
+  scan = last else return true
+  if not scan.transcript.is_of(text, @literal) { return false }
+  edges.tie != :untied
+    or (scan.transcript.is_untied() and every number, word in @words {
+      scan.word != number
+        or literal.are_earliest(
+          scan.starts,
+          scan.transcript.search(word, @max_separators, @literal),
+        )
+    })
+}
+
 // Whether a match lies within none of its word that keeps to the edges and needs no lookalike.
 fn NumberSparer.needs_lookalikes(
   self,
@@ -69,6 +113,12 @@ fn NumberSparer.needs_lookalikes(
   edges: Edges,
   edit last: LiteralScan?,
 ) -> Bool {
+  proved require found.is_in(text) and found.word < @words.size and @has_scanned(last, text, edges)
+  claim @has_scanned(last, text, edges)
+  claim if result and edges.tie == :untied { @is_spelled_by_lookalikes(found, text) }
+  claim never panics
+  claim terminates
+
   var scan = last.take() else LiteralScan { transcript: Transcript.new(text, edges, @literal) }
   if scan.word != found.word {
     scan.starts = scan.transcript.earliest_starts(@words[found.word], @max_separators, @literal)
@@ -76,9 +126,14 @@ fn NumberSparer.needs_lookalikes(
   }
 
   (first, end) = (scan.transcript.indexes[found.start], scan.transcript.indexes[found.end])
-  is_within = scan.starts.get(end - 1) is some(start) and start <= first
+  is_outside = scan.starts.get(end - 1) is some(earliest) and earliest > first
+  proof if is_outside and edges.tie == :untied {
+    search = scan.transcript.search(@words[found.word], @max_separators, @literal)
+    literal.starts_no_sooner(scan.starts, search, text, found.start, found.end)
+  }
+
   last = scan
-  not is_within
+  is_outside
 }
 
 // Where the first match starts that's in a plain number, but wouldn't be if a letter came next.

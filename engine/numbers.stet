@@ -4,136 +4,167 @@
 // have only digits. So no more of a number is read than those two words.
 
 import ./alphabet { Alphabet }
-import ./edges { After, Before, Surroundings, char_at, part_of }
+import ./edges { After, Before, Surroundings, part_at, part_of }
+
+part proofs/numbers
 
 inline fn is_sign(byte: u8) -> Bool { byte is '+' | '$' }
 inline fn is_joiner(byte: u8) -> Bool { byte is '.' | ',' | ':' | '-' | '/' | ' ' }
 
-// Whether the symbols `first..=last` are typed as part of a plain number is. The claims let off no
-// other match, but don't say what has to be around it.
-pub spec fn may_be_in_number(text: Str, first: Int, last: Int, alphabet: Alphabet) -> Bool {
+// What a byte is to the numbers around it. A `letter` is any word character but the digits 0 to 9.
+spec type Role = ignored | digit | letter | joiner | sign | gap
+
+spec fn role_at(text: Str, at: Int, alphabet: Alphabet) -> Role {
   opaque
 
-  any start in 0..text.size {
-    any end in start..text.size + 1 {
-      text.is_boundary(start)
-        and text.is_boundary(end)
-        and alphabet.index(text, start) == first
-        and alphabet.index(text, end) == last + 1
-        and is_number_shaped(text[start..end], alphabet)
-    }
+  if not 0 <= at < text.size or not text.is_boundary(at) { return :ignored }
+  (char, _) = text.bytes.decode_char(at) else return :ignored
+  match part_of(char, alphabet) {
+    :ignored => :ignored
+    :word => if text[at] is '0'..='9' { :digit } else { :letter }
+    _ if text[at] is '.' | ',' | ':' | '-' | '/' | ' ' => :joiner
+    _ if text[at] is '+' | '$' => :sign
+    else => :gap
   }
 }
 
-// Whether all that's read of a text is digits and joiners, or a sign at its start, with a digit
-// between any two of the others.
-pub spec fn is_number_shaped(text: Str, alphabet: Alphabet) -> Bool {
+// Whether the word characters that run up to a byte are none, all digits, or any other word.
+pub spec fn word_before(text: Str, at: Int, outside: Before, alphabet: Alphabet) -> Before {
   opaque
 
-  every at in 0..text.size { is_in_shape(text, at, alphabet) }
-}
+  decreases max(at, 0)
+  claim result is not :word_and_apostrophe
 
-spec fn is_in_shape(text: Str, at: Int, alphabet: Alphabet) -> Bool {
-  if not alphabet.has_symbol_at(text, at) or text[at] is '0'..='9' { return true }
-  if text[at] is '+' | '$' { return at == 0 }
-  text[at] is '.' | ',' | ':' | '-' | '/' | ' ' and is_first_or_after_digit(text, at, alphabet)
-}
-
-spec fn is_first_or_after_digit(text: Str, at: Int, alphabet: Alphabet) -> Bool {
-  every earlier in 0..at {
-    if alphabet.has_symbol_at(text, earlier) {
-      any digit in earlier..at { text.get(digit) is some('0'..='9') }
-    }
+  if at <= 0 { return without_apostrophe(outside) }
+  earlier = word_before(text, at - 1, outside, alphabet)
+  match role_at(text, at - 1, alphabet) {
+    :ignored => earlier
+    :digit => if earlier is :word { :word } else { :digits }
+    :letter => :word
+    else => :gap
   }
 }
 
-// What may be in a number in a part of a text may be in all of it.
-pub proof fn fits_in_whole(
+pub spec fn without_apostrophe(before: Before) -> Before {
+  if before is :word_and_apostrophe { :gap } else { before }
+}
+
+// The same for those that run on from it.
+pub spec fn word_after(text: Str, at: Int, outside: After, alphabet: Alphabet) -> After {
+  opaque
+
+  decreases max(text.size - at, 0)
+
+  if at >= text.size { return outside }
+  later = word_after(text, at + 1, outside, alphabet)
+  match role_at(text, at, alphabet) {
+    :ignored => later
+    :digit => if later is :word { :word } else { :digits }
+    :letter => :word
+    else => :gap
+  }
+}
+
+// Whether the bytes `start..end` are wholly inside one plain number. Each digit is in a whole word
+// of digits, each joiner is between two of those, and a sign comes first and is just before one.
+pub spec fn is_in_plain_number(
   text: Str,
   start: Int,
   end: Int,
-  first: Int,
-  last: Int,
+  around: Surroundings,
   alphabet: Alphabet,
-) {
-  spec low = alphabet.index(text, start)
+) -> Bool {
+  opaque
 
-  require text.is_boundary(start) and text.is_boundary(end) and start <= end
-  require may_be_in_number(text[start..end], first - low, last - low, alphabet)
+  every at in start..end { is_of_number(text, start, at, around, alphabet) }
+}
 
-  claim may_be_in_number(text, first, last, alphabet)
-
-  part = text[start..end]
-  alphabet.reads_part(text, start, end)
-  prove every from in 0..part.size {
-    every to in from..part.size + 1 {
-      if part.is_boundary(from) and part.is_boundary(to) {
-        text.is_boundary(start + from)
-          and text.is_boundary(start + to)
-          and part[from..to] == text[start + from..start + to]
-      }
-    }
+spec fn is_of_number(
+  text: Str,
+  start: Int,
+  at: Int,
+  around: Surroundings,
+  alphabet: Alphabet,
+) -> Bool {
+  before = word_before(text, at, around.before, alphabet)
+  after = word_after(text, at + 1, around.after, alphabet)
+  match role_at(text, at, alphabet) {
+    :ignored => true
+    :digit => before is not :word and after is not :word
+    :joiner => before is :digits and after is :digits
+    :sign => at == start and after is :digits
+    :letter | :gap => false
   }
 }
 
-// Whether a text could be part of a plain number, given the right text on each side.
-fn fits_in_number(text: Str, alphabet: Alphabet) -> Bool {
-  claim if result { is_number_shaped(text, alphabet) }
+// Whether the bytes `start..end` could be part of a plain number, given the right text on each
+// side.
+fn fits_in_number(text: Str, start: Size, end: Size, alphabet: Alphabet) -> Bool {
+  proved require end <= text.size
+  claim if result { is_number_shaped(text, start, end, alphabet) }
   claim never panics
   claim terminates
 
-  var at = 0, may_join = true
-  while at < text.size {
-    invariant text.is_boundary(at) and every done in 0..at { is_in_shape(text, done, alphabet) }
-    invariant if may_join { is_first_or_after_digit(text, at, alphabet) }
+  var may_join = true
+  for at in start..end {
+    invariant is_number_shaped(text, start, at, alphabet)
+    invariant may_join == is_first_or_after_digit(text, start, at, alphabet)
 
-    (char, end) = char_at(text, at)
-    part = part_of(char, alphabet)
-    if part is not :ignored {
-      is_digit = part is :word and text[at].is_digit()
-      fits = is_digit or (may_join and is_joiner(text[at])) or (at == 0 and is_sign(text[at]))
-      if not fits { return false }
-      may_join = is_digit
+    proof unfold role_at(text, at, alphabet)
+    part = part_at(text, at, alphabet)
+    if part is :ignored { continue }
+    fits = if part is :word {
+      text[at].is_digit()
+    } else {
+      (may_join and is_joiner(text[at])) or (at == start and is_sign(text[at]))
     }
 
-    at = end
+    if not fits { return false }
+    may_join = part is :word
   }
 
   true
 }
 
-// All the digits and ignored characters on both sides of a place, and whether they're a whole word.
+// All the digits and ignored bytes on both sides of a place, and whether they're a whole word.
 pub data Digits { start: Size, end: Size, is_word: Bool }
 
 pub fn Digits.at(text: Str, at: Size, around: Surroundings, alphabet: Alphabet) -> Digits {
   require text.is_boundary(at)
+  claim result.start <= at <= result.end and result.are_right(text, around, alphabet)
   claim never panics
   claim terminates
 
   (start, before) = start_of_digits(text, at, around.before, alphabet)
   (end, after) = end_of_digits(text, at, around.after, alphabet)
+  proof share_a_word(text, start, end, around, alphabet)
   has_digit = before is :digits or after is :digits
   Digits { start, end, is_word: has_digit and before is not :word and after is not :word }
 }
 
 // Goes back over the digits before a place, and says what that place comes after.
 fn start_of_digits(text: Str, end: Size, outside: Before, alphabet: Alphabet) -> (Size, Before) {
-  require text.is_boundary(end)
+  require end <= text.size
+  claim result.0 <= end and has_only_digits(text, result.0, end, alphabet)
+  claim result.1 == word_before(text, end, outside, alphabet)
   claim never panics
   claim terminates
 
-  var at = end, passed = Before.gap
-  while at > 0 {
-    (_, start) = alphabet.previous(text, at)
-    (char, char_end) = char_at(text, start)
-    match part_of(char, alphabet) {
-      :ignored => {}
-      :word if text[start].is_digit() => passed = :digits
-      :word => return (char_end, :word)
-      else => return (char_end, passed)
-    }
+  var passed = Before.gap
+  for at in reverse 0..end {
+    spec earlier = word_before(text, at, outside, alphabet)
 
-    at = start
+    invariant has_only_digits(text, at, end, alphabet) and passed is :gap | :digits
+    invariant word_before(text, end, outside, alphabet)
+      == if earlier is :gap { passed } else { earlier }
+
+    proof unfold role_at(text, at, alphabet)
+    match part_at(text, at, alphabet) {
+      :ignored => {}
+      :word if text[at].is_digit() => passed = :digits
+      :word => return (at + 1, :word)
+      else => return (at + 1, passed)
+    }
   }
 
   (0, if outside is :word | :digits { outside } else { passed })
@@ -141,24 +172,30 @@ fn start_of_digits(text: Str, end: Size, outside: Before, alphabet: Alphabet) ->
 
 // Does the same going forward.
 fn end_of_digits(text: Str, start: Size, outside: After, alphabet: Alphabet) -> (Size, After) {
-  require text.is_boundary(start)
+  require start <= text.size
+  claim start <= result.0 <= text.size and has_only_digits(text, start, result.0, alphabet)
+  claim result.1 == word_after(text, start, outside, alphabet)
   claim never panics
   claim terminates
 
-  var at = start, passed = After.gap
-  while at < text.size {
-    (char, end) = char_at(text, at)
-    match part_of(char, alphabet) {
+  var passed = After.gap
+  for at in start..text.size {
+    spec later = word_after(text, at, outside, alphabet)
+
+    invariant has_only_digits(text, start, at, alphabet) and passed is :gap | :digits
+    invariant word_after(text, start, outside, alphabet)
+      == if later is :gap { passed } else { later }
+
+    proof unfold role_at(text, at, alphabet)
+    match part_at(text, at, alphabet) {
       :ignored => {}
       :word if text[at].is_digit() => passed = :digits
       :word => return (at, :word)
       else => return (at, passed)
     }
-
-    at = end
   }
 
-  (at, if outside is :word | :digits { outside } else { passed })
+  (text.size, if outside is :word | :digits { outside } else { passed })
 }
 
 // What's on each side of a place, with a word of digits told from any other.
@@ -169,16 +206,17 @@ pub fn surroundings_of(
   alphabet: Alphabet,
 ) -> Surroundings {
   require text.is_boundary(at)
+  claim without_apostrophe(result.before) == word_before(text, at, around.before, alphabet)
+  claim result.after == word_after(text, at, around.after, alphabet)
   claim never panics
   claim terminates
 
-  var sides = around.of_byte(text, at, alphabet)
-  if Digits.at(text, at, around, alphabet).is_word {
-    if sides.before is :word { sides.before = :digits }
-    if sides.after is :word { sides.after = :digits }
+  var before = start_of_digits(text, at, around.before, alphabet).1
+  if before is :gap and around.before_byte(text, at, alphabet) is :word_and_apostrophe {
+    before = :word_and_apostrophe
   }
 
-  sides
+  Surroundings { before, after: end_of_digits(text, at, around.after, alphabet).1 }
 }
 
 // Remembers the digits at each end of the last stretch that it was asked about. If the stretches
@@ -195,11 +233,15 @@ pub fn NumberReader.is_in_number(
   alphabet: Alphabet,
 ) -> Bool {
   require start < end and text.is_boundary(start) and text.is_boundary(end)
-  claim if result { is_number_shaped(text[start..end], alphabet) }
+  proved require @is_reading(text, around, alphabet)
+  claim @is_reading(text, around, alphabet)
+  claim if result { is_in_plain_number(text, start, end, around, alphabet) }
   claim never panics
   claim terminates
 
-  fits_in_number(text[start..end], alphabet)
+  proof needs_only_ends(text, start, end, around, alphabet)
+  proof unfold role_at(text, start, alphabet)
+  fits_in_number(text, start, end, alphabet)
     and (is_sign(text[start]) or touches_digit_word(edit @at_start, text, start, around, alphabet))
     and touches_digit_word(edit @at_end, text, end, around, alphabet)
 }
@@ -212,6 +254,9 @@ fn touches_digit_word(
   alphabet: Alphabet,
 ) -> Bool {
   require text.is_boundary(at)
+  proved require if last is some(known) { known.are_right(text, around, alphabet) }
+  claim if last is some(known) { known.are_right(text, around, alphabet) }
+  claim if result { is_at_digit_word(text, at, around, alphabet) }
 
   if last is some(known) and known.start <= at <= known.end { return known.is_word }
   digits = Digits.at(text, at, around, alphabet)

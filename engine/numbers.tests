@@ -53,13 +53,13 @@ test "a word may go on in the rest of the message" {
   expect is_inside(" [455] ", Surroundings { before: :word, after: :word })
 }
 
-test "a place's sides are digits only in a word that has nothing else" {
+test "a place's side is digits only if its word has nothing else on that side" {
   (marked, before, after): (Text, Before, After) = each(
     ("1|2", :digits, :digits),
     ("1|.2", :digits, :gap),
     ("a'|2", :word_and_apostrophe, :digits),
-    ("a1|2", :word, :word),
-    ("1|2a", :word, :word),
+    ("a1|2", :word, :digits),
+    ("1|2a", :digits, :word),
   )
   (text, at) = (marked.replace("|", ""), marked.find_or_end('|'))
   expect surroundings_of(text, at, Surroundings {}, sample_alphabet())

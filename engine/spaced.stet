@@ -29,6 +29,7 @@ pub type Spaced {
 pub spec fn Spaced.is_for(self, usual: Locator) -> Bool {
   @sparers.are_for(usual.alphabet)
     and @banned.words.word_count == usual.words.word_count
+    and (if @numbers is some(sparer) { sparer.is_for(@banned) } else { true })
     and if @strictly is some(judge) { judge.is_for(@banned, usual.alphabet) } else { true }
 }
 

@@ -103,6 +103,7 @@ pub fn Strict.restore(
   edit kept: List<Match>,
 ) {
   proved require @reads_allowed_in(usual) and @banned.are_valid(all, text) and are_ordered(kept)
+  proved require if numbers is some(sparer) { sparer.is_for(@banned) }
   claim are_ordered(kept) and every found in old kept { kept.has(found) }
   claim every found in kept {
     (old kept).has(found) or (all.has(found) and (edges.tie != :untied or @exposes(found, text)))

@@ -91,6 +91,7 @@ pub fn Tied.find(
   strictly: Strict?,
 ) -> List<Match> {
   proved require @is_for(banned) and text.size == typed.size and utf8.lines_up(text, typed)
+  proved require if numbers is some(sparer) { sparer.is_for(banned) }
   proved require if strictly is some(judge) { judge.is_for(banned, banned.alphabet) }
   claim banned.are_valid(result, text)
   claim every found in result {
@@ -135,6 +136,7 @@ fn Tied.find_untied(
   strictly: Strict?,
 ) -> List<Match> {
   proved require @is_for(banned) and text.size == typed.size and utf8.lines_up(text, typed)
+  proved require if numbers is some(sparer) { sparer.is_for(banned) }
   proved require if strictly is some(judge) { judge.is_for(banned, banned.alphabet) }
   proved require banned.are_valid(all, text)
     and banned.are_shortest(all, text)

@@ -42,33 +42,70 @@ proof fn Filter.excuses_rightly(self, kept: [Match], all: [Match], text: Str) {
 }
 
 // Whether they have each shortest match, unless it's spared or may pass as a number.
-spec fn Filter.has_all(self, matches: [Match], text: Str) -> Bool {
+spec fn Filter.has_all(self, matches: [Match], text: Str, around: Surroundings) -> Bool {
   every word in 0..@entries.size {
     every first in 0..@banned.alphabet.symbols(text).size {
       every last in first..@banned.alphabet.symbols(text).size {
         if @banned.search(word, text).is_shortest(first, last) {
           @banned.has_found(matches, text, word, first, last)
             or @is_spared(text, first, last)
-            or @may_pass_as_number(text, first, last)
+            or @may_pass_as_number(@entries[word], text, first, last, around)
         }
       }
     }
   }
 }
 
-proof fn Filter.spares_only_numbers(self, kept: [Match], all: [Match], text: Str) {
-  require @rules.plain_numbers and @banned.are_valid(all, text)
+proof fn Filter.spares_only_numbers(
+  self,
+  kept: [Match],
+  all: [Match],
+  text: Str,
+  around: Surroundings,
+) {
+  require @banned.are_valid(all, text) and @banned.are_shortest(all, text)
   require @banned.has_all(all, text, @verbatim.words)
-  require every found in all {
-    kept.has(found) or numbers.is_number_shaped(text[found.start..found.end], @banned.alphabet)
-  }
-
-  claim @has_all(kept, text)
+  require every found in all { kept.has(found) or @is_mistaken_number(found, text, around) }
+  claim @has_all(kept, text, around)
 
   reader = @banned.alphabet
   prove every found in all {
     (first, last) = (reader.index(text, found.start), reader.index(text, found.end) - 1)
-    kept.has(found) or @may_pass_as_number(text, first, last)
+    kept.has(found) or @may_pass_as_number(@entries[found.word], text, first, last, around)
+  } by {
+    if not kept.has(found) { @passes_as_number(found, text, around) }
+  }
+}
+
+// What the number sparer claims of a match that it drops.
+spec fn Filter.is_mistaken_number(self, found: Match, text: Str, around: Surroundings) -> Bool {
+  @numbers is some(sparer)
+    and numbers.is_in_plain_number(text, found.start, found.end, around, @banned.alphabet)
+    and sparer.is_spelled_by_lookalikes(found, text)
+}
+
+proof fn Filter.passes_as_number(self, found: Match, text: Str, around: Surroundings) {
+  spec reader = @banned.alphabet
+  spec (first, last) = (reader.index(text, found.start), reader.index(text, found.end) - 1)
+
+  require found.is_in(text)
+    and found.word < @entries.size
+    and @is_mistaken_number(found, text, around)
+  require reader.has_symbol_at(text, found.start) and reader.ends_symbol(text, found.end)
+
+  claim @may_pass_as_number(@entries[found.word], text, first, last, around)
+
+  sparer = @numbers else return
+  unfold sparer.is_spelled_by_lookalikes(found, text)
+  unfold reader.ends_symbol(text, found.end)
+  prove every start in 0..text.size {
+    every end in start..text.size + 1 {
+      if reader.index(text, start) <= first and last < reader.index(text, end) {
+        not @is_literal_match(@entries[found.word], text, start, end)
+      }
+    }
+  } by {
+    reader.compares(text, found.start, start)
   }
 }
 
@@ -90,9 +127,10 @@ proof fn Filter.explains_matches(
   matches: [Match],
   text: Str,
   offset: Int,
+  around: Surroundings,
 ) {
   require @banned.are_valid(matches, text) and @banned.are_shortest(matches, text)
-  require @has_all(matches, text) and masking.are_in(reasons, text, offset)
+  require @has_all(matches, text, around) and masking.are_in(reasons, text, offset)
   require every found in matches {
     any reason in reasons { @is_reason_for(reason, found, offset) }
   }
@@ -102,7 +140,7 @@ proof fn Filter.explains_matches(
   }
 
   require every found in matches { @is_blamed(found, text) }
-  claim @are_right_as_read(reasons, text, offset, text.size)
+  claim @are_right_as_read(reasons, text, offset, text.size, around)
 
   symbols = @banned.alphabet
   prove every found in matches {
@@ -127,14 +165,14 @@ proof fn Filter.explains_matches(
         if @search(@entries[n], text).is_shortest(first, last) {
           @is_hidden(reasons, text, offset, @entries[n], first, last)
             or @is_spared(text, first, last)
-            or @may_pass_as_number(text, first, last)
+            or @may_pass_as_number(@entries[n], text, first, last, around)
         }
       }
     }
   } by {
     prove @banned.has_found(matches, text, n, first, last)
       or @is_spared(text, first, last)
-      or @may_pass_as_number(text, first, last)
+      or @may_pass_as_number(@entries[n], text, first, last, around)
   }
 
   prove every found in matches {
@@ -245,8 +283,9 @@ proof fn Filter.joins_rightly(
   joined: [Reason],
   text: Str,
   offset: Int,
+  around: Surroundings,
 ) {
-  require @are_right_as_read(untied, text, offset, text.size)
+  require @are_right_as_read(untied, text, offset, text.size, around)
   require masking.are_in(all, text, offset) and masking.are_in(joined, text, offset)
   require masking.are_joined(all, joined)
   require every reason in untied {
@@ -257,9 +296,9 @@ proof fn Filter.joins_rightly(
     untied.has(reason) or @rules.may_be_by_edges(reason) or @has_cause(reason, text, offset)
   }
 
-  claim @are_right_as_read(joined, text, offset, text.size)
+  claim @are_right_as_read(joined, text, offset, text.size, around)
 
-  unfold @are_right_as_read(untied, text, offset, text.size)
+  unfold @are_right_as_read(untied, text, offset, text.size, around)
   prove every inner in all {
     every outer in joined {
       if inner.is_within(outer) {
@@ -475,6 +514,106 @@ proof fn Filter.causes_in_whole(
   prove @is_exposed(entry, text, first + low, last + low)
 }
 
+internal spec fn Filter.surround_part(
+  self,
+  inner: Surroundings,
+  text: Str,
+  start: Int,
+  end: Int,
+  outer: Surroundings,
+) -> Bool {
+  not @rules.plain_numbers
+    or numbers.surround_part(inner, text, start, end, outer, @banned.alphabet)
+}
+
+// What's in a plain number in a part of a text is in one in all of it.
+proof fn Filter.stays_in_number(
+  self,
+  text: Str,
+  start: Int,
+  end: Int,
+  first: Int,
+  last: Int,
+  inner: Surroundings,
+  outer: Surroundings,
+) {
+  spec reader = @banned.alphabet
+  spec low = reader.index(text, start)
+
+  require text.is_boundary(start) and text.is_boundary(end) and start <= end
+  require numbers.surround_part(inner, text, start, end, outer, reader)
+  require @is_in_number(text[start..end], first - low, last - low, inner)
+
+  claim @is_in_number(text, first, last, outer)
+
+  part = text[start..end]
+  reader.reads_part(text, start, end)
+  unfold @is_in_number(part, first - low, last - low, inner)
+  prove every from in 0..part.size {
+    every to in from..part.size + 1 {
+      if numbers.is_in_plain_number(part, from, to, inner, reader) {
+        numbers.is_in_plain_number(text, start + from, start + to, outer, reader)
+          and reader.index(text, start + from) == reader.index(part, from) + low
+          and reader.index(text, start + to) == reader.index(part, to) + low
+      }
+    }
+  } by {
+    numbers.stays_in_number(text, start, end, from, to, inner, outer, reader)
+  }
+}
+
+// What needs no lookalike between two safe cuts needs none in any part that has both.
+proof fn Filter.stays_literal(
+  self,
+  entry: Int,
+  text: Str,
+  start: Int,
+  cut: Int,
+  end: Int,
+  first: Int,
+  last: Int,
+) {
+  spec reader = @banned.alphabet
+  spec low = reader.index(text, start)
+
+  require text.is_boundary(start) and text.is_boundary(end) and start <= cut <= end
+  require @is_safe_as_read(text, start) and (cut == text.size or @is_safe_as_read(text, cut))
+  require low <= first <= last < reader.index(text, cut) and 0 <= entry < @rules.banned.size
+
+  claim if @needs_no_lookalike(entry, text, first, last) {
+    @needs_no_lookalike(entry, text[start..end], first - low, last - low)
+  }
+
+  (part, high) = (text[start..end], reader.index(text, end))
+  reader.reads_part(text, start, end)
+  reader.keeps_order(text, cut, end)
+  unfold @needs_no_lookalike(entry, text, first, last)
+  prove every from in 0..text.size {
+    every to in from..text.size + 1 {
+      if reader.index(text, from) <= first
+          and last < reader.index(text, to)
+          and @is_literal_match(entry, text, from, to) {
+        @needs_no_lookalike(entry, part, first - low, last - low)
+      }
+    }
+  } by {
+    (outer_first, outer_last) = (reader.index(text, from), reader.index(text, to) - 1)
+    if outer_first < low {
+      @ends_before_cut(text, start, entry, outer_first, outer_last)
+    }
+
+    if cut < text.size { @ends_before_cut(text, cut, entry, outer_first, outer_last) }
+    reader.keeps_edges(text, start, end, from, to)
+    prove identical(@search(entry, text).part(low, high), @search(entry, part))
+    prove @search(entry, part).is_match(outer_first - low, outer_last - low) by {
+      @search(entry, text).matches_in_part(low, high)
+    }
+
+    prove part[from - start..to - start] == text[from..to]
+    prove @is_literal_match(entry, part, from - start, to - start)
+  }
+}
+
 // Reasons that are right for the part `start..end`, up to a cut, can follow those for the text
 // before that part.
 proof fn Filter.appends_as_read(
@@ -486,14 +625,17 @@ proof fn Filter.appends_as_read(
   start: Int,
   cut: Int,
   end: Int,
+  outer: Surroundings,
+  inner: Surroundings,
 ) {
   require text.is_boundary(start) and text.is_boundary(end) and start <= cut <= end
   require @is_safe_as_read(text, start) and (cut == text.size or @is_safe_as_read(text, cut))
-  require @are_right_as_read(earlier, text, offset, start)
-  require @are_right_as_read(added, text[start..end], offset + start, cut - start)
+  require @surround_part(inner, text, start, end, outer)
+  require @are_right_as_read(earlier, text, offset, start, outer)
+  require @are_right_as_read(added, text[start..end], offset + start, cut - start, inner)
   require every reason in added { start <= reason.start - offset <= reason.end - offset <= cut }
 
-  claim @are_right_as_read(earlier + added, text, offset, cut)
+  claim @are_right_as_read(earlier + added, text, offset, cut, outer)
 
   (reader, part) = (@banned.alphabet, text[start..end])
   (low, high) = (reader.index(text, start), reader.index(text, end))
@@ -527,7 +669,7 @@ proof fn Filter.appends_as_read(
         if is_untied(@rules.banned_ties, entry) and @search(entry, text).is_shortest(first, last) {
           @is_hidden(added, text, offset, entry, first, last)
             or @is_spared(text, first, last)
-            or @may_pass_as_number(text, first, last)
+            or @may_pass_as_number(entry, text, first, last, outer)
         }
       }
     }
@@ -537,8 +679,9 @@ proof fn Filter.appends_as_read(
     @search(entry, text).matches_in_part(low, high)
     if @is_spared(part, first - low, last - low) {
       @spares_in_whole(text, start, end, first, last)
-    } else if @may_pass_as_number(part, first - low, last - low) {
-      numbers.fits_in_whole(text, start, end, first, last, reader)
+    } else if @may_pass_as_number(entry, part, first - low, last - low, inner) {
+      @stays_in_number(text, start, end, first, last, inner, outer)
+      @stays_literal(entry, text, start, cut, end, first, last)
     } else {
       prove @is_hidden(added, part, offset + start, entry, first - low, last - low)
     }
@@ -561,8 +704,25 @@ proof fn Filter.reads_part(self, text: Str, start: Int, end: Int) {
   if @banned.alphabet.has_flags { flags.tags_part(text, start, end) }
 }
 
-internal proof fn Filter.settles_none(self, text: Str, offset: Int) {
-  claim @are_settled([], text, offset, 0)
+internal proof fn Filter.settles_none(self, text: Str, offset: Int, before: Before) {
+  claim @are_settled([], text, offset, 0, before, before)
+}
+
+// What's known of a part that starts at a safe cut is read as it is in the whole text.
+proof fn Filter.reads_known(self, text: Str, start: Int, end: Int) {
+  spec known = start + @known_size(text[start..end])
+
+  require text.is_boundary(start) and text.is_boundary(end) and start <= end
+  require @is_safe_cut(text, start)
+
+  claim known <= @known_size(text) and text.is_boundary(known)
+  claim @reading(text)[start..known] == @reading(text[start..end])[..known - start]
+
+  part = text[start..end]
+  if @banned.alphabet.has_flags { flags.knows_part(text, start, end) }
+  @reads_part(text, start, known)
+  @reads_part(part, 0, known - start)
+  prove part[0..known - start] == text[start..known]
 }
 
 internal proof fn Filter.moves_cut(self, text: Str, start: Int, end: Int, cut: Int) {
@@ -572,17 +732,30 @@ internal proof fn Filter.moves_cut(self, text: Str, start: Int, end: Int, cut: I
 
   part = text[start..end]
   known = start + @known_size(part)
-  if @banned.alphabet.has_flags {
-    flags.knows_part(text, start, end)
-    flags.cuts_part(text, start, end, cut)
-  }
-
-  @reads_part(text, start, known)
-  @reads_part(part, 0, known - start)
-  prove part[0..known - start] == text[start..known]
+  if @banned.alphabet.has_flags { flags.cuts_part(text, start, end, cut) }
+  @reads_known(text, start, end)
   whole = @reading(text)[..@known_size(text)]
   prove whole[start..known] == @reading(part)[..known - start]
   @moves_cut_as_read(whole, start, known, cut)
+}
+
+// What a cut comes after in the rest of a text is what it comes after in all of it.
+internal proof fn Filter.moves_edge(
+  self,
+  text: Str,
+  start: Int,
+  cut: Int,
+  at_start: Before,
+  at_cut: Before,
+) {
+  require text.is_boundary(start) and start <= cut <= text.size and @is_safe_cut(text, start)
+  require @comes_after(text, start, :gap, at_start)
+  require @comes_after(text[start..text.size], cut - start, at_start, at_cut)
+  claim @comes_after(text, cut, :gap, at_cut)
+
+  if not @rules.plain_numbers { return }
+  @reads_part(text, start, text.size)
+  numbers.keeps_word_before(@reading(text), start, text.size, cut, at_start, :gap, @banned.alphabet)
 }
 
 internal proof fn Filter.appends(
@@ -594,14 +767,19 @@ internal proof fn Filter.appends(
   start: Int,
   cut: Int,
   end: Int,
+  before: Before,
+  inner: Surroundings,
 ) {
+  spec outer = Surroundings { before }
+
   require text.is_boundary(start) and text.is_boundary(end) and start <= cut <= end
   require @is_safe_cut(text, start) and (cut == text.size or @is_safe_cut(text, cut))
-  require not @splits_flag(text, end) and @are_right(earlier, text, offset, start)
-  require @are_right(added, text[start..end], offset + start, cut - start)
+  require @surround_part(inner, @reading(text), start, end, outer)
+  require not @splits_flag(text, end) and @are_right_in(earlier, text, offset, start, outer)
+  require @are_right_in(added, text[start..end], offset + start, cut - start, inner)
   require every reason in added { start <= reason.start - offset <= reason.end - offset <= cut }
 
-  claim @are_right(earlier + added, text, offset, cut)
+  claim @are_right_in(earlier + added, text, offset, cut, outer)
 
   reading = @reading(text)
   @reads_part(text, start, end)
@@ -609,10 +787,59 @@ internal proof fn Filter.appends(
   // Both cuts stay safe when a last, unfinished flag is read too.
   @moves_cut_as_read(reading, 0, @known_size(text), start)
   if cut < text.size { @moves_cut_as_read(reading, 0, @known_size(text), cut) }
-  @appends_as_read(earlier, added, reading, offset, start, cut, end)
+  @appends_as_read(earlier, added, reading, offset, start, cut, end, outer, inner)
 }
 
-// If that cut is safe in the part `start..end`, they stay right whatever follows.
+// Whether these are a cut's sides, as far as plain numbers need to know, if a letter follows the
+// text.
+spec fn Filter.are_sides(
+  self,
+  sides: Surroundings,
+  reading: Str,
+  cut: Int,
+  before: Before,
+) -> Bool {
+  not @rules.plain_numbers
+    or (numbers.without_apostrophe(sides.before)
+        == numbers.word_before(reading, cut, before, @banned.alphabet)
+      and sides.after == numbers.word_after(reading, cut, :word, @banned.alphabet))
+}
+
+// Those that are found in the part `start..end` serve for the whole text.
+proof fn Filter.moves_sides(
+  self,
+  text: Str,
+  start: Int,
+  cut: Int,
+  end: Int,
+  before: Before,
+  at_start: Before,
+  sides: Surroundings,
+) {
+  spec known = @known_size(text[start..end])
+
+  require text.is_boundary(start) and text.is_boundary(end) and start <= cut <= end
+  require @is_safe_cut(text, start) and @comes_after(text, start, before, at_start)
+  require cut - start <= known
+    and @are_sides(sides, @reading(text[start..end])[..known], cut - start, at_start)
+
+  claim @surround_part(sides, @reading(text), cut, cut, Surroundings { before })
+
+  if not @rules.plain_numbers { return }
+  @reads_known(text, start, end)
+  numbers.keeps_word_before(
+    @reading(text),
+    start,
+    start + known,
+    cut,
+    at_start,
+    before,
+    @banned.alphabet,
+  )
+  numbers.keeps_word_after(@reading(text), start, start + known, cut, :word, :gap, @banned.alphabet)
+}
+
+// If that cut is safe in the part `start..end`, the reasons stay right whatever follows.
 proof fn Filter.stays_settled(
   self,
   earlier: [Reason],
@@ -622,24 +849,35 @@ proof fn Filter.stays_settled(
   start: Int,
   cut: Int,
   end: Int,
+  before: Before,
+  at_start: Before,
+  sides: Surroundings,
 ) {
+  spec part = text[start..end]
+  spec inner = Surroundings { ..sides, before: at_start }
+
   require text.is_boundary(start) and text.is_boundary(cut) and text.is_boundary(end)
-  require start <= cut <= end and @is_safe_cut(text[start..end], cut - start)
-  require @are_final(earlier, text, offset, start)
-  require @are_right(added, text[start..cut], offset + start, cut - start)
+  require start <= cut <= end and @is_safe_cut(part, cut - start)
+  require @are_sides(sides, @reading(part)[..@known_size(part)], cut - start, at_start)
+  require @are_final(earlier, text, offset, start, before, at_start)
+  require @are_right_in(added, text[start..cut], offset + start, cut - start, inner)
   require masking.are_in(added, text[start..cut], offset + start)
 
-  claim @are_final(earlier + added, text, offset, cut)
+  claim @are_final(earlier + added, text, offset, cut, before, sides.before)
 
   prove every longer: Text {
-    if text.bytes.is_prefix_of(longer.bytes) { @are_settled(earlier + added, longer, offset, cut) }
+    if text.bytes.is_prefix_of(longer.bytes) {
+      @are_settled(earlier + added, longer, offset, cut, before, sides.before)
+    }
   } by {
     utf8.ends_at_boundary(longer, 0, text.size)
+    prove longer[start..end] == part and longer[start..cut] == text[start..cut]
     @moves_cut(longer, start, end, cut)
-    @appends(earlier, added, longer, offset, start, cut, cut)
+    @moves_sides(longer, start, cut, end, before, at_start, sides)
+    @appends(earlier, added, longer, offset, start, cut, cut, before, inner)
   }
 }
 
-proof fn Filter.starts_settled(self, text: Str, offset: Int) {
-  claim @are_final([], text, offset, 0)
+proof fn Filter.starts_settled(self, text: Str, offset: Int, before: Before) {
+  claim @are_final([], text, offset, 0, before, before)
 }

@@ -151,3 +151,23 @@ pub proof fn Alphabet.reads_part(self, text: Str, start: Int, end: Int) {
   @reads_part_up_to(text, start, end, end - start)
   @symbols_grow(text, end, text.size)
 }
+
+// If it has the symbols that the bytes `from..to` start and end with, it has those bytes.
+pub proof fn Alphabet.keeps_edges(self, text: Str, start: Int, end: Int, from: Int, to: Int) {
+  require text.is_boundary(start) and text.is_boundary(end) and text.is_boundary(to) and from < to
+  require @has_symbol_at(text, from) and @index(text, start) <= @index(text, from)
+  require @ends_symbol(text, to) and @index(text, to) <= @index(text, end)
+  claim start <= from and to <= end
+  claim @has_symbol_at(text[start..end], from - start)
+    and @ends_symbol(text[start..end], to - start)
+
+  @compares(text, from, start)
+  unfold @ends_symbol(text, to)
+  @reads_part(text, start, end)
+  @passes_byte(text, from)
+  @passes_byte(text[start..end], from - start)
+  prove every at in 0..to - start {
+    not text[start..end].is_boundary(at)
+      or (text.is_boundary(start + at) and @index(text, start + at) < @index(text, to))
+  }
+}
