@@ -29,6 +29,21 @@ pub fn literal_alphabet(separators: Str, spelled: Str, lookalikes: [(Char, Text)
   Alphabet.new(separators, spelled, lookalikes.map(((symbol, _)) => (symbol, "")))
 }
 
+// Whether the character at a byte is neither a separator nor one of a word's letters.
+pub fn is_foreign(word: Word, text: Str, at: Size, alphabet: Alphabet) -> Bool {
+  proved require at < text.size
+  claim if result { has_foreign_symbol(word, text, at, alphabet) }
+  claim never panics
+  claim terminates
+
+  symbol = alphabet.symbol_starting_at(text, at) else return false
+  not alphabet.is_separator(symbol) and not word.any(letter => spells(symbol, letter, alphabet))
+}
+
+inline fn spells(symbol: Symbol, letter: Letter, alphabet: Alphabet) -> Bool {
+  alphabet.stand_ins.get(letter) is some(stand_ins) and stand_ins.has(symbol)
+}
+
 // One of a text's symbols, and whether a match may start and end with it.
 data Place { symbol: Symbol, may_start: Bool, may_end: Bool }
 
@@ -134,7 +149,7 @@ inline fn Transcript.read(
     }
 
     var start = letters[letter].start
-    if alphabet.stand_ins.get(word[letter]) is some(stand_ins) and stand_ins.has(place.symbol) {
+    if spells(place.symbol, word[letter], alphabet) {
       prove search.has_letter(at, letter)
       if letter > 0 { start = min(start, letters[letter - 1].start) }
       if letter == 0 and place.may_start { start = min(start, at) }

@@ -119,16 +119,23 @@ fn NumberSparer.needs_lookalikes(
   claim never panics
   claim terminates
 
+  // This settles it for most words, which have no digits.
+  word = @words[found.word]
+  if literal.is_foreign(word, text, found.start, @literal) {
+    proof literal.stops_at_foreign(word, @max_separators, text, found.start, @literal)
+    return true
+  }
+
   var scan = last.take() else LiteralScan { transcript: Transcript.new(text, edges, @literal) }
   if scan.word != found.word {
-    scan.starts = scan.transcript.earliest_starts(@words[found.word], @max_separators, @literal)
+    scan.starts = scan.transcript.earliest_starts(word, @max_separators, @literal)
     scan.word = found.word
   }
 
   (first, end) = (scan.transcript.indexes[found.start], scan.transcript.indexes[found.end])
   is_outside = scan.starts.get(end - 1) is some(earliest) and earliest > first
   proof if is_outside and edges.tie == :untied {
-    search = scan.transcript.search(@words[found.word], @max_separators, @literal)
+    search = scan.transcript.search(word, @max_separators, @literal)
     literal.starts_no_sooner(scan.starts, search, text, found.start, found.end)
   }
 

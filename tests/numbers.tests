@@ -249,4 +249,6 @@ test "long numbers take linear time" {
   expect filter.mask("455".repeat(n) + "x").text.starts_with("***")
   expect filter.mask("69.".repeat(n)).reasons.size == n
   expect filter.mask("6.".repeat(n) + "9").reasons.size == 1
+  mixed = Filter.new(Rules { ..game(), banned: ["45s"] })
+  expect mixed.mask("455.s-455-".repeat(n)).reasons.size == n
 }

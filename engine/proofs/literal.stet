@@ -98,3 +98,44 @@ pub proof fn starts_no_sooner(starts: [Size], search: Search, text: Str, start: 
     }
   }
 }
+
+pub spec fn has_foreign_symbol(word: [Letter], text: Str, at: Int, alphabet: Alphabet) -> Bool {
+  symbol = nth(alphabet.symbols(text), alphabet.index(text, at))
+  alphabet.has_symbol_at(text, at)
+    and not alphabet.is_separator(symbol)
+    and every letter in word { not alphabet.stands_for(symbol, letter) }
+}
+
+// Nothing around such a symbol is a match.
+pub proof fn stops_at_foreign(
+  word: [Letter],
+  max_separators: Int,
+  text: Str,
+  at: Int,
+  alphabet: Alphabet,
+) {
+  require has_foreign_symbol(word, text, at, alphabet)
+  claim every from in 0..at + 1 {
+    every to in at + 1..text.size + 1 {
+      if text.is_boundary(from) and text.is_boundary(to) {
+        not is_whole_match(word, max_separators, text[from..to], alphabet)
+      }
+    }
+  } by {
+    search = Search {
+      word,
+      kind: :banned,
+      max_separators,
+      symbols: alphabet.symbols(text),
+      alphabet,
+    }
+
+    (first, last) = (alphabet.index(text, from), alphabet.index(text, to) - 1)
+    alphabet.keeps_order(text, from, at)
+    alphabet.keeps_order(text, at, to)
+    if is_whole_match(word, max_separators, text[from..to], alphabet) {
+      matches_in_place(search, text, from, to)
+      search.follows_way(first, last, word.size - 1, alphabet.index(text, at))
+    }
+  }
+}
