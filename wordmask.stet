@@ -253,11 +253,6 @@ fn join_spellings(banned: [Text], order: [Int]) -> (Text, List<Size>) {
 
   var spellings = "", bounds = List.filled(order.size + 1, Size(0))
   for word, entry in order {
-    invariant bounds.size == order.size + 1 and bounds[word] == spellings.size
-    invariant every n in 0..word {
-      has_at(spellings, bounds[n], bounds[n + 1], banned[order[n]])
-    }
-
     spellings.add(banned[entry])
     bounds[word + 1] = spellings.size
   }
@@ -633,7 +628,6 @@ fn Filter.mask_settled(
     cut = @last_cut(piece, before)
     at_cut = @surroundings_of(cut, piece, before)
     part = @mask_part(piece[..cut], offset + done, Surroundings { ..at_cut, before })
-    prove text[..done + cut][done..] == piece[..cut] and text[..done + cut][..done] == text[..done]
     proof masking.joins_parts(out, part, text[..done + cut], done, offset, "{@rules.mask}")
     proof @stays_settled(
       out.reasons,

@@ -62,7 +62,6 @@ pub fn Transcript.new(text: Str, edges: Edges, alphabet: Alphabet) -> Transcript
     invariant indexes.size == at + 1 and places.size == alphabet.index(text, at)
     invariant every done in 0..at + 1 { indexes[done] == alphabet.index(text, done) }
     invariant every index, place in places { place.symbol == nth(alphabet.symbols(text), index) }
-    invariant edges.tie != :untied or every place in places { place.may_start and place.may_end }
 
     if alphabet.symbol_starting_at(text, at) is some(symbol) {
       places.push(Place {
@@ -99,7 +98,6 @@ pub fn Transcript.earliest_starts(
   var letters = List.filled(word.size, Progress { start: nowhere, read_at: 0 })
   var starts = List.filled(@places.size, Size(nowhere))
   for at, place in @places {
-    invariant letters.size == word.size and starts.size == @places.size
     invariant if @is_untied() {
       have_read(letters, at, search) and cover_ends(starts, at, search)
     }
@@ -112,7 +110,6 @@ pub fn Transcript.earliest_starts(
   spec by_end = starts
   var earliest = nowhere
   for at in reverse 0..@places.size {
-    invariant starts.size == by_end.size and every each in 0..at { starts[each] == by_end[each] }
     invariant earliest >= 0 and every later in at..starts.size {
       earliest <= by_end[later] and every each in at..later + 1 { starts[each] <= by_end[later] }
     }
@@ -143,14 +140,12 @@ inline fn Transcript.read(
 
   (place, nowhere) = (@places[at], @places.size)
   for letter in reverse 0..word.size {
-    invariant every each in 0..letter { letters[each] == (old letters)[each] }
     invariant if was_right {
       every done in letter..word.size { letters[done].has_read(done, at + 1, search) }
     }
 
     var start = letters[letter].start
     if spells(place.symbol, word[letter], alphabet) {
-      prove search.has_letter(at, letter)
       if letter > 0 { start = min(start, letters[letter - 1].start) }
       if letter == 0 and place.may_start { start = min(start, at) }
       letters[letter] = Progress { start, read_at: at }
@@ -158,8 +153,5 @@ inline fn Transcript.read(
         or at - letters[letter].read_at > max_separators {
       letters[letter].start = nowhere
     }
-
-    proof search.steps_back(at, letter)
-    prove if was_right { letters[letter].has_read(letter, at + 1, search) }
   }
 }

@@ -79,8 +79,6 @@ pub fn NumberSparer.unspared(
 
   var kept = List<Match>(), reader = NumberReader {}, scan: LiteralScan? = none
   for found in matches {
-    invariant reader.is_reading(text, edges.around, alphabet) and @has_scanned(scan, text, edges)
-
     is_spared = reader.is_in_number(text, found.start, found.end, edges.around, alphabet)
       and @needs_lookalikes(found, text, edges, edit scan)
     if not is_spared { kept.push(found) }

@@ -110,7 +110,6 @@ fn fits_in_number(text: Str, start: Size, end: Size, alphabet: Alphabet) -> Bool
     invariant is_number_shaped(text, start, at, alphabet)
     invariant may_join == is_first_or_after_digit(text, start, at, alphabet)
 
-    proof unfold role_at(text, at, alphabet)
     part = part_at(text, at, alphabet)
     if part is :ignored { continue }
     fits = if part is :word {
@@ -158,7 +157,6 @@ fn start_of_digits(text: Str, end: Size, outside: Before, alphabet: Alphabet) ->
     invariant word_before(text, end, outside, alphabet)
       == if earlier is :gap { passed } else { earlier }
 
-    proof unfold role_at(text, at, alphabet)
     match part_at(text, at, alphabet) {
       :ignored => {}
       :word if text[at].is_digit() => passed = :digits
@@ -186,7 +184,6 @@ fn end_of_digits(text: Str, start: Size, outside: After, alphabet: Alphabet) -> 
     invariant word_after(text, start, outside, alphabet)
       == if later is :gap { passed } else { later }
 
-    proof unfold role_at(text, at, alphabet)
     match part_at(text, at, alphabet) {
       :ignored => {}
       :word if text[at].is_digit() => passed = :digits
@@ -240,7 +237,6 @@ pub fn NumberReader.is_in_number(
   claim terminates
 
   proof needs_only_ends(text, start, end, around, alphabet)
-  proof unfold role_at(text, start, alphabet)
   fits_in_number(text, start, end, alphabet)
     and (is_sign(text[start]) or touches_digit_word(edit @at_start, text, start, around, alphabet))
     and touches_digit_word(edit @at_end, text, end, around, alphabet)

@@ -95,9 +95,6 @@ proof fn Filter.passes_as_number(self, found: Match, text: Str, around: Surround
 
   claim @may_pass_as_number(@entries[found.word], text, first, last, around)
 
-  sparer = @numbers else return
-  unfold sparer.is_spelled_by_lookalikes(found, text)
-  unfold reader.ends_symbol(text, found.end)
   prove every start in 0..text.size {
     every end in start..text.size + 1 {
       if reader.index(text, start) <= first and last < reader.index(text, end) {
@@ -239,13 +236,6 @@ proof fn Filter.explains_exposed(self, found: Match, text: Str) {
     reader.keeps_order(text, outer.start, found.start)
     reader.keeps_order(text, found.end, outer.end)
     @explains_unexcused(outer, text, judge.untied_allowed, judge.banned)
-    prove @is_unexcused(
-      entry,
-      text,
-      reader.index(text, outer.start),
-      reader.index(text, outer.end) - 1,
-      :strict,
-    )
   }
 }
 
@@ -390,10 +380,6 @@ proof fn Filter.excuses_in_part(
     search = Search { word, kind: :allowed, max_separators: 0, symbols, alphabet: reader }
     @lists_word(entry, each, kind)
 
-    prove any number in 0..@allowed.words.words.size {
-      identical(@allowed.words.search(number, symbols, reader), search)
-    }
-
     search.matches_in_part(low, high)
     prove every from in 0..first + 1 {
       every to in last..symbols.size {
@@ -448,19 +434,10 @@ proof fn Filter.ends_before_cut(self, text: Str, cut: Int, entry: Int, first: In
   claim last < @banned.alphabet.index(text, cut)
 
   unfold @is_safe_as_read(text, cut)
-  prove every n in 0..@entries.size {
-    identical(@search(@entries[n], text), @banned.search(n, text))
-  }
 
   prove last < @banned.alphabet.index(text, cut)
     or @search(entry, text).crosses(first, @banned.alphabet.index(text, cut))
   prove any n in 0..@entries.size { @entries[n] == entry }
-  prove not @banned.words.is_crossed(
-    @banned.alphabet.symbols(text),
-    first,
-    @banned.alphabet.index(text, cut),
-    @banned.alphabet,
-  )
 }
 
 // A cause between two safe cuts, in a part that has both, is one in the whole text.
@@ -548,7 +525,6 @@ proof fn Filter.stays_in_number(
 
   part = text[start..end]
   reader.reads_part(text, start, end)
-  unfold @is_in_number(part, first - low, last - low, inner)
   prove every from in 0..part.size {
     every to in from..part.size + 1 {
       if numbers.is_in_plain_number(part, from, to, inner, reader) {
@@ -587,7 +563,6 @@ proof fn Filter.stays_literal(
   (part, high) = (text[start..end], reader.index(text, end))
   reader.reads_part(text, start, end)
   reader.keeps_order(text, cut, end)
-  unfold @needs_no_lookalike(entry, text, first, last)
   prove every from in 0..text.size {
     every to in from..text.size + 1 {
       if reader.index(text, from) <= first
@@ -609,7 +584,6 @@ proof fn Filter.stays_literal(
       @search(entry, text).matches_in_part(low, high)
     }
 
-    prove part[from - start..to - start] == text[from..to]
     prove @is_literal_match(entry, part, from - start, to - start)
   }
 }
@@ -722,7 +696,6 @@ proof fn Filter.reads_known(self, text: Str, start: Int, end: Int) {
   if @banned.alphabet.has_flags { flags.knows_part(text, start, end) }
   @reads_part(text, start, known)
   @reads_part(part, 0, known - start)
-  prove part[0..known - start] == text[start..known]
 }
 
 internal proof fn Filter.moves_cut(self, text: Str, start: Int, end: Int, cut: Int) {
@@ -735,7 +708,6 @@ internal proof fn Filter.moves_cut(self, text: Str, start: Int, end: Int, cut: I
   if @banned.alphabet.has_flags { flags.cuts_part(text, start, end, cut) }
   @reads_known(text, start, end)
   whole = @reading(text)[..@known_size(text)]
-  prove whole[start..known] == @reading(part)[..known - start]
   @moves_cut_as_read(whole, start, known, cut)
 }
 
@@ -871,7 +843,6 @@ proof fn Filter.stays_settled(
     }
   } by {
     utf8.ends_at_boundary(longer, 0, text.size)
-    prove longer[start..end] == part and longer[start..cut] == text[start..cut]
     @moves_cut(longer, start, end, cut)
     @moves_sides(longer, start, cut, end, before, at_start, sides)
     @appends(earlier, added, longer, offset, start, cut, cut, before, inner)

@@ -25,9 +25,7 @@ proof fn Alphabet.ends_after(self, text: Str, start: Int, end: Int) {
   require @has_symbol_at(text, start) and end == start + utf8_width(text[start])
   claim @ends_symbol(text, end)
 
-  prove every at in 0..start + 1 { @index(text, at) <= @index(text, start) } by {
-    @symbols_grow(text, at, start)
-  }
+  prove every at in 0..start + 1 { @index(text, at) <= @index(text, start) }
 }
 
 // What reading at a byte finds, and how far that moves among the symbols.
@@ -162,12 +160,6 @@ pub proof fn Alphabet.keeps_edges(self, text: Str, start: Int, end: Int, from: I
     and @ends_symbol(text[start..end], to - start)
 
   @compares(text, from, start)
-  unfold @ends_symbol(text, to)
   @reads_part(text, start, end)
   @passes_byte(text, from)
-  @passes_byte(text[start..end], from - start)
-  prove every at in 0..to - start {
-    not text[start..end].is_boundary(at)
-      or (text.is_boundary(start + at) and @index(text, start + at) < @index(text, to))
-  }
 }

@@ -66,8 +66,6 @@ pub proof fn tags_part(text: Str, start: Int, end: Int) {
 
   prove every at in -2..part.size {
     start == end or nation_at(part, at) == nation_at(text, start + at)
-  } by {
-    nations.is_same_in_part(text, start, end, at)
   }
 
   prove every at in -2..part.size { is_forged_at(part, at) == is_forged_at(text, start + at) } by {

@@ -70,7 +70,6 @@ proof fn matches_in_place(search: Search, text: Str, start: Int, end: Int) {
 
   claim search.is_match(alphabet.index(text, start), alphabet.index(text, end) - 1)
 
-  unfold is_whole_match(search.word, search.max_separators, text[start..end], alphabet)
   alphabet.reads_part(text, start, end)
   search.matches_in_part(alphabet.index(text, start), alphabet.index(text, end))
 }

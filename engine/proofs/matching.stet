@@ -228,14 +228,3 @@ proof fn Search.reaches_loosely(self, first: Int, last: Int, letter: Int) {
     @reaches_loosely(first, last - 1, letter - 1)
   }
 }
-
-// A letter is reached where a match starts, or else by a step from the place before.
-pub proof fn Search.steps_back(self, at: Int, letter: Int) {
-  claim every first in 0..at + 1 {
-    if @reaches(first, at, letter) {
-      (first == at and letter == 0 and @has_letter(at, 0))
-        or (@reaches(first, at - 1, letter) and @is_step(at, letter, letter))
-        or (@reaches(first, at - 1, letter - 1) and @has_letter(at, letter))
-    }
-  }
-}

@@ -16,15 +16,7 @@ pub spec fn may_start_at(text: Str, at: Int) -> Bool {
   any nation: Nation { nation.agrees_at(text, at) }
 }
 
-// A part that doesn't start or end inside a flag has the same ones as the whole text.
-pub proof fn is_same_in_part(text: Str, start: Int, end: Int, at: Int) {
-  require text.is_boundary(start) and text.is_boundary(end) and start <= end
-  require -flag_size < at < end - start
-  claim if not is_inside(text, start) and (end == text.size or not is_inside(text, end)) {
-    nation_at(text[start..end], at) == nation_at(text, start + at)
-  }
-}
-
+// A byte that's inside a flag is inside it in a part too, unless that part starts inside it.
 pub proof fn is_inside_part(text: Str, start: Int, end: Int, at: Int) {
   require text.is_boundary(start) and text.is_boundary(end) and start <= at <= end
   claim if is_inside(text, at) {

@@ -59,8 +59,6 @@ proof fn share_a_word(text: Str, start: Int, end: Int, around: Surroundings, alp
 
   if start == end { return }
   share_a_word(text, start, end - 1, around, alphabet)
-  prove is_at_digit_word(text, end, around, alphabet)
-    == is_at_digit_word(text, end - 1, around, alphabet)
 }
 
 // If such a stretch starts as a number does, there's no letter before any place in it.
@@ -122,6 +120,8 @@ proof fn needs_only_ends(
   if not is_accepted { return }
   prove every at in start..end { is_of_number(text, start, at, around, alphabet) } by {
     if role_at(text, at, alphabet) is not :sign { starts_well(text, start, at, around, alphabet) }
+
+    // That settles what's before this byte, and these settle what's after it.
     starts_well(text, start, at + 1, around, alphabet)
     ends_well(text, start, at + 1, end, around, alphabet)
   }
@@ -144,12 +144,6 @@ pub spec fn surround_part(
 proof fn keeps_role(text: Str, start: Int, end: Int, at: Int, alphabet: Alphabet) {
   require text.is_boundary(start) and text.is_boundary(end) and start <= at < end
   claim role_at(text[start..end], at - start, alphabet) == role_at(text, at, alphabet)
-
-  unfold role_at(text[start..end], at - start, alphabet)
-  unfold role_at(text, at, alphabet)
-  if text.is_boundary(at) {
-    prove text[start..end].bytes.decode_char(at - start) == text.bytes.decode_char(at)
-  }
 }
 
 // Then the same is true of each place in that part.
@@ -192,7 +186,6 @@ pub proof fn keeps_word_after(
 
   if at == end { return }
   keeps_word_after(text, start, end, at + 1, inner, outer, alphabet)
-  keeps_role(text, start, end, at, alphabet)
 }
 
 // So what's in a plain number in the part is in one in the whole text.
@@ -215,8 +208,6 @@ pub proof fn stays_in_number(
   prove every at in start + from..start + to {
     is_of_number(text, start + from, at, outer, alphabet)
   } by {
-    prove is_of_number(text[start..end], from, at - start, inner, alphabet)
-    keeps_role(text, start, end, at, alphabet)
     keeps_word_before(text, start, end, at, inner.before, outer.before, alphabet)
     keeps_word_after(text, start, end, at + 1, inner.after, outer.after, alphabet)
   }
