@@ -19,7 +19,8 @@
 5. How a message is cut into chunks never changes what's shown, and no part of a banned word is
    shown early.
 6. However long a message is, the filter keeps only a small, fixed amount of it.
-7. A separator never excuses a banned word by standing for something else.
+7. A separator never excuses a banned word by standing for something else. This comes before rule
+   2, and before rule 13 where the banned word sticks out of the number.
 8. Banning a country's flag, England's, Scotland's and Wales's included, never hides a message made
    only of other flags.
 9. Putting ignored control characters or skin tones between a banned word's letters never gets it
@@ -57,8 +58,8 @@
 - In an allowed word, a separator stands only for itself. In a banned one it stands for its
   lookalike letters too.
 - If a shortest match would be hidden with separators standing only for themselves, then no allowed
-  word or plain number spares that entry's matches within it, whatever rules 2 and 13 say. In judging
-  that, they stand only for themselves in an allowed entry's own spelling too.
+  word or plain number spares that entry's matches within it. In judging that, they stand only for
+  themselves in an allowed entry's own spelling too.
 - A word that's on both lists is allowed wherever the allowed one keeps its ties, unless it's typed
   with separators.
 - A character is what a person sees as one, such as an emoji with its skin tone. Each gets one mask
@@ -71,7 +72,7 @@
 - An entry is refused if `🏴` is directly followed in it by any other run of tag characters (U+E0020
   to U+E007F).
 - What `🏴` does as an entry's letter, a lookalike or a separator, every emoji that's built on it
-  does too. But it never stands for a country's flag, and nor does a lookalike that stands for it.
+  does too. But `🏴` never stands for a country's flag, and nor does a lookalike of a plain `🏴`.
 - Flag letters that aren't paired still spell a flag, so `🇷.🇺` matches `🇷🇺`. One that's unpaired in
   an entry matches half of any flag, and one that's a lookalike counts however it pairs up.
 - A lookalike never turns one flag into another. If `🇫` stands for `🇷`, a ban on `🇷🇺` hides `🇫.🇺`,

@@ -45,9 +45,9 @@ demo/main.stet is a longer example. Build it with `stet build demo/main.stet -o 
 | `spaced_words` | `false` | Whether to hide [spaced words](#spaced-words), such as `h e l l` |
 | `plain_numbers` | `false` | Whether to let [plain numbers](#plain-numbers) through, such as `455` |
 
-Case is ignored, and so are combining accents, skin tones, Arabic's tatweel, the invisible characters
-that Unicode calls ignorable, and all control characters but the tab and the line breaks. Any letter
-may be repeated. NOTES.md has the finer points.
+Case is ignored, and so are combining accents, skin tones, Arabic's tatweel, the invisible
+characters that Unicode calls ignorable, and all control characters but the tab and the line breaks.
+Any letter may be repeated. NOTES.md has the finer points.
 
 An allowed word may have lookalikes and stretched letters too, but a separator in it stands only for
 itself. So if `*` stands for the vowels, `*hell*` doesn't pass as `hello`. The price is that an
@@ -64,10 +64,10 @@ plain `🏴` in an entry matches every emoji that's built on it,** such as those
 flag.
 
 `Filter.new` fails on an entry that has no letters, or more than the 64 that fit in a machine word.
-It fails on one that starts or ends with a space, a tab or a line break, such as a Windows file's CR,
-and on one in which `🏴` is followed by any tag characters but those three flags'. It also fails if
-the lookalikes make a banned entry read as a different, allowed one, as `heil` reads as `hell` when
-`i` and `l` stand for each other.
+It fails on one that starts or ends with a space, a tab or a line break, such as a Windows file's
+CR, and on one in which `🏴` is followed by any tag characters but those three flags'. It also fails
+if the lookalikes make a banned entry read as a different, allowed one, as `heil` reads as `hell`
+when `i` and `l` stand for each other.
 
 Each reason has the entry's index in `banned`, its word, and the byte range that it matched in the
 original message.
@@ -134,10 +134,10 @@ filter.mask("a55, dumb455").text     // ***, dumb***
 ```
 
 A plain number is a whole word of the digits 0 to 9, with words judged as they are for ties. Several
-count as one if just one `.`, `,`, `:`, `-`, `/` or space lies between each and the next, and one `+`
-or `$` may come before the first digit. An entry that's itself a number, such as `1488`, needs no
-lookalikes, so it's still hidden. So is a match that lies within one that needs none, as `455` does in
-`455.s` under a ban on `45s`.
+count as one if just one `.`, `,`, `:`, `-`, `/` or space lies between each and the next, and one
+`+` or `$` may come before the first digit. An entry that's itself a number, such as `1488`, needs
+no lookalikes, so it's still hidden. So is a match that lies within one that needs none, as `455`
+does in `455.s` under a ban on `45s`.
 
 It has limits.
 - **A player who means `455` rudely gets it through,** and `@455` too, since a match is judged
@@ -180,8 +180,8 @@ Matching is shift-and, in two passes. The files are in engine/.
 2. **Each of those places** is matched exactly. Every letter of a word is one bit of a 64-bit lane
    (lanes.stet), and an index names the few lanes that could match there (lexicon.stet, locate.stet).
 
-If the lists have a flag, a text with flag letters is matched through a copy in which each half of a
-flag names that flag (flags.stet).
+If the lists have a flag, a text with flags is matched through a copy in which each half of one, and
+the `🏴` of England's, Scotland's or Wales's, names that flag (flags.stet, nations.stet).
 
 A match is then checked against the allowed words that contain it (exceptions.stet). An allowed word
 that's typed just as it's listed is passed over at once (verbatim.stet). The matches that are left
@@ -197,14 +197,15 @@ are checked against the allowed words that keep their ties (sparing.stet).
 With plain numbers, shortest matches of every kind are dropped before they grow, if they're inside
 one (numbers.stet) and need a lookalike (literal.stet, number_sparing.stet).
 
-If a match is spared in a text that has a separator that's a lookalike, the text is judged again with
-separators standing only for themselves, by a second set of lanes (strict.stet).
+If a match is spared in a text that has a separator that's a lookalike, the text is judged again
+with separators standing only for themselves, by a second set of lanes (strict.stet).
 
 ## Speed
 bench/load.stet is a busy game's chat, with 1,000 banned words, 3,000 allowed ones, 60 lookalikes
 and messages of about 40 bytes. On one Xeon core, a message takes 0.2 µs whole, and 0.6 µs as a
 stream in chunks of 1 to 64 bytes. The filter takes 6 ms to make, and about 0.4 MB. Some 80 KB of
-that is tables of a fixed size, which even the smallest filter has.
+that is tables of a fixed size, which even the smallest filter has. A separator that's a lookalike,
+as `*` is there, adds about 3 ms and 0.15 MB to that.
 
 These times are from bench/main.stet, for a message of about 46 bytes.
 
@@ -223,16 +224,16 @@ takes time that's linear in its length. These times are from bench/load.stet on 
 
 | Rules | Arguments | Whole | As a stream | Making the filter |
 |-|-|-:|-:|-:|
-| None of them | `5` | 0.13 µs | 0.33 µs | 5 ms |
-| Each banned entry is a whole word | `5 tied` | 0.29 µs | 0.58 µs | 8 ms |
+| None of them | `5` | 0.13 µs | 0.33 µs | 7 ms |
+| Each banned entry is a whole word | `5 tied` | 0.29 µs | 0.58 µs | 11 ms |
 | Spaced words | `5 spaced` | 0.74 µs | 2.0 µs | 12 ms |
-| Whole words and spaced words | `5 tied spaced` | 0.90 µs | 2.2 µs | 12 ms |
-| Plain numbers | `5 numbers` | 0.17 µs | 0.54 µs | 6 ms |
+| Whole words and spaced words | `5 tied spaced` | 0.90 µs | 2.2 µs | 16 ms |
+| Plain numbers | `5 numbers` | 0.17 µs | 0.54 µs | 7 ms |
 
 Two kinds of hostile message cost far more, so limit how long a message may be.
 - **A run of a symbol that stands for every letter** matches every entry at every place. With 1,000
   banned words, each byte of it takes about 0.1 ms and 80 KB, so 10 KB takes a second and 800 MB.
-  With ties and spaced words it takes three or four times as long.
+  With ties and spaced words, or if its matches are spared, it can take three or four times as long.
 - **An undecided stretch in tiny chunks** takes time that grows with the square of its length, since
   each `push` reads what's held again. Sent a byte at a time, 1 KB takes 5 to 90 ms. With `max_held`
   raised, 20 KB takes 2 s or more. With spaced words, 1 KB takes 50 to 200 ms, or 0.8 s if it's all
@@ -250,13 +251,13 @@ never a spaced one. A shortest match has no other match of its entry inside it, 
   up to `max_separators` separators in a row. The proof leaves out two kinds of match.
   - One that's wholly inside an allowed word, tied or not. There a separator stands only for itself.
   - With plain numbers on, one that lookalikes spell wholly inside a plain number, as judged on the
-    whole message. So hiding `dumb455`, `455hole` and a banned `1488` is proved, and so is hiding any
-    match that lies within one that needs no lookalike.
+    whole message. So hiding `dumb455`, `455hole` and a banned `1488` is proved, and so is hiding
+    any match that lies within one that needs no lookalike.
 - **Every reason names a banned entry,** and has that entry's word.
 - **With spaced words off, an untied entry is never blamed without a match.** Each of its reasons
-  covers a shortest match of it. That match isn't inside an untied allowed word that has the entry in
-  its own spelling. The exception is a match within one of which all that's true when separators
-  stand only for themselves.
+  covers a shortest match of it. That match isn't inside an untied allowed word that has the entry
+  in its own spelling. Or else it lies within a match that meets all of that when separators stand
+  only for themselves, as the `*ss` in `a*ss` does.
 - **The text changes just where the reasons say.** Each stretch that they cover becomes one or more
   masks, and every other byte arrives as it was, once and in order.
 - **Nothing is shown early.** What `push` releases meets all of that whatever bytes follow, and no
