@@ -3,7 +3,7 @@
 import random
 import wordmask { Filter, Rules }
 import ./chunks { expect_masked, expect_unchanged, streamed }
-import ./plain
+import ./plain { england, scotland }
 import ./worlds
 
 fn starred() -> Rules {
@@ -36,6 +36,28 @@ test "a separator in an allowed entry doesn't excuse one either" {
   rules = Rules { banned: ["ass"], allowed: ["a*s"], lookalikes: [('*', "s"), ('x', "s*")] }
   expect_masked(rules, "a*s a*ss", "a*s ####", [(4, 8)])
   expect_masked(rules, "axs", "###", [(0, 3)])
+}
+
+test "all separators stand for themselves at once" {
+  rules = Rules { banned: ["ass"], allowed: ["-ss"], lookalikes: [('*', "a"), ('-', "a")] }
+  expect_masked(rules, "a-ss", "####", [(0, 4)])
+  expect_unchanged(rules, each("-ss", "*-ss"))
+}
+
+test "ties, spaced words, plain numbers and flags all work beside that rule" {
+  rules = Rules {
+    banned: ["ass", england, "fuck"],
+    banned_ties: [:whole_word],
+    allowed: ["*ss"],
+    lookalikes: [('*', "aeiou"), ('4', "a"), ('5', "s")],
+    spaced_words: true,
+    plain_numbers: true,
+  }
+
+  message = "455 a55 *ss a.*ss f u c k {scotland}{england}"
+  shown = "455 ### *ss a.### ####### {scotland}#"
+  expect_masked(rules, message, shown, [(4, 7), (14, 17), (18, 25), (54, 82)])
+  expect Filter.new(rules).mask(message).reasons.map(reason => reason.entry) == [0, 0, 2, 1]
 }
 
 test "a stream waits to see whether the longer match is in the number too" {

@@ -84,6 +84,14 @@ test "an entry that's a number is accepted, and still hidden" {
   expect_masked(rules, each("14.88", "14 88", "14488"), "#####", [(0, 5)])
 }
 
+test "a short one is hidden inside a longer number too, unless it's tied" {
+  rules = Rules { banned: ["88"], plain_numbers: true }
+  expect_masked(rules, "1234-5880-0812", "1234-5##0-0812", [(6, 8)])
+  tied = Rules { ..rules, banned_ties: [:whole_word] }
+  expect_unchanged(tied, "1234-5880-0812")
+  expect_masked(tied, "$14.88", "$14.##", [(4, 6)])
+}
+
 test "a separator doesn't excuse such an entry by standing for a digit" {
   rules = Rules { banned: ["1488"], lookalikes: [('/', "1")], separators: "/", plain_numbers: true }
   expect_masked(rules, "1/488", "#####", [(0, 5)])
@@ -127,6 +135,14 @@ test "a stream holds a match until its word of digits is over" {
 test "it fails rather than guess, if that takes too long" {
   var stream = Stream.new(max_held: 8)
   expect stream.push(Filter.new(game()), "455222222") fails :too_much_undecided(8)
+}
+
+test "a long chain of overlapping matches fails a stream, though nothing is hidden" {
+  rules = Rules { banned: ["tit"], lookalikes: [('7', "t"), ('1', "i")], plain_numbers: true }
+  (filter, message) = (Filter.new(rules), "7-1-".repeat(300))
+  expect filter.mask(message) == Masked { text: message }
+  expect streamed(filter, message, 16) fails :too_much_undecided(1024)
+  expect streamed(filter, message, 16, max_held: 1200) == Masked { text: message }
 }
 
 test "any other long number needs little room" {

@@ -24,6 +24,13 @@ test "a spaced match doesn't start inside a word, or just after its apostrophe" 
   expect_masked(rules, "s sh it t", "s ##### t", [(2, 7)])
 }
 
+test "it may start after any other punctuation, even a mark that looks like an apostrophe" {
+  rules = spaced(["shit"])
+  expect_masked(rules, "it\u{b4}s hit", "it\u{b4}#####", [(4, 9)])
+  expect_masked(rules, "U.S. hit", "U.######", [(2, 8)])
+  expect_masked(rules, "s.s.h.i.t.t", "s.#######.t", [(2, 9)])
+}
+
 test "a phrase may be run together or dotted" {
   rules = spaced(["kill yourself"])
   expect_masked(rules, "killyourself", "############", [(0, 12)])

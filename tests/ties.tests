@@ -54,6 +54,17 @@ test "ties don't suit a language that's written without spaces" {
   expect_unchanged(whole_words(["笨蛋"]), "你是笨蛋吗")
 }
 
+test "an ignored character makes no edge, and one that reverses the text isn't obeyed" {
+  rules = Rules { banned: ["hell", "fuck"], banned_ties: [:whole_word] }
+  expect_unchanged(rules, each("go to\u{3164}hell", "\u{202e}kcuf"))
+  expect_masked(rules, "go to \u{3164}hell", "go to \u{3164}####", [(9, 13)])
+}
+
+test "a short entry needs a tie, or punctuation joins innocent words into it" {
+  expect_masked(Rules { banned: ["ass"] }, "it was...so good", "it w######o good", [(4, 10)])
+  expect_unchanged(whole_words(["ass"]), "it was...so good")
+}
+
 test "an entry past the last tie has none, and a tie past the last entry ties nothing" {
   rules = Rules { banned: ["hell", "ass"], banned_ties: [:whole_word], allowed_ties: [:end] }
   expect_masked(rules, "shell class", "shell cl###", [(8, 11)])
