@@ -2,7 +2,8 @@
 
 import random
 import wordmask { Filter, Rules }
-import ./chunks { expect_masked, expect_unchanged, streamed }
+import ./chunks { expect_masked, expect_unchanged }
+import ./comparing { expect_agreement }
 import ./plain { england, scotland }
 import ./worlds
 
@@ -88,9 +89,7 @@ test "under such rules, the filter agrees with the plain version, whole and in c
   filter = Filter.new(rules)
   for _ in 0..20 {
     message = worlds.censored_message(edit rng)
-    expected = plain.mask(rules, message)
-    expect filter.mask(message) == expected
-    for size in [1, 2 + rng.below(6)] { expect streamed(filter, message, size) == expected }
+    expect_agreement(rules, filter, message, [1, 2 + rng.below(6)])
   }
 }
 

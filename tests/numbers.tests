@@ -1,6 +1,7 @@
 import random
 import wordmask { Filter, Masked, Rules, Stream, Tie }
 import ./chunks { expect_masked, expect_unchanged, streamed }
+import ./comparing { expect_agreement, expect_same_held }
 import ./plain
 import ./worlds
 
@@ -159,9 +160,7 @@ test "with plain numbers, the filter agrees with the plain version, whole and in
   filter = Filter.new(rules)
   for parts in 1..=4 {
     message = worlds.message_with_numbers(edit rng, rules, parts)
-    expected = plain.mask(rules, message)
-    expect filter.mask(message) == expected
-    for size in [1, 2 + rng.below(12)] { expect streamed(filter, message, size) == expected }
+    expect_agreement(rules, filter, message, [1, 2 + rng.below(12)])
   }
 }
 
@@ -172,10 +171,7 @@ test "they agree on how much a stream holds back" (seed: u64) {
   message = worlds.message_with_numbers(edit rng, rules, 3)
   for _ in 0..4 {
     beginning = message.first_chars(1 + rng.below(message.char_count()))
-    held = beginning.size - plain.released(rules, beginning)
-    var roomy = Stream.new(max_held: held), tight = Stream.new(max_held: held - 1)
-    expect roomy.push(filter, beginning) succeeds
-    expect tight.push(filter, beginning) fails :too_much_undecided(_)
+    expect_same_held(rules, filter, beginning)
   }
 }
 

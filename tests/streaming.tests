@@ -1,6 +1,7 @@
 import random
 import wordmask { Filter, Masked, Reason, Rules, Stream }
 import ./chunks { add, streamed }
+import ./comparing { expect_agreement, expect_same_held }
 import ./plain
 import ./worlds
 
@@ -28,8 +29,7 @@ test "chunks never change the result" (seed: u64) {
   rules = worlds.rules(edit rng, 3)
   filter = Filter.new(rules)
   message = worlds.message(edit rng, rules, 8)
-  expected = plain.mask(rules, message)
-  for size in [1, 2, 3, 7, 1000] { expect streamed(filter, message, size) == expected }
+  expect_agreement(rules, filter, message, [1, 2, 3, 7, 1000])
 }
 
 // Checks that a stream releases exactly the text that the plain version says is decided.
@@ -67,10 +67,7 @@ test "it does so with ties and spaced words" (seed: u64) {
   message = worlds.message_in_words(edit rng, rules, 3)
   for _ in 0..4 {
     beginning = message.first_chars(1 + rng.below(message.char_count()))
-    held = beginning.size - plain.released(rules, beginning)
-    var roomy = Stream.new(max_held: held), tight = Stream.new(max_held: held - 1)
-    expect roomy.push(filter, beginning) succeeds
-    expect tight.push(filter, beginning) fails :too_much_undecided(_)
+    expect_same_held(rules, filter, beginning)
   }
 }
 
@@ -218,12 +215,7 @@ test "chunks of mixed sizes never change the result" (seed: u64) {
 test "a stream fails just when the plain version would hold too much" (seed: u64) {
   var rng = random.new(seed)
   rules = worlds.varied_rules(edit rng)
-  filter = Filter.new(rules)
-  beginning = worlds.message(edit rng, rules, 2)
-  held = beginning.size - plain.released(rules, beginning)
-  var roomy = Stream.new(max_held: held), tight = Stream.new(max_held: held - 1)
-  expect roomy.push(filter, beginning) succeeds
-  expect tight.push(filter, beginning) fails :too_much_undecided(_)
+  expect_same_held(rules, Filter.new(rules), worlds.message(edit rng, rules, 2))
 }
 
 test "too many separators end a match, however long what follows them is" {

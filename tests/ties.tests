@@ -1,6 +1,7 @@
 import random
 import wordmask { BadRule, Filter, Reason, Rules, Stream, Tie }
 import ./chunks { expect_masked, expect_unchanged, streamed }
+import ./comparing { expect_agreement }
 import ./plain
 import ./worlds
 
@@ -107,9 +108,7 @@ test "with ties, the filter agrees with the plain version, whole and in chunks" 
   filter = Filter.new(rules)
   for parts in 1..=4 {
     message = worlds.message_in_words(edit rng, rules, parts)
-    expected = plain.mask(rules, message)
-    expect filter.mask(message) == expected
-    for size in [1, 2 + rng.below(12)] { expect streamed(filter, message, size) == expected }
+    expect_agreement(rules, filter, message, [1, 2 + rng.below(12)])
   }
 }
 
