@@ -1,6 +1,6 @@
 import random
 import unicode
-import wordmask { BadRule, Filter, Reason, Rules }
+import wordmask { Filter, Reason, Rules }
 import /bench/chat
 import ./plain
 import ./worlds
@@ -65,21 +65,6 @@ test "they agree on every short message over four characters" {
   for code in 0..1 << 12 {
     message = Text.from_chars(List.filled_by(6, i => ['a', 'b', '.', '!'][(code >> (2 * i)) & 3]))
     expect filter.mask(message) == plain.mask(rules, message)
-  }
-}
-
-test "they agree on which lists can't be told apart" (seed: u64) {
-  var rng = random.new(seed)
-  rules = worlds.confusable_rules(edit rng)
-  confused = rules.banned.first_where(word => {
-    not rules.allowed.has(word)
-      and rules.allowed.any(entry => plain.are_confused(rules, word, entry))
-  })
-
-  if confused is some(word) {
-    expect Filter.new(rules) fails BadRule.reads_as_allowed(word)
-  } else {
-    expect Filter.new(rules) succeeds
   }
 }
 

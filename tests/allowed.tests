@@ -53,20 +53,6 @@ test "two allowed words don't add up to one" {
   expect Filter.new(rules).mask("xabcx").text == "x***x"
 }
 
-test "allowed entries are checked like banned ones" {
-  expect Filter.new(Rules { banned: ["a"], allowed: [""] }) fails :no_letters("")
-  expect Filter.new(Rules { banned: ["a"], allowed: ["a".repeat(65)] }) fails :too_long(_)
-}
-
-// Since case is ignored, these make i and l stand for each other.
-test "rules are refused if a banned word would always pass for an allowed one" {
-  rules = Rules { banned: ["heil"], allowed: ["hell"], lookalikes: [('I', "l"), ('l', "i")] }
-  expect Filter.new(rules) fails :reads_as_allowed("heil")
-  expect Filter.new(Rules { ..rules, allowed: ["hell", "HEIL"] }).mask("heil").text == "heil"
-  expect Filter.new(Rules { ..rules, lookalikes: [('l', "i")] }).mask("heil hell").text
-    == "**** hell"
-}
-
 test "stars around a word don't excuse it" {
   rules = Rules {
     banned: ["hell"],

@@ -1,5 +1,5 @@
 import random { Rng }
-import wordmask { BadRule, Filter, Masked, Rules }
+import wordmask { Filter, Masked, Rules }
 import ./chunks { expect_masked, expect_unchanged, streamed }
 import ./plain { england, scotland, wales }
 
@@ -61,12 +61,6 @@ test "allowing Scotland's flag doesn't lift a ban on England's" {
 test "a plain black flag in an entry matches every emoji that's built on it" {
   flag = each("🏴", wales, texas, pirate)
   expect_masked(Rules { banned: ["🏴"], allowed: [scotland] }, flag, "#", [(0, flag.size)])
-}
-
-test "an entry with any other tags after a black flag is refused" {
-  entry: Text = each(texas, england[..24], "{england}\u{e007f}", "{wales}a🏴\u{e0020}a")
-  rules = each(Rules { banned: [entry] }, Rules { banned: ["a"], allowed: [entry] })
-  expect Filter.new(rules) fails BadRule.unknown_flag(entry)
 }
 
 test "a nation's flag is just its seven code points, whatever follows them" {

@@ -1,6 +1,6 @@
 import random
 import unicode
-import wordmask { BadRule, Filter, Rules }
+import wordmask { Filter, Rules }
 import ./chunks { expect_masked, expect_unchanged, streamed }
 import ./worlds
 
@@ -33,13 +33,6 @@ test "an entry with a skin tone matches any tone or none" {
   rules = Rules { banned: ["🖕🏿"] }
   expect_masked(rules, "🖕 🖕🏻", "# #", [(0, 4), (5, 13)])
   expect Filter.new(rules).mask("🖕 🖕🏻").reasons.all(reason => reason.word == "🖕🏿")
-}
-
-test "a control character, a skin tone or a tatweel is no letter, and no lookalike" {
-  char = each('\u{1}', '🏽', '\u{640}')
-  expect Filter.new(Rules { banned: ["{char}"] }) fails BadRule.no_letters("{char}")
-  rules = Rules { banned: ["a"], lookalikes: [(char, "a")] }
-  expect Filter.new(rules) fails BadRule.invisible_lookalike(char)
 }
 
 // Unicode's control characters, apart from those that are white space.

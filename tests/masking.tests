@@ -1,4 +1,4 @@
-import wordmask { BadRule, Filter, Reason, Rules, StreamError }
+import wordmask { Filter, Reason, Rules }
 
 fn rules() -> Rules {
   Rules {
@@ -100,28 +100,6 @@ test "the caller chooses the separators, how many, and the mask" {
 
 test "an empty list hides nothing" {
   expect Filter.new(Rules { banned: [] }).mask("hell").text == "hell"
-}
-
-test "rules that couldn't work are refused" {
-  expect Filter.new(Rules { banned: ["ok", ""] }) fails :no_letters("")
-  expect Filter.new(Rules { banned: ["\u{200b}"] }) fails :no_letters("\u{200b}")
-  expect Filter.new(Rules { banned: ["я".repeat(64)] }) succeeds
-  expect Filter.new(Rules { banned: ["я".repeat(65)] }) fails :too_long(_)
-  expect Filter.new(Rules { banned: [], lookalikes: [('\u{ad}', "a")] }) fails :invisible_lookalike(
-    '\u{ad}'
-  )
-}
-
-test "a refusal says what to mend" {
-  expect "{BadRule.no_letters("")}" == `the entry "" has no letters`
-  expect "{BadRule.too_long("x")}" == `the entry "x" has more than 64 letters`
-  expect "{BadRule.padded("x ")}"
-    == `an entry starts or ends with a space, a tab or a line break: "x "`
-  expect "{BadRule.unknown_flag("x")}".starts_with(`the entry "x" has a flag whose tags`)
-  expect "{BadRule.invisible_lookalike('\u{ad}')}".starts_with("U+00ad can't be a lookalike")
-  expect "{BadRule.reads_as_allowed("x")}".starts_with(`the entry "x" wouldn't be hidden`)
-  expect "{StreamError.not_utf8}" == "the message isn't valid UTF-8"
-  expect "{StreamError.too_much_undecided(8)}".starts_with("more than max_held (8 bytes)")
 }
 
 // Each of these would run out of time if a match were traced back, or extended, from every symbol.

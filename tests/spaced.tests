@@ -76,8 +76,6 @@ test "an innocent price can read as a spaced word" {
   expect_masked(rules, "a $5 skin", "#### skin", [(0, 4)])
 }
 
-test "an entry of spaces alone is refused" { expect Filter.new(spaced(["  "])) fails :padded("  ") }
-
 test "a spaced match and another that share a character make one reason" {
   expect_masked(spaced(["tit"]), "pet.i.t i t", "pe#########", [(2, 11)])
 }

@@ -1,5 +1,5 @@
 import random
-import wordmask { Filter, Masked, Reason, Rules, Stream }
+import wordmask { Filter, Masked, Reason, Rules, Stream, StreamError }
 import ./chunks { add, streamed }
 import ./comparing { expect_agreement, expect_same_held }
 import ./plain
@@ -146,6 +146,11 @@ test "bytes that aren't UTF-8 are refused" {
   expect stream.push(filter, ['h', 0xd1]) succeeds
   expect stream.push(filter, "e") fails :not_utf8
   expect stream.finish(filter) fails :not_utf8
+}
+
+test "a failure says what went wrong" {
+  expect "{StreamError.not_utf8}" == "the message isn't valid UTF-8"
+  expect "{StreamError.too_much_undecided(8)}".starts_with("more than max_held (8 bytes)")
 }
 
 test "messages that share a filter don't mix" {

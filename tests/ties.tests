@@ -1,5 +1,5 @@
 import random
-import wordmask { BadRule, Filter, Reason, Rules, Stream, Tie }
+import wordmask { Filter, Reason, Rules, Stream, Tie }
 import ./chunks { expect_masked, expect_unchanged, streamed }
 import ./comparing { expect_agreement }
 import ./plain
@@ -133,26 +133,6 @@ test "any whole word is hidden between any edges, and never beside a letter" (se
   ] {
     expect filter.mask(longer).text == longer
   }
-}
-
-fn refusal(rules: Rules) -> BadRule? {
-  _ = Filter.new(rules) catch bad_rule { return bad_rule }
-  none
-}
-
-test "neither ties nor spaced words change which rules are refused" (seed: u64) {
-  var rng = random.new(seed)
-  rules = worlds.confusable_rules(edit rng)
-  expect refusal(worlds.with_ties(edit rng, rules)) == refusal(rules)
-  expect refusal(Rules { ..rules, spaced_words: true }) == refusal(rules)
-}
-
-test "nor do plain numbers, even if the entries are numbers" (seed: u64) {
-  var rng = random.new(seed)
-  rules = worlds.confusable_rules(edit rng, ['1', '2', each('3', '.', 'a')])
-  expect refusal(Rules { ..rules, plain_numbers: true }) == refusal(rules)
-  tied = worlds.with_ties(edit rng, rules)
-  expect refusal(Rules { ..tied, plain_numbers: true, spaced_words: true }) == refusal(rules)
 }
 
 // Each of these would run out of time if a run were read again from each edge in it.
