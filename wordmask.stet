@@ -172,7 +172,7 @@ pub fn Filter.new(rules: Rules) -> Filter fails BadRule {
   claim if succeeds { result.rules == rules }
 
   for (symbol, _) in rules.lookalikes {
-    if alphabet.is_skipped(symbol) { fail :invisible_lookalike(symbol) }
+    if alphabet.is_ignored(symbol) { fail :invisible_lookalike(symbol) }
   }
 
   (tagged_banned, tagged_allowed) =

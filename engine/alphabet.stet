@@ -16,8 +16,8 @@ const direct_limit = 0x800
 // The symbol of every character that's neither a separator nor stands for a letter.
 pub const other: Symbol = 0
 
-// What's found for a character that's skipped. Unicode has too few characters to reach it.
-const skipped: Symbol = 0xffff_ffff
+// What's found for a character that's ignored. Unicode has too few characters to reach it.
+const ignored: Symbol = 0xffff_ffff
 
 pub type Symbol = u32
 
@@ -50,11 +50,11 @@ pub type Alphabet {
   scripts: Set<Script>,
   direct: Box<[Symbol; direct_limit]>,
 }
-  claim 1 <= @size <= skipped and @own_letters.size == @size
+  claim 1 <= @size <= ignored and @own_letters.size == @size
   claim every _, symbol in @by_folded_char { symbol < @size }
   claim every code in 0..direct_limit {
     @direct[code] < @size
-      or (@direct[code] == skipped and (code >= 0x80 or not is_ordinary(u8(code))))
+      or (@direct[code] == ignored and (code >= 0x80 or not is_ordinary(u8(code))))
   }
   claim every symbols in @stand_ins {
     every symbol in symbols { other < symbol < @size }
@@ -223,31 +223,31 @@ fn find_roles(
 }
 
 fn folded_chars(text: Str) -> List<Char> {
-  text.char_list().filter(char => not is_skipped(char)).map(unicode.fold_char)
+  text.char_list().filter(char => not is_ignored(char)).map(unicode.fold_char)
 }
 
 // The same for an entry, whose flags have been tagged.
 fn entry_chars(entry: Str) -> List<Char> {
   entry.char_list()
-    .filter(char => flags.is_tag(char) or not is_skipped(char))
+    .filter(char => flags.is_tag(char) or not is_ignored(char))
     .map(unicode.fold_char)
 }
 
 fn look_up(by_folded_char: Map<Char, Symbol>, scripts: Set<Script>, char: Char) -> Symbol {
   claim result == other
-    or (result == skipped and (Int(char) >= 0x80 or not is_ordinary(u8(Int(char)))))
+    or (result == ignored and (Int(char) >= 0x80 or not is_ordinary(u8(Int(char)))))
     or any _, symbol in by_folded_char { symbol == result }
 
   if is_read_as_it_is(char) { return by_folded_char.get(char) else other }
-  if flags.is_tag(char) { return by_folded_char.get(char) else skipped }
-  if is_skipped(char) { return skipped }
+  if flags.is_tag(char) { return by_folded_char.get(char) else ignored }
+  if is_ignored(char) { return ignored }
   if by_folded_char.get(unicode.fold_char(char)) is some(symbol) { return symbol }
 
   // Marks such as Hindi's vowels spell words in their own script. In any other, they're a disguise.
-  if is_mark(char) and not scripts.has(unicode.script(char)) { skipped } else { other }
+  if is_mark(char) and not scripts.has(unicode.script(char)) { ignored } else { other }
 }
 
-// Chinese characters, Korean syllables and most emoji have no case and are never skipped, so they
+// Chinese characters, Korean syllables and most emoji have no case and are never ignored, so they
 // needn't be looked up in Unicode's tables.
 inline fn is_read_as_it_is(char: Char) -> Bool {
   char is '\u{3400}'..='\u{9fff}' | '\u{ac00}'..='\u{d7a3}' | '\u{1f000}'..='\u{1faff}'
@@ -261,7 +261,7 @@ const tatweel = '\u{640}'
 
 // Whether matching looks straight past a character under any rules, because it's invisible or only
 // decorates or stretches the one before it.
-pub fn is_skipped(char: Char) -> Bool {
+pub fn is_ignored(char: Char) -> Bool {
   if Int(char) < 0x80 { return not is_ordinary(u8(Int(char))) }
 
   // These are control characters too, and U+0085 is a line break.
@@ -334,15 +334,15 @@ pub fn Alphabet.spell(self, entry: Str) -> List<Letter>? {
   word
 }
 
-// The symbol of the code point that starts at a byte, or `skipped` if none does.
+// The symbol of the code point that starts at a byte, or `ignored` if none does.
 spec fn Alphabet.symbol_at(self, text: Str, at: Int) -> Symbol {
   opaque
 
-  claim result < @size or result == skipped
+  claim result < @size or result == ignored
 
-  if not 0 <= at < text.size or not text.is_boundary(at) { return skipped }
+  if not 0 <= at < text.size or not text.is_boundary(at) { return ignored }
   if text[at] < 0x80 { return @direct[text[at]] }
-  if text.bytes.decode_char(at) is some((char, _)) { @symbol(char) } else { skipped }
+  if text.bytes.decode_char(at) is some((char, _)) { @symbol(char) } else { ignored }
 }
 
 pub spec fn Alphabet.has_symbol_at(self, text: Str, at: Int) -> Bool {
@@ -350,7 +350,7 @@ pub spec fn Alphabet.has_symbol_at(self, text: Str, at: Int) -> Bool {
     unfold @symbol_at(text, at)
   }
 
-  @symbol_at(text, at) != skipped
+  @symbol_at(text, at) != ignored
 }
 
 // The symbols that start before a byte.
@@ -369,7 +369,7 @@ pub spec fn Alphabet.symbols_before(self, text: Str, end: Int) -> [Symbol] {
 pub spec fn Alphabet.symbols(self, text: Str) -> [Symbol] { @symbols_before(text, text.size) }
 pub spec fn Alphabet.index(self, text: Str, at: Int) -> Int { @symbols_before(text, at).size }
 
-// Whether a symbol ends just before a byte, with nothing that's skipped in between.
+// Whether a symbol ends just before a byte, with nothing that's ignored in between.
 pub spec fn Alphabet.ends_symbol(self, text: Str, end: Int) -> Bool {
   opaque
 
@@ -404,7 +404,7 @@ pub fn Alphabet.counts_in(self, kind: Kind, symbol: Symbol, letter: Letter) -> B
 }
 
 inline fn Alphabet.symbol(self, char: Char) -> Symbol {
-  claim result < @size or result == skipped
+  claim result < @size or result == ignored
   claim never panics
   claim terminates
 
@@ -415,13 +415,13 @@ inline fn Alphabet.symbol(self, char: Char) -> Symbol {
   }
 }
 
-// A character's symbol, or none if it's skipped.
+// A character's symbol, or none if it's ignored.
 pub inline fn Alphabet.symbol_of(self, char: Char) -> Symbol? {
   symbol = @symbol(char)
-  if symbol == skipped { none } else { symbol }
+  if symbol == ignored { none } else { symbol }
 }
 
-// The symbol of the code point that starts at a byte, if one does and isn't skipped.
+// The symbol of the code point that starts at a byte, if one does and isn't ignored.
 pub inline fn Alphabet.symbol_starting_at(self, text: Str, at: Size) -> Symbol? {
   proved require at < text.size
   claim (result is not none) == @has_symbol_at(text, at)
@@ -436,12 +436,12 @@ pub inline fn Alphabet.symbol_starting_at(self, text: Str, at: Size) -> Symbol? 
   @symbol_of(char)
 }
 
-// This is for the tables that read ordinary bytes. A byte that's skipped is `other` in those.
+// This is for the tables that read ordinary bytes. A byte that's ignored is `other` in those.
 pub inline fn Alphabet.of_ascii(self, byte: u8) -> Symbol {
   if is_ordinary(byte) { @direct[byte] } else { other }
 }
 
-// Returns the symbol of the first character from `at` on that isn't skipped, and where it ends. If
+// Returns the symbol of the first character from `at` on that isn't ignored, and where it ends. If
 // there's none, the symbol is `other`, which ends every match.
 pub inline fn Alphabet.next(self, text: Str, at: Size) -> (Symbol, Size) {
   proved require text.is_boundary(at)
@@ -456,7 +456,7 @@ pub inline fn Alphabet.next(self, text: Str, at: Size) -> (Symbol, Size) {
   proof @reads_at(text, at)
   if at >= text.size { return (other, at) }
   byte = text[at]
-  if byte < 0x80 and @direct[byte] != skipped { return (@direct[byte], at + 1) }
+  if byte < 0x80 and @direct[byte] != ignored { return (@direct[byte], at + 1) }
   @decode_next(text, at)
 }
 
@@ -476,7 +476,7 @@ fn Alphabet.decode_next(self, text: Str, start: Size) -> (Symbol, Size) {
     (char, size) = text.bytes.decode_char(at) else never
     at += size
     symbol = @symbol(char)
-    if symbol != skipped { return (symbol, at) }
+    if symbol != ignored { return (symbol, at) }
   }
 
   (other, at)
@@ -495,7 +495,7 @@ pub inline fn Alphabet.previous(self, text: Str, at: Size) -> (Symbol, Size) {
 
   if at == 0 { return (other, 0) }
   byte = text[at - 1]
-  if byte < 0x80 and @direct[byte] != skipped { return (@direct[byte], at - 1) }
+  if byte < 0x80 and @direct[byte] != ignored { return (@direct[byte], at - 1) }
   @decode_previous(text, at)
 }
 
@@ -533,7 +533,7 @@ fn Alphabet.decode_previous(self, text: Str, end: Size) -> (Symbol, Size) {
     if text[at] & 0xc0 == 0x80 { continue }
     (char, _) = text.bytes.decode_char(at) else never
     symbol = @symbol(char)
-    if symbol != skipped { return (symbol, at) }
+    if symbol != ignored { return (symbol, at) }
   }
 
   (other, 0)

@@ -1,6 +1,6 @@
-// Returns a symbol for each character that isn't skipped, and checks that both directions agree.
+// Returns a symbol for each character that isn't ignored, and checks that both directions agree.
 fn Alphabet.read(self, text: Str) -> List<Symbol> {
-  count = text.char_list().count(char => @symbol(char) != skipped)
+  count = text.char_list().count(char => @symbol(char) != ignored)
   var forward = List<Symbol>(), backward = List<Symbol>(), start = 0, end = text.size
   for _ in 0..count {
     (first, after) = @next(text, start)
@@ -37,7 +37,7 @@ test "every case of a letter has the same symbol" {
   expect alphabet.read("kK\u{212a}Яяａ") == [1, 1, 1, 2, 2, 3]
 }
 
-test "invisible characters and accents are skipped, but the vowel marks of an entry's script aren't" {
+test "invisible characters and accents are ignored, but the vowel marks of an entry's script aren't" {
   alphabet = Alphabet.new("", "a", [])
   expect alphabet.read("a\u{ad}\u{200b}\u{301}\u{fe0f}a") == [1, 1]
   expect alphabet.read("का") == [other]
@@ -49,14 +49,14 @@ test "the arrays agree with a plain lookup" (separators: Text, letters: Text, te
   message = text + letters + separators
   looked_up =
     message.char_list().map(char => look_up(alphabet.by_folded_char, alphabet.scripts, char))
-  expect alphabet.read(message) == looked_up.filter(symbol => symbol != skipped)
+  expect alphabet.read(message) == looked_up.filter(symbol => symbol != ignored)
 }
 
-test "a character that's read as it is has no case, and isn't skipped" {
+test "a character that's read as it is has no case, and isn't ignored" {
   for code in 0..0x11_0000 {
     char = Char.of(u32(code)) else continue
     if is_read_as_it_is(char) {
-      expect unicode.fold_char(char) == char and not is_skipped(char) and not is_mark(char)
+      expect unicode.fold_char(char) == char and not is_ignored(char) and not is_mark(char)
     }
   }
 }
@@ -72,10 +72,10 @@ test "a symbol stands for just what the rules say of its character" (
   others: Short,
 ) {
   // Generated texts seldom share characters, so each lookalike also stands for one of the letters.
-  letters = (spelled + "aЯ中").char_list().filter(char => not is_skipped(char))
+  letters = (spelled + "aЯ中").char_list().filter(char => not is_ignored(char))
   var pairs = List<(Char, Text)>()
   for index, (char, stands_for) in lookalikes {
-    if not is_skipped(char) {
+    if not is_ignored(char) {
       pairs.push((char, "{stands_for}{letters[index % letters.size]}"))
     }
   }
@@ -83,7 +83,7 @@ test "a symbol stands for just what the rules say of its character" (
   alphabet = Alphabet.new(separators, Text.from_chars(letters), pairs)
   typed = Text.from_chars(letters + pairs.map(pair => pair.0)) + separators + others
   for char in (typed + unicode.upper(typed)).chars {
-    if is_skipped(char) { continue }
+    if is_ignored(char) { continue }
     symbol = alphabet.next("{char}", 0).0
     expect alphabet.is_separator(symbol) == has_any_case(separators, char)
     for letter in letters {
@@ -98,6 +98,6 @@ test "a symbol stands for just what the rules say of its character" (
 
 fn has_any_case(text: Str, char: Char) -> Bool {
   text.chars.any(
-    each => not is_skipped(each) and unicode.fold_char(each) == unicode.fold_char(char)
+    each => not is_ignored(each) and unicode.fold_char(each) == unicode.fold_char(char)
   )
 }

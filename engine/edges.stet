@@ -1,7 +1,7 @@
 // Says where words start and end, and so where a match that's tied to those edges may.
 
 import unicode
-import ./alphabet { Alphabet, is_skipped }
+import ./alphabet { Alphabet, is_ignored }
 import ./utf8
 
 // Which edges of a word an entry's matches have to be at.
@@ -23,7 +23,7 @@ const line_breaks = "\n\u{b}\u{c}\r\u{85}\u{2028}\u{2029}"
 
 // Whether an entry starts or ends with a space or a line break, looking past ignored characters.
 pub fn is_padded(entry: Str) -> Bool {
-  letters = unicode.trim_where(entry, is_skipped)
+  letters = unicode.trim_where(entry, is_ignored)
   unicode.trim_where(letters, char => spaces.chars.has(char) or line_breaks.chars.has(char))
     != letters
 }
