@@ -27,7 +27,7 @@ spec fn Rules.are_named_by(self, reasons: [Reason]) -> Bool {
 spec fn Filter.reading(self, text: Str) -> Text {
   claim result.size == text.size and utf8.lines_up(result, text)
 
-  if @banned.alphabet.has_flags { flags.tagged(text) } else { text }
+  if @banned.alphabet.has_flags { flags.labeled(text) } else { text }
 }
 
 // Whether each shortest match of an untied entry that starts before the byte `end` is hidden, is
@@ -170,7 +170,7 @@ spec fn Filter.is_literal_match(self, entry: Int, text: Str, start: Int, end: In
 spec fn Filter.is_excused(self, entry: Int, text: Str, first: Int, last: Int, kind: Kind) -> Bool {
   any index, word in @verbatim.words {
     is_untied(@rules.allowed_ties, index)
-      and @search_as(entry, @tagged_allowed[index], kind).has_match()
+      and @search_as(entry, @labeled_allowed[index], kind).has_match()
       and Search {
         word,
         kind: :allowed,

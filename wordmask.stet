@@ -108,8 +108,8 @@ pub type Filter {
   // The letters of each banned entry.
   listed: ProofOnly<List<Word>>,
 
-  // The allowed entries, with their flags tagged.
-  tagged_allowed: ProofOnly<List<Text>>,
+  // The allowed entries, with their flags labeled.
+  labeled_allowed: ProofOnly<List<Text>>,
 
   // The locator's word n is `banned[entries[n]]`, which is `spellings[bounds[n]..bounds[n + 1]]`.
   entries: List<u32>,
@@ -142,12 +142,12 @@ pub type Filter {
     and @cutter.is_for(@banned, @allowed.words)
   claim are_spelled(@listed, @rules.banned, @banned.alphabet)
   claim are_spelled(@verbatim.words, @rules.allowed, @banned.alphabet)
-  claim @tagged_allowed.size == @rules.allowed.size
-    and every index, entry in @rules.allowed { @tagged_allowed[index] == flags.tagged(entry) }
+  claim @labeled_allowed.size == @rules.allowed.size
+    and every index, entry in @rules.allowed { @labeled_allowed[index] == flags.labeled(entry) }
   claim are_numbered(@banned.words.words, @entries, @listed)
   claim every word in @allowed.words.words { @verbatim.words.has(word) }
   claim every index in 0..@rules.allowed.size {
-    exceptions.has_excuse(@allowed.excuses, @tagged_allowed, @verbatim.words, index, @banned)
+    exceptions.has_excuse(@allowed.excuses, @labeled_allowed, @verbatim.words, index, @banned)
   }
   claim @banned_ties == @rules.banned_ties and @banned.words.kind == :banned
   claim if @spaced is some(spaced) { @rules.spaced_words and spaced.is_for(@banned) }
@@ -157,13 +157,14 @@ pub type Filter {
     tied.is_for(@banned)
       and tied.ties == @entries.map(entry => tie_at(@banned_ties, entry))
       and has_untied_excuses(
-        tied.untied_allowed.excuses, @rules.allowed_ties, @tagged_allowed, @verbatim.words, @banned,
+        tied.untied_allowed.excuses, @rules.allowed_ties, @labeled_allowed, @verbatim.words,
+        @banned,
       )
   }
   claim if @strictly is some(judge) {
     judge.is_for(@banned, @banned.alphabet)
       and has_untied_excuses(
-        judge.untied_allowed.excuses, @rules.allowed_ties, @tagged_allowed, @verbatim.words,
+        judge.untied_allowed.excuses, @rules.allowed_ties, @labeled_allowed, @verbatim.words,
         judge.banned,
       )
   }
@@ -175,35 +176,35 @@ pub fn Filter.new(rules: Rules) -> Filter fails BadRule {
     if alphabet.is_ignored(symbol) { fail :invisible_lookalike(symbol) }
   }
 
-  (tagged_banned, tagged_allowed) =
-    (rules.banned.map(flags.tagged), rules.allowed.map(flags.tagged))
-  spelled = tagged_banned.join("") + tagged_allowed.join("")
+  (labeled_banned, labeled_allowed) =
+    (rules.banned.map(flags.labeled), rules.allowed.map(flags.labeled))
+  spelled = labeled_banned.join("") + labeled_allowed.join("")
   symbols = Alphabet.new(rules.separators, spelled, rules.lookalikes)
   listed = read_words(symbols, rules.banned)
   order = listed.sorted_indexes((a, b) => a < b)
   banned_words = order.map(entry => listed[entry])
   banned = Locator.new(banned_words, rules.max_separators, symbols)
   allowed_words = read_words(symbols, rules.allowed)
-  var excuses = exceptions.find_excuses(tagged_allowed, allowed_words, banned)
+  var excuses = exceptions.find_excuses(labeled_allowed, allowed_words, banned)
 
-  tied = read_ties(rules, order, tagged_allowed, allowed_words, banned)
+  tied = read_ties(rules, order, labeled_allowed, allowed_words, banned)
   strictly = banned.strict_form(banned_words)
-    .map(locator => read_strictly(rules, tagged_allowed, allowed_words, locator))
+    .map(locator => read_strictly(rules, labeled_allowed, allowed_words, locator))
   var spaced: Spaced? = none
   if rules.spaced_words {
     with_spaces = Alphabet.new(rules.separators + edges.spaces, spelled, rules.lookalikes)
-    allowances = sparing.allowances(tagged_allowed, allowed_words, rules.allowed_ties, banned)
+    allowances = sparing.allowances(labeled_allowed, allowed_words, rules.allowed_ties, banned)
     strict_allowances = if strictly is some(judge) {
-      sparing.allowances(tagged_allowed, allowed_words, rules.allowed_ties, judge.banned)
+      sparing.allowances(labeled_allowed, allowed_words, rules.allowed_ties, judge.banned)
     } else {
       copy allowances
     }
 
     literal = literal_for_numbers(rules, rules.separators + edges.spaces, spelled)
     finder = Spaced.new(
-      banned_words, with_spaces, tagged_allowed, allowances, strict_allowances, banned, literal,
+      banned_words, with_spaces, labeled_allowed, allowances, strict_allowances, banned, literal,
     )
-    excuses.append(finder.empty_excuses(tagged_allowed, allowed_words, banned))
+    excuses.append(finder.empty_excuses(labeled_allowed, allowed_words, banned))
     spaced = finder
   }
 
@@ -213,13 +214,13 @@ pub fn Filter.new(rules: Rules) -> Filter fails BadRule {
   filter = Filter {
     rules: proof_only(rules),
     listed: proof_only(listed),
-    tagged_allowed: proof_only(tagged_allowed),
+    labeled_allowed: proof_only(labeled_allowed),
     entries: order.map(entry => u32(entry)),
     spellings,
     bounds,
     mask_char: rules.mask,
     allowed: Exceptions.new(excuses, banned),
-    verbatim: Verbatim.new(tagged_allowed, allowed_words, symbols),
+    verbatim: Verbatim.new(labeled_allowed, allowed_words, symbols),
     cutter: Cutter.new(banned_words, excuses.map(excuse => excuse.word), banned),
     banned,
     banned_ties: rules.banned_ties,
@@ -318,7 +319,7 @@ fn read_words(symbols: Alphabet, entries: [Text]) -> List<Word> fails BadRule {
 
   var words = List<Word>()
   for entry in entries {
-    word = symbols.spell(flags.tagged(entry)) else panic("the alphabet was made from every entry")
+    word = symbols.spell(flags.labeled(entry)) else panic("the alphabet was made from every entry")
     if word.is_empty() { fail :no_letters(entry) }
     if word.size > max_letters { fail :too_long(entry) }
     if edges.is_padded(entry) { fail :padded(entry) }
@@ -440,7 +441,7 @@ pub fn Stream.push(edit self, filter: Filter, chunk: [u8]) -> Masked fails Strea
   }
 
   var text = concat([@held, chunk]).into_text() else return @push_in_pieces(filter, chunk)
-  if filter.needs_tags(text) { return @push_in_pieces(filter, chunk) }
+  if filter.needs_labels(text) { return @push_in_pieces(filter, chunk) }
   settled = filter.last_safe_cut(text)
   offset = @released
   @hold(text.bytes, settled)
@@ -528,7 +529,7 @@ pub fn Stream.finish(take self, filter: Filter) -> Masked fails StreamError {
   text = (take @held).into_text() else fail :not_utf8
   around = Surroundings { before: @before }
   if filter.minds_edges() { return filter.mask_by_edges(text, @released, around) }
-  if filter.needs_tags(text) { return filter.mask_among_flags(text, @released, around) }
+  if filter.needs_labels(text) { return filter.mask_among_flags(text, @released, around) }
   filter.mask_owned(text, @released, around)
 }
 
@@ -536,7 +537,7 @@ inline fn Filter.minds_edges(self) -> Bool {
   @tied is not none or @spaced is not none or @numbers is not none
 }
 
-inline fn Filter.needs_tags(self, text: Str) -> Bool {
+inline fn Filter.needs_labels(self, text: Str) -> Bool {
   claim result != @is_read_as_typed(text)
 
   @banned.alphabet.has_flags and flags.may_change(text)
@@ -558,7 +559,7 @@ fn Filter.last_cut_among_flags(self, text: Str, before: Before) -> Size {
 
   known = flags.known_size(text)
   proof @reads_part(text, 0, known)
-  cut = @cut_by_walking(flags.tagged(text[..known]), text, before)
+  cut = @cut_by_walking(flags.labeled(text[..known]), text, before)
 
   // A flag is one character, so this never happens. But `unicode` doesn't claim that.
   if flags.is_split(text, cut) { 0 } else { cut }
@@ -569,7 +570,7 @@ fn Filter.last_cut_among_flags(self, text: Str, before: Before) -> Size {
 inline fn Filter.last_cut(self, text: Str, before: Before) -> Size {
   claim text.is_boundary(result) and @is_safe_cut(text, result)
 
-  if @needs_tags(text) { return @last_cut_among_flags(text, before) }
+  if @needs_labels(text) { return @last_cut_among_flags(text, before) }
   if (@spaced is none and @numbers is none) or text.is_empty() { return @last_safe_cut(text) }
   @cut_by_walking(text, text, before)
 }
@@ -658,10 +659,10 @@ inline fn Filter.surroundings_of(self, cut: Size, text: Str, before: Before) -> 
   claim @are_sides(result, @reading(text)[..@known_size(text)], cut, before)
 
   if not @minds_edges() { return Surroundings { before } }
-  if not @needs_tags(text) { return @surroundings_as_read(cut, text, before) }
+  if not @needs_labels(text) { return @surroundings_as_read(cut, text, before) }
   known = flags.known_size(text)
   proof @reads_part(text, 0, known)
-  @surroundings_as_read(cut, flags.tagged(text[..known]), before)
+  @surroundings_as_read(cut, flags.labeled(text[..known]), before)
 }
 
 inline fn Filter.surroundings_as_read(
@@ -701,8 +702,8 @@ fn Filter.mask_by_edges(self, text: Str, offset: Size, around: Surroundings) -> 
   claim terminates
 
   untied = @mask_untied(text, offset, around)
-  added = if @needs_tags(text) {
-    @reasons_by_edges(flags.tagged(text), text, offset, around)
+  added = if @needs_labels(text) {
+    @reasons_by_edges(flags.labeled(text), text, offset, around)
   } else {
     @reasons_by_edges(text, text, offset, around)
   }
@@ -753,7 +754,7 @@ inline fn Filter.mask_untied(self, text: Str, offset: Size, around: Surroundings
   claim @rules.explain(result, text, offset)
   claim @are_right_in(result.reasons, text, offset, text.size, around)
 
-  if @needs_tags(text) { return @mask_among_flags(text, offset, around) }
+  if @needs_labels(text) { return @mask_among_flags(text, offset, around) }
   proof masking.is_unchanged_without_reasons(text, text, offset, "{@rules.mask}")
   matches = @find(text, around)
   proof if matches.is_empty() { @explains_matches([], [], text, offset, around) }
@@ -764,7 +765,7 @@ inline fn Filter.mask_untied(self, text: Str, offset: Size, around: Surroundings
   }
 }
 
-// Does the same for a text that needs no tags, and returns it if there's nothing to hide.
+// Does the same for a text that needs no labels, and returns it if there's nothing to hide.
 inline fn Filter.mask_owned(self, take text: Text, offset: Size, around: Surroundings) -> Masked {
   proved require offset + text.size <= max_message_size and @is_read_as_typed(text)
   claim @rules.explain(result, old text, offset)
@@ -785,8 +786,8 @@ fn Filter.mask_among_flags(self, text: Str, offset: Size, around: Surroundings) 
   claim @rules.explain(result, text, offset)
   claim @are_right_in(result.reasons, text, offset, text.size, around)
 
-  tagged = flags.tagged(text)
-  @hide(text, tagged, @find(tagged, around), offset, proof_only(around))
+  labeled = flags.labeled(text)
+  @hide(text, labeled, @find(labeled, around), offset, proof_only(around))
 }
 
 // Returns the shortest matches that no allowed word or plain number excuses.

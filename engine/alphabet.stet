@@ -43,7 +43,7 @@ pub type Alphabet {
   letters: Map<Char, Letter>,
   by_folded_char: Map<Char, Symbol>,
 
-  // Whether an entry has a flag. If so, a text has to be tagged before it's read.
+  // Whether an entry has a flag. If so, a text has to be labeled before it's read.
   pub readonly has_flags: Bool,
 
   // The scripts that the entries are written in.
@@ -82,7 +82,7 @@ data Role { is_separator: Bool = false, letters: List<Letter> = [], own_letters:
 
 fn Role.is_plain(self) -> Bool { not @is_separator and @letters.size == 1 }
 
-// `spelled` has the text of all the entries, with their flags tagged.
+// `spelled` has the text of all the entries, with their flags labeled.
 pub fn Alphabet.new(separators: Str, spelled: Str, lookalikes: [(Char, Text)]) -> Alphabet {
   letters = number_letters(spelled)
   roles = find_roles(separators, letters, lookalikes)
@@ -123,7 +123,7 @@ pub fn Alphabet.new(separators: Str, spelled: Str, lookalikes: [(Char, Text)]) -
 
   Alphabet {
     size: symbols.size,
-    has_flags: letters.keys().any(flags.is_tag),
+    has_flags: letters.keys().any(flags.is_label),
     last_separator,
     first_plain,
     stand_ins,
@@ -170,7 +170,7 @@ fn find_roles(
   letters: Map<Char, Letter>,
   lookalikes: [(Char, Text)],
 ) -> Map<Char, Role> {
-  is_of_flag = letters.keys().map(flags.is_tag)
+  is_of_flag = letters.keys().map(flags.is_label)
   halves = if is_of_flag.has(true) { flags.halves() } else { Map<Char, Half>() }
 
   // A flag letter spells its half of each flag that the entries have.
@@ -188,8 +188,8 @@ fn find_roles(
 
   for (char, stands_for) in lookalikes {
     edit role = roles.get_or_insert(unicode.fold_char(char), Role {})
-    tags = flags.tagged(stands_for).char_list().filter(flags.is_tag)
-    for letter in folded_chars(stands_for) + tags {
+    labels = flags.labeled(stands_for).char_list().filter(flags.is_label)
+    for letter in folded_chars(stands_for) + labels {
       if spells.get(letter) is some(spelled) { role.letters.extend(spelled) }
     }
 
@@ -201,22 +201,22 @@ fn find_roles(
 
   // Half of a flag does all that its letter does, except to stand for any of a different flag.
   flag_of_letter = letters.keys().map(char => halves.get(char)?.flag)
-  for tag, half in halves {
+  for label, half in halves {
     var role = roles.get(half.letter) else Role {}
     role.letters.retain(letter => not is_of_flag[letter] or flag_of_letter[letter] == half.flag)
-    roles[tag] = role
+    roles[label] = role
   }
 
   // Nor does the black flag stand for another. A nation's does all that it does, and spells itself.
   roles.get_or_insert(black_flag, Role {}).letters.retain(letter => not is_of_flag[letter])
-  for tag in flags.nation_tags() {
+  for label in flags.nation_labels() {
     var role = roles[black_flag]
-    if letters.get(tag) is some(letter) {
+    if letters.get(label) is some(letter) {
       role.letters.push(letter)
       if role.is_separator { role.own_letters.push(letter) }
     }
 
-    roles[tag] = role
+    roles[label] = role
   }
 
   roles
@@ -226,10 +226,10 @@ fn folded_chars(text: Str) -> List<Char> {
   text.char_list().filter(char => not is_ignored(char)).map(unicode.fold_char)
 }
 
-// The same for an entry, whose flags have been tagged.
+// The same for an entry, whose flags have been labeled.
 fn entry_chars(entry: Str) -> List<Char> {
   entry.char_list()
-    .filter(char => flags.is_tag(char) or not is_ignored(char))
+    .filter(char => flags.is_label(char) or not is_ignored(char))
     .map(unicode.fold_char)
 }
 
@@ -239,7 +239,7 @@ fn look_up(by_folded_char: Map<Char, Symbol>, scripts: Set<Script>, char: Char) 
     or any _, symbol in by_folded_char { symbol == result }
 
   if is_read_as_it_is(char) { return by_folded_char.get(char) else other }
-  if flags.is_tag(char) { return by_folded_char.get(char) else ignored }
+  if flags.is_label(char) { return by_folded_char.get(char) else ignored }
   if is_ignored(char) { return ignored }
   if by_folded_char.get(unicode.fold_char(char)) is some(symbol) { return symbol }
 
@@ -304,11 +304,11 @@ pub fn Alphabet.loose_symbols(self) -> List<Bool> {
   is_loose
 }
 
-// The symbols that only flag letters and their tags have.
+// The symbols that only flag letters and their labels have.
 pub fn Alphabet.flag_symbols(self) -> Set<Symbol> {
   var symbols = Set.of(@by_folded_char.values())
   for char, symbol in @by_folded_char {
-    if char is not '🇦'..='🇿' and not flags.is_tag(char) { _ = symbols.swap_remove(symbol) }
+    if char is not '🇦'..='🇿' and not flags.is_label(char) { _ = symbols.swap_remove(symbol) }
   }
 
   symbols

@@ -2,7 +2,8 @@ import ./flags
 import ./samples { letters }
 
 fn classes_of_letters(entries: Str) -> List<Class> {
-  alphabet = Alphabet.new(".", letters.repeat(3) + flags.tagged(entries), [('1', "il"), ('🇦', "a")])
+  alphabet =
+    Alphabet.new(".", letters.repeat(3) + flags.labeled(entries), [('1', "il"), ('🇦', "a")])
   classes = Classes.new(alphabet)
   letters.bytes.map(byte => classes.of_symbol[alphabet.of_ascii(byte)])
 }

@@ -246,7 +246,7 @@ inline fn probe_all(
   :stops_short
 }
 
-// Does the same for any text. The characters are those of `typed`, of which `text` may be a tagged
+// Does the same for any text. The characters are those of `typed`, of which `text` may be a labeled
 // copy that lacks an unfinished flag. The cut is never inside one of the `unbroken` spans.
 pub fn Cutter.cut_by_walking(
   self,

@@ -2,9 +2,9 @@
 //
 // Most flags are two flag letters. They pair up from the start of their row, which may be any
 // distance back, while the matcher reads a code point at a time, in both directions. So it's given
-// a copy of the text in which each half is replaced by a tag: a code point of the same size, which
-// names both the letter and its flag. The black flag that starts England's, Scotland's or Wales's
-// gets such a tag too, which isn't one of Unicode's tag characters.
+// a copy of the text in which each half is replaced by a label: a code point of the same size,
+// which names both the letter and its flag. The black flag that starts England's, Scotland's or
+// Wales's gets a label too. Labels are private to this package, and a caller never sees one.
 
 import ./nations { Nation, is_black_flag_at, nation_at }
 import ./utf8
@@ -15,11 +15,11 @@ part proofs/flags
 const letter_a: u8 = 0xa6
 const letter_count = 26
 
-// A tag's are F3 A0, a byte from here on that names the other half, and the letter's last byte.
+// A label's are F3 A0, a byte from here on that names the other half, and the letter's last byte.
 // Those code points are unassigned and invisible.
 const first_partner: u8 = 0x88
 
-// A nation's tag is the same, but its third byte names the nation.
+// A nation's label is the same, but its third byte names the nation.
 const first_nation: u8 = first_partner + 2 * letter_count
 
 inline fn is_letter_at(text: [u8], at: Int) -> Bool {
@@ -30,7 +30,7 @@ inline fn is_letter_at(text: [u8], at: Int) -> Bool {
     and letter_a <= text[at + 3] < letter_a + letter_count
 }
 
-// Whether a code point that was typed here could be taken for a tag.
+// Whether a code point that was typed here could be taken for a label.
 inline fn is_forged_at(text: [u8], at: Int) -> Bool {
   0 <= at <= text.size - 4
     and text[at] == 0xf3
@@ -38,7 +38,7 @@ inline fn is_forged_at(text: [u8], at: Int) -> Bool {
     and text[at + 2] >= first_partner
 }
 
-// A tag's third byte. A flag that has one letter twice has just one tag, like any doubled letter.
+// A label's third byte. A flag with one letter twice has just one label, like any doubled letter.
 fn partner_byte(own: u8, partner: u8, is_second: Bool) -> u8 {
   require letter_a <= partner < letter_a + letter_count
 
@@ -89,7 +89,7 @@ pub fn is_split(text: Str, at: Size) -> Bool {
     or (at < text.size and nations.flag_around(text, at) is not none)
 }
 
-// How much of a text gets the same tags whatever follows: all but a flag that isn't finished.
+// How much of a text gets the same labels whatever follows: all but a flag that isn't finished.
 pub fn known_size(text: Str) -> Size {
   claim text.is_boundary(result) and not splits(text, result)
   claim every at in result + 1..text.size { splits(text, at) or not text.is_boundary(at) }
@@ -101,9 +101,9 @@ pub fn known_size(text: Str) -> Size {
   nations.flag_around(text, text.size) else text.size
 }
 
-// Whether `tagged` could change a text.
+// Whether `labeled` could change a text.
 pub inline fn may_change(text: Str) -> Bool {
-  claim result != has_nothing_to_tag(text)
+  claim result != has_nothing_to_label(text)
   claim never panics
   claim terminates
 
@@ -117,10 +117,10 @@ pub inline fn may_change(text: Str) -> Bool {
   false
 }
 
-// The text with its flags tagged. A forged tag becomes another invisible character.
-pub fn tagged(text: Str) -> Text {
+// The text with its flags labeled. A forged label becomes another invisible character.
+pub fn labeled(text: Str) -> Text {
   claim result.size == text.size
-    and every at in 0..text.size { result[at] == tagged_byte(text, at) }
+    and every at in 0..text.size { result[at] == labeled_byte(text, at) }
   claim utf8.lines_up(result, text)
   claim never panics
   claim terminates
@@ -129,7 +129,7 @@ pub fn tagged(text: Str) -> Text {
   while at < text.size {
     invariant 0 <= at <= text.size and every near in at - 3..at + 4 { not splits_pair(text, near) }
     invariant nation_at(text, at - 1) is none and nation_at(text, at - 2) is none
-    invariant is_tagged_up_to(bytes, text, at)
+    invariant is_labeled_up_to(bytes, text, at)
 
     if is_letter_at(text, at) and is_letter_at(text, at + 4) {
       (first, second) = (text[at + 3], text[at + 7])
@@ -153,21 +153,23 @@ pub fn tagged(text: Str) -> Text {
 // One letter of one flag.
 pub data Half { letter: Char, flag: (Char, Char) }
 
-// What each half's tag names.
+// What each half's label names.
 pub fn halves() -> Map<Char, Half> {
   letters = List.filled_by(letter_count, n => Char(u32(Int('🇦') + n)))
-  var by_tag = Map<Char, Half>()
+  var by_label = Map<Char, Half>()
   for first in letters {
     for second in letters {
-      tags = tagged("{first}{second}").char_list()
-      by_tag[tags[0]] = Half { letter: first, flag: (first, second) }
-      by_tag[tags[1]] = Half { letter: second, flag: (first, second) }
+      labels = labeled("{first}{second}").char_list()
+      by_label[labels[0]] = Half { letter: first, flag: (first, second) }
+      by_label[labels[1]] = Half { letter: second, flag: (first, second) }
     }
   }
 
-  by_tag
+  by_label
 }
 
-pub fn nation_tags() -> List<Char> { Nation.all.map(nation => tagged(nation.flag).char_list()[0]) }
+pub fn nation_labels() -> List<Char> {
+  Nation.all.map(nation => labeled(nation.flag).char_list()[0])
+}
 
-pub inline fn is_tag(char: Char) -> Bool { char is '\u{e0200}'..='\u{e0fff}' }
+pub inline fn is_label(char: Char) -> Bool { char is '\u{e0200}'..='\u{e0fff}' }

@@ -9,9 +9,9 @@ import ./matching { Search, is_inside }
 
 part proofs/verbatim
 
-// A slot has a byte of a word's hash, and above that where the word starts in `spellings`. So
-// only the word that's wanted is usually compared.
-const tag_bits = 8
+// A slot has a fingerprint, which is a byte of a word's hash, and above that where the word starts
+// in `spellings`. So only the word that's wanted is usually compared.
+const fingerprint_bits = 8
 
 // No word starts at 0.
 const free: u32 = 0
@@ -25,7 +25,7 @@ pub type Verbatim {
   // Each word's symbols, and then `other`.
   spellings: List<u8>,
 }
-  claim every filling in @slots { filling >> tag_bits <= @spellings.size }
+  claim every filling in @slots { filling >> fingerprint_bits <= @spellings.size }
 
   // So every search ends.
   claim free_count(@slots) > 0
@@ -54,8 +54,8 @@ fn Verbatim.add(edit self, entry: Str, word: Word, alphabet: Alphabet) {
   spelling = spelling_of(entry, word, alphabet) else return
   slot = @find(entry, 0, alphabet)
   if @slots[slot] != free { return }
-  place = u32.of(@spellings.size << tag_bits) else return
-  filling = place | u32(tag_of(hash(entry, 0, alphabet)))
+  place = u32.of(@spellings.size << fingerprint_bits) else return
+  filling = place | u32(fingerprint_of(hash(entry, 0, alphabet)))
   @slots[slot] = filling
   @spellings.append(spelling)
 }
@@ -101,7 +101,7 @@ inline fn Verbatim.find(self, text: Str, start: Size, alphabet: Alphabet) -> Siz
   claim result < @slots.size
   claim @slots[result] == free
     or agrees(
-      @spellings[@slots[result] >> tag_bits..],
+      @spellings[@slots[result] >> fingerprint_bits..],
       alphabet.symbols(text),
       alphabet.index(text, start),
     )
@@ -116,8 +116,8 @@ inline fn Verbatim.find(self, text: Str, start: Size, alphabet: Alphabet) -> Siz
 
     filling = @slots[slot]
     if filling == free { return slot }
-    if u8.wrap(filling) == tag_of(hashed)
-        and is_spelled(@spellings[filling >> tag_bits..], text, start, alphabet) {
+    if u8.wrap(filling) == fingerprint_of(hashed)
+        and is_spelled(@spellings[filling >> fingerprint_bits..], text, start, alphabet) {
       return slot
     }
 
@@ -126,7 +126,7 @@ inline fn Verbatim.find(self, text: Str, start: Size, alphabet: Alphabet) -> Siz
 }
 
 // The highest bits choose the slot, and the lowest are poorly mixed.
-inline fn tag_of(hashed: u64) -> u8 { u8.wrap(hashed >> 32) }
+inline fn fingerprint_of(hashed: u64) -> u8 { u8.wrap(hashed >> 32) }
 
 inline fn hash(text: Str, start: Size, alphabet: Alphabet) -> u64 {
   proved require text.is_boundary(start)

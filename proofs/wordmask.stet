@@ -6,7 +6,7 @@ spec fn has_at(text: Str, start: Int, end: Int, part: Str) -> Bool {
 
 spec fn are_spelled(words: [Word], entries: [Text], symbols: Alphabet) -> Bool {
   words.size == entries.size
-    and every index, word in words { symbols.spell(flags.tagged(entries[index])) == some(word) }
+    and every index, word in words { symbols.spell(flags.labeled(entries[index])) == some(word) }
 }
 
 // Whether word n is `listed[entries[n]]`, and no entry is left out.
@@ -199,19 +199,19 @@ proof fn Filter.explains_unexcused(
   require identical(banned, @banned) or banned.is_strict_form_of(@banned)
   require untied.are_for(banned) and found.word < @entries.size
   require has_untied_excuses(
-    untied.excuses, @rules.allowed_ties, @tagged_allowed, @verbatim.words, banned,
+    untied.excuses, @rules.allowed_ties, @labeled_allowed, @verbatim.words, banned,
   )
   require not untied.excuse(found, text, @banned.alphabet)
 
   claim not @is_excused(@entries[found.word], text, first, end - 1, banned.words.kind)
 
   unfold has_untied_excuses(
-    untied.excuses, @rules.allowed_ties, @tagged_allowed, @verbatim.words, banned,
+    untied.excuses, @rules.allowed_ties, @labeled_allowed, @verbatim.words, banned,
   )
-  prove every index in 0..@tagged_allowed.size {
+  prove every index in 0..@labeled_allowed.size {
     identical(
-      @search_as(@entries[found.word], @tagged_allowed[index], banned.words.kind),
-      banned.search(found.word, @tagged_allowed[index]),
+      @search_as(@entries[found.word], @labeled_allowed[index], banned.words.kind),
+      banned.search(found.word, @labeled_allowed[index]),
     )
   }
 }
@@ -322,22 +322,22 @@ proof fn Filter.lists_excuse(self, n: Int, text: Str, first: Int, last: Int) {
         .has_match_around(first, last)
   }
 
-  prove every index in 0..@tagged_allowed.size {
+  prove every index in 0..@labeled_allowed.size {
     identical(
-      @search(@entries[n], @tagged_allowed[index]),
-      @banned.search(n, @tagged_allowed[index]),
-    ) and exceptions.has_excuse(@allowed.excuses, @tagged_allowed, @verbatim.words, index, @banned)
+      @search(@entries[n], @labeled_allowed[index]),
+      @banned.search(n, @labeled_allowed[index]),
+    ) and exceptions.has_excuse(@allowed.excuses, @labeled_allowed, @verbatim.words, index, @banned)
   }
 }
 
 proof fn Filter.lists_word(self, entry: Int, index: Int, kind: Kind) {
-  require 0 <= entry < @rules.banned.size and 0 <= index < @tagged_allowed.size
-  require @search_as(entry, @tagged_allowed[index], kind).has_match()
+  require 0 <= entry < @rules.banned.size and 0 <= index < @labeled_allowed.size
+  require @search_as(entry, @labeled_allowed[index], kind).has_match()
   claim @allowed.words.words.has(@verbatim.words[index])
 
-  @search_as(entry, @tagged_allowed[index], kind).loosens()
-  prove @search(entry, @tagged_allowed[index]).has_match()
-  prove exceptions.has_excuse(@allowed.excuses, @tagged_allowed, @verbatim.words, index, @banned)
+  @search_as(entry, @labeled_allowed[index], kind).loosens()
+  prove @search(entry, @labeled_allowed[index]).has_match()
+  prove exceptions.has_excuse(@allowed.excuses, @labeled_allowed, @verbatim.words, index, @banned)
 
   if @entries.find_where(each => each == entry) is some(n) {
     prove any excuse in @allowed.excuses { excuse.word == @verbatim.words[index] }
@@ -372,7 +372,7 @@ proof fn Filter.excuses_in_part(
   unfold @is_safe_as_read(text, start)
   prove every each, word in @verbatim.words {
     whole = Search { word, kind: :allowed, max_separators: 0, symbols, alphabet: reader }
-    if @search_as(entry, @tagged_allowed[each], kind).has_match()
+    if @search_as(entry, @labeled_allowed[each], kind).has_match()
         and whole.has_match_around(first, last) {
       whole.part(low, high).has_match_around(first - low, last - low)
     }
@@ -667,7 +667,7 @@ proof fn Filter.appends_as_read(
 spec fn Filter.is_read_as_typed(self, text: Str) -> Bool {
   claim if result { @reading(text) == text and @known_size(text) == text.size }
 
-  not @banned.alphabet.has_flags or flags.has_nothing_to_tag(text)
+  not @banned.alphabet.has_flags or flags.has_nothing_to_label(text)
 }
 
 proof fn Filter.reads_part(self, text: Str, start: Int, end: Int) {
@@ -675,7 +675,7 @@ proof fn Filter.reads_part(self, text: Str, start: Int, end: Int) {
   require not @splits_flag(text, start) and not @splits_flag(text, end)
   claim @reading(text[start..end]) == @reading(text)[start..end]
 
-  if @banned.alphabet.has_flags { flags.tags_part(text, start, end) }
+  if @banned.alphabet.has_flags { flags.labels_part(text, start, end) }
 }
 
 internal proof fn Filter.settles_none(self, text: Str, offset: Int, before: Before) {

@@ -1,6 +1,6 @@
 part of flags
 
-pub spec fn has_nothing_to_tag(text: Str) -> Bool {
+pub spec fn has_nothing_to_label(text: Str) -> Bool {
   every at in 0..text.size {
     not is_letter_at(text, at) and not is_forged_at(text, at) and not is_black_flag_at(text, at)
   }
@@ -10,8 +10,8 @@ spec fn is_half_at(text: Str, at: Int) -> Bool {
   splits_pair(text, at) or splits_pair(text, at + 4)
 }
 
-// What `tagged` makes of one byte.
-spec fn tagged_byte(text: Str, at: Int) -> u8 {
+// What `labeled` makes of one byte.
+spec fn labeled_byte(text: Str, at: Int) -> u8 {
   require 0 <= at < text.size
 
   if is_half_at(text, at) { return 0xf3 }
@@ -24,16 +24,16 @@ spec fn tagged_byte(text: Str, at: Int) -> u8 {
   if is_forged_at(text, at - 2) { 0x80 } else { text[at] }
 }
 
-// Whether just the code points that start before `end` have been tagged.
-spec fn is_tagged_up_to(bytes: [u8], text: Str, end: Int) -> Bool {
+// Whether just the code points that start before `end` have been labeled.
+spec fn is_labeled_up_to(bytes: [u8], text: Str, end: Int) -> Bool {
   bytes.size == text.size and every at in 0..text.size {
     is_done = at < end or (at - 2 < end and is_forged_at(text, at - 2))
-    bytes[at] == if is_done { tagged_byte(text, at) } else { text[at] }
+    bytes[at] == if is_done { labeled_byte(text, at) } else { text[at] }
   }
 }
 
 proof fn stays_utf8(bytes: [u8], text: Str, start: Int) {
-  require is_tagged_up_to(bytes, text, text.size) and text.is_boundary(start)
+  require is_labeled_up_to(bytes, text, text.size) and text.is_boundary(start)
   decreases text.size - start
   claim is_utf8(bytes[start..])
 
@@ -55,11 +55,11 @@ proof fn opens_in_part(text: Str, start: Int, end: Int, at: Int) {
   if at - 4 >= start { opens_in_part(text, start, end, at - 4) }
 }
 
-// If it doesn't end inside one either, it gets the same tags.
-pub proof fn tags_part(text: Str, start: Int, end: Int) {
+// If it doesn't end inside one either, it gets the same labels.
+pub proof fn labels_part(text: Str, start: Int, end: Int) {
   require text.is_boundary(start) and text.is_boundary(end) and start <= end
   require not splits(text, start) and not splits(text, end)
-  claim tagged(text[start..end]) == tagged(text)[start..end]
+  claim labeled(text[start..end]) == labeled(text)[start..end]
 
   part = text[start..end]
   prove every at in 0..part.size + 1 { splits_pair(part, at) == splits_pair(text, start + at) }

@@ -12,7 +12,7 @@ spec fn is_spelling_at(spellings: [u8], place: Int, word: [Letter], alphabet: Al
 pub spec fn Verbatim.is_for(self, alphabet: Alphabet) -> Bool {
   every filling in @slots {
     filling == free or any word in @words {
-      is_spelling_at(@spellings, filling >> tag_bits, word, alphabet)
+      is_spelling_at(@spellings, filling >> fingerprint_bits, word, alphabet)
     }
   }
 }
