@@ -3,8 +3,8 @@
 
 import unicode { Script }
 import ./blocks { is_ordinary }
-import ./flags { Half }
-import ./nations { black_flag }
+import ./flags
+import ./roles { Role, find_roles }
 import ./utf8
 
 part proofs/alphabet
@@ -75,12 +75,6 @@ spec fn are_paired(stand_ins: [List<Symbol>], first_plain: Symbol) -> Bool {
     }
   }
 }
-
-// All that the rules say about a character. Only a separator has `own_letters`, so that any other
-// letter can share a symbol with its lookalikes.
-data Role { is_separator: Bool = false, letters: List<Letter> = [], own_letters: List<Letter> = [] }
-
-fn Role.is_plain(self) -> Bool { not @is_separator and @letters.size == 1 }
 
 // `spelled` has the text of all the entries, with their flags labeled.
 pub fn Alphabet.new(separators: Str, spelled: Str, lookalikes: [(Char, Text)]) -> Alphabet {
@@ -165,68 +159,7 @@ fn number_letters(spelled: Str) -> Map<Char, Letter> {
   letters
 }
 
-fn find_roles(
-  separators: Str,
-  letters: Map<Char, Letter>,
-  lookalikes: [(Char, Text)],
-) -> Map<Char, Role> {
-  is_of_flag = letters.keys().map(flags.is_label)
-  halves = if is_of_flag.has(true) { flags.halves() } else { Map<Char, Half>() }
-
-  // A flag letter spells its half of each flag that the entries have.
-  var spells = Map<Char, List<Letter>>()
-  for char, letter in letters {
-    spells.get_or_insert(halves.get(char)?.letter else char, []).push(letter)
-  }
-
-  var roles = Map<Char, Role>()
-  for char, spelled in spells { roles[char] = Role { letters: spelled } }
-  for char in folded_chars(separators) {
-    edit role = roles.get_or_insert(char, Role {})
-    (role.is_separator, role.own_letters) = (true, role.letters)
-  }
-
-  for (char, stands_for) in lookalikes {
-    edit role = roles.get_or_insert(unicode.fold_char(char), Role {})
-    labels = flags.labeled(stands_for).char_list().filter(flags.is_label)
-    for letter in folded_chars(stands_for) + labels {
-      if spells.get(letter) is some(spelled) { role.letters.extend(spelled) }
-    }
-
-    role.letters.sort()
-    role.letters.dedup()
-  }
-
-  if not is_of_flag.has(true) { return roles }
-
-  // Half of a flag does all that its letter does, except to stand for any of a different flag.
-  flag_of_letter = letters.keys().map(char => halves.get(char)?.flag)
-  for label, half in halves {
-    var role = roles.get(half.letter) else Role {}
-    role.letters.retain(letter => not is_of_flag[letter] or flag_of_letter[letter] == half.flag)
-    roles[label] = role
-  }
-
-  // Nor does the black flag stand for another. A nation's does all that it does, and spells itself.
-  roles.get_or_insert(black_flag, Role {}).letters.retain(letter => not is_of_flag[letter])
-  for label in flags.nation_labels() {
-    var role = roles[black_flag]
-    if letters.get(label) is some(letter) {
-      role.letters.push(letter)
-      if role.is_separator { role.own_letters.push(letter) }
-    }
-
-    roles[label] = role
-  }
-
-  roles
-}
-
-fn folded_chars(text: Str) -> List<Char> {
-  text.char_list().filter(char => not is_ignored(char)).map(unicode.fold_char)
-}
-
-// The same for an entry, whose flags have been labeled.
+// The case-folded characters that an entry is spelled with, once its flags have been labeled.
 fn entry_chars(entry: Str) -> List<Char> {
   entry.char_list()
     .filter(char => flags.is_label(char) or not is_ignored(char))

@@ -37,7 +37,7 @@ test "every case of a letter has the same symbol" {
   expect alphabet.read("kK\u{212a}Яяａ") == [1, 1, 1, 2, 2, 3]
 }
 
-test "invisible characters and accents are ignored, but the vowel marks of an entry's script aren't" {
+test "invisible characters and accents are ignored, but not the vowel marks of an entry's script" {
   alphabet = Alphabet.new("", "a", [])
   expect alphabet.read("a\u{ad}\u{200b}\u{301}\u{fe0f}a") == [1, 1]
   expect alphabet.read("का") == [other]
