@@ -8,7 +8,6 @@ import ./lexicon { Lexicon }
 import ./locate { Locator, Match, are_ordered }
 import ./matching { is_inside }
 import ./running { Run, run_of }
-import ./verbatim { Verbatim }
 
 part proofs/exceptions
 
@@ -86,13 +85,12 @@ pub fn find_excuses(spellings: [Text], words: [Word], banned: Locator) -> List<E
   claim every excuse in result { words.has(excuse.word) }
   claim every index in 0..words.size { has_excuse(result, spellings, words, index, banned) }
 
-  no_words = Verbatim.new([], [], banned.alphabet)
   var excuses = List<Excuse>()
   order = words.sorted_indexes((a, b) => a < b)
   for place, index in order {
     invariant every done in order[..place] { has_excuse(excuses, spellings, words, done, banned) }
 
-    matches = banned.shortest_matches(spellings[index], no_words)
+    matches = banned.shortest_matches(spellings[index])
     proof finds_words(matches, spellings[index], banned)
     var inside = matches.map(found => found.word)
     inside.dedup()

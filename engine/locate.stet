@@ -169,19 +169,25 @@ pub fn Locator.strict_form(self, words: [Word]) -> Locator? {
 // Returns the matches that have no other match of their word inside them, ordered by word and then
 // by start. `ass.s` is a match too, but judging it as one would mask the end of `class.so`.
 // Those in a word that `skipped` has are left out.
-pub inline fn Locator.shortest_matches(self, text: Str, skipped: Verbatim) -> List<Match> {
-  proved require skipped.is_for(@alphabet)
+pub inline fn Locator.shortest_matches(
+  self,
+  text: Str,
+  skipped: read Verbatim? = none,
+) -> List<Match> {
+  spec allowed = verbatim.words_of(skipped)
+
+  proved require if skipped is some(table) { table.is_for(@alphabet) }
   claim @are_valid(result, text) and @are_shortest(result, text) and are_ordered(result)
-  claim @has_all(result, text, skipped.words)
+  claim @has_all(result, text, allowed)
   claim never panics
   claim terminates
 
   if text.size < @shortest_word { return [] }
   var scan = Scan.new(text.size)
   starts = @sieve.find_starts(text, edit scan, @alphabet, @classes)
-  proof @needs_only_starts([], text, skipped.words, starts, scan, text.size)
+  proof @needs_only_starts([], text, allowed, starts, scan, text.size)
   if starts.is_empty() {
-    proof @is_done([], text, skipped.words, starts)
+    proof @is_done([], text, allowed, starts)
     return []
   }
 
@@ -194,14 +200,13 @@ fn Locator.search_from(
   text: Str,
   first_starts: Starts,
   first_scan: Scan,
-  skipped: Verbatim,
+  skipped: read Verbatim?,
 ) -> List<Match> {
-  spec allowed = skipped.words
+  spec allowed = verbatim.words_of(skipped)
 
   proved require first_starts.are_in(text, @alphabet) and first_starts.first == first_scan.at
-  proved require not first_starts.is_empty()
-    and skipped.is_for(@alphabet)
-    and @is_scanning(text, first_scan)
+  proved require not first_starts.is_empty() and @is_scanning(text, first_scan)
+  proved require if skipped is some(table) { table.is_for(@alphabet) }
   proved require @has_all_but([], text, allowed, first_scan.at, first_starts)
   claim @are_valid(result, text) and @are_shortest(result, text) and are_ordered(result)
   claim @has_all(result, text, allowed)
@@ -216,7 +221,10 @@ fn Locator.search_from(
       and starts.first == scan.at
       and (not starts.is_empty() or scan.at == 0)
     invariant @is_scanning(text, scan) and @has_all_but(matches, text, allowed, scan.at, starts)
-    invariant if is_skipped { @can_skip_to(word_start, matches, text, allowed) }
+    invariant if is_skipped {
+      skipped is not none and @can_skip_to(word_start, matches, text, allowed)
+    }
+
     decreases scan.at + Int(not starts.is_empty())
 
     while starts.next() is some(start) {
@@ -224,12 +232,15 @@ fn Locator.search_from(
         and starts.first == scan.at
         and text.is_boundary(word_start)
       invariant @has_all_but(matches, text, allowed, scan.at, starts)
-      invariant if is_skipped { @can_skip_to(word_start, matches, text, allowed) }
+      invariant if is_skipped {
+        skipped is not none and @can_skip_to(word_start, matches, text, allowed)
+      }
+
       decreases starts.bits
 
-      if start < word_start {
+      if start < word_start and skipped is some(table) {
         word_start = @alphabet.start_of_word(text, start)
-        is_skipped = skipped.has(text, word_start, @alphabet)
+        is_skipped = table.has(text, word_start, @alphabet)
         proof if is_skipped { @skips_rightly(word_start, start, matches, text, allowed) }
       }
 

@@ -3,15 +3,14 @@ import ./samples { letters, sample_alphabet, sample_words }
 // The parts of a text that match a word, with at most two separators in a row.
 fn matched(word: Str, text: Str) -> List<Text> {
   locator = locator_of(["first", word, "third"])
-  var matches = locator.shortest_matches(text, Verbatim.new([], [], locator.alphabet))
+  var matches = locator.shortest_matches(text)
   locator.stretch(text, text, edit matches)
   matches.map(span => "{text[span.start..span.end]}")
 }
 
 // The entries that are in a text.
 fn found(locator: Locator, text: Str) -> List<Size> {
-  var entries =
-    locator.shortest_matches(text, Verbatim.new([], [], locator.alphabet)).map(span => span.word)
+  var entries = locator.shortest_matches(text).map(span => span.word)
   entries.dedup()
   entries
 }

@@ -6,20 +6,16 @@ import ./lanes { Word }
 import ./literal { Transcript }
 import ./locate { Locator, Match }
 import ./numbers { Digits, NumberReader }
-import ./verbatim { Verbatim }
 
 pub type NumberSparer {
   // The locator's alphabet without lookalikes, and its words.
   literal: Alphabet,
   pub readonly words: List<Word>,
   max_separators: Size,
-  no_words: Verbatim,
 }
 
 pub spec fn NumberSparer.is_for(self, banned: Locator) -> Bool {
-  @no_words.is_for(banned.alphabet)
-    and @words == banned.words.words
-    and @max_separators == banned.words.max_separators
+  @words == banned.words.words and @max_separators == banned.words.max_separators
 }
 
 // Whether a text reads as a word with just repeats and separators.
@@ -44,12 +40,7 @@ pub fn NumberSparer.new(banned: Locator, words: [Word], take literal: Alphabet) 
   proved require words == banned.words.words
   claim result.is_for(banned)
 
-  NumberSparer {
-    literal,
-    words,
-    max_separators: banned.words.max_separators,
-    no_words: Verbatim.new([], [], banned.alphabet),
-  }
+  NumberSparer { literal, words, max_separators: banned.words.max_separators }
 }
 
 // The matches that aren't spared. They're the shortest that keep to the edges, and have to be
@@ -151,7 +142,6 @@ pub fn NumberSparer.first_undecided(
   around: Surroundings,
   banned: Locator,
 ) -> Size? {
-  proved require @is_for(banned)
   claim if result is some(start) { text.is_boundary(start) }
   claim never panics
   claim terminates
@@ -159,7 +149,7 @@ pub fn NumberSparer.first_undecided(
   last = Digits.at(text, text.size, around, banned.alphabet)
   if not last.is_word { return none }
   var first: Size? = none, reader = NumberReader {}
-  for found in banned.shortest_matches(text, @no_words) {
+  for found in banned.shortest_matches(text) {
     if found.end >= last.start
         and reader.is_in_number(text, found.start, found.end, around, banned.alphabet) {
       first = min(first else found.start, found.start)

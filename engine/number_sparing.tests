@@ -11,7 +11,7 @@ fn sample(entry: Str) -> (NumberSparer, Locator) {
 // An entry's shortest matches that aren't spared.
 fn unspared(entry: Str, text: Str) -> List<Text> {
   (sparer, banned) = sample(entry)
-  sparer.unspared(banned.shortest_matches(text, sparer.no_words), text, Edges {}, banned.alphabet)
+  sparer.unspared(banned.shortest_matches(text), text, Edges {}, banned.alphabet)
     .map(found => text[found.start..found.end])
 }
 

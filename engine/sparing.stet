@@ -7,7 +7,6 @@ import ./edges { Edges, Surroundings, Tie, tie_at }
 import ./lanes { Bit, Lane, Word, pack }
 import ./locate { Locator, Match }
 import ./tracing { Trace }
-import ./verbatim { Verbatim }
 
 // An allowed entry, and the banned words that it spares.
 pub data Allowance { word: Word, tie: Tie, banned: List<Size> }
@@ -29,7 +28,7 @@ pub fn allowances(
 
 // The banned words that are found in an allowed entry's own spelling, whatever their edges.
 pub fn words_in(spelling: Str, banned: Locator) -> List<Size> {
-  matches = banned.shortest_matches(spelling, Verbatim.new([], [], banned.alphabet))
+  matches = banned.shortest_matches(spelling)
   var words = matches.map(found => found.word)
   words.dedup()
   words

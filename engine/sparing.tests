@@ -1,12 +1,11 @@
 import ./locate { Locator }
 import ./samples { sample_alphabet, sample_words }
-import ./verbatim { Verbatim }
 
 // Where each "ass" starts that one allowed word doesn't spare.
 fn unspared(allowed: Text, tie: Tie, text: Str) -> List<Size> {
   banned = Locator.new(sample_words(["ass"]), 2, sample_alphabet())
   allowance = Allowance { word: sample_words([allowed])[0], tie, banned: [0] }
-  matches = banned.shortest_matches(text, Verbatim.new([], [], banned.alphabet))
+  matches = banned.shortest_matches(text)
   Sparers.new([allowance], banned.alphabet)
     .unspared(matches, text, Surroundings {}, banned.alphabet)
     .map(found => found.start)

@@ -11,17 +11,15 @@ import ./locate { Locator, Match, are_ordered }
 import ./number_sparing { NumberSparer }
 import ./sparing { Allowance, Sparers }
 import ./tracing
-import ./verbatim { Verbatim }
 
 pub type Strict {
   pub readonly banned: Locator,
   pub readonly untied_allowed: Exceptions,
   sparers: Sparers,
-  no_words: Verbatim,
   is_loose: List<Bool>,
 }
   claim @is_loose.size == @banned.alphabet.size
-  claim @untied_allowed.are_for(@banned) and @no_words.is_for(@banned.alphabet)
+  claim @untied_allowed.are_for(@banned)
 
 // Whether it can judge the matches of a locator, and read allowed words in the usual alphabet.
 pub spec fn Strict.is_for(self, loose: Locator, usual: Alphabet) -> Bool {
@@ -44,7 +42,6 @@ pub fn Strict.new(
   Strict {
     untied_allowed: Exceptions.new(untied_excuses, banned),
     sparers: Sparers.new(allowances, usual),
-    no_words: Verbatim.new([], [], banned.alphabet),
     is_loose: banned.alphabet.loose_symbols(),
     banned,
   }
@@ -131,7 +128,7 @@ fn Strict.unexcused(self, text: Str) -> List<Match> {
   claim never panics
   claim terminates
 
-  var matches = @banned.shortest_matches(text, @no_words)
+  var matches = @banned.shortest_matches(text)
   if not matches.is_empty() { @untied_allowed.remove_excused(text, @banned, edit matches) }
   matches
 }

@@ -12,7 +12,6 @@ import ./sparing { Allowance, Sparers }
 import ./strict { Strict }
 import ./tracing
 import ./utf8
-import ./verbatim { Verbatim }
 
 pub type Tied {
   // Each banned word's own tie.
@@ -22,14 +21,12 @@ pub type Tied {
   spared_by_tied: Set<Size>,
   pub readonly untied_allowed: Exceptions,
   sparers: Sparers,
-  no_words: Verbatim,
 }
 
 pub spec fn Tied.is_for(self, banned: Locator) -> Bool {
   @ties.size == banned.words.word_count
     and @untied_allowed.are_for(banned)
     and @sparers.are_for(banned.alphabet)
-    and @no_words.is_for(banned.alphabet)
 }
 
 // `untied_excuses` are those of the allowed words that have no tie.
@@ -49,7 +46,6 @@ pub fn Tied.new(
     spared_by_tied: Set.of(in_tied.filter(word => ties[word] == :untied)),
     untied_allowed: Exceptions.new(untied_excuses, banned),
     sparers: Sparers.new(allowances, banned.alphabet),
-    no_words: Verbatim.new([], [], banned.alphabet),
   }
 }
 
@@ -101,7 +97,7 @@ pub fn Tied.find(
   claim never panics
   claim terminates
 
-  all = banned.shortest_matches(text, @no_words)
+  all = banned.shortest_matches(text)
   if all.is_empty() { return [] }
   var hidden = @find_untied(all, text, typed, around, banned, numbers, strictly)
   for index, sample in all {

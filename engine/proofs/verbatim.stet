@@ -17,6 +17,10 @@ pub spec fn Verbatim.is_for(self, alphabet: Alphabet) -> Bool {
   }
 }
 
+pub spec fn words_of(table: read Verbatim?) -> [Word] {
+  if table is some(known) { known.words } else { [] }
+}
+
 // Whether the symbols from `first` on are those of a spelling, up to and including its first
 // `other`.
 spec fn agrees(spelling: [u8], symbols: [Symbol], first: Int) -> Bool {
