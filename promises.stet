@@ -170,7 +170,7 @@ spec fn Filter.is_literal_match(self, entry: Int, text: Str, start: Int, end: In
 spec fn Filter.is_excused(self, entry: Int, text: Str, first: Int, last: Int, kind: Kind) -> Bool {
   any index, word in @verbatim.words {
     is_untied(@rules.allowed_ties, index)
-      and @search_as(entry, @labeled_allowed[index], kind).has_match()
+      and @search_as(entry, @allowed_list.spellings[index], kind).has_match()
       and Search {
         word,
         kind: :allowed,

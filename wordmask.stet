@@ -3,10 +3,11 @@
 
 pub module
 
+import ./engine/allowances { Allowance, AllowedList }
 import ./engine/alphabet { Alphabet, Kind }
 import ./engine/cutting { Cutter }
 import ./engine/edges { Edges, Surroundings, tie_at }
-import ./engine/exceptions { Exceptions, Excuse }
+import ./engine/exceptions { Exceptions }
 import ./engine/flags
 import ./engine/lanes { Word, max_letters }
 import ./engine/literal { literal_alphabet }
@@ -18,7 +19,6 @@ import ./engine/number_sparing { NumberSparer }
 import ./engine/numbers
 import ./engine/spaced { Spaced }
 import ./engine/spans { Spans }
-import ./engine/sparing
 import ./engine/strict { Strict }
 import ./engine/tied { Tied }
 import ./engine/utf8
@@ -107,9 +107,7 @@ pub type Filter {
 
   // The letters of each banned entry.
   listed: ProofOnly<List<Word>>,
-
-  // The allowed entries, with their flags labeled.
-  labeled_allowed: ProofOnly<List<Text>>,
+  allowed_list: ProofOnly<AllowedList>,
 
   // The locator's word n is `banned[entries[n]]`, which is `spellings[bounds[n]..bounds[n + 1]]`.
   entries: List<u32>,
@@ -142,12 +140,15 @@ pub type Filter {
     and @cutter.is_for(@banned, @allowed.words)
   claim are_spelled(@listed, @rules.banned, @banned.alphabet)
   claim are_spelled(@verbatim.words, @rules.allowed, @banned.alphabet)
-  claim @labeled_allowed.size == @rules.allowed.size
-    and every index, entry in @rules.allowed { @labeled_allowed[index] == flags.labeled(entry) }
+  claim @allowed_list.spellings.size == @rules.allowed.size
+    and every index, entry in @rules.allowed {
+      @allowed_list.spellings[index] == flags.labeled(entry)
+    }
+  claim @allowed_list.words == @verbatim.words and @allowed_list.ties == @rules.allowed_ties
   claim are_numbered(@banned.words.words, @entries, @listed)
   claim every word in @allowed.words.words { @verbatim.words.has(word) }
   claim every index in 0..@rules.allowed.size {
-    exceptions.has_excuse(@allowed.excuses, @labeled_allowed, @verbatim.words, index, @banned)
+    @allowed_list.has_allowance(@allowed.allowances, index, @banned)
   }
   claim @banned_ties == @rules.banned_ties and @banned.words.kind == :banned
   claim if @spaced is some(spaced) { @rules.spaced_words and spaced.is_for(@banned) }
@@ -156,17 +157,11 @@ pub type Filter {
   claim if @tied is some(tied) {
     tied.is_for(@banned)
       and tied.ties == @entries.map(entry => tie_at(@banned_ties, entry))
-      and has_untied_excuses(
-        tied.untied_allowed.excuses, @rules.allowed_ties, @labeled_allowed, @verbatim.words,
-        @banned,
-      )
+      and @allowed_list.has_untied(tied.untied_allowed.allowances, @banned)
   }
   claim if @strictly is some(judge) {
     judge.is_for(@banned, @banned.alphabet)
-      and has_untied_excuses(
-        judge.untied_allowed.excuses, @rules.allowed_ties, @labeled_allowed, @verbatim.words,
-        judge.banned,
-      )
+      and @allowed_list.has_untied(judge.untied_allowed.allowances, judge.banned)
   }
 
 pub fn Filter.new(rules: Rules) -> Filter fails BadRule {
@@ -185,43 +180,35 @@ pub fn Filter.new(rules: Rules) -> Filter fails BadRule {
   banned_words = order.map(entry => listed[entry])
   banned = Locator.new(banned_words, rules.max_separators, symbols)
   allowed_words = read_words(symbols, rules.allowed)
-  var excuses = exceptions.find_excuses(labeled_allowed, allowed_words, banned)
+  list = AllowedList { spellings: labeled_allowed, words: allowed_words, ties: rules.allowed_ties }
+  usual = list.allowances(banned)
 
-  tied = read_ties(rules, order, labeled_allowed, allowed_words, banned)
-  strictly = banned.strict_form(banned_words)
-    .map(locator => read_strictly(rules, labeled_allowed, allowed_words, locator))
-  var spaced: Spaced? = none
+  tied = read_ties(rules, order, usual, banned)
+  strict_locator = banned.strict_form(banned_words)
+  var spaced: Spaced? = none, uncut = List<Word>()
   if rules.spaced_words {
     with_spaces = Alphabet.new(rules.separators + edges.spaces, spelled, rules.lookalikes)
-    allowances = sparing.allowances(labeled_allowed, allowed_words, rules.allowed_ties, banned)
-    strict_allowances = if strictly is some(judge) {
-      sparing.allowances(labeled_allowed, allowed_words, rules.allowed_ties, judge.banned)
-    } else {
-      copy allowances
-    }
-
     literal = literal_for_numbers(rules, rules.separators + edges.spaces, spelled)
-    finder = Spaced.new(
-      banned_words, with_spaces, labeled_allowed, allowances, strict_allowances, banned, literal,
-    )
-    excuses.append(finder.empty_excuses(labeled_allowed, allowed_words, banned))
+    finder = Spaced.new(banned_words, with_spaces, list, banned, strict_locator, literal)
+    uncut = list.only_for_spaced(banned, finder.banned)
     spaced = finder
   }
 
+  strictly = strict_locator.map(locator => read_strictly(rules, list, locator))
   number_sparer = literal_for_numbers(rules, rules.separators, spelled)
     .map(literal => NumberSparer.new(banned, banned_words, literal))
   (spellings, bounds) = join_spellings(rules.banned, order)
   filter = Filter {
     rules: proof_only(rules),
     listed: proof_only(listed),
-    labeled_allowed: proof_only(labeled_allowed),
+    allowed_list: proof_only(list),
     entries: order.map(entry => u32(entry)),
     spellings,
     bounds,
     mask_char: rules.mask,
-    allowed: Exceptions.new(excuses, banned),
-    verbatim: Verbatim.new(labeled_allowed, allowed_words, symbols),
-    cutter: Cutter.new(banned_words, excuses.map(excuse => excuse.word), banned),
+    allowed: Exceptions.new(usual, banned, uncut),
+    verbatim: Verbatim.new(list.spellings, list.words, symbols),
+    cutter: Cutter.new(banned_words, usual.map(allowance => allowance.word) + uncut, banned),
     banned,
     banned_ties: rules.banned_ties,
     tied,
@@ -233,7 +220,7 @@ pub fn Filter.new(rules: Rules) -> Filter fails BadRule {
   // If i and l stand for each other, allowing "hell" would lift a ban on "heil".
   for entry, word in rules.banned {
     is_hidden = filter.mask(word).reasons.any(reason => reason.entry == entry)
-    if not is_hidden and not allowed_words.has(listed[entry]) { fail :reads_as_allowed(word) }
+    if not is_hidden and not list.words.has(listed[entry]) { fail :reads_as_allowed(word) }
   }
 
   filter
@@ -262,56 +249,29 @@ fn join_spellings(banned: [Text], order: [Int]) -> (Text, List<Size>) {
 }
 
 // Returns none if no entry has a tie. The locator's word n is the banned entry `order[n]`.
-fn read_ties(rules: Rules, order: [Int], allowed: [Text], words: [Word], banned: Locator) -> Tied? {
-  proved require order.size == banned.words.word_count and allowed.size == words.size
+fn read_ties(rules: Rules, order: [Int], usual: [Allowance], banned: Locator) -> Tied? {
+  proved require order.size == banned.words.word_count
   claim if result is some(tied) {
     tied.is_for(banned)
       and tied.ties == order.map(entry => tie_at(rules.banned_ties, entry))
-      and has_untied_excuses(
-        tied.untied_allowed.excuses, rules.allowed_ties, allowed, words, banned,
-      )
+      and tied.untied_allowed.allowances == usual.filter(each => each.tie == :untied)
   }
 
   if not rules.has_ties() { return none }
-  Tied.new(
-    order.map(entry => tie_at(rules.banned_ties, entry)),
-    sparing.allowances(allowed, words, rules.allowed_ties, banned),
-    untied_excuses(rules, allowed, words, banned),
-    banned,
-  )
+  Tied.new(order.map(entry => tie_at(rules.banned_ties, entry)), usual, banned)
 }
 
 fn Rules.has_ties(self) -> Bool { (@banned_ties + @allowed_ties).any(tie => tie != :untied) }
 
-// The excuses of the allowed entries that have no tie.
-fn untied_excuses(rules: Rules, allowed: [Text], words: [Word], banned: Locator) -> List<Excuse> {
-  proved require allowed.size == words.size
-  claim has_untied_excuses(result, rules.allowed_ties, allowed, words, banned)
-
-  // With no spelling, a tied entry excuses nothing.
-  untied: List<Text> = List.filled_by(allowed.size, index => {
-    if tie_at(rules.allowed_ties, index) == :untied { allowed[index] } else { "" }
-  })
-
-  exceptions.find_excuses(untied, words, banned)
-}
-
 // `banned` is the strict form of the locator.
-fn read_strictly(rules: Rules, allowed: [Text], words: [Word], banned: Locator) -> Strict {
-  proved require allowed.size == words.size
+fn read_strictly(rules: Rules, list: AllowedList, banned: Locator) -> Strict {
   claim identical(result.banned, banned) and result.reads_allowed_in(banned.alphabet)
-  claim has_untied_excuses(
-    result.untied_allowed.excuses, rules.allowed_ties, allowed, words, banned,
-  )
+  claim list.has_untied(result.untied_allowed.allowances, banned)
 
-  // Without ties, the excuses do all the sparing.
-  allowances = if rules.has_ties() {
-    sparing.allowances(allowed, words, rules.allowed_ties, banned)
-  } else {
-    []
-  }
-
-  Strict.new(banned, allowances, untied_excuses(rules, allowed, words, banned), banned.alphabet)
+  // Without ties, the untied allowances do all the sparing.
+  all = list.allowances(banned)
+  untied = all.filter(each => each.tie == :untied)
+  Strict.new(banned, if rules.has_ties() { all } else { [] }, untied, banned.alphabet)
 }
 
 fn read_words(symbols: Alphabet, entries: [Text]) -> List<Word> fails BadRule {

@@ -1,5 +1,10 @@
-// The allowed words, and which banned words each one excuses.
+// Drops the matches that are inside an allowed word, whatever that word's ties.
+//
+// This is what most filters use, so it runs a whole lane of allowed words at once, and it's proved
+// to drop just what it should. Both rely on there being no edges to keep to, in the allowed words
+// or in the matches. Where there are, sparing.stet does the job.
 
+import ./allowances { Allowance }
 import ./alphabet { Alphabet, Letter, Symbol, nth, other }
 import ./classes { members }
 import ./covering { reaches_past }
@@ -14,12 +19,14 @@ part proofs/exceptions
 // A bit for each letter. Past the 32nd, letters share them.
 type LetterSet = u32
 
-// An allowed word. `last_bit` is that of its last letter, counting through all the lanes.
+// Where an allowance is in the lanes. `last_bit` is that of its last letter, counting through all
+// of them.
 data Excuser { letters: LetterSet, last_bit: u32 }
 
 pub type Exceptions {
+  // The allowances' words, and then any others that a text mustn't be cut inside.
   pub readonly words: Lexicon,
-  pub readonly excuses: ProofOnly<List<Excuse>>,
+  pub readonly allowances: ProofOnly<List<Allowance>>,
 
   // The words that excuse banned word n are `excusers[starts[n]..starts[n + 1]]`, in order.
   excusers: List<Excuser>,
@@ -29,8 +36,9 @@ pub type Exceptions {
   letters_of: List<LetterSet>,
 }
   claim every excuser in @excusers { excuser.is_in(@words) }
-  claim @words.words == @excuses.map(excuse => excuse.word)
-  claim lists_excusers(@excusers, @starts, @excuses, @words)
+  claim @allowances.size <= @words.words.size
+    and every word, allowance in @allowances { @words.words[word] == allowance.word }
+  claim lists_excusers(@excusers, @starts, @allowances, @words)
   claim every n in 1..@starts.size { @starts[n - 1] <= @starts[n] <= @excusers.size }
 
 pub spec fn Exceptions.are_for(self, banned: Locator) -> Bool {
@@ -56,8 +64,8 @@ pub spec fn Exceptions.span(self, start: Int, end: Int, text: Str, alphabet: Alp
 // Whether it's wholly inside one that excuses its word.
 pub spec fn Exceptions.excuse(self, found: Match, text: Str, alphabet: Alphabet) -> Bool {
   (first, last) = (alphabet.index(text, found.start), alphabet.index(text, found.end) - 1)
-  any word, excuse in @excuses {
-    excuse.banned.has(found.word)
+  any word, allowance in @allowances {
+    allowance.banned.has(found.word)
       and @words.search(word, alphabet.symbols(text), alphabet).has_match_around(first, last)
   }
 }
@@ -75,38 +83,18 @@ pub spec fn Exceptions.leave(
     and every found in all { kept.has(found) or @cover(found, text, alphabet) }
 }
 
-// An allowed word, and the banned words that it excuses.
-pub data Excuse { word: Word, banned: List<Size> }
+// The cutter shares the lexicon, so that also gets the `uncut` words, which spare only spaced
+// matches.
+pub fn Exceptions.new(allowances: [Allowance], banned: Locator, uncut: [Word] = []) -> Exceptions {
+  claim result.are_for(banned) and result.allowances == allowances
+  claim result.words.words == allowances.map(allowance => allowance.word) + uncut
 
-// An allowed word only excuses the banned words that are found in its own spelling. Otherwise
-// "bob", when stretched, would excuse "boob". One that has none is left out, and the rest are
-// sorted.
-pub fn find_excuses(spellings: [Text], words: [Word], banned: Locator) -> List<Excuse> {
-  claim every excuse in result { words.has(excuse.word) }
-  claim every index in 0..words.size { has_excuse(result, spellings, words, index, banned) }
-
-  var excuses = List<Excuse>()
-  order = words.sorted_indexes((a, b) => a < b)
-  for place, index in order {
-    invariant every done in order[..place] { has_excuse(excuses, spellings, words, done, banned) }
-
-    matches = banned.shortest_matches(spellings[index])
-    proof finds_words(matches, spellings[index], banned)
-    var inside = matches.map(found => found.word)
-    inside.dedup()
-    if not inside.is_empty() { excuses.push(Excuse { word: words[index], banned: inside }) }
-  }
-
-  excuses
-}
-
-pub fn Exceptions.new(excuses: [Excuse], banned: Locator) -> Exceptions {
-  claim result.are_for(banned) and result.excuses == excuses
+  var listed = allowances.map(allowance => allowance.word)
+  listed.extend(uncut)
 
   // Separators never come between an allowed word's letters, or "bass" would excuse "dumb-ass".
-  words =
-    Lexicon.new(excuses.map(excuse => excuse.word), :allowed, 0, banned.alphabet, banned.classes)
-  groups = group_by_banned(excuses, excusers_of(excuses, words), banned.words.word_count)
+  words = Lexicon.new(listed, :allowed, 0, banned.alphabet, banned.classes)
+  groups = group_by_banned(allowances, excusers_of(listed, words), banned.words.word_count)
 
   var excusers = List<Excuser>(), starts = List.filled(groups.size + 1, u32(0))
   for word, group in groups {
@@ -125,26 +113,26 @@ pub fn Exceptions.new(excuses: [Excuse], banned: Locator) -> Exceptions {
   excusers.shrink_to_fit()
   Exceptions {
     words,
-    excuses: proof_only(excuses),
+    allowances: proof_only(allowances),
     excusers,
     starts,
     letters_of: letters_of(banned.alphabet),
   }
 }
 
-// The excuser of each of the lexicon's words, which are those of the excuses.
-fn excusers_of(excuses: [Excuse], words: Lexicon) -> List<Excuser> {
-  proved require words.words == excuses.map(excuse => excuse.word)
-  proved require every word in 0..excuses.size {
+// The excuser of each of the lexicon's words.
+fn excusers_of(listed: [Word], words: Lexicon) -> List<Excuser> {
+  proved require words.words == listed
+  proved require every word in 0..listed.size {
     any lane in words.lanes { lane.has_number(word) }
   }
 
-  claim result.size == excuses.size
-    and every word in 0..excuses.size { result[word].is_for(word, words) }
+  claim result.size == listed.size
+    and every word in 0..listed.size { result[word].is_for(word, words) }
 
-  var excusers = List.filled(excuses.size, Excuser { letters: 0, last_bit: 0 })
+  var excusers = List.filled(listed.size, Excuser { letters: 0, last_bit: 0 })
   for number, lane in words.lanes {
-    invariant excusers.size == excuses.size and every word in 0..excuses.size {
+    invariant excusers.size == listed.size and every word in 0..listed.size {
       every done in 0..number {
         if words.lanes[done].has_number(word) { excusers[word].is_for(word, words) }
       }
@@ -152,8 +140,8 @@ fn excusers_of(excuses: [Excuse], words: Lexicon) -> List<Excuser> {
 
     spec before = excusers
     for bit in members(lane.last_bits) {
-      invariant _rest.are_in(lane.last_bits) and excusers.size == excuses.size
-      invariant every word in 0..excuses.size {
+      invariant _rest.are_in(lane.last_bits) and excusers.size == listed.size
+      invariant every word in 0..listed.size {
         is_done = any done in 0..64 {
           has_bit(lane.last_bits, done)
             and not has_bit(_rest.rest, done)
@@ -165,7 +153,7 @@ fn excusers_of(excuses: [Excuse], words: Lexicon) -> List<Excuser> {
 
       word = lane.word_at(bit)
       excusers[word] = Excuser {
-        letters: letters_in(excuses[word].word),
+        letters: letters_in(listed[word]),
         last_bit: u32(64 * number + bit),
       }
     }
@@ -176,16 +164,16 @@ fn excusers_of(excuses: [Excuse], words: Lexicon) -> List<Excuser> {
 
 // For each banned word, the excusers of the words that excuse it.
 fn group_by_banned(
-  excuses: [Excuse],
+  allowances: [Allowance],
   excusers: [Excuser],
   banned_count: Size,
 ) -> List<List<Excuser>> {
-  proved require excusers.size == excuses.size
-  claim result.size == banned_count and are_grouped(result, excuses, excusers, excuses.size)
+  proved require excusers.size >= allowances.size
+  claim result.size == banned_count and are_grouped(result, allowances, excusers, allowances.size)
 
   var groups = List.filled(banned_count, List<Excuser>())
-  for index, excuse in excuses {
-    for word in excuse.banned { groups[word].push(excusers[index]) }
+  for index, allowance in allowances {
+    for word in allowance.banned { groups[word].push(excusers[index]) }
   }
 
   groups
@@ -379,7 +367,7 @@ inline fn Exceptions.keep_unexcused(
     left = @keep_uncovered(number, word_bits, text, banned, edit matches[..left])
   }
 
-  proof unfold lists_excusers(@excusers, @starts, @excuses, @words)
+  proof unfold lists_excusers(@excusers, @starts, @allowances, @words)
   left
 }
 

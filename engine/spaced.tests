@@ -5,7 +5,12 @@ fn locators(entries: [Text]) -> (Locator, Spaced) {
   usual = Locator.new(words, 2, alphabet)
   (
     usual,
-    Spaced.new(words, Alphabet.new(".{spaces}", entries.join(""), [(' ', "o")]), [], [], [], usual),
+    Spaced.new(
+      words,
+      Alphabet.new(".{spaces}", entries.join(""), [(' ', "o")]),
+      AllowedList { spellings: [], words: [], ties: [] },
+      usual,
+    ),
   )
 }
 

@@ -1,40 +1,18 @@
-// Does the job of exceptions.stet where ties matter: an allowed word spares a match only where its
-// own match keeps its ties.
+// Drops the matches that are inside an allowed word, where that word's own match keeps its ties.
+//
+// exceptions.stet does this for the same allowances, but disregards ties. This is slower, since it
+// traces one allowed word at a time, and what it spares is only tested. But it can also be given
+// tied and spaced matches.
 
+import ./allowances { Allowance }
 import ./alphabet { Alphabet }
 import ./classes { members }
-import ./edges { Edges, Surroundings, Tie, tie_at }
-import ./lanes { Bit, Lane, Word, pack }
-import ./locate { Locator, Match }
+import ./edges { Edges, Surroundings, Tie }
+import ./lanes { Bit, Lane, pack }
+import ./locate { Match }
 import ./tracing { Trace }
 
-// An allowed entry, and the banned words that it spares.
-pub data Allowance { word: Word, tie: Tie, banned: List<Size> }
-
-pub fn allowances(
-  spellings: [Text],
-  words: [Word],
-  ties: [Tie],
-  banned: Locator,
-) -> List<Allowance> {
-  List.filled_by(words.size, index => {
-    Allowance {
-      word: words[index],
-      tie: tie_at(ties, index),
-      banned: words_in(spellings[index], banned),
-    }
-  })
-}
-
-// The banned words that are found in an allowed entry's own spelling, whatever their edges.
-pub fn words_in(spelling: Str, banned: Locator) -> List<Size> {
-  matches = banned.shortest_matches(spelling)
-  var words = matches.map(found => found.word)
-  words.dedup()
-  words
-}
-
-// An allowed word, whose last letter is a bit of a lane.
+// Where an allowance is in the lanes, and its tie.
 data Sparer { lane: Size, last_bit: Bit, tie: Tie }
 
 pub type Sparers { lanes: List<Lane>, by_banned_word: Map<Size, List<Sparer>> }

@@ -4,12 +4,13 @@
 // wouldn't be. So when a match is spared, the text is judged again strictly, with each separator
 // standing only for itself. Nothing is spared within a match that would then be hidden.
 
+import ./allowances { Allowance }
 import ./alphabet { Alphabet }
 import ./edges { Edges }
-import ./exceptions { Exceptions, Excuse }
+import ./exceptions { Exceptions }
 import ./locate { Locator, Match, are_ordered }
 import ./number_sparing { NumberSparer }
-import ./sparing { Allowance, Sparers }
+import ./sparing { Sparers }
 import ./tracing
 
 pub type Strict {
@@ -28,19 +29,19 @@ pub spec fn Strict.is_for(self, loose: Locator, usual: Alphabet) -> Bool {
 
 pub spec fn Strict.reads_allowed_in(self, usual: Alphabet) -> Bool { @sparers.are_for(usual) }
 
-// The allowances and excuses are those that the strict locator finds. Untied matches are checked
-// against both, and the others just against the allowances.
+// The allowances are those that the strict locator finds. Untied matches are checked against the
+// `untied` ones first.
 pub fn Strict.new(
   take banned: Locator,
   allowances: [Allowance],
-  untied_excuses: [Excuse],
+  untied: [Allowance],
   usual: Alphabet,
 ) -> Strict {
   claim identical(result.banned, old banned) and result.reads_allowed_in(usual)
-  claim result.untied_allowed.excuses == untied_excuses
+  claim result.untied_allowed.allowances == untied
 
   Strict {
-    untied_allowed: Exceptions.new(untied_excuses, banned),
+    untied_allowed: Exceptions.new(untied, banned),
     sparers: Sparers.new(allowances, usual),
     is_loose: banned.alphabet.loose_symbols(),
     banned,

@@ -4,11 +4,12 @@
 // A match that keeps its ties is also a match without them. So the locator says which words a text
 // has, and only those are traced.
 
+import ./allowances { Allowance }
 import ./edges { Edges, Surroundings, Tie }
-import ./exceptions { Exceptions, Excuse }
+import ./exceptions { Exceptions }
 import ./locate { Locator, Match }
 import ./number_sparing { NumberSparer }
-import ./sparing { Allowance, Sparers }
+import ./sparing { Sparers }
 import ./strict { Strict }
 import ./tracing
 import ./utf8
@@ -29,22 +30,16 @@ pub spec fn Tied.is_for(self, banned: Locator) -> Bool {
     and @sparers.are_for(banned.alphabet)
 }
 
-// `untied_excuses` are those of the allowed words that have no tie.
-pub fn Tied.new(
-  ties: [Tie],
-  allowances: [Allowance],
-  untied_excuses: [Excuse],
-  banned: Locator,
-) -> Tied {
+pub fn Tied.new(ties: [Tie], allowances: [Allowance], banned: Locator) -> Tied {
   proved require ties.size == banned.words.word_count
   claim result.is_for(banned) and result.ties == ties
-  claim result.untied_allowed.excuses == untied_excuses
+  claim result.untied_allowed.allowances == allowances.filter(each => each.tie == :untied)
 
   in_tied = allowances.filter(each => each.tie != :untied).flat_map(each => each.banned)
   Tied {
     ties,
     spared_by_tied: Set.of(in_tied.filter(word => ties[word] == :untied)),
-    untied_allowed: Exceptions.new(untied_excuses, banned),
+    untied_allowed: Exceptions.new(allowances.filter(each => each.tie == :untied), banned),
     sparers: Sparers.new(allowances, banned.alphabet),
   }
 }

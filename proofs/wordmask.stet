@@ -18,23 +18,6 @@ spec fn are_numbered(words: [Word], entries: [u32], listed: [Word]) -> Bool {
     }
 }
 
-// Whether the excuses have those of each allowed entry that has no tie.
-spec fn has_untied_excuses(
-  excuses: [Excuse],
-  ties: [Tie],
-  spellings: [Text],
-  words: [Word],
-  banned: Locator,
-) -> Bool {
-  opaque
-
-  every index in 0..words.size {
-    if is_untied(ties, index) {
-      exceptions.has_excuse(excuses, spellings, words, index, banned)
-    }
-  }
-}
-
 proof fn Filter.excuses_rightly(self, kept: [Match], all: [Match], text: Str) {
   require @banned.has_all(all, text, @verbatim.words)
     and @allowed.leave(kept, all, text, @banned.alphabet)
@@ -198,20 +181,16 @@ proof fn Filter.explains_unexcused(
 
   require identical(banned, @banned) or banned.is_strict_form_of(@banned)
   require untied.are_for(banned) and found.word < @entries.size
-  require has_untied_excuses(
-    untied.excuses, @rules.allowed_ties, @labeled_allowed, @verbatim.words, banned,
-  )
+  require @allowed_list.has_untied(untied.allowances, banned)
   require not untied.excuse(found, text, @banned.alphabet)
 
   claim not @is_excused(@entries[found.word], text, first, end - 1, banned.words.kind)
 
-  unfold has_untied_excuses(
-    untied.excuses, @rules.allowed_ties, @labeled_allowed, @verbatim.words, banned,
-  )
-  prove every index in 0..@labeled_allowed.size {
+  unfold @allowed_list.has_untied(untied.allowances, banned)
+  prove every index in 0..@allowed_list.spellings.size {
     identical(
-      @search_as(@entries[found.word], @labeled_allowed[index], banned.words.kind),
-      banned.search(found.word, @labeled_allowed[index]),
+      @search_as(@entries[found.word], @allowed_list.spellings[index], banned.words.kind),
+      banned.search(found.word, @allowed_list.spellings[index]),
     )
   }
 }
@@ -316,31 +295,31 @@ proof fn Filter.moves_cut_as_read(self, text: Str, start: Int, end: Int, cut: In
 // The lexicon of allowed words has each that excuses an entry.
 proof fn Filter.lists_excuse(self, n: Int, text: Str, first: Int, last: Int) {
   require 0 <= n < @entries.size and @is_excused(@entries[n], text, first, last, :banned)
-  claim any word, excuse in @allowed.excuses {
-    excuse.banned.has(Size(n))
+  claim any word, allowance in @allowed.allowances {
+    allowance.banned.has(Size(n))
       and @allowed.words.search(word, @banned.alphabet.symbols(text), @banned.alphabet)
         .has_match_around(first, last)
   }
 
-  prove every index in 0..@labeled_allowed.size {
+  prove every index in 0..@allowed_list.spellings.size {
     identical(
-      @search(@entries[n], @labeled_allowed[index]),
-      @banned.search(n, @labeled_allowed[index]),
-    ) and exceptions.has_excuse(@allowed.excuses, @labeled_allowed, @verbatim.words, index, @banned)
+      @search(@entries[n], @allowed_list.spellings[index]),
+      @banned.search(n, @allowed_list.spellings[index]),
+    ) and @allowed_list.has_allowance(@allowed.allowances, index, @banned)
   }
 }
 
 proof fn Filter.lists_word(self, entry: Int, index: Int, kind: Kind) {
-  require 0 <= entry < @rules.banned.size and 0 <= index < @labeled_allowed.size
-  require @search_as(entry, @labeled_allowed[index], kind).has_match()
+  require 0 <= entry < @rules.banned.size and 0 <= index < @allowed_list.spellings.size
+  require @search_as(entry, @allowed_list.spellings[index], kind).has_match()
   claim @allowed.words.words.has(@verbatim.words[index])
 
-  @search_as(entry, @labeled_allowed[index], kind).loosens()
-  prove @search(entry, @labeled_allowed[index]).has_match()
-  prove exceptions.has_excuse(@allowed.excuses, @labeled_allowed, @verbatim.words, index, @banned)
+  @search_as(entry, @allowed_list.spellings[index], kind).loosens()
+  prove @search(entry, @allowed_list.spellings[index]).has_match()
+  prove @allowed_list.has_allowance(@allowed.allowances, index, @banned)
 
   if @entries.find_where(each => each == entry) is some(n) {
-    prove any excuse in @allowed.excuses { excuse.word == @verbatim.words[index] }
+    prove any allowance in @allowed.allowances { allowance.word == @verbatim.words[index] }
   }
 }
 
@@ -372,7 +351,7 @@ proof fn Filter.excuses_in_part(
   unfold @is_safe_as_read(text, start)
   prove every each, word in @verbatim.words {
     whole = Search { word, kind: :allowed, max_separators: 0, symbols, alphabet: reader }
-    if @search_as(entry, @labeled_allowed[each], kind).has_match()
+    if @search_as(entry, @allowed_list.spellings[each], kind).has_match()
         and whole.has_match_around(first, last) {
       whole.part(low, high).has_match_around(first - low, last - low)
     }

@@ -147,44 +147,6 @@ proof fn stays_fresh(
   }
 }
 
-// Whether one allowed word is said to excuse each banned word that has a match in its spelling.
-pub spec fn has_excuse(
-  excuses: [Excuse],
-  spellings: [Text],
-  words: [Word],
-  index: Int,
-  banned: Locator,
-) -> Bool {
-  0 <= index < min(spellings.size, words.size) and every word in 0..banned.words.word_count {
-    if banned.search(word, spellings[index]).has_match() {
-      any excuse in excuses {
-        excuse.word == words[index] and excuse.banned.has(Size(word))
-      }
-    }
-  }
-}
-
-proof fn finds_words(matches: [Match], text: Str, banned: Locator) {
-  require banned.has_all(matches, text, [])
-  claim every word in 0..banned.words.word_count {
-    if banned.search(word, text).has_match() {
-      any found in matches { found.word == word }
-    }
-  } by {
-    search = banned.search(word, text)
-
-    prove every first in 0..search.symbols.size {
-      every last in first..search.symbols.size {
-        if search.is_match(first, last) {
-          any found in matches { found.word == word }
-        }
-      }
-    } by {
-      search.has_shortest_inside(first, last)
-    }
-  }
-}
-
 spec fn has_only_letters(set: LetterSet, word: [Letter]) -> Bool {
   every bit in 0..32 {
     if has_bit(set, bit) {
@@ -215,19 +177,19 @@ spec fn Excuser.is_for(self, word: Int, words: Lexicon) -> Bool {
   @is_in(words) and @word(words) == word
 }
 
-// Whether the groups have only these excusers, and have those of the first `count` excuses.
+// Whether the groups have only these excusers, and have those of the first `count` allowances.
 spec fn are_grouped(
   groups: [List<Excuser>],
-  excuses: [Excuse],
+  allowances: [Allowance],
   excusers: [Excuser],
   count: Int,
 ) -> Bool {
   (every group in groups {
     every excuser in group { excusers.has(excuser) }
   })
-    and count <= min(excuses.size, excusers.size)
+    and count <= min(allowances.size, excusers.size)
     and every index in 0..count {
-      every word in excuses[index].banned {
+      every word in allowances[index].banned {
         word < groups.size and groups[word].has(excusers[index])
       }
     }
@@ -237,13 +199,13 @@ spec fn are_grouped(
 spec fn lists_excusers(
   excusers: [Excuser],
   starts: [u32],
-  excuses: [Excuse],
+  allowances: [Allowance],
   words: Lexicon,
 ) -> Bool {
   opaque
 
-  every index, excuse in excuses {
-    every word in excuse.banned {
+  every index, allowance in allowances {
+    every word in allowance.banned {
       word + 1 < starts.size
         and starts[word] <= starts[word + 1] <= excusers.size
         and any excuser in excusers[starts[word]..starts[word + 1]] { excuser.word(words) == index }
