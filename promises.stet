@@ -162,7 +162,7 @@ spec fn Filter.is_literal_match(self, entry: Int, text: Str, start: Int, end: In
     and text.is_boundary(end)
     and reader.ends_symbol(text, end)
     and search.is_match(reader.index(text, start), reader.index(text, end) - 1)
-    and @numbers is some(sparer)
+    and @judge.numbers is some(sparer)
     and sparer.is_literal(search.word, text[start..end])
 }
 

@@ -4,11 +4,13 @@
 pub module
 
 import ./engine/allowances { Allowance, AllowedList }
+import ./engine/allowed { Allowed }
 import ./engine/alphabet { Alphabet, Kind }
 import ./engine/cutting { Cutter }
 import ./engine/edges { Edges, Surroundings, tie_at }
 import ./engine/exceptions { Exceptions }
 import ./engine/flags
+import ./engine/judge { Judge }
 import ./engine/lanes { Word, max_letters }
 import ./engine/literal { literal_alphabet }
 import ./engine/locate { Locator, Match, are_ordered }
@@ -115,18 +117,17 @@ pub type Filter {
   bounds: List<Size>,
   mask_char: Char,
   banned: Locator,
-  allowed: Exceptions,
+
+  // The judge has these too, and the cutter reads their lexicon.
+  allowed: Frozen<Exceptions>,
+  judge: Judge,
   verbatim: Verbatim,
   cutter: Cutter,
 
-  // The fields above match as if no entry had a tie, and both switches were off.
+  // The fields above match as if no entry had a tie, and spaced words were off.
   banned_ties: List<Tie>,
   tied: Tied?,
   spaced: Spaced?,
-  numbers: NumberSparer?,
-
-  // This is none unless a separator is a lookalike.
-  strictly: Strict?,
 }
   claim @allowed.are_for(@banned)
     and @verbatim.is_for(@banned.alphabet)
@@ -152,16 +153,17 @@ pub type Filter {
   }
   claim @banned_ties == @rules.banned_ties and @banned.words.kind == :banned
   claim if @spaced is some(spaced) { @rules.spaced_words and spaced.is_for(@banned) }
-  claim (@numbers is not none) == @rules.plain_numbers
-  claim if @numbers is some(sparer) { sparer.is_for(@banned) }
+  claim (@judge.numbers is not none) == @rules.plain_numbers
+  claim @judge.is_for(@banned, @banned.alphabet)
+    and identical(@judge.allowed, Allowed { exceptions: @allowed })
+  claim if @judge.strictly is some(second) {
+    second.allowed.has_untied(@allowed_list, second.banned)
+  }
   claim if @tied is some(tied) {
     tied.is_for(@banned)
       and tied.ties == @entries.map(entry => tie_at(@banned_ties, entry))
-      and @allowed_list.has_untied(tied.untied_allowed.allowances, @banned)
-  }
-  claim if @strictly is some(judge) {
-    judge.is_for(@banned, @banned.alphabet)
-      and @allowed_list.has_untied(judge.untied_allowed.allowances, judge.banned)
+      and tied.judge.allowed.has_untied(@allowed_list, @banned)
+      and identical(tied.judge.strictly, @judge.strictly)
   }
 
 pub fn Filter.new(rules: Rules) -> Filter fails BadRule {
@@ -183,7 +185,6 @@ pub fn Filter.new(rules: Rules) -> Filter fails BadRule {
   list = AllowedList { spellings: labeled_allowed, words: allowed_words, ties: rules.allowed_ties }
   usual = list.allowances(banned)
 
-  tied = read_ties(rules, order, usual, banned)
   strict_locator = banned.strict_form(banned_words)
   var spaced: Spaced? = none, uncut = List<Word>()
   if rules.spaced_words {
@@ -194,9 +195,12 @@ pub fn Filter.new(rules: Rules) -> Filter fails BadRule {
     spaced = finder
   }
 
-  strictly = strict_locator.map(locator => read_strictly(rules, list, locator))
+  strictly = strict_locator.map(locator => Frozen.of(read_strictly(rules, list, locator)))
   number_sparer = literal_for_numbers(rules, rules.separators, spelled)
-    .map(literal => NumberSparer.new(banned, banned_words, literal))
+    .map(literal => Frozen.of(NumberSparer.new(banned, banned_words, literal)))
+  quick = Frozen.of(Exceptions.new(usual, banned, uncut))
+  usual_judge = Judge { allowed: Allowed { exceptions: quick }, numbers: number_sparer, strictly }
+  tied = read_ties(rules, order, usual, banned, usual_judge)
   (spellings, bounds) = join_spellings(rules.banned, order)
   filter = Filter {
     rules: proof_only(rules),
@@ -206,15 +210,14 @@ pub fn Filter.new(rules: Rules) -> Filter fails BadRule {
     spellings,
     bounds,
     mask_char: rules.mask,
-    allowed: Exceptions.new(usual, banned, uncut),
+    allowed: quick,
+    judge: usual_judge,
     verbatim: Verbatim.new(list.spellings, list.words, symbols),
     cutter: Cutter.new(banned_words, usual.map(allowance => allowance.word) + uncut, banned),
     banned,
     banned_ties: rules.banned_ties,
     tied,
     spaced,
-    numbers: number_sparer,
-    strictly,
   }
 
   // If i and l stand for each other, allowing "hell" would lift a ban on "heil".
@@ -249,29 +252,36 @@ fn join_spellings(banned: [Text], order: [Int]) -> (Text, List<Size>) {
 }
 
 // Returns none if no entry has a tie. The locator's word n is the banned entry `order[n]`.
-fn read_ties(rules: Rules, order: [Int], usual: [Allowance], banned: Locator) -> Tied? {
+fn read_ties(
+  rules: Rules,
+  order: [Int],
+  usual: [Allowance],
+  banned: Locator,
+  usual_judge: Judge,
+) -> Tied? {
   proved require order.size == banned.words.word_count
+    and usual_judge.is_for(banned, banned.alphabet)
   claim if result is some(tied) {
     tied.is_for(banned)
       and tied.ties == order.map(entry => tie_at(rules.banned_ties, entry))
-      and tied.untied_allowed.allowances == usual.filter(each => each.tie == :untied)
+      and tied.judge.allowed.has_just_untied(usual)
+      and identical(tied.judge.strictly, usual_judge.strictly)
   }
 
   if not rules.has_ties() { return none }
-  Tied.new(order.map(entry => tie_at(rules.banned_ties, entry)), usual, banned)
+  Tied.new(order.map(entry => tie_at(rules.banned_ties, entry)), usual, banned, usual_judge)
 }
 
 fn Rules.has_ties(self) -> Bool { (@banned_ties + @allowed_ties).any(tie => tie != :untied) }
 
 // `banned` is the strict form of the locator.
 fn read_strictly(rules: Rules, list: AllowedList, banned: Locator) -> Strict {
-  claim identical(result.banned, banned) and result.reads_allowed_in(banned.alphabet)
-  claim list.has_untied(result.untied_allowed.allowances, banned)
+  claim identical(result.banned, banned) and result.allowed.is_for(banned, banned.alphabet)
+  claim result.allowed.has_untied(list, banned)
 
-  // Without ties, the untied allowances do all the sparing.
   all = list.allowances(banned)
-  untied = all.filter(each => each.tie == :untied)
-  Strict.new(banned, if rules.has_ties() { all } else { [] }, untied, banned.alphabet)
+  if rules.has_ties() { return Strict.new(banned, Allowed.keeping_ties(all, banned)) }
+  Strict.new(banned, Allowed { exceptions: Frozen.of(Exceptions.new(all, banned)) })
 }
 
 fn read_words(symbols: Alphabet, entries: [Text]) -> List<Word> fails BadRule {
@@ -494,7 +504,7 @@ pub fn Stream.finish(take self, filter: Filter) -> Masked fails StreamError {
 }
 
 inline fn Filter.minds_edges(self) -> Bool {
-  @tied is not none or @spaced is not none or @numbers is not none
+  @tied is not none or @spaced is not none or @judge.numbers is not none
 }
 
 inline fn Filter.needs_labels(self, text: Str) -> Bool {
@@ -531,7 +541,7 @@ inline fn Filter.last_cut(self, text: Str, before: Before) -> Size {
   claim text.is_boundary(result) and @is_safe_cut(text, result)
 
   if @needs_labels(text) { return @last_cut_among_flags(text, before) }
-  if (@spaced is none and @numbers is none) or text.is_empty() { return @last_safe_cut(text) }
+  if (@spaced is none and @judge.numbers is none) or text.is_empty() { return @last_safe_cut(text) }
   @cut_by_walking(text, text, before)
 }
 
@@ -547,18 +557,7 @@ fn Filter.cut_by_walking(self, reading: Str, text: Str, before: Before) -> Size 
     Spans.new()
   }
 
-  if @numbers is some(sparer) {
-    around = Surroundings { before }
-    if sparer.first_undecided(reading, around, @banned) is some(start) {
-      unbroken.add_rest(start, text)
-    }
-
-    if @strictly is some(judge)
-        and sparer.first_undecided(reading, around, judge.banned) is some(start) {
-      unbroken.add_rest(start, text)
-    }
-  }
-
+  @judge.add_undecided(reading, text, Surroundings { before }, @banned, edit unbroken)
   @cutter.cut_by_walking(reading, text, unbroken, @banned, @allowed.words)
 }
 
@@ -635,7 +634,7 @@ inline fn Filter.surroundings_as_read(
   claim @are_sides(result, reading, cut, before)
 
   around = Surroundings { before, after: :word }
-  if @numbers is none { return around.of_byte(reading, cut, @banned.alphabet) }
+  if @judge.numbers is none { return around.of_byte(reading, cut, @banned.alphabet) }
   numbers.surroundings_of(reading, cut, around, @banned.alphabet)
 }
 
@@ -694,9 +693,7 @@ fn Filter.reasons_by_edges(
   claim terminates
 
   var matches = List<Match>(), reasons = List<Reason>()
-  if @tied is some(tied) {
-    matches = tied.find(reading, text, around, @banned, @numbers, @strictly)
-  }
+  if @tied is some(tied) { matches = tied.find(reading, text, around, @banned) }
 
   if @spaced is some(spaced) { matches.append(spaced.find(reading, text, around, @banned)) }
   for found in matches {
@@ -750,7 +747,9 @@ fn Filter.mask_among_flags(self, text: Str, offset: Size, around: Surroundings) 
   @hide(text, labeled, @find(labeled, around), offset, proof_only(around))
 }
 
-// Returns the shortest matches that no allowed word or plain number excuses.
+// Returns the shortest matches that are to be hidden if ties are disregarded. Those are the ones
+// that no allowed word or plain number spares, and the ones that are put back since it took a
+// separator's lookalike to spare them.
 fn Filter.find(self, text: Str, around: Surroundings) -> List<Match> {
   claim @banned.are_valid(result, text)
     and @banned.are_shortest(result, text)
@@ -760,26 +759,12 @@ fn Filter.find(self, text: Str, around: Surroundings) -> List<Match> {
   claim never panics
   claim terminates
 
-  var matches = @banned.shortest_matches(text, @verbatim)
-  if not matches.is_empty() {
-    spec all = matches
-    count = matches.size
-    @allowed.remove_excused(text, @banned, edit matches)
-    proof @excuses_rightly(matches, all, text)
-    if @numbers is some(sparer) {
-      spec unexcused = matches
-      matches = sparer.unspared(matches, text, Edges { around }, @banned.alphabet)
-      proof @spares_only_numbers(matches, unexcused, text, around)
-    }
-
-    // This is so rare that finding them again costs less than keeping a copy.
-    if matches.size < count and @strictly is some(judge) and judge.may_differ(text) {
-      again = @banned.shortest_matches(text, @verbatim)
-      judge.restore(again, text, Edges { around }, @banned.alphabet, @numbers, edit matches)
-    }
-  }
-
-  matches
+  shortest = @banned.shortest_matches(text, @verbatim)
+  if shortest.is_empty() { return shortest }
+  spec all = shortest
+  hidden = @judge.to_hide(shortest, text, Edges { around }, @banned, @banned.alphabet)
+  proof @spares_rightly(hidden, all, text, around)
+  hidden
 }
 
 // Masks the matches that were found in the reading of a text, and gives their reasons.

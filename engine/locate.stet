@@ -104,6 +104,13 @@ pub spec fn are_ordered(matches: [Match]) -> Bool {
   }
 }
 
+// Whether they're fit to be judged: valid, in order, and known to be shortest if they're untied.
+pub spec fn Locator.are_candidates(self, matches: [Match], text: Str, edges: Edges) -> Bool {
+  @are_valid(matches, text)
+    and are_ordered(matches)
+    and (edges.tie != :untied or @are_shortest(matches, text))
+}
+
 pub spec fn Match.is_within(self, outer: Match) -> Bool {
   @word == outer.word and outer.start <= @start and @end <= outer.end
 }

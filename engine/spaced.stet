@@ -3,9 +3,11 @@
 // They can only start where a word does, so the index is asked at each of those places.
 
 import ./allowances { AllowedList }
+import ./allowed { Allowed }
 import ./alphabet { Alphabet }
 import ./characters { Characters }
 import ./edges { Edges, Surroundings, spaces }
+import ./judge { Judge }
 import ./lanes { Word }
 import ./lexicon { Opening }
 import ./locate { Locator, Match }
@@ -19,18 +21,13 @@ import ./utf8
 pub type Spaced {
   // The banned words without their spaces, in an alphabet whose separators include those.
   pub readonly banned: Locator,
-  sparers: Sparers,
-  numbers: NumberSparer?,
-  strictly: Strict?,
+  judge: Judge,
 }
 
 // Allowed words are still read in the alphabet of the usual locator, and banned ones keep its
 // numbers.
 pub spec fn Spaced.is_for(self, usual: Locator) -> Bool {
-  @sparers.are_for(usual.alphabet)
-    and @banned.words.word_count == usual.words.word_count
-    and (if @numbers is some(sparer) { sparer.is_for(@banned) } else { true })
-    and if @strictly is some(judge) { judge.is_for(@banned, usual.alphabet) } else { true }
+  @banned.words.word_count == usual.words.word_count and @judge.is_for(@banned, usual.alphabet)
 }
 
 // `words` are the usual locator's, and `usual_strict` is its strict form if it has one. The
@@ -39,7 +36,7 @@ pub spec fn Spaced.is_for(self, usual: Locator) -> Bool {
 pub fn Spaced.new(
   words: [Word],
   take alphabet: Alphabet,
-  allowed: AllowedList,
+  list: AllowedList,
   usual: Locator,
   usual_strict: read Locator? = none,
   literal: Alphabet? = none,
@@ -54,13 +51,14 @@ pub fn Spaced.new(
   })
 
   banned = Locator.new(unspaced, usual.words.max_separators, alphabet)
-  sparers = Sparers.new(allowed.allowances(usual, banned), usual.alphabet)
-  numbers = literal.map(symbols => NumberSparer.new(banned, unspaced, symbols))
+  numbers = literal.map(symbols => Frozen.of(NumberSparer.new(banned, unspaced, symbols)))
   strictly = banned.strict_form(unspaced).map(locator => {
-    Strict.new(locator, allowed.allowances(usual_strict else usual, locator), [], usual.alphabet)
+    strict_sparers = Sparers.new(list.allowances(usual_strict else usual, locator), usual.alphabet)
+    Frozen.of(Strict.new(locator, Allowed { sparers: strict_sparers }))
   })
 
-  Spaced { banned, sparers, numbers, strictly }
+  sparers = Sparers.new(list.allowances(usual, banned), usual.alphabet)
+  Spaced { banned, judge: Judge { allowed: Allowed { sparers }, numbers, strictly } }
 }
 
 // Returns the spaced matches that are to be hidden, grown to whole characters of the text as it was
@@ -92,15 +90,7 @@ pub fn Spaced.find(
 
   if shortest.is_empty() { return [] }
   shortest.sort_by(found => (found.word, found.start))
-  var hidden = @sparers.unspared(shortest, text, around, usual.alphabet)
-  if @numbers is some(sparer) {
-    hidden = sparer.unspared(hidden, text, edges, @banned.alphabet)
-  }
-
-  if @strictly is some(judge) {
-    judge.restore(shortest, text, edges, usual.alphabet, @numbers, edit hidden)
-  }
-
+  var hidden = @judge.to_hide(shortest, text, edges, @banned, usual.alphabet)
   @banned.stretch(text, typed, edit hidden, edges)
   hidden
 }

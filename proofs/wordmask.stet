@@ -18,12 +18,6 @@ spec fn are_numbered(words: [Word], entries: [u32], listed: [Word]) -> Bool {
     }
 }
 
-proof fn Filter.excuses_rightly(self, kept: [Match], all: [Match], text: Str) {
-  require @banned.has_all(all, text, @verbatim.words)
-    and @allowed.leave(kept, all, text, @banned.alphabet)
-  claim @banned.has_all(kept, text, @verbatim.words)
-}
-
 // Whether they have each shortest match, unless it's spared or may pass as a number.
 spec fn Filter.has_all(self, matches: [Match], text: Str, around: Surroundings) -> Bool {
   every word in 0..@entries.size {
@@ -39,32 +33,28 @@ spec fn Filter.has_all(self, matches: [Match], text: Str, around: Surroundings) 
   }
 }
 
-proof fn Filter.spares_only_numbers(
-  self,
-  kept: [Match],
-  all: [Match],
-  text: Str,
-  around: Surroundings,
-) {
+proof fn Filter.spares_rightly(self, kept: [Match], all: [Match], text: Str, around: Surroundings) {
   require @banned.are_valid(all, text) and @banned.are_shortest(all, text)
   require @banned.has_all(all, text, @verbatim.words)
-  require every found in all { kept.has(found) or @is_mistaken_number(found, text, around) }
+  require every found in all {
+    kept.has(found)
+      or @allowed.cover(found, text, @banned.alphabet)
+      or @judge.is_mistaken_number(found, text, around, @banned.alphabet)
+  }
+
   claim @has_all(kept, text, around)
 
   reader = @banned.alphabet
   prove every found in all {
     (first, last) = (reader.index(text, found.start), reader.index(text, found.end) - 1)
-    kept.has(found) or @may_pass_as_number(@entries[found.word], text, first, last, around)
+    kept.has(found)
+      or @is_spared(text, first, last)
+      or @may_pass_as_number(@entries[found.word], text, first, last, around)
   } by {
-    if not kept.has(found) { @passes_as_number(found, text, around) }
+    if @judge.is_mistaken_number(found, text, around, @banned.alphabet) {
+      @passes_as_number(found, text, around)
+    }
   }
-}
-
-// What the number sparer claims of a match that it drops.
-spec fn Filter.is_mistaken_number(self, found: Match, text: Str, around: Surroundings) -> Bool {
-  @numbers is some(sparer)
-    and numbers.is_in_plain_number(text, found.start, found.end, around, @banned.alphabet)
-    and sparer.is_spelled_by_lookalikes(found, text)
 }
 
 proof fn Filter.passes_as_number(self, found: Match, text: Str, around: Surroundings) {
@@ -73,7 +63,7 @@ proof fn Filter.passes_as_number(self, found: Match, text: Str, around: Surround
 
   require found.is_in(text)
     and found.word < @entries.size
-    and @is_mistaken_number(found, text, around)
+    and @judge.is_mistaken_number(found, text, around, @banned.alphabet)
   require reader.has_symbol_at(text, found.start) and reader.ends_symbol(text, found.end)
 
   claim @may_pass_as_number(@entries[found.word], text, first, last, around)
@@ -90,7 +80,7 @@ proof fn Filter.passes_as_number(self, found: Match, text: Str, around: Surround
 }
 
 spec fn Filter.is_blamed(self, found: Match, text: Str) -> Bool {
-  strict.is_blamed(found, text, @allowed, @banned.alphabet, @strictly)
+  @judge.blames(found, text, @banned.alphabet)
 }
 
 spec fn Filter.is_reason_for(self, reason: Reason, found: Match, offset: Int) -> Bool {
@@ -173,20 +163,21 @@ proof fn Filter.explains_unexcused(
   self,
   found: Match,
   text: Str,
-  untied: Exceptions,
+  untied: Allowed,
   banned: Locator,
 ) {
   spec (first, end) =
     (@banned.alphabet.index(text, found.start), @banned.alphabet.index(text, found.end))
 
   require identical(banned, @banned) or banned.is_strict_form_of(@banned)
-  require untied.are_for(banned) and found.word < @entries.size
-  require @allowed_list.has_untied(untied.allowances, banned)
+  require untied.is_for(banned, @banned.alphabet) and found.word < @entries.size
+  require untied.has_untied(@allowed_list, banned)
   require not untied.excuse(found, text, @banned.alphabet)
 
   claim not @is_excused(@entries[found.word], text, first, end - 1, banned.words.kind)
 
-  unfold @allowed_list.has_untied(untied.allowances, banned)
+  quick = untied.exceptions else return
+  unfold @allowed_list.has_untied(quick.allowances, banned)
   prove every index in 0..@allowed_list.spellings.size {
     identical(
       @search_as(@entries[found.word], @allowed_list.spellings[index], banned.words.kind),
@@ -200,27 +191,27 @@ proof fn Filter.explains_exposed(self, found: Match, text: Str) {
   spec (first, last) = (reader.index(text, found.start), reader.index(text, found.end) - 1)
 
   require found.is_in(text) and found.word < @entries.size
-  require @strictly is some(some_judge) and some_judge.exposes(found, text)
+  require @judge.strictly is some(strictly) and strictly.exposes(found, text)
 
   claim @is_exposed(@entries[found.word], text, first, last)
 
-  judge = @strictly else return
+  second = @judge.strictly else return
   entry = @entries[found.word]
-  prove identical(@search_as(entry, text, :strict), judge.banned.search(found.word, text))
+  prove identical(@search_as(entry, text, :strict), second.banned.search(found.word, text))
   prove every outer: Match {
-    if found.is_within(outer) and judge.is_unexcused(outer, text) {
+    if found.is_within(outer) and second.is_unexcused(outer, text) {
       @is_exposed(entry, text, first, last)
     }
   } by {
     reader.keeps_order(text, outer.start, found.start)
     reader.keeps_order(text, found.end, outer.end)
-    @explains_unexcused(outer, text, judge.untied_allowed, judge.banned)
+    @explains_unexcused(outer, text, second.allowed, second.banned)
   }
 }
 
 // A reason for an untied entry has a cause, even if a tied one might have spared it.
 proof fn Filter.explains_untied(self, reason: Reason, found: Match, text: Str, offset: Int) {
-  require @tied is some(tied) and tied.has_cause(found, text, @banned, @strictly)
+  require @tied is some(tied) and tied.has_cause(found, text, @banned)
   require @is_reason_for(reason, found, offset) and masking.are_in([reason], text, offset)
   claim @has_cause(reason, text, offset)
 
@@ -228,15 +219,15 @@ proof fn Filter.explains_untied(self, reason: Reason, found: Match, text: Str, o
   reader = @banned.alphabet
   prove identical(@search(reason.entry, text), @banned.search(found.word, text))
   prove every inner: Match {
-    if finder.is_cause(inner, found, text, @banned, @strictly) { @has_cause(reason, text, offset) }
+    if finder.is_cause(inner, found, text, @banned) { @has_cause(reason, text, offset) }
   } by {
     (first, last) = (reader.index(text, inner.start), reader.index(text, inner.end) - 1)
     reader.keeps_order(text, reason.start - offset, inner.start)
     reader.keeps_order(text, inner.end, reason.end - offset)
-    if finder.untied_allowed.excuse(inner, text, reader) {
+    if finder.judge.allowed.excuse(inner, text, reader) {
       @explains_exposed(inner, text)
     } else {
-      @explains_unexcused(inner, text, finder.untied_allowed, @banned)
+      @explains_unexcused(inner, text, finder.judge.allowed, @banned)
     }
 
     prove @is_cause(reason.entry, text, first, last)

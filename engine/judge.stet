@@ -1,0 +1,143 @@
+// Decides which of the shortest matches are hidden. Untied, tied and spaced ones all go through the
+// same steps.
+//
+// 1. The allowed words spare those that are inside them.
+// 2. Plain numbers spare those that lookalikes spell inside them.
+// 3. If any was spared, both steps are taken again for the matches that are found when separators
+//    stand only for themselves. Whatever lies within one that's then hidden is put back.
+
+import ./allowed { Allowed }
+import ./alphabet { Alphabet }
+import ./edges { Edges, Surroundings }
+import ./locate { Locator, Match, are_ordered }
+import ./number_sparing { NumberSparer }
+import ./numbers
+import ./spans { Spans }
+import ./strict { Strict }
+import ./utf8
+
+// `numbers` is none unless plain numbers are spared, and `strictly` is none unless a separator is a
+// lookalike. They're frozen so that the judges of one locator's matches can share them.
+pub data Judge { allowed: Allowed, numbers: Frozen<NumberSparer>?, strictly: Frozen<Strict>? }
+
+// Whether it can judge a locator's matches, with allowed words read in the `usual` alphabet.
+pub spec fn Judge.is_for(self, banned: Locator, usual: Alphabet) -> Bool {
+  @allowed.is_for(banned, usual)
+    and (if @numbers is some(sparer) { sparer.is_for(banned) } else { true })
+    and if @strictly is some(second) { second.is_for(banned, usual) } else { true }
+}
+
+// Whether the exceptions don't excuse a match, or are overruled.
+pub spec fn Judge.blames(self, found: Match, text: Str, alphabet: Alphabet) -> Bool {
+  not @allowed.excuse(found, text, alphabet)
+    or (@strictly is some(second) and second.exposes(found, text))
+}
+
+// Whether plain numbers are spared, and lookalikes spell a match wholly inside one.
+pub spec fn Judge.is_mistaken_number(
+  self,
+  found: Match,
+  text: Str,
+  around: Surroundings,
+  alphabet: Alphabet,
+) -> Bool {
+  @numbers is some(sparer)
+    and numbers.is_in_plain_number(text, found.start, found.end, around, alphabet)
+    and sparer.is_spelled_by_lookalikes(found, text)
+}
+
+// Returns those that are to be hidden of the shortest matches that keep to the edges.
+pub fn Judge.to_hide(
+  self,
+  take shortest: List<Match>,
+  text: Str,
+  edges: Edges,
+  banned: Locator,
+  usual: Alphabet,
+) -> List<Match> {
+  proved require @is_for(banned, usual) and banned.are_candidates(shortest, text, edges)
+  claim are_ordered(result) and every found in result { (old shortest).has(found) }
+  claim if edges.tie == :untied {
+    every found in result { @blames(found, text, banned.alphabet) }
+  }
+
+  claim if edges.tie == :untied and @allowed.sparers is none {
+    every found in old shortest {
+      result.has(found)
+        or @allowed.cover(found, text, banned.alphabet)
+        or @is_mistaken_number(found, text, edges.around, banned.alphabet)
+    }
+  }
+
+  claim never panics
+  claim terminates
+
+  second = @strictly else return @unspared(shortest, @allowed, text, edges, banned, usual)
+  var hidden = @unspared(shortest, @allowed, text, edges, banned, usual)
+  if hidden.size < shortest.size and second.may_differ(text) {
+    found_strictly = second.shortest(shortest, text, edges)
+    exposed = @unspared(found_strictly, second.allowed, text, edges, second.banned, usual)
+    strict.put_back(shortest, exposed, edit hidden)
+  }
+
+  hidden
+}
+
+// Takes the first two steps.
+inline fn Judge.unspared(
+  self,
+  take matches: List<Match>,
+  words: Allowed,
+  text: Str,
+  edges: Edges,
+  banned: Locator,
+  usual: Alphabet,
+) -> List<Match> {
+  proved require words.is_for(banned, usual) and banned.are_candidates(matches, text, edges)
+  proved require if @numbers is some(sparer) { sparer.is_for(banned) }
+  claim are_ordered(result) and every found in result { (old matches).has(found) }
+  claim if edges.tie == :untied {
+    every found in result { not words.excuse(found, text, banned.alphabet) }
+  }
+
+  claim if edges.tie == :untied and words.sparers is none {
+    every found in old matches {
+      result.has(found)
+        or words.cover(found, text, banned.alphabet)
+        or @is_mistaken_number(found, text, edges.around, banned.alphabet)
+    }
+  }
+
+  claim never panics
+  claim terminates
+
+  words.remove_spared(text, edges, banned, usual, edit matches)
+  sparer = @numbers else return matches
+  sparer.unspared(matches, text, edges, banned.alphabet)
+}
+
+// Marks a text as not to be cut after the start of a match that may or may not turn out to be in a
+// plain number. `reading` may lack an unfinished flag at the end of `typed`.
+pub inline fn Judge.add_undecided(
+  self,
+  reading: Str,
+  typed: Str,
+  around: Surroundings,
+  banned: Locator,
+  edit unbroken: Spans,
+) {
+  proved require utf8.lines_up(reading, typed) and unbroken.are_in(typed)
+  claim unbroken.are_in(typed)
+  claim never panics
+  claim terminates
+
+  sparer = @numbers else return
+  if sparer.first_undecided(reading, around, banned) is some(start) {
+    unbroken.add_rest(start, typed)
+  }
+
+  if @strictly is some(second)
+      and sparer.first_undecided(reading, around, second.banned) is some(start) {
+    unbroken.add_rest(start, typed)
+  }
+}
