@@ -30,7 +30,7 @@ pub spec fn Spaced.is_for(self, usual: Locator) -> Bool {
   @banned.words.word_count == usual.words.word_count and @judge.is_for(@banned, usual.alphabet)
 }
 
-// `words` are the usual locator's, and `usual_strict` is its strict form if it has one. The
+// `words` are the usual locator's, and `usual_strict` has its strict form if there's one. The
 // alphabet has to have the usual one's letters. If plain numbers are spared, `literal` is the same
 // alphabet without lookalikes.
 pub fn Spaced.new(
@@ -38,7 +38,7 @@ pub fn Spaced.new(
   take alphabet: Alphabet,
   list: AllowedList,
   usual: Locator,
-  usual_strict: read Locator? = none,
+  usual_strict: Frozen<Strict>? = none,
   literal: Alphabet? = none,
 ) -> Spaced {
   proved require words.size == usual.words.word_count
@@ -53,7 +53,8 @@ pub fn Spaced.new(
   banned = Locator.new(unspaced, usual.words.max_separators, alphabet)
   numbers = literal.map(symbols => Frozen.of(NumberSparer.new(banned, unspaced, symbols)))
   strictly = banned.strict_form(unspaced).map(locator => {
-    strict_sparers = Sparers.new(list.allowances(usual_strict else usual, locator), usual.alphabet)
+    unspaced_locator = if usual_strict is some(second) { second.banned } else { usual }
+    strict_sparers = Sparers.new(list.allowances(unspaced_locator, locator), usual.alphabet)
     Frozen.of(Strict.new(locator, Allowed { sparers: strict_sparers }))
   })
 

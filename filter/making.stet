@@ -1,123 +1,38 @@
-// Checks some rules, and makes a filter from them.
+// Makes a filter from some rules.
 
 part of wordmask
 
 pub fn Filter.new(rules: Rules) -> Filter fails BadRule {
   claim if succeeds { result.rules == rules }
 
+  lists = read_lists(rules)
+  filter = assemble(rules, lists)
+  check_none_reads_as_allowed(rules, lists, filter)
+  filter
+}
+
+// Both lists as letters of one alphabet, which was made from the text `spelled`.
+data Lists { spelled: Text, alphabet: Alphabet, banned: List<Word>, allowed: AllowedList }
+
+// Refuses any entry or lookalike that's wrong by itself.
+fn read_lists(rules: Rules) -> Lists fails BadRule {
+  claim if succeeds { result.are_of(rules) }
+
   for (symbol, _) in rules.lookalikes {
     if alphabet.is_ignored(symbol) { fail :invisible_lookalike(symbol) }
   }
 
-  (labeled_banned, labeled_allowed) =
-    (rules.banned.map(flags.labeled), rules.allowed.map(flags.labeled))
-  spelled = labeled_banned.join("") + labeled_allowed.join("")
+  spellings = rules.allowed.map(flags.labeled)
+  spelled = rules.banned.map(flags.labeled).join("") + spellings.join("")
   symbols = Alphabet.new(rules.separators, spelled, rules.lookalikes)
-  listed = read_words(symbols, rules.banned)
-  order = listed.sorted_indexes((a, b) => a < b)
-  banned_words = order.map(entry => listed[entry])
-  banned = Locator.new(banned_words, rules.max_separators, symbols)
-  allowed_words = read_words(symbols, rules.allowed)
-  list = AllowedList { spellings: labeled_allowed, words: allowed_words, ties: rules.allowed_ties }
-  usual = list.allowances(banned)
-
-  strict_locator = banned.strict_form(banned_words)
-  var spaced: Spaced? = none, uncut = List<Word>()
-  if rules.spaced_words {
-    with_spaces = Alphabet.new(rules.separators + edges.spaces, spelled, rules.lookalikes)
-    literal = literal_for_numbers(rules, rules.separators + edges.spaces, spelled)
-    finder = Spaced.new(banned_words, with_spaces, list, banned, strict_locator, literal)
-    uncut = list.only_for_spaced(banned, finder.banned)
-    spaced = finder
-  }
-
-  strictly = strict_locator.map(locator => Frozen.of(read_strictly(rules, list, locator)))
-  number_sparer = literal_for_numbers(rules, rules.separators, spelled)
-    .map(literal => Frozen.of(NumberSparer.new(banned, banned_words, literal)))
-  quick = Frozen.of(Exceptions.new(usual, banned, uncut))
-  usual_judge = Judge { allowed: Allowed { exceptions: quick }, numbers: number_sparer, strictly }
-  tied = read_ties(rules, order, usual, banned, usual_judge)
-  (spellings, bounds) = join_spellings(rules.banned, order)
-  filter = Filter {
-    rules: proof_only(rules),
-    listed: proof_only(listed),
-    allowed_list: proof_only(list),
-    entries: order.map(entry => u32(entry)),
-    spellings,
-    bounds,
-    mask_char: rules.mask,
-    allowed: quick,
-    judge: usual_judge,
-    verbatim: Verbatim.new(list.spellings, list.words, symbols),
-    cutter: Cutter.new(banned_words, usual.map(allowance => allowance.word) + uncut, banned),
+  banned = read_words(symbols, rules.banned)
+  words = read_words(symbols, rules.allowed)
+  Lists {
+    spelled,
+    alphabet: symbols,
     banned,
-    banned_ties: rules.banned_ties,
-    tied,
-    spaced,
+    allowed: AllowedList { spellings, words, ties: rules.allowed_ties },
   }
-
-  // If i and l stand for each other, allowing "hell" would lift a ban on "heil".
-  for entry, word in rules.banned {
-    is_hidden = filter.mask(word).reasons.any(reason => reason.entry == entry)
-    if not is_hidden and not list.words.has(listed[entry]) { fail :reads_as_allowed(word) }
-  }
-
-  filter
-}
-
-// The alphabet that tells which matches lookalikes spell, if plain numbers are spared.
-fn literal_for_numbers(rules: Rules, separators: Str, spelled: Str) -> Alphabet? {
-  if rules.plain_numbers { literal_alphabet(separators, spelled, rules.lookalikes) } else { none }
-}
-
-// The entries as one text in this order, and the bounds between them.
-fn join_spellings(banned: [Text], order: [Int]) -> (Text, List<Size>) {
-  proved require every entry in order { 0 <= entry < banned.size }
-  claim result.1.size == order.size + 1
-  claim every n in 0..order.size {
-    has_at(result.0, result.1[n], result.1[n + 1], banned[order[n]])
-  }
-
-  var spellings = "", bounds = List.filled(order.size + 1, Size(0))
-  for word, entry in order {
-    spellings.add(banned[entry])
-    bounds[word + 1] = spellings.size
-  }
-
-  (spellings, bounds)
-}
-
-// Returns none if no entry has a tie. The locator's word n is the banned entry `order[n]`.
-fn read_ties(
-  rules: Rules,
-  order: [Int],
-  usual: [Allowance],
-  banned: Locator,
-  usual_judge: Judge,
-) -> Tied? {
-  proved require order.size == banned.words.word_count
-    and usual_judge.is_for(banned, banned.alphabet)
-  claim if result is some(tied) {
-    tied.is_for(banned)
-      and tied.ties == order.map(entry => tie_at(rules.banned_ties, entry))
-      and tied.judge.allowed.has_just_untied(usual)
-      and identical(tied.judge.strictly, usual_judge.strictly)
-  }
-
-  if not rules.has_ties() { return none }
-  Tied.new(order.map(entry => tie_at(rules.banned_ties, entry)), usual, banned, usual_judge)
-}
-
-fn Rules.has_ties(self) -> Bool { (@banned_ties + @allowed_ties).any(tie => tie != :untied) }
-
-// `banned` is the strict form of the locator.
-fn read_strictly(rules: Rules, list: AllowedList, banned: Locator) -> Strict {
-  claim identical(result.banned, banned) and result.allowed.is_for(banned, banned.alphabet)
-  claim result.allowed.has_untied(list, banned)
-
-  all = list.allowances(banned)
-  if rules.has_ties() { return Strict.new(banned, Allowed.keeping_ties(all, banned)) }
-  Strict.new(banned, Allowed { exceptions: Frozen.of(Exceptions.new(all, banned)) })
 }
 
 fn read_words(symbols: Alphabet, entries: [Text]) -> List<Word> fails BadRule {
@@ -134,4 +49,164 @@ fn read_words(symbols: Alphabet, entries: [Text]) -> List<Word> fails BadRule {
   }
 
   words
+}
+
+// If i and l stand for each other, allowing "hell" would lift a ban on "heil".
+fn check_none_reads_as_allowed(rules: Rules, lists: Lists, filter: Filter) fails BadRule {
+  for entry, word in rules.banned {
+    is_hidden = filter.mask(word).reasons.any(reason => reason.entry == entry)
+    if not is_hidden and not lists.allowed.words.has(lists.banned[entry]) {
+      fail :reads_as_allowed(word)
+    }
+  }
+}
+
+// Each optional feature is made by one of the functions below, which returns none if the rules
+// don't use it.
+fn assemble(rules: Rules, lists: Lists) -> Filter {
+  proved require lists.are_of(rules)
+  claim result.rules == rules
+
+  order = lists.banned.sorted_indexes((a, b) => a < b)
+  words = order.map(entry => lists.banned[entry])
+  banned = Locator.new(words, rules.max_separators, lists.alphabet)
+  strictly = make_strict(rules, lists, words, banned)
+  spaced = make_spaced(rules, lists, words, banned, strictly)
+
+  allowances = lists.allowed.allowances(banned)
+  uncut = if spaced is some(finder) {
+    lists.allowed.only_for_spaced(banned, finder.banned)
+  } else {
+    []
+  }
+
+  quick = Frozen.of(Exceptions.new(allowances, banned, uncut))
+  usual = Judge {
+    allowed: Allowed { exceptions: quick },
+    numbers: make_number_sparer(rules, lists, words, banned),
+    strictly,
+  }
+
+  (spellings, bounds) = join_spellings(rules.banned, order)
+  Filter {
+    rules: proof_only(rules),
+    listed: proof_only(lists.banned),
+    allowed_list: proof_only(lists.allowed),
+    entries: order.map(entry => u32(entry)),
+    spellings,
+    bounds,
+    mask_char: rules.mask,
+    banned_ties: rules.banned_ties,
+    tied: make_tied(rules, order, allowances, banned, usual),
+    spaced,
+    allowed: quick,
+    judge: usual,
+    verbatim: Verbatim.new(lists.allowed.spellings, lists.allowed.words, lists.alphabet),
+    cutter: Cutter.new(words, allowances.map(allowance => allowance.word) + uncut, banned),
+    banned,
+  }
+}
+
+fn make_strict(rules: Rules, lists: Lists, words: [Word], banned: Locator) -> Frozen<Strict>? {
+  proved require words == banned.words.words
+  claim if result is some(second) {
+    second.is_for(banned, banned.alphabet)
+      and second.allowed.has_untied(lists.allowed, second.banned)
+  }
+
+  locator = try banned.strict_form(words)
+  allowances = lists.allowed.allowances(locator)
+  strict_allowed = if rules.has_ties() {
+    Allowed.keeping_ties(allowances, locator)
+  } else {
+    Allowed { exceptions: Frozen.of(Exceptions.new(allowances, locator)) }
+  }
+
+  Frozen.of(Strict.new(locator, strict_allowed))
+}
+
+fn make_spaced(
+  rules: Rules,
+  lists: Lists,
+  words: [Word],
+  banned: Locator,
+  strictly: Frozen<Strict>?,
+) -> Spaced? {
+  proved require words == banned.words.words
+  claim if result is some(finder) { rules.spaced_words and finder.is_for(banned) }
+
+  if not rules.spaced_words { return none }
+  separators = rules.separators + edges.spaces
+  with_spaces = Alphabet.new(separators, lists.spelled, rules.lookalikes)
+  Spaced.new(
+    words,
+    with_spaces,
+    lists.allowed,
+    banned,
+    strictly,
+    literal_for_numbers(rules, lists, separators),
+  )
+}
+
+fn make_number_sparer(
+  rules: Rules,
+  lists: Lists,
+  words: [Word],
+  banned: Locator,
+) -> Frozen<NumberSparer>? {
+  proved require words == banned.words.words
+  claim (result is not none) == rules.plain_numbers
+  claim if result is some(sparer) { sparer.is_for(banned) }
+
+  Frozen.of(
+    NumberSparer.new(banned, words, try literal_for_numbers(rules, lists, rules.separators))
+  )
+}
+
+// The alphabet that tells which matches lookalikes spell, if plain numbers are spared.
+fn literal_for_numbers(rules: Rules, lists: Lists, separators: Str) -> Alphabet? {
+  if rules.plain_numbers {
+    literal_alphabet(separators, lists.spelled, rules.lookalikes)
+  } else {
+    none
+  }
+}
+
+// The locator's word n is the banned entry `order[n]`.
+fn make_tied(
+  rules: Rules,
+  order: [Int],
+  allowances: [Allowance],
+  banned: Locator,
+  usual: Judge,
+) -> Tied? {
+  proved require order.size == banned.words.word_count and usual.is_for(banned, banned.alphabet)
+  claim if result is some(tied) {
+    tied.is_for(banned)
+      and tied.ties == order.map(entry => tie_at(rules.banned_ties, entry))
+      and tied.judge.allowed.has_just_untied(allowances)
+      and identical(tied.judge.strictly, usual.strictly)
+  }
+
+  if not rules.has_ties() { return none }
+  Tied.new(order.map(entry => tie_at(rules.banned_ties, entry)), allowances, banned, usual)
+}
+
+fn Rules.has_ties(self) -> Bool { (@banned_ties + @allowed_ties).any(tie => tie != :untied) }
+
+// The entries as one text in this order, and the bounds between them.
+fn join_spellings(banned: [Text], order: [Int]) -> (Text, List<Size>) {
+  proved require every entry in order { 0 <= entry < banned.size }
+  claim result.1.size == order.size + 1
+  claim every n in 0..order.size {
+    has_at(result.0, result.1[n], result.1[n + 1], banned[order[n]])
+  }
+
+  var spellings = "", bounds = List.filled(order.size + 1, Size(0))
+  for word, entry in order {
+    spellings.add(banned[entry])
+    bounds[word + 1] = spellings.size
+  }
+
+  (spellings, bounds)
 }

@@ -9,6 +9,14 @@ spec fn are_spelled(words: [Word], entries: [Text], symbols: Alphabet) -> Bool {
     and every index, word in words { symbols.spell(flags.labeled(entries[index])) == some(word) }
 }
 
+spec fn Lists.are_of(self, rules: Rules) -> Bool {
+  are_spelled(@banned, rules.banned, @alphabet)
+    and are_spelled(@allowed.words, rules.allowed, @alphabet)
+    and @allowed.ties == rules.allowed_ties
+    and @allowed.spellings.size == rules.allowed.size
+    and every index, entry in rules.allowed { @allowed.spellings[index] == flags.labeled(entry) }
+}
+
 // Whether word n is `listed[entries[n]]`, and no entry is left out.
 spec fn are_numbered(words: [Word], entries: [u32], listed: [Word]) -> Bool {
   words.size == entries.size
