@@ -174,5 +174,5 @@ pub fn Filter.mask(self, message: Str) -> Masked {
   claim terminates
 
   if message.size > piece_size { return @mask_long(message) }
-  @mask_part(message, 0, Surroundings {})
+  @mask_part(message, 0, Surroundings {}) else Masked { text: message }
 }

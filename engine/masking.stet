@@ -20,6 +20,12 @@ pub spec fn are_in(reasons: [Reason], text: [u8], offset: Int) -> Bool {
   }
 }
 
+pub spec fn are_ordered(reasons: [Reason]) -> Bool {
+  every j in 0..reasons.size {
+    every i in 0..j { reasons[i].start <= reasons[j].start }
+  }
+}
+
 pub spec fn is_covered(reasons: [Reason], at: Int) -> Bool {
   any reason in reasons { reason.start <= at < reason.end }
 }
@@ -50,10 +56,7 @@ pub spec fn is_masked(shown: [u8], text: [u8], offset: Int, reasons: [Reason], m
 // The text, with a mask in place of each character that some reason covers.
 pub fn with_masks(text: Str, offset: Size, reasons: [Reason], mask: Char) -> Text {
   proved require are_in(reasons, text, offset)
-  proved require every j in 0..reasons.size {
-    every i in 0..j { reasons[i].start <= reasons[j].start }
-  }
-
+  proved require are_ordered(reasons)
   claim is_masked(result, text, offset, reasons, "{mask}")
   claim never panics
   claim terminates
@@ -112,10 +115,7 @@ pub spec fn are_joined(apart: [Reason], joined: [Reason]) -> Bool {
 // Makes one reason of those of an entry that overlap, and puts them all in order.
 pub fn join_overlaps(take reasons: List<Reason>) -> List<Reason> {
   claim are_joined(old reasons, result)
-  claim every j in 0..result.size {
-    every i in 0..j { result[i].start <= result[j].start }
-  }
-
+  claim are_ordered(result)
   claim never panics
   claim terminates
 

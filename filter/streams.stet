@@ -24,7 +24,7 @@ pub unique type Stream {
   held: List<u8> = [],
   released: Size = 0,
 
-  // How the released text ends, if the filter minds where words start.
+  // How the released text ends, if the filter has ties, spaced words or plain numbers.
   before: Before = :gap,
 }
   claim @held.size <= @max_held
@@ -72,20 +72,21 @@ pub fn Stream.push(edit self, filter: Filter, chunk: [u8]) -> Masked fails Strea
 
   if @released + @held.size + chunk.size > max_message_size { message_is_too_long() }
 
-  // Most chunks are short, end with a whole character and have nothing to hide. Then the text
-  // that's joined here is the only copy that's made, and is returned as it is.
-  if @held.size + chunk.size > piece_size or filter.minds_edges() {
+  // The rest is only a shortcut for `push_in_pieces`. Most chunks are short, end with a whole
+  // character, need no labels and have nothing to hide. Then the text that's joined here is the
+  // only copy that's made, and is returned as it is.
+  if @held.size + chunk.size > piece_size or filter.needs_surroundings() {
     return @push_in_pieces(filter, chunk)
   }
 
-  var text = concat([@held, chunk]).into_text() else return @push_in_pieces(filter, chunk)
-  if filter.needs_labels(text) { return @push_in_pieces(filter, chunk) }
-  settled = filter.last_safe_cut(text)
-  offset = @released
-  @hold(text.bytes, settled)
-  spec whole = text
-  text.truncate(settled)
-  masked = filter.mask_owned(text, offset, Surroundings { before: @before })
+  var typed = concat([@held, chunk]).into_text() else return @push_in_pieces(filter, chunk)
+  if filter.needs_labels(typed) { return @push_in_pieces(filter, chunk) }
+  (offset, around) = (@released, Surroundings { before: @before })
+  settled = filter.cutter.last_safe_cut(typed, filter.banned, filter.allowed.words)
+  @hold(typed.bytes, settled)
+  spec whole = typed
+  typed.truncate(settled)
+  masked = filter.mask_reading(typed, typed, offset, around) else Masked { text: typed }
   proof filter.starts_settled(whole, offset, @before)
   proof filter.stays_settled(
     [],
@@ -97,7 +98,7 @@ pub fn Stream.push(edit self, filter: Filter, chunk: [u8]) -> Masked fails Strea
     whole.size,
     @before,
     @before,
-    Surroundings { before: @before },
+    around,
   )
   masked
 }
@@ -125,9 +126,9 @@ fn Stream.push_in_pieces(edit self, filter: Filter, chunk: [u8]) -> Masked fails
   claim terminates
 
   bytes = concat([@held, chunk])
-  text = bytes.trim_partial_char().utf8() else fail :not_utf8
+  typed = bytes.trim_partial_char().utf8() else fail :not_utf8
   var masked = Masked {}
-  (settled, before) = filter.mask_settled(text, @released, @before, edit masked)
+  (settled, before) = filter.mask_settled(typed, @released, @before, edit masked)
   @hold(bytes, settled)
   @before = before
   masked
@@ -164,9 +165,6 @@ pub fn Stream.finish(take self, filter: Filter) -> Masked fails StreamError {
   claim never panics
   claim terminates
 
-  text = (take @held).into_text() else fail :not_utf8
-  around = Surroundings { before: @before }
-  if filter.minds_edges() { return filter.mask_by_edges(text, @released, around) }
-  if filter.needs_labels(text) { return filter.mask_among_flags(text, @released, around) }
-  filter.mask_owned(text, @released, around)
+  typed = (take @held).into_text() else fail :not_utf8
+  filter.mask_part(typed, @released, Surroundings { before: @before }) else Masked { text: typed }
 }

@@ -91,6 +91,15 @@ spec fn Filter.is_blamed(self, found: Match, text: Str) -> Bool {
   @judge.blames(found, text, @banned.alphabet)
 }
 
+// Whether they're shortest matches, in order, and are all and only those that should be hidden.
+spec fn Filter.are_found(self, matches: [Match], text: Str, around: Surroundings) -> Bool {
+  @banned.are_valid(matches, text)
+    and @banned.are_shortest(matches, text)
+    and are_ordered(matches)
+    and @has_all(matches, text, around)
+    and every found in matches { @is_blamed(found, text) }
+}
+
 spec fn Filter.is_reason_for(self, reason: Reason, found: Match, offset: Int) -> Bool {
   @entries.get(found.word) is some(entry)
     and reason.entry == entry
@@ -641,6 +650,33 @@ proof fn Filter.appends_as_read(
 }
 
 // The lemmas above are about a text as it's read, and these are about one as it's typed.
+
+// Whether they're right for a part of a message, and in order, so that its masks can be drawn.
+spec fn Filter.are_reasons_for(
+  self,
+  reasons: [Reason],
+  typed: Str,
+  offset: Int,
+  around: Surroundings,
+) -> Bool {
+  masking.are_in(reasons, typed, offset)
+    and @rules.are_named_by(reasons)
+    and @are_right_in(reasons, typed, offset, typed.size, around)
+    and masking.are_ordered(reasons)
+}
+
+// Whether a part of a message is masked rightly. None means that it's shown as it was typed.
+spec fn Filter.is_masked_rightly(
+  self,
+  masked: Masked?,
+  typed: Str,
+  offset: Int,
+  around: Surroundings,
+) -> Bool {
+  shown = masked else Masked { text: typed }
+  @rules.explain(shown, typed, offset)
+    and @are_right_in(shown.reasons, typed, offset, typed.size, around)
+}
 
 spec fn Filter.is_read_as_typed(self, text: Str) -> Bool {
   claim if result { @reading(text) == text and @known_size(text) == text.size }
