@@ -1,8 +1,9 @@
 // The terms in which `mask`, `push` and `finish` make their claims. None of this is ever run.
 //
-// `offset` is where a text starts in its message, and `around` is what the message has on each side
-// of it. `first` and `last` are indexes of the text's symbols, and engine/matching.stet says when
-// those match a word.
+// A `text` is as it was typed, and a `reading` is as the matcher reads it. `offset` is where a text
+// starts in its message, and `around` is what the message has on each side of it. `first` and
+// `last` are indexes of the reading's symbols, and engine/matching.stet says when those match a
+// word.
 
 part of wordmask
 
@@ -63,7 +64,7 @@ spec fn Filter.are_right_in(
 spec fn Filter.are_right_as_read(
   self,
   reasons: [Reason],
-  text: Str,
+  reading: Str,
   offset: Int,
   end: Int,
   around: Surroundings,
@@ -71,18 +72,19 @@ spec fn Filter.are_right_as_read(
   opaque
 
   (every entry in 0..@rules.banned.size {
-    every first in 0..@banned.alphabet.index(text, end) {
-      every last in first..@banned.alphabet.symbols(text).size {
-        if is_untied(@rules.banned_ties, entry) and @search(entry, text).is_shortest(first, last) {
-          @is_hidden(reasons, text, offset, entry, first, last)
-            or @is_spared(text, first, last)
-            or @may_pass_as_number(entry, text, first, last, around)
+    every first in 0..@banned.alphabet.index(reading, end) {
+      every last in first..@banned.alphabet.symbols(reading).size {
+        if is_untied(@rules.banned_ties, entry)
+            and @search(entry, reading).is_shortest(first, last) {
+          @is_hidden(reasons, reading, offset, entry, first, last)
+            or @is_spared(reading, first, last)
+            or @may_pass_as_number(entry, reading, first, last, around)
         }
       }
     }
   })
     and every reason in reasons {
-      @rules.may_be_by_edges(reason) or @has_cause(reason, text, offset)
+      @rules.may_be_by_edges(reason) or @has_cause(reason, reading, offset)
     }
 }
 
@@ -98,76 +100,89 @@ spec fn Rules.may_be_by_edges(self, reason: Reason) -> Bool {
 spec fn Filter.is_hidden(
   self,
   reasons: [Reason],
-  text: Str,
+  reading: Str,
   offset: Int,
   entry: Int,
   first: Int,
   last: Int,
 ) -> Bool {
   any reason in reasons {
-    (start, end) = @span(reason, text, offset)
+    (start, end) = @span(reason, reading, offset)
     reason.entry == entry and start <= first and last < end
   }
 }
 
 // Whether they're wholly inside an allowed word, whatever its ties.
-spec fn Filter.is_spared(self, text: Str, first: Int, last: Int) -> Bool {
-  is_inside(@verbatim.words, @banned.alphabet.symbols(text), first, last, @banned.alphabet)
+spec fn Filter.is_spared(self, reading: Str, first: Int, last: Int) -> Bool {
+  is_inside(@verbatim.words, @banned.alphabet.symbols(reading), first, last, @banned.alphabet)
 }
 
 // Whether plain numbers are on, and lookalikes spell them wholly inside one.
 spec fn Filter.may_pass_as_number(
   self,
   entry: Int,
-  text: Str,
+  reading: Str,
   first: Int,
   last: Int,
   around: Surroundings,
 ) -> Bool {
   @rules.plain_numbers
-    and @is_in_number(text, first, last, around)
-    and not @needs_no_lookalike(entry, text, first, last)
+    and @is_in_number(reading, first, last, around)
+    and not @needs_no_lookalike(entry, reading, first, last)
 }
 
-spec fn Filter.is_in_number(self, text: Str, first: Int, last: Int, around: Surroundings) -> Bool {
+spec fn Filter.is_in_number(
+  self,
+  reading: Str,
+  first: Int,
+  last: Int,
+  around: Surroundings,
+) -> Bool {
   opaque
 
-  any start in 0..text.size {
-    any end in start..text.size + 1 {
-      @banned.alphabet.index(text, start) == first
-        and @banned.alphabet.index(text, end) == last + 1
-        and numbers.is_in_plain_number(text, start, end, around, @banned.alphabet)
+  any start in 0..reading.size {
+    any end in start..reading.size + 1 {
+      @banned.alphabet.index(reading, start) == first
+        and @banned.alphabet.index(reading, end) == last + 1
+        and numbers.is_in_plain_number(reading, start, end, around, @banned.alphabet)
     }
   }
 }
 
 // Whether they lie within a match of the entry that's still one without the lookalikes.
-spec fn Filter.needs_no_lookalike(self, entry: Int, text: Str, first: Int, last: Int) -> Bool {
+spec fn Filter.needs_no_lookalike(self, entry: Int, reading: Str, first: Int, last: Int) -> Bool {
   opaque
 
-  any start in 0..text.size {
-    any end in start..text.size + 1 {
-      @banned.alphabet.index(text, start) <= first
-        and last < @banned.alphabet.index(text, end)
-        and @is_literal_match(entry, text, start, end)
+  any start in 0..reading.size {
+    any end in start..reading.size + 1 {
+      @banned.alphabet.index(reading, start) <= first
+        and last < @banned.alphabet.index(reading, end)
+        and @is_literal_match(entry, reading, start, end)
     }
   }
 }
 
 // Whether the bytes `start..end` are just such a match.
-spec fn Filter.is_literal_match(self, entry: Int, text: Str, start: Int, end: Int) -> Bool {
-  (reader, search) = (@banned.alphabet, @search(entry, text))
-  reader.has_symbol_at(text, start)
+spec fn Filter.is_literal_match(self, entry: Int, reading: Str, start: Int, end: Int) -> Bool {
+  (reader, search) = (@banned.alphabet, @search(entry, reading))
+  reader.has_symbol_at(reading, start)
     and start <= end
-    and text.is_boundary(end)
-    and reader.ends_symbol(text, end)
-    and search.is_match(reader.index(text, start), reader.index(text, end) - 1)
+    and reading.is_boundary(end)
+    and reader.ends_symbol(reading, end)
+    and search.is_match(reader.index(reading, start), reader.index(reading, end) - 1)
     and @judge.numbers is some(sparer)
-    and sparer.is_literal(search.word, text[start..end])
+    and sparer.is_literal(search.word, reading[start..end])
 }
 
 // Whether they're wholly inside an untied allowed word that has this entry in its own spelling.
-spec fn Filter.is_excused(self, entry: Int, text: Str, first: Int, last: Int, kind: Kind) -> Bool {
+spec fn Filter.is_excused(
+  self,
+  entry: Int,
+  reading: Str,
+  first: Int,
+  last: Int,
+  kind: Kind,
+) -> Bool {
   any index, word in @verbatim.words {
     is_untied(@rules.allowed_ties, index)
       and @search_as(entry, @allowed_list.spellings[index], kind).has_match()
@@ -175,7 +190,7 @@ spec fn Filter.is_excused(self, entry: Int, text: Str, first: Int, last: Int, ki
         word,
         kind: :allowed,
         max_separators: 0,
-        symbols: @banned.alphabet.symbols(text),
+        symbols: @banned.alphabet.symbols(reading),
         alphabet: @banned.alphabet,
       }.has_match_around(first, last)
   }
@@ -185,38 +200,38 @@ spec fn Filter.is_excused(self, entry: Int, text: Str, first: Int, last: Int, ki
 spec fn Filter.is_unexcused(
   self,
   entry: Int,
-  text: Str,
+  reading: Str,
   first: Int,
   last: Int,
   kind: Kind,
 ) -> Bool {
-  @search_as(entry, text, kind).is_shortest(first, last)
-    and not @is_excused(entry, text, first, last, kind)
+  @search_as(entry, reading, kind).is_shortest(first, last)
+    and not @is_excused(entry, reading, first, last, kind)
 }
 
 // Whether they're within such a match, when separators stand only for themselves.
-spec fn Filter.is_exposed(self, entry: Int, text: Str, first: Int, last: Int) -> Bool {
+spec fn Filter.is_exposed(self, entry: Int, reading: Str, first: Int, last: Int) -> Bool {
   any start in 0..first + 1 {
-    any end in last..@banned.alphabet.symbols(text).size {
-      @is_unexcused(entry, text, start, end, :strict)
+    any end in last..@banned.alphabet.symbols(reading).size {
+      @is_unexcused(entry, reading, start, end, :strict)
     }
   }
 }
 
 // Whether they're a shortest match that isn't excused, or is exposed.
-spec fn Filter.is_cause(self, entry: Int, text: Str, first: Int, last: Int) -> Bool {
+spec fn Filter.is_cause(self, entry: Int, reading: Str, first: Int, last: Int) -> Bool {
   opaque
 
-  @search(entry, text).is_shortest(first, last)
-    and (not @is_excused(entry, text, first, last, :banned)
-      or @is_exposed(entry, text, first, last))
+  @search(entry, reading).is_shortest(first, last)
+    and (not @is_excused(entry, reading, first, last, :banned)
+      or @is_exposed(entry, reading, first, last))
 }
 
 // Whether a reason covers one of those, of the entry that it names.
-spec fn Filter.has_cause(self, reason: Reason, text: Str, offset: Int) -> Bool {
-  (start, end) = @span(reason, text, offset)
+spec fn Filter.has_cause(self, reason: Reason, reading: Str, offset: Int) -> Bool {
+  (start, end) = @span(reason, reading, offset)
   any first in start..end {
-    any last in first..end { @is_cause(reason.entry, text, first, last) }
+    any last in first..end { @is_cause(reason.entry, reading, first, last) }
   }
 }
 
@@ -275,30 +290,32 @@ spec fn Filter.splits_flag(self, text: Str, at: Int) -> Bool {
   @banned.alphabet.has_flags and flags.splits(text, at)
 }
 
-spec fn Filter.is_safe_as_read(self, text: Str, cut: Int) -> Bool {
+spec fn Filter.is_safe_as_read(self, reading: Str, cut: Int) -> Bool {
   opaque
 
-  cutting.is_safe_cut(@banned.words, text, cut, @banned.alphabet)
-    and cutting.is_safe_cut(@allowed.words, text, cut, @banned.alphabet)
+  cutting.is_safe_cut(@banned.words, reading, cut, @banned.alphabet)
+    and cutting.is_safe_cut(@allowed.words, reading, cut, @banned.alphabet)
 }
 
 // Looking for one banned entry in a text.
-spec fn Filter.search(self, entry: Int, text: Str) -> Search { @search_as(entry, text, :banned) }
+spec fn Filter.search(self, entry: Int, reading: Str) -> Search {
+  @search_as(entry, reading, :banned)
+}
 
-spec fn Filter.search_as(self, entry: Int, text: Str, kind: Kind) -> Search {
+spec fn Filter.search_as(self, entry: Int, reading: Str, kind: Kind) -> Search {
   Search {
     word: if 0 <= entry < @listed.size { @listed[entry][..] } else { [] },
     kind,
     max_separators: @rules.max_separators,
-    symbols: @banned.alphabet.symbols(text),
+    symbols: @banned.alphabet.symbols(reading),
     alphabet: @banned.alphabet,
   }
 }
 
 // The symbols `start..end` that a reason covers.
-spec fn Filter.span(self, reason: Reason, text: Str, offset: Int) -> (Int, Int) {
+spec fn Filter.span(self, reason: Reason, reading: Str, offset: Int) -> (Int, Int) {
   (
-    @banned.alphabet.index(text, reason.start - offset),
-    @banned.alphabet.index(text, reason.end - offset),
+    @banned.alphabet.index(reading, reason.start - offset),
+    @banned.alphabet.index(reading, reason.end - offset),
   )
 }

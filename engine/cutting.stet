@@ -246,21 +246,23 @@ inline fn probe_all(
   :stops_short
 }
 
-// Does the same for any text. The characters are those of `typed`, of which `text` may be a labeled
-// copy that lacks an unfinished flag. The cut is never inside one of the `unbroken` spans.
+// Does the same for any text. The characters are those of `typed`, of which `reading` may be a
+// labeled copy that lacks an unfinished flag. The cut is never inside one of the `unbroken` spans.
 pub fn Cutter.cut_by_walking(
   self,
-  text: Str,
+  reading: Str,
   typed: Str,
   unbroken: Spans,
   banned: Locator,
   allowed: Lexicon,
 ) -> Size {
-  spec symbols = banned.alphabet.symbols(text)
+  spec symbols = banned.alphabet.symbols(reading)
 
-  require not typed.is_empty() and text.size <= typed.size
-  proved require @is_for(banned, allowed) and utf8.lines_up(text, typed) and unbroken.are_in(typed)
-  claim text.is_boundary(result) and is_clear_from(0, result, text, banned, allowed)
+  require not typed.is_empty() and reading.size <= typed.size
+  proved require @is_for(banned, allowed)
+    and utf8.lines_up(reading, typed)
+    and unbroken.are_in(typed)
+  claim reading.is_boundary(result) and is_clear_from(0, result, reading, banned, allowed)
   claim never panics
   claim terminates
 
@@ -269,30 +271,30 @@ pub fn Cutter.cut_by_walking(
 
   // The last character may yet gain an accent.
   var characters = Characters.new(typed)
-  var cut = unbroken.round_down(min(characters.last_start(), text.size))
-  var passed = Passed {}, woken = Woken {}, at = text.size, is_start = false
+  var cut = unbroken.round_down(min(characters.last_start(), reading.size))
+  var passed = Passed {}, woken = Woken {}, at = reading.size, is_start = false
   spec var counted_end = symbols.size
   loop {
-    spec index = alphabet.index(text, at)
+    spec index = alphabet.index(reading, at)
 
-    invariant at == text.size or alphabet.has_symbol_at(text, at)
-    invariant is_clear_from(index, cut, text, banned, allowed)
+    invariant at == reading.size or alphabet.has_symbol_at(reading, at)
+    invariant is_clear_from(index, cut, reading, banned, allowed)
       and passed.is_at(symbols, index, banned)
-    invariant woken.are_running(index, cut, text, banned, allowed)
-    invariant counted_end == index or index < counted_end <= alphabet.index(text, cut)
+    invariant woken.are_running(index, cut, reading, banned, allowed)
+    invariant counted_end == index or index < counted_end <= alphabet.index(reading, cut)
     invariant (Int(passed.letters.at_least), passed.letters.last_plain)
       == count_letters(symbols, index, counted_end, alphabet)
     decreases at
 
-    spec first = alphabet.index(text, at) - 1
-    spec cut_index = alphabet.index(text, cut)
-    proof alphabet.compares(text, at, cut)
+    spec first = alphabet.index(reading, at) - 1
+    spec cut_index = alphabet.index(reading, cut)
+    proof alphabet.compares(reading, at, cut)
     is_at_cut = at >= cut
-    (symbol, start) = alphabet.previous(text, at)
+    (symbol, start) = alphabet.previous(reading, at)
     at = start
-    proof alphabet.compares(text, at, cut)
+    proof alphabet.compares(reading, at, cut)
     if symbol == other and at <= cut {
-      proof stops_at_other(text, first, cut_index, banned, allowed)
+      proof stops_at_other(reading, first, cut_index, banned, allowed)
       return cut
     }
 
@@ -306,7 +308,7 @@ pub fn Cutter.cut_by_walking(
     }
 
     if not woken.scans.is_empty() {
-      is_start |= woken.step(symbol, text, at, is_at_cut, proof_only(cut_index), alphabet)
+      is_start |= woken.step(symbol, reading, at, is_at_cut, proof_only(cut_index), alphabet)
     }
 
     (next, class) = @beginnings.look_up(
@@ -317,27 +319,27 @@ pub fn Cutter.cut_by_walking(
     )
     is_start |= passed.count <= 3 and has(next.surely, class)
     proof if at < cut and not has_bit(next.maybe, class) {
-      @rules_out(text, first, cut_index, banned, allowed)
+      @rules_out(reading, first, cut_index, banned, allowed)
     }
 
     if at < cut and has(next.maybe, class) and not is_start {
-      is_start = woken.try_both(passed.opening, text, at, cut, banned, allowed)
+      is_start = woken.try_both(passed.opening, reading, at, cut, banned, allowed)
     }
 
-    prove woken.are_running(first, cut, text, banned, allowed)
+    prove woken.are_running(first, cut, reading, banned, allowed)
     if is_start and at < cut { cut = unbroken.round_down(characters.round_down(at)) }
-    proof alphabet.compares(text, at, cut)
+    proof alphabet.compares(reading, at, cut)
     if at < cut { continue }
     passed.letters = LetterCount {}
 
     // Each repeat of a key that's held down starts a match too, so most of them needn't be read.
     if is_start and passed.count > 3 and alphabet.is_plain(symbol) and woken.scans.is_empty() {
-      at = passed.pass_held_key(text, at, banned)
+      at = passed.pass_held_key(reading, at, banned)
       cut = min(cut, at)
-      proof alphabet.compares(text, at, cut)
+      proof alphabet.compares(reading, at, cut)
     }
 
-    spec counted_end = alphabet.index(text, at)
+    spec counted_end = alphabet.index(reading, at)
   }
 }
 

@@ -5,6 +5,9 @@
 // a copy of the text in which each half is replaced by a label: a code point of the same size,
 // which names both the letter and its flag. The black flag that starts England's, Scotland's or
 // Wales's gets a label too. Labels are private to this package, and a caller never sees one.
+//
+// Code that has both forms of a text calls them `typed` and `reading`. The reading is the labeled
+// copy, or the typed text itself if that needs no labels.
 
 import ./nations { Nation, is_black_flag_at, nation_at }
 import ./utf8

@@ -468,23 +468,23 @@ inline fn Locator.add_matches(
 // overlap. They have to be ordered by word, and then by start.
 pub fn Locator.stretch(
   self,
-  text: Str,
+  reading: Str,
   typed: Str,
   edit matches: List<Match>,
   edges: Edges = Edges {},
 ) {
-  require text.size == typed.size
-  require matches.all(found => text.is_boundary(found.start) and text.is_boundary(found.end))
-  proved require @are_valid(matches, text) and are_ordered(matches)
-  proved require utf8.lines_up(text, typed)
-  claim @are_valid(matches, text) and are_extended(old matches, matches)
+  require reading.size == typed.size
+  require matches.all(found => reading.is_boundary(found.start) and reading.is_boundary(found.end))
+  proved require @are_valid(matches, reading) and are_ordered(matches)
+  proved require utf8.lines_up(reading, typed)
+  claim @are_valid(matches, reading) and are_extended(old matches, matches)
   claim never panics
   claim terminates
 
-  starts = @stretched_starts(text, matches, edges)
-  var kept = 0, stretcher = Stretcher.new(text, :forward), whole = Characters.new(typed)
+  starts = @stretched_starts(reading, matches, edges)
+  var kept = 0, stretcher = Stretcher.new(reading, :forward), whole = Characters.new(typed)
   for index in 0..matches.size {
-    invariant @are_valid(matches, text) and matches.size == old matches.size
+    invariant @are_valid(matches, reading) and matches.size == old matches.size
     invariant 0 <= kept <= index and matches[index..] == (old matches)[index..]
     invariant are_extended((old matches)[..index], matches[..kept])
 

@@ -66,60 +66,61 @@ pub fn Spaced.new(
 // typed.
 pub fn Spaced.find(
   self,
-  text: Str,
+  reading: Str,
   typed: Str,
   around: Surroundings,
   usual: Locator,
 ) -> List<Match> {
-  require text.size == typed.size
-  proved require @is_for(usual) and utf8.lines_up(text, typed)
-  claim @banned.are_valid(result, text)
+  require reading.size == typed.size
+  proved require @is_for(usual) and utf8.lines_up(reading, typed)
+  claim @banned.are_valid(result, reading)
   claim never panics
   claim terminates
 
   edges = Edges.spaced(around)
   var shortest = List<Match>()
-  for start in around.spaced_starts(text, @banned.alphabet) {
-    var candidates = @candidates(text, start)
+  for start in around.spaced_starts(reading, @banned.alphabet) {
+    var candidates = @candidates(reading, start)
     while candidates.next() is some(lane) {
       decreases candidates.work_left()
 
       first_bits = @banned.words.lanes[lane].first_bits
-      tracing.add_shortest(@banned, lane, first_bits, edges, text, start, edit shortest)
+      tracing.add_shortest(@banned, lane, first_bits, edges, reading, start, edit shortest)
     }
   }
 
   if shortest.is_empty() { return [] }
   shortest.sort_by(found => (found.word, found.start))
-  var hidden = @judge.to_hide(shortest, text, edges, @banned, usual.alphabet)
-  @banned.stretch(text, typed, edit hidden, edges)
+  var hidden = @judge.to_hide(shortest, reading, edges, @banned, usual.alphabet)
+  @banned.stretch(reading, typed, edit hidden, edges)
   hidden
 }
 
-// The stretches that are spaced matches, or that later text could make into them. `text` may lack
-// an unfinished flag at the end of `typed`.
-pub fn Spaced.spans(self, text: Str, typed: Str, around: Surroundings) -> Spans {
-  require text.size <= typed.size
-  proved require utf8.lines_up(text, typed)
+// The stretches that are spaced matches, or that later text could make into them. `reading` may
+// lack an unfinished flag at the end of `typed`.
+pub fn Spaced.spans(self, reading: Str, typed: Str, around: Surroundings) -> Spans {
+  require reading.size <= typed.size
+  proved require utf8.lines_up(reading, typed)
   claim result.are_in(typed)
   claim never panics
   claim terminates
 
   (words, alphabet, edges) = (@banned.words, @banned.alphabet, Edges.spaced(around))
-  (_, last_end) = alphabet.next(text, alphabet.previous(text, text.size).1)
+  (_, last_end) = alphabet.next(reading, alphabet.previous(reading, reading.size).1)
   var found = Spans.new(), characters = Characters.new(typed)
   var traces = List.filled(words.lanes.size, Trace.new())
-  for start in around.spaced_starts(text, alphabet) {
+  for start in around.spaced_starts(reading, alphabet) {
     invariant characters.text == typed and found.are_in(typed) and traces.size == words.lanes.size
-    invariant every trace in traces { text.is_boundary(trace.at) }
+    invariant every trace in traces { reading.is_boundary(trace.at) }
 
-    var candidates = @candidates(text, start)
+    var candidates = @candidates(reading, start)
     while candidates.next() is some(number) {
       decreases candidates.work_left()
 
       (lane, first_bits) = (words.lanes[number], words.lanes[number].first_bits)
-      reach =
-        traces[number].reach(lane, first_bits, words.max_separators, edges, text, start, alphabet)
+      reach = traces[number].reach(
+        lane, first_bits, words.max_separators, edges, reading, start, alphabet,
+      )
       end = if reach.partial_end >= last_end { typed.size } else { reach.end }
       if end > start { found.add(start, end, edit characters) }
     }

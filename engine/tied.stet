@@ -57,29 +57,29 @@ pub spec fn Tied.is_cause(self, inner: Match, found: Match, text: Str, banned: L
 // typed.
 pub fn Tied.find(
   self,
-  text: Str,
+  reading: Str,
   typed: Str,
   around: Surroundings,
   banned: Locator,
 ) -> List<Match> {
-  proved require @is_for(banned) and text.size == typed.size and utf8.lines_up(text, typed)
-  claim banned.are_valid(result, text)
+  proved require @is_for(banned) and reading.size == typed.size and utf8.lines_up(reading, typed)
+  claim banned.are_valid(result, reading)
   claim every found in result {
-    @ties[found.word] != :untied or @has_cause(found, text, banned)
+    @ties[found.word] != :untied or @has_cause(found, reading, banned)
   }
 
   claim never panics
   claim terminates
 
-  all = banned.shortest_matches(text)
+  all = banned.shortest_matches(reading)
   if all.is_empty() { return [] }
-  var hidden = @find_untied(all, text, typed, around, banned)
+  var hidden = @find_untied(all, reading, typed, around, banned)
   for index, sample in all {
     edges = Edges { tie: @ties[sample.word], around }
     if edges.tie == :untied or (index > 0 and all[index - 1].word == sample.word) { continue }
-    shortest = tracing.shortest_like(sample, edges, text, banned)
-    var matches = @judge.to_hide(shortest, text, edges, banned, banned.alphabet)
-    banned.stretch(text, typed, edit matches, edges)
+    shortest = tracing.shortest_like(sample, edges, reading, banned)
+    var matches = @judge.to_hide(shortest, reading, edges, banned, banned.alphabet)
+    banned.stretch(reading, typed, edit matches, edges)
     hidden.append(matches.map(found => Match { ..sample, start: found.start, end: found.end }))
   }
 
@@ -90,20 +90,21 @@ pub fn Tied.find(
 fn Tied.find_untied(
   self,
   all: [Match],
-  text: Str,
+  reading: Str,
   typed: Str,
   around: Surroundings,
   banned: Locator,
 ) -> List<Match> {
-  proved require @is_for(banned) and text.size == typed.size and utf8.lines_up(text, typed)
-  proved require banned.are_candidates(all, text, Edges { around })
-  claim banned.are_valid(result, text) and every found in result { @has_cause(found, text, banned) }
+  proved require @is_for(banned) and reading.size == typed.size and utf8.lines_up(reading, typed)
+  proved require banned.are_candidates(all, reading, Edges { around })
+  claim banned.are_valid(result, reading)
+    and every found in result { @has_cause(found, reading, banned) }
   claim never panics
   claim terminates
 
   shortest = all.filter(found => @spared_by_tied.has(found.word))
   if shortest.is_empty() { return [] }
-  var matches = @judge.to_hide(shortest, text, Edges { around }, banned, banned.alphabet)
-  banned.stretch(text, typed, edit matches)
+  var matches = @judge.to_hide(shortest, reading, Edges { around }, banned, banned.alphabet)
+  banned.stretch(reading, typed, edit matches)
   matches
 }

@@ -20,8 +20,8 @@ pub proof fn ends_at_boundary(text: Str, start: Int, end: Int) {
   if start < end { ends_at_boundary(text, start + utf8_width(text[start]), end) }
 }
 
-// Whether a text's code points start just where those at the beginning of another do.
-pub spec fn lines_up(text: Str, typed: Str) -> Bool {
-  text.size <= typed.size
-    and every at in 0..text.size + 1 { text.is_boundary(at) == typed.is_boundary(at) }
+// Whether a reading's code points start just where those at the beginning of the typed text do.
+pub spec fn lines_up(reading: Str, typed: Str) -> Bool {
+  reading.size <= typed.size
+    and every at in 0..reading.size + 1 { reading.is_boundary(at) == typed.is_boundary(at) }
 }

@@ -1,5 +1,6 @@
 // Masks one part of a message, which no match reaches out of. Every message comes through here,
-// whole or a part at a time.
+// whole or a part at a time. The steps are to `find` its matches, make their reasons, and `draw`
+// the masks.
 //
 // `typed` is a text as the player typed it, and `reading` is the same text as the matcher reads it.
 // `offset` is where a part starts in its message. `around` is what the message has on each side of
@@ -26,7 +27,7 @@ inline fn Filter.mask_part(self, typed: Str, offset: Size, around: Surroundings)
   @mask_reading(typed, typed, offset, around)
 }
 
-// Does that once the text has been read.
+// Does that for a text whose reading is known.
 inline fn Filter.mask_reading(
   self,
   reading: Str,
@@ -106,9 +107,8 @@ fn Filter.reasons_for(
   reasons
 }
 
-// Of the matches that `find` returned, this hides those of the entries that have no tie, and it
-// adds the tied and spaced ones. So neither feature ever takes a mask from an entry that has no
-// tie.
+// Hides those of `find`'s matches whose entries have no tie, and adds the tied and spaced matches.
+// So neither feature ever takes a mask from an untied entry.
 fn Filter.hide_with_tied_and_spaced(
   self,
   take matches: List<Match>,
@@ -172,6 +172,7 @@ inline fn Filter.reason_for(self, found: Match, offset: Size) -> Reason {
   Reason { entry: @entries[found.word], word, start: offset + found.start, end: offset + found.end }
 }
 
+// The text that's shown is made from the reasons alone, so every mask has one.
 inline fn Filter.draw(self, typed: Str, offset: Size, take reasons: List<Reason>) -> Masked {
   proved require masking.are_in(reasons, typed, offset) and masking.are_ordered(reasons)
 
