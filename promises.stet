@@ -294,7 +294,7 @@ spec fn Filter.is_safe_as_read(self, reading: Str, cut: Int) -> Bool {
   opaque
 
   cutting.is_safe_cut(@banned.words, reading, cut, @banned.alphabet)
-    and cutting.is_safe_cut(@allowed.words, reading, cut, @banned.alphabet)
+    and cutting.is_safe_cut(@exceptions().words, reading, cut, @banned.alphabet)
 }
 
 // Looking for one banned entry in a text.

@@ -117,10 +117,8 @@ pub type Filter {
   bounds: List<Size>,
   mask_char: Char,
   banned: Locator,
-
-  // The judge has these too, and the cutter reads their lexicon.
-  allowed: Frozen<Exceptions>,
   judge: Judge,
+  allowed: Allowed,
   verbatim: Verbatim,
   cutter: Cutter,
 
@@ -129,16 +127,13 @@ pub type Filter {
   tied: Tied?,
   spaced: Spaced?,
 }
-  claim @allowed.are_for(@banned)
-    and @verbatim.is_for(@banned.alphabet)
-    and @mask_char == @rules.mask
+  claim @verbatim.is_for(@banned.alphabet) and @mask_char == @rules.mask
   claim @entries.size == @banned.words.word_count and @bounds.size == @entries.size + 1
   claim every n in 0..@entries.size {
     @entries[n] < @rules.banned.size
       and has_at(@spellings, @bounds[n], @bounds[n + 1], @rules.banned[@entries[n]])
   }
   claim @banned.words.max_separators == @rules.max_separators
-    and @cutter.is_for(@banned, @allowed.words)
   claim are_spelled(@listed, @rules.banned, @banned.alphabet)
   claim are_spelled(@verbatim.words, @rules.allowed, @banned.alphabet)
   claim @allowed_list.spellings.size == @rules.allowed.size
@@ -147,24 +142,28 @@ pub type Filter {
     }
   claim @allowed_list.words == @verbatim.words and @allowed_list.ties == @rules.allowed_ties
   claim are_numbered(@banned.words.words, @entries, @listed)
-  claim every word in @allowed.words.words { @verbatim.words.has(word) }
-  claim every index in 0..@rules.allowed.size {
-    @allowed_list.has_allowance(@allowed.allowances, index, @banned)
-  }
+  claim @allowed.is_for(@banned, @banned.alphabet) and @allowed.sparers is none
+  claim @allowed.exceptions is some(quick)
+    and @cutter.is_for(@banned, quick.words)
+    and (every word in quick.words.words { @verbatim.words.has(word) })
+    and every index in 0..@rules.allowed.size {
+      @allowed_list.has_allowance(quick.allowances, index, @banned)
+    }
   claim @banned_ties == @rules.banned_ties and @banned.words.kind == :banned
   claim if @spaced is some(spaced) { @rules.spaced_words and spaced.is_for(@banned) }
   claim (@judge.numbers is not none) == @rules.plain_numbers
   claim @judge.is_for(@banned, @banned.alphabet)
-    and identical(@judge.allowed, Allowed { exceptions: @allowed })
   claim if @judge.strictly is some(second) {
     second.allowed.has_untied(@allowed_list, second.banned)
   }
   claim if @tied is some(tied) {
     tied.is_for(@banned)
       and tied.ties == @entries.map(entry => tie_at(@banned_ties, entry))
-      and tied.judge.allowed.has_untied(@allowed_list, @banned)
-      and identical(tied.judge.strictly, @judge.strictly)
+      and tied.allowed.has_untied(@allowed_list, @banned)
   }
+
+// A filter's own allowed words disregard ties, so they're always exceptions.
+inline fn Filter.exceptions(self) -> read Exceptions { @allowed.exceptions else never }
 
 // Masks a whole message. promises.stet has the terms of its claims.
 pub fn Filter.mask(self, message: Str) -> Masked {

@@ -9,7 +9,7 @@ import ./sparing { Sparers }
 
 // The `exceptions` are quick and proved, but disregard ties, and can only be given untied matches.
 // The `sparers` are slower and only tested, but keep to ties, and can be given any match.
-pub data Allowed { exceptions: Frozen<Exceptions>? = none, sparers: Sparers? = none }
+pub data Allowed { exceptions: Exceptions? = none, sparers: Sparers? = none }
 
 // The sparers alone would give the same answers. The untied words are exceptions too, so that it's
 // proved that they spare, and the sparers are left with fewer matches.
@@ -18,7 +18,7 @@ pub fn Allowed.keeping_ties(allowances: [Allowance], banned: Locator) -> Allowed
   claim result.has_just_untied(allowances)
 
   Allowed {
-    exceptions: Frozen.of(Exceptions.new(allowances.filter(each => each.tie == :untied), banned)),
+    exceptions: Exceptions.new(allowances.filter(each => each.tie == :untied), banned),
     sparers: Sparers.new(allowances, banned.alphabet),
   }
 }

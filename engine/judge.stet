@@ -16,20 +16,28 @@ import ./spans { Spans }
 import ./strict { Strict }
 import ./utf8
 
+// Each locator has one judge, which is kept beside it. The allowed words are passed in, since the
+// usual locator's matches are judged both with and without those words' ties.
+//
 // `numbers` is none unless plain numbers are spared, and `strictly` is none unless a separator is a
-// lookalike. They're frozen so that the judges of one locator's matches can share them.
-pub data Judge { allowed: Allowed, numbers: Frozen<NumberSparer>?, strictly: Frozen<Strict>? }
+// lookalike.
+pub data Judge { numbers: NumberSparer?, strictly: Strict? }
 
 // Whether it can judge a locator's matches, with allowed words read in the `usual` alphabet.
 pub spec fn Judge.is_for(self, banned: Locator, usual: Alphabet) -> Bool {
-  @allowed.is_for(banned, usual)
-    and (if @numbers is some(sparer) { sparer.is_for(banned) } else { true })
+  (if @numbers is some(sparer) { sparer.is_for(banned) } else { true })
     and if @strictly is some(second) { second.is_for(banned, usual) } else { true }
 }
 
 // Whether the exceptions don't excuse a match, or are overruled.
-pub spec fn Judge.blames(self, found: Match, text: Str, alphabet: Alphabet) -> Bool {
-  not @allowed.excuse(found, text, alphabet)
+pub spec fn Judge.blames(
+  self,
+  words: Allowed,
+  found: Match,
+  text: Str,
+  alphabet: Alphabet,
+) -> Bool {
+  not words.excuse(found, text, alphabet)
     or (@strictly is some(second) and second.exposes(found, text))
 }
 
@@ -50,21 +58,23 @@ pub spec fn Judge.is_mistaken_number(
 pub fn Judge.to_hide(
   self,
   take shortest: List<Match>,
+  words: Allowed,
   text: Str,
   edges: Edges,
   banned: Locator,
   usual: Alphabet,
 ) -> List<Match> {
-  proved require @is_for(banned, usual) and banned.are_candidates(shortest, text, edges)
+  proved require @is_for(banned, usual) and words.is_for(banned, usual)
+  proved require banned.are_candidates(shortest, text, edges)
   claim are_ordered(result) and every found in result { (old shortest).has(found) }
   claim if edges.tie == :untied {
-    every found in result { @blames(found, text, banned.alphabet) }
+    every found in result { @blames(words, found, text, banned.alphabet) }
   }
 
-  claim if edges.tie == :untied and @allowed.sparers is none {
+  claim if edges.tie == :untied and words.sparers is none {
     every found in old shortest {
       result.has(found)
-        or @allowed.cover(found, text, banned.alphabet)
+        or words.cover(found, text, banned.alphabet)
         or @is_mistaken_number(found, text, edges.around, banned.alphabet)
     }
   }
@@ -72,8 +82,8 @@ pub fn Judge.to_hide(
   claim never panics
   claim terminates
 
-  second = @strictly else return @unspared(shortest, @allowed, text, edges, banned, usual)
-  var hidden = @unspared(shortest, @allowed, text, edges, banned, usual)
+  second = @strictly else return @unspared(shortest, words, text, edges, banned, usual)
+  var hidden = @unspared(shortest, words, text, edges, banned, usual)
   if hidden.size < shortest.size and second.may_differ(text) {
     found_strictly = second.shortest(shortest, text, edges)
     exposed = @unspared(found_strictly, second.allowed, text, edges, second.banned, usual)

@@ -83,7 +83,7 @@ inline fn Filter.last_cut(self, typed: Str, before: Before) -> (Size, Surroundin
 
   if @needs_labels(typed) { return @last_cut_among_flags(typed, before) }
   cut = if (@spaced is none and @judge.numbers is none) or typed.is_empty() {
-    @cutter.last_safe_cut(typed, @banned, @allowed.words)
+    @cutter.last_safe_cut(typed, @banned, @exceptions().words)
   } else {
     @cut_by_walking(typed, typed, before)
   }
@@ -125,7 +125,7 @@ fn Filter.cut_by_walking(self, reading: Str, typed: Str, before: Before) -> Size
   }
 
   @judge.add_undecided(reading, typed, around, @banned, edit unbroken)
-  @cutter.cut_by_walking(reading, typed, unbroken, @banned, @allowed.words)
+  @cutter.cut_by_walking(reading, typed, unbroken, @banned, @exceptions().words)
 }
 
 // What's on each side of a safe cut. It supposes that a letter follows the text. That changes no

@@ -80,13 +80,6 @@ fn assemble(rules: Rules, lists: Lists) -> Filter {
     []
   }
 
-  quick = Frozen.of(Exceptions.new(allowances, banned, uncut))
-  usual = Judge {
-    allowed: Allowed { exceptions: quick },
-    numbers: make_number_sparer(rules, lists, words, banned),
-    strictly,
-  }
-
   (spellings, bounds) = join_spellings(rules.banned, order)
   Filter {
     rules: proof_only(rules),
@@ -97,17 +90,17 @@ fn assemble(rules: Rules, lists: Lists) -> Filter {
     bounds,
     mask_char: rules.mask,
     banned_ties: rules.banned_ties,
-    tied: make_tied(rules, order, allowances, banned, usual),
+    tied: make_tied(rules, order, allowances, banned),
     spaced,
-    allowed: quick,
-    judge: usual,
+    judge: Judge { numbers: make_number_sparer(rules, lists, words, banned), strictly },
+    allowed: Allowed { exceptions: Exceptions.new(allowances, banned, uncut) },
     verbatim: Verbatim.new(lists.allowed.spellings, lists.allowed.words, lists.alphabet),
     cutter: Cutter.new(words, allowances.map(allowance => allowance.word) + uncut, banned),
     banned,
   }
 }
 
-fn make_strict(rules: Rules, lists: Lists, words: [Word], banned: Locator) -> Frozen<Strict>? {
+fn make_strict(rules: Rules, lists: Lists, words: [Word], banned: Locator) -> Strict? {
   proved require words == banned.words.words
   claim if result is some(second) {
     second.is_for(banned, banned.alphabet)
@@ -119,10 +112,10 @@ fn make_strict(rules: Rules, lists: Lists, words: [Word], banned: Locator) -> Fr
   strict_allowed = if rules.has_ties() {
     Allowed.keeping_ties(allowances, locator)
   } else {
-    Allowed { exceptions: Frozen.of(Exceptions.new(allowances, locator)) }
+    Allowed { exceptions: Exceptions.new(allowances, locator) }
   }
 
-  Frozen.of(Strict.new(locator, strict_allowed))
+  Strict.new(locator, strict_allowed)
 }
 
 fn make_spaced(
@@ -130,7 +123,7 @@ fn make_spaced(
   lists: Lists,
   words: [Word],
   banned: Locator,
-  strictly: Frozen<Strict>?,
+  strictly: Strict?,
 ) -> Spaced? {
   proved require words == banned.words.words
   claim if result is some(finder) { rules.spaced_words and finder.is_for(banned) }
@@ -148,19 +141,12 @@ fn make_spaced(
   )
 }
 
-fn make_number_sparer(
-  rules: Rules,
-  lists: Lists,
-  words: [Word],
-  banned: Locator,
-) -> Frozen<NumberSparer>? {
+fn make_number_sparer(rules: Rules, lists: Lists, words: [Word], banned: Locator) -> NumberSparer? {
   proved require words == banned.words.words
   claim (result is not none) == rules.plain_numbers
   claim if result is some(sparer) { sparer.is_for(banned) }
 
-  Frozen.of(
-    NumberSparer.new(banned, words, try literal_for_numbers(rules, lists, rules.separators))
-  )
+  NumberSparer.new(banned, words, try literal_for_numbers(rules, lists, rules.separators))
 }
 
 // The alphabet that tells which matches lookalikes spell, if plain numbers are spared.
@@ -173,23 +159,16 @@ fn literal_for_numbers(rules: Rules, lists: Lists, separators: Str) -> Alphabet?
 }
 
 // The locator's word n is the banned entry `order[n]`.
-fn make_tied(
-  rules: Rules,
-  order: [Int],
-  allowances: [Allowance],
-  banned: Locator,
-  usual: Judge,
-) -> Tied? {
-  proved require order.size == banned.words.word_count and usual.is_for(banned, banned.alphabet)
+fn make_tied(rules: Rules, order: [Int], allowances: [Allowance], banned: Locator) -> Tied? {
+  proved require order.size == banned.words.word_count
   claim if result is some(tied) {
     tied.is_for(banned)
       and tied.ties == order.map(entry => tie_at(rules.banned_ties, entry))
-      and tied.judge.allowed.has_just_untied(allowances)
-      and identical(tied.judge.strictly, usual.strictly)
+      and tied.allowed.has_just_untied(allowances)
   }
 
   if not rules.has_ties() { return none }
-  Tied.new(order.map(entry => tie_at(rules.banned_ties, entry)), allowances, banned, usual)
+  Tied.new(order.map(entry => tie_at(rules.banned_ties, entry)), allowances, banned)
 }
 
 fn Rules.has_ties(self) -> Bool { (@banned_ties + @allowed_ties).any(tie => tie != :untied) }

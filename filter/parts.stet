@@ -60,7 +60,7 @@ fn Filter.find(self, reading: Str, around: Surroundings) -> List<Match> {
   shortest = @banned.shortest_matches(reading, @verbatim)
   if shortest.is_empty() { return shortest }
   spec all = shortest
-  hidden = @judge.to_hide(shortest, reading, Edges { around }, @banned, @banned.alphabet)
+  hidden = @judge.to_hide(shortest, @allowed, reading, Edges { around }, @banned, @banned.alphabet)
   proof @spares_rightly(hidden, all, reading, around)
   hidden
 }
@@ -153,7 +153,7 @@ fn Filter.tied_and_spaced_reasons(
   claim terminates
 
   var matches = List<Match>(), reasons = List<Reason>()
-  if @tied is some(tied) { matches = tied.find(reading, typed, around, @banned) }
+  if @tied is some(tied) { matches = tied.find(reading, typed, around, @banned, @judge) }
   if @spaced is some(spaced) { matches.append(spaced.find(reading, typed, around, @banned)) }
   for found in matches {
     reason = @reason_for(found, offset)

@@ -82,7 +82,7 @@ pub fn Stream.push(edit self, filter: Filter, chunk: [u8]) -> Masked fails Strea
   var typed = concat([@held, chunk]).into_text() else return @push_in_pieces(filter, chunk)
   if filter.needs_labels(typed) { return @push_in_pieces(filter, chunk) }
   (offset, around) = (@released, Surroundings { before: @before })
-  settled = filter.cutter.last_safe_cut(typed, filter.banned, filter.allowed.words)
+  settled = filter.cutter.last_safe_cut(typed, filter.banned, filter.exceptions().words)
   @hold(typed.bytes, settled)
   spec whole = typed
   typed.truncate(settled)

@@ -94,7 +94,7 @@ proof fn Filter.passes_as_number(self, found: Match, reading: Str, around: Surro
 }
 
 spec fn Filter.is_blamed(self, found: Match, reading: Str) -> Bool {
-  @judge.blames(found, reading, @banned.alphabet)
+  @judge.blames(@allowed, found, reading, @banned.alphabet)
 }
 
 // Whether they're shortest matches, in order, and are all and only those that should be hidden.
@@ -234,7 +234,7 @@ proof fn Filter.explains_exposed(self, found: Match, reading: Str) {
 
 // A reason for an untied entry has a cause, even if a tied one might have spared it.
 proof fn Filter.explains_untied(self, reason: Reason, found: Match, reading: Str, offset: Int) {
-  require @tied is some(tied) and tied.has_cause(found, reading, @banned)
+  require @tied is some(tied) and tied.has_cause(found, reading, @banned, @judge)
   require @is_reason_for(reason, found, offset) and masking.are_in([reason], reading, offset)
   claim @has_cause(reason, reading, offset)
 
@@ -242,15 +242,17 @@ proof fn Filter.explains_untied(self, reason: Reason, found: Match, reading: Str
   reader = @banned.alphabet
   prove identical(@search(reason.entry, reading), @banned.search(found.word, reading))
   prove every inner: Match {
-    if finder.is_cause(inner, found, reading, @banned) { @has_cause(reason, reading, offset) }
+    if finder.is_cause(inner, found, reading, @banned, @judge) {
+      @has_cause(reason, reading, offset)
+    }
   } by {
     (first, last) = (reader.index(reading, inner.start), reader.index(reading, inner.end) - 1)
     reader.keeps_order(reading, reason.start - offset, inner.start)
     reader.keeps_order(reading, inner.end, reason.end - offset)
-    if finder.judge.allowed.excuse(inner, reading, reader) {
+    if finder.allowed.excuse(inner, reading, reader) {
       @explains_exposed(inner, reading)
     } else {
-      @explains_unexcused(inner, reading, finder.judge.allowed, @banned)
+      @explains_unexcused(inner, reading, finder.allowed, @banned)
     }
 
     prove @is_cause(reason.entry, reading, first, last)
@@ -303,15 +305,16 @@ proof fn Filter.moves_cut_as_read(self, reading: Str, start: Int, end: Int, cut:
   claim @is_safe_as_read(reading, cut)
 
   cutting.moves_cut(@banned.words, reading, start, end, cut, @banned.alphabet)
-  cutting.moves_cut(@allowed.words, reading, start, end, cut, @banned.alphabet)
+  cutting.moves_cut(@exceptions().words, reading, start, end, cut, @banned.alphabet)
 }
 
 // The lexicon of allowed words has each that excuses an entry.
 proof fn Filter.lists_excuse(self, n: Int, reading: Str, first: Int, last: Int) {
   require 0 <= n < @entries.size and @is_excused(@entries[n], reading, first, last, :banned)
-  claim any word, allowance in @allowed.allowances {
+  claim any word, allowance in @exceptions().allowances {
     allowance.banned.has(Size(n))
-      and @allowed.words.search(word, @banned.alphabet.symbols(reading), @banned.alphabet)
+      and @exceptions().words
+        .search(word, @banned.alphabet.symbols(reading), @banned.alphabet)
         .has_match_around(first, last)
   }
 
@@ -319,21 +322,21 @@ proof fn Filter.lists_excuse(self, n: Int, reading: Str, first: Int, last: Int) 
     identical(
       @search(@entries[n], @allowed_list.spellings[index]),
       @banned.search(n, @allowed_list.spellings[index]),
-    ) and @allowed_list.has_allowance(@allowed.allowances, index, @banned)
+    ) and @allowed_list.has_allowance(@exceptions().allowances, index, @banned)
   }
 }
 
 proof fn Filter.lists_word(self, entry: Int, index: Int, kind: Kind) {
   require 0 <= entry < @rules.banned.size and 0 <= index < @allowed_list.spellings.size
   require @search_as(entry, @allowed_list.spellings[index], kind).has_match()
-  claim @allowed.words.words.has(@verbatim.words[index])
+  claim @exceptions().words.words.has(@verbatim.words[index])
 
   @search_as(entry, @allowed_list.spellings[index], kind).loosens()
   prove @search(entry, @allowed_list.spellings[index]).has_match()
-  prove @allowed_list.has_allowance(@allowed.allowances, index, @banned)
+  prove @allowed_list.has_allowance(@exceptions().allowances, index, @banned)
 
   if @entries.find_where(each => each == entry) is some(n) {
-    prove any allowance in @allowed.allowances { allowance.word == @verbatim.words[index] }
+    prove any allowance in @exceptions().allowances { allowance.word == @verbatim.words[index] }
   }
 }
 
@@ -383,7 +386,7 @@ proof fn Filter.excuses_in_part(
         }
       }
     } by {
-      prove cut == reading.size or not @allowed.words.is_crossed(symbols, from, index, reader)
+      prove cut == reading.size or not @exceptions().words.is_crossed(symbols, from, index, reader)
     }
   }
 }

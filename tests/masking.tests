@@ -98,6 +98,12 @@ test "the caller chooses the separators, how many, and the mask" {
   expect Filter.new(Rules { ..rules(), max_separators: 0 }).mask("h.ell hell").text == "h.ell ****"
 }
 
+const built_in = Filter.new(rules()) catch _ { panic("these rules are accepted") }
+
+test "a filter can be a constant, which is made when the program is built" {
+  expect built_in.mask("what the h311").text == "what the ****"
+}
+
 test "an empty list hides nothing" {
   expect Filter.new(Rules { banned: [] }).mask("hell").text == "hell"
 }
