@@ -77,6 +77,6 @@ pub inline fn Allowed.remove_spared(
   }
 
   if @sparers is some(sparers) {
-    matches = sparers.unspared(matches, text, edges.around, usual)
+    sparers.remove_spared(text, edges.around, usual, edit matches)
   }
 }

@@ -15,6 +15,7 @@ import ./numbers
 import ./spans { Spans }
 import ./strict { Strict }
 import ./utf8
+import ./verbatim { Verbatim }
 
 // Each locator has one judge, which is kept beside it. The allowed words are passed in, since the
 // usual locator's matches are judged both with and without those words' ties.
@@ -54,10 +55,31 @@ pub spec fn Judge.is_mistaken_number(
     and sparer.is_spelled_by_lookalikes(found, text)
 }
 
-// Returns those that are to be hidden of the shortest matches that keep to the edges.
-pub fn Judge.to_hide(
+// The shortest matches that keep to some edges. They're `listed` by the caller, or `located`
+// outside the words of a table. The third step needs them a second time, but that's so rare that
+// locating them again costs less than keeping a copy.
+pub type Shortest = listed([Match]) | located(read Verbatim)
+
+pub spec fn Shortest.is_for(self, text: Str, edges: Edges, banned: Locator) -> Bool {
+  match self {
+    :listed(matches) => banned.are_candidates(matches, text, edges)
+    :located(skipped) => skipped.is_for(banned.alphabet)
+  }
+}
+
+pub inline fn Shortest.list(self, text: Str, banned: Locator) -> List<Match> {
+  proved require if self is :located(skipped) { skipped.is_for(banned.alphabet) }
+
+  match self {
+    :listed(matches) => matches
+    :located(skipped) => banned.shortest_matches(text, skipped)
+  }
+}
+
+// Returns those of them that are to be hidden.
+pub inline fn Judge.to_hide(
   self,
-  take shortest: List<Match>,
+  shortest: Shortest,
   words: Allowed,
   text: Str,
   edges: Edges,
@@ -65,14 +87,14 @@ pub fn Judge.to_hide(
   usual: Alphabet,
 ) -> List<Match> {
   proved require @is_for(banned, usual) and words.is_for(banned, usual)
-  proved require banned.are_candidates(shortest, text, edges)
-  claim are_ordered(result) and every found in result { (old shortest).has(found) }
+  proved require shortest.is_for(text, edges, banned)
+  claim are_ordered(result) and every found in result { shortest.list(text, banned).has(found) }
   claim if edges.tie == :untied {
     every found in result { @blames(words, found, text, banned.alphabet) }
   }
 
   claim if edges.tie == :untied and words.sparers is none {
-    every found in old shortest {
+    every found in shortest.list(text, banned) {
       result.has(found)
         or words.cover(found, text, banned.alphabet)
         or @is_mistaken_number(found, text, edges.around, banned.alphabet)
@@ -82,19 +104,22 @@ pub fn Judge.to_hide(
   claim never panics
   claim terminates
 
-  second = @strictly else return @unspared(shortest, words, text, edges, banned, usual)
-  var hidden = @unspared(shortest, words, text, edges, banned, usual)
-  if hidden.size < shortest.size and second.may_differ(text) {
-    found_strictly = second.shortest(shortest, text, edges)
+  matches = shortest.list(text, banned)
+  count = matches.size
+  if count == 0 { return matches }
+  var hidden = @unspared(matches, words, text, edges, banned, usual)
+  if hidden.size < count and @strictly is some(second) and second.may_differ(text) {
+    all = shortest.list(text, banned)
+    found_strictly = second.shortest(all, text, edges)
     exposed = @unspared(found_strictly, second.allowed, text, edges, second.banned, usual)
-    strict.put_back(shortest, exposed, edit hidden)
+    strict.put_back(all, exposed, edit hidden)
   }
 
   hidden
 }
 
 // Takes the first two steps.
-inline fn Judge.unspared(
+fn Judge.unspared(
   self,
   take matches: List<Match>,
   words: Allowed,

@@ -94,7 +94,7 @@ pub fn Spaced.find(
 
   if shortest.is_empty() { return [] }
   shortest.sort_by(found => (found.word, found.start))
-  var hidden = @judge.to_hide(shortest, @allowed, reading, edges, @banned, usual.alphabet)
+  var hidden = @judge.to_hide(:listed(shortest), @allowed, reading, edges, @banned, usual.alphabet)
   @banned.stretch(reading, typed, edit hidden, edges)
   hidden
 }

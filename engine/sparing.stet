@@ -42,18 +42,18 @@ pub fn Sparers.new(allowances: [Allowance], alphabet: Alphabet) -> Sparers {
   Sparers { lanes: packed, by_banned_word }
 }
 
-// The matches that aren't spared. They have to be ordered by word, and then by start.
-pub fn Sparers.unspared(
+// Removes the matches that are spared. They have to be ordered by word, and then by start.
+pub fn Sparers.remove_spared(
   self,
-  matches: [Match],
   text: Str,
   around: Surroundings,
   alphabet: Alphabet,
-) -> List<Match> {
+  edit matches: List<Match>,
+) {
   require matches.all(found => text.is_boundary(found.start) and text.is_boundary(found.end))
   proved require @are_for(alphabet) and every found in matches { found.is_in(text) }
   proved require locate.are_ordered(matches)
-  claim locate.are_ordered(result) and every found in result { matches.has(found) }
+  claim locate.are_ordered(matches) and every found in matches { (old matches).has(found) }
   claim never panics
   claim terminates
 
@@ -70,12 +70,18 @@ pub fn Sparers.unspared(
     from = to
   }
 
-  var kept = List<Match>()
-  for index, found in matches {
-    if not is_spared[index] { kept.push(found) }
+  var kept = 0
+  for index in 0..matches.size {
+    invariant 0 <= kept <= index and matches.size == old matches.size
+    invariant matches[index..] == (old matches)[index..] and locate.are_ordered(matches[..kept])
+    invariant every found in matches[..kept] { (old matches)[..index].has(found) }
+
+    if is_spared[index] { continue }
+    matches[kept] = matches[index]
+    kept += 1
   }
 
-  kept
+  matches.truncate(kept)
 }
 
 // Marks those of one word's matches that are inside an allowed word. It passes over the text about

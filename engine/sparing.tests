@@ -5,10 +5,10 @@ import ./samples { sample_alphabet, sample_words }
 fn unspared(allowed: Text, tie: Tie, text: Str) -> List<Size> {
   banned = Locator.new(sample_words(["ass"]), 2, sample_alphabet())
   allowance = Allowance { word: sample_words([allowed])[0], tie, banned: [0] }
-  matches = banned.shortest_matches(text)
+  var matches = banned.shortest_matches(text)
   Sparers.new([allowance], banned.alphabet)
-    .unspared(matches, text, Surroundings {}, banned.alphabet)
-    .map(found => found.start)
+    .remove_spared(text, Surroundings {}, banned.alphabet, edit matches)
+  matches.map(found => found.start)
 }
 
 test "an allowed word spares only where it keeps its tie" {

@@ -85,7 +85,8 @@ pub fn Tied.find(
     edges = Edges { tie: @ties[sample.word], around }
     if edges.tie == :untied or (index > 0 and all[index - 1].word == sample.word) { continue }
     shortest = tracing.shortest_like(sample, edges, reading, banned)
-    var matches = judge.to_hide(shortest, @allowed, reading, edges, banned, banned.alphabet)
+    var matches =
+      judge.to_hide(:listed(shortest), @allowed, reading, edges, banned, banned.alphabet)
     banned.stretch(reading, typed, edit matches, edges)
     hidden.append(matches.map(found => Match { ..sample, start: found.start, end: found.end }))
   }
@@ -114,7 +115,7 @@ fn Tied.find_untied(
   shortest = all.filter(found => @spared_by_tied.has(found.word))
   if shortest.is_empty() { return [] }
   var matches =
-    judge.to_hide(shortest, @allowed, reading, Edges { around }, banned, banned.alphabet)
+    judge.to_hide(:listed(shortest), @allowed, reading, Edges { around }, banned, banned.alphabet)
   banned.stretch(reading, typed, edit matches)
   matches
 }

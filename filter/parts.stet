@@ -57,11 +57,15 @@ fn Filter.find(self, reading: Str, around: Surroundings) -> List<Match> {
   claim never panics
   claim terminates
 
-  shortest = @banned.shortest_matches(reading, @verbatim)
-  if shortest.is_empty() { return shortest }
-  spec all = shortest
-  hidden = @judge.to_hide(shortest, @allowed, reading, Edges { around }, @banned, @banned.alphabet)
-  proof @spares_rightly(hidden, all, reading, around)
+  hidden = @judge.to_hide(
+    :located(@verbatim),
+    @allowed,
+    reading,
+    Edges { around },
+    @banned,
+    @banned.alphabet,
+  )
+  proof @spares_rightly(hidden, @banned.shortest_matches(reading, @verbatim), reading, around)
   hidden
 }
 
