@@ -116,6 +116,5 @@ These are the ones that neither SPEC.md nor README.md gives.
   join its digits and undo that. It does so whatever the ties, the allowed words or the entry's
   spelling, and for one that's shortest with separators standing only for themselves. Digits that
   have no match aren't held.
-- Ties don't shorten the wait, so a stream waits on `Michel` even if `hell` is a whole word.
 - `max_held` applies at the end of each chunk, so a long stretch that's settled within one chunk
   passes. Chunks can decide whether a stream fails, but never what it shows.

@@ -1,15 +1,19 @@
 # wordmask
-A chat filter that hides banned words behind their disguises (`h311`, `heeelll`, `h.e.l.l`), and
-spares the innocent words that contain them (`hello`). It's a Stet package, and does no input or
-output of its own.
+This Stet package hides banned words in a game's chat. It finds a word behind the disguises that
+players use, such as lookalike symbols (`h311`), stretched letters (`heeelll`) and inserted dots
+(`h.e.l.l`). It leaves alone the innocent words that contain it (`hello`). You give it the lists, and
+it returns each message with its masks and the reason for each one. It does no input or output of
+its own.
 
-Add it with `stet add PATH/TO/THIS/FOLDER chat/wordmask`, and then:
+## Masking a message
+Add the package to your program with `stet add PATH/TO/THIS/FOLDER chat/wordmask`. Make a filter
+once, and then call `mask` for each message. If a message arrives in chunks, give it a stream, which
+returns its text as soon as that's safe to show.
 
 ```stet
 import chat/wordmask { Filter, Rules, Stream }
 
 fn main() {
-  // Make the filter once, and use it for every message.
   filter = Filter.new(Rules {
     banned: ["hell", "ass"],
     allowed: ["hello", "class"],
@@ -17,22 +21,54 @@ fn main() {
   })
 
   masked = filter.mask("hello class, what the h.3.111")
-  Console.print(masked.text)  // hello class, what the *******
+  Console.print(masked.text)
   for reason in masked.reasons {
-    Console.print("{reason.word} at {reason.start}..{reason.end}")  // hell at 22..29
+    Console.print("{reason.word} at {reason.start}..{reason.end}")
   }
 
-  // A message that arrives in chunks gets a stream. If a call fails, drop the message.
+  // Each message gets a stream of its own. If a call fails, drop the message.
   var stream = Stream.new()
-  Console.print(stream.push(filter, "you @$").text)  // "you "
-  Console.print(stream.push(filter, "$, go").text)   // "***, g"
-  Console.print(stream.finish(filter).text)          // "o"
+  Console.print("[{stream.push(filter, "you @$").text}]")
+  Console.print("[{stream.push(filter, "$, go").text}]")
+  Console.print("[{stream.finish(filter).text}]")
 }
 ```
 
-demo/main.stet is a longer example. Build it with `stet build demo/main.stet -o tmp/demo`.
+That program prints this.
+
+```text
+hello class, what the *******
+hell at 22..29
+[you ]
+[***, g]
+[o]
+```
+
+Each reason has the entry's index in `banned`, its word, and the byte range that it matched in the
+original message. demo/main.stet is a longer example, which `stet run demo/main.stet` runs.
+
+Three more features are off until you ask for them. A [tie](#ties) makes an entry count only at a
+word's start or end, or as a whole word. [Spaced words](#spaced-words) catch `h e l l`.
+[Plain numbers](#plain-numbers) let `455` through, though it looks like `ass`. Read the
+[limits](#limits) before you rely on the filter.
+
+## What's proved, and what's only tested
+Stet's prover has checked these for every filter and every message, whole or in chunks.
+- A banned word that has no tie is hidden behind any mix of lookalikes, repeats and a few separators,
+  unless it's inside an allowed word, or inside a plain number when those are let through.
+- With spaced words off, such an entry never causes a mask where it has no match.
+- Every mask has a reason that names a banned entry, and the rest of the message is unchanged.
+- A stream never shows part of such a word early, and never keeps more than the limit that you set.
+- Masking never panics or runs forever, unless memory runs out or a stream passes 2^56 bytes.
+
+The rest is only tested, mostly against a slow, plain version of the filter. That includes ties,
+spaced words, that plain numbers pass, which characters count as which letters, just where a mask
+starts and ends, and that a stream gives exactly what `mask` does. Making a filter isn't proved
+never to panic. [The proofs in detail](#the-proofs-in-detail) has the exact terms.
 
 ## Rules
+A filter is made from these fields of `Rules`.
+
 | Field | Default | What it is |
 |-|-|-|
 | `banned` | | Words or phrases to hide, wherever they are in a message unless they're tied |
@@ -50,27 +86,19 @@ characters that Unicode calls ignorable, and all control characters but the tab 
 Any letter may be repeated. NOTES.md has the finer points.
 
 An allowed word may have lookalikes and stretched letters too, but a separator in it stands only for
-itself. So if `*` stands for the vowels, `*hell*` doesn't pass as `hello`. The price is that an
-innocent `h*llo` is masked, as `****o`.
-
-Nor is anything spared within a match that would be hidden if separators stood only for themselves.
-So you can allow the self-censored `*ss`, and `dumba*sshole` is still masked.
+itself. So if `*` stands for the vowels, `*hell*` doesn't pass as `hello`. Nor is anything spared
+within a match that would be hidden if separators stood only for themselves. So you can allow the
+self-censored `*ss`, and `dumba*sshole` is still masked.
 
 A flag in an entry is never matched by half of a different flag, so banning `🇷🇺` leaves `🇫🇷🇺🇸`
-alone. Apart from that, flag letters that are lookalikes count however they pair up.
-
-The flags of England, Scotland and Wales are each one letter, which no other flag matches. But **a
-plain `🏴` in an entry matches every emoji that's built on it,** such as those three and the pirate
-flag.
+alone. Apart from that, flag letters that are lookalikes count however they pair up. The flags of
+England, Scotland and Wales are each one letter, which no other flag matches.
 
 `Filter.new` fails on an entry that has no letters, or more than the 64 that fit in a machine word.
 It fails on one that starts or ends with a space, a tab or a line break, such as a Windows file's
 CR, and on one in which `🏴` is followed by any tag characters but those three flags'. It also fails
 if the lookalikes make a banned entry read as a different, allowed one, as `heil` reads as `hell`
 when `i` and `l` stand for each other.
-
-Each reason has the entry's index in `banned`, its word, and the byte range that it matched in the
-original message.
 
 ### Ties
 Any entry can be tied to a word's `:start`, to its `:end`, or to both as a `:whole_word`. Give the
@@ -94,9 +122,6 @@ A word is made of Unicode's letters, numbers and marks, apart from any that are 
 judged as typed, so `hell!` has the whole word even if `!` stands for `i`, and `hell2` doesn't.
 Ignored characters are looked past.
 
-**Ties don't suit languages that are written without spaces,** such as Chinese, Japanese and Thai. A
-whole sentence is one word there, so leave those entries untied.
-
 ### Spaced words
 With `spaced_words`, every banned entry is also hidden where it's a whole word with spaces put in or
 left out. Spaces and tabs then count toward `max_separators`, and a line break ends a match. Such a
@@ -110,12 +135,6 @@ filter.mask("oh s h i t").text          // oh *******
 filter.mask("killyourself").text        // ************
 filter.mask("this hit, he's hit").text  // this hit, he's hit
 ```
-
-It has limits.
-- **Innocent words can spell a banned one.** `pen is` can be masked, and so can `a $5` if `$` and `5`
-  stand for `s`. You can allow such a phrase.
-- **An allowed word takes no inserted spaces,** so `h e l l o` can become `******* o`.
-- **Only whole words are found,** so `fu cking` passes a ban on `fuck`.
 
 ### Plain numbers
 With `plain_numbers`, a match that lookalikes spell wholly inside a plain number gives no mask and no
@@ -139,26 +158,6 @@ count as one if just one `.`, `,`, `:`, `-`, `/` or space lies between each and 
 no lookalikes, so it's still hidden. So is a match that lies within one that needs none, as `455`
 does in `455.s` under a ban on `45s`.
 
-It has limits.
-- **A player who means `455` rudely gets it through,** and `@455` too, since a match is judged
-  before it grows.
-- **A match that sticks out of a number still counts,** so `45s` can be masked, and so can
-  `a 55 inch` with spaced words.
-
-### Disguises that need your help
-Text isn't normalized, and case doesn't depend on the language. Lookalikes fill those gaps.
-
-| Entry | Passes as | Unless the lookalikes have |
-|-|-|-|
-| `shit` | `SHİT` | `('İ', "i")` |
-| `cabrón` | `cabro`, a combining accent and `n` | `('o', "ó")`, which catches `cabron` too |
-
-**Once any entry is in a script such as Thai or Hindi, that script's marks count as letters, and can
-hide a Latin word.** With `कम` on either list, `hell` passes with U+0941 on its `e`. Listing the marks
-in `separators` helps only so far. It catches up to `max_separators` of them in a row, and one more
-still hides the word. It also masks some innocent text: an allowed word that has such a mark put in
-is no longer spared, and a ban on `कम` then hides `काम`.
-
 ## Streams
 `push` takes bytes, which may stop in the middle of a character, and returns the text and reasons
 that no later bytes could change. Together with what `finish` returns, they equal what `mask` gives
@@ -167,38 +166,67 @@ for the whole message. `finish` uses the stream up, so each message needs a new 
 A stream's state is an offset, whether that's at a word's edge, and the undecided end of the message,
 which is usually a few bytes, whatever the size of the lists. It never keeps more than `max_held`
 bytes, which is 1,024 unless you write `Stream.new(max_held: n)`. If a possible match drags on for
-longer than that, `push` fails with `:too_much_undecided` rather than guess, even if a tie would rule
-that match out. With plain numbers, a match in one stays undecided until its word of digits ends.
-Set `max_held` to your longest message, and that failure can't happen.
-Bytes that aren't UTF-8 fail with `:not_utf8`.
+longer than that, `push` fails with `:too_much_undecided` rather than guess. Bytes that aren't UTF-8
+fail with `:not_utf8`.
 
-## How it works
-Matching is shift-and, in two passes. The files are in engine/.
+A stream waits on a possible match even if a tie would rule it out, so it holds the `hel` of `Michel`
+though `hell` is a whole word. With plain numbers, a match in one stays undecided until its word of
+digits ends.
 
-1. **All of the text** goes through one 16-bit automaton that the banned words share. It reads three
-   symbols at a step, and reports where a word may start (sieve.stet). Most messages end here.
-2. **Each of those places** is matched exactly. Every letter of a word is one bit of a 64-bit lane
-   (lanes.stet), and an index names the few lanes that could match there (lexicon.stet, locate.stet).
+## Limits
+### Banned words that get through
+- **An ignored character in place of a space gets a whole-word entry through.** `go to`, U+3164 and
+  `hell` read as `go tohell`, though many fonts draw that character as a blank.
+- **U+202E gets any word through that's typed backward.** It's ignored, so U+202E and `kcuf` pass a
+  ban on `fuck`, and a screen that obeys it shows the word forward.
+- **A word that's only found through one separator's lookalike can be spared through another's.** If
+  `*` and `-` both stand for `a`, and `-ss` is allowed, then `*-ss` passes a ban on `ass`, though
+  `a-ss` is masked.
+- **Spaced words are only found as whole words,** so `fu cking` passes a ban on `fuck`.
+- **With plain numbers, a player who means `455` rudely gets it through,** and `@455` too, since a
+  match is judged before it grows.
+- **Text isn't normalized, and case doesn't depend on the language.** `SHİT` passes a ban on `shit`
+  unless the lookalikes have `('İ', "i")`. `cabro`, a combining accent and `n` pass a ban on `cabrón`
+  unless they have `('o', "ó")`, which catches `cabron` too.
+- **Once any entry is in a script such as Thai or Hindi, that script's marks count as letters, and
+  can hide a Latin word.** With `कम` on either list, `hell` passes with U+0941 on its `e`. Listing
+  the marks in `separators` helps only so far. It catches up to `max_separators` of them in a row,
+  and one more still gets the word through. It also masks some innocent text: an allowed word that
+  has such a mark put in is no longer spared, and a ban on `कम` then hides `काम`.
+- **Ties don't suit languages that are written without spaces,** such as Chinese, Japanese and Thai.
+  A whole sentence is one word there, so leave those entries untied.
 
-If the lists have a flag, a text with flags is matched through a copy in which each half of one, and
-the `🏴` of England's, Scotland's or Wales's, names that flag (flags.stet, nations.stet).
+### Innocent text that's masked
+- **Short entries want ties.** Without one, `88` masks part of the friend code `1234-5880-0812`, even
+  with plain numbers on, and `ass` masks part of `was...so`.
+- **A separator stands only for itself in an allowed word,** so if `*` stands for the vowels, an
+  innocent `h*llo` becomes `****o`.
+- **A plain `🏴` in an entry matches every emoji that's built on it,** such as England's flag and the
+  pirate flag.
+- **With spaced words, innocent words can spell a banned one.** `pen is` can be masked, and so can
+  `a $5` if `$` and `5` stand for `s`. You can allow such a phrase.
+- **With spaced words, only `'` and `’` count as apostrophes.** A ban on `shit` leaves `it's hit`
+  alone, but masks part of `it´s hit` and of `U.S. hit`.
+- **An allowed word takes no inserted spaces,** so with spaced words, `h e l l o` can become
+  `******* o`.
+- **A match that sticks out of a plain number still counts,** so `45s` can be masked, and so can
+  `a 55 inch` with spaced words.
 
-A match is then checked against the allowed words that contain it (exceptions.stet). An allowed word
-that's typed just as it's listed is passed over at once (verbatim.stet). The matches that are left
-grow to their words' ends (stretching.stet). To see how much of a stream can be released, tables and
-lanes find the matches that cross its end (cutting.stet). The text that's shown is drawn from the
-reasons (masking.stet).
-
-All of that disregards ties. A tied word that it finds is traced again from each place where it may
-start (tied.stet, edges.stet, tracing.stet). Spaced words have lanes of their own, which are traced
-from each word's start (spaced.stet), and a stream is never cut inside one (spans.stet). Both kinds
-are checked against the allowed words that keep their ties (sparing.stet).
-
-With plain numbers, shortest matches of every kind are dropped before they grow, if they're inside
-one (numbers.stet) and need a lookalike (literal.stet, number_sparing.stet).
-
-If a match is spared in a text that has a separator that's a lookalike, the text is judged again
-with separators standing only for themselves, by a second set of lanes (strict.stet).
+### Streams and long messages
+- **A stream has to keep one filter to the end of its message.** Nothing checks that, and a change
+  of filter can show a word that both would hide. When you reload the lists, use the new filter for
+  new messages only.
+- **A long chain of overlapping matches can fail a stream, though nothing is hidden.** If `tit` is
+  banned, `7` and `1` stand for its letters and plain numbers are on, `7-1-` repeated 300 times fails
+  at the default `max_held`. Set `max_held` to your longest message, and that failure can't happen.
+- **`mask` has no limit on a message's length, so set one yourself.** A run of a symbol that stands
+  for every letter matches every entry at every place. With 1,000 banned words, each byte of it takes
+  about 0.1 ms and 80 KB, so 10 KB takes a second and 800 MB. With ties and spaced words, or if its
+  matches are spared, it can take three or four times as long.
+- **An undecided stretch in tiny chunks takes time that grows with the square of its length,** since
+  each `push` reads what's held again. Sent a byte at a time, 1 KB takes 5 to 90 ms. With `max_held`
+  raised, 20 KB takes 2 s or more. With spaced words, 1 KB takes 50 to 200 ms, or 0.8 s if it's all
+  a symbol that stands for every letter.
 
 ## Speed
 bench/load.stet is a busy game's chat, with 1,000 banned words, 3,000 allowed ones, 60 lookalikes
@@ -230,16 +258,40 @@ takes time that's linear in its length. These times are from bench/load.stet on 
 | Whole words and spaced words | `5 tied spaced` | 0.90 µs | 2.2 µs | 16 ms |
 | Plain numbers | `5 numbers` | 0.17 µs | 0.54 µs | 7 ms |
 
-Two kinds of hostile message cost far more, so limit how long a message may be.
-- **A run of a symbol that stands for every letter** matches every entry at every place. With 1,000
-  banned words, each byte of it takes about 0.1 ms and 80 KB, so 10 KB takes a second and 800 MB.
-  With ties and spaced words, or if its matches are spared, it can take three or four times as long.
-- **An undecided stretch in tiny chunks** takes time that grows with the square of its length, since
-  each `push` reads what's held again. Sent a byte at a time, 1 KB takes 5 to 90 ms. With `max_held`
-  raised, 20 KB takes 2 s or more. With spaced words, 1 KB takes 50 to 200 ms, or 0.8 s if it's all
-  a symbol that stands for every letter.
+## How it works
+wordmask.stet has the types that callers use, and `mask`. Its parts in filter/ make a filter
+(making.stet), run streams (streams.stet), cut a long or unfinished text into parts (cuts.stet) and
+mask one part (parts.stet). The other files that are named here are in engine/.
 
-## What's proved, and what's tested
+Matching is shift-and, in two passes over a text's symbols (alphabet.stet, roles.stet).
+
+1. **All of the text** goes through one 16-bit automaton that the banned words share. It reads three
+   symbols at a step, and reports where a word may start (sieve.stet). Most messages end here.
+2. **Each of those places** is matched exactly. Every letter of a word is one bit of a 64-bit lane
+   (lanes.stet), and an index names the few lanes that could match there (lexicon.stet, locate.stet).
+
+If the lists have a flag, a text with flags is matched through a copy in which each half of one, and
+the `🏴` of England's, Scotland's or Wales's, names that flag (flags.stet, nations.stet).
+
+An allowed word that's typed just as it's listed is passed over at once (verbatim.stet). A tied word
+that's found is traced again from each place where it may start (tied.stet, edges.stet,
+tracing.stet). Spaced words have lanes of their own, which are traced from each word's start
+(spaced.stet).
+
+Every kind of match is then judged by the same three steps (judge.stet).
+
+1. **Allowed words** spare the matches that they contain (allowances.stet, allowed.stet). There's a
+   quick way that disregards ties (exceptions.stet), and one that keeps to them (sparing.stet).
+2. **Plain numbers** spare those that are inside one (numbers.stet) and need a lookalike
+   (literal.stet, number_sparing.stet).
+3. **A strict second look** puts back what only a separator's lookalike got spared. It uses a second
+   set of lanes, in which separators stand only for themselves (strict.stet).
+
+The matches that are left grow to their words' ends (stretching.stet), and the text that's shown is
+drawn from the reasons (masking.stet). To see how much of a stream can be released, tables and lanes
+find the matches that cross its end (cutting.stet, spans.stet).
+
+## The proofs in detail
 The claims are on `mask`, `push` and `finish`. promises.stet has their terms, engine/matching.stet
 says what a match is, and proved.stet joins a stream's calls over a whole message.
 
