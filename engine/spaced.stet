@@ -56,8 +56,8 @@ pub fn Spaced.new(
   banned = Locator.new(unspaced, usual.words.max_separators, alphabet)
   numbers = literal.map(symbols => NumberSparer.new(banned, unspaced, symbols))
   strictly = banned.strict_form(unspaced).map(locator => {
-    unspaced_locator = if usual_strict is some(second) { second.banned } else { usual }
-    strict_sparers = Sparers.new(list.allowances(unspaced_locator, locator), usual.alphabet)
+    strict_usual = if usual_strict is some(second) { second.banned } else { usual }
+    strict_sparers = Sparers.new(list.allowances(strict_usual, locator), usual.alphabet)
     Strict.new(locator, Allowed { sparers: strict_sparers })
   })
 

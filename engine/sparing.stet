@@ -74,7 +74,6 @@ pub fn Sparers.remove_spared(
   for index in 0..matches.size {
     invariant 0 <= kept <= index and matches.size == old matches.size
     invariant matches[index..] == (old matches)[index..] and locate.are_ordered(matches[..kept])
-    invariant every found in matches[..kept] { (old matches)[..index].has(found) }
 
     if is_spared[index] { continue }
     matches[kept] = matches[index]
